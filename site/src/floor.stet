@@ -1,0 +1,171 @@
+// The floor of the meeting: which motions are pending at each moment, and which one a vote decides.
+import json { Json }
+import ./outcome { Outcome }
+
+// A clause of the notes. Both numbers count from 0.
+pub data Place { line: Int, clause: Int }
+pub Place is Json
+
+pub table Purpose | label: Str          | is_main: Bool {
+  main            | "Main motion"       | true
+  bundle          | "Bundle"            | true
+  // One motion on several items that had all been pulled from an earlier bundle.
+  regrouped       | "Pulled items"      | true
+  amendment       | "Amendment"         | false
+  delay           | "Motion to put off" | false
+  reopening       | "Motion to reopen"  | false
+  procedure       | "Procedural motion" | false
+}
+
+pub data Motion {
+  // A motion keeps its id when it's reconsidered or taken from the table.
+  id: Int,
+  purpose: Purpose,
+  // What a main motion or a delay would do to its items.
+  aim: Outcome = :approved,
+  // Positions in the list of items.
+  items: List<Int> = [],
+  // The id of the motion that an amendment would change.
+  amends: Int? = none,
+  wording: Text = "",
+  mover: Text = "",
+  seconder: Text = "",
+  place: Place = Place { line: 0, clause: 0 },
+}
+
+pub table Ending | label: Str {
+  carried        | "carried"
+  failed         | "failed"
+  died           | "had no second"
+  withdrawn      | "withdrawn"
+  // The notes give a result and a count that disagree.
+  unclear        | "unclear"
+  // The meeting went on, and the notes give no vote.
+  unrecorded     | "has no vote"
+  // It was pending when its item was put off or withdrawn.
+  set_aside      | "set aside"
+}
+
+// `about` is the kind of motion that the notes say was voted on, if they say.
+pub data Vote { ending: Ending, tally: Text = "", about: Purpose? = none }
+
+// Nothing is approved without a motion.
+pub type Unmoved = Outcome where it is not :approved
+
+// Something that happens without changing which motions are pending.
+pub type Remark =
+  | discussion
+  | taken_up(item: Int)
+  | settled(item: Int, outcome: Unmoved)
+  | pulled(item: Int)
+  // The notes say that something was pulled from a bundle, but not what.
+  | pulled_unknown
+  // A vote that fits no pending motion.
+  | stray(Vote)
+
+pub type Event = moved(Motion) | ended(Motion, Vote) | remark(Remark)
+
+// `pending` is what's pending after the event. The main motion is first, and the motion that
+// would be voted on next is last.
+pub data Moment { place: Place, event: Event, pending: List<Motion> }
+
+spec fn follows(before: [Motion], moment: Moment) -> Bool {
+  match moment.event {
+    :moved(motion) => moment.pending == before + [motion]
+    :ended(motion, _) => before == moment.pending + [motion]
+    :remark(_) => moment.pending == before
+  }
+}
+
+spec fn pending_before(log: [Moment], at: Int) -> [Motion] {
+  if 0 < at <= log.size { log[at - 1].pending } else { [] }
+}
+
+pub fn Moment.is_passage(self) -> Bool { @event is :ended(_, vote) and vote.ending == :carried }
+
+pub fn Moment.passes_main_motion(self) -> Bool {
+  @event is :ended(motion, vote) and vote.ending == :carried and motion.purpose.is_main
+}
+
+pub type Floor { pub readonly log: List<Moment>, pub readonly pending: List<Motion> }
+  // A motion is pending from when it's moved until it ends, and the latest always ends first.
+  claim every at in 0..@log.size { follows(pending_before(@log, at), @log[at]) }
+  claim @pending == pending_before(@log, @log.size)
+
+pub fn Floor.new() -> Floor { Floor { log: [], pending: [] } }
+
+pub fn Floor.remark(edit self, place: Place, remark: Remark) {
+  @log.push(Moment { place, event: :remark(remark), pending: @pending })
+}
+
+// Two main motions can't be pending at once, so a new one shows that the notes missed a vote.
+pub fn Floor.move(edit self, motion: Motion) {
+  claim @pending == if motion.purpose.is_main { [motion] } else { old @pending + [motion] }
+  claim every at in (old @log.size)..@log.size { not @log[at].is_passage() }
+
+  if motion.purpose.is_main { @clear(motion.place, :unrecorded) }
+  @pending.push(motion)
+  @log.push(Moment { place: motion.place, event: :moved(motion), pending: @pending })
+}
+
+// Ends every pending motion without passing it.
+pub fn Floor.clear(edit self, place: Place, ending: Ending) {
+  proved require ending != :carried
+
+  @end_down_to(0, place, ending)
+}
+
+// Gives a vote to the latest pending motion that it could be about, and returns that motion.
+pub fn Floor.vote(edit self, place: Place, vote: Vote) -> Motion? {
+  spec start = old @log.size
+  spec latest = (old @pending).last()
+  spec is_on_amendment =
+    vote.about == :amendment or (vote.about is none and latest?.purpose == :amendment)
+
+  // A vote on an amendment never passes a main motion.
+  claim if is_on_amendment {
+    every at in start..@log.size { not @log[at].passes_main_motion() }
+  }
+
+  // One vote passes one motion at most.
+  claim every at in start..@log.size {
+    if @log[at].is_passage() { at == @log.size - 1 }
+  }
+
+  // A vote that names no motion decides the latest one, and leaves the others pending.
+  claim if vote.about is none and latest is some(motion) {
+    result == motion
+      and old @pending == @pending + [motion]
+      and @log.last()?.event == :ended(motion, vote)
+  }
+
+  position = @pending.find_last_where(motion => could_decide(vote, motion)) else {
+    @remark(place, :stray(vote))
+    return none
+  }
+
+  @end_down_to(position + 1, place, :unrecorded)
+  @end_latest(place, vote)
+}
+
+fn could_decide(vote: Vote, motion: Motion) -> Bool {
+  about = vote.about else return true
+  about == motion.purpose or (about.is_main and motion.purpose.is_main)
+}
+
+fn Floor.end_down_to(edit self, size: Size, place: Place, ending: Ending) {
+  proved require size <= @pending.size and ending != :carried
+  claim @pending == (old @pending)[..size]
+  claim @log.size >= old @log.size
+  claim every at in (old @log.size)..@log.size { not @log[at].is_passage() }
+
+  while @pending.size > size { _ = @end_latest(place, Vote { ending }) }
+}
+
+fn Floor.end_latest(edit self, place: Place, vote: Vote) -> Motion {
+  proved require not @pending.is_empty()
+
+  motion = @pending.pop() else panic("nothing is pending")
+  @log.push(Moment { place, event: :ended(motion, vote), pending: @pending })
+  motion
+}

@@ -1,0 +1,22 @@
+// What can become of an agenda item.
+import json { Json }
+
+// How much an outcome settles. It decides what happens when the notes give an item two.
+pub type Weight = passing | setback | put_off | final
+
+pub table Outcome | label: Str               | weight: Weight {
+  approved        | "Approved"               | :final
+  denied          | "Denied"                 | :final
+  withdrawn       | "Withdrawn"              | :final
+  dropped         | "Postponed indefinitely" | :final
+  postponed       | "Postponed"              | :put_off
+  tabled          | "Tabled"                 | :put_off
+  referred        | "Referred"               | :put_off
+  not_reached     | "Not reached"            | :put_off
+  failed          | "Motion failed"          | :setback
+  died            | "No second"              | :setback
+  noted           | "Noted"                  | :passing
+  no_action       | "No action"              | :passing
+}
+
+pub Outcome is Json
