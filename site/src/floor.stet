@@ -31,7 +31,7 @@ pub data Motion {
   mover: Text = "",
   seconder: Text = "",
   place: Place = Place { line: 0, clause: 0 },
-}
+} where purpose != :delay or aim != :approved
 
 pub table Ending | label: Str {
   carried        | "carried"

@@ -1,0 +1,175 @@
+// Where an item stands once the whole meeting has been followed.
+import ./floor { Moment, Motion, Remark, Vote }
+import ./outcome { Outcome }
+
+// Why an item has no outcome. A later case says more than an earlier one, and replaces it.
+pub table Gap   | reason: Str {
+  unmentioned   | "The notes never mention it."
+  undecided     | "It came up, but the notes don't say how it ended."
+  pulled        | "It was pulled from the bundle, so the bundle's vote doesn't count for it."
+  only_amended  | "An amendment passed, but that doesn't pass the main motion."
+  reopened      | "It was reopened, and the notes have no new vote."
+  no_vote       | "It was moved, but the notes have no vote on the main motion."
+  unclear_vote  | "The result of its vote doesn't agree with the count."
+  maybe_pulled  | "Something was pulled from its bundle, and the notes don't say what."
+  conflict      | "The notes give it two outcomes that disagree."
+  notes_changed | "The notes now disagree with the outcome that you recorded."
+}
+
+// `at` is the moment that gave the outcome.
+pub type Standing = decided(outcome: Outcome, at: Int) | open(Gap)
+
+// What one moment does to one item.
+type Effect =
+  | nothing
+  | hint(Gap)      // It explains an open item, and leaves a decided one alone.
+  | unsettle(Gap)  // It opens even a decided item.
+  | hear(Outcome)  // It deals with the item in passing, with no vote.
+  | decide(Outcome)
+
+pub fn standing_of(log: [Moment], item: Int) -> Standing {
+  // An item is approved only by a vote that passed a main motion to approve it.
+  claim if result is :decided(:approved, at) {
+    0 <= at < log.size
+      and log[at].event is :ended(motion, vote)
+      and vote.ending == :carried
+      and motion.purpose.is_main
+      and motion.aim == :approved
+      and motion.items.has(item)
+  }
+
+  // No outcome at all comes from a vote on an amendment.
+  claim if result is :decided(_, at) {
+    0 <= at < log.size and (if log[at].event is :ended(motion, _) { motion.purpose != :amendment })
+  }
+
+  // A bundle's vote never decides an item that was pulled, whether before the vote or after it.
+  claim if result is :decided(_, at) and log[at].event is :ended(motion, _) {
+    every other in 0..log.size {
+      if log[other].event == :remark(:pulled(item)) {
+        motion.purpose != :bundle and (motion.purpose != :regrouped or other < at)
+      }
+    }
+  }
+
+  // An item that was passed on its own, and otherwise only discussed, gets what was moved.
+  claim every at in 0..log.size {
+    if log[at].event is :ended(motion, vote)
+        and vote.ending == :carried
+        and motion.purpose == :main
+        and motion.items.has(item)
+        and is_only_decision(log, at, item) {
+      result == :decided(motion.aim, at)
+    }
+  }
+
+  var standing = Standing.open(:unmentioned)
+  for at in 0..log.size {
+    standing = match effect_at(log, at, item) {
+      :nothing => standing
+      :hint(gap) => with_hint(standing, gap)
+      :unsettle(gap) => :open(gap)
+      // Hearing an item again doesn't make up for a vote that's missing.
+      :hear(_) if standing is :open(gap) and Int(gap) >= Int(Gap.only_amended) => standing
+      :hear(outcome) | :decide(outcome) => with_outcome(standing, outcome, at)
+    }
+  }
+
+  standing
+}
+
+// Apart from the moment `at`, nothing ends a motion on the item, unless that's an amendment, and
+// nothing settles it without a motion.
+spec fn is_only_decision(log: [Moment], at: Int, item: Int) -> Bool {
+  every other in 0..log.size {
+    other == at or match log[other].event {
+      :ended(motion, _) => motion.purpose == :amendment or not motion.items.has(item)
+      :remark(:settled(settled, _)) => settled != item
+      else => true
+    }
+  }
+}
+
+fn with_hint(standing: Standing, gap: Gap) -> Standing {
+  if standing is :open(known) and Int(gap) > Int(known) { :open(gap) } else { standing }
+}
+
+fn with_outcome(standing: Standing, outcome: Outcome, at: Int) -> Standing {
+  match standing {
+    :open(:conflict) => standing
+    :open(_) => :decided(outcome, at)
+    :decided(earlier, _) => match second_outcome(earlier, outcome) {
+      :replaces => :decided(outcome, at)
+      :yields => standing
+      :conflicts => :open(:conflict)
+    }
+  }
+}
+
+type Precedence = replaces | yields | conflicts
+
+fn second_outcome(earlier: Outcome, later: Outcome) -> Precedence {
+  if earlier.weight == :final and later.weight == :final {
+    return if earlier == later { :replaces } else { :conflicts }
+  }
+
+  if Int(later.weight) >= Int(earlier.weight) { return :replaces }
+  if later.weight == :passing { :yields } else { :conflicts }
+}
+
+fn effect_at(log: [Moment], at: Int, item: Int) -> Effect {
+  match log[at].event {
+    :moved(motion) => if motion.items.has(item) { :hint(:undecided) } else { :nothing }
+    :remark(remark) => effect_of_remark(remark, item)
+    :ended(motion, vote) => {
+      if not motion.items.has(item) or is_pulled_from(log, at, motion, item) { return :nothing }
+      if motion.purpose == :bundle and log.any(it => it.event == :remark(:pulled_unknown)) {
+        return :hint(:maybe_pulled)
+      }
+
+      effect_of_vote(motion, vote)
+    }
+  }
+}
+
+// `at` is the moment when the motion ended. Pulled items that are moved again together are a new
+// bundle, so only a pull that comes after it was moved takes one out of that.
+pub fn is_pulled_from(log: [Moment], at: Int, motion: Motion, item: Int) -> Bool {
+  from = match motion.purpose {
+    :bundle => 0
+    :regrouped =>
+      log[..at].find_last_where(it => it.event is :moved(moved) and moved == motion) else 0
+    else => return false
+  }
+
+  log[from..].any(it => it.event == :remark(:pulled(item)))
+}
+
+fn effect_of_remark(remark: Remark, item: Int) -> Effect {
+  match remark {
+    :taken_up(named) if named == item => :hint(:undecided)
+    :pulled(named) if named == item => :hint(:pulled)
+    :settled(named, outcome) if named == item => {
+      if outcome.weight == :passing { :hear(outcome) } else { :decide(outcome) }
+    }
+    else => :nothing
+  }
+}
+
+fn effect_of_vote(motion: Motion, vote: Vote) -> Effect {
+  match (motion.purpose, vote.ending) {
+    (:procedure, _) => :nothing
+    (:amendment, :carried) => :hint(:only_amended)
+    (:amendment, _) => :nothing
+    (_, :unclear) => :unsettle(:unclear_vote)
+    (:reopening, :carried) => :unsettle(:reopened)
+    (:reopening, _) => :nothing
+    (_, :carried) => :decide(motion.aim)
+    (:delay, _) => :nothing
+    (_, :unrecorded) => :unsettle(:no_vote)
+    // When a bundle or a motion to deny fails, nothing has been decided about the item itself.
+    (:main, :failed) if motion.aim != :denied => :decide(:failed)
+    (:main, :died) if motion.aim != :denied => :decide(:died)
+    else => :nothing
+  }
+}
