@@ -1,0 +1,216 @@
+// Reads a pasted agenda into the items that each need an outcome.
+import unicode
+import ./numbering { Numbered, Style, parts_of, read_numbering }
+import ./words { Phrases, plain_punctuation, words_of }
+
+pub data Item {
+  // It's made from the title, so that it outlasts a renumbering.
+  key: Text,
+  number: Text = "",
+  title: Text,
+  detail: Text = "",
+  // The heading that it's under.
+  section: Text = "",
+  is_consent: Bool = false,
+  // It's heard and not voted on, as a roll call or a report is.
+  is_routine: Bool = false,
+}
+
+pub data Agenda { heading: List<Text>, items: List<Item> }
+
+pub const consent = Phrases("consent agenda, consent calendar, consent items, consent business")
+pub const adjournment = Phrases("adjourn, adjournment, adjourned, close of meeting")
+
+const section_words = Phrases("""
+  consent, agenda, calendar, old, new, unfinished, other, any, regular, general, business, items,
+  action, discussion, public hearings, hearings, ordinances, resolutions, reports, committee, staff,
+  presentations, matters, for, decision, information, and, carried over, opening, closing
+  """)
+
+const routine = Phrases("""
+  call to order, roll call, attendance, pledge, invocation, welcome, apologies, declarations,
+  public comment, public comments, public participation, public forum, open forum, comments,
+  announcements, correspondence, report, reports, update, updates, presentation, presentations,
+  proclamation, next meeting, future agenda, adjourn, adjournment, close of meeting
+  """)
+
+const action = Phrases("""
+  approve, approval, adopt, adoption, accept, acceptance, authorize, award, consider,
+  consideration, ordinance, resolution
+  """)
+
+// These are stages of the item above them, and have no outcome of their own.
+const stages = Phrases("""
+  staff report, presentation, public hearing, public comment, discussion, council, action, vote,
+  motion, questions, and
+  """)
+
+const masthead = Phrases("""
+  agenda, meeting, council, board, hall, chambers, monday, tuesday, wednesday, thursday, friday
+  """)
+
+// A line of the outline. It's a heading if another line has it as a parent.
+data Entry { line: Numbered, indent: Int, number: Text, parent: Int?, detail: Text = "" }
+
+pub fn read_agenda(text: Str) -> Agenda {
+  plain = plain_punctuation(text)
+  lines = plain.lines().filter(line => not line.is_blank())
+  start = first_item_line(lines)
+  entries = read_outline(lines[start..])
+
+  var items = List<Item>()
+  for at, entry in entries {
+    if not entries.any(other => other.parent == at) { items.push(item_of(entries, at, items)) }
+  }
+
+  Agenda { heading: lines[..start].map(line => Text(line.trim())), items }
+}
+
+// Whatever comes before the first item names the meeting.
+fn first_item_line(lines: [Str]) -> Size {
+  is_numbered = lines.any(line => read_numbering(line.trim()).label != "")
+  first = lines.find_where(line => {
+    words = words_of(line)
+    is_agenda_alone = words.size == 1 and words[0].text == "agenda"
+    read_numbering(line.trim()).style != :plain
+      or routine.begin(words)
+      or action.begin(words)
+      or (is_section_title(line) and not is_agenda_alone)
+      or not (is_numbered or masthead.are_in(words))
+  })
+
+  first else lines.size
+}
+
+fn read_outline(lines: [Str]) -> List<Entry> {
+  // `open` has the latest entry and those that it's under, outermost first.
+  var entries = List<Entry>(), open = List<Int>()
+  for text in lines {
+    indent = text.size - text.trim_start().size
+    var line = read_numbering(text.trim(), open.map(at => entries[at].line.label))
+    if edit entries.last() is some(latest) and is_detail(line, indent, latest) {
+      latest.detail = "{latest.detail} {line.title}".trim()
+      continue
+    }
+
+    if line.style == :plain {
+      line.style = unnumbered_style(line.title, indent, entries.last())
+    }
+
+    open.truncate(depth_of(line, indent, open.map(at => entries[at])))
+    parent = open.last().map(at => Int(at))
+    number = number_of(line, parent.map(at => entries[at].number) else "")
+    open.push(entries.size)
+    entries.push(Entry { line, indent, number, parent })
+  }
+
+  entries
+}
+
+// Whether a line goes on describing the entry before it.
+fn is_detail(line: Numbered, indent: Int, latest: Entry) -> Bool {
+  words = words_of(line.title)
+  is_under_section = is_section_title(latest.line.title)
+  is_lower_case = words.first() is some(first) and not first.is_capitalized()
+  match line.style {
+    :plain if words.is_empty() => true
+    :plain if is_heading(line.title) and indent == 0 => false
+    :plain if is_under_section => words.size > 12
+    :plain if latest.line.style == :plain => indent > latest.indent and is_lower_case
+    :plain => indent > 0 or is_lower_case or words.size > 8 or words[0].ends_phrase
+    _ if is_under_section or line.style == latest.line.style => false
+    :bullet => is_lower_case or stages.cover(words)
+    else => line.style != :digits and stages.cover(words)
+  }
+}
+
+// A line with no number in a numbered list is one more entry in that list.
+fn unnumbered_style(title: Str, indent: Int, latest: read Entry?) -> Style {
+  if indent == 0 and is_heading(title) { return :heading }
+  above = (latest else return :plain).line
+  if above.label != "" and not is_section_title(above.title) { above.style } else { :plain }
+}
+
+fn is_section_title(title: Str) -> Bool {
+  words = words_of(title)
+  not words.is_empty() and (section_words.cover(words) or consent.are_in(words))
+}
+
+fn is_heading(title: Str) -> Bool {
+  is_short = words_of(title).size <= 5
+  is_capitals = title == unicode.upper(title) and title != unicode.lower(title)
+  is_short and (is_section_title(title) or is_capitals or title.ends_with(":"))
+}
+
+// How many of the open entries the line goes under.
+fn depth_of(line: Numbered, indent: Int, open: [Entry]) -> Size {
+  if line.style == :heading { return 0 }
+  if line.style == :compound {
+    parts = parts_of(line.label)
+    above = open.find_last_where(entry => {
+      start = parts_of(entry.number)
+      entry.line.style == :heading or (0 < start.size < parts.size and parts.starts_with(start))
+    })
+
+    return above.map(at => at + 1) else 0
+  }
+
+  sibling = open.find_last_where(entry => {
+    entry.line.style == line.style
+      and (line.style is not :plain | :bullet or entry.indent == indent)
+  })
+
+  if sibling is some(at) { return at }
+  if open.any(entry => entry.indent > indent) { return open.count(entry => entry.indent < indent) }
+  if line.style != :plain {
+    return open.find_where(entry => line.style == :digits and entry.line.style == :compound)
+      else open.size
+  }
+
+  // A line with no number only goes under a heading, or under a line that it's indented from.
+  above = open.find_last_where(entry => {
+    entry.indent < indent
+      or entry.line.style == :heading
+      or (entry == open.last() and is_section_title(entry.line.title))
+  })
+
+  above.map(at => at + 1) else 0
+}
+
+fn number_of(line: Numbered, parent: Str) -> Text {
+  if parent == "" or line.label == "" or line.style == :compound { return line.label }
+  is_letter_after_digit = line.style is :lower | :upper and parent[parent.size - 1].is_digit()
+  if is_letter_after_digit { "{parent}{line.label}" } else { "{parent}.{line.label}" }
+}
+
+fn item_of(entries: [Entry], at: Int, earlier: [Item]) -> Item {
+  entry = entries[at]
+  title = entry.line.title.trim_end_chars(ascii_set(".: "))
+  words = words_of(title)
+  section = entry.parent.map(parent => entries[parent].line.title.trim_suffix(":")) else ""
+  is_consent = is_under_consent(entries, entry) and not adjournment.are_in(words)
+  is_heard = routine.are_in(words)
+    or routine.are_in(words_of(section))
+    or (is_section_title(title) and not consent.are_in(words))
+  name = unicode.name_key(title)
+  repeats = earlier.count(item => item.key.cut('\n').0 == name)
+
+  Item {
+    key: "{name}\n{repeats}",
+    number: entry.number,
+    title,
+    detail: entry.detail,
+    section,
+    is_consent,
+    is_routine: is_heard and not is_consent and not action.are_in(words),
+  }
+}
+
+fn is_under_consent(entries: [Entry], entry: Entry) -> Bool {
+  parent = entries[entry.parent else return false]
+  words_of(parent.line.title).any(word => word.text == "consent")
+    or is_under_consent(entries, parent)
+}
+
+// How the page names an item, such as "7a Library roof".
+pub fn Item.name(self) -> Text { "{@number} {@title}".trim() }

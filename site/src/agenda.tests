@@ -1,0 +1,63 @@
+// Each item's name, with a * if it's in the consent bundle and a ~ if it's routine.
+fn names(text: Str) -> List<Text> {
+  read_agenda(text).items.map(item => {
+    "{item.name()}{if item.is_consent { "*" } else if item.is_routine { "~" } else { "" }}"
+  })
+}
+
+test "headings aren't items, and lend their numbers to those under them" {
+  text = """
+    Alder Creek Town Council
+    12 January 2027
+
+    1. Call to order
+    2. Consent calendar
+       All of these are routine, and will be enacted by one motion with no discussion.
+       a. Minutes
+       b) Monthly report
+    3. New business
+    (a) Library roof
+        Recommendation: award to Apex.
+    4 Adjourn
+    """
+  expect names(text)
+    == ["1 Call to order~", "2a Minutes*", "2b Monthly report*", "3a Library roof", "4 Adjourn~"]
+  agenda = read_agenda(text)
+  expect agenda.heading == ["Alder Creek Town Council", "12 January 2027"]
+  expect agenda.items[3].detail == "Recommendation: award to Apex."
+  expect agenda.items[3].section == "New business"
+}
+
+test "other ways of numbering" {
+  expect names("I. Roll call\nII. Consent\nA. Bills\nB. Trees\nIII. Budget")
+    == ["I Roll call~", "II.A Bills*", "II.B Trees*", "III Budget"]
+  expect names("1. Minutes\n2.1 Roof\n2.2 Vans\n3. Finance\n3.1 Bills\nItem 4: Dogs")
+    == ["1 Minutes", "2.1 Roof", "2.2 Vans", "3.1 Bills", "4 Dogs"]
+  expect names("1. Roads\nh. Elm\ni. Oak\n2(a) Parks") == ["1h Elm", "1i Oak", "2(a) Parks"]
+  expect names("1. Roll call\nCONSENT AGENDA\n2. Bills\nNEW BUSINESS\n3. Roof\nADJOURNMENT")
+    == ["1 Roll call~", "2 Bills*", "3 Roof", "ADJOURNMENT~"]
+}
+
+test "an agenda with no numbers loses no items" {
+  expect names("Parish council meeting\nBudget\nConsent agenda\n  Bills\n  Trees\nRoof\nAdjourn")
+    == ["Budget", "Bills*", "Trees*", "Roof", "Adjourn~"]
+  expect names("- Budget\n- Consent\n  - Bills\n- Roof") == ["Budget", "Bills*", "Roof"]
+  expect names("1. Budget\nLibrary roof\n2. Vans") == ["1 Budget", "Library roof", "2 Vans"]
+}
+
+test "the stages of an item aren't items" {
+  text = "1. Rezoning\n a. Staff report\n b. Public hearing\n2. Budget\n - includes a raise"
+  expect names(text) == ["1 Rezoning", "2 Budget"]
+}
+
+test "a report that's to be approved isn't routine" {
+  expect names("1. Police report\n2. Approve the audit report")
+    == ["1 Police report~", "2 Approve the audit report"]
+}
+
+test "no two items have the same key" (lines: List<Text>, repeated: Text) {
+  items = read_agenda((lines + [repeated, repeated]).map(line => "1. {line}").join("\n")).items
+  expect Set.of(items.map(item => item.key)).size == items.size
+}
+
+test "any text can be read" (text: Text) { _ = read_agenda(text) }

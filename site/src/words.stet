@@ -1,0 +1,130 @@
+// Splits what the clerk wrote into words, and finds phrases among them.
+import text_search
+import unicode
+
+// `text` is in lower case, without accents or the punctuation around it. A word ends a phrase if
+// a comma, a colon or a dash follows it.
+pub data Word { written: Text, text: Text, ends_phrase: Bool }
+
+const punctuation = ascii_set(".,:;!?()[]\"'*")
+
+pub fn words_of(text: Str) -> List<Word> {
+  pieces = plain_punctuation(text).words().list().map(piece => Text(piece))
+  var words = List<Word>()
+  for piece in join_dashed_numbers(pieces) {
+    folded = text_search.fold(piece)
+    bare = folded.trim_chars(punctuation).trim_suffix("'s")
+    if bare is "" | "-" | "--" | "•" {
+      if edit words.last() is some(previous) { previous.ends_phrase = true }
+      continue
+    }
+
+    ends_phrase = piece.ends_with(",") or piece.ends_with(":") or piece.ends_with(";")
+    words.push(Word { written: piece, text: bare, ends_phrase })
+  }
+
+  words
+}
+
+// A word processor changes these as they're typed.
+pub fn plain_punctuation(text: Str) -> Text {
+  text
+    .replace("\u{a0}", " ")
+    .replace("–", "-")
+    .replace("—", " - ")
+    .replace("’", "'")
+    .replace("“", "\"")
+    .replace("”", "\"")
+}
+
+// Turns "5 - 0" into "5-0", but leaves "Item 5 - 10 year plan".
+fn join_dashed_numbers(pieces: [Text]) -> List<Text> {
+  var joined = List<Text>(), at = 0
+  while at < pieces.size {
+    is_label = at == 0 or pieces[at - 1].equals_no_case_ascii("item")
+    if pieces[at..] is [left, dash, right, ..]
+        and dash == "-"
+        and is_small_number(left)
+        and is_small_number(right)
+        and (not is_label or at + 3 == pieces.size) {
+      joined.push("{left}-{right}")
+      at += 3
+    } else {
+      joined.push(pieces[at])
+      at += 1
+    }
+  }
+
+  joined
+}
+
+fn is_small_number(piece: Str) -> Bool {
+  bare = piece.trim_chars(punctuation)
+  1 <= bare.size <= 3 and bare[0].is_digit()
+}
+
+pub fn Word.is_capitalized(self) -> Bool {
+  var rest = @written.trim_start_chars(punctuation)
+  rest.next_char() is some(first) and unicode.is_upper(first)
+}
+
+// The words as they were written, without a comma or a full stop at the end.
+pub fn written(words: [Word]) -> Text {
+  words.map(word => word.written).join(" ").trim_end_chars(ascii_set(".,:;"))
+}
+
+pub fn capitalized(text: Str) -> Text {
+  first = text.first_chars(1)
+  "{unicode.upper(first)}{text[first.size..]}"
+}
+
+pub data Span { start: Size, end: Size }
+
+// Ways of saying one thing.
+pub type Phrases { by_first_word: Map<Text, List<List<Text>>> }
+
+// Commas separate the phrases.
+pub fn Phrases.new(list: Str) -> Phrases {
+  var by_first_word = Map<Text, List<List<Text>>>()
+  for phrase in list.split(',') {
+    words = phrase.words().list().map(word => Text(word))
+    by_first_word.get_or_insert(words[0], []).push(words)
+  }
+
+  Phrases { by_first_word }
+}
+
+// Where the longest phrase that starts at `start` ends.
+pub fn Phrases.end_at(self, words: [Word], start: Size) -> Size? {
+  candidates = try @by_first_word.get((try words.get(start)).text)
+  fitting = candidates.filter(phrase => starts_with_phrase(words[start..], phrase))
+  start + (try fitting.map(phrase => phrase.size).max())
+}
+
+fn starts_with_phrase(words: [Word], phrase: [Text]) -> Bool {
+  if phrase.size > words.size { return false }
+  for at, text in phrase {
+    if words[at].text != text { return false }
+  }
+
+  true
+}
+
+pub fn Phrases.find(self, words: [Word]) -> Span? {
+  for start in 0..words.size {
+    if @end_at(words, start) is some(end) { return Span { start, end } }
+  }
+
+  none
+}
+
+pub fn Phrases.are_in(self, words: [Word]) -> Bool { @find(words) is not none }
+pub fn Phrases.begin(self, words: [Word]) -> Bool { @end_at(words, 0) is not none }
+pub fn Phrases.has(self, word: Word) -> Bool { @begin([word]) }
+
+// Whether the words are nothing but these phrases.
+pub fn Phrases.cover(self, words: [Word]) -> Bool {
+  var at = 0
+  while at < words.size { at = @end_at(words, at) else return false }
+  true
+}
