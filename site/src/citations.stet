@@ -1,0 +1,109 @@
+// Finds where the notes name items by number, as in "item 7" or "4a through 4e".
+import ./numbering { is_number, is_part, parts_of }
+import ./words { Phrases, Word }
+
+// `items` has the items that a number could mean. It has several for the number of a heading, and
+// none for a number that the agenda doesn't have. `at` is its position among the words.
+pub data Citation { at: Size, items: List<Int> }
+
+const item_words = Phrases("item, items")
+const joiners = Phrases("and, &, or")
+const range_words = Phrases("through, thru, to")
+const units = Phrases("percent, million, miles, acres, mph, am, pm, a.m, p.m")
+
+// After these, a bare number is an item's if nothing is being counted.
+const verbs = Phrases("""
+  approve, adopt, deny, postpone, defer, table, refer, reconsider, pull, pulled, pulls, remove,
+  removed, except, excluding, up
+  """)
+
+const after_number = Phrases("""
+  and, &, through, thru, to, until, from, for, as, was, were, pulled, approved, postponed, tabled,
+  deferred, withdrawn, taken, not
+  """)
+
+// `numbers` has the parts of each item's number. `nearby` are the items that a letter on its own
+// would mean.
+pub fn citations(words: [Word], numbers: [List<Text>], nearby: [Int]) -> List<Citation> {
+  var found = List<Citation>()
+  for at, word in words {
+    previous = found.last()
+    is_range_end = previous?.at == at - 2 and range_words.has(words[at - 1])
+    is_listed = (previous?.at == at - 1 and words[at - 1].ends_phrase)
+      or (previous?.at == at - 2 and joiners.has(words[at - 1]))
+
+    // In "4a, b and c", the letters are in the same section as 4a.
+    near = if previous?.items.first() is some(item) {
+      siblings(numbers, item)
+    } else {
+      nearby.list()
+    }
+
+    if not is_cited(words, at, continues_list: is_listed or is_range_end) { continue }
+
+    label = word.text.trim_prefix("#")
+    if range_in(label, numbers, near) is some(items) {
+      for item in items { found.push(Citation { at, items: [item] }) }
+      continue
+    }
+
+    items = look_up(parts_of(label), numbers, near)
+    if is_range_end and previous?.items is some([first]) and items is [last] {
+      for item in first + 1..last { found.push(Citation { at, items: [item] }) }
+    }
+
+    if not items.is_empty() or is_introduced(words, at) { found.push(Citation { at, items }) }
+  }
+
+  found
+}
+
+fn is_introduced(words: [Word], at: Size) -> Bool {
+  words[at].text.starts_with("#") or (at > 0 and item_words.has(words[at - 1]))
+}
+
+// Whether the word could be an item's number, and not a count, a time or a vote.
+fn is_cited(words: [Word], at: Size, continues_list: Bool) -> Bool {
+  word = words[at]
+  parts = parts_of(word.text.trim_prefix("#"))
+  if parts.is_empty() or not parts.all(part => is_part(part)) { return false }
+  if units.begin(words[at + 1..]) { return false }
+  if is_introduced(words, at) { return true }
+
+  is_tally = word.text.has('-') and parts.all(part => is_number(part))
+  if parts.size > 1 { return not is_tally }
+
+  stands_alone = word.ends_phrase or at + 1 == words.size or after_number.has(words[at + 1])
+  if at == 0 {
+    is_marked = word.written.ends_with(".") or word.written.ends_with(")")
+    return is_marked or stands_alone or (is_number(word.text) and words[1].is_capitalized())
+  }
+
+  stands_alone and (continues_list or verbs.has(words[at - 1]))
+}
+
+// Reads "4a-4e", "4a-e" or "3-5".
+fn range_in(label: Str, numbers: [List<Text>], nearby: [Int]) -> List<Int>? {
+  (from, some(to)) = label.cut('-') else return none
+  if numbers.has(parts_of(label)) { return none }
+  first = try look_up(parts_of(from), numbers, nearby).first()
+  last = try look_up(parts_of(to), numbers, siblings(numbers, first)).last()
+  if first < last { List.filled_by(last - first + 1, step => first + step) } else { none }
+}
+
+fn look_up(parts: [Text], numbers: [List<Text>], nearby: [Int]) -> List<Int> {
+  if parts.is_empty() { return [] }
+  all = List.filled_by(numbers.size, item => item)
+  under = all.filter(item => numbers[item].starts_with(parts))
+  if not under.is_empty() { return under }
+
+  ending = all.filter(item => numbers[item].ends_with(parts))
+  near = ending.filter(item => nearby.has(item))
+  if near.is_empty() { ending } else { near }
+}
+
+// The items under the same numbered heading.
+pub fn siblings(numbers: [List<Text>], item: Int) -> List<Int> {
+  heading = numbers[item].first_items(max(numbers[item].size - 1, 0))
+  List.filled_by(numbers.size, other => other).filter(other => numbers[other].starts_with(heading))
+}
