@@ -15,6 +15,7 @@ pub table Outcome | label: Str               | weight: Weight {
   not_reached     | "Not reached"            | :put_off
   failed          | "Motion failed"          | :setback
   died            | "No second"              | :setback
+  directed        | "Direction given"        | :passing
   noted           | "Noted"                  | :passing
   no_action       | "No action"              | :passing
 }

@@ -1,0 +1,213 @@
+// Finds where a clause says how a motion or an item ended.
+import ./floor { Purpose }
+import ./outcome { Outcome }
+import ./tally { Tally, find_tally }
+import ./words { Phrases, Span, Word }
+
+// The first three tell of a motion. `became` tells of the matter itself, as "denied" does.
+pub type Verdict = carried | failed | died | became(Outcome)
+
+// `about` is the kind of motion that the clause names.
+pub data Result { verdict: Verdict?, tally: Tally?, about: Purpose?, says_as_amended: Bool }
+
+// `rest` has the clause's other words.
+pub data Found { result: Result, rest: List<Word> }
+
+// Where two begin at the same word, the longer wins.
+const verdicts: List<(Phrases, Verdict)> = [
+  (Phrases("carried, carries, passed, passes, prevailed"), :carried),
+  (
+    Phrases("""
+      failed, fails, lost, defeated, did not pass, did not carry, didn't pass, not carried,
+      not passed, not approved, not adopted, not accepted, voted down
+      """),
+    :failed,
+  ),
+  (
+    Phrases("""
+      died, dies, no second, no seconder, not seconded, lack of second, lack of a second,
+      failed for lack, fails for lack
+      """),
+    :died,
+  ),
+  (
+    Phrases("approved, adopted, accepted, granted, awarded, authorized, agreed"),
+    :became(:approved),
+  ),
+  (Phrases("denied, rejected, refused"), :became(:denied)),
+  (
+    Phrases("""
+      withdrawn, withdrew, withdraws, pulled from the agenda, pulled from agenda,
+      removed from the agenda, removed from agenda
+      """),
+    :became(:withdrawn),
+  ),
+  (Phrases("postponed indefinitely, deferred indefinitely"), :became(:dropped)),
+  (
+    Phrases("""
+      postponed, deferred, held over, laid over, carried over, carried forward, put off
+      """),
+    :became(:postponed),
+  ),
+  (Phrases("tabled, laid on the table"), :became(:tabled)),
+  (Phrases("referred, sent back"), :became(:referred)),
+  (Phrases("not reached, not taken up, not heard, skipped"), :became(:not_reached)),
+  (Phrases("no action, no motion, no vote taken, discussion only"), :became(:no_action)),
+  (Phrases("noted, received, information only"), :became(:noted)),
+]
+
+// Words that only say how a vote was taken.
+pub const vote_talk = Phrases("""
+  the, motion, main, original, amendment, amended, friendly, as, was, were, is, then, and, which,
+  it, vote, votes, voted, on, of, a, by, roll call, voice, show of hands, result, council, board,
+  members, this, item, all, her, his, their, second, first, to, both, final
+  """)
+
+// What may follow a verdict. Anything else makes it part of a sentence, as in "failed pump".
+const sequels = Phrases("""
+  with, without, as, on a, on voice, on roll, by voice, by roll, by a, by consensus, by consent,
+  by show, by majority, by unanimous, for lack, except, excluding, minus, less, after, subject to,
+  and, unanimously, together, in one, en bloc
+  """)
+
+// These make a verdict something that was said, or done elsewhere, and not done here.
+pub const hearsay = Phrases("""
+  said, says, asked, asks, explained, thinks, thought, felt, argued, believes, hopes, wants, urged,
+  recommended, recommends, mentioned, noted that, reported that, spoke, if, whether, when, will,
+  would, could, should, might, must, be, that, already, previously, last year, last month, ago,
+  commission, committee, county, state
+  """)
+
+const main_words =
+  Phrases("main, original, amended motion, consent, with amendment, with the amendment")
+
+const amendment_words = Phrases("amendment, amendments, substitute")
+const as_amended = Phrases("as amended")
+const speakers = Phrases("the, council, board, members, then, it, was, and")
+
+// Looks at the words from `from` on. The first `from` are a motion's opening words, if there is
+// one.
+pub fn find_result(words: [Word], from: Size = 0) -> Found? {
+  for start in from..words.size {
+    (verdict, span) = verdict_at(words, start) else continue
+    if not is_verdict(words, verdict, span, in_motion: from > 0) { continue }
+    return found(words, verdict, span, from)
+  }
+
+  // With no verdict, a count has to be set apart to be a vote.
+  tally = try tally_from(words, from)
+  lead = phrase_before(words, tally.span.start)
+  after = words[tally.span.end..]
+  is_apart = vote_talk.cover(lead) or words[tally.span.start].written.starts_with("(")
+  is_last = vote_talk.cover(after)
+    or words[tally.span.end - 1].ends_phrase
+    or sequels.begin(after)
+    or after[0].written.starts_with("(")
+  if is_apart and is_last { found(words, none, tally.span, from) } else { none }
+}
+
+fn found(words: [Word], verdict: Verdict?, span: Span, from: Size) -> Found {
+  lead = if from > 0 { phrase_before(words, span.start) } else { words[..span.start] }
+  is_own_phrase = from == 0 or vote_talk.cover(lead)
+  start = if from > 0 and is_own_phrase { max(span.start - lead.size, from) } else { span.start }
+  tally = tally_from(words, span.start) else tally_before(words, span.start)
+  subject = words[if from > 0 { start } else { 0 }..span.start] + object_of(words, span)
+
+  // A motion's wording ends where its result begins.
+  var rest = List<Word>()
+  for at, word in words {
+    is_in_tally = tally is some(counted) and counted.span.start <= at < counted.span.end
+    if not is_in_tally and (at < start or (from == 0 and at >= span.end)) { rest.push(word) }
+  }
+
+  result = Result {
+    verdict,
+    tally,
+    about: motion_named(subject),
+    says_as_amended: as_amended.are_in(words),
+  }
+
+  Found { result, rest }
+}
+
+// The amendment in "withdrew her amendment" or "4-1 on the amendment".
+fn object_of(words: [Word], span: Span) -> List<Word> {
+  words[span.end..].filter(word => not word.text[0].is_digit()).first_items(3).list()
+}
+
+fn motion_named(words: [Word]) -> Purpose? {
+  main = main_words.find(words)
+  amendment = amendment_words.find(words) else return main.map(_ => Purpose.main)
+  if main is some(span) and span.start < amendment.start and span.end >= amendment.end {
+    return :main
+  }
+
+  :amendment
+}
+
+fn tally_from(words: [Word], from: Size) -> Tally? {
+  for start in from..words.size {
+    tally = try find_tally(words[start..])
+    span = Span { start: start + tally.span.start, end: start + tally.span.end }
+
+    // "Items 3-5" is a range.
+    if span.start == 0 or words[span.start - 1].text != "items" { return Tally { ..tally, span } }
+  }
+
+  none
+}
+
+// The count in "5-0, carried" or "unanimously approved".
+fn tally_before(words: [Word], end: Size) -> Tally? {
+  tally = try tally_from(words[..end], 0)
+  if vote_talk.cover(words[tally.span.end..end]) { tally } else { none }
+}
+
+fn verdict_at(words: [Word], start: Size) -> (Verdict, Span)? {
+  // "Discussion continued" puts nothing off.
+  if words[start..] is [first, next, ..]
+      and first.text == "continued"
+      and next.text is "to" | "until" {
+    return (:became(:postponed), Span { start, end: start + 1 })
+  }
+
+  matches = verdicts.filter_map(((phrases, verdict)) => {
+    phrases.end_at(words, start).map(end => (verdict, Span { start, end }))
+  })
+
+  try matches.max_by(((_, span)) => span.end)
+}
+
+// The words between the last comma or colon and `end`.
+fn phrase_before(words: [Word], end: Size) -> [Word] {
+  words[words[..end].find_last_where(word => word.ends_phrase).map(at => at + 1) else 0..end]
+}
+
+fn is_verdict(words: [Word], verdict: Verdict, span: Span, in_motion: Bool) -> Bool {
+  lead = phrase_before(words, span.start)
+  after = words[span.end..]
+  has_tally = find_tally(after)?.span.start == 0
+  is_closed = after.is_empty()
+    or words[span.end - 1].ends_phrase
+    or has_tally
+    or sequels.begin(after)
+    or after[0].written.starts_with("(")
+
+  if verdict == :died { return not in_motion or vote_talk.cover(lead) or is_closed }
+  if in_motion and not vote_talk.cover(lead) {
+    // "Motion to approve carried" has a result, and "moved to fix the pump that failed" doesn't.
+    is_described = lead.last()?.text is some("that" | "which" | "as" | "has" | "be" | "not")
+    return has_tally or (verdict is :carried | :failed and after.is_empty() and not is_described)
+  }
+
+  if hearsay.are_in(lead) or after.first()?.text == "that" { return false }
+  match verdict {
+    :became(:withdrawn | :not_reached | :no_action) => true
+    :became(outcome) if outcome.weight == :put_off => true
+    :became(:noted) => is_closed
+    // "Council approved the budget" names its object last.
+    :became(_) =>
+      is_closed or (speakers.cover(lead) and not in_motion and after[0].text is not "by" | "to")
+    else => is_closed
+  }
+}
