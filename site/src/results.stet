@@ -45,7 +45,8 @@ const verdicts: List<(Phrases, Verdict)> = [
   (Phrases("postponed indefinitely, deferred indefinitely"), :became(:dropped)),
   (
     Phrases("""
-      postponed, deferred, held over, laid over, carried over, carried forward, put off
+      postponed, deferred, held over, laid over, carried over, carried forward, put off, moved to next meeting,
+      moved to the next meeting
       """),
     :became(:postponed),
   ),
@@ -81,9 +82,9 @@ pub const hearsay = Phrases("""
 const main_words =
   Phrases("main, original, amended motion, consent, with amendment, with the amendment")
 
-const amendment_words = Phrases("amendment, amendments, substitute")
+pub const amendment_words = Phrases("amend, amendment, amendments, substitute")
 const as_amended = Phrases("as amended")
-const speakers = Phrases("the, council, board, members, then, it, was, and")
+pub const speakers = Phrases("the, council, board, members, then, it, was, and")
 
 // Looks at the words from `from` on. The first `from` are a motion's opening words, if there is
 // one.
@@ -197,7 +198,10 @@ fn is_verdict(words: [Word], verdict: Verdict, span: Span, in_motion: Bool) -> B
   if in_motion and not vote_talk.cover(lead) {
     // "Motion to approve carried" has a result, and "moved to fix the pump that failed" doesn't.
     is_described = lead.last()?.text is some("that" | "which" | "as" | "has" | "be" | "not")
-    return has_tally or (verdict is :carried | :failed and after.is_empty() and not is_described)
+    return has_tally
+      or (verdict is :carried | :failed | :became(:withdrawn)
+        and after.is_empty()
+        and not is_described)
   }
 
   if hearsay.are_in(lead) or after.first()?.text == "that" { return false }

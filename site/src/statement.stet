@@ -1,0 +1,184 @@
+// Reads what one clause says: who moved what, and how it ended.
+import ./floor { Place }
+import ./names { name_end, name_in, name_start, remove_span, take_pair, take_seconder }
+import ./results { Result, amendment_words, find_result, hearsay, speakers }
+import ./tally { find_tally }
+import ./words { Phrases, Span, Word }
+
+// A tentative proposal may only be talk, as "Ford suggested a cap" may.
+pub data Proposal { words: List<Word>, is_amendment: Bool = false, is_tentative: Bool = false }
+
+pub data Statement {
+  place: Place,
+  // The words that aren't part of a motion or a result. They may say which item is meant.
+  topic: List<Word>,
+  proposal: Proposal? = none,
+  mover: Text = "",
+  seconder: Text? = none,
+  result: Result? = none,
+}
+
+const moving = Phrases("moved, moves, motioned, made a motion, makes a motion, m/s, so moved")
+const moving_and_carrying = Phrases("m/s/c, m/s/p, msc, msp")
+const suggesting = Phrases("proposed, proposes, offered, offers, suggested, suggests")
+const deciding = Phrases("resolved, voted, decided, agreed")
+const directing = Phrases("directed, instructed, staff directed, staff was directed")
+const before_name = Phrases("by, from, made by, was made by, offered by")
+
+// After "moved", these are about going somewhere.
+const elsewhere = Phrases("""
+  on, up, ahead, forward, into, back, down, here, from, out, away, in, before, after, to item,
+  to the, to next, to top, to end
+  """)
+
+// The words that open a motion, including its mover's name.
+data Opening { span: Span, mover: Text = "", is_tentative: Bool = false, is_decided: Bool = false }
+
+pub fn read_statement(place: Place, clause: [Word]) -> Statement {
+  var words = clause.list()
+  pair = take_pair(edit words)
+  seconder = take_seconder(edit words)
+  var statement = match find_opening(words) {
+    some(opening) => motion_statement(place, words, opening)
+    none => other_statement(place, words)
+  }
+
+  // With no motion and no vote, "Parks/Recreation" isn't a mover and a seconder.
+  if pair is not none and statement.proposal is none and statement.result is none {
+    return Statement { place, topic: clause }
+  }
+
+  if pair is some((first, _)) { statement.mover = first }
+  statement.seconder = pair.map(it => it.1) else seconder
+  statement
+}
+
+fn motion_statement(place: Place, clause: [Word], opening: Opening) -> Statement {
+  found = find_result(clause, from: opening.span.end)
+  var words = (found?.rest else clause.list())[opening.span.end..].list()
+  var result = found?.result
+  if opening.is_decided and result is none { result = take_decision(edit words) }
+  mover = if opening.mover == "" { take_trailing_mover(edit words) } else { opening.mover }
+  is_amendment = clause[opening.span.start..opening.span.end].any(word => word.text == "amendment")
+  proposal = Proposal { words, is_amendment, is_tentative: opening.is_tentative }
+  Statement { place, topic: clause[..opening.span.start], proposal, mover, result }
+}
+
+// In "Council voted 4-1 to approve", the count comes before the motion's words.
+fn take_decision(edit words: List<Word>) -> Result {
+  tally = find_tally(words.first_items(3))
+  if tally is some(counted) { words.remove_range(counted.span.start, counted.span.end) }
+  Result { verdict: some(:carried), tally, about: none, says_as_amended: false }
+}
+
+// As in "Motion to approve by Chen".
+fn take_trailing_mover(edit words: List<Word>) -> Text {
+  by = words.find_last_where(word => word.text == "by") else return ""
+  is_name =
+    by + 1 < words.size and words[by + 1].is_capitalized() and name_end(words, by + 1) == words.size
+  is_made = by > 0 and words[by - 1].text is "made" | "moved"
+
+  // "As recommended by Engineering" names no mover.
+  if not is_name or (by > 0 and words[by - 1].text.ends_with("ed") and not is_made) { return "" }
+  name = name_in(words[by + 1..])
+  remove_span(edit words, Span { start: if is_made { by - 1 } else { by }, end: words.size })
+  name
+}
+
+fn other_statement(place: Place, words: [Word]) -> Statement {
+  if find_result(words) is some(found) {
+    return Statement { place, topic: found.rest, result: found.result }
+  }
+
+  // The next vote may be on this amendment, and then it mustn't go to the main motion.
+  proposal = if amendment_words.are_in(words) {
+    some(Proposal { words, is_amendment: true, is_tentative: true })
+  } else {
+    none
+  }
+
+  Statement { place, topic: words, proposal }
+}
+
+fn find_opening(words: [Word]) -> Opening? {
+  for at in 0..words.size {
+    start = words[..at].find_last_where(word => word.ends_phrase).map(it => it + 1) else 0
+    lead = words[start..at]
+    if hearsay.are_in(lead) { continue }
+    if opening_at(words, at, lead) is some(opening) { return opening }
+  }
+
+  none
+}
+
+// `lead` has the words of the phrase so far.
+fn opening_at(words: [Word], at: Size, lead: [Word]) -> Opening? {
+  if moving_and_carrying.end_at(words, at) is some(end) {
+    return Opening { span: Span { start: at, end }, is_decided: true }
+  }
+
+  if moving.end_at(words, at) is some(end) {
+    is_travel = not words[end - 1].ends_phrase and elsewhere.begin(words[end..])
+    return if is_travel or lead.last()?.text == "who" { none } else { with_mover(words, at, end) }
+  }
+
+  if suggesting.end_at(words, at) is some(end) {
+    opening = with_mover(words, at, end)
+    is_adjective = lead.is_empty() and opening.span.end == end
+    return if opening.mover == "" or is_adjective {
+      none
+    } else {
+      Opening { ..opening, is_tentative: true }
+    }
+  }
+
+  if speakers.cover(lead) and decision_end(words, at) is some(end) {
+    return Opening { span: Span { start: at - lead.size, end }, is_decided: true }
+  }
+
+  if words[at].text is "motion" | "amendment" { noun_opening(words, at, lead) } else { none }
+}
+
+fn decision_end(words: [Word], at: Size) -> Size? {
+  if directing.end_at(words, at) is some(end) {
+    return if end > at + 1 { at + 1 } else { at }
+  }
+
+  end = try deciding.end_at(words, at)
+  after = find_tally(words[end..].first_items(1)).map(tally => end + tally.span.end) else end
+  has_object = words.get(after)?.text is some("to" | "that" | "not")
+  if has_object or (words[at].text == "resolved" and end < words.size) { end } else { none }
+}
+
+// "Motion by Chen" and "Amendment to cap the cost" open a motion. "The motion to approve" only
+// recalls one, so it counts just when a result follows.
+fn noun_opening(words: [Word], at: Size, lead: [Word]) -> Opening? {
+  next = try words.get(at + 1)
+  is_amendment = words[at].text == "amendment"
+  is_recalled = lead.last() is some(word)
+    and (word.text is "the" | "her" | "his" | "their" | "main" or word.written.ends_with("'s"))
+  if is_amendment and not (lead.is_empty() or lead.last()?.text == "friendly") { return none }
+  if is_recalled and (next.text != "to" or find_result(words, from: at + 1) is none) { return none }
+  if is_recalled { return Opening { span: Span { start: at, end: at + 1 } } }
+
+  opening = with_mover(words, at, at + 1)
+  has_object = next.text is "to" | "that" | "made" or (next.text == "for" and not is_amendment)
+  is_heading = words[at].written.ends_with(":") and find_result(words[at + 1..])?.rest != []
+  if has_object or is_heading or opening.span.end > at + 1 { opening } else { none }
+}
+
+// The mover's name comes before the cue, as in "Chen moved", or after it, as in "Moved by Chen".
+fn with_mover(words: [Word], cue: Size, cue_end: Size) -> Opening {
+  start = name_start(words, cue)
+  by = before_name.end_at(words, cue_end)
+  if start < cue and by is none {
+    return Opening { span: Span { start, end: cue_end }, mover: name_in(words[start..cue]) }
+  }
+
+  name = by else cue_end
+  end = name_end(words, name)
+  is_set_off = end == words.size or words[end - 1].ends_phrase or words[end].text is "to" | "that"
+  is_name = end > name and (by is not none or (is_set_off and words[name].is_capitalized()))
+  if not is_name { return Opening { span: Span { start: cue, end: cue_end } } }
+  Opening { span: Span { start: cue, end }, mover: name_in(words[name..end]) }
+}
