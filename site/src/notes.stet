@@ -1,0 +1,205 @@
+// Cuts the clerk's notes into statements, each with one motion and one vote at most.
+import ./floor { Place }
+import ./numbering { read_numbering }
+import ./results { Result, vote_talk }
+import ./statement { Proposal, Statement, read_statement }
+import ./words { Phrases, Word, words_of }
+
+const abbreviations = Phrases("""
+  mr, mrs, ms, dr, st, ave, rd, no, nos, ord, res, cllr, clr, cm, ald, comm, supt, dept, vs, approx,
+  jan, feb, mar, apr, aug, sep, sept, oct, nov, dec, inc, co
+  """)
+
+// `titles` are the agenda's. Every line that has words gets a statement.
+pub fn read_notes(text: Str, titles: [Text] = []) -> List<Statement> {
+  amended = titles.flat_map(title => amended_things(words_of(title)))
+  var statements = List<Statement>()
+  for line, written in text.lines() {
+    clauses = sentences_of(line_words(written, amended)).flat_map(sentence => clauses_of(sentence))
+    for clause, words in clauses {
+      var statement = read_statement(Place { line, clause }, words)
+      join_to_earlier(edit statements, edit statement)
+      statements.push(statement)
+    }
+  }
+
+  statements
+}
+
+// The "budget" of a title such as "Budget amendment".
+fn amended_things(title: [Word]) -> List<Text> {
+  var things = List<Text>()
+  for at in 1..title.size {
+    if title[at].text is "amendment" | "amendments" { things.push(title[at - 1].text) }
+  }
+
+  things
+}
+
+// Drops a time from the start of a line, and keeps the "amendment" in an item's title from being
+// read as a motion to amend.
+fn line_words(line: Str, amended: [Text]) -> List<Word> {
+  var words = words_of(line)
+  if words is [first, _, ..] and first.text[0].is_digit() and first.text.has(':') {
+    words.remove_range(0, if words[1].text is "am" | "pm" | "a.m" | "p.m" { 2 } else { 1 })
+  }
+
+  for at in 1..words.size {
+    if words[at].text is "amendment" | "amendments" and amended.has(words[at - 1].text) {
+      words[at].text = "amending"
+    }
+  }
+
+  words
+}
+
+fn sentences_of(words: [Word]) -> List<List<Word>> {
+  var sentences = List<List<Word>>(), start = 0
+  for at in 0..words.size {
+    if at + 1 == words.size or ends_sentence(words, at) {
+      sentences.push(words[start..at + 1].list())
+      start = at + 1
+    }
+  }
+
+  sentences
+}
+
+fn ends_sentence(words: [Word], at: Size) -> Bool {
+  word = words[at]
+  if word.written.ends_with(";") { return true }
+  is_initial = word.text.size == 1 and word.is_capitalized()
+  is_label = at == 0 and read_numbering("{word.written} Title").label != ""
+
+  // "Ford voted no." ends a sentence, and "Ordinance No. 12" doesn't.
+  is_abbreviation =
+    abbreviations.has(word) and (word.text != "no" or words[at + 1].text[0].is_digit())
+  word.written.ends_with(".") and not (is_initial or is_label or is_abbreviation)
+}
+
+// Cuts a sentence at a comma, an "and" or a "then" if a second motion or verdict follows.
+fn clauses_of(sentence: [Word]) -> List<List<Word>> {
+  var clauses = List<List<Word>>(), clause = List<Word>()
+  for phrase in phrases_of(sentence) {
+    if starts_anew(clause, phrase) { clauses.push(replace(edit clause, [])) }
+    clause.extend(phrase)
+  }
+
+  clauses.push(clause)
+  clauses
+}
+
+fn phrases_of(sentence: [Word]) -> List<[Word]> {
+  var phrases = List<[Word]>(), start = 0
+  for end in 1..=sentence.size {
+    if end == sentence.size
+        or sentence[end - 1].ends_phrase
+        or sentence[end].text is "and" | "then" {
+      phrases.push(sentence[start..end])
+      start = end
+    }
+  }
+
+  phrases
+}
+
+fn starts_anew(clause: [Word], phrase: [Word]) -> Bool {
+  nowhere = Place { line: 0, clause: 0 }
+  later = read_statement(nowhere, phrase)
+  has_motion =
+    later.proposal is some(proposal) and not (proposal.is_tentative and later.mover == "")
+  has_own_vote = later.result is some(vote) and (vote.verdict is not none or vote.about is not none)
+  if not has_motion and not has_own_vote { return false }
+
+  earlier = read_statement(nowhere, clause)
+  if earlier.result?.verdict is not none { return true }
+  if earlier.result is not none { return has_motion or later.result?.about is not none }
+  has_motion and earlier.proposal is some(proposal) and not proposal.is_tentative
+}
+
+// Clerks spread one motion or one vote over several sentences. This moves such pieces into the
+// statement that they belong to, so that nothing is moved or counted twice.
+fn join_to_earlier(edit earlier: List<Statement>, edit statement: Statement) {
+  if edit earlier.last_where(it => says_anything(it)) is some(previous) {
+    join_names(edit previous, edit statement)
+  }
+
+  if edit earlier.last_where(it => it.proposal is not none or it.result is not none)
+      is some(latest) {
+    join_votes(edit latest, edit statement)
+  }
+
+  // A second that belongs to no motion shows that the notes have one that wasn't recognized.
+  if statement.seconder is not none and statement.proposal is none and statement.result is none {
+    words = if statement.topic.is_empty() { earlier.last()?.topic else [] } else { statement.topic }
+    statement.proposal = Proposal { words }
+  }
+}
+
+fn says_anything(statement: Statement) -> Bool {
+  statement.proposal is not none or statement.result is not none or not statement.topic.is_empty()
+}
+
+fn join_names(edit previous: Statement, edit statement: Statement) {
+  is_open = previous.proposal is not none and previous.result is none
+  is_same_vote = previous.result is not none
+    and previous.place.line == statement.place.line
+    and statement.result is none
+  if not is_open and not is_same_vote { return }
+
+  is_bare = statement.proposal is some(proposal)
+    and proposal.words.is_empty()
+    and statement.topic.is_empty()
+  if is_bare and previous.mover == "" {
+    previous.mover = replace(edit statement.mover, "")
+    statement.proposal = none
+  }
+
+  if statement.proposal is none and previous.seconder is none {
+    previous.seconder = statement.seconder.take()
+  }
+}
+
+// "Vote 3-2. Motion carried." is one vote. Read as two, it could pass an amendment and then the
+// main motion.
+fn join_votes(edit latest: Statement, edit statement: Statement) {
+  if statement.proposal is not none or not vote_talk.cover(statement.topic.first_items(2)) {
+    return
+  }
+
+  first = copy (latest.result else return)
+  second = copy (statement.result else return)
+  if not is_one_vote(first, second) { return }
+  latest.result = Result {
+    verdict: if second.verdict == :died {
+      second.verdict
+    } else {
+      first.verdict else second.verdict
+    },
+    tally: second.tally else first.tally,
+    about: first.about else second.about,
+    says_as_amended: first.says_as_amended or second.says_as_amended,
+  }
+
+  statement.result = none
+}
+
+fn is_one_vote(first: Result, second: Result) -> Bool {
+  // "No second, motion fails" tells of one motion twice.
+  if (first.verdict, second.verdict) is (some(:died), some(:died | :failed))
+      | (some(:failed), some(:died)) {
+    return second.tally is none and first.tally is none
+  }
+
+  is_same_motion = second.about is none
+    or second.about == first.about
+    or (first.about is none and first.verdict is none and second.about == :amendment)
+  is_same_count = first.tally is none
+    or second.tally is none
+    or first.tally?.text == second.tally?.text
+    or first.tally?.text == "unanimous" and second.verdict is none
+  is_same_motion
+    and is_same_count
+    and (first.verdict is none or second.verdict is none)
+    and (first.says_as_amended or not second.says_as_amended)
+}
