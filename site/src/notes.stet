@@ -171,6 +171,8 @@ fn join_votes(edit latest: Statement, edit statement: Statement) {
   second = copy (statement.result else return)
   if not is_one_vote(first, second) { return }
   latest.result = Result {
+    ..first,
+    is_casual: false,
     verdict: if second.verdict == :died {
       second.verdict
     } else {

@@ -9,15 +9,13 @@ const firm_cues = Phrases("pull, pulled, pulls, pulling, withheld")
 const exceptions = Phrases("except, excepting, excluding, exception of, apart from, other than")
 const other_cues = Phrases("""
   remove, removed, removes, removing, removal of, withdrawn from, taken off, taken out, took out,
-  take off, excluded, extracted, held out, separately, separate, without, minus, less, but not
+  take off, excluded, extracted, held out, held for, set aside, separately, separate, without, minus, less, but not
   """)
 
 const negations = Phrases("no item, no items, none, nothing, nobody, no one, not, no requests")
 const not_items = Phrases("over, up, together, item, items")
 const resumptions = Phrases("approve, adopt, rest, remaining, remainder, balance")
 const boundaries = Phrases("with, but, after, approve, adopt, approved, consent, agenda, calendar")
-const bundle_words = Phrases("consent, bundle, rest, remaining, remainder, balance, en bloc")
-const consensus = Phrases("by consent, unanimous consent, general consent, consent item")
 
 pub fn find_pull(words: [Word]) -> Pull? {
   cue = try [firm_cues, exceptions, other_cues]
@@ -28,28 +26,21 @@ pub fn find_pull(words: [Word]) -> Pull? {
 
   // "4c was pulled" names its item first.
   verb = words[cue.start].text
-  can_be_passive =
-    verb.ends_with("ed") or verb is "withheld" | "withdrawn" | "taken" | "held" | "separately"
+  can_be_passive = verb.ends_with("ed")
+    or verb is "withheld" | "withdrawn" | "taken" | "held" | "set" | "separately"
   start = if can_be_passive { subject_start(before) } else { cue.start }
   end = resumptions.find(words[cue.end..]).map(span => cue.end + span.start) else words.size
 
   // "The pulled items" and "pulled over" take nothing out.
   is_idle = words[cue.end..] is [next] and not_items.has(next)
     or words.get(cue.end)?.text is some("over" | "up" | "together")
-  is_firm = (firm_cues.has(words[cue.start]) and not is_idle)
-    or (names_bundle(words) and words[cue.start].text is not "without" | "less" | "separate")
-  Pull {
-    named: words[start..end].list(),
-    kept: words[..start] + words[end..],
-    is_firm: is_firm and not is_idle,
-  }
+  is_about_consent =
+    words.any(word => word.text == "consent") and verb is not "without" | "less" | "separate"
+  is_firm = not is_idle and (firm_cues.has(words[cue.start]) or is_about_consent)
+  Pull { named: words[start..end].list(), kept: words[..start] + words[end..], is_firm }
 }
 
 fn subject_start(before: [Word]) -> Size {
   boundary = before.find_last_where(word => boundaries.has(word) or word.written.ends_with(":"))
   boundary.map(at => at + 1) else 0
-}
-
-pub fn names_bundle(words: [Word]) -> Bool {
-  bundle_words.are_in(words) and not consensus.are_in(words)
 }

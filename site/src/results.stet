@@ -7,8 +7,19 @@ import ./words { Phrases, Span, Word }
 // The first three tell of a motion. `became` tells of the matter itself, as "denied" does.
 pub type Verdict = carried | failed | died | became(Outcome)
 
-// `about` is the kind of motion that the clause names.
-pub data Result { verdict: Verdict?, tally: Tally?, about: Purpose?, says_as_amended: Bool }
+pub data Result {
+  verdict: Verdict?,
+  tally: Tally? = none,
+  // The kind of motion that the clause names.
+  about: Purpose? = none,
+  says_as_amended: Bool = false,
+  // The words that say what the verdict is on.
+  subject: List<Word> = [],
+  // Its own phrase names no matter, as in "then the motion carried".
+  is_bare: Bool = true,
+  // It may be the answer to any request, as "Agreed" may.
+  is_casual: Bool = false,
+}
 
 // `rest` has the clause's other words.
 pub data Found { result: Result, rest: List<Word> }
@@ -61,14 +72,16 @@ const verdicts: List<(Phrases, Verdict)> = [
 pub const vote_talk = Phrases("""
   the, motion, main, original, amendment, amended, friendly, as, was, were, is, then, and, which,
   it, vote, votes, voted, on, of, a, by, roll call, voice, show of hands, result, council, board,
-  members, this, item, all, her, his, their, second, first, to, both, final
+  members, this, item, all, her, his, their, second, first, to, both, final, application,
+    request, resolution, ordinance, report, matter, recommendation
   """)
 
 // What may follow a verdict. Anything else makes it part of a sentence, as in "failed pump".
 const sequels = Phrases("""
   with, without, as, on a, on voice, on roll, by voice, by roll, by a, by consensus, by consent,
   by show, by majority, by unanimous, for lack, except, excluding, minus, less, after, subject to,
-  and, unanimously, together, in one, en bloc
+  by the mover, by mover, by the maker, by maker, and, unanimously,
+    together, in one, en bloc
   """)
 
 // These make a verdict something that was said, or done elsewhere, and not done here.
@@ -79,8 +92,8 @@ pub const hearsay = Phrases("""
   commission, committee, county, state
   """)
 
-const main_words =
-  Phrases("main, original, amended motion, consent, with amendment, with the amendment")
+const main_words = Phrases("main motion, main question, original motion, amended motion")
+const with_amendment = Phrases("with amendment, with amendments, with the amendment")
 
 pub const amendment_words = Phrases("amend, amendment, amendments, substitute")
 const as_amended = Phrases("as amended")
@@ -98,52 +111,55 @@ pub fn find_result(words: [Word], from: Size = 0) -> Found? {
   // With no verdict, a count has to be set apart to be a vote.
   tally = try tally_from(words, from)
   lead = phrase_before(words, tally.span.start)
-  after = words[tally.span.end..]
   is_apart = vote_talk.cover(lead) or words[tally.span.start].written.starts_with("(")
-  is_last = vote_talk.cover(after)
-    or words[tally.span.end - 1].ends_phrase
-    or sequels.begin(after)
-    or after[0].written.starts_with("(")
+  is_last = is_closed(words, tally.span) or vote_talk.cover(words[tally.span.end..])
   if is_apart and is_last { found(words, none, tally.span, from) } else { none }
 }
 
 fn found(words: [Word], verdict: Verdict?, span: Span, from: Size) -> Found {
-  lead = if from > 0 { phrase_before(words, span.start) } else { words[..span.start] }
-  is_own_phrase = from == 0 or vote_talk.cover(lead)
-  start = if from > 0 and is_own_phrase { max(span.start - lead.size, from) } else { span.start }
+  lead = phrase_before(words, span.start)
+  is_bare = vote_talk.cover(lead)
   tally = tally_from(words, span.start) else tally_before(words, span.start)
-  subject = words[if from > 0 { start } else { 0 }..span.start] + object_of(words, span)
+  before = without_tally(words, 0, span.start, tally)
+  after = without_tally(words, span.end, words.size, tally)
 
   // A motion's wording ends where its result begins.
-  var rest = List<Word>()
-  for at, word in words {
-    is_in_tally = tally is some(counted) and counted.span.start <= at < counted.span.end
-    if not is_in_tally and (at < start or (from == 0 and at >= span.end)) { rest.push(word) }
-  }
-
+  wording_end = if is_bare { max(span.start - lead.size, from) } else { span.start }
+  rest = if from > 0 { words[..wording_end].list() } else { before + after }
+  naming = if from > 0 { words[wording_end..span.start].list() } else { before }
+  has_object = is_bare
+    and not is_closed(words, span)
+    and after.first()?.text is not some("to" | "until" | "by")
   result = Result {
     verdict,
     tally,
-    about: motion_named(subject),
+    about: motion_named(naming, after.first_items(3)),
     says_as_amended: as_amended.are_in(words),
+    subject: if has_object { naming + after } else { naming },
+    is_bare: is_bare and not has_object,
+    is_casual: words.size == 1 and words[0].text is "agreed" | "accepted",
   }
 
   Found { result, rest }
 }
 
-// The amendment in "withdrew her amendment" or "4-1 on the amendment".
-fn object_of(words: [Word], span: Span) -> List<Word> {
-  words[span.end..].filter(word => not word.text[0].is_digit()).first_items(3).list()
-}
-
-fn motion_named(words: [Word]) -> Purpose? {
-  main = main_words.find(words)
-  amendment = amendment_words.find(words) else return main.map(_ => Purpose.main)
-  if main is some(span) and span.start < amendment.start and span.end >= amendment.end {
-    return :main
+fn without_tally(words: [Word], start: Size, end: Size, tally: Tally?) -> List<Word> {
+  var kept = List<Word>()
+  for at in start..end {
+    if not (tally is some(counted) and counted.span.start <= at < counted.span.end) {
+      kept.push(words[at])
+    }
   }
 
-  :amendment
+  kept
+}
+
+// The name may follow the verdict, as in "withdrew her amendment" or "4-1 on the amendment".
+fn motion_named(before: [Word], after: [Word]) -> Purpose? {
+  words = before + after
+  if with_amendment.are_in(words) { return :main }
+  if amendment_words.are_in(words) { return :amendment }
+  if main_words.are_in(words) or before.last()?.text == "main" { :main } else { none }
 }
 
 fn tally_from(words: [Word], from: Size) -> Tally? {
@@ -184,17 +200,24 @@ fn phrase_before(words: [Word], end: Size) -> [Word] {
   words[words[..end].find_last_where(word => word.ends_phrase).map(at => at + 1) else 0..end]
 }
 
+// Whether nothing that follows makes the verdict part of a longer sentence.
+fn is_closed(words: [Word], span: Span) -> Bool {
+  after = words[span.end..]
+  after.is_empty()
+    or words[span.end - 1].ends_phrase
+    or find_tally(after)?.span.start == 0
+    or sequels.begin(after)
+    or after[0].written.starts_with("(")
+}
+
 fn is_verdict(words: [Word], verdict: Verdict, span: Span, in_motion: Bool) -> Bool {
   lead = phrase_before(words, span.start)
   after = words[span.end..]
   has_tally = find_tally(after)?.span.start == 0
-  is_closed = after.is_empty()
-    or words[span.end - 1].ends_phrase
-    or has_tally
-    or sequels.begin(after)
-    or after[0].written.starts_with("(")
+  is_friendly = words.any(word => word.text == "friendly") and after.first()?.text == "by"
+  ends_here = is_closed(words, span) or is_friendly
 
-  if verdict == :died { return not in_motion or vote_talk.cover(lead) or is_closed }
+  if verdict == :died { return not in_motion or vote_talk.cover(lead) or ends_here }
   if in_motion and not vote_talk.cover(lead) {
     // "Motion to approve carried" has a result, and "moved to fix the pump that failed" doesn't.
     is_described = lead.last()?.text is some("that" | "which" | "as" | "has" | "be" | "not")
@@ -208,10 +231,10 @@ fn is_verdict(words: [Word], verdict: Verdict, span: Span, in_motion: Bool) -> B
   match verdict {
     :became(:withdrawn | :not_reached | :no_action) => true
     :became(outcome) if outcome.weight == :put_off => true
-    :became(:noted) => is_closed
+    :became(:noted) => ends_here
     // "Council approved the budget" names its object last.
     :became(_) =>
-      is_closed or (speakers.cover(lead) and not in_motion and after[0].text is not "by" | "to")
-    else => is_closed
+      ends_here or (speakers.cover(lead) and not in_motion and after[0].text is not "by" | "to")
+    else => ends_here
   }
 }

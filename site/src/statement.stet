@@ -68,7 +68,7 @@ fn motion_statement(place: Place, clause: [Word], opening: Opening) -> Statement
 fn take_decision(edit words: List<Word>) -> Result {
   tally = find_tally(words.first_items(3))
   if tally is some(counted) { words.remove_range(counted.span.start, counted.span.end) }
-  Result { verdict: some(:carried), tally, about: none, says_as_amended: false }
+  Result { verdict: some(:carried), tally }
 }
 
 // As in "Motion to approve by Chen".

@@ -1,0 +1,158 @@
+// Says which items a few words of the notes name.
+import ./agenda { Item, adjournment, consent }
+import ./citations { Citation, citations, siblings }
+import ./keywords { Title, best_titles, keywords }
+import ./numbering { parts_of }
+import ./words { Phrases, Word, words_of }
+
+pub type Naming =
+  | nothing
+  // `is_cited` is true if they were named by number, and not by title.
+  | these(items: List<Int>, is_cited: Bool)
+  | consent_bundle
+  // As in "the remaining items".
+  | the_rest
+  // A number that the agenda doesn't have, or words that fit several items.
+  | doubtful(guess: Int?)
+
+const rest_words = Phrases("rest, remaining, remainder, balance")
+const bundle_words = Phrases("consent, bundle, en bloc")
+const filler = Phrases("rest, remaining, remainder, balance, consent, bundle, en, bloc, listed, of")
+const consensus = Phrases("by consent, unanimous consent, general consent")
+const list_words = Phrases("and, &, item, items, through, thru, to")
+
+pub type Index {
+  pub readonly items: List<Item> = [],
+  titles: List<Title> = [],
+  numbers: List<List<Text>> = [],
+}
+
+pub fn Index.new(items: [Item]) -> Index {
+  var index = Index {}
+  for item in items { _ = index.add(item) }
+  index
+}
+
+pub fn Index.add(edit self, item: Item) -> Int {
+  @items.push(item)
+  @titles.push(Title(item))
+  @numbers.push(parts_of(item.number))
+  @items.size - 1
+}
+
+pub fn Index.all(self) -> List<Int> { List.filled_by(@items.size, item => item) }
+pub fn Index.consent_items(self) -> List<Int> { @all().filter(item => @items[item].is_consent) }
+
+pub fn Index.adjournment(self) -> Int? {
+  @items.find_last_where(item => adjournment.are_in(words_of(item.title)))
+}
+
+pub fn Index.shares_a_word(self, item: Int, words: [Word]) -> Bool {
+  @titles[item].shares_a_word(words)
+}
+
+// `current` is the item under discussion, which wins a tie.
+pub fn Index.named(self, words: [Word], current: Int?) -> Naming {
+  nearby = current.map(item => siblings(@numbers, item)) else @consent_items()
+  cited = first_list(citations(words, @numbers, nearby), words)
+  if @names_consent(words, cited) { return :consent_bundle }
+  if cited is [only] { return @checked(only, words, current) }
+  if not cited.is_empty() {
+    is_exact = cited.all(citation => citation.items.size == 1)
+    items = Set.of(cited.flat_map(citation => citation.items)).keys()
+    return if is_exact { :these(items, true) } else { :doubtful(none) }
+  }
+
+  if rest_words.are_in(words) and has_only_filler(words) { return :the_rest }
+  several = @described_in_turn(words, @all())
+  if several.size > 1 { return :these(several, false) }
+  one_of(best_titles(@titles, @all(), words), current, is_cited: false)
+}
+
+// Every one of the candidates that the words cite or describe, however loosely.
+pub fn Index.mentioned(self, words: [Word], candidates: [Int]) -> List<Int> {
+  cited = citations(words, @numbers, candidates).filter_map(citation => match citation.items {
+    [item] => some(item)
+    else => none
+  })
+
+  described = @described_in_turn(words, candidates)
+  candidates.filter(item => cited.has(item) or described.has(item))
+}
+
+fn Index.names_consent(self, words: [Word], cited: [Citation]) -> Bool {
+  bundle = @consent_items()
+  if bundle.is_empty() { return false }
+  if cited is [heading] and heading.items.size > 1 and heading.items.all(item => bundle.has(item)) {
+    return true
+  }
+
+  word = bundle_words.find(words) else return false
+  is_meant = consent.are_in(words) or (has_only_filler(words) and not consensus.are_in(words))
+
+  // "Consent item 4c" and "4c from the consent calendar" name only that item.
+  is_narrowed = cited.first() is some(first)
+    and first.at <= word.end + 2
+    and first.items.any(item => bundle.has(item))
+  is_meant and not is_narrowed
+}
+
+fn has_only_filler(words: [Word]) -> Bool {
+  keywords(words.filter(word => not filler.has(word))).is_empty()
+}
+
+// In "item 7, with funds from item 6", only item 7 is being acted on.
+fn first_list(cited: [Citation], words: [Word]) -> List<Citation> {
+  for at in 1..cited.size {
+    between = words[min(cited[at - 1].at + 1, cited[at].at)..cited[at].at]
+    if not list_words.cover(between) { return cited[..at].list() }
+  }
+
+  cited.list()
+}
+
+// Weighs a number against the words around it.
+fn Index.checked(self, citation: Citation, words: [Word], current: Int?) -> Naming {
+  if citation.items is [item] {
+    described = best_titles(@titles, @all(), words)
+    disagrees = citation.at <= 1 and described.size == 1 and not @shares_a_word(item, words)
+    if not disagrees { return :these([item], true) }
+
+    // Some clerks number their own notes.
+    return if citation.at == 0 { :these(described, false) } else { :doubtful(item) }
+  }
+
+  if citation.items.is_empty() {
+    return :doubtful(best_titles(@titles, @all(), words).first())
+  }
+
+  fitting = best_titles(@titles, citation.items, words)
+  one_of(if fitting.is_empty() { citation.items } else { fitting }, current, is_cited: true)
+}
+
+fn one_of(candidates: [Int], current: Int?, is_cited: Bool) -> Naming {
+  if current is some(item) and candidates.has(item) { return :these([item], is_cited) }
+  match candidates {
+    [] => :nothing
+    [item] => :these([item], is_cited)
+    [first, ..] => :doubtful(first)
+  }
+}
+
+// The items that are described one after another, as in "the minutes and the bills".
+fn Index.described_in_turn(self, words: [Word], candidates: [Int]) -> List<Int> {
+  whole = best_titles(@titles, candidates, words)
+  var found = List<Int>(), start = 0
+  for end in 1..=words.size {
+    if end < words.size and not words[end - 1].ends_phrase and words[end].text != "and" { continue }
+    piece = words[start..end]
+    start = end
+
+    // One title may have an "and" in it.
+    is_part_of_whole = whole is [item] and @shares_a_word(item, piece)
+    fitting = if is_part_of_whole { whole } else { best_titles(@titles, candidates, piece) }
+    if fitting is [item] and not found.has(item) { found.push(item) }
+  }
+
+  found
+}
