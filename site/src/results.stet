@@ -15,6 +15,8 @@ pub data Result {
   says_as_amended: Bool = false,
   // The words that say what the verdict is on.
   subject: List<Word> = [],
+  // The whole clause, without the count.
+  words: List<Word> = [],
   // Its own phrase names no matter, as in "then the motion carried".
   is_bare: Bool = true,
   // It may be the answer to any request, as "Agreed" may.
@@ -136,6 +138,7 @@ fn found(words: [Word], verdict: Verdict?, span: Span, from: Size) -> Found {
     about: motion_named(naming, after.first_items(3)),
     says_as_amended: as_amended.are_in(words),
     subject: if has_object { naming + after } else { naming },
+    words: without_tally(words, 0, words.size, tally),
     is_bare: is_bare and not has_object,
     is_casual: words.size == 1 and words[0].text is "agreed" | "accepted",
   }

@@ -159,7 +159,7 @@ fn effect_of_remark(remark: Remark, item: Int) -> Effect {
 fn effect_of_vote(motion: Motion, vote: Vote) -> Effect {
   match (motion.purpose, vote.ending) {
     (:procedure, _) => :nothing
-    (:amendment, :carried) => :hint(:only_amended)
+    (:amendment, :carried) if motion.items.size == 1 => :hint(:only_amended)
     (:amendment, _) => :nothing
     (_, :unclear) => :unsettle(:unclear_vote)
     (:reopening, :carried) => :unsettle(:reopened)

@@ -1,0 +1,83 @@
+// Follows the notes from top to bottom, pairing each motion and vote with its item.
+import json { Json }
+import ./agenda { Item }
+import ./floor { Ending, Floor, Motion, Place, Purpose, Vote }
+import ./index { Index, Naming }
+import ./intent { Intent, intent_of }
+import ./keywords { keywords }
+import ./notes { read_notes }
+import ./outcome { Outcome }
+import ./pulls { find_pull }
+import ./results { Result, Verdict, hearsay }
+import ./standing
+import ./statement { Proposal, Statement }
+import ./words { Phrases, Word, capitalized, words_of, written }
+
+part following/topics, following/motions, following/votes
+
+// What the clerk has said about one clause of her notes.
+pub type Choice = item(key: Text) | added | aside
+pub data Mark { place: Place, choice: Choice }
+pub Choice is Json
+pub Mark is Json
+
+// A motion that fits nothing on the agenda. It's followed as an item of its own.
+pub data Unlisted { item: Int, place: Place, guess: Int? }
+
+// `items` has the agenda's items, and then one for each unlisted motion.
+pub data Minutes { items: List<Item>, unlisted: List<Unlisted>, floor: Floor }
+
+type Reader {
+  index: Index,
+  marks: List<Mark>,
+  floor: Floor = Floor(),
+  unlisted: List<Unlisted> = [],
+  // The clause that's being read.
+  place: Place = Place { line: 0, clause: 0 },
+  // The items under discussion, and the last single item that was.
+  topic: List<Int> = [],
+  last_item: Int? = none,
+  // A heading in the notes that names no item. It gives a title to the motion that follows.
+  heading: Text = "",
+  // The id of a main motion that's pending only because its item was reopened.
+  revived: Int? = none,
+}
+
+pub fn follow(items: [Item], notes: Str, marks: [Mark]) -> Minutes {
+  var reader = Reader { index: Index(items), marks }
+  for statement in read_notes(notes, items.map(item => item.title)) { reader.read(statement) }
+  reader.floor.clear(reader.place, :unrecorded)
+  Minutes { items: reader.index.items, unlisted: reader.unlisted, floor: reader.floor }
+}
+
+fn Reader.read(edit self, statement: Statement) {
+  @place = statement.place
+  moments_before = @floor.log.size
+  if statement.proposal is some(proposal) and @is_made(proposal, statement) {
+    @read_motion(proposal, statement)
+  } else if statement.result is some(result) {
+    @read_result(result, statement)
+  } else {
+    @read_remark(statement)
+  }
+
+  // Each line gets a moment, so that the page can say what was pending during it.
+  is_first_of_line = @floor.log.last()?.place.line != @place.line
+  if @floor.log.size == moments_before and is_first_of_line { @floor.remark(@place, :discussion) }
+}
+
+fn Reader.choice(self) -> Choice? { @marks.first_where(mark => mark.place == @place)?.choice }
+
+// The item that the clerk has paired with this clause, if it's still on the agenda.
+fn Reader.marked_item(self) -> Int? {
+  some(:item(key)) = @choice() else return none
+  @index.items.find_where(item => item.key == key)
+}
+
+fn Reader.current(self) -> Int? {
+  if @topic is [item] { item } else { none }
+}
+
+fn Reader.main_motion(self) -> read Motion? {
+  @floor.pending.first_where(motion => motion.purpose.is_main)
+}
