@@ -59,7 +59,7 @@ pub fn read_agenda(text: Str) -> Agenda {
   entries = read_outline(lines[start..])
 
   var items = List<Item>()
-  for at, entry in entries {
+  for at in 0..entries.size {
     if not entries.any(other => other.parent == at) { items.push(item_of(entries, at, items)) }
   }
 

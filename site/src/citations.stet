@@ -27,7 +27,7 @@ const after_number = Phrases("""
 pub fn citations(words: [Word], numbers: [List<Text>], nearby: [Int]) -> List<Citation> {
   var found = List<Citation>()
   for at, word in words {
-    previous = found.last()
+    previous = copy found.last()
     is_range_end = previous?.at == at - 2 and range_words.has(words[at - 1])
     is_listed = (previous?.at == at - 1 and words[at - 1].ends_phrase)
       or (previous?.at == at - 2 and joiners.has(words[at - 1]))

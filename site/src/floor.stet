@@ -81,6 +81,11 @@ spec fn pending_before(log: [Moment], at: Int) -> [Motion] {
   if 0 < at <= log.size { log[at - 1].pending } else { [] }
 }
 
+// Where the moment's motion was made, or else where the moment itself is.
+pub fn Moment.origin(self) -> Place {
+  if @event is :ended(motion, _) { motion.place } else { @place }
+}
+
 pub fn Moment.is_passage(self) -> Bool { @event is :ended(_, vote) and vote.ending == :carried }
 
 pub fn Moment.passes_main_motion(self) -> Bool {

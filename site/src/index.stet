@@ -150,7 +150,7 @@ fn Index.described_in_turn(self, words: [Word], candidates: [Int]) -> List<Int> 
 
     // One title may have an "and" in it.
     is_part_of_whole = whole is [item] and @shares_a_word(item, piece)
-    fitting = if is_part_of_whole { whole } else { best_titles(@titles, candidates, piece) }
+    fitting = best_titles(@titles, candidates, if is_part_of_whole { words } else { piece })
     if fitting is [item] and not found.has(item) { found.push(item) }
   }
 

@@ -26,7 +26,7 @@ pub fn find_pull(words: [Word]) -> Pull? {
 
   // "4c was pulled" names its item first.
   verb = words[cue.start].text
-  can_be_passive = verb.ends_with("ed")
+  can_be_passive = words[cue.start].is_participle()
     or verb is "withheld" | "withdrawn" | "taken" | "held" | "set" | "separately"
   start = if can_be_passive { subject_start(before) } else { cue.start }
   end = resumptions.find(words[cue.end..]).map(span => cue.end + span.start) else words.size

@@ -19,6 +19,10 @@ pub table Gap   | reason: Str {
 // `at` is the moment that gave the outcome.
 pub type Standing = decided(outcome: Outcome, at: Int) | open(Gap)
 
+pub fn Standing.outcome(self) -> Outcome? {
+  if self is :decided(outcome, _) { outcome } else { none }
+}
+
 // What one moment does to one item.
 type Effect =
   | nothing

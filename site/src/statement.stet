@@ -79,7 +79,7 @@ fn take_trailing_mover(edit words: List<Word>) -> Text {
   is_made = by > 0 and words[by - 1].text is "made" | "moved"
 
   // "As recommended by Engineering" names no mover.
-  if not is_name or (by > 0 and words[by - 1].text.ends_with("ed") and not is_made) { return "" }
+  if not is_name or (by > 0 and words[by - 1].is_participle() and not is_made) { return "" }
   name = name_in(words[by + 1..])
   remove_span(edit words, Span { start: if is_made { by - 1 } else { by }, end: words.size })
   name

@@ -68,6 +68,8 @@ pub fn Word.is_capitalized(self) -> Bool {
   rest.next_char() is some(first) and unicode.is_upper(first)
 }
 
+pub fn Word.is_participle(self) -> Bool { @text.ends_with("ed") }
+
 // The words as they were written, without a comma or a full stop at the end.
 pub fn written(words: [Word]) -> Text {
   words.map(word => word.written).join(" ").trim_end_chars(ascii_set(".,:;"))

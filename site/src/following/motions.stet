@@ -192,7 +192,7 @@ fn Reader.items_moved(self, draft: Draft) -> List<Int> {
 }
 
 fn Reader.standing_outcome(self, item: Int) -> Outcome? {
-  if standing.standing_of(@floor.log, item) is :decided(outcome, _) { outcome } else { none }
+  standing.standing_of(@floor.log, item).outcome()
 }
 
 fn Reader.is_finished(self, item: Int) -> Bool { @standing_outcome(item)?.weight == :final }

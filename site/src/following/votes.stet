@@ -29,7 +29,7 @@ fn Reader.read_result(edit self, result: Result, statement: Statement) {
     words: subject,
     naming,
     is_off_agenda: off_agenda.are_in(statement.topic),
-    motion: @new_motion(implied_wording(result, statement), statement),
+    motion: @new_motion(implied_wording(result), statement),
   }
 
   if result.about == :amendment { return @vote(result) }
@@ -140,7 +140,7 @@ fn implied_intent(verdict: Verdict?) -> Intent {
   }
 }
 
-fn implied_wording(result: Result, statement: Statement) -> Text {
+fn implied_wording(result: Result) -> Text {
   is_delay = implied_intent(result.verdict).purpose == :delay
   written(if is_delay { result.words } else { result.subject })
 }
@@ -162,7 +162,7 @@ fn Reader.vote(edit self, result: Result) {
 
 // The kind of motion that "carried as amended" is about.
 fn Reader.latest_amended(self) -> Purpose? {
-  amended = @floor.pending.last_where(motion => @floor.log.any(moment => {
+  amended: read Motion? = @floor.pending.last_where(motion => @floor.log.any(moment => {
     moment.is_passage() and moment.event is :ended(amendment, _) and amendment.amends == motion.id
   }))
 

@@ -1,0 +1,71 @@
+// All that's saved of a meeting: what the clerk pasted, and how she has resolved it.
+import json { Json }
+import ./floor { Place }
+import ./minutes { Choice, Mark }
+import ./outcome { Outcome }
+
+// An outcome that the clerk has recorded herself. `over` is what the notes gave at the time.
+pub data Ruling { item_key: Text, outcome: Outcome, note: Text = "", over: Outcome? = none }
+
+pub data Meeting {
+  agenda: Text = "",
+  notes: Text = "",
+  marks: List<Mark> = [],
+  rulings: List<Ruling> = [],
+}
+
+pub Ruling is Json
+pub Meeting is Json
+
+pub fn Meeting.choice_at(self, place: Place) -> Choice? {
+  @marks.first_where(mark => mark.place == place)?.choice
+}
+
+pub fn Meeting.mark(edit self, place: Place, choice: Choice?) {
+  @marks.retain(mark => mark.place != place)
+  if choice is some(chosen) { @marks.push(Mark { place, choice: chosen }) }
+}
+
+pub fn Meeting.ruling_on(self, item_key: Str) -> Ruling? {
+  try @rulings.first_where(ruling => ruling.item_key == item_key)
+}
+
+pub fn Meeting.rule(edit self, ruling: Ruling) {
+  @withdraw_ruling(ruling.item_key)
+  @rulings.push(ruling)
+}
+
+pub fn Meeting.withdraw_ruling(edit self, item_key: Str) {
+  @rulings.retain(ruling => ruling.item_key != item_key)
+}
+
+// A mark follows its line, and is dropped if that line is changed, so that it's asked about again.
+pub fn Meeting.set_notes(edit self, notes: Str) {
+  (before, after) = (@notes.lines(), notes.lines())
+  marks = @marks.filter_map(mark => {
+    line = try line_after_edit(before, after, mark.place.line)
+    Mark { ..mark, place: Place { ..mark.place, line } }
+  })
+
+  @marks = marks
+  @notes = notes
+}
+
+fn line_after_edit(before: [Str], after: [Str], line: Int) -> Int? {
+  claim if result is some(moved) { 0 <= moved < after.size and before.get(line) == after[moved] }
+
+  text = try before.get(line)
+  if line < after.size and before[..line + 1] == after[..line + 1] { return line }
+  shifted = line + after.size - before.size
+  if 0 <= shifted and before[line..] == after[shifted..] { return shifted }
+  is_unique = before.count(it => it == text) == 1 and after.count(it => it == text) == 1
+  if is_unique { after.find(text) } else { none }
+}
+
+// The new text may be several lines, or none.
+pub fn Meeting.rewrite_line(edit self, line: Int, text: Str) {
+  var lines = @notes.lines().map(it => Text(it))
+  if not 0 <= line < lines.size { return }
+  if text.is_blank() { _ = lines.remove(line) } else { lines[line] = text.trim_end() }
+  @set_notes(lines.join("\n"))
+}

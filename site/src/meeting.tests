@@ -1,0 +1,28 @@
+fn marked_lines(notes: Str, line: Int, change: fn(edit Meeting)) -> List<Int> {
+  var meeting = Meeting { notes }
+  meeting.mark(Place { line, clause: 0 }, :aside)
+  change(edit meeting)
+  meeting.marks.map(mark => mark.place.line)
+}
+
+test "a mark follows its line" {
+  notes = "a\nCarried\nb\nCarried"
+  expect marked_lines(notes, 3, it => it.set_notes("Carried\n{notes}")) == [4]
+  expect marked_lines(notes, 1, it => it.set_notes("{notes}\nCarried")) == [1]
+  expect marked_lines(notes, 2, it => it.set_notes("x\ny\nz\nb\nw")) == [3]
+  expect marked_lines(notes, 3, it => it.rewrite_line(0, "")) == [2]
+  expect marked_lines(notes, 3, it => it.rewrite_line(2, "b\nc")) == [4]
+}
+
+test "a mark goes when its line changes, or can't be told from another" {
+  notes = "a\nCarried\nb\nCarried"
+  expect marked_lines(notes, 2, it => it.rewrite_line(2, "c")) == []
+  expect marked_lines(notes, 1, it => it.set_notes("x\nCarried\ny")) == []
+}
+
+test "an item has one ruling at most" {
+  var meeting = Meeting {}
+  meeting.rule(Ruling { item_key: "roof", outcome: :approved })
+  meeting.rule(Ruling { item_key: "roof", outcome: :denied })
+  expect meeting.rulings.map(ruling => ruling.outcome) == [:denied]
+}

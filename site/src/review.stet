@@ -1,0 +1,164 @@
+// Gives each item its one outcome, and lists what the clerk still has to resolve.
+import ./agenda { Item, read_agenda }
+import ./floor { Moment }
+import ./meeting { Meeting, Ruling }
+import ./minutes { Minutes, Unlisted, follow }
+import ./outcome { Outcome }
+import ./standing { Gap, Standing, standing_of }
+
+pub type Fate =
+  | by_notes(outcome: Outcome, at: Int)
+  | by_clerk(outcome: Outcome, note: Text)
+  | unresolved(Gap)
+
+pub fn Fate.outcome(self) -> Outcome? {
+  match self {
+    :by_notes(outcome, _) | :by_clerk(outcome, _) => outcome
+    :unresolved(_) => none
+  }
+}
+
+// The last four give the moment that raises them.
+pub type Question =
+  | no_outcome(item: Int)
+  | not_listed(Unlisted)
+  | what_was_pulled(at: Int)
+  | stray_vote(at: Int)
+  | missing_vote(at: Int)
+  | nothing_to_amend(at: Int)
+
+pub type Review {
+  pub readonly heading: List<Text>,
+  pub readonly items: List<Item>,
+  pub readonly unlisted: List<Unlisted>,
+  pub readonly log: List<Moment>,
+  pub readonly fates: List<Fate>,
+  pub readonly questions: List<Question>,
+}
+  // Every item has one outcome, or else it's unresolved and the clerk is asked about it.
+  claim @fates.size == @items.size
+  claim every item, fate in @fates {
+    if fate is :unresolved(_) { is_asked(@questions, item) }
+  }
+  // An outcome that the clerk didn't record herself is the one that the rules of standing give.
+  claim every item, fate in @fates {
+    if fate is :by_notes(outcome, at) { standing_of(@log, item) == :decided(outcome, at) }
+  }
+
+spec fn is_asked(questions: [Question], item: Int) -> Bool {
+  any question in questions {
+    question == :no_outcome(item) or (question is :not_listed(unlisted) and unlisted.item == item)
+  }
+}
+
+pub fn Review.new(meeting: Meeting) -> Review {
+  agenda = read_agenda(meeting.agenda)
+  minutes = follow(agenda.items, meeting.notes, meeting.marks)
+  review_of(agenda.heading, minutes, meeting)
+}
+
+fn review_of(heading: [Text], minutes: Minutes, meeting: Meeting) -> Review {
+  // No item is left out, and the clerk is asked about every unlisted motion that she hasn't added.
+  claim result.items == minutes.items and result.log == minutes.floor.log
+  claim every unlisted in minutes.unlisted {
+    meeting.choice_at(unlisted.place) == :added or result.questions.has(:not_listed(unlisted))
+  }
+
+  log = minutes.floor.log
+  waiting = minutes.unlisted.filter(unlisted => meeting.choice_at(unlisted.place) != :added)
+  var fates = List<Fate>()
+  var questions = loose_ends(log, meeting) + waiting.map(unlisted => Question.not_listed(unlisted))
+  for item in 0..minutes.items.size {
+    fate = fate_of(standing_of(log, item), meeting.ruling_on(minutes.items[item].key))
+    if fate is :unresolved(_) and not waiting.any(unlisted => unlisted.item == item) {
+      questions.push(:no_outcome(item))
+    }
+
+    fates.push(fate)
+  }
+
+  Review { heading, items: minutes.items, unlisted: minutes.unlisted, log, fates, questions }
+}
+
+// A ruling stands until the notes change so as to say something else.
+fn fate_of(standing: Standing, ruling: Ruling?) -> Fate {
+  claim if result is :by_clerk(outcome, _) { ruling?.outcome == outcome }
+  claim if ruling is none { result.outcome() == standing.outcome() }
+
+  if ruling is some(ruled) {
+    is_standing = standing.outcome() == ruled.over or standing.outcome() == ruled.outcome
+    return if is_standing {
+      :by_clerk(ruled.outcome, ruled.note)
+    } else {
+      :unresolved(:notes_changed)
+    }
+  }
+
+  match standing {
+    :decided(outcome, at) => :by_notes(outcome, at)
+    :open(gap) => :unresolved(gap)
+  }
+}
+
+// The questions that are about a place in the notes, and not about an item.
+fn loose_ends(log: [Moment], meeting: Meeting) -> List<Question> {
+  var questions = List<Question>()
+  for at, moment in log {
+    question = loose_end_at(log, at) else continue
+    if meeting.choice_at(moment.origin()) != :aside { questions.push(question) }
+  }
+
+  questions
+}
+
+fn loose_end_at(log: [Moment], at: Size) -> Question? {
+  match log[at].event {
+    :remark(:pulled_unknown) => :what_was_pulled(at)
+    :remark(:stray(_)) => :stray_vote(at)
+    :ended(motion, vote) if motion.purpose is :amendment | :delay | :reopening => {
+      if motion.purpose == :amendment and motion.amends is none { return :nothing_to_amend(at) }
+
+      // If the main motion has no vote either, its item is already being asked about.
+      is_last_missing =
+        log.get(at + 1)?.event is not some(:ended(_, floor.Vote { ending: :unrecorded, .. }))
+      if vote.ending is :unrecorded | :unclear and is_last_missing {
+        :missing_vote(at)
+      } else {
+        none
+      }
+    }
+    else => none
+  }
+}
+
+// The items that the next meeting has to take up. One that's unresolved is kept, to be safe.
+pub fn Review.carried_over(self) -> List<Int> {
+  claim every item, fate in @fates {
+    result.has(item)
+      == (fate.outcome() is none | some(:postponed | :tabled | :referred | :not_reached))
+  }
+
+  claim every at in 1..result.size { result[at - 1] < result[at] }
+  claim every item in result { 0 <= item < @items.size }
+
+  var carried = List<Int>()
+  for item, fate in @fates {
+    if fate.outcome()?.weight is none | some(:put_off) { carried.push(item) }
+  }
+
+  carried
+}
+
+pub fn Review.is_unlisted(self, item: Int) -> Bool { @unlisted.any(it => it.item == item) }
+
+// The items that a moment bears on. A bundle doesn't bear on those that were pulled from it.
+pub fn Review.items_at(self, at: Int) -> List<Int> {
+  moment = @log[at]
+  match moment.event {
+    :moved(motion) | :ended(motion, _) => {
+      motion.items.filter(item => not standing.is_pulled_from(@log, at + 1, motion, item))
+    }
+    :remark(:taken_up(item) | :settled(item, _) | :pulled(item)) => [item]
+    :remark(_) => []
+  }
+}
