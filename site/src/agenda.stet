@@ -113,7 +113,7 @@ fn is_detail(line: Numbered, indent: Int, latest: Entry) -> Bool {
   is_under_section = is_section_title(latest.line.title)
   is_lower_case = words.first() is some(first) and not first.is_capitalized()
   match line.style {
-    :plain if words.is_empty() => true
+    :plain if words.is_empty() or line.title.starts_with("(") => true
     :plain if is_heading(line.title) and indent == 0 => false
     :plain if is_under_section => words.size > 12
     :plain if latest.line.style == :plain => indent > latest.indent and is_lower_case

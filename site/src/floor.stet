@@ -28,6 +28,8 @@ pub data Motion {
   // The id of the motion that an amendment would change.
   amends: Int? = none,
   wording: Text = "",
+  // The notes give only its result, and `wording` quotes that.
+  is_implied: Bool = false,
   mover: Text = "",
   seconder: Text = "",
   place: Place = Place { line: 0, clause: 0 },
@@ -55,7 +57,7 @@ pub type Unmoved = Outcome where it is not :approved
 // Something that happens without changing which motions are pending.
 pub type Remark =
   | discussion
-  | taken_up(item: Int)
+  | taken_up(items: List<Int>)
   | settled(item: Int, outcome: Unmoved)
   | pulled(item: Int)
   // The notes say that something was pulled from a bundle, but not what.
@@ -108,16 +110,16 @@ pub fn Floor.move(edit self, motion: Motion) {
   claim @pending == if motion.purpose.is_main { [motion] } else { old @pending + [motion] }
   claim every at in (old @log.size)..@log.size { not @log[at].is_passage() }
 
-  if motion.purpose.is_main { @clear(motion.place, :unrecorded) }
+  if motion.purpose.is_main { @clear(:unrecorded) }
   @pending.push(motion)
   @log.push(Moment { place: motion.place, event: :moved(motion), pending: @pending })
 }
 
 // Ends every pending motion without passing it.
-pub fn Floor.clear(edit self, place: Place, ending: Ending) {
+pub fn Floor.clear(edit self, ending: Ending) {
   proved require ending != :carried
 
-  @end_down_to(0, place, ending)
+  @end_down_to(0, ending)
 }
 
 // Gives a vote to the latest pending motion that it could be about, and returns that motion.
@@ -149,7 +151,7 @@ pub fn Floor.vote(edit self, place: Place, vote: Vote) -> Motion? {
     return none
   }
 
-  @end_down_to(position + 1, place, :unrecorded)
+  @end_down_to(position + 1, :unrecorded)
   @end_latest(place, vote)
 }
 
@@ -158,13 +160,14 @@ fn could_decide(vote: Vote, motion: Motion) -> Bool {
   about == motion.purpose or (about.is_main and motion.purpose.is_main)
 }
 
-fn Floor.end_down_to(edit self, size: Size, place: Place, ending: Ending) {
+// The notes don't say where these ended, so they end with the last thing that was noted.
+fn Floor.end_down_to(edit self, size: Size, ending: Ending) {
   proved require size <= @pending.size and ending != :carried
   claim @pending == (old @pending)[..size]
   claim @log.size >= old @log.size
   claim every at in (old @log.size)..@log.size { not @log[at].is_passage() }
 
-  while @pending.size > size { _ = @end_latest(place, Vote { ending }) }
+  while @pending.size > size { _ = @end_latest(@log[@log.size - 1].place, Vote { ending }) }
 }
 
 fn Floor.end_latest(edit self, place: Place, vote: Vote) -> Motion {

@@ -46,13 +46,12 @@ type Reader {
 pub fn follow(items: [Item], notes: Str, marks: [Mark]) -> Minutes {
   var reader = Reader { index: Index(items), marks }
   for statement in read_notes(notes, items.map(item => item.title)) { reader.read(statement) }
-  reader.floor.clear(reader.place, :unrecorded)
+  reader.floor.clear(:unrecorded)
   Minutes { items: reader.index.items, unlisted: reader.unlisted, floor: reader.floor }
 }
 
 fn Reader.read(edit self, statement: Statement) {
   @place = statement.place
-  moments_before = @floor.log.size
   if statement.proposal is some(proposal) and @is_made(proposal, statement) {
     @read_motion(proposal, statement)
   } else if statement.result is some(result) {
@@ -62,8 +61,7 @@ fn Reader.read(edit self, statement: Statement) {
   }
 
   // Each line gets a moment, so that the page can say what was pending during it.
-  is_first_of_line = @floor.log.last()?.place.line != @place.line
-  if @floor.log.size == moments_before and is_first_of_line { @floor.remark(@place, :discussion) }
+  if @floor.log.last()?.place.line != @place.line { @floor.remark(@place, :discussion) }
 }
 
 fn Reader.choice(self) -> Choice? { @marks.first_where(mark => mark.place == @place)?.choice }

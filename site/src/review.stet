@@ -158,7 +158,8 @@ pub fn Review.items_at(self, at: Int) -> List<Int> {
     :moved(motion) | :ended(motion, _) => {
       motion.items.filter(item => not standing.is_pulled_from(@log, at + 1, motion, item))
     }
-    :remark(:taken_up(item) | :settled(item, _) | :pulled(item)) => [item]
+    :remark(:taken_up(items)) => items
+    :remark(:settled(item, _) | :pulled(item)) => [item]
     :remark(_) => []
   }
 }

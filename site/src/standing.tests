@@ -26,7 +26,7 @@ fn fate(steps: [Step], item: Int = 0) -> Fate {
       }
       :vote(ending) => _ = floor.vote(here, Vote { ending })
       :say(remark) => floor.remark(here, remark)
-      :adjourn => floor.clear(here, :unrecorded)
+      :adjourn => floor.clear(:unrecorded)
     }
   }
 
@@ -38,7 +38,7 @@ fn fate(steps: [Step], item: Int = 0) -> Fate {
 
 test "a main motion decides its item" {
   expect fate([]) == :lacks(:unmentioned)
-  expect fate([:say(:taken_up(0))]) == :lacks(:undecided)
+  expect fate([:say(:taken_up([0]))]) == :lacks(:undecided)
   expect fate([approve, carry]) == :got(:approved)
   expect fate([approve, carry], item: 1) == :lacks(:unmentioned)
   expect fate([approve, defeat]) == :got(:failed)

@@ -126,7 +126,7 @@ fn Reader.move(edit self, draft: Draft) {
   }
 
   kind = if purpose.is_main { @kind_of_main(items, draft.naming) } else { purpose }
-  if not @is_pending(items) { @floor.clear(@place, :unrecorded) }
+  if not @is_pending(items) { @floor.clear(:unrecorded) }
   if kind is :main | :delay { @single_out(items) }
   if kind.is_main or @floor.pending.is_empty() { @set_topic(items) }
   @floor.move(Motion { ..draft.motion, purpose: kind, aim: draft.intent.aim, items })
@@ -205,7 +205,7 @@ fn Reader.unmentioned(self) -> List<Int> {
 }
 
 fn Reader.add_unlisted(edit self, draft: Draft) -> Int {
-  wording = draft.motion.wording.trim_prefix("to ").trim_prefix("that ")
+  wording = Text(written(draft.words).trim_prefix("to ").trim_prefix("that "))
   has_subject = not keywords(draft.words).is_empty()
   title = if has_subject {
     capitalized(wording)

@@ -51,7 +51,7 @@ fn Reader.turn_to(edit self, naming: Naming, words: [Word]) {
 }
 
 fn Reader.lose_topic(edit self, heading: Str, guess: Int?) {
-  @floor.clear(@place, :unrecorded)
+  @floor.clear(:unrecorded)
   @topic = []
   @heading = heading
   @last_item = guess
@@ -59,11 +59,12 @@ fn Reader.lose_topic(edit self, heading: Str, guess: Int?) {
 
 fn Reader.take_up(edit self, items: [Int]) {
   if items == @topic or @is_pending(items) { return }
-  @floor.clear(@place, :unrecorded)
+  @floor.clear(:unrecorded)
   @set_topic(items)
+  business = items.filter(item => not @index.items[item].is_routine)
+  if not business.is_empty() { @floor.remark(@place, :taken_up(business)) }
   for item in items {
-    is_heard = @index.items[item].is_routine
-    @floor.remark(@place, if is_heard { :settled(item, :noted) } else { :taken_up(item) })
+    if @index.items[item].is_routine { @floor.remark(@place, :settled(item, :noted)) }
   }
 }
 

@@ -29,7 +29,7 @@ fn Reader.read_result(edit self, result: Result, statement: Statement) {
     words: subject,
     naming,
     is_off_agenda: off_agenda.are_in(statement.topic),
-    motion: @new_motion(implied_wording(result), statement),
+    motion: Motion { ..@new_motion(written(result.words), statement), is_implied: true },
   }
 
   if result.about == :amendment { return @vote(result) }
@@ -75,7 +75,7 @@ fn Reader.withdraw(edit self, result: Result, draft: Draft, is_named: Bool) {
   is_motion = draft.words.any(word => word.text == "motion")
   if is_motion or not (is_named or matters.are_in(draft.words)) { return @vote(result) }
   items = copy @floor.pending[0].items
-  @floor.clear(@place, :set_aside)
+  @floor.clear(:set_aside)
   @settle(items, :withdrawn)
 }
 
@@ -125,7 +125,7 @@ fn Reader.read_result_alone(edit self, result: Result, draft: Draft) {
 fn Reader.settle(edit self, items: [Int], outcome: Outcome) {
   unmoved = floor.Unmoved.of(outcome) else panic("an approval needs a motion")
   if items.is_empty() { return }
-  if not @is_pending(items) { @floor.clear(@place, :unrecorded) }
+  if not @is_pending(items) { @floor.clear(:unrecorded) }
   if outcome.weight != :passing { @single_out(items) }
   if @floor.pending.is_empty() { @set_topic(items) }
   for item in items { @floor.remark(@place, :settled(item, unmoved)) }
@@ -140,11 +140,6 @@ fn implied_intent(verdict: Verdict?) -> Intent {
   }
 }
 
-fn implied_wording(result: Result) -> Text {
-  is_delay = implied_intent(result.verdict).purpose == :delay
-  written(if is_delay { result.words } else { result.subject })
-}
-
 fn Reader.vote(edit self, result: Result) {
   about = result.about else if result.says_as_amended { @latest_amended() } else { none }
   aim = @floor.pending.last_where(
@@ -154,7 +149,7 @@ fn Reader.vote(edit self, result: Result) {
   motion = @floor.vote(@place, vote) else return
   if vote.ending != :carried { return }
   if motion.purpose == :delay and @floor.pending.first()?.items == motion.items {
-    @floor.clear(@place, :set_aside)
+    @floor.clear(:set_aside)
   }
 
   if motion.purpose == :reopening and motion.items is [item] { @revive(item) }

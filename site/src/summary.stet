@@ -1,0 +1,192 @@
+// The action summary, and the business that's carried over to the next meeting.
+import fields
+import ./floor { Motion, Vote }
+import ./review { Review }
+import ./words { Phrases, capitalized, words_of, written }
+
+const amending = Phrases("""
+  to amend, to amend it, to amend the motion, to amend the amendment, an amendment,
+  a friendly amendment
+  """)
+
+pub data Action {
+  key item: Int,
+  number: Text,
+  title: Text,
+  outcome: Text,
+  detail: Text,
+  movers: Text,
+  vote: Text,
+}
+
+pub Action is fields.Fields
+
+// An item's name for the record, which says if it wasn't on the agenda.
+fn title_of(review: Review, item: Int) -> Text {
+  title = review.items[item].title
+  if review.is_unlisted(item) { "{title} (not on the agenda)" } else { title }
+}
+
+pub fn actions(review: Review) -> List<Action> {
+  // Every item has one row, in the agenda's order.
+  claim result.size == review.items.size
+  claim every item, action in result { action.item == item }
+
+  List.filled_by(review.items.size, item => action_on(review, item))
+}
+
+fn action_on(review: Review, item: Int) -> Action {
+  claim result.item == item
+
+  decision = decision_on(review, item)
+  Action {
+    item,
+    number: review.items[item].number,
+    title: title_of(review, item),
+    outcome: outcome_label(review, item),
+    detail: detail_of(review, item),
+    movers: decision.map(((motion, _)) => movers_of(motion)) else "",
+    vote: decision.map(((_, vote)) => vote.tally) else "",
+  }
+}
+
+// The motion and the vote that gave the item its outcome.
+fn decision_on(review: Review, item: Int) -> (Motion, Vote)? {
+  :by_notes(_, at) = review.fates[item] else return none
+  if review.log[at].event is :ended(motion, vote) { (motion, vote) } else { none }
+}
+
+pub fn outcome_label(review: Review, item: Int) -> Text {
+  outcome = review.fates[item].outcome() else return "Unresolved"
+  is_amended = decision_on(review, item) is some((motion, _))
+    and motion.purpose == :main
+    and not amendments_to(review, motion).is_empty()
+  if is_amended and outcome == :approved { "Approved as amended" } else { outcome.label }
+}
+
+pub fn movers_of(motion: Motion) -> Text {
+  [motion.mover, motion.seconder].filter(name => name != "").join(" / ")
+}
+
+fn detail_of(review: Review, item: Int) -> Text {
+  match review.fates[item] {
+    :unresolved(gap) => gap.reason
+    :by_clerk(_, note) => "{sentence(note)} Recorded by the clerk.".trim()
+    :by_notes(_, at) => {
+      motions_in_force(review, item, at).map(motion => describe(review, motion)).join(" ").trim()
+    }
+  }
+}
+
+// The motion that decided the item, and any others on it that passed and haven't been reopened.
+fn motions_in_force(review: Review, item: Int, decided_at: Int) -> List<Motion> {
+  var motions = List<Motion>()
+  for at, moment in review.log {
+    :ended(motion, _) = moment.event else continue
+    if not review.items_at(at).has(item) { continue }
+    if moment.is_passage() and motion.purpose == :reopening { motions.clear() }
+    if at == decided_at or moment.passes_main_motion() { motions.push(motion) }
+  }
+
+  motions
+}
+
+fn describe(review: Review, motion: Motion) -> Text {
+  opening = if motion.purpose == :bundle {
+    Text("In a bundle.")
+  } else if motion.is_implied or motion.wording == "" {
+    sentence(motion.wording)
+  } else {
+    sentence("moved {motion.wording}")
+  }
+
+  "{opening}{describe_amendments(review, motion, "Amendment")}"
+}
+
+fn describe_amendments(review: Review, motion: Motion, name: Str) -> Text {
+  described = amendments_to(review, motion).map(amendment => {
+    change = without_amend(amendment.wording)
+    own = sentence(if change == "" { "{name} carried" } else { "{name}: {change}" })
+    " {own}{describe_amendments(review, amendment, "Amendment to that")}"
+  })
+
+  described.join("")
+}
+
+// Leaves the change itself, as "to add a cap" is in "to amend the motion to add a cap".
+fn without_amend(wording: Str) -> Text {
+  words = words_of(wording)
+  written(words[amending.end_at(words, 0) else 0..]).trim_prefix("by ")
+}
+
+// Those that passed.
+fn amendments_to(review: Review, amended: Motion) -> List<Motion> {
+  review.log.filter_map(moment => match moment.event {
+    :ended(motion, _) if moment.is_passage() and motion.amends == amended.id => some(motion)
+    else => none
+  })
+}
+
+fn sentence(text: Str) -> Text {
+  trimmed = text.trim().trim_suffix(".")
+  if trimmed == "" { "" } else { "{capitalized(trimmed)}." }
+}
+
+pub data Carried { key item: Int, title: Text, status: Text, detail: Text }
+
+pub fn carried_business(review: Review) -> List<Carried> {
+  review.carried_over().map(item => Carried {
+    item,
+    title: review.items[item].title,
+    status: outcome_label(review, item),
+    detail: detail_of(review, item),
+  })
+}
+
+pub fn title(review: Review) -> Text { review.heading.first() else "Untitled meeting" }
+pub fn subtitle(review: Review) -> Text { review.heading[min(1, review.heading.size)..].join(", ") }
+
+// The whole summary, to paste into an email or the minutes.
+pub fn summary_text(review: Review) -> Text {
+  var lines = review.heading + ["ACTION SUMMARY"]
+  open = review.questions.size
+  if open > 0 {
+    lines.push("Draft, with {open.with_noun("question", "questions")} still open")
+  }
+
+  for action in actions(review) {
+    facts = [
+      action.detail,
+      sentence(action.movers),
+      if action.vote == "" { "" } else { "Vote: {action.vote}." },
+    ]
+    details = facts.filter(fact => fact != "").join(" ")
+    lines.push("\n{"{action.number} {action.title}".trim()}: {action.outcome}")
+    if details != "" { lines.push("    {details}") }
+  }
+
+  lines.push("\nCARRIED OVER")
+  carried = carried_business(review)
+  if carried.is_empty() { lines.push("Nothing.") }
+  for business in carried { lines.push("- {business.title}: {business.status}") }
+  "{lines.join("\n")}\n"
+}
+
+// A first draft of the next meeting's agenda, which this page can read in its turn.
+pub fn next_agenda(review: Review) -> Text {
+  var lines: List<Text> = [
+    title(review),
+    "Next meeting",
+    "",
+    "1. Call to order",
+    "2. Approval of the minutes",
+    "3. Unfinished business",
+  ]
+
+  for at, business in carried_business(review) {
+    lines.push("   3.{at + 1}. {business.title}")
+    lines.push("        ({business.status} last time)")
+  }
+
+  "{lines.join("\n")}\n4. New business\n5. Adjournment\n"
+}

@@ -1,0 +1,83 @@
+import ./meeting { Meeting, Ruling }
+import ./sample { sample }
+
+fn row(action: Action) -> Text {
+  "{action.outcome}|{action.detail}|{action.movers}|{action.vote}"
+}
+
+fn roof(notes: Str) -> Text {
+  row(actions(Review(Meeting { agenda: "1. Roof", notes }))[0])
+}
+
+test "a row gives the deciding motion's own movers and vote" {
+  rows = actions(Review(sample)).map(action => row(action))
+  expect rows[2] == "Approved|In a bundle.|Chen / Ford|5–0"
+  expect rows[4] == "Postponed|Moved to postpone to February 2.|Diaz / Lind|4–1"
+  expect rows[6]
+    == "Approved as amended|Moved to adopt a 25 mph limit. Amendment: to end it at the school. Amendment to that: to end it at the bridge.|Chen / Okafor|5–0"
+  expect rows[8] == "Unresolved|It was moved, but the notes have no vote on the main motion.||"
+  expect rows[9] == "Motion failed|Moved approval.|Ford / Diaz|2–3"
+}
+
+test "only an amendment that passed, to the motion that passed, is reported" {
+  expect roof("Chen moved the roof. Ford moved to amend. Failed. Carried.")
+    == "Approved|Moved the roof.|Chen|"
+  first = "Chen moved the roof. Ford moved to amend. Carried. Failed."
+  expect roof("{first} Kim moved approval. 3-2.") == "Approved|Moved approval.|Kim|3–2"
+}
+
+test "an amendment outlasts a spell on the table" {
+  notes = """
+    Chen moved the roof. Ford moved to amend by using slate. Carried. Tabled.
+    Kim moved to take it from the table. Carried. Carried 4-1.
+    """
+  expect roof(notes) == "Approved as amended|Moved the roof. Amendment: using slate.|Chen|4–1"
+}
+
+test "a second motion on an item doesn't hide the first" {
+  notes = "1: Chen moved to accept the bid. Carried.\n1: Kim moved to use reserves. Carried."
+  expect roof(notes) == "Approved|Moved to accept the bid. Moved to use reserves.|Kim|"
+}
+
+test "the summary as text" {
+  var meeting = Meeting {
+    agenda: "Elm Council\n1. Roof\n2. Vans\n3. Dogs",
+    notes: "Roof approved 4-1 (Chen/Diaz)",
+  }
+
+  meeting.rule(Ruling {
+    item_key: Review(meeting).items[1].key,
+    outcome: :tabled,
+    note: "see tape",
+  })
+
+  expect summary_text(Review(meeting)) == """
+    Elm Council
+    ACTION SUMMARY
+    Draft, with 1 question still open
+
+    1 Roof: Approved
+        Roof approved. Chen / Diaz. Vote: 4–1.
+
+    2 Vans: Tabled
+        See tape. Recorded by the clerk.
+
+    3 Dogs: Unresolved
+        The notes never mention it.
+
+    CARRIED OVER
+    - Vans: Tabled
+    - Dogs: Unresolved
+
+    """
+}
+
+test "the next agenda reads back with just the business that was carried over" {
+  agenda = "Elm Council\n1. Committee reports\n2. Roof\n3. Public hearing\n4. Vans"
+  for meeting in [sample, Meeting { agenda, notes: "Roof approved" }] {
+    review = Review(meeting)
+    next = Review(Meeting { agenda: next_agenda(review) })
+    unfinished = next.items.filter(item => item.section == "Unfinished business")
+    expect unfinished.map(item => item.title) == carried_business(review).map(it => it.title)
+  }
+}
