@@ -88,6 +88,10 @@ pub fn Moment.origin(self) -> Place {
   if @event is :ended(motion, _) { motion.place } else { @place }
 }
 
+pub fn Moment.purpose(self) -> Purpose? {
+  if @event is :moved(motion) | :ended(motion, _) { motion.purpose } else { none }
+}
+
 pub fn Moment.is_passage(self) -> Bool { @event is :ended(_, vote) and vote.ending == :carried }
 
 pub fn Moment.passes_main_motion(self) -> Bool {

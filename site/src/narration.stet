@@ -1,0 +1,115 @@
+// Puts the moments of the meeting into words, and beside the lines that they came from.
+import ./floor { Moment, Motion, Remark, Vote }
+import ./review { Review }
+
+// `pending` tells an amendment to the main motion from an amendment to an amendment.
+pub fn motion_name(motion: Motion, pending: [Motion]) -> Text {
+  amends_amendment = pending.any(it => it.id == motion.amends and it.purpose == :amendment)
+  match (motion.purpose, motion.aim) {
+    (:amendment, _) if amends_amendment => "Amendment to the amendment"
+    (:delay, :tabled) => "Motion to table"
+    (:delay, :referred) => "Motion to refer"
+    (:delay, _) => "Motion to postpone"
+    (:main, :denied) => "Motion to deny"
+    else => motion.purpose.label
+  }
+}
+
+pub fn caption(review: Review, moment: Moment) -> Text {
+  match moment.event {
+    :moved(motion) => {
+      name = motion_name(motion, moment.pending)
+      if motion.purpose is :amendment | :bundle | :regrouped { "{name} moved" } else { name }
+    }
+    :ended(motion, vote) => "{motion_name(motion, moment.pending)} {result_of(vote)}"
+    :remark(remark) => remark_caption(review, remark)
+  }
+}
+
+fn result_of(vote: Vote) -> Text {
+  tally = if vote.tally == "unanimous" { "unanimously" } else { vote.tally[..] }
+  "{vote.ending.label} {tally}".trim()
+}
+
+fn remark_caption(review: Review, remark: Remark) -> Text {
+  match remark {
+    :discussion => "Discussion"
+    :taken_up(_) => "Taken up"
+    :settled(_, outcome) => outcome.label
+    :pulled(item) => "{short_name(review, item)} pulled"
+    :pulled_unknown => "Something pulled"
+    :stray(_) => "Vote with no motion"
+  }
+}
+
+// An item's number, or its title if it has none.
+pub fn short_name(review: Review, item: Int) -> Text {
+  if review.items[item].number == "" { review.items[item].title } else { review.items[item].number }
+}
+
+pub fn names_of(review: Review, items: [Int]) -> Text {
+  if items is [item] { return review.items[item].name() }
+  items.map(item => short_name(review, item)).join(", ")
+}
+
+// A motion that's pending during a line. Together, these draw a bar down the margin.
+pub data Bar { motion: Motion, begins: Bool, ends: Bool }
+
+pub data Line {
+  key number: Int,
+  text: Text,
+  moments: List<Int>,
+  // The items that the meeting is on, and whether the line before was on others.
+  items: List<Int>,
+  is_new_topic: Bool,
+  bars: List<Bar>,
+}
+
+// The items that the meeting is on at each moment. Discussion stays with what came before it.
+pub fn topics(review: Review) -> List<List<Int>> {
+  var found = List<List<Int>>()
+  for at in 0..review.log.size {
+    items = review.items_at(at)
+    found.push(if items.is_empty() { found.last() else [] } else { items })
+  }
+
+  found
+}
+
+pub fn lines_of(review: Review, notes: Str) -> List<Line> {
+  all_topics = topics(review)
+  by_line = List.filled_by(review.log.size, at => at).group_by(at => review.log[at].place.line)
+  texts = notes.lines()
+  var lines = List<Line>()
+  for number, moments in by_line {
+    items = all_topics[leading_moment(review, moments)]
+    lines.push(Line {
+      number,
+      text: texts[number].trim(),
+      moments,
+      items,
+      is_new_topic: lines.last()?.items != items,
+      bars: bars_of(review, moments),
+    })
+  }
+
+  lines
+}
+
+// A line is filed under what it moves, or else under what it begins with.
+fn leading_moment(review: Review, moments: [Int]) -> Int {
+  moments.first_where(at => review.log[at].event is :moved(_)) else moments[0]
+}
+
+fn bars_of(review: Review, moments: [Int]) -> List<Bar> {
+  before = if moments[0] > 0 { review.log[moments[0] - 1].pending[..] } else { [] }
+  after = review.log[moments[moments.size - 1]].pending
+  var motions = before.list()
+  for at in moments {
+    for depth, motion in review.log[at].pending {
+      if depth < motions.size { motions[depth] = motion } else { motions.push(motion) }
+    }
+  }
+
+  motions.map(motion => Bar { motion, begins: not before.has(motion), ends: not after.has(motion) })
+}

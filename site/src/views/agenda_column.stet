@@ -1,0 +1,31 @@
+// The agenda, with what became of each item.
+import ../desk
+import ../summary { outcome_label }
+import ./stamp { Stamp }
+
+fn section_of(item: Int) -> Text {
+  if desk.review.is_unlisted(item) { "Not on the agenda" } else { desk.review.items[item].section }
+}
+
+pub view AgendaColumn() {
+  <section class="column" aria-labelledby="agenda-title">
+    <h2 id="agenda-title">"Agenda"</h2>
+    <ol class="scroll items">
+      for at, item in desk.review.items key item.key {
+        section = section_of(at)
+        is_first = at == 0 or section_of(at - 1) != section
+        <li class.starts-section={is_first and at > 0}>
+          if is_first and section != "" { <h3>{section}</h3> }
+          <div class="item">
+            <span class="item-number">{item.number}</span>
+            <span class="item-title">{item.title}</span>
+            <Stamp
+              outcome={desk.review.fates[at].outcome()}
+              label={outcome_label(desk.review, at)}
+            />
+          </div>
+        </li>
+      }
+    </ol>
+  </section>
+}
