@@ -1,6 +1,8 @@
 import icons { Icon }
 import widgets/tabs
+import widgets/toasts
 import widgets/tooltips
+import ./views/dialogs { Dialogs }
 import ./desk { Screen }
 import ./views/pairing { Pairing }
 import ./views/paste { Paste }
@@ -49,6 +51,8 @@ view Page() {
         }
       </tabs.Panel>
     </main>
+    <Dialogs/>
+    <toasts.ToastList/>
     <tooltips.Tooltips/>
   </div>
 }

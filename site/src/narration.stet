@@ -96,6 +96,12 @@ pub fn lines_of(review: Review, notes: Str) -> List<Line> {
   lines
 }
 
+pub fn lines_about(review: Review, lines: [Line], item: Int) -> List<Line> {
+  lines.filter(
+    line => line.items.has(item) or line.moments.any(at => review.items_at(at).has(item))
+  )
+}
+
 // A line is filed under what it moves, or else under what it begins with.
 fn leading_moment(review: Review, moments: [Int]) -> Int {
   moments.first_where(at => review.log[at].event is :moved(_)) else moments[0]

@@ -1,5 +1,7 @@
 // The agenda, with what became of each item.
+import icons { Icon }
 import ../desk
+import ../resolving
 import ../summary { outcome_label }
 import ./stamp { Stamp }
 
@@ -19,10 +21,18 @@ pub view AgendaColumn() {
           <div class="item">
             <span class="item-number">{item.number}</span>
             <span class="item-title">{item.title}</span>
-            <Stamp
-              outcome={desk.review.fates[at].outcome()}
-              label={outcome_label(desk.review, at)}
-            />
+            <button
+              class="plain outcome"
+              aria-label="Change the outcome of {item.name()}"
+              data-tip="Change the outcome"
+              on.click={resolving.open_ruling(at)}
+            >
+              if desk.review.fates[at] is :by_clerk(_, _) { <Icon name={icons.pen_line}/> }
+              <Stamp
+                outcome={desk.review.fates[at].outcome()}
+                label={outcome_label(desk.review, at)}
+              />
+            </button>
           </div>
         </li>
       }

@@ -2,10 +2,12 @@
 import ../desk
 import ./agenda_column { AgendaColumn }
 import ./notes_column { NotesColumn }
+import ./questions { Questions }
 
 pub view Pairing() {
   <div class="pairing">
     <AgendaColumn/>
     <NotesColumn/>
+    <Questions/>
   </div>
 }

@@ -1,0 +1,58 @@
+// The ways that the clerk resolves a question, and the dialog that she has open to do it.
+import widgets/toasts
+import ./desk
+import ./floor { Place }
+import ./meeting { Ruling }
+import ./minutes { Choice }
+import ./outcome { Outcome }
+import ./standing { standing_of }
+
+// An item is held by its key, and a line by its text too, since another tab may move them.
+pub type Task = rule_on(item_key: Text) | rewrite(line: Int, text: Text)
+
+pub var task_open: Task? = none
+
+pub fn open_ruling(item: Int) { @task_open = :rule_on(desk.review.items[item].key) }
+
+pub fn open_line(line: Int) {
+  @task_open = :rewrite(line, desk.meeting.notes.lines()[line])
+}
+
+pub fn close() { @task_open = none }
+
+pub fn record(item: Int, outcome: Outcome, note: Str = "") {
+  name = desk.review.items[item].name()
+  ruling = Ruling {
+    item_key: desk.review.items[item].key,
+    outcome,
+    note: note.trim(),
+    over: standing_of(desk.review.log, item).outcome(),
+  }
+
+  desk.change(meeting => meeting.rule(ruling))
+  close()
+  toasts.show("{name}: {outcome.label}", duration: 3s)
+}
+
+pub fn go_by_notes(item: Int) {
+  item_key = copy desk.review.items[item].key
+  desk.change(meeting => meeting.withdraw_ruling(item_key))
+  close()
+}
+
+pub fn mark(place: Place, choice: Choice?) { desk.change(meeting => meeting.mark(place, choice)) }
+
+pub fn pair(place: Place, item: Int) {
+  name = desk.review.items[item].name()
+  mark(place, :item(desk.review.items[item].key))
+  toasts.show("Line {place.line + 1} is now paired with {name}.", duration: 3s)
+}
+
+pub fn rewrite(line: Int, before: Str, after: Str) {
+  if desk.meeting.notes.lines().get(line) != before {
+    return toasts.show("That line has been changed in another tab.", kind: :error)
+  }
+
+  desk.change(meeting => meeting.rewrite_line(line, after))
+  close()
+}

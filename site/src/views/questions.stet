@@ -1,0 +1,159 @@
+// What the clerk still has to resolve, each with its likeliest answers.
+import icons { Icon }
+import ../desk
+import ../floor { Place }
+import ../minutes { Unlisted }
+import ../narration { motion_name, short_name }
+import ../outcome { Outcome }
+import ../resolving
+import ../standing { Gap }
+
+pub view Questions() {
+  live count = desk.review.questions.size
+
+  <section class="column to-resolve" aria-labelledby="questions-title">
+    <h2 id="questions-title">
+      "To resolve" <small>{@count.with_noun("question", "questions")}</small>
+    </h2>
+    <ul class="scroll questions" tabindex="-1">
+      for question in desk.review.questions key "{question}" {
+        <li class="question">
+          match question {
+            :no_outcome(item) => <NoOutcome item={item}/>
+            :not_listed(unlisted) => <NotListed unlisted={unlisted}/>
+            :what_was_pulled(at) => <WhatWasPulled place={desk.review.log[at].place}/>
+            :stray_vote(at) => <StrayVote at={at}/>
+            :missing_vote(at) => <LooseMotion at={at} problem="has no clear vote"/>
+            :nothing_to_amend(at) => <LooseMotion at={at} problem="with no motion to amend"/>
+          }
+        </li>
+      }
+      if @count == 0 {
+        <li class="all-clear">
+          <Icon name={icons.badge_check}/>
+          <strong>"Every item has its outcome."</strong>
+          <button class="primary" on.click={desk.show(:summary)}>"See the summary"</button>
+        </li>
+      }
+    </ul>
+  </section>
+}
+
+fn likely_outcomes(gap: Gap, is_routine: Bool) -> List<Outcome> {
+  match gap {
+    :unmentioned if is_routine => [:noted, :not_reached]
+    :unmentioned => [:not_reached, :withdrawn]
+    :undecided | :pulled | :only_amended => [:postponed, :no_action]
+    :no_vote | :unclear_vote => [:approved, :failed]
+    :reopened | :maybe_pulled | :conflict | :notes_changed => []
+  }
+}
+
+view NoOutcome(item: Int) {
+  listed = desk.review.items.get(item) else return
+  some(:unresolved(gap)) = desk.review.fates.get(item) else return
+
+  <h3><small>"No outcome"</small> <span>{listed.name()}</span></h3>
+  <p>{gap.reason}</p>
+  <div class="answers">
+    for outcome in likely_outcomes(gap, listed.is_routine) {
+      <Answer
+        aria-label="{outcome.label}: {listed.name()}"
+        on.choose={resolving.record(item, outcome)}
+      >
+        {outcome.label}
+      </Answer>
+    }
+    <Answer
+      aria-label="Choose an outcome for {listed.name()}"
+      on.choose={resolving.open_ruling(item)}
+    >
+      "Choose…"
+    </Answer>
+  </div>
+}
+
+view NotListed(unlisted: Unlisted) {
+  item = desk.review.items.get(unlisted.item) else return
+
+  <h3><small>"Not on the agenda"</small> <span>{item.title}</span></h3>
+  <Quote place={unlisted.place}/>
+  <div class="answers">
+    <Answer on.choose={resolving.mark(unlisted.place, :added)}>"Add as new business"</Answer>
+    if unlisted.guess is some(guess) and not desk.review.is_unlisted(guess) {
+      <Answer on.choose={resolving.pair(unlisted.place, guess)}>
+        "It's {short_name(desk.review, guess)}"
+      </Answer>
+    }
+    <ItemPicker place={unlisted.place} prompt="Pair with…"/>
+    <Answer on.choose={resolving.mark(unlisted.place, :aside)}>"Leave it out"</Answer>
+  </div>
+}
+
+view WhatWasPulled(place: Place) {
+  <h3><small>"Pulled from a bundle"</small> <span>"Which item was pulled?"</span></h3>
+  <Quote place={place}/>
+  <div class="answers">
+    <ItemPicker place={place} prompt="It was…"/>
+    <Answer on.choose={resolving.mark(place, :aside)}>"None was"</Answer>
+    <Answer on.choose={resolving.open_line(place.line)}>"Edit the line"</Answer>
+  </div>
+}
+
+view StrayVote(at: Int) {
+  moment = desk.review.log.get(at) else return
+  :remark(:stray(vote)) = moment.event else return
+  is_on_amendment = vote.about == :amendment
+
+  <h3>
+    <small>"Vote with no motion"</small>
+    <span>
+      if is_on_amendment { "No amendment was pending" } else { "What was this vote on?" }
+    </span>
+  </h3>
+  <Quote place={moment.place}/>
+  <div class="answers">
+    if not is_on_amendment { <ItemPicker place={moment.place} prompt="Approving…"/> }
+    <Answer on.choose={resolving.open_line(moment.place.line)}>"Edit the line"</Answer>
+    <Answer on.choose={resolving.mark(moment.place, :aside)}>"Leave it out"</Answer>
+  </div>
+}
+
+view LooseMotion(at: Int, problem: Str) {
+  moment = desk.review.log.get(at) else return
+  :ended(motion, _) = moment.event else return
+
+  <h3><small>"Loose end"</small> <span>"{motion_name(motion, moment.pending)} {problem}"</span></h3>
+  <Quote place={motion.place}/>
+  <div class="answers">
+    <Answer on.choose={resolving.open_line(motion.place.line)}>"Edit the line"</Answer>
+    <Answer on.choose={resolving.mark(motion.place, :aside)}>"Leave it as it is"</Answer>
+  </div>
+}
+
+view Quote(place: Place) {
+  <p class="quote">
+    "Line {place.line + 1}: " <q>{desk.meeting.notes.lines().get(place.line)?.trim() else ""}</q>
+  </p>
+}
+
+// An answer takes its question away, so a double click's second half would land on the next one.
+view Answer(children: view(), on.choose, ...button) {
+  <button class="small" on.click={if event.click_count < 2 { on.choose() }} ...>
+    children()
+  </button>
+}
+
+view ItemPicker(place: Place, prompt: Str) {
+  <select
+    class="small"
+    aria-label="Item for line {place.line + 1}"
+    value=""
+    on.change={if value.to_int() is some(item) { resolving.pair(place, item) }}
+  >
+    <option value="">{prompt}</option>
+    for at, item in desk.review.items key at {
+      if not desk.review.is_unlisted(at) { <option value="{at}">{item.name()}</option> }
+    }
+  </select>
+}
