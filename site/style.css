@@ -93,10 +93,12 @@ body { background: var(--paper); }
 
 .pairing {
   display: grid;
-  grid-template-columns: minmax(0, 5fr) minmax(0, 8fr) minmax(0, 5fr);
+  grid-template: 13.75rem minmax(0, 1fr) / minmax(0, 5fr) minmax(0, 8fr) minmax(0, 5fr);
   gap: 0.85rem;
   height: 100%;
 }
+
+.course { grid-column: span 2; }
 
 /* With room enough, the page fills the window and each column scrolls by itself. */
 @media screen and (width >= 62rem) {
@@ -108,5 +110,9 @@ body { background: var(--paper); }
   .bar { grid-template-columns: 1fr auto; padding: 0.5rem 0.75rem; }
   .bar h1 { font-size: 1.05rem; }
   .bar [role=tablist] { grid-area: 2 / 1 / 3 / 3; }
-  .pairing { grid-template-columns: minmax(0, 1fr); height: auto; }
+  .pairing { grid-template: none / minmax(0, 1fr); height: auto; }
+  .course { order: -3; grid-column: auto; }
+  .course > h2, .course > h2 span { flex-direction: column; display: flex; gap: 0; }
+  .floor { order: -2; height: 13.75rem; }
+  .to-resolve { order: -1; }
 }

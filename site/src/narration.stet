@@ -59,6 +59,7 @@ pub data Line {
   key number: Int,
   text: Text,
   moments: List<Int>,
+  leading_moment: Int,
   // The items that the meeting is on, and whether the line before was on others.
   items: List<Int>,
   is_new_topic: Bool,
@@ -82,11 +83,13 @@ pub fn lines_of(review: Review, notes: Str) -> List<Line> {
   texts = notes.lines()
   var lines = List<Line>()
   for number, moments in by_line {
-    items = all_topics[leading_moment(review, moments)]
+    leading_moment = leading_of(review, moments)
+    items = all_topics[leading_moment]
     lines.push(Line {
       number,
       text: texts[number].trim(),
       moments,
+      leading_moment,
       items,
       is_new_topic: lines.last()?.items != items,
       bars: bars_of(review, moments),
@@ -103,7 +106,7 @@ pub fn lines_about(review: Review, lines: [Line], item: Int) -> List<Line> {
 }
 
 // A line is filed under what it moves, or else under what it begins with.
-fn leading_moment(review: Review, moments: [Int]) -> Int {
+fn leading_of(review: Review, moments: [Int]) -> Int {
   moments.first_where(at => review.log[at].event is :moved(_)) else moments[0]
 }
 

@@ -24,5 +24,6 @@ h3 {
 
 .item-number { color: var(--muted-foreground); font-weight: 600; }
 .item-title { overflow-wrap: anywhere; }
+.item.lit { background: var(--highlight); }
 .outcome { display: inline-flex; gap: 0.25rem; align-items: baseline; width: auto; border-radius: 4px; }
 .outcome :global(svg) { width: 0.75rem; height: 0.75rem; color: var(--muted-foreground); }

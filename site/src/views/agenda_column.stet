@@ -2,6 +2,7 @@
 import icons { Icon }
 import ../desk
 import ../resolving
+import ../spotlight
 import ../summary { outcome_label }
 import ./stamp { Stamp }
 
@@ -18,9 +19,9 @@ pub view AgendaColumn() {
         is_first = at == 0 or section_of(at - 1) != section
         <li class.starts-section={is_first and at > 0}>
           if is_first and section != "" { <h3>{section}</h3> }
-          <div class="item">
+          <div class="item" class.lit={spotlight.items.has(at)}>
             <span class="item-number">{item.number}</span>
-            <span class="item-title">{item.title}</span>
+            <button class="plain item-title" on.click={spotlight.pick(at)}>{item.title}</button>
             <button
               class="plain outcome"
               aria-label="Change the outcome of {item.name()}"

@@ -8,6 +8,7 @@ h3 {
 }
 
 .line { display: grid; grid-template-columns: 1.6rem auto 1fr; gap: 0.5rem; border-radius: 6px; }
+.line.lit { background: var(--highlight); scroll-margin: 3rem; }
 .line-number { padding-top: 0.45rem; color: var(--muted-foreground); font-size: 0.7rem; text-align: end; }
 
 /* Each pending motion is a bar down the margin, from where it's moved to where it ends. */
@@ -17,7 +18,7 @@ h3 {
 .bars .ends { margin-bottom: 0.45rem; border-bottom-left-radius: 3px; border-bottom-right-radius: 3px; }
 
 .body { display: flex; flex-wrap: wrap; gap: 0.2rem 0.3rem; align-items: baseline; padding: 0.28rem 0.4rem 0.28rem 0; }
-.text { margin-inline-end: 0.25rem; font-size: 0.9rem; text-align: start; overflow-wrap: anywhere; }
+.text { width: auto; user-select: text; margin-inline-end: 0.25rem; font-size: 0.9rem; text-align: start; overflow-wrap: anywhere; }
 
 .event {
   width: auto;
@@ -35,3 +36,4 @@ h3 {
 .is-pulled { --purpose: var(--foreground); }
 .is-doubtful { --purpose: var(--open); border-style: dashed; border-color: var(--open); background: var(--open-wash); }
 .is-remark { border-color: var(--border); font-weight: 400; }
+.event[aria-current=true] { outline: 2px solid var(--foreground); outline-offset: 1px; }

@@ -2,6 +2,8 @@
 import ../desk
 import ../floor { Moment }
 import ../narration { Line, caption, names_of }
+import ../spotlight
+import ./line_tools { LineTools }
 
 pub view NotesColumn() {
   <section class="column" aria-labelledby="notes-title">
@@ -33,7 +35,9 @@ fn chip_class(moment: Moment) -> Literal {
 }
 
 view NoteLine(line: Line) {
-  <div class="line">
+  live is_lit = spotlight.line == line.number
+
+  <div class="line" id="line-{line.number}" class.lit={@is_lit}>
     <span class="line-number">{line.number + 1}</span>
     <span class="bars" aria-hidden="true">
       for depth, bar in line.bars key depth {
@@ -45,14 +49,29 @@ view NoteLine(line: Line) {
       }
     </span>
     <div class="body">
-      <span class="text">{line.text}</span>
-      for at in line.moments {
-        moment = desk.review.log.get(at) else continue
-        if moment.event == :remark(:discussion) { continue }
-        <span class="event {chip_class(moment)} purpose-{moment.purpose()?.name else "none"}">
-          {caption(desk.review, moment)}
-        </span>
+      <button class="plain text" on.click={spotlight.go_to(line.leading_moment)}>
+        {line.text}
+      </button>
+      for at in line.moments { <EventChip at={at}/> }
+      if @is_lit
+          and spotlight.is_chosen
+          and not spotlight.is_playing
+          and spotlight.moment is some(moment) {
+        <LineTools moment={moment}/>
       }
     </div>
   </div>
+}
+
+view EventChip(at: Int) {
+  moment = desk.review.log.get(at) else return
+
+  if moment.event == :remark(:discussion) { return }
+  <button
+    class="plain event {chip_class(moment)} purpose-{moment.purpose()?.name else "none"}"
+    aria-current={spotlight.at == at}
+    on.click={spotlight.go_to(at)}
+  >
+    {caption(desk.review, moment)}
+  </button>
 }

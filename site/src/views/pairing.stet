@@ -1,11 +1,32 @@
 // The agenda against the notes.
 import ../desk
+import ../summary
 import ./agenda_column { AgendaColumn }
+import ./chart { Chart }
+import ./floor_panel { FloorPanel }
 import ./notes_column { NotesColumn }
 import ./questions { Questions }
 
 pub view Pairing() {
+  if desk.review.items.is_empty() {
+    <div class="empty">
+      <p>"There's no agenda to go through yet."</p>
+      <button class="primary" on.click={desk.show(:paste)}>"Paste an agenda"</button>
+    </div>
+    return
+  }
+
+  settled = desk.review.fates.count(fate => fate is not :unresolved(_))
+
   <div class="pairing">
+    <section class="column course" aria-labelledby="meeting-title">
+      <h2 id="meeting-title">
+        <span>{summary.title(desk.review)} " " <small>{summary.subtitle(desk.review)}</small></span>
+        <small class="progress">"{settled} of {desk.review.items.size} have an outcome"</small>
+      </h2>
+      <div class="scroll"><Chart/></div>
+    </section>
+    <FloorPanel/>
     <AgendaColumn/>
     <NotesColumn/>
     <Questions/>

@@ -15,7 +15,7 @@ h3 small {
 
 p { margin: 0; color: var(--muted-foreground); font-size: 0.83rem; line-height: 1.4; overflow-wrap: anywhere; }
 .answers { display: flex; flex-wrap: wrap; gap: 0.35rem; margin-top: 0.15rem; }
-.answers select { width: 7.5rem; }
+.link { font-size: inherit; }
 
 .all-clear { display: grid; gap: 0.8rem; justify-items: center; padding: 2.5rem 1rem; text-align: center; }
 .all-clear :global(svg) { width: 2.75rem; height: 2.75rem; color: var(--approved); stroke-width: 1.4; }

@@ -1,12 +1,15 @@
 // What the clerk still has to resolve, each with its likeliest answers.
 import icons { Icon }
+import ../course
 import ../desk
 import ../floor { Place }
 import ../minutes { Unlisted }
 import ../narration { motion_name, short_name }
 import ../outcome { Outcome }
 import ../resolving
+import ../spotlight
 import ../standing { Gap }
+import ./line_tools { ItemPicker }
 
 pub view Questions() {
   live count = desk.review.questions.size
@@ -54,7 +57,13 @@ view NoOutcome(item: Int) {
   some(:unresolved(gap)) = desk.review.fates.get(item) else return
 
   <h3><small>"No outcome"</small> <span>{listed.name()}</span></h3>
-  <p>{gap.reason}</p>
+  <p>
+    "{gap.reason} "
+    if course.last_word_on(desk.review, item) is some(at) {
+      line = desk.review.log[at].place.line
+      <button class="link" on.click={spotlight.go_to_line(line)}>"Line {line + 1}"</button>
+    }
+  </p>
   <div class="answers">
     for outcome in likely_outcomes(gap, listed.is_routine) {
       <Answer
@@ -85,7 +94,11 @@ view NotListed(unlisted: Unlisted) {
         "It's {short_name(desk.review, guess)}"
       </Answer>
     }
-    <ItemPicker place={unlisted.place} prompt="Pair with…"/>
+    <ItemPicker
+      place={unlisted.place}
+      label="Item for line {unlisted.place.line + 1}"
+      prompt="Pair with…"
+    />
     <Answer on.choose={resolving.mark(unlisted.place, :aside)}>"Leave it out"</Answer>
   </div>
 }
@@ -94,7 +107,7 @@ view WhatWasPulled(place: Place) {
   <h3><small>"Pulled from a bundle"</small> <span>"Which item was pulled?"</span></h3>
   <Quote place={place}/>
   <div class="answers">
-    <ItemPicker place={place} prompt="It was…"/>
+    <ItemPicker place={place} label="Item for line {place.line + 1}" prompt="It was…"/>
     <Answer on.choose={resolving.mark(place, :aside)}>"None was"</Answer>
     <Answer on.choose={resolving.open_line(place.line)}>"Edit the line"</Answer>
   </div>
@@ -113,7 +126,13 @@ view StrayVote(at: Int) {
   </h3>
   <Quote place={moment.place}/>
   <div class="answers">
-    if not is_on_amendment { <ItemPicker place={moment.place} prompt="Approving…"/> }
+    if not is_on_amendment {
+      <ItemPicker
+        place={moment.place}
+        label="Item for line {moment.place.line + 1}"
+        prompt="Approving…"
+      />
+    }
     <Answer on.choose={resolving.open_line(moment.place.line)}>"Edit the line"</Answer>
     <Answer on.choose={resolving.mark(moment.place, :aside)}>"Leave it out"</Answer>
   </div>
@@ -133,7 +152,10 @@ view LooseMotion(at: Int, problem: Str) {
 
 view Quote(place: Place) {
   <p class="quote">
-    "Line {place.line + 1}: " <q>{desk.meeting.notes.lines().get(place.line)?.trim() else ""}</q>
+    <button class="link" on.click={spotlight.go_to_line(place.line)}>
+      "Line {place.line + 1}"
+    </button>
+    ": " <q>{desk.meeting.notes.lines().get(place.line)?.trim() else ""}</q>
   </p>
 }
 
@@ -142,18 +164,4 @@ view Answer(children: view(), on.choose, ...button) {
   <button class="small" on.click={if event.click_count < 2 { on.choose() }} ...>
     children()
   </button>
-}
-
-view ItemPicker(place: Place, prompt: Str) {
-  <select
-    class="small"
-    aria-label="Item for line {place.line + 1}"
-    value=""
-    on.change={if value.to_int() is some(item) { resolving.pair(place, item) }}
-  >
-    <option value="">{prompt}</option>
-    for at, item in desk.review.items key at {
-      if not desk.review.is_unlisted(at) { <option value="{at}">{item.name()}</option> }
-    }
-  </select>
 }

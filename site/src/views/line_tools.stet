@@ -1,0 +1,50 @@
+// What the clerk can do about the moment that she has picked in her notes.
+import icons { Icon }
+import ../desk
+import ../floor { Moment }
+import ../resolving
+
+// An amendment follows its main motion, and a bundle names its own items.
+fn can_be_paired(moment: Moment) -> Bool {
+  match moment.event {
+    :moved(motion) | :ended(motion, _) => motion.purpose is :main | :delay | :reopening
+    :remark(remark) => remark is not :pulled(_)
+  }
+}
+
+pub view LineTools(moment: Moment) {
+  place = moment.origin()
+  choice = desk.meeting.choice_at(place)
+
+  <div class="line-tools">
+    if choice is some(chosen) {
+      <small>
+        match chosen {
+          :item(_) => "You paired this."
+          :added => "You added this as new business."
+          :aside => "You set this aside."
+        }
+      </small>
+      <button class="small" on.click={resolving.mark(place, none)}>"Take that back"</button>
+    } else if can_be_paired(moment) {
+      <ItemPicker place={place} label="Pair with another item" prompt="Pair with…"/>
+    }
+    <button class="small" on.click={resolving.open_line(moment.place.line)}>
+      <Icon name={icons.pencil}/> "Edit line {moment.place.line + 1}"
+    </button>
+  </div>
+}
+
+pub view ItemPicker(place: floor.Place, label: Str, prompt: Str) {
+  <select
+    class="small"
+    aria-label={label}
+    value=""
+    on.change={if value.to_int() is some(item) { resolving.pair(place, item) }}
+  >
+    <option value="">{prompt}</option>
+    for at, item in desk.review.items key at {
+      if not desk.review.is_unlisted(at) { <option value="{at}">{item.name()}</option> }
+    }
+  </select>
+}
