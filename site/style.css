@@ -18,6 +18,7 @@
 }
 
 body { background: var(--paper); }
+h2 { font-family: var(--font-heading); }
 
 .tone-approved { --tone: var(--approved); }
 .tone-lost { --tone: var(--lost); }
@@ -63,6 +64,7 @@ body { background: var(--paper); }
 .bar h1 { display: flex; gap: 0.55rem; align-items: center; margin: 0; font-size: 1.3rem; white-space: nowrap; }
 .bar h1 svg, .bar h1 em { color: var(--primary-text); font-weight: 400; }
 .bar [role=tablist] { margin: 0; }
+.count { padding: 0 0.4rem; border-radius: 1rem; background: var(--open-wash); color: var(--open); font-size: 0.75rem; font-weight: 700; }
 .tools { display: flex; gap: 0.25rem; justify-content: end; align-items: center; min-width: 0; }
 
 /* A titled panel whose list scrolls. */
@@ -84,7 +86,7 @@ body { background: var(--paper); }
   margin: 0;
   padding: 0.55rem 0.9rem;
   border-bottom: 1px solid var(--border);
-  font-size: 1.05rem;
+  font-size: 1.15rem;
 }
 
 .column > h2 small { color: var(--muted-foreground); font: 400 0.78rem var(--font-sans); letter-spacing: 0; }
@@ -102,7 +104,7 @@ body { background: var(--paper); }
 
 /* With room enough, the page fills the window and each column scrolls by itself. */
 @media screen and (width >= 62rem) {
-  .app { height: 100dvh; min-height: 42rem; }
+  .fills-window { height: 100dvh; min-height: 42rem; }
 }
 
 @media (width < 62rem) {
@@ -115,4 +117,11 @@ body { background: var(--paper); }
   .course > h2, .course > h2 span { flex-direction: column; display: flex; gap: 0; }
   .floor { order: -2; height: 13.75rem; }
   .to-resolve { order: -1; }
+}
+
+@media print {
+  body { background: none; }
+  .bar { display: none; }
+  .app { display: block; }
+  .app > main { padding: 0; }
 }

@@ -6,19 +6,25 @@ import ./views/dialogs { Dialogs }
 import ./desk { Screen }
 import ./views/pairing { Pairing }
 import ./views/paste { Paste }
+import ./views/report { Report }
 
 view Page() {
-  <div class="app">
+  <div class="app" class.fills-window={desk.screen != :summary}>
     <header class="bar">
       <h1><Icon name={icons.gavel}/> <span>"Agenda " <em>"against"</em> " Minutes"</span></h1>
       <tabs.Tabs
         id="steps"
         aria-label="Steps"
-        items={[Screen.paste, Screen.review]}
+        items={Screen.all}
         selected={desk.screen}
         on.select={desk.show(value)}
       >
-        view label(screen) { {screen.label} }
+        view label(screen) {
+          {screen.label}
+          if screen == :review and not desk.review.questions.is_empty() {
+            <span class="count" aria-hidden="true">{desk.review.questions.size}</span>
+          }
+        }
       </tabs.Tabs>
       <div class="tools">
         <button
@@ -46,7 +52,9 @@ view Page() {
         if not desk.is_loading {
           match desk.screen {
             :paste => <Paste/>
-            else => <Pairing/>
+            _ if desk.review.items.is_empty() => <NoAgenda/>
+            :review => <Pairing/>
+            :summary => <Report/>
           }
         }
       </tabs.Panel>
@@ -54,5 +62,12 @@ view Page() {
     <Dialogs/>
     <toasts.ToastList/>
     <tooltips.Tooltips/>
+  </div>
+}
+
+view NoAgenda() {
+  <div class="empty">
+    <p>"There's no agenda to go through yet."</p>
+    <button class="primary" on.click={desk.show(:paste)}>"Paste an agenda"</button>
   </div>
 }

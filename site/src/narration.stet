@@ -49,7 +49,9 @@ pub fn short_name(review: Review, item: Int) -> Text {
 
 pub fn names_of(review: Review, items: [Int]) -> Text {
   if items is [item] { return review.items[item].name() }
-  items.map(item => short_name(review, item)).join(", ")
+  names = items.map(item => short_name(review, item)).join(", ")
+  sections = Set.of(items.map(item => copy review.items[item].section)).keys()
+  if sections is [section] and section != "" { "{section}: {names}" } else { names }
 }
 
 // A motion that's pending during a line. Together, these draw a bar down the margin.

@@ -1,5 +1,5 @@
 header { display: flex; align-items: center; padding: 0.4rem 0.5rem 0 0.9rem; }
-h2 { flex: 1; margin: 0; font-size: 1.05rem; }
+h2 { flex: 1; margin: 0; font-size: 1.15rem; }
 .happening { margin: 0 0.9rem; color: var(--muted-foreground); font-size: 0.78rem; }
 
 .pile { display: grid; gap: 3px; align-content: safe end; margin: 0; padding: 0.35rem 0.7rem 0.7rem; list-style: none; }

@@ -8,14 +8,6 @@ import ./notes_column { NotesColumn }
 import ./questions { Questions }
 
 pub view Pairing() {
-  if desk.review.items.is_empty() {
-    <div class="empty">
-      <p>"There's no agenda to go through yet."</p>
-      <button class="primary" on.click={desk.show(:paste)}>"Paste an agenda"</button>
-    </div>
-    return
-  }
-
   settled = desk.review.fates.count(fate => fate is not :unresolved(_))
 
   <div class="pairing">

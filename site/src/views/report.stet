@@ -1,0 +1,112 @@
+// The action summary and the carried-over business, ready to copy or print.
+import browser
+import icons { Icon }
+import extra/data_table
+import widgets/toasts
+import ../desk
+import ../resolving
+import ../summary { Action }
+import ./stamp { Stamp }
+
+action copy_text(text: Text) {
+  skip if running
+
+  if await Clipboard.write(text) {
+    toasts.show("Copied.", kind: :success)
+  } else {
+    toasts.show("This browser wouldn't copy it. Try Download.", kind: :error)
+  }
+}
+
+fn download() {
+  Files.download(File([summary.summary_text(desk.review)], "action-summary.txt"))
+}
+
+pub view Report() {
+  live open = desk.review.questions.size
+
+  <article class="report">
+    <header>
+      <hgroup>
+        <p class="kicker">"Action summary"</p>
+        <h2>{summary.title(desk.review)}</h2>
+        <p>{summary.subtitle(desk.review)}</p>
+      </hgroup>
+      <div class="actions">
+        <button on.click={copy_text(summary.summary_text(desk.review))}>
+          <Icon name={icons.clipboard_copy}/> "Copy"
+        </button>
+        <button on.click={download()}><Icon name={icons.download}/> "Download"</button>
+        <button on.click={Window.print()}><Icon name={icons.printer}/> "Print"</button>
+      </div>
+    </header>
+    if @open > 0 {
+      <p class="draft">
+        <span>
+          <strong>"Draft."</strong>
+          " You still have {@open.with_noun("question", "questions")} to resolve."
+        </span>
+        <button class="small" on.click={desk.show(:review)}>"Back to the review"</button>
+      </p>
+    }
+    <ActionTable/>
+    <CarriedOver/>
+  </article>
+}
+
+const columns: List<data_table.Column> = [
+  data_table.column("title", "Item", sortable: false),
+  data_table.column("outcome", "Outcome"),
+  data_table.column("detail", "Action", sortable: false),
+  data_table.column("movers", "Moved / seconded", sortable: false),
+  data_table.column("vote", "Vote", sortable: false),
+]
+
+view ActionTable() {
+  live actions = summary.actions(desk.review)
+  live table = data_table.table(@actions, row => "{row.item}", columns, is_paged: false)
+
+  <data_table.Table table={@table} label="Action summary" class="action-table">
+    view cell(row, field) {
+      match field {
+        "title" => <span class="named"><b>{row.number}</b> <span>{row.title}</span></span>
+        "outcome" => <OutcomeCell row={row}/>
+        else => <span class="fact" class.names={field != "detail"}>
+          {@table.cell_text(row, field)}
+        </span>
+      }
+    }
+  </data_table.Table>
+}
+
+view OutcomeCell(row: Action) {
+  <button
+    class="plain outcome"
+    aria-label="{row.outcome}. Change the outcome of {row.title}"
+    on.click={resolving.open_ruling(row.item)}
+  >
+    <Stamp outcome={desk.review.fates.get(row.item)?.outcome()} label={row.outcome}/>
+  </button>
+}
+
+view CarriedOver() {
+  live carried = summary.carried_business(desk.review)
+
+  <section class="carried" aria-labelledby="carried-title">
+    <h2 id="carried-title">"Carried over to the next meeting"</h2>
+    if @carried.is_empty() { <p class="muted">"Nothing is carried over."</p> }
+    <ol>
+      for business in @carried {
+        <li>
+          <div><strong>{business.title}</strong> <small>{business.detail}</small></div>
+          <Stamp outcome={desk.review.fates.get(business.item)?.outcome()} label={business.status}/>
+        </li>
+      }
+    </ol>
+    <div class="actions">
+      <button on.click={copy_text(summary.next_agenda(desk.review))}>
+        <Icon name={icons.clipboard_copy}/> "Copy the next agenda"
+      </button>
+    </div>
+  </section>
+}
