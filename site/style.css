@@ -48,8 +48,8 @@ h2 { font-family: var(--font-heading); }
 
 /* The frame. */
 .app { display: grid; grid-template: auto minmax(0, 1fr) / minmax(0, 1fr); min-height: 100dvh; }
-.app > main { min-height: 0; padding: 1rem 1.25rem; }
-.screen { height: 100%; margin: 0; padding: 0; }
+.app > main { display: flex; flex-direction: column; gap: 0.75rem; min-height: 0; padding: 0.85rem 1.25rem; }
+.screen { flex: 1; min-height: 0; margin: 0; padding: 0; }
 
 .bar {
   display: grid;

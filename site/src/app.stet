@@ -1,15 +1,37 @@
 import icons { Icon }
+import widgets/dialog
+import widgets/shortcuts
 import widgets/tabs
 import widgets/toasts
 import widgets/tooltips
 import ./views/dialogs { Dialogs }
 import ./desk { Screen }
+import ./views/meetings { MeetingsMenu, Welcome }
 import ./views/pairing { Pairing }
 import ./views/paste { Paste }
 import ./views/report { Report }
 
+type Shortcut = undo | redo
+
+const commands: List<shortcuts.Command<Shortcut>> = [
+  shortcuts.Command { id: Shortcut.undo, label: "Undo", keys: "mod+z" },
+  shortcuts.Command { id: Shortcut.redo, label: "Redo", keys: "mod+shift+z" },
+]
+
 view Page() {
-  <div class="app" class.fills-window={desk.screen != :summary}>
+  var listener = shortcuts.Listener()
+
+  <div
+    class="app"
+    class.fills-window={desk.screen != :summary}
+    on.keydown={
+      shortcut = @listener.press(event, commands) else return
+      match shortcut {
+        :undo => desk.undo_change()
+        :redo => desk.redo_change()
+      }
+    }
+  >
     <header class="bar">
       <h1><Icon name={icons.gavel}/> <span>"Agenda " <em>"against"</em> " Minutes"</span></h1>
       <tabs.Tabs
@@ -27,6 +49,7 @@ view Page() {
         }
       </tabs.Tabs>
       <div class="tools">
+        <MeetingsMenu/>
         <button
           class="ghost icon"
           aria-label="Undo"
@@ -48,6 +71,7 @@ view Page() {
       </div>
     </header>
     <main>
+      if desk.is_sample and not desk.is_loading and desk.shelf.size == 1 { <Welcome/> }
       <tabs.Panel id="steps" class="screen">
         if not desk.is_loading {
           match desk.screen {
@@ -60,6 +84,7 @@ view Page() {
       </tabs.Panel>
     </main>
     <Dialogs/>
+    <dialog.ConfirmDialog/>
     <toasts.ToastList/>
     <tooltips.Tooltips/>
   </div>

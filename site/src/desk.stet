@@ -1,6 +1,7 @@
 // The meeting that's open, and every change that can be made to it.
 import storage
 import extra/undo
+import ./agenda { read_agenda }
 import ./meeting { Meeting }
 import ./narration
 import ./review { Review }
@@ -12,12 +13,36 @@ pub table Screen | label: Str {
   summary        | "Summary"
 }
 
+pub data Shelved { key id: Text, heading: List<Text> }
+
 const sample_id = "sample"
 
-live saved = storage.records<Meeting>("meetings", on.outside_change: @history.clear())
+live saved = storage.records<Meeting>("meetings", on.outside_change: forget_history())
+
+live last_opened =
+  storage.slot("open-meeting", Text(sample_id), on.outside_change: forget_history())
 
 pub live is_loading = @saved.is_loading
-pub live meeting = @saved.all.get(sample_id) else sample
+
+pub live open_id: Text = if @saved.all.has(@last_opened.value) {
+  @last_opened.value
+} else {
+  sample_id
+}
+
+pub live meeting = @saved.all.get(@open_id) else sample
+pub live is_sample = @meeting.agenda == sample.agenda
+pub live is_saved = @saved.all.has(@open_id)
+
+// Newest first, and then the sample, which is only saved once it has been changed.
+pub live shelf: List<Shelved> = {
+  ids = @saved.all.keys().filter(id => id != sample_id).sorted().reversed() + [sample_id]
+  ids.map(id => Shelved {
+    id,
+    heading: read_agenda((@saved.all.get(id) else sample).agenda).heading,
+  })
+}
+
 pub live review = Review(@meeting)
 pub live lines = narration.lines_of(@review, @meeting.notes)
 
@@ -34,6 +59,32 @@ pub live can_redo = @history.can_redo()
 
 pub fn show(next: Screen) {
   @screen = next
+  @typing_in = none
+}
+
+pub fn open(id: Str) {
+  @last_opened.set(id)
+  forget_history()
+  show(if @meeting.notes.is_blank() { :paste } else { :review })
+}
+
+// Starting the same meeting twice opens the first, so that empty ones don't pile up.
+pub fn start(agenda: Str) {
+  fresh = Meeting { agenda }
+  twin = @saved.all.keys().first_where(id => id != sample_id and @saved.all.get(id) == fresh)
+  id = twin else "{Clock.now().ms().zero_pad(15)}-{Random.below(1_000_000)}"
+  @saved.set(id, fresh)
+  open(id)
+}
+
+pub fn delete(id: Str) {
+  @saved.remove(id)
+  open(copy @shelf[0].id)
+}
+
+// Undo would otherwise put one meeting's text into another, or erase another tab's work.
+fn forget_history() {
+  @history.clear()
   @typing_in = none
 }
 
@@ -66,6 +117,6 @@ pub fn redo_change() {
 }
 
 fn save(changed: Meeting) {
-  @saved.set(sample_id, changed)
+  @saved.set(copy @open_id, changed)
   @typing_in = none
 }

@@ -20,6 +20,13 @@ pub fn open_line(line: Int) {
 
 pub fn close() { @task_open = none }
 
+// Another tab may open a different meeting while a dialog is up.
+task close_with_meeting {
+  restart on desk.open_id
+
+  close()
+}
+
 pub fn record(item: Int, outcome: Outcome, note: Str = "") {
   name = desk.review.items[item].name()
   ruling = Ruling {

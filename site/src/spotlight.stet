@@ -60,6 +60,12 @@ pub fn play_or_pause() {
   @is_playing = not @is_playing
 }
 
+task start_afresh {
+  restart on desk.open_id
+
+  (@chosen, @picked, @is_playing) = (none, none, false)
+}
+
 task replay {
   run while @is_playing
 

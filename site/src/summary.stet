@@ -176,7 +176,7 @@ pub fn summary_text(review: Review) -> Text {
 pub fn next_agenda(review: Review) -> Text {
   var lines: List<Text> = [
     title(review),
-    "Next meeting",
+    "Draft agenda",
     "",
     "1. Call to order",
     "2. Approval of the minutes",

@@ -77,6 +77,7 @@ test "the next agenda reads back with just the business that was carried over" {
   for meeting in [sample, Meeting { agenda, notes: "Roof approved" }] {
     review = Review(meeting)
     next = Review(Meeting { agenda: next_agenda(review) })
+    expect next.heading == [title(review), "Draft agenda"]
     unfinished = next.items.filter(item => item.section == "Unfinished business")
     expect unfinished.map(item => item.title) == carried_business(review).map(it => it.title)
   }

@@ -7,7 +7,9 @@ import ./line_tools { LineTools }
 
 pub view NotesColumn() {
   <section class="column" aria-labelledby="notes-title">
-    <h2 id="notes-title">"Notes"</h2>
+    <h2 id="notes-title">
+      "Notes" <small>"A bar in the margin is a motion that's pending"</small>
+    </h2>
     <ol class="scroll lines">
       for line in desk.lines {
         <li>

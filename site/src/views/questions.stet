@@ -66,19 +66,21 @@ view NoOutcome(item: Int) {
   </p>
   <div class="answers">
     for outcome in likely_outcomes(gap, listed.is_routine) {
-      <Answer
+      <button
+        class="small"
         aria-label="{outcome.label}: {listed.name()}"
-        on.choose={resolving.record(item, outcome)}
+        on.click={resolving.record(item, outcome)}
       >
         {outcome.label}
-      </Answer>
+      </button>
     }
-    <Answer
+    <button
+      class="small"
       aria-label="Choose an outcome for {listed.name()}"
-      on.choose={resolving.open_ruling(item)}
+      on.click={resolving.open_ruling(item)}
     >
       "Choose…"
-    </Answer>
+    </button>
   </div>
 }
 
@@ -88,18 +90,20 @@ view NotListed(unlisted: Unlisted) {
   <h3><small>"Not on the agenda"</small> <span>{item.title}</span></h3>
   <Quote place={unlisted.place}/>
   <div class="answers">
-    <Answer on.choose={resolving.mark(unlisted.place, :added)}>"Add as new business"</Answer>
+    <button class="small" on.click={resolving.mark(unlisted.place, :added)}>
+      "Add as new business"
+    </button>
     if unlisted.guess is some(guess) and not desk.review.is_unlisted(guess) {
-      <Answer on.choose={resolving.pair(unlisted.place, guess)}>
+      <button class="small" on.click={resolving.pair(unlisted.place, guess)}>
         "It's {short_name(desk.review, guess)}"
-      </Answer>
+      </button>
     }
     <ItemPicker
       place={unlisted.place}
       label="Item for line {unlisted.place.line + 1}"
       prompt="Pair with…"
     />
-    <Answer on.choose={resolving.mark(unlisted.place, :aside)}>"Leave it out"</Answer>
+    <button class="small" on.click={resolving.mark(unlisted.place, :aside)}>"Leave it out"</button>
   </div>
 }
 
@@ -108,8 +112,8 @@ view WhatWasPulled(place: Place) {
   <Quote place={place}/>
   <div class="answers">
     <ItemPicker place={place} label="Item for line {place.line + 1}" prompt="It was…"/>
-    <Answer on.choose={resolving.mark(place, :aside)}>"None was"</Answer>
-    <Answer on.choose={resolving.open_line(place.line)}>"Edit the line"</Answer>
+    <button class="small" on.click={resolving.mark(place, :aside)}>"None was"</button>
+    <button class="small" on.click={resolving.open_line(place.line)}>"Edit the line"</button>
   </div>
 }
 
@@ -133,8 +137,8 @@ view StrayVote(at: Int) {
         prompt="Approving…"
       />
     }
-    <Answer on.choose={resolving.open_line(moment.place.line)}>"Edit the line"</Answer>
-    <Answer on.choose={resolving.mark(moment.place, :aside)}>"Leave it out"</Answer>
+    <button class="small" on.click={resolving.open_line(moment.place.line)}>"Edit the line"</button>
+    <button class="small" on.click={resolving.mark(moment.place, :aside)}>"Leave it out"</button>
   </div>
 }
 
@@ -145,8 +149,10 @@ view LooseMotion(at: Int, problem: Str) {
   <h3><small>"Loose end"</small> <span>"{motion_name(motion, moment.pending)} {problem}"</span></h3>
   <Quote place={motion.place}/>
   <div class="answers">
-    <Answer on.choose={resolving.open_line(motion.place.line)}>"Edit the line"</Answer>
-    <Answer on.choose={resolving.mark(motion.place, :aside)}>"Leave it as it is"</Answer>
+    <button class="small" on.click={resolving.open_line(motion.place.line)}>"Edit the line"</button>
+    <button class="small" on.click={resolving.mark(motion.place, :aside)}>
+      "Leave it as it is"
+    </button>
   </div>
 }
 
@@ -157,11 +163,4 @@ view Quote(place: Place) {
     </button>
     ": " <q>{desk.meeting.notes.lines().get(place.line)?.trim() else ""}</q>
   </p>
-}
-
-// An answer takes its question away, so a double click's second half would land on the next one.
-view Answer(children: view(), on.choose, ...button) {
-  <button class="small" on.click={if event.click_count < 2 { on.choose() }} ...>
-    children()
-  </button>
 }

@@ -107,6 +107,9 @@ view CarriedOver() {
       <button on.click={copy_text(summary.next_agenda(desk.review))}>
         <Icon name={icons.clipboard_copy}/> "Copy the next agenda"
       </button>
+      <button class="primary" on.click={desk.start(summary.next_agenda(desk.review))}>
+        "Start the next meeting" <Icon name={icons.arrow_right}/>
+      </button>
     </div>
   </section>
 }
