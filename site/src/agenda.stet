@@ -68,18 +68,27 @@ pub fn read_agenda(text: Str) -> Agenda {
 
 // Whatever comes before the first item names the meeting.
 fn first_item_line(lines: [Str]) -> Size {
-  is_numbered = lines.any(line => read_numbering(line.trim()).label != "")
-  first = lines.find_where(line => {
-    words = words_of(line)
-    is_agenda_alone = words.size == 1 and words[0].text == "agenda"
-    read_numbering(line.trim()).style != :plain
-      or routine.begin(words)
-      or action.begin(words)
-      or (is_section_title(line) and not is_agenda_alone)
-      or not (is_numbered or masthead.are_in(words))
-  })
+  labels = lines.map(line => read_numbering(line.trim()).label)
+  is_numbered = labels.any(label => label != "")
+  for at, line in lines {
+    // "100 Main Street" comes before item 1.
+    is_address = line.trim().starts_with("{labels[at]} ")
+      and labels[at] is not "" | "1"
+      and labels[at + 1..].any(label => label is "1" | "I" | "A")
+    if not is_address and begins_items(line.trim(), is_numbered) { return at }
+  }
 
-  first else lines.size
+  lines.size
+}
+
+fn begins_items(line: Str, is_numbered: Bool) -> Bool {
+  words = words_of(line)
+  if words is [only] and only.text == "agenda" { return false }
+  read_numbering(line).style != :plain
+    or routine.begin(words)
+    or action.begin(words)
+    or is_section_title(line)
+    or not (is_numbered or masthead.are_in(words))
 }
 
 fn read_outline(lines: [Str]) -> List<Entry> {

@@ -61,3 +61,7 @@ test "no two items have the same key" (lines: List<Text>, repeated: Text) {
 }
 
 test "any text can be read" (text: Text) { _ = read_agenda(text) }
+
+test "an address isn't an item" {
+  expect names("Town Hall\n100 Main Street\nI. Roof\nII. Vans") == ["I Roof", "II Vans"]
+}

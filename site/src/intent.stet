@@ -43,6 +43,10 @@ const verbs: List<(Phrases, Intent)> = [
       """),
     Intent { purpose: :main, aim: :denied },
   ),
+  (
+    Phrases("cancel, oppose, object, abandon, scrap, terminate, discontinue, stop, drop, repeal"),
+    Intent { purpose: :main, aim: :resolved, is_plain: false },
+  ),
   (Phrases("withdraw"), Intent { purpose: :main, aim: :withdrawn }),
   (Phrases("take no action"), Intent { purpose: :main, aim: :no_action }),
   (Phrases("receive, note, file"), Intent { purpose: :main, aim: :noted }),

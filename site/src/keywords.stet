@@ -47,7 +47,7 @@ pub fn keywords(words: [Word]) -> List<Text> {
 }
 
 // What an item can be recognized by. `context` also has the words of its description.
-pub type Title { keywords: List<Text>, context: List<Text>, words: List<Text> }
+pub type Title { keywords: List<Text>, context: List<Text>, words: List<Text>, is_routine: Bool }
 
 pub fn Title.new(item: Item) -> Title {
   words = words_of(item.title)
@@ -55,6 +55,7 @@ pub fn Title.new(item: Item) -> Title {
     keywords: keywords(words),
     context: keywords(words + words_of(item.detail)),
     words: words.map(word => word.text),
+    is_routine: item.is_routine,
   }
 }
 
@@ -68,6 +69,8 @@ fn Title.likeness(self, said: [Text]) -> Int {
   shared = said.filter(keyword => @keywords.has(keyword))
   is_alike = match shared.size {
     0 => false
+    // "Pledge recited" is enough for the Pledge of Allegiance.
+    1 if @is_routine and said.size == 2 and said[0] == @keywords[0] => true
     1 => said.size == 1 or (@keywords.size == 1 and said.size <= 3)
     else => shared.size * 2 > min(said.size, @keywords.size)
   }

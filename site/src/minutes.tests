@@ -51,6 +51,8 @@ test "an item is approved" {
     "Item 3\nChen moved approval\nFord moved to call the question, carried\nMotion to approve carried",
     "Item 3\nFord moved to deny, died for lack of a second\nChen moved approval, carried",
     "RESOLVED that the library roof be replaced",
+    "Item 3. Chen moved approval.\nRoll call vote: Chen yes, Ford no. Motion carried.",
+    "Chen moved to approve the roof as amended to match the dog park fence. Carried.",
   ])
 }
 
@@ -65,6 +67,7 @@ test "other outcomes" {
     "Item 3. Chen moved approval. Ford moved to postpone until the dog park fence is built. Carried.",
     "Item 3. Chen moved approval. Postponed to May 4, 5-0.",
     "Library roof deferred to the next meeting",
+    "Due to the late hour, the roof was continued to May 4",
     "Item 3. Ford moved to postpone to May. Carried. Item postponed.",
   ])
   expect_each("3 referred", ["Item 3. Ford moved to refer it to the Finance Committee. 4-1."])
@@ -74,9 +77,11 @@ test "other outcomes" {
   ])
   expect_each("3 ?undecided", [
     "Item 3. Chen moved approval. Chen withdrew her motion.",
+    "Item 3. It was not postponed. It was never approved. Approved?",
     "Item 3. Planning commission approved it 5-0. Ford referred to the map.",
     "Item 3. Ford asked for a short break.\nMore talk.\nAgreed.",
   ])
+  expect_each("3 resolved", ["Item 3. Ford moved to cancel the roof project. Carried."])
   expect_each("3 ?unclear_vote", ["Item 3. Chen moved approval. Carried 2-3."])
   expect_each("1 noted, 5 noted", ["Called to order 7:02. Chen moved to adjourn, carried."])
   expect_each("3 not_reached, 4 not_reached", ["Items 3 and 4 were not reached"])
@@ -95,6 +100,10 @@ test "however an amendment is written, its vote doesn't pass the main motion" {
     "Motion to cap the cost carried",
     "Cap of $5,000 approved 3-2",
     "It was agreed to cap the roof cost",
+    "Ford amended to add a warranty. Carried 5-0.",
+    "Amdt (Ford): warranty. Carried 5-0.",
+    "Ford asked to add a warranty. Carried 3-2.",
+    "Ford moved to amend. Passed, approved unanimously.",
     "Ford offered a friendly amendment to use slate, accepted by Chen",
     "Ford moved to amend. Kim moved to amend the amendment. Carried. Carried as amended.",
   ]
@@ -125,6 +134,10 @@ test "however an item is pulled, the bundle doesn't approve it" {
     "Chen moved the consent calendar. Diaz moved to amend to remove 2c. Carried. Carried.",
     "Consent approved 5-0, except 2c",
     "2c pulled, remainder approved",
+    "Ford objected to 2c being on consent. Consent approved.",
+    "2c moved to the regular agenda. Consent approved.",
+    "Consent: item c off for discussion\nchen/diaz approve, 5-0",
+    "Consent. Ford pulled item C. Chen moved approval. Carried.",
     "Consent calendar approved 5-0.\nDiaz asked to pull 2c after all.",
   ])
   expect_each("2a approved, 2b approved, 2c postponed", [
@@ -140,6 +153,9 @@ test "a pulled item can have a vote of its own" {
   expect_each("2a approved, 2b approved, 2c approved", [
     "Consent approved 5-0",
     "No items pulled. Consent approved.",
+    "Chen moved to approve consent, with Ford abstaining on 2a. Carried.",
+    "Chen moved to approve 2a to 2c. Carried.",
+    "Consent. Chen moved to approve items A, B and C. Motion carried.",
     "Pulled 2c. Consent approved.\n2c (pulled): Diaz moved approval. Carried.",
     "Pulled 2b and 2c. Consent approved. Diaz moved to approve 2b and 2c. Carried.",
   ])

@@ -96,13 +96,15 @@ pub fn take_pair(edit words: List<Word>) -> (Text, Text)? {
     word = words[at]
     pair = name_in([word])
     (first, some(second)) = pair.cut('/') else continue
-    if not (is_capitalized_name(first) and is_capitalized_name(second)) { continue }
+    
 
     follows_cue = at > 0 and pair_cues.has(words[at - 1])
     leads = words.get(at + 1)?.text is some("to" | "that" | "approve" | "adopt")
     is_apart = word.written.starts_with("(") or word.written.ends_with(",") or at + 1 == words.size
     starts_phrase = at == 0 or words[at - 1].ends_phrase
-    if not (follows_cue or leads or is_apart) { continue }
+    are_names = is_capitalized_name(first) and is_capitalized_name(second)
+    is_opening = leads and at == 0 and first.size > 1 and not pair_cues.has(word)
+    if not (is_opening or (are_names and (follows_cue or leads or is_apart))) { continue }
     if starts_phrase and not follows_cue and leads {
       words[at] = Word { written: "moved", text: "moved", ends_phrase: word.ends_phrase }
     } else {

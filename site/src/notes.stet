@@ -10,6 +10,8 @@ const abbreviations = Phrases("""
   jan, feb, mar, apr, aug, sep, sept, oct, nov, dec, inc, co
   """)
 
+const before_letters = Phrases("item, and, through, to, pulled, except")
+
 // `titles` are the agenda's. Every line that has words gets a statement.
 pub fn read_notes(text: Str, titles: [Text] = []) -> List<Statement> {
   amended = titles.flat_map(title => amended_things(words_of(title)))
@@ -68,7 +70,10 @@ fn sentences_of(words: [Word]) -> List<List<Word>> {
 fn ends_sentence(words: [Word], at: Size) -> Bool {
   word = words[at]
   if word.written.ends_with(";") { return true }
-  is_initial = word.text.size == 1 and word.is_capitalized()
+
+  // "J. Chen" has an initial, and "items B and C." doesn't.
+  is_cited = at > 0 and (before_letters.has(words[at - 1]) or words[at - 1].text.size == 1)
+  is_initial = word.text.size == 1 and word.is_capitalized() and not is_cited
   is_label = at == 0 and read_numbering("{word.written} Title").label != ""
 
   // "Ford voted no." ends a sentence, and "Ordinance No. 12" doesn't.
@@ -191,6 +196,13 @@ fn is_one_vote(first: Result, second: Result) -> Bool {
   if (first.verdict, second.verdict) is (some(:died), some(:died | :failed))
       | (some(:failed), some(:died)) {
     return second.tally is none and first.tally is none
+  }
+
+  // So does "Passed, approved unanimously".
+  if first.verdict == :carried
+      and second.verdict == :became(:approved)
+      and second.subject.is_empty() {
+    return first.tally is none or second.tally is none
   }
 
   is_same_motion = second.about is none

@@ -7,7 +7,9 @@ pub type Weight = passing | setback | put_off | final
 pub table Outcome | label: Str               | weight: Weight {
   approved        | "Approved"               | :final
   denied          | "Denied"                 | :final
-  withdrawn       | "Withdrawn"              | :final
+  // A motion such as one to cancel or to object, which neither approves the item nor denies it.
+  resolved | "Motion carried" | :final
+  withdrawn | "Withdrawn"              | :final
   dropped         | "Postponed indefinitely" | :final
   postponed       | "Postponed"              | :put_off
   tabled          | "Tabled"                 | :put_off

@@ -9,7 +9,12 @@ const firm_cues = Phrases("pull, pulled, pulls, pulling, withheld")
 const exceptions = Phrases("except, excepting, excluding, exception of, apart from, other than")
 const other_cues = Phrases("""
   remove, removed, removes, removing, removal of, withdrawn from, taken off, taken out, took out,
-  take off, excluded, extracted, held out, held for, set aside, separately, separate, without, minus, less, but not
+  take off, excluded, extracted, held out, held for, set aside, separately, separate, without, minus, less, but not, off,
+  objected, objects, regular agenda, regular business, for discussion, own vote
+  """)
+
+const active_cues = Phrases("""
+  pull, pulls, pulling, remove, removes, removing, removal, took, take, without, minus, less, but
   """)
 
 const negations = Phrases("no item, no items, none, nothing, nobody, no one, not, no requests")
@@ -26,9 +31,8 @@ pub fn find_pull(words: [Word]) -> Pull? {
 
   // "4c was pulled" names its item first.
   verb = words[cue.start].text
-  can_be_passive = words[cue.start].is_participle()
-    or verb is "withheld" | "withdrawn" | "taken" | "held" | "set" | "separately"
-  start = if can_be_passive { subject_start(before) } else { cue.start }
+  is_active = exceptions.begin(words[cue.start..]) or active_cues.has(words[cue.start])
+  start = if is_active { cue.start } else { subject_start(before) }
   end = resumptions.find(words[cue.end..]).map(span => cue.end + span.start) else words.size
 
   // "The pulled items" and "pulled over" take nothing out.

@@ -97,7 +97,7 @@ pub const hearsay = Phrases("""
 const main_words = Phrases("main motion, main question, original motion, amended motion")
 const with_amendment = Phrases("with amendment, with amendments, with the amendment")
 
-pub const amendment_words = Phrases("amend, amendment, amendments, substitute")
+pub const amendment_words = Phrases("amend, amdt, amendment, amendments, substitute")
 const as_amended = Phrases("as amended")
 pub const speakers = Phrases("the, council, board, members, then, it, was, and")
 
@@ -219,6 +219,10 @@ fn is_verdict(words: [Word], verdict: Verdict, span: Span, in_motion: Bool) -> B
   has_tally = find_tally(after)?.span.start == 0
   is_friendly = words.any(word => word.text == "friendly") and after.first()?.text == "by"
   ends_here = is_closed(words, span) or is_friendly
+
+  if lead.last()?.text is some("not" | "never") or words[span.end - 1].written.ends_with("?") {
+    return false
+  }
 
   if verdict == :died { return not in_motion or vote_talk.cover(lead) or ends_here }
   if in_motion and not vote_talk.cover(lead) {

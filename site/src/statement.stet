@@ -25,6 +25,10 @@ const deciding = Phrases("resolved, voted, decided, agreed")
 const directing = Phrases("directed, instructed, staff directed, staff was directed")
 const before_name = Phrases("by, from, made by, was made by, offered by")
 
+const changes = Phrases("""
+  amends, to add, to strike, to insert, to delete, to change, be added, be struck, be changed
+  """)
+
 // After "moved", these are about going somewhere.
 const elsewhere = Phrases("""
   on, up, ahead, forward, into, back, down, here, from, out, away, in, before, after, to item,
@@ -91,13 +95,15 @@ fn other_statement(place: Place, words: [Word]) -> Statement {
   }
 
   // The next vote may be on this amendment, and then it mustn't go to the main motion.
-  proposal = if amendment_words.are_in(words) {
-    some(Proposal { words, is_amendment: true, is_tentative: true })
-  } else {
-    none
-  }
-
+  tentative = Proposal { words, is_amendment: true, is_tentative: true }
+  proposal = if talks_of_amending(words) { some(tentative) } else { none }
   Statement { place, topic: words, proposal }
+}
+
+fn talks_of_amending(words: [Word]) -> Bool {
+  if amendment_words.are_in(words) or changes.are_in(words) { return true }
+  at = words.find_where(word => word.text == "amended") else return false
+  at > 0 and words[at - 1].text is not "as" | "the"
 }
 
 fn find_opening(words: [Word]) -> Opening? {

@@ -9,8 +9,7 @@ const changing = Phrases("""
   amend, amending, amendment, substitute, condition
   """)
 
-// What follows these in a motion to put something off says when or why, and not what.
-const object_ends = Phrases("to, until, for, pending, so, because, back")
+const object_ends = Phrases("to, until, for, pending, so, because, back, as, with, using")
 
 // Whether a proposal that may only be talk should be taken as a motion.
 fn Reader.is_made(self, proposal: Proposal, statement: Statement) -> Bool {
@@ -41,7 +40,7 @@ fn Reader.read_motion(edit self, proposal: Proposal, statement: Statement) {
     intent_of(words)
   }
 
-  naming = if is_off_agenda { Naming.nothing } else { @named(object_of(words, intent)) }
+  naming = if is_off_agenda { Naming.nothing } else { @named_by_motion(words, intent) }
   draft = Draft {
     intent,
     words,
@@ -78,10 +77,26 @@ fn Reader.new_motion(self, wording: Str, statement: Statement) -> Motion {
   }
 }
 
-fn object_of(words: [Word], intent: Intent) -> [Word] {
-  if intent.purpose != :delay or words.size < 2 { return words }
-  end = words[2..].find_where(word => object_ends.has(word)) else return words
-  words[..end + 2]
+// The words of a motion up to where it goes on to say how, when or why.
+fn object_of(words: [Word]) -> [Word] {
+  for end in 2..words.size {
+    // The "to" of "4a to 4d" is part of the object.
+    is_range = words[end].text == "to"
+      and words[end - 1].text[0].is_digit()
+      and words.get(end + 1) is some(next)
+      and next.text[0].is_digit()
+    if object_ends.has(words[end]) and not is_range { return words[..end] }
+  }
+
+  words
+}
+
+// The rest of the words may mention other items, so they count only if the object names none.
+// In a motion to put something off, they never count.
+fn Reader.named_by_motion(self, words: [Word], intent: Intent) -> Naming {
+  naming = @named(object_of(words))
+  is_final = intent.purpose == :delay or naming is :these(_, _) | :consent_bundle
+  if is_final { naming } else { @named(words) }
 }
 
 // In "Motion to postpone failed", the motion may be one that's already pending. If so, this is
@@ -170,7 +185,7 @@ fn Reader.kind_of_main(self, items: [Int], naming: Naming) -> Purpose {
 fn Reader.items_moved(self, draft: Draft) -> List<Int> {
   if @marked_item() is some(item) and draft.naming != :consent_bundle { return [item] }
   if draft.is_off_agenda or draft.naming is :doubtful(_) { return [] }
-  object = object_of(draft.words, draft.intent)
+  object = if draft.intent.purpose == :delay { object_of(draft.words) } else { draft.words[..] }
   fits_topic = @current() is some(item) and @index.shares_a_word(item, object)
   is_open = draft.intent.purpose == :reopening or not @topic.any(item => @is_finished(item))
   prefers_topic =

@@ -13,6 +13,7 @@ fn Reader.read_remark(edit self, statement: Statement) {
 
   // While a motion is pending, other items are often mentioned without being taken up.
   opening = words[..words.find_where(word => word.ends_phrase).map(at => at + 1) else words.size]
+  if opening.any(word => word.text == "vote") { return }
   is_turning = turning.are_in(words)
   if hearsay.are_in(opening) and not is_turning and not starts_with_number(words) { return }
   naming = @named(if @named(opening) == :nothing { words } else { opening })

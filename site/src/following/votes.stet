@@ -20,7 +20,7 @@ fn Reader.read_result(edit self, result: Result, statement: Statement) {
   } else if has_pull and result.verdict is some(:became(outcome)) and outcome != :approved {
     @named(statement.topic)
   } else {
-    @named(subject)
+    @named_by_subject(subject)
   }
 
   items = @items_of(naming)
@@ -42,6 +42,13 @@ fn Reader.read_result(edit self, result: Result, statement: Statement) {
   } else {
     @read_result_alone(result, draft)
   }
+}
+
+// In "Due to the hour, the roof was postponed", only the last phrase names an item.
+fn Reader.named_by_subject(self, subject: [Word]) -> Naming {
+  naming = @named(subject)
+  comma = subject.find_last_where(word => word.written.ends_with(",")) else return naming
+  if naming == :nothing { @named(subject[comma + 1..]) } else { naming }
 }
 
 fn Reader.read_result_of_pending(edit self, result: Result, draft: Draft) {

@@ -5,6 +5,7 @@ pub fn tone_of(outcome: Outcome?) -> Literal {
   known = outcome else return "tone-open"
   match known.weight {
     :final if known == :approved => "tone-approved"
+    :final if known == :resolved => "tone-quiet"
     :final | :setback => "tone-lost"
     :put_off => "tone-later"
     :passing => "tone-quiet"
