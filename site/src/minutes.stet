@@ -13,7 +13,7 @@ import ./standing
 import ./statement { Proposal, Statement }
 import ./words { Phrases, Word, capitalized, words_of, written }
 
-part following/topics, following/motions, following/votes
+part following/topics, following/bundles, following/motions, following/votes
 
 // What the clerk has said about one clause of her notes.
 pub type Choice = item(key: Text) | added | aside
@@ -34,6 +34,8 @@ type Reader {
   unlisted: List<Unlisted> = [],
   // The clause that's being read.
   place: Place = Place { line: 0, clause: 0 },
+  // The clerk's mark on that clause. If it says what was pulled, it's used up by that.
+  choice: Choice? = none,
   // The items under discussion, and the last single item that was.
   topic: List<Int> = [],
   last_item: Int? = none,
@@ -52,6 +54,7 @@ pub fn follow(items: [Item], notes: Str, marks: [Mark]) -> Minutes {
 
 fn Reader.read(edit self, statement: Statement) {
   @place = statement.place
+  @choice = @marks.first_where(mark => mark.place == @place)?.choice
   if statement.proposal is some(proposal) and @is_made(proposal, statement) {
     @read_motion(proposal, statement)
   } else if statement.result is some(result) {
@@ -64,11 +67,9 @@ fn Reader.read(edit self, statement: Statement) {
   if @floor.log.last()?.place.line != @place.line { @floor.remark(@place, :discussion) }
 }
 
-fn Reader.choice(self) -> Choice? { @marks.first_where(mark => mark.place == @place)?.choice }
-
 // The item that the clerk has paired with this clause, if it's still on the agenda.
 fn Reader.marked_item(self) -> Int? {
-  some(:item(key)) = @choice() else return none
+  some(:item(key)) = @choice else return none
   @index.items.find_where(item => item.key == key)
 }
 

@@ -134,6 +134,8 @@ test "however an item is pulled, the bundle doesn't approve it" {
     "Chen moved the consent calendar. Diaz moved to amend to remove 2c. Carried. Carried.",
     "Consent approved 5-0, except 2c",
     "2c pulled, remainder approved",
+    "Consent.\nItem 2c: pulled by Diaz.\nChen moved approval. Carried.",
+    "Item 2c. Pulled by Diaz.\nChen moved to approve the rest. Carried.",
     "Ford objected to 2c being on consent. Consent approved.",
     "2c moved to the regular agenda. Consent approved.",
     "Consent: item c off for discussion\nchen/diaz approve, 5-0",
@@ -153,6 +155,7 @@ test "a pulled item can have a vote of its own" {
   expect_each("2a approved, 2b approved, 2c approved", [
     "Consent approved 5-0",
     "No items pulled. Consent approved.",
+    "Consent. Pulled 2c.\n2c (pulled): Diaz moved approval. Carried.\nThe rest approved.",
     "Chen moved to approve consent, with Ford abstaining on 2a. Carried.",
     "Chen moved to approve 2a to 2c. Carried.",
     "Consent. Chen moved to approve items A, B and C. Motion carried.",
@@ -198,4 +201,16 @@ test "the clerk's marks settle what a motion is on" {
   expect fates(notes, [Mark { place, choice: :item(roof) }]) == "3 approved"
   expect fates(notes, [Mark { place, choice: :aside }]) == "3 ?undecided"
   expect fates("Item 3.\nCarried 5-0", [Mark { place, choice: :item(roof) }]) == "3 approved"
+}
+
+test "saying what a bundle's motion left out doesn't make the motion about that item" {
+  notes = "Chen moved to approve 2a-2c, pulling one. Carried."
+  trees = read_agenda(pasted).items[3].key
+  mark = Mark { place: Place { line: 0, clause: 0 }, choice: :item(trees) }
+  expect fates(notes, [mark]) == "2a approved, 2b approved, 2c ?pulled"
+}
+
+test "a motion just after a pull has to say what it's on" {
+  notes = "Item 2c. Pulled by Diaz.\nChen moved approval. Carried."
+  expect fates(notes) == "2c ?pulled, [Motion on line 2] approved"
 }

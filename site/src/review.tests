@@ -106,3 +106,90 @@ test "any text can be reviewed" (agenda: Text, notes: Text) {
   _ = Review(Meeting { agenda, notes })
   _ = Review(Meeting { ..sample, notes })
 }
+
+type Finish = passes | is_lost | has_no_vote | is_postponed
+type Pulled = never_pulled | before_motion | before_vote | after_vote
+
+// One item's business, as it happened. `wording` picks among the ways to write it down.
+data Business { which: u8, wording: u8, amendments: List<Bool>, finish: Finish }
+
+fn one_of(choices: [Str], number: Int) -> Text { choices[number % choices.size] }
+
+fn write_business(business: Business, item: Item) -> Text {
+  style = Int(business.wording)
+  var lines: List<Text> = [
+    one_of(["Item {item.number}", item.title, "{item.number}. {item.title}"], style),
+    one_of(
+      ["Chen moved approval, Diaz seconded.", "Motion by Chen to adopt.", "Chen/Diaz to approve"],
+      style / 3,
+    ),
+  ]
+
+  for at, passes in business.amendments {
+    lines.push(
+      one_of(
+        ["Ford moved to amend.", "Kim moved to halve the cost.", "Amendment by Lind."],
+        style + at,
+      )
+    )
+    lines.push(
+      one_of(
+        if passes { ["Carried 3-2.", "Amendment passed."] } else { ["Lost.", "Failed 1-4."] },
+        style / 2 + at,
+      )
+    )
+  }
+
+  lines.push(match business.finish {
+    :passes => one_of(["Motion carried.", "Passed 5-0.", "Main motion adopted."], style / 9)
+    :is_lost => one_of(["Motion failed.", "Lost 2-3."], style / 9)
+    :has_no_vote => "Long talk."
+    :is_postponed => "Kim moved to postpone. Carried."
+  })
+
+  lines.join("\n")
+}
+
+fn write_consent(pulls: [Pulled]) -> Text {
+  var lines = List<Text>()
+  for (step, time) in [
+    ("Consent calendar.", Pulled.before_motion),
+    ("Chen moved the consent calendar.", Pulled.before_vote),
+    ("Carried 5-0.", Pulled.after_vote),
+  ] {
+    lines.push(step)
+    for at, pull in pulls {
+      if pull == time { lines.push("Ford pulled 3{"abcd"[at..at + 1]}.") }
+    }
+  }
+
+  lines.join("\n")
+}
+
+test "a meeting that's written down reads back as it happened" (
+  held: List<Business>,
+  pulls: [Pulled; 4],
+) {
+  items = Review(Meeting { agenda: sample.agenda }).items
+  var expected: List<Outcome?> = List.filled(items.size, none)
+  var notes = write_consent(pulls), taken = Set<Int>()
+  for at, pull in pulls {
+    if pull == :never_pulled { expected[2 + at] = :approved }
+  }
+
+  for business in held {
+    item = 6 + business.which % 6
+    if taken.has(item) { continue }
+    taken.add(item)
+    notes.add("\n{write_business(business, items[item])}")
+    expected[item] = match business.finish {
+      :passes => some(:approved)
+      :is_lost => some(:failed)
+      :has_no_vote => none
+      :is_postponed => some(:postponed)
+    }
+  }
+
+  expect (notes, Review(Meeting { ..sample, notes }).fates.map(fate => fate.outcome()))
+    == (notes, expected)
+}

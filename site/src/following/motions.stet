@@ -136,7 +136,7 @@ fn Reader.move(edit self, draft: Draft) {
 
   var items = @items_moved(draft)
   if items.is_empty() {
-    if @choice() == :aside { return @floor.move(draft.motion) }
+    if @choice == :aside { return @floor.move(draft.motion) }
     items = [@add_unlisted(draft)]
   }
 
@@ -183,7 +183,7 @@ fn Reader.kind_of_main(self, items: [Int], naming: Naming) -> Purpose {
 
 // It's empty if the motion can't be paired with confidence.
 fn Reader.items_moved(self, draft: Draft) -> List<Int> {
-  if @marked_item() is some(item) and draft.naming != :consent_bundle { return [item] }
+  if @marked_item() is some(item) { return [item] }
   if draft.is_off_agenda or draft.naming is :doubtful(_) { return [] }
   object = if draft.intent.purpose == :delay { object_of(draft.words) } else { draft.words[..] }
   fits_topic = @current() is some(item) and @index.shares_a_word(item, object)

@@ -1,4 +1,4 @@
-// Which items the meeting is on, and which have been pulled from a bundle.
+// Which items the meeting is on.
 part of minutes
 
 const turning = Phrases("""
@@ -78,61 +78,4 @@ fn Reader.set_topic(edit self, items: [Int]) {
 // Whether the motion at the bottom of the pile is on all of these items.
 fn Reader.is_pending(self, items: [Int]) -> Bool {
   @floor.pending.first() is some(motion) and items.all(item => motion.items.has(item))
-}
-
-// Records what the words pull from a bundle, and returns the other words.
-fn Reader.take_pulls(edit self, words: [Word]) -> List<Word> {
-  pull = find_pull(words) else return words
-  bundled = @index.all().filter(item => @could_be_pulled(item))
-  var items = @index.mentioned(pull.named, bundled)
-  if not pull.is_firm {
-    // "Remove the dead oak" may be the item's own title.
-    items.retain(item => find_pull(words_of(@index.items[item].title)) is none)
-    if items.is_empty() { return words }
-  }
-
-  if items.is_empty() { items = @items_pulled_by(pull.named) }
-  if items.is_empty() and @choice() != :aside { @floor.remark(@place, :pulled_unknown) }
-  for item in items { @floor.remark(@place, :pulled(item)) }
-
-  // Once the bundle's vote is over, an item is pulled in order to take it up.
-  if items is [item] and @floor.pending.is_empty() and @was_bundled(item) { @set_topic([item]) }
-  pull.kept
-}
-
-// For a pull that names nothing in a bundle, as in "Diaz pulled it".
-fn Reader.items_pulled_by(self, words: [Word]) -> List<Int> {
-  if @marked_item() is some(item) { return [item] }
-  if @named(words) is :these(items, true) { return items }
-  means_topic = words.any(word => word.text is "it" | "this") or words.size == 1
-  if means_topic and @current() is some(item) and @could_be_pulled(item) { [item] } else { [] }
-}
-
-fn Reader.could_be_pulled(self, item: Int) -> Bool {
-  @index.items[item].is_consent or @floor.log.any(moment => {
-    moment.event is :moved(motion) and motion.items.size > 1 and motion.items.has(item)
-  })
-}
-
-fn Reader.was_pulled(self, item: Int) -> Bool {
-  @floor.log.any(moment => moment.event == :remark(:pulled(item)))
-}
-
-// Whether a bundle that lists the item has passed.
-fn Reader.was_bundled(self, item: Int) -> Bool {
-  @floor.log.any(moment => {
-    moment.is_passage()
-      and moment.event is :ended(motion, _)
-      and motion.purpose == :bundle
-      and motion.items.has(item)
-  })
-}
-
-// Dealing with an item on its own takes it out of a bundle that has yet to be voted on.
-fn Reader.single_out(edit self, items: [Int]) {
-  is_whole_bundle = items == @index.consent_items() or @main_motion()?.items == items
-  for item in items {
-    is_waiting = @could_be_pulled(item) and not @was_bundled(item) and not @was_pulled(item)
-    if is_waiting and not is_whole_bundle { @floor.remark(@place, :pulled(item)) }
-  }
 }

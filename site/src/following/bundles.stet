@@ -1,0 +1,83 @@
+// Which items have been pulled from a bundle.
+part of minutes
+
+// Records what the words pull from a bundle, and returns the other words.
+fn Reader.take_pulls(edit self, words: [Word]) -> List<Word> {
+  pull = find_pull(words) else return words
+  bundled = @index.all().filter(item => @could_be_pulled(item))
+  var items = @index.mentioned(pull.named, bundled)
+
+  // "Remove the dead oak" may be the item's own title.
+  if not pull.is_firm {
+    items.retain(item => find_pull(words_of(@index.items[item].title)) is none)
+  }
+
+  if not items.is_empty() {
+    @pull(items)
+    return pull.kept
+  }
+
+  // In "2c: pulled by Diaz", the item is named apart from the pull.
+  if @named(pull.kept) is :these([item], _) and bundled.has(item) and pull.is_firm {
+    @pull([item])
+    return []
+  }
+
+  if not pull.is_firm { return words }
+  @pull_unnamed(pull.named)
+  pull.kept
+}
+
+// For a pull that names nothing in a bundle, as in "Diaz pulled it".
+fn Reader.pull_unnamed(edit self, words: [Word]) {
+  marked = @marked_item()
+  if @choice.take() == :aside { return }
+  if marked is some(item) { return @pull([item]) }
+  if @named(words) is :these(items, true) { return @pull(items) }
+  if @current() is some(item) and @could_be_pulled(item) and not @was_pulled(item) {
+    return @pull([item])
+  }
+
+  @floor.remark(@place, :pulled_unknown)
+}
+
+fn Reader.pull(edit self, items: [Int]) {
+  // An item that's pulled after the bundle's vote, or is called pulled again, is being taken up.
+  is_taken_up = items is [item] and (@was_bundled(item) or @was_pulled(item))
+  for item in items { @floor.remark(@place, :pulled(item)) }
+  if is_taken_up and @floor.pending.is_empty() {
+    @set_topic(items)
+  } else if items == @topic {
+    // The next motion may be on this item or on the rest, so it has to say which.
+    @topic = []
+  }
+}
+
+fn Reader.could_be_pulled(self, item: Int) -> Bool {
+  @index.items[item].is_consent or @floor.log.any(moment => {
+    moment.event is :moved(motion) and motion.items.size > 1 and motion.items.has(item)
+  })
+}
+
+fn Reader.was_pulled(self, item: Int) -> Bool {
+  @floor.log.any(moment => moment.event == :remark(:pulled(item)))
+}
+
+// Whether a bundle that lists the item has passed.
+fn Reader.was_bundled(self, item: Int) -> Bool {
+  @floor.log.any(moment => {
+    moment.is_passage()
+      and moment.event is :ended(motion, _)
+      and motion.purpose == :bundle
+      and motion.items.has(item)
+  })
+}
+
+// Dealing with an item on its own takes it out of a bundle that has yet to be voted on.
+fn Reader.single_out(edit self, items: [Int]) {
+  is_whole_bundle = items == @index.consent_items() or @main_motion()?.items == items
+  for item in items {
+    is_waiting = @could_be_pulled(item) and not @was_bundled(item) and not @was_pulled(item)
+    if is_waiting and not is_whole_bundle { @floor.remark(@place, :pulled(item)) }
+  }
+}
