@@ -1,6 +1,7 @@
 // The action summary, and the business that's carried over to the next meeting.
 import fields
 import ./floor { Motion, Vote }
+import ./outcome { Outcome }
 import ./review { Review }
 import ./words { Phrases, capitalized, words_of, written }
 
@@ -52,8 +53,27 @@ fn action_on(review: Review, item: Int) -> Action {
 
 // The motion and the vote that gave the item its outcome.
 fn decision_on(review: Review, item: Int) -> (Motion, Vote)? {
-  :by_notes(_, at) = review.fates[item] else return none
-  if review.log[at].event is :ended(motion, vote) { (motion, vote) } else { none }
+  match review.fates[item] {
+    :by_notes(_, at) => if review.log[at].event is :ended(motion, vote) {
+      (motion, vote)
+    } else {
+      none
+    }
+    :by_clerk(outcome, _) =>
+      (try motion_supplied(review, item, outcome), Vote { ending: :unrecorded })
+    :unresolved(_) => none
+  }
+}
+
+// The main motion whose vote the notes lack, if the clerk's outcome is a result of that vote.
+fn motion_supplied(review: Review, item: Int, outcome: Outcome) -> Motion? {
+  last = try review.log.last_where(moment => {
+    moment.event is :ended(motion, _) and motion.purpose == :main and motion.items.has(item)
+  })
+
+  :ended(motion, vote) = last.event else return none
+  is_its_result = outcome == motion.aim or outcome == :failed
+  if vote.ending is :unrecorded | :unclear and is_its_result { motion } else { none }
 }
 
 pub fn outcome_label(review: Review, item: Int) -> Text {
@@ -71,7 +91,10 @@ pub fn movers_of(motion: Motion) -> Text {
 fn detail_of(review: Review, item: Int) -> Text {
   match review.fates[item] {
     :unresolved(gap) => gap.reason
-    :by_clerk(_, note) => "{sentence(note)} Recorded by the clerk.".trim()
+    :by_clerk(_, note) => {
+      moved = decision_on(review, item).map(((motion, _)) => describe(review, motion)) else ""
+      [moved, sentence(note), "Recorded by the clerk."].filter(part => part != "").join(" ")
+    }
     :by_notes(_, at) => {
       motions_in_force(review, item, at).map(motion => describe(review, motion)).join(" ").trim()
     }

@@ -82,3 +82,13 @@ test "the next agenda reads back with just the business that was carried over" {
     expect unfinished.map(item => item.title) == carried_business(review).map(it => it.title)
   }
 }
+
+test "when the clerk supplies a missing vote, the motion is reported with it" {
+  var meeting = sample
+  item_key = Review(sample).items[8].key
+  meeting.rule(Ruling { item_key, outcome: :approved })
+  expect row(actions(Review(meeting))[8])
+    == "Approved as amended|Moved to award the roof to Apex for $48,000. Amendment: to add a ten-year warranty. Recorded by the clerk.|Lind / Chen|"
+  meeting.rule(Ruling { item_key, outcome: :tabled })
+  expect row(actions(Review(meeting))[8]) == "Tabled|Recorded by the clerk.||"
+}
