@@ -71,7 +71,12 @@ view Page() {
       </div>
     </header>
     <main>
-      if desk.is_sample and not desk.is_loading and desk.shelf.size == 1 { <Welcome/> }
+      if desk.is_sample
+          and desk.screen != :summary
+          and not desk.is_loading
+          and desk.shelf.size == 1 {
+        <Welcome/>
+      }
       <tabs.Panel id="steps" class="screen">
         if not desk.is_loading {
           match desk.screen {

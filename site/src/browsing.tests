@@ -10,5 +10,10 @@ pub fn open_meeting(agenda: Str, notes: Str) -> BrowserTab {
   tab
 }
 
+pub fn choose(tab: BrowserTab, menu: Str, choice: Str) {
+  tab.click(menu)
+  tab.click(css("[role=menuitem]", text: choice))
+}
+
 pub fn stamps(tab: BrowserTab) -> List<Text> { tab.texts(css(".item .stamp")) }
 pub fn questions(tab: BrowserTab) -> List<Text> { tab.texts(css(".question h3 span")) }

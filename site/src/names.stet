@@ -96,7 +96,6 @@ pub fn take_pair(edit words: List<Word>) -> (Text, Text)? {
     word = words[at]
     pair = name_in([word])
     (first, some(second)) = pair.cut('/') else continue
-    
 
     follows_cue = at > 0 and pair_cues.has(words[at - 1])
     leads = words.get(at + 1)?.text is some("to" | "that" | "approve" | "adopt")

@@ -8,8 +8,8 @@ pub table Outcome | label: Str               | weight: Weight {
   approved        | "Approved"               | :final
   denied          | "Denied"                 | :final
   // A motion such as one to cancel or to object, which neither approves the item nor denies it.
-  resolved | "Motion carried" | :final
-  withdrawn | "Withdrawn"              | :final
+  resolved        | "Motion carried"         | :final
+  withdrawn       | "Withdrawn"              | :final
   dropped         | "Postponed indefinitely" | :final
   postponed       | "Postponed"              | :put_off
   tabled          | "Tabled"                 | :put_off

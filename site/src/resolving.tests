@@ -1,5 +1,5 @@
 import test_tabs { css, open_tab }
-import ./browsing { open_meeting, questions, stamps }
+import ./browsing { choose, open_meeting, questions, stamps }
 
 with test_tabs
 
@@ -19,7 +19,7 @@ test "the sample's four questions can each be answered" {
   expect tab.is_visible("Every item has its outcome.")
   tab.reload()
   expect [5, 8, 10, 14].map(item => stamps(tab)[item])
-    == ["Postponed", "Approved", "Not reached", "Approved"]
+    == ["Postponed", "Approved as amended", "Not reached", "Approved"]
 }
 
 test "an outcome can be recorded, changed and given back to the notes" {
@@ -56,7 +56,7 @@ test "an unlisted motion can be paired with an item, or left out" {
   tab.click("It's 1")
   expect stamps(tab) == ["Approved", "Unresolved"]
   tab.click("Undo")
-  tab.type("Item for line 2", "2 Vans")
+  choose(tab, "Pair with (line 2)", "2 Vans")
   expect stamps(tab) == ["Unresolved", "Approved"]
   tab.click("Undo")
   tab.click("Leave it out")
@@ -66,7 +66,7 @@ test "an unlisted motion can be paired with an item, or left out" {
 test "a bundle approves nothing until the clerk says what was pulled" {
   tab = open_meeting("1. Consent\na. Bills\nb. Trees", "Diaz pulled one.\nConsent approved.")
   expect stamps(tab) == ["Unresolved", "Unresolved"]
-  tab.type("Item for line 1", "1b Trees")
+  choose(tab, "It was (line 1)", "1b Trees")
   expect stamps(tab) == ["Approved", "Unresolved"]
   tab.click("Undo")
   tab.click("None was")
@@ -88,7 +88,7 @@ test "a stray vote can be paired, and a loose amendment left alone" {
     "Failed 1-4.\nChen moved the vans. Ford moved to amend. Main motion carried.",
   )
   expect questions(tab) == ["What was this vote on?", "Amendment has no clear vote", "1 Roof"]
-  tab.type("Item for line 1", "1 Roof")
+  choose(tab, "A motion to approve (line 1)", "1 Roof")
   tab.click("Leave it as it is")
   expect stamps(tab) == ["Motion failed", "Approved"] and questions(tab) == []
 }

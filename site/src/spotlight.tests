@@ -1,5 +1,5 @@
 import test_tabs { css, open_tab, wait }
-import ./browsing { open_meeting, stamps }
+import ./browsing { choose, open_meeting, stamps }
 
 with test_tabs
 
@@ -58,7 +58,7 @@ test "a replay runs to the end, and stops when it's interrupted" {
 test "a wrong pairing can be changed from the vote's line, and changed back" {
   tab = open_meeting(agenda, "Chen moved the vans.\nCarried.")
   tab.click("Carried.")
-  tab.type("Pair with another item", "1 Roof")
+  choose(tab, "Pair with (line 1)", "1 Roof")
   expect stamps(tab) == ["Approved", "Unresolved"]
   tab.click("Take that back")
   expect stamps(tab) == ["Unresolved", "Approved"]

@@ -1,5 +1,5 @@
 .ruling { width: 38rem; max-width: calc(100vw - 2rem); }
-h2 { margin: 0; overflow-wrap: anywhere; }
+h2 { margin: 0; font-size: 1.3rem; overflow-wrap: anywhere; }
 
 .evidence { display: grid; gap: 0.25rem; max-height: 11rem; overflow: auto; padding: 0.7rem 0.9rem; border-radius: 8px; background: var(--paper); }
 .evidence p { margin: 0; font-size: 0.87rem; }

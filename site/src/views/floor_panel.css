@@ -17,7 +17,7 @@ h2 { flex: 1; margin: 0; font-size: 1.15rem; }
   line-height: 1.3;
 }
 
-.motion strong { color: var(--purpose); }
+.motion strong { overflow: hidden; color: var(--purpose); text-overflow: ellipsis; white-space: nowrap; }
 .motion small { font-size: 0.7rem; }
 .motion span { grid-column: 1 / -1; overflow: hidden; text-overflow: ellipsis; white-space: nowrap; }
 .motion:first-child { background: var(--purpose); }

@@ -1,7 +1,8 @@
 // What the clerk can do about the moment that she has picked in her notes.
 import icons { Icon }
+import widgets/menus
 import ../desk
-import ../floor { Moment }
+import ../floor { Moment, Place }
 import ../resolving
 
 // An amendment follows its main motion, and a bundle names its own items.
@@ -27,7 +28,7 @@ pub view LineTools(moment: Moment) {
       </small>
       <button class="small" on.click={resolving.mark(place, none)}>"Take that back"</button>
     } else if can_be_paired(moment) {
-      <ItemPicker place={place} label="Pair with another item" prompt="Pair with…"/>
+      <ItemPicker place={place} prompt="Pair with"/>
     }
     <button class="small" on.click={resolving.open_line(moment.place.line)}>
       <Icon name={icons.pencil}/> "Edit line {moment.place.line + 1}"
@@ -35,16 +36,13 @@ pub view LineTools(moment: Moment) {
   </div>
 }
 
-pub view ItemPicker(place: floor.Place, label: Str, prompt: Str) {
-  <select
-    class="small"
-    aria-label={label}
-    value=""
-    on.change={if value.to_int() is some(item) { resolving.pair(place, item) }}
-  >
-    <option value="">{prompt}</option>
-    for at, item in desk.review.items key at {
-      if not desk.review.is_unlisted(at) { <option value="{at}">{item.name()}</option> }
+pub view ItemPicker(place: Place, prompt: Str) {
+  <menus.Menu class="small" aria-label="{prompt} (line {place.line + 1})">
+    view label() { {prompt} <Icon name={icons.chevron_down}/> }
+    for at, item in desk.review.items key item.key {
+      if not desk.review.is_unlisted(at) {
+        <menus.MenuItem on.click={resolving.pair(place, at)}>{item.name()}</menus.MenuItem>
+      }
     }
-  </select>
+  </menus.Menu>
 }

@@ -7,7 +7,7 @@ h3 {
   font: 600 0.95rem var(--font-heading);
 }
 
-.line { display: grid; grid-template-columns: 1.6rem auto 1fr; gap: 0.5rem; border-radius: 6px; }
+.line { display: grid; grid-template-columns: 1.6rem auto minmax(0, 1fr); gap: 0.5rem; border-radius: 6px; }
 .line.lit { background: var(--highlight); scroll-margin: 3rem; }
 .line-number { padding-top: 0.45rem; color: var(--muted-foreground); font-size: 0.7rem; text-align: end; }
 
@@ -18,10 +18,11 @@ h3 {
 .bars .ends { margin-bottom: 0.45rem; border-bottom-left-radius: 3px; border-bottom-right-radius: 3px; }
 
 .body { display: flex; flex-wrap: wrap; gap: 0.2rem 0.3rem; align-items: baseline; padding: 0.28rem 0.4rem 0.28rem 0; }
-.text { width: auto; user-select: text; margin-inline-end: 0.25rem; font-size: 0.9rem; text-align: start; overflow-wrap: anywhere; }
+.text { width: auto; max-width: 100%; user-select: text; margin-inline-end: 0.25rem; font-size: 0.9rem; text-align: start; overflow-wrap: anywhere; }
 
 .event {
   width: auto;
+  max-width: 100%;
   padding: 0 0.45rem;
   border: 1px solid color-mix(in srgb, var(--purpose) 45%, transparent);
   border-radius: 1rem;

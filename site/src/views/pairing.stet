@@ -14,6 +14,9 @@ pub view Pairing() {
     <section class="column course" aria-labelledby="meeting-title">
       <h2 id="meeting-title">
         <span>{summary.title(desk.review)} " " <small>{summary.subtitle(desk.review)}</small></span>
+        <small class="legend" aria-hidden="true">
+          <i class="carried"></i> "Carried" <i></i> "Not carried" <i class="missing"></i> "No vote"
+        </small>
         <small class="progress">"{settled} of {desk.review.items.size} have an outcome"</small>
       </h2>
       <div class="scroll"><Chart/></div>

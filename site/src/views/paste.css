@@ -26,6 +26,8 @@ textarea {
   resize: none;
 }
 
+textarea::placeholder { font-style: italic; }
+
 .guide { display: grid; gap: 0.9rem; align-content: start; overflow: auto; padding: 0 0.25rem 0.25rem; }
 .guide dl { display: block; font-size: 0.9rem; }
 .guide dt { margin-top: 0.7rem; color: var(--foreground); font-weight: 600; }

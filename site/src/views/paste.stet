@@ -3,6 +3,7 @@ import icons { Icon }
 import ../desk
 
 const agenda_hint = """
+  Paste the agenda here, such as:
   1. Call to order
   2. Consent calendar
      a. Minutes
@@ -11,6 +12,7 @@ const agenda_hint = """
   """
 
 const notes_hint = """
+  Paste or type your notes here, such as:
   Called to order 7:02.
   Diaz pulled 2b. Consent approved 5-0.
   Item 3. Chen moved approval, Ford seconded.

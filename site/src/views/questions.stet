@@ -98,11 +98,7 @@ view NotListed(unlisted: Unlisted) {
         "It's {short_name(desk.review, guess)}"
       </button>
     }
-    <ItemPicker
-      place={unlisted.place}
-      label="Item for line {unlisted.place.line + 1}"
-      prompt="Pair with…"
-    />
+    <ItemPicker place={unlisted.place} prompt="Pair with"/>
     <button class="small" on.click={resolving.mark(unlisted.place, :aside)}>"Leave it out"</button>
   </div>
 }
@@ -111,7 +107,7 @@ view WhatWasPulled(place: Place) {
   <h3><small>"Pulled from a bundle"</small> <span>"Which item was pulled?"</span></h3>
   <Quote place={place}/>
   <div class="answers">
-    <ItemPicker place={place} label="Item for line {place.line + 1}" prompt="It was…"/>
+    <ItemPicker place={place} prompt="It was"/>
     <button class="small" on.click={resolving.mark(place, :aside)}>"None was"</button>
     <button class="small" on.click={resolving.open_line(place.line)}>"Edit the line"</button>
   </div>
@@ -131,11 +127,7 @@ view StrayVote(at: Int) {
   <Quote place={moment.place}/>
   <div class="answers">
     if not is_on_amendment {
-      <ItemPicker
-        place={moment.place}
-        label="Item for line {moment.place.line + 1}"
-        prompt="Approving…"
-      />
+      <ItemPicker place={moment.place} prompt="A motion to approve"/>
     }
     <button class="small" on.click={resolving.open_line(moment.place.line)}>"Edit the line"</button>
     <button class="small" on.click={resolving.mark(moment.place, :aside)}>"Leave it out"</button>

@@ -1,4 +1,5 @@
 .report {
+  --background: var(--card);
   display: grid;
   grid-template-columns: minmax(0, 1fr);
   gap: 1.25rem;
@@ -29,10 +30,11 @@ header h2 { margin: 0; font-size: 2rem; }
   background: var(--open-wash);
 }
 
-.action-table :global(td) { vertical-align: baseline; white-space: normal; }
+.action-table :global(tr) { --row-background: var(--card); }
+.action-table :global(td) { padding-block: 0.55rem; vertical-align: top; white-space: normal; }
 .named { display: grid; grid-template-columns: minmax(1.6rem, auto) 1fr; gap: 0.4rem; font-weight: 600; }
 .named b { color: var(--muted-foreground); }
-.names { white-space: nowrap; }
+
 .outcome { width: auto; }
 
 .carried { display: grid; gap: 0.75rem; margin-top: 1rem; }
@@ -40,6 +42,12 @@ header h2 { margin: 0; font-size: 2rem; }
 .carried ol { margin: 0; padding: 0; list-style: none; }
 .carried li { display: flex; gap: 1rem; justify-content: space-between; align-items: baseline; margin: 0; padding: 0.55rem 0; border-top: 1px solid var(--border); break-inside: avoid; }
 .carried small { display: block; }
+
+/* Here each row is a card, which needn't list what it doesn't have. */
+@media screen and (width < 40rem) {
+  .action-table :global(td) { padding-block: 0.1rem; }
+  .action-table :global(td):has(.fact.blank) { display: none; }
+}
 
 @media print {
   .report { max-width: none; margin: 0; padding: 0; border: 0; }

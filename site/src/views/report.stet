@@ -55,11 +55,11 @@ pub view Report() {
 }
 
 const columns: List<data_table.Column> = [
-  data_table.column("title", "Item", sortable: false),
-  data_table.column("outcome", "Outcome"),
+  data_table.column("title", "Item", sortable: false, width: 250),
+  data_table.column("outcome", "Outcome", width: 175),
   data_table.column("detail", "Action", sortable: false),
-  data_table.column("movers", "Moved / seconded", sortable: false),
-  data_table.column("vote", "Vote", sortable: false),
+  data_table.column("movers", "Moved / seconded", sortable: false, width: 150),
+  data_table.column("vote", "Vote", sortable: false, width: 90),
 ]
 
 view ActionTable() {
@@ -71,9 +71,7 @@ view ActionTable() {
       match field {
         "title" => <span class="named"><b>{row.number}</b> <span>{row.title}</span></span>
         "outcome" => <OutcomeCell row={row}/>
-        else => <span class="fact" class.names={field != "detail"}>
-          {@table.cell_text(row, field)}
-        </span>
+        else => <span class="fact">{@table.cell_text(row, field)}</span>
       }
     }
   </data_table.Table>
