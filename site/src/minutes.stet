@@ -8,12 +8,17 @@ import ./keywords { keywords }
 import ./notes { read_notes }
 import ./outcome { Outcome }
 import ./pulls { find_pull }
-import ./results { Result, Verdict, hearsay }
+import ./results { Result, Verdict, hearsay, vote_talk }
 import ./standing
 import ./statement { Proposal, Statement }
 import ./words { Phrases, Word, capitalized, words_of, written }
 
-part following/topics, following/bundles, following/motions, following/votes
+part following/topics
+part following/bundles
+part following/motions
+part following/subjects
+part following/results
+part following/votes
 
 // What the clerk has said about one clause of her notes.
 pub type Choice = item(key: Text) | added | aside

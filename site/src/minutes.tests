@@ -98,6 +98,9 @@ test "however an amendment is written, its vote doesn't pass the main motion" {
     "Ford suggested a cap. Agreed.",
     "Ford: cap it.\nKim seconded.\nCarried.",
     "Motion to cap the cost carried",
+    "Motion to add a condition carried",
+    "Ford moved to change the main motion to slate. Carried.",
+    "Warranty: approved",
     "Cap of $5,000 approved 3-2",
     "It was agreed to cap the roof cost",
     "Ford amended to add a warranty. Carried 5-0.",
@@ -146,6 +149,7 @@ test "however an item is pulled, the bundle doesn't approve it" {
     "2c postponed. Consent approved.",
     "Chen moved the consent calendar. Diaz moved to postpone 2c, carried. Carried 5-0.",
     "Consent approved. Diaz pulled 2c. Diaz moved to postpone it. Carried.",
+    "2c pulled and postponed. Consent approved.",
   ])
   expect fates("Diaz pulled one. Consent approved.")
     == "2a ?maybe_pulled, 2b ?maybe_pulled, 2c ?maybe_pulled"
@@ -165,6 +169,8 @@ test "a pulled item can have a vote of its own" {
 }
 
 test "a vote that's missing isn't taken from the next item" {
+  expect fates("Item 3. Chen moved approval.\nItem 9: approved.")
+    == "3 ?no_vote, [Motion on line 2] approved"
   expect fates("Item 3. Chen moved approval.\nItem 4.\nCarried 5-0.")
     == "3 ?no_vote, 4 ?undecided, stray"
   expect fates("Item 3. Chen moved approval.\nFord moved to approve the dog park fence. Carried.")
@@ -211,6 +217,8 @@ test "saying what a bundle's motion left out doesn't make the motion about that 
 }
 
 test "a motion just after a pull has to say what it's on" {
+  expect fates("Consent.\n2c pulled and approved.")
+    == "2a ?undecided, 2b ?undecided, 2c ?pulled, [Motion on line 2] approved"
   notes = "Item 2c. Pulled by Diaz.\nChen moved approval. Carried."
   expect fates(notes) == "2c ?pulled, [Motion on line 2] approved"
 }

@@ -68,6 +68,11 @@ pub fn Word.is_capitalized(self) -> Bool {
   rest.next_char() is some(first) and unicode.is_upper(first)
 }
 
+// A colon or a dash follows it.
+pub fn Word.ends_heading(self) -> Bool {
+  @ends_phrase and not @written.ends_with(",") and not @written.ends_with(";")
+}
+
 pub fn Word.is_participle(self) -> Bool { @text.ends_with("ed") }
 
 // The words as they were written, without a comma or a full stop at the end.

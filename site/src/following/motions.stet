@@ -1,4 +1,4 @@
-// What kind of motion was made, and on which items.
+// What kind of motion was made.
 part of minutes
 
 const off_agenda = Phrases("not on the agenda, not on agenda, not listed, unlisted, from the floor")
@@ -8,8 +8,6 @@ const changing = Phrases("""
   removing, reduce, reducing, increase, increasing, raise, raising, lower, lowering, instead,
   amend, amending, amendment, substitute, condition
   """)
-
-const object_ends = Phrases("to, until, for, pending, so, because, back, as, with, using")
 
 // Whether a proposal that may only be talk should be taken as a motion.
 fn Reader.is_made(self, proposal: Proposal, statement: Statement) -> Bool {
@@ -29,17 +27,7 @@ fn Reader.read_motion(edit self, proposal: Proposal, statement: Statement) {
   if @marked_item() is none { @turn_to(announced, topic) }
 
   words = @take_pulls(proposal.words)
-
-  // A motion that only pulls something has nothing left but its "to".
-  is_only_pull = words.size <= 1 and words.size < proposal.words.size
-  intent = if proposal.is_amendment {
-    Intent { purpose: :amendment }
-  } else if is_only_pull {
-    Intent { purpose: :procedure }
-  } else {
-    intent_of(words)
-  }
-
+  intent = intent_behind(proposal, words)
   naming = if is_off_agenda { Naming.nothing } else { @named_by_motion(words, intent) }
   draft = Draft {
     intent,
@@ -53,6 +41,14 @@ fn Reader.read_motion(edit self, proposal: Proposal, statement: Statement) {
   about = @restated(draft, statement)
   if about is none { @move(draft) }
   if statement.result is some(result) { @vote(Result { ..result, about: result.about else about }) }
+}
+
+// `kept` is what's left of the proposal once its pulls are taken out. Of a motion that only pulls
+// something, that's just its "to".
+fn intent_behind(proposal: Proposal, kept: [Word]) -> Intent {
+  if proposal.is_amendment { return Intent { purpose: :amendment } }
+  is_only_pull = kept.size <= 1 and kept.size < proposal.words.size
+  if is_only_pull { Intent { purpose: :procedure } } else { intent_of(kept) }
 }
 
 // A motion whose kind and items are still to be settled.
@@ -77,28 +73,6 @@ fn Reader.new_motion(self, wording: Str, statement: Statement) -> Motion {
   }
 }
 
-// The words of a motion up to where it goes on to say how, when or why.
-fn object_of(words: [Word]) -> [Word] {
-  for end in 2..words.size {
-    // The "to" of "4a to 4d" is part of the object.
-    is_range = words[end].text == "to"
-      and words[end - 1].text[0].is_digit()
-      and words.get(end + 1) is some(next)
-      and next.text[0].is_digit()
-    if object_ends.has(words[end]) and not is_range { return words[..end] }
-  }
-
-  words
-}
-
-// The rest of the words may mention other items, so they count only if the object names none.
-// In a motion to put something off, they never count.
-fn Reader.named_by_motion(self, words: [Word], intent: Intent) -> Naming {
-  naming = @named(object_of(words))
-  is_final = intent.purpose == :delay or naming is :these(_, _) | :consent_bundle
-  if is_final { naming } else { @named(words) }
-}
-
 // In "Motion to postpone failed", the motion may be one that's already pending. If so, this is
 // its kind.
 fn Reader.restated(self, draft: Draft, statement: Statement) -> Purpose? {
@@ -107,24 +81,23 @@ fn Reader.restated(self, draft: Draft, statement: Statement) -> Purpose? {
     motion.purpose == purpose or (motion.purpose.is_main and purpose.is_main)
   })
 
-  items = @items_of(draft.naming)
-  if purpose != :amendment and not items.all(item => pending.items.has(item)) { return none }
-  if purpose != :amendment and pending.aim != draft.intent.aim { return none }
-  if purpose.is_main and restating.are_in(draft.words) { return pending.purpose }
-  if statement.mover != "" or statement.result is none { return none }
+  is_same_business =
+    pending.aim == draft.intent.aim and @items_of(draft.naming).all(item => pending.items.has(item))
+  if purpose != :amendment and not is_same_business { return none }
 
-  known = keywords(
-    words_of(pending.wording) + pending.items.flat_map(item => words_of(@index.items[item].title))
-  )
-  adds_nothing =
-    keywords(draft.words.filter(word => not changing.has(word))).all(it => known.has(it))
-  if adds_nothing
-      or (draft.intent.is_plain and purpose != :amendment and not items.is_empty())
-      or purpose is :delay | :procedure {
-    return pending.purpose
-  }
+  is_put_again = purpose.is_main and draft.intent.is_plain and restating.are_in(draft.words)
+  is_recalled =
+    statement.mover == "" and statement.result is not none and @adds_nothing(draft, pending)
+  if is_put_again or is_recalled { pending.purpose } else { none }
+}
 
-  none
+fn Reader.adds_nothing(self, draft: Draft, pending: Motion) -> Bool {
+  if pending.purpose is :delay | :procedure { return true }
+  if pending.purpose.is_main and draft.intent.is_plain and draft.naming != :nothing { return true }
+
+  titles = pending.items.map(item => copy @index.items[item].title).join(" ")
+  known = keywords(words_of("amend {pending.wording} {titles}"))
+  keywords(draft.words).all(keyword => known.has(keyword))
 }
 
 fn Reader.move(edit self, draft: Draft) {
@@ -168,7 +141,10 @@ fn Reader.move_amendment(edit self, motion: Motion) {
 fn Reader.is_substitute(self, draft: Draft) -> Bool {
   main = @main_motion() else return false
   if @marked_item() is not none or draft.is_off_agenda { return false }
-  if @revived == main.id and draft.intent.is_plain { return false }
+  if draft.intent.is_plain and (@revived == main.id or draft.naming is :doubtful(_)) {
+    return false
+  }
+
   is_definite = draft.intent.is_plain or draft.naming is :these(_, true)
   items = @items_of(draft.naming)
   not is_definite or items.is_empty() or items == main.items
@@ -179,60 +155,4 @@ fn Reader.kind_of_main(self, items: [Int], naming: Naming) -> Purpose {
   if items.size == 1 and not is_consent { return :main }
   is_regrouped = naming is :these(_, _) and items.all(item => @was_pulled(item))
   if is_regrouped { :regrouped } else { :bundle }
-}
-
-// It's empty if the motion can't be paired with confidence.
-fn Reader.items_moved(self, draft: Draft) -> List<Int> {
-  if @marked_item() is some(item) { return [item] }
-  if draft.is_off_agenda or draft.naming is :doubtful(_) { return [] }
-  object = if draft.intent.purpose == :delay { object_of(draft.words) } else { draft.words[..] }
-  fits_topic = @current() is some(item) and @index.shares_a_word(item, object)
-  is_open = draft.intent.purpose == :reopening or not @topic.any(item => @is_finished(item))
-  prefers_topic =
-    draft.naming is :these([_], false) and (draft.is_announced or (fits_topic and is_open))
-  if prefers_topic { return @topic }
-  if draft.naming == :the_rest and draft.intent.purpose == :delay { return @unmentioned() }
-  if draft.naming != :nothing { return @items_of(draft.naming) }
-  if draft.is_announced { return @topic }
-
-  is_general = keywords(object).is_empty()
-  if draft.intent.purpose == :delay and @main_motion() is some(main) { return main.items }
-
-  // "Moved to postpone it" is more likely to mean a pulled item than the whole bundle.
-  if @topic.size > 1 {
-    return if is_general and draft.intent.purpose.is_main { @topic } else { [] }
-  }
-
-  if is_open and (is_general or fits_topic) { @topic } else { [] }
-}
-
-fn Reader.standing_outcome(self, item: Int) -> Outcome? {
-  standing.standing_of(@floor.log, item).outcome()
-}
-
-fn Reader.is_finished(self, item: Int) -> Bool { @standing_outcome(item)?.weight == :final }
-
-fn Reader.unmentioned(self) -> List<Int> {
-  @index.all().filter(item => {
-    not @index.items[item].is_routine
-      and standing.standing_of(@floor.log, item) == :open(:unmentioned)
-  })
-}
-
-fn Reader.add_unlisted(edit self, draft: Draft) -> Int {
-  wording = Text(written(draft.words).trim_prefix("to ").trim_prefix("that "))
-  has_subject = not keywords(draft.words).is_empty()
-  title = if has_subject {
-    capitalized(wording)
-  } else if @heading != "" {
-    @heading
-  } else {
-    "Motion on line {@place.line + 1}"
-  }
-
-  repeats = @unlisted.count(earlier => @index.items[earlier.item].title == title)
-  item = @index.add(Item { key: "\n{title}\n{repeats}", title })
-  guess = if draft.naming is :doubtful(some(guessed)) { some(guessed) } else { @last_item }
-  @unlisted.push(Unlisted { item, place: @place, guess })
-  item
 }

@@ -39,10 +39,7 @@ fn Reader.items_of(self, naming: Naming) -> List<Int> {
 }
 
 fn Reader.turn_to(edit self, naming: Naming, words: [Word]) {
-  is_heading = words.last() is some(last)
-    and last.ends_phrase
-    and not last.written.ends_with(",")
-    and not keywords(words).is_empty()
+  is_heading = words.last() is some(last) and last.ends_heading() and not keywords(words).is_empty()
   match naming {
     :these(_, _) | :consent_bundle => @take_up(@items_of(naming))
     :doubtful(guess) => @lose_topic(written(words), guess else @last_item)

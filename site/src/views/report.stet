@@ -71,7 +71,9 @@ view ActionTable() {
       match field {
         "title" => <span class="named"><b>{row.number}</b> <span>{row.title}</span></span>
         "outcome" => <OutcomeCell row={row}/>
-        else => <span class="fact" class.blank={@table.cell_text(row, field) == ""}>{@table.cell_text(row, field)}</span>
+        else => <span class="fact" class.blank={@table.cell_text(row, field) == ""}>
+          {@table.cell_text(row, field)}
+        </span>
       }
     }
   </data_table.Table>

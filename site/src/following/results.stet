@@ -1,0 +1,154 @@
+// What a result means when its clause makes no motion.
+part of minutes
+
+const matters = Phrases("item, application, applicant, request, agenda, staff")
+
+fn Reader.read_result(edit self, result: Result, statement: Statement) {
+  follows_talk = @floor.log.last()?.event == :remark(:discussion)
+  if result.is_casual and follows_talk { return }
+
+  has_pull = @take_pulls(statement.topic).size < statement.topic.size
+  kept = if has_pull { find_pull(result.subject)?.kept } else { none }
+  subject = kept else result.subject
+  draft = Draft {
+    intent: implied_intent(result.verdict),
+    words: subject,
+    naming: if has_pull { @named_beside_pull(result, subject) } else { @named_by_subject(subject) },
+    is_off_agenda: off_agenda.are_in(statement.topic),
+    motion: Motion { ..@new_motion(written(result.words), statement), is_implied: true },
+  }
+
+  if result.about == :amendment {
+    @vote(result)
+  } else if @is_on_pending(draft.naming) {
+    @read_result_of_pending(result, draft)
+  } else {
+    @read_result_alone(result, draft)
+  }
+}
+
+fn Reader.is_on_pending(self, naming: Naming) -> Bool {
+  latest = @floor.pending.last() else return false
+  if naming is :doubtful(_) { return false }
+  items = @items_of(naming)
+  main = @main_motion() else return items.all(item => latest.items.has(item))
+  items.is_empty() or items == main.items
+}
+
+// "2c pulled and postponed" is about 2c. "2c pulled, approved" may be about 2c or about the rest.
+fn Reader.named_beside_pull(self, result: Result, kept: [Word]) -> Naming {
+  if result.verdict is some(:became(outcome)) and outcome != :approved {
+    return @named(result.subject)
+  }
+
+  naming = @named_by_subject(kept)
+  if naming == :nothing and @floor.pending.is_empty() { :doubtful(none) } else { naming }
+}
+
+// In "Due to the hour, the roof was postponed", only the last phrase names an item.
+fn Reader.named_by_subject(self, subject: [Word]) -> Naming {
+  if @marked_item() is some(item) { return :these([item], true) }
+  naming = @named(subject)
+  comma = subject.find_last_where(word => word.written.ends_with(",")) else return naming
+  if naming == :nothing { @named(subject[comma + 1..]) } else { naming }
+}
+
+fn Reader.read_result_of_pending(edit self, result: Result, draft: Draft) {
+  latest = copy (@floor.pending.last() else panic("nothing is pending"))
+  is_named = not @items_of(draft.naming).is_empty()
+  if result.verdict == :became(:withdrawn) { return @withdraw(result, draft, is_named) }
+  if not is_named and not is_about(result, draft.words, latest) {
+    // A vote on something else was on a motion that the notes left out.
+    if result.verdict is not none and (result.tally is not none or result.is_bare) {
+      @move(Draft { ..draft, intent: intent_of(draft.words) })
+      @vote(result)
+    }
+
+    return
+  }
+
+  if result.verdict is some(:became(outcome)) and outcome is not :approved | :denied {
+    if latest.aim == outcome { return @vote(result) }
+    if draft.intent.purpose != :delay { return }
+    @move(draft)
+  }
+
+  // "Consent carried" isn't a vote on a motion to pull something from it.
+  is_past_procedure = is_named and latest.purpose == :procedure and @main_motion() is not none
+  @vote(if is_past_procedure { Result { ..result, about: :main } } else { result })
+}
+
+// "After debate, carried" is about the motion, and "Stop sign: carried" is only if it mentions one.
+fn is_about(result: Result, subject: [Word], motion: Motion) -> Bool {
+  said = keywords(subject.filter(word => not vote_talk.has(word)))
+  has_heading = not said.is_empty() and subject.any(word => word.ends_heading())
+  wording = keywords(words_of(motion.wording))
+  (result.is_bare and not has_heading) or said.any(keyword => wording.has(keyword))
+}
+
+fn Reader.withdraw(edit self, result: Result, draft: Draft, is_named: Bool) {
+  is_motion = draft.words.any(word => word.text == "motion")
+  if is_motion or not (is_named or matters.are_in(draft.words)) { return @vote(result) }
+  items = copy @floor.pending[0].items
+  @floor.clear(:set_aside)
+  @settle(items, :withdrawn)
+}
+
+// Brief notes often give only the result, as in "Minutes approved 5-0".
+fn Reader.read_result_alone(edit self, result: Result, draft: Draft) {
+  if result.verdict is some(:became(outcome)) { return @read_outcome(outcome, result, draft) }
+
+  has_names = draft.motion.mover != "" or draft.motion.seconder != ""
+  is_counted_matter = result.tally is not none and result.verdict is not none and not result.is_bare
+  if draft.naming != :nothing or has_names or is_counted_matter {
+    @move(draft)
+    @vote(result)
+  } else if result.is_bare and (result.verdict is not none or keywords(draft.words).is_empty()) {
+    // This is a stray vote, which the clerk is asked about.
+    @vote(result)
+  }
+}
+
+fn Reader.read_outcome(edit self, outcome: Outcome, result: Result, draft: Draft) {
+  is_named = draft.naming != :nothing
+  items = if is_named { @items_of(draft.naming) } else if result.is_bare { copy @topic } else { [] }
+
+  // "Motion carried. Item approved." says the same thing twice.
+  is_repeated = result.tally is none
+    and not items.is_empty()
+    and items.all(item => @standing_outcome(item) == outcome)
+  if is_repeated { return }
+  if outcome == :withdrawn and draft.words.any(word => word.text == "motion") {
+    return @vote(result)
+  }
+
+  if outcome is :withdrawn | :not_reached | :no_action | :noted {
+    return @settle(if draft.naming == :the_rest { @unmentioned() } else { items }, outcome)
+  }
+
+  // "Ford referred to the map" decides nothing.
+  if outcome == :referred and not is_named and not result.is_bare and result.tally is none {
+    return
+  }
+
+  @move(draft)
+  @vote(result)
+}
+
+fn Reader.settle(edit self, items: [Int], outcome: Outcome) {
+  unmoved = floor.Unmoved.of(outcome) else panic("an approval needs a motion")
+  if items.is_empty() { return }
+  if not @is_pending(items) { @floor.clear(:unrecorded) }
+  if outcome.weight != :passing { @single_out(items) }
+  if @floor.pending.is_empty() { @set_topic(items) }
+  for item in items { @floor.remark(@place, :settled(item, unmoved)) }
+}
+
+// The motion that a result stands for when the notes give none.
+fn implied_intent(verdict: Verdict?) -> Intent {
+  some(:became(aim)) = verdict else return Intent { purpose: :main }
+  Intent {
+    purpose: if aim is :postponed | :tabled | :referred | :dropped { :delay } else { :main },
+    aim,
+  }
+}

@@ -1,0 +1,97 @@
+// Which items a motion is on.
+part of minutes
+
+const object_ends = Phrases("to, until, for, pending, so, because, back, as, with, using")
+
+// The words of a motion up to where it goes on to say how, when or why.
+fn object_of(words: [Word]) -> [Word] {
+  for end in 2..words.size {
+    // The "to" of "4a to 4d" is part of the object.
+    is_range = words[end].text == "to"
+      and words[end - 1].text[0].is_digit()
+      and words.get(end + 1) is some(next)
+      and next.text[0].is_digit()
+    if object_ends.has(words[end]) and not is_range { return words[..end] }
+  }
+
+  words
+}
+
+// The rest of the words may mention other items, so they count only if the object names none.
+// In a motion to put something off, they never count.
+fn Reader.named_by_motion(self, words: [Word], intent: Intent) -> Naming {
+  naming = @named(object_of(words))
+  is_final = intent.purpose == :delay or naming is :these(_, _) | :consent_bundle
+  if is_final { naming } else { @named(words) }
+}
+
+// It's empty if the motion can't be paired with confidence.
+fn Reader.items_moved(self, draft: Draft) -> List<Int> {
+  if @marked_item() is some(item) { return [item] }
+  if draft.is_off_agenda { return [] }
+  match draft.naming {
+    :nothing => if draft.is_announced { @topic } else { @items_assumed(draft) }
+    // A motion may echo another item's title by chance.
+    :these([_], false) if draft.is_announced or @fits_topic(draft) => @topic
+    :the_rest if draft.intent.purpose == :delay => @unmentioned()
+    else => @items_of(draft.naming)
+  }
+}
+
+// A motion that names nothing is on the topic, unless it has subject matter of its own.
+fn Reader.items_assumed(self, draft: Draft) -> List<Int> {
+  if draft.intent.purpose == :delay and @main_motion() is some(main) { return main.items }
+  is_general = keywords(draft.matter()).is_empty()
+
+  // "Moved to postpone it" is more likely to mean a pulled item than the whole bundle.
+  is_on_topic = if @topic.size > 1 {
+    is_general and draft.intent.purpose.is_main
+  } else {
+    @fits_topic(draft) or (is_general and @is_topic_open(draft))
+  }
+
+  if is_on_topic { @topic } else { [] }
+}
+
+fn Draft.matter(self) -> [Word] {
+  if @intent.purpose == :delay { object_of(@words) } else { @words[..] }
+}
+
+fn Reader.fits_topic(self, draft: Draft) -> Bool {
+  @current() is some(item) and @index.shares_a_word(item, draft.matter()) and @is_topic_open(draft)
+}
+
+fn Reader.is_topic_open(self, draft: Draft) -> Bool {
+  draft.intent.purpose == :reopening or not @topic.any(item => @is_finished(item))
+}
+
+fn Reader.standing_outcome(self, item: Int) -> Outcome? {
+  standing.standing_of(@floor.log, item).outcome()
+}
+
+fn Reader.is_finished(self, item: Int) -> Bool { @standing_outcome(item)?.weight == :final }
+
+fn Reader.unmentioned(self) -> List<Int> {
+  @index.all().filter(item => {
+    not @index.items[item].is_routine
+      and standing.standing_of(@floor.log, item) == :open(:unmentioned)
+  })
+}
+
+fn Reader.add_unlisted(edit self, draft: Draft) -> Int {
+  wording = Text(written(draft.words).trim_prefix("to ").trim_prefix("that "))
+  has_subject = not keywords(draft.words).is_empty()
+  title = if has_subject {
+    capitalized(wording)
+  } else if @heading != "" {
+    @heading
+  } else {
+    "Motion on line {@place.line + 1}"
+  }
+
+  repeats = @unlisted.count(earlier => @index.items[earlier.item].title == title)
+  item = @index.add(Item { key: "\n{title}\n{repeats}", title })
+  guess = if draft.naming is :doubtful(some(guessed)) { some(guessed) } else { @last_item }
+  @unlisted.push(Unlisted { item, place: @place, guess })
+  item
+}
