@@ -49,9 +49,25 @@ pub fn short_name(review: Review, item: Int) -> Text {
 
 pub fn names_of(review: Review, items: [Int]) -> Text {
   if items is [item] { return review.items[item].name() }
-  names = items.map(item => short_name(review, item)).join(", ")
+  names = runs_of(items).map(run => name_of_run(review, run)).join(", ")
   sections = Set.of(items.map(item => copy review.items[item].section)).keys()
   if sections is [section] and section != "" { "{section}: {names}" } else { names }
+}
+
+// Parts the items where they stop being neighbors on the agenda.
+fn runs_of(items: [Int]) -> List<List<Int>> {
+  var runs = List<List<Int>>()
+  for item in items {
+    if runs.last()?.last() != item - 1 { runs.push([]) }
+    runs[runs.size - 1].push(item)
+  }
+
+  runs
+}
+
+fn name_of_run(review: Review, run: [Int]) -> Text {
+  names = run.map(item => short_name(review, item))
+  if names is [first, _, _, ..] { "{first} to {names[names.size - 1]}" } else { names.join(", ") }
 }
 
 // A motion that's pending during a line. Together, these draw a bar down the margin.

@@ -40,9 +40,11 @@ fn show(target: Int) {
   if @line is some(number) { reveal_line(number) }
 }
 
-// On a narrow screen the notes are far below the chart, and the page mustn't jump to them.
+// On a narrow screen the notes are far below the chart, and the page mustn't jump between them.
 fn reveal_line(number: Int) {
-  if Window.matches_media("(width >= 62rem)") { Window.scroll_into_view("line-{number}") }
+  if not Window.matches_media("(width >= 62rem)") { return }
+  Window.scroll_into_view("needle")
+  Window.scroll_into_view("line-{number}")
 }
 
 pub fn go_to_line(number: Int) {

@@ -72,3 +72,17 @@ test "deleting the last line leaves a moment to look at" {
   tab.click("Save the line")
   expect tab.texts(css(".happening")) == ["Line 4: Main motion carried"]
 }
+
+test "a long bundle is headed by its ranges" {
+  bundle = "1. Consent\na. Bills\nb. Trees\nc. Parks\nd. Pools\ne. Flags"
+  tab = open_meeting(bundle, "Chen moved to approve consent except 1d. Carried.")
+  expect tab.texts(css(".lines h3")) == ["Consent: 1a to 1c, 1e"]
+}
+
+test "the notes scroll to the moment, and a long line wraps" {
+  tab = open_tab("/")
+  tab.resize(1050, 700)
+  tab.click("7 Adjournment: Noted")
+  expect tab.bounding_box(css(".line.lit")).y < 700.0
+  expect not tab.overflows_horizontally(css(".lines"))
+}

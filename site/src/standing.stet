@@ -48,10 +48,13 @@ pub fn standing_of(log: [Moment], item: Int) -> Standing {
   }
 
   // A bundle's vote never decides an item that was pulled, whether before the vote or after it.
+  // A motion that regroups pulled items counts only if it was moved after every pull.
   claim if result is :decided(_, at) and log[at].event is :ended(motion, _) {
     every other in 0..log.size {
       if log[other].event == :remark(:pulled(item)) {
-        motion.purpose != :bundle and (motion.purpose != :regrouped or other < at)
+        motion.purpose != :bundle
+          and (motion.purpose != :regrouped
+            or any later in other..at { log[later].event == :moved(motion) })
       }
     }
   }

@@ -66,7 +66,7 @@ input {
 input::-webkit-slider-thumb { width: 1px; height: 5rem; border: 0; appearance: none; }
 input::-moz-range-thumb { width: 1px; height: 5rem; border: 0; }
 
-.needle { position: absolute; top: -12px; bottom: 4px; width: 2px; margin-left: -1px; background: var(--foreground); pointer-events: none; }
+.needle { scroll-margin-inline: 4rem; position: absolute; top: -12px; bottom: 4px; width: 2px; margin-left: -1px; background: var(--foreground); pointer-events: none; }
 
 .needle::after {
   position: absolute;

@@ -13,9 +13,10 @@ fn middle_of(at: Int) -> F64 { across(F64(at) + 0.5) }
 
 pub view Chart() {
   live tenures = course.tenures(desk.review)
+  live stop_width = 14 + 7 * max(desk.review.items.map(item => item.number.size).max() else 0, 2)
   live levels = max(@tenures.map(tenure => tenure.depth + 1).max() else 0, 3)
 
-  <div class="chart" style.min-width="{desk.review.items.size * 30 + 90}px">
+  <div class="chart" style.min-width="{desk.review.items.size * @stop_width + 90}px">
     <span class="axis">"As listed"</span>
     <div class="stops">
       for at, item in desk.review.items key item.key {
@@ -95,5 +96,5 @@ view Scrubber() {
     style.width="{across(F64(@moments - 1))}%"
     on.input={spotlight.go_to(value)}
   />
-  <i class="needle" style.left="{middle_of(at)}%"></i>
+  <i id="needle" class="needle" style.left="{middle_of(at)}%"></i>
 }
