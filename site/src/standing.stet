@@ -130,7 +130,8 @@ fn effect_at(log: [Moment], at: Int, item: Int) -> Effect {
     :remark(remark) => effect_of_remark(remark, item)
     :ended(motion, vote) => {
       if not motion.items.has(item) or is_pulled_from(log, at, motion, item) { return :nothing }
-      if motion.purpose == :bundle and log.any(it => it.event == :remark(:pulled_unknown)) {
+      if motion.purpose is :bundle | :regrouped
+          and log.any(it => it.event == :remark(:pulled_unknown)) {
         return :hint(:maybe_pulled)
       }
 

@@ -74,6 +74,7 @@ test "pulled items can be approved together, unless one is pulled again" {
 }
 
 test "a pull that names no item puts the whole bundle in doubt" {
+  expect fate([pull, regroup, :say(:pulled_unknown), carry]) == :lacks(:maybe_pulled)
   expect fate([:say(:pulled_unknown), bundle, carry], item: 1) == :lacks(:maybe_pulled)
 }
 
