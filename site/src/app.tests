@@ -5,6 +5,9 @@ with test_tabs
 
 test "the page opens on the sample, with an outcome beside each item" {
   tab = open_tab("/")
+  expect tab.texts(css(".items h3"))
+    == ["Consent calendar", "Old business", "New business", "Not on the agenda"]
+  expect tab.texts(css(".items li:has(h3) .item-number")) == ["3a", "4a", "5a", ""]
   expect tab.texts(css(".item-number"))
     == ["1", "2", "3a", "3b", "3c", "3d", "4a", "4b", "5a", "5b", "5c", "5d", "6", "7", ""]
   expect tab.texts(css(".item .stamp")) == [

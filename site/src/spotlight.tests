@@ -86,3 +86,12 @@ test "the notes scroll to the moment, and a long line wraps" {
   expect tab.bounding_box(css(".line.lit")).y < 700.0
   expect not tab.overflows_horizontally(css(".lines"))
 }
+
+test "an amendment's bars lie within its main motion's, and one level up" {
+  tab = open_meeting(agenda, notes)
+  expect tab.texts(css(".line:has(.bars .purpose-main.begins) .line-number")) == ["1"]
+  expect tab.texts(css(".line:has(.bars .purpose-amendment) .line-number")) == ["2", "3"]
+  expect tab.texts(css(".line:has(.bars .purpose-main.ends) .line-number")) == ["4"]
+  style = tab.attribute(css(".tenure.purpose-amendment.ended-failed"), "style") else ""
+  expect style.contains("--depth: 1")
+}

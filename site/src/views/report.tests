@@ -20,6 +20,9 @@ test "the summary has a row for each item, and says while it's a draft" {
   expect tab.texts(css(".fact"))[..3]
     == ["Moved to fix the roof. Amendment: to use slate.", "Chen / Diaz", "4–1"]
   expect tab.texts(css(".carried strong")) == ["Vans", "Dogs"]
+  expect tab.texts(css(".carried .stamp")) == ["Postponed", "Unresolved"]
+  expect tab.texts(css(".carried small"))
+    == ["Vans postponed to May.", "The notes never mention it."]
   expect tab.texts(css(".draft span")) == ["Draft. You still have 2 questions to resolve."]
 
   tab.click("Back to the review")
