@@ -1,0 +1,30 @@
+// A small council, whose notes the tests in this folder read from end to end.
+import ../meeting { Meeting }
+import ../review { Review }
+import ../summary { Action, actions }
+
+pub const agenda = """
+  1. Roll call
+  2. Consent calendar
+     a. Minutes
+     b. Bills
+     c. Tree contract
+  3. Library roof
+  4. Dog park fence
+  """
+
+pub const moved = "Item 3. Chen moved approval, Diaz seconded."
+
+// The summary's rows for the items that have an outcome, as in "3 Approved, Chen / Diaz, 4–1".
+pub fn decided(notes: Str) -> List<Text> {
+  rows = actions(Review(Meeting { agenda, notes }))
+  rows.filter(row => row.outcome != "Unresolved").map(row => brief(row))
+}
+
+fn brief(row: Action) -> Text {
+  ["{row.number} {row.outcome}", row.movers, row.vote].filter(part => part != "").join(", ")
+}
+
+pub fn expect_decided(notes: Str, expected: [Text]) {
+  expect "{notes} => {decided(notes).join("; ")}" == "{notes} => {expected.join("; ")}"
+}
