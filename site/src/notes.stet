@@ -168,13 +168,13 @@ fn join_names(edit previous: Statement, edit statement: Statement) {
 // "Vote 3-2. Motion carried." is one vote. Read as two, it could pass an amendment and then the
 // main motion.
 fn join_votes(edit latest: Statement, edit statement: Statement) {
-  if statement.proposal is not none or not vote_talk.cover(statement.topic.first_items(2)) {
-    return
-  }
-
+  if statement.proposal is not none { return }
   first = copy (latest.result else return)
   second = copy (statement.result else return)
-  if not is_one_vote(first, second) { return }
+
+  // A failure may go on to give its reason.
+  said = if second.verdict is some(:failed | :died) { second.subject } else { statement.topic }
+  if not vote_talk.cover(said.first_items(2)) or not is_one_vote(first, second) { return }
   latest.result = Result {
     ..first,
     is_casual: false,

@@ -37,10 +37,7 @@ const verdicts: List<(Phrases, Verdict)> = [
     :failed,
   ),
   (
-    Phrases("""
-      died, dies, no second, no seconder, not seconded, lack of second, lack of a second,
-      failed for lack, fails for lack
-      """),
+    Phrases("died, dies, no second, no seconder, not seconded, lack of second, lack of a second"),
     :died,
   ),
   (
@@ -81,9 +78,15 @@ pub const vote_talk = Phrases("""
 // What may follow a verdict. Anything else makes it part of a sentence, as in "failed pump".
 const sequels = Phrases("""
   with, without, as, on a, on voice, on roll, by voice, by roll, by a, by consensus, by consent,
-  by show, by majority, by unanimous, for lack, except, excluding, minus, less, after, subject to,
+  by show, by majority, by unanimous, except, excluding, minus, less, after, subject to,
   by the mover, by mover, by the maker, by maker, and, unanimously,
     together, in one, en bloc
+  """)
+
+const reasons = Phrases("for lack, for want, due to, because")
+const missing_second = Phrases("""
+  of second, of a second, of seconder, of a seconder, of 2nd, of a 2nd, no second, no seconder,
+  not seconded
   """)
 
 // These make a verdict something that was said, or done elsewhere, and not done here.
@@ -195,7 +198,17 @@ fn verdict_at(words: [Word], start: Size) -> (Verdict, Span)? {
     phrases.end_at(words, start).map(end => (verdict, Span { start, end }))
   })
 
-  try matches.max_by(((_, span)) => span.end)
+  (verdict, span) = try matches.max_by(((_, span)) => span.end)
+  if verdict is not :failed | :died or not gives_reason(words, span) { return (verdict, span) }
+  (if missing_second.are_in(words[span.end..]) { :died } else { :failed }, span)
+}
+
+// As "motion failed because it needed four votes" does. "It failed due to rust" may be a pump.
+fn gives_reason(words: [Word], span: Span) -> Bool {
+  after = words[span.end..]
+  lead = phrase_before(words, span.start)
+  is_of_motion = lead.is_empty() or lead.any(word => word.text is "motion" | "amendment")
+  reasons.begin(after) and (is_of_motion or after[0].text == "for")
 }
 
 // The words between the last comma or colon and `end`.
@@ -210,6 +223,7 @@ fn is_closed(words: [Word], span: Span) -> Bool {
     or words[span.end - 1].ends_phrase
     or find_tally(after)?.span.start == 0
     or sequels.begin(after)
+    or gives_reason(words, span)
     or after[0].written.starts_with("(")
 }
 
@@ -230,7 +244,7 @@ fn is_verdict(words: [Word], verdict: Verdict, span: Span, in_motion: Bool) -> B
     is_described = lead.last()?.text is some("that" | "which" | "as" | "has" | "be" | "not")
     return has_tally
       or (verdict is :carried | :failed | :became(:withdrawn)
-        and after.is_empty()
+        and (after.is_empty() or gives_reason(words, span))
         and not is_described)
   }
 

@@ -31,7 +31,8 @@ fn ending_of(result: Result, aim: Outcome?) -> Ending {
   match result.verdict {
     none => if has_majority == true { :carried } else { :failed }
     some(:failed) => :failed
-    some(:died) => :died
+    // A motion that was counted had a second.
+    some(:died) => if result.tally is none { :died } else { :failed }
     some(:became(:withdrawn)) => :withdrawn
     some(:became(:denied)) if aim != :denied => :failed
     some(:became(outcome)) if result.about == :amendment and outcome != :approved => :set_aside

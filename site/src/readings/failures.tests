@@ -33,7 +33,8 @@ test "the reason that's given for a failure never makes it anything but a failur
 test "with no count, a motion has no second only if that's what it lacked" {
   verb = each("failed", "fails", "died", "dies")
   link = each("for lack of", "for want of", "due to lack of")
-  lost = "Item 3. Chen moved approval. Motion {verb} {link}"
+  motion = each("Motion", "Motion to approve")
+  lost = "Item 3. Chen moved approval. {motion} {verb} {link}"
   expect_decided("{lost} {each("a second", "second", "a seconder", "a 2nd")}.", [
     "3 No second, Chen",
   ])
