@@ -21,3 +21,54 @@ test "a motion that's amended has yet to be voted on" {
   expect actions(Review(Meeting { agenda, notes }))[4].detail
     == "Moved approval. Amendment: to cap the cost."
 }
+
+// Ways to note an amendment that has its vote in the same sentence.
+fn each_amendment(verdict: Str, count: Str) -> Text {
+  target = each("the main motion", "main motion", "the original motion", "the motion as amended")
+  each(
+    "Amendment to {target} {verdict} {count}.",
+    "Amendment to {target}: {verdict} {count}.",
+    "Ford moved to amend. Amendment to {target} {verdict} {count}.",
+    "Ford moved to amend. Vote on the amendment to {target}: {count}.",
+    "Ford moved to amend {target}, {verdict} {count}.",
+    "Ford moved to amend. Motion to amend {target} {verdict} {count}.",
+    "Ford amended {target}, {count}.",
+    "Motion amended to cap the cost, {verdict} {count}.",
+    "Main motion was amended {count}.",
+    "Motion modified to cap the cost ({count}).",
+    "Ford moved to amend. Motion amended to cap the cost, {count}.",
+    "Amended by Ford, {count}.",
+    "Item 3 amended to cap the cost, {count}.",
+    "Ford asked to add a warranty, {verdict} {count}.",
+  )
+}
+
+test "the outcome and the count are the main motion's own, whatever became of its amendment" {
+  is_amended = each(true, false)
+  amendment = if is_amended {
+    each_amendment("carried", "3-2")
+  } else {
+    each_amendment("failed", "2-3")
+  }
+
+  notes = "{moved}{each(" ", "\n")}{amendment}"
+  motion = each("Main motion", "Motion")
+  approved = if is_amended { "Approved as amended" } else { "Approved" }
+
+  expect_decided(notes, [])
+  expect_decided("{notes} {motion} carried 4-1.", ["3 {approved}, Chen / Diaz, 4–1"])
+  expect_decided("{notes} {motion} failed 1-4.", ["3 Motion failed, Chen / Diaz, 1–4"])
+}
+
+test "a vote on what has been amended is on the main motion" {
+  vote = each(
+    "Amended motion carried 5-0.",
+    "Motion as amended, 5-0.",
+    "Vote on the amended motion: 5-0.",
+    "Motion, as further amended, passed 5-0.",
+    "Motion amended and carried 5-0.",
+  )
+
+  expect_decided("{moved} {vote}", ["3 Approved, Chen / Diaz, 5–0"])
+  expect_decided("Minutes amended, approved 5-0.", ["2a Approved, 5–0"])
+}
