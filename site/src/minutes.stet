@@ -8,7 +8,7 @@ import ./keywords { keywords }
 import ./notes { read_notes }
 import ./outcome { Outcome }
 import ./pulls { find_pull }
-import ./results { Result, Verdict, hearsay, vote_talk }
+import ./results { Result, Verdict, as_amended, hearsay, vote_talk }
 import ./standing
 import ./statement { Proposal, Statement }
 import ./words { Phrases, Word, capitalized, words_of, written }

@@ -185,6 +185,7 @@ fn join_votes(edit latest: Statement, edit statement: Statement) {
     },
     tally: second.tally else first.tally,
     about: first.about else second.about,
+    makes_amendment: first.makes_amendment or second.makes_amendment,
     says_as_amended: first.says_as_amended or second.says_as_amended,
   }
 

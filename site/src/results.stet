@@ -13,6 +13,8 @@ pub data Result {
   // The kind of motion that the clause names.
   about: Purpose? = none,
   says_as_amended: Bool = false,
+  // The clause tells of an amendment as well as its vote, as "Motion amended, 3-2" does.
+  makes_amendment: Bool = false,
   // The words that say what the verdict is on.
   subject: List<Word> = [],
   // The whole clause, without the count.
@@ -98,10 +100,17 @@ pub const hearsay = Phrases("""
   """)
 
 const main_words = Phrases("main motion, main question, original motion, amended motion")
+const altering = Phrases("amending the, change to, addition to, revision to, modification to")
 const with_amendment = Phrases("with amendment, with amendments, with the amendment")
 
 pub const amendment_words = Phrases("amend, amdt, amendment, amendments, substitute")
-const as_amended = Phrases("as amended")
+pub const as_amended = Phrases("as amended")
+const amended = Phrases("amended, modified, revised")
+const after_amended = Phrases("to, by, so, with, from, on, per, the, it, his, her, their")
+pub const changes = Phrases("""
+  amends, to add, to strike, to insert, to delete, to change, be added, be struck, be changed
+  """)
+
 pub const speakers = Phrases("the, council, board, members, then, it, was, and")
 
 // Looks at the words from `from` on. The first `from` are a motion's opening words, if there is
@@ -117,7 +126,9 @@ pub fn find_result(words: [Word], from: Size = 0) -> Found? {
   tally = try tally_from(words, from)
   lead = phrase_before(words, tally.span.start)
   is_apart = vote_talk.cover(lead) or words[tally.span.start].written.starts_with("(")
-  is_last = is_closed(words, tally.span) or vote_talk.cover(words[tally.span.end..])
+  is_last = is_closed(words, tally.span)
+    or vote_talk.cover(words[tally.span.end..])
+    or lead.last()?.text == "amended"
   if is_apart and is_last { found(words, none, tally.span, from) } else { none }
 }
 
@@ -135,10 +146,15 @@ fn found(words: [Word], verdict: Verdict?, span: Span, from: Size) -> Found {
   has_object = is_bare
     and not is_closed(words, span)
     and after.first()?.text is not some("to" | "until" | "by")
+
+  // The "Amendment" of "Amendment to the main motion carried" opens a motion, and names it too.
+  about = motion_named(if is_bare and from > 0 { lead } else { naming[..] }, after.first_items(3))
+  makes_amendment = from == 0 and about != :amendment and tells_of_amending(before, verdict)
   result = Result {
     verdict,
     tally,
-    about: motion_named(naming, after.first_items(3)),
+    about: if makes_amendment { :amendment } else { about },
+    makes_amendment,
     says_as_amended: as_amended.are_in(words),
     subject: if has_object { naming + after } else { naming },
     words: without_tally(words, 0, words.size, tally),
@@ -147,6 +163,27 @@ fn found(words: [Word], verdict: Verdict?, span: Span, from: Size) -> Found {
   }
 
   Found { result, rest }
+}
+
+// "Motion amended" and "Ford amended it" do. "The amended motion" and "as amended" don't, and in
+// "amended and carried" it's the motion that carried.
+fn tells_of_amending(before: [Word], verdict: Verdict?) -> Bool {
+  is_vote = verdict is none | some(:carried | :failed | :became(:approved | :denied))
+  if not is_vote or before.last()?.text is some("and" | "then") { return false }
+  if changes.are_in(before) and before.last()?.ends_phrase == true { return true }
+
+  at = before.find_where(word => amended.has(word)) else return false
+  (earlier, later) = (before[..at], before[at + 1..])
+  if earlier.last_items(2).any(word => word.text == "as") { return false }
+  has_mover = earlier.last() is some(name) and is_bare_name(name)
+  later.is_empty()
+    or before[at].ends_phrase
+    or after_amended.begin(later)
+    or (has_mover and later[0].text is "motion" | "main")
+}
+
+fn is_bare_name(word: Word) -> Bool {
+  word.is_capitalized() and word.written.lower_ascii() == word.text and not vote_talk.has(word)
 }
 
 fn without_tally(words: [Word], start: Size, end: Size, tally: Tally?) -> List<Word> {
@@ -165,6 +202,10 @@ fn motion_named(before: [Word], after: [Word]) -> Purpose? {
   words = before + after
   if with_amendment.are_in(words) { return :main }
   if amendment_words.are_in(words) { return :amendment }
+  if main_words.find(words) is some(main) and altering.are_in(words[..main.start].last_items(3)) {
+    return :amendment
+  }
+
   if main_words.are_in(words) or before.last()?.text == "main" { :main } else { none }
 }
 

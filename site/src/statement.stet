@@ -1,7 +1,7 @@
 // Reads what one clause says: who moved what, and how it ended.
 import ./floor { Place }
 import ./names { name_end, name_in, name_start, remove_span, take_pair, take_seconder }
-import ./results { Result, amendment_words, find_result, hearsay, speakers }
+import ./results { Result, amendment_words, changes, find_result, hearsay, speakers }
 import ./tally { find_tally }
 import ./words { Phrases, Span, Word }
 
@@ -24,10 +24,6 @@ const suggesting = Phrases("proposed, proposes, offered, offers, suggested, sugg
 const deciding = Phrases("resolved, voted, decided, agreed")
 const directing = Phrases("directed, instructed, staff directed, staff was directed")
 const before_name = Phrases("by, from, made by, was made by, offered by")
-
-const changes = Phrases("""
-  amends, to add, to strike, to insert, to delete, to change, be added, be struck, be changed
-  """)
 
 // After "moved", these are about going somewhere.
 const elsewhere = Phrases("""

@@ -7,7 +7,7 @@ import ./words { Phrases, capitalized, words_of, written }
 
 const amending = Phrases("""
   to amend, to amend it, to amend the motion, to amend the amendment, an amendment,
-  a friendly amendment
+  a friendly amendment, amended, motion amended, motion was amended, main motion amended
   """)
 
 pub data Action {

@@ -40,7 +40,11 @@ fn Reader.read_motion(edit self, proposal: Proposal, statement: Statement) {
 
   about = @restated(draft, statement)
   if about is none { @move(draft) }
-  if statement.result is some(result) { @vote(Result { ..result, about: result.about else about }) }
+  result = statement.result else return
+
+  // In "moved to table the motion as amended, carried", it's the tabling that carried.
+  says_as_amended = result.says_as_amended and not as_amended.are_in(proposal.words)
+  @vote(Result { ..result, about: result.about else about, says_as_amended })
 }
 
 // `kept` is what's left of the proposal once its pulls are taken out. Of a motion that only pulls

@@ -18,13 +18,29 @@ fn Reader.read_result(edit self, result: Result, statement: Statement) {
     motion: Motion { ..@new_motion(written(result.words), statement), is_implied: true },
   }
 
-  if result.about == :amendment {
+  if result.makes_amendment {
+    @read_amending(result, draft)
+  } else if result.about == :amendment {
     @vote(result)
   } else if @is_on_pending(draft.naming) {
     @read_result_of_pending(result, draft)
   } else {
     @read_result_alone(result, draft)
   }
+}
+
+fn Reader.read_amending(edit self, result: Result, draft: Draft) {
+  // With nothing pending, "Minutes amended, approved" approves the minutes.
+  if @floor.pending.is_empty() and result.verdict is some(:became(_)) {
+    return @read_result_alone(Result { ..result, about: none }, draft)
+  }
+
+  if @named(object_of(draft.words)) is :these(items, true) { @take_up(items) }
+  if @floor.pending.last()?.purpose != :amendment {
+    @move_amendment(Motion { ..draft.motion, wording: written(draft.words) })
+  }
+
+  @vote(result)
 }
 
 fn Reader.is_on_pending(self, naming: Naming) -> Bool {

@@ -37,6 +37,8 @@ fn each_amendment(verdict: Str, count: Str) -> Text {
     "Main motion was amended {count}.",
     "Motion modified to cap the cost ({count}).",
     "Ford moved to amend. Motion amended to cap the cost, {count}.",
+    "Motion amended {count} to cap the cost.",
+    "Ford moved to amend. Change to the main motion {verdict} {count}.",
     "Amended by Ford, {count}.",
     "Item 3 amended to cap the cost, {count}.",
     "Ford asked to add a warranty, {verdict} {count}.",
@@ -71,4 +73,9 @@ test "a vote on what has been amended is on the main motion" {
 
   expect_decided("{moved} {vote}", ["3 Approved, Chen / Diaz, 5–0"])
   expect_decided("Minutes amended, approved 5-0.", ["2a Approved, 5–0"])
+}
+
+test "a motion to table what has been amended only tables it" {
+  notes = "{moved} Ford moved to table the motion as amended, carried 3-2."
+  expect_decided(notes, ["3 Tabled, Ford, 3–2"])
 }
