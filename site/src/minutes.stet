@@ -1,6 +1,7 @@
 // Follows the notes from top to bottom, pairing each motion and vote with its item.
 import json { Json }
 import ./agenda { Item }
+import ./ballots { roll_call }
 import ./floor { Ending, Floor, Motion, Place, Purpose, Vote }
 import ./index { Index, Naming }
 import ./intent { Intent, intent_of }
@@ -11,6 +12,7 @@ import ./pulls { find_pull }
 import ./results { Result, Verdict, as_amended, hearsay, vote_talk }
 import ./standing
 import ./statement { Proposal, Statement }
+import ./tally { find_tally }
 import ./words { Phrases, Word, capitalized, words_of, written }
 
 part following/topics
@@ -60,7 +62,9 @@ pub fn follow(items: [Item], notes: Str, marks: [Mark]) -> Minutes {
 fn Reader.read(edit self, statement: Statement) {
   @place = statement.place
   @choice = @marks.first_where(mark => mark.place == @place)?.choice
-  if statement.proposal is some(proposal) and @is_made(proposal, statement) {
+  if @is_attendance(statement) {
+    @read_remark(Statement { ..statement, topic: statement.words })
+  } else if statement.proposal is some(proposal) and @is_made(proposal, statement) {
     @read_motion(proposal, statement)
   } else if statement.result is some(result) {
     @read_result(result, statement)

@@ -1,9 +1,11 @@
 // Cuts the clerk's notes into statements, each with one motion and one vote at most.
+import ./ballots { Poll, find_poll, has_uncounted }
 import ./floor { Place }
 import ./numbering { read_numbering }
 import ./results { Result, vote_talk }
 import ./statement { Proposal, Statement, read_statement }
-import ./words { Phrases, Word, words_of }
+import ./tally { Tally }
+import ./words { Phrases, Span, Word, words_of }
 
 const abbreviations = Phrases("""
   mr, mrs, ms, dr, st, ave, rd, no, nos, ord, res, cllr, clr, cm, ald, comm, supt, dept, vs, approx,
@@ -19,13 +21,50 @@ pub fn read_notes(text: Str, titles: [Text] = []) -> List<Statement> {
   for line, written in text.lines() {
     clauses = sentences_of(line_words(written, amended)).flat_map(sentence => clauses_of(sentence))
     for clause, words in clauses {
-      var statement = read_statement(Place { line, clause }, words)
+      found = find_poll(words, is_expected: statements.last()?.poll is not none)
+      var statement = read_statement(Place { line, clause }, found?.1 else words)
+      (statement.words, statement.poll) = (words, found?.0)
       join_to_earlier(edit statements, edit statement)
       statements.push(statement)
     }
   }
 
+  for at in 0..statements.size {
+    if statements[at].poll?.is_called == true { count_poll(edit statements, at) }
+  }
+
   statements
+}
+
+// Adds up the voters of the poll that's called at `start`. If the notes give the motion no other
+// result, that count is its vote.
+fn count_poll(edit statements: List<Statement>, start: Size) {
+  later = statements[start + 1..]
+  size = later.find_where(it => is_business(it) or it.poll?.is_called == true) else later.size
+  parts = statements[start..start + 1 + size]
+  (ayes, nays) = (parts.sum(it => it.poll?.ayes else 0), parts.sum(it => it.poll?.nays else 0))
+
+  is_open = statements[..start + 1].last_where(it => is_business(it)) is some(latest)
+    and latest.result is none
+  is_given_later = later.first_where(it => is_business(it)) is some(next)
+    and next.result is not none
+    and next.mover == ""
+
+  // A list with no ayes may give only those who dissented.
+  is_whole = ayes > 0 and not parts.any(it => has_uncounted(it.topic))
+  statements[start].poll = Poll { is_called: true, ayes, nays }
+  if not is_open or is_given_later or not is_whole { return }
+  tally = Tally {
+    text: "{ayes}–{nays}",
+    has_majority: ayes > nays,
+    span: Span { start: 0, end: 0 },
+  }
+
+  statements[start].result = Result { verdict: none, tally }
+}
+
+fn is_business(statement: Statement) -> Bool {
+  statement.proposal is not none or statement.result is not none
 }
 
 // The "budget" of a title such as "Budget amendment".
@@ -129,8 +168,7 @@ fn join_to_earlier(edit earlier: List<Statement>, edit statement: Statement) {
     join_names(edit previous, edit statement)
   }
 
-  if edit earlier.last_where(it => it.proposal is not none or it.result is not none)
-      is some(latest) {
+  if edit earlier.last_where(it => is_business(it)) is some(latest) {
     join_votes(edit latest, edit statement)
   }
 
@@ -142,7 +180,7 @@ fn join_to_earlier(edit earlier: List<Statement>, edit statement: Statement) {
 }
 
 fn says_anything(statement: Statement) -> Bool {
-  statement.proposal is not none or statement.result is not none or not statement.topic.is_empty()
+  is_business(statement) or not statement.topic.is_empty()
 }
 
 fn join_names(edit previous: Statement, edit statement: Statement) {

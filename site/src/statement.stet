@@ -1,4 +1,5 @@
 // Reads what one clause says: who moved what, and how it ended.
+import ./ballots { Poll }
 import ./floor { Place }
 import ./names { name_end, name_in, name_start, remove_span, take_pair, take_seconder }
 import ./results { Result, amendment_words, changes, find_result, hearsay, speakers }
@@ -10,12 +11,15 @@ pub data Proposal { words: List<Word>, is_amendment: Bool = false, is_tentative:
 
 pub data Statement {
   place: Place,
+  // The whole clause.
+  words: List<Word> = [],
   // The words that aren't part of a motion or a result. They may say which item is meant.
   topic: List<Word>,
   proposal: Proposal? = none,
   mover: Text = "",
   seconder: Text? = none,
   result: Result? = none,
+  poll: Poll? = none,
 }
 
 const moving = Phrases("moved, moves, motioned, made a motion, makes a motion, m/s, so moved")

@@ -22,6 +22,18 @@ fn Reader.read_remark(edit self, statement: Statement) {
   if @floor.pending.is_empty() or is_announced { @turn_to(naming, words) }
 }
 
+// A roll call is attendance if no motion is pending, unless it's counted once business has begun.
+fn Reader.is_attendance(self, statement: Statement) -> Bool {
+  poll = statement.poll else return false
+  if not roll_call.are_in(statement.words) or not @floor.pending.is_empty() { return false }
+  has_decision = statement.proposal is not none
+    or statement.result?.verdict is some(verdict) and verdict != :became(:noted)
+  is_counted = poll.ayes + poll.nays > 0 or find_tally(statement.words) is not none
+  items = @topic + @items_of(@named(statement.topic))
+  has_begun = @heading != "" or items.any(item => not @index.items[item].is_routine)
+  not has_decision and not (is_counted and has_begun)
+}
+
 fn starts_with_number(words: [Word]) -> Bool {
   words.first() is some(first) and (first.text is "item" | "items" or first.text[0].is_digit())
 }

@@ -31,7 +31,7 @@ fn each_roll_call() -> Text {
 
 test "notes come to the same with a roll call as without it" {
   roll_call = each_roll_call()
-  joint = each(". ", ", ", "\n")
+  joint = each(". ", ", ", " - ", "\n")
   before = each(
     Text(moved),
     "{moved} Ford moved to amend.",
@@ -58,10 +58,22 @@ test "a roll call that doesn't give both sides isn't guessed at" {
 }
 
 test "a count by roll call is the motion's wherever it's written" {
-  vote =
-    each("roll call 4-1", "roll call: 4-1", "roll call taken, 4-1", "on roll call, carried 4-1")
+  vote = each(
+    "roll call 4-1",
+    "roll call: 4-1",
+    "roll call taken, 4-1",
+    "on roll call, carried 4-1",
+    "passed on roll call, 4-1",
+    "carried. Roll call 4-1",
+  )
   notes = "Item 3. Chen moved approval, Diaz seconded{each(". ", ", ", "\n")}{vote}."
   expect_decided(notes, ["3 Approved, Chen / Diaz, 4–1"])
+}
+
+test "a roll call that names its item stands for a motion, as any count does" {
+  vote =
+    each("Item 3: roll call 4-1.", "Library roof, roll call 4-1.", "Roof passed by roll call, 4-1.")
+  expect_decided(vote, ["3 Approved, 4–1"])
 }
 
 test "a roll call with no motion approves nothing" {

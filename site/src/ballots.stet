@@ -1,0 +1,145 @@
+// Takes the voters out of a clause, so that neither they nor the words "roll call" name an item.
+import ./names { name_end, name_start }
+import ./results { find_result, vote_talk }
+import ./words { Phrases, Word }
+
+// A clause's part in a vote that's taken by name.
+pub data Poll {
+  // It opens the vote, as "Roll call" or "Vote:" does.
+  is_called: Bool = false,
+  ayes: Int = 0,
+  nays: Int = 0,
+}
+
+pub const roll_call = Phrases("roll call, roll-call")
+const after_roll_call = Phrases("""
+  taken, requested, called, held, carried, carries, passed, passes, failed, fails, approved,
+  unanimous, ayes
+  """)
+
+const attendance = Phrases("present, here, quorum, attendance")
+const ayes = Phrases("y, yes, aye, ayes, yea, yeas, in favor, in favour")
+const nays = Phrases("n, no, nay, nays, noes, opposed, against")
+const neither = Phrases("absent, abstain, abstained, abstains, abstaining, recused, excused")
+const list_headings = Phrases("ayes, yeas, nays, noes")
+
+// Returns the clause's other words too. `is_expected` says that the clause before was part of one.
+pub fn find_poll(words: [Word], is_expected: Bool) -> (Poll, List<Word>)? {
+  var poll = Poll { is_called: words is [first, ..] and first.text == "vote" }
+  var rest = List<Word>(), call: Size? = none, voters = 0, at = 0
+  while at < words.size {
+    if roll_call_end(words, at) is some(end) and not has_verdict(words[..end]) {
+      call = rest.size
+      rest.push(Word { ..words[end - 1], written: "roll call", text: "vote" })
+      at = end
+    } else if take_ballot(words, at, edit rest) is some((count, end)) {
+      if ayes.begin(words[at..]) { poll.ayes += count }
+      if nays.begin(words[at..]) { poll.nays += count }
+      voters += count
+      at = end
+    } else {
+      rest.push(words[at])
+      at += 1
+    }
+  }
+
+  if call is none {
+    // One letter after a name may be "Measure Y".
+    is_letter = voters == 1 and words.any(word => word.text is "y" | "n")
+    is_poll = poll.is_called or (voters > 0 and (is_expected or not is_letter))
+    return if is_poll { (poll, rest) } else { none }
+  }
+
+  if poll.ayes + poll.nays == 0 and attendance.are_in(words) { return none }
+  (Poll { ..poll, is_called: true }, without_roll(rest, try call, has_voters: voters > 0))
+}
+
+// "The roll call policy" is neither a vote nor attendance.
+fn roll_call_end(words: [Word], at: Size) -> Size? {
+  end = try roll_call.end_at(words, at)
+  next = words.get(end) else return end
+  is_vote = words[end - 1].ends_phrase
+    or next.text[0].is_digit()
+    or next.is_capitalized()
+    or vote_talk.has(next)
+    or after_roll_call.has(next)
+  if is_vote { end } else { none }
+}
+
+// Voters who follow the verdict name nothing, and stay as part of the record.
+fn has_verdict(words: [Word]) -> Bool { find_result(words)?.result.verdict is not none }
+
+// Reads "Ayes: Chen, Park" or "Chen, Park yes" where `at` is the word for their side, and takes
+// any names that came first out of `earlier`. Gives the number of voters and where they end.
+fn take_ballot(words: [Word], at: Size, edit earlier: List<Word>) -> (Int, Size)? {
+  end = try side_end(words, at)
+  if has_verdict(earlier) { return none }
+  if words[end - 1].ends_heading() or list_headings.has(words[at]) {
+    (count, names_end) = names_from(words, end)
+    if count > 0 { return (count, names_end) }
+  }
+
+  is_closed = ends_part(words[end - 1])
+    or words.get(end)?.text is none | some("and")
+    or (words[end].is_capitalized() and side_end(words, end + 1) is not none)
+  is_number = words[at].text == "no"
+    and words.get(end) is some(next)
+    and next.text.bytes.any(c => c.is_digit())
+    and not words[at].ends_phrase
+  if not is_closed or is_number { return none }
+
+  count = take_last_names(edit earlier)
+  if count > 0 { (count, end) } else { none }
+}
+
+fn side_end(words: [Word], at: Size) -> Size? {
+  ayes.end_at(words, at) else nays.end_at(words, at) else neither.end_at(words, at)
+}
+
+fn ends_part(word: Word) -> Bool { word.ends_phrase or word.written.ends_with(".") }
+
+// How many names are listed from `start` on, and where they end.
+fn names_from(words: [Word], start: Size) -> (Int, Size) {
+  var count = 0, end = start
+  loop {
+    from = if count > 0 and words.get(end)?.text == "and" { end + 1 } else { end }
+    next = name_end(words, from)
+    is_name = next > from and side_end(words, from) is none and words[from].text != "none"
+    is_apart =
+      is_name and (ends_part(words[next - 1]) or words.get(next)?.text is none | some("and"))
+    if not is_apart { return (count, end) }
+    (count, end) = (count + 1, next)
+  }
+}
+
+// Takes the list of names that the words end with, and says how many there were.
+fn take_last_names(edit words: List<Word>) -> Int {
+  var count = 0
+  loop {
+    var list = copy words
+    if list.last()?.text is some("and" | "voted" | "voting") { _ = list.pop() }
+
+    // A name may have a dash before its own vote, but one further back is a heading.
+    if edit list.last() is some(last) and (count == 0 or not last.ends_heading()) {
+      last.ends_phrase = false
+    }
+
+    start = name_start(list, list.size)
+    is_apart = start == 0 or list[start - 1].ends_phrase or list[start - 1].text is "and" | "vote"
+    if start == list.size or (count > 0 and not is_apart) { return count }
+    words.truncate(start)
+    if edit words.last() is some(last) and last.text != "and" { last.ends_phrase = true }
+    count += 1
+  }
+}
+
+// `call` is where "roll call" stood. Names that follow it are voters, even with no side given.
+fn without_roll(words: [Word], call: Size, has_voters: Bool) -> List<Word> {
+  (_, end) = names_from(words, call + 1)
+  words[..if has_voters { call } else { call + 1 }] + words[end..]
+}
+
+// Whether the words may tell of a vote that wasn't counted, as "the rest no" does.
+pub fn has_uncounted(words: [Word]) -> Bool {
+  words.last()?.text != "none" and (ayes.are_in(words) or nays.are_in(words))
+}
