@@ -28,3 +28,8 @@ fn brief(row: Action) -> Text {
 pub fn expect_decided(notes: Str, expected: [Text]) {
   expect "{notes} => {decided(notes).join("; ")}" == "{notes} => {expected.join("; ")}"
 }
+
+// As `decided`, without the movers and the votes.
+pub fn outcomes(notes: Str) -> List<Text> { decided(notes).map(row => Text(row.cut(',').0)) }
+
+pub fn pick(choices: [Str], number: Int) -> Text { choices[number % choices.size] }

@@ -2,7 +2,7 @@
 import ../meeting { Meeting }
 import ../review { Review }
 import ../summary { actions, carried_business }
-import ./council { agenda, expect_decided, moved }
+import ./council { agenda, expect_decided, moved, outcomes, pick }
 
 fn carried(wording: Str) -> Text { "Chen moved {wording}, Diaz seconded. Carried 4-1." }
 
@@ -36,4 +36,123 @@ test "a motion on the order of business approves nothing" {
 
   expect_decided(reordering, [])
   expect_decided("{reordering} {moved} Carried 4-1.", ["3 Approved, Chen / Diaz, 4–1"])
+}
+
+// A word that no list can have.
+fn made_up(letters: [u8]) -> Text {
+  "zq{letters.first_items(6).map(letter => "{Char('a' + letter % 26)}").join("")}"
+}
+
+test "words that the page can't know never approve anything" (
+  letters: List<u8>,
+  form: u8,
+  name: u8,
+) {
+  word = made_up(letters)
+  item = pick(["item 4", "the fence", "the dog park fence"], name)
+  notes = pick(
+    [
+      carried("to {word} {item}"),
+      carried("that we {word} {item}"),
+      carried("that {item} be {word}ed"),
+      carried("a {word} of {item}"),
+      carried("{item} to the {word}"),
+      "Council voted 4-1 to {word} {item}.",
+      "Motion to {word} {item} carried 4-1.",
+      "Item 4 {word}ed, 4-1.",
+      "Item 4: {word} it, carried 4-1.",
+    ],
+    form,
+  )
+
+  expect (notes, outcomes("Item 4.\n{notes}")) == (notes, ["4 Motion carried"])
+}
+
+test "however an item is put off, it's carried over" {
+  item = each("item 4", "the fence", "it")
+  (wording, outcome) = each(
+    ("to continue {item}", "Postponed"),
+    ("to continue {item} for a month", "Postponed"),
+    ("to hold {item}", "Postponed"),
+    ("to hold {item} until spring", "Postponed"),
+    ("to put {item} on hold", "Postponed"),
+    ("to consider {item} at the next meeting", "Postponed"),
+    ("to approve postponing {item}", "Postponed"),
+    ("to grant a continuance of {item}", "Postponed"),
+    ("to accept the request to table {item}", "Tabled"),
+    ("to send {item} to the Parks Committee", "Referred"),
+    ("to send {item} back to staff", "Referred"),
+    ("to approve the referral of {item}", "Referred"),
+  )
+
+  pending = each("", "Ford moved approval.")
+  expect (wording, outcomes("Item 4. {pending} {carried(wording)}")) == (wording, ["4 {outcome}"])
+}
+
+test "a delay that's noted only by its result isn't an approval" {
+  notes = each(
+    "Postponement of item 4 approved 4-1.",
+    "Item 4 continuance passed 4-1.",
+    "Request to postpone item 4 granted, 4-1.",
+    "Item 4 continued, 4-1.",
+    "Item 4 held until spring, 4-1.",
+  )
+
+  expect_decided(notes, ["4 Postponed, 4–1"])
+}
+
+test "however business is reordered, it's decided only by its own motion" {
+  item = each("item 4", "the dog park fence", "2c", "the consent calendar")
+  reordering = each(
+    carried(
+      "to {each("consider", "hear", "discuss", "take", "move", "put")} {item} {each("first", "before item 3")}"
+    ),
+    carried("to hear {item}"),
+    carried("that {item} be heard last"),
+    carried("to add {item} to the agenda"),
+    carried("to approve moving {item} up"),
+    carried("to {each("approve", "adopt")} the agenda {each("with", "moving", "without")} {item}"),
+    "Agenda with {item} moved up approved 4-1.",
+    "Moving {item} up approved 4-1.",
+  )
+
+  expect_decided(reordering, [])
+  expect_decided("{reordering}\nItem 4. {carried("approval")}", ["4 Approved, Chen / Diaz, 4–1"])
+}
+
+test "the agenda's own approval is still an item" {
+  notes = carried("to approve the agenda{each("", " with item 2 removed", " without the roof")}")
+  review = Review(Meeting { agenda: "1. Approval of the agenda\n2. Roof", notes })
+  expect actions(review).map(row => row.outcome) == ["Approved", "Unresolved"]
+}
+
+test "everyday approvals approve" {
+  wording = each(
+    "to {each("award", "authorize", "fund", "buy", "build", "ratify", "renew", "sign for")} the fence",
+    "to appoint Lee to oversee the fence",
+    "to apply for a fence grant",
+    "to approve the fence before spring",
+    "to approve agenda item 4",
+    "that the fence be awarded to Apex",
+    "the fence",
+    "item 4 as presented",
+    "the staff recommendation",
+    "Resolution 2027-04 on the fence",
+  )
+
+  expect_decided("Item 4. {carried(wording)}", ["4 Approved, Chen / Diaz, 4–1"])
+}
+
+test "an item that's called a deferral can be approved" {
+  review =
+    Review(Meeting { agenda: "1. Fee deferral", notes: carried("to approve the fee deferral") })
+  expect actions(review)[0].outcome == "Approved"
+}
+
+test "a motion that wasn't understood doesn't stand in the way of an approval" {
+  approval = "Item 4: {carried("approval")}"
+  expect outcomes("{carried("to revisit item 4")}\n{approval}") == ["4 Approved"]
+  expect outcomes("{carried("to cancel item 4")}\n{approval}") == []
+  expect outcomes("Item 4. {carried("to rethink the fence")} Item approved.")
+    == ["4 Motion carried"]
 }
