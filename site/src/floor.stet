@@ -30,10 +30,12 @@ pub data Motion {
   wording: Text = "",
   // The notes give only its result, and `wording` quotes that.
   is_implied: Bool = false,
+  // The page doesn't know what its words would do.
+  is_vague: Bool = false,
   mover: Text = "",
   seconder: Text = "",
   place: Place = Place { line: 0, clause: 0 },
-} where purpose != :delay or aim != :approved
+} where (purpose != :delay and not is_vague) or aim != :approved
 
 pub table Ending | label: Str {
   carried        | "carried"

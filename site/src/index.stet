@@ -51,6 +51,11 @@ pub fn Index.shares_a_word(self, item: Int, words: [Word]) -> Bool {
   @titles[item].shares_a_word(words)
 }
 
+// Those of the words that are in the title or the description of one of the items.
+pub fn Index.titled(self, items: [Int], words: [Word]) -> List<Text> {
+  words.filter(word => items.any(item => @titles[item].has(word))).map(word => word.text)
+}
+
 // `current` is the item under discussion, which wins a tie.
 pub fn Index.named(self, words: [Word], current: Int?) -> Naming {
   nearby = current.map(item => siblings(@numbers, item)) else @consent_items()

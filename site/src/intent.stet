@@ -1,13 +1,26 @@
 // Works out from a motion's words what it would do.
 import ./floor { Purpose }
 import ./outcome { Outcome }
+import ./results { vote_talk }
+import ./sidetracks { name_size, sidetrack_in }
 import ./words { Phrases, Word }
 
 // A motion is plain if its verb says what kind it is. "To buy a van" isn't, and may be an
 // amendment.
-pub data Intent { purpose: Purpose, aim: Outcome = :approved, is_plain: Bool = true }
+pub data Intent {
+  purpose: Purpose,
+  aim: Outcome = :approved,
+  is_plain: Bool = true,
+  // The page doesn't know what the words would do.
+  is_vague: Bool = false,
+} where not is_vague or aim == :resolved
 
-const preamble = Phrases("to, that, the, a, an, for, we, council, board, it, friendly, formally")
+pub const vague = Intent { purpose: :main, aim: :resolved, is_plain: false, is_vague: true }
+pub const implied_approval = Intent { purpose: :main, is_plain: false }
+
+const preamble = Phrases("""
+  to, that, the, a, an, for, we, city, town, council, board, it, friendly, formally, conditionally, hereby
+  """)
 
 // Where two fit, the earlier wins.
 const verbs: List<(Phrases, Intent)> = [
@@ -18,7 +31,7 @@ const verbs: List<(Phrases, Intent)> = [
       open the hearing, open hearing, open the public, open public, close the hearing, close hearing,
       close the public, close public, go into, enter closed, enter executive, enter into closed,
       enter into executive, reconvene, extend the meeting, amend the agenda, amend agenda, reorder,
-      take up, take item, hear item, move item, move up, pull
+      take up, take item, hear item, move item, move up, pull, pass over, pass on
       """),
     Intent { purpose: :procedure },
   ),
@@ -54,14 +67,26 @@ const verbs: List<(Phrases, Intent)> = [
     Phrases("direct, directed, instruct, instructed, ask staff, was directed"),
     Intent { purpose: :main, aim: :directed, is_plain: false },
   ),
-  (
-    Phrases("""
-      approve, approval, adopt, adoption, accept, acceptance, pass, passage, consent, original motion,
-      main motion
-      """),
-    Intent { purpose: :main },
-  ),
 ]
+
+const approving = Phrases("""
+  approve, approval, adopt, adoption, accept, acceptance, pass, passage, consent, original motion,
+  main motion
+  """)
+
+const everyday_approvals = Phrases("""
+  award, authorize, authorise, authorization, appoint, appointment, reappoint, reappointment, elect,
+  apply for, ratify, confirm, certify, enact, endorse, support, allow, grant, issue, establish,
+  renew, sign, execute, enter into, contract with, hire, buy, purchase, rent, lease, sell, pay,
+  payment, fund, spend, use, allocate, appropriate, build, construct, install, repair, fix, replace,
+  proceed with, go ahead, go with, recommend approval, recommend adoption
+  """)
+
+const everyday_passives = Phrases("""
+  be awarded, be authorized, be authorised, be appointed, be reappointed, be elected, be ratified,
+  be confirmed, be granted, be renewed, be signed, be hired, be purchased, be paid, be funded,
+  be built, be installed, be repaired, be replaced
+  """)
 
 // As in "that the application be refused".
 const passives: List<(Phrases, Intent)> = [
@@ -76,23 +101,87 @@ const passives: List<(Phrases, Intent)> = [
   (Phrases("be approved, be adopted, be accepted"), Intent { purpose: :main }),
 ]
 
-const later = Phrases("next meeting, later meeting, future meeting, later date")
+const later = Phrases("""
+  next meeting, later meeting, future meeting, later date, next agenda, future agenda, on hold
+  """)
 
-pub fn intent_of(words: [Word]) -> Intent {
-  intent = stated_intent(words)
+const reordering = Phrases("""
+  before item, after item, ahead of item, before consent, after consent, before the consent,
+  after the consent, ahead of the consent, to the consent, to the agenda, from the agenda,
+  off the agenda, order of business
+  """)
+
+const before_agenda = Phrases("""
+  to, that, the, we, council, approve, approval, adopt, adoption, accept, of, amended, revised,
+  modified, proposed, meeting, tonight, today
+  """)
+
+const deliberation = Phrases("after, following, some, brief, long, discussion, discussed, debate")
+
+// `titled` has those of the words that are in the title of the item that they seem to be about.
+pub fn intent_of(words: [Word], titled: [Text] = []) -> Intent {
+  intent = stated_intent(words, titled)
   is_indefinite = intent.purpose == :delay and words.any(word => word.text == "indefinitely")
   if is_indefinite { Intent { purpose: :delay, aim: :dropped } } else { intent }
 }
 
-fn stated_intent(words: [Word]) -> Intent {
-  rest = words[words.find_where(word => not preamble.has(word)) else words.size..]
+fn stated_intent(words: [Word], titled: [Text]) -> Intent {
+  start = words.find_where(word => not preamble.has(word)) else words.size
+  rest = words[start..]
   passive = passives.first_where(((phrases, _)) => phrases.are_in(rest)).map(it => it.1)
   if passive?.purpose == :reopening { return Intent { purpose: :reopening } }
   if verbs.first_where(((phrases, _)) => phrases.begin(rest)) is some((_, intent)) { return intent }
+  if approving.end_at(rest, 0) is some(end) {
+    return instead_of_approval(rest[end..], titled) else Intent { purpose: :main }
+  }
+
   if passive is some(intent) { return intent }
+  sidetrack = sidetrack_in(rest, titled)
+  if sidetrack is some(intent) and intent.purpose != :procedure { return intent }
 
   // "Continue the hearing to May" puts it off, and "continue funding the shelter" doesn't.
   is_continued = rest.first()?.text == "continue" and rest.any(word => word.text is "to" | "until")
   if is_continued or later.are_in(rest) { return Intent { purpose: :delay, aim: :postponed } }
-  Intent { purpose: :main, is_plain: false }
+  if everyday_approvals.end_at(rest, 0) is some(end) {
+    return instead_of_approval(rest[end..], titled) else implied_approval
+  }
+
+  if sidetrack is not none or reordering.are_in(rest) or changes_agenda(rest) {
+    return Intent { purpose: :procedure }
+  }
+
+  // To move an item is to move its approval, but "to park it" has a verb, whatever the title.
+  has_verb = not rest.is_empty() and words[..start].any(word => word.text is "to" | "that" | "we")
+  is_approval = everyday_passives.are_in(rest) or (not has_verb and only_names(rest, titled))
+  if is_approval { implied_approval } else { vague }
+}
+
+fn only_names(words: [Word], titled: [Text]) -> Bool {
+  words.get(name_size(words, titled))?.text is none | some("with" | "but" | "subject")
+}
+
+// What's approved may be a postponement, or a new order of business, and not the item.
+pub fn instead_of_approval(approved: [Word], titled: [Text]) -> Intent? {
+  if changes_agenda(approved) {
+    Intent { purpose: :procedure }
+  } else {
+    sidetrack_in(approved, titled)
+  }
+}
+
+// As "to approve the agenda with item 4 removed" does.
+pub fn changes_agenda(words: [Word]) -> Bool {
+  at = words.find_where(word => not before_agenda.has(word)) else return false
+  rest = words[at + 1..]
+  is_one_item = not words[at].ends_phrase and rest.first()?.text is some("item" | "items")
+  words[at].text == "agenda" and not is_one_item and name_size(rest, []) < rest.size
+}
+
+// What a vote was on, when the notes give only its subject, as in "Item 4, rethink it, 4-1".
+pub fn intent_of_subject(subject: [Word], titled: [Text]) -> Intent {
+  if instead_of_approval(subject, titled) is some(intent) { return intent }
+  if reordering.are_in(subject) { return Intent { purpose: :procedure } }
+  said = subject.filter(word => not deliberation.has(word) and not vote_talk.has(word))
+  if only_names(said, titled) { return Intent { purpose: :main } }
+  intent_of(subject[name_size(subject, titled)..], titled)
 }

@@ -16,7 +16,9 @@ test "a motion's verb says what it would do" {
 }
 
 test "any other verb makes a motion that isn't plain" {
-  for text in ["to buy a picnic table", "to continue funding the shelter", "to close Elm Street"] {
-    expect intent(text) == Intent { purpose: :main, is_plain: false }
+  expect intent("to buy a picnic table") == Intent { purpose: :main, is_plain: false }
+  for text in ["to continue funding the shelter", "to close Elm Street", "to hold a fair"] {
+    expect intent(text)
+      == Intent { purpose: :main, aim: :resolved, is_plain: false, is_vague: true }
   }
 }

@@ -13,6 +13,10 @@ const common = Phrases("""
   delay, deferral, postponement, referral, withdraw, pass, passage, not, over, indefinitely, amended,
   presented, recommended, recommendation, submitted, written, corrected, proposed, original,
   resolution, ordinance, application, request, first, second, reading, regular, am, pm, roll,
+  hold, put, send, hear, continuance
+  """)
+
+pub const months = Phrases("""
   january, february, march, april, may, june, july, august, september, october, november,
   december, jan, feb, mar, apr, jun, jul, aug, sep, sept, oct, nov, dec
   """)
@@ -38,7 +42,10 @@ pub fn keywords(words: [Word]) -> List<Text> {
   var found = List<Text>()
   for word in words {
     is_figure = word.text[0].is_digit() or word.text[0] is '$' | '#' or word.text.size == 1
-    if common.has(word) or (is_figure and not is_reference_number(word.text)) { continue }
+    if common.has(word) or months.has(word) or (is_figure and not is_reference_number(word.text)) {
+      continue
+    }
+
     stemmed = stem(word.text)
     if not found.has(stemmed) { found.push(stemmed) }
   }
@@ -62,6 +69,8 @@ pub fn Title.new(item: Item) -> Title {
 pub fn Title.shares_a_word(self, words: [Word]) -> Bool {
   keywords(words).any(keyword => @context.has(keyword))
 }
+
+pub fn Title.has(self, word: Word) -> Bool { @words.has(word.text) or @shares_a_word([word]) }
 
 // It's 0 unless the words in common are most of the title, or most of what was said. So "the Mill
 // Road pothole repairs" doesn't describe "Mill Road speed limit".

@@ -4,7 +4,9 @@ import ./agenda { Item }
 import ./ballots { roll_call }
 import ./floor { Ending, Floor, Motion, Place, Purpose, Vote }
 import ./index { Index, Naming }
-import ./intent { Intent, intent_of }
+import ./intent {
+  Intent, changes_agenda, implied_approval, instead_of_approval, intent_of, intent_of_subject,
+}
 import ./keywords { keywords }
 import ./notes { read_notes }
 import ./outcome { Outcome }

@@ -188,7 +188,7 @@ test "an item can be reopened" {
 }
 
 test "a decision on something else isn't given to the item under discussion" {
-  expect_each("3 ?undecided, [Put a stop sign at Elm] approved", [
+  expect_each("3 ?undecided, [Put a stop sign at Elm] resolved", [
     "Item 3.\nKim moved to put a stop sign at Elm. Carried.",
   ])
   expect_each("3 ?undecided, [Stop sign] approved", [

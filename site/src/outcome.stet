@@ -7,7 +7,8 @@ pub type Weight = passing | setback | put_off | final
 pub table Outcome | label: Str               | weight: Weight {
   approved        | "Approved"               | :final
   denied          | "Denied"                 | :final
-  // A motion such as one to cancel or to object, which neither approves the item nor denies it.
+  // A motion that neither approves the item nor denies it, such as one to cancel or to object, or
+  // one whose words the page doesn't know.
   resolved        | "Motion carried"         | :final
   withdrawn       | "Withdrawn"              | :final
   dropped         | "Postponed indefinitely" | :final

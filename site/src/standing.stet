@@ -78,6 +78,8 @@ pub fn standing_of(log: [Moment], item: Int) -> Standing {
       :unsettle(gap) => :open(gap)
       // Hearing an item again doesn't make up for a vote that's missing.
       :hear(_) if standing is :open(gap) and Int(gap) >= Int(Gap.only_amended) => standing
+      // A motion that wasn't understood can't be said to disagree with an approval.
+      :decide(:approved) if is_vague(log, standing) => :decided(:approved, at)
       :hear(outcome) | :decide(outcome) => with_outcome(standing, outcome, at)
     }
   }
@@ -95,6 +97,10 @@ spec fn is_only_decision(log: [Moment], at: Int, item: Int) -> Bool {
       else => true
     }
   }
+}
+
+fn is_vague(log: [Moment], standing: Standing) -> Bool {
+  standing is :decided(:resolved, at) and log[at].event is :ended(motion, _) and motion.is_vague
 }
 
 fn with_hint(standing: Standing, gap: Gap) -> Standing {

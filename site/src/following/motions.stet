@@ -27,7 +27,7 @@ fn Reader.read_motion(edit self, proposal: Proposal, statement: Statement) {
   if @marked_item() is none { @turn_to(announced, topic) }
 
   words = @take_pulls(proposal.words)
-  intent = intent_behind(proposal, words)
+  intent = @intent_behind(proposal, words, statement.result)
   naming = if is_off_agenda { Naming.nothing } else { @named_by_motion(words, intent) }
   draft = Draft {
     intent,
@@ -42,6 +42,24 @@ fn Reader.read_motion(edit self, proposal: Proposal, statement: Statement) {
   if about is none { @move(draft) }
   result = statement.result else return
 
+  // In "Chen moved approval, tabled 4-1", the vote is on a motion that the notes leave out.
+  if result.verdict is some(:became(outcome))
+      and outcome.weight == :put_off
+      and outcome != :not_reached
+      and @floor.pending.last() is some(latest)
+      and latest.purpose.is_main {
+    delay = Motion {
+      id: @floor.log.size,
+      purpose: :delay,
+      aim: outcome,
+      items: latest.items,
+      place: @place,
+    }
+
+    @floor.move(delay)
+    return @vote(Result { ..result, about: :delay })
+  }
+
   // In "moved to table the motion as amended, carried", it's the tabling that carried.
   says_as_amended = result.says_as_amended and not as_amended.are_in(proposal.words)
   @vote(Result { ..result, about: result.about else about, says_as_amended })
@@ -49,10 +67,24 @@ fn Reader.read_motion(edit self, proposal: Proposal, statement: Statement) {
 
 // `kept` is what's left of the proposal once its pulls are taken out. Of a motion that only pulls
 // something, that's just its "to".
-fn intent_behind(proposal: Proposal, kept: [Word]) -> Intent {
+fn Reader.intent_behind(self, proposal: Proposal, kept: [Word], result: Result?) -> Intent {
   if proposal.is_amendment { return Intent { purpose: :amendment } }
   is_only_pull = kept.size <= 1 and kept.size < proposal.words.size
-  if is_only_pull { Intent { purpose: :procedure } } else { intent_of(kept) }
+  if is_only_pull or changes_agenda(proposal.words) { return Intent { purpose: :procedure } }
+  naming = @named(object_of(kept))
+
+  // In "On a motion by Chen, the roof was approved", the result says what was moved.
+  if result is some(told) and kept.last()?.text is some("was" | "were") {
+    return @implied_intent(told, kept, naming)
+  }
+
+  intent_of(kept, @titled(kept, naming))
+}
+
+// Those of the words that are in the title of an item that they could be about.
+fn Reader.titled(self, words: [Word], naming: Naming) -> List<Text> {
+  guess = if naming is :doubtful(some(item)) { some(item) } else { @marked_item() }
+  @index.titled(@topic + @items_of(naming) + [guess].filter_map(it => it), words)
 }
 
 // A motion whose kind and items are still to be settled.
@@ -85,8 +117,9 @@ fn Reader.restated(self, draft: Draft, statement: Statement) -> Purpose? {
     motion.purpose == purpose or (motion.purpose.is_main and purpose.is_main)
   })
 
-  is_same_business =
-    pending.aim == draft.intent.aim and @items_of(draft.naming).all(item => pending.items.has(item))
+  is_same_aim =
+    pending.aim == draft.intent.aim or (pending.is_vague and draft.intent.aim == :approved)
+  is_same_business = is_same_aim and @items_of(draft.naming).all(item => pending.items.has(item))
   if purpose != :amendment and not is_same_business { return none }
 
   is_put_again = purpose.is_main and draft.intent.is_plain and restating.are_in(draft.words)
@@ -121,12 +154,25 @@ fn Reader.move(edit self, draft: Draft) {
   if not @is_pending(items) { @floor.clear(:unrecorded) }
   if kind is :main | :delay { @single_out(items) }
   if kind.is_main or @floor.pending.is_empty() { @set_topic(items) }
-  @floor.move(Motion { ..draft.motion, purpose: kind, aim: draft.intent.aim, items })
+  @floor.move(Motion {
+    ..draft.motion,
+    purpose: kind,
+    aim: draft.intent.aim,
+    is_vague: draft.intent.is_vague,
+    items,
+  })
 }
 
 fn Reader.move_procedure(edit self, draft: Draft) {
+  // The agenda's own approval may be one of its items.
+  if changes_agenda(words_of(draft.motion.wording))
+      and @named(words_of("agenda")) is :these([item], _)
+      and not @index.items[item].is_routine {
+    return @move(Draft { ..draft, intent: Intent { purpose: :main }, naming: :these([item], true) })
+  }
+
   if @floor.pending.is_empty() {
-    if draft.naming is :these(items, true) { @take_up(items) }
+    if draft.naming is :these(items, _) { @take_up(items) }
     is_adjourning = draft.words.any(word => word.text == "adjourn")
     if is_adjourning and @index.adjournment() is some(item) { @take_up([item]) }
   }

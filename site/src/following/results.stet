@@ -10,10 +10,11 @@ fn Reader.read_result(edit self, result: Result, statement: Statement) {
   has_pull = @take_pulls(statement.topic).size < statement.topic.size
   kept = if has_pull { find_pull(result.subject)?.kept } else { none }
   subject = kept else result.subject
+  naming = if has_pull { @named_beside_pull(result, subject) } else { @named_by_subject(subject) }
   draft = Draft {
-    intent: implied_intent(result.verdict),
+    intent: @implied_intent(result, subject, naming),
     words: subject,
-    naming: if has_pull { @named_beside_pull(result, subject) } else { @named_by_subject(subject) },
+    naming,
     is_off_agenda: off_agenda.are_in(statement.topic),
     motion: Motion { ..@new_motion(written(result.words), statement), is_implied: true },
   }
@@ -73,10 +74,21 @@ fn Reader.read_result_of_pending(edit self, result: Result, draft: Draft) {
   latest = copy (@floor.pending.last() else panic("nothing is pending"))
   is_named = not @items_of(draft.naming).is_empty()
   if result.verdict == :became(:withdrawn) { return @withdraw(result, draft, is_named) }
+
+  // "Item 3 continued, 4-1" is no vote on the motion to approve it.
+  is_sidetracked = draft.intent.purpose is :delay | :procedure
+    and result.verdict is none | some(:carried | :failed | :became(:approved))
+  if is_sidetracked {
+    if latest.purpose != draft.intent.purpose { @move(draft) }
+    return @vote(result)
+  }
+
   if not is_named and not is_about(result, draft.words, latest) {
     // A vote on something else was on a motion that the notes left out.
     if result.verdict is not none and (result.tally is not none or result.is_bare) {
-      @move(Draft { ..draft, intent: intent_of(draft.words) })
+      intent = intent_of(draft.words)
+      is_approval = intent.is_vague and result.verdict == :became(:approved)
+      @move(Draft { ..draft, intent: if is_approval { implied_approval } else { intent } })
       @vote(result)
     }
 
@@ -130,9 +142,11 @@ fn Reader.read_outcome(edit self, outcome: Outcome, result: Result, draft: Draft
   items = if is_named { @items_of(draft.naming) } else if result.is_bare { copy @topic } else { [] }
 
   // "Motion carried. Item approved." says the same thing twice.
-  is_repeated = result.tally is none
-    and not items.is_empty()
-    and items.all(item => @standing_outcome(item) == outcome)
+  is_repeated = result.tally is none and not items.is_empty() and items.all(item => {
+    known = @standing_outcome(item)
+    known == outcome or (known == :resolved and outcome == :approved and not is_named)
+  })
+
   if is_repeated { return }
   if outcome == :withdrawn and draft.words.any(word => word.text == "motion") {
     return @vote(result)
@@ -161,10 +175,23 @@ fn Reader.settle(edit self, items: [Int], outcome: Outcome) {
 }
 
 // The motion that a result stands for when the notes give none.
-fn implied_intent(verdict: Verdict?) -> Intent {
-  some(:became(aim)) = verdict else return Intent { purpose: :main }
-  Intent {
-    purpose: if aim is :postponed | :tabled | :referred | :dropped { :delay } else { :main },
-    aim,
+fn Reader.implied_intent(self, result: Result, subject: [Word], naming: Naming) -> Intent {
+  titled = @titled(subject, naming)
+  match result.verdict {
+    some(:became(:approved)) => instead_of_approval(subject, titled) else Intent { purpose: :main }
+    some(:became(aim)) => Intent {
+      purpose: if aim is :postponed | :tabled | :referred | :dropped { :delay } else { :main },
+      aim,
+    }
+    else => {
+      // A stray vote that the clerk has paired was on a motion to approve.
+      intent = intent_of_subject(subject, titled)
+      is_stray = result.is_bare and @named(subject) == :nothing
+      if intent.is_vague and is_stray and @marked_item() is not none {
+        Intent { purpose: :main }
+      } else {
+        intent
+      }
+    }
   }
 }

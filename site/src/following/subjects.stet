@@ -1,7 +1,16 @@
 // Which items a motion is on.
 part of minutes
 
-const object_ends = Phrases("to, until, for, pending, so, because, back, as, with, using")
+const object_ends = Phrases("""
+  to, until, for, pending, so, because, back, as, with, using, before, after, ahead of, on hold,
+  and postpone, and defer, and continue, and hold, and table, and refer
+  """)
+
+// In a motion to put something off, these don't say what.
+const delay_talk = Phrases("""
+  grant, postponing, deferring, delaying, continuing, tabling, referring, reschedule, return, remand,
+  public, hearing
+  """)
 
 // The words of a motion up to where it goes on to say how, when or why.
 fn object_of(words: [Word]) -> [Word] {
@@ -11,7 +20,7 @@ fn object_of(words: [Word]) -> [Word] {
       and words[end - 1].text[0].is_digit()
       and words.get(end + 1) is some(next)
       and next.text[0].is_digit()
-    if object_ends.has(words[end]) and not is_range { return words[..end] }
+    if object_ends.begin(words[end..]) and not is_range { return words[..end] }
   }
 
   words
@@ -53,8 +62,9 @@ fn Reader.items_assumed(self, draft: Draft) -> List<Int> {
   if is_on_topic { @topic } else { [] }
 }
 
-fn Draft.matter(self) -> [Word] {
-  if @intent.purpose == :delay { object_of(@words) } else { @words[..] }
+fn Draft.matter(self) -> List<Word> {
+  if @intent.purpose != :delay { return @words }
+  object_of(@words).filter(word => not delay_talk.has(word))
 }
 
 fn Reader.fits_topic(self, draft: Draft) -> Bool {

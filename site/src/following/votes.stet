@@ -36,6 +36,7 @@ fn ending_of(result: Result, aim: Outcome?) -> Ending {
     some(:became(:withdrawn)) => :withdrawn
     some(:became(:denied)) if aim != :denied => :failed
     some(:became(outcome)) if result.about == :amendment and outcome != :approved => :set_aside
+    some(:became(outcome)) if outcome is :no_action | :not_reached and aim != outcome => :unrecorded
     else => if has_majority == false { :unclear } else { :carried }
   }
 }

@@ -95,6 +95,8 @@ test "a delay that's noted only by its result isn't an approval" {
     "Item 4 continuance passed 4-1.",
     "Request to postpone item 4 granted, 4-1.",
     "Item 4 continued, 4-1.",
+    "Item 4. Chen moved approval. Continued, 4-1.",
+    "Item 4. Chen moved approval, postponed 4-1.",
     "Item 4 held until spring, 4-1.",
   )
 
@@ -108,6 +110,7 @@ test "however business is reordered, it's decided only by its own motion" {
       "to {each("consider", "hear", "discuss", "take", "move", "put")} {item} {each("first", "before item 3")}"
     ),
     carried("to hear {item}"),
+    carried("to place {item} on the consent calendar"),
     carried("that {item} be heard last"),
     carried("to add {item} to the agenda"),
     carried("to approve moving {item} up"),
@@ -133,6 +136,9 @@ test "everyday approvals approve" {
     "to apply for a fence grant",
     "to approve the fence before spring",
     "to approve agenda item 4",
+    "to approve item 4 and continue item 3",
+    "to approve the fence and postpone the roof",
+    "that the City Council approve item 4",
     "that the fence be awarded to Apex",
     "the fence",
     "item 4 as presented",
@@ -155,4 +161,11 @@ test "a motion that wasn't understood doesn't stand in the way of an approval" {
   expect outcomes("{carried("to cancel item 4")}\n{approval}") == []
   expect outcomes("Item 4. {carried("to rethink the fence")} Item approved.")
     == ["4 Motion carried"]
+}
+
+test "a result in the motion's own sentence says what was done" {
+  notes = "On a motion by Chen, seconded by Diaz, the library roof bid from Apex was approved 4-1."
+  expect_decided(notes, ["3 Approved, Chen / Diaz, 4–1"])
+  expect_decided("On a motion by Chen, the fence was postponed 4-1.", ["4 Postponed, Chen, 4–1"])
+  expect_decided("Item 3. Chen moved approval, {each("no vote taken", "no action")}.", [])
 }
