@@ -32,6 +32,8 @@ pub data Motion {
   is_implied: Bool = false,
   // The page doesn't know what its words would do.
   is_vague: Bool = false,
+  // It picks out each of its items, so any earlier doubt about one of them doesn't touch it.
+  is_itemized: Bool = false,
   mover: Text = "",
   seconder: Text = "",
   place: Place = Place { line: 0, clause: 0 },
@@ -64,6 +66,8 @@ pub type Remark =
   | pulled(item: Int)
   // The notes say that something was pulled from a bundle, but not what.
   | pulled_unknown
+  // The notes name a bundled item by its number, and don't say whether it stayed in.
+  | singled_out(item: Int)
   // A vote that fits no pending motion.
   | stray(Vote)
 

@@ -37,6 +37,7 @@ fn remark_caption(review: Review, remark: Remark) -> Text {
     :taken_up(_) => "Taken up"
     :settled(_, outcome) => outcome.label
     :pulled(item) => "{short_name(review, item)} pulled"
+    :singled_out(item) => "{short_name(review, item)} singled out"
     :pulled_unknown => "Something pulled"
     :stray(_) => "Vote with no motion"
   }

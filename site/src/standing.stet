@@ -59,6 +59,17 @@ pub fn standing_of(log: [Moment], item: Int) -> Standing {
     }
   }
 
+  // Nor does it decide one that may have been pulled, unless it picked that item out afterwards.
+  claim if result is :decided(_, at)
+      and log[at].event is :ended(motion, _)
+      and motion.purpose is :bundle | :regrouped {
+    every other in 0..log.size {
+      if log[other].event == :remark(:singled_out(item)) {
+        motion.is_itemized and any later in other..at { log[later].event == :moved(motion) }
+      }
+    }
+  }
+
   // An item that was passed on its own, and otherwise only discussed, gets what was moved.
   claim every at in 0..log.size {
     if log[at].event is :ended(motion, vote)

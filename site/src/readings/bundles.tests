@@ -1,7 +1,7 @@
 // An item that's left out of a bundle isn't approved with it.
 import ../meeting { Meeting }
 import ../review { Review }
-import ./council { agenda, expect_decided, outcomes }
+import ./council { agenda, expect_decided, made_up, outcomes, pick }
 
 const all_but_trees: List<Text> = ["2a Approved", "2b Approved"]
 
@@ -24,4 +24,55 @@ test "an item that's left out isn't approved" {
 
   expect outcomes(notes) == all_but_trees
   expect outcomes("Diaz pulled 2b; Lind 2c. Consent approved 5-0.") == ["2a Approved"]
+}
+
+test "whatever is said of an item by its number, it alone gets nothing from the bundle" (
+  letters: List<u8>,
+  which: u8,
+) {
+  word = made_up(letters)
+  numbers: List<Text> = ["2a", "2b", "2c"]
+  number = numbers[which % 3]
+  item = pick([number, "item {number}"], which / 3)
+  remark =
+    pick(["Diaz {word}ed {item}", "{item} {word}ed", "Diaz said to {word} {item}"], which / 6)
+  for notes in [
+    "{remark}.\nConsent approved 5-0.",
+    "{remark}.\nItem 4.\nChen moved to approve 2a-2c. Carried.",
+    "Consent calendar. Diaz {word}ed {item}. Chen moved approval. Carried.",
+    "Chen moved the consent calendar. {remark}. Carried.",
+    "Chen moved the consent calendar. {item} {word}ed, carried 5-0.",
+    "Chen moved the consent calendar. Ford moved to amend to {word} {item}. Carried. Carried.",
+    "Chen moved consent, carried 5-0, {remark}.",
+    "Chen moved consent. Carried 5-0; {remark}.",
+    "Chen moved consent. Vote 5-0. Motion carried, {remark}.",
+    "Consent approved 5-0, {remark}.",
+    "{remark}, consent approved 5-0.",
+    "{remark}, the rest approved 5-0.",
+    "Consent {word} {item} approved 5-0.",
+    "Consent ({item} {word}ed) approved 5-0.",
+    "Chen moved to approve {pick(["all", "everything", "the rest", "consent"], which / 18)} {word} {item}. Carried.",
+    "Chen moved to approve 2a-2c, {item} {word}ed. Carried.",
+    "Consent calendar. Chen moved approval {word} {item}. Carried.",
+  ] {
+    others = numbers.filter(other => other != number).map(other => "{other} Approved")
+    expect (notes, outcomes(notes)) == (notes, others)
+  }
+}
+
+test "an item isn't in doubt if the notes show that it was in" {
+  notes = each(
+    "Item 2. Consent (2a-2c): Chen moved approval. Carried.",
+    "Consent: 2a, 2b and 2c. Chen moved approval. Carried.",
+    "Consent approved 5-0, including 2c.",
+    "Consent approved, Ford abstaining on 2a and 2b.",
+    "2c was not pulled. Consent approved.",
+    "Consent approved 5-0. Diaz praised 2c.",
+    "Diaz flagged 2c. Chen moved to approve 2a, 2b and 2c. Carried.",
+    "Diaz flagged 2c. Consent approved. 2c: Chen moved approval. Carried.",
+    "Diaz flagged 2b and 2c. Consent approved. Chen moved to approve 2b and 2c. Carried.",
+    "Items 2a-2b. Chen moved to approve 2a-2b. Carried. Consent item 2c approved.",
+  )
+
+  expect (notes, outcomes(notes)) == (notes, ["2a Approved", "2b Approved", "2c Approved"])
 }

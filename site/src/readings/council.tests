@@ -33,3 +33,8 @@ pub fn expect_decided(notes: Str, expected: [Text]) {
 pub fn outcomes(notes: Str) -> List<Text> { decided(notes).map(row => Text(row.cut(',').0)) }
 
 pub fn pick(choices: [Str], number: Int) -> Text { choices[number % choices.size] }
+
+// A word that no list can have.
+pub fn made_up(letters: [u8]) -> Text {
+  "zq{letters.first_items(6).map(letter => "{Char('a' + letter % 26)}").join("")}"
+}

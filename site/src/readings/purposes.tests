@@ -2,7 +2,7 @@
 import ../meeting { Meeting }
 import ../review { Review }
 import ../summary { actions, carried_business }
-import ./council { agenda, expect_decided, moved, outcomes, pick }
+import ./council { agenda, expect_decided, made_up, moved, outcomes, pick }
 
 fn carried(wording: Str) -> Text { "Chen moved {wording}, Diaz seconded. Carried 4-1." }
 
@@ -36,11 +36,6 @@ test "a motion on the order of business approves nothing" {
 
   expect_decided(reordering, [])
   expect_decided("{reordering} {moved} Carried 4-1.", ["3 Approved, Chen / Diaz, 4–1"])
-}
-
-// A word that no list can have.
-fn made_up(letters: [u8]) -> Text {
-  "zq{letters.first_items(6).map(letter => "{Char('a' + letter % 26)}").join("")}"
 }
 
 test "words that the page can't know never approve anything" (
