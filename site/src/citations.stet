@@ -14,7 +14,7 @@ const units = Phrases("percent, million, miles, acres, mph, am, pm, a.m, p.m")
 // After these, a bare number is an item's if nothing is being counted.
 const verbs = Phrases("""
   approve, adopt, deny, postpone, defer, table, refer, reconsider, pull, pulled, pulls, remove,
-  removed, except, excluding, up
+  removed, except, excluding, without, w/o, minus, hold, continue, withdrew, up
   """)
 
 const after_number = Phrases("""
@@ -37,6 +37,11 @@ pub fn citations(words: [Word], numbers: [List<Text>], nearby: [Int]) -> List<Ci
       siblings(numbers, item)
     } else {
       nearby.list()
+    }
+
+    if run_together(word, numbers, near) is some(items) {
+      for item in items { found.push(Citation { at, items: [item] }) }
+      continue
     }
 
     if not is_cited(words, at, continues_list: is_listed or is_range_end) { continue }
@@ -79,7 +84,22 @@ fn is_cited(words: [Word], at: Size, continues_list: Bool) -> Bool {
     return is_marked or stands_alone or (is_number(word.text) and words[1].is_capitalized())
   }
 
-  stands_alone and (continues_list or verbs.has(words[at - 1]))
+  is_left_out = words[..at].last_items(2).map(it => it.text) is ["all", "but"]
+  stands_alone and (continues_list or is_left_out or verbs.has(words[at - 1]))
+}
+
+// Reads "4b/4c" or "4b,4c".
+fn run_together(word: Word, numbers: [List<Text>], nearby: [Int]) -> List<Int>? {
+  if not word.text[0].is_digit() or not (word.text.has('/') or word.text.has(',')) { return none }
+  var items = List<Int>()
+  for label in word.text.replace(",", "/").split('/') {
+    parts = parts_of(label)
+    [item] = look_up(parts, numbers, nearby) else return none
+    if parts.size < 2 { return none }
+    items.push(item)
+  }
+
+  items
 }
 
 // Reads "4a-4e", "4a-e" or "3-5".

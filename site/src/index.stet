@@ -3,7 +3,11 @@ import ./agenda { Item, adjournment, consent }
 import ./citations { Citation, citations, siblings }
 import ./keywords { Title, best_titles, keywords }
 import ./numbering { parts_of }
-import ./words { Phrases, Word, words_of }
+import ./pulls { find_pull }
+import ./sidetracks { name_size }
+import ./words { Phrases, Span, Word, words_of }
+
+part naming/asides
 
 pub type Naming =
   | nothing
@@ -58,9 +62,15 @@ pub fn Index.titled(self, items: [Int], words: [Word]) -> List<Text> {
 
 // `current` is the item under discussion, which wins a tie.
 pub fn Index.named(self, words: [Word], current: Int?) -> Naming {
-  nearby = current.map(item => siblings(@numbers, item)) else @consent_items()
-  cited = first_list(citations(words, @numbers, nearby), words)
+  cited = @first_list(@citations_in(words, current), words)
   if @names_consent(words, cited) { return :consent_bundle }
+  if not cited.is_empty()
+      and wholes.find(words) is some(whole)
+      and @is_beside(whole, words, cited) {
+    if @is_consent(cited[0]) { return :the_rest }
+    if find_pull(words)?.is_exception == true { return :doubtful(none) }
+  }
+
   if cited is [only] { return @checked(only, words, current) }
   if not cited.is_empty() {
     is_exact = cited.all(citation => citation.items.size == 1)
@@ -93,12 +103,13 @@ fn Index.names_consent(self, words: [Word], cited: [Citation]) -> Bool {
   }
 
   word = bundle_words.find(words) else return false
+  cites_one = cited is [first, ..] and @is_consent(first)
+  if cites_one and not consensus.are_in(words) and @is_beside(word, words, cited) { return true }
+
   is_meant = consent.are_in(words) or (has_only_filler(words) and not consensus.are_in(words))
 
   // "Consent item 4c" and "4c from the consent calendar" name only that item.
-  is_narrowed = cited.first() is some(first)
-    and first.at <= word.end + 2
-    and first.items.any(item => bundle.has(item))
+  is_narrowed = cites_one and cited[0].at <= word.end + 2
   is_meant and not is_narrowed
 }
 
@@ -106,14 +117,44 @@ fn has_only_filler(words: [Word]) -> Bool {
   keywords(words.filter(word => not filler.has(word))).is_empty()
 }
 
-// In "item 7, with funds from item 6", only item 7 is being acted on.
-fn first_list(cited: [Citation], words: [Word]) -> List<Citation> {
+// In "item 7, with funds from item 6", only item 7 is being acted on. So it is in "2a, 2b held".
+fn Index.first_list(self, cited: [Citation], words: [Word]) -> List<Citation> {
   for at in 1..cited.size {
-    between = words[min(cited[at - 1].at + 1, cited[at].at)..cited[at].at]
-    if not list_words.cover(between) { return cited[..at].list() }
+    (previous, next) = (cited[at - 1], cited[at])
+    if previous.at == next.at { continue }
+    is_apart = words[previous.at].ends_phrase and @is_consent(next) and @says_more(words, next)
+    if is_apart or not list_words.cover(words[previous.at + 1..next.at]) {
+      return cited[..at].list()
+    }
   }
 
   cited.list()
+}
+
+fn Index.citations_in(self, words: [Word], current: Int?) -> List<Citation> {
+  citations(words, @numbers, current.map(item => siblings(@numbers, item)) else @consent_items())
+}
+
+// Each list of items that the words cite by their own numbers, and not by a heading's.
+pub fn Index.lists(self, words: [Word], current: Int?) -> List<List<Citation>> {
+  var cited = @citations_in(words, current).filter(it => not @is_heading(words[it.at], it))
+  var lists = List<List<Citation>>()
+  while not cited.is_empty() {
+    list = @first_list(cited, words)
+    cited.remove_range(0, list.size)
+    lists.push(list)
+  }
+
+  lists
+}
+
+fn Index.is_heading(self, word: Word, citation: Citation) -> Bool {
+  parts = parts_of(word.text.trim_prefix("#"))
+  citation.items.all(item => @numbers[item].size > parts.size and @numbers[item].starts_with(parts))
+}
+
+fn Index.is_consent(self, citation: Citation) -> Bool {
+  citation.items.any(item => @items[item].is_consent)
 }
 
 // Weighs a number against the words around it.

@@ -1,7 +1,7 @@
 // All that's saved of a meeting: what the clerk pasted, and how she has resolved it.
 import json { Json }
 import ./floor { Place }
-import ./minutes { Choice, Mark }
+import ./minutes { Answer, Choice, Mark }
 import ./outcome { Outcome }
 
 // An outcome that the clerk has recorded herself. `over` is what the notes gave at the time.
@@ -12,6 +12,7 @@ pub data Meeting {
   notes: Text = "",
   marks: List<Mark> = [],
   rulings: List<Ruling> = [],
+  answers: List<Answer> = [],
 }
 
 pub Ruling is Json
@@ -39,7 +40,12 @@ pub fn Meeting.withdraw_ruling(edit self, item_key: Str) {
   @rulings.retain(ruling => ruling.item_key != item_key)
 }
 
-// A mark follows its line, and is dropped if that line is changed, so that it's asked about again.
+pub fn Meeting.withdraw_answers(edit self, item_key: Str) {
+  @answers.retain(answer => answer.item_key != item_key)
+}
+
+// A mark or an answer follows its line, and is dropped if that line is changed, so that it's asked
+// about again.
 pub fn Meeting.set_notes(edit self, notes: Str) {
   (before, after) = (@notes.lines(), notes.lines())
   marks = @marks.filter_map(mark => {
@@ -47,7 +53,13 @@ pub fn Meeting.set_notes(edit self, notes: Str) {
     Mark { ..mark, place: Place { ..mark.place, line } }
   })
 
+  answers = @answers.filter_map(answer => {
+    line = try line_after_edit(before, after, answer.place.line)
+    Answer { ..answer, place: Place { ..answer.place, line } }
+  })
+
   @marks = marks
+  @answers = answers
   @notes = notes
 }
 

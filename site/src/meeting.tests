@@ -26,3 +26,12 @@ test "an item has one ruling at most" {
   meeting.rule(Ruling { item_key: "roof", outcome: :denied })
   expect meeting.rulings.map(ruling => ruling.outcome) == [:denied]
 }
+
+test "an answer about a pull follows its line, and goes when that line changes" {
+  answer = Answer { place: Place { line: 1, clause: 0 }, item_key: "trees", was_pulled: false }
+  var meeting = Meeting { notes: "a\nb", answers: [answer] }
+  meeting.set_notes("c\na\nb")
+  expect meeting.answers.map(it => it.place.line) == [2]
+  meeting.rewrite_line(2, "d")
+  expect meeting.answers == []
+}

@@ -12,6 +12,7 @@ import ./notes { read_notes }
 import ./outcome { Outcome }
 import ./pulls { find_pull }
 import ./results { Result, Verdict, as_amended, hearsay, vote_talk }
+import ./sidetracks { name_size }
 import ./standing
 import ./statement { Proposal, Statement }
 import ./tally { find_tally }
@@ -19,6 +20,7 @@ import ./words { Phrases, Word, capitalized, words_of, written }
 
 part following/topics
 part following/bundles
+part following/doubts
 part following/motions
 part following/subjects
 part following/results
@@ -30,6 +32,10 @@ pub data Mark { place: Place, choice: Choice }
 pub Choice is Json
 pub Mark is Json
 
+// What she has said of an item that a clause singles out from its bundle.
+pub data Answer { place: Place, item_key: Text, was_pulled: Bool }
+pub Answer is Json
+
 // A motion that fits nothing on the agenda. It's followed as an item of its own.
 pub data Unlisted { item: Int, place: Place, guess: Int? }
 
@@ -39,6 +45,7 @@ pub data Minutes { items: List<Item>, unlisted: List<Unlisted>, floor: Floor }
 type Reader {
   index: Index,
   marks: List<Mark>,
+  answers: List<Answer>,
   floor: Floor = Floor(),
   unlisted: List<Unlisted> = [],
   // The clause that's being read.
@@ -54,8 +61,8 @@ type Reader {
   revived: Int? = none,
 }
 
-pub fn follow(items: [Item], notes: Str, marks: [Mark]) -> Minutes {
-  var reader = Reader { index: Index(items), marks }
+pub fn follow(items: [Item], notes: Str, marks: [Mark], answers: [Answer] = []) -> Minutes {
+  var reader = Reader { index: Index(items), marks, answers }
   for statement in read_notes(notes, items.map(item => item.title)) { reader.read(statement) }
   reader.floor.clear(:unrecorded)
   Minutes { items: reader.index.items, unlisted: reader.unlisted, floor: reader.floor }
@@ -73,6 +80,8 @@ fn Reader.read(edit self, statement: Statement) {
   } else {
     @read_remark(statement)
   }
+
+  @note_doubts(statement)
 
   // Each line gets a moment, so that the page can say what was pending during it.
   if @floor.log.last()?.place.line != @place.line { @floor.remark(@place, :discussion) }

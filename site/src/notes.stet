@@ -24,6 +24,7 @@ pub fn read_notes(text: Str, titles: [Text] = []) -> List<Statement> {
       found = find_poll(words, is_expected: statements.last()?.poll is not none)
       var statement = read_statement(Place { line, clause }, found?.1 else words)
       (statement.words, statement.poll) = (words, found?.0)
+      statement.sentence = sentence_of(statement.place, statements.last())
       join_to_earlier(edit statements, edit statement)
       statements.push(statement)
     }
@@ -34,6 +35,12 @@ pub fn read_notes(text: Str, titles: [Text] = []) -> List<Statement> {
   }
 
   statements
+}
+
+fn sentence_of(place: Place, previous: read Statement?) -> Place {
+  before = previous else return place
+  is_ended = before.words.last() is some(word) and word.written.ends_with(".")
+  if place.clause == 0 or is_ended { place } else { before.sentence }
 }
 
 // Adds up the voters of the poll that's called at `start`. If the notes give the motion no other
@@ -210,8 +217,13 @@ fn join_votes(edit latest: Statement, edit statement: Statement) {
   first = copy (latest.result else return)
   second = copy (statement.result else return)
 
-  // A failure may go on to give its reason.
-  said = if second.verdict is some(:failed | :died) { second.subject } else { statement.topic }
+  // A verdict may go on to give its reason, or to say who dissented.
+  said = if second.verdict is some(:carried | :failed | :died) {
+    second.subject
+  } else {
+    statement.topic
+  }
+
   if not vote_talk.cover(said.first_items(2)) or not is_one_vote(first, second) { return }
   latest.result = Result {
     ..first,
@@ -228,6 +240,7 @@ fn join_votes(edit latest: Statement, edit statement: Statement) {
   }
 
   statement.result = none
+  statement.sentence = latest.sentence
 }
 
 fn is_one_vote(first: Result, second: Result) -> Bool {

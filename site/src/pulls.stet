@@ -1,21 +1,32 @@
 // Finds where a clause takes items out of a bundle.
-import ./words { Phrases, Word }
+import ./words { Phrases, Span, Word }
 
 // `named` are the words that say what was pulled, and `kept` are the clause's others. A firm pull
-// can't be anything else, so it's a problem if it names no item.
-pub data Pull { named: List<Word>, kept: List<Word>, is_firm: Bool }
+// can't be anything else, so it's a problem if it names no item. An exception only says what a
+// motion leaves out.
+pub data Pull { named: List<Word>, kept: List<Word>, is_firm: Bool, is_exception: Bool }
 
 const firm_cues = Phrases("pull, pulled, pulls, pulling, withheld")
-const exceptions = Phrases("except, excepting, excluding, exception of, apart from, other than")
+const exceptions = Phrases("""
+  except, excepting, excluding, exception of, apart from, aside from, other than, not including,
+  save for, but for
+  """)
+
+// These leave something out too, but it needn't be an item.
+const omissions = Phrases("""
+  without, w/o, minus, less, but not, and postpone, and defer, and continue, and hold, and table,
+  and refer
+  """)
+
 const other_cues = Phrases("""
   remove, removed, removes, removing, removal of, withdrawn from, taken off, taken out, took out,
-  take off, excluded, extracted, held out, held for, set aside, separately, separate, without, minus, less, but not, off,
+  take off, excluded, extracted, held out, held for, set aside, separately, separate, off,
   objected, objects, regular agenda, regular business, for discussion, own vote
   """)
 
-const active_cues = Phrases("""
-  pull, pulls, pulling, remove, removes, removing, removal, took, take, without, minus, less, but
-  """)
+const active_cues = Phrases("pull, pulls, pulling, remove, removes, removing, removal, took, take")
+const everything = Phrases("all, everything, all items")
+const all_but = Phrases("all but, everything but, all items but")
 
 const negations = Phrases("no item, no items, none, nothing, nobody, no one, not, no requests")
 const not_items = Phrases("over, up, together, item, items")
@@ -23,25 +34,45 @@ const resumptions = Phrases("approve, adopt, rest, remaining, remainder, balance
 const boundaries = Phrases("with, but, after, approve, adopt, approved, consent, agenda, calendar")
 
 pub fn find_pull(words: [Word]) -> Pull? {
-  cue = try [firm_cues, exceptions, other_cues]
-    .filter_map(cues => cues.find(words))
-    .min_by(it => it.start)
+  but = all_but.find(words).map(span => Span { start: span.end - 1, end: span.end })
+  cues = [firm_cues, exceptions, omissions, other_cues].map(it => it.find(words)) + [but]
+  cue = try cues.filter_map(it => it).min_by(it => it.start)
   before = words[..cue.start]
-  if negations.are_in(before.last_items(3)) { return none }
+  if is_negated(before) { return none }
 
   // "4c was pulled" names its item first.
-  verb = words[cue.start].text
-  is_active = exceptions.begin(words[cue.start..]) or active_cues.has(words[cue.start])
+  is_omission = cue == but or omissions.begin(words[cue.start..])
+  is_exception = is_omission or exceptions.begin(words[cue.start..])
+  is_active = is_exception or active_cues.has(words[cue.start])
   start = if is_active { cue.start } else { subject_start(before) }
   end = resumptions.find(words[cue.end..]).map(span => cue.end + span.start) else words.size
 
   // "The pulled items" and "pulled over" take nothing out.
   is_idle = words[cue.end..] is [next] and not_items.has(next)
     or words.get(cue.end)?.text is some("over" | "up" | "together")
-  is_about_consent =
-    words.any(word => word.text == "consent") and verb is not "without" | "less" | "separate"
+  is_about_consent = words.any(word => word.text == "consent")
+    and words[cue.start].text is not "without" | "w/o" | "less" | "separate" | "and"
   is_firm = not is_idle and (firm_cues.has(words[cue.start]) or is_about_consent)
-  Pull { named: words[start..end].list(), kept: words[..start] + words[end..], is_firm }
+
+  // What's left of "all but 4c" is the rest.
+  var kept = words[..start] + words[end..]
+  if is_exception and everything.find(before) is some(all) and all.end == before.size {
+    kept[all.start].text = "rest"
+  }
+
+  follows_with = words[..start].last()?.text == "with"
+  Pull {
+    named: words[start..end].list(),
+    kept,
+    is_firm,
+    is_exception: is_exception or follows_with,
+  }
+}
+
+// The "not" of "was not satisfied and pulled 4c" belongs to another verb.
+fn is_negated(before: [Word]) -> Bool {
+  break_at = before.find_last_where(word => word.ends_phrase or word.text is "and" | "but" | "so")
+  negations.are_in(before[break_at.map(at => at + 1) else 0..].last_items(3))
 }
 
 fn subject_start(before: [Word]) -> Size {

@@ -3,7 +3,7 @@ import widgets/toasts
 import ./desk
 import ./floor { Place }
 import ./meeting { Ruling }
-import ./minutes { Choice }
+import ./minutes { Answer, Choice }
 import ./outcome { Outcome }
 import ./standing { standing_of }
 
@@ -48,6 +48,18 @@ pub fn go_by_notes(item: Int) {
 }
 
 pub fn mark(place: Place, choice: Choice?) { desk.change(meeting => meeting.mark(place, choice)) }
+
+pub fn say_if_pulled(item: Int, was_pulled: Bool) {
+  item_key = desk.review.items[item].key
+  answers =
+    desk.review.places_singling_out(item).map(place => Answer { place, item_key, was_pulled })
+  desk.change(meeting => meeting.answers.extend(answers))
+}
+
+pub fn take_back_answers(item: Int) {
+  item_key = copy desk.review.items[item].key
+  desk.change(meeting => meeting.withdraw_answers(item_key))
+}
 
 pub fn pair(place: Place, item: Int) {
   name = desk.review.items[item].name()

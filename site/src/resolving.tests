@@ -1,5 +1,6 @@
 import test_tabs { css, open_tab }
 import ./browsing { choose, open_meeting, questions, stamps }
+import ./readings/council
 
 with test_tabs
 
@@ -102,4 +103,57 @@ test "a line that another tab has changed isn't overwritten" {
   tab.click("Save the line")
   expect tab.is_visible("That line has been changed in another tab.")
   expect stamps(other) == ["Tabled"]
+}
+
+const flagged = """
+  Diaz flagged 2c.
+  Chen moved to approve the consent calendar, Ford seconded. Carried 5-0.
+  """
+
+const trees_question = "Was 2c Tree contract pulled?"
+
+test "an item that stayed in gets the bundle's outcome, movers and vote" {
+  tab = open_meeting(council.agenda, flagged)
+  expect stamps(tab)[1..4] == ["Approved", "Approved", "Unresolved"]
+  expect questions(tab) == ["1 Roll call", trees_question, "3 Library roof", "4 Dog park fence"]
+  expect tab.texts(css(".question .quote q")) == ["Diaz flagged 2c."]
+  expect tab.texts(css("#line-0 .event")).has("2c singled out")
+
+  tab.click("It stayed in: 2c Tree contract")
+  tab.reload()
+  expect stamps(tab)[1..4] == ["Approved", "Approved", "Approved"]
+  expect questions(tab) == ["1 Roll call", "3 Library roof", "4 Dog park fence"]
+  tab.click("Summary")
+  expect tab.texts(css(".action-table tbody tr:nth-child(4) .fact"))
+    == ["In a bundle.", "Chen / Ford", "5–0"]
+  expect not tab.texts(css(".carried strong")).has("Tree contract")
+}
+
+test "an item that was pulled needs its own outcome, and the answer can be taken back" {
+  tab = open_meeting(council.agenda, flagged)
+  tab.click("It was pulled: 2c Tree contract")
+  tab.reload()
+  expect stamps(tab)[1..4] == ["Approved", "Approved", "Unresolved"]
+  expect questions(tab)[1] == "2c Tree contract" and tab.is_visible("Postponed: 2c Tree contract")
+
+  tab.click("Diaz flagged 2c.")
+  expect tab.is_visible("You said that 2c was pulled.")
+  tab.click("Take that back: 2c")
+  expect questions(tab)[1] == trees_question
+}
+
+test "each item gets one question, and is asked about again if a new line singles it out" {
+  notes = "Talk.\nDiaz flagged 2b and 2c.\nLind doubted 2c.\nConsent approved."
+  tab = open_meeting(council.agenda, notes)
+  expect questions(tab)[1..3] == ["Was 2b Bills pulled?", trees_question]
+  tab.click("It stayed in: 2c Tree contract")
+  expect stamps(tab)[1..4] == ["Approved", "Unresolved", "Approved"]
+
+  for (added, stamp) in [("More talk.", "Approved"), ("Ford queried 2c.", "Unresolved")] {
+    tab.click("Talk.")
+    tab.click("Edit line 1")
+    tab.type("Wording", "Talk.\n{added}")
+    tab.click("Save the line")
+    expect stamps(tab)[3] == stamp
+  }
 }

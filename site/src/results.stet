@@ -17,12 +17,19 @@ pub data Result {
   makes_amendment: Bool = false,
   // The words that say what the verdict is on.
   subject: List<Word> = [],
+  // The words that follow the verdict and the count.
+  after: List<Word> = [],
   // The whole clause, without the count.
   words: List<Word> = [],
   // Its own phrase names no matter, as in "then the motion carried".
   is_bare: Bool = true,
   // It may be the answer to any request, as "Agreed" may.
   is_casual: Bool = false,
+}
+
+// It says only whether something passed, and not what was done.
+pub fn Result.is_vote(self) -> Bool {
+  @verdict is none | some(:carried | :failed | :became(:approved))
 }
 
 // `rest` has the clause's other words.
@@ -79,7 +86,7 @@ pub const vote_talk = Phrases("""
 
 // What may follow a verdict. Anything else makes it part of a sentence, as in "failed pump".
 const sequels = Phrases("""
-  with, without, as, on a, on voice, on roll, by voice, by roll, by a, by consensus, by consent,
+  with, without, w/o, as, on a, on voice, on roll, by voice, by roll, by a, by consensus, by consent,
   by show, by majority, by unanimous, except, excluding, minus, less, after, subject to,
   by the mover, by mover, by the maker, by maker, and, unanimously,
     together, in one, en bloc
@@ -157,6 +164,7 @@ fn found(words: [Word], verdict: Verdict?, span: Span, from: Size) -> Found {
     makes_amendment,
     says_as_amended: as_amended.are_in(words),
     subject: if has_object { naming + after } else { naming },
+    after,
     words: without_tally(words, 0, words.size, tally),
     is_bare: is_bare and not has_object,
     is_casual: words.size == 1 and words[0].text is "agreed" | "accepted",

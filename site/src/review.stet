@@ -1,6 +1,6 @@
 // Gives each item its one outcome, and lists what the clerk still has to resolve.
 import ./agenda { Item, read_agenda }
-import ./floor { Moment }
+import ./floor { Moment, Place }
 import ./meeting { Meeting, Ruling }
 import ./minutes { Minutes, Unlisted, follow }
 import ./outcome { Outcome }
@@ -21,6 +21,7 @@ pub fn Fate.outcome(self) -> Outcome? {
 // The last four give the moment that raises them.
 pub type Question =
   | no_outcome(item: Int)
+  | was_it_pulled(item: Int)
   | not_listed(Unlisted)
   | what_was_pulled(at: Int)
   | stray_vote(at: Int)
@@ -40,6 +41,13 @@ pub type Review {
   claim every item, fate in @fates {
     if fate is :unresolved(_) { is_asked(@questions, item) }
   }
+  // She's asked whether an item was pulled just when that's why it has no outcome.
+  claim every question in @questions {
+    if question is :was_it_pulled(item) { @fates.get(item) == :unresolved(:singled_out) }
+  }
+  claim every item, fate in @fates {
+    if fate == :unresolved(:singled_out) { @questions.has(:was_it_pulled(item)) }
+  }
   // An outcome that the clerk didn't record herself is the one that the rules of standing give.
   claim every item, fate in @fates {
     if fate is :by_notes(outcome, at) { standing_of(@log, item) == :decided(outcome, at) }
@@ -47,13 +55,15 @@ pub type Review {
 
 spec fn is_asked(questions: [Question], item: Int) -> Bool {
   any question in questions {
-    question == :no_outcome(item) or (question is :not_listed(unlisted) and unlisted.item == item)
+    question == :no_outcome(item)
+      or question == :was_it_pulled(item)
+      or (question is :not_listed(unlisted) and unlisted.item == item)
   }
 }
 
 pub fn Review.new(meeting: Meeting) -> Review {
   agenda = read_agenda(meeting.agenda)
-  minutes = follow(agenda.items, meeting.notes, meeting.marks)
+  minutes = follow(agenda.items, meeting.notes, meeting.marks, meeting.answers)
   review_of(agenda.heading, minutes, meeting)
 }
 
@@ -70,7 +80,9 @@ fn review_of(heading: [Text], minutes: Minutes, meeting: Meeting) -> Review {
   var questions = loose_ends(log, meeting) + waiting.map(unlisted => Question.not_listed(unlisted))
   for item in 0..minutes.items.size {
     fate = fate_of(standing_of(log, item), meeting.ruling_on(minutes.items[item].key))
-    if fate is :unresolved(_) and not waiting.any(unlisted => unlisted.item == item) {
+    if fate == :unresolved(:singled_out) {
+      questions.push(:was_it_pulled(item))
+    } else if fate is :unresolved(_) and not waiting.any(unlisted => unlisted.item == item) {
       questions.push(:no_outcome(item))
     }
 
@@ -147,6 +159,10 @@ pub fn Review.carried_over(self) -> List<Int> {
   }
 
   carried
+}
+
+pub fn Review.places_singling_out(self, item: Int) -> List<Place> {
+  @log.filter(moment => moment.event == :remark(:singled_out(item))).map(moment => moment.place)
 }
 
 pub fn Review.is_unlisted(self, item: Int) -> Bool { @unlisted.any(it => it.item == item) }

@@ -13,7 +13,7 @@ const generic = Phrases("""
   """)
 
 const links = Phrases("a, an, to, be, was, were, for")
-const object_ends = Phrases("to, until, till, for, pending, so, because, over, off, and")
+const object_ends = Phrases("to, until, till, for, pending, so, because, over, off")
 
 // Each counts only if it's done to the item itself, so "continue funding" and "hold a fair" don't.
 const putting_off: List<(Phrases, Intent)> = [
@@ -87,7 +87,8 @@ pub fn sidetrack_in(words: [Word], titled: [Text]) -> Intent? {
   if at > 0 {
     has_object = words.get(at + 1) is some(next) and name_size([next], titled) > 0
     is_set_off = words[at - 1].written.ends_with(",") and has_object
-    if is_set_off or words[at - 1].text is "and" | "&" { return none }
+    is_joined = words[..at].last_where(word => word.text != "to")?.text is some("and" | "&")
+    if is_set_off or is_joined { return none }
   }
 
   for (verbs, intent) in putting_off {
@@ -104,7 +105,10 @@ pub fn sidetrack_in(words: [Word], titled: [Text]) -> Intent? {
 // Whether the verb that ends at `end` has the item for its object, or none.
 fn is_on_item(words: [Word], end: Size, titled: [Text]) -> Bool {
   stop = end + name_size(words[end..], titled)
-  stop == words.size or words[stop - 1].ends_phrase or object_ends.begin(words[stop..])
+  stop == words.size
+    or words[stop - 1].ends_phrase
+    or words[stop - 1].text == "and"
+    or object_ends.begin(words[stop..])
 }
 
 fn is_referral(words: [Word], titled: [Text]) -> Bool {

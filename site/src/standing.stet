@@ -11,6 +11,7 @@ pub table Gap   | reason: Str {
   reopened      | "It was reopened, and the notes have no new vote."
   no_vote       | "It was moved, but the notes have no vote on the main motion."
   unclear_vote  | "The result of its vote doesn't agree with the count."
+  singled_out   | "The notes single it out, and don't say whether it stayed in the bundle."
   maybe_pulled  | "Something was pulled from its bundle, and the notes don't say what."
   conflict      | "The notes give it two outcomes that disagree."
   notes_changed | "The notes now disagree with the outcome that you recorded."
@@ -85,6 +86,8 @@ pub fn standing_of(log: [Moment], item: Int) -> Standing {
   for at in 0..log.size {
     standing = match effect_at(log, at, item) {
       :nothing => standing
+      // An item that was only noted still has to be asked about.
+      :hint(:singled_out) if standing.outcome()?.weight == :passing => :open(:singled_out)
       :hint(gap) => with_hint(standing, gap)
       :unsettle(gap) => :open(gap)
       // Hearing an item again doesn't make up for a vote that's missing.
@@ -152,9 +155,21 @@ fn effect_at(log: [Moment], at: Int, item: Int) -> Effect {
         return :hint(:maybe_pulled)
       }
 
-      effect_of_vote(motion, vote)
+      effect = effect_of_vote(motion, vote)
+      is_in_doubt = effect is :decide(_) and is_singled_out(log, at, motion, item)
+      if is_in_doubt { :hint(:singled_out) } else { effect }
     }
   }
+}
+
+fn is_singled_out(log: [Moment], at: Int, motion: Motion, item: Int) -> Bool {
+  if motion.purpose is not :bundle | :regrouped { return false }
+  from = if motion.is_itemized { when_moved(log, at, motion) } else { 0 }
+  log[from..].any(it => it.event == :remark(:singled_out(item)))
+}
+
+fn when_moved(log: [Moment], ended_at: Int, motion: Motion) -> Size {
+  log[..ended_at].find_last_where(it => it.event is :moved(moved) and moved == motion) else 0
 }
 
 // `at` is the moment when the motion ended. Pulled items that are moved again together are a new
@@ -162,8 +177,7 @@ fn effect_at(log: [Moment], at: Int, item: Int) -> Effect {
 pub fn is_pulled_from(log: [Moment], at: Int, motion: Motion, item: Int) -> Bool {
   from = match motion.purpose {
     :bundle => 0
-    :regrouped =>
-      log[..at].find_last_where(it => it.event is :moved(moved) and moved == motion) else 0
+    :regrouped => when_moved(log, at, motion)
     else => return false
   }
 

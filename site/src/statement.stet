@@ -11,6 +11,8 @@ pub data Proposal { words: List<Word>, is_amendment: Bool = false, is_tentative:
 
 pub data Statement {
   place: Place,
+  // Where its sentence begins. A vote that's spread over several counts as one.
+  sentence: Place = Place { line: 0, clause: 0 },
   // The whole clause.
   words: List<Word> = [],
   // The words that aren't part of a motion or a result. They may say which item is meant.

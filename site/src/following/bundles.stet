@@ -13,7 +13,7 @@ fn Reader.take_pulls(edit self, words: [Word]) -> List<Word> {
   }
 
   if not items.is_empty() {
-    @pull(items)
+    @pull(items, may_take_up: not pull.is_exception)
     return pull.kept
   }
 
@@ -26,6 +26,14 @@ fn Reader.take_pulls(edit self, words: [Word]) -> List<Word> {
   if not pull.is_firm { return words }
   @pull_unnamed(pull.named)
   pull.kept
+}
+
+// As in "Chen moved consent, carried 5-0, 2c pulled". `naming` is the motion's.
+fn Reader.take_late_pulls(edit self, words: [Word], naming: Naming) {
+  topic = copy @topic
+  if (if naming == :nothing { topic } else { @items_of(naming) }).size <= 1 { return }
+  _ = @take_pulls(words)
+  @topic = topic
 }
 
 // For a pull that names nothing in a bundle, as in "Diaz pulled it".
@@ -41,9 +49,9 @@ fn Reader.pull_unnamed(edit self, words: [Word]) {
   @floor.remark(@place, :pulled_unknown)
 }
 
-fn Reader.pull(edit self, items: [Int]) {
+fn Reader.pull(edit self, items: [Int], may_take_up: Bool = true) {
   // An item that's pulled after the bundle's vote, or is called pulled again, is being taken up.
-  is_taken_up = items is [item] and (@was_bundled(item) or @was_pulled(item))
+  is_taken_up = may_take_up and items is [item] and (@was_bundled(item) or @was_pulled(item))
   for item in items { @floor.remark(@place, :pulled(item)) }
   if is_taken_up and @floor.pending.is_empty() {
     @set_topic(items)
@@ -74,10 +82,14 @@ fn Reader.was_bundled(self, item: Int) -> Bool {
 }
 
 // Dealing with an item on its own takes it out of a bundle that has yet to be voted on.
-fn Reader.single_out(edit self, items: [Int]) {
+fn Reader.take_apart(edit self, items: [Int]) {
   is_whole_bundle = items == @index.consent_items() or @main_motion()?.items == items
   for item in items {
-    is_waiting = @could_be_pulled(item) and not @was_bundled(item) and not @was_pulled(item)
-    if is_waiting and not is_whole_bundle { @floor.remark(@place, :pulled(item)) }
+    if @is_waiting(item) and not is_whole_bundle { @floor.remark(@place, :pulled(item)) }
   }
+}
+
+// It's in a bundle that has yet to pass.
+fn Reader.is_waiting(self, item: Int) -> Bool {
+  @could_be_pulled(item) and not @was_bundled(item) and not @was_pulled(item)
 }

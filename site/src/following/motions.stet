@@ -29,6 +29,7 @@ fn Reader.read_motion(edit self, proposal: Proposal, statement: Statement) {
   words = @take_pulls(proposal.words)
   intent = @intent_behind(proposal, words, statement.result)
   naming = if is_off_agenda { Naming.nothing } else { @named_by_motion(words, intent) }
+  if statement.result is some(result) { @take_late_pulls(result.after, naming) }
   draft = Draft {
     intent,
     words,
@@ -69,16 +70,18 @@ fn Reader.read_motion(edit self, proposal: Proposal, statement: Statement) {
 // something, that's just its "to".
 fn Reader.intent_behind(self, proposal: Proposal, kept: [Word], result: Result?) -> Intent {
   if proposal.is_amendment { return Intent { purpose: :amendment } }
-  is_only_pull = kept.size <= 1 and kept.size < proposal.words.size
+  is_all_but =
+    kept is [only] and only.text != "to" and find_pull(proposal.words)?.is_exception == true
+  is_only_pull = kept.size <= 1 and kept.size < proposal.words.size and not is_all_but
   if is_only_pull or changes_agenda(proposal.words) { return Intent { purpose: :procedure } }
-  naming = @named(object_of(kept))
+  naming = @named_by_object(kept)
 
   // In "On a motion by Chen, the roof was approved", the result says what was moved.
   if result is some(told) and kept.last()?.text is some("was" | "were") {
     return @implied_intent(told, kept, naming)
   }
 
-  intent_of(kept, @titled(kept, naming))
+  intent_of(@index.without_asides(kept, naming), @titled(kept, naming))
 }
 
 // Those of the words that are in the title of an item that they could be about.
@@ -151,14 +154,16 @@ fn Reader.move(edit self, draft: Draft) {
   }
 
   kind = if purpose.is_main { @kind_of_main(items, draft.naming) } else { purpose }
+  is_itemized = kind == :regrouped or (kind == :bundle and @picks_out(items, draft))
   if not @is_pending(items) { @floor.clear(:unrecorded) }
-  if kind is :main | :delay { @single_out(items) }
+  if kind is :main | :delay { @take_apart(items) }
   if kind.is_main or @floor.pending.is_empty() { @set_topic(items) }
   @floor.move(Motion {
     ..draft.motion,
     purpose: kind,
     aim: draft.intent.aim,
     is_vague: draft.intent.is_vague,
+    is_itemized,
     items,
   })
 }

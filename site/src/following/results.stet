@@ -7,10 +7,24 @@ fn Reader.read_result(edit self, result: Result, statement: Statement) {
   follows_talk = @floor.log.last()?.event == :remark(:discussion)
   if result.is_casual and follows_talk { return }
 
+  // "Diaz withdrew 2c" may be from the agenda or only from the bundle, so the clerk is asked.
+  withdrawn = if result.verdict == :became(:withdrawn) { @cited_lists(result.after) } else { [] }
+  if @named(result.subject) == :nothing
+      and withdrawn.any(items => items.any(item => @is_waiting(item))) {
+    return
+  }
+
   has_pull = @take_pulls(statement.topic).size < statement.topic.size
   kept = if has_pull { find_pull(result.subject)?.kept } else { none }
   subject = kept else result.subject
-  naming = if has_pull { @named_beside_pull(result, subject) } else { @named_by_subject(subject) }
+  naming = if has_pull {
+    @named_beside_pull(result, subject)
+  } else if @is_on_consent_beside(result) {
+    Naming.consent_bundle
+  } else {
+    @named_by_subject(subject)
+  }
+
   draft = Draft {
     intent: @implied_intent(result, subject, naming),
     words: subject,
@@ -52,6 +66,15 @@ fn Reader.is_on_pending(self, naming: Naming) -> Bool {
   items.is_empty() or items == main.items
 }
 
+// While consent is pending, "2c flagged, carried" is its vote, and "2c continued, 5-0" isn't.
+fn Reader.is_on_consent_beside(self, result: Result) -> Bool {
+  result.is_vote()
+    and @marked_item() is none
+    and @main_motion()?.items == @index.consent_items()
+    and @index.mentions_in_passing(result.subject)
+    and instead_of_approval(result.subject, []) is none
+}
+
 // "2c pulled and postponed" is about 2c. "2c pulled, approved" may be about 2c or about the rest.
 fn Reader.named_beside_pull(self, result: Result, kept: [Word]) -> Naming {
   if result.verdict is some(:became(outcome)) and outcome != :approved {
@@ -59,7 +82,9 @@ fn Reader.named_beside_pull(self, result: Result, kept: [Word]) -> Naming {
   }
 
   naming = @named_by_subject(kept)
-  if naming == :nothing and @floor.pending.is_empty() { :doubtful(none) } else { naming }
+  is_exception = find_pull(result.words)?.is_exception == true
+  is_unclear = naming == :nothing and @floor.pending.is_empty() and not is_exception
+  if is_unclear { :doubtful(none) } else { naming }
 }
 
 // In "Due to the hour, the roof was postponed", only the last phrase names an item.
@@ -76,9 +101,7 @@ fn Reader.read_result_of_pending(edit self, result: Result, draft: Draft) {
   if result.verdict == :became(:withdrawn) { return @withdraw(result, draft, is_named) }
 
   // "Item 3 continued, 4-1" is no vote on the motion to approve it.
-  is_sidetracked = draft.intent.purpose is :delay | :procedure
-    and result.verdict is none | some(:carried | :failed | :became(:approved))
-  if is_sidetracked {
+  if draft.intent.purpose is :delay | :procedure and result.is_vote() {
     if latest.purpose != draft.intent.purpose { @move(draft) }
     return @vote(result)
   }
@@ -169,23 +192,24 @@ fn Reader.settle(edit self, items: [Int], outcome: Outcome) {
   unmoved = floor.Unmoved.of(outcome) else panic("an approval needs a motion")
   if items.is_empty() { return }
   if not @is_pending(items) { @floor.clear(:unrecorded) }
-  if outcome.weight != :passing { @single_out(items) }
+  if outcome.weight != :passing { @take_apart(items) }
   if @floor.pending.is_empty() { @set_topic(items) }
   for item in items { @floor.remark(@place, :settled(item, unmoved)) }
 }
 
 // The motion that a result stands for when the notes give none.
 fn Reader.implied_intent(self, result: Result, subject: [Word], naming: Naming) -> Intent {
-  titled = @titled(subject, naming)
+  said = @index.without_asides(subject, naming)
+  titled = @titled(said, naming)
   match result.verdict {
-    some(:became(:approved)) => instead_of_approval(subject, titled) else Intent { purpose: :main }
+    some(:became(:approved)) => instead_of_approval(said, titled) else Intent { purpose: :main }
     some(:became(aim)) => Intent {
       purpose: if aim is :postponed | :tabled | :referred | :dropped { :delay } else { :main },
       aim,
     }
     else => {
       // A stray vote that the clerk has paired was on a motion to approve.
-      intent = intent_of_subject(subject, titled)
+      intent = intent_of_subject(said, titled)
       is_stray = result.is_bare and @named(subject) == :nothing
       if intent.is_vague and is_stray and @marked_item() is not none {
         Intent { purpose: :main }

@@ -26,10 +26,28 @@ fn object_of(words: [Word]) -> [Word] {
   words
 }
 
+// The object of "to approve consent, 2c to be heard later" stops short of 2c.
+fn Reader.named_by_object(self, words: [Word]) -> Naming {
+  if @index.mentions_in_passing(words) {
+    whole = @named(words)
+    if whole is :consent_bundle | :the_rest { return whole }
+  }
+
+  @named(object_of(words))
+}
+
 // The rest of the words may mention other items, so they count only if the object names none.
 // In a motion to put something off, they never count.
 fn Reader.named_by_motion(self, words: [Word], intent: Intent) -> Naming {
-  naming = @named(object_of(words))
+  if intent.aim == :approved
+      and intent.purpose.is_main
+      and intent.is_plain
+      and @is_on_consent()
+      and @index.mentions_in_passing(words) {
+    return :consent_bundle
+  }
+
+  naming = @named_by_object(words)
   is_final = intent.purpose == :delay or naming is :these(_, _) | :consent_bundle
   if is_final { naming } else { @named(words) }
 }

@@ -19,7 +19,17 @@ fn Reader.read_remark(edit self, statement: Statement) {
   naming = @named(if @named(opening) == :nothing { words } else { opening })
   is_announced =
     is_turning or starts_with_number(words) or (@place.clause == 0 and opening.size <= 6)
-  if @floor.pending.is_empty() or is_announced { @turn_to(naming, words) }
+  if not @floor.pending.is_empty() and not is_announced { return }
+
+  // Talk of one consent item doesn't leave the bundle, but a heading for it does.
+  is_in_bundle =
+    @is_on_consent() and naming is :these(items, true) and items.all(item => @is_waiting(item))
+  if not is_in_bundle or is_turning or name_size(words, @titled(words, naming)) == words.size {
+    @turn_to(naming, words)
+  } else if starts_with_number(words) and @floor.pending.is_empty() {
+    // The next motion may be on this item or on the rest, so it has to say which.
+    @topic = []
+  }
 }
 
 // A roll call is attendance if no motion is pending, unless it's counted once business has begun.

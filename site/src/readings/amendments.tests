@@ -39,6 +39,7 @@ fn each_amendment(verdict: Str, count: Str) -> Text {
     "Ford moved to amend. Motion amended to cap the cost, {count}.",
     "Motion amended {count} to cap the cost.",
     "Ford moved to amend. Change to the main motion {verdict} {count}.",
+    "Ford moved to amend. Vote {count}. Motion {verdict}, Lind dissenting.",
     "Amended by Ford, {count}.",
     "Item 3 amended to cap the cost, {count}.",
     "Ford asked to add a warranty, {verdict} {count}.",

@@ -1,7 +1,7 @@
 // An item that's left out of a bundle isn't approved with it.
 import ../meeting { Meeting }
 import ../review { Review }
-import ./council { agenda, expect_decided, made_up, outcomes, pick }
+import ./council { agenda, expect_decided, expect_outcomes, made_up, outcomes, pick }
 
 const all_but_trees: List<Text> = ["2a Approved", "2b Approved"]
 
@@ -19,11 +19,27 @@ test "an item that's left out isn't approved" {
     "Diaz was not satisfied and pulled 2c. Consent approved 5-0.",
     "Diaz asked to hold 2c for questions. Consent approved 5-0.",
     "Staff withdrew 2c. Consent approved 5-0.",
+    "Chen moved consent. Staff withdrew 2c. Carried.",
+    "Chen moved all but 2c. Carried.",
+    "Chen moved the rest sans 2c. Carried.",
+    "Chen moved to approve consent save for 2c. Carried.",
+    "Chen moved to approve consent and to continue 2c. Carried.",
+    "Chen moved to approve consent and continue the tree contract. Carried.",
+    "Chen moved to approve consent, 2c to be heard later. Carried.",
+    "Chen moved to approve 2a and 2b, 2c held. Carried.",
+    "Consent. Pulled 2c. Chen moved approval except 2c. Carried.",
+    "Consent. Approved 5-0 w/o 2c.",
+    "Consent -2c, 5-0.",
+    "Chen moved to approve consent containing 2a and 2b. Carried.",
+    "Pulled 2c. Chen moved to approve the consent calendar as presented (2a, 2b). Carried.",
+    "2c flagged, others approved.",
+    "Diaz opposed including 2c. Consent approved.",
     "Diaz flagged 2c.\nChen moved to approve the consent calendar, Ford seconded. Carried 5-0.",
   )
 
-  expect outcomes(notes) == all_but_trees
+  expect_outcomes(notes, all_but_trees)
   expect outcomes("Diaz pulled 2b; Lind 2c. Consent approved 5-0.") == ["2a Approved"]
+  expect outcomes("Diaz flagged 2b/2c. Consent approved 5-0.") == ["2a Approved"]
 }
 
 test "whatever is said of an item by its number, it alone gets nothing from the bundle" (
@@ -56,7 +72,7 @@ test "whatever is said of an item by its number, it alone gets nothing from the 
     "Consent calendar. Chen moved approval {word} {item}. Carried.",
   ] {
     others = numbers.filter(other => other != number).map(other => "{other} Approved")
-    expect (notes, outcomes(notes)) == (notes, others)
+    expect_outcomes(notes, others)
   }
 }
 
@@ -74,5 +90,24 @@ test "an item isn't in doubt if the notes show that it was in" {
     "Items 2a-2b. Chen moved to approve 2a-2b. Carried. Consent item 2c approved.",
   )
 
-  expect (notes, outcomes(notes)) == (notes, ["2a Approved", "2b Approved", "2c Approved"])
+  expect_outcomes(notes, ["2a Approved", "2b Approved", "2c Approved"])
+}
+
+test "a motion on one consent item isn't on the bundle" {
+  wording = each(
+    "to approve consent item 2b",
+    "to approve 2b on the consent calendar",
+    "to approve all invoices in 2b",
+    "to approve the balance due on 2b",
+    "to approve revised 2b",
+    "to approve Apex item 2b",
+    "to authorize staff to pay 2b",
+  )
+
+  expect_outcomes("{each("", "Consent.")} Chen moved {wording}. Carried.", ["2b Approved"])
+}
+
+test "putting off one item while the bundle is pending leaves the others" {
+  notes = "Chen moved consent. {each("2c continued, 5-0", "Later 2c postponed")}. Consent carried."
+  expect_outcomes(notes, all_but_trees + ["2c Postponed"])
 }

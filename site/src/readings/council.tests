@@ -32,6 +32,10 @@ pub fn expect_decided(notes: Str, expected: [Text]) {
 // As `decided`, without the movers and the votes.
 pub fn outcomes(notes: Str) -> List<Text> { decided(notes).map(row => Text(row.cut(',').0)) }
 
+pub fn expect_outcomes(notes: Str, expected: [Text]) {
+  expect "{notes} => {outcomes(notes).join("; ")}" == "{notes} => {expected.join("; ")}"
+}
+
 pub fn pick(choices: [Str], number: Int) -> Text { choices[number % choices.size] }
 
 // A word that no list can have.

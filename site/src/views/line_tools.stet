@@ -3,6 +3,7 @@ import icons { Icon }
 import widgets/menus
 import ../desk
 import ../floor { Moment, Place }
+import ../narration { short_name }
 import ../resolving
 
 // An amendment follows its main motion, and a bundle names its own items.
@@ -18,6 +19,22 @@ pub view LineTools(moment: Moment) {
   choice = desk.meeting.choice_at(place)
 
   <div class="line-tools">
+    for item, listed in desk.review.items key listed.key {
+      answer = desk.meeting.answers.first_where(it => {
+        it.item_key == listed.key and it.place.line == moment.place.line
+      }) else continue
+      name = short_name(desk.review, item)
+      <small>
+        "You said that {name} {if answer.was_pulled { "was pulled" } else { "stayed in" }}."
+      </small>
+      <button
+        class="small"
+        aria-label="Take that back: {name}"
+        on.click={resolving.take_back_answers(item)}
+      >
+        "Take that back"
+      </button>
+    }
     if choice is some(chosen) {
       <small>
         match chosen {

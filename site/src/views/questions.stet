@@ -23,6 +23,7 @@ pub view Questions() {
         <li class="question">
           match question {
             :no_outcome(item) => <NoOutcome item={item}/>
+            :was_it_pulled(item) => <WasItPulled item={item}/>
             :not_listed(unlisted) => <NotListed unlisted={unlisted}/>
             :what_was_pulled(at) => <WhatWasPulled place={desk.review.log[at].place}/>
             :stray_vote(at) => <StrayVote at={at}/>
@@ -48,7 +49,7 @@ fn likely_outcomes(gap: Gap, is_routine: Bool) -> List<Outcome> {
     :unmentioned => [:not_reached, :withdrawn]
     :undecided | :pulled | :only_amended => [:postponed, :no_action]
     :no_vote | :unclear_vote => [:approved, :failed]
-    :reopened | :maybe_pulled | :conflict | :notes_changed => []
+    :reopened | :singled_out | :maybe_pulled | :conflict | :notes_changed => []
   }
 }
 
@@ -80,6 +81,30 @@ view NoOutcome(item: Int) {
       on.click={resolving.open_ruling(item)}
     >
       "Choose…"
+    </button>
+  </div>
+}
+
+view WasItPulled(item: Int) {
+  name = (desk.review.items.get(item) else return).name()
+  lines = Set.of(desk.review.places_singling_out(item).map(place => place.line)).keys()
+
+  <h3><small>"Singled out from a bundle"</small> <span>"Was {name} pulled?"</span></h3>
+  for line in lines { <Quote place={Place { line, clause: 0 }}/> }
+  <div class="answers">
+    <button
+      class="small"
+      aria-label="It was pulled: {name}"
+      on.click={resolving.say_if_pulled(item, true)}
+    >
+      "It was pulled"
+    </button>
+    <button
+      class="small"
+      aria-label="It stayed in: {name}"
+      on.click={resolving.say_if_pulled(item, false)}
+    >
+      "It stayed in"
     </button>
   </div>
 }
