@@ -83,3 +83,23 @@ test "clicking and typing at random never breaks the page" {
   set_time_limit(120s)
   open_tab("/").run_random_steps(80)
 }
+
+// As the first release saved it. That read 2c and the fence as approved, which the clerk corrected.
+// She had also changed her notes on the roof after recording its outcome.
+const first_release = `{"agenda":"2. Consent calendar\na. Minutes\nb. Bills\nc. Tree contract\n3. Library roof\n4. Dog park fence","notes":"Diaz flagged 2c.\nConsent approved.\nItem 4. Chen moved to continue the item. Carried.\nRoof denied.\nKim moved to buy a van. Carried.","marks":[{"place":{"line":4,"clause":0},"choice":"added"}],"rulings":[{"item_key":"tree contract\n0","outcome":"tabled","note":"See tape","over":"approved"},{"item_key":"dog park fence\n0","outcome":"referred","note":"","over":"approved"},{"item_key":"library roof\n0","outcome":"not_reached","note":""}]}`
+
+test "a meeting that was saved by the first release opens with the clerk's answers" {
+  tab = open_tab("/")
+  tab.store_file("meetings/sample", first_release.bytes)
+  tab.reload()
+  answered: List<Text> = ["Approved", "Approved", "Tabled", "Unresolved", "Referred", "Approved"]
+  expect stamps(tab) == answered and questions(tab) == ["3 Library roof"]
+
+  // From then on, a change to the notes is weighed against them as usual.
+  tab.click("Item 4. Chen moved to continue the item. Carried.")
+  tab.click("Edit line 3")
+  tab.type("Wording", "Item 4 approved.")
+  tab.click("Save the line")
+  tab.reload()
+  expect stamps(tab)[2] == "Tabled" and questions(tab) == ["3 Library roof", "4 Dog park fence"]
+}
