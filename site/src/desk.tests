@@ -103,3 +103,20 @@ test "a meeting that was saved by the first release opens with the clerk's answe
   tab.reload()
   expect stamps(tab)[2] == "Tabled" and questions(tab) == ["3 Library roof", "4 Dog park fence"]
 }
+
+test "whatever the first release misread, the outcome that the clerk recorded stands" {
+  (notes, over) = each(
+    ("Diaz flagged 1b. Consent approved.", "approved"),
+    ("Chen moved to approve all but 1b. Carried.", "approved"),
+    ("Chen moved to rethink 1b. Carried.", "approved"),
+    ("Chen moved 1b. Motion amended, 2-3.", "failed"),
+    ("Chen moved 1b. Vote 3-2. Motion failed for lack of a majority.", "died"),
+  )
+
+  ruling = "\{\"item_key\":\"trees\\n0\",\"outcome\":\"denied\",\"over\":\"{over}\"}"
+  record = "\{\"agenda\":\"1. Consent\\na. Bills\\nb. Trees\",\"notes\":\"{notes}\",\"rulings\":[{ruling}]}"
+  tab = open_tab("/")
+  tab.store_file("meetings/sample", record.bytes)
+  tab.reload()
+  expect stamps(tab)[1] == "Denied"
+}
