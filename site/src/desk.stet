@@ -4,7 +4,7 @@ import extra/undo
 import ./agenda { read_agenda }
 import ./meeting { Meeting }
 import ./narration
-import ./review { Review }
+import ./review { Review, reread }
 import ./sample { sample }
 
 pub table Screen | label: Str {
@@ -30,7 +30,7 @@ pub live open_id: Text = if @saved.all.has(@last_opened.value) {
   sample_id
 }
 
-pub live meeting = @saved.all.get(@open_id) else sample
+pub live meeting = reread(@saved.all.get(@open_id) else sample)
 pub live is_sample = @meeting.agenda == sample.agenda
 pub live is_saved = @saved.all.has(@open_id)
 

@@ -4,8 +4,18 @@ import ./floor { Place }
 import ./minutes { Answer, Choice, Mark }
 import ./outcome { Outcome }
 
-// An outcome that the clerk has recorded herself. `over` is what the notes gave at the time.
-pub data Ruling { item_key: Text, outcome: Outcome, note: Text = "", over: Outcome? = none }
+// Raise this when a release reads the same notes differently, and see to `review.reread`.
+pub const current_reading = 2
+
+// An outcome that the clerk has recorded herself. `over` is what the notes gave at the time, by the
+// page's `reading` of them.
+pub data Ruling {
+  item_key: Text,
+  outcome: Outcome,
+  note: Text = "",
+  over: Outcome? = none,
+  reading: Int = 1,
+}
 
 pub data Meeting {
   agenda: Text = "",

@@ -2,7 +2,7 @@
 import widgets/toasts
 import ./desk
 import ./floor { Place }
-import ./meeting { Ruling }
+import ./meeting { Ruling, current_reading }
 import ./minutes { Answer, Choice }
 import ./outcome { Outcome }
 import ./standing { standing_of }
@@ -34,6 +34,7 @@ pub fn record(item: Int, outcome: Outcome, note: Str = "") {
     outcome,
     note: note.trim(),
     over: standing_of(desk.review.log, item).outcome(),
+    reading: current_reading,
   }
 
   desk.change(meeting => meeting.rule(ruling))

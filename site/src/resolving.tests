@@ -157,3 +157,15 @@ test "each item gets one question, and is asked about again if a new line single
     expect stamps(tab)[3] == stamp
   }
 }
+
+test "a new ruling is asked about when the notes change under it" {
+  tab = open_meeting("1. Roof", "Roof approved.")
+  tab.click("Change the outcome of 1 Roof")
+  tab.click(css("label", text: "Tabled"))
+  tab.click("Record outcome")
+  tab.click("Roof approved.")
+  tab.click("Edit line 1")
+  tab.type("Wording", "Roof denied.")
+  tab.click("Save the line")
+  expect stamps(tab) == ["Unresolved"]
+}

@@ -1,7 +1,7 @@
 // Gives each item its one outcome, and lists what the clerk still has to resolve.
 import ./agenda { Item, read_agenda }
 import ./floor { Moment, Place }
-import ./meeting { Meeting, Ruling }
+import ./meeting { Meeting, Ruling, current_reading }
 import ./minutes { Minutes, Unlisted, follow }
 import ./outcome { Outcome }
 import ./standing { Gap, Standing, standing_of }
@@ -110,6 +110,36 @@ fn fate_of(standing: Standing, ruling: Ruling?) -> Fate {
     :decided(outcome, at) => :by_notes(outcome, at)
     :open(gap) => :unresolved(gap)
   }
+}
+
+// Keeps the clerk's rulings standing where it's the page's reading that has changed, and not her
+// notes.
+pub fn reread(meeting: Meeting) -> Meeting {
+  if meeting.rulings.all(ruling => ruling.reading >= current_reading) { return meeting }
+  review = Review(meeting)
+  rulings = meeting.rulings.map(ruling => {
+    item = review.items.find_where(it => it.key == ruling.item_key)
+    standing = item.map(it => standing_of(review.log, it))
+    over = if standing is some(now) and may_be_misread(ruling, now) {
+      now.outcome()
+    } else {
+      ruling.over
+    }
+
+    Ruling { ..ruling, over, reading: current_reading }
+  })
+
+  Meeting { ..meeting, rulings }
+}
+
+// The first reading gave these outcomes wrongly. But her notes may have changed too, so an approval
+// that they now contradict is asked about.
+fn may_be_misread(ruling: Ruling, now: Standing) -> Bool {
+  contradicts_approval =
+    now == :open(:pulled) or now.outcome() is some(outcome) and outcome != :resolved
+  ruling.reading < current_reading
+    and ruling.over is some(:approved | :failed | :died)
+    and not (ruling.outcome == :approved and contradicts_approval)
 }
 
 // The questions that are about a place in the notes, and not about an item.

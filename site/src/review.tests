@@ -45,6 +45,7 @@ test "a ruling that agreed with the bundle doesn't outlast a pull" {
   meeting.rule(Ruling { item_key: key_of("3b"), outcome: :approved, over: :approved })
   meeting.set_notes("{sample.notes}\nPulled 3b")
   expect fates(meeting)[3] == "3b ?notes_changed"
+  expect fates(reread(meeting))[3] == "3b ?notes_changed"
 }
 
 fn questions(notes: Str) -> List<Question> {
