@@ -91,6 +91,17 @@ const clauses: List<Text> = [
   "not reached",
   "except",
   "Council voted to",
+  "Diaz flagged 3c",
+  "all but",
+  "3a-3d",
+  "(3b/3c held)",
+  "Roll call:",
+  "Chen Y",
+  "Ayes: Chen",
+  "Motion amended",
+  "continued",
+  "Kim moved to hear",
+  "the agenda",
 ]
 
 const joints: List<Text> = ["\n", ". ", ", ", " ", " and "]

@@ -27,8 +27,9 @@ fn Reader.read_motion(edit self, proposal: Proposal, statement: Statement) {
   if @marked_item() is none { @turn_to(announced, topic) }
 
   words = @take_pulls(proposal.words)
-  intent = @intent_behind(proposal, words, statement.result)
-  naming = if is_off_agenda { Naming.nothing } else { @named_by_motion(words, intent) }
+  object = @named_by_object(words)
+  intent = @intent_behind(proposal, words, object, statement.result)
+  naming = if is_off_agenda { Naming.nothing } else { @named_by_motion(words, object, intent) }
   if statement.result is some(result) { @take_late_pulls(result.after, naming) }
   draft = Draft {
     intent,
@@ -41,23 +42,24 @@ fn Reader.read_motion(edit self, proposal: Proposal, statement: Statement) {
 
   about = @restated(draft, statement)
   if about is none { @move(draft) }
-  result = statement.result else return
+  if statement.result is some(result) { @vote_on_proposal(result, proposal, about) }
+}
 
+// For a result in the motion's own clause. `about` is the kind of motion that the clause restates.
+fn Reader.vote_on_proposal(edit self, result: Result, proposal: Proposal, about: Purpose?) {
   // In "Chen moved approval, tabled 4-1", the vote is on a motion that the notes leave out.
-  if result.verdict is some(:became(outcome))
-      and outcome.weight == :put_off
-      and outcome != :not_reached
+  if result.verdict is some(:became(aim))
+      and aim is :postponed | :tabled | :referred | :dropped
       and @floor.pending.last() is some(latest)
       and latest.purpose.is_main {
-    delay = Motion {
+    @floor.move(Motion {
       id: @floor.log.size,
       purpose: :delay,
-      aim: outcome,
+      aim,
       items: latest.items,
       place: @place,
-    }
+    })
 
-    @floor.move(delay)
     return @vote(Result { ..result, about: :delay })
   }
 
@@ -68,13 +70,18 @@ fn Reader.read_motion(edit self, proposal: Proposal, statement: Statement) {
 
 // `kept` is what's left of the proposal once its pulls are taken out. Of a motion that only pulls
 // something, that's just its "to".
-fn Reader.intent_behind(self, proposal: Proposal, kept: [Word], result: Result?) -> Intent {
+fn Reader.intent_behind(
+  self,
+  proposal: Proposal,
+  kept: [Word],
+  naming: Naming,
+  result: Result?,
+) -> Intent {
   if proposal.is_amendment { return Intent { purpose: :amendment } }
   is_all_but =
     kept is [only] and only.text != "to" and find_pull(proposal.words)?.is_exception == true
   is_only_pull = kept.size <= 1 and kept.size < proposal.words.size and not is_all_but
   if is_only_pull or changes_agenda(proposal.words) { return Intent { purpose: :procedure } }
-  naming = @named_by_object(kept)
 
   // In "On a motion by Chen, the roof was approved", the result says what was moved.
   if result is some(told) and kept.last()?.text is some("was" | "were") {

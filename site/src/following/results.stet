@@ -8,9 +8,9 @@ fn Reader.read_result(edit self, result: Result, statement: Statement) {
   if result.is_casual and follows_talk { return }
 
   // "Diaz withdrew 2c" may be from the agenda or only from the bundle, so the clerk is asked.
-  withdrawn = if result.verdict == :became(:withdrawn) { @cited_lists(result.after) } else { [] }
-  if @named(result.subject) == :nothing
-      and withdrawn.any(items => items.any(item => @is_waiting(item))) {
+  if result.verdict == :became(:withdrawn)
+      and @named(result.subject) == :nothing
+      and @cited_lists(result.after).any(items => items.any(item => @is_waiting(item))) {
     return
   }
 
@@ -210,12 +210,8 @@ fn Reader.implied_intent(self, result: Result, subject: [Word], naming: Naming) 
     else => {
       // A stray vote that the clerk has paired was on a motion to approve.
       intent = intent_of_subject(said, titled)
-      is_stray = result.is_bare and @named(subject) == :nothing
-      if intent.is_vague and is_stray and @marked_item() is not none {
-        Intent { purpose: :main }
-      } else {
-        intent
-      }
+      is_paired = @marked_item() is not none and result.is_bare and @named(subject) == :nothing
+      if intent.is_vague and is_paired { Intent { purpose: :main } } else { intent }
     }
   }
 }

@@ -38,18 +38,16 @@ fn Reader.named_by_object(self, words: [Word]) -> Naming {
 
 // The rest of the words may mention other items, so they count only if the object names none.
 // In a motion to put something off, they never count.
-fn Reader.named_by_motion(self, words: [Word], intent: Intent) -> Naming {
-  if intent.aim == :approved
-      and intent.purpose.is_main
-      and intent.is_plain
+fn Reader.named_by_motion(self, words: [Word], object: Naming, intent: Intent) -> Naming {
+  // Under the consent calendar, "approval bar 2c" is of the calendar.
+  if intent == (Intent { purpose: :main })
       and @is_on_consent()
       and @index.mentions_in_passing(words) {
     return :consent_bundle
   }
 
-  naming = @named_by_object(words)
-  is_final = intent.purpose == :delay or naming is :these(_, _) | :consent_bundle
-  if is_final { naming } else { @named(words) }
+  is_final = intent.purpose == :delay or object is :these(_, _) | :consent_bundle
+  if is_final { object } else { @named(words) }
 }
 
 // It's empty if the motion can't be paired with confidence.
