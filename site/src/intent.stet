@@ -13,9 +13,12 @@ pub data Intent {
   is_plain: Bool = true,
   // The page doesn't know what the words would do.
   is_vague: Bool = false,
+  // It's on the order of business.
+  reorders: Bool = false,
 } where not is_vague or aim == :resolved
 
 pub const vague = Intent { purpose: :main, aim: :resolved, is_plain: false, is_vague: true }
+pub const reordering = Intent { purpose: :procedure, reorders: true }
 pub const implied_approval = Intent { purpose: :main, is_plain: false }
 
 const preamble = Phrases("""
@@ -105,7 +108,7 @@ const later = Phrases("""
   next meeting, later meeting, future meeting, later date, next agenda, future agenda, on hold
   """)
 
-const reordering = Phrases("""
+const order_marks = Phrases("""
   before item, after item, ahead of item, before consent, after consent, before the consent,
   after the consent, ahead of the consent, to the consent, to the agenda, from the agenda,
   off the agenda, order of business
@@ -135,8 +138,11 @@ fn stated_intent(words: [Word], titled: [Text]) -> Intent {
     return instead_of_approval(rest[end..], titled) else Intent { purpose: :main }
   }
 
-  if passive is some(intent) { return intent }
   sidetrack = sidetrack_in(rest, titled)
+  if passive is some(intent) {
+    return if intent == (Intent { purpose: :main }) { sidetrack else intent } else { intent }
+  }
+
   if sidetrack is some(intent) and intent.purpose != :procedure { return intent }
 
   // "Continue the hearing to May" puts it off, and "continue funding the shelter" doesn't.
@@ -146,9 +152,7 @@ fn stated_intent(words: [Word], titled: [Text]) -> Intent {
     return instead_of_approval(rest[end..], titled) else implied_approval
   }
 
-  if sidetrack is not none or reordering.are_in(rest) or changes_agenda(rest) {
-    return Intent { purpose: :procedure }
-  }
+  if sidetrack is not none or order_marks.are_in(rest) or changes_agenda(rest) { return reordering }
 
   // To move an item is to move its approval, but "to park it" has a verb, whatever the title.
   has_verb = not rest.is_empty() and words[..start].any(word => word.text is "to" | "that" | "we")
@@ -162,11 +166,7 @@ fn only_names(words: [Word], titled: [Text]) -> Bool {
 
 // What's approved may be a postponement, or a new order of business, and not the item.
 pub fn instead_of_approval(approved: [Word], titled: [Text]) -> Intent? {
-  if changes_agenda(approved) {
-    Intent { purpose: :procedure }
-  } else {
-    sidetrack_in(approved, titled)
-  }
+  if changes_agenda(approved) { reordering } else { sidetrack_in(approved, titled) }
 }
 
 // As "to approve the agenda with item 4 removed" does.
@@ -180,7 +180,7 @@ pub fn changes_agenda(words: [Word]) -> Bool {
 // What a vote was on, when the notes give only its subject, as in "Item 4, rethink it, 4-1".
 pub fn intent_of_subject(subject: [Word], titled: [Text]) -> Intent {
   if instead_of_approval(subject, titled) is some(intent) { return intent }
-  if reordering.are_in(subject) { return Intent { purpose: :procedure } }
+  if order_marks.are_in(subject) { return reordering }
   said = subject.filter(word => not deliberation.has(word) and not vote_talk.has(word))
   if only_names(said, titled) { return Intent { purpose: :main } }
   intent_of(subject[name_size(subject, titled)..], titled)

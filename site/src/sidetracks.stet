@@ -1,5 +1,5 @@
 // Finds words that put business off or reorder it, which can look much like an approval.
-import ./intent { Intent }
+import ./intent { Intent, reordering }
 import ./keywords { months }
 import ./words { Phrases, Word }
 
@@ -13,7 +13,7 @@ const generic = Phrases("""
   """)
 
 const links = Phrases("a, an, to, be, was, were, for")
-const object_ends = Phrases("to, until, till, for, pending, so, because, over, off")
+const object_ends = Phrases("to, until, till, for, pending, so, because, over, off, be")
 
 // Each counts only if it's done to the item itself, so "continue funding" and "hold a fair" don't.
 const putting_off: List<(Phrases, Intent)> = [
@@ -99,7 +99,7 @@ pub fn sidetrack_in(words: [Word], titled: [Text]) -> Intent? {
     return Intent { purpose: :delay, aim: :referred }
   }
 
-  if is_reordering(words, at, titled) { Intent { purpose: :procedure } } else { none }
+  if is_reordering(words, at, titled) { reordering } else { none }
 }
 
 // Whether the verb that ends at `end` has the item for its object, or none.

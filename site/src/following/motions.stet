@@ -184,7 +184,10 @@ fn Reader.move_procedure(edit self, draft: Draft) {
   }
 
   if @floor.pending.is_empty() {
-    if draft.naming is :these(items, _) { @take_up(items) }
+    if draft.naming is :these(items, is_cited) and (is_cited or draft.intent.reorders) {
+      @take_up(items)
+    }
+
     is_adjourning = draft.words.any(word => word.text == "adjourn")
     if is_adjourning and @index.adjournment() is some(item) { @take_up([item]) }
   }

@@ -73,6 +73,7 @@ test "however an item is put off, it's carried over" {
     ("to put {item} on hold", "Postponed"),
     ("to consider {item} at the next meeting", "Postponed"),
     ("to approve postponing {item}", "Postponed"),
+    ("that the postponement of {item} be approved", "Postponed"),
     ("to grant a continuance of {item}", "Postponed"),
     ("to accept the request to table {item}", "Tabled"),
     ("to send {item} to the Parks Committee", "Referred"),
@@ -163,4 +164,11 @@ test "a result in the motion's own sentence says what was done" {
   expect_decided(notes, ["3 Approved, Chen / Diaz, 4–1"])
   expect_decided("On a motion by Chen, the fence was postponed 4-1.", ["4 Postponed, Chen, 4–1"])
   expect_decided("Item 3. Chen moved approval, {each("no vote taken", "no action")}.", [])
+}
+
+test "the meeting turns to an item that's moved up, and not to one that a procedure mentions" {
+  next = carried("approval")
+  expect outcomes("Consent. {carried("to hear the roof before consent")} {next}") == ["3 Approved"]
+  expect outcomes("Item 3. {carried("to waive the dog park fence reading")} {next}")
+    == ["3 Approved"]
 }
