@@ -187,6 +187,7 @@ pub fn is_pulled_from(log: [Moment], at: Int, motion: Motion, item: Int) -> Bool
 fn effect_of_remark(remark: Remark, item: Int) -> Effect {
   match remark {
     :taken_up(items) if items.has(item) => :hint(:undecided)
+    :singled_out(named) if named == item => :hint(:undecided)
     :pulled(named) if named == item => :hint(:pulled)
     :settled(named, outcome) if named == item => {
       if outcome.weight == :passing { :hear(outcome) } else { :decide(outcome) }

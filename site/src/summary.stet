@@ -115,7 +115,7 @@ fn motions_in_force(review: Review, item: Int, decided_at: Int) -> List<Motion> 
 }
 
 fn describe(review: Review, motion: Motion) -> Text {
-  opening = if motion.purpose == :bundle {
+  opening = if motion.purpose == :bundle and not motion.is_vague {
     Text("In a bundle.")
   } else if motion.is_implied or motion.wording == "" {
     sentence(motion.wording)

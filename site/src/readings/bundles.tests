@@ -111,3 +111,8 @@ test "putting off one item while the bundle is pending leaves the others" {
   notes = "Chen moved consent. {each("2c continued, 5-0", "Later 2c postponed")}. Consent carried."
   expect_outcomes(notes, all_but_trees + ["2c Postponed"])
 }
+
+test "an item that's singled out has come up, even if no bundle lists it" {
+  notes = "Chen moved to approve 2a and 2b, 2c held. Carried."
+  expect Review(Meeting { agenda, notes }).fates[3] == :unresolved(:undecided)
+}

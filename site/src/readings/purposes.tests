@@ -24,6 +24,11 @@ test "a motion that isn't understood is reported in its own words" {
   expect actions(Review(Meeting { agenda, notes }))[5].detail == "Moved to rethink the fence."
 }
 
+test "so is one on a whole bundle" {
+  row = actions(Review(Meeting { agenda, notes: carried("to rethink the consent calendar") }))[1]
+  expect (row.outcome, row.detail) == ("Motion carried", "Moved to rethink the consent calendar.")
+}
+
 test "a motion on the order of business approves nothing" {
   reordering = carried(
     each(
