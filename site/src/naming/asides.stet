@@ -51,9 +51,14 @@ fn Index.is_in_passing(self, words: [Word], list: [Citation]) -> Bool {
   }
 
   previous = words[start - 1]
+
+  // "Approve revised 2c" describes the item, and "approval omitted 2c" doesn't.
+  is_described = previous.is_participle()
+    and start > 1
+    and words[start - 2].text is "approve" | "adopt" | "accept" | "of"
   is_tied = (start == 2 and words[0].text == "to")
     or ties.has(previous)
-    or (previous.is_participle() and ties.begin(words[max(start - 2, 0)..]))
+    or is_described
     or name_size([previous], @titled(list[0].items, [previous])) > 0
   not is_tied
 }

@@ -30,6 +30,7 @@ test "an item that's left out isn't approved" {
     "Consent. Pulled 2c. Chen moved approval except 2c. Carried.",
     "Consent. Approved 5-0 w/o 2c.",
     "Consent -2c, 5-0.",
+    "Consent calendar. Chen moved approval omitted 2c. Carried.",
     "Chen moved to approve consent containing 2a and 2b. Carried.",
     "Pulled 2c. Chen moved to approve the consent calendar as presented (2a, 2b). Carried.",
     "2c flagged, others approved.",
