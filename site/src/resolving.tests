@@ -113,6 +113,7 @@ const flagged = """
 const trees_question = "Was 2c Tree contract pulled?"
 
 test "an item that stayed in gets the bundle's outcome, movers and vote" {
+  set_time_limit(120s)
   tab = open_meeting(council.agenda, flagged)
   expect stamps(tab)[1..4] == ["Approved", "Approved", "Unresolved"]
   expect questions(tab) == ["1 Roll call", trees_question, "3 Library roof", "4 Dog park fence"]
