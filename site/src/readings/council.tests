@@ -21,7 +21,7 @@ pub fn decided(notes: Str) -> List<Text> {
   rows.filter(row => row.outcome != "Unresolved").map(row => brief(row))
 }
 
-fn brief(row: Action) -> Text {
+pub fn brief(row: Action) -> Text {
   ["{row.number} {row.outcome}", row.movers, row.vote].filter(part => part != "").join(", ")
 }
 
