@@ -1,5 +1,6 @@
 // An abbreviation's full stop doesn't part an item from the words that leave it out.
-import ./town { carried_over, expect_reading }
+import ./council { made_up }
+import ./town { carried, carried_over, expect_reading, reading }
 
 const all_but_trees: List<Text> = ["3a Approved, 5–0", "3b Approved, 5–0"]
 
@@ -7,4 +8,61 @@ test "an item that an abbreviation leaves out isn't approved" {
   notes = each("Consent approved excl. 3c, 5-0.", "Consent approved, not incl. 3c, 5-0.")
   expect_reading(notes, all_but_trees)
   expect carried_over(notes).has("3c")
+}
+
+test "notes come to the same with a word cut short as with it spelled out" {
+  (short, full) = each(
+    ("{each("ex", "exc", "excl", "Excl", "exclud", "exclg")}.", "excluding"),
+    ("excl", "excluding"),
+    ("excpt.", "except"),
+    ("not {each("inc.", "incl.", "incl", "includ.")}", "not including"),
+    (each("w/o.", "w/out"), "without"),
+  )
+
+  item = each("3c", "item 3c", "Item 3c", "3b and 3c", "the tree contract", "Tree contract")
+  (before, after) = each(
+    ("Consent approved ", ", 5-0."),
+    ("Consent approved, ", ", 5-0."),
+    ("Consent approved 5-0 ", "."),
+    ("Consent (", ") approved 5-0."),
+    ("Consent ", " approved 5-0."),
+    ("Consent.\nApproved ", ", 5-0."),
+    ("Chen moved to approve 3a-3c ", ", Diaz seconded. Carried 5-0."),
+  )
+
+  spelled_out = reading("{before}{full} {item}{after}")
+  expect spelled_out[0].starts_with("3a Approved") and not spelled_out.join("").contains("3c")
+  expect_reading("{before}{short} {item}{after}", spelled_out)
+}
+
+test "an abbreviation that no list has never approves the item after it" (letters: List<u8>) {
+  short = "{made_up(letters.first_items(2))}."
+  for notes in [
+    "Consent approved {short} 3c, 5-0.",
+    "Consent approved, not {short} 3c, 5-0.",
+    "Consent approved 5-0, {short} item 3c.",
+    "Consent {short} 3c approved 5-0.",
+    "Consent.\nApproved {short} 3c, 5-0.",
+    carried("consent {short} 3c"),
+  ] {
+    expect (notes, carried_over(notes).has("3c")) == (notes, true)
+  }
+}
+
+test "an abbreviation may follow its item, or keep it in" {
+  expect_reading(
+    each("3c excl. Consent approved 5-0.", "Consent approved 5-0, 3c excl."),
+    all_but_trees,
+  )
+  expect_reading("Consent approved, incl. 3c, 5-0.", all_but_trees + ["3c Approved, 5–0"])
+}
+
+test "a short word can still end a sentence" {
+  notes = each(
+    "Consent approved 5-0 as read. 3c approved 4-1.",
+    "Consent approved 5-0, excl. 3c. 3c approved 4-1.",
+    "Consent approved 5-0.\nBid from Apex Inc. 3c approved 4-1.",
+  )
+
+  expect_reading(notes, all_but_trees + ["3c Approved, 4–1"])
 }
