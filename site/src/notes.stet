@@ -1,4 +1,5 @@
 // Cuts the clerk's notes into statements, each with one motion and one vote at most.
+import ./abbreviations { runs_on, spelled_out }
 import ./ballots { Poll, find_poll, has_uncounted }
 import ./floor { Place }
 import ./numbering { read_numbering }
@@ -7,7 +8,7 @@ import ./statement { Proposal, Statement, read_statement }
 import ./tally { Tally }
 import ./words { Phrases, Span, Word, words_of }
 
-const abbreviations = Phrases("""
+const shortened = Phrases("""
   mr, mrs, ms, dr, st, ave, rd, no, nos, ord, res, cllr, clr, cm, ald, comm, supt, dept, vs, approx,
   jan, feb, mar, apr, aug, sep, sept, oct, nov, dec, inc, co
   """)
@@ -19,8 +20,7 @@ pub fn read_notes(text: Str, titles: [Text] = []) -> List<Statement> {
   amended = titles.flat_map(title => amended_things(words_of(title)))
   var statements = List<Statement>()
   for line, written in text.lines() {
-    clauses = sentences_of(line_words(written, amended)).flat_map(sentence => clauses_of(sentence))
-    for clause, words in clauses {
+    for (clause, words) in numbered_clauses(line_words(written, amended)) {
       found = find_poll(words, is_expected: statements.last()?.poll is not none)
       var statement = read_statement(Place { line, clause }, found?.1 else words)
       (statement.words, statement.poll) = (words, found?.0)
@@ -101,6 +101,25 @@ fn line_words(line: Str, amended: [Text]) -> List<Word> {
   words
 }
 
+// The clerk's saved answers go by these numbers, which count an abbreviation's full stop too.
+fn numbered_clauses(line: [Word]) -> List<(Int, List<Word>)> {
+  pieces = sentences_of(line)
+  var clauses = List<(Int, List<Word>)>(), sentence = List<Word>(), skipped = 0, stops = 0
+  for at, piece in pieces {
+    sentence.extend(piece)
+    if pieces.get(at + 1) is some(next) and runs_on(sentence, next) {
+      stops += 1
+      continue
+    }
+
+    for words in clauses_of(spelled_out(sentence)) { clauses.push((clauses.size + skipped, words)) }
+    sentence.clear()
+    skipped = stops
+  }
+
+  clauses
+}
+
 fn sentences_of(words: [Word]) -> List<List<Word>> {
   var sentences = List<List<Word>>(), start = 0
   for at in 0..words.size {
@@ -123,8 +142,7 @@ fn ends_sentence(words: [Word], at: Size) -> Bool {
   is_label = at == 0 and read_numbering("{word.written} Title").label != ""
 
   // "Ford voted no." ends a sentence, and "Ordinance No. 12" doesn't.
-  is_abbreviation =
-    abbreviations.has(word) and (word.text != "no" or words[at + 1].text[0].is_digit())
+  is_abbreviation = shortened.has(word) and (word.text != "no" or words[at + 1].text[0].is_digit())
   word.written.ends_with(".") and not (is_initial or is_label or is_abbreviation)
 }
 

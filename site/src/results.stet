@@ -87,9 +87,9 @@ pub const vote_talk = Phrases("""
 // What may follow a verdict. Anything else makes it part of a sentence, as in "failed pump".
 const sequels = Phrases("""
   with, without, w/o, as, on a, on voice, on roll, by voice, by roll, by a, by consensus, by consent,
-  by show, by majority, by unanimous, except, excluding, minus, less, after, subject to,
-  by the mover, by mover, by the maker, by maker, and, unanimously,
-    together, in one, en bloc
+  by show, by majority, by unanimous, except, excluding, not including, other than, but not,
+  minus, less, after, subject to, by the mover, by mover, by the maker, by maker, and, unanimously,
+  together, in one, en bloc
   """)
 
 const reasons = Phrases("for lack, for want, due to, because")

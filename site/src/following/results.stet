@@ -21,6 +21,8 @@ fn Reader.read_result(edit self, result: Result, statement: Statement) {
     @named_beside_pull(result, subject)
   } else if @is_on_consent_beside(result) {
     Naming.consent_bundle
+  } else if @is_on_consent() and @is_aside_after(result) {
+    Naming.doubtful(none)
   } else {
     @named_by_subject(subject)
   }
@@ -73,6 +75,16 @@ fn Reader.is_on_consent_beside(self, result: Result) -> Bool {
     and @main_motion()?.items == @index.consent_items()
     and @index.mentions_in_passing(result.subject)
     and instead_of_approval(result.subject, []) is none
+}
+
+// Under the consent calendar, "Approved bar 2c" may be about 2c or about the rest.
+fn Reader.is_aside_after(self, result: Result) -> Bool {
+  result.verdict == :became(:approved)
+    and @marked_item() is none
+    and result.subject == result.after
+    and not starts_with_number(result.after)
+    and @named(result.after) is :these(_, true)
+    and @index.mentions_in_passing(result.after)
 }
 
 // "2c pulled and postponed" is about 2c. "2c pulled, approved" may be about 2c or about the rest.

@@ -1,6 +1,8 @@
 // An abbreviation's full stop doesn't part an item from the words that leave it out.
+import ../floor { Place }
+import ../meeting { Meeting }
 import ./council { made_up }
-import ./town { carried, carried_over, expect_reading, reading }
+import ./town { agenda, carried, carried_over, expect_reading, reading, reading_of }
 
 const all_but_trees: List<Text> = ["3a Approved, 5–0", "3b Approved, 5–0"]
 
@@ -65,4 +67,12 @@ test "a short word can still end a sentence" {
   )
 
   expect_reading(notes, all_but_trees + ["3c Approved, 4–1"])
+  expect_reading("Tabled roof. 3c approved 4-1.", ["3c Approved, 4–1", "4 Tabled"])
+}
+
+test "an answer that was saved about a later part of the line still finds it" {
+  notes = "Consent approved excl. 3c, 5-0. Kim moved to buy a van. Carried."
+  var meeting = Meeting { agenda, notes }
+  meeting.mark(Place { line: 0, clause: 2 }, :aside)
+  expect reading_of(meeting) == all_but_trees
 }
