@@ -1,4 +1,5 @@
 // Finds where the notes name items by number, as in "item 7" or "4a through 4e".
+import ./durations { counts_time }
 import ./numbering { is_number, is_part, parts_of }
 import ./words { Phrases, Word }
 
@@ -72,7 +73,7 @@ fn is_cited(words: [Word], at: Size, continues_list: Bool) -> Bool {
   word = words[at]
   parts = parts_of(word.text.trim_prefix("#"))
   if parts.is_empty() or not parts.all(part => is_part(part)) { return false }
-  if units.begin(words[at + 1..]) { return false }
+  if units.begin(words[at + 1..]) or counts_time(words, at) { return false }
   if is_introduced(words, at) { return true }
 
   is_tally = word.text.has('-') and parts.all(part => is_number(part))

@@ -1,5 +1,6 @@
 // Pairs words from the notes with the title that they describe.
 import ./agenda { Item }
+import ./durations { is_time_unit }
 import ./words { Phrases, Word, words_of }
 
 // These turn up under any item, so they say nothing about which one is meant.
@@ -40,12 +41,13 @@ fn is_reference_number(text: Str) -> Bool {
 
 pub fn keywords(words: [Word]) -> List<Text> {
   var found = List<Text>()
-  for word in words {
+  for at, word in words {
     is_figure = word.text[0].is_digit() or word.text[0] is '$' | '#' or word.text.size == 1
     if common.has(word) or months.has(word) or (is_figure and not is_reference_number(word.text)) {
       continue
     }
 
+    if is_time_unit(words, at) { continue }
     stemmed = stem(word.text)
     if not found.has(stemmed) { found.push(stemmed) }
   }

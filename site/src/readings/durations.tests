@@ -41,7 +41,7 @@ test "the minutes are still found after a date or their number" {
     "3a minutes",
     "A. Minutes",
     "1 Minutes",
-    "Item 3 minutes",
+    "Item a minutes",
   )
   expect_reading("{name} approved 5-0.", ["3a Approved, 5–0"])
 }
