@@ -55,6 +55,11 @@ pub fn Index.shares_a_word(self, item: Int, words: [Word]) -> Bool {
   @titles[item].shares_a_word(words)
 }
 
+// Whether some title has these words, one after another.
+pub fn Index.is_in_a_title(self, words: [Word]) -> Bool {
+  @titles.any(title => title.has_in_turn(words))
+}
+
 // Those of the words that are in the title or the description of one of the items.
 pub fn Index.titled(self, items: [Int], words: [Word]) -> List<Text> {
   words.filter(word => items.any(item => @titles[item].has(word))).map(word => word.text)

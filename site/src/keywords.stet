@@ -74,6 +74,10 @@ pub fn Title.shares_a_word(self, words: [Word]) -> Bool {
 
 pub fn Title.has(self, word: Word) -> Bool { @words.has(word.text) or @shares_a_word([word]) }
 
+pub fn Title.has_in_turn(self, words: [Word]) -> Bool {
+  " {@words.join(" ")} ".contains(" {words.map(word => word.text).join(" ")} ")
+}
+
 // It's 0 unless the words in common are most of the title, or most of what was said. So "the Mill
 // Road pothole repairs" doesn't describe "Mill Road speed limit".
 fn Title.likeness(self, said: [Text]) -> Int {

@@ -2,6 +2,7 @@
 import json { Json }
 import ./agenda { Item }
 import ./ballots { roll_call }
+import ./conditions { begins_condition }
 import ./floor { Ending, Floor, Motion, Place, Purpose, Vote }
 import ./index { Index, Naming }
 import ./intent {
@@ -23,6 +24,7 @@ part following/bundles
 part following/doubts
 part following/motions
 part following/subjects
+part following/conditions
 part following/results
 part following/votes
 

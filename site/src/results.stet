@@ -1,4 +1,5 @@
 // Finds where a clause says how a motion or an item ended.
+import ./conditions { begins_condition, is_awaited }
 import ./floor { Purpose }
 import ./outcome { Outcome }
 import ./tally { Tally, find_tally }
@@ -152,6 +153,7 @@ fn found(words: [Word], verdict: Verdict?, span: Span, from: Size) -> Found {
   naming = if from > 0 { words[wording_end..span.start].list() } else { before }
   has_object = is_bare
     and not is_closed(words, span)
+    and not begins_condition(after)
     and after.first()?.text is not some("to" | "until" | "by")
 
   // The "Amendment" of "Amendment to the main motion carried" opens a motion, and names it too.
@@ -287,6 +289,7 @@ fn is_verdict(words: [Word], verdict: Verdict, span: Span, in_motion: Bool) -> B
     return false
   }
 
+  if not has_tally and is_awaited(lead, words[span.start], in_motion) { return false }
   if verdict == :died { return not in_motion or vote_talk.cover(lead) or ends_here }
   if in_motion and not vote_talk.cover(lead) {
     // "Motion to approve carried" has a result, and "moved to fix the pump that failed" doesn't.

@@ -23,17 +23,20 @@ fn Reader.is_made(self, proposal: Proposal, statement: Statement) -> Bool {
 fn Reader.read_motion(edit self, proposal: Proposal, statement: Statement) {
   topic = if proposal.words == statement.topic { [] } else { @take_pulls(statement.topic) }
   is_off_agenda = off_agenda.are_in(statement.topic + proposal.words)
-  announced = if is_off_agenda { Naming.nothing } else { @named(topic) }
-  if @marked_item() is none { @turn_to(announced, topic) }
+  lead = @without_conditions(topic)
+  announced = if is_off_agenda { Naming.nothing } else { @named(lead) }
+  if @marked_item() is none { @turn_to(announced, lead) }
 
   words = @take_pulls(proposal.words)
-  object = @named_by_object(words)
-  intent = @intent_behind(proposal, words, object, statement.result)
-  naming = if is_off_agenda { Naming.nothing } else { @named_by_motion(words, object, intent) }
+  gist = @without_conditions(words)
+  object = @named_by_object(gist)
+  intent = @intent_behind(proposal, words, gist, object, statement.result)
+  naming = if is_off_agenda { Naming.nothing } else { @named_by_motion(gist, object, intent) }
   if statement.result is some(result) { @take_late_pulls(result.after, naming) }
   draft = Draft {
     intent,
     words,
+    gist,
     naming,
     is_announced: not @items_of(announced).is_empty(),
     is_off_agenda,
@@ -74,6 +77,7 @@ fn Reader.intent_behind(
   self,
   proposal: Proposal,
   kept: [Word],
+  gist: [Word],
   naming: Naming,
   result: Result?,
 ) -> Intent {
@@ -83,12 +87,14 @@ fn Reader.intent_behind(
   is_only_pull = kept.size <= 1 and kept.size < proposal.words.size and not is_all_but
   if is_only_pull or changes_agenda(proposal.words) { return Intent { purpose: :procedure } }
 
+  said = operative_words(kept, gist)
+
   // In "On a motion by Chen, the roof was approved", the result says what was moved.
   if result is some(told) and kept.last()?.text is some("was" | "were") {
-    return @implied_intent(told, kept, naming)
+    return @implied_intent(told, said, naming)
   }
 
-  intent_of(@index.without_asides(kept, naming), @titled(kept, naming))
+  intent_of(@index.without_asides(said, naming), @titled(said, naming))
 }
 
 // Those of the words that are in the title of an item that they could be about.
@@ -101,6 +107,8 @@ fn Reader.titled(self, words: [Word], naming: Naming) -> List<Text> {
 data Draft {
   intent: Intent,
   words: List<Word>,
+  // The same, without any conditions.
+  gist: List<Word>,
   naming: Naming,
   // Its own clause began by naming the topic.
   is_announced: Bool = false,

@@ -17,19 +17,21 @@ fn Reader.read_result(edit self, result: Result, statement: Statement) {
   has_pull = @take_pulls(statement.topic).size < statement.topic.size
   kept = if has_pull { find_pull(result.subject)?.kept } else { none }
   subject = kept else result.subject
+  gist = @without_conditions(subject)
   naming = if has_pull {
-    @named_beside_pull(result, subject)
+    @named_beside_pull(result, gist)
   } else if @is_on_consent_beside(result) {
     Naming.consent_bundle
   } else if @is_on_consent() and @is_aside_after(result) {
     Naming.doubtful(none)
   } else {
-    @named_by_subject(subject)
+    @named_by_subject(gist)
   }
 
   draft = Draft {
-    intent: @implied_intent(result, subject, naming),
+    intent: @implied_intent(result, operative_words(subject, gist), naming),
     words: subject,
+    gist,
     naming,
     is_off_agenda: off_agenda.are_in(statement.topic),
     motion: Motion { ..@new_motion(written(result.words), statement), is_implied: true },

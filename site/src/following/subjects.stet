@@ -66,7 +66,7 @@ fn Reader.items_moved(self, draft: Draft) -> List<Int> {
 // A motion that names nothing is on the topic, unless it has subject matter of its own.
 fn Reader.items_assumed(self, draft: Draft) -> List<Int> {
   if draft.intent.purpose == :delay and @main_motion() is some(main) { return main.items }
-  is_general = keywords(draft.matter()).is_empty()
+  is_general = keywords(draft.matter(draft.gist)).is_empty()
 
   // "Moved to postpone it" is more likely to mean a pulled item than the whole bundle.
   is_on_topic = if @topic.size > 1 {
@@ -78,13 +78,15 @@ fn Reader.items_assumed(self, draft: Draft) -> List<Int> {
   if is_on_topic { @topic } else { [] }
 }
 
-fn Draft.matter(self) -> List<Word> {
-  if @intent.purpose != :delay { return @words }
-  object_of(@words).filter(word => not delay_talk.has(word))
+fn Draft.matter(self, words: [Word]) -> List<Word> {
+  if @intent.purpose != :delay { return words }
+  object_of(words).filter(word => not delay_talk.has(word))
 }
 
 fn Reader.fits_topic(self, draft: Draft) -> Bool {
-  @current() is some(item) and @index.shares_a_word(item, draft.matter()) and @is_topic_open(draft)
+  @current() is some(item)
+    and @index.shares_a_word(item, draft.matter(draft.words))
+    and @is_topic_open(draft)
 }
 
 fn Reader.is_topic_open(self, draft: Draft) -> Bool {

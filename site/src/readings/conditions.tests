@@ -13,6 +13,7 @@ test "a motion comes to the same with a condition as without it" {
     "{each("per", "as per", "in line with", "based on", "in light of")} {item}",
     "{each("subject to", "contingent on", "conditional upon")} {item} passing",
     "{each("if", "provided", "once", "unless", "on condition that", "so long as")} {item} goes through",
+    "{each("if", "provided", "once")} item 6 {each("passes", "is approved")}",
     "with funds from {item}",
   )
 
@@ -44,18 +45,23 @@ test "what follows a bare approval only qualifies it" {
 
   expect_reading("Item 4. {carried("to approve {wording}")}", [approved("4")])
   expect_reading("Item 4. Approved per the staff report, 4-1.", ["4 Approved, 4–1"])
+  expect_reading("Item 4. Chen/Diaz to approve. Approved per the staff report, 4-1.", [
+    approved("4"),
+  ])
 }
 
 test "words like a condition's may lead to the motion's own item" {
   for (wording, number) in [
     ("to proceed with item 5", "5"),
     ("to approve pending bills", "3b"),
+    ("to approve once more item 5", "5"),
     ("to approve, subject to legal review, item 5", "5"),
   ] {
     expect_reading(carried(wording), [approved(number)])
   }
 
   expect_reading("Item 4. {carried("to hire Apex per item 4")}", [approved("4")])
+  expect_reading("Per staff item 5 approved 5-0.", ["5 Approved, 5–0"])
   notes = carried("to approve per diem rates")
   expect reading_of(Meeting { agenda: "1. Per diem rates", notes }) == [approved("1")]
 }
