@@ -58,6 +58,12 @@ pub data Vote { ending: Ending, tally: Text = "", about: Purpose? = none }
 // Nothing is approved without a motion.
 pub type Unmoved = Outcome where it is not :approved
 
+// The two things that the motion at `place` may have been on. `mentions` are the clauses that led
+// from the one to the other, if it wasn't the motion's own words that did.
+pub data Fork { place: Place, discussed: List<Int>, other: List<Int>, mentions: List<Place> = [] }
+
+pub fn Fork.has(self, item: Int) -> Bool { @discussed.has(item) or @other.has(item) }
+
 // Something that happens without changing which motions are pending.
 pub type Remark =
   | discussion
@@ -68,6 +74,9 @@ pub type Remark =
   | pulled_unknown
   // The notes name a bundled item by its number, and don't say whether it stayed in.
   | singled_out(item: Int)
+  // What this clause moves or settles may be on either of two items. If the fork is at an earlier
+  // place, it's on whichever that motion was.
+  | in_question(Fork)
   // A vote that fits no pending motion.
   | stray(Vote)
 

@@ -71,6 +71,13 @@ pub fn standing_of(log: [Moment], item: Int) -> Standing {
     }
   }
 
+  // A motion decides no item while it's in question which item it was on.
+  claim if result is :decided(_, at) {
+    every moment in log {
+      if moment.event is :remark(:in_question(_)) { moment.place != log[at].origin() }
+    }
+  }
+
   // An item that was passed on its own, and otherwise only discussed, gets what was moved.
   claim every at in 0..log.size {
     if log[at].event is :ended(motion, vote)

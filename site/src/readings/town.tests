@@ -47,3 +47,7 @@ pub fn carried_over(notes: Str) -> List<Text> {
   review = Review(Meeting { agenda, notes })
   review.carried_over().map(item => copy review.items[item].number)
 }
+
+pub fn position(number: Str) -> Int {
+  Review(Meeting { agenda }).items.find_where(item => item.number == number) else panic("no such item")
+}
