@@ -1,13 +1,16 @@
 // Says which items a few words of the notes name.
 import ./agenda { Item, adjournment, consent }
 import ./citations { Citation, citations, siblings }
+import ./intent { intent_of, preamble }
 import ./keywords { Title, best_titles, keywords }
-import ./numbering { parts_of }
+import ./numbering { is_part, parts_of }
 import ./pulls { find_pull }
-import ./sidetracks { name_size }
+import ./results { hearsay }
+import ./sidetracks { name_size, sidetrack_in }
 import ./words { Phrases, Span, Word, words_of }
 
 part naming/asides
+part naming/turns
 
 pub type Naming =
   | nothing

@@ -21,7 +21,7 @@ pub const vague = Intent { purpose: :main, aim: :resolved, is_plain: false, is_v
 pub const reordering = Intent { purpose: :procedure, reorders: true }
 pub const implied_approval = Intent { purpose: :main, is_plain: false }
 
-const preamble = Phrases("""
+pub const preamble = Phrases("""
   to, that, the, a, an, for, we, city, town, council, board, it, friendly, formally, conditionally, hereby
   """)
 

@@ -22,6 +22,12 @@ pub const months = Phrases("""
   december, jan, feb, mar, apr, jun, jul, aug, sep, sept, oct, nov, dec
   """)
 
+// A title is whole without these.
+const framing = Phrases("""
+  a, an, the, of, to, for, on, and, &, approve, approval, adopt, adoption, accept, acceptance,
+  consider, consideration
+  """)
+
 const endings: List<Text> = ["ment", "ing", "ed", "es", "al", "s", "e"]
 
 fn stem(text: Str) -> Text {
@@ -73,6 +79,17 @@ pub fn Title.shares_a_word(self, words: [Word]) -> Bool {
 }
 
 pub fn Title.has(self, word: Word) -> Bool { @words.has(word.text) or @shares_a_word([word]) }
+
+// Whether the word is in the title itself, in any form.
+pub fn Title.has_own(self, word: Word) -> Bool {
+  @words.has(word.text) or keywords([word]).any(keyword => @keywords.has(keyword))
+}
+
+pub fn Title.is_whole_in(self, words: [Word]) -> Bool {
+  said = words.map(word => stem(word.text))
+  needed = words_of(@words.join(" ")).filter(word => not framing.has(word))
+  not needed.is_empty() and needed.all(word => said.has(stem(word.text)))
+}
 
 pub fn Title.has_in_turn(self, words: [Word]) -> Bool {
   " {@words.join(" ")} ".contains(" {words.map(word => word.text).join(" ")} ")

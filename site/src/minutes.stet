@@ -3,7 +3,7 @@ import json { Json }
 import ./agenda { Item }
 import ./ballots { roll_call }
 import ./conditions { begins_condition }
-import ./floor { Ending, Floor, Motion, Place, Purpose, Vote }
+import ./floor { Ending, Floor, Fork, Moment, Motion, Place, Purpose, Vote }
 import ./index { Index, Naming }
 import ./intent {
   Intent, changes_agenda, implied_approval, instead_of_approval, intent_of, intent_of_subject,
@@ -20,6 +20,7 @@ import ./tally { find_tally }
 import ./words { Phrases, Word, capitalized, words_of, written }
 
 part following/topics
+part following/mentions
 part following/bundles
 part following/doubts
 part following/motions
@@ -54,9 +55,14 @@ type Reader {
   place: Place = Place { line: 0, clause: 0 },
   // The clerk's mark on that clause. If it says what was pulled, it's used up by that.
   choice: Choice? = none,
-  // The items under discussion, and the last single item that was.
+  // The items that a motion is on if it names none, and the last single item that was.
   topic: List<Int> = [],
   last_item: Int? = none,
+  // The items that the notes last plainly turned to. They differ from the topic while they have no
+  // outcome, if `mentions` or the motion at `fork` have led away from them.
+  discussed: List<Int> = [],
+  mentions: List<Mention> = [],
+  fork: Fork? = none,
   // A heading in the notes that names no item. It gives a title to the motion that follows.
   heading: Text = "",
   // The id of a main motion that's pending only because its item was reopened.
@@ -73,6 +79,7 @@ pub fn follow(items: [Item], notes: Str, marks: [Mark], answers: [Answer] = []) 
 fn Reader.read(edit self, statement: Statement) {
   @place = statement.place
   @choice = @marks.first_where(mark => mark.place == @place)?.choice
+  since = @floor.log.size
   if @is_attendance(statement) {
     @read_remark(Statement { ..statement, topic: statement.words })
   } else if statement.proposal is some(proposal) and @is_made(proposal, statement) {
@@ -83,6 +90,7 @@ fn Reader.read(edit self, statement: Statement) {
     @read_remark(statement)
   }
 
+  @weigh_turn(statement, since)
   @note_doubts(statement)
 
   // Each line gets a moment, so that the page can say what was pending during it.

@@ -1,5 +1,5 @@
 // Where an item stands once the whole meeting has been followed.
-import ./floor { Moment, Motion, Remark, Vote }
+import ./floor { Moment, Motion, Place, Remark, Vote }
 import ./outcome { Outcome }
 
 // Why an item has no outcome. A later case says more than an earlier one, and replaces it.
@@ -11,6 +11,7 @@ pub table Gap   | reason: Str {
   reopened      | "It was reopened, and the notes have no new vote."
   no_vote       | "It was moved, but the notes have no vote on the main motion."
   unclear_vote  | "The result of its vote doesn't agree with the count."
+  in_question   | "The notes don't show whether a motion was on it or on another item."
   singled_out   | "The notes single it out, and don't say whether it stayed in the bundle."
   maybe_pulled  | "Something was pulled from its bundle, and the notes don't say what."
   conflict      | "The notes give it two outcomes that disagree."
@@ -95,6 +96,7 @@ pub fn standing_of(log: [Moment], item: Int) -> Standing {
       :nothing => standing
       // An item that was only noted still has to be asked about.
       :hint(:singled_out) if standing.outcome()?.weight == :passing => :open(:singled_out)
+      :hint(:in_question) if is_only_heard(log, standing) => :open(:in_question)
       :hint(gap) => with_hint(standing, gap)
       :unsettle(gap) => :open(gap)
       // Hearing an item again doesn't make up for a vote that's missing.
@@ -109,12 +111,13 @@ pub fn standing_of(log: [Moment], item: Int) -> Standing {
 }
 
 // Apart from the moment `at`, nothing ends a motion on the item, unless that's an amendment, and
-// nothing settles it without a motion.
+// nothing settles it without a motion. Nor is it in question which item that motion was on.
 spec fn is_only_decision(log: [Moment], at: Int, item: Int) -> Bool {
   every other in 0..log.size {
     other == at or match log[other].event {
       :ended(motion, _) => motion.purpose == :amendment or not motion.items.has(item)
       :remark(:settled(settled, _)) => settled != item
+      :remark(:in_question(_)) => log[other].place != log[at].origin()
       else => true
     }
   }
@@ -122,6 +125,10 @@ spec fn is_only_decision(log: [Moment], at: Int, item: Int) -> Bool {
 
 fn is_vague(log: [Moment], standing: Standing) -> Bool {
   standing is :decided(:resolved, at) and log[at].event is :ended(motion, _) and motion.is_vague
+}
+
+fn is_only_heard(log: [Moment], standing: Standing) -> Bool {
+  standing is :decided(:noted, at) and log[at].event is :remark(_)
 }
 
 fn with_hint(standing: Standing, gap: Gap) -> Standing {
@@ -151,7 +158,27 @@ fn second_outcome(earlier: Outcome, later: Outcome) -> Precedence {
   if later.weight == :passing { :yields } else { :conflicts }
 }
 
+// Whether the notes leave it open which item the clause at `place` is on.
+pub fn is_in_question(log: [Moment], place: Place) -> Bool {
+  log.any(moment => moment.place == place and moment.event is :remark(:in_question(_)))
+}
+
+// Whether the moment would give an outcome to the items that it's about.
+pub fn is_decisive(moment: Moment) -> Bool {
+  match moment.event {
+    :ended(motion, vote) => effect_of_vote(motion, vote) is :decide(_)
+    :remark(:settled(_, outcome)) => outcome != :noted
+    else => false
+  }
+}
+
 fn effect_at(log: [Moment], at: Int, item: Int) -> Effect {
+  effect = effect_as_read(log, at, item)
+  is_void = effect is not :nothing | :hint(_) and is_in_question(log, log[at].origin())
+  if is_void { :nothing } else { effect }
+}
+
+fn effect_as_read(log: [Moment], at: Int, item: Int) -> Effect {
   match log[at].event {
     :moved(motion) => if motion.items.has(item) { :hint(:undecided) } else { :nothing }
     :remark(remark) => effect_of_remark(remark, item)
@@ -195,6 +222,7 @@ fn effect_of_remark(remark: Remark, item: Int) -> Effect {
   match remark {
     :taken_up(items) if items.has(item) => :hint(:undecided)
     :singled_out(named) if named == item => :hint(:undecided)
+    :in_question(fork) if fork.has(item) => :hint(:in_question)
     :pulled(named) if named == item => :hint(:pulled)
     :settled(named, outcome) if named == item => {
       if outcome.weight == :passing { :hear(outcome) } else { :decide(outcome) }

@@ -78,6 +78,7 @@ fn Reader.was_bundled(self, item: Int) -> Bool {
       and moment.event is :ended(motion, _)
       and motion.purpose == :bundle
       and motion.items.has(item)
+      and not standing.is_in_question(@floor.log, motion.place)
   })
 }
 

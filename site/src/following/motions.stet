@@ -26,6 +26,7 @@ fn Reader.read_motion(edit self, proposal: Proposal, statement: Statement) {
   lead = @without_conditions(topic)
   announced = if is_off_agenda { Naming.nothing } else { @named(lead) }
   if @marked_item() is none { @turn_to(announced, lead) }
+  if announced != :nothing { @weigh_turn(statement, @floor.log.size) }
 
   words = @take_pulls(proposal.words)
   gist = @without_conditions(words)

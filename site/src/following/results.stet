@@ -28,6 +28,7 @@ fn Reader.read_result(edit self, result: Result, statement: Statement) {
     @named_by_subject(gist)
   }
 
+  if not has_pull { @take_up_heading(gist, naming, statement) }
   draft = Draft {
     intent: @implied_intent(result, operative_words(subject, gist), naming),
     words: subject,
@@ -46,6 +47,16 @@ fn Reader.read_result(edit self, result: Result, statement: Statement) {
   } else {
     @read_result_alone(result, draft)
   }
+}
+
+// In "Library roof: same contractor as item 5, approved", the roof is under discussion.
+fn Reader.take_up_heading(edit self, subject: [Word], naming: Naming, statement: Statement) {
+  end = subject.find_where(word => word.ends_heading()) else return
+  if end + 1 == subject.size or @marked_item() is not none or naming is not :these(_, _) { return }
+  :these(items, _) = @named(subject[..end + 1]) else return
+  if items == @items_of(naming) or not @index.begins_with_heading(subject, items) { return }
+  @take_up(items)
+  @weigh_turn(statement, @floor.log.size)
 }
 
 fn Reader.read_amending(edit self, result: Result, draft: Draft) {
@@ -165,7 +176,8 @@ fn Reader.read_result_alone(edit self, result: Result, draft: Draft) {
 
   has_names = draft.motion.mover != "" or draft.motion.seconder != ""
   is_counted_matter = result.tally is not none and result.verdict is not none and not result.is_bare
-  if draft.naming != :nothing or has_names or is_counted_matter {
+  is_cut_off = result.is_bare and keywords(draft.words).is_empty() and @is_motion_cut_short()
+  if draft.naming != :nothing or has_names or is_counted_matter or is_cut_off {
     @move(draft)
     @vote(result)
   } else if result.is_bare and (result.verdict is not none or keywords(draft.words).is_empty()) {

@@ -68,6 +68,9 @@ fn Reader.items_assumed(self, draft: Draft) -> List<Int> {
   if draft.intent.purpose == :delay and @main_motion() is some(main) { return main.items }
   is_general = keywords(draft.matter(draft.gist)).is_empty()
 
+  // The clerk may have added it as new business before its topic came into question.
+  if @choice == :added and @topic != @discussed { return [] }
+
   // "Moved to postpone it" is more likely to mean a pulled item than the whole bundle.
   is_on_topic = if @topic.size > 1 {
     is_general and draft.intent.purpose.is_main
@@ -75,7 +78,13 @@ fn Reader.items_assumed(self, draft: Draft) -> List<Int> {
     @fits_topic(draft) or (is_general and @is_topic_open(draft))
   }
 
-  if is_on_topic { @topic } else { [] }
+  if is_on_topic { return @topic }
+
+  // An item that was only mentioned mustn't keep a motion from the one under discussion.
+  if @mentions.is_empty() or @topic.is_empty() { return [] }
+  if is_general { return @topic }
+  fits = @discussed is [item] and @index.shares_a_word(item, draft.matter(draft.words))
+  if fits { @discussed } else { [] }
 }
 
 fn Draft.matter(self, words: [Word]) -> List<Word> {
@@ -119,7 +128,12 @@ fn Reader.add_unlisted(edit self, draft: Draft) -> Int {
 
   repeats = @unlisted.count(earlier => @index.items[earlier.item].title == title)
   item = @index.add(Item { key: "\n{title}\n{repeats}", title })
-  guess = if draft.naming is :doubtful(some(guessed)) { some(guessed) } else { @last_item }
+  guess = match draft.naming {
+    :doubtful(some(guessed)) => some(guessed)
+    _ if not @topic.is_empty() and @discussed is [discussed] => some(discussed)
+    else => @last_item
+  }
+
   @unlisted.push(Unlisted { item, place: @place, guess })
   item
 }

@@ -13,7 +13,10 @@ fn Reader.vote(edit self, result: Result) {
     @floor.clear(:set_aside)
   }
 
-  if motion.purpose == :reopening and motion.items is [item] { @revive(item) }
+  is_in_question = standing.is_in_question(@floor.log, motion.place)
+  if motion.purpose == :reopening and motion.items is [item] and not is_in_question {
+    @revive(item)
+  }
 }
 
 // The kind of motion that "carried as amended" is about.

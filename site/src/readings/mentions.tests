@@ -2,7 +2,7 @@
 import ../meeting { Meeting }
 import ../review { Review }
 import ./council { made_up, pick }
-import ./town { agenda, carried, carried_over, position, vote }
+import ./town { agenda, approved, carried, carried_over, expect_reading, position, vote }
 
 test "an item that's only mentioned isn't approved" {
   (notes, mentioned) = each(
@@ -52,9 +52,83 @@ test "whatever is said of another item, it gets no outcome from the vote" (
     carried("to postpone the {part}"),
     "The {part} approved 4-1.",
     "{word} {item}, approved 4-1.",
+    "Item 4 approved.\nMinutes: {word} {item}, approved 4-1.",
   ] {
     review = Review(Meeting { agenda, notes: "{opening}\n{notes}" })
     fate = review.fates[position(number)]
     expect (opening, notes, fate.outcome()) == (opening, notes, none)
   }
+}
+
+test "a heading, or words that plainly turn to an item, give it the motion" {
+  turn = each(
+    each(
+      "Item 5.",
+      "5",
+      "5. Dog park fence",
+      "Item 5 (fence)",
+      "DOG PARK FENCE",
+      "The dog park fence.",
+    ),
+    each("Item 5: Diaz asked about the cost.", "5 - Jones presented", "Fence — long talk."),
+    each("Back to item 5.", "Back to the fence.", "Council took up the dog park fence."),
+    each("Next, item 5.", "After a recess, council went back to item 5.", "Moved on to item 5."),
+    each("Item 5 taken early.", "Item 5 was taken out of order at Ford's request."),
+    each("Ford moved to take up item 5. Carried.", "Ford moved to hear the fence first."),
+  )
+
+  expect_reading("Item 4.\n{each("Long discussion.", "Funded by item 6.")}\n{turn}\n{vote}", [
+    approved("5"),
+  ])
+}
+
+test "so does a heading in the motion's own sentence" {
+  heading = each("Dog park fence:", "Fence:", "Fence -", "5.", "Item 5,", "On item 5,")
+  notes = "Item 4.\nLong discussion.\n{heading} {vote}"
+  expect_reading(notes, [approved("5")])
+  expect carried_over(notes).has("4")
+}
+
+test "a motion is on the item whose number or whole title it's made on" {
+  item = each("item 5", "the dog park fence")
+  wording = each(
+    "to approve {item}",
+    "approval of {item}",
+    "{item}",
+    "that {item} be approved",
+    "to award {item} to Apex",
+    "to accept the bid for {item}",
+    "to proceed with {item}",
+  )
+  expect_reading("Item 4.\n{carried(wording)}", [approved("5")])
+  expect_reading("Item 4.\nAfter debate, {item} was approved 4-1.", ["5 Approved, 4–1"])
+}
+
+test "the consent calendar is an item too" {
+  all = [approved("3a"), approved("3b"), approved("3c")]
+  expect_reading("Item 4.\n{each("Consent.", "Item 3.")}\n{vote}", all)
+  expect_reading("Item 4.\n{carried(each("to approve consent", "to approve 3a-3c"))}", all)
+  expect_reading("Consent.\n{carried("to approve the contract")}", [approved("3c")])
+}
+
+test "a mention raises no question if it's passed over, or the motion shows what it's on" {
+  notes = each(
+    "Diaz asked whether this affects item 5.\n{vote}",
+    "Funded by item 6.\n{carried(each("to approve the roof", "to award the roof to Apex"))}",
+    "Funded by item 6.\nBack to item 4.\n{vote}",
+  )
+
+  expect_reading("Item 4.\n{notes}", [approved("4")])
+}
+
+test "once an item has its outcome, a few words find the next" {
+  fence = "Ford moved to approve the fence, Lind seconded. Carried 5-0."
+  row = "5 Approved, Ford / Lind, 5–0"
+  expect_reading("Item 4. {vote}\n{fence}", [approved("4"), row])
+  expect_reading("Item 4 tabled.\n{fence}", ["4 Tabled", row])
+  expect_reading("Consent approved except 3c.\n{fence}", ["3a Approved", "3b Approved", row])
+}
+
+test "reports are still noted while an item has no outcome" {
+  expect_reading("Item 4.\nJones gave the staff report.\nAdjourned 9:40.", ["7 Noted", "8 Noted"])
 }

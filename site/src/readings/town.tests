@@ -49,5 +49,6 @@ pub fn carried_over(notes: Str) -> List<Text> {
 }
 
 pub fn position(number: Str) -> Int {
-  Review(Meeting { agenda }).items.find_where(item => item.number == number) else panic("no such item")
+  Review(Meeting { agenda }).items.find_where(item => item.number == number)
+    else panic("no such item")
 }

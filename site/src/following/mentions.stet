@@ -1,0 +1,136 @@
+// Which motions may be on another item only because the notes mention it.
+part of minutes
+
+const bringing_up = Phrases("""
+  take up, hear, consider, discuss, open, first, next, now, early, earlier, before, ahead, up, forward,
+  out of order, to the top
+  """)
+
+const putting_back = Phrases("last, later, after, to the end")
+
+// A clause that changed the topic without plainly turning to the new one.
+data Mention { place: Place, items: List<Int> }
+
+// Looks back over the clause, whose moments begin at `since`. If it has left an item that has no
+// outcome, and hasn't plainly turned to another, what it moves is in question.
+fn Reader.weigh_turn(edit self, statement: Statement, since: Size) {
+  @follow_turning_motion()
+  moved = @moved_since(since, statement)
+  items = moved else @topic
+  if items == @discussed { return @discuss(items) }
+
+  fork = @fork_to(items, since) else return @discuss(@topic)
+  if @is_turn(statement, items) or (moved is not none and @is_made_on(statement, items)) {
+    return @discuss(@topic)
+  }
+
+  if moved is not none {
+    @floor.remark(@place, :in_question(fork))
+    @fork = fork
+  } else if items != @fork?.other and items != @mentions.last()?.items {
+    @mentions.push(Mention { place: @place, items })
+  }
+
+  // Whichever item the motion was on, the one under discussion now has its outcome.
+  if @fork is not none and @floor.log[since..].any(moment => standing.is_decisive(moment)) {
+    (@discussed, @mentions) = ([], [])
+  }
+}
+
+fn Reader.discuss(edit self, items: [Int]) {
+  if items != @discussed { @discussed = items }
+  @mentions.clear()
+  @fork = none
+}
+
+// The items that the clause would decide, by a motion or by a bare word such as "Withdrawn".
+fn Reader.moved_since(self, since: Size, statement: Statement) -> List<Int>? {
+  for moment in @floor.log[since..] {
+    match moment.event {
+      :moved(motion) if motion.purpose is not :amendment | :procedure => return motion.items
+      :remark(:settled(_, outcome)) if outcome != :noted and statement.result?.is_bare == true =>
+        return @topic
+      else => {}
+    }
+  }
+
+  none
+}
+
+// It's none if the notes are free to go to these items on a few words.
+fn Reader.fork_to(self, items: [Int], since: Size) -> Fork? {
+  if @fork is some(earlier) and earlier.other == items { return earlier }
+  if not is_undecided(@floor.log[..since], @discussed) { return none }
+  mentions = @mentions.map(mention => mention.place)
+  Fork { place: @place, discussed: @discussed, other: items, mentions }
+}
+
+// A bundle has had its vote even if that left some of its items out.
+fn is_undecided(log: [Moment], items: [Int]) -> Bool {
+  if log.last()?.pending.first()?.items == items and not items.is_empty() { return true }
+  has_passed = items.size > 1
+    and log.any(
+      it => it.passes_main_motion() and it.event is :ended(motion, _) and motion.items == items
+    )
+  not has_passed and items.any(item => standing.standing_of(log, item).outcome() is none)
+}
+
+// Whether the clause is a heading for the items, or plainly turns to them.
+fn Reader.is_turn(self, statement: Statement, items: [Int]) -> Bool {
+  if items.is_empty() { return false }
+  @marked_item() is not none
+    or @unlisted.last()?.place == @place
+    or @index.is_bare_heading(statement.words, items)
+    or @index.begins_with_heading(statement.words, items)
+    or @index.goes_to(statement.topic, items)
+    or @index.takes_out_of_turn(statement.topic, items)
+    or (statement.proposal is not none
+      and statement.proposal?.words != statement.topic
+      and @index.is_subject(statement.topic, items))
+}
+
+// Whether the motion's own words leave no doubt that it's on the items.
+fn Reader.is_made_on(self, statement: Statement, items: [Int]) -> Bool {
+  said = @without_conditions(statement.proposal?.words else statement.result?.subject else [])
+
+  // A bundle isn't another item than one of its own, and "the remaining items" are no mention.
+  is_whole = match @named(said) {
+    :the_rest if items.any(item => not @index.items[item].is_consent) => true
+    :the_rest | :consent_bundle =>
+      not @discussed.is_empty() and @discussed.all(item => items.has(item))
+    else => false
+  }
+
+  is_part = items.all(item => @discussed.has(item))
+  was_led_there = @mentions.last()?.items == items or @fork?.other == items
+  if (is_whole or is_part) and not was_led_there { return true }
+  if statement.proposal is none { return @index.is_subject(said, items) }
+
+  // A report is oftener the grounds of a motion than its object.
+  @index.is_object(said, items, is_exact: items.any(item => @index.items[item].is_routine))
+}
+
+// A motion to take an item up turns to it, unless it's lost.
+fn Reader.follow_turning_motion(edit self) {
+  mention = copy (@mentions.last() else return)
+  moment = @floor.log.last_where(it => it.purpose() is not none and it.origin() == mention.place)
+    else return
+  :ended(motion, vote) = moment.event else return
+  words = words_of(motion.wording)
+  if motion.purpose == :procedure
+      and vote.ending is :carried | :unrecorded
+      and bringing_up.are_in(words)
+      and not putting_back.are_in(words) {
+    @discuss(mention.items)
+  }
+}
+
+// Whether a mention has left a motion on the item under discussion with no vote.
+fn Reader.is_motion_cut_short(self) -> Bool {
+  not @mentions.is_empty()
+    and not @topic.is_empty()
+    and @floor.log.last_where(it => it.purpose()?.is_main == true)?.event
+      is some(:ended(motion, vote))
+    and vote.ending == :unrecorded
+    and motion.items == @discussed
+}
