@@ -30,7 +30,13 @@ part following/results
 part following/votes
 
 // What the clerk has said about one clause of her notes.
-pub type Choice = item(key: Text) | added | aside
+pub type Choice =
+  | item(key: Text)
+  | added
+  | aside
+  // Her answer to which item its motion was on. A bundle has several keys.
+  | motion_on(keys: List<Text>)
+
 pub data Mark { place: Place, choice: Choice }
 pub Choice is Json
 pub Mark is Json
@@ -63,6 +69,10 @@ type Reader {
   discussed: List<Int> = [],
   mentions: List<Mention> = [],
   fork: Fork? = none,
+  // The clauses that the clerk's answers show to have been only mentions.
+  asides: List<Place> = [],
+  // The clause that's being read leaves the meeting where it is, whatever it names.
+  is_aside: Bool = false,
   // A heading in the notes that names no item. It gives a title to the motion that follows.
   heading: Text = "",
   // The id of a main motion that's pending only because its item was reopened.
@@ -70,15 +80,29 @@ type Reader {
 }
 
 pub fn follow(items: [Item], notes: Str, marks: [Mark], answers: [Answer] = []) -> Minutes {
+  statements = read_notes(notes, items.map(item => item.title))
   var reader = Reader { index: Index(items), marks, answers }
-  for statement in read_notes(notes, items.map(item => item.title)) { reader.read(statement) }
-  reader.floor.clear(:unrecorded)
+  reader.read_all(statements)
+
+  // A mention has done things, such as end the pending motion, by the time that it's known for one.
+  if not reader.asides.is_empty() {
+    reader = Reader { index: Index(items), marks, answers, asides: reader.asides }
+    reader.read_all(statements)
+  }
+
   Minutes { items: reader.index.items, unlisted: reader.unlisted, floor: reader.floor }
+}
+
+fn Reader.read_all(edit self, statements: [Statement]) {
+  for statement in statements { @read(statement) }
+  @floor.clear(:unrecorded)
 }
 
 fn Reader.read(edit self, statement: Statement) {
   @place = statement.place
   @choice = @marks.first_where(mark => mark.place == @place)?.choice
+  @is_aside = @asides.has(@place)
+  if @picked() == @discussed { @asides.extend(@mentions.map(mention => mention.place)) }
   since = @floor.log.size
   if @is_attendance(statement) {
     @read_remark(Statement { ..statement, topic: statement.words })
@@ -90,7 +114,7 @@ fn Reader.read(edit self, statement: Statement) {
     @read_remark(statement)
   }
 
-  @weigh_turn(statement, since)
+  if @is_aside { @set_topic(copy @discussed) } else { @weigh_turn(statement, since) }
   @note_doubts(statement)
 
   // Each line gets a moment, so that the page can say what was pending during it.
@@ -101,6 +125,14 @@ fn Reader.read(edit self, statement: Statement) {
 fn Reader.marked_item(self) -> Int? {
   some(:item(key)) = @choice else return none
   @index.items.find_where(item => item.key == key)
+}
+
+// The items that the clerk has said this clause's motion was on, if they're still on the agenda.
+fn Reader.picked(self) -> List<Int>? {
+  some(:motion_on(keys)) = @choice else return none
+  items =
+    keys.filter_map(key => @index.items.find_where(item => item.key == key).map(at => Int(at)))
+  if items.is_empty() { none } else { items }
 }
 
 fn Reader.current(self) -> Int? {

@@ -57,6 +57,10 @@ pub fn say_if_pulled(item: Int, was_pulled: Bool) {
   desk.change(meeting => meeting.answers.extend(answers))
 }
 
+pub fn say_motion_was_on(place: Place, items: [Int]) {
+  mark(place, :motion_on(items.map(item => copy desk.review.items[item].key)))
+}
+
 pub fn take_back_answers(item: Int) {
   item_key = copy desk.review.items[item].key
   desk.change(meeting => meeting.withdraw_answers(item_key))

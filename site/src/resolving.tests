@@ -1,6 +1,7 @@
 import test_tabs { css, open_tab }
 import ./browsing { choose, open_meeting, questions, stamps }
 import ./readings/council
+import ./readings/town
 
 with test_tabs
 
@@ -169,4 +170,41 @@ test "a new ruling is asked about when the notes change under it" {
   tab.type("Wording", "Roof denied.")
   tab.click("Save the line")
   expect stamps(tab) == ["Unresolved"]
+}
+
+const fence_question = "Was the motion on 4 Library roof or 5 Dog park fence?"
+
+test "the clerk says which item a motion was on, and Undo brings the question back" {
+  set_time_limit(120s)
+  motion = town.carried("to approve the fence")
+  tab = open_meeting(town.agenda, "Item 4.\nLong discussion.\n{motion}")
+  expect stamps(tab)[5..7] == ["Unresolved", "Unresolved"]
+  expect questions(tab)[0] == fence_question and not questions(tab).has("4 Library roof")
+  expect tab.texts(css(".question .quote q")) == [motion]
+  expect tab.texts(css("#line-2 .event")).has("Which item?")
+
+  tab.click("It was on 5 Dog park fence (line 3)")
+  expect stamps(tab)[5..7] == ["Unresolved", "Approved"]
+  tab.click("Undo")
+  expect questions(tab)[0] == fence_question
+  tab.click("Redo")
+  tab.reload()
+  expect questions(tab).has("4 Library roof") and not questions(tab).has(fence_question)
+  tab.click("Summary")
+  expect tab.texts(css(".action-table tbody tr"))[6]
+    == "5 Dog park fence Approved Moved to approve the fence. Chen / Diaz 4–1"
+  carried = tab.texts(css(".carried strong"))
+  expect carried.has("Library roof") and not carried.has("Dog park fence")
+}
+
+test "the question quotes the mention, and her answer can be taken back" {
+  set_time_limit(120s)
+  tab = open_meeting(town.agenda, "Item 4.\nStaff report by Jones.\n{town.vote}")
+  expect tab.texts(css(".question .quote q")) == ["Staff report by Jones.", town.vote]
+  tab.click("It was on 4 Library roof (line 3)")
+  expect stamps(tab)[5..9] == ["Approved", "Unresolved", "Unresolved", "Unresolved"]
+  tab.click(town.vote)
+  expect tab.is_visible("You said which item this was on.")
+  tab.click("Take that back")
+  expect questions(tab)[0] == "Was the motion on 4 Library roof or 7 Staff report?"
 }

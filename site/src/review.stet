@@ -1,6 +1,6 @@
 // Gives each item its one outcome, and lists what the clerk still has to resolve.
 import ./agenda { Item, read_agenda }
-import ./floor { Moment, Place }
+import ./floor { Fork, Moment, Place }
 import ./meeting { Meeting, Ruling, current_reading }
 import ./minutes { Minutes, Unlisted, follow }
 import ./outcome { Outcome }
@@ -18,11 +18,12 @@ pub fn Fate.outcome(self) -> Outcome? {
   }
 }
 
-// The last four give the moment that raises them.
+// The last five give the moment that raises them.
 pub type Question =
   | no_outcome(item: Int)
   | was_it_pulled(item: Int)
   | not_listed(Unlisted)
+  | which_item(at: Int)
   | what_was_pulled(at: Int)
   | stray_vote(at: Int)
   | missing_vote(at: Int)
@@ -39,7 +40,7 @@ pub type Review {
   // Every item has one outcome, or else it's unresolved and the clerk is asked about it.
   claim @fates.size == @items.size
   claim every item, fate in @fates {
-    if fate is :unresolved(_) { is_asked(@questions, item) }
+    if fate is :unresolved(_) { is_asked(@questions, @log, item) }
   }
   // She's asked whether an item was pulled just when that's why it has no outcome.
   claim every question in @questions {
@@ -48,17 +49,32 @@ pub type Review {
   claim every item, fate in @fates {
     if fate == :unresolved(:singled_out) { @questions.has(:was_it_pulled(item)) }
   }
+  // While she's asked which item a motion was on, no outcome comes from that motion's clause.
+  claim every question in @questions {
+    if question is :which_item(asked) {
+      0 <= asked < @log.size and every fate in @fates {
+        if fate is :by_notes(_, at) {
+          0 <= at < @log.size and @log[at].origin() != @log[asked].place
+        }
+      }
+    }
+  }
   // An outcome that the clerk didn't record herself is the one that the rules of standing give.
   claim every item, fate in @fates {
     if fate is :by_notes(outcome, at) { standing_of(@log, item) == :decided(outcome, at) }
   }
 
-spec fn is_asked(questions: [Question], item: Int) -> Bool {
+spec fn is_asked(questions: [Question], log: [Moment], item: Int) -> Bool {
   any question in questions {
     question == :no_outcome(item)
       or question == :was_it_pulled(item)
+      or (question is :which_item(at) and fork_at(log, at) is some(fork) and fork.has(item))
       or (question is :not_listed(unlisted) and unlisted.item == item)
   }
+}
+
+pub fn fork_at(log: [Moment], at: Int) -> Fork? {
+  if log.get(at)?.event is some(:remark(:in_question(fork))) { fork } else { none }
 }
 
 pub fn Review.new(meeting: Meeting) -> Review {
@@ -76,20 +92,36 @@ fn review_of(heading: [Text], minutes: Minutes, meeting: Meeting) -> Review {
 
   log = minutes.floor.log
   waiting = minutes.unlisted.filter(unlisted => meeting.choice_at(unlisted.place) != :added)
-  var fates = List<Fate>()
-  var questions = loose_ends(log, meeting) + waiting.map(unlisted => Question.not_listed(unlisted))
-  for item in 0..minutes.items.size {
-    fate = fate_of(standing_of(log, item), meeting.ruling_on(minutes.items[item].key))
+  fates = List.filled_by(minutes.items.size, item => {
+    fate_of(standing_of(log, item), meeting.ruling_on(minutes.items[item].key))
+  })
+
+  forks = List.filled_by(log.size, at => at).filter(at => is_fork_open(log, at, fates, meeting))
+  var questions = forks.map(at => Question.which_item(at))
+    + loose_ends(log, meeting)
+    + waiting.map(unlisted => Question.not_listed(unlisted))
+  for item, fate in fates {
+    awaits_fork = fate == :unresolved(:in_question)
+      and forks.any(at => fork_at(log, at) is some(fork) and fork.has(item))
     if fate == :unresolved(:singled_out) {
       questions.push(:was_it_pulled(item))
-    } else if fate is :unresolved(_) and not waiting.any(unlisted => unlisted.item == item) {
+    } else if fate is :unresolved(_)
+        and not awaits_fork
+        and not waiting.any(unlisted => unlisted.item == item) {
       questions.push(:no_outcome(item))
     }
-
-    fates.push(fate)
   }
 
   Review { heading, items: minutes.items, unlisted: minutes.unlisted, log, fates, questions }
+}
+
+// A motion that only follows from an earlier one needs no question of its own. Nor does one whose
+// items have all had their outcomes recorded by the clerk.
+fn is_fork_open(log: [Moment], at: Int, fates: [Fate], meeting: Meeting) -> Bool {
+  fork = fork_at(log, at) else return false
+  fork.place == log[at].place
+    and meeting.choice_at(fork.place) != :aside
+    and not (fork.discussed + fork.other).all(item => fates[item] is :by_clerk(_, _))
 }
 
 // A ruling stands until the notes change so as to say something else.
@@ -197,9 +229,22 @@ pub fn Review.places_singling_out(self, item: Int) -> List<Place> {
 
 pub fn Review.is_unlisted(self, item: Int) -> Bool { @unlisted.any(it => it.item == item) }
 
-// The items that a moment bears on. A bundle doesn't bear on those that were pulled from it.
+// What the clause at `place` may have been on, if that's in question.
+pub fn Review.fork_over(self, place: Place) -> Fork? {
+  fork_at(
+    @log,
+    try @log.find_where(it => it.place == place and it.event is :remark(:in_question(_))),
+  )
+}
+
+// The items that a moment bears on. A bundle doesn't bear on those that were pulled from it, and a
+// motion that's in question bears on both of its candidates.
 pub fn Review.items_at(self, at: Int) -> List<Int> {
   moment = @log[at]
+  if moment.purpose() is not none and @fork_over(moment.origin()) is some(fork) {
+    return Set.of(fork.discussed + fork.other).keys().sorted()
+  }
+
   match moment.event {
     :moved(motion) | :ended(motion, _) => {
       motion.items.filter(item => not standing.is_pulled_from(@log, at + 1, motion, item))

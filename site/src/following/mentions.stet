@@ -79,6 +79,7 @@ fn is_undecided(log: [Moment], items: [Int]) -> Bool {
 fn Reader.is_turn(self, statement: Statement, items: [Int]) -> Bool {
   if items.is_empty() { return false }
   @marked_item() is not none
+    or @picked() is not none
     or @unlisted.last()?.place == @place
     or @index.is_bare_heading(statement.words, items)
     or @index.begins_with_heading(statement.words, items)
@@ -108,6 +109,17 @@ fn Reader.is_made_on(self, statement: Statement, items: [Int]) -> Bool {
 
   // A report is oftener the grounds of a motion than its object.
   @index.is_object(said, items, is_exact: items.any(item => @index.items[item].is_routine))
+}
+
+// The clerk's answer takes the place of what the words name.
+fn Reader.as_picked(self, naming: Naming) -> Naming {
+  items = @picked() else return naming
+  if items == @items_of(naming) { return naming }
+  if items.size > 1 and items == @index.consent_items() {
+    :consent_bundle
+  } else {
+    :these(items, true)
+  }
 }
 
 // A motion to take an item up turns to it, unless it's lost.

@@ -24,7 +24,7 @@ fn Reader.read_motion(edit self, proposal: Proposal, statement: Statement) {
   topic = if proposal.words == statement.topic { [] } else { @take_pulls(statement.topic) }
   is_off_agenda = off_agenda.are_in(statement.topic + proposal.words)
   lead = @without_conditions(topic)
-  announced = if is_off_agenda { Naming.nothing } else { @named(lead) }
+  announced = if is_off_agenda or @picked() is not none { Naming.nothing } else { @named(lead) }
   if @marked_item() is none { @turn_to(announced, lead) }
   if announced != :nothing { @weigh_turn(statement, @floor.log.size) }
 
@@ -38,7 +38,7 @@ fn Reader.read_motion(edit self, proposal: Proposal, statement: Statement) {
     intent,
     words,
     gist,
-    naming,
+    naming: @as_picked(naming),
     is_announced: not @items_of(announced).is_empty(),
     is_off_agenda,
     motion: @new_motion(written(proposal.words), statement),

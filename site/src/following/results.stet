@@ -28,12 +28,12 @@ fn Reader.read_result(edit self, result: Result, statement: Statement) {
     @named_by_subject(gist)
   }
 
-  if not has_pull { @take_up_heading(gist, naming, statement) }
+  if not has_pull and @picked() is none { @take_up_heading(gist, naming, statement) }
   draft = Draft {
     intent: @implied_intent(result, operative_words(subject, gist), naming),
     words: subject,
     gist,
-    naming,
+    naming: @as_picked(naming),
     is_off_agenda: off_agenda.are_in(statement.topic),
     motion: Motion { ..@new_motion(written(result.words), statement), is_implied: true },
   }
@@ -216,8 +216,8 @@ fn Reader.read_outcome(edit self, outcome: Outcome, result: Result, draft: Draft
 
 fn Reader.settle(edit self, items: [Int], outcome: Outcome) {
   unmoved = floor.Unmoved.of(outcome) else panic("an approval needs a motion")
-  if items.is_empty() { return }
-  if not @is_pending(items) { @floor.clear(:unrecorded) }
+  if items.is_empty() or (@is_aside and outcome == :noted) { return }
+  if not @is_pending(items) and not @is_aside { @floor.clear(:unrecorded) }
   if outcome.weight != :passing { @take_apart(items) }
   if @floor.pending.is_empty() { @set_topic(items) }
   for item in items { @floor.remark(@place, :settled(item, unmoved)) }

@@ -36,6 +36,7 @@ fn Reader.read_remark(edit self, statement: Statement) {
 fn Reader.is_attendance(self, statement: Statement) -> Bool {
   poll = statement.poll else return false
   if not roll_call.are_in(statement.words) or not @floor.pending.is_empty() { return false }
+  if @is_motion_cut_short() { return false }
   has_decision = statement.proposal is not none
     or statement.result?.verdict is some(verdict) and verdict != :became(:noted)
   is_counted = poll.ayes + poll.nays > 0 or find_tally(statement.words) is not none
@@ -71,6 +72,7 @@ fn Reader.turn_to(edit self, naming: Naming, words: [Word]) {
 }
 
 fn Reader.lose_topic(edit self, heading: Str, guess: Int?) {
+  if @is_aside { return }
   @floor.clear(:unrecorded)
   @topic = []
   @heading = heading
@@ -78,7 +80,7 @@ fn Reader.lose_topic(edit self, heading: Str, guess: Int?) {
 }
 
 fn Reader.take_up(edit self, items: [Int]) {
-  if items == @topic or @is_pending(items) { return }
+  if @is_aside or items == @topic or @is_pending(items) { return }
   @floor.clear(:unrecorded)
   @set_topic(items)
   business = items.filter(item => not @index.items[item].is_routine)

@@ -1,6 +1,6 @@
 // A council whose agenda has items that are easily mentioned in passing.
 import ../meeting { Meeting }
-import ../review { Review }
+import ../review { Review, fork_at }
 import ../summary { actions }
 import ./council { brief }
 
@@ -32,9 +32,16 @@ pub fn reading_of(meeting: Meeting) -> List<Text> {
   rows + review.questions.filter_map(question => match question {
     :no_outcome(_) => none
     :was_it_pulled(item) => some("{review.items[item].number} pulled?")
+    :which_item(at) => fork_at(review.log, at).map(fork => {
+      "{numbers_of(review, fork.discussed)} or {numbers_of(review, fork.other)}?"
+    })
     :not_listed(_) => some("not listed?")
     else => some("loose end?")
   })
+}
+
+fn numbers_of(review: Review, items: [Int]) -> Text {
+  items.map(item => copy review.items[item].number).join(" ")
 }
 
 pub fn reading(notes: Str) -> List<Text> { reading_of(Meeting { agenda, notes }) }

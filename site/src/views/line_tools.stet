@@ -39,6 +39,7 @@ pub view LineTools(moment: Moment) {
       <small>
         match chosen {
           :item(_) => "You paired this."
+          :motion_on(_) => "You said which item this was on."
           :added => "You added this as new business."
           :aside => "You set this aside."
         }

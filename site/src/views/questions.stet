@@ -4,9 +4,10 @@ import ../course
 import ../desk
 import ../floor { Place }
 import ../minutes { Unlisted }
-import ../narration { motion_name, short_name }
+import ../narration { motion_name, names_of, short_name }
 import ../outcome { Outcome }
 import ../resolving
+import ../review { fork_at }
 import ../spotlight
 import ../standing { Gap }
 import ./line_tools { ItemPicker }
@@ -25,6 +26,7 @@ pub view Questions() {
             :no_outcome(item) => <NoOutcome item={item}/>
             :was_it_pulled(item) => <WasItPulled item={item}/>
             :not_listed(unlisted) => <NotListed unlisted={unlisted}/>
+            :which_item(at) => <WhichItem at={at}/>
             :what_was_pulled(at) => <WhatWasPulled place={desk.review.log[at].place}/>
             :stray_vote(at) => <StrayVote at={at}/>
             :missing_vote(at) => <LooseMotion at={at} problem="has no clear vote"/>
@@ -106,6 +108,26 @@ view WasItPulled(item: Int) {
     >
       "It stayed in"
     </button>
+  </div>
+}
+
+view WhichItem(at: Int) {
+  fork = fork_at(desk.review.log, at) else return
+  (discussed, other) = (names_of(desk.review, fork.discussed), names_of(desk.review, fork.other))
+  lines = Set.of((fork.mentions + [fork.place]).map(place => place.line)).keys()
+
+  <h3><small>"Which item?"</small> <span>"Was the motion on {discussed} or {other}?"</span></h3>
+  for line in lines { <Quote place={Place { line, clause: 0 }}/> }
+  <div class="answers">
+    for side, (name, items) in [(discussed, fork.discussed), (other, fork.other)] key side {
+      <button
+        class="small"
+        aria-label="It was on {name} (line {fork.place.line + 1})"
+        on.click={resolving.say_motion_was_on(fork.place, items)}
+      >
+        "It was on {name}"
+      </button>
+    }
   </div>
 }
 
