@@ -1,5 +1,8 @@
 // Approving the agenda never approves an item that it removes or moves.
-import ./town { approved, carried, carried_over, expect_reading, vote }
+import ../meeting { Meeting }
+import ../review { Review }
+import ./council { made_up, pick }
+import ./town { approved, carried, carried_over, expect_reading, reading, vote }
 
 test "approving the agenda with a change approves the agenda alone" {
   notes = each(
@@ -18,4 +21,96 @@ test "an item that was moved up is decided by its own motion" {
     approved("2"),
     "5 Motion failed, Ford / Lind, 2–3",
   ])
+}
+
+fn each_change(item: Str) -> Text {
+  "{item} {each("removed", "was struck", "moved up", "moved to the end", "moved to February", "added to consent", "to be heard first", "postponed", "withdrawn", "removed from the agenda")}"
+}
+
+fn expect_agenda_alone(notes: Str) {
+  rows = reading(notes).filter(row => row is not "5 Postponed" | "5 Withdrawn")
+  expect (notes, rows) == (notes, [approved("2")])
+}
+
+test "wherever a change is noted, the vote is on the agenda" {
+  item = each("item 5", "the dog park fence")
+  change = each_change(item)
+  expect_agenda_alone(
+    each(
+      "Item 2.\n{change}.\n{vote}",
+      "Approval of the agenda\nChanges: {change}.\n{vote}",
+      "Item 2. Chen moved approval, Diaz seconded.\n{change}.\nCarried 4-1.",
+      "Item 2. {change}, {vote}",
+    )
+  )
+}
+
+test "however a motion gives the change, it's on the agenda" {
+  item = each("item 5", "the dog park fence", "the fence")
+  change = each("with {item} removed", "without {item}", "minus {item}", "and move {item} up")
+  wording = each(
+    "to approve {change}",
+    "approval, {each("removing {item}", "moving {item} up", "{item} removed")}",
+  )
+  expect_agenda_alone(
+    "{each("Item 2. ", "Item 2: ", "Approval of the agenda\n")}{carried(wording)}"
+  )
+}
+
+test "a change may have a vote of its own, or be in the agenda's heading or result" {
+  change = each(
+    "remove item 5",
+    "remove item 5 from the agenda",
+    "move item 5 up",
+    "drop the dog park fence",
+  )
+  own_vote = each("Ford moved to {change}. Carried 5-0.", "Removal of item 5 approved 5-0.")
+  expect_agenda_alone(
+    each(
+      "Item 2. {own_vote} {vote}",
+      "Item 2. Chen moved approval, Diaz seconded. {own_vote} Carried 4-1.",
+      "Approval of the agenda with item 5 removed.\n{vote}",
+      "Approval of the agenda (item 5 removed): {vote}",
+      "Item 2.\nItem 5: removed at staff request.\n{vote}",
+      "Item 2. Item 5 removed, approved 4-1 (Chen/Diaz)",
+    )
+  )
+}
+
+test "whatever is said of an item under the agenda, the vote doesn't approve it" (
+  letters: List<u8>,
+  which: u8,
+) {
+  word = made_up(letters)
+  item = pick(["item 5", "the dog park fence"], which)
+  for notes in [
+    "{item} {word}ed.\n{vote}",
+    "{item}: {word}ed.\n{vote}",
+    "{item} taken early.\n{vote}",
+    "Ford moved to hear {item} first. Carried.\n{vote}",
+    "{item} {word}ed, approved 4-1.",
+    carried("approval with {item} {word}ed"),
+    carried("approval, {item} {word}ed"),
+    carried("to approve {item} being {word}ed"),
+    carried("to approve the {word} of {item}"),
+  ] {
+    expect (notes, carried_over("Item 2.\n{notes}").has("5")) == (notes, true)
+  }
+}
+
+test "that holds if the agenda's approval isn't listed, or is only called the agenda" {
+  listed = each("1. Roof", "Agenda\n1. Roof\n2. Agenda")
+  notes = "{each("Approval of the agenda", "Agenda:")}\nItem 1 was removed.\n{vote}"
+  expect Review(Meeting { agenda: listed, notes }).carried_over() == [0]
+}
+
+test "the meeting can leave the agenda with no vote on it" {
+  notes = each(
+    "{each("Item 5.", "Dog park fence", "Moved on to item 5.")}\n{vote}",
+    "Dog park fence: {vote}",
+    carried("to approve item 5"),
+    "Item 5: {carried("to approve, with the gate moved up")}",
+  )
+
+  expect_reading("Item 2.\n{notes}", [approved("5")])
 }
