@@ -115,8 +115,8 @@ const order_marks = Phrases("""
   """)
 
 const before_agenda = Phrases("""
-  to, that, the, we, council, approve, approval, adopt, adoption, accept, of, amended, revised,
-  modified, proposed, meeting, tonight, today
+  to, that, the, we, council, approve, approval, approved, adopt, adoption, adopted, accept, of, amended,
+  revised, modified, proposed, meeting, tonight, today
   """)
 
 const deliberation = Phrases("after, following, some, brief, long, discussion, discussed, debate")
@@ -171,10 +171,20 @@ pub fn instead_of_approval(approved: [Word], titled: [Text]) -> Intent? {
 
 // As "to approve the agenda with item 4 removed" does.
 pub fn changes_agenda(words: [Word]) -> Bool {
-  at = words.find_where(word => not before_agenda.has(word)) else return false
+  after_agenda(words) is some(rest) and name_size(rest, []) < rest.size
+}
+
+pub fn begins_with_agenda(words: [Word]) -> Bool { after_agenda(words) is not none }
+
+// What follows "the agenda" or "approval of the agenda", if the words begin so.
+fn after_agenda(words: [Word]) -> [Word]? {
+  at = try words.find_where(word => not before_agenda.has(word))
   rest = words[at + 1..]
-  is_one_item = not words[at].ends_phrase and rest.first()?.text is some("item" | "items")
-  words[at].text == "agenda" and not is_one_item and name_size(rest, []) < rest.size
+  is_one_item = not words[at].ends_phrase
+    and rest.first() is some(next)
+    and next.text is "item" | "items"
+    and not next.written.starts_with("(")
+  if words[at].text == "agenda" and not is_one_item { rest } else { none }
 }
 
 // What a vote was on, when the notes give only its subject, as in "Item 4, rethink it, 4-1".

@@ -6,7 +6,8 @@ import ./conditions { begins_condition }
 import ./floor { Ending, Floor, Fork, Moment, Motion, Place, Purpose, Vote }
 import ./index { Index, Naming }
 import ./intent {
-  Intent, changes_agenda, implied_approval, instead_of_approval, intent_of, intent_of_subject,
+  Intent, begins_with_agenda, changes_agenda, implied_approval, instead_of_approval, intent_of,
+  intent_of_subject, reordering,
 }
 import ./keywords { keywords }
 import ./notes { read_notes }
@@ -21,6 +22,7 @@ import ./words { Phrases, Word, capitalized, words_of, written }
 
 part following/topics
 part following/mentions
+part following/agenda_changes
 part following/bundles
 part following/doubts
 part following/motions
@@ -71,8 +73,8 @@ type Reader {
   fork: Fork? = none,
   // The clauses that the clerk's answers show to have been only mentions.
   asides: List<Place> = [],
-  // The clause that's being read leaves the meeting where it is, whatever it names.
-  is_aside: Bool = false,
+  // The clause that's being read tells of a change to the agenda that's being approved.
+  is_change: Bool = false,
   // A heading in the notes that names no item. It gives a title to the motion that follows.
   heading: Text = "",
   // The id of a main motion that's pending only because its item was reopened.
@@ -101,11 +103,13 @@ fn Reader.read_all(edit self, statements: [Statement]) {
 fn Reader.read(edit self, statement: Statement) {
   @place = statement.place
   @choice = @marks.first_where(mark => mark.place == @place)?.choice
-  @is_aside = @asides.has(@place)
+  @is_change = @is_agenda_change(statement)
   if @picked() == @discussed { @asides.extend(@mentions.map(mention => mention.place)) }
   since = @floor.log.size
   if @is_attendance(statement) {
     @read_remark(Statement { ..statement, topic: statement.words })
+  } else if @is_change and is_item_moved(statement) {
+    @read_remark(statement)
   } else if statement.proposal is some(proposal) and @is_made(proposal, statement) {
     @read_motion(proposal, statement)
   } else if statement.result is some(result) {
@@ -114,7 +118,7 @@ fn Reader.read(edit self, statement: Statement) {
     @read_remark(statement)
   }
 
-  if @is_aside { @set_topic(copy @discussed) } else { @weigh_turn(statement, since) }
+  @weigh_turn(statement, since)
   @note_doubts(statement)
 
   // Each line gets a moment, so that the page can say what was pending during it.
@@ -134,6 +138,9 @@ fn Reader.picked(self) -> List<Int>? {
     keys.filter_map(key => @index.items.find_where(item => item.key == key).map(at => Int(at)))
   if items.is_empty() { none } else { items }
 }
+
+// Whether the clause leaves the meeting where it is, whatever it names.
+fn Reader.is_aside(self) -> Bool { @is_change or @asides.has(@place) }
 
 fn Reader.current(self) -> Int? {
   if @topic is [item] { item } else { none }

@@ -109,6 +109,7 @@ pub const hearsay = Phrases("""
 
 const main_words = Phrases("main motion, main question, original motion, amended motion")
 const altering = Phrases("amending the, change to, addition to, revision to, modification to")
+const with_item = Phrases("with item, with items")
 const with_amendment = Phrases("with amendment, with amendments, with the amendment")
 
 pub const amendment_words = Phrases("amend, amdt, amendment, amendments, substitute")
@@ -294,6 +295,7 @@ fn is_verdict(words: [Word], verdict: Verdict, span: Span, in_motion: Bool) -> B
   if in_motion and not vote_talk.cover(lead) {
     // "Motion to approve carried" has a result, and "moved to fix the pump that failed" doesn't.
     is_described = lead.last()?.text is some("that" | "which" | "as" | "has" | "be" | "not")
+      or (verdict == :became(:withdrawn) and (lead[0].text == "item" or with_item.are_in(lead)))
     return has_tally
       or (verdict is :carried | :failed | :became(:withdrawn)
         and (after.is_empty() or gives_reason(words, span))

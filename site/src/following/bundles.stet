@@ -57,7 +57,7 @@ fn Reader.pull(edit self, items: [Int], may_take_up: Bool = true) {
     @set_topic(items)
   } else if items == @topic {
     // The next motion may be on this item or on the rest, so it has to say which.
-    @topic = []
+    @set_topic([])
   }
 }
 

@@ -78,10 +78,12 @@ fn is_undecided(log: [Moment], items: [Int]) -> Bool {
 // Whether the clause is a heading for the items, or plainly turns to them.
 fn Reader.is_turn(self, statement: Statement, items: [Int]) -> Bool {
   if items.is_empty() { return false }
-  @marked_item() is not none
-    or @picked() is not none
-    or @unlisted.last()?.place == @place
-    or @index.is_bare_heading(statement.words, items)
+  if @marked_item() is not none or @picked() is not none or @unlisted.last()?.place == @place {
+    return true
+  }
+
+  if @is_on_agenda() { return @leaves_agenda_for(statement, items) }
+  @index.is_bare_heading(statement.words, items)
     or @index.begins_with_heading(statement.words, items)
     or @index.goes_to(statement.topic, items)
     or @index.takes_out_of_turn(statement.topic, items)
@@ -107,8 +109,15 @@ fn Reader.is_made_on(self, statement: Statement, items: [Int]) -> Bool {
   if (is_whole or is_part) and not was_led_there { return true }
   if statement.proposal is none { return @index.is_subject(said, items) }
 
-  // A report is oftener the grounds of a motion than its object.
-  @index.is_object(said, items, is_exact: items.any(item => @index.items[item].is_routine))
+  // A report is oftener the grounds of a motion than its object, and under the agenda any more
+  // words may be a change to it.
+  is_exact = @is_on_agenda() or items.any(item => @index.items[item].is_routine)
+  pull = find_pull(said)
+  @index.is_object(
+    if pull is some(it) and it.is_exception { it.kept } else { said },
+    items,
+    is_exact,
+  )
 }
 
 // The clerk's answer takes the place of what the words name.
@@ -132,7 +141,8 @@ fn Reader.follow_turning_motion(edit self) {
   if motion.purpose == :procedure
       and vote.ending is :carried | :unrecorded
       and bringing_up.are_in(words)
-      and not putting_back.are_in(words) {
+      and not putting_back.are_in(words)
+      and not @is_on_agenda() {
     @discuss(mention.items)
   }
 }

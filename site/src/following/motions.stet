@@ -24,9 +24,17 @@ fn Reader.read_motion(edit self, proposal: Proposal, statement: Statement) {
   topic = if proposal.words == statement.topic { [] } else { @take_pulls(statement.topic) }
   is_off_agenda = off_agenda.are_in(statement.topic + proposal.words)
   lead = @without_conditions(topic)
-  announced = if is_off_agenda or @picked() is not none { Naming.nothing } else { @named(lead) }
+  announced = if is_off_agenda or @picked() is not none {
+    Naming.nothing
+  } else {
+    @named_by_heading(lead)
+  }
+
   if @marked_item() is none { @turn_to(announced, lead) }
-  if announced != :nothing { @weigh_turn(statement, @floor.log.size) }
+  if announced != :nothing {
+    @weigh_turn(statement, @floor.log.size)
+    @is_change = @is_agenda_change(statement)
+  }
 
   words = @take_pulls(proposal.words)
   gist = @without_conditions(words)
@@ -34,7 +42,7 @@ fn Reader.read_motion(edit self, proposal: Proposal, statement: Statement) {
   intent = @intent_behind(proposal, words, gist, object, statement.result)
   naming = if is_off_agenda { Naming.nothing } else { @named_by_motion(gist, object, intent) }
   if statement.result is some(result) { @take_late_pulls(result.after, naming) }
-  draft = Draft {
+  var draft = Draft {
     intent,
     words,
     gist,
@@ -44,6 +52,7 @@ fn Reader.read_motion(edit self, proposal: Proposal, statement: Statement) {
     motion: @new_motion(written(proposal.words), statement),
   }
 
+  if @is_change { draft = @as_agenda_motion(draft) }
   about = @restated(draft, statement)
   if about is none { @move(draft) }
   if statement.result is some(result) { @vote_on_proposal(result, proposal, about) }
@@ -171,7 +180,7 @@ fn Reader.move(edit self, draft: Draft) {
 
   kind = if purpose.is_main { @kind_of_main(items, draft.naming) } else { purpose }
   is_itemized = kind == :regrouped or (kind == :bundle and @picks_out(items, draft))
-  if not @is_pending(items) { @floor.clear(:unrecorded) }
+  if not @is_pending(items) and not @is_change { @floor.clear(:unrecorded) }
   if kind is :main | :delay { @take_apart(items) }
   if kind.is_main or @floor.pending.is_empty() { @set_topic(items) }
   @floor.move(Motion {

@@ -22,14 +22,14 @@ fn Reader.read_result(edit self, result: Result, statement: Statement) {
     @named_beside_pull(result, gist)
   } else if @is_on_consent_beside(result) {
     Naming.consent_bundle
-  } else if @is_on_consent() and @is_aside_after(result) {
+  } else if @is_on_consent() and @may_leave_out(result) {
     Naming.doubtful(none)
   } else {
     @named_by_subject(gist)
   }
 
   if not has_pull and @picked() is none { @take_up_heading(gist, naming, statement) }
-  draft = Draft {
+  var draft = Draft {
     intent: @implied_intent(result, operative_words(subject, gist), naming),
     words: subject,
     gist,
@@ -38,6 +38,7 @@ fn Reader.read_result(edit self, result: Result, statement: Statement) {
     motion: Motion { ..@new_motion(written(result.words), statement), is_implied: true },
   }
 
+  if @is_change { draft = @as_agenda_result(draft, result) }
   if result.makes_amendment {
     @read_amending(result, draft)
   } else if result.about == :amendment {
@@ -91,7 +92,7 @@ fn Reader.is_on_consent_beside(self, result: Result) -> Bool {
 }
 
 // Under the consent calendar, "Approved bar 2c" may be about 2c or about the rest.
-fn Reader.is_aside_after(self, result: Result) -> Bool {
+fn Reader.may_leave_out(self, result: Result) -> Bool {
   result.verdict == :became(:approved)
     and @marked_item() is none
     and result.subject == result.after
@@ -117,7 +118,8 @@ fn Reader.named_by_subject(self, subject: [Word]) -> Naming {
   if @marked_item() is some(item) { return :these([item], true) }
   naming = @named(subject)
   comma = subject.find_last_where(word => word.written.ends_with(",")) else return naming
-  if naming == :nothing { @named(subject[comma + 1..]) } else { naming }
+  last = subject[comma + 1..]
+  if naming == :nothing or begins_with_agenda(last) { @named(last) } else { naming }
 }
 
 fn Reader.read_result_of_pending(edit self, result: Result, draft: Draft) {
@@ -216,8 +218,8 @@ fn Reader.read_outcome(edit self, outcome: Outcome, result: Result, draft: Draft
 
 fn Reader.settle(edit self, items: [Int], outcome: Outcome) {
   unmoved = floor.Unmoved.of(outcome) else panic("an approval needs a motion")
-  if items.is_empty() or (@is_aside and outcome == :noted) { return }
-  if not @is_pending(items) and not @is_aside { @floor.clear(:unrecorded) }
+  if items.is_empty() or (@is_aside() and outcome == :noted) { return }
+  if not @is_pending(items) and not @is_aside() { @floor.clear(:unrecorded) }
   if outcome.weight != :passing { @take_apart(items) }
   if @floor.pending.is_empty() { @set_topic(items) }
   for item in items { @floor.remark(@place, :settled(item, unmoved)) }

@@ -57,6 +57,8 @@ fn Reader.items_moved(self, draft: Draft) -> List<Int> {
   if draft.is_off_agenda { return [] }
   match draft.naming {
     :nothing => if draft.is_announced { @topic } else { @items_assumed(draft) }
+    // In "With item 5 removed, Chen moved to approve the agenda", item 5 is only a change.
+    :these([item], false) if begins_with_agenda(draft.words) => [item]
     // A motion may echo another item's title by chance.
     :these([_], false) if draft.is_announced or @fits_topic(draft) => @topic
     :the_rest if draft.intent.purpose == :delay => @unmentioned()

@@ -16,7 +16,7 @@ fn Reader.read_remark(edit self, statement: Statement) {
   if opening.any(word => word.text == "vote") { return }
   is_turning = turning.are_in(words)
   if hearsay.are_in(opening) and not is_turning and not starts_with_number(words) { return }
-  naming = @named(if @named(opening) == :nothing { words } else { opening })
+  naming = @named_by_heading(if @named_by_heading(opening) == :nothing { words } else { opening })
   is_announced =
     is_turning or starts_with_number(words) or (@place.clause == 0 and opening.size <= 6)
   if not @floor.pending.is_empty() and not is_announced { return }
@@ -28,7 +28,7 @@ fn Reader.read_remark(edit self, statement: Statement) {
     @turn_to(naming, words)
   } else if starts_with_number(words) and @floor.pending.is_empty() {
     // The next motion may be on this item or on the rest, so it has to say which.
-    @topic = []
+    @set_topic([])
   }
 }
 
@@ -72,7 +72,7 @@ fn Reader.turn_to(edit self, naming: Naming, words: [Word]) {
 }
 
 fn Reader.lose_topic(edit self, heading: Str, guess: Int?) {
-  if @is_aside { return }
+  if @is_aside() { return }
   @floor.clear(:unrecorded)
   @topic = []
   @heading = heading
@@ -80,7 +80,7 @@ fn Reader.lose_topic(edit self, heading: Str, guess: Int?) {
 }
 
 fn Reader.take_up(edit self, items: [Int]) {
-  if @is_aside or items == @topic or @is_pending(items) { return }
+  if @is_aside() or items == @topic or @is_pending(items) { return }
   @floor.clear(:unrecorded)
   @set_topic(items)
   business = items.filter(item => not @index.items[item].is_routine)
@@ -91,6 +91,7 @@ fn Reader.take_up(edit self, items: [Int]) {
 }
 
 fn Reader.set_topic(edit self, items: [Int]) {
+  if @is_aside() { return }
   @topic = items
   @heading = ""
   if items is [item] { @last_item = item }

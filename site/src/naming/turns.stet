@@ -43,6 +43,7 @@ fn Index.names_in(self, words: [Word], items: [Int]) -> List<Name> {
   cited = citations(words, @numbers, items).filter(it => it.items.any(item => items.has(item)))
   var names = List<Name>()
   for start in 0..words.size {
+    if start > 0 and words[start].written.starts_with("(") { continue }
     var end = start
     while @name_part_end(words, end, items, cited) is some(next) { end = next }
     said = words[start..end]

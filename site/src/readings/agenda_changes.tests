@@ -50,6 +50,9 @@ test "however a motion gives the change, it's on the agenda" {
   change = each("with {item} removed", "without {item}", "minus {item}", "and move {item} up")
   wording = each(
     "to approve {change}",
+    "approval ({item} removed)",
+    "to approve with item 5 withdrawn",
+    "to remove {item} and approve the agenda",
     "approval, {each("removing {item}", "moving {item} up", "{item} removed")}",
   )
   expect_agenda_alone(
@@ -71,6 +74,10 @@ test "a change may have a vote of its own, or be in the agenda's heading or resu
       "Item 2. Chen moved approval, Diaz seconded. {own_vote} Carried 4-1.",
       "Approval of the agenda with item 5 removed.\n{vote}",
       "Approval of the agenda (item 5 removed): {vote}",
+      "With item 5 removed, {carried("to approve the agenda")}",
+      "With item 5 removed, agenda approved 4-1 (Chen/Diaz)",
+      "Council approved the agenda with item 5 removed, 4-1 (Chen/Diaz)",
+      "Item 2. Ford moved approval. Failed.\nItem 5 moved up.\n{vote}",
       "Item 2.\nItem 5: removed at staff request.\n{vote}",
       "Item 2. Item 5 removed, approved 4-1 (Chen/Diaz)",
     )
@@ -113,4 +120,7 @@ test "the meeting can leave the agenda with no vote on it" {
   )
 
   expect_reading("Item 2.\n{notes}", [approved("5")])
+  expect_reading("Item 2.\n{carried("to approve consent except 3c")}", [
+    approved("3a"), approved("3b"),
+  ])
 }

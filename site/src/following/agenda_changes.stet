@@ -1,0 +1,141 @@
+// While the agenda is being approved, the items that it removes or moves aren't taken up.
+part of minutes
+
+const rearranging = Phrases("""
+  remove, removed, removing, removal, strike, struck, stricken, striking, drop, dropped, dropping,
+  delete, deleted, deleting, deletion, omit, omitted, omitting, without, minus, less, except, excluding,
+  taken off, off the agenda, pulled, withdraw, withdrawn, withdrew, withdrawal, add, added, adding,
+  addition, move, moved, moving, reorder, reordered, swap, swapped, switched, be taken, be heard,
+  be considered, postpone, postponed, defer, deferred, table, tabled, continued, held
+  """)
+
+const other_agendas = Phrases("consent, future, next, item, items")
+
+// After a verb, these show that it has no object of its own.
+const verb_ends = Phrases("with, w/, without, minus, less, except, excluding, and, but, as, after")
+const then_approving = Phrases("and approve, and adopt, then approve, then adopt")
+
+fn is_agenda_title(title: Str) -> Bool {
+  words = words_of(title)
+  words.any(word => word.text == "agenda") and not other_agendas.are_in(words)
+}
+
+// Whether the agenda's approval is under discussion, even if it isn't one of the items.
+fn Reader.is_on_agenda(self) -> Bool {
+  if @topic.is_empty() and is_agenda_title(@heading) { return true }
+  @discussed is [item]
+    and is_agenda_title(@index.items[item].title)
+    and @standing_outcome(item)?.weight is none | some(:passing | :setback)
+}
+
+// "Approval of the agenda with item 5 removed" is a heading for the agenda, and not for item 5.
+fn Reader.named_by_heading(self, words: [Word]) -> Naming {
+  if not begins_with_agenda(words) { return @named(words) }
+  is_of_agenda = keywords(words).size == 1 or rearranging.are_in(words)
+  if not is_of_agenda { return @named(words) }
+  if @index.items.all(item => not is_agenda_title(item.title)) { return :doubtful(none) }
+  @named(words_of("agenda"))
+}
+
+// Whether the clause tells of a change to the agenda that's being approved.
+fn Reader.is_agenda_change(self, statement: Statement) -> Bool {
+  said = if statement.proposal is some(proposal) and not is_item_moved(statement) {
+    statement.topic + proposal.words
+  } else {
+    statement.words
+  }
+
+  if not rearranging.are_in(said) or @choice is some(:item(_) | :motion_on(_)) { return false }
+  if not @is_on_agenda() { return false }
+
+  naming = @named(said)
+  is_business = statement.result is not none
+    or (statement.proposal is not none and not is_item_moved(statement))
+  if is_business and naming is :consent_bundle | :the_rest { return false }
+
+  named = @items_of(naming) + @index.mentioned(said, @index.all())
+  others = @index.all().filter(item => {
+    not @discussed.has(item) and (named.has(item) or @index.shares_a_word(item, said))
+  })
+
+  titled = @index.titled(others, said)
+  rearranging.are_in(said.filter(word => not (rearranging.has(word) and titled.has(word.text))))
+    and not others.is_empty()
+    and not others.any(item => @leaves_agenda_for(statement, [item]))
+}
+
+// In "Item 5 moved to February", nobody has made a motion.
+fn is_item_moved(statement: Statement) -> Bool {
+  statement.mover == ""
+    and statement.seconder is none
+    and statement.result is none
+    and statement.topic.last() is some(last)
+    and not last.ends_phrase
+    and not last.written.ends_with(".")
+}
+
+// Under the agenda, "Item 5 taken early" and "Item 5: no longer needed" may only be changes to it.
+fn Reader.leaves_agenda_for(self, statement: Statement, items: [Int]) -> Bool {
+  lead = match (statement.proposal, statement.result) {
+    (some(_), _) if not is_item_moved(statement) => statement.topic[..]
+    (none, some(result)) if result.is_vote() => result.subject[..]
+    else => statement.words[..]
+  }
+
+  @index.is_bare_heading(lead, items)
+    or (lead.last()?.ends_heading() == true
+      and lead.count(word => word.ends_phrase) == 1
+      and @index.begins_with_heading(lead, items))
+    or @index.goes_to(statement.topic, items)
+}
+
+// A motion that gives a change is on the agenda, or else on the order of business.
+fn Reader.as_agenda_motion(self, draft: Draft) -> Draft {
+  // In "to remove item 5 and approve the agenda", the change comes first.
+  resumption = then_approving.find(draft.words).map(span => span.start + 1)
+  is_resumed =
+    resumption is some(at) and (at + 1 == draft.words.size or begins_with_agenda(draft.words[at..]))
+  if is_resumed { return @on_agenda(draft, Intent { purpose: :main }) }
+
+  verb = verb_of(draft.words)
+  intent = intent_of(verb)
+  if intent.purpose == :main
+      and intent.is_plain
+      and intent.aim != :withdrawn
+      and keywords(verb).is_empty()
+      and @named(verb) == :nothing {
+    return @on_agenda(draft, intent)
+  }
+
+  if draft.intent.aim == :resolved { Draft { ..draft, intent: reordering } } else { draft }
+}
+
+fn verb_of(words: [Word]) -> [Word] {
+  for end in 1..words.size {
+    if words[end - 1].ends_phrase
+        or verb_ends.has(words[end])
+        or words[end].written.starts_with("(") {
+      return words[..end]
+    }
+  }
+
+  words
+}
+
+// "Item 5 removed, approved" is the vote on the agenda, and "Removal of item 5 approved" isn't.
+fn Reader.as_agenda_result(self, draft: Draft, result: Result) -> Draft {
+  if not result.is_vote() or draft.intent.purpose == :delay or draft.intent.aim == :withdrawn {
+    return draft
+  }
+
+  if result.is_bare and result.verdict is not none {
+    return @on_agenda(draft, Intent { purpose: :main })
+  }
+
+  Draft { ..draft, intent: reordering, naming: :nothing }
+}
+
+fn Reader.on_agenda(self, draft: Draft, intent: Intent) -> Draft {
+  items = if is_agenda_title(@heading) { [] } else { copy @discussed }
+  Draft { ..draft, intent, naming: :these(items, true) }
+}
