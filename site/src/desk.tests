@@ -120,3 +120,17 @@ test "whatever the first release misread, the outcome that the clerk recorded st
   tab.reload()
   expect stamps(tab)[1] == "Denied"
 }
+
+// As the second release saved it. That gave the vote on the roof to item 3, and read the vans'
+// motion as not on the agenda.
+const second_release = `{"agenda":"1. Roof\n2. Vans\n3. Budget","notes":"Item 1.\nFunded by item 3.\nChen moved to postpone. Carried.\nItem 2.\nKim moved to approve subject to legal review. Carried.","marks":[{"place":{"line":4,"clause":0},"choice":"aside"}],"rulings":[{"item_key":"budget\n0","outcome":"not_reached","note":"","over":"postponed","reading":2},{"item_key":"vans\n0","outcome":"no_action","note":"","reading":2}],"answers":[]}`
+
+test "a meeting that was saved by the second release opens with the clerk's answers" {
+  tab = open_tab("/")
+  tab.store_file("meetings/sample", second_release.bytes)
+  tab.reload()
+  expect stamps(tab) == ["Unresolved", "No action", "Not reached"]
+  tab.click("It was on 1 Roof (line 3)")
+  tab.reload()
+  expect stamps(tab) == ["Postponed", "No action", "Not reached"] and questions(tab) == []
+}
