@@ -205,3 +205,31 @@ test "a meeting that's written down reads back as it happened" (
   expect (notes, Review(Meeting { ..sample, notes }).fates.map(fate => fate.outcome()))
     == (notes, expected)
 }
+
+test "whatever outcome an earlier release gave to a mention, the clerk's correction stands" {
+  notes = each(
+    "Item 5a.\nFunded by item 5c.\nChen moved approval. Carried.",
+    "Item 5a. Chen moved to approve subject to item 5c passing. Carried.",
+    "Item 5a. Chen moved to deny per item 5c. Carried.\nItem 5c tabled.",
+  )
+
+  var meeting = Meeting { ..sample, notes }
+  over = each(Outcome.all)
+  meeting.rule(Ruling { item_key: key_of("5c"), outcome: :referred, over, reading: each(1, 2) })
+  expect fates(reread(meeting))[10] == "5c referred!"
+}
+
+test "a motion that she left out or added stays so, though it would now be given to an item" {
+  (notes, line) = each(
+    ("Item 5a.\nChen moved to approve subject to legal review. Carried.", 1),
+    ("5c approved.\nItem 5a.\nSee item 5c.\nChen moved approval. Carried.", 3),
+  )
+
+  choice = each(minutes.Choice.aside, minutes.Choice.added)
+  var meeting = Meeting { ..sample, notes }
+  meeting.mark(Place { line, clause: 0 }, choice)
+  review = Review(meeting)
+  expect fates(meeting)[8] == "5a ?undecided"
+  expect review.questions.all(question => question is :no_outcome(_))
+  expect review.unlisted.size == if choice == :added { 1 } else { 0 }
+}
