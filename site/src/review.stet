@@ -164,13 +164,13 @@ pub fn reread(meeting: Meeting) -> Meeting {
   Meeting { ..meeting, rulings }
 }
 
-// The first reading gave these outcomes wrongly. But her notes may have changed too, so an approval
-// that they now contradict is asked about.
+// An earlier reading could give any outcome to the wrong item. But her notes may have changed too,
+// so an approval that they now contradict is asked about.
 fn may_be_misread(ruling: Ruling, now: Standing) -> Bool {
   contradicts_approval =
     now == :open(:pulled) or now.outcome() is some(outcome) and outcome != :resolved
   ruling.reading < current_reading
-    and ruling.over is some(:approved | :failed | :died)
+    and ruling.over is not none
     and not (ruling.outcome == :approved and contradicts_approval)
 }
 

@@ -71,8 +71,8 @@ fn Reader.items_assumed(self, draft: Draft) -> List<Int> {
   if draft.intent.purpose == :delay and @main_motion() is some(main) { return main.items }
   is_general = keywords(draft.matter(draft.gist)).is_empty()
 
-  // The clerk may have added it as new business before its topic came into question.
-  if @choice == :added and @topic != @discussed { return [] }
+  // The clerk has said that it isn't, perhaps when an earlier release asked her.
+  if @choice == :added or (@choice == :aside and draft.intent.purpose.is_main) { return [] }
 
   // "Moved to postpone it" is more likely to mean a pulled item than the whole bundle.
   is_on_topic = if @topic.size > 1 {
