@@ -197,6 +197,13 @@ test "the clerk says which item a motion was on, and Undo brings the question ba
   expect carried.has("Library roof") and not carried.has("Dog park fence")
 }
 
+test "a long title doesn't push the question out of its column" {
+  set_time_limit(120s)
+  long = "Ordinance 2027-03 on the dog park fence along the north side of Mill Road"
+  tab = open_meeting("4. Roof\n5. {long}", "Item 4.\nSee item 5.\n{town.vote}")
+  expect not tab.overflows_horizontally(css(".questions"))
+}
+
 test "the question quotes the mention, and her answer can be taken back" {
   set_time_limit(120s)
   tab = open_meeting(town.agenda, "Item 4.\nStaff report by Jones.\n{town.vote}")

@@ -15,6 +15,7 @@ h3 small {
 
 p { margin: 0; color: var(--muted-foreground); font-size: 0.83rem; line-height: 1.4; overflow-wrap: anywhere; }
 .answers { display: flex; flex-wrap: wrap; gap: 0.35rem; margin-top: 0.15rem; }
+.answers .named { max-width: 100%; height: auto; white-space: normal; text-align: start; }
 .link { font-size: inherit; }
 
 .all-clear { display: grid; gap: 0.8rem; justify-items: center; padding: 2.5rem 1rem; text-align: center; }

@@ -121,7 +121,7 @@ view WhichItem(at: Int) {
   <div class="answers">
     for side, (name, items) in [(discussed, fork.discussed), (other, fork.other)] key side {
       <button
-        class="small"
+        class="small named"
         aria-label="It was on {name} (line {fork.place.line + 1})"
         on.click={resolving.say_motion_was_on(fork.place, items)}
       >
