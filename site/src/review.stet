@@ -36,6 +36,8 @@ pub type Review {
   pub readonly log: List<Moment>,
   pub readonly fates: List<Fate>,
   pub readonly questions: List<Question>,
+  // For each clause that's in question, what it may have been on.
+  pub readonly forks: Map<Place, Fork>,
 }
   // Every item has one outcome, or else it's unresolved and the clerk is asked about it.
   claim @fates.size == @items.size
@@ -96,13 +98,13 @@ fn review_of(heading: [Text], minutes: Minutes, meeting: Meeting) -> Review {
     fate_of(standing_of(log, item), meeting.ruling_on(minutes.items[item].key))
   })
 
-  forks = List.filled_by(log.size, at => at).filter(at => is_fork_open(log, at, fates, meeting))
-  var questions = forks.map(at => Question.which_item(at))
+  asked = List.filled_by(log.size, at => at).filter(at => is_fork_open(log, at, fates, meeting))
+  var questions = asked.map(at => Question.which_item(at))
     + loose_ends(log, meeting)
     + waiting.map(unlisted => Question.not_listed(unlisted))
   for item, fate in fates {
     awaits_fork = fate == :unresolved(:in_question)
-      and forks.any(at => fork_at(log, at) is some(fork) and fork.has(item))
+      and asked.any(at => fork_at(log, at) is some(fork) and fork.has(item))
     if fate == :unresolved(:singled_out) {
       questions.push(:was_it_pulled(item))
     } else if fate is :unresolved(_)
@@ -112,7 +114,17 @@ fn review_of(heading: [Text], minutes: Minutes, meeting: Meeting) -> Review {
     }
   }
 
-  Review { heading, items: minutes.items, unlisted: minutes.unlisted, log, fates, questions }
+  forks = forks_in(log)
+  Review { heading, items: minutes.items, unlisted: minutes.unlisted, log, fates, questions, forks }
+}
+
+fn forks_in(log: [Moment]) -> Map<Place, Fork> {
+  var forks = Map<Place, Fork>()
+  for moment in log {
+    if moment.event is :remark(:in_question(fork)) { forks[moment.place] = fork }
+  }
+
+  forks
 }
 
 // A motion that only follows from an earlier one needs no question of its own. Nor does one whose
@@ -229,19 +241,11 @@ pub fn Review.places_singling_out(self, item: Int) -> List<Place> {
 
 pub fn Review.is_unlisted(self, item: Int) -> Bool { @unlisted.any(it => it.item == item) }
 
-// What the clause at `place` may have been on, if that's in question.
-pub fn Review.fork_over(self, place: Place) -> Fork? {
-  fork_at(
-    @log,
-    try @log.find_where(it => it.place == place and it.event is :remark(:in_question(_))),
-  )
-}
-
 // The items that a moment bears on. A bundle doesn't bear on those that were pulled from it, and a
 // motion that's in question bears on both of its candidates.
 pub fn Review.items_at(self, at: Int) -> List<Int> {
   moment = @log[at]
-  if moment.purpose() is not none and @fork_over(moment.origin()) is some(fork) {
+  if moment.purpose() is not none and @forks.get(moment.origin()) is some(fork) {
     return Set.of(fork.discussed + fork.other).keys().sorted()
   }
 

@@ -71,7 +71,7 @@ fn motion_supplied(review: Review, item: Int, outcome: Outcome) -> Motion? {
     moment.event is :ended(motion, _)
       and motion.purpose == :main
       and motion.items.has(item)
-      and review.fork_over(motion.place) is none
+      and not review.forks.has(motion.place)
   })
 
   :ended(motion, vote) = last.event else return none
@@ -109,7 +109,7 @@ fn motions_in_force(review: Review, item: Int, decided_at: Int) -> List<Motion> 
   var motions = List<Motion>()
   for at, moment in review.log {
     :ended(motion, _) = moment.event else continue
-    if not review.items_at(at).has(item) or review.fork_over(motion.place) is not none { continue }
+    if not review.items_at(at).has(item) or review.forks.has(motion.place) { continue }
     if moment.is_passage() and motion.purpose == :reopening { motions.clear() }
     if at == decided_at or moment.passes_main_motion() { motions.push(motion) }
   }

@@ -18,11 +18,9 @@ fn Reader.weigh_turn(edit self, statement: Statement, since: Size) {
   moved = @moved_since(since, statement)
   items = moved else @topic
   if items == @discussed { return @discuss(items) }
-
+  if @is_turn(statement, items) { return @discuss(@topic) }
   fork = @fork_to(items, since) else return @discuss(@topic)
-  if @is_turn(statement, items) or (moved is not none and @is_made_on(statement, items)) {
-    return @discuss(@topic)
-  }
+  if moved is not none and @is_made_on(statement, items) { return @discuss(@topic) }
 
   if moved is not none {
     @floor.remark(@place, :in_question(fork))
