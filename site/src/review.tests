@@ -102,6 +102,15 @@ const clauses: List<Text> = [
   "continued",
   "Kim moved to hear",
   "the agenda",
+  "Funded by item 5c",
+  "the fence",
+  "Back to",
+  "subject to",
+  "with",
+  "removed",
+  "Approval of the agenda",
+  "excl.",
+  "10 minutes",
 ]
 
 const joints: List<Text> = ["\n", ". ", ", ", " ", " and "]
@@ -112,6 +121,18 @@ test "any jumble of clauses can be reviewed, and leaves nothing pending" (picks:
   review = Review(Meeting { ..sample, notes: notes.join("") })
   expect review.log.last()?.pending.size is none | some(0)
   expect review.items.size == 14 + review.unlisted.size
+}
+
+test "in any jumble, an answer settles its question" (picks: List<(u8, u8)>, stays: Bool) {
+  notes =
+    picks.map(((clause, joint)) => "{clauses[clause % clauses.size]}{joints[joint % joints.size]}")
+  var meeting = Meeting { ..sample, notes: "Item 5a.\n{notes.join("")}" }
+  review = Review(meeting)
+  some(:which_item(at)) = review.questions.first() else return
+  fork = fork_at(review.log, at) else panic("there's no fork")
+  picked = if stays { fork.discussed } else { fork.other }
+  meeting.mark(fork.place, :motion_on(picked.map(item => copy review.items[item].key)))
+  expect (meeting.notes, Review(meeting).forks.has(fork.place)) == (meeting.notes, false)
 }
 
 test "any text can be reviewed" (agenda: Text, notes: Text) {

@@ -39,7 +39,7 @@ fn Reader.take_late_pulls(edit self, words: [Word], naming: Naming) {
 // For a pull that names nothing in a bundle, as in "Diaz pulled it".
 fn Reader.pull_unnamed(edit self, words: [Word]) {
   marked = @marked_item()
-  if @choice.take() == :aside { return }
+  if @picked() is none and @choice.take() == :aside { return }
   if marked is some(item) { return @pull([item]) }
   if @named(words) is :these(items, true) { return @pull(items) }
   if @current() is some(item) and @could_be_pulled(item) and not @was_pulled(item) {

@@ -125,3 +125,8 @@ test "she isn't asked once she has recorded both outcomes herself" {
   meeting.rule(Ruling { item_key: items[position("4")].key, outcome: :approved })
   expect reading_of(meeting) == ["4 Approved", "6 Not reached"]
 }
+
+test "her answer counts in a clause that also pulls something" {
+  notes = "Item 4.\nConsent calendar pulled one, {vote}"
+  expect not moving_on(notes).any(row => row.contains(" or "))
+}
