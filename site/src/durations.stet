@@ -3,7 +3,6 @@ import ./keywords { months }
 import ./numbering { is_number }
 import ./words { Phrases, Word }
 
-const units = Phrases("minute, minutes, min, mins, hour, hours")
 const amounts = Phrases("""
   one, two, three, four, five, six, seven, eight, nine, ten, eleven, twelve, fifteen, twenty, thirty,
   forty, fifty, sixty, ninety, few, several, many, some, couple
@@ -12,7 +11,8 @@ const amounts = Phrases("""
 // Whether the word is the unit of a length of time.
 pub fn is_time_unit(words: [Word], at: Size) -> Bool {
   unit = words.get(at) else return false
-  if at == 0 or not units.has(unit) { return false }
+  if unit.text is not "minute" | "minutes" | "min" | "mins" | "hour" | "hours" { return false }
+  if at == 0 { return words.get(1)?.text == "later" }
   if words[at - 1].text is "a" | "an" { return unit.text is "minute" | "hour" }
 
   count_at = if at > 1 and words[at - 1].text is "more" | "extra" | "of" { at - 2 } else { at - 1 }
