@@ -3,18 +3,18 @@ part of index
 
 const name_filler = Phrases("the, item, items, agenda item, no, number, and, &, through, thru")
 
-// Only the council can be meant by these. "Savings go back to item 6" shows that it needn't be by
-// the others.
+// Only a meeting does these.
 const taking_up =
-  Phrases("took up, takes up, take up, taking up, moved on to, moving on to, turned to")
+  Phrases("took up, takes up, agreed to take up, moved on to, moving on to, turned to")
 
+// These count only if it's the council that does them, so not in "Savings go back to item 6".
 const going_to = Phrases("""
   back to, back on, on to, onto, over to, moved to, moving to, returned to, return to, returning to,
-  turning to, skipped to, proceeded to, resumed, next, next up, next is, next was, now, then
+  take up, taking up, turning to, skipped to, proceeded to, resumed, next, next up, next is, next was, now, then
   """)
 
 const taken_up = Phrases("""
-  taken up, taken, heard, considered, discussed next, moved up, resumed, early, first, next, up next,
+  taken up, taken, heard, considered, discussed next, moved up, resumed, early, next, up next,
   out of order
   """)
 
@@ -31,6 +31,13 @@ const sequels = Phrases("""
 
 // Before an item's name, these show that something else is being decided.
 const relations = Phrases("as, from, by, with, in, like, per, same, than, instead, lieu, light")
+const lead_ins = Phrases("""
+  the, a, an, off, back, over, up, approve, approval, adopt, adoption, accept, acceptance, deny,
+  denial, postponement, and file, and approve, and adopt, amended, revised, proposed, consent,
+  resolution, ordinance, first reading, second reading, staff recommendation, action, vote, motion,
+  request to, postpone
+  """)
+
 const verbs_with = Phrases("proceed with, go ahead with, go with, move forward with")
 const belonging = Phrases("of, on, for, regarding, re")
 
@@ -107,12 +114,17 @@ pub fn Index.goes_to(self, words: [Word], items: [Int]) -> Bool {
 fn ends_in_turn(lead: [Word]) -> Bool {
   for at in 0..lead.size {
     if taking_up.end_at(lead, at) == lead.size { return true }
-    if going_to.end_at(lead, at) == lead.size and council.cover(last_phrase(lead[..at])) {
+    if going_to.end_at(lead, at) == lead.size and is_council(last_phrase(lead[..at])) {
       return true
     }
   }
 
   false
+}
+
+fn is_council(words: [Word]) -> Bool {
+  is_chair = words.first()?.text is some("mayor" | "chair")
+  words.all(word => council.has(word) or (is_chair and word.is_capitalized()))
 }
 
 // As "Item 5 taken early" does.
@@ -146,34 +158,46 @@ pub fn Index.is_subject(self, words: [Word], items: [Int]) -> Bool {
     lead = last_phrase(words[..name.start]).filter(word => not council.has(word))
     end = name.end + name_size(words[name.end..], [])
     name.is_full
-      and keywords(lead.filter(word => not belonging.has(word))).is_empty()
-      and not relations.are_in(lead)
+      and leads_directly(lead)
       and (is_closed(words, end) or sidetrack_in(words[name.end..], []) is not none)
   })
 }
 
-// Whether they're what a motion's verb is done to. To be `exact`, they have to follow the verb and
+// Whether they're what a motion's verb is done to. If `is_exact`, they have to follow the verb and
 // end its phrase, which "the advice of the staff report" doesn't.
 pub fn Index.is_object(self, words: [Word], items: [Int], is_exact: Bool) -> Bool {
   verb = words.find_where(word => not preamble.has(word)) else return false
   after_verb = verbs_with.end_at(words, verb) else verb + 1
   @names_in(words, items).any(name => {
     between = words[min(after_verb, name.start)..name.start]
-    is_direct = keywords(between).is_empty() and not (is_exact and between.size > 2)
-    is_belonging = between.last() is some(last)
-      and belonging.has(last)
-      and not between.any(word => word.is_participle())
     is_apart = (name.start > verb and relations.has(words[verb]))
-      or relations.are_in(between)
       or words[..name.start].any(word => word.ends_phrase)
-    name.is_full
-      and not is_apart
-      and if is_exact {
-        is_direct and ends_phrase_at(words, name.end)
-      } else {
-        (is_direct or is_belonging) and ends_object(words, name.end)
-      }
+    is_tied = if is_exact {
+      leads_directly(between) and ends_phrase_at(words, name.end)
+    } else {
+      (leads_directly(between) or leads_by_a_part(between)) and ends_object(words, name.end)
+    }
+
+    name.is_full and is_tied and not is_apart
   })
+}
+
+// The words between a verb and a name, as in "to approve the second reading of item 5".
+fn leads_directly(between: [Word]) -> Bool {
+  has_tie = between.last() is some(last) and belonging.has(last)
+  lead_ins.cover(if has_tie { between[..between.size - 1] } else { between })
+}
+
+// As in "to accept the bid for item 5", and not "to approve regardless of item 6".
+fn leads_by_a_part(between: [Word]) -> Bool {
+  [first, .., last] = between else return false
+  has_article = first.text is "the" | "a" | "an"
+  belonging.has(last)
+    and (has_article or last.text == "for")
+    and between[..between.size - 1].all(word => {
+      lead_ins.has(word)
+        or not (keywords([word]).is_empty() or word.is_participle() or relations.has(word))
+    })
 }
 
 fn ends_phrase_at(words: [Word], end: Size) -> Bool {

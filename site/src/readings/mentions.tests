@@ -49,8 +49,13 @@ test "whatever is said of another item, it gets no outcome from the vote" (
     carried("to approve the {part}"),
     carried("to approve the {word} as {item}"),
     carried("to use the {word} from {item}"),
+    carried(
+      "to approve {pick(["{word} of", "until", "so", "and not", "on approval of", "out of"], letters.size)} {item}"
+    ),
+    "Ford {word}ed to take up {item}.\n{ending}",
     carried("to postpone the {part}"),
     "The {part} approved 4-1.",
+    "Not {item}, {ending}",
     "{word} {item}, approved 4-1.",
     "Item 4 approved.\nMinutes: {word} {item}, approved 4-1.",
   ] {
@@ -71,7 +76,12 @@ test "a heading, or words that plainly turn to an item, give it the motion" {
       "The dog park fence.",
     ),
     each("Item 5: Diaz asked about the cost.", "5 - Jones presented", "Fence — long talk."),
-    each("Back to item 5.", "Back to the fence.", "Council took up the dog park fence."),
+    each(
+      "Back to item 5.",
+      "Back to the fence.",
+      "Mayor Lee returned to item 5.",
+      "Council took up the dog park fence.",
+    ),
     each("Next, item 5.", "After a recess, council went back to item 5.", "Moved on to item 5."),
     each("Item 5 taken early.", "Item 5 was taken out of order at Ford's request."),
     each("Ford moved to take up item 5. Carried.", "Ford moved to hear the fence first."),
