@@ -90,7 +90,7 @@ fn Reader.leaves_agenda_for(self, statement: Statement, items: [Int]) -> Bool {
 }
 
 // A motion that gives a change is on the agenda, or else on the order of business.
-fn Reader.as_agenda_motion(self, draft: Draft) -> Draft {
+fn Reader.as_agenda_motion(self, take draft: Draft) -> Draft {
   // In "to remove item 5 and approve the agenda", the change comes first.
   resumption = then_approving.find(draft.words).map(span => span.start + 1)
   is_resumed =
@@ -123,7 +123,7 @@ fn verb_of(words: [Word]) -> [Word] {
 }
 
 // "Item 5 removed, approved" is the vote on the agenda, and "Removal of item 5 approved" isn't.
-fn Reader.as_agenda_result(self, draft: Draft, result: Result) -> Draft {
+fn Reader.as_agenda_result(self, take draft: Draft, result: Result) -> Draft {
   if not result.is_vote() or draft.intent.purpose == :delay or draft.intent.aim == :withdrawn {
     return draft
   }
@@ -135,7 +135,7 @@ fn Reader.as_agenda_result(self, draft: Draft, result: Result) -> Draft {
   Draft { ..draft, intent: reordering, naming: :nothing }
 }
 
-fn Reader.on_agenda(self, draft: Draft, intent: Intent) -> Draft {
+fn Reader.on_agenda(self, take draft: Draft, intent: Intent) -> Draft {
   items = if is_agenda_title(@heading) { [] } else { copy @discussed }
   Draft { ..draft, intent, naming: :these(items, true) }
 }
