@@ -126,7 +126,7 @@ test "an item that stayed in gets the bundle's outcome, movers and vote" {
   expect stamps(tab)[1..4] == ["Approved", "Approved", "Approved"]
   expect questions(tab) == ["1 Roll call", "3 Library roof", "4 Dog park fence"]
   tab.click("Summary")
-  expect tab.texts(css(".action-table tbody tr:nth-child(4) .fact"))
+  expect tab.texts(css(".action-table tbody tr:nth-child(5) .fact"))
     == ["In a bundle.", "Chen / Ford", "5–0"]
   expect not tab.texts(css(".carried strong")).has("Tree contract")
 }
