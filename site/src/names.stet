@@ -5,7 +5,7 @@ import ./words { Phrases, Span, Word, words_of, written }
 const not_names = Phrases("""
   staff, applicant, resident, who, reading, street, st, avenue, ave, quarter, carried, passed,
   failed, approved, approval, adopted, adoption, unanimous, unanimously, that, for, no, lack, not,
-  moved, motion, seconded, with, made
+  moved, motion, seconded, with, made, lost, defeated, denied, rejected, tabled, postponed, referred
   """)
 
 const titles = Phrases("council member, council president, board member")

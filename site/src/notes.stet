@@ -2,11 +2,14 @@
 import ./abbreviations { runs_on, spelled_out }
 import ./ballots { Poll, find_poll, has_uncounted }
 import ./floor { Place }
+import ./intent { intent_of }
 import ./numbering { read_numbering }
 import ./results { Result, vote_talk }
 import ./statement { Proposal, Statement, read_statement }
 import ./tally { Tally }
 import ./words { Phrases, Span, Word, words_of }
+
+part split_votes
 
 const shortened = Phrases("""
   mr, mrs, ms, dr, st, ave, rd, no, nos, ord, res, cllr, clr, cm, ald, comm, supt, dept, vs, approx,
@@ -60,10 +63,12 @@ fn count_poll(edit statements: List<Statement>, start: Size) {
   // A list with no ayes may give only those who dissented.
   is_whole = ayes > 0 and not parts.any(it => has_uncounted(it.topic))
   statements[start].poll = Poll { is_called: true, ayes, nays }
+  if is_whole and ayes > nays { dispute_loss(edit statements, start) }
   if not is_open or is_given_later or not is_whole { return }
   tally = Tally {
     text: "{ayes}–{nays}",
     has_majority: ayes > nays,
+    has_nays: nays > 0,
     span: Span { start: 0, end: 0 },
   }
 
@@ -193,9 +198,7 @@ fn join_to_earlier(edit earlier: List<Statement>, edit statement: Statement) {
     join_names(edit previous, edit statement)
   }
 
-  if edit earlier.last_where(it => is_business(it)) is some(latest) {
-    join_votes(edit latest, edit statement)
-  }
+  join_votes(edit earlier, edit statement)
 
   // A second that belongs to no motion shows that the notes have one that wasn't recognized.
   if statement.seconder is not none and statement.proposal is none and statement.result is none {
@@ -226,64 +229,4 @@ fn join_names(edit previous: Statement, edit statement: Statement) {
   if statement.proposal is none and previous.seconder is none {
     previous.seconder = statement.seconder.take()
   }
-}
-
-// "Vote 3-2. Motion carried." is one vote. Read as two, it could pass an amendment and then the
-// main motion.
-fn join_votes(edit latest: Statement, edit statement: Statement) {
-  if statement.proposal is not none { return }
-  first = copy (latest.result else return)
-  second = copy (statement.result else return)
-
-  // A verdict may go on to give its reason, or to say who dissented.
-  said = if second.verdict is some(:carried | :failed | :died) {
-    second.subject
-  } else {
-    statement.topic
-  }
-
-  if not vote_talk.cover(said.first_items(2)) or not is_one_vote(first, second) { return }
-  latest.result = Result {
-    ..first,
-    is_casual: false,
-    verdict: if second.verdict == :died {
-      second.verdict
-    } else {
-      first.verdict else second.verdict
-    },
-    tally: second.tally else first.tally,
-    about: first.about else second.about,
-    makes_amendment: first.makes_amendment or second.makes_amendment,
-    says_as_amended: first.says_as_amended or second.says_as_amended,
-  }
-
-  statement.result = none
-  statement.sentence = latest.sentence
-}
-
-fn is_one_vote(first: Result, second: Result) -> Bool {
-  // "No second, motion fails" tells of one motion twice.
-  if (first.verdict, second.verdict) is (some(:died), some(:died | :failed))
-      | (some(:failed), some(:died)) {
-    return second.tally is none and first.tally is none
-  }
-
-  // So does "Passed, approved unanimously".
-  if first.verdict == :carried
-      and second.verdict == :became(:approved)
-      and second.subject.is_empty() {
-    return first.tally is none or second.tally is none
-  }
-
-  is_same_motion = second.about is none
-    or second.about == first.about
-    or (first.about is none and first.verdict is none and second.about == :amendment)
-  is_same_count = first.tally is none
-    or second.tally is none
-    or first.tally?.text == second.tally?.text
-    or first.tally?.text == "unanimous" and second.verdict is none
-  is_same_motion
-    and is_same_count
-    and (first.verdict is none or second.verdict is none)
-    and (first.says_as_amended or not second.says_as_amended)
 }

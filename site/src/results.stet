@@ -26,11 +26,22 @@ pub data Result {
   is_bare: Bool = true,
   // It may be the answer to any request, as "Agreed" may.
   is_casual: Bool = false,
+  // Another sentence says the opposite, and may be about the same motion.
+  is_disputed: Bool = false,
 }
 
 // It says only whether something passed, and not what was done.
 pub fn Result.is_vote(self) -> Bool {
   @verdict is none | some(:carried | :failed | :became(:approved))
+}
+
+pub fn Result.is_lost(self) -> Bool {
+  @verdict is some(:failed | :died) or (@verdict is none and @tally?.has_majority == false)
+}
+
+// As "failed for lack of two-thirds" and "failed (four needed)" do.
+pub fn Result.has_reason(self) -> Bool {
+  reasons.begin(@after) or @after.first()?.written.starts_with("(") == true
 }
 
 // `rest` has the clause's other words.

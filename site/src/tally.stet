@@ -1,11 +1,17 @@
 // Reads the count of a vote, such as "4-1", "4 to 1", "Ayes 4, Nays 1" or "unanimously".
 import ./words { Phrases, Span, Word }
 
-pub data Tally { text: Text, has_majority: Bool, span: Span }
+pub data Tally {
+  text: Text,
+  has_majority: Bool,
+  has_nays: Bool = false,
+  // It says that everyone voted for the motion. "Unanimous" doesn't say which way they voted.
+  is_all_ayes: Bool = false,
+  span: Span,
+}
 
-const unanimous = Phrases("""
-  unanimous, unanimously, all in favor, all in favour, all ayes, all aye, nem con
-  """)
+const unanimous = Phrases("unanimous, unanimously, nem con")
+const all_ayes = Phrases("all in favor, all in favour, all ayes, all aye")
 
 const ayes = Phrases("ayes, aye, yes, yeas, for, in favor, in favour")
 const nays = Phrases("nays, nay, no, noes, against, opposed")
@@ -15,10 +21,32 @@ pub fn find_tally(words: [Word]) -> Tally? {
   for start in 0..words.size {
     (yes, no, size) = figures_at(words[start..]) else continue
     text = if size == 1 { words[start].text.replace("-", "–") } else { "{yes}–{no}" }
-    return Tally { text, has_majority: yes > no, span: Span { start, end: start + size } }
+    span = Span { start, end: start + size }
+    return Tally { text, has_majority: yes > no, has_nays: no > 0, span }
   }
 
-  Tally { text: "unanimous", has_majority: true, span: try unanimous.find(words) }
+  span = all_ayes.find(words)
+    else return Tally { text: "unanimous", has_majority: true, span: try unanimous.find(words) }
+
+  match words[span.end..] {
+    // "All in favor: 2" gives only one side.
+    [count] if count_in(count.text) is not none => none
+    [but, name, ..] if but.text is "except" | "but" and name.is_capitalized() => Tally {
+      text: "",
+      has_majority: true,
+      has_nays: true,
+      span,
+    }
+    else => Tally { text: "unanimous", has_majority: true, is_all_ayes: true, span }
+  }
+}
+
+pub fn Tally.is_in_figures(self) -> Bool { @text is not "unanimous" | "" }
+
+// Whether both could be the count of one vote, as "5-0" and "all in favor" could.
+pub fn Tally.agrees_with(self, other: Tally) -> Bool {
+  if @is_in_figures() and other.is_in_figures() { return @text == other.text }
+  @has_nays == other.has_nays and @has_majority == other.has_majority
 }
 
 // The votes for and against that the words begin with, and how many words they take.

@@ -6,7 +6,8 @@ fn Reader.vote(edit self, result: Result) {
   aim = @floor.pending.last_where(
     motion => about is none or motion.purpose.is_main == about?.is_main
   )?.aim
-  vote = Vote { ending: ending_of(result, aim), tally: result.tally?.text else "", about }
+  ending = if @is_unclear(result) { Ending.unclear } else { ending_of(result, aim) }
+  vote = Vote { ending, tally: result.tally?.text else "", about }
   motion = @floor.vote(@place, vote) else return
   if vote.ending != :carried { return }
   if motion.purpose == :delay and @floor.pending.first()?.items == motion.items {
@@ -17,6 +18,13 @@ fn Reader.vote(edit self, result: Result) {
   if motion.purpose == :reopening and motion.items is [item] and not is_in_question {
     @revive(item)
   }
+}
+
+// In "All in favor. Motion failed.", the second sentence needs another motion to be about.
+fn Reader.is_unclear(self, result: Result) -> Bool {
+  if result.is_lost() and result.tally?.is_all_ayes == true { return true }
+  is_alone = @floor.pending is [only] and only.purpose != :reopening
+  result.is_disputed and (is_alone or result.verdict is not none)
 }
 
 // The kind of motion that "carried as amended" is about.

@@ -84,3 +84,10 @@ test "a roll call with no motion approves nothing" {
   expect review.fates.all(fate => fate is :unresolved(_))
   expect review.questions[0] is :stray_vote(_)
 }
+
+test "a verdict that follows the last voter isn't taken for a voter" {
+  verdict = each("Lost", "Defeated", "Denied")
+  expect_decided("{moved} Roll call: Chen Y, Park Y, Ford N. {verdict}.", [
+    "3 Motion failed, Chen / Diaz",
+  ])
+}

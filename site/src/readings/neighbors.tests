@@ -1,0 +1,99 @@
+// Results that stand side by side are one vote if they agree, and two if they can't be one.
+import ./town { approved, expect_reading, reading, vote }
+
+const moved = "Item 5. Chen moved approval, Diaz seconded."
+const amending = "{moved} Ford moved to amend, Lind seconded."
+const reconsidering = "Item 5. {vote}\nFord moved to reconsider, Lind seconded."
+
+fn each_joint() -> Text { each(" ", "\n") }
+fn each_all_ayes() -> Text { each("All in favor.", "All in favour.", "All ayes.") }
+
+test "a reconsideration that all were in favor of leaves the failure to the main motion" {
+  (result, row) = each(
+    ("Motion failed.", "5 Motion failed, Chen / Diaz"),
+    ("Lost.", "5 Motion failed, Chen / Diaz"),
+    ("Motion failed 2-3.", "5 Motion failed, Chen / Diaz, 2–3"),
+    ("2-3.", "5 Motion failed, Chen / Diaz, 2–3"),
+    ("Tabled.", "5 Tabled"),
+  )
+
+  expect_reading("{reconsidering} {each_all_ayes()}{each_joint()}{result}", [row])
+}
+
+test "so does an amendment, or a motion on procedure" {
+  side = each("to amend", "to halve the cost", "to call the question")
+  notes = "{moved} Ford moved {side}. {each_all_ayes()}{each_joint()}Motion failed."
+  expect_reading(notes, ["5 Motion failed, Chen / Diaz"])
+}
+
+test "all in favor, after a motion that was lost, is the vote on the one beneath it" {
+  lost = "Ford moved {each("to amend", "to table")}. {each("Failed.", "No second.", "Lost 2-3.")}"
+  expect_reading("{moved} {lost}{each_joint()}{each_all_ayes()}", [
+    "5 Approved, Chen / Diaz, unanimous",
+  ])
+}
+
+test "a lone motion that all were in favor of, and that failed, has no outcome" {
+  result = each("All in favor. Motion failed.", "All in favor. Lost 2-3.", "Failed, all in favor.")
+  expect reading("{moved} {result}").filter(row => row != "loose end?") == []
+  expect_reading("{moved} Motion failed{each(" unanimously", ". Unanimous")}.", [
+    "5 Motion failed, Chen / Diaz, unanimous",
+  ])
+}
+
+test "an approval doesn't stand if a majority may have reconsidered it" {
+  count = each("4-1.", "Unanimous.", "Roll call: Chen Y, Diaz Y, Ford N.")
+  notes = each(
+    "{count}{each_joint()}{each("Motion failed.", "Denied.")}",
+    "All in favor{each(", motion failed.", ". Denied.")}",
+  )
+
+  expect_reading("{reconsidering} {notes}", ["loose end?"])
+}
+
+test "it stands if the motion to reconsider was plainly lost" {
+  result = each(
+    "Failed 3-2.",
+    "2-3. Motion failed.",
+    "Vote 3-2. Motion failed for lack of two-thirds.",
+    "Roll call: Chen N, Diaz N, Ford Y. Motion failed.",
+  )
+
+  expect_reading("{reconsidering} {result}", [approved("5")])
+}
+
+test "a count in words and the same count in figures are one vote" {
+  (words, figures) = each(
+    (each("All in favor", "Unanimous"), each("5-0", "4-0-1")),
+    ("All in favor except Ford", "4-1"),
+  )
+
+  (first, second) = each(
+    ("Carried {figures}.", "{words}."),
+    ("{words}.", "Motion carried {figures}."),
+    ("{words}. None opposed.", "Motion carried {figures}."),
+    ("{figures}.", "{words}. Motion carried."),
+    ("Carried {figures}.", "Approved, {words}."),
+  )
+
+  result = "{first}{each_joint()}{second}"
+  expect_reading("{amending} {result}", [])
+  expect_reading("{moved} {result}", ["5 Approved, Chen / Diaz, {figures.replace("-", "–")}"])
+}
+
+test "they're two if they differ, or if talk comes between them" {
+  result = each("Carried 3-2.", "Carried 5-0. Long talk.")
+  expect_reading("{amending} {result} All in favor.", [
+    "5 Approved as amended, Chen / Diaz, unanimous",
+  ])
+}
+
+test "all in favor isn't unanimous if it goes on to say otherwise" {
+  expect_reading("{moved} All in favor except Ford.", ["5 Approved, Chen / Diaz"])
+  expect_reading("{moved} All in favor: 2. Opposed: 3.", [])
+}
+
+test "a count isn't joined to a result that needs no vote" {
+  expect_reading("{moved} 4-1.\nReport received.", [approved("5"), "7 Noted"])
+  expect_reading("{reconsidering} All in favor.\nWithdrawn.", [])
+}
