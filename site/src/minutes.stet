@@ -82,13 +82,14 @@ type Reader {
 }
 
 pub fn follow(items: [Item], notes: Str, marks: [Mark], answers: [Answer] = []) -> Minutes {
-  statements = read_notes(notes, items.map(item => item.title))
-  var reader = Reader { index: Index(items), marks, answers }
+  index = Index(items)
+  statements = read_notes(notes, index)
+  var reader = Reader { index, marks, answers }
   reader.read_all(statements)
 
   // A mention has done things, such as end the pending motion, by the time that it's known for one.
   if not reader.asides.is_empty() {
-    reader = Reader { index: Index(items), marks, answers, asides: reader.asides }
+    reader = Reader { index, marks, answers, asides: reader.asides }
     reader.read_all(statements)
   }
 

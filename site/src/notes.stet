@@ -2,6 +2,7 @@
 import ./abbreviations { runs_on, spelled_out }
 import ./ballots { Poll, find_poll, has_uncounted }
 import ./floor { Place }
+import ./index { Index }
 import ./intent { intent_of }
 import ./numbering { read_numbering }
 import ./results { Result, vote_talk }
@@ -18,9 +19,9 @@ const shortened = Phrases("""
 
 const before_letters = Phrases("item, and, through, to, pulled, except")
 
-// `titles` are the agenda's. Every line that has words gets a statement.
-pub fn read_notes(text: Str, titles: [Text] = []) -> List<Statement> {
-  amended = titles.flat_map(title => amended_things(words_of(title)))
+// `index` is the agenda's. Every line that has words gets a statement.
+pub fn read_notes(text: Str, index: Index) -> List<Statement> {
+  amended = index.items.flat_map(item => amended_things(words_of(item.title)))
   var statements = List<Statement>()
   for line, written in text.lines() {
     for (clause, words) in numbered_clauses(line_words(written, amended)) {
@@ -28,7 +29,7 @@ pub fn read_notes(text: Str, titles: [Text] = []) -> List<Statement> {
       var statement = read_statement(Place { line, clause }, found?.1 else words)
       (statement.words, statement.poll) = (words, found?.0)
       statement.sentence = sentence_of(statement.place, statements.last())
-      join_to_earlier(edit statements, edit statement)
+      join_to_earlier(edit statements, edit statement, index)
       statements.push(statement)
     }
   }
@@ -193,12 +194,12 @@ fn starts_anew(clause: [Word], phrase: [Word]) -> Bool {
 
 // Clerks spread one motion or one vote over several sentences. This moves such pieces into the
 // statement that they belong to, so that nothing is moved or counted twice.
-fn join_to_earlier(edit earlier: List<Statement>, edit statement: Statement) {
+fn join_to_earlier(edit earlier: List<Statement>, edit statement: Statement, index: Index) {
   if edit earlier.last_where(it => says_anything(it)) is some(previous) {
     join_names(edit previous, edit statement)
   }
 
-  join_votes(edit earlier, edit statement)
+  join_votes(edit earlier, edit statement, index)
 
   // A second that belongs to no motion shows that the notes have one that wasn't recognized.
   if statement.seconder is not none and statement.proposal is none and statement.result is none {

@@ -1,7 +1,11 @@
+import ./agenda { Item }
+
+const no_agenda = Index([])
+
 // An M for each motion, with its mover and seconder, and a V for each vote, with its count.
 fn outline(text: Str, titles: [Text] = []) -> Text {
   var parts = List<Text>()
-  for statement in read_notes(text, titles) {
+  for statement in read_notes(text, Index(titles.map(title => Item { key: title, title }))) {
     names = "{statement.mover}/{statement.seconder else ""}"
     if statement.proposal is not none { parts.push("M{names}") }
     if statement.result is some(result) { parts.push("V{result.tally?.text else ""}") }
@@ -34,7 +38,7 @@ test "a count and its verdict are one vote" {
 
 test "a motion dies only once" {
   for text in ["No second, motion died", "Motion failed. No second.", "No second. Motion fails."] {
-    expect read_notes(text).filter_map(it => it.result?.verdict) == [:died]
+    expect read_notes(text, no_agenda).filter_map(it => it.result?.verdict) == [:died]
   }
 }
 
@@ -56,7 +60,7 @@ test "an item that's called an amendment isn't a motion to amend" {
 
 test "every line with words gets a statement" (lines: List<Text>) {
   text = lines.join("\n")
-  statements = read_notes(text)
+  statements = read_notes(text, no_agenda)
   for number, line in text.lines() {
     if words_of(line).size > 2 { expect statements.any(it => it.place.line == number) }
   }

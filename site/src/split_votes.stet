@@ -3,7 +3,7 @@ part of notes
 
 // "Vote 3-2. Motion carried." is one vote. Read as two, it could pass an amendment and then the
 // main motion. So two results are one vote, unless something shows that they can't be.
-fn join_votes(edit earlier: List<Statement>, edit statement: Statement) {
+fn join_votes(edit earlier: List<Statement>, edit statement: Statement, index: Index) {
   if statement.proposal is not none { return }
   second = copy (statement.result else return)
   at = earlier.find_last_where(it => is_business(it)) else return
@@ -18,13 +18,14 @@ fn join_votes(edit earlier: List<Statement>, edit statement: Statement) {
   }
 
   if not vote_talk.cover(said.first_items(2)) { return }
+  between = earlier[at + 1..].filter(it => it.poll is none and says_anything(it))
+  if between.any(it => not has_uncounted(it.topic) and index.is_new_business(it.topic)) { return }
   if is_all_in_favor(first) and second.is_lost() {
     earlier[at].result = Result { ..first, is_disputed: first.verdict is none }
     return
   }
 
-  is_next = earlier[at + 1..].all(it => it.poll is not none or not says_anything(it))
-  if not is_one_vote(first, second, is_next) { return }
+  if not is_one_vote(first, second, is_next: between.is_empty()) { return }
 
   // If a motion to reconsider passed, what follows may be the item's new outcome.
   is_reopened = first.verdict is none and not first.is_lost() and is_on_reopening(earlier[..at + 1])

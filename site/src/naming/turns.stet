@@ -103,6 +103,24 @@ fn is_label(word: Word) -> Bool {
     and parts_of(word.text).all(part => is_part(part))
 }
 
+// Whether a sentence is a heading, or else plainly turns to some item.
+pub fn Index.is_new_business(self, sentence: [Word]) -> Bool {
+  last = sentence.last() else return false
+  if last.ends_heading() and not keywords(sentence).is_empty() { return true }
+  end = sentence.find_where(word => word.ends_heading()).map(at => at + 1) else sentence.size
+  items = match @named(sentence[..end], none) {
+    :these(items, _) => items
+    :consent_bundle => @consent_items()
+    :doubtful(_) => return sentence[0].text == "item"
+    :nothing | :the_rest => return false
+  }
+
+  @names_in(sentence, items).any(name => name.start == 0 and name.end == sentence.size)
+    or @begins_with_heading(sentence, items)
+    or @goes_to(sentence, items)
+    or @takes_out_of_turn(sentence, items)
+}
+
 // As "Back to item 5" and "Council took up the fence" do.
 pub fn Index.goes_to(self, words: [Word], items: [Int]) -> Bool {
   @names_in(words, items).any(name => {

@@ -97,3 +97,34 @@ test "a count isn't joined to a result that needs no vote" {
   expect_reading("{moved} 4-1.\nReport received.", [approved("5"), "7 Noted"])
   expect_reading("{reconsidering} All in favor.\nWithdrawn.", [])
 }
+
+test "a result under the next item isn't joined to this one's vote" {
+  turn = each("Item 5.", "5. Dog park fence", "The fence.", "Fence: long talk.", "Back to item 5.")
+  (count, shown) = each(("4-1.", "4–1"), ("All in favor.", "unanimous"))
+  (result, row) = each(
+    ("Tabled.", "5 Tabled"),
+    ("Approved.", "5 Approved"),
+    ("Denied.", "5 Denied"),
+    ("Failed.", "loose end?"),
+  )
+
+  roof = "Item 4. Chen moved approval, Diaz seconded."
+  expect_reading("{roof} {count}\n{turn}\n{result}", ["4 Approved, Chen / Diaz, {shown}", row])
+  expect_reading("{roof} Carried.\n{turn}\n{count}", ["4 Approved, Chen / Diaz", "loose end?"])
+}
+
+test "nor is one under a heading that the agenda doesn't have" {
+  notes = "{moved} 4-1.\n{each("Stop sign:", "Item 9.")}\nFailed."
+  expect_reading(notes, [approved("5"), "loose end?"])
+}
+
+test "a remark doesn't part an amendment's count from its verdict" {
+  remark = each(
+    "Ford explained her vote.",
+    "Diaz asked whether this affects item 4.",
+    "Opposed:\nFord and Lind.",
+    "Ayes: Chen, Park, Bills.",
+  )
+
+  expect_reading("{amending} Vote 3-2.\n{remark}\nMotion carried.", [])
+}
