@@ -97,7 +97,14 @@ pub fn follow(items: [Item], notes: Str, marks: [Mark], answers: [Answer] = []) 
 }
 
 fn Reader.read_all(edit self, statements: [Statement]) {
-  for statement in statements { @read(statement) }
+  for statement in statements {
+    if @has_item_for_mover(statement) {
+      @read(Statement { ..statement, topic: statement.words, proposal: none, mover: "" })
+    } else {
+      @read(statement)
+    }
+  }
+
   @floor.clear(:unrecorded)
 }
 
@@ -107,6 +114,7 @@ fn Reader.read(edit self, statement: Statement) {
   @is_change = @is_agenda_change(statement)
   if @picked() == @discussed { @asides.extend(@mentions.map(mention => mention.place)) }
   since = @floor.log.size
+  stage = @agenda_stage()
   if @is_attendance(statement) {
     @read_remark(Statement { ..statement, topic: statement.words })
   } else if @is_change and is_item_moved(statement) {
@@ -121,6 +129,7 @@ fn Reader.read(edit self, statement: Statement) {
 
   @weigh_turn(statement, since)
   @note_doubts(statement)
+  for item in @moved_from_bundle(statement, stage, since) { @note_doubt(item) }
 
   // Each line gets a moment, so that the page can say what was pending during it.
   if @floor.log.last()?.place.line != @place.line { @floor.remark(@place, :discussion) }

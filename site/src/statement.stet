@@ -1,6 +1,7 @@
 // Reads what one clause says: who moved what, and how it ended.
 import ./ballots { Poll }
 import ./floor { Place }
+import ./intent { begins_with_agenda }
 import ./names { name_end, name_in, name_start, remove_span, take_pair, take_seconder }
 import ./results { Result, amendment_words, changes, find_result, hearsay, speakers }
 import ./tally { find_tally }
@@ -127,7 +128,14 @@ fn opening_at(words: [Word], at: Size, lead: [Word]) -> Opening? {
 
   if moving.end_at(words, at) is some(end) {
     is_travel = not words[end - 1].ends_phrase and elsewhere.begin(words[end..])
-    return if is_travel or lead.last()?.text == "who" { none } else { with_mover(words, at, end) }
+
+    // As in "Agenda approved with item 5 moved to February".
+    is_change = begins_with_agenda(words)
+      and lead.any(word => word.text == "with")
+      and words.get(end)?.text == "to"
+      and name_start(words, at) == at
+    is_talk = is_travel or is_change or lead.last()?.text == "who"
+    return if is_talk { none } else { with_mover(words, at, end) }
   }
 
   if suggesting.end_at(words, at) is some(end) {

@@ -37,6 +37,10 @@ fn Reader.named_by_heading(self, words: [Word]) -> Naming {
   @named(words_of("agenda"))
 }
 
+fn is_agenda_with_change(words: [Word]) -> Bool {
+  changes_agenda(words) and words.any(word => word.text == "with") and rearranging.are_in(words)
+}
+
 // Whether the clause tells of a change to the agenda that's being approved.
 fn Reader.is_agenda_change(self, statement: Statement) -> Bool {
   said = if statement.proposal is some(proposal) and not is_item_moved(statement) {
@@ -72,6 +76,72 @@ fn is_item_moved(statement: Statement) -> Bool {
     and statement.topic.last() is some(last)
     and not last.ends_phrase
     and not last.written.ends_with(".")
+}
+
+// As in "Minutes moved to February".
+fn Reader.has_item_for_mover(self, statement: Statement) -> Bool {
+  proposal = statement.proposal else return false
+  statement.mover != ""
+    and statement.seconder is none
+    and statement.result is none
+    and @is_on_agenda()
+    and intent_of(proposal.words).is_vague
+    and @index.all().any(item => @index.shares_a_word(item, words_of(statement.mover)))
+}
+
+type AgendaStage = under_discussion | just_decided | elsewhere
+
+fn Reader.agenda_stage(self) -> AgendaStage {
+  if @is_on_agenda() { return :under_discussion }
+  is_topic = @current() is some(item) and is_agenda_title(@index.items[item].title)
+  if is_topic { :just_decided } else { :elsewhere }
+}
+
+// The bundled items that the clause names by their titles where it may be changing the agenda. No
+// list of verbs would do, so while the agenda is under discussion any mention counts. `stage` is as
+// it was before the clause, whose moments begin at `since`.
+fn Reader.moved_from_bundle(
+  self,
+  statement: Statement,
+  stage: AgendaStage,
+  since: Size,
+) -> List<Int> {
+  said = match statement.proposal {
+    some(proposal) => statement.topic + proposal.words + (statement.result?.after else [])
+    none => statement.topic
+  }
+
+  moved = @floor.log[since..].filter_map(moment => match moment.event {
+    :moved(motion) => some(motion)
+    else => none
+  })
+
+  is_rearranging = @is_change or rearranging.are_in(said)
+  is_reordering = moved.any(motion => motion.purpose == :procedure)
+    and (is_rearranging or bringing_up.are_in(said) or putting_back.are_in(said))
+  is_of_agenda = is_rearranging and (stage == :just_decided or names_agenda(said))
+  if stage != :under_discussion and not is_of_agenda and not is_reordering { return [] }
+
+  cited = @index.lists(statement.words, @current()).flat_map(list => list.flat_map(it => it.items))
+  described = @index.mentioned(said, @index.all())
+  titled = @index.titled(described, said)
+  other_words = said.filter(word => not titled.has(word.text) and not rearranging.has(word))
+  @index.all().filter(item => {
+    is_named = described.has(item) or (is_rearranging and @index.shares_a_word(item, other_words))
+    is_taken_up =
+      @discussed.has(item) and (@discussed.size > 1 or not (is_rearranging or is_reordering))
+    is_named
+      and not cited.has(item)
+      and not is_taken_up
+      and not moved.any(motion => motion.purpose.is_main and motion.items.has(item))
+      and @is_waiting(item)
+  })
+}
+
+// "The consent agenda" and "the next agenda" aren't this one.
+fn names_agenda(words: [Word]) -> Bool {
+  at = words.find_where(word => word.text == "agenda") else return false
+  at == 0 or not other_agendas.has(words[at - 1])
 }
 
 // Under the agenda, "Item 5 taken early" and "Item 5: no longer needed" may only be changes to it.

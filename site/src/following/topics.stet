@@ -15,7 +15,8 @@ fn Reader.read_remark(edit self, statement: Statement) {
   opening = words[..words.find_where(word => word.ends_phrase).map(at => at + 1) else words.size]
   if opening.any(word => word.text == "vote") { return }
   is_turning = turning.are_in(words)
-  if hearsay.are_in(opening) and not is_turning and not starts_with_number(words) { return }
+  is_heading = starts_with_number(words) or is_agenda_with_change(words)
+  if hearsay.are_in(opening) and not is_turning and not is_heading { return }
   naming = @named_by_heading(if @named_by_heading(opening) == :nothing { words } else { opening })
   is_announced =
     is_turning or starts_with_number(words) or (@place.clause == 0 and opening.size <= 6)

@@ -1,8 +1,11 @@
 // Approving the agenda never approves an item that it removes or moves.
 import ../meeting { Meeting }
+import ../minutes { Answer }
 import ../review { Review }
 import ./council { made_up, pick }
-import ./town { approved, carried, carried_over, expect_reading, reading, vote }
+import ./town {
+  approved, carried, carried_over, expect_reading, position, reading, reading_of, vote,
+}
 
 test "approving the agenda with a change approves the agenda alone" {
   notes = each(
@@ -122,5 +125,85 @@ test "the meeting can leave the agenda with no vote on it" {
   expect_reading("Item 2.\n{notes}", [approved("5")])
   expect_reading("Item 2.\n{carried("to approve consent except 3c")}", [
     approved("3a"), approved("3b"),
+  ])
+}
+
+const calendar = "Kim moved the consent calendar, Lind seconded. Carried 5-0."
+
+fn bundled(number: Str) -> Text { "{number} Approved, Kim / Lind, 5–0" }
+
+test "she's asked about a consent item that the agenda's approval moves, however it's named" {
+  item = each("tree contract", "the tree contract", "the contract", "3c")
+  change = "{item} {each("moved to new business", "moved to February", "moved up", "struck", "dropped", "to be heard last")}"
+  notes = each(
+    "Item 2. {change}.\n{vote}",
+    "Item 2. Chen moved approval, Diaz seconded.\n{change}.\nCarried 4-1.",
+    "Item 2. {carried("approval with {change}")}",
+    carried("to approve the agenda with {change}"),
+    "Approval of the agenda with {change}.\n{vote}",
+    "Agenda approved with {change}, 4-1 (Chen/Diaz)",
+  )
+
+  expect_reading("{notes}\n{calendar}", [approved("2"), bundled("3a"), bundled("3b"), "3c pulled?"])
+}
+
+test "and about one that's moved by a motion, or just after the agenda's vote" {
+  notes = each(
+    "Item 2. Ford moved to move the tree contract to new business. Carried. {vote}",
+    "Item 2. Tree contract moved from the consent calendar to new business. {vote}",
+    "Item 2. {vote} Tree contract struck.",
+    "Item 2. {vote} Ford moved to amend the agenda to move the tree contract down. Carried.",
+    "Item 2. {vote} {each("", "Item 4.")} Ford moved to hear the tree contract last. Carried.",
+  )
+
+  expect_reading("{notes}\n{calendar}", [approved("2"), bundled("3a"), bundled("3b"), "3c pulled?"])
+}
+
+test "an item whose title looks like a mover's name can be moved too" {
+  expect_reading("Item 2. Bills moved to {each("new business", "February")}.\n{vote}\n{calendar}", [
+    approved("2"), bundled("3a"), bundled("3c"), "3b pulled?",
+  ])
+
+  expect_reading("Item 2. Bills moved approval. Carried.\n{calendar}", [
+    "2 Approved, Bills", bundled("3a"), bundled("3b"), bundled("3c"),
+  ])
+}
+
+test "whatever is said of a consent item under the agenda, the calendar doesn't approve it" (
+  letters: List<u8>,
+) {
+  word = made_up(letters)
+  for notes in [
+    "Tree contract {word}ed.\n{vote}",
+    "Diaz asked to {word} the tree contract.\n{vote}",
+    "Ford moved approval.\nStaff wants the tree contract {word}ed.\nCarried.",
+    "Approved 5-0, tree contract {word}ed.",
+    carried("approval with the tree contract {word}ed"),
+  ] {
+    expect (notes, carried_over("Item 2.\n{notes}\n{calendar}").has("3c")) == (notes, true)
+  }
+}
+
+test "her answer about it counts, and its own vote needs none" {
+  notes = "Item 2. Tree contract moved to new business.\n{vote}\n{calendar}"
+  others: List<Text> = [approved("2"), bundled("3a"), bundled("3b")]
+  expect_reading("{notes}\nTree contract: {vote}", others + [approved("3c")])
+
+  review = Review(Meeting { agenda: town.agenda, notes })
+  [place] = review.places_singling_out(position("3c")) else panic("it's singled out once")
+  was_pulled = each(true, false)
+  answers = [Answer { place, item_key: review.items[position("3c")].key, was_pulled }]
+  expect reading_of(Meeting { agenda: town.agenda, notes, answers })
+    == if was_pulled { others } else { others + [bundled("3c")] }
+}
+
+test "a change that names no consent item leaves the calendar whole" {
+  notes = each(
+    "Item 2. {each("Consent calendar moved to the end.", "Item 5 moved up.", "No changes.")} {vote}",
+    "Item 2. {vote}\nConsent calendar: minutes, bills, tree contract.",
+  )
+
+  expect_reading("{notes}\n{calendar}", [
+    approved("2"), bundled("3a"), bundled("3b"), bundled("3c"),
   ])
 }
