@@ -66,6 +66,8 @@ type Reader {
   // The items that a motion is on if it names none, and the last single item that was.
   topic: List<Int> = [],
   last_item: Int? = none,
+  // The size of the log when the notes last gave the topic a heading, or 0 if they haven't.
+  headed_at: Int = 0,
   // The items that the notes last plainly turned to. They differ from the topic while they have no
   // outcome, if `mentions` or the motion at `fork` have led away from them.
   discussed: List<Int> = [],
@@ -82,14 +84,13 @@ type Reader {
 }
 
 pub fn follow(items: [Item], notes: Str, marks: [Mark], answers: [Answer] = []) -> Minutes {
-  index = Index(items)
-  statements = read_notes(notes, index)
-  var reader = Reader { index, marks, answers }
+  var reader = Reader { index: Index(items), marks, answers }
+  statements = read_notes(notes, reader.index)
   reader.read_all(statements)
 
   // A mention has done things, such as end the pending motion, by the time that it's known for one.
   if not reader.asides.is_empty() {
-    reader = Reader { index, marks, answers, asides: reader.asides }
+    reader = Reader { index: Index(items), marks, answers, asides: reader.asides }
     reader.read_all(statements)
   }
 
@@ -98,11 +99,7 @@ pub fn follow(items: [Item], notes: Str, marks: [Mark], answers: [Answer] = []) 
 
 fn Reader.read_all(edit self, statements: [Statement]) {
   for statement in statements {
-    if @has_item_for_mover(statement) {
-      @read(Statement { ..statement, topic: statement.words, proposal: none, mover: "" })
-    } else {
-      @read(statement)
-    }
+    if @has_item_for_mover(statement) { @read(statement.as_remark()) } else { @read(statement) }
   }
 
   @floor.clear(:unrecorded)

@@ -14,6 +14,7 @@ pub table Gap   | reason: Str {
   in_question   | "The notes don't show whether a motion was on it or on another item."
   singled_out   | "The notes single it out, and don't say whether it stayed in the bundle."
   maybe_pulled  | "Something was pulled from its bundle, and the notes don't say what."
+  moved_again   | "It was decided, and then came up again with no clear vote."
   conflict      | "The notes give it two outcomes that disagree."
   notes_changed | "The notes now disagree with the outcome that you recorded."
 }
@@ -30,6 +31,7 @@ type Effect =
   | nothing
   | hint(Gap)      // It explains an open item, and leaves a decided one alone.
   | unsettle(Gap)  // It opens even a decided item.
+  | oppose         // It decides nothing, but an approval can't stand beside it.
   | hear(Outcome)  // It deals with the item in passing, with no vote.
   | decide(Outcome)
 
@@ -98,7 +100,12 @@ pub fn standing_of(log: [Moment], item: Int) -> Standing {
       :hint(:singled_out) if standing.outcome()?.weight == :passing => :open(:singled_out)
       :hint(:in_question) if is_only_heard(log, standing) => :open(:in_question)
       :hint(gap) => with_hint(standing, gap)
+      // Only reopening an item frees it from a final decision, or from a conflict.
+      :unsettle(:reopened) => :open(:reopened)
+      :unsettle(_) if standing is :open(:moved_again | :conflict) => standing
+      :unsettle(_) if standing.outcome()?.weight == :final => :open(:moved_again)
       :unsettle(gap) => :open(gap)
+      :oppose => if standing.outcome() == :approved { :open(:conflict) } else { standing }
       // Hearing an item again doesn't make up for a vote that's missing.
       :hear(_) if standing is :open(gap) and Int(gap) >= Int(Gap.only_amended) => standing
       // A motion that wasn't understood can't be said to disagree with an approval.
@@ -137,7 +144,7 @@ fn with_hint(standing: Standing, gap: Gap) -> Standing {
 
 fn with_outcome(standing: Standing, outcome: Outcome, at: Int) -> Standing {
   match standing {
-    :open(:conflict) => standing
+    :open(:moved_again | :conflict) => standing
     :open(_) => :decided(outcome, at)
     :decided(earlier, _) => match second_outcome(earlier, outcome) {
       :replaces => :decided(outcome, at)
@@ -245,6 +252,7 @@ fn effect_of_vote(motion: Motion, vote: Vote) -> Effect {
     // When a bundle or a motion to deny fails, nothing has been decided about the item itself.
     (:main, :failed) if motion.aim != :denied => :decide(:failed)
     (:main, :died) if motion.aim != :denied => :decide(:died)
+    (:bundle | :regrouped, :failed) if motion.aim == :approved => :oppose
     else => :nothing
   }
 }

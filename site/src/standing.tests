@@ -89,6 +89,22 @@ test "a second decision conflicts with a final one, unless the item was reopened
   expect fate([postpone, carry, :say(:settled(0, :no_action))]) == :got(:postponed)
 }
 
+test "a vote that's missing or unclear doesn't clear the way for a second decision" {
+  deny = Step.move(:main, :denied)
+  gap = each(Step.adjourn, Step.vote(:unclear))
+  expect fate([approve, carry, deny, gap]) == :lacks(:moved_again)
+  expect fate([approve, carry, deny, gap, deny, carry]) == :lacks(:moved_again)
+  expect fate([approve, carry, deny, carry, approve, gap, approve, carry]) == :lacks(:conflict)
+  expect fate([approve, carry, deny, gap, reopen, carry, deny, carry]) == :got(:denied)
+}
+
+test "a bundle that fails decides nothing, but conflicts with an approval" {
+  expect fate([bundle, defeat]) == :lacks(:undecided)
+  expect fate([bundle, defeat, bundle, carry]) == :got(:approved)
+  expect fate([bundle, carry, bundle, defeat]) == :lacks(:conflict)
+  expect fate([pull, approve, carry, bundle, defeat]) == :got(:approved)
+}
+
 test "noting an item doesn't hide a missing vote" {
   expect fate([approve, :adjourn, :say(:settled(0, :noted))]) == :lacks(:no_vote)
   expect fate([:move(:main, :noted), amend, carry, carry]) == :got(:noted)

@@ -25,6 +25,11 @@ pub data Statement {
   poll: Poll? = none,
 }
 
+// The same clause, with nothing in it taken for a motion.
+pub fn Statement.as_remark(self) -> Statement {
+  Statement { ..self, topic: @words, proposal: none, mover: "" }
+}
+
 const moving = Phrases("moved, moves, motioned, made a motion, makes a motion, m/s, so moved")
 const moving_and_carrying = Phrases("m/s/c, m/s/p, msc, msp")
 const suggesting = Phrases("proposed, proposes, offered, offers, suggested, suggests")

@@ -16,6 +16,8 @@ const verb_ends = Phrases("with, w/, without, minus, less, except, excluding, an
 const then_approving = Phrases("and approve, and adopt, then approve, then adopt")
 
 fn is_agenda_title(title: Str) -> Bool {
+  // It's asked at every clause, and most titles needn't be split into words.
+  if not title.lower_ascii().contains("agenda") { return false }
   words = words_of(title)
   words.any(word => word.text == "agenda") and not other_agendas.are_in(words)
 }

@@ -109,7 +109,11 @@ fn Reader.standing_outcome(self, item: Int) -> Outcome? {
   standing.standing_of(@floor.log, item).outcome()
 }
 
-fn Reader.is_finished(self, item: Int) -> Bool { @standing_outcome(item)?.weight == :final }
+fn Reader.is_finished(self, item: Int) -> Bool {
+  standing.standing_of(@floor.log, item) is :decided(outcome, at)
+    and outcome.weight == :final
+    and at >= @headed_at
+}
 
 fn Reader.unmentioned(self) -> List<Int> {
   @index.all().filter(item => {

@@ -8,7 +8,11 @@ const turning = Phrases("""
 
 fn Reader.read_remark(edit self, statement: Statement) {
   words = @take_pulls(statement.topic)
-  if words.size == statement.topic.size and @marked_item() is some(item) { return @take_up([item]) }
+  if words.size == statement.topic.size and @marked_item() is some(item) {
+    @take_up([item])
+    return @note_heading(statement, [item])
+  }
+
   if words.is_empty() { return }
 
   // While a motion is pending, other items are often mentioned without being taken up.
@@ -27,9 +31,17 @@ fn Reader.read_remark(edit self, statement: Statement) {
     @is_on_consent() and naming is :these(items, true) and items.all(item => @is_waiting(item))
   if not is_in_bundle or is_turning or name_size(words, @titled(words, naming)) == words.size {
     @turn_to(naming, words)
+    @note_heading(statement, @items_of(naming))
   } else if starts_with_number(words) and @floor.pending.is_empty() {
     // The next motion may be on this item or on the rest, so it has to say which.
     @set_topic([])
+  }
+}
+
+// An item that has been decided takes no more motions, unless the notes plainly come back to it.
+fn Reader.note_heading(edit self, statement: Statement, items: [Int]) {
+  if items == @topic and not @is_aside() and @is_turn(statement, items) {
+    @headed_at = @floor.log.size
   }
 }
 
@@ -93,6 +105,7 @@ fn Reader.take_up(edit self, items: [Int]) {
 
 fn Reader.set_topic(edit self, items: [Int]) {
   if @is_aside() { return }
+  if items != @topic { @headed_at = 0 }
   @topic = items
   @heading = ""
   if items is [item] { @last_item = item }

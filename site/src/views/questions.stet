@@ -51,7 +51,8 @@ fn likely_outcomes(gap: Gap, is_routine: Bool) -> List<Outcome> {
     :unmentioned => [:not_reached, :withdrawn]
     :undecided | :pulled | :only_amended => [:postponed, :no_action]
     :no_vote | :unclear_vote => [:approved, :failed]
-    :reopened | :in_question | :singled_out | :maybe_pulled | :conflict | :notes_changed => []
+    :reopened | :in_question | :singled_out | :maybe_pulled => []
+    :moved_again | :conflict | :notes_changed => []
   }
 }
 

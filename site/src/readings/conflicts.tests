@@ -1,0 +1,47 @@
+// A different decision after a final one is a conflict, unless the item was reconsidered.
+import ../meeting { Meeting }
+import ../review { Review }
+import ./town { agenda, approved, carried, expect_reading, position, vote }
+
+const lost = "Ford moved approval, Lind seconded. Failed 2-3."
+
+fn expect_conflict(notes: Str, number: Str) {
+  review = Review(Meeting { agenda, notes })
+  expect (notes, review.fates[position(number)], review.unlisted)
+    == (notes, :unresolved(:conflict), [])
+}
+
+test "however the notes come back to an item, a different decision on it is a conflict" {
+  first = each("Item 5. {vote}", "Item 5 approved 5-0.", "Item 5. {carried("to cancel the fence")}")
+  between = each("", "Item 4. {vote}", "Item 4. Long talk.")
+  heading = each("Item 5.", "Item 5:", "Dog park fence\n", "Back to the fence.", "5. More talk.")
+  second = each(lost, carried("to deny"), carried("to table"), "Denied 3-2.", "Postponed.")
+  expect_conflict("{first}\n{between}\n{heading} {second}", "5")
+}
+
+test "so is one on a consent item, or on the whole calendar" {
+  expect_conflict("Consent approved.\n{each("Item 3c.", "Consent calendar.")} {lost}", "3c")
+}
+
+test "a motion that agrees with the decision, or decides nothing, is no conflict" {
+  again = "Item 5. {vote}\nItem 5."
+  expect_reading("{again} Ford moved to deny. Failed.", [approved("5")])
+  expect_reading("{again} Ford moved approval. Carried.", ["5 Approved, Ford"])
+  expect_reading("{again} Ford moved to reconsider. Carried. {lost}", [
+    "5 Motion failed, Ford / Lind, 2–3",
+  ])
+}
+
+test "without a heading, or after its second vote, a motion isn't given to a decided item" {
+  notes = each(
+    "Item 5. {vote}",
+    "Item 5. {vote}\nFence work starts in May.",
+    "Item 5. {vote}\nItem 5. {vote}",
+  )
+
+  expect_reading("{notes}\n{lost}", [
+    approved("5"),
+    " Motion failed, Ford / Lind, 2–3",
+    "not listed?",
+  ])
+}
