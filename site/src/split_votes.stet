@@ -18,7 +18,7 @@ fn join_votes(edit earlier: List<Statement>, edit statement: Statement, index: I
   }
 
   if not vote_talk.cover(said.first_items(2)) { return }
-  between = earlier[at + 1..].filter(it => it.poll is none and says_anything(it))
+  between = earlier[at + 1..].filter(it => it.poll is none and not vote_talk.cover(it.topic))
   if between.any(it => not has_uncounted(it.topic) and index.is_new_business(it.topic)) { return }
   if is_all_in_favor(first) and second.is_lost() {
     earlier[at].result = Result { ..first, is_disputed: first.verdict is none }
@@ -36,6 +36,9 @@ fn join_votes(edit earlier: List<Statement>, edit statement: Statement, index: I
   is_disputed = is_reopened and is_bare_loss(second)
   earlier[at].result = Result { ..joined(first, second), is_disputed }
   statement.result = none
+
+  // The "Amendment" of "Amendment carried" mustn't go on to name an item.
+  if vote_talk.cover(statement.topic) { statement.topic.clear() }
   statement.sentence = earlier[at].sentence
 }
 

@@ -128,3 +128,11 @@ test "a remark doesn't part an amendment's count from its verdict" {
 
   expect_reading("{amending} Vote 3-2.\n{remark}\nMotion carried.", [])
 }
+
+test "a vote in three sentences is still one, though an item is called an amendment" {
+  result = each("Vote 5-0. Amendment carried. All in favor.", "Vote 3-2. Amendment carried. 3-2.")
+  expect_reading("{amending} {result}", [])
+  expect_reading("{amending} Vote 3-2.\nAmendment carried.\nMotion carried 4-1.", [
+    "5 Approved as amended, Chen / Diaz, 4–1",
+  ])
+}
