@@ -5,9 +5,9 @@ import ./floor { Place }
 import ./index { Index }
 import ./intent { intent_of }
 import ./numbering { read_numbering }
-import ./results { Result, vote_talk }
+import ./results { Result, amendment_words, vote_talk }
 import ./statement { Proposal, Statement, read_statement }
-import ./tally { Tally }
+import ./tally { Tally, find_tally }
 import ./words { Phrases, Span, Word, words_of }
 
 part split_votes
@@ -22,9 +22,10 @@ const before_letters = Phrases("item, and, through, to, pulled, except")
 // `index` is the agenda's. Every line that has words gets a statement.
 pub fn read_notes(text: Str, index: Index) -> List<Statement> {
   amended = index.items.flat_map(item => amended_things(words_of(item.title)))
+  has_dashed_numbers = index.items.any(item => item.number.has('-'))
   var statements = List<Statement>()
   for line, written in text.lines() {
-    for (clause, words) in numbered_clauses(line_words(written, amended)) {
+    for (clause, words) in numbered_clauses(line_words(written, amended), has_dashed_numbers) {
       found = find_poll(words, is_expected: statements.last()?.poll is not none)
       var statement = read_statement(Place { line, clause }, found?.1 else words)
       (statement.words, statement.poll) = (words, found?.0)
@@ -108,8 +109,8 @@ fn line_words(line: Str, amended: [Text]) -> List<Word> {
 }
 
 // The clerk's saved answers go by these numbers, which count an abbreviation's full stop too.
-fn numbered_clauses(line: [Word]) -> List<(Int, List<Word>)> {
-  pieces = sentences_of(line)
+fn numbered_clauses(line: [Word], has_dashed_numbers: Bool) -> List<(Int, List<Word>)> {
+  pieces = sentences_of(line, has_dashed_numbers)
   var clauses = List<(Int, List<Word>)>(), sentence = List<Word>(), skipped = 0, stops = 0
   for at, piece in pieces {
     sentence.extend(piece)
@@ -126,10 +127,10 @@ fn numbered_clauses(line: [Word]) -> List<(Int, List<Word>)> {
   clauses
 }
 
-fn sentences_of(words: [Word]) -> List<List<Word>> {
+fn sentences_of(words: [Word], has_dashed_numbers: Bool) -> List<List<Word>> {
   var sentences = List<List<Word>>(), start = 0
   for at in 0..words.size {
-    if at + 1 == words.size or ends_sentence(words, at) {
+    if at + 1 == words.size or ends_sentence(words, at, has_dashed_numbers) {
       sentences.push(words[start..at + 1].list())
       start = at + 1
     }
@@ -138,14 +139,17 @@ fn sentences_of(words: [Word]) -> List<List<Word>> {
   sentences
 }
 
-fn ends_sentence(words: [Word], at: Size) -> Bool {
+// A line that begins "4-1." begins with a count, unless the agenda numbers its items like that.
+fn ends_sentence(words: [Word], at: Size, has_dashed_numbers: Bool) -> Bool {
   word = words[at]
   if word.written.ends_with(";") { return true }
 
   // "J. Chen" has an initial, and "items B and C." doesn't.
   is_cited = at > 0 and (before_letters.has(words[at - 1]) or words[at - 1].text.size == 1)
   is_initial = word.text.size == 1 and word.is_capitalized() and not is_cited
-  is_label = at == 0 and read_numbering("{word.written} Title").label != ""
+  is_label = at == 0
+    and read_numbering("{word.written} Title").label != ""
+    and (has_dashed_numbers or find_tally([word]) is none)
 
   // "Ford voted no." ends a sentence, and "Ordinance No. 12" doesn't.
   is_abbreviation = shortened.has(word) and (word.text != "no" or words[at + 1].text[0].is_digit())
@@ -219,9 +223,11 @@ fn join_names(edit previous: Statement, edit statement: Statement) {
     and statement.result is none
   if not is_open and not is_same_vote { return }
 
+  // "Amendment by Lind" is a motion of its own, and doesn't say who made the one before it.
   is_bare = statement.proposal is some(proposal)
     and proposal.words.is_empty()
     and statement.topic.is_empty()
+    and (not proposal.is_amendment or (is_open and amendment_words.are_in(previous.words)))
   if is_bare and previous.mover == "" {
     previous.mover = replace(edit statement.mover, "")
     statement.proposal = none

@@ -33,7 +33,9 @@ fn join_votes(edit earlier: List<Statement>, edit statement: Statement, index: I
     return
   }
 
-  is_disputed = is_reopened and is_bare_loss(second)
+  is_recounted =
+    first.tally is some(one) and second.tally is some(other) and not one.agrees_with(other)
+  is_disputed = first.is_disputed or (is_reopened and (is_bare_loss(second) or is_recounted))
   earlier[at].result = Result { ..joined(first, second), is_disputed }
   statement.result = none
 

@@ -80,3 +80,8 @@ test "a motion to table what has been amended only tables it" {
   notes = "{moved} Ford moved to table the motion as amended, carried 3-2."
   expect_decided(notes, ["3 Tabled, Ford, 3–2"])
 }
+
+test "an amendment that gives only its mover isn't taken for the mover of what came before" {
+  before = each("Item 3. Motion to approve.", "{moved} Ford moved to table. Failed 2-3.")
+  expect_decided("{before} Amendment by Lind. Carried 3-2.", [])
+}

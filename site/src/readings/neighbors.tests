@@ -1,5 +1,6 @@
 // Results that stand side by side are one vote if they agree, and two if they can't be one.
-import ./town { approved, expect_reading, reading, vote }
+import ../meeting { Meeting }
+import ./town { approved, expect_reading, reading, reading_of, vote }
 
 const moved = "Item 5. Chen moved approval, Diaz seconded."
 const amending = "{moved} Ford moved to amend, Lind seconded."
@@ -135,4 +136,13 @@ test "a vote in three sentences is still one, though an item is called an amendm
   expect_reading("{amending} Vote 3-2.\nAmendment carried.\nMotion carried 4-1.", [
     "5 Approved as amended, Chen / Diaz, 4–1",
   ])
+}
+
+test "a count that begins a line is a vote, unless items are numbered like that" {
+  expect_reading("{amending}\n4-1. Main motion carried 5-2.", [
+    "5 Approved as amended, Chen / Diaz, 5–2",
+  ])
+
+  notes = "Roof: Chen moved approval.\n4-2. Vans"
+  expect reading_of(Meeting { agenda: "4-1. Roof\n4-2. Vans", notes }) == []
 }
