@@ -2,6 +2,8 @@
 import ./floor { Moment, Motion, Place, Remark, Vote }
 import ./outcome { Outcome }
 
+part decisions
+
 // Why an item has no outcome. A later case says more than an earlier one, and replaces it.
 pub table Gap   | reason: Str {
   unmentioned   | "The notes never mention it."
@@ -92,29 +94,93 @@ pub fn standing_of(log: [Moment], item: Int) -> Standing {
     }
   }
 
-  var standing = Standing.open(:unmentioned)
-  for at in 0..log.size {
-    standing = match effect_at(log, at, item) {
-      :nothing => standing
-      // An item that was only noted still has to be asked about.
-      :hint(:singled_out) if standing.outcome()?.weight == :passing => :open(:singled_out)
-      :hint(:in_question) if is_only_heard(log, standing) => :open(:in_question)
-      :hint(gap) => with_hint(standing, gap)
-      // Only reopening an item frees it from a final decision, or from a conflict.
-      :unsettle(:reopened) => :open(:reopened)
-      :unsettle(_) if standing is :open(:moved_again | :conflict) => standing
-      :unsettle(_) if standing.outcome()?.weight == :final => :open(:moved_again)
-      :unsettle(gap) => :open(gap)
-      :oppose => if standing.outcome() == :approved { :open(:conflict) } else { standing }
-      // Hearing an item again doesn't make up for a vote that's missing.
-      :hear(_) if standing is :open(gap) and Int(gap) >= Int(Gap.only_amended) => standing
-      // A motion that wasn't understood can't be said to disagree with an approval.
-      :decide(:approved) if is_vague(log, standing) => :decided(:approved, at)
-      :hear(outcome) | :decide(outcome) => with_outcome(standing, outcome, at)
+  // An outcome is the item's own: a vote on it gave it, or the notes settled it so.
+  claim if result is :decided(outcome, at) { decision_at(log, at, item) == outcome }
+
+  // A motion that carries decides each item that stayed in it, if it has the last word. So a bundle
+  // approves its items, and a motion to postpone, table or refer puts its item off. Whatever came
+  // before the item was reopened makes no difference.
+  claim every at in 0..log.size {
+    every from in 0..=at {
+      if carries_for(log, at, item) is some(motion) and is_last_word(log, from, at, item) {
+        result == :decided(motion.aim, at)
+      }
     }
   }
 
+  // A different decision after a final one leaves the item unresolved, unless it was reopened.
+  claim every first in 0..log.size {
+    every second in first..log.size {
+      if are_at_odds(log, first, second, item) { result is :open(:conflict | :moved_again) }
+    }
+  }
+
+  // No outcome outlasts the item's reopening.
+  claim if result is :decided(_, at) {
+    every later in at..log.size { not reopens(log, later, item) }
+  }
+
+  var standing = Standing.open(:unmentioned)
+  for size in 0..log.size {
+    invariant every at in 0..log.size {
+      if is_only_passage(log, at, item) is some(motion) {
+        if at < size {
+          standing == :decided(motion.aim, at)
+        } else {
+          standing is :open(_) and gives_way(standing)
+        }
+      }
+    }
+
+    invariant every at in 0..log.size {
+      every from in 0..=min(at, size) {
+        if carries_for(log, at, item) is some(motion) and is_last_word(log, from, at, item) {
+          if at < size { standing == :decided(motion.aim, at) } else { gives_way(standing) }
+        }
+      }
+    }
+
+    invariant every first in 0..size {
+      every second in first..log.size {
+        if are_at_odds(log, first, second, item) {
+          standing is :open(:conflict | :moved_again)
+            or (size <= second
+              and standing.outcome() == decision_at(log, first, item)
+              and not is_vague(log, standing))
+        }
+      }
+    }
+
+    standing = standing_after(log, size, item, standing)
+  }
+
   standing
+}
+
+fn standing_after(log: [Moment], at: Int, item: Int, standing: Standing) -> Standing {
+  match effect_at(log, at, item) {
+    :nothing => standing
+    // An item that was only noted still has to be asked about.
+    :hint(:singled_out) if standing.outcome()?.weight == :passing => :open(:singled_out)
+    :hint(:in_question) if is_only_heard(log, standing) => :open(:in_question)
+    :hint(gap) => with_hint(standing, gap)
+    // Only reopening an item frees it from a final decision, or from a conflict.
+    :unsettle(:reopened) => :open(:reopened)
+    :unsettle(_) if standing is :open(:moved_again | :conflict) => standing
+    :unsettle(_) if standing.outcome()?.weight == :final => :open(:moved_again)
+    :unsettle(gap) => :open(gap)
+    :oppose => if standing.outcome() == :approved { :open(:conflict) } else { standing }
+    // Hearing an item again doesn't make up for a vote that's missing.
+    :hear(_) if standing is :open(gap) and Int(gap) >= Int(Gap.only_amended) => standing
+    // A motion that wasn't understood can't be said to disagree with an approval.
+    :decide(:approved) if is_vague(log, standing) => :decided(:approved, at)
+    // Nor does it take the place of one that was.
+    :decide(:resolved)
+      if standing is :decided(:resolved, _)
+        and is_vague(log, :decided(:resolved, at))
+        and not is_vague(log, standing) => standing
+    :hear(outcome) | :decide(outcome) => with_outcome(standing, outcome, at)
+  }
 }
 
 // Apart from the moment `at`, nothing ends a motion on the item, unless that's an amendment, and
@@ -180,6 +246,13 @@ pub fn is_decisive(moment: Moment) -> Bool {
 }
 
 fn effect_at(log: [Moment], at: Int, item: Int) -> Effect {
+  claim match result {
+    :hear(outcome) | :decide(outcome) => decision_at(log, at, item) == outcome
+    else => decision_at(log, at, item) is none
+  }
+
+  claim (result == :unsettle(:reopened)) == reopens(log, at, item)
+
   effect = effect_as_read(log, at, item)
   is_void = effect is not :nothing | :hint(_) and is_in_question(log, log[at].origin())
   if is_void { :nothing } else { effect }

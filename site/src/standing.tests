@@ -98,6 +98,20 @@ test "a vote that's missing or unclear doesn't clear the way for a second decisi
   expect fate([approve, carry, deny, gap, reopen, carry, deny, carry]) == :got(:denied)
 }
 
+test "a motion that wasn't understood doesn't let an approval past a cancellation" {
+  var floor = Floor()
+  for (aim, is_vague) in [
+    (Outcome.resolved, false),
+    (Outcome.resolved, true),
+    (Outcome.approved, false),
+  ] {
+    floor.move(Motion { id: floor.log.size, purpose: :main, aim, is_vague, items: [0] })
+    _ = floor.vote(here, Vote { ending: :carried })
+  }
+
+  expect standing_of(floor.log, 0) == :open(:conflict)
+}
+
 test "a bundle that fails decides nothing, but conflicts with an approval" {
   expect fate([bundle, defeat]) == :lacks(:undecided)
   expect fate([bundle, defeat, bundle, carry]) == :got(:approved)
