@@ -207,7 +207,7 @@ fn item_of(entries: [Entry], at: Int, earlier: [Item]) -> Item {
   Item {
     key: "{name}\n{repeats}",
     number: entry.number,
-    title,
+    title: if title == "" { "Untitled item" } else { title },
     detail: entry.detail,
     section,
     is_consent,

@@ -24,3 +24,9 @@ pub table Outcome | label: Str               | weight: Weight {
 }
 
 pub Outcome is Json
+
+// The summary can't show one outcome as another.
+claim every one: Outcome {
+  one.label is not "Unresolved" | "Approved as amended"
+    and every other: Outcome { one == other or one.label != other.label }
+}

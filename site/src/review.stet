@@ -4,7 +4,7 @@ import ./floor { Fork, Moment, Place }
 import ./meeting { Meeting, Ruling, current_reading }
 import ./minutes { Minutes, Unlisted, follow }
 import ./outcome { Outcome }
-import ./standing { Gap, Standing, standing_of }
+import ./standing { Gap, Standing, decision_at, standing_of }
 
 pub type Fate =
   | by_notes(outcome: Outcome, at: Int)
@@ -63,7 +63,9 @@ pub type Review {
   }
   // An outcome that the clerk didn't record herself is the one that the rules of standing give.
   claim every item, fate in @fates {
-    if fate is :by_notes(outcome, at) { standing_of(@log, item) == :decided(outcome, at) }
+    if fate is :by_notes(outcome, at) {
+      standing_of(@log, item) == :decided(outcome, at) and decision_at(@log, at, item) == outcome
+    }
   }
 
 spec fn is_asked(questions: [Question], log: [Moment], item: Int) -> Bool {

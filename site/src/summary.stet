@@ -1,6 +1,6 @@
 // The action summary, and the business that's carried over to the next meeting.
 import fields
-import ./floor { Motion, Vote }
+import ./floor { Moment, Motion, Vote }
 import ./outcome { Outcome }
 import ./review { Review }
 import ./words { Phrases, capitalized, words_of, written }
@@ -31,13 +31,71 @@ fn title_of(review: Review, item: Int) -> Text {
 pub fn actions(review: Review) -> List<Action> {
   // Every item has one row, in the agenda's order.
   claim result.size == review.items.size
-  claim every item, action in result { action.item == item }
+  claim every item, action in result { is_row_of(review, item, action) }
+
+  // A row never says Approved unless the clerk recorded that, or a motion to approve it carried.
+  claim every item, action in result {
+    if action.outcome is "Approved" | "Approved as amended" { was_approved(review, item) }
+  }
 
   List.filled_by(review.items.size, item => action_on(review, item))
 }
 
+// The number, title and outcome are the item's own, and the movers and count are those of the vote
+// that gave it that outcome.
+spec fn is_row_of(review: Review, item: Int, action: Action) -> Bool {
+  action.item == item
+    and action.number == review.items[item].number
+    and action.title.starts_with(review.items[item].title)
+    and is_label_of(review, item, action.outcome)
+    and match review.fates[item] {
+      :by_notes(_, at) if review.log[at].event is :ended(motion, vote) =>
+        action.movers == movers_of(motion) and action.vote == vote.tally
+      :by_notes(_, _) | :unresolved(_) => action.movers == "" and action.vote == ""
+      :by_clerk(_, _) => action.vote == ""
+    }
+}
+
+// "Approved as amended" needs an amendment that carried. Where the notes give the approval, it's
+// said just when the motion that passed had one.
+spec fn is_label_of(review: Review, item: Int, label: Str) -> Bool {
+  match review.fates[item] {
+    :unresolved(_) => label == "Unresolved"
+    :by_notes(:approved, at) => {
+      is_amended = review.log[at].event is :ended(motion, _) and was_amended(review.log, motion)
+      label == if is_amended { "Approved as amended" } else { "Approved" }
+    }
+    :by_clerk(:approved, _) => label == "Approved"
+      or (label == "Approved as amended" and any moment in review.log {
+        moment.event is :ended(motion, _)
+          and motion.items.has(item)
+          and was_amended(review.log, motion)
+      })
+    :by_notes(outcome, _) | :by_clerk(outcome, _) => label == outcome.label
+  }
+}
+
+spec fn was_approved(review: Review, item: Int) -> Bool {
+  review.fates[item] is :by_clerk(:approved, _) or any moment in review.log {
+    moment.passes_main_motion()
+      and moment.event is :ended(motion, _)
+      and motion.aim == :approved
+      and motion.items.has(item)
+  }
+}
+
+spec fn was_amended(log: [Moment], motion: Motion) -> Bool {
+  motion.purpose == :main and any moment in log {
+    moment.event is :ended(amendment, vote)
+      and amendment.purpose == :amendment
+      and amendment.amends == motion.id
+      and vote.ending == :carried
+  }
+}
+
 fn action_on(review: Review, item: Int) -> Action {
-  claim result.item == item
+  claim is_row_of(review, item, result)
+  claim if result.outcome is "Approved" | "Approved as amended" { was_approved(review, item) }
 
   decision = decision_on(review, item)
   Action {
@@ -80,6 +138,8 @@ fn motion_supplied(review: Review, item: Int, outcome: Outcome) -> Motion? {
 }
 
 pub fn outcome_label(review: Review, item: Int) -> Text {
+  claim is_label_of(review, item, result)
+
   outcome = review.fates[item].outcome() else return "Unresolved"
   is_amended = decision_on(review, item) is some((motion, _))
     and motion.purpose == :main
@@ -88,6 +148,13 @@ pub fn outcome_label(review: Review, item: Int) -> Text {
 }
 
 pub fn movers_of(motion: Motion) -> Text {
+  claim result
+    == if motion.mover == "" or motion.seconder == "" {
+      "{motion.mover}{motion.seconder}"
+    } else {
+      "{motion.mover} / {motion.seconder}"
+    }
+
   [motion.mover, motion.seconder].filter(name => name != "").join(" / ")
 }
 
@@ -148,7 +215,9 @@ fn without_amend(wording: Str) -> Text {
 // Those that passed.
 fn amendments_to(review: Review, amended: Motion) -> List<Motion> {
   review.log.filter_map(moment => match moment.event {
-    :ended(motion, _) if moment.is_passage() and motion.amends == amended.id => some(motion)
+    :ended(motion, _)
+      if moment.is_passage() and motion.purpose == :amendment and motion.amends == amended.id =>
+        some(motion)
     else => none
   })
 }
@@ -161,6 +230,12 @@ fn sentence(text: Str) -> Text {
 pub data Carried { key item: Int, title: Text, status: Text, detail: Text }
 
 pub fn carried_business(review: Review) -> List<Carried> {
+  claim result.map(it => it.item) == review.carried_over()
+  claim every business in result {
+    business.title == review.items[business.item].title
+      and business.status == outcome_label(review, business.item)
+  }
+
   review.carried_over().map(item => Carried {
     item,
     title: review.items[item].title,
@@ -174,45 +249,67 @@ pub fn subtitle(review: Review) -> Text { review.heading[min(1, review.heading.s
 
 // The whole summary, to paste into an email or the minutes.
 pub fn summary_text(review: Review) -> Text {
+  // After its heading, it has each row of the summary and then just what's carried over.
+  spec carried = carried_business(review)
+  claim result.bytes
+    == heading_text(review).bytes
+      + actions(review)
+        .flat_map(row => "\n{row_name(row)}: {row.outcome}\n{details_text(row)}".bytes)
+      + (if carried.is_empty() { "\nCARRIED OVER\nNothing.\n" } else { "\nCARRIED OVER\n" }).bytes
+      + carried.flat_map(business => "- {business.title}: {business.status}\n".bytes)
+
+  var text = heading_text(review)
+  for row in actions(review) {
+    text.add("\n{row_name(row)}: {row.outcome}\n{details_text(row)}")
+  }
+
+  left = carried_business(review)
+  text.add(if left.is_empty() { "\nCARRIED OVER\nNothing.\n" } else { "\nCARRIED OVER\n" })
+  for business in left { text.add("- {business.title}: {business.status}\n") }
+  text
+}
+
+fn heading_text(review: Review) -> Text {
   var lines = review.heading + ["ACTION SUMMARY"]
   open = review.questions.size
   if open > 0 {
     lines.push("Draft, with {open.with_noun("question", "questions")} still open")
   }
 
-  for action in actions(review) {
-    facts = [
-      action.detail,
-      sentence(action.movers),
-      if action.vote == "" { "" } else { "Vote: {action.vote}." },
-    ]
-    details = facts.filter(fact => fact != "").join(" ")
-    lines.push("\n{"{action.number} {action.title}".trim()}: {action.outcome}")
-    if details != "" { lines.push("    {details}") }
-  }
-
-  lines.push("\nCARRIED OVER")
-  carried = carried_business(review)
-  if carried.is_empty() { lines.push("Nothing.") }
-  for business in carried { lines.push("- {business.title}: {business.status}") }
   "{lines.join("\n")}\n"
 }
 
+fn row_name(row: Action) -> Text { "{row.number} {row.title}".trim() }
+
+fn details_text(row: Action) -> Text {
+  facts = [row.detail, sentence(row.movers), if row.vote == "" { "" } else { "Vote: {row.vote}." }]
+  details = facts.filter(fact => fact != "").join(" ")
+  if details == "" { "" } else { "    {details}\n" }
+}
+
+const agenda_opening = """
+  Draft agenda
+
+  1. Call to order
+  2. Approval of the minutes
+  3. Unfinished business
+  """
+
 // A first draft of the next meeting's agenda, which this page can read in its turn.
 pub fn next_agenda(review: Review) -> Text {
-  var lines: List<Text> = [
-    title(review),
-    "Draft agenda",
-    "",
-    "1. Call to order",
-    "2. Approval of the minutes",
-    "3. Unfinished business",
-  ]
+  // Its unfinished business is just what's carried over, in order and under the same titles.
+  spec carried = review.carried_over()
+  claim result.bytes
+    == "{title(review)}\n{agenda_opening}\n".bytes
+      + range_list(0, carried.size).flat_map(at => {
+        "   3.{at + 1}. {review.items[carried[at]].title}\n        ({outcome_label(review, carried[at])} last time)\n".bytes
+      })
+      + "4. New business\n5. Adjournment\n".bytes
 
+  var text = "{title(review)}\n{agenda_opening}\n"
   for at, business in carried_business(review) {
-    lines.push("   3.{at + 1}. {business.title}")
-    lines.push("        ({business.status} last time)")
+    text.add("   3.{at + 1}. {business.title}\n        ({business.status} last time)\n")
   }
 
-  "{lines.join("\n")}\n4. New business\n5. Adjournment\n"
+  "{text}4. New business\n5. Adjournment\n"
 }

@@ -92,3 +92,27 @@ test "when the clerk supplies a missing vote, the motion is reported with it" {
   meeting.rule(Ruling { item_key, outcome: :tabled })
   expect row(actions(Review(meeting))[8]) == "Tabled|Recorded by the clerk.||"
 }
+
+const title_words: List<Text> = [
+  "Consent", "agenda", "New", "business", "Public", "hearing", "Staff", "report", "Adjournment",
+  "roof", "3.1.", "(continued)", "May", "4", "-", "a.", "Item", "MINUTES:",
+]
+
+test "whatever the items are called, the next agenda reads back with them" (
+  drawn: List<(u8, List<u8>)>,
+) {
+  lines = drawn.map(((first, rest)) => {
+    ([first] + rest.first_items(3)).map(word => copy title_words[word % title_words.size]).join(" ")
+  })
+
+  agenda = "Elm Council\n1. Vans\n{lines.map(line => "2. {line}").join("\n")}"
+  review = Review(Meeting { agenda })
+  next = Review(Meeting { agenda: next_agenda(review) })
+  unfinished = next.items.filter(item => item.section == "Unfinished business")
+  expect unfinished.map(item => item.title) == review.items.map(item => item.title)
+}
+
+test "an item with no title isn't lost from the next agenda" {
+  next = Review(Meeting { agenda: next_agenda(Review(Meeting { agenda: "1. Vans\n2. -" })) })
+  expect next.items.map(item => item.title)[2..4] == ["Vans", "Untitled item"]
+}
