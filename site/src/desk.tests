@@ -134,3 +134,14 @@ test "a meeting that was saved by the second release opens with the clerk's answ
   tab.reload()
   expect stamps(tab) == ["Postponed", "No action", "Not reached"] and questions(tab) == []
 }
+
+// As the third release saved it. That left the roof and the vans approved, and gave the dogs no
+// outcome. The clerk corrected the roof, and only added a note to the vans.
+const third_release = `{"agenda":"1. Roof\n2. Vans\n3. Dogs","notes":"Roof approved.\nFord moved to reconsider. All in favor.\nMotion failed.\nVans approved.\nItem 2. Kim moved to deny. Carried.\nItem 3.","marks":[],"rulings":[{"item_key":"roof\n0","outcome":"denied","note":"","over":"approved","reading":3},{"item_key":"vans\n0","outcome":"approved","note":"Two vans","over":"approved","reading":3},{"item_key":"dogs\n0","outcome":"tabled","note":"","reading":3}],"answers":[]}`
+
+test "a meeting that was saved by the third release keeps her answers, but for a doubtful approval" {
+  tab = open_tab("/")
+  tab.store_file("meetings/sample", third_release.bytes)
+  tab.reload()
+  expect stamps(tab) == ["Denied", "Unresolved", "Tabled"] and questions(tab) == ["2 Vans"]
+}

@@ -5,7 +5,7 @@ import ./minutes { Answer, Choice, Mark }
 import ./outcome { Outcome }
 
 // Raise this when a release reads the same notes differently, and see to `review.reread`.
-pub const current_reading = 3
+pub const current_reading = 4
 
 // An outcome that the clerk has recorded herself. `over` is what the notes gave at the time, by the
 // page's `reading` of them.
@@ -33,6 +33,11 @@ pub fn Meeting.choice_at(self, place: Place) -> Choice? {
 }
 
 pub fn Meeting.mark(edit self, place: Place, choice: Choice?) {
+  claim @choice_at(place) == choice
+  claim every other: Place {
+    other == place or @choice_at(other) == (old self).choice_at(other)
+  }
+
   @marks.retain(mark => mark.place != place)
   if choice is some(chosen) { @marks.push(Mark { place, choice: chosen }) }
 }
@@ -42,6 +47,9 @@ pub fn Meeting.ruling_on(self, item_key: Str) -> Ruling? {
 }
 
 pub fn Meeting.rule(edit self, ruling: Ruling) {
+  claim @ruling_on(ruling.item_key) == ruling
+  claim every other in old @rulings { other.item_key == ruling.item_key or @rulings.has(other) }
+
   @withdraw_ruling(ruling.item_key)
   @rulings.push(ruling)
 }
@@ -57,6 +65,29 @@ pub fn Meeting.withdraw_answers(edit self, item_key: Str) {
 // A mark or an answer follows its line, and is dropped if that line is changed, so that it's asked
 // about again.
 pub fn Meeting.set_notes(edit self, notes: Str) {
+  claim @notes == notes and @agenda == old @agenda and @rulings == old @rulings
+  claim every mark in @marks {
+    any earlier in old @marks {
+      mark.choice == earlier.choice and is_same_clause(old @notes, earlier.place, notes, mark.place)
+    }
+  }
+
+  claim every answer in @answers {
+    any earlier in old @answers {
+      answer == Answer { ..earlier, place: answer.place }
+        and is_same_clause(old @notes, earlier.place, notes, answer.place)
+    }
+  }
+
+  // Writing further down loses none of them.
+  claim every mark in old @marks {
+    if is_kept_down_to(old @notes, notes, mark.place.line) { @marks.has(mark) }
+  }
+
+  claim every answer in old @answers {
+    if is_kept_down_to(old @notes, notes, answer.place.line) { @answers.has(answer) }
+  }
+
   (before, after) = (@notes.lines(), notes.lines())
   marks = @marks.filter_map(mark => {
     line = try line_after_edit(before, after, mark.place.line)
@@ -71,6 +102,17 @@ pub fn Meeting.set_notes(edit self, notes: Str) {
   @marks = marks
   @answers = answers
   @notes = notes
+}
+
+spec fn is_same_clause(before: Str, from: Place, after: Str, to: Place) -> Bool {
+  from.clause == to.clause
+    and before.lines().get(from.line) is some(line)
+    and after.lines().get(to.line) == line
+}
+
+spec fn is_kept_down_to(before: Str, after: Str, line: Int) -> Bool {
+  0 <= line < min(before.lines().size, after.lines().size)
+    and before.lines()[..line + 1] == after.lines()[..line + 1]
 }
 
 fn line_after_edit(before: [Str], after: [Str], line: Int) -> Int? {

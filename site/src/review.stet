@@ -82,6 +82,11 @@ pub fn fork_at(log: [Moment], at: Int) -> Fork? {
 }
 
 pub fn Review.new(meeting: Meeting) -> Review {
+  // Each item gets what the notes give it, or else what the clerk has recorded.
+  claim every item, fate in result.fates {
+    fate == fate_of(standing_of(result.log, item), meeting.ruling_on(result.items[item].key))
+  }
+
   agenda = read_agenda(meeting.agenda)
   minutes = follow(agenda.items, meeting.notes, meeting.marks, meeting.answers)
   review_of(agenda.heading, minutes, meeting)
@@ -142,6 +147,14 @@ fn is_fork_open(log: [Moment], at: Int, fates: [Fate], meeting: Meeting) -> Bool
 fn fate_of(standing: Standing, ruling: Ruling?) -> Fate {
   claim if result is :by_clerk(outcome, _) { ruling?.outcome == outcome }
   claim if ruling is none { result.outcome() == standing.outcome() }
+  claim if ruling is some(ruled) {
+    result
+      == if standing.outcome() == ruled.over or standing.outcome() == ruled.outcome {
+        :by_clerk(ruled.outcome, ruled.note)
+      } else {
+        :unresolved(:notes_changed)
+      }
+  }
 
   if ruling is some(ruled) {
     is_standing = standing.outcome() == ruled.over or standing.outcome() == ruled.outcome
@@ -161,31 +174,68 @@ fn fate_of(standing: Standing, ruling: Ruling?) -> Fate {
 // Keeps the clerk's rulings standing where it's the page's reading that has changed, and not her
 // notes.
 pub fn reread(meeting: Meeting) -> Meeting {
+  // Her notes, and all that she said about their lines, are kept. So is each outcome and its note.
+  claim identical(result, Meeting { ..meeting, rulings: result.rulings })
+  claim result.rulings.size == meeting.rulings.size
+  claim every at, ruling in meeting.rulings {
+    kept = result.rulings[at]
+    kept == Ruling { ..ruling, over: kept.over, reading: kept.reading }
+      and kept.reading >= current_reading
+      and (if ruling.reading >= current_reading { kept == ruling })
+  }
+
+  // An outcome that she recorded under an earlier reading still stands, unless she's asked again.
+  claim every at, ruling in meeting.rulings {
+    if ruling.reading < current_reading and standing_for(Review(meeting), ruling) is some(now) {
+      fate_of(now, result.rulings[at])
+        == if is_asked_again(ruling, now) {
+          :unresolved(:notes_changed)
+        } else {
+          :by_clerk(ruling.outcome, ruling.note)
+        }
+    }
+  }
+
   if meeting.rulings.all(ruling => ruling.reading >= current_reading) { return meeting }
   review = Review(meeting)
-  rulings = meeting.rulings.map(ruling => {
-    item = review.items.find_where(it => it.key == ruling.item_key)
-    standing = item.map(it => standing_of(review.log, it))
-    over = if standing is some(now) and may_be_misread(ruling, now) {
-      now.outcome()
-    } else {
-      ruling.over
-    }
-
-    Ruling { ..ruling, over, reading: current_reading }
-  })
-
+  rulings = meeting.rulings.map(ruling => renewed(ruling, standing_for(review, ruling)))
   Meeting { ..meeting, rulings }
+}
+
+// The notes say something new, and either they gave no outcome before or they contradict an
+// approval.
+spec fn is_asked_again(ruling: Ruling, now: Standing) -> Bool {
+  is_new = now.outcome() != ruling.over and now.outcome() != ruling.outcome
+  is_against_approval = match now {
+    :decided(outcome, _) => outcome is not :approved | :resolved
+    :open(gap) => gap is :pulled | :moved_again | :conflict
+  }
+
+  is_new and (ruling.over is none or (ruling.outcome == :approved and is_against_approval))
+}
+
+// It's none if the ruling's item is no longer on the agenda.
+fn standing_for(review: Review, ruling: Ruling) -> Standing? {
+  standing_of(review.log, try review.items.find_where(item => item.key == ruling.item_key))
+}
+
+fn renewed(ruling: Ruling, standing: Standing?) -> Ruling {
+  if ruling.reading >= current_reading { return ruling }
+  over = if standing is some(now) and may_be_misread(ruling, now) {
+    now.outcome()
+  } else {
+    ruling.over
+  }
+
+  Ruling { ..ruling, over, reading: current_reading }
 }
 
 // An earlier reading could give any outcome to the wrong item. But her notes may have changed too,
 // so an approval that they now contradict is asked about.
 fn may_be_misread(ruling: Ruling, now: Standing) -> Bool {
-  contradicts_approval =
-    now == :open(:pulled) or now.outcome() is some(outcome) and outcome != :resolved
-  ruling.reading < current_reading
-    and ruling.over is not none
-    and not (ruling.outcome == :approved and contradicts_approval)
+  contradicts_approval = now is :open(:pulled | :moved_again | :conflict)
+    or (now.outcome() is some(outcome) and outcome != :resolved)
+  ruling.over is not none and not (ruling.outcome == :approved and contradicts_approval)
 }
 
 // The questions that are about a place in the notes, and not about an item.

@@ -236,7 +236,13 @@ test "whatever outcome an earlier release gave to a mention, the clerk's correct
 
   var meeting = Meeting { ..sample, notes }
   over = each(Outcome.all)
-  meeting.rule(Ruling { item_key: key_of("5c"), outcome: :referred, over, reading: each(1, 2) })
+  meeting.rule(Ruling {
+    item_key: key_of("5c"),
+    outcome: :referred,
+    over,
+    reading: each(1..current_reading),
+  })
+
   expect fates(reread(meeting))[10] == "5c referred!"
 }
 
