@@ -113,19 +113,51 @@ pub fn Moment.passes_main_motion(self) -> Bool {
   @event is :ended(motion, vote) and vote.ending == :carried and motion.purpose.is_main
 }
 
-pub type Floor { pub readonly log: List<Moment>, pub readonly pending: List<Motion> }
+// The items that the clerk has said the motion at `place` was on. It's empty if she hasn't said.
+pub data Pick { place: Place, items: List<Int> }
+
+pub fn picked_at(picks: [Pick], place: Place) -> List<Int>? {
+  pick = try picks.first_where(it => it.place == place)
+  if pick.items.is_empty() { none } else { pick.items }
+}
+
+// An amendment follows its main motion, and a motion on procedure is on no item.
+pub spec fn is_as_picked(picks: [Pick], motion: Motion) -> Bool {
+  motion.purpose is :amendment | :procedure
+    or (if picked_at(picks, motion.place) is some(items) { motion.items == items })
+}
+
+pub spec fn keeps_to(picks: [Pick], moment: Moment) -> Bool {
+  match moment.event {
+    :moved(motion) | :ended(motion, _) => is_as_picked(picks, motion)
+    :remark(:in_question(_)) => picked_at(picks, moment.place) is none
+    :remark(_) => true
+  }
+}
+
+pub type Floor {
+  pub readonly log: List<Moment>,
+  pub readonly pending: List<Motion>,
+  pub readonly picks: List<Pick>,
+}
   // A motion is pending from when it's moved until it ends, and the latest always ends first.
   claim every at in 0..@log.size { follows(pending_before(@log, at), @log[at]) }
   claim @pending == pending_before(@log, @log.size)
+  // Once the clerk has said what a motion was on, it's on just that, and isn't in question.
+  claim every moment in @log { keeps_to(@picks, moment) }
+  claim every motion in @pending { is_as_picked(@picks, motion) }
 
-pub fn Floor.new() -> Floor { Floor { log: [], pending: [] } }
+pub fn Floor.new(picks: [Pick] = []) -> Floor { Floor { log: [], pending: [], picks } }
 
 pub fn Floor.remark(edit self, place: Place, remark: Remark) {
+  proved require remark is not :in_question(_) or picked_at(@picks, place) is none
+
   @log.push(Moment { place, event: :remark(remark), pending: @pending })
 }
 
 // Two main motions can't be pending at once, so a new one shows that the notes missed a vote.
 pub fn Floor.move(edit self, motion: Motion) {
+  proved require is_as_picked(@picks, motion)
   claim @pending == if motion.purpose.is_main { [motion] } else { old @pending + [motion] }
   claim every at in (old @log.size)..@log.size { not @log[at].is_passage() }
 

@@ -3,7 +3,7 @@ import json { Json }
 import ./agenda { Item }
 import ./ballots { roll_call }
 import ./conditions { begins_condition }
-import ./floor { Ending, Floor, Fork, Moment, Motion, Place, Purpose, Vote }
+import ./floor { Ending, Floor, Fork, Moment, Motion, Pick, Place, Purpose, Vote, picked_at }
 import ./index { Index, Naming }
 import ./intent {
   Intent, begins_with_agenda, changes_agenda, implied_approval, instead_of_approval, intent_of,
@@ -57,7 +57,7 @@ type Reader {
   index: Index,
   marks: List<Mark>,
   answers: List<Answer>,
-  floor: Floor = Floor(),
+  floor: Floor,
   unlisted: List<Unlisted> = [],
   // The clause that's being read.
   place: Place = Place { line: 0, clause: 0 },
@@ -84,17 +84,54 @@ type Reader {
 }
 
 pub fn follow(items: [Item], notes: Str, marks: [Mark], answers: [Answer] = []) -> Minutes {
-  var reader = Reader { index: Index(items), marks, answers }
+  claim result.floor.picks == picks_in(items, marks)
+
+  picks = picks_in(items, marks)
+  var reader = Reader { index: Index(items), marks, answers, floor: Floor(picks) }
   statements = read_notes(notes, reader.index)
   reader.read_all(statements)
 
   // A mention has done things, such as end the pending motion, by the time that it's known for one.
   if not reader.asides.is_empty() {
-    reader = Reader { index: Index(items), marks, answers, asides: reader.asides }
+    reader = Reader {
+      index: Index(items),
+      marks,
+      answers,
+      floor: Floor(picks),
+      asides: reader.asides,
+    }
+
     reader.read_all(statements)
   }
 
   Minutes { items: reader.index.items, unlisted: reader.unlisted, floor: reader.floor }
+}
+
+// Her answers to which item a motion was on, where all that she picked is on the agenda.
+pub fn picks_in(items: [Item], marks: [Mark]) -> List<Pick> {
+  claim result.size == marks.size
+  claim every at, mark in marks {
+    result[at].place == mark.place and match mark.choice {
+      :motion_on(keys) if keys.all(key => items.any(it => it.key == key)) =>
+        result[at].items.map(item => copy items[item].key) == keys
+      else => result[at].items.is_empty()
+    }
+  }
+
+  marks.map(mark => Pick {
+    place: mark.place,
+    items: if mark.choice is :motion_on(keys) { positions_of(items, keys) } else { [] },
+  })
+}
+
+// It's empty if any of them is missing.
+fn positions_of(items: [Item], keys: [Text]) -> List<Int> {
+  var positions = List<Int>()
+  for key in keys {
+    positions.push(items.find_where(item => item.key == key) else return [])
+  }
+
+  positions
 }
 
 fn Reader.read_all(edit self, statements: [Statement]) {
@@ -140,6 +177,9 @@ fn Reader.marked_item(self) -> Int? {
 
 // The items that the clerk has said this clause's motion was on, if they're still on the agenda.
 fn Reader.picked(self) -> List<Int>? {
+  if picked_at(@floor.picks, @place) is some(items) { return items }
+
+  // She may have picked an unlisted motion, or a bundle that has since lost an item.
   some(:motion_on(keys)) = @choice else return none
   items =
     keys.filter_map(key => @index.items.find_where(item => item.key == key).map(at => Int(at)))

@@ -1,8 +1,8 @@
 // Gives each item its one outcome, and lists what the clerk still has to resolve.
 import ./agenda { Item, read_agenda }
-import ./floor { Fork, Moment, Place }
+import ./floor { Fork, Moment, Place, keeps_to }
 import ./meeting { Meeting, Ruling, current_reading }
-import ./minutes { Minutes, Unlisted, follow }
+import ./minutes { Minutes, Unlisted, follow, picks_in }
 import ./outcome { Outcome }
 import ./standing { Gap, Standing, decision_at, standing_of }
 
@@ -85,6 +85,11 @@ pub fn Review.new(meeting: Meeting) -> Review {
   // Each item gets what the notes give it, or else what the clerk has recorded.
   claim every item, fate in result.fates {
     fate == fate_of(standing_of(result.log, item), meeting.ruling_on(result.items[item].key))
+  }
+
+  // The items that she picks get the motion and its vote, and she isn't asked about it again.
+  claim every moment in result.log {
+    keeps_to(picks_in(read_agenda(meeting.agenda).items, meeting.marks), moment)
   }
 
   agenda = read_agenda(meeting.agenda)

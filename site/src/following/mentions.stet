@@ -20,7 +20,9 @@ fn Reader.weigh_turn(edit self, statement: Statement, since: Size) {
   if items == @discussed { return @discuss(items) }
   if @is_turn(statement, items) { return @discuss(@topic) }
   fork = @fork_to(items, since) else return @discuss(@topic)
-  if moved is not none and @is_made_on(statement, items) { return @discuss(@topic) }
+  if moved is not none and (@picked() is not none or @is_made_on(statement, items)) {
+    return @discuss(@topic)
+  }
 
   if moved is not none {
     @floor.remark(@place, :in_question(fork))

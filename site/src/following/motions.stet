@@ -69,7 +69,7 @@ fn Reader.vote_on_proposal(edit self, result: Result, proposal: Proposal, about:
       id: @floor.log.size,
       purpose: :delay,
       aim,
-      items: latest.items,
+      items: @picked() else latest.items,
       place: @place,
     })
 
@@ -124,7 +124,7 @@ data Draft {
   is_announced: Bool = false,
   is_off_agenda: Bool = false,
   motion: Motion,
-}
+} where motion.purpose == :procedure
 
 fn Reader.new_motion(self, wording: Str, statement: Statement) -> Motion {
   Motion {
@@ -190,6 +190,7 @@ fn Reader.move(edit self, draft: Draft) {
     is_vague: draft.intent.is_vague,
     is_itemized,
     items,
+    place: @place,
   })
 }
 

@@ -52,8 +52,8 @@ fn Reader.named_by_motion(self, words: [Word], object: Naming, intent: Intent) -
 
 // It's empty if the motion can't be paired with confidence.
 fn Reader.items_moved(self, draft: Draft) -> List<Int> {
-  if @marked_item() is some(item) { return [item] }
   if @picked() is some(items) { return items }
+  if @marked_item() is some(item) { return [item] }
   if draft.is_off_agenda { return [] }
   match draft.naming {
     :nothing => if draft.is_announced { @topic } else { @items_assumed(draft) }

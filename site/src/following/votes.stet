@@ -60,6 +60,7 @@ fn Reader.revive(edit self, item: Int) {
   })
 
   earlier = motions.last() else return
+  if @picked() is some(items) and items != [item] { return }
 
   // An item that passed in a bundle comes back on its own.
   motion = if earlier.purpose == :main {
