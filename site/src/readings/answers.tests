@@ -130,3 +130,8 @@ test "her answer counts in a clause that also pulls something" {
   notes = "Item 4.\nConsent calendar pulled one, {vote}"
   expect not moving_on(notes).any(row => row.contains(" or "))
 }
+
+test "she can pick a motion that isn't on the agenda" {
+  notes = "Kim moved to rent a snowplow, Lind seconded.\nItem 6 funds it.\nCarried 4-1."
+  expect staying(notes) == [" Approved, Kim / Lind, 4–1", "not listed?"]
+}

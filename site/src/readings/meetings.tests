@@ -1,7 +1,7 @@
 // Draws a whole meeting, writes it down in many wordings, and reads back all that the clerk gets.
 import random
 import ../meeting { Meeting }
-import ../review { Review }
+import ../review { Review, fork_at }
 import ../summary { actions, carried_business, next_agenda }
 import ./council { brief }
 import ./town { agenda }
@@ -126,6 +126,7 @@ fn Pen.talk(edit self) {
 fn Pen.take_up(edit self, item: Int, business: Business) -> Bool {
   @head(item)
   if @dice.below(2) == 0 { @talk() }
+  if @dice.below(4) == 0 { @write(["Staff report by Jones.", "As in item 7."]) }
   @write([
     "Chen moved approval, Diaz seconded.",
     "Motion by Chen to adopt, seconded by Diaz.",
@@ -223,9 +224,22 @@ fn write_down(happened: Happened, seed: Int) -> Pen {
 
 // What the clerk gets.
 
+// Wherever a mention raises the question, she says that the motion stayed on its item.
+fn with_answers(notes: Str) -> Review {
+  var meeting = Meeting { agenda, notes }
+  for _ in numbers {
+    review = Review(meeting)
+    some(:which_item(at)) = review.questions.first() else return review
+    fork = fork_at(review.log, at) else panic("there's no fork")
+    meeting.mark(fork.place, :motion_on(fork.discussed.map(item => copy review.items[item].key)))
+  }
+
+  Review(meeting)
+}
+
 fn expect_read_back(happened: Happened, seed: Int) {
   pen = write_down(happened, seed)
-  review = Review(Meeting { agenda, notes: "Roll call.{pen.notes}\nItem 7.\nAdjourned 9:40." })
+  review = with_answers("Roll call.{pen.notes}\nItem 7.\nAdjourned 9:40.")
   rows = actions(review).filter(row => numbers.has(row.number)).map(row => brief(row))
   expect "{pen.notes}\n{rows.join("\n")}" == "{pen.notes}\n{pen.rows.join("\n")}"
 
