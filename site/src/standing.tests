@@ -116,6 +116,7 @@ test "a bundle that fails decides nothing, but conflicts with an approval" {
   expect fate([bundle, defeat]) == :lacks(:undecided)
   expect fate([bundle, defeat, bundle, carry]) == :got(:approved)
   expect fate([bundle, carry, bundle, defeat]) == :lacks(:conflict)
+  expect fate([bundle, carry, :move(:bundle, :denied), defeat]) == :got(:approved)
   expect fate([pull, approve, carry, bundle, defeat]) == :got(:approved)
 }
 

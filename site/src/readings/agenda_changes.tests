@@ -152,6 +152,7 @@ test "and about one that's moved by a motion, or just after the agenda's vote" {
     "Item 2. Ford moved to move the tree contract to new business. Carried. {vote}",
     "Item 2. Tree contract moved from the consent calendar to new business. {vote}",
     "Item 2. {vote} Tree contract struck.",
+    "Item 2. Chen moved approval, Diaz seconded, carried 4-1, tree contract struck.",
     "Item 2. {vote} Ford moved to amend the agenda to move the tree contract down. Carried.",
     "Item 2. {vote} {each("", "Item 4.")} Ford moved to hear the tree contract last. Carried.",
   )
@@ -201,9 +202,23 @@ test "a change that names no consent item leaves the calendar whole" {
   notes = each(
     "Item 2. {each("Consent calendar moved to the end.", "Item 5 moved up.", "No changes.")} {vote}",
     "Item 2. {vote}\nConsent calendar: minutes, bills, tree contract.",
+    "Item 2. Ford said that 3c was not pulled. {vote}",
+    "Item 2. {vote}\nItem 4. Diaz asked to add bills to the next agenda.",
   )
 
   expect_reading("{notes}\n{calendar}", [
     approved("2"), bundled("3a"), bundled("3b"), bundled("3c"),
   ])
+}
+
+test "the calendar's heading singles out nothing, even if the agenda has had no vote" {
+  notes = "Item 2.\nConsent calendar: minutes, bills, tree contract.\n{calendar}"
+  expect_reading(notes, [bundled("3a"), bundled("3b"), bundled("3c")])
+}
+
+test "a change to one item doesn't single out another that shares a word with it" {
+  listed = "1. Approval of the agenda\n2. Consent\na. Tree contract\nb. Paving contract"
+  notes = "Item 1. Paving contract moved up. {vote}\n{calendar}"
+  expect reading_of(Meeting { agenda: listed, notes })
+    == [approved("1"), bundled("2a"), "2b pulled?"]
 }

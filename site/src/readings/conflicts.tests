@@ -1,7 +1,8 @@
 // A different decision after a final one is a conflict, unless the item was reconsidered.
+import ../floor { Place }
 import ../meeting { Meeting }
 import ../review { Review }
-import ./town { agenda, approved, carried, expect_reading, position, vote }
+import ./town { agenda, approved, carried, expect_reading, position, reading, vote }
 
 const lost = "Ford moved approval, Lind seconded. Failed 2-3."
 
@@ -44,4 +45,15 @@ test "without a heading, or after its second vote, a motion isn't given to a dec
     " Motion failed, Ford / Lind, 2–3",
     "not listed?",
   ])
+}
+
+test "another item's heading doesn't bring back one that's only mentioned" {
+  notes = "Item 5. {vote}\nItem 4. {vote}\nItem 4.\nSame contractor as item 5.\n{lost}"
+  expect reading(notes)[..2] == [approved("4"), approved("5")]
+}
+
+test "a line that the clerk pairs with a decided item is a heading for it" {
+  var meeting = Meeting { agenda, notes: "Item 5. {vote}\nMore on that.\n{lost}" }
+  meeting.mark(Place { line: 1, clause: 0 }, :item(Review(meeting).items[position("5")].key))
+  expect Review(meeting).fates[position("5")] == :unresolved(:conflict)
 }
