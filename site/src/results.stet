@@ -28,6 +28,8 @@ pub data Result {
   is_casual: Bool = false,
   // Another sentence says the opposite, and may be about the same motion.
   is_disputed: Bool = false,
+  // It would be part of the vote before it, but for something like a heading between them.
+  may_repeat: Bool = false,
 }
 
 // It says only whether something passed, and not what was done.

@@ -19,7 +19,11 @@ fn join_votes(edit earlier: List<Statement>, edit statement: Statement, index: I
 
   if not vote_talk.cover(said.first_items(2)) { return }
   between = earlier[at + 1..].filter(it => it.poll is none and not vote_talk.cover(it.topic))
-  if between.any(it => not has_uncounted(it.topic) and index.is_new_business(it.topic)) { return }
+  if between.any(it => not has_uncounted(it.topic) and index.is_new_business(it.topic)) {
+    statement.result = Result { ..second, may_repeat: is_one_vote(first, second, is_next: false) }
+    return
+  }
+
   if is_all_in_favor(first) and second.is_lost() {
     earlier[at].result = Result { ..first, is_disputed: first.verdict is none }
     return

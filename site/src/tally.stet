@@ -11,7 +11,10 @@ pub data Tally {
 }
 
 const unanimous = Phrases("unanimous, unanimously, nem con")
-const all_ayes = Phrases("all in favor, all in favour, all ayes, all aye")
+const all_ayes = Phrases("""
+  all in favor, all in favour, all were in favor, all were in favour, all voted in favor,
+  all voted in favour, all ayes, all aye
+  """)
 
 const ayes = Phrases("ayes, aye, yes, yeas, for, in favor, in favour")
 const nays = Phrases("nays, nay, no, noes, against, opposed")

@@ -7,6 +7,11 @@ fn Reader.read_result(edit self, result: Result, statement: Statement) {
   follows_talk = @floor.log.last()?.event == :remark(:discussion)
   if result.is_casual and follows_talk { return }
 
+  // A true heading would have cleared the floor. This mustn't pass the motion under an amendment.
+  if result.may_repeat and result.is_vote() and not @floor.pending.is_empty() {
+    return @floor.remark(@place, :stray(Vote { ending: ending_of(result, none) }))
+  }
+
   // "Diaz withdrew 2c" may be from the agenda or only from the bundle, so the clerk is asked.
   if result.verdict == :became(:withdrawn)
       and @named(result.subject) == :nothing

@@ -7,7 +7,10 @@ const amending = "{moved} Ford moved to amend, Lind seconded."
 const reconsidering = "Item 5. {vote}\nFord moved to reconsider, Lind seconded."
 
 fn each_joint() -> Text { each(" ", "\n") }
-fn each_all_ayes() -> Text { each("All in favor.", "All in favour.", "All ayes.") }
+
+fn each_all_ayes() -> Text {
+  each("All in favor.", "All in favour.", "All were in favor.", "All ayes.")
+}
 
 test "a reconsideration that all were in favor of leaves the failure to the main motion" {
   (result, row) = each(
@@ -145,4 +148,10 @@ test "a count that begins a line is a vote, unless items are numbered like that"
 
   notes = "Roof: Chen moved approval.\n4-2. Vans"
   expect reading_of(Meeting { agenda: "4-1. Roof\n4-2. Vans", notes }) == []
+}
+
+test "one that looks like a heading doesn't let the verdict pass the main motion" {
+  remark = each("Abstained:", "Fence.", "Fence: Ford explained her vote.", "Item 5.")
+  (first, second) = each(("Vote 3-2.", each("Motion carried.", "Approved.")), ("Carried.", "3-2."))
+  expect_reading("{amending} {first}\n{remark}\n{second}", ["loose end?"])
 }
