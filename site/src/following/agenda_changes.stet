@@ -6,7 +6,8 @@ const rearranging = Phrases("""
   delete, deleted, deleting, deletion, omit, omitted, omitting, without, minus, less, except, excluding,
   taken off, off the agenda, pulled, withdraw, withdrawn, withdrew, withdrawal, add, added, adding,
   addition, move, moved, moving, reorder, reordered, swap, swapped, switched, be taken, be heard,
-  be considered, postpone, postponed, defer, deferred, table, tabled, continued, held
+  be considered, postpone, postponed, defer, deferred, table, tabled, continued, held,
+  to new business, to old business, to unfinished business, to other business, under new business
   """)
 
 const other_agendas = Phrases("consent, future, next, item, items")
@@ -149,6 +150,10 @@ fn names_agenda(words: [Word]) -> Bool {
 // Under the agenda, "Item 5 taken early" and "Item 5: no longer needed" may only be changes to it.
 fn Reader.leaves_agenda_for(self, statement: Statement, items: [Int]) -> Bool {
   lead = match (statement.proposal, statement.result) {
+    // What's "moved to new business" isn't a heading, even if someone seconds that.
+    (some(proposal), _)
+      if proposal.words.first()?.text == "to" and rearranging.begin(proposal.words) =>
+        statement.words[..]
     (some(_), _) if not is_item_moved(statement) => statement.topic[..]
     (none, some(result)) if result.is_vote() => result.subject[..]
     else => statement.words[..]

@@ -40,9 +40,7 @@ fn Reader.read_remark(edit self, statement: Statement) {
 
 // An item that has been decided takes no more motions, unless the notes plainly come back to it.
 fn Reader.note_heading(edit self, statement: Statement, items: [Int]) {
-  if items == @topic and @is_turn(statement, items) {
-    @headed_at = @floor.log.size
-  }
+  if items == @topic and @is_turn(statement, items) { @headed_at = @floor.log.size }
 }
 
 // A roll call is attendance if no motion is pending, unless it's counted once business has begun.

@@ -151,6 +151,9 @@ test "and about one that's moved by a motion, or just after the agenda's vote" {
   notes = each(
     "Item 2. Ford moved to move the tree contract to new business. Carried. {vote}",
     "Item 2. Tree contract moved from the consent calendar to new business. {vote}",
+    "Item 2. Ford moved the tree contract to new business, Lind seconded. Carried 5-0. {vote}",
+    "Item 2. Tree contract moved to new business, Ford seconded. Carried. {vote}",
+    "Item 2. Tree contract to new business. {vote}",
     "Item 2. {vote} Tree contract struck.",
     "Item 2. Chen moved approval, Diaz seconded, carried 4-1, tree contract struck.",
     "Item 2. {vote} Ford moved to amend the agenda to move the tree contract down. Carried.",
