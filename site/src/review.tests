@@ -111,6 +111,11 @@ const clauses: List<Text> = [
   "Approval of the agenda",
   "excl.",
   "10 minutes",
+  "All in favor",
+  "Motion failed",
+  "Tree trimming",
+  "moved to new business",
+  "Amendment by Lind",
 ]
 
 const joints: List<Text> = ["\n", ". ", ", ", " ", " and "]
@@ -133,6 +138,11 @@ test "in any jumble, an answer settles its question" (picks: List<(u8, u8)>, sta
   picked = if stays { fork.discussed } else { fork.other }
   meeting.mark(fork.place, :motion_on(picked.map(item => copy review.items[item].key)))
   expect (meeting.notes, Review(meeting).forks.has(fork.place)) == (meeting.notes, false)
+}
+
+test "she isn't asked to choose between an item and nothing" {
+  meeting = Meeting { ..sample, notes: "Item 5a.\nThe agenda\nThe fence, withdrawn" }
+  expect Review(meeting).forks.is_empty() and fates(meeting)[9] == "5b withdrawn"
 }
 
 test "any text can be reviewed" (agenda: Text, notes: Text) {

@@ -48,8 +48,12 @@ fn Reader.moved_since(self, since: Size, statement: Statement) -> List<Int>? {
   for moment in @floor.log[since..] {
     match moment.event {
       :moved(motion) if motion.purpose is not :amendment | :procedure => return motion.items
-      :remark(:settled(_, outcome)) if outcome != :noted and statement.result?.is_bare == true =>
-        return @topic
+      :remark(:settled(_, outcome))
+        if outcome != :noted and statement.result?.is_bare == true => return if @topic.is_empty() {
+          none
+        } else {
+          @topic
+        }
       else => {}
     }
   }
