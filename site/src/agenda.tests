@@ -65,3 +65,11 @@ test "any text can be read" (text: Text) { _ = read_agenda(text) }
 test "an address isn't an item" {
   expect names("Town Hall\n100 Main Street\nI. Roof\nII. Vans") == ["I Roof", "II Vans"]
 }
+
+test "the business that follows the consent calendar isn't part of it" {
+  heading = each("   REGULAR BUSINESS", "Public Hearing", "End of Consent Calendar")
+  items = names("CONSENT CALENDAR\n1. Minutes\n2. Bills\n{heading}\n3. Roof")
+  expect items.filter(name => name.ends_with("*")) == ["1 Minutes*", "2 Bills*"]
+  expect names("1. Consent\na. Bills\n2. Items removed from consent\na. Roof")
+    == ["1a Bills*", "2a Roof"]
+}
