@@ -1,3 +1,5 @@
+import ./readings/council { made_up, pick }
+
 // Each item's name, with a * if it's in the consent bundle and a ~ if it's routine.
 fn names(text: Str) -> List<Text> {
   read_agenda(text).items.map(item => {
@@ -72,4 +74,51 @@ test "the business that follows the consent calendar isn't part of it" {
   expect items.filter(name => name.ends_with("*")) == ["1 Minutes*", "2 Bills*"]
   expect names("1. Consent\na. Bills\n2. Items removed from consent\na. Roof")
     == ["1a Bills*", "2a Roof"]
+}
+
+fn consent_numbers(text: Str) -> List<Text> {
+  read_agenda(text).items.filter(item => item.is_consent).map(item => item.number)
+}
+
+test "however the agenda is laid out, the consent items are just those listed as such" (
+  letters: List<u8>,
+  is_indented: Bool,
+) {
+  (margin, word) = (if is_indented { "   " } else { "" }, words.capitalized(made_up(letters)))
+  calendar = pick(["CONSENT CALENDAR", "Consent Agenda", "Items for consent:"], letters.size)
+
+  // None of these ends the calendar.
+  more = each(
+    "",
+    "\n{margin}   Recommendation: approve the {word} items.",
+    "\n{margin}   Staff Report",
+    " and the professional services agreement between the town and\n{margin}{word} Company",
+  )
+
+  heading = each(
+    word,
+    "{word} Items",
+    "ITEMS FOR INDIVIDUAL CONSIDERATION AND POSSIBLE ACTION",
+    "            REGULAR BUSINESS",
+    "Public Hearing\n{margin}Each speaker has three minutes, and has to give a name first.",
+    "Items Removed from the Consent Calendar",
+    "NON CONSENT AGENDA",
+  )
+
+  lines = [calendar, "1. Minutes{more}", "2. Bills", heading, "3. Roof", "4. Fence"]
+  text = lines.map(line => "{margin}{line}").join("\n")
+  expect (text, consent_numbers(text).filter(number => number != "")) == (text, ["1", "2"])
+}
+
+test "a heading that only has the word consent isn't the calendar" {
+  calendar = each("Consent", "Approval of the consent agenda", "Consent (unless removed)")
+  other = each(
+    "Items pulled from the consent calendar",
+    "Consent items removed for discussion",
+    "Applications for listed building consent",
+    "Consent to sublet",
+  )
+
+  expect consent_numbers("1. {calendar}\na. Bills\n2. {other}\na. Roof") == ["1a"]
+  expect consent_numbers("1. {calendar}\na. Bills\nb. Items removed from consent") == ["1a"]
 }
