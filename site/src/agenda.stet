@@ -45,6 +45,17 @@ const stages = Phrases("""
   motion, questions, and
   """)
 
+// A short line that has one of these may be a heading.
+const section_nouns = Phrases("""
+  business, items, agenda, calendar, hearing, hearings, ordinances, resolutions, reports, matters
+  """)
+
+const leaving = Phrases("non, not, end of, off, removed, pulled, excluded, withdrawn")
+const before_consent = Phrases("approve, approval, adopt, adoption, of, the, on, by, routine")
+
+// A title as long as this may have been wrapped onto the next line.
+const full_line = 50
+
 const masthead = Phrases("""
   agenda, meeting, council, board, hall, chambers, monday, tuesday, wednesday, thursday, friday
   """)
@@ -94,9 +105,20 @@ fn begins_items(line: Str, is_numbered: Bool) -> Bool {
 fn read_outline(lines: [Str]) -> List<Entry> {
   // `open` has the latest entry and those that it's under, outermost first.
   var entries = List<Entry>(), open = List<Int>()
-  for text in lines {
-    indent = text.size - text.trim_start().size
+  for position, text in lines {
+    indent = indent_of(text)
     var line = read_numbering(text.trim(), open.map(at => entries[at].line.label))
+
+    // A calendar with no number of its own has only the next heading to show where it ends.
+    if open is [first, .., last]
+        and entries[first].number == ""
+        and is_consent_title(entries[first].line.title)
+        and line.style == :plain
+        and entries[last].line.style != :plain
+        and may_be_heading(lines, position, entries[last]) {
+      _ = open.remove(0)
+    }
+
     if edit entries.last() is some(latest) and is_detail(line, indent, latest) {
       latest.detail = "{latest.detail} {line.title}".trim()
       continue
@@ -114,6 +136,27 @@ fn read_outline(lines: [Str]) -> List<Entry> {
   }
 
   entries
+}
+
+fn indent_of(line: Str) -> Int { line.size - line.trim_start().size }
+
+// For a line with no number that follows `latest`. It errs toward yes, since the clerk is asked
+// about an item that's wrongly left off the consent calendar, and not about one that's wrongly on.
+fn may_be_heading(lines: [Str], at: Size, latest: Entry) -> Bool {
+  title = lines[at].trim()
+  words = words_of(title)
+  is_prose = words.size > 8
+    or title.ends_with(".")
+    or title.starts_with("(")
+    or words.first()?.is_capitalized() != true
+    or words[..words.size - 1].any(word => word.written.ends_with(":"))
+  if is_prose { return false }
+  if indent_of(lines[at]) > latest.indent {
+    return is_heading(title) and section_nouns.are_in(words) and not stages.cover(words)
+  }
+
+  is_before_item = lines.get(at + 1) is some(next) and read_numbering(next.trim()).style != :plain
+  section_nouns.are_in(words) or (is_before_item and lines[at - 1].trim().size < full_line)
 }
 
 // Whether a line goes on describing the entry before it.
@@ -217,8 +260,24 @@ fn item_of(entries: [Entry], at: Int, earlier: [Item]) -> Item {
 
 fn is_under_consent(entries: [Entry], entry: Entry) -> Bool {
   parent = entries[entry.parent else return false]
-  words_of(parent.line.title).any(word => word.text == "consent")
-    or is_under_consent(entries, parent)
+  if has_left_consent(entry.line.title) { return false }
+  is_consent_title(parent.line.title) or is_under_consent(entries, parent)
+}
+
+// "Listed building consent" and "Consent to sublet" aren't the calendar.
+fn is_consent_title(title: Str) -> Bool {
+  words = words_of(title)
+  at = words.find_where(word => word.text == "consent") else return false
+  is_named = consent.are_in(words)
+    or words[..at].all(word => section_words.has(word) or before_consent.has(word))
+  is_named and words.get(at + 1)?.text != "to" and not has_left_consent(title)
+}
+
+// As "Items removed from consent" has. "Consent (unless removed)" only goes on to explain.
+fn has_left_consent(title: Str) -> Bool {
+  words = words_of(title.cut('(').0)
+  name = words[..words.find_where(word => word.ends_phrase).map(at => at + 1) else words.size]
+  name.any(word => word.text == "consent") and leaving.are_in(name)
 }
 
 // How the page names an item, such as "7a Library roof".
