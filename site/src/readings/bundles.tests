@@ -117,3 +117,15 @@ test "an item that's singled out has come up, even if no bundle lists it" {
   notes = "Chen moved to approve 2a and 2b, 2c held. Carried."
   expect Review(Meeting { agenda, notes }).fates[3] == :unresolved(:undecided)
 }
+
+test "an item that's taken out by its title isn't approved" {
+  notes = each(
+    "Consent calendar. Diaz asked that the bills be removed. Chen moved approval. Carried.",
+    "Consent calendar. Diaz removed the bills over cost concerns. Chen moved approval. Carried.",
+    "Staff withdrew the bills. Chen moved to approve the consent calendar. Carried.",
+    "Chen moved consent. Ford moved to amend to strike the bills. Carried 3-2. Carried 5-0.",
+  )
+
+  expect_outcomes(notes, ["2a Approved", "2c Approved"])
+  expect_outcomes("Items 3-4 approved except the fence.", ["3 Approved"])
+}
