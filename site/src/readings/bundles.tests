@@ -1,6 +1,7 @@
 // An item that's left out of a bundle isn't approved with it.
 import ../meeting { Meeting }
 import ../review { Review }
+import ./town
 import ./council { agenda, expect_decided, expect_outcomes, made_up, outcomes, pick }
 
 const all_but_trees: List<Text> = ["2a Approved", "2b Approved"]
@@ -128,4 +129,51 @@ test "an item that's taken out by its title isn't approved" {
 
   expect_outcomes(notes, ["2a Approved", "2c Approved"])
   expect_outcomes("Items 3-4 approved except the fence.", ["3 Approved"])
+}
+
+test "whatever else the sentence says, an item that's taken out gets nothing from its bundle" (
+  letters: List<u8>,
+  which: u8,
+) {
+  (word, other) = (made_up(letters), made_up(letters.reversed() + [1]))
+  (bundle, title, kept) = match which % 4 {
+    0 => ("the consent calendar", "bills", "3a 3c")
+    1 => ("the consent calendar", "contract", "3a 3b")
+    2 => ("items 4-6", "fence", "4 6")
+    else => ("items 4 through 6", "roof", "5 6")
+  }
+
+  verb = pick(["removed", "struck", "deleted", "withdrew", "took off", "dropped"], which / 4)
+  remark = pick(
+    [
+      "Diaz {verb} the {title} over {word} {other} concerns",
+      "Diaz {word}ed and {other}ed that the {title} be removed",
+      "Diaz {word}ed for a separate vote on the {other} {title}",
+    ],
+    which / 24,
+  )
+
+  for notes in [
+    "Council took up {bundle}. {remark}. Chen moved to approve {bundle}. Carried.",
+    "Chen moved to approve {bundle}. {remark}. Carried.",
+    "Chen moved to approve {bundle}. Ford moved to strike the {word} {title}. Carried. Carried.",
+    "Chen moved to approve {bundle} {pick(["except", "without"], which)} the {title}. Carried.",
+    "Council approved {bundle} except the {title}.",
+  ] {
+    approved = town.reading(notes).filter(row => row.contains("Approved"))
+    expect (notes, approved.map(row => row.cut(' ').0).join(" ")) == (notes, kept)
+  }
+}
+
+test "a word of an item's title raises no question if nothing is taken out, or another item is" {
+  notes = each(
+    "Diaz asked about the size of the bills. Consent approved.",
+    "The bills were not pulled. Consent approved.",
+    "Consent approved without discussion.",
+  )
+
+  expect_outcomes(notes, ["2a Approved", "2b Approved", "2c Approved"])
+  contracts = "1. Consent\na. Tree contract\nb. Paving contract"
+  meeting = Meeting { agenda: contracts, notes: "Diaz pulled the tree contract. Consent approved." }
+  expect Review(meeting).fates.map(fate => fate.outcome()) == [none, some(:approved)]
 }
