@@ -20,7 +20,7 @@ const verbs = Phrases("""
 
 const after_number = Phrases("""
   and, &, through, thru, to, until, from, for, as, was, were, pulled, approved, postponed, tabled,
-  deferred, withdrawn, taken, not
+  deferred, withdrawn, taken, not, except, excluding, without, but
   """)
 
 // `numbers` has the parts of each item's number. `nearby` are the items that a letter on its own

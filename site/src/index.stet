@@ -103,6 +103,12 @@ pub fn Index.mentioned(self, words: [Word], candidates: [Int]) -> List<Int> {
   candidates.filter(item => cited.has(item) or described.has(item))
 }
 
+// The candidates whose titles have one of the words, where no other candidate's does.
+pub fn Index.picked_out(self, words: [Word], candidates: [Int]) -> List<Int> {
+  owners = keywords(words).map(said => candidates.filter(item => @titles[item].has_keyword(said)))
+  candidates.filter(item => owners.has([item]))
+}
+
 fn Index.names_consent(self, words: [Word], cited: [Citation]) -> Bool {
   bundle = @consent_items()
   if bundle.is_empty() { return false }

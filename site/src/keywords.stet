@@ -78,6 +78,7 @@ pub fn Title.shares_a_word(self, words: [Word]) -> Bool {
   keywords(words).any(keyword => @context.has(keyword))
 }
 
+pub fn Title.has_keyword(self, keyword: Str) -> Bool { @keywords.has(keyword) }
 pub fn Title.has(self, word: Word) -> Bool { @words.has(word.text) or @shares_a_word([word]) }
 
 // Whether the word is in the title itself, in any form.

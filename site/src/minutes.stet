@@ -12,7 +12,7 @@ import ./intent {
 import ./keywords { keywords }
 import ./notes { read_notes }
 import ./outcome { Outcome }
-import ./pulls { find_pull }
+import ./pulls { find_pull, words_of_leaving }
 import ./results { Result, Verdict, as_amended, hearsay, vote_talk }
 import ./sidetracks { name_size }
 import ./standing

@@ -24,6 +24,12 @@ const other_cues = Phrases("""
   objected, objects, regular agenda, regular business, for discussion, own vote
   """)
 
+// These are oftener done to words or figures, so they only raise a doubt.
+const striking = Phrases("""
+  strike, struck, stricken, striking, delete, deleted, deleting, drop, dropped, dropping, omit,
+  omitted, omitting, withdrew, withdraws, left out, leave out, took off, take out, exclude
+  """)
+
 const active_cues = Phrases("pull, pulls, pulling, remove, removes, removing, removal, took, take")
 const everything = Phrases("all, everything, all items")
 const all_but = Phrases("all but, everything but, all items but")
@@ -67,6 +73,13 @@ pub fn find_pull(words: [Word]) -> Pull? {
     is_firm,
     is_exception: is_exception or follows_with,
   }
+}
+
+// The words that may say what's taken out, if the clause has any word for that.
+pub fn words_of_leaving(words: [Word]) -> List<Word> {
+  if striking.find(words) is some(cue) and not is_negated(words[..cue.start]) { return words }
+  pull = find_pull(words) else return []
+  if pull.is_exception { pull.named } else { words }
 }
 
 // The "not" of "was not satisfied and pulled 4c" belongs to another verb.

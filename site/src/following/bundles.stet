@@ -4,8 +4,12 @@ part of minutes
 // Records what the words pull from a bundle, and returns the other words.
 fn Reader.take_pulls(edit self, words: [Word]) -> List<Word> {
   pull = find_pull(words) else return words
-  bundled = @index.all().filter(item => @could_be_pulled(item))
+  bundled = @index.all().filter(item => @is_bundled_now(item))
   var items = @index.mentioned(pull.named, bundled)
+
+  if items.is_empty() and pull.is_firm and pull.is_exception {
+    items = @index.picked_out(pull.named, bundled)
+  }
 
   // "Remove the dead oak" may be the item's own title.
   if not pull.is_firm {
@@ -65,6 +69,11 @@ fn Reader.could_be_pulled(self, item: Int) -> Bool {
   @index.items[item].is_consent or @floor.log.any(moment => {
     moment.event is :moved(motion) and motion.items.size > 1 and motion.items.has(item)
   })
+}
+
+// Items that are being taken together count too, before any motion is made on them.
+fn Reader.is_bundled_now(self, item: Int) -> Bool {
+  (@topic.size > 1 and @topic.has(item)) or @could_be_pulled(item)
 }
 
 fn Reader.was_pulled(self, item: Int) -> Bool {

@@ -12,10 +12,12 @@ const staying_after = Phrases("""
   """)
 
 // A bundled item that's named by its number, before the bundle's vote or in that vote's sentence,
-// is in doubt until the clerk says whether it was pulled.
+// is in doubt until the clerk says whether it was pulled. So is one that a word of its title picks
+// out, if the clause may be taking something out.
 fn Reader.note_doubts(edit self, statement: Statement) {
   lists = @cited_lists(statement.words)
-  if lists.is_empty() { return }
+  leaving = words_of_leaving(statement.words)
+  if lists.is_empty() and leaving.is_empty() { return }
   bundle = @bundle_in(statement.sentence)
   moved = bundle?.items else []
   remaining = moved.filter(item => {
@@ -33,9 +35,18 @@ fn Reader.note_doubts(edit self, statement: Statement) {
       if remaining.has(item) or (not moved.has(item) and @is_waiting(item)) { @note_doubt(item) }
     }
   }
+
+  bundled = @index.all().filter(item => @is_bundled_now(item))
+  for item in @index.picked_out(leaving, bundled) {
+    is_taken_together = @topic.size > 1 and @topic.has(item) and bundle is none
+    is_in = @is_waiting(item) or (is_taken_together and not @was_pulled(item))
+    if remaining.has(item) or (is_in and not @was_bundled(item)) { @note_doubt(item) }
+  }
 }
 
 fn Reader.note_doubt(edit self, item: Int) {
+  doubt = floor.Event.remark(:singled_out(item))
+  if @floor.log.any(moment => moment.place == @place and moment.event == doubt) { return }
   item_key = @index.items[item].key
   match @answers.first_where(it => it.place == @place and it.item_key == item_key)?.was_pulled {
     none => @floor.remark(@place, :singled_out(item))
@@ -69,11 +80,20 @@ fn Reader.bundle_in(self, sentence: Place) -> Motion? {
 // Whether a motion on several items is on just those, as "2a and 2b" is. The whole calendar or a
 // range may still be written down after one of its items has left it.
 fn Reader.picks_out(self, items: [Int], draft: Draft) -> Bool {
-  if items == @topic and items != @index.consent_items() { return true }
+  if items == @topic and items != @index.consent_items() and not @has_new_doubt() { return true }
   has_range = @index.lists(draft.words, @current())
     .any(list => { Set.of(list.map(citation => citation.at)).size < list.size })
 
   draft.naming is :these(_, _) and not has_range
+}
+
+// Whether an item has been singled out since the clause that took up the topic.
+fn Reader.has_new_doubt(self) -> Bool {
+  taking_up = floor.Event.remark(:taken_up(@topic))
+  at = @floor.log.find_last_where(it => it.event == taking_up) else return false
+  @floor.log[at..].any(
+    it => it.event is :remark(:singled_out(_)) and it.place != @floor.log[at].place
+  )
 }
 
 fn Reader.is_on_consent(self) -> Bool {

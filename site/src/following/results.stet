@@ -12,13 +12,7 @@ fn Reader.read_result(edit self, result: Result, statement: Statement) {
     return @floor.remark(@place, :stray(Vote { ending: ending_of(result, none) }))
   }
 
-  // "Diaz withdrew 2c" may be from the agenda or only from the bundle, so the clerk is asked.
-  if result.verdict == :became(:withdrawn)
-      and @named(result.subject) == :nothing
-      and @cited_lists(result.after).any(items => items.any(item => @is_waiting(item))) {
-    return
-  }
-
+  if @withdraws_another(result) { return }
   has_pull = @take_pulls(statement.topic).size < statement.topic.size
   kept = if has_pull { find_pull(result.subject)?.kept } else { none }
   subject = kept else result.subject
@@ -53,6 +47,23 @@ fn Reader.read_result(edit self, result: Result, statement: Statement) {
   } else {
     @read_result_alone(result, draft)
   }
+}
+
+// "Diaz withdrew 2c" may be from the agenda or only from the bundle, so the clerk is asked. Either
+// way it isn't the pending motion that's withdrawn.
+fn Reader.withdraws_another(self, result: Result) -> Bool {
+  if result.verdict != :became(:withdrawn) or @named(result.subject) != :nothing { return false }
+  cited = @cited_lists(result.after).flat_map(items => items)
+  if cited.any(item => @is_waiting(item)) { return true }
+
+  latest = @floor.pending.last() else return false
+  if not latest.purpose.is_main or result.words.any(word => word.text is "motion" | "amendment") {
+    return false
+  }
+
+  object = object_of(result.after)
+  named = if cited.is_empty() { @index.picked_out(object, @index.all()) } else { cited }
+  not named.is_empty() and not latest.items.all(item => named.has(item))
 }
 
 // In "Library roof: same contractor as item 5, approved", the roof is under discussion.

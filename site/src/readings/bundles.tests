@@ -177,3 +177,9 @@ test "a word of an item's title raises no question if nothing is taken out, or a
   meeting = Meeting { agenda: contracts, notes: "Diaz pulled the tree contract. Consent approved." }
   expect Review(meeting).fates.map(fate => fate.outcome()) == [none, some(:approved)]
 }
+
+test "withdrawing another item leaves the pending motion alone" {
+  other = each("the fence", "item 4")
+  expect_outcomes("Item 3. Chen moved approval. Staff withdrew {other}. Carried.", ["3 Approved"])
+  expect_outcomes("Item 3. Chen moved approval. Staff withdrew the roof.", ["3 Withdrawn"])
+}
