@@ -75,6 +75,16 @@ test "a bundle approves nothing until the clerk says what was pulled" {
   expect stamps(tab) == ["Approved", "Approved"]
 }
 
+test "the clerk can name each of several items that were pulled" {
+  tab = open_meeting(council.agenda, "Diaz pulled two items.\nConsent approved.")
+  choose(tab, "It was (line 1)", "2b Bills")
+  expect stamps(tab)[1..4] == ["Unresolved", "Unresolved", "Unresolved"]
+  choose(tab, "It was (line 1)", "2c Tree contract")
+  tab.click("No others were")
+  tab.reload()
+  expect stamps(tab)[1..4] == ["Approved", "Unresolved", "Unresolved"]
+}
+
 test "a line can be corrected from its question" {
   tab = open_meeting("1. Roof", "Chen moved the roof.\nAmendment carried 3-2.")
   expect questions(tab) == ["No amendment was pending", "1 Roof"]

@@ -183,3 +183,8 @@ test "withdrawing another item leaves the pending motion alone" {
   expect_outcomes("Item 3. Chen moved approval. Staff withdrew {other}. Carried.", ["3 Approved"])
   expect_outcomes("Item 3. Chen moved approval. Staff withdrew the roof.", ["3 Withdrawn"])
 }
+
+test "a pull that's only partly understood leaves the rest of the bundle in doubt" {
+  pull = each("Diaz pulled 2b and the arborist deal.", "Diaz removed one item.")
+  expect_outcomes("Consent calendar. {pull} Chen moved approval. Carried.", [])
+}
