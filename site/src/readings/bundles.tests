@@ -1,5 +1,7 @@
 // An item that's left out of a bundle isn't approved with it.
+import ../floor { Place }
 import ../meeting { Meeting }
+import ../minutes { Answer }
 import ../review { Review }
 import ./town
 import ./council { agenda, expect_decided, expect_outcomes, made_up, outcomes, pick }
@@ -187,4 +189,40 @@ test "withdrawing another item leaves the pending motion alone" {
 test "a pull that's only partly understood leaves the rest of the bundle in doubt" {
   pull = each("Diaz pulled 2b and the arborist deal.", "Diaz removed one item.")
   expect_outcomes("Consent calendar. {pull} Chen moved approval. Carried.", [])
+}
+
+test "until the clerk has named all that was pulled, the bundle approves none of it" (
+  letters: List<u8>,
+) {
+  (one, other) = (made_up(letters), made_up(letters.reversed() + [1]))
+  pulled = each(
+    "2b and the {one}",
+    "the {one} and the bills",
+    "2b and one other",
+    "2b and 2f",
+    "the {one} and the {other}",
+    "two items",
+    "several",
+  )
+
+  notes = "Consent calendar.\nDiaz pulled {pulled}.\nChen moved approval. Carried."
+  var meeting = Meeting { agenda, notes }
+  place = Place { line: 1, clause: 0 }
+
+  // It was 2b and 2c, and she names them for as long as she's asked.
+  for item in [2, 3] {
+    review = Review(meeting)
+    expect (notes, review.fates[2].outcome(), review.fates[3].outcome()) == (notes, none, none)
+    if review.fates[item] == :unresolved(:pulled) { continue }
+    expect review.questions.any(question => question is :what_was_pulled(_))
+    meeting.answers.push(Answer { place, item_key: review.items[item].key, was_pulled: true })
+  }
+
+  meeting.mark(place, :aside)
+  expect Review(meeting).fates[1..4].map(fate => fate.outcome()) == [some(:approved), none, none]
+}
+
+test "a pull that goes on to say something else leaves no doubt" {
+  pull = each("2c and asked about the cost", "2c, the Apex deal", "2c and the mayor asked why")
+  expect_outcomes("Diaz pulled {pull}. Consent approved.", all_but_trees)
 }
