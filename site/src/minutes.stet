@@ -12,7 +12,7 @@ import ./intent {
 import ./keywords { keywords }
 import ./notes { read_notes }
 import ./outcome { Outcome }
-import ./pulls { find_pull, words_of_leaving }
+import ./pulls { Pull, find_pull, words_of_leaving }
 import ./results { Result, Verdict, as_amended, hearsay, vote_talk }
 import ./sidetracks { name_size }
 import ./standing
@@ -43,7 +43,7 @@ pub data Mark { place: Place, choice: Choice }
 pub Choice is Json
 pub Mark is Json
 
-// What she has said of an item that a clause singles out from its bundle.
+// Whether she has said that a clause pulled an item from its bundle.
 pub data Answer { place: Place, item_key: Text, was_pulled: Bool }
 pub Answer is Json
 

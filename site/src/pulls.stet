@@ -75,6 +75,32 @@ pub fn find_pull(words: [Word]) -> Pull? {
   }
 }
 
+const removing = Phrases("remove, removed, removes, taken off, taken out, took out, take off")
+const determiners = Phrases("the, one, another, item")
+const plurals = Phrases("two, three, four, five, both, several, some, few, items, others")
+
+pub fn Pull.is_removal(self) -> Bool { removing.are_in(@named) }
+
+// The parts of a list, as in "pulled 2b and the Apex deal". It's empty if there's no list.
+pub fn Pull.listed(self) -> List<List<Word>> {
+  var parts: List<List<Word>> = [[]]
+  for word in @named {
+    if word.text is "and" | "&" { parts.push([]) } else { parts[parts.size - 1].push(word) }
+  }
+
+  things = parts[1..].filter(part => is_thing(part))
+  if things.is_empty() { [] } else { [parts[0]] + things }
+}
+
+// "The mayor asked why" isn't.
+fn is_thing(words: [Word]) -> Bool {
+  first = words.first() else return false
+  (determiners.has(first) or first.text[0].is_digit())
+    and not words.any(word => word.is_participle() and not firm_cues.has(word))
+}
+
+pub fn Pull.may_be_several(self) -> Bool { plurals.are_in(@named) or not @listed().is_empty() }
+
 // The words that may say what's taken out, if the clause has any word for that.
 pub fn words_of_leaving(words: [Word]) -> List<Word> {
   if striking.find(words) is some(cue) and not is_negated(words[..cue.start]) { return words }

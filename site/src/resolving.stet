@@ -57,6 +57,16 @@ pub fn say_if_pulled(item: Int, was_pulled: Bool) {
   desk.change(meeting => meeting.answers.extend(answers))
 }
 
+pub fn say_what_was_pulled(place: Place, item: Int) {
+  answer = Answer { place, item_key: desk.review.items[item].key, was_pulled: true }
+  desk.change(meeting => {
+    meeting.answers.retain(it => it.place != place or it.item_key != answer.item_key)
+    meeting.answers.push(answer)
+  })
+
+  toasts.show("{desk.review.items[item].name()} was pulled.", duration: 3s)
+}
+
 pub fn say_motion_was_on(place: Place, items: [Int]) {
   mark(place, :motion_on(items.map(item => copy desk.review.items[item].key)))
 }

@@ -18,6 +18,10 @@ fn Reader.take_pulls(edit self, words: [Word]) -> List<Word> {
 
   if not items.is_empty() {
     @pull(items, may_take_up: not pull.is_exception)
+    if pull.is_firm and pull.listed().any(part => @names_nothing(part)) {
+      if not @pull_as_told(pull) { @floor.remark(@place, :pulled_unknown) }
+    }
+
     return pull.kept
   }
 
@@ -27,9 +31,21 @@ fn Reader.take_pulls(edit self, words: [Word]) -> List<Word> {
     return []
   }
 
-  if not pull.is_firm { return words }
-  @pull_unnamed(pull.named)
+  if not pull.is_firm and not @removes_some_item(pull, bundled) { return words }
+  @pull_unnamed(pull)
   pull.kept
+}
+
+fn Reader.names_nothing(self, words: [Word]) -> Bool {
+  all = @index.all()
+  @index.mentioned(words, all).is_empty() and @index.picked_out(words, all).is_empty()
+}
+
+// As "Diaz removed one item" does, or "removed the contract" if there are two.
+fn Reader.removes_some_item(self, pull: Pull, bundled: [Int]) -> Bool {
+  is_of_item = pull.named.any(word => word.text is "item" | "items" | "one")
+    or bundled.any(item => @index.shares_a_word(item, pull.named))
+  @is_on_consent() and pull.is_removal() and is_of_item and @names_nothing(pull.named)
 }
 
 // As in "Chen moved consent, carried 5-0, 2c pulled". `naming` is the motion's.
@@ -41,16 +57,29 @@ fn Reader.take_late_pulls(edit self, words: [Word], naming: Naming) {
 }
 
 // For a pull that names nothing in a bundle, as in "Diaz pulled it".
-fn Reader.pull_unnamed(edit self, words: [Word]) {
-  marked = @marked_item()
-  if @picked() is none and @choice.take() == :aside { return }
-  if marked is some(item) { return @pull([item]) }
-  if @named(words) is :these(items, true) { return @pull(items) }
+fn Reader.pull_unnamed(edit self, pull: Pull) {
+  if @pull_as_told(pull) { return }
+  if @named(pull.named) is :these(items, true) { return @pull(items) }
   if @current() is some(item) and @could_be_pulled(item) and not @was_pulled(item) {
     return @pull([item])
   }
 
   @floor.remark(@place, :pulled_unknown)
+}
+
+// Pulls what the clerk has said that the clause pulled. Returns whether she has said it all.
+fn Reader.pull_as_told(edit self, pull: Pull) -> Bool {
+  told = @index.all().filter(item => @answer_on(item) == true)
+  if not told.is_empty() {
+    @pull(told)
+    if not pull.may_be_several() { return true }
+  }
+
+  // Her mark names the one item, or says that there were no others.
+  marked = @marked_item()
+  if @picked() is none and @choice.take() == :aside { return true }
+  @pull([marked else return false])
+  true
 }
 
 fn Reader.pull(edit self, items: [Int], may_take_up: Bool = true) {

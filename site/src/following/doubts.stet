@@ -47,12 +47,17 @@ fn Reader.note_doubts(edit self, statement: Statement) {
 fn Reader.note_doubt(edit self, item: Int) {
   doubt = floor.Event.remark(:singled_out(item))
   if @floor.log.any(moment => moment.place == @place and moment.event == doubt) { return }
-  item_key = @index.items[item].key
-  match @answers.first_where(it => it.place == @place and it.item_key == item_key)?.was_pulled {
+  match @answer_on(item) {
     none => @floor.remark(@place, :singled_out(item))
     some(true) => @floor.remark(@place, :pulled(item))
     some(false) => {}
   }
+}
+
+// Whether the clerk has said that this clause pulled the item.
+fn Reader.answer_on(self, item: Int) -> Bool? {
+  item_key = @index.items[item].key
+  @answers.first_where(it => it.place == @place and it.item_key == item_key)?.was_pulled
 }
 
 // The lists of items that the words cite, apart from those that they say stayed in.

@@ -46,7 +46,7 @@ pub view LineTools(moment: Moment) {
       </small>
       <button class="small" on.click={resolving.mark(place, none)}>"Take that back"</button>
     } else if can_be_paired(moment) {
-      <ItemPicker place={place} prompt="Pair with"/>
+      <ItemPicker place={place} prompt="Pair with" on.pick={resolving.pair(place, value)}/>
     }
     <button class="small" on.click={resolving.open_line(moment.place.line)}>
       <Icon name={icons.pencil}/> "Edit line {moment.place.line + 1}"
@@ -54,12 +54,12 @@ pub view LineTools(moment: Moment) {
   </div>
 }
 
-pub view ItemPicker(place: Place, prompt: Str) {
+pub view ItemPicker(place: Place, prompt: Str, on.pick: Int) {
   <menus.Menu class="small" aria-label="{prompt} (line {place.line + 1})">
     view label() { {prompt} <Icon name={icons.chevron_down}/> }
     for at, item in desk.review.items key item.key {
       if not desk.review.is_unlisted(at) {
-        <menus.MenuItem on.click={resolving.pair(place, at)}>{item.name()}</menus.MenuItem>
+        <menus.MenuItem on.click={on.pick(at)}>{item.name()}</menus.MenuItem>
       }
     }
   </menus.Menu>

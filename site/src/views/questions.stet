@@ -146,17 +146,22 @@ view NotListed(unlisted: Unlisted) {
         "It's {short_name(desk.review, guess)}"
       </button>
     }
-    <ItemPicker place={unlisted.place} prompt="Pair with"/>
+    <ItemPicker place={unlisted.place} prompt="Pair with" on.pick={resolving.pair(unlisted.place, value)}/>
     <button class="small" on.click={resolving.mark(unlisted.place, :aside)}>"Leave it out"</button>
   </div>
 }
 
 view WhatWasPulled(place: Place) {
-  <h3><small>"Pulled from a bundle"</small> <span>"Which item was pulled?"</span></h3>
+  has_named_one = desk.review.log.any(it => it.place == place and it.event is :remark(:pulled(_)))
+
+  <h3>
+    <small>"Pulled from a bundle"</small>
+    <span>if has_named_one { "What else was pulled?" } else { "Which item was pulled?" }</span>
+  </h3>
   <Quote place={place}/>
   <div class="answers">
-    <ItemPicker place={place} prompt="It was"/>
-    <button class="small" on.click={resolving.mark(place, :aside)}>"None was"</button>
+    <ItemPicker place={place} prompt="It was" on.pick={resolving.say_what_was_pulled(place, value)}/>
+    <button class="small" on.click={resolving.mark(place, :aside)}>if has_named_one { "No others were" } else { "None was" }</button>
     <button class="small" on.click={resolving.open_line(place.line)}>"Edit the line"</button>
   </div>
 }
@@ -175,7 +180,7 @@ view StrayVote(at: Int) {
   <Quote place={moment.place}/>
   <div class="answers">
     if not is_on_amendment {
-      <ItemPicker place={moment.place} prompt="A motion to approve"/>
+      <ItemPicker place={moment.place} prompt="A motion to approve" on.pick={resolving.pair(moment.place, value)}/>
     }
     <button class="small" on.click={resolving.open_line(moment.place.line)}>"Edit the line"</button>
     <button class="small" on.click={resolving.mark(moment.place, :aside)}>"Leave it out"</button>
