@@ -109,6 +109,14 @@ fn Reader.was_pulled(self, item: Int) -> Bool {
   @floor.log.any(moment => moment.event == :remark(:pulled(item)))
 }
 
+fn Reader.is_left_out_here(self, item: Int) -> Bool {
+  @floor.log.any(moment => {
+    moment.place == @place
+      and moment.event is :remark(:pulled(named) | :singled_out(named))
+      and named == item
+  })
+}
+
 // Whether a bundle that lists the item has passed.
 fn Reader.was_bundled(self, item: Int) -> Bool {
   @floor.log.any(moment => {

@@ -36,7 +36,11 @@ fn Reader.read_motion(edit self, proposal: Proposal, statement: Statement) {
     @is_change = @is_agenda_change(statement)
   }
 
-  words = @take_pulls(proposal.words)
+  (words, apart) = @first_action(@take_pulls(proposal.words))
+  for item in apart {
+    if @is_waiting(item) { @note_doubt(item) }
+  }
+
   gist = @without_conditions(words)
   object = @named_by_object(gist)
   intent = @intent_behind(proposal, words, gist, object, statement.result)

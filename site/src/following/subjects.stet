@@ -12,6 +12,41 @@ const delay_talk = Phrases("""
   public, hearing
   """)
 
+const action_links = Phrases("and, but, then, also, to")
+const qualifiers = Phrases("with, without, including, as, per, at, for, from, in")
+
+// In "to approve the roof and deny the fence", the first verb isn't done to the fence. This gives
+// the words of the first action, and the items of the second, which are left for the clerk.
+fn Reader.first_action(self, words: [Word]) -> (List<Word>, List<Int>) {
+  if @is_change { return (words.list(), []) }
+  for at in 2..words.size {
+    if words[at].text is not "and" | "but" and not words[at - 1].written.ends_with(",") { continue }
+    start = at + (words[at..].find_where(word => not action_links.has(word)) else break)
+    others = @acted_on_apart(words[..at], words[start..]) else continue
+    return (words[..at].list(), others)
+  }
+
+  (words.list(), [])
+}
+
+// The items that `second` does something else to, if it isn't just more of `first`.
+fn Reader.acted_on_apart(self, first: [Word], second: [Word]) -> List<Int>? {
+  has_verb = name_size(second, @index.titled(@index.all(), second[..1])) == 0
+    and not qualifiers.begin(second)
+    and not begins_condition(second)
+  if not has_verb { return none }
+
+  (one, other) = (intent_of(first), intent_of(second))
+  is_same = (one.purpose, one.aim) == (other.purpose, other.aim)
+  if is_same or one.purpose is not :main | :delay { return none }
+
+  :these(items, _) = @named(second[1..]) else return none
+  object = @named(first)
+  has_object = object != :nothing or first[first.size - 1].text is "it" | "this" | "approval"
+  is_own = @items_of(object) == items or (object == :nothing and items == @topic)
+  if has_object and not is_own { items } else { none }
+}
+
 // The words of a motion up to where it goes on to say how, when or why.
 fn object_of(words: [Word]) -> [Word] {
   for end in 2..words.size {
@@ -62,6 +97,9 @@ fn Reader.items_moved(self, draft: Draft) -> List<Int> {
     // A motion may echo another item's title by chance.
     :these([_], false) if draft.is_announced or @fits_topic(draft) => @topic
     :the_rest if draft.intent.purpose == :delay => @unmentioned()
+    // A pull only keeps an item out of a main motion, so a motion to put off has to leave it out.
+    :consent_bundle if draft.intent.purpose == :delay =>
+      @index.consent_items().filter(item => not @is_left_out_here(item))
     else => @items_of(draft.naming)
   }
 }
