@@ -85,3 +85,8 @@ test "an amendment that gives only its mover isn't taken for the mover of what c
   before = each("Item 3. Motion to approve.", "{moved} Ford moved to table. Failed 2-3.")
   expect_decided("{before} Amendment by Lind. Carried 3-2.", [])
 }
+
+test "a substitute motion to deny doesn't end in an approval" {
+  substitute = "Ford moved a substitute motion to deny. Carried 3-2."
+  expect_decided("{moved} {substitute} Main motion as amended carried 3-2.", [])
+}
