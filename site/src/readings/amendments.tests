@@ -90,3 +90,33 @@ test "a substitute motion to deny doesn't end in an approval" {
   substitute = "Ford moved a substitute motion to deny. Carried 3-2."
   expect_decided("{moved} {substitute} Main motion as amended carried 3-2.", [])
 }
+
+test "once an amendment has turned a motion around, its first aim isn't the outcome" {
+  (first, outcome, turned) = each(
+    (
+      "approve",
+      "Approved",
+      each("deny", "reject it", "cancel it", "postpone it to May", "refer it"),
+    ),
+    ("deny", "Denied", each("approve", "grant it", "table it")),
+  )
+
+  amendment = each(
+    "Ford moved a substitute motion to {turned}.",
+    "Ford moved to amend to {turned} instead.",
+    "Ford moved to amend the motion to {turned}.",
+    "Amendment by Ford to {turned}.",
+    "Ford moved to amend. Lind moved to amend the amendment to {turned}. Carried 4-1.",
+  )
+
+  notes = "Item 3. Chen moved to {first}. {amendment}"
+  expect_decided("{notes} Carried 3-2. {each("Main motion", "Motion as amended")} carried 5-0.", [])
+  expect_decided("{notes} Failed 2-3. Main motion carried 5-0.", ["3 {outcome}, Chen, 5–0"])
+}
+
+test "an amendment that only changes a detail leaves the motion's aim" {
+  detail = each("postpone the start of work", "send a notice to neighbors", "add a table of costs")
+  expect_decided("{moved} Ford moved to amend to {detail}. Carried 3-2. Carried 5-0.", [
+    "3 Approved as amended, Chen / Diaz, 5–0",
+  ])
+}
