@@ -44,7 +44,7 @@ pub table Ending | label: Str {
   failed         | "failed"
   died           | "had no second"
   withdrawn      | "withdrawn"
-  // The notes give a result and a count that disagree.
+  // There was a vote, but the notes leave its result or its effect in doubt.
   unclear        | "unclear"
   // The meeting went on, and the notes give no vote.
   unrecorded     | "has no vote"

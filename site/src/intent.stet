@@ -169,6 +169,26 @@ pub fn instead_of_approval(approved: [Word], titled: [Text]) -> Intent? {
   if changes_agenda(approved) { reordering } else { sidetrack_in(approved, titled) }
 }
 
+const against = Phrases("""
+  deny, denying, denial, denied, reject, rejecting, rejection, refuse, refusal, disapprove,
+  not approve, not to approve, cancel, abandon, scrap
+  """)
+
+const in_favor = Phrases("approve, approving, approval, approved, adopt, accept, grant, award")
+
+// Whether an amendment in these words may leave a motion doing something other than `aim`.
+pub fn turns_around(words: [Word], aim: Outcome, titled: [Text]) -> Bool {
+  if aim != :denied and against.are_in(words) { return true }
+  if aim != :approved and in_favor.are_in(words) { return true }
+  for at, word in words {
+    if word.text is not "to" | "by" { continue }
+    other = sidetrack_in(words[at + 1..], titled) else continue
+    if other.purpose != :procedure and other.aim != aim { return true }
+  }
+
+  false
+}
+
 // As "to approve the agenda with item 4 removed" does.
 pub fn changes_agenda(words: [Word]) -> Bool {
   after_agenda(words) is some(rest) and name_size(rest, []) < rest.size

@@ -7,7 +7,7 @@ import ./floor { Ending, Floor, Fork, Moment, Motion, Pick, Place, Purpose, Vote
 import ./index { Index, Naming }
 import ./intent {
   Intent, begins_with_agenda, changes_agenda, implied_approval, instead_of_approval, intent_of,
-  intent_of_subject, reordering,
+  intent_of_subject, reordering, turns_around,
 }
 import ./keywords { keywords }
 import ./notes { read_notes }

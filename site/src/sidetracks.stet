@@ -13,7 +13,7 @@ const generic = Phrases("""
   """)
 
 const links = Phrases("a, an, to, be, was, were, for")
-const object_ends = Phrases("to, until, till, for, pending, so, because, over, off, be")
+const object_ends = Phrases("to, until, till, for, pending, so, because, over, off, be, instead")
 
 // Each counts only if it's done to the item itself, so "continue funding" and "hold a fair" don't.
 const putting_off: List<(Phrases, Intent)> = [

@@ -12,7 +12,7 @@ pub table Gap   | reason: Str {
   only_amended  | "An amendment passed, but that doesn't pass the main motion."
   reopened      | "It was reopened, and the notes have no new vote."
   no_vote       | "It was moved, but the notes have no vote on the main motion."
-  unclear_vote  | "The result of its vote doesn't agree with the count."
+  unclear_vote  | "The notes don't make clear what its vote decided."
   in_question   | "The notes don't show whether a motion was on it or on another item."
   singled_out   | "The notes single it out, and don't say whether it stayed in the bundle."
   maybe_pulled  | "Something was pulled from its bundle, and the notes don't say what."

@@ -3,10 +3,7 @@ part of minutes
 
 fn Reader.vote(edit self, result: Result) {
   about = result.about else if result.says_as_amended { @latest_amended() } else { none }
-  aim = @floor.pending.last_where(
-    motion => about is none or motion.purpose.is_main == about?.is_main
-  )?.aim
-  ending = if @is_unclear(result) { Ending.unclear } else { ending_of(result, aim) }
+  ending = @ending(result, about)
   vote = Vote { ending, tally: result.tally?.text else "", about }
   motion = @floor.vote(@place, vote) else return
   if vote.ending != :carried { return }
@@ -18,6 +15,33 @@ fn Reader.vote(edit self, result: Result) {
   if motion.purpose == :reopening and motion.items is [item] and not is_in_question {
     @revive(item)
   }
+}
+
+// How the result ends the latest motion of the kind that it's `about`.
+fn Reader.ending(self, result: Result, about: Purpose?) -> Ending {
+  if @is_unclear(result) { return :unclear }
+  motion = @floor.pending.last_where(it => about is none or it.purpose.is_main == about?.is_main)
+    else return ending_of(result, none)
+  ending = ending_of(result, motion.aim)
+  if ending == :carried and @was_turned_around(motion) { :unclear } else { ending }
+}
+
+// As a motion to approve is, once a substitute motion to deny has carried.
+fn Reader.was_turned_around(self, motion: Motion) -> Bool {
+  if motion.purpose != :main { return false }
+
+  // An amendment to an amendment counts only if that one carried too, which it does later.
+  var in_force: List<Int> = [motion.id]
+  for moment in reverse @floor.log {
+    :ended(amendment, _) = moment.event else continue
+    amended = amendment.amends else continue
+    if not moment.is_passage() or not in_force.has(amended) { continue }
+    words = words_of(amendment.wording)
+    if turns_around(words, motion.aim, @index.titled(motion.items, words)) { return true }
+    in_force.push(amendment.id)
+  }
+
+  false
 }
 
 // In "All in favor. Motion failed.", the second sentence needs another motion to be about.
