@@ -120,3 +120,16 @@ test "an amendment that only changes a detail leaves the motion's aim" {
     "3 Approved as amended, Chen / Diaz, 5–0",
   ])
 }
+
+test "a vote on what was put after the main motion doesn't pass it" {
+  notes = each(
+    "Ford proposed a ten-year warranty. Carried 4-1.",
+    "Ford asked to table. Carried 4-1.",
+    "Ford called the question. Carried 4-1.",
+    "Ford moved to approve the original motion with a cap. Carried 3-2.",
+    "Ford moved to amend. Motion to approve the roof amendment carried 3-2.",
+    "Ford moved to amend. Lind moved to table. Carried 4-1. Kim moved to take item 3 from the table. Carried 5-0. Carried 3-2.",
+  )
+
+  expect_decided("{moved} {notes}", [])
+}
