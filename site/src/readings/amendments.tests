@@ -2,7 +2,7 @@
 import ../meeting { Meeting }
 import ../review { Review }
 import ../summary { actions }
-import ./council { agenda, expect_decided, moved }
+import ./council { agenda, expect_decided, made_up, moved }
 
 test "an amendment to the main motion isn't the main motion" {
   amended = "{moved} Ford moved to amend, Lind seconded. Amendment to the main motion"
@@ -132,4 +132,32 @@ test "a vote on what was put after the main motion doesn't pass it" {
   )
 
   expect_decided("{moved} {notes}", [])
+}
+
+test "whatever is put after it, the main motion needs its own vote and gets its own count" (
+  letters: List<u8>,
+) {
+  word = made_up(letters)
+  tabled = "Lind moved to table. Carried 4-1. Kim moved to take item 3 from the table. Carried 5-0."
+  (between, is_amendment) = each(
+    ("Ford {each("proposed", "offered")} a {word}. Carried 3-2.", true),
+    ("Ford {each("wanted", "asked for")} a cap on the {word}. Carried 3-2.", true),
+    ("Ford moved to approve the original motion with a {word}. Carried 3-2.", true),
+    ("Ford moved to add a {word}. Motion to approve the roof with a {word} carried 3-2.", true),
+    ("Ford moved to add a {word}. {tabled} Carried 3-2.", true),
+    ("Ford called {each("the", "for the")} question. Carried 3-2.", false),
+    ("Ford {each("asked to table", "suggested tabling", "requested a delay")}. Failed 2-3.", false),
+  )
+
+  approved = if is_amendment { "Approved as amended" } else { "Approved" }
+  expect_decided("{moved} {between}", [])
+  expect_decided("{moved} {between} Carried 6-1.", ["3 {approved}, Chen / Diaz, 6–1"])
+  expect_decided("{moved} {between} Failed 1-6.", ["3 Motion failed, Chen / Diaz, 1–6"])
+}
+
+test "talk that has no vote of its own leaves the main motion its vote" {
+  talk = each("Ford suggested calling Apex.", "Ford asked about the cap.", "Ford wanted a tour.")
+  expect_decided("{moved} {talk} Carried 4-1.", ["3 Approved, Chen / Diaz, 4–1"])
+  request = each("Ford called the question.", "Ford asked to table.")
+  expect_decided("{moved} {request} Main motion carried 4-1.", ["3 Approved, Chen / Diaz, 4–1"])
 }
