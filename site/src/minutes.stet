@@ -13,10 +13,10 @@ import ./keywords { keywords }
 import ./notes { read_notes }
 import ./outcome { Outcome }
 import ./pulls { Pull, find_pull, words_of_leaving }
-import ./results { Result, Verdict, as_amended, hearsay, vote_talk }
+import ./results { Result, Verdict, amendment_words, as_amended, hearsay, vote_talk }
 import ./sidetracks { name_size }
 import ./standing
-import ./statement { Proposal, Statement }
+import ./statement { Proposal, Statement, changing, delaying, proposing }
 import ./tally { find_tally }
 import ./words { Phrases, Word, capitalized, words_of, written }
 

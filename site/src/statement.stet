@@ -3,6 +3,7 @@ import ./ballots { Poll }
 import ./floor { Place }
 import ./intent { begins_with_agenda }
 import ./names { name_end, name_in, name_start, remove_span, take_pair, take_seconder }
+import ./pulls { find_pull }
 import ./results { Result, amendment_words, changes, find_result, hearsay, speakers }
 import ./tally { find_tally }
 import ./words { Phrases, Span, Word }
@@ -32,10 +33,24 @@ pub fn Statement.as_remark(self) -> Statement {
 
 const moving = Phrases("moved, moves, motioned, made a motion, makes a motion, m/s, so moved")
 const moving_and_carrying = Phrases("m/s/c, m/s/p, msc, msp")
-const suggesting = Phrases("proposed, proposes, offered, offers, suggested, suggests")
+pub const proposing = Phrases("proposed, proposes, offered, offers")
+const suggesting = Phrases("suggested, suggests")
+const requesting = Phrases("asked to, asked for, requested, requests, wanted, wants")
+const calling_question = Phrases("called the question, called for the question, calls the question")
 const deciding = Phrases("resolved, voted, decided, agreed")
 const directing = Phrases("directed, instructed, staff directed, staff was directed")
 const before_name = Phrases("by, from, made by, was made by, offered by")
+
+pub const changing = Phrases("""
+  add, adding, strike, striking, insert, change, changing, cap, capping, limit, limiting, remove,
+  removing, reduce, reducing, increase, increasing, raise, raising, lower, lowering, instead,
+  amend, amending, amendment, substitute, condition
+  """)
+
+pub const delaying = Phrases("""
+  table, tabling, postpone, postponing, postponement, defer, deferring, deferral, delay, delaying,
+  refer, referring, referral, continuance
+  """)
 
 // After "moved", these are about going somewhere.
 const elsewhere = Phrases("""
@@ -103,9 +118,16 @@ fn other_statement(place: Place, words: [Word]) -> Statement {
   }
 
   // The next vote may be on this amendment, and then it mustn't go to the main motion.
-  tentative = Proposal { words, is_amendment: true, is_tentative: true }
-  proposal = if talks_of_amending(words) { some(tentative) } else { none }
+  is_amendment = talks_of_amending(words)
+  tentative = Proposal { words, is_amendment, is_tentative: true }
+  proposal = if is_amendment or asks_for_change(words) { some(tentative) } else { none }
   Statement { place, topic: words, proposal }
+}
+
+// As "Ford asked to table" and "Ford wanted a cap" do. A pull is read by itself.
+fn asks_for_change(words: [Word]) -> Bool {
+  object = words[(requesting.find(words) else return false).end..].first_items(2)
+  (changing.are_in(object) or delaying.are_in(object)) and find_pull(words) is none
 }
 
 fn talks_of_amending(words: [Word]) -> Bool {
@@ -143,7 +165,8 @@ fn opening_at(words: [Word], at: Size, lead: [Word]) -> Opening? {
     return if is_talk { none } else { with_mover(words, at, end) }
   }
 
-  if suggesting.end_at(words, at) is some(end) {
+  if calling_question.end_at(words, at) is not none { return with_mover(words, at, at + 1) }
+  if (proposing.end_at(words, at) else suggesting.end_at(words, at)) is some(end) {
     opening = with_mover(words, at, end)
     is_adjective = lead.is_empty() and opening.span.end == end
     return if opening.mover == "" or is_adjective {

@@ -3,21 +3,24 @@ part of minutes
 
 const off_agenda = Phrases("not on the agenda, not on agenda, not listed, unlisted, from the floor")
 const restating = Phrases("as amended, main motion, original motion")
-const changing = Phrases("""
-  add, adding, strike, striking, insert, change, changing, cap, capping, limit, limiting, remove,
-  removing, reduce, reducing, increase, increasing, raise, raising, lower, lowering, instead,
-  amend, amending, amendment, substitute, condition
-  """)
 
 // Whether a proposal that may only be talk should be taken as a motion.
 fn Reader.is_made(self, proposal: Proposal, statement: Statement) -> Bool {
-  if not proposal.is_tentative or statement.seconder is not none or statement.result is not none {
-    return true
-  }
-
+  if not may_be_talk(proposal, statement) { return true }
   latest = @floor.pending.last() else return false
+  if is_request_to_delay(proposal, statement) { return latest.purpose is :main | :amendment }
   if latest.purpose == :amendment and statement.mover == "" { return false }
-  proposal.is_amendment or changing.are_in(proposal.words)
+  proposal.is_amendment or changing.are_in(proposal.words) or proposing.are_in(statement.words)
+}
+
+fn may_be_talk(proposal: Proposal, statement: Statement) -> Bool {
+  proposal.is_tentative and statement.seconder is none and statement.result is none
+}
+
+// The next vote may be on this or on the main motion. So it's taken for procedure, which decides
+// nothing and leaves the main motion without a vote.
+fn is_request_to_delay(proposal: Proposal, statement: Statement) -> Bool {
+  may_be_talk(proposal, statement) and not proposal.is_amendment and delaying.are_in(proposal.words)
 }
 
 fn Reader.read_motion(edit self, proposal: Proposal, statement: Statement) {
@@ -43,7 +46,14 @@ fn Reader.read_motion(edit self, proposal: Proposal, statement: Statement) {
 
   gist = @without_conditions(words)
   object = @named_by_object(gist)
-  intent = @intent_behind(proposal, words, gist, object, statement.result)
+  intent = if is_request_to_delay(proposal, statement) {
+    Intent { purpose: :procedure }
+  } else if may_be_talk(proposal, statement) {
+    Intent { purpose: :amendment }
+  } else {
+    @intent_behind(proposal, words, gist, object, statement.result)
+  }
+
   naming = if is_off_agenda { Naming.nothing } else { @named_by_motion(gist, object, intent) }
   if statement.result is some(result) { @take_late_pulls(result.after, naming) }
   var draft = Draft {
@@ -154,19 +164,37 @@ fn Reader.restated(self, draft: Draft, statement: Statement) -> Purpose? {
   is_same_business = is_same_aim and @items_of(draft.naming).all(item => pending.items.has(item))
   if purpose != :amendment and not is_same_business { return none }
 
-  is_put_again = purpose.is_main and draft.intent.is_plain and restating.are_in(draft.words)
-  is_recalled =
-    statement.mover == "" and statement.result is not none and @adds_nothing(draft, pending)
-  if is_put_again or is_recalled { pending.purpose } else { none }
+  is_report = statement.mover == "" and statement.result is not none
+  if is_report and purpose.is_main and @recalls_amendment(draft, pending) { return :amendment }
+
+  // "The original motion with a cap" is a new amendment.
+  is_put_again = purpose.is_main
+    and draft.intent.is_plain
+    and restating.are_in(draft.words)
+    and (as_amended.are_in(draft.words) or @new_keywords(draft, pending).is_empty())
+  if is_put_again or (is_report and @adds_nothing(draft, pending)) { pending.purpose } else { none }
+}
+
+// As "Motion to approve the roof with a cap" does, while the cap is pending.
+fn Reader.recalls_amendment(self, draft: Draft, main: Motion) -> Bool {
+  latest = @floor.pending.last() else return false
+  change = keywords(words_of(latest.wording))
+  latest.purpose == :amendment
+    and not restating.are_in(draft.words)
+    and (amendment_words.are_in(draft.words)
+      or @new_keywords(draft, main).any(keyword => change.has(keyword)))
 }
 
 fn Reader.adds_nothing(self, draft: Draft, pending: Motion) -> Bool {
   if pending.purpose is :delay | :procedure { return true }
   if pending.purpose.is_main and draft.intent.is_plain and draft.naming != :nothing { return true }
+  @new_keywords(draft, pending).is_empty()
+}
 
+fn Reader.new_keywords(self, draft: Draft, pending: Motion) -> List<Text> {
   titles = pending.items.map(item => copy @index.items[item].title).join(" ")
   known = keywords(words_of("amend {pending.wording} {titles}"))
-  keywords(draft.words).all(keyword => known.has(keyword))
+  keywords(draft.words).filter(keyword => not known.has(keyword))
 }
 
 fn Reader.move(edit self, draft: Draft) {

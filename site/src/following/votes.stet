@@ -76,7 +76,8 @@ fn ending_of(result: Result, aim: Outcome?) -> Ending {
   }
 }
 
-// Reopening an item puts its last main motion back on the floor.
+// Reopening an item puts its last main motion back on the floor, with any amendments that were
+// pending.
 fn Reader.revive(edit self, item: Int) {
   motions = @floor.log.filter_map(moment => match moment.event {
     :moved(motion) if motion.purpose.is_main and motion.items.has(item) => some(motion)
@@ -93,6 +94,24 @@ fn Reader.revive(edit self, item: Int) {
     Motion { id: @floor.log.size, purpose: :main, aim: earlier.aim }
   }
 
+  amendments = @amendments_set_aside(motion)
   @revived = motion.id
   @floor.move(Motion { ..motion, items: [item], place: @place })
+  for amendment in amendments {
+    @floor.move(Motion { ..amendment, purpose: :amendment, place: @place })
+  }
+}
+
+// Those that were pending when the motion was last put off, in the order that they were moved.
+fn Reader.amendments_set_aside(self, motion: Motion) -> List<Motion> {
+  ended = @floor.log.find_last_where(it => it.event is :ended(other, _) and other.id == motion.id)
+    else return []
+  var amendments = List<Motion>()
+  for moment in reverse @floor.log[..ended] {
+    :ended(amendment, vote) = moment.event else break
+    if vote.ending != :set_aside or moment.pending.is_empty() { break }
+    if amendment.purpose == :amendment { amendments.push(amendment) }
+  }
+
+  amendments
 }
