@@ -1,5 +1,5 @@
 // Two figures decide a motion only where nothing suggests that they mean something else.
-import ./council { expect_decided, moved }
+import ./council { expect_decided, made_up, moved }
 
 test "figures that aren't a passing vote don't approve the item" {
   expect_decided("{moved} Motion does not pass, 3-2.", ["3 Motion failed, Chen / Diaz, 3–2"])
@@ -11,4 +11,39 @@ test "figures that aren't a passing vote don't approve the item" {
   )
 
   expect_decided("{moved} {doubtful}", [])
+}
+
+test "a count with no verdict decides nothing after words that the page doesn't know" (
+  letters: List<u8>,
+) {
+  word = made_up(letters)
+  lead = each("Motion {word}ed,", "{word} poll,", "The roof did not {word},", "Motion {word}ed")
+  expect_decided("{moved} {lead} ({each("3-2", "2-3")}).", [])
+}
+
+test "nor does one that may have needed more than a majority, or a tie that was broken" {
+  (count, more) = each(
+    ("3-2", each("four needed", "two-thirds required", "short of a supermajority")),
+    ("2-2", each("mayor broke the tie", "chair's casting vote in favor", "tie broken by Lee")),
+  )
+
+  told = "{moved} Vote {count}{each(",", ".", ";")} {more}."
+  expect_decided(told, [])
+  expect_decided("{told} Motion failed.", [
+    "3 Motion failed, Chen / Diaz, {count.replace("-", "–")}",
+  ])
+}
+
+test "a count still decides beside talk of the vote, the item or its voters" {
+  vote = each("After debate, 4-1.", "Roof, 4-1.", "4-1, Ford dissenting.", "On a voice vote, 4-1.")
+  expect_decided("{moved} {vote}", ["3 Approved, Chen / Diaz, 4–1"])
+}
+
+test "a resolution's number is never a count" (year: u8, serial: u8) {
+  number = "{10 + year % 90}-{serial % 100}"
+  name = "{each("Resolution", "Ordinance No.", "Res.")} {number}"
+  expect_decided("{moved} {name}.", [])
+  expect_decided("{moved} Carried. {name}.", ["3 Approved, Chen / Diaz"])
+  expect_decided("Item 3. Chen moved to adopt {name}, carried 4-1.", ["3 Approved, Chen, 4–1"])
+  expect_decided("{moved} Council adopted the ordinance 12-3.", ["3 Approved, Chen / Diaz, 12–3"])
 }
