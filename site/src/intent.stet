@@ -119,7 +119,8 @@ const before_agenda = Phrases("""
   revised, modified, proposed, meeting, tonight, today
   """)
 
-const deliberation = Phrases("after, following, some, brief, long, discussion, discussed, debate")
+pub const deliberation =
+  Phrases("after, following, some, brief, long, discussion, discussed, debate")
 
 // `titled` has those of the words that are in the title of the item that they seem to be about.
 pub fn intent_of(words: [Word], titled: [Text] = []) -> Intent {

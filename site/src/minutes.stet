@@ -6,8 +6,8 @@ import ./conditions { begins_condition }
 import ./floor { Ending, Floor, Fork, Moment, Motion, Pick, Place, Purpose, Vote, picked_at }
 import ./index { Index, Naming }
 import ./intent {
-  Intent, begins_with_agenda, changes_agenda, implied_approval, instead_of_approval, intent_of,
-  intent_of_subject, reordering, turns_around,
+  Intent, begins_with_agenda, changes_agenda, deliberation, implied_approval, instead_of_approval,
+  intent_of, intent_of_subject, reordering, turns_around,
 }
 import ./keywords { keywords }
 import ./notes { read_notes }

@@ -5,7 +5,7 @@ import ./floor { Place }
 import ./index { Index }
 import ./intent { intent_of }
 import ./numbering { read_numbering }
-import ./results { Result, amendment_words, vote_talk }
+import ./results { Result, amendment_words, qualifying, vote_talk }
 import ./statement { Proposal, Statement, read_statement }
 import ./tally { Tally, find_tally }
 import ./words { Phrases, Span, Word, words_of }
@@ -204,6 +204,13 @@ fn join_to_earlier(edit earlier: List<Statement>, edit statement: Statement, ind
   }
 
   join_votes(edit earlier, edit statement, index)
+
+  // As in "Vote 2-2. The mayor broke the tie."
+  if edit earlier.last() is some(before) and edit before.result is some(result) {
+    if not is_business(statement) and qualifying.are_in(statement.words) {
+      result.is_qualified = true
+    }
+  }
 
   // A second that belongs to no motion shows that the notes have one that wasn't recognized.
   if statement.seconder is not none and statement.proposal is none and statement.result is none {

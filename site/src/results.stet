@@ -28,6 +28,8 @@ pub data Result {
   is_casual: Bool = false,
   // Another sentence says the opposite, and may be about the same motion.
   is_disputed: Bool = false,
+  // The notes show that it took more than its count to settle it.
+  is_qualified: Bool = false,
   // It would be part of the vote before it, but for something like a heading between them.
   may_repeat: Bool = false,
 }
@@ -54,8 +56,9 @@ const verdicts: List<(Phrases, Verdict)> = [
   (Phrases("carried, carries, passed, passes, prevailed"), :carried),
   (
     Phrases("""
-      failed, fails, lost, defeated, did not pass, did not carry, didn't pass, not carried,
-      not passed, not approved, not adopted, not accepted, voted down
+      failed, fails, lost, defeated, did not pass, did not carry, didn't pass, didn't carry,
+      does not pass, does not carry, doesn't pass, doesn't carry, failed to pass, failed to carry,
+      not carried, not passed, not approved, not adopted, not accepted, voted down
       """),
     :failed,
   ),
@@ -105,6 +108,13 @@ const sequels = Phrases("""
   minus, less, after, subject to, by the mover, by mover, by the maker, by maker, and, unanimously,
   together, in one, en bloc
   """)
+
+pub const qualifying = Phrases("""
+  needed, needs, required, requires, short of, two-thirds, supermajority, the tie, tie broken,
+  tiebreak, tie-break, tiebreaker, tie-breaker, tie-breaking, casting vote
+  """)
+
+const numbered_things = Phrases("resolution, res, ordinance, ord, no, number, bill, bylaw, by-law")
 
 const reasons = Phrases("for lack, for want, due to, because")
 const missing_second = Phrases("""
@@ -183,6 +193,7 @@ fn found(words: [Word], verdict: Verdict?, span: Span, from: Size) -> Found {
     after,
     words: without_tally(words, 0, words.size, tally),
     is_bare: is_bare and not has_object,
+    is_qualified: qualifying.are_in(after),
     is_casual: words.size == 1 and words[0].text is "agreed" | "accepted",
   }
 
@@ -238,11 +249,20 @@ fn tally_from(words: [Word], from: Size) -> Tally? {
     tally = try find_tally(words[start..])
     span = Span { start: start + tally.span.start, end: start + tally.span.end }
 
-    // "Items 3-5" is a range.
-    if span.start == 0 or words[span.start - 1].text != "items" { return Tally { ..tally, span } }
+    if not is_label(words[..span.start], words[span.start]) { return Tally { ..tally, span } }
   }
 
   none
+}
+
+// "Items 3-5" is a range and "Ordinance 27-3" is a name, but "on the ordinance 12-3" is a
+// count.
+fn is_label(before: [Word], figures: Word) -> Bool {
+  last = before.last() else return false
+  is_named = numbered_things.has(last)
+    and not last.ends_phrase
+    and before.last_items(2)[0].text is not "the" | "this"
+  last.text == "items" or (is_named and figures.text.find('-') == 2)
 }
 
 // The count in "5-0, carried" or "unanimously approved".

@@ -169,7 +169,18 @@ fn Reader.read_result_of_pending(edit self, result: Result, draft: Draft) {
 
   // "Consent carried" isn't a vote on a motion to pull something from it.
   is_past_procedure = is_named and latest.purpose == :procedure and @main_motion() is not none
-  @vote(if is_past_procedure { Result { ..result, about: :main } } else { result })
+  @vote(Result {
+    ..result,
+    about: if is_past_procedure { :main } else { result.about },
+    is_qualified: result.is_qualified or @says_more_than_count(draft, latest),
+  })
+}
+
+// In "Straw poll, 3-2" and "Turned down, 4-1", the figures don't say that the motion carried.
+fn Reader.says_more_than_count(self, draft: Draft, latest: Motion) -> Bool {
+  said = draft.gist.filter(word => not vote_talk.has(word) and not deliberation.has(word))
+  not @new_keywords(Draft { ..draft, words: said }, latest).is_empty()
+    and draft.naming is not :consent_bundle | :the_rest
 }
 
 // "After debate, carried" is about the motion, and "Stop sign: carried" is only if it mentions one.

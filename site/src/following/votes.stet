@@ -46,6 +46,7 @@ fn Reader.was_turned_around(self, motion: Motion) -> Bool {
 
 // In "All in favor. Motion failed.", the second sentence needs another motion to be about.
 fn Reader.is_unclear(self, result: Result) -> Bool {
+  if result.verdict is none and result.is_qualified { return true }
   if result.is_lost() and result.tally?.is_all_ayes == true { return true }
   is_alone = @floor.pending is [only] and only.purpose != :reopening
   result.is_disputed and (is_alone or result.verdict is not none)

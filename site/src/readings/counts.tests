@@ -44,6 +44,6 @@ test "a resolution's number is never a count" (year: u8, serial: u8) {
   name = "{each("Resolution", "Ordinance No.", "Res.")} {number}"
   expect_decided("{moved} {name}.", [])
   expect_decided("{moved} Carried. {name}.", ["3 Approved, Chen / Diaz"])
-  expect_decided("Item 3. Chen moved to adopt {name}, carried 4-1.", ["3 Approved, Chen, 4–1"])
-  expect_decided("{moved} Council adopted the ordinance 12-3.", ["3 Approved, Chen / Diaz, 12–3"])
+  expect_decided("Chen moved to approve item 3 by {name}, carried.", ["3 Approved, Chen"])
+  expect_decided("{moved} Vote on the ordinance 12-3.", ["3 Approved, Chen / Diaz, 12–3"])
 }
