@@ -1,5 +1,5 @@
 // A result may tell of the motion or of the item, which differ unless the motion is to approve.
-import ./council { expect_decided, moved }
+import ./council { expect_decided, moved, outcomes }
 
 test "a motion to deny or to table isn't carried by words that say otherwise" {
   expect_decided(
@@ -10,4 +10,33 @@ test "a motion to deny or to table isn't carried by words that say otherwise" {
   expect_decided("{moved} Ford moved to table. {lapse} Carried 4-0.", [
     "3 Approved, Chen / Diaz, 4–0",
   ])
+}
+
+test "whatever a motion would do, it's done only if the notes say that the motion passed" {
+  (aim, outcome) = each(
+    ("approve", "Approved"),
+    ("deny", "Denied"),
+    ("table", "Tabled"),
+    ("postpone", "Postponed"),
+    ("refer it to staff", "Referred"),
+  )
+
+  put = "Item 3. Chen moved to {aim}."
+  loss = each(
+    "Motion {each("rejected", "denied", "refused", "failed")}{each("", " 1-4")}.",
+    "{each("Nobody", "No one")} seconded. Carried.",
+    "{each("Ruled", "Chair ruled it", "Motion was ruled")} out of order. Carried.",
+  )
+
+  expect (put, loss, outcomes("{put} {loss}").has("3 {outcome}")) == (put, loss, false)
+  expect outcomes("{put} Motion {each("approved", "adopted")} 4-1.") == ["3 {outcome}"]
+
+  item = each("Item 3", "Item", "The roof", "Application")
+  expect outcomes("{put} {item} approved 4-1.")
+    == if aim == "approve" { ["3 Approved"] } else { [] }
+}
+
+test "a denial is still the result of a motion to deny" {
+  expect outcomes("Item 3. Chen moved to deny. {each("Denied", "Item 3 denied")} 4-1.")
+    == ["3 Denied"]
 }
