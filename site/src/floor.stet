@@ -48,7 +48,7 @@ pub table Ending | label: Str {
   unclear        | "unclear"
   // The meeting went on, and the notes give no vote.
   unrecorded     | "has no vote"
-  // It was pending when its item was put off or withdrawn.
+  // It was ruled out of order, or was pending when its item was put off or withdrawn.
   set_aside      | "set aside"
 }
 

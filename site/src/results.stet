@@ -5,8 +5,8 @@ import ./outcome { Outcome }
 import ./tally { Tally, find_tally }
 import ./words { Phrases, Span, Word }
 
-// The first three tell of a motion. `became` tells of the matter itself, as "denied" does.
-pub type Verdict = carried | failed | died | became(Outcome)
+// The first four tell of a motion. `became` tells of the matter itself, as "denied" does.
+pub type Verdict = carried | failed | died | ruled_out | became(Outcome)
 
 pub data Result {
   verdict: Verdict?,
@@ -63,9 +63,13 @@ const verdicts: List<(Phrases, Verdict)> = [
     :failed,
   ),
   (
-    Phrases("died, dies, no second, no seconder, not seconded, lack of second, lack of a second"),
+    Phrases("""
+      died, dies, no second, no seconder, not seconded, nobody seconded, no one seconded,
+      lack of second, lack of a second
+      """),
     :died,
   ),
+  (Phrases("ruled out of order, ruled it out of order, ruled the motion out of order"), :ruled_out),
   (
     Phrases("approved, adopted, accepted, granted, awarded, authorized, agreed"),
     :became(:approved),

@@ -142,6 +142,7 @@ fn Reader.read_result_of_pending(edit self, result: Result, draft: Draft) {
   latest = copy (@floor.pending.last() else panic("nothing is pending"))
   is_named = not @items_of(draft.naming).is_empty()
   if result.verdict == :became(:withdrawn) { return @withdraw(result, draft, is_named) }
+  if result.verdict == :ruled_out { return @vote(result) }
 
   // "Item 3 continued, 4-1" is no vote on the motion to approve it.
   if draft.intent.purpose is :delay | :procedure and result.is_vote() {
@@ -173,7 +174,17 @@ fn Reader.read_result_of_pending(edit self, result: Result, draft: Draft) {
     ..result,
     about: if is_past_procedure { :main } else { result.about },
     is_qualified: result.is_qualified or @says_more_than_count(draft, latest),
+    is_disputed: result.is_disputed or approves_instead(result, draft, latest),
   })
+}
+
+// "Item 3 approved" can't be taken for the vote on a motion to deny it, or to put it off.
+fn approves_instead(result: Result, draft: Draft, latest: Motion) -> Bool {
+  result.verdict == :became(:approved)
+    and draft.intent.aim == :approved
+    and (latest.purpose == :delay or (latest.purpose.is_main and latest.aim == :denied))
+    and (draft.naming != :nothing or matters.are_in(draft.words))
+    and not draft.words.any(word => word.text == "motion")
 }
 
 // In "Straw poll, 3-2" and "Turned down, 4-1", the figures don't say that the motion carried.

@@ -69,8 +69,16 @@ fn ending_of(result: Result, aim: Outcome?) -> Ending {
     some(:failed) => :failed
     // A motion that was counted had a second.
     some(:died) => if result.tally is none { :died } else { :failed }
+    some(:ruled_out) => :set_aside
     some(:became(:withdrawn)) => :withdrawn
     some(:became(:denied)) if aim != :denied => :failed
+    // Of a motion to deny, "Motion denied 4-1" may mean either.
+    some(:became(:denied)) if result.subject.any(word => word.text == "motion") => if has_majority
+        == true {
+      :unclear
+    } else {
+      :failed
+    }
     some(:became(outcome)) if result.about == :amendment and outcome != :approved => :set_aside
     some(:became(outcome)) if outcome is :no_action | :not_reached and aim != outcome => :unrecorded
     else => if has_majority == false { :unclear } else { :carried }
