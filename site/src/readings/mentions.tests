@@ -142,3 +142,7 @@ test "once an item has its outcome, a few words find the next" {
 test "reports are still noted while an item has no outcome" {
   expect_reading("Item 4.\nJones gave the staff report.\nAdjourned 9:40.", ["7 Noted", "8 Noted"])
 }
+
+test "the vote under the heading Item no. 5 isn't item 4's" {
+  expect_reading("Item 4. Long talk.\nItem no. 5. {vote}", [approved("5")])
+}
