@@ -2,7 +2,7 @@
 import ../meeting { Meeting }
 import ../review { Review }
 import ./council { made_up, pick }
-import ./town { agenda, approved, carried, carried_over, expect_reading, position, vote }
+import ./town { agenda, approved, carried, carried_over, expect_reading, position, reading, vote }
 
 test "an item that's only mentioned isn't approved" {
   (notes, mentioned) = each(
@@ -145,4 +145,31 @@ test "reports are still noted while an item has no outcome" {
 
 test "the vote under the heading Item no. 5 isn't item 4's" {
   expect_reading("Item 4. Long talk.\nItem no. 5. {vote}", [approved("5")])
+}
+
+test "however its number is written, an item is read as it is by its plain number" {
+  (plain, word) = each(("5", "five"), ("6", "six"))
+  item = each(
+    "Item {each("no.", "No", "number", "num.", "nr.", "#")} {plain}",
+    "Item {word}",
+    "Item{plain}",
+    "Agenda item no.{plain}",
+  )
+
+  notes = each(
+    "Item 4. Long talk.\n@. {vote}",
+    "Item 4. Long talk.\n@: {vote}",
+    "Item 4. {carried("to postpone @")}",
+    "Item 4. Funded by @. {vote}",
+    "@ approved 4-1.",
+  )
+
+  expect (notes, item, reading(notes.replace("@", item)))
+    == (notes, item, reading(notes.replace("@", "Item {plain}")))
+}
+
+test "a number by itself is a heading only at the start of a line" {
+  expect_reading("Item 4. Long talk.\nNo. 5. {vote}", [approved("5")])
+  talk = each("No. 5 Elm Street objected.", "It's the item five people raised.")
+  expect_reading("Item 4.\n{talk}\n{vote}", [approved("4")])
 }
