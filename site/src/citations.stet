@@ -23,6 +23,54 @@ const after_number = Phrases("""
   deferred, withdrawn, taken, not, except, excluding, without, but
   """)
 
+const number_signs = Phrases("no, nos, num, nr, number, numbers, #")
+
+const numerals: List<Text> = [
+  "one", "two", "three", "four", "five", "six", "seven", "eight", "nine", "ten", "eleven", "twelve",
+  "thirteen", "fourteen", "fifteen", "sixteen", "seventeen", "eighteen", "nineteen", "twenty",
+]
+
+// Turns "Item no. 5", "Item five" and "Item5" into "Item 5". So it does "No. 5" as a line's
+// heading.
+pub fn with_plain_numbers(line: [Word]) -> List<Word> {
+  var words = List<Word>()
+  for at, word in line {
+    follows_item = words.last() is some(last) and item_words.has(last) and not last.ends_phrase
+    is_sign = number_signs.has(word) and line.get(at + 1) is some(next) and next.text[0].is_digit()
+    is_heading = at == 0 and is_sign and (line.size == 2 or ends_label(line[1]))
+    is_noun = at > 1 and line[at - 2].text is "the" | "this" | "that" | "an" | "one"
+    if is_heading {
+      words.push(item_word)
+    } else if number_after(word, "item") is some(number) {
+      words.extend([item_word, number])
+    } else if follows_item and number_after(word, "no.") is some(number) {
+      words.push(number)
+    } else if follows_item and not is_noun and numerals.find(word.text) is some(position) {
+      figure = "{position + 1}"
+      words.push(Word {
+        ..word,
+        text: figure,
+        written: word.written.lower_ascii().replace(word.text, figure),
+      })
+    } else if not (follows_item and is_sign) {
+      words.push(word)
+    }
+  }
+
+  words
+}
+
+const item_word = Word { written: "Item", text: "item", ends_phrase: false }
+
+fn ends_label(word: Word) -> Bool { word.ends_heading() or word.written.ends_with(".") }
+
+// The "5" of "Item5".
+fn number_after(word: Word, prefix: Str) -> Word? {
+  text = try word.text.strip_prefix(prefix)
+  if text.is_empty() or not text[0].is_digit() { return none }
+  Word { ..word, text, written: try word.written.lower_ascii().strip_prefix(prefix) }
+}
+
 // `numbers` has the parts of each item's number. `nearby` are the items that a letter on its own
 // would mean.
 pub fn citations(words: [Word], numbers: [List<Text>], nearby: [Int]) -> List<Citation> {

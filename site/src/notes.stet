@@ -1,6 +1,7 @@
 // Cuts the clerk's notes into statements, each with one motion and one vote at most.
 import ./abbreviations { runs_on, spelled_out }
 import ./ballots { Poll, find_poll, has_uncounted }
+import ./citations { with_plain_numbers }
 import ./floor { Place }
 import ./index { Index }
 import ./intent { intent_of }
@@ -99,6 +100,7 @@ fn line_words(line: Str, amended: [Text]) -> List<Word> {
     words.remove_range(0, if words[1].text is "am" | "pm" | "a.m" | "p.m" { 2 } else { 1 })
   }
 
+  words = with_plain_numbers(words)
   for at in 1..words.size {
     if words[at].text is "amendment" | "amendments" and amended.has(words[at - 1].text) {
       words[at].text = "amending"
