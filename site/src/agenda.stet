@@ -40,7 +40,7 @@ const action = Phrases("""
   """)
 
 // These are stages of the item above them, and have no outcome of their own.
-const stages = Phrases("""
+pub const stages = Phrases("""
   staff report, presentation, public hearing, public comment, discussion, council, action, vote,
   motion, questions, and
   """)

@@ -1,6 +1,6 @@
 // Follows the notes from top to bottom, pairing each motion and vote with its item.
 import json { Json }
-import ./agenda { Item }
+import ./agenda { Item, stages }
 import ./ballots { roll_call }
 import ./conditions { begins_condition }
 import ./floor { Ending, Floor, Fork, Moment, Motion, Pick, Place, Purpose, Vote, picked_at }

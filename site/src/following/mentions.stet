@@ -86,6 +86,7 @@ fn Reader.is_turn(self, statement: Statement, items: [Int]) -> Bool {
     return true
   }
 
+  if @may_be_stage(statement.words, items) { return false }
   if @is_on_agenda() { return @leaves_agenda_for(statement, items) }
   @index.is_bare_heading(statement.words, items)
     or @index.begins_with_heading(statement.words, items)

@@ -22,6 +22,9 @@ fn Reader.read_remark(edit self, statement: Statement) {
   is_heading = starts_with_number(words) or is_agenda_with_change(words)
   if hearsay.are_in(opening) and not is_turning and not is_heading { return }
   naming = @named_by_heading(if @named_by_heading(opening) == :nothing { words } else { opening })
+  is_heard_again = naming is :these([item], _) and @standing_outcome(item) is not none
+  if is_heard_again and @may_be_stage(words, @items_of(naming)) { return }
+
   is_announced =
     is_turning or starts_with_number(words) or (@place.clause == 0 and opening.size <= 6)
   if not @floor.pending.is_empty() and not is_announced { return }
@@ -36,6 +39,15 @@ fn Reader.read_remark(edit self, statement: Statement) {
     // The next motion may be on this item or on the rest, so it has to say which.
     @set_topic([])
   }
+}
+
+// "Public comment" may be an item of its own, or a stage of one that has no outcome yet.
+fn Reader.may_be_stage(self, words: [Word], items: [Int]) -> Bool {
+  stages.begin(words)
+    and not @index.titled(items, words[..1]).is_empty()
+    and items.all(item => @index.items[item].is_routine)
+    and items != @discussed
+    and is_undecided(@floor.log, @discussed)
 }
 
 // An item that has been decided takes no more motions, unless the notes plainly come back to it.
