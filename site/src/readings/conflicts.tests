@@ -57,3 +57,8 @@ test "a line that the clerk pairs with a decided item is a heading for it" {
   meeting.mark(Place { line: 1, clause: 0 }, :item(Review(meeting).items[position("5")].key))
   expect Review(meeting).fates[position("5")] == :unresolved(:conflict)
 }
+
+test "the consent vote doesn't approve an item that has just been postponed" {
+  notes = "Consent calendar. Tree contract postponed.\n{vote}"
+  expect reading(notes).has("3c Postponed") and town.carried_over(notes).has("3c")
+}
