@@ -62,3 +62,19 @@ test "the consent vote doesn't approve an item that has just been postponed" {
   notes = "Consent calendar. Tree contract postponed.\n{vote}"
   expect reading(notes).has("3c Postponed") and town.carried_over(notes).has("3c")
 }
+
+test "an item that has been put off stays so, until the notes come back to it" {
+  (put_off, outcome) = each(
+    ("Postponed to May.", "Postponed"),
+    (carried("to table"), "Tabled"),
+    ("Ford moved approval. {carried("to refer it to staff")}", "Referred"),
+    ("Not reached.", "Not reached"),
+  )
+
+  for number in ["3c", "5"] {
+    notes = "Item {number}. {put_off}"
+    rows = reading("{notes}\n{each(vote, "Approved 5-0.", carried("to deny"))}")
+    expect rows[0].starts_with("{number} {outcome}") and rows.has("not listed?")
+    expect_reading("{notes}\nBack to item {number}. {vote}", [approved(number)])
+  }
+}
