@@ -140,16 +140,18 @@ fn Reader.fits_topic(self, draft: Draft) -> Bool {
 }
 
 fn Reader.is_topic_open(self, draft: Draft) -> Bool {
-  draft.intent.purpose == :reopening or not @topic.any(item => @is_finished(item))
+  draft.intent.purpose == :reopening
+    or not @topic.any(item => @is_finished(item, draft.intent.purpose))
 }
 
 fn Reader.standing_outcome(self, item: Int) -> Outcome? {
   standing.standing_of(@floor.log, item).outcome()
 }
 
-fn Reader.is_finished(self, item: Int) -> Bool {
+// Whether the item takes no more motions of this kind, until the notes come back to it.
+fn Reader.is_finished(self, item: Int, purpose: Purpose) -> Bool {
   standing.standing_of(@floor.log, item) is :decided(outcome, at)
-    and outcome.weight == :final
+    and (outcome.weight == :final or (outcome.weight == :put_off and purpose.is_main))
     and at >= @headed_at
 }
 
