@@ -40,3 +40,7 @@ test "a denial is still the result of a motion to deny" {
   expect outcomes("Item 3. Chen moved to deny. {each("Denied", "Item 3 denied")} 4-1.")
     == ["3 Denied"]
 }
+
+test "what became of an item at an earlier meeting isn't its outcome at this one" {
+  expect_decided("Item 3 (postponed from December). Long talk.", [])
+}
