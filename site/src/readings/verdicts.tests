@@ -1,4 +1,7 @@
 // A result may tell of the motion or of the item, which differ unless the motion is to approve.
+import ../meeting { Meeting }
+import ../review { Review }
+import ../summary { next_agenda }
 import ./council { expect_decided, moved, outcomes }
 
 test "a motion to deny or to table isn't carried by words that say otherwise" {
@@ -43,4 +46,19 @@ test "a denial is still the result of a motion to deny" {
 
 test "what became of an item at an earlier meeting isn't its outcome at this one" {
   expect_decided("Item 3 (postponed from December). Long talk.", [])
+}
+
+test "an item's history never changes how its notes are read" {
+  verb = each("postponed", "tabled", "referred", "carried over", "not reached", "withdrawn")
+  when = each("from December", "last time", "at the last meeting", "in December", "on Dec 8")
+  history =
+    each("Item 3 ({verb} {when}).", "Item 3, {verb} {when}.", "Item 3. It was {verb} {when}.")
+  notes = each("Long talk.", "Chen moved approval. Failed 2-3.", "Postponed to May.")
+  expect (history, outcomes("{history} {notes}")) == (history, outcomes("Item 3. {notes}"))
+}
+
+test "the next agenda, taken for notes, decides nothing that was carried over" {
+  earlier = "Item 3 {each("postponed", "tabled", "referred", "not reached")}."
+  agenda = next_agenda(Review(Meeting { agenda: "3. Library roof", notes: earlier }))
+  expect Review(Meeting { agenda, notes: agenda }).fates[2] == :unresolved(:undecided)
 }
