@@ -1,6 +1,7 @@
 // Finds where a clause says how a motion or an item ended.
 import ./conditions { begins_condition, is_awaited }
 import ./floor { Purpose }
+import ./keywords { months }
 import ./outcome { Outcome }
 import ./tally { Tally, find_tally }
 import ./words { Phrases, Span, Word }
@@ -132,6 +133,11 @@ pub const hearsay = Phrases("""
   recommended, recommends, mentioned, noted that, reported that, spoke, if, whether, when, will,
   would, could, should, might, must, be, that, already, previously, last year, last month, ago,
   commission, committee, county, state
+  """)
+
+const earlier_meeting = Phrases("""
+  last time, last meeting, last month, last year, last week, at last, at the last, at the previous,
+  at a previous, at the prior, previously
   """)
 
 const main_words = Phrases("main motion, main question, original motion, amended motion")
@@ -340,6 +346,7 @@ fn is_verdict(words: [Word], verdict: Verdict, span: Span, in_motion: Bool) -> B
   }
 
   if hearsay.are_in(lead) or after.first()?.text == "that" { return false }
+  if not words[span.end - 1].ends_phrase and is_history(after) { return false }
   match verdict {
     :became(:withdrawn | :not_reached | :no_action) => true
     :became(outcome) if outcome.weight == :put_off => true
@@ -349,4 +356,12 @@ fn is_verdict(words: [Word], verdict: Verdict, span: Span, in_motion: Bool) -> B
       ends_here or (speakers.cover(lead) and not in_motion and after[0].text is not "by" | "to")
     else => ends_here
   }
+}
+
+// What follows the verdict in "postponed from December" or "tabled last time".
+fn is_history(after: [Word]) -> Bool {
+  [first, next, ..] = after else return earlier_meeting.begin(after)
+  rest = if next.text == "the" { after[2..] } else { after[1..] }
+  is_past = rest.first() is some(word) and (months.has(word) or word.text is "last" | "previous")
+  earlier_meeting.begin(after) or (first.text is "from" | "in" | "on" and is_past)
 }
