@@ -62,3 +62,11 @@ test "the next agenda, taken for notes, decides nothing that was carried over" {
   agenda = next_agenda(Review(Meeting { agenda: "3. Library roof", notes: earlier }))
   expect Review(Meeting { agenda, notes: agenda }).fates[2] == :unresolved(:undecided)
 }
+
+test "a motion to do the work doesn't put it off, and one not to put it off doesn't deny it" {
+  put = "Item 3. Chen moved"
+  expect outcomes("{put} to award the roof to Apex and report at the next meeting. Carried.")
+    == ["3 Approved"]
+  expect outcomes("{put} to lay a new roof. Carried.") == ["3 Motion carried"]
+  expect outcomes("{put} not to postpone. Carried.") == []
+}
