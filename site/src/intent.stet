@@ -46,7 +46,7 @@ const verbs: List<(Phrases, Intent)> = [
       """),
     Intent { purpose: :delay, aim: :postponed },
   ),
-  (Phrases("table, lay"), Intent { purpose: :delay, aim: :tabled }),
+  (Phrases("table"), Intent { purpose: :delay, aim: :tabled }),
   (
     Phrases("refer, referral, send back, send it, commit to committee"),
     Intent { purpose: :delay, aim: :referred },
@@ -54,7 +54,7 @@ const verbs: List<(Phrases, Intent)> = [
   (Phrases("amend, amendment, strike, insert, substitute"), Intent { purpose: :amendment }),
   (
     Phrases("""
-      deny, denial, reject, refuse, refusal, decline, disapprove, not approve, not to, not adopt,
+      deny, denial, reject, refuse, refusal, decline, disapprove, not approve, not adopt,
       not accept, against
       """),
     Intent { purpose: :main, aim: :denied },
@@ -99,7 +99,7 @@ const passives: List<(Phrases, Intent)> = [
   (Phrases("be tabled"), Intent { purpose: :delay, aim: :tabled }),
   (Phrases("be referred"), Intent { purpose: :delay, aim: :referred }),
   (Phrases("be amended"), Intent { purpose: :amendment }),
-  (Phrases("be denied, be refused, be rejected, not be"), Intent { purpose: :main, aim: :denied }),
+  (Phrases("be denied, be refused, be rejected"), Intent { purpose: :main, aim: :denied }),
   (Phrases("be noted, be received"), Intent { purpose: :main, aim: :noted }),
   (Phrases("be approved, be adopted, be accepted"), Intent { purpose: :main }),
 ]
@@ -132,11 +132,19 @@ pub fn intent_of(words: [Word], titled: [Text] = []) -> Intent {
 fn stated_intent(words: [Word], titled: [Text]) -> Intent {
   start = words.find_where(word => not preamble.has(word)) else words.size
   rest = words[start..]
+  if rest.first()?.text == "lay" and rest.any(word => word.text is "table" | "aside") {
+    return Intent { purpose: :delay, aim: :tabled }
+  }
+
   passive = passives.first_where(((phrases, _)) => phrases.are_in(rest)).map(it => it.1)
   if passive?.purpose == :reopening { return Intent { purpose: :reopening } }
   if verbs.first_where(((phrases, _)) => phrases.begin(rest)) is some((_, intent)) { return intent }
   if approving.end_at(rest, 0) is some(end) {
     return instead_of_approval(rest[end..], titled) else Intent { purpose: :main }
+  }
+
+  if not everyday_approvals.begin(rest) and refused(rest) is some(done) {
+    return refusal_of(intent_of(done, titled))
   }
 
   sidetrack = sidetrack_in(rest, titled)
@@ -148,7 +156,9 @@ fn stated_intent(words: [Word], titled: [Text]) -> Intent {
 
   // "Continue the hearing to May" puts it off, and "continue funding the shelter" doesn't.
   is_continued = rest.first()?.text == "continue" and rest.any(word => word.text is "to" | "until")
-  if is_continued or later.are_in(rest) { return Intent { purpose: :delay, aim: :postponed } }
+  is_everyday = everyday_approvals.begin(rest) or everyday_passives.are_in(without_riders(rest))
+  is_later = later.are_in(if is_everyday { without_riders(rest) } else { rest })
+  if is_continued or is_later { return Intent { purpose: :delay, aim: :postponed } }
   if everyday_approvals.end_at(rest, 0) is some(end) {
     return instead_of_approval(rest[end..], titled) else implied_approval
   }
@@ -159,6 +169,26 @@ fn stated_intent(words: [Word], titled: [Text]) -> Intent {
   has_verb = not rest.is_empty() and words[..start].any(word => word.text is "to" | "that" | "we")
   is_approval = everyday_passives.are_in(rest) or (not has_verb and only_names(rest, titled))
   if is_approval { implied_approval } else { vague }
+}
+
+// What the words say isn't to be done, as in "not to table" or "that it not be tabled".
+fn refused(words: [Word]) -> [Word]? {
+  at = try without_riders(words).find_where(word => word.text == "not")
+  next = try words.get(at + 1)
+  if next.text == "be" or (at == 0 and next.text == "to") { words[at + 1..] } else { none }
+}
+
+fn refusal_of(intent: Intent) -> Intent {
+  match (intent.purpose, intent.aim) {
+    (:main, :approved) => Intent { purpose: :main, aim: :denied }
+    (:main, _) => vague
+    else => Intent { purpose: :procedure }
+  }
+}
+
+// Leaves out what follows the first action, as in "hire Apex and report at the next meeting".
+fn without_riders(words: [Word]) -> [Word] {
+  words[..words.find_where(word => word.text is "and" | "with") else words.size]
 }
 
 fn only_names(words: [Word], titled: [Text]) -> Bool {

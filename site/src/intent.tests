@@ -43,6 +43,7 @@ test "a refusal denies the item only if it's a refusal to approve it" {
   (other, undone) = each(("postpone", "postponed"), ("table", "tabled"), ("refer", "referred"))
   expect intent(each("not to {other} it", "that it not be {undone}")).purpose == :procedure
   expect intent("not to rethink it").is_vague
+  expect intent("to {each("adopt", "enact")} a rule that dogs not be allowed").aim == :approved
 }
 
 test "to lay something is to table it only if it's laid on the table" {
