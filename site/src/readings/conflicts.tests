@@ -78,3 +78,7 @@ test "an item that has been put off stays so, until the notes come back to it" {
     expect_reading("{notes}\nBack to item {number}. {vote}", [approved(number)])
   }
 }
+
+test "an approval doesn't stand once it has been rescinded" {
+  expect_reading("Item 5. {vote}\nFord moved to rescind. Carried 3-2.", [])
+}
