@@ -82,3 +82,12 @@ test "an item that has been put off stays so, until the notes come back to it" {
 test "an approval doesn't stand once it has been rescinded" {
   expect_reading("Item 5. {vote}\nFord moved to rescind. Carried 3-2.", [])
 }
+
+test "each word for reopening an item is read as a motion to reconsider is" {
+  first = "Item 5. {each(vote, carried("to table"))}"
+  verb = each("rescind", "untable")
+  object = each("", " it", " the approval", " the vote", " item 5")
+  after = each("Carried 3-2.", "Failed 2-3.", "Carried 3-2. {lost}")
+  expect (verb, object, reading("{first} Ford moved to {verb}{object}. {after}"))
+    == (verb, object, reading("{first} Ford moved to reconsider{object}. {after}"))
+}
