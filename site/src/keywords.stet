@@ -10,7 +10,7 @@ const common = Phrases("""
   item, items, council, meeting, staff, motion, main, moved, move, vote, voted, matter, business,
   approve, approved, approval, adopt, adopted, adoption, accept, accepted, acceptance, authorize,
   deny, denial, reject, receive, file, note, consider, consideration, discussion, action, take,
-  taken, took, postpone, defer, continue, table, lay, refer, reconsider, refuse, refusal,
+  taken, took, postpone, defer, continue, table, lay, refer, reconsider, rescind, untable, refuse, refusal,
   delay, deferral, postponement, referral, withdraw, pass, passage, not, over, indefinitely, amended,
   presented, recommended, recommendation, submitted, written, corrected, proposed, original,
   resolution, ordinance, application, request, first, second, reading, regular, am, pm, roll,
