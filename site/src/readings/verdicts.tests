@@ -70,3 +70,7 @@ test "a motion to do the work doesn't put it off, and one not to put it off does
   expect outcomes("{put} to lay a new roof. Carried.") == ["3 Motion carried"]
   expect outcomes("{put} not to postpone. Carried.") == []
 }
+
+test "second thoughts second nothing" {
+  expect_decided("Item 3. Second thoughts. Carried 4-1.", [])
+}
