@@ -2,7 +2,7 @@
 import ../meeting { Meeting }
 import ../review { Review }
 import ../summary { next_agenda }
-import ./council { expect_decided, moved, outcomes }
+import ./council { expect_decided, made_up, moved, outcomes }
 
 test "a motion to deny or to table isn't carried by words that say otherwise" {
   expect_decided(
@@ -73,4 +73,14 @@ test "a motion to do the work doesn't put it off, and one not to put it off does
 
 test "second thoughts second nothing" {
   expect_decided("Item 3. Second thoughts. Carried 4-1.", [])
+}
+
+test "a seconder in lower case needs more than the word Second" (letters: List<u8>) {
+  word = made_up(letters)
+  talk = each("Second {word}.", "Second {word}, Ann Lee, objected.")
+  expect_decided("Item 3. Chen moved approval. {talk} Carried.", ["3 Approved, Chen"])
+  expect_decided("{moved} {talk} Carried.", ["3 Approved, Chen / Diaz"])
+
+  second = each("second {word}.", "Second: {word}.", "Second by {word}.", "Seconded {word}.")
+  expect_decided("Item 3. Chen moved approval. {second} Carried.", ["3 Approved, Chen / {word}"])
 }
