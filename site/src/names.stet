@@ -76,7 +76,14 @@ fn seconder_at(words: [Word], at: Size) -> (Text, Span)? {
   after = if has_by { at + 2 } else { at + 1 }
   end = name_end(words, after)
   starts_phrase = at == 0 or words[at - 1].ends_phrase or words[at - 1].text == "and"
-  if end > after and (has_by or is_verb or starts_phrase) and not word.written.ends_with(",") {
+
+  // Someone who writes "Second thoughts" with a capital would give a name one too.
+  is_adjective = end > after
+    and word.is_capitalized()
+    and not word.ends_phrase
+    and not words[after].is_capitalized()
+  is_label = starts_phrase and not is_adjective
+  if end > after and (has_by or is_verb or is_label) and not word.written.ends_with(",") {
     return (name_in(words[after..end]), Span { start: at, end })
   }
 
