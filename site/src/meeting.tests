@@ -20,6 +20,11 @@ test "a mark goes when its line changes, or can't be told from another" {
   expect marked_lines(notes, 1, it => it.set_notes("x\nCarried\ny")) == []
 }
 
+test "a deleted line's mark doesn't move to an earlier line with the same words" {
+  notes = "Item 4.\nCarried 5-0.\nNext.\nCarried 5-0."
+  expect marked_lines(notes, 3, it => it.set_notes("Item 4.\nCarried 5-0.")) == []
+}
+
 test "an item has one ruling at most" {
   var meeting = Meeting {}
   meeting.rule(Ruling { item_key: "roof", outcome: :approved })
