@@ -88,6 +88,15 @@ pub fn Meeting.set_notes(edit self, notes: Str) {
     if is_kept_down_to(old @notes, notes, answer.place.line) { @answers.has(answer) }
   }
 
+  // Nor does it give one to a line that stayed where it was.
+  claim every mark in @marks {
+    if is_kept_down_to(old @notes, notes, mark.place.line) { (old @marks).has(mark) }
+  }
+
+  claim every answer in @answers {
+    if is_kept_down_to(old @notes, notes, answer.place.line) { (old @answers).has(answer) }
+  }
+
   (before, after) = (@notes.lines(), notes.lines())
   marks = @marks.filter_map(mark => {
     line = try line_after_edit(before, after, mark.place.line)
