@@ -128,11 +128,23 @@ fn line_after_edit(before: [Str], after: [Str], line: Int) -> Int? {
   claim if result is some(moved) { 0 <= moved < after.size and before.get(line) == after[moved] }
 
   text = try before.get(line)
-  if line < after.size and before[..line + 1] == after[..line + 1] { return line }
+  if is_untouched(before, after, line) { return line }
   shifted = line + after.size - before.size
-  if 0 <= shifted and before[line..] == after[shifted..] { return shifted }
-  is_unique = before.count(it => it == text) == 1 and after.count(it => it == text) == 1
-  if is_unique { after.find(text) } else { none }
+  moved = if 0 <= shifted and before[line..] == after[shifted..] {
+    shifted
+  } else if before.count(it => it == text) == 1 and after.count(it => it == text) == 1 {
+    Int(try after.find(text))
+  } else {
+    return none
+  }
+
+  // An untouched line is the one that was always there, even if it has the same words.
+  if is_untouched(before, after, moved) { none } else { moved }
+}
+
+// Whether the edit begins below the line.
+fn is_untouched(before: [Str], after: [Str], line: Int) -> Bool {
+  0 <= line < min(before.size, after.size) and before[..line + 1] == after[..line + 1]
 }
 
 // The new text may be several lines, or none.
