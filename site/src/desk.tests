@@ -57,6 +57,18 @@ test "two tabs share their answers, and neither can undo the other's" {
   expect first.is_disabled("Undo") and not second.is_disabled("Undo")
 }
 
+test "correcting an item's title keeps the outcome that the clerk recorded" {
+  tab = open_meeting("1. Vans\n2. Roofs", "Vans approved.\nItem 2 approved.")
+  tab.click("Change the outcome of 2 Roofs")
+  tab.click(css("label", text: "Denied"))
+  tab.click("Record outcome")
+  tab.click("Paste")
+  tab.press_in("Agenda", "control+end")
+  tab.press("backspace")
+  tab.click("Review")
+  expect tab.texts(css(".item-title")) == ["Vans", "Roof"] and stamps(tab) == ["Approved", "Denied"]
+}
+
 test "the keyboard undoes an answer" {
   tab = open_tab("/")
   tab.click("Add as new business")
