@@ -98,7 +98,7 @@ pub fn type_in(field: Field, text: Str) {
   var changed = copy @meeting
   if @typing_in != field { @history.record(changed) }
   match field {
-    :agenda => changed.agenda = text
+    :agenda => changed.set_agenda(text)
     :notes => changed.set_notes(text)
   }
 

@@ -147,6 +147,8 @@ fn is_untouched(before: [Str], after: [Str], line: Int) -> Bool {
   0 <= line < min(before.size, after.size) and before[..line + 1] == after[..line + 1]
 }
 
+pub fn Meeting.set_agenda(edit self, agenda: Str) { @agenda = agenda }
+
 // The new text may be several lines, or none.
 pub fn Meeting.rewrite_line(edit self, line: Int, text: Str) {
   var lines = @notes.lines().map(it => Text(it))

@@ -1,3 +1,5 @@
+import ./agenda { read_agenda }
+
 fn marked_lines(notes: Str, line: Int, change: fn(edit Meeting)) -> List<Int> {
   var meeting = Meeting { notes }
   meeting.mark(Place { line, clause: 0 }, :aside)
@@ -39,4 +41,59 @@ test "an answer about a pull follows its line, and goes when that line changes" 
   expect meeting.answers.map(it => it.place.line) == [2]
   meeting.rewrite_line(2, "d")
   expect meeting.answers == []
+}
+
+// `id` tells an item from another with the same title. A new one has none.
+data Listed { id: Int?, number: Int, title: Text }
+
+type AgendaEdit = types(u8) | erases | renumbers | deletes | inserts(title: u8) | replaces
+
+const titles: List<Text> = ["Public hearing", "Public hearings", "Library roof"]
+
+fn agenda_of(listed: [Listed]) -> Text { listed.map(it => "{it.number}. {it.title}").join("\n") }
+
+test "whatever she does to the agenda, her answers stay with their own items" (
+  picks: [u8; 4],
+  which: u8,
+  change: AgendaEdit,
+) {
+  var listed = List.filled_by(4, id => Listed { id, number: id + 1, title: titles[picks[id] % 3] })
+  var meeting = Meeting { agenda: agenda_of(listed) }
+  for id, item in read_agenda(meeting.agenda).items {
+    (place, paired) = (Place { line: id, clause: 0 }, Place { line: id, clause: 1 })
+    meeting.rule(Ruling { item_key: item.key, outcome: :denied, note: "{id}" })
+    meeting.answers.push(Answer { place, item_key: item.key, was_pulled: true })
+    meeting.mark(place, :item(item.key))
+    meeting.mark(paired, :motion_on([item.key]))
+  }
+
+  at = Int(which % 4)
+  match change {
+    :types(letter) => listed[at].title.push('r' + letter % 2)
+    :erases => listed[at].title.truncate(listed[at].title.size - 1)
+    :renumbers => listed[at].number = 9
+    :deletes => _ = listed.remove(at)
+    :inserts(title) => listed.insert(at, Listed { id: none, number: 9, title: titles[title % 3] })
+    :replaces => listed[at] = Listed { id: none, number: at + 1, title: "Dog park fence" }
+  }
+
+  meeting.set_agenda(agenda_of(listed))
+  for position, item in read_agenda(meeting.agenda).items {
+    ids = [listed[position].id].filter_map(id => id)
+    lines = meeting.marks
+      .filter(mark => mark.choice == :item(item.key) or mark.choice == :motion_on([item.key]))
+      .map(mark => mark.place.line)
+    expect meeting.ruling_on(item.key)?.note == listed[position].id.map(id => "{id}")
+    expect meeting.answers.filter(it => it.item_key == item.key).map(it => it.place.line) == ids
+    expect lines == ids + ids
+  }
+}
+
+test "an item that's cut and then pasted elsewhere keeps its outcome" {
+  var meeting = Meeting { agenda: "1. Roof\n2. Vans" }
+  roof = read_agenda(meeting.agenda).items[0].key
+  meeting.rule(Ruling { item_key: roof, outcome: :denied })
+  meeting.set_agenda("2. Vans")
+  meeting.set_agenda("2. Vans\n3. Roof")
+  expect meeting.ruling_on(roof)?.outcome == :denied
 }
