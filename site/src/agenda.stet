@@ -245,7 +245,7 @@ fn item_of(entries: [Entry], at: Int, earlier: [Item]) -> Item {
     or routine.are_in(words_of(section))
     or (is_section_title(title) and not consent.are_in(words))
   name = unicode.name_key(title)
-  repeats = earlier.count(item => item.key.cut('\n').0 == name)
+  repeats = earlier.count(item => item.title_key() == name)
 
   Item {
     key: "{name}\n{repeats}",
@@ -282,3 +282,40 @@ fn has_left_consent(title: Str) -> Bool {
 
 // How the page names an item, such as "7a Library roof".
 pub fn Item.name(self) -> Text { "{@number} {@title}".trim() }
+
+// The key that an item has once the agenda is edited. One that's gone keeps its key, in case it's
+// pasted back, unless another item now has that.
+pub fn key_after_edit(before: [Item], after: [Item], key: Str) -> Text? {
+  at = before.find_where(item => item.key == key) else return Text(key)
+  if is_retyped(before, after) { return copy after[at].key }
+
+  twins = after.filter(item => item.title_key() == before[at].title_key())
+  if twins.size == before.count(item => item.title_key() == before[at].title_key()) {
+    return Text(key)
+  }
+
+  if twins.first_where(item => item.number == before[at].number) is some(same) {
+    return copy same.key
+  }
+
+  if after.any(item => item.key == key) { none } else { Text(key) }
+}
+
+// Its key, without the count that tells it from others of the same title.
+fn Item.title_key(self) -> Str { @key.cut('\n').0 }
+
+// Whether the only change is to one title, and leaves most of it as it was.
+fn is_retyped(before: [Item], after: [Item]) -> Bool {
+  if before.size != after.size { return false }
+  changed = List.filled_by(before.size, at => at).filter(at => before[at].title != after[at].title)
+  [at] = changed else return false
+  (one, other) = (before[at].title.bytes, after[at].title.bytes)
+  kept = common_start(one, other) + common_start(one.reversed(), other.reversed())
+  before[at].number == after[at].number and kept * 2 >= max(one.size, other.size)
+}
+
+fn common_start(one: [u8], other: [u8]) -> Int {
+  var size = 0
+  while size < min(one.size, other.size) and one[size] == other[size] { size += 1 }
+  size
+}

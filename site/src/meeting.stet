@@ -1,5 +1,6 @@
 // All that's saved of a meeting: what the clerk pasted, and how she has resolved it.
 import json { Json }
+import ./agenda { key_after_edit, read_agenda }
 import ./floor { Place }
 import ./minutes { Answer, Choice, Mark }
 import ./outcome { Outcome }
@@ -147,7 +148,31 @@ fn is_untouched(before: [Str], after: [Str], line: Int) -> Bool {
   0 <= line < min(before.size, after.size) and before[..line + 1] == after[..line + 1]
 }
 
-pub fn Meeting.set_agenda(edit self, agenda: Str) { @agenda = agenda }
+// All that she has said of an item follows it, since an edit may change its key.
+pub fn Meeting.set_agenda(edit self, agenda: Str) {
+  claim @agenda == agenda and @notes == old @notes
+
+  (before, after) = (read_agenda(@agenda).items, read_agenda(agenda).items)
+  @rulings = @rulings.filter_map(ruling => {
+    Ruling { ..ruling, item_key: try key_after_edit(before, after, ruling.item_key) }
+  })
+
+  @answers = @answers.filter_map(answer => {
+    Answer { ..answer, item_key: try key_after_edit(before, after, answer.item_key) }
+  })
+
+  @marks = @marks.filter_map(mark => {
+    choice: Choice = match mark.choice {
+      :item(key) => :item(try key_after_edit(before, after, key))
+      :motion_on(keys) => :motion_on(keys.filter_map(key => key_after_edit(before, after, key)))
+      :added | :aside => mark.choice
+    }
+
+    Mark { ..mark, choice }
+  })
+
+  @agenda = agenda
+}
 
 // The new text may be several lines, or none.
 pub fn Meeting.rewrite_line(edit self, line: Int, text: Str) {
