@@ -157,3 +157,15 @@ test "a meeting that was saved by the third release keeps her answers, but for a
   tab.reload()
   expect stamps(tab) == ["Denied", "Unresolved", "Tabled"] and questions(tab) == ["2 Vans"]
 }
+
+// As the fourth release saved it. That approved the bills and the trees with the bundle, and the
+// clerk corrected both. It had asked her what was pulled on line 2, and she said the minutes.
+const fourth_release = `{"agenda":"1. Consent\na. Minutes\nb. Bills\nc. Trees\nd. Vans","notes":"Diaz asked that the bills be removed.\nFord pulled two items.\nConsent approved.","marks":[{"place":{"line":1,"clause":0},"choice":{"item":"minutes\n0"}}],"rulings":[{"item_key":"bills\n0","outcome":"tabled","note":"","over":"approved","reading":4},{"item_key":"trees\n0","outcome":"denied","note":"","over":"approved","reading":4}],"answers":[]}`
+
+test "a meeting that was saved by the fourth release opens with the clerk's answers" {
+  tab = open_tab("/")
+  tab.store_file("meetings/sample", fourth_release.bytes)
+  tab.reload()
+  expect stamps(tab) == ["Unresolved", "Tabled", "Denied", "Approved"]
+  expect questions(tab) == ["1a Minutes"]
+}

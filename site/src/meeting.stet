@@ -6,7 +6,7 @@ import ./minutes { Answer, Choice, Mark }
 import ./outcome { Outcome }
 
 // Raise this when a release reads the same notes differently, and see to `review.reread`.
-pub const current_reading = 4
+pub const current_reading = 5
 
 // An outcome that the clerk has recorded herself. `over` is what the notes gave at the time, by the
 // page's `reading` of them.
