@@ -119,8 +119,9 @@ const before_agenda = Phrases("""
   revised, modified, proposed, meeting, tonight, today
   """)
 
-pub const deliberation =
-  Phrases("after, following, some, brief, long, discussion, discussed, debate")
+pub const deliberation = Phrases(
+  "after, following, some, brief, long, discussion, discussed, debate, there, being, further"
+)
 
 // `titled` has those of the words that are in the title of the item that they seem to be about.
 pub fn intent_of(words: [Word], titled: [Text] = []) -> Intent {

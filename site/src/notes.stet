@@ -6,7 +6,7 @@ import ./floor { Place }
 import ./index { Index }
 import ./intent { intent_of }
 import ./numbering { read_numbering }
-import ./results { Result, amendment_words, qualifying, vote_talk }
+import ./results { Result, amendment_words, qualifies_count, vote_talk }
 import ./statement { Proposal, Statement, read_statement }
 import ./tally { Tally, find_tally }
 import ./words { Phrases, Span, Word, words_of }
@@ -209,7 +209,7 @@ fn join_to_earlier(edit earlier: List<Statement>, edit statement: Statement, ind
 
   // As in "Vote 2-2. The mayor broke the tie."
   if edit earlier.last() is some(before) and edit before.result is some(result) {
-    if not is_business(statement) and qualifying.are_in(statement.words) {
+    if not is_business(statement) and qualifies_count(statement.words) {
       result.is_qualified = true
     }
   }

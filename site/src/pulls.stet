@@ -79,7 +79,10 @@ const removing = Phrases("remove, removed, removes, taken off, taken out, took o
 const determiners = Phrases("the, one, another, item")
 const plurals = Phrases("two, three, four, five, both, several, some, few, items, others")
 
-pub fn Pull.is_removal(self) -> Bool { removing.are_in(@named) }
+// "The mayor asked if any items should be removed" removes nothing.
+pub fn Pull.is_removal(self) -> Bool {
+  removing.are_in(@named) and not (@kept + @named).any(word => word.text is "if" | "whether")
+}
 
 // The parts of a list, as in "pulled 2b and the Apex deal". It's empty if there's no list.
 pub fn Pull.listed(self) -> List<List<Word>> {
@@ -92,10 +95,10 @@ pub fn Pull.listed(self) -> List<List<Word>> {
   if things.is_empty() { [] } else { [parts[0]] + things }
 }
 
-// "The mayor asked why" isn't.
+// "The mayor asked why" isn't, and nor is the "the" that's left of "and the rest".
 fn is_thing(words: [Word]) -> Bool {
   first = words.first() else return false
-  (determiners.has(first) or first.text[0].is_digit())
+  ((determiners.has(first) and words.size > 1) or first.text[0].is_digit())
     and not words.any(word => word.is_participle() and not firm_cues.has(word))
 }
 

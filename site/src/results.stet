@@ -114,10 +114,15 @@ const sequels = Phrases("""
   together, in one, en bloc
   """)
 
-pub const qualifying = Phrases("""
-  needed, needs, required, requires, short of, two-thirds, supermajority, the tie, tie broken,
-  tiebreak, tie-break, tiebreaker, tie-breaker, tie-breaking, casting vote
+const special_votes = Phrases("""
+  two-thirds, supermajority, the tie, tie broken, tiebreak, tie-break, tiebreaker, tie-breaker,
+  tie-breaking, casting vote
   """)
+
+const needing = Phrases("needed, needs, required, requires, short of")
+
+const vote_sizes =
+  Phrases("votes, majority, three, four, five, six, seven, 3, 4, 5, 6, 7, 2/3, 4/5")
 
 const numbered_things = Phrases("resolution, res, ordinance, ord, no, number, bill, bylaw, by-law")
 
@@ -203,7 +208,7 @@ fn found(words: [Word], verdict: Verdict?, span: Span, from: Size) -> Found {
     after,
     words: without_tally(words, 0, words.size, tally),
     is_bare: is_bare and not has_object,
-    is_qualified: qualifying.are_in(after),
+    is_qualified: qualifies_count(after),
     is_casual: words.size == 1 and words[0].text is "agreed" | "accepted",
   }
 
@@ -364,4 +369,11 @@ fn is_history(after: [Word]) -> Bool {
   rest = if next.text == "the" { after[2..] } else { after[1..] }
   is_past = rest.first() is some(word) and (months.has(word) or word.text is "last" | "previous")
   earlier_meeting.begin(after) or (first.text is "from" | "in" | "on" and is_past)
+}
+
+// As "four needed" and "the mayor broke the tie" do, and "permit needed" doesn't.
+pub fn qualifies_count(words: [Word]) -> Bool {
+  if special_votes.are_in(words) { return true }
+  need = needing.find(words) else return false
+  vote_sizes.are_in(words[..need.start].last_items(2) + words[need.end..].first_items(2))
 }

@@ -116,6 +116,22 @@ const clauses: List<Text> = [
   "Tree trimming",
   "moved to new business",
   "Amendment by Lind",
+  "Ford proposed a cap",
+  "Ford asked to table",
+  "Ford called the question",
+  "Kim moved to take it from the table",
+  "Staff withdrew",
+  "Diaz removed one item",
+  "the bills",
+  "deny",
+  "not",
+  "Item no.",
+  "five",
+  "Public comment:",
+  "Ruled out of order",
+  "Resolution 27-14",
+  "four needed",
+  "from December",
 ]
 
 const joints: List<Text> = ["\n", ". ", ", ", " ", " and "]

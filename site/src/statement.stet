@@ -37,6 +37,7 @@ pub const proposing = Phrases("proposed, proposes, offered, offers")
 const suggesting = Phrases("suggested, suggests")
 const requesting = Phrases("asked to, asked for, requested, requests, wanted, wants")
 const calling_question = Phrases("called the question, called for the question, calls the question")
+const chair = Phrases("chair, chairman, chairwoman, mayor, president")
 const deciding = Phrases("resolved, voted, decided, agreed")
 const directing = Phrases("directed, instructed, staff directed, staff was directed")
 const before_name = Phrases("by, from, made by, was made by, offered by")
@@ -165,7 +166,11 @@ fn opening_at(words: [Word], at: Size, lead: [Word]) -> Opening? {
     return if is_talk { none } else { with_mover(words, at, end) }
   }
 
-  if calling_question.end_at(words, at) is not none { return with_mover(words, at, at + 1) }
+  // From the chair, that only puts the pending motion to the vote.
+  if calling_question.end_at(words, at) is not none and not chair.are_in(lead) {
+    return with_mover(words, at, at + 1)
+  }
+
   if (proposing.end_at(words, at) else suggesting.end_at(words, at)) is some(end) {
     opening = with_mover(words, at, end)
     is_adjective = lead.is_empty() and opening.span.end == end

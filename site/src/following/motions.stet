@@ -10,7 +10,8 @@ fn Reader.is_made(self, proposal: Proposal, statement: Statement) -> Bool {
   latest = @floor.pending.last() else return false
   if is_request_to_delay(proposal, statement) { return latest.purpose is :main | :amendment }
   if latest.purpose == :amendment and statement.mover == "" { return false }
-  proposal.is_amendment or changing.are_in(proposal.words) or proposing.are_in(statement.words)
+  is_proposed = statement.topic.is_empty() and proposing.are_in(statement.words)
+  proposal.is_amendment or changing.are_in(proposal.words) or is_proposed
 }
 
 fn may_be_talk(proposal: Proposal, statement: Statement) -> Bool {
@@ -168,10 +169,12 @@ fn Reader.restated(self, draft: Draft, statement: Statement) -> Purpose? {
   if is_report and purpose.is_main and @recalls_amendment(draft, pending) { return :amendment }
 
   // "The original motion with a cap" is a new amendment.
+  is_changed = draft.words.any(word => word.text is "with" | "but" | "plus")
+    and not @new_keywords(draft, pending).is_empty()
   is_put_again = purpose.is_main
     and draft.intent.is_plain
     and restating.are_in(draft.words)
-    and (as_amended.are_in(draft.words) or @new_keywords(draft, pending).is_empty())
+    and (as_amended.are_in(draft.words) or not is_changed)
   if is_put_again or (is_report and @adds_nothing(draft, pending)) { pending.purpose } else { none }
 }
 

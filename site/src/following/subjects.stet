@@ -13,7 +13,9 @@ const delay_talk = Phrases("""
   """)
 
 const action_links = Phrases("and, but, then, also, to")
-const qualifiers = Phrases("with, without, including, as, per, at, for, from, in")
+
+const qualifiers =
+  Phrases("with, without, including, containing, comprising, noting, as, per, at, for, from, in")
 
 // In "to approve the roof and deny the fence", the first verb isn't done to the fence. This gives
 // the words of the first action, and the items of the second, which are left for the clerk.

@@ -156,7 +156,14 @@ test "whatever is put after it, the main motion needs its own vote and gets its 
 }
 
 test "talk that has no vote of its own leaves the main motion its vote" {
-  talk = each("Ford suggested calling Apex.", "Ford asked about the cap.", "Ford wanted a tour.")
+  talk = each(
+    "Ford suggested calling Apex.",
+    "Ford asked about the cap.",
+    "Ford wanted a tour.",
+    "Mayor Lee called the question.",
+    "Talk of the design proposed by Apex.",
+    "Chen moved to approve the original motion without changes.",
+  )
   expect_decided("{moved} {talk} Carried 4-1.", ["3 Approved, Chen / Diaz, 4–1"])
   request = each("Ford called the question.", "Ford asked to table.")
   expect_decided("{moved} {request} Main motion carried 4-1.", ["3 Approved, Chen / Diaz, 4–1"])

@@ -226,3 +226,14 @@ test "a pull that goes on to say something else leaves no doubt" {
   pull = each("2c and asked about the cost", "2c, the Apex deal", "2c and the mayor asked why")
   expect_outcomes("Diaz pulled {pull}. Consent approved.", all_but_trees)
 }
+
+test "the usual words around the consent vote pull nothing" {
+  expect_outcomes("Consent. Diaz pulled 2c and the rest carried 5-0.", all_but_trees)
+  notes = each(
+    "Consent. Mayor asked if any items should be removed. Chen moved approval. Carried.",
+    "Consent. Mayor asked whether anyone wished to remove an item. Chen moved approval. Carried.",
+    "Chen moved to approve the consent calendar, containing the minutes. Carried.",
+  )
+
+  expect_outcomes(notes, all_but_trees + ["2c Approved"])
+}

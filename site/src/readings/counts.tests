@@ -35,7 +35,14 @@ test "nor does one that may have needed more than a majority, or a tie that was 
 }
 
 test "a count still decides beside talk of the vote, the item or its voters" {
-  vote = each("After debate, 4-1.", "Roof, 4-1.", "4-1, Ford dissenting.", "On a voice vote, 4-1.")
+  vote = each(
+    "After debate, 4-1.",
+    "Roof, 4-1.",
+    "4-1, Ford dissenting.",
+    "On a voice vote, 4-1.",
+    "There being no further discussion, 4-1.",
+    "Vote 4-1. Permit needed first.",
+  )
   expect_decided("{moved} {vote}", ["3 Approved, Chen / Diaz, 4–1"])
 }
 
