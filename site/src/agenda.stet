@@ -51,7 +51,9 @@ const section_nouns = Phrases("""
   """)
 
 const leaving = Phrases("non, not, end of, off, removed, pulled, excluded, withdrawn")
-const before_consent = Phrases("approve, approval, adopt, adoption, of, the, on, by, routine")
+
+const permissions =
+  Phrases("application, applications, building, planning, advertisement, resource")
 
 // A title as long as this may have been wrapped onto the next line.
 const full_line = 50
@@ -268,8 +270,7 @@ fn is_under_consent(entries: [Entry], entry: Entry) -> Bool {
 fn is_consent_title(title: Str) -> Bool {
   words = words_of(title)
   at = words.find_where(word => word.text == "consent") else return false
-  is_named = consent.are_in(words)
-    or words[..at].all(word => section_words.has(word) or before_consent.has(word))
+  is_named = consent.are_in(words) or not permissions.are_in(words[..at])
   is_named and words.get(at + 1)?.text != "to" and not has_left_consent(title)
 }
 

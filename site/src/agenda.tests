@@ -111,7 +111,12 @@ test "however the agenda is laid out, the consent items are just those listed as
 }
 
 test "a heading that only has the word consent isn't the calendar" {
-  calendar = each("Consent", "Approval of the consent agenda", "Consent (unless removed)")
+  calendar = each(
+    "Consent",
+    "City Council Consent",
+    "Approval of the consent agenda",
+    "Consent (unless removed)",
+  )
   other = each(
     "Items pulled from the consent calendar",
     "Consent items removed for discussion",

@@ -18,8 +18,8 @@ fn Reader.take_pulls(edit self, words: [Word]) -> List<Word> {
 
   if not items.is_empty() {
     @pull(items, may_take_up: not pull.is_exception)
-    if pull.is_firm and pull.listed().any(part => @names_nothing(part)) {
-      if not @pull_as_told(pull) { @floor.remark(@place, :pulled_unknown) }
+    if pull.listed().any(part => @names_nothing(part)) and not @pull_as_told(pull) {
+      @floor.remark(@place, :pulled_unknown)
     }
 
     return pull.kept
