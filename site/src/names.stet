@@ -70,7 +70,9 @@ fn seconder_at(words: [Word], at: Size) -> (Text, Span)? {
   word = words[at]
   is_verb = word.text is "seconded" | "seconds"
   if not is_verb and word.text is not "second" | "2nd" { return none }
-  if at > 0 and words[at - 1].text is "no" | "not" | "of" | "a" | "the" | "nobody" | "one" { return none }
+  if at > 0 and words[at - 1].text is "no" | "not" | "of" | "a" | "the" | "nobody" | "one" {
+    return none
+  }
 
   has_by = words.get(at + 1)?.text is some("by" | "from")
   after = if has_by { at + 2 } else { at + 1 }

@@ -146,7 +146,11 @@ view NotListed(unlisted: Unlisted) {
         "It's {short_name(desk.review, guess)}"
       </button>
     }
-    <ItemPicker place={unlisted.place} prompt="Pair with" on.pick={resolving.pair(unlisted.place, value)}/>
+    <ItemPicker
+      place={unlisted.place}
+      prompt="Pair with"
+      on.pick={resolving.pair(unlisted.place, value)}
+    />
     <button class="small" on.click={resolving.mark(unlisted.place, :aside)}>"Leave it out"</button>
   </div>
 }
@@ -156,12 +160,20 @@ view WhatWasPulled(place: Place) {
 
   <h3>
     <small>"Pulled from a bundle"</small>
-    <span>if has_named_one { "What else was pulled?" } else { "Which item was pulled?" }</span>
+    <span>
+      if has_named_one { "What else was pulled?" } else { "Which item was pulled?" }
+    </span>
   </h3>
   <Quote place={place}/>
   <div class="answers">
-    <ItemPicker place={place} prompt="It was" on.pick={resolving.say_what_was_pulled(place, value)}/>
-    <button class="small" on.click={resolving.mark(place, :aside)}>if has_named_one { "No others were" } else { "None was" }</button>
+    <ItemPicker
+      place={place}
+      prompt="It was"
+      on.pick={resolving.say_what_was_pulled(place, value)}
+    />
+    <button class="small" on.click={resolving.mark(place, :aside)}>
+      if has_named_one { "No others were" } else { "None was" }
+    </button>
     <button class="small" on.click={resolving.open_line(place.line)}>"Edit the line"</button>
   </div>
 }
@@ -180,7 +192,11 @@ view StrayVote(at: Int) {
   <Quote place={moment.place}/>
   <div class="answers">
     if not is_on_amendment {
-      <ItemPicker place={moment.place} prompt="A motion to approve" on.pick={resolving.pair(moment.place, value)}/>
+      <ItemPicker
+        place={moment.place}
+        prompt="A motion to approve"
+        on.pick={resolving.pair(moment.place, value)}
+      />
     }
     <button class="small" on.click={resolving.open_line(moment.place.line)}>"Edit the line"</button>
     <button class="small" on.click={resolving.mark(moment.place, :aside)}>"Leave it out"</button>
