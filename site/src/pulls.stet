@@ -77,6 +77,7 @@ pub fn find_pull(words: [Word]) -> Pull? {
 
 const removing = Phrases("remove, removed, removes, taken off, taken out, took out, take off")
 const determiners = Phrases("the, one, another, item")
+const officers = Phrases("mayor, chair, council, board, clerk, manager, attorney")
 const plurals = Phrases("two, three, four, five, both, several, some, few, items, others")
 
 // "The mayor asked if any items should be removed" removes nothing.
@@ -98,8 +99,8 @@ pub fn Pull.listed(self) -> List<List<Word>> {
 // "The mayor asked why" isn't, and nor is the "the" that's left of "and the rest".
 fn is_thing(words: [Word]) -> Bool {
   first = words.first() else return false
-  ((determiners.has(first) and words.size > 1) or first.text[0].is_digit())
-    and not words.any(word => word.is_participle() and not firm_cues.has(word))
+  is_sentence = words is [_, subject, verb, ..] and officers.has(subject) and verb.is_participle()
+  first.text[0].is_digit() or (determiners.has(first) and words.size > 1 and not is_sentence)
 }
 
 pub fn Pull.may_be_several(self) -> Bool { plurals.are_in(@named) or not @listed().is_empty() }

@@ -187,8 +187,11 @@ test "withdrawing another item leaves the pending motion alone" {
 }
 
 test "a pull that's only partly understood leaves the rest of the bundle in doubt" {
-  pull =
-    each("Diaz {each("pulled", "removed")} 2b and the arborist deal.", "Diaz removed one item.")
+  pull = each(
+    "Diaz {each("pulled", "removed")} 2b and the arborist deal.",
+    "Diaz pulled 2b and the {each("deed", "revised lease", "tool shed lease")}.",
+    "Diaz removed one item.",
+  )
   expect_outcomes("Consent calendar. {pull} Chen moved approval. Carried.", [])
 }
 
