@@ -127,3 +127,46 @@ test "a heading that only has the word consent isn't the calendar" {
   expect consent_numbers("1. {calendar}\na. Bills\n2. {other}\na. Roof") == ["1a"]
   expect consent_numbers("1. {calendar}\na. Bills\nb. Items removed from consent") == ["1a"]
 }
+
+test "whatever details its items have, the agenda has the same items" (
+  letters: List<u8>,
+  which: u8,
+) {
+  word = words.capitalized(made_up(letters))
+  margin = pick(["", "   ", "      "], which)
+  bullet = "{margin}{pick(["-", "*", "•"], which / 3)}"
+  detail = each(
+    "{bullet} {word}",
+    "{bullet} {word}: $48,000\n{bullet} Staff: {word}",
+    "{bullet} {word} bids\n   {bullet} Apex",
+    "{margin}{word} spoke at the last meeting.",
+    "{margin}{word} is limited to 3 minutes",
+    "{margin}Should {word} pay?",
+    "{margin}12 bids came from {word}.",
+    "{margin}{word} has two bids.\n{bullet} Apex",
+  )
+
+  lines = [
+    "1. Roll call", "2. Consent", "   a. Bills", "   b. Trees", "3. Roof", "4. Public comment",
+  ]
+  at = each(0, 2, 3, 4, 5)
+  text = (lines[..at + 1] + [detail[..]] + lines[at + 1..]).join("\n")
+  expect (text, names(text)) == (text, names(lines.join("\n")))
+}
+
+test "the bullets under a heading that the page knows are items, and may have details too" {
+  (heading, mark) = each(
+    (each("New business", "Public hearings", "Items removed from consent"), ""),
+    (each("Consent calendar", "City Council Consent"), "*"),
+  )
+
+  detail = each("", "\n     - Cost: $5,000", "\nThe bid is attached.")
+  expect names("1. {heading}\n   - Fence{detail}\n   - Snowplow\n2. Vans")
+    == ["Fence{mark}", "Snowplow{mark}", "2 Vans"]
+}
+
+test "a bullet that goes on with an outer list isn't a detail" {
+  expect names("- Consent\n  1. Bills\n- Roof") == ["1 Bills*", "Roof"]
+  expect names("1. Consent\nAll are routine.\n- Bills\n- Trees") == ["Bills*", "Trees*"]
+  expect names("1. New business\n- Parks:\n  - Fence\n- Roof") == ["Fence", "Roof"]
+}
