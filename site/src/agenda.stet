@@ -55,6 +55,12 @@ const leaving = Phrases("non, not, end of, off, removed, pulled, excluded, withd
 const permissions =
   Phrases("application, applications, building, planning, advertisement, resource")
 
+const settlements = Phrases("consent decree, consent order, consent judgment, consent agreement")
+
+// A line that has one of these is a sentence, even without its full stop.
+const sentence_verbs =
+  Phrases("is, are, was, were, has, have, will be, may be, must, shall, please")
+
 // A title as long as this may have been wrapped onto the next line.
 const full_line = 50
 
@@ -121,7 +127,8 @@ fn read_outline(lines: [Str]) -> List<Entry> {
       _ = open.remove(0)
     }
 
-    if edit entries.last() is some(latest) and is_detail(line, indent, latest) {
+    is_description = describes_item(text.trim(), line, indent, open.map(at => entries[at]))
+    if edit entries.last() is some(latest) and (is_description or is_detail(line, indent, latest)) {
       latest.detail = "{latest.detail} {line.title}".trim()
       continue
     }
@@ -161,7 +168,31 @@ fn may_be_heading(lines: [Str], at: Size, latest: Entry) -> Bool {
   section_nouns.are_in(words) or (is_before_item and lines[at - 1].trim().size < full_line)
 }
 
-// Whether a line goes on describing the entry before it.
+// Whether a line is a bullet or a sentence under an item of a numbered agenda. That item is the
+// last of `open`, and is either numbered or a bullet under a numbered heading.
+fn describes_item(text: Str, line: Numbered, indent: Int, open: [Entry]) -> Bool {
+  above = (open.last() else return false).line
+  is_item = above.label != ""
+    or (above.style == :bullet
+      and not is_heading(above.title)
+      and open.any(entry => entry.line.label != ""))
+  if not is_item or is_known_heading(above.title) { return false }
+
+  match line.style {
+    :bullet => not open.any(entry => entry.line.style == :bullet and entry.indent >= indent)
+    :plain =>
+      not is_heading(text) and (ends_sentence(text) or sentence_verbs.are_in(words_of(text)))
+    // "12 bids came in." isn't item 12, unless the titles have no capitals either.
+    else => text.starts_with("{line.label} ")
+      and ends_sentence(text)
+      and words_of(line.title).first()?.is_capitalized() == false
+      and words_of(above.title).first()?.is_capitalized() == true
+  }
+}
+
+fn ends_sentence(text: Str) -> Bool { text.trim_suffix("\"").bytes.last() is some('.' | '?' | '!') }
+
+// Whether a line goes on describing the entry before it, in any kind of agenda.
 fn is_detail(line: Numbered, indent: Int, latest: Entry) -> Bool {
   words = words_of(line.title)
   is_under_section = is_section_title(latest.line.title)
@@ -188,6 +219,11 @@ fn unnumbered_style(title: Str, indent: Int, latest: read Entry?) -> Style {
 fn is_section_title(title: Str) -> Bool {
   words = words_of(title)
   not words.is_empty() and (section_words.cover(words) or consent.are_in(words))
+}
+
+fn is_known_heading(title: Str) -> Bool {
+  is_of_consent = is_consent_title(title) or has_left_consent(title)
+  is_section_title(title) or (is_of_consent and not settlements.are_in(words_of(title)))
 }
 
 fn is_heading(title: Str) -> Bool {

@@ -165,6 +165,11 @@ test "the bullets under a heading that the page knows are items, and may have de
     == ["Fence{mark}", "Snowplow{mark}", "2 Vans"]
 }
 
+test "an item that only has the word consent keeps its row" {
+  title = each("Consent decree", "Consent to sublet", "Listed building consent")
+  expect names("1. {title}\n   - Cost: $5,000") == ["1 {title}"]
+}
+
 test "a bullet that goes on with an outer list isn't a detail" {
   expect names("- Consent\n  1. Bills\n- Roof") == ["1 Bills*", "Roof"]
   expect names("1. Consent\nAll are routine.\n- Bills\n- Trees") == ["Bills*", "Trees*"]
