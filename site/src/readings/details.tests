@@ -32,3 +32,7 @@ fn expect_five_rows(meeting: Meeting) {
 test "an item that has details keeps its row, and gets its own vote" {
   expect_five_rows(Meeting { agenda, notes })
 }
+
+test "an item's number needs no space after it" {
+  expect_five_rows(Meeting { agenda: agenda.replace(". ", "."), notes })
+}
