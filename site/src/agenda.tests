@@ -175,3 +175,24 @@ test "a bullet that goes on with an outer list isn't a detail" {
   expect names("1. Consent\nAll are routine.\n- Bills\n- Trees") == ["Bills*", "Trees*"]
   expect names("1. New business\n- Parks:\n  - Fence\n- Roof") == ["Fence", "Roof"]
 }
+
+test "an agenda reads the same without the spaces after its numbers" (letters: List<u8>) {
+  word = words.capitalized(made_up(letters))
+  title = each(word, "{word} Road bridge", "\"{word}\" sign")
+  labels = each(
+    ["1.", "2.", "a.", "b.", "10."],
+    ["1)", "2)", "(a)", "(b)", "3)"],
+    ["I.", "II.", "A.", "B.", "III."],
+    ["Item 1.", "Item 2.", "2.1.", "2.2.", "Item 3."],
+  )
+
+  titles = ["Roll call", "Consent calendar", "Bills", title[..], title[..]]
+  spaced = List.filled_by(5, at => "{labels[at]} {titles[at]}").join("\n")
+  joined = List.filled_by(5, at => "{labels[at]}{titles[at]}").join("\n")
+  expect (joined, read_agenda(joined)) == (joined, read_agenda(spaced))
+}
+
+test "a full stop inside a word doesn't make a number" {
+  detail = each("J.Smith to present", "i.e., the slates", "U.S.Route 9", "12.01.2027", "a.k.a.Apex")
+  expect names("1. Roof\n   {detail}\n2. Vans") == ["1 Roof", "2 Vans"]
+}
