@@ -1,4 +1,5 @@
 // Reads the number, letter or bullet at the start of a line of the agenda.
+import ./words { words_of }
 
 pub type Style = digits | lower | upper | roman | lower_roman | compound | bullet | plain | heading
 
@@ -9,7 +10,7 @@ const label_edges = ascii_set("().:")
 // `letters` has the latest label at each level, which tells the letter I from the numeral.
 pub fn read_numbering(line: Str, letters: [Text] = []) -> Numbered {
   has_prefix = line.lower_ascii().starts_with("item ")
-  text = if has_prefix { line[5..].trim() } else { line }
+  text = with_space(if has_prefix { line[5..].trim() } else { line }, letters)
   [first, rest] = text.words_n(2) else return Numbered { style: :plain, label: "", title: line }
   title = rest.trim_start_chars(ascii_set("-: \t"))
   if first is "-" | "*" | "•" | "·" | "◦" { return Numbered { style: :bullet, label: "", title } }
@@ -23,6 +24,36 @@ pub fn read_numbering(line: Str, letters: [Text] = []) -> Numbered {
   }
 }
 
+// Puts in the space that "1.Roll call" lacks.
+fn with_space(text: Str, letters: [Text]) -> Text {
+  first = text.cut(' ').0
+  if style_of(first.trim_chars(label_edges), true, letters) is not none { return text }
+  for end in reverse 1..first.size {
+    if not may_end_label(first.bytes[..end], first.bytes[end..]) { continue }
+    label = first[..end].trim_chars(label_edges)
+    style = style_of(label, true, letters) else continue
+
+    // "J.Smith" and "i.e." begin no list.
+    is_listed = style is :roman | :lower_roman or label is "a" | "A" or follows_letter(label, letters)
+    has_capital = words_of(first[end..]).first()?.is_capitalized() == true
+    if label[0].is_digit() or (is_listed and has_capital) { return "{text[..end]} {text[end..]}" }
+  }
+
+  text
+}
+
+// "3.2027 budget" is item 3, and "3.1Roof" is item 3.1.
+fn may_end_label(label: [u8], rest: [u8]) -> Bool {
+  last = label[label.size - 1]
+  if last.is_digit() { return label.has('.') and rest is ['A'..='Z', 'a'..='z', ..] }
+  is_year = rest.size == 4 and rest.all(c => c.is_digit()) and label.find('.') == label.size - 1
+  last is '.' | ')' and (is_year or not rest[0].is_digit())
+}
+
+fn follows_letter(label: Str, letters: [Text]) -> Bool {
+  label.size == 1 and letters.any(it => it.size == 1 and it[0] + 1 == label[0])
+}
+
 fn style_of(label: Str, is_marked: Bool, letters: [Text]) -> Style? {
   parts = parts_of(label)
   if parts.is_empty() or not parts.all(is_part) { return none }
@@ -31,8 +62,7 @@ fn style_of(label: Str, is_marked: Bool, letters: [Text]) -> Style? {
   if not is_marked { return none }
 
   is_upper = label == label.upper_ascii()
-  follows_letter = label.size == 1 and letters.any(it => it.size == 1 and it[0] + 1 == label[0])
-  if is_roman(parts[0]) and not follows_letter {
+  if is_roman(parts[0]) and not follows_letter(label, letters) {
     return if is_upper { :roman } else { :lower_roman }
   }
 
