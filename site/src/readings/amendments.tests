@@ -168,3 +168,11 @@ test "talk that has no vote of its own leaves the main motion its vote" {
   request = each("Ford called the question.", "Ford asked to table.")
   expect_decided("{moved} {request} Main motion carried 4-1.", ["3 Approved, Chen / Diaz, 4–1"])
 }
+
+test "a mover and seconder with words of their own make an amendment" {
+  notes = "{moved} Ford/Lind ten-year warranty. 3-2"
+  expect_decided(notes, [])
+
+  passed = "{notes}{each(" ", ". ", "\n")}Main motion as amended carried 5-0."
+  expect_decided(passed, ["3 Approved as amended, Chen / Diaz, 5–0"])
+}
