@@ -2,7 +2,8 @@
 import ../meeting { Meeting }
 import ../review { Review }
 import ../summary { actions }
-import ./council { agenda, expect_decided, made_up, moved }
+import ../words
+import ./council { agenda, brief, decided, expect_decided, made_up, moved, pick }
 
 test "an amendment to the main motion isn't the main motion" {
   amended = "{moved} Ford moved to amend, Lind seconded. Amendment to the main motion"
@@ -175,4 +176,56 @@ test "a mover and seconder with words of their own make an amendment" {
 
   passed = "{notes}{each(" ", ". ", "\n")}Main motion as amended carried 5-0."
   expect_decided(passed, ["3 Approved as amended, Chen / Diaz, 5–0"])
+}
+
+test "wherever its two names stand, an amendment's vote isn't the main motion's" (
+  letters: List<u8>,
+  which: u8,
+) {
+  word = made_up(letters)
+  change = pick([word, "{word} warranty", "{word}ed roof", "no {word} work", "$40,000"], which)
+  opened = words.capitalized(change)
+  put = each(
+    "{moved} Ford/Lind{each("", ",", ":", " -")} {change}",
+    "{moved} {opened}{each(" (Ford/Lind)", ", Ford/Lind", ": Ford/Lind")}",
+    "{moved} Ford: {change}, Lind seconded",
+    "Item 3. Chen/Diaz approval. Ford/Lind {change}",
+  )
+
+  notes = "{put}{pick([". 3-2.", ", 3-2.", ", carried 3-2.", "\nCarried 3-2."], which / 5)}"
+  expect_decided(notes, [])
+  expect_decided("{notes} Main motion carried 5-0.", ["3 Approved as amended, Chen / Diaz, 5–0"])
+  expect_decided("{notes} Failed 1-4.", ["3 Motion failed, Chen / Diaz, 1–4"])
+}
+
+test "two names and their words are read as any other motion is" {
+  before = each("Item 3.", moved, "Item 3. Chen moved approval, Diaz seconded,")
+  wording = each("approval", "table it", "deny", "roof warranty", "stop sign at Elm")
+  vote = each(". Carried 3-2.", ", failed 2-3.")
+  expect_decided(
+    "{before} Ford/Lind {wording}{vote}",
+    decided("{before} Ford moved {wording}, Lind seconded{vote}"),
+  )
+}
+
+test "two names that move nothing leave the main motion its vote" {
+  talk = each(
+    "Ford/Lind asked about cost.",
+    "Ford/Lind opposed.",
+    "Ford/Lind no.",
+    "Absent: Ford/Lind.",
+    "Questions from Ford/Lind.",
+    "Parks/Recreation supports it.",
+    "Library roof (Chen/Diaz).",
+  )
+
+  expect_decided("{moved} {talk} Carried 3-2.", ["3 Approved, Chen / Diaz, 3–2"])
+  vote = each("Carried 3-2, Ford/Lind unconvinced.", "After debate, carried 3-2 (Chen/Diaz).")
+  expect_decided("{moved} {vote}", ["3 Approved, Chen / Diaz, 3–2"])
+}
+
+test "a title with a slash in it names no mover" {
+  notes = "{each("Design/Build contract.", "Item 1 (Ford/Lind).")} Chen moved approval. Carried."
+  rows = actions(Review(Meeting { agenda: "1. Design/Build contract", notes }))
+  expect rows.map(row => brief(row)) == ["1 Approved, Chen"]
 }
