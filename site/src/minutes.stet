@@ -12,6 +12,7 @@ import ./intent {
 import ./keywords { keywords }
 import ./notes { read_notes }
 import ./outcome { Outcome }
+import ./pairs { find_pair, may_be_wording }
 import ./pulls { Pull, find_pull, words_of_leaving }
 import ./results { Result, Verdict, amendment_words, as_amended, hearsay, vote_talk }
 import ./sidetracks { name_size }
@@ -155,10 +156,12 @@ fn Reader.read(edit self, statement: Statement) {
     @read_remark(statement)
   } else if statement.proposal is some(proposal) and @is_made(proposal, statement) {
     @read_motion(proposal, statement)
-  } else if statement.result is some(result) {
-    @read_result(result, statement)
   } else {
-    @read_remark(statement)
+    if @seconded_change(statement) is some(change) { @move_amendment(change) }
+    match statement.result {
+      some(result) => @read_result(result, statement)
+      none => @read_remark(statement)
+    }
   }
 
   @weigh_turn(statement, since)

@@ -110,7 +110,7 @@ pub fn take_pair(edit words: List<Word>) -> (Text, Text)? {
     leads = words.get(at + 1)?.text is some("to" | "that" | "approve" | "adopt")
     is_apart = word.written.starts_with("(") or word.written.ends_with(",") or at + 1 == words.size
     starts_phrase = at == 0 or words[at - 1].ends_phrase
-    are_names = is_capitalized_name(first) and is_capitalized_name(second)
+    are_names = pair_in(word) is not none
     is_opening = leads and at == 0 and first.size > 1 and not pair_cues.has(word)
     if not (is_opening or (are_names and (follows_cue or leads or is_apart))) { continue }
     if starts_phrase and not follows_cue and leads {
@@ -123,6 +123,14 @@ pub fn take_pair(edit words: List<Word>) -> (Text, Text)? {
   }
 
   none
+}
+
+// The two names of "Chen/Diaz".
+pub fn pair_in(word: Word) -> (Text, Text)? {
+  pair = name_in([word])
+  (first, some(second)) = pair.cut('/') else return none
+  are_names = is_capitalized_name(first) and is_capitalized_name(second)
+  if are_names { (Text(first), Text(second)) } else { none }
 }
 
 fn is_capitalized_name(name: Str) -> Bool {

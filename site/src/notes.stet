@@ -6,8 +6,9 @@ import ./floor { Place }
 import ./index { Index }
 import ./intent { intent_of }
 import ./numbering { read_numbering }
-import ./results { Result, amendment_words, qualifies_count, vote_talk }
-import ./statement { Proposal, Statement, read_statement }
+import ./pairs { find_pair }
+import ./results { Result, amendment_words, main_words, qualifies_count, vote_talk }
+import ./statement { Proposal, Statement, read_paired, read_statement }
 import ./tally { Tally, find_tally }
 import ./words { Phrases, Span, Word, words_of }
 
@@ -28,7 +29,7 @@ pub fn read_notes(text: Str, index: Index) -> List<Statement> {
   for line, written in text.lines() {
     for (clause, words) in numbered_clauses(line_words(written, amended), has_dashed_numbers) {
       found = find_poll(words, is_expected: statements.last()?.poll is not none)
-      var statement = read_statement(Place { line, clause }, found?.1 else words)
+      var statement = read_clause(Place { line, clause }, found?.1 else words, index)
       (statement.words, statement.poll) = (words, found?.0)
       statement.sentence = sentence_of(statement.place, statements.last())
       join_to_earlier(edit statements, edit statement, index)
@@ -41,6 +42,13 @@ pub fn read_notes(text: Str, index: Index) -> List<Statement> {
   }
 
   statements
+}
+
+fn read_clause(place: Place, words: [Word], index: Index) -> Statement {
+  statement = read_statement(place, words)
+  pair = find_pair(words) else return statement
+  if index.is_in_a_title([words[pair.at]]) { return statement }
+  read_paired(statement, words) else statement
 }
 
 fn sentence_of(place: Place, previous: read Statement?) -> Place {
@@ -144,7 +152,7 @@ fn sentences_of(words: [Word], has_dashed_numbers: Bool) -> List<List<Word>> {
 // A line that begins "4-1." begins with a count, unless the agenda numbers its items like that.
 fn ends_sentence(words: [Word], at: Size, has_dashed_numbers: Bool) -> Bool {
   word = words[at]
-  if word.written.ends_with(";") { return true }
+  if word.written.ends_with(";") or lacks_full_stop(words[at..]) { return true }
 
   // "J. Chen" has an initial, and "items B and C." doesn't.
   is_cited = at > 0 and (before_letters.has(words[at - 1]) or words[at - 1].text.size == 1)
@@ -156,6 +164,15 @@ fn ends_sentence(words: [Word], at: Size, has_dashed_numbers: Bool) -> Bool {
   // "Ford voted no." ends a sentence, and "Ordinance No. 12" doesn't.
   is_abbreviation = shortened.has(word) and (word.text != "no" or words[at + 1].text[0].is_digit())
   word.written.ends_with(".") and not (is_initial or is_label or is_abbreviation)
+}
+
+// As the first count of "3-2 Main motion carried 5-0" does.
+fn lacks_full_stop(words: [Word]) -> Bool {
+  rest = words[1..]
+  main_words.begin(rest)
+    and rest[0].is_capitalized()
+    and find_tally(words[..1]) is not none
+    and find_tally(rest.first_items(6)) is not none
 }
 
 // Cuts a sentence at a comma, an "and" or a "then" if a second motion or verdict follows.
@@ -187,6 +204,11 @@ fn phrases_of(sentence: [Word]) -> List<[Word]> {
 fn starts_anew(clause: [Word], phrase: [Word]) -> Bool {
   nowhere = Place { line: 0, clause: 0 }
   later = read_statement(nowhere, phrase)
+  if read_paired(later, phrase) is not none {
+    first = read_statement(nowhere, clause)
+    if first.seconder is not none and first.result is none { return true }
+  }
+
   has_motion =
     later.proposal is some(proposal) and not (proposal.is_tentative and later.mover == "")
   has_own_vote = later.result is some(vote) and (vote.verdict is not none or vote.about is not none)
@@ -242,7 +264,8 @@ fn join_names(edit previous: Statement, edit statement: Statement) {
     statement.proposal = none
   }
 
-  if statement.proposal is none and previous.seconder is none {
+  is_anothers = previous.mover != "" and statement.mover != "" and statement.mover != previous.mover
+  if statement.proposal is none and previous.seconder is none and not is_anothers {
     previous.seconder = statement.seconder.take()
   }
 }

@@ -145,7 +145,7 @@ const earlier_meeting = Phrases("""
   at a previous, at the prior, previously
   """)
 
-const main_words = Phrases("main motion, main question, original motion, amended motion")
+pub const main_words = Phrases("main motion, main question, original motion, amended motion")
 const altering = Phrases("amending the, change to, addition to, revision to, modification to")
 const with_item = Phrases("with item, with items")
 const with_amendment = Phrases("with amendment, with amendments, with the amendment")

@@ -3,6 +3,7 @@ import ./ballots { Poll }
 import ./floor { Place }
 import ./intent { begins_with_agenda }
 import ./names { name_end, name_in, name_start, remove_span, take_pair, take_seconder }
+import ./pairs { may_be_wording, opening_pair }
 import ./pulls { find_pull }
 import ./results { Result, amendment_words, changes, find_result, hearsay, speakers }
 import ./tally { find_tally }
@@ -79,6 +80,23 @@ pub fn read_statement(place: Place, clause: [Word]) -> Statement {
   if pair is some((first, _)) { statement.mover = first }
   statement.seconder = pair.map(it => it.1) else seconder
   statement
+}
+
+// The clause as a motion that's opened by its mover's and seconder's names, as "Ford/Lind ten-year
+// warranty" is. `plain` is how it reads otherwise.
+pub fn read_paired(plain: Statement, clause: [Word]) -> Statement? {
+  pair = try opening_pair(clause)
+  if plain.proposal is not none and plain.mover != "" { return none }
+
+  // "Chen/Diaz roof approved" gives only a result.
+  is_told = plain.result is some(result) and not (result.is_bare and result.is_vote())
+  if is_told or find_opening(clause) is not none { return none }
+
+  opening = Opening { span: Span { start: pair.at, end: pair.at + 1 }, mover: pair.mover }
+  statement = motion_statement(plain.place, clause, opening)
+
+  if not may_be_wording((try statement.proposal).words) { return none }
+  Statement { ..statement, seconder: pair.seconder }
 }
 
 fn motion_statement(place: Place, clause: [Word], opening: Opening) -> Statement {

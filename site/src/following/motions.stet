@@ -196,7 +196,7 @@ fn Reader.adds_nothing(self, draft: Draft, pending: Motion) -> Bool {
 
 fn Reader.new_keywords(self, draft: Draft, pending: Motion) -> List<Text> {
   titles = pending.items.map(item => copy @index.items[item].title).join(" ")
-  known = keywords(words_of("amend {pending.wording} {titles}"))
+  known = keywords(words_of("amend {pending.wording} {pending.mover}/{pending.seconder} {titles}"))
   keywords(draft.words).filter(keyword => not known.has(keyword))
 }
 
@@ -253,6 +253,35 @@ fn Reader.move_amendment(edit self, motion: Motion) {
   amended = @floor.pending.last_where(it => it.purpose != :procedure).map(it => copy it)
   items = amended?.items else @topic
   @floor.move(Motion { ..motion, purpose: :amendment, amends: amended?.id, items })
+}
+
+// The amendment in a clause that has a seconder and words of its own but no verb, as "Ten-year
+// warranty (Ford/Lind)" has. With nothing pending, they may only be an item and its sponsors.
+fn Reader.seconded_change(self, statement: Statement) -> Motion? {
+  main = try @main_motion()
+  if statement.result is some(result) and (result.about is not none or not result.is_vote()) {
+    return none
+  }
+
+  var words = (statement.result?.subject else statement.topic).list()
+  var motion = @new_motion("", statement)
+  if statement.seconder is none {
+    pair = try find_pair(words)
+    if @index.is_in_a_title([words.remove(pair.at)]) { return none }
+    (motion.mover, motion.seconder) = (pair.mover, pair.seconder)
+  }
+
+  latest = try @floor.pending.last()
+  known = keywords(words_of(latest.wording))
+  is_new = words.any(word => word.text[0] == '$')
+    or keywords(words.filter(word => not deliberation.has(word) and not vote_talk.has(word)))
+      .any(keyword => not known.has(keyword))
+  naming = @named(words)
+  is_on_main = naming == :nothing
+    or (@items_of(naming) == main.items and name_size(words, @titled(words, naming)) < words.size)
+  is_anothers = motion.mover == "" or motion.mover != latest.mover
+  if not (is_new and is_on_main and is_anothers and may_be_wording(words)) { return none }
+  Motion { ..motion, wording: written(words) }
 }
 
 // A second motion on the same business is an amendment, whatever the notes call it. If it weren't

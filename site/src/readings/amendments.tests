@@ -183,7 +183,7 @@ test "wherever its two names stand, an amendment's vote isn't the main motion's"
   which: u8,
 ) {
   word = made_up(letters)
-  change = pick([word, "{word} warranty", "{word}ed roof", "no {word} work", "$40,000"], which)
+  change = pick([word, "{word} against leaks", "{word}ed roof", "no {word} work", "$40,000"], which)
   opened = words.capitalized(change)
   put = each(
     "{moved} Ford/Lind{each("", ",", ":", " -")} {change}",
