@@ -4,6 +4,7 @@ import ../review { Review }
 import ../summary { actions }
 import ../words
 import ./council { agenda, brief, decided, expect_decided, made_up, moved, pick }
+import ./town { reading_of }
 
 test "an amendment to the main motion isn't the main motion" {
   amended = "{moved} Ford moved to amend, Lind seconded. Amendment to the main motion"
@@ -228,4 +229,13 @@ test "a title with a slash in it names no mover" {
   notes = "{each("Design/Build contract.", "Item 1 (Ford/Lind).")} Chen moved approval. Carried."
   rows = actions(Review(Meeting { agenda: "1. Design/Build contract", notes }))
   expect rows.map(row => brief(row)) == ["1 Approved, Chen"]
+}
+
+test "a main motion that's voted on twice leaves its item for the clerk" {
+  notes = "{moved} Ford: ten-year warranty. Carried 3-2.\nMain motion failed 2-3."
+  expect_decided(notes, [])
+  expect Review(Meeting { agenda, notes }).questions.has(:no_outcome(4))
+
+  remarked = Meeting { agenda, notes: "{moved} Ford asked about cost. Carried 4-1." }
+  expect reading_of(remarked) == ["3 Approved, Chen / Diaz, 4–1"]
 }
