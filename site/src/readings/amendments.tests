@@ -1,4 +1,5 @@
 // A vote on an amendment never passes or fails the main motion.
+import ../floor { Place }
 import ../meeting { Meeting }
 import ../review { Review }
 import ../summary { actions }
@@ -238,4 +239,37 @@ test "a main motion that's voted on twice leaves its item for the clerk" {
 
   remarked = Meeting { agenda, notes: "{moved} Ford asked about cost. Carried 4-1." }
   expect reading_of(remarked) == ["3 Approved, Chen / Diaz, 4–1"]
+}
+
+test "whatever took the first vote, a later one on the main motion leaves no outcome from it" (
+  letters: List<u8>,
+  which: u8,
+) {
+  opening = pick([moved, "Item 3. Chen moved to deny.", "Chen moved the consent calendar."], which)
+  first = pick(["Carried 3-2.", "Failed 2-3.", "All in favor."], which / 3)
+  between = pick(["", "Long talk.", "Ford mentioned the fence."], which / 9)
+  second = each(
+    "{each("Main", "Original", "Amended")} motion {each("carried 5-0", "failed 1-4")}.",
+    "Vote on the main motion: 1-4.",
+    "Motion as amended carried 5-0.",
+    "Main motion to approve failed.",
+    "Main motion {each("adopted", "rejected 1-4")}.",
+    "Back to the main motion. Failed 1-4.",
+  )
+
+  notes = "{opening} Ford: {made_up(letters)}. {first}\n{between}\n{second}"
+  expect (notes, reading_of(Meeting { agenda, notes })) == (notes, [])
+}
+
+test "a vote on another item's main motion unsettles nothing" {
+  passed = "3 Approved, Chen / Diaz, 4–1"
+  expect_decided("{moved} Carried 4-1.\nItem 4. Main motion carried 5-0.", [passed])
+  expect_decided("{moved} Carried 4-1. Item approved as amended.", [passed])
+  expect_decided("{moved} Carried 4-1.\nMinutes approved as amended.", ["2a Approved", passed])
+}
+
+test "a second vote that the clerk has left out stays out" {
+  var meeting = Meeting { agenda, notes: "{moved} Carried 4-1.\nMain motion carried." }
+  meeting.mark(Place { line: 1, clause: 0 }, :aside)
+  expect reading_of(meeting) == ["3 Approved, Chen / Diaz, 4–1"]
 }
