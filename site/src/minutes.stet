@@ -14,7 +14,7 @@ import ./notes { read_notes }
 import ./outcome { Outcome }
 import ./pairs { find_pair, may_be_wording }
 import ./pulls { Pull, find_pull, words_of_leaving }
-import ./results { Result, Verdict, amendment_words, as_amended, hearsay, vote_talk }
+import ./results { Result, Verdict, amendment_words, as_amended, hearsay, main_words, vote_talk }
 import ./sidetracks { name_size }
 import ./standing
 import ./statement { Proposal, Statement, changing, delaying, proposing }
@@ -82,6 +82,8 @@ type Reader {
   heading: Text = "",
   // The id of a main motion that's pending only because its item was reopened.
   revived: Int? = none,
+  // The clause before this one spoke of the main motion, and gave no vote.
+  is_on_main: Bool = false,
 }
 
 pub fn follow(items: [Item], notes: Str, marks: [Mark], answers: [Answer] = []) -> Minutes {
@@ -154,6 +156,8 @@ fn Reader.read(edit self, statement: Statement) {
     @read_remark(Statement { ..statement, topic: statement.words })
   } else if @is_change and is_item_moved(statement) {
     @read_remark(statement)
+  } else if @voted_again(statement) is some(motion) {
+    @unsettle(motion, statement.result?.tally?.text else "")
   } else if statement.proposal is some(proposal) and @is_made(proposal, statement) {
     @read_motion(proposal, statement)
   } else {
@@ -164,6 +168,7 @@ fn Reader.read(edit self, statement: Statement) {
     }
   }
 
+  @is_on_main = statement.result is none and main_words.are_in(statement.words)
   @weigh_turn(statement, since)
   @note_doubts(statement)
   for item in @moved_from_bundle(statement, stage, since) { @note_doubt(item) }

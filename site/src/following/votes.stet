@@ -85,6 +85,71 @@ fn ending_of(result: Result, aim: Outcome?) -> Ending {
   }
 }
 
+// The main motion that the clause gives a vote on, if it has already had one. The first may have
+// been on an amendment that the page didn't recognize.
+fn Reader.voted_again(self, statement: Statement) -> Motion? {
+  result = try statement.result
+  is_vote = result.is_vote() or result.verdict == :became(:denied)
+  is_moved = statement.proposal is not none and statement.mover != ""
+  if not is_vote or is_moved or result.about == :amendment { return none }
+  if @main_motion() is not none or @choice is not none or @picked() is not none { return none }
+
+  naming = @named(if statement.proposal is none { result.subject } else { statement.words })
+  is_bare = result.is_bare and naming == :nothing
+
+  // "Carried. Item approved as amended." says the same thing twice.
+  is_repeated = result.verdict == :became(:approved) and result.tally is none
+  is_of_main = main_words.are_in(statement.words)
+    or (is_bare and not is_repeated and (result.about == :main or result.says_as_amended))
+    or (is_bare and @is_on_main)
+  if not is_of_main { return none }
+
+  is_outcome = result.verdict is some(:became(_)) and not main_words.are_in(statement.words)
+  items = if naming != :nothing {
+    @items_of(naming)
+  } else if is_outcome {
+    copy @topic
+  } else {
+    @last_business()
+  }
+
+  :ended(motion, vote) = @floor.log[try @last_main_motion_on(items)].event else return none
+  if vote.ending is not :carried | :failed | :unclear { return none }
+  if standing.is_in_question(@floor.log, motion.place) { return none }
+
+  // "Stop sign: main motion carried" is on other business.
+  has_heading = result.subject.any(word => word.ends_heading())
+  if has_heading and naming == :nothing and not is_about(result, result.subject, motion) {
+    return none
+  }
+
+  motion
+}
+
+// The moment at which it ended.
+fn Reader.last_main_motion_on(self, items: [Int]) -> Size? {
+  @floor.log.find_last_where(moment => {
+    moment.event is :ended(motion, _) and motion.purpose.is_main and motion.items == items
+  })
+}
+
+// The items of the latest main motion, unless the notes have since given others a heading.
+fn Reader.last_business(self) -> List<Int> {
+  at = @floor.log.find_last_where(it => it.purpose()?.is_main == true) else return @topic
+  :ended(motion, _) = @floor.log[at].event else return @topic
+  if @headed_at > at or @heading != "" { @topic } else { motion.items }
+}
+
+// Puts the motion again with an unclear vote, which leaves its items for the clerk.
+fn Reader.unsettle(edit self, motion: Motion, tally: Str) {
+  proved require picked_at(@floor.picks, @place) is none
+
+  @floor.move(Motion { ..motion, place: @place })
+  _ = @floor.vote(@place, Vote { ending: :unclear, tally })
+  @set_topic(motion.items)
+  @discuss(motion.items)
+}
+
 // Reopening an item puts its last main motion back on the floor, with any amendments that were
 // pending.
 fn Reader.revive(edit self, item: Int) {

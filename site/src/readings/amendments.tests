@@ -264,6 +264,7 @@ test "whatever took the first vote, a later one on the main motion leaves no out
 test "a vote on another item's main motion unsettles nothing" {
   passed = "3 Approved, Chen / Diaz, 4–1"
   expect_decided("{moved} Carried 4-1.\nItem 4. Main motion carried 5-0.", [passed])
+  expect_decided("{moved} Carried 4-1.\nStop sign: main motion carried 5-0.", [passed])
   expect_decided("{moved} Carried 4-1. Item approved as amended.", [passed])
   expect_decided("{moved} Carried 4-1.\nMinutes approved as amended.", ["2a Approved", passed])
 }
