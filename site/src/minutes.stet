@@ -86,12 +86,18 @@ type Reader {
   is_on_main: Bool = false,
 }
 
-pub fn follow(items: [Item], notes: Str, marks: [Mark], answers: [Answer] = []) -> Minutes {
+pub fn follow(
+  items: [Item],
+  notes: Str,
+  marks: [Mark],
+  answers: [Answer] = [],
+  heading: [Text] = [],
+) -> Minutes {
   claim result.floor.picks == picks_in(items, marks)
 
   picks = picks_in(items, marks)
   var reader = Reader { index: Index(items), marks, answers, floor: Floor(picks) }
-  statements = read_notes(notes, reader.index)
+  statements = read_notes(notes, reader.index, heading)
   reader.read_all(statements)
 
   // A mention has done things, such as end the pending motion, by the time that it's known for one.

@@ -1,6 +1,7 @@
 // Cuts the clerk's notes into statements, each with one motion and one vote at most.
 import ./abbreviations { runs_on, spelled_out }
 import ./ballots { Poll, find_poll, has_uncounted }
+import ./bodies { hosts_in, with_bodies }
 import ./citations { with_plain_numbers }
 import ./floor { Place }
 import ./index { Index }
@@ -21,13 +22,15 @@ const shortened = Phrases("""
 
 const before_letters = Phrases("item, and, through, to, pulled, except")
 
-// `index` is the agenda's. Every line that has words gets a statement.
-pub fn read_notes(text: Str, index: Index) -> List<Statement> {
+// `index` and `heading` are the agenda's. Every line that has words gets a statement.
+pub fn read_notes(text: Str, index: Index, heading: [Text] = []) -> List<Statement> {
+  hosts = hosts_in(heading)
   amended = index.items.flat_map(item => amended_things(words_of(item.title)))
   has_dashed_numbers = index.items.any(item => item.number.has('-'))
   var statements = List<Statement>()
   for line, written in text.lines() {
-    for (clause, words) in numbered_clauses(line_words(written, amended), has_dashed_numbers) {
+    said = with_bodies(line_words(written, amended), statements.last()?.words else [], hosts, index)
+    for (clause, words) in numbered_clauses(said, has_dashed_numbers) {
       found = find_poll(words, is_expected: statements.last()?.poll is not none)
       var statement = read_clause(Place { line, clause }, found?.1 else words, index)
       (statement.words, statement.poll) = (words, found?.0)

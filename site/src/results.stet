@@ -164,6 +164,7 @@ pub const speakers = Phrases("the, council, board, members, then, it, was, and")
 // one.
 pub fn find_result(words: [Word], from: Size = 0) -> Found? {
   for start in from..words.size {
+    if words[start].is_reported { continue }
     (verdict, span) = verdict_at(words, start) else continue
     if not is_verdict(words, verdict, span, in_motion: from > 0) { continue }
     return found(words, verdict, span, from)
@@ -264,7 +265,9 @@ fn tally_from(words: [Word], from: Size) -> Tally? {
     tally = try find_tally(words[start..])
     span = Span { start: start + tally.span.start, end: start + tally.span.end }
 
-    if not is_label(words[..span.start], words[span.start]) { return Tally { ..tally, span } }
+    is_vote =
+      not words[span.start].is_reported and not is_label(words[..span.start], words[span.start])
+    if is_vote { return Tally { ..tally, span } }
   }
 
   none
@@ -285,6 +288,8 @@ fn tally_before(words: [Word], end: Size) -> Tally? {
   tally = try tally_from(words[..end], 0)
   if vote_talk.cover(words[tally.span.end..end]) { tally } else { none }
 }
+
+pub fn is_verdict_word(word: Word) -> Bool { verdict_at([word], 0) is not none }
 
 fn verdict_at(words: [Word], start: Size) -> (Verdict, Span)? {
   // "Discussion continued" puts nothing off.

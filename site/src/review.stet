@@ -93,7 +93,7 @@ pub fn Review.new(meeting: Meeting) -> Review {
   }
 
   agenda = read_agenda(meeting.agenda)
-  minutes = follow(agenda.items, meeting.notes, meeting.marks, meeting.answers)
+  minutes = follow(agenda.items, meeting.notes, meeting.marks, meeting.answers, agenda.heading)
   review_of(agenda.heading, minutes, meeting)
 }
 

@@ -159,7 +159,7 @@ fn find_opening(words: [Word]) -> Opening? {
   for at in 0..words.size {
     start = words[..at].find_last_where(word => word.ends_phrase).map(it => it + 1) else 0
     lead = words[start..at]
-    if hearsay.are_in(lead) { continue }
+    if hearsay.are_in(lead) or (words[at].is_reported and deciding.has(words[at])) { continue }
     if opening_at(words, at, lead) is some(opening) { return opening }
   }
 

@@ -4,7 +4,13 @@ import unicode
 
 // `text` is in lower case, without accents or the punctuation around it. A word ends a phrase if
 // a comma, a colon or a dash follows it.
-pub data Word { written: Text, text: Text, ends_phrase: Bool }
+pub data Word {
+  written: Text,
+  text: Text,
+  ends_phrase: Bool,
+  // It tells what another body did, so it's no verdict or count of this meeting's.
+  is_reported: Bool = false,
+}
 
 const punctuation = ascii_set(".,:;!?()[]\"'*")
 

@@ -18,7 +18,7 @@ test "the Library Board's vote approves nothing, unless it's the Library Board's
 
 fn body_named(letters: [u8], which: Int) -> Text {
   name = capitalized(made_up(letters))
-  pick(["{name} Board", "{name} Commission", "{name} committee", "Board of {name}"], which)
+  pick(["{name} Board", "{name} and Arts Commission", "{name} committee", "Board of {name}"], which)
 }
 
 test "whatever another body decided, the item gets only what the council gives it" (
@@ -32,7 +32,7 @@ test "whatever another body decided, the item gets only what the council gives i
     "{body}: {verb} 5-0.",
     "The {body} met and {verb} the roof (5-0).",
     "The {body} voted to approve, 5-0.",
-    "{capitalized(verb)} 5-0 by the {body}.",
+    "{capitalized(verb)} 5-0 {each("by the", "in")} {body}.",
   )
 
   (before, after) = each(
@@ -55,7 +55,12 @@ test "nor is its vote taken from the middle of a motion" {
 test "the body that's meeting decides as the council does" (letters: List<u8>, which: u8) {
   body = body_named(letters, which)
   top = pick(
-    ["Alder Creek {body}", "Agenda\nMeeting of the {body}, May 4", "Town Council and {body}"],
+    [
+      "Alder Creek {body}",
+      "Agenda\nMeeting of the {body}, May 4",
+      "Town Council and {body}",
+      "Town Council\n{body} meeting",
+    ],
     which / 4,
   )
 
@@ -66,8 +71,7 @@ test "the body that's meeting decides as the council does" (letters: List<u8>, w
 }
 
 test "a body that's only spoken of takes nothing from the council's vote" {
-  expect read("{moved} {each("The board", "The full Board")} approved, 5-0.")
-    == ["3 Approved, Chen / Diaz, 5–0"]
+  expect read("Item 3: {each("the board", "the full Board")} approved, 5-0.") == ["3 Approved, 5–0"]
   expect read("Item 3. Referred to the Library Board, 5-0.") == ["3 Referred, 5–0"]
   expect read("Item 3. Motion to refer it to the Library Board carried 5-0.") == ["3 Referred, 5–0"]
   expect read("{moved} The Library Board liked it, motion carried 4-1.")
