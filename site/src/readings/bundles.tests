@@ -227,7 +227,12 @@ test "until the clerk has named all that was pulled, the bundle approves none of
 }
 
 test "a pull that goes on to say something else leaves no doubt" {
-  pull = each("2c and asked about the cost", "2c, the Apex deal", "2c and the mayor asked why")
+  pull = each(
+    "2c and asked about the cost",
+    "2c{each(" and", ",")} the mayor asked why",
+    "2c, the tree deal",
+    "2c, wants a second quote",
+  )
   expect_outcomes("Diaz pulled {pull}. Consent approved.", all_but_trees)
 }
 
@@ -240,4 +245,20 @@ test "the usual words around the consent vote pull nothing" {
   )
 
   expect_outcomes(notes, all_but_trees + ["2c Approved"])
+}
+
+test "a second pull after a comma is asked about" {
+  var meeting = Meeting {
+    agenda,
+    notes: "Diaz pulled 2b, the arborist deal.\nConsent approved 5-0.",
+  }
+
+  expect_decided(meeting.notes, [])
+  expect Review(meeting).questions.any(question => question is :what_was_pulled(_))
+
+  place = Place { line: 0, clause: 0 }
+  meeting.answers.push(Answer { place, item_key: Review(meeting).items[3].key, was_pulled: true })
+  expect town.reading_of(meeting) == ["loose end?"]
+  meeting.mark(place, :aside)
+  expect town.reading_of(meeting) == ["2a Approved, 5–0"]
 }
