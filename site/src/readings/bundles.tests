@@ -201,6 +201,9 @@ test "until the clerk has named all that was pulled, the bundle approves none of
   (one, other) = (made_up(letters), made_up(letters.reversed() + [1]))
   pulled = each(
     "2b and the {one}",
+    "2b, the {one}{each("", " deal, for questions")}",
+    "the bills, the {one}",
+    "2b, the bills, the {one}",
     "the {one} and the bills",
     "2b and one other",
     "2b and 2f",
@@ -234,6 +237,20 @@ test "a pull that goes on to say something else leaves no doubt" {
     "2c, wants a second quote",
   )
   expect_outcomes("Diaz pulled {pull}. Consent approved.", all_but_trees)
+}
+
+test "after a comma, a word of the pulled item's title only describes it" (letters: List<u8>) {
+  word = made_up(letters)
+  contracts = "1. Consent\na. Tree contract\nb. Paving contract"
+  notes = each(
+    "Diaz pulled 1a, the {each("{word} contract", "{word} and tree deal")}. Consent approved.",
+    "After {word}, the clerk pulled 1a. Consent approved.",
+    "Diaz pulled 1a, the {each("rest", "consent calendar")} approved 5-0.",
+    "Consent approved except 1a, the vote was 5-0.",
+  )
+
+  expect (notes, town.reading_of(Meeting { agenda: contracts, notes }).map(row => row.cut(',').0))
+    == (notes, ["1b Approved"])
 }
 
 test "the usual words around the consent vote pull nothing" {
