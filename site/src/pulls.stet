@@ -78,6 +78,7 @@ pub fn find_pull(words: [Word]) -> Pull? {
 const removing = Phrases("remove, removed, removes, taken off, taken out, took out, take off")
 const determiners = Phrases("the, one, another, item")
 const officers = Phrases("mayor, chair, council, board, clerk, manager, attorney")
+const proceedings = Phrases("the vote, the motion")
 const plurals = Phrases("two, three, four, five, both, several, some, few, items, others")
 
 // "The mayor asked if any items should be removed" removes nothing.
@@ -94,6 +95,25 @@ pub fn Pull.listed(self) -> List<List<Word>> {
 
   things = parts[1..].filter(part => is_thing(part))
   if things.is_empty() { [] } else { [parts[0]] + things }
+}
+
+// Each thing that follows a comma and begins with "the", as in "pulled 2b, the Apex deal". They're
+// spans of `named`, and may be more pulls or only describe one.
+pub fn Pull.after_commas(self) -> List<Span> {
+  var spans = List<Span>()
+  for start in 1..@named.size {
+    if @named[start].text != "the" or not @named[start - 1].written.ends_with(",") { continue }
+    var end = start + 1
+    while end < @named.size and not begins_another(@named, end) { end += 1 }
+    part = @named[start..end]
+    if is_thing(part) and not proceedings.begin(part) { spans.push(Span { start, end }) }
+  }
+
+  spans
+}
+
+fn begins_another(words: [Word], at: Size) -> Bool {
+  words[at].text == "the" and (words[at - 1].ends_phrase or words[at - 1].text is "and" | "&")
 }
 
 // "The mayor asked why" isn't, and nor is the "the" that's left of "and the rest".

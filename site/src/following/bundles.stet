@@ -18,7 +18,9 @@ fn Reader.take_pulls(edit self, words: [Word]) -> List<Word> {
 
   if not items.is_empty() {
     @pull(items, may_take_up: not pull.is_exception)
-    if pull.listed().any(part => @names_nothing(part)) and not @pull_as_told(pull) {
+    has_more = pull.listed().any(part => @names_nothing(part))
+      or @has_unknown_after_comma(pull, items, bundled)
+    if has_more and not @pull_as_told(may_be_several: true) {
       @floor.remark(@place, :pulled_unknown)
     }
 
@@ -41,6 +43,16 @@ fn Reader.names_nothing(self, words: [Word]) -> Bool {
   @index.mentioned(words, all).is_empty() and @index.picked_out(words, all).is_empty()
 }
 
+// As "pulled 2b, the arborist deal" has. `pulled` are the items that it does name.
+fn Reader.has_unknown_after_comma(self, pull: Pull, pulled: [Int], bundled: [Int]) -> Bool {
+  pull.after_commas().any(span => {
+    thing = pull.named[span.start..span.end]
+    not @index.mentioned(pull.named[..span.start], pulled).is_empty()
+      and not pulled.any(item => not @index.picked_out(thing, [item]).is_empty())
+      and @index.picked_out(thing, bundled).is_empty()
+  })
+}
+
 // As "Diaz removed one item" does, or "removed the contract" if there are two.
 fn Reader.removes_some_item(self, pull: Pull, bundled: [Int]) -> Bool {
   is_of_item = pull.named.any(word => word.text is "item" | "items" | "one")
@@ -58,7 +70,7 @@ fn Reader.take_late_pulls(edit self, words: [Word], naming: Naming) {
 
 // For a pull that names nothing in a bundle, as in "Diaz pulled it".
 fn Reader.pull_unnamed(edit self, pull: Pull) {
-  if @pull_as_told(pull) { return }
+  if @pull_as_told(pull.may_be_several()) { return }
   if @named(pull.named) is :these(items, true) { return @pull(items) }
   if @current() is some(item) and @could_be_pulled(item) and not @was_pulled(item) {
     return @pull([item])
@@ -68,11 +80,11 @@ fn Reader.pull_unnamed(edit self, pull: Pull) {
 }
 
 // Pulls what the clerk has said that the clause pulled. Returns whether she has said it all.
-fn Reader.pull_as_told(edit self, pull: Pull) -> Bool {
+fn Reader.pull_as_told(edit self, may_be_several: Bool) -> Bool {
   told = @index.all().filter(item => @answer_on(item) == true)
   if not told.is_empty() {
     @pull(told)
-    if not pull.may_be_several() { return true }
+    if not may_be_several { return true }
   }
 
   // Her mark names the one item, or says that there were no others.

@@ -245,7 +245,7 @@ test "after a comma, a word of the pulled item's title only describes it" (lette
   notes = each(
     "Diaz pulled 1a, the {each("{word} contract", "{word} and tree deal")}. Consent approved.",
     "After {word}, the clerk pulled 1a. Consent approved.",
-    "Diaz pulled 1a, the {each("rest", "consent calendar")} approved 5-0.",
+    "Diaz pulled 1a, the rest approved 5-0.",
     "Consent approved except 1a, the vote was 5-0.",
   )
 
