@@ -274,3 +274,9 @@ test "a second vote that the clerk has left out stays out" {
   meeting.mark(Place { line: 1, clause: 0 }, :aside)
   expect reading_of(meeting) == ["3 Approved, Chen / Diaz, 4–1"]
 }
+
+test "an amendment to shelve it or kill it doesn't end in an approval" {
+  amendment = "Ford moved to amend to {each("shelve", "kill")} it, Lind seconded. Carried 3-2."
+  notes = "{moved} {amendment}\nMain motion as amended carried 4-1."
+  expect Review(Meeting { agenda, notes }).fates[4] == :unresolved(:unclear_vote)
+}
