@@ -280,3 +280,21 @@ test "an amendment to shelve it or kill it doesn't end in an approval" {
   notes = "{moved} {amendment}\nMain motion as amended carried 4-1."
   expect Review(Meeting { agenda, notes }).fates[4] == :unresolved(:unclear_vote)
 }
+
+test "an amendment that does away with the item is read as one to postpone it is" (
+  letters: List<u8>,
+  which: u8,
+) {
+  verb = each("shelve", "kill", "drop", "ditch", "axe", "mothball")
+  form = pick(["Ford moved to amend to", "Amendment by Ford to", "Ford/Lind"], which)
+  vote = pick(["Carried 3-2.", "Failed 2-3."], which / 3)
+  object = pick(["it", "the roof", "item 3", "the whole project", "it for now"], which / 6)
+  notes = "{moved} {form} {verb} {object}. {vote} Main motion carried 4-1."
+  postponing = "{moved} Ford moved to amend to postpone it. {vote} Main motion carried 4-1."
+  expect_decided(notes, decided(postponing))
+
+  // Done to a part of it, that's only a detail.
+  expect_decided("{moved} {form} {verb} the {made_up(letters)}. Carried. Main motion carried.", [
+    "3 Approved as amended, Chen / Diaz",
+  ])
+}
