@@ -2,7 +2,7 @@
 import ./floor { Purpose }
 import ./outcome { Outcome }
 import ./results { vote_talk }
-import ./sidetracks { name_size, sidetrack_in }
+import ./sidetracks { is_on_item, name_size, sidetrack_in }
 import ./words { Phrases, Word }
 
 // A motion is plain if its verb says what kind it is. "To buy a van" isn't, and may be an
@@ -206,19 +206,36 @@ const against = Phrases("""
   not approve, not to approve, cancel, abandon, scrap
   """)
 
+const shelving = Phrases("shelve, shelving, mothball, mothballing")
+const killing = Phrases("kill, killing, drop, dropping, ditch, ditching, axe, axing")
+
+// Beside an item's name, these still leave it the whole item.
+const whole: List<Text> = ["whole", "entire", "thing", "altogether", "entirely", "indefinitely"]
+
 const in_favor = Phrases("approve, approving, approval, approved, adopt, accept, grant, award")
 
 // Whether an amendment in these words may leave a motion doing something other than `aim`.
 pub fn turns_around(words: [Word], aim: Outcome, titled: [Text]) -> Bool {
   if aim != :denied and against.are_in(words) { return true }
   if aim != :approved and in_favor.are_in(words) { return true }
+  names = titled + whole
+  if does_away(words, aim, names) { return true }
   for at, word in words {
     if word.text is not "to" | "by" { continue }
-    other = sidetrack_in(words[at + 1..], titled) else continue
+    if does_away(words[at + 1..], aim, names) { return true }
+    other = sidetrack_in(words[at + 1..], names) else continue
     if other.purpose != :procedure and other.aim != aim { return true }
   }
 
   false
+}
+
+// As "shelve it" does, and "kill the warranty" and "drop it to $40,000" don't.
+fn does_away(words: [Word], aim: Outcome, titled: [Text]) -> Bool {
+  end = shelving.end_at(words, 0) else killing.end_at(words, 0) else return false
+  (aim != :denied or shelving.begin(words))
+    and is_on_item(words, end, titled)
+    and not words.any(word => word.text[0] == '$')
 }
 
 // As "to approve the agenda with item 4 removed" does.

@@ -103,7 +103,7 @@ pub fn sidetrack_in(words: [Word], titled: [Text]) -> Intent? {
 }
 
 // Whether the verb that ends at `end` has the item for its object, or none.
-fn is_on_item(words: [Word], end: Size, titled: [Text]) -> Bool {
+pub fn is_on_item(words: [Word], end: Size, titled: [Text]) -> Bool {
   stop = end + name_size(words[end..], titled)
   stop == words.size
     or words[stop - 1].ends_phrase

@@ -118,7 +118,13 @@ test "once an amendment has turned a motion around, its first aim isn't the outc
 }
 
 test "an amendment that only changes a detail leaves the motion's aim" {
-  detail = each("postpone the start of work", "send a notice to neighbors", "add a table of costs")
+  detail = each(
+    "postpone the start of work",
+    "send a notice to neighbors",
+    "add a table of costs",
+    "add shelving",
+    "drop it to $40,000",
+  )
   expect_decided("{moved} Ford moved to amend to {detail}. Carried 3-2. Carried 5-0.", [
     "3 Approved as amended, Chen / Diaz, 5–0",
   ])
@@ -288,7 +294,7 @@ test "an amendment that does away with the item is read as one to postpone it is
   verb = each("shelve", "kill", "drop", "ditch", "axe", "mothball")
   form = pick(["Ford moved to amend to", "Amendment by Ford to", "Ford/Lind"], which)
   vote = pick(["Carried 3-2.", "Failed 2-3."], which / 3)
-  object = pick(["it", "the roof", "item 3", "the whole project", "it for now"], which / 6)
+  object = pick(["it", "the roof", "item 3", "the whole project", "it indefinitely"], which / 6)
   notes = "{moved} {form} {verb} {object}. {vote} Main motion carried 4-1."
   postponing = "{moved} Ford moved to amend to postpone it. {vote} Main motion carried 4-1."
   expect_decided(notes, decided(postponing))
