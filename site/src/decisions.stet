@@ -91,6 +91,7 @@ spec fn is_by_the_way(log: [Moment], at: Int, item: Int) -> Bool {
       or vote.ending is :withdrawn | :set_aside
       or (not motion.purpose.is_main and vote.ending is :failed | :died | :unrecorded)
     some(:remark(:settled(settled, outcome))) => settled != item or outcome.weight == :passing
+    some(:remark(:vetoed(named))) => named != item
     else => true
   }
 }
@@ -123,7 +124,7 @@ spec fn is_only_passage(log: [Moment], at: Int, item: Int) -> Motion? {
 // Any decision that finishes with the item, or puts it off, would take this one's place.
 spec fn gives_way(standing: Standing) -> Bool {
   match standing {
-    :open(gap) => gap is not :moved_again | :conflict
+    :open(gap) => gap is not :moved_again | :conflict | :vetoed
     :decided(outcome, _) => outcome.weight is :passing | :setback
   }
 }

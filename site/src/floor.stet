@@ -77,6 +77,7 @@ pub type Remark =
   // What this clause moves or settles may be on either of two items. If the fork is at an earlier
   // place, it's on whichever that motion was.
   | in_question(Fork)
+  | vetoed(item: Int)
   // A vote that fits no pending motion.
   | stray(Vote)
 

@@ -14,7 +14,9 @@ import ./notes { read_notes }
 import ./outcome { Outcome }
 import ./pairs { find_pair, may_be_wording }
 import ./pulls { Pull, find_pull, words_of_leaving }
-import ./results { Result, Verdict, amendment_words, as_amended, hearsay, main_words, vote_talk }
+import ./results {
+  Result, Verdict, amendment_words, as_amended, earlier_meeting, hearsay, main_words, vote_talk,
+}
 import ./sidetracks { name_size }
 import ./standing
 import ./statement { Proposal, Statement, changing, delaying, proposing }
@@ -31,6 +33,7 @@ part following/subjects
 part following/conditions
 part following/results
 part following/votes
+part following/vetoes
 
 // What the clerk has said about one clause of her notes.
 pub type Choice =
@@ -158,6 +161,7 @@ fn Reader.read(edit self, statement: Statement) {
   if @picked() == @discussed { @asides.extend(@mentions.map(mention => mention.place)) }
   since = @floor.log.size
   stage = @agenda_stage()
+  business = @last_business()
   if @is_attendance(statement) {
     @read_remark(Statement { ..statement, topic: statement.words })
   } else if @is_change and is_item_moved(statement) {
@@ -176,6 +180,7 @@ fn Reader.read(edit self, statement: Statement) {
 
   @is_on_main = statement.result is none and main_words.are_in(statement.words)
   @weigh_turn(statement, since)
+  for item in @vetoed(statement, business) { @floor.remark(@place, :vetoed(item)) }
   @note_doubts(statement)
   for item in @moved_from_bundle(statement, stage, since) { @note_doubt(item) }
 

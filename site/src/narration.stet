@@ -38,6 +38,7 @@ fn remark_caption(review: Review, remark: Remark) -> Text {
     :settled(_, outcome) => outcome.label
     :pulled(item) => "{short_name(review, item)} pulled"
     :singled_out(item) => "{short_name(review, item)} singled out"
+    :vetoed(item) => "{short_name(review, item)} vetoed"
     :in_question(_) => "Which item?"
     :pulled_unknown => "Something pulled"
     :stray(_) => "Vote with no motion"

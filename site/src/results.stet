@@ -140,7 +140,7 @@ pub const hearsay = Phrases("""
   commission, committee, county, state
   """)
 
-const earlier_meeting = Phrases("""
+pub const earlier_meeting = Phrases("""
   last time, last meeting, last month, last year, last week, at last, at the last, at the previous,
   at a previous, at the prior, previously
   """)

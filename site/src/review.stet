@@ -213,7 +213,7 @@ spec fn is_asked_again(ruling: Ruling, now: Standing) -> Bool {
   is_new = now.outcome() != ruling.over and now.outcome() != ruling.outcome
   is_against_approval = match now {
     :decided(outcome, _) => outcome is not :approved | :resolved
-    :open(gap) => gap is :pulled | :moved_again | :conflict
+    :open(gap) => gap is :pulled | :moved_again | :conflict | :vetoed
   }
 
   is_new and (ruling.over is none or (ruling.outcome == :approved and is_against_approval))
@@ -238,7 +238,7 @@ fn renewed(ruling: Ruling, standing: Standing?) -> Ruling {
 // An earlier reading could give any outcome to the wrong item. But her notes may have changed too,
 // so an approval that they now contradict is asked about.
 fn may_be_misread(ruling: Ruling, now: Standing) -> Bool {
-  contradicts_approval = now is :open(:pulled | :moved_again | :conflict)
+  contradicts_approval = now is :open(:pulled | :moved_again | :conflict | :vetoed)
     or (now.outcome() is some(outcome) and outcome != :resolved)
   ruling.over is not none and not (ruling.outcome == :approved and contradicts_approval)
 }
@@ -311,7 +311,7 @@ pub fn Review.items_at(self, at: Int) -> List<Int> {
       motion.items.filter(item => not standing.is_pulled_from(@log, at + 1, motion, item))
     }
     :remark(:taken_up(items)) => items
-    :remark(:settled(item, _) | :pulled(item)) => [item]
+    :remark(:settled(item, _) | :pulled(item) | :vetoed(item)) => [item]
     :remark(_) => []
   }
 }

@@ -18,6 +18,7 @@ pub table Gap   | reason: Str {
   maybe_pulled  | "Something was pulled from its bundle, and the notes don't say what."
   moved_again   | "It was decided, and then came up again with no clear vote."
   conflict      | "The notes give it two outcomes that disagree."
+  vetoed        | "It passed, and was then vetoed."
   notes_changed | "The notes now disagree with the outcome that you recorded."
 }
 
@@ -34,6 +35,7 @@ type Effect =
   | hint(Gap)      // It explains an open item, and leaves a decided one alone.
   | unsettle(Gap)  // It opens even a decided item.
   | oppose         // It decides nothing, but an approval can't stand beside it.
+  | veto           // It opens an item that has passed.
   | hear(Outcome)  // It deals with the item in passing, with no vote.
   | decide(Outcome)
 
@@ -111,13 +113,20 @@ pub fn standing_of(log: [Moment], item: Int) -> Standing {
   // A different decision after a final one leaves the item unresolved, unless it was reopened.
   claim every first in 0..log.size {
     every second in first..log.size {
-      if are_at_odds(log, first, second, item) { result is :open(:conflict | :moved_again) }
+      if are_at_odds(log, first, second, item) {
+        result is :open(:conflict | :moved_again | :vetoed)
+      }
     }
   }
 
   // No outcome outlasts the item's reopening.
   claim if result is :decided(_, at) {
     every later in at..log.size { not reopens(log, later, item) }
+  }
+
+  // No approval outlasts its veto.
+  claim if result is :decided(:approved, at) {
+    every later in at..log.size { log[later].event != :remark(:vetoed(item)) }
   }
 
   var standing = Standing.open(:unmentioned)
@@ -143,7 +152,7 @@ pub fn standing_of(log: [Moment], item: Int) -> Standing {
     invariant every first in 0..size {
       every second in first..log.size {
         if are_at_odds(log, first, second, item) {
-          standing is :open(:conflict | :moved_again)
+          standing is :open(:conflict | :moved_again | :vetoed)
             or (size <= second
               and standing.outcome() == decision_at(log, first, item)
               and not is_vague(log, standing))
@@ -166,10 +175,15 @@ fn standing_after(log: [Moment], at: Int, item: Int, standing: Standing) -> Stan
     :hint(gap) => with_hint(standing, gap)
     // Only reopening an item frees it from a final decision, or from a conflict.
     :unsettle(:reopened) => :open(:reopened)
-    :unsettle(_) if standing is :open(:moved_again | :conflict) => standing
+    :unsettle(_) if standing is :open(:moved_again | :conflict | :vetoed) => standing
     :unsettle(_) if standing.outcome()?.weight == :final => :open(:moved_again)
     :unsettle(gap) => :open(gap)
     :oppose => if standing.outcome() == :approved { :open(:conflict) } else { standing }
+    :veto => if standing.outcome() is some(:approved | :resolved) {
+      :open(:vetoed)
+    } else {
+      standing
+    }
     // Hearing an item again doesn't make up for a vote that's missing.
     :hear(_) if standing is :open(gap) and Int(gap) >= Int(Gap.only_amended) => standing
     // A motion that wasn't understood can't be said to disagree with an approval.
@@ -184,12 +198,14 @@ fn standing_after(log: [Moment], at: Int, item: Int, standing: Standing) -> Stan
 }
 
 // Apart from the moment `at`, nothing ends a motion on the item, unless that's an amendment, and
-// nothing settles it without a motion. Nor is it in question which item that motion was on.
+// nothing vetoes it or settles it without a motion. Nor is it in question which item that motion
+// was on.
 spec fn is_only_decision(log: [Moment], at: Int, item: Int) -> Bool {
   every other in 0..log.size {
     other == at or match log[other].event {
       :ended(motion, _) => motion.purpose == :amendment or not motion.items.has(item)
       :remark(:settled(settled, _)) => settled != item
+      :remark(:vetoed(named)) => named != item
       :remark(:in_question(_)) => log[other].place != log[at].origin()
       else => true
     }
@@ -210,7 +226,7 @@ fn with_hint(standing: Standing, gap: Gap) -> Standing {
 
 fn with_outcome(standing: Standing, outcome: Outcome, at: Int) -> Standing {
   match standing {
-    :open(:moved_again | :conflict) => standing
+    :open(:moved_again | :conflict | :vetoed) => standing
     :open(_) => :decided(outcome, at)
     :decided(earlier, _) => match second_outcome(earlier, outcome) {
       :replaces => :decided(outcome, at)
@@ -252,9 +268,10 @@ fn effect_at(log: [Moment], at: Int, item: Int) -> Effect {
   }
 
   claim (result == :unsettle(:reopened)) == reopens(log, at, item)
+  claim (result == :veto) == (log[at].event == :remark(:vetoed(item)))
 
   effect = effect_as_read(log, at, item)
-  is_void = effect is not :nothing | :hint(_) and is_in_question(log, log[at].origin())
+  is_void = effect is not :nothing | :hint(_) | :veto and is_in_question(log, log[at].origin())
   if is_void { :nothing } else { effect }
 }
 
@@ -304,6 +321,7 @@ fn effect_of_remark(remark: Remark, item: Int) -> Effect {
     :singled_out(named) if named == item => :hint(:undecided)
     :in_question(fork) if fork.has(item) => :hint(:in_question)
     :pulled(named) if named == item => :hint(:pulled)
+    :vetoed(named) if named == item => :veto
     :settled(named, outcome) if named == item => {
       if outcome.weight == :passing { :hear(outcome) } else { :decide(outcome) }
     }

@@ -22,7 +22,7 @@ test "however a veto is told, just the item that it's on loses its approval" (le
     "{fence}\n{roof}{each(".", ",", ";", ".\nLong talk.")} Mayor {word} vetoed it.",
     "{fence}\n{roof}. {each("Vetoed by the mayor", "Mayor vetoes it over {word}", "Mayor's veto")}.",
     "{fence}\n{roof}. Ford mentioned the fence. The mayor then vetoed the {word} motion.",
-    "{roof}.\n{fence}\n{each("Mayor vetoed the roof", "Mayor vetoed item 3", "Item 3 was vetoed")}.",
+    "{roof}.\n{fence}\n{each("Mayor vetoed the roof over {word}", "Mayor vetoed item 3", "The roof was later vetoed")}.",
     "{roof}.\nItem 4. Ford moved approval. Mayor said she vetoed the roof. Carried 5-0.",
     "{fence}\n{roof}. Mayor vetoed it. Item 3 approved.",
   )

@@ -30,7 +30,7 @@ fn chip_class(moment: Moment) -> Literal {
     :ended(_, vote) if vote.ending == :carried => "is-carried"
     :ended(_, vote) if vote.ending is :unrecorded | :unclear => "is-doubtful"
     :ended(_, _) => "is-lost"
-    :remark(:stray(_) | :pulled_unknown | :in_question(_)) => "is-doubtful"
+    :remark(:stray(_) | :pulled_unknown | :in_question(_) | :vetoed(_)) => "is-doubtful"
     :remark(:pulled(_)) => "is-pulled"
     :remark(_) => "is-remark"
   }

@@ -52,7 +52,7 @@ fn likely_outcomes(gap: Gap, is_routine: Bool) -> List<Outcome> {
     :undecided | :pulled | :only_amended => [:postponed, :no_action]
     :no_vote | :unclear_vote => [:approved, :failed]
     :reopened | :in_question | :singled_out | :maybe_pulled => []
-    :moved_again | :conflict | :notes_changed => []
+    :moved_again | :conflict | :vetoed | :notes_changed => []
   }
 }
 
