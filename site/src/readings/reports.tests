@@ -2,6 +2,7 @@
 import ../meeting { Meeting }
 import ../review { Review }
 import ../summary { carried_business }
+import ./council { made_up }
 import ./town { reading_of }
 
 fn carried(meeting: Meeting) -> List<Text> { carried_business(Review(meeting)).map(it => it.title) }
@@ -14,4 +15,33 @@ test "a committee's business, and an update to the code, are carried over if the
 
   expect reading_of(meeting) == ["3 Noted"]
   expect carried(meeting) == ["Purchase of a snowplow", "Update to the parking code"]
+}
+
+test "whatever it's called, business that has no vote is carried over" (letters: List<u8>) {
+  word = made_up(letters)
+  heading = each(
+    "Finance committee report",
+    "Report of the {word} Committee",
+    "{word} subcommittee's report:",
+  )
+
+  (agenda, number) = each(
+    ("1. {heading}\na. {each(word, "Report on the {word}")}", "1a"),
+    ("1. {each("Update", "Updates", "Annual update")} to the {word} code", "1"),
+    ("1. Staff reports\na. Update to {word} fees", "1a"),
+  )
+
+  meeting = Meeting { agenda, notes: "Item {number}. Long discussion." }
+  expect (agenda, carried(meeting).size) == (agenda, 1)
+}
+
+test "a report is still Noted once it's heard" {
+  (agenda, number) = each(
+    ("1. {each("Committee reports", "Manager's report")}\na. Roads", "1a"),
+    ("1. Committee reports\na. Finance committee report", "1a"),
+    ("1. {each("Update on the roof", "Manager's update to the council")}", "1"),
+    ("1. Finance committee report\n- Budget to date", "1"),
+  )
+
+  expect reading_of(Meeting { agenda, notes: "Item {number}. Heard." }) == ["{number} Noted"]
 }
