@@ -1,7 +1,7 @@
 // Reads a pasted agenda into the items that each need an outcome.
 import unicode
 import ./numbering { Numbered, Style, parts_of, read_numbering }
-import ./words { Phrases, plain_punctuation, words_of }
+import ./words { Phrases, Word, plain_punctuation, words_of }
 
 pub data Item {
   // It's made from the title, so that it outlasts a renumbering.
@@ -38,6 +38,9 @@ const action = Phrases("""
   approve, approval, adopt, adoption, accept, acceptance, authorize, award, consider,
   consideration, ordinance, resolution
   """)
+
+const updating = Phrases("update to, updates to")
+const audiences = Phrases("council, the council, board, the board")
 
 // These are stages of the item above them, and have no outcome of their own.
 pub const stages = Phrases("""
@@ -292,8 +295,22 @@ fn item_of(entries: [Entry], at: Int, earlier: [Item]) -> Item {
     detail: entry.detail,
     section,
     is_consent,
-    is_routine: is_heard and not is_consent and not action.are_in(words),
+    is_routine: is_heard and not is_consent and not is_business(words, words_of(section)),
   }
+}
+
+// Whether an item needs a decision, though its title or its heading may speak of a report.
+fn is_business(title: [Word], section: [Word]) -> Bool {
+  is_committees = section.any(word => word.text is "committee" | "subcommittee")
+    and section.any(word => word.text == "report")
+  is_change = updating.find(title) is some(span) and not is_audience(title[span.end..])
+  action.are_in(title) or is_committees or is_change
+}
+
+// As in "Update to the council on the roof", and not in "Update to the council rules".
+fn is_audience(words: [Word]) -> Bool {
+  end = audiences.end_at(words, 0) else return false
+  words.get(end)?.text is none | some("on")
 }
 
 fn is_under_consent(entries: [Entry], entry: Entry) -> Bool {
