@@ -1,4 +1,5 @@
 import ./meeting { Meeting, Ruling }
+import ./readings/council
 import ./sample { sample }
 
 fn row(action: Action) -> Text {
@@ -115,4 +116,15 @@ test "whatever the items are called, the next agenda reads back with them" (
 test "an item with no title isn't lost from the next agenda" {
   next = Review(Meeting { agenda: next_agenda(Review(Meeting { agenda: "1. Vans\n2. -" })) })
   expect next.items.map(item => item.title)[2..4] == ["Vans", "Untitled item"]
+}
+
+test "a held item that its own motion postpones isn't said to be in a bundle" {
+  notes = """
+    Diaz asked to hold 2c for questions.
+    Consent approved 5-0.
+    Tree contract: Diaz moved to postpone, Lind seconded. Carried 3-2.
+    """
+  rows = actions(Review(Meeting { agenda: council.agenda, notes })).map(action => row(action))
+  expect rows[2..4]
+    == ["Approved|In a bundle.||5–0", "Postponed|Moved to postpone.|Diaz / Lind|3–2"]
 }
