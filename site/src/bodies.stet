@@ -56,7 +56,10 @@ pub fn hosts_in(heading: [Text]) -> List<Body> {
 // the clause before the line, as this gave it.
 pub fn with_bodies(line: [Word], above: [Word], hosts: [Body], index: Index) -> List<Word> {
   var words = line.list(), at = 0
-  if awaits_count(above) { report(edit words, Span { start: 0, end: count_end(words, 0) else 0 }) }
+  if awaits_count(above) {
+    report(edit words, Span { start: 0, end: count_end(words, 0) else 0 })
+  }
+
   while at < words.size {
     if body_at(words, at) is some(body)
         and body.kind != "council"
@@ -151,7 +154,9 @@ fn phrase_end(words: [Word], start: Size) -> Size {
 }
 
 fn is_act(words: [Word]) -> Bool {
-  words.first() is some(first) and (first.is_participle() or acts.has(first)) and not moving.has(first)
+  words.first() is some(first)
+    and (first.is_participle() or acts.has(first))
+    and not moving.has(first)
 }
 
 // The words that say what the body did. It's none if it's only spoken of, as in "referred to the
@@ -170,12 +175,16 @@ fn act_of(body: Body, words: [Word], index: Index) -> Span? {
     return whole_act(words, Span { start: verdict, end })
   }
 
-  is_object = lead.last() is some(last)
-    and (prepositions.has(last) or lead.last_items(2)[0].text == "to")
+  is_object =
+    lead.last() is some(last) and (prepositions.has(last) or lead.last_items(2)[0].text == "to")
   if is_object { return none }
   if is_joined(words, end) {
     is_told = is_act(words[end..]) or count_end(words, end) is not none
-    return if is_told { whole_act(words, Span { start, end: phrase_end(words, end) }) } else { none }
+    return if is_told {
+      whole_act(words, Span { start, end: phrase_end(words, end) })
+    } else {
+      none
+    }
   }
 
   // "Library Board: approved" may be an item and its outcome.

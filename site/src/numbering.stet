@@ -34,7 +34,8 @@ fn with_space(text: Str, letters: [Text]) -> Text {
     style = style_of(label, true, letters) else continue
 
     // "J.Smith" and "i.e." begin no list.
-    is_listed = style is :roman | :lower_roman or label is "a" | "A" or follows_letter(label, letters)
+    is_listed =
+      style is :roman | :lower_roman or label is "a" | "A" or follows_letter(label, letters)
     has_capital = words_of(first[end..]).first()?.is_capitalized() == true
     if label[0].is_digit() or (is_listed and has_capital) { return "{text[..end]} {text[end..]}" }
   }

@@ -3,6 +3,7 @@ import fields
 import ./floor { Moment, Motion, Vote }
 import ./outcome { Outcome }
 import ./review { Review }
+import ./standing { decision_at }
 import ./words { Phrases, capitalized, words_of, written }
 
 const amending = Phrases("""
@@ -173,6 +174,17 @@ fn detail_of(review: Review, item: Int) -> Text {
 
 // The motion that decided the item, and any others on it that passed and haven't been reopened.
 fn motions_in_force(review: Review, item: Int, decided_at: Int) -> List<Motion> {
+  proved require decision_at(review.log, decided_at, item) is not none
+
+  // A bundle is among them only if its vote counted for the item.
+  claim every motion in result {
+    motion.purpose is not :bundle | :regrouped or any at in 0..review.log.size {
+      review.log[at].event is :ended(ended, _)
+        and ended == motion
+        and decision_at(review.log, at, item) is not none
+    }
+  }
+
   var motions = List<Motion>()
   for at, moment in review.log {
     :ended(motion, _) = moment.event else continue

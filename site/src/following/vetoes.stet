@@ -27,7 +27,12 @@ fn Reader.vetoed(self, statement: Statement, before: [Int]) -> List<Int> {
   latest = if is_business { @last_business() } else { before.list() }
 
   // One word of a title may be chance, as in "vetoed the Apex contract".
-  items = if naming is :nothing | :doubtful(_) { latest + @index.picked_out(object, @index.all()) } else { @items_of(naming) }
+  items = if naming is :nothing | :doubtful(_) {
+    latest + @index.picked_out(object, @index.all())
+  } else {
+    @items_of(naming)
+  }
+
   Set.of(items).keys().filter(item => @standing_outcome(item) is some(:approved | :resolved))
 }
 
