@@ -261,6 +261,13 @@ pub fn is_decisive(moment: Moment) -> Bool {
   }
 }
 
+// Whether the moment counts for this item, as a bundle's vote doesn't for one that was held.
+pub fn decides(log: [Moment], at: Int, item: Int) -> Bool {
+  claim result == (decision_at(log, at, item) is not none)
+
+  effect_at(log, at, item) is :hear(_) | :decide(_)
+}
+
 fn effect_at(log: [Moment], at: Int, item: Int) -> Effect {
   claim match result {
     :hear(outcome) | :decide(outcome) => decision_at(log, at, item) == outcome

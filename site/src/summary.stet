@@ -3,7 +3,7 @@ import fields
 import ./floor { Moment, Motion, Vote }
 import ./outcome { Outcome }
 import ./review { Review }
-import ./standing { decision_at }
+import ./standing { decides, decision_at }
 import ./words { Phrases, capitalized, words_of, written }
 
 const amending = Phrases("""
@@ -190,7 +190,9 @@ fn motions_in_force(review: Review, item: Int, decided_at: Int) -> List<Motion> 
     :ended(motion, _) = moment.event else continue
     if not review.items_at(at).has(item) or review.forks.has(motion.place) { continue }
     if moment.is_passage() and motion.purpose == :reopening { motions.clear() }
-    if at == decided_at or moment.passes_main_motion() { motions.push(motion) }
+    if at == decided_at or (moment.passes_main_motion() and decides(review.log, at, item)) {
+      motions.push(motion)
+    }
   }
 
   motions
