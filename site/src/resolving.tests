@@ -225,3 +225,22 @@ test "the question quotes the mention, and her answer can be taken back" {
   tab.click("Take that back")
   expect questions(tab)[0] == "Was the motion on 4 Library roof or 7 Staff report?"
 }
+
+const fence_and_pull = """
+  Consent approved 5-0.
+  Item 3.
+  Long discussion.
+  Chen moved to approve the fence with one item pulled, Diaz seconded. Carried 4-1.
+  """
+
+test "saying that none was pulled keeps the item that she picked, in either order" {
+  set_time_limit(120s)
+  tab = open_meeting(council.agenda, fence_and_pull)
+  answers: List<Text> = ["It was on 4 Dog park fence (line 4)", "None was"]
+  for answer in each(answers, answers.reversed()) { tab.click(answer) }
+  tab.reload()
+  expect stamps(tab)[1..] == ["Approved", "Approved", "Approved", "Unresolved", "Approved"]
+  expect questions(tab) == ["1 Roll call", "3 Library roof"]
+  tab.click("Summary")
+  expect tab.texts(css(".action-table tbody tr:nth-child(6) .fact"))[1..] == ["Chen / Diaz", "4–1"]
+}
