@@ -6,6 +6,7 @@ import ./meeting { Meeting }
 import ./narration
 import ./review { Review, reread }
 import ./sample { sample }
+import ./upgrade { upgraded }
 
 pub table Screen | label: Str {
   paste          | "Paste"
@@ -30,7 +31,7 @@ pub live open_id: Text = if @saved.all.has(@last_opened.value) {
   sample_id
 }
 
-pub live meeting = reread(@saved.all.get(@open_id) else sample)
+pub live meeting = reread(upgraded(@saved.all.get(@open_id) else sample))
 pub live is_sample = @meeting.agenda == sample.agenda
 pub live is_saved = @saved.all.has(@open_id)
 
@@ -70,8 +71,11 @@ pub fn open(id: Str) {
 
 // Starting the same meeting twice opens the first, so that empty ones don't pile up.
 pub fn start(agenda: Str) {
-  fresh = Meeting { agenda }
-  twin = @saved.all.keys().first_where(id => id != sample_id and @saved.all.get(id) == fresh)
+  fresh = upgraded(Meeting { agenda })
+  twin = @saved.all.keys().first_where(id => {
+    id != sample_id and @saved.all.get(id).map(it => upgraded(it)) == fresh
+  })
+
   id = twin else "{Clock.now().ms().zero_pad(15)}-{Random.below(1_000_000)}"
   @saved.set(id, fresh)
   open(id)

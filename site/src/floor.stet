@@ -118,8 +118,7 @@ pub fn Moment.passes_main_motion(self) -> Bool {
 pub data Pick { place: Place, items: List<Int> }
 
 pub fn picked_at(picks: [Pick], place: Place) -> List<Int>? {
-  pick = try picks.first_where(it => it.place == place)
-  if pick.items.is_empty() { none } else { pick.items }
+  (try picks.first_where(it => it.place == place and not it.items.is_empty())).items
 }
 
 // An amendment follows its main motion, and a motion on procedure is on no item.

@@ -2,11 +2,14 @@
 import json { Json }
 import ./agenda { key_after_edit, read_agenda }
 import ./floor { Place }
-import ./minutes { Answer, Choice, Mark }
+import ./minutes { Answer, Choice, Mark, Matter, choice_in }
 import ./outcome { Outcome }
 
 // Raise this when a release reads the same notes differently, and see to `review.reread`.
 pub const current_reading = 5
+
+// Raise this when a release keeps her answers differently, and see to `upgrade.upgraded`.
+pub const current_form = 2
 
 // An outcome that the clerk has recorded herself. `over` is what the notes gave at the time, by the
 // page's `reading` of them.
@@ -24,23 +27,37 @@ pub data Meeting {
   marks: List<Mark> = [],
   rulings: List<Ruling> = [],
   answers: List<Answer> = [],
+  form: Int = 1,
 }
 
 pub Ruling is Json
 pub Meeting is Json
 
-pub fn Meeting.choice_at(self, place: Place) -> Choice? {
-  @marks.first_where(mark => mark.place == place)?.choice
+pub fn Meeting.choice_at(self, place: Place, matter: Matter = :motion) -> Choice? {
+  choice_in(@marks, place, matter)
 }
 
-pub fn Meeting.mark(edit self, place: Place, choice: Choice?) {
-  claim @choice_at(place) == choice
+pub fn Meeting.mark(edit self, place: Place, choice: Choice) {
+  claim @choice_at(place, choice.matter()) == choice
+
+  // Her answers to other questions stand, even those about the same clause.
   claim every other: Place {
-    other == place or @choice_at(other) == (old self).choice_at(other)
+    every matter: Matter {
+      (other == place and matter == choice.matter())
+        or @choice_at(other, matter) == (old self).choice_at(other, matter)
+    }
   }
 
-  @marks.retain(mark => mark.place != place)
-  if choice is some(chosen) { @marks.push(Mark { place, choice: chosen }) }
+  claim @answers == old @answers and @rulings == old @rulings
+
+  @marks.retain(mark => mark.place != place or mark.choice.matter() != choice.matter())
+  @marks.push(Mark { place, choice })
+}
+
+pub fn Meeting.unmark(edit self, mark: Mark) {
+  claim @marks == (old @marks).filter(other => other != mark)
+
+  @marks.retain(other => other != mark)
 }
 
 pub fn Meeting.ruling_on(self, item_key: Str) -> Ruling? {
@@ -165,7 +182,7 @@ pub fn Meeting.set_agenda(edit self, agenda: Str) {
     choice: Choice = match mark.choice {
       :item(key) => :item(try key_after_edit(before, after, key))
       :motion_on(keys) => :motion_on(keys.filter_map(key => key_after_edit(before, after, key)))
-      :added | :aside => mark.choice
+      :added | :aside | :nothing_else_pulled | :left_loose => mark.choice
     }
 
     Mark { ..mark, choice }

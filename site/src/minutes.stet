@@ -42,10 +42,29 @@ pub type Choice =
   | aside
   // Her answer to which item its motion was on. A bundle has several keys.
   | motion_on(keys: List<Text>)
+  // It pulled nothing but what she has named.
+  | nothing_else_pulled
+  // Its missing or stray vote needs nothing done.
+  | left_loose
+
+// What a choice is the answer to. A clause has one mark for each, so that none erases another.
+pub type Matter = motion | pull | loose_end
+
+pub fn Choice.matter(self) -> Matter {
+  match self {
+    :item(_) | :added | :aside | :motion_on(_) => :motion
+    :nothing_else_pulled => :pull
+    :left_loose => :loose_end
+  }
+}
 
 pub data Mark { place: Place, choice: Choice }
 pub Choice is Json
 pub Mark is Json
+
+pub fn choice_in(marks: [Mark], place: Place, matter: Matter) -> Choice? {
+  marks.first_where(mark => mark.place == place and mark.choice.matter() == matter)?.choice
+}
 
 // Whether she has said that a clause pulled an item from its bundle.
 pub data Answer { place: Place, item_key: Text, was_pulled: Bool }
@@ -65,7 +84,7 @@ type Reader {
   unlisted: List<Unlisted> = [],
   // The clause that's being read.
   place: Place = Place { line: 0, clause: 0 },
-  // The clerk's mark on that clause. If it says what was pulled, it's used up by that.
+  // What the clerk has said of that clause's motion.
   choice: Choice? = none,
   // The items that a motion is on if it names none, and the last single item that was.
   topic: List<Int> = [],
@@ -156,7 +175,7 @@ fn Reader.read_all(edit self, statements: [Statement]) {
 
 fn Reader.read(edit self, statement: Statement) {
   @place = statement.place
-  @choice = @marks.first_where(mark => mark.place == @place)?.choice
+  @choice = choice_in(@marks, @place, :motion)
   @is_change = @is_agenda_change(statement)
   if @picked() == @discussed { @asides.extend(@mentions.map(mention => mention.place)) }
   since = @floor.log.size

@@ -209,13 +209,6 @@ test "the clerk's marks settle what a motion is on" {
   expect fates("Item 3.\nCarried 5-0", [Mark { place, choice: :item(roof) }]) == "3 approved"
 }
 
-test "saying what a bundle's motion left out doesn't make the motion about that item" {
-  notes = "Chen moved to approve 2a-2c, pulling one. Carried."
-  trees = read_agenda(pasted).items[3].key
-  mark = Mark { place: Place { line: 0, clause: 0 }, choice: :item(trees) }
-  expect fates(notes, [mark]) == "2a approved, 2b approved, 2c ?pulled"
-}
-
 test "a motion just after a pull has to say what it's on" {
   expect fates("Consent.\n2c pulled and approved.")
     == "2a ?undecided, 2b ?undecided, 2c ?pulled, [Motion on line 2] approved"

@@ -3,7 +3,7 @@ import widgets/toasts
 import ./desk
 import ./floor { Place }
 import ./meeting { Ruling, current_reading }
-import ./minutes { Answer, Choice }
+import ./minutes { Answer, Choice, Mark }
 import ./outcome { Outcome }
 import ./standing { standing_of }
 
@@ -48,7 +48,8 @@ pub fn go_by_notes(item: Int) {
   close()
 }
 
-pub fn mark(place: Place, choice: Choice?) { desk.change(meeting => meeting.mark(place, choice)) }
+pub fn mark(place: Place, choice: Choice) { desk.change(meeting => meeting.mark(place, choice)) }
+pub fn take_back(taken: Mark) { desk.change(meeting => meeting.unmark(taken)) }
 
 pub fn say_if_pulled(item: Int, was_pulled: Bool) {
   item_key = desk.review.items[item].key

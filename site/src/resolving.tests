@@ -242,5 +242,5 @@ test "saying that none was pulled keeps the item that she picked, in either orde
   expect stamps(tab)[1..] == ["Approved", "Approved", "Approved", "Unresolved", "Approved"]
   expect questions(tab) == ["1 Roll call", "3 Library roof"]
   tab.click("Summary")
-  expect tab.texts(css(".action-table tbody tr:nth-child(6) .fact"))[1..] == ["Chen / Diaz", "4–1"]
+  expect tab.texts(css(".action-table tbody tr:nth-child(7) .fact"))[1..] == ["Chen / Diaz", "4–1"]
 }

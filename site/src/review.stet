@@ -248,7 +248,9 @@ fn loose_ends(log: [Moment], meeting: Meeting) -> List<Question> {
   var questions = List<Question>()
   for at, moment in log {
     question = loose_end_at(log, at) else continue
-    if meeting.choice_at(moment.origin()) != :aside { questions.push(question) }
+    place = moment.origin()
+    is_left = meeting.choice_at(place, :loose_end) is not none or meeting.choice_at(place) == :aside
+    if question is :what_was_pulled(_) or not is_left { questions.push(question) }
   }
 
   questions

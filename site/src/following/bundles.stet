@@ -87,11 +87,7 @@ fn Reader.pull_as_told(edit self, may_be_several: Bool) -> Bool {
     if not may_be_several { return true }
   }
 
-  // Her mark names the one item, or says that there were no others.
-  marked = @marked_item()
-  if @picked() is none and @choice.take() == :aside { return true }
-  @pull([marked else return false])
-  true
+  choice_in(@marks, @place, :pull) is not none
 }
 
 fn Reader.pull(edit self, items: [Int], may_take_up: Bool = true) {

@@ -225,7 +225,7 @@ test "until the clerk has named all that was pulled, the bundle approves none of
     meeting.answers.push(Answer { place, item_key: review.items[item].key, was_pulled: true })
   }
 
-  meeting.mark(place, :aside)
+  meeting.mark(place, :nothing_else_pulled)
   expect Review(meeting).fates[1..4].map(fate => fate.outcome()) == [some(:approved), none, none]
 }
 
@@ -276,6 +276,6 @@ test "a second pull after a comma is asked about" {
   place = Place { line: 0, clause: 0 }
   meeting.answers.push(Answer { place, item_key: Review(meeting).items[3].key, was_pulled: true })
   expect town.reading_of(meeting) == ["loose end?"]
-  meeting.mark(place, :aside)
+  meeting.mark(place, :nothing_else_pulled)
   expect town.reading_of(meeting) == ["2a Approved, 5–0"]
 }

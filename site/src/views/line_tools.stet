@@ -16,7 +16,6 @@ fn can_be_paired(moment: Moment) -> Bool {
 
 pub view LineTools(moment: Moment) {
   place = moment.origin()
-  choice = desk.meeting.choice_at(place)
 
   <div class="line-tools">
     for item, listed in desk.review.items key listed.key {
@@ -35,17 +34,21 @@ pub view LineTools(moment: Moment) {
         "Take that back"
       </button>
     }
-    if choice is some(chosen) {
+    for mark in desk.meeting.marks.filter(it => it.place == place) key mark.choice.matter() {
       <small>
-        match chosen {
+        match mark.choice {
           :item(_) => "You paired this."
           :motion_on(_) => "You said which item this was on."
           :added => "You added this as new business."
-          :aside => "You set this aside."
+          :aside | :left_loose => "You set this aside."
+          :nothing_else_pulled => "You said that nothing else was pulled."
         }
       </small>
-      <button class="small" on.click={resolving.mark(place, none)}>"Take that back"</button>
-    } else if can_be_paired(moment) {
+      <button class="small" on.click={resolving.take_back(mark)}>"Take that back"</button>
+    }
+    if moment.event == :remark(:pulled_unknown) {
+      <ItemPicker place={place} prompt="Pair with" on.pick={resolving.say_what_was_pulled(place, value)}/>
+    } else if desk.meeting.choice_at(place) is none and can_be_paired(moment) {
       <ItemPicker place={place} prompt="Pair with" on.pick={resolving.pair(place, value)}/>
     }
     <button class="small" on.click={resolving.open_line(moment.place.line)}>

@@ -171,7 +171,7 @@ view WhatWasPulled(place: Place) {
       prompt="It was"
       on.pick={resolving.say_what_was_pulled(place, value)}
     />
-    <button class="small" on.click={resolving.mark(place, :aside)}>
+    <button class="small" on.click={resolving.mark(place, :nothing_else_pulled)}>
       if has_named_one { "No others were" } else { "None was" }
     </button>
     <button class="small" on.click={resolving.open_line(place.line)}>"Edit the line"</button>
@@ -199,7 +199,7 @@ view StrayVote(at: Int) {
       />
     }
     <button class="small" on.click={resolving.open_line(moment.place.line)}>"Edit the line"</button>
-    <button class="small" on.click={resolving.mark(moment.place, :aside)}>"Leave it out"</button>
+    <button class="small" on.click={resolving.mark(moment.place, :left_loose)}>"Leave it out"</button>
   </div>
 }
 
@@ -211,7 +211,7 @@ view LooseMotion(at: Int, problem: Str) {
   <Quote place={motion.place}/>
   <div class="answers">
     <button class="small" on.click={resolving.open_line(motion.place.line)}>"Edit the line"</button>
-    <button class="small" on.click={resolving.mark(motion.place, :aside)}>
+    <button class="small" on.click={resolving.mark(motion.place, :left_loose)}>
       "Leave it as it is"
     </button>
   </div>

@@ -1,0 +1,35 @@
+import ./floor { Place }
+import ./minutes { Mark }
+import ./readings/council
+import ./readings/town { reading_of }
+
+fn opened(notes: Str, choice: minutes.Choice) -> Meeting {
+  marks: List<Mark> = [Mark { place: Place { line: 0, clause: 0 }, choice }]
+  upgraded(Meeting { agenda: council.agenda, notes, marks })
+}
+
+test "saying what a bundle's motion left out doesn't make the motion about that item" {
+  meeting = opened("Chen moved to approve 2a-2c, pulling one. Carried.", :item("tree contract\n0"))
+  expect reading_of(meeting) == ["2a Approved, Chen", "2b Approved, Chen"]
+  expect Review(meeting).fates[3] == :unresolved(:pulled)
+}
+
+test "a saved answer that none was pulled stands, and outlasts another about the same clause" {
+  var meeting =
+    opened("Kim moved to buy a van with one pulled. Carried.\nConsent approved.", :aside)
+  meeting.mark(Place { line: 0, clause: 0 }, :added)
+  expect reading_of(meeting) == ["2a Approved", "2b Approved", "2c Approved", " Approved, Kim"]
+}
+
+test "a saved answer about anything else is kept as it is" {
+  choice = each(minutes.Choice.aside, minutes.Choice.item("library roof\n0"))
+  expect opened("Kim moved to buy a van. Carried.", choice).marks.map(it => it.choice) == [choice]
+  expect reading_of(opened("Carried.", :aside)) == []
+}
+
+test "an answer that's given now isn't taken for a saved one" {
+  var meeting =
+    upgraded(Meeting { agenda: council.agenda, notes: "Kim moved a van with one pulled." })
+  meeting.mark(Place { line: 0, clause: 0 }, :aside)
+  expect upgraded(meeting) == meeting
+}
