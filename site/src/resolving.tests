@@ -244,3 +244,16 @@ test "saying that none was pulled keeps the item that she picked, in either orde
   tab.click("Summary")
   expect tab.texts(css(".action-table tbody tr:nth-child(7) .fact"))[1..] == ["Chen / Diaz", "4–1"]
 }
+
+test "an outcome that she records for an unlisted motion outlasts a new line above it" {
+  set_time_limit(120s)
+  notes = "{council.moved} Carried 4-1.\nFord moved approval, Lind seconded."
+  tab = open_meeting(council.agenda, notes)
+  tab.click("Add as new business")
+  tab.click("Approved: Motion on line 2")
+  tab.click("Paste")
+  tab.type("Your notes", "Called to order.\n{notes}")
+  tab.reload()
+  expect tab.texts(css(".item-title")).last() == "Motion on line 3"
+  expect stamps(tab)[4..] == ["Approved", "Unresolved", "Approved"]
+}
