@@ -97,3 +97,49 @@ test "an item that's cut and then pasted elsewhere keeps its outcome" {
   meeting.set_agenda("2. Vans\n3. Roof")
   expect meeting.ruling_on(roof)?.outcome == :denied
 }
+
+type NotesEdit = adds_talk | adds_motion | deletes | corrects
+
+test "whatever she does to the notes, what she said of an unnamed motion stays with it" (
+  changes: List<(NotesEdit, u8)>,
+) {
+  var lines: List<Text> = ["Ann moved approval.", "Bo moved approval.", "Cy moved approval."]
+  lines = lines.map(line => "{line} Carried.")
+  var meeting = Meeting { notes: lines.join("\n") }
+  for (mover, key) in unnamed_motions(meeting) {
+    meeting.rule(Ruling { item_key: key, outcome: :denied, note: mover })
+  }
+
+  for step, (change, which) in changes.first_items(5) {
+    at = Int(which) % (lines.size + 1)
+    match change {
+      :adds_talk => lines.insert(at, "Talk {step}.")
+      :adds_motion => lines.insert(at, "New{step} moved approval. Carried.")
+      :deletes => if at < lines.size { _ = lines.remove(at) }
+      :corrects => if at < lines.size { lines[at].add(" Noise.") }
+    }
+
+    meeting.set_notes(lines.join("\n"))
+    for (mover, key) in unnamed_motions(meeting) {
+      expect (meeting.ruling_on(key)?.note else "New") == mover.first_chars(3)
+    }
+  }
+}
+
+// Each unlisted motion's mover and key.
+fn unnamed_motions(meeting: Meeting) -> List<(Text, Text)> {
+  read = minutes.follow([], meeting.notes, [])
+  read.floor.log.filter_map(moment => match moment.event {
+    :moved(motion) => some((motion.mover, copy read.items[motion.items[0]].key))
+    else => none
+  })
+}
+
+test "her pick of an unnamed motion follows it too" {
+  notes = "Ann moved approval.\nTalk.\nCarried."
+  var meeting = Meeting { notes }
+  meeting.mark(Place { line: 2, clause: 0 }, :motion_on([unnamed_motions(meeting)[0].1]))
+  meeting.set_notes("Called to order.\n{notes}")
+  expect meeting.choice_at(Place { line: 3, clause: 0 })
+    == :motion_on([unnamed_motions(meeting)[0].1])
+}
