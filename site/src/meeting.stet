@@ -2,7 +2,7 @@
 import json { Json }
 import ./agenda { key_after_edit, read_agenda }
 import ./floor { Place }
-import ./minutes { Answer, Choice, Mark, Matter, choice_in }
+import ./minutes { Answer, Choice, Mark, Matter, choice_in, key_on_line, line_in_key }
 import ./outcome { Outcome }
 
 // Raise this when a release reads the same notes differently, and see to `review.reread`.
@@ -83,10 +83,23 @@ pub fn Meeting.withdraw_answers(edit self, item_key: Str) {
 // A mark or an answer follows its line, and is dropped if that line is changed, so that it's asked
 // about again.
 pub fn Meeting.set_notes(edit self, notes: Str) {
-  claim @notes == notes and @agenda == old @agenda and @rulings == old @rulings
+  claim @notes == notes and @agenda == old @agenda
   claim every mark in @marks {
     any earlier in old @marks {
-      mark.choice == earlier.choice and is_same_clause(old @notes, earlier.place, notes, mark.place)
+      is_same_choice(earlier.choice, mark.choice)
+        and is_same_clause(old @notes, earlier.place, notes, mark.place)
+    }
+  }
+
+  // The outcomes that she has recorded stay, unless one's motion is known only by its line.
+  claim every ruling in old @rulings {
+    line_in_key(ruling.item_key) is not none or @rulings.has(ruling)
+  }
+
+  claim every ruling in @rulings {
+    any earlier in old @rulings {
+      ruling == Ruling { ..earlier, item_key: ruling.item_key }
+        and is_same_item(earlier.item_key, ruling.item_key)
     }
   }
 
@@ -118,7 +131,13 @@ pub fn Meeting.set_notes(edit self, notes: Str) {
   (before, after) = (@notes.lines(), notes.lines())
   marks = @marks.filter_map(mark => {
     line = try line_after_edit(before, after, mark.place.line)
-    Mark { ..mark, place: Place { ..mark.place, line } }
+    choice: Choice = match mark.choice {
+      :motion_on([key]) if not is_untouched(before, after, mark.place.line) =>
+        :motion_on([try key_after_lines_move(before, after, key)])
+      else => mark.choice
+    }
+
+    Mark { place: Place { ..mark.place, line }, choice }
   })
 
   answers = @answers.filter_map(answer => {
@@ -126,9 +145,23 @@ pub fn Meeting.set_notes(edit self, notes: Str) {
     Answer { ..answer, place: Place { ..answer.place, line } }
   })
 
+  rulings = @rulings.filter_map(ruling => {
+    Ruling { ..ruling, item_key: try key_after_lines_move(before, after, ruling.item_key) }
+  })
+
+  @rulings = rulings
   @marks = marks
   @answers = answers
   @notes = notes
+}
+
+spec fn is_same_item(before: Str, after: Str) -> Bool {
+  before == after or line_in_key(before) is not none
+}
+
+spec fn is_same_choice(before: Choice, after: Choice) -> Bool {
+  before == after
+    or (before is :motion_on([one]) and after is :motion_on([other]) and is_same_item(one, other))
 }
 
 spec fn is_same_clause(before: Str, from: Place, after: Str, to: Place) -> Bool {
@@ -159,6 +192,26 @@ fn line_after_edit(before: [Str], after: [Str], line: Int) -> Int? {
   // An untouched line is the one that was always there, even if it has the same words.
   if is_untouched(before, after, moved) { none } else { moved }
 }
+
+// The key of "Motion on line 2" follows its line, and stays where it is while she retypes that. If
+// the line is cut, the key keeps its words, in case it's pasted back.
+fn key_after_lines_move(before: [Str], after: [Str], key: Str) -> Text? {
+  line = line_in_key(key) else return Text(key)
+  if key.cut_text(cut_mark) is (kept, some(words)) {
+    is_back = not before.has(words) and after.count(it => it == words) == 1
+    return if is_back { key_on_line(kept, try after.find(words)) } else { Text(key) }
+  }
+
+  if line_after_edit(before, after, line) is some(moved) { return key_on_line(key, moved) }
+  text = try before.get(line)
+  if after.size >= before.size and not before.has(after[line]) { return Text(key) }
+
+  // What's left of a line that's erased a letter at a time isn't worth keeping.
+  is_distinct = text.has(' ') and before.count(it => it == text) == 1
+  if is_distinct { "{key}{cut_mark}{text}" } else { none }
+}
+
+const cut_mark = "\n\n"
 
 // Whether the edit begins below the line.
 fn is_untouched(before: [Str], after: [Str], line: Int) -> Bool {

@@ -143,3 +143,13 @@ test "her pick of an unnamed motion follows it too" {
   expect meeting.choice_at(Place { line: 3, clause: 0 })
     == :motion_on([unnamed_motions(meeting)[0].1])
 }
+
+test "an unnamed motion that's cut and then pasted back keeps its outcome" {
+  (first, second) = ("Ann moved approval. Carried.", "Bo moved approval. Carried.")
+  var meeting = Meeting { notes: "{first}\n{second}" }
+  meeting.rule(Ruling { item_key: unnamed_motions(meeting)[0].1, outcome: :denied })
+  meeting.set_notes(each("", second))
+  meeting.set_notes("{second}\n{first}")
+  expect unnamed_motions(meeting).map(((_, key)) => meeting.ruling_on(key)?.outcome)
+    == [none, some(:denied)]
+}

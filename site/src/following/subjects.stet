@@ -12,6 +12,8 @@ const delay_talk = Phrases("""
   public, hearing
   """)
 
+const unnamed = "Motion on line "
+
 const action_links = Phrases("and, but, then, also, to")
 
 const qualifiers =
@@ -172,7 +174,7 @@ fn Reader.add_unlisted(edit self, draft: Draft) -> Int {
   } else if @heading != "" {
     @heading
   } else {
-    "Motion on line {@place.line + 1}"
+    "{unnamed}{@place.line + 1}"
   }
 
   repeats = @unlisted.count(earlier => @index.items[earlier.item].title == title)
@@ -185,4 +187,15 @@ fn Reader.add_unlisted(edit self, draft: Draft) -> Int {
 
   @unlisted.push(Unlisted { item, place: @place, guess })
   item
+}
+
+// The line that an unlisted motion is on, if it has no other name to go by.
+pub fn line_in_key(key: Str) -> Int? {
+  number = try (try key.strip_prefix("\n{unnamed}")).cut('\n').0.to_int()
+  number.checked_sub(1)
+}
+
+// The key that such a motion has once it's on another line.
+pub fn key_on_line(key: Str, line: Int) -> Text {
+  "\n{unnamed}{line + 1}\n{key.cut_last('\n').1 else ""}"
 }
