@@ -72,20 +72,58 @@ const masthead = Phrases("""
   """)
 
 // A line of the outline. It's a heading if another line has it as a parent.
-data Entry { line: Numbered, indent: Int, number: Text, parent: Int?, detail: Text = "" }
+data Entry {
+  line: Numbered,
+  indent: Int,
+  number: Text,
+  parent: Int?,
+  detail: Text = "",
+  // These two are for `former_titles`.
+  text: Text,
+  bullets: List<Text> = [],
+}
 
 pub fn read_agenda(text: Str) -> Agenda {
+  (heading, entries) = heading_and_outline(text)
+  var items = List<Item>(), keys = List<Text>()
+  for at in leaves(entries) {
+    item = item_of(entries, at, keys)
+    keys.push(item.key)
+    items.push(item)
+  }
+
+  Agenda { heading, items }
+}
+
+// For each item, the titles of the rows that it had up to the fifth release. That took its bullets
+// for items, and "1.Roll call" for a title.
+pub fn former_titles(text: Str) -> List<List<Text>> {
+  entries = heading_and_outline(text).1
+  leaves(entries).map(at => {
+    entry = entries[at]
+    is_joined = entry.line.label != "" and not entry.text.ends_with(" {entry.line.title}")
+    own = if is_joined { entry.text } else { entry.line.title }
+    (if entry.bullets.is_empty() { [own].list() } else { entry.bullets }).map(it => Text(bare(it)))
+  })
+}
+
+fn heading_and_outline(text: Str) -> (List<Text>, List<Entry>) {
   plain = plain_punctuation(text)
   lines = plain.lines().filter(line => not line.is_blank())
   start = first_item_line(lines)
-  entries = read_outline(lines[start..])
+  (lines[..start].map(line => Text(line.trim())), read_outline(lines[start..]))
+}
 
-  var items = List<Item>()
-  for at in 0..entries.size {
-    if not entries.any(other => other.parent == at) { items.push(item_of(entries, at, items)) }
-  }
+fn leaves(entries: [Entry]) -> List<Int> {
+  List.filled_by(entries.size, at => at).filter(at => not entries.any(other => other.parent == at))
+}
 
-  Agenda { heading: lines[..start].map(line => Text(line.trim())), items }
+fn bare(title: Str) -> Str { title.trim_end_chars(ascii_set(".: ")) }
+
+// `earlier` has the keys of the items above it.
+pub fn key_of(title: Str, earlier: [Text]) -> Text {
+  name = unicode.name_key(title)
+  "{name}\n{earlier.count(key => key.cut('\n').0 == name)}"
 }
 
 // Whatever comes before the first item names the meeting.
@@ -132,6 +170,10 @@ fn read_outline(lines: [Str]) -> List<Entry> {
 
     is_description = describes_item(text.trim(), line, indent, open.map(at => entries[at]))
     if edit entries.last() is some(latest) and (is_description or is_detail(line, indent, latest)) {
+      if line.style == :bullet and not is_detail(line, indent, latest) {
+        latest.bullets.push(line.title)
+      }
+
       latest.detail = "{latest.detail} {line.title}".trim()
       continue
     }
@@ -144,7 +186,7 @@ fn read_outline(lines: [Str]) -> List<Entry> {
     parent = open.last().map(at => Int(at))
     number = number_of(line, parent.map(at => entries[at].number) else "")
     open.push(entries.size)
-    entries.push(Entry { line, indent, number, parent })
+    entries.push(Entry { line, indent, number, parent, text: text.trim() })
   }
 
   entries
@@ -276,20 +318,18 @@ fn number_of(line: Numbered, parent: Str) -> Text {
   if is_letter_after_digit { "{parent}{line.label}" } else { "{parent}.{line.label}" }
 }
 
-fn item_of(entries: [Entry], at: Int, earlier: [Item]) -> Item {
+fn item_of(entries: [Entry], at: Int, earlier: [Text]) -> Item {
   entry = entries[at]
-  title = entry.line.title.trim_end_chars(ascii_set(".: "))
+  title = bare(entry.line.title)
   words = words_of(title)
   section = entry.parent.map(parent => entries[parent].line.title.trim_suffix(":")) else ""
   is_consent = is_under_consent(entries, entry) and not adjournment.are_in(words)
   is_heard = routine.are_in(words)
     or routine.are_in(words_of(section))
     or (is_section_title(title) and not consent.are_in(words))
-  name = unicode.name_key(title)
-  repeats = earlier.count(item => item.title_key() == name)
 
   Item {
-    key: "{name}\n{repeats}",
+    key: key_of(title, earlier),
     number: entry.number,
     title: if title == "" { "Untitled item" } else { title },
     detail: entry.detail,

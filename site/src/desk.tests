@@ -169,3 +169,15 @@ test "a meeting that was saved by the fourth release opens with the clerk's answ
   expect stamps(tab) == ["Unresolved", "Tabled", "Denied", "Approved"]
   expect questions(tab) == ["1a Minutes"]
 }
+
+// As the fifth release saved it. That had no numbers for these items, gave the roof's row to its
+// cost, and approved the fence. The clerk corrected both, and said that nothing was pulled.
+const fifth_release = `{"agenda":"1.Consent agenda\n  a.Bills\n2.Roof\n  - Cost: $48,000\n3.Fence","notes":"Diaz pulled one.\nConsent approved.\nFence: Chen moved approval. Carried.\nMayor vetoed it.","marks":[{"place":{"line":0,"clause":0},"choice":"aside"}],"rulings":[{"item_key":"cost: $48,000\n0","outcome":"tabled","note":"","reading":5},{"item_key":"3.fence\n0","outcome":"denied","note":"","over":"approved","reading":5}],"answers":[]}`
+
+test "a meeting that was saved by the fifth release opens with the clerk's answers" {
+  tab = open_tab("/")
+  tab.store_file("meetings/sample", fifth_release.bytes)
+  tab.reload()
+  expect tab.texts(css(".item-title")) == ["Bills", "Roof", "Fence"]
+  expect stamps(tab) == ["Approved", "Tabled", "Denied"] and questions(tab) == []
+}

@@ -6,7 +6,7 @@ import ./minutes { Answer, Choice, Mark, Matter, choice_in, key_on_line, line_in
 import ./outcome { Outcome }
 
 // Raise this when a release reads the same notes differently, and see to `review.reread`.
-pub const current_reading = 5
+pub const current_reading = 6
 
 // Raise this when a release keeps her answers differently, and see to `upgrade.upgraded`.
 pub const current_form = 2
@@ -227,21 +227,23 @@ pub fn Meeting.set_agenda(edit self, agenda: Str) {
     Ruling { ..ruling, item_key: try key_after_edit(before, after, ruling.item_key) }
   })
 
-  @answers = @answers.filter_map(answer => {
-    Answer { ..answer, item_key: try key_after_edit(before, after, answer.item_key) }
-  })
+  @change_keys(key => key_after_edit(before, after, key))
+  @agenda = agenda
+}
 
+// Changes the items' keys in all that she has said about her notes.
+pub fn Meeting.change_keys(edit self, new_key: fn(Str) -> Text?) {
+  @answers =
+    @answers.filter_map(answer => Answer { ..answer, item_key: try new_key(answer.item_key) })
   @marks = @marks.filter_map(mark => {
     choice: Choice = match mark.choice {
-      :item(key) => :item(try key_after_edit(before, after, key))
-      :motion_on(keys) => :motion_on(keys.filter_map(key => key_after_edit(before, after, key)))
+      :item(key) => :item(try new_key(key))
+      :motion_on(keys) => :motion_on(Set.of(keys.filter_map(key => new_key(key))).keys())
       :added | :aside | :nothing_else_pulled | :left_loose => mark.choice
     }
 
     Mark { ..mark, choice }
   })
-
-  @agenda = agenda
 }
 
 // The new text may be several lines, or none.

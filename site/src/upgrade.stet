@@ -1,13 +1,42 @@
 // Brings the answers that an earlier release saved into the form that this one keeps them in.
-import ./meeting { Meeting, current_form }
+import ./agenda { former_titles, key_of, read_agenda }
+import ./meeting { Meeting, Ruling, current_form }
 import ./minutes { Answer }
 import ./review { Review }
 
 pub fn upgraded(saved: Meeting) -> Meeting {
   if saved.form >= current_form { return saved }
   var meeting = Meeting { ..saved, form: current_form }
+  follow_rows(edit meeting)
   part_pulls_from_motions(edit meeting)
   meeting
+}
+
+// What she said of a row goes to the item that has taken its place. Where one item has replaced
+// several rows, it gets an outcome only if she recorded the same for them all.
+fn follow_rows(edit meeting: Meeting) {
+  items = read_agenda(meeting.agenda).items
+  var new_keys = Map<Text, Text>(), rulings = List<Ruling>()
+  for at, titles in former_titles(meeting.agenda) {
+    var recorded = List<Ruling>()
+    for title in titles {
+      key = key_of(title, new_keys.keys())
+      if meeting.ruling_on(key) is some(ruling) { recorded.push(ruling) }
+      new_keys[key] = items[at].key
+    }
+
+    first = recorded.first() else continue
+    if recorded.count(ruling => ruling.outcome == first.outcome) == titles.size {
+      rulings.push(Ruling { ..first, item_key: items[at].key })
+    }
+  }
+
+  // The rest are kept in case she numbers their bullets, unless another item now has the key.
+  meeting.rulings = rulings + meeting.rulings.filter(ruling => {
+    not (new_keys.has(ruling.item_key) and items.any(item => item.key == ruling.item_key))
+  })
+
+  meeting.change_keys(key => new_keys.get(key) else Text(key))
 }
 
 // A clause had one mark, and if it pulled something unnamed, the mark said what.

@@ -1,5 +1,6 @@
 import ./floor { Place }
 import ./minutes { Mark }
+import ./outcome
 import ./readings/council
 import ./readings/town { reading_of }
 
@@ -32,4 +33,39 @@ test "an answer that's given now isn't taken for a saved one" {
     upgraded(Meeting { agenda: council.agenda, notes: "Kim moved a van with one pulled." })
   meeting.mark(Place { line: 0, clause: 0 }, :aside)
   expect upgraded(meeting) == meeting
+}
+
+fn ruled(item_key: Str, outcome: outcome.Outcome) -> Ruling {
+  Ruling { item_key, outcome, reading: 5 }
+}
+
+test "an item gets the outcome that she gave its bullets, only if she gave it to them all" {
+  agenda = "1. Parks\n- Fence\n- Budget\n2. Budget"
+  for (second, rows) in [(outcome.Outcome.tabled, 2), (outcome.Outcome.denied, 1)] {
+    rulings = [ruled("fence\n0", :tabled), ruled("budget\n0", second), ruled("budget\n1", :noted)]
+    expect reading_of(upgraded(Meeting { agenda, rulings }))
+      == ["1 Tabled", "2 Noted"].last_items(rows).map(row => Text(row))
+  }
+}
+
+test "a bullet's outcome comes back when she numbers it" {
+  var meeting = upgraded(Meeting {
+    agenda: "1. Parks\n- Fence\n- Benches",
+    rulings: [ruled("fence\n0", :tabled)],
+  })
+
+  meeting.set_agenda("1. Parks\na. Fence\nb. Benches")
+  expect reading_of(meeting) == ["1a Tabled"]
+}
+
+test "a bullet that she said was pulled stands for its item" {
+  place = Place { line: 0, clause: 0 }
+  meeting = Meeting {
+    agenda: "1. Consent\na. Bills\nb. Trees\n- Apex\n- Cost: $5,000",
+    notes: "Diaz pulled two items.\nConsent approved.",
+    marks: [Mark { place, choice: :aside }],
+    answers: [Answer { place, item_key: "apex\n0", was_pulled: true }],
+  }
+
+  expect reading_of(upgraded(meeting)) == ["1a Approved"]
 }
