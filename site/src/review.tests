@@ -1,5 +1,6 @@
 import ./floor { Place }
 import ./sample { sample }
+import ./upgrade
 
 fn fates(meeting: Meeting) -> List<Text> {
   review = Review(meeting)
@@ -132,6 +133,15 @@ const clauses: List<Text> = [
   "Resolution 27-14",
   "four needed",
   "from December",
+  "Ford/Lind",
+  "(Ford/Lind)",
+  "Ford/Lind warranty",
+  "The Library Board",
+  "Board of",
+  "by the",
+  "Mayor vetoed it",
+  "vetoed",
+  "the arborist deal",
 ]
 
 const joints: List<Text> = ["\n", ". ", ", ", " ", " and "]
@@ -142,6 +152,14 @@ test "any jumble of clauses can be reviewed, and leaves nothing pending" (picks:
   review = Review(Meeting { ..sample, notes: notes.join("") })
   expect review.log.last()?.pending.size is none | some(0)
   expect review.items.size == 14 + review.unlisted.size
+}
+
+test "any jumble can be the top of the agenda, and any can be upgraded" (picks: List<(u8, u8)>) {
+  text = picks
+    .map(((clause, joint)) => "{clauses[clause % clauses.size]}{joints[joint % joints.size]}")
+    .join("")
+  meeting = Meeting { agenda: "{text}\n{sample.agenda}", notes: text }
+  expect Review(upgrade.upgraded(meeting)).fates == Review(meeting).fates
 }
 
 test "in any jumble, an answer settles its question" (picks: List<(u8, u8)>, stays: Bool) {
