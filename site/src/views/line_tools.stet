@@ -47,7 +47,11 @@ pub view LineTools(moment: Moment) {
       <button class="small" on.click={resolving.take_back(mark)}>"Take that back"</button>
     }
     if moment.event == :remark(:pulled_unknown) {
-      <ItemPicker place={place} prompt="Pair with" on.pick={resolving.say_what_was_pulled(place, value)}/>
+      <ItemPicker
+        place={place}
+        prompt="Pair with"
+        on.pick={resolving.say_what_was_pulled(place, value)}
+      />
     } else if desk.meeting.choice_at(place) is none and can_be_paired(moment) {
       <ItemPicker place={place} prompt="Pair with" on.pick={resolving.pair(place, value)}/>
     }

@@ -199,7 +199,9 @@ view StrayVote(at: Int) {
       />
     }
     <button class="small" on.click={resolving.open_line(moment.place.line)}>"Edit the line"</button>
-    <button class="small" on.click={resolving.mark(moment.place, :left_loose)}>"Leave it out"</button>
+    <button class="small" on.click={resolving.mark(moment.place, :left_loose)}>
+      "Leave it out"
+    </button>
   </div>
 }
 
