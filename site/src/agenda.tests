@@ -196,6 +196,10 @@ test "a title may begin with a year, and a number needn't end in a full stop" {
   expect names("1.Roof\n2.2027 budget\n3.1Vans") == ["1 Roof", "2 2027 budget", "3.1 Vans"]
 }
 
+test "a tab after a number is as good as a space" {
+  expect names("1.a\tMinutes\n2.\tRoof") == ["1.a Minutes", "2 Roof"]
+}
+
 test "a full stop inside a word doesn't make a number" {
   detail = each("J.Smith to present", "i.e., the slates", "U.S.Route 9", "12.01.2027", "a.k.a.Apex")
   expect names("1. Roof\n   {detail}\n2. Vans") == ["1 Roof", "2 Vans"]

@@ -26,7 +26,7 @@ pub fn read_numbering(line: Str, letters: [Text] = []) -> Numbered {
 
 // Puts in the space that "1.Roll call" lacks.
 fn with_space(text: Str, letters: [Text]) -> Text {
-  first = text.cut(' ').0
+  first = text.words_n(2).first() else return text
   if style_of(first.trim_chars(label_edges), true, letters) is not none { return text }
   for end in reverse 1..first.size {
     if not may_end_label(first.bytes[..end], first.bytes[end..]) { continue }
