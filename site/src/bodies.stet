@@ -12,8 +12,8 @@ pub data Body { span: Span, kind: Text, name: List<Text> }
 const kinds = Phrases("board, commission, committee, subcommittee, council")
 const prepositions = Phrases("to, of, for, on, in, from, with, at, by, per")
 const unnaming = Phrases("""
-  the, a, an, this, that, our, its, full, whole, entire, and, &, but, as, which, since, because, then,
-  also, so, when, tonight, item, moved, monday, tuesday, wednesday, thursday, friday
+  the, a, an, this, that, our, its, full, whole, entire, and, &, but, as, which, since, because,
+  then, also, so, when, tonight, item, moved, monday, tuesday, wednesday, thursday, friday
   """)
 
 const governments = Phrases("county, state")
@@ -22,8 +22,8 @@ const rooms = Phrases("room, chamber, chambers")
 
 // Like a word that ends in "ed", these go on to say what a body did.
 const acts = Phrases("""
-  has, had, did, met, sent, took, put, gave, vote, votes, approval, approves, adopts, denies, rejects,
-  recommends, unanimously, also, already, previously, earlier, then
+  has, had, did, met, sent, took, put, gave, vote, votes, approval, approves, adopts, denies,
+  rejects, recommends, unanimously, also, already, previously, earlier, then
   """)
 
 const moving = Phrases("moved, motioned, proposed, offered, seconded")

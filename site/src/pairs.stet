@@ -18,14 +18,14 @@ const offices = Phrases("""
 // Words that begin like this only say what the two did.
 const doings = Phrases("""
   said, say, asked, spoke, noted, felt, thought, argued, explained, reported, commented, discussed,
-  questioned, wondered, worried, concerned, objected, agreed, disagreed, supported, presented, opposed,
-  opposing, dissent, dissented, dissenting, voted, voting, abstain, abstained, abstaining, recused,
-  absent, excused, left early, left at, arrived, pulled, were
+  questioned, wondered, worried, concerned, objected, agreed, disagreed, supported, presented,
+  opposed, opposing, dissent, dissented, dissenting, voted, voting, abstain, abstained, abstaining,
+  recused, absent, excused, left early, left at, arrived, pulled, were
   """)
 
 const ballots = Phrases("""
-  y, yes, aye, ayes, for, in, favor, favour, n, no, nay, nays, noes, against, present, left, questions,
-  concerns, comments
+  y, yes, aye, ayes, for, in, favor, favour, n, no, nay, nays, noes, against, present, left,
+  questions, concerns, comments
   """)
 
 const prepositions = Phrases("from, with, to, of, and")

@@ -8,8 +8,8 @@ const vetoing = Phrases("""
 
 // Before the word, these show that there has been no veto.
 const unreal = Phrases("""
-  no, not, never, hasn't, wasn't, if, whether, unless, may have, might, could, would, will, be, possible,
-  the vetoed
+  no, not, never, hasn't, wasn't, if, whether, unless, may have, might, could, would, will, be,
+  possible, the vetoed
   """)
 
 const after_object = Phrases("it, by, over, citing, due, at, mayor")
