@@ -1,6 +1,7 @@
 // Reads a pasted agenda into the items that each need an outcome.
 import unicode
 import ./numbering { Numbered, Style, parts_of, read_numbering }
+import ./roster { Roster, member_list, read_roster, stated_quorum }
 import ./words { Phrases, Word, plain_punctuation, words_of }
 
 pub data Item {
@@ -16,7 +17,7 @@ pub data Item {
   is_routine: Bool = false,
 }
 
-pub data Agenda { heading: List<Text>, items: List<Item> }
+pub data Agenda { heading: List<Text>, roster: Roster, items: List<Item> }
 
 pub const consent = Phrases("consent agenda, consent calendar, consent items, consent business")
 pub const adjournment = Phrases("adjourn, adjournment, adjourned, close of meeting")
@@ -84,7 +85,8 @@ data Entry {
 }
 
 pub fn read_agenda(text: Str) -> Agenda {
-  (heading, entries) = heading_and_outline(text)
+  (roster, rest) = take_roster(text)
+  (heading, entries) = heading_and_outline(rest)
   var items = List<Item>(), keys = List<Text>()
   for at in leaves(entries) {
     item = item_of(entries, at, keys)
@@ -92,13 +94,40 @@ pub fn read_agenda(text: Str) -> Agenda {
     items.push(item)
   }
 
-  Agenda { heading, items }
+  Agenda { heading, roster, items }
+}
+
+// Gives the agenda without its Members and Quorum lines too. Under an item, such a line is a
+// detail.
+pub fn take_roster(text: Str) -> (Roster, Text) {
+  var taken = List<Text>(), rest = List<Text>(), is_top = true, is_wrapped = false
+  for written in text.lines() {
+    line = if is_top { Text(plain_punctuation(written).trim()) } else { "" }
+    is_members = member_list(line) is not none or (is_wrapped and not begins_items(line, true))
+    if is_members or stated_quorum(line) is not none {
+      taken.push(line)
+    } else {
+      rest.push(written)
+      is_top = is_top and (line == "" or is_address(line) or not begins_items(line, true))
+    }
+
+    is_wrapped = is_members and [",", ";", ":", " and"].any(end => line.ends_with(end))
+  }
+
+  roster = read_roster(taken)
+  if roster.members.is_empty() { (roster, Text(text)) } else { (roster, rest.join("\n")) }
+}
+
+// As "100 Main Street" is.
+fn is_address(line: Str) -> Bool {
+  label = read_numbering(line).label
+  label is not "" | "1" and line.starts_with("{label} ")
 }
 
 // For each item, the titles of the rows that it had up to the fifth release. That took its bullets
 // for items, and "1.Roll call" for a title.
 pub fn former_titles(text: Str) -> List<List<Text>> {
-  entries = heading_and_outline(text).1
+  entries = heading_and_outline(take_roster(text).1).1
   leaves(entries).map(at => {
     entry = entries[at]
     is_joined = entry.line.label != "" and not entry.text.ends_with(" {entry.line.title}")
@@ -132,10 +161,8 @@ fn first_item_line(lines: [Str]) -> Size {
   is_numbered = labels.any(label => label != "")
   for at, line in lines {
     // "100 Main Street" comes before item 1.
-    is_address = line.trim().starts_with("{labels[at]} ")
-      and labels[at] is not "" | "1"
-      and labels[at + 1..].any(label => label is "1" | "I" | "A")
-    if not is_address and begins_items(line.trim(), is_numbered) { return at }
+    is_above = is_address(line.trim()) and labels[at + 1..].any(label => label is "1" | "I" | "A")
+    if not is_above and begins_items(line.trim(), is_numbered) { return at }
   }
 
   lines.size
