@@ -1,5 +1,6 @@
 // Reads a pasted agenda into the items that each need an outcome.
 import unicode
+import ./needs { Need, find_need }
 import ./numbering { Numbered, Style, parts_of, read_numbering }
 import ./roster { Roster, member_list, read_roster, stated_quorum }
 import ./words { Phrases, Word, plain_punctuation, words_of }
@@ -15,6 +16,8 @@ pub data Item {
   is_consent: Bool = false,
   // It's heard and not voted on, as a roll call or a report is.
   is_routine: Bool = false,
+  // It's none if a majority will do, or if the agenda lists no members.
+  need: Need? = none,
 }
 
 pub data Agenda { heading: List<Text>, roster: Roster, items: List<Item> }
@@ -85,11 +88,10 @@ data Entry {
 }
 
 pub fn read_agenda(text: Str) -> Agenda {
-  (roster, rest) = take_roster(text)
-  (heading, entries) = heading_and_outline(rest)
+  (roster, heading, entries) = parts_of_agenda(text)
   var items = List<Item>(), keys = List<Text>()
   for at in leaves(entries) {
-    item = item_of(entries, at, keys)
+    item = Item { ..item_of(entries, at, keys), need: need_of(entries, at, roster.members.size) }
     keys.push(item.key)
     items.push(item)
   }
@@ -127,7 +129,7 @@ fn is_address(line: Str) -> Bool {
 // For each item, the titles of the rows that it had up to the fifth release. That took its bullets
 // for items, and "1.Roll call" for a title.
 pub fn former_titles(text: Str) -> List<List<Text>> {
-  entries = heading_and_outline(take_roster(text).1).1
+  entries = parts_of_agenda(text).2
   leaves(entries).map(at => {
     entry = entries[at]
     is_joined = entry.line.label != "" and not entry.text.ends_with(" {entry.line.title}")
@@ -136,11 +138,13 @@ pub fn former_titles(text: Str) -> List<List<Text>> {
   })
 }
 
-fn heading_and_outline(text: Str) -> (List<Text>, List<Entry>) {
-  plain = plain_punctuation(text)
+fn parts_of_agenda(text: Str) -> (Roster, List<Text>, List<Entry>) {
+  (roster, rest) = take_roster(text)
+  plain = plain_punctuation(rest)
   lines = plain.lines().filter(line => not line.is_blank())
   start = first_item_line(lines)
-  (lines[..start].map(line => Text(line.trim())), read_outline(lines[start..]))
+  outline = read_outline(lines[start..], roster.members.size)
+  (roster, lines[..start].map(line => Text(line.trim())), outline)
 }
 
 fn leaves(entries: [Entry]) -> List<Int> {
@@ -178,10 +182,15 @@ fn begins_items(line: Str, is_numbered: Bool) -> Bool {
     or not (is_numbered or masthead.are_in(words))
 }
 
-fn read_outline(lines: [Str]) -> List<Entry> {
+fn read_outline(lines: [Str], members: Size) -> List<Entry> {
   // `open` has the latest entry and those that it's under, outermost first.
   var entries = List<Entry>(), open = List<Int>()
   for position, text in lines {
+    if edit entries.last() is some(latest) and is_only_need(text, members) {
+      latest.detail = "{latest.detail} {text.trim()}".trim()
+      continue
+    }
+
     indent = indent_of(text)
     var line = read_numbering(text.trim(), open.map(at => entries[at].line.label))
 
@@ -217,6 +226,22 @@ fn read_outline(lines: [Str]) -> List<Entry> {
   }
 
   entries
+}
+
+// A line such as "Needs 4 votes" is never an item.
+fn is_only_need(line: Str, members: Size) -> Bool {
+  if members == 0 { return false }
+  words = words_of(line)
+  find_need(words, members) is some((_, span)) and span.end - span.start == words.size
+}
+
+// The most that the entry, or a heading that it's under, says that it needs.
+fn need_of(entries: [Entry], at: Int, members: Size) -> Need? {
+  if members == 0 { return none }
+  entry = entries[at]
+  own = [entry.line.title, entry.detail].map(text => find_need(words_of(text), members)?.0)
+  inherited = if entry.parent is some(parent) { need_of(entries, parent, members) } else { none }
+  try (own + [inherited]).filter_map(need => need).max_by(need => need.ayes)
 }
 
 fn indent_of(line: Str) -> Int { line.size - line.trim_start().size }
@@ -403,6 +428,14 @@ fn has_left_consent(title: Str) -> Bool {
 
 // How the page names an item, such as "7a Library roof".
 pub fn Item.name(self) -> Text { "{@number} {@title}".trim() }
+
+// Its title, without what that says of the votes that it needs.
+pub fn Item.title_words(self) -> List<Word> {
+  words = words_of(@title)
+  if @need is none { return words }
+  (_, span) = find_need(words, 1) else return words
+  words[..span.start] + words[span.end..]
+}
 
 // The key that an item has once the agenda is edited. One that's gone keeps its key, in case it's
 // pasted back, unless another item now has that.

@@ -65,7 +65,7 @@ pub fn keywords(words: [Word]) -> List<Text> {
 pub type Title { keywords: List<Text>, context: List<Text>, words: List<Text>, is_routine: Bool }
 
 pub fn Title.new(item: Item) -> Title {
-  words = words_of(item.title)
+  words = item.title_words()
   Title {
     keywords: keywords(words),
     context: keywords(words + words_of(item.detail)),

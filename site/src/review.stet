@@ -1,9 +1,10 @@
 // Gives each item its one outcome, and lists what the clerk still has to resolve.
-import ./agenda { Item, read_agenda }
+import ./agenda { Agenda, Item, read_agenda }
 import ./floor { Fork, Moment, Place, keeps_to }
 import ./meeting { Meeting, Ruling, current_reading }
 import ./minutes { Minutes, Unlisted, follow, picks_in }
 import ./outcome { Outcome }
+import ./roster { Roster }
 import ./standing { Gap, Standing, decision_at, standing_of }
 
 pub type Fate =
@@ -31,6 +32,7 @@ pub type Question =
 
 pub type Review {
   pub readonly heading: List<Text>,
+  pub readonly roster: Roster,
   pub readonly items: List<Item>,
   pub readonly unlisted: List<Unlisted>,
   pub readonly log: List<Moment>,
@@ -94,10 +96,10 @@ pub fn Review.new(meeting: Meeting) -> Review {
 
   agenda = read_agenda(meeting.agenda)
   minutes = follow(agenda.items, meeting.notes, meeting.marks, meeting.answers, agenda.heading)
-  review_of(agenda.heading, minutes, meeting)
+  review_of(agenda, minutes, meeting)
 }
 
-fn review_of(heading: [Text], minutes: Minutes, meeting: Meeting) -> Review {
+fn review_of(agenda: Agenda, minutes: Minutes, meeting: Meeting) -> Review {
   // No item is left out, and the clerk is asked about every unlisted motion that she hasn't added.
   claim result.items == minutes.items and result.log == minutes.floor.log
   claim every unlisted in minutes.unlisted {
@@ -127,7 +129,7 @@ fn review_of(heading: [Text], minutes: Minutes, meeting: Meeting) -> Review {
   }
 
   forks = forks_in(log)
-  Review { heading, items: minutes.items, unlisted: minutes.unlisted, log, fates, questions, forks }
+  Review { heading: agenda.heading, roster: agenda.roster, items: minutes.items, unlisted: minutes.unlisted, log, fates, questions, forks }
 }
 
 fn forks_in(log: [Moment]) -> Map<Place, Fork> {

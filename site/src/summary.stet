@@ -302,8 +302,6 @@ fn details_text(row: Action) -> Text {
 }
 
 const agenda_opening = """
-  Draft agenda
-
   1. Call to order
   2. Approval of the minutes
   3. Unfinished business
@@ -314,16 +312,25 @@ pub fn next_agenda(review: Review) -> Text {
   // Its unfinished business is just what's carried over, in order and under the same titles.
   spec carried = review.carried_over()
   claim result.bytes
-    == "{title(review)}\n{agenda_opening}\n".bytes
+    == "{title(review)}\nDraft agenda\n{roster_text(review)}\n{agenda_opening}\n".bytes
       + range_list(0, carried.size).flat_map(at => {
-        "   3.{at + 1}. {review.items[carried[at]].title}\n        ({outcome_label(review, carried[at])} last time)\n".bytes
+        "   3.{at + 1}. {review.items[carried[at]].title}\n        ({outcome_label(review, carried[at])} last time)\n{need_text(review, carried[at])}".bytes
       })
       + "4. New business\n5. Adjournment\n".bytes
 
-  var text = "{title(review)}\n{agenda_opening}\n"
+  var text = "{title(review)}\nDraft agenda\n{roster_text(review)}\n{agenda_opening}\n"
   for at, business in carried_business(review) {
     text.add("   3.{at + 1}. {business.title}\n        ({business.status} last time)\n")
+    text.add(need_text(review, business.item))
   }
 
   "{text}4. New business\n5. Adjournment\n"
+}
+
+fn roster_text(review: Review) -> Text { review.roster.lines.map(line => "{line}\n").join("") }
+
+// A fraction stays one, since the next meeting may have other members.
+fn need_text(review: Review, item: Int) -> Text {
+  need = review.items[item].need else return ""
+  if review.items[item].title.contains(need.wording) { "" } else { "        ({need.wording})\n" }
 }

@@ -13,6 +13,11 @@ pub const agenda = """
   4. Dog park fence
   """
 
+pub const top = """
+  Alder Creek Town Council
+  Members: Mayor Ana Chen, Luis Diaz, Pat Ford, Eva Lind, Sam Moss
+  """
+
 pub const moved = "Item 3. Chen moved approval, Diaz seconded."
 
 // The summary's rows for the items that have an outcome, as in "3 Approved, Chen / Diaz, 4–1".
