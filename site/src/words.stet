@@ -10,6 +10,8 @@ pub data Word {
   ends_phrase: Bool,
   // It tells what another body did, so it's no verdict or count of this meeting's.
   is_reported: Bool = false,
+  // It tells of a member's coming, going or standing aside, so it takes no item up.
+  is_veiled: Bool = false,
 }
 
 const punctuation = ascii_set(".,:;!?()[]\"'*")

@@ -1,0 +1,421 @@
+// Finds what one clause says that members did, as in "Moss arrived 7:15" and "3-1 (Ford no)".
+import ./ballots { roll_call }
+import ./cues { Act, Cue, cue_at, ends_part, heading_at, rooms, time_at }
+import ./floor { Place }
+import ./keywords { months }
+import ./names { name_in, pair_in }
+import ./pulls { find_pull }
+import ./results { amendment_words, earlier_meeting, is_verdict_word, vote_talk }
+import ./roster { Roster, number_in }
+import ./statement { read_statement }
+import ./tally { find_tally }
+import ./words { Phrases, Word, words_of }
+
+pub type Who =
+  | member(Int)
+  | either(name: Text, members: List<Int>)
+  | stranger(name: Text)
+  // As in "with one abstention".
+  | unnamed
+
+pub data Deed {
+  who: Who,
+  act: Act,
+  time: Text = "",
+  // The words that say which items it's on, as "2c" does in "recused from 2c".
+  object: List<Word> = [],
+  is_view: Bool = false,
+  // As in "unanimous except Ford".
+  is_exception: Bool = false,
+  // It comes after the clause's own vote, as in "Carried, then Ford left".
+  is_later: Bool = false,
+}
+
+// `words` are the clause's, with those that can't name an item veiled. `list` is what the names in
+// the next clause did, if it has nothing else.
+pub type Scan {
+  pub readonly words: List<Word>,
+  pub readonly deeds: List<Deed> = [],
+  pub readonly list: Act? = none,
+  // Whoever was named last, for a verb that has no name of its own.
+  subject: List<Who> = [],
+}
+
+// A name may follow these, though they have a capital at the start of a sentence.
+const openers = Phrases("""
+  and, &, but, with, w/, when, after, before, as, since, while, because, only, then, also, later,
+  afterwards, meanwhile, so, at, that, note, except, unanimous, unanimously, am, pm, a.m, p.m
+  """)
+
+// After these, a member's name is somebody else's, or isn't that of whoever did it.
+const unnaming = Phrases("""
+  if, whether, unless, should, resident, applicant, clerk, attorney, manager, speaker, by, of, to,
+  from, for, moved, mover, motion, second, seconded, seconder, 2nd
+  """)
+
+const crowds = Phrases("""
+  resident, residents, neighbor, neighbors, neighbours, public, speaker, speakers, staff, applicant,
+  none, nobody, no one, everyone, many, most, several, some, others, rest, one, two, three, four
+  """)
+
+const excepting = Phrases("except, except for, but")
+const unanimity = Phrases("unanimous, unanimously, favor, favour, ayes, aye")
+const reflexives = Phrases("himself, herself, themselves, themself, self")
+const reasons = Phrases("because, due, as, since, citing, owing, given, per, over")
+
+// `list` is the previous clause's. Until business `has_begun`, a roll call is a list of those
+// present.
+pub fn find_deeds(words: [Word], roster: Roster, list: Act?, has_begun: Bool) -> Scan {
+  var scan = Scan { words }, at = 0
+  if roster.members.is_empty() { return scan }
+  if list is not none and are_names(words, roster) { scan.list = list }
+  while at < words.size { at = scan.read_at(at, roster, has_begun) }
+  if words.last()?.written.ends_with(".") == true { scan.list = none }
+  scan
+}
+
+fn are_names(words: [Word], roster: Roster) -> Bool {
+  var at = 0
+  while at < words.size {
+    at = if words[at].text is "and" | "&" {
+      at + 1
+    } else {
+      (name_at(words, at, roster) else return false).1
+    }
+  }
+
+  true
+}
+
+// Returns where to go on from.
+fn Scan.read_at(edit self, at: Size, roster: Roster, has_begun: Bool) -> Size {
+  if (@read_everyone(at, roster) else @read_unnamed(at)) is some(end) { return end }
+  if @open_list(at, has_begun) is some(end) { return end }
+  if name_at(@words, at, roster) is some((named, end)) { return @read_name(at, named, end, roster) }
+  if @read_verb(at, roster) is some(end) { return end }
+  if @list is not none and ends_part(@words, at) and is_business(@words[at..part_end(@words, at)]) {
+    @list = none
+  }
+
+  at + 1
+}
+
+// As in "All five present" and "All present except Moss".
+fn Scan.read_everyone(edit self, at: Size, roster: Roster) -> Size? {
+  if @words[at].text is not "all" | "everyone" { return none }
+  filler = @words[at + 1..].find_where(word => {
+    number_in(word.text) is none and word.text is not "council" | "members" | "councillors"
+  })
+
+  cue = try cue_at(@words, at + 1 + (try filler))
+  if cue.act != :present or not cue.is_closed(@words) { return none }
+  for member in 0..roster.members.size { @deeds.push(Deed { who: :member(member), act: :present }) }
+  end = excepting.end_at(@words, cue.end) else return cue.end
+  @list = :absent
+  end
+}
+
+// As in "one abstention" and "Noes: 2". Those who vote aye without a name change nothing.
+fn Scan.read_unnamed(edit self, at: Size) -> Size? {
+  text = @words[at].text
+  if text is not "other" | "others" | "another" | "an" | "rest" and (number_in(text) else 0) == 0 {
+    return none
+  }
+
+  is_headed =
+    @list is some(:no | :abstained) and ends_part(@words, at + 1) and @words.size == at + 1
+  act = if is_headed { try @list } else { (try cue_at(@words, at + 1)).act }
+  if act is not :no | :abstained or (@words[at].ends_phrase and not is_headed) { return none }
+  @deeds.push(Deed { who: :unnamed, act })
+  at + 1
+}
+
+fn Scan.open_list(edit self, at: Size, has_begun: Bool) -> Size? {
+  if at > 0 and unanimity.has(@words[at - 1]) and excepting.end_at(@words, at) is some(end) {
+    @list = :no
+    @subject = [:unnamed]
+    return end
+  }
+
+  if not has_begun and roll_call.end_at(@words, at) is some(end) {
+    has_cue = List
+      .filled_by(@words.size - end, step => end + step)
+      .any(it => cue_at(@words, it) is not none)
+    if not has_cue and @words[end - 1].ends_heading() { @list = :listed }
+    return end
+  }
+
+  if not is_start(@words, at) and @list is none { return none }
+  (act, end) = try heading_at(@words, at)
+  (@list, @subject) = (act, [])
+  end
+}
+
+// `named` are those whom the words from `start` to `name_end` name.
+fn Scan.read_name(
+  edit self,
+  start: Size,
+  take named: List<Who>,
+  name_end: Size,
+  roster: Roster,
+) -> Size {
+  var end = name_end
+  is_theirs = start == 0 or not unnaming.has(@words[start - 1]) or @list is not none
+  is_first = is_start(@words, start) and is_theirs
+  while is_first and @list is none and next_name(@words, end, roster) is some((more, more_end)) {
+    named.append(more)
+    end = more_end
+  }
+
+  is_meant = is_first or ends_part(@words, start) or (is_theirs and named[0] is not :stranger(_))
+  if is_meant and cue_after(@words, end, roster) is some(cue) {
+    is_list = cue.act == :present and named.size > 1 and ends_part(@words, cue.end)
+    @subject = named
+    return @add(start, if is_list { Cue { ..cue, act: :listed } } else { cue }, roster)
+  }
+
+  if @list is some(act) and @is_on_list(start, end, roster) {
+    is_exception = @subject == [:unnamed]
+    for who in named { @add_deed(Deed { who, act, is_exception }) }
+    if act == :recused { return @add_object(end, named.size, roster) }
+    if act.is_attendance() { @veil(start, end) }
+    return end
+  }
+
+  if @list != :listed or is_business(@words[start..part_end(@words, start)]) { @list = none }
+  if is_first { @subject = named.last_items(1).list() }
+
+  // In "Chen, Diaz left", the first may end something else.
+  name_end
+}
+
+// Those present may have more said of them, as in "Moss by phone".
+fn Scan.is_on_list(self, start: Size, end: Size, roster: Roster) -> Bool {
+  rest = @words[end..part_end(@words, end - 1)]
+  rest.is_empty()
+    or name_at(@words, end, roster) is not none
+    or heading_at(@words, end) is not none
+    or is_verdict_word(rest.last() else return true) and @list == :absent
+    or (@list == :recused and rest[0].text is "from" | "on")
+    or (@list is some(:listed | :present) and not is_business(@words[start..end] + rest))
+}
+
+// As the second verb of "Ford recused and left the room" has no name.
+fn Scan.read_verb(edit self, at: Size, roster: Roster) -> Size? {
+  if at == 0 or not is_start(@words, at) or @subject.is_empty() { return none }
+  cue = try cue_at(@words, at)
+  follows_deed = @deeds.last()?.who == @subject.last()
+  is_joined = @words[at - 1].text is "and" | "but" | "then" or follows_deed
+  is_plain = match cue.act {
+    :recused | :abstained => true
+    :aye | :no => cue.says_voted
+    :arrived | :left | :returned =>
+      follows_deed or rooms.begin(@words[cue.end..]) or time_at(@words, cue.end) is not none
+    else => false
+  }
+
+  if is_joined and is_plain and cue.is_closed(@words) { @add(at, cue, roster) } else { none }
+}
+
+// Records that the subject did what the cue says. Returns where its phrase ends.
+fn Scan.add(edit self, start: Size, cue: Cue, roster: Roster) -> Size {
+  end = tail_end(@words, cue.end, roster)
+  tail = @words[cue.end..end].list()
+  is_past = earlier_meeting.begin(tail)
+    or (cue.act is :absent | :present and (earlier_meeting.are_in(tail) or months.are_in(tail)))
+  if is_past or (cue.act.is_vote() and amendment_words.are_in(tail.first_items(3))) { return end }
+
+  time = time_near(@words, start, cue.end, end)
+  is_later = start > 0 and @words[start - 1].text == "then" and is_business(@words[..start - 1])
+  act: Act = if @words[cue.end - 1].text == "excused" and time != "" { :left } else { cue.act }
+  since = @deeds.size
+  for who in copy @subject {
+    @add_deed(Deed { who, act, time, is_view: cue.is_view, is_later })
+  }
+
+  if @deeds.size == since { return cue.end }
+
+  if not act.is_vote() { @veil(start, cue.end) }
+  if not act.is_attendance() { return @add_object(cue.end, @deeds.size - since, roster) }
+
+  // "Ford left before item 4" still speaks of that item.
+  if not tail.any(word => word.text == "item") { @veil(cue.end, end) }
+  end
+}
+
+// Other people are ignored, unless they're said to have voted.
+fn Scan.add_deed(edit self, deed: Deed) {
+  if deed.who is :stranger(name) and (not deed.act.is_vote() or crowds.are_in(words_of(name))) {
+    return
+  }
+
+  @deeds.push(deed)
+}
+
+// Gives the last `count` deeds the items that the words from `start` on say that they're on.
+fn Scan.add_object(edit self, start: Size, count: Int, roster: Roster) -> Size {
+  from = reflexives.end_at(@words, start) else start
+  act = (@deeds.last() else return from).act
+  first = copy (@words.get(from) else return from)
+  is_cited = first.text is "item" | "items" or first.text[0].is_digit()
+  has_object = not @words[from - 1].ends_phrase
+    and (first.text is "from" | "on"
+      or (is_cited
+        and act == :recused
+        and time_at(@words, from) is none
+        and find_tally([first]) is none))
+  var end = tail_end(@words, from, roster)
+  if not has_object {
+    if act == :recused { @veil(start, end) }
+    return if act == :recused { end } else { from }
+  }
+
+  if first.written.starts_with("(") { end = part_end(@words, from) }
+  while more_of_object(@words, end, roster) is some(next) { end = next }
+  said = @words[if is_cited { from } else { from + 1 }..end].list()
+  object = said[..said.find_where(word => reasons.has(word)) else said.size]
+  for at in max(@deeds.size - count, 0)..@deeds.size { @deeds[at].object = object }
+
+  // In "Ford recused from 2c, which was approved", the item is the verdict's too.
+  if act is :recused | :abstained and @words.get(end)?.text != "which" { @veil(start, end) }
+  end
+}
+
+fn Scan.veil(edit self, start: Size, end: Size) {
+  for at in start..end { @words[at].is_veiled = true }
+}
+
+// Whether a name or a heading could begin here.
+fn is_start(words: [Word], at: Size) -> Bool {
+  ends_part(words, at)
+    or openers.has(words[at - 1])
+    or words[at - 1].text[0].is_digit()
+    or is_verdict_word(words[at - 1])
+    or cue_at(words, at - 1)?.end == at
+}
+
+// Whom the name at `start` means, and where it ends. "Ford/Lind" means two.
+fn name_at(words: [Word], start: Size, roster: Roster) -> (List<Who>, Size)? {
+  word = try words.get(start)
+  if pair_in(word) is some((first, second)) {
+    both = [first, second].filter_map(half => name_at(words_of(half), 0, roster)?.0).flatten()
+    return if both.all(who => who is :stranger(_)) { none } else { (both, start + 1) }
+  }
+
+  from = if word.text == "the" and start + 1 < words.size { start + 1 } else { start }
+  if roster.named_at(words, from) is some((members, end))
+      and (words[end - 1].is_capitalized() or is_start(words, start))
+      and not words[end - 1].written.contains("'s") {
+    who: Who = if members is [only] {
+      :member(only)
+    } else {
+      :either(name_in(words[start..end]), members)
+    }
+
+    return ([who], end)
+  }
+
+  var end = start
+  while end < words.size
+      and could_be_stranger(words, end)
+      and (end == start or not ends_part(words, end)) {
+    end += 1
+  }
+
+  if end > start { ([Who.stranger(name_in(words[start..end]))], end) } else { none }
+}
+
+// The name after "Chen," or "Chen and". A mover and a seconder begin no list.
+fn next_name(words: [Word], end: Size, roster: Roster) -> (List<Who>, Size)? {
+  if pair_in(words[end - 1]) is not none { return none }
+  if words.get(end)?.text is some("and" | "&") { return name_at(words, end + 1, roster) }
+  if words[end - 1].written.ends_with(",") { name_at(words, end, roster) } else { none }
+}
+
+fn could_be_stranger(words: [Word], at: Size) -> Bool {
+  word = words[at]
+  word.is_capitalized()
+    and not (openers.has(word) or vote_talk.begin(words[at..]) or is_verdict_word(word))
+    and cue_at(words, at) is none
+}
+
+// The cue that says what the name that ends at `end` did. In "Lind, Noes: Ford", there's none.
+fn cue_after(words: [Word], end: Size, roster: Roster) -> Cue? {
+  cue = try cue_at(words, end)
+  has_name_next = name_at(words, cue.end, roster) is not none
+  is_heading = words[cue.end - 1].written.ends_with(":")
+    or (words[end - 1].written.ends_with(",")
+      and not ends_part(words, cue.end)
+      and words[end].text != "who")
+  if is_heading or not (cue.is_closed(words) or (has_name_next and cue.act.is_vote())) {
+    return none
+  }
+
+  cue
+}
+
+// Where the part that has the word at `start` ends.
+fn part_end(words: [Word], start: Size) -> Size {
+  var end = start + 1
+  while not ends_part(words, end) and words[end].text is not "and" | "&" | "but" | "then" {
+    end += 1
+  }
+
+  end
+}
+
+// Where the words that go on from a cue end. A verdict or another member isn't among them.
+fn tail_end(words: [Word], start: Size, roster: Roster) -> Size {
+  is_bracketed = words.get(start)?.written.starts_with("(") == true and cue_at(words, start) is none
+  if start == words.size or words[start].text is "and" | "but" | "then" { return start }
+  if ends_part(words, start) and not is_bracketed { return start }
+  end = part_end(words, start)
+  has_result = read_statement(nowhere, words[start..end]).result is not none
+  for at in start..end {
+    is_result = has_result and (is_verdict_word(words[at]) or find_tally([words[at]]) is not none)
+    if is_result or is_deed_at(words, at, roster) { return at }
+  }
+
+  end
+}
+
+fn is_deed_at(words: [Word], at: Size, roster: Roster) -> Bool {
+  (_, end) = name_at(words, at, roster) else return false
+  cue_after(words, end, roster) is not none
+}
+
+// Where the next part ends, if it only lists more items or describes them.
+fn more_of_object(words: [Word], start: Size, roster: Roster) -> Size? {
+  at = if (try words.get(start)).text is "and" | "&" { start + 1 } else { start }
+  if at == words.size or (at == start and not ends_part(words, at)) { return none }
+  end = part_end(words, at)
+  is_other = is_business(words[at..end])
+    or words[at].text is "but" | "then" | "which" | "with"
+    or roster.named_at(words, at) is not none
+    or is_deed_at(words, at, roster)
+    or cue_at(words, at) is not none
+    or find_pull(words[at..end]) is not none
+  if is_other { none } else { end }
+}
+
+const nowhere = Place { line: 0, clause: 0 }
+
+fn is_business(words: [Word]) -> Bool {
+  statement = read_statement(nowhere, words)
+  statement.proposal?.is_tentative == false
+    or statement.result is not none
+    or statement.seconder is not none
+}
+
+// The time that follows the cue, or else one just before the name.
+fn time_near(words: [Word], name: Size, cue_end: Size, end: Size) -> Text {
+  for at in cue_end..=end {
+    if time_at(words, at) is some((time, _)) { return time }
+  }
+
+  for at in max(name, 2) - 2..name {
+    if time_at(words, at) is some((time, time_end)) and time_end == name { return time }
+  }
+
+  ""
+}
