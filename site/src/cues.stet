@@ -122,7 +122,8 @@ pub fn Cue.is_closed(self, words: [Word]) -> Bool {
   if ends_part(words, @end) { return true }
   match @act {
     :recused | :abstained => rest[0].text != "none"
-    :aye | :no => @says_voted or after_vote.begin(rest)
+    // The full stop of "Ford N. Passed" ends no sentence, since it may be an initial's.
+    :aye | :no => @says_voted or after_vote.begin(rest) or words[@end - 1].written is "Y." | "N."
     else => rooms.begin(rest)
       or circumstances.begin(rest)
       or time_at(words, @end) is not none

@@ -4,7 +4,7 @@ import ./cues { Act, Cue, cue_at, ends_part, heading_at, rooms, time_at }
 import ./floor { Place }
 import ./keywords { months }
 import ./names { name_in, pair_in }
-import ./pulls { find_pull }
+import ./pulls { words_of_leaving }
 import ./results { amendment_words, earlier_meeting, is_verdict_word, vote_talk }
 import ./roster { Roster, number_in }
 import ./statement { read_statement }
@@ -61,7 +61,10 @@ const crowds = Phrases("""
 const excepting = Phrases("except, except for, but")
 const unanimity = Phrases("unanimous, unanimously, favor, favour, ayes, aye")
 const reflexives = Phrases("himself, herself, themselves, themself, self")
-const reasons = Phrases("because, due, as, since, citing, owing, given, per, over")
+
+const reasons = Phrases(
+  "because, due, as, since, citing, owing, given, per, over, with, after, before, while, when"
+)
 
 // `list` is the previous clause's. Until business `has_begun`, a roll call is a list of those
 // present.
@@ -177,7 +180,11 @@ fn Scan.read_name(
   if @list is some(act) and @is_on_list(start, end, roster) {
     is_exception = @subject == [:unnamed]
     for who in named { @add_deed(Deed { who, act, is_exception }) }
-    if act == :recused { return @add_object(end, named.size, roster) }
+    if act == :recused and named[0] is not :stranger(_) {
+      @veil(start, end)
+      return @add_object(end, named.size, roster)
+    }
+
     if act.is_attendance() { @veil(start, end) }
     return end
   }
@@ -238,8 +245,7 @@ fn Scan.add(edit self, start: Size, cue: Cue, roster: Roster) -> Size {
   if not act.is_vote() { @veil(start, cue.end) }
   if not act.is_attendance() { return @add_object(cue.end, @deeds.size - since, roster) }
 
-  // "Ford left before item 4" still speaks of that item.
-  if not tail.any(word => word.text == "item") { @veil(cue.end, end) }
+  @veil_if_idle(cue.end, end)
   end
 }
 
@@ -256,33 +262,62 @@ fn Scan.add_deed(edit self, deed: Deed) {
 fn Scan.add_object(edit self, start: Size, count: Int, roster: Roster) -> Size {
   from = reflexives.end_at(@words, start) else start
   act = (@deeds.last() else return from).act
-  first = copy (@words.get(from) else return from)
-  is_cited = first.text is "item" | "items" or first.text[0].is_digit()
-  has_object = not @words[from - 1].ends_phrase
-    and (first.text is "from" | "on"
-      or (is_cited
-        and act == :recused
-        and time_at(@words, from) is none
-        and find_tally([first]) is none))
   var end = tail_end(@words, from, roster)
-  if not has_object {
-    if act == :recused { @veil(start, end) }
-    return if act == :recused { end } else { from }
+  object_start = object_at(@words, from, act) else {
+    if act != :recused { return from }
+    @veil_if_idle(start, end)
+    return end
   }
 
-  if first.written.starts_with("(") { end = part_end(@words, from) }
   while more_of_object(@words, end, roster) is some(next) { end = next }
-  said = @words[if is_cited { from } else { from + 1 }..end].list()
-  object = said[..said.find_where(word => reasons.has(word)) else said.size]
+  said = @words[min(object_start, end)..end].list()
+  object = before_reason(said)
   for at in max(@deeds.size - count, 0)..@deeds.size { @deeds[at].object = object }
 
   // In "Ford recused from 2c, which was approved", the item is the verdict's too.
-  if act is :recused | :abstained and @words.get(end)?.text != "which" { @veil(start, end) }
+  object_end = end - said.size + object.size
+  is_own = @words.get(end)?.text != "which" and is_idle(said)
+  if act is :recused | :abstained and is_own {
+    @veil(start, object_end)
+    @veil_if_idle(object_end, end)
+  }
+
   end
+}
+
+fn before_reason(words: [Word]) -> [Word] {
+  words[..words.find_where(word => reasons.has(word)) else words.size]
+}
+
+// Where the items begin, in "from 2c", "on the minutes" or "recused (2c)".
+fn object_at(words: [Word], at: Size, act: Act) -> Size? {
+  first = try words.get(at)
+  if words[at - 1].ends_phrase { return none }
+  if first.text is "from" | "on" { return at + 1 }
+  is_number =
+    first.text[0].is_digit() and time_at(words, at) is none and find_tally([first]) is none
+  if act == :recused and (is_number or first.text is "item" | "items") { at } else { none }
 }
 
 fn Scan.veil(edit self, start: Size, end: Size) {
   for at in start..end { @words[at].is_veiled = true }
+}
+
+// "Ford left before item 4" still speaks of that item.
+fn Scan.veil_if_idle(edit self, start: Size, end: Size) {
+  has_number =
+    @words[start..end].any(word => word.text[0].is_digit() and time_at([word], 0) is none)
+  if not has_number and is_idle(@words[start..end]) { @veil(start, end) }
+}
+
+// No motion, vote, pull or veto would be lost with these words.
+fn is_idle(words: [Word]) -> Bool {
+  statement = read_statement(nowhere, words)
+  statement.proposal is none
+    and statement.result is none
+    and statement.seconder is none
+    and words_of_leaving(words).is_empty()
+    and not words.any(word => word.text.starts_with("veto"))
 }
 
 // Whether a name or a heading could begin here.
@@ -373,7 +408,9 @@ fn tail_end(words: [Word], start: Size, roster: Roster) -> Size {
   has_result = read_statement(nowhere, words[start..end]).result is not none
   for at in start..end {
     is_result = has_result and (is_verdict_word(words[at]) or find_tally([words[at]]) is not none)
-    if is_result or is_deed_at(words, at, roster) { return at }
+    is_member =
+      words[at].is_capitalized() and is_start(words, at) and roster.named_at(words, at) is not none
+    if is_result or is_member or is_deed_at(words, at, roster) { return at }
   }
 
   end
@@ -389,12 +426,16 @@ fn more_of_object(words: [Word], start: Size, roster: Roster) -> Size? {
   at = if (try words.get(start)).text is "and" | "&" { start + 1 } else { start }
   if at == words.size or (at == start and not ends_part(words, at)) { return none }
   end = part_end(words, at)
-  is_other = is_business(words[at..end])
+
+  // "2b held" says something else of its item.
+  named = before_reason(words[at..end])
+  has_number = named.any(word => word.text[0].is_digit())
+  is_other = not is_idle(words[at..end])
+    or (has_number and not named.all(word => word.text[0].is_digit() or word.text == "item"))
     or words[at].text is "but" | "then" | "which" | "with"
     or roster.named_at(words, at) is not none
     or is_deed_at(words, at, roster)
     or cue_at(words, at) is not none
-    or find_pull(words[at..end]) is not none
   if is_other { none } else { end }
 }
 

@@ -6,6 +6,10 @@ import ./outcome { Outcome }
 pub data Place { line: Int, clause: Int }
 pub Place is Json
 
+pub fn Place.is_before(self, other: Place) -> Bool {
+  @line < other.line or (@line == other.line and @clause < other.clause)
+}
+
 pub table Purpose | label: Str          | is_main: Bool {
   main            | "Main motion"       | true
   bundle          | "Bundle"            | true
@@ -106,6 +110,11 @@ pub fn Moment.origin(self) -> Place {
 
 pub fn Moment.purpose(self) -> Purpose? {
   if @event is :moved(motion) | :ended(motion, _) { motion.purpose } else { none }
+}
+
+// A vote is taken here, even if it fits no motion.
+pub fn Moment.is_vote(self) -> Bool {
+  @event is :ended(_, vote) | :remark(:stray(vote)) and vote.ending is :carried | :failed | :unclear
 }
 
 pub fn Moment.is_passage(self) -> Bool { @event is :ended(_, vote) and vote.ending == :carried }

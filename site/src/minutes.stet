@@ -13,10 +13,12 @@ import ./keywords { keywords }
 import ./notes { read_notes }
 import ./outcome { Outcome }
 import ./pairs { find_pair, may_be_wording }
+import ./placing { Context, Placed, place_deeds }
 import ./pulls { Pull, find_pull, words_of_leaving }
 import ./results {
   Result, Verdict, amendment_words, as_amended, earlier_meeting, hearsay, main_words, vote_talk,
 }
+import ./roster { Roster }
 import ./sidetracks { name_size }
 import ./standing
 import ./statement { Proposal, Statement, changing, delaying, proposing }
@@ -34,6 +36,7 @@ part following/conditions
 part following/results
 part following/votes
 part following/vetoes
+part following/members
 
 // What the clerk has said about one clause of her notes.
 pub type Choice =
@@ -74,7 +77,7 @@ pub Answer is Json
 pub data Unlisted { item: Int, place: Place, guess: Int? }
 
 // `items` has the agenda's items, and then one for each unlisted motion.
-pub data Minutes { items: List<Item>, unlisted: List<Unlisted>, floor: Floor }
+pub data Minutes { items: List<Item>, unlisted: List<Unlisted>, floor: Floor, deeds: List<Placed> }
 
 type Reader {
   index: Index,
@@ -106,6 +109,8 @@ type Reader {
   revived: Int? = none,
   // The clause before this one spoke of the main motion, and gave no vote.
   is_on_main: Bool = false,
+  // Where the meeting was at each clause that tells of a member.
+  contexts: Map<Place, Context> = Map(),
 }
 
 pub fn follow(
@@ -114,12 +119,13 @@ pub fn follow(
   marks: [Mark],
   answers: [Answer] = [],
   heading: [Text] = [],
+  roster: Roster = Roster {},
 ) -> Minutes {
   claim result.floor.picks == picks_in(items, marks)
 
   picks = picks_in(items, marks)
   var reader = Reader { index: Index(items), marks, answers, floor: Floor(picks) }
-  statements = read_notes(notes, reader.index, heading)
+  statements = read_notes(notes, reader.index, heading, roster)
   reader.read_all(statements)
 
   // A mention has done things, such as end the pending motion, by the time that it's known for one.
@@ -135,7 +141,8 @@ pub fn follow(
     reader.read_all(statements)
   }
 
-  Minutes { items: reader.index.items, unlisted: reader.unlisted, floor: reader.floor }
+  deeds = place_deeds(statements, reader.contexts, reader.floor.log, reader.index)
+  Minutes { items: reader.index.items, unlisted: reader.unlisted, floor: reader.floor, deeds }
 }
 
 // Her answers to which item a motion was on, where all that she picked is on the agenda.
@@ -202,6 +209,7 @@ fn Reader.read(edit self, statement: Statement) {
   for item in @vetoed(statement, business) { @floor.remark(@place, :vetoed(item)) }
   @note_doubts(statement)
   for item in @moved_from_bundle(statement, stage, since) { @note_doubt(item) }
+  @note_members(statement)
 
   // Each line gets a moment, so that the page can say what was pending during it.
   if @floor.log.last()?.place.line != @place.line { @floor.remark(@place, :discussion) }

@@ -3,12 +3,15 @@ import ./abbreviations { runs_on, spelled_out }
 import ./ballots { Poll, find_poll, has_uncounted }
 import ./bodies { hosts_in, with_bodies }
 import ./citations { with_plain_numbers }
+import ./cues { Act, time_at }
+import ./deeds { Deed, find_deeds }
 import ./floor { Place }
 import ./index { Index }
 import ./intent { intent_of }
 import ./numbering { read_numbering }
 import ./pairs { find_pair }
 import ./results { Result, amendment_words, main_words, qualifies_count, vote_talk }
+import ./roster { Roster }
 import ./statement { Proposal, Statement, read_paired, read_statement }
 import ./tally { Tally, find_tally }
 import ./words { Phrases, Span, Word, words_of }
@@ -22,18 +25,26 @@ const shortened = Phrases("""
 
 const before_letters = Phrases("item, and, through, to, pulled, except")
 
-// `index` and `heading` are the agenda's. Every line that has words gets a statement.
-pub fn read_notes(text: Str, index: Index, heading: [Text] = []) -> List<Statement> {
+// `index`, `heading` and `roster` are the agenda's. Every line that has words gets a statement.
+pub fn read_notes(
+  text: Str,
+  index: Index,
+  heading: [Text] = [],
+  roster: Roster = Roster {},
+) -> List<Statement> {
   hosts = hosts_in(heading)
   amended = index.items.flat_map(item => amended_things(words_of(item.title)))
   has_dashed_numbers = index.items.any(item => item.number.has('-'))
-  var statements = List<Statement>()
+  var statements = List<Statement>(), list: Act? = none
   for line, written in text.lines() {
     said = with_bodies(line_words(written, amended), statements.last()?.words else [], hosts, index)
     for (clause, words) in numbered_clauses(said, has_dashed_numbers) {
-      found = find_poll(words, is_expected: statements.last()?.poll is not none)
-      var statement = read_clause(Place { line, clause }, found?.1 else words, index)
-      (statement.words, statement.poll) = (words, found?.0)
+      scan = find_deeds(words, roster, list, has_begun: statements.any(it => is_business(it)))
+      list = scan.list
+      found = find_poll(scan.words, is_expected: statements.last()?.poll is not none)
+      var statement = read_clause(Place { line, clause }, veiled(found?.1 else scan.words), index)
+      (statement.words, statement.poll) = (veiled(scan.words), found?.0)
+      statement.deeds = if clause == 0 { with_time(scan.deeds, written) } else { scan.deeds }
       statement.sentence = sentence_of(statement.place, statements.last())
       join_to_earlier(edit statements, edit statement, index)
       statements.push(statement)
@@ -45,6 +56,19 @@ pub fn read_notes(text: Str, index: Index, heading: [Text] = []) -> List<Stateme
   }
 
   statements
+}
+
+// Leaves each veiled word as it was written, and without a meaning.
+fn veiled(words: [Word]) -> List<Word> {
+  words.map(word => if word.is_veiled { Word { ..word, text: "~" } } else { word })
+}
+
+// In "7:15 Moss arrived", the time is the line's.
+fn with_time(deeds: [Deed], line: Str) -> List<Deed> {
+  deeds.map(deed => Deed {
+    ..deed,
+    time: if deed.time == "" { time_at(words_of(line), 0)?.0 else "" } else { deed.time },
+  })
 }
 
 fn read_clause(place: Place, words: [Word], index: Index) -> Statement {

@@ -95,7 +95,7 @@ pub fn Review.new(meeting: Meeting) -> Review {
   }
 
   agenda = read_agenda(meeting.agenda)
-  minutes = follow(agenda.items, meeting.notes, meeting.marks, meeting.answers, agenda.heading)
+  minutes = follow(agenda.items, meeting.notes, meeting.marks, meeting.answers, agenda.heading, agenda.roster)
   review_of(agenda, minutes, meeting)
 }
 

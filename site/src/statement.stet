@@ -1,5 +1,6 @@
 // Reads what one clause says: who moved what, and how it ended.
 import ./ballots { Poll }
+import ./deeds { Deed }
 import ./floor { Place }
 import ./intent { begins_with_agenda }
 import ./names { name_end, name_in, name_start, remove_span, take_pair, take_seconder }
@@ -25,6 +26,7 @@ pub data Statement {
   seconder: Text? = none,
   result: Result? = none,
   poll: Poll? = none,
+  deeds: List<Deed> = [],
 }
 
 // The same clause, with nothing in it taken for a motion.
