@@ -43,6 +43,7 @@ const action = Phrases("""
   consideration, ordinance, resolution
   """)
 
+const after_things = Phrases("and, &, of, for, to, until, in, at, the, meeting")
 const updating = Phrases("update to, updates to")
 const audiences = Phrases("council, the council, board, the board")
 
@@ -428,6 +429,17 @@ fn has_left_consent(title: Str) -> Bool {
 
 // How the page names an item, such as "7a Library roof".
 pub fn Item.name(self) -> Text { "{@number} {@title}".trim() }
+
+// It's routine, and its title is about one of these things. "Attendance policy" isn't attendance.
+pub fn Item.is_just(self, things: Phrases) -> Bool {
+  words = words_of(@title.replace("/", " and "))
+  span = things.find(words) else return false
+  is_whole = span.end == words.size
+    or words[span.end - 1].ends_phrase
+    or after_things.has(words[span.end])
+    or words[span.end].written.starts_with("(")
+  is_whole and (@is_routine or routine.cover(words.filter(word => word.text != "and")))
+}
 
 // Its title, without what that says of the votes that it needs.
 pub fn Item.title_words(self) -> List<Word> {

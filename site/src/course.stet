@@ -14,7 +14,7 @@ pub fn stretches(review: Review) -> List<Stretch> {
     items = run[0]
     share = F64(run.size) / F64(max(items.size, 1))
     is_pull = review.log[start..start + run.size].all(
-      moment => moment.event is :remark(:pulled(_) | :discussion)
+      moment => moment.event is :remark(:pulled(_) | :discussion | :attendance)
     )
     for place, item in items {
       from = F64(start) + F64(place) * share

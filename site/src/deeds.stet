@@ -18,6 +18,10 @@ pub type Who =
   // As in "with one abstention".
   | unnamed
 
+pub fn Who.may_be(self, member: Int) -> Bool {
+  self == :member(member) or (self is :either(_, members) and members.has(member))
+}
+
 pub data Deed {
   who: Who,
   act: Act,

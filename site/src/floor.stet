@@ -82,6 +82,8 @@ pub type Remark =
   // place, it's on whichever that motion was.
   | in_question(Fork)
   | vetoed(item: Int)
+  // A member comes, goes or is recused, or the attendance is taken.
+  | attendance
   // A vote that fits no pending motion.
   | stray(Vote)
 

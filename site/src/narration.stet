@@ -1,5 +1,5 @@
 // Puts the moments of the meeting into words, and beside the lines that they came from.
-import ./floor { Moment, Motion, Remark, Vote }
+import ./floor { Moment, Motion, Place, Remark, Vote }
 import ./review { Review }
 
 // `pending` tells an amendment to the main motion from an amendment to an amendment.
@@ -22,7 +22,7 @@ pub fn caption(review: Review, moment: Moment) -> Text {
       if motion.purpose is :amendment | :bundle | :regrouped { "{name} moved" } else { name }
     }
     :ended(motion, vote) => "{motion_name(motion, moment.pending)} {result_of(vote)}"
-    :remark(remark) => remark_caption(review, remark)
+    :remark(remark) => remark_caption(review, moment.place, remark)
   }
 }
 
@@ -31,7 +31,7 @@ fn result_of(vote: Vote) -> Text {
   "{vote.ending.label} {tally}".trim()
 }
 
-fn remark_caption(review: Review, remark: Remark) -> Text {
+fn remark_caption(review: Review, place: Place, remark: Remark) -> Text {
   match remark {
     :discussion => "Discussion"
     :taken_up(_) => "Taken up"
@@ -39,10 +39,32 @@ fn remark_caption(review: Review, remark: Remark) -> Text {
     :pulled(item) => "{short_name(review, item)} pulled"
     :singled_out(item) => "{short_name(review, item)} singled out"
     :vetoed(item) => "{short_name(review, item)} vetoed"
+    :attendance => attendance_caption(review, place)
     :in_question(_) => "Which item?"
     :pulled_unknown => "Something pulled"
     :stray(_) => "Vote with no motion"
   }
+}
+
+fn attendance_caption(review: Review, place: Place) -> Text {
+  told = review.deeds.filter(it => it.place == place).filter_map(it => {
+    :member(member) = it.deed.who else return none
+    name = review.roster.members[member].name
+    match it.deed.act {
+      :recused if not it.items.is_empty() => some("{name} recused from {names_of(review, it.items)}")
+      :absent | :arrived | :left | :returned | :recused => some("{name} {it.deed.act.name}")
+      else => none
+    }
+  })
+
+  if told.is_empty() { "Attendance" } else { told.join(", ") }
+}
+
+// Who's in the room, and whether they're a quorum.
+pub fn room_at(review: Review, place: Place) -> (Text, Bool) {
+  present = review.present_at(place)
+  names = present.map(member => copy review.roster.members[member].name).join(", ")
+  (if names == "" { "Nobody" } else { names }, present.size >= review.roster.quorum)
 }
 
 // An item's number, or its title if it has none.

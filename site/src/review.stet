@@ -1,9 +1,11 @@
 // Gives each item its one outcome, and lists what the clerk still has to resolve.
 import ./agenda { Agenda, Item, read_agenda }
+import ./attendance { Presence, attendance_of }
 import ./floor { Fork, Moment, Place, keeps_to }
 import ./meeting { Meeting, Ruling, current_reading }
 import ./minutes { Minutes, Unlisted, follow, picks_in }
 import ./outcome { Outcome }
+import ./placing { Placed }
 import ./roster { Roster }
 import ./standing { Gap, Standing, decision_at, standing_of }
 
@@ -36,6 +38,9 @@ pub type Review {
   pub readonly items: List<Item>,
   pub readonly unlisted: List<Unlisted>,
   pub readonly log: List<Moment>,
+  // What the notes say that members did, and each member's part in the meeting.
+  pub readonly deeds: List<Placed>,
+  pub readonly attendance: List<Presence>,
   pub readonly fates: List<Fate>,
   pub readonly questions: List<Question>,
   // For each clause that's in question, what it may have been on.
@@ -107,6 +112,7 @@ fn review_of(agenda: Agenda, minutes: Minutes, meeting: Meeting) -> Review {
   }
 
   log = minutes.floor.log
+  attendance = attendance_of(agenda.roster.members.size, minutes.deeds, log)
   waiting = minutes.unlisted.filter(unlisted => meeting.choice_at(unlisted.place) != :added)
   fates = List.filled_by(minutes.items.size, item => {
     fate_of(standing_of(log, item), meeting.ruling_on(minutes.items[item].key))
@@ -129,7 +135,7 @@ fn review_of(agenda: Agenda, minutes: Minutes, meeting: Meeting) -> Review {
   }
 
   forks = forks_in(log)
-  Review { heading: agenda.heading, roster: agenda.roster, items: minutes.items, unlisted: minutes.unlisted, log, fates, questions, forks }
+  Review { heading: agenda.heading, roster: agenda.roster, items: minutes.items, unlisted: minutes.unlisted, log, deeds: minutes.deeds, attendance, fates, questions, forks }
 }
 
 fn forks_in(log: [Moment]) -> Map<Place, Fork> {
@@ -318,4 +324,9 @@ pub fn Review.items_at(self, at: Int) -> List<Int> {
     :remark(:settled(item, _) | :pulled(item) | :vetoed(item)) => [item]
     :remark(_) => []
   }
+}
+
+// The members who are in the room at a clause of the notes.
+pub fn Review.present_at(self, place: Place) -> List<Int> {
+  List.filled_by(@attendance.size, member => member).filter(it => @attendance[it].is_there(place))
 }

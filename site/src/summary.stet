@@ -1,5 +1,6 @@
 // The action summary, and the business that's carried over to the next meeting.
 import fields
+import ./attendance { Change }
 import ./floor { Moment, Motion, Vote }
 import ./outcome { Outcome }
 import ./review { Review }
@@ -261,6 +262,30 @@ pub fn carried_business(review: Review) -> List<Carried> {
 pub fn title(review: Review) -> Text { review.heading.first() else "Untitled meeting" }
 pub fn subtitle(review: Review) -> Text { review.heading[min(1, review.heading.size)..].join(", ") }
 
+// Those who came, with any times, and those who didn't. It's empty if the agenda lists no members.
+pub fn attendance_lines(review: Review) -> List<Text> {
+  var present = List<Text>(), absent = List<Text>()
+  for member, presence in review.attendance {
+    name = review.roster.members[member].name
+    times = presence.changes.map(change => change_text(change)).join(", ")
+    edit list = if presence.is_ever_there() { present } else { absent }
+    list.push(if times == "" { name } else { "{name} ({times})" })
+  }
+
+  [("Present", present), ("Absent", absent)]
+    .filter(((_, names)) => not names.is_empty())
+    .map(((label, names)) => "{label}: {names.join(", ")}.")
+}
+
+fn change_text(change: Change) -> Text {
+  match change.act {
+    :arrived if change.time != "" => "from {change.time}"
+    :arrived => "arrived late"
+    :left | :returned => "{change.act.name} {change.time}".trim()
+    else => if change.is_there { "present later" } else { "absent later" }
+  }
+}
+
 // The whole summary, to paste into an email or the minutes.
 pub fn summary_text(review: Review) -> Text {
   // After its heading, it has each row of the summary and then just what's carried over.
@@ -290,6 +315,7 @@ fn heading_text(review: Review) -> Text {
     lines.push("Draft, with {open.with_noun("question", "questions")} still open")
   }
 
+  if not review.attendance.is_empty() { lines.push("\n{attendance_lines(review).join("\n")}") }
   "{lines.join("\n")}\n"
 }
 

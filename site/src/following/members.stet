@@ -1,8 +1,22 @@
 // What a clause that tells of a member does to the meeting.
 part of minutes
 
+const rolls = Phrases("roll call, roll-call, attendance")
+const apologies = Phrases("apologies")
+
 fn Reader.note_members(edit self, statement: Statement) {
   if statement.deeds.is_empty() { return }
   topic = @topic.filter(item => @topic.size == 1 or not @was_pulled(item))
   @contexts[@place] = Context { topic, discussed: if @mentions.is_empty() { [] } else { @discussed } }
+
+  acts = statement.deeds.map(deed => deed.act)
+  if acts.any(act => not act.is_vote()) { @floor.remark(@place, :attendance) }
+  if acts.any(act => act is :present | :listed | :absent) { @note_heard(rolls) }
+  if acts.has(:absent) { @note_heard(apologies) }
+}
+
+// The meeting stays on the item that it's on.
+fn Reader.note_heard(edit self, things: Phrases) {
+  item = @index.items.find_where(item => item.is_just(things)) else return
+  if @standing_outcome(item) is none { @floor.remark(@place, :settled(item, :noted)) }
 }

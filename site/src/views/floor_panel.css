@@ -1,6 +1,9 @@
 header { display: flex; align-items: center; padding: 0.4rem 0.5rem 0 0.9rem; }
 h2 { flex: 1; margin: 0; font-size: 1.15rem; }
 .happening { margin: 0 0.9rem; color: var(--muted-foreground); font-size: 0.78rem; }
+.room { margin: 0 0.9rem; color: var(--muted-foreground); font-size: 0.78rem; line-height: 1.3; }
+.room strong { color: var(--approved); }
+.room.short strong { color: var(--lost); }
 
 .pile { display: grid; gap: 3px; align-content: safe end; margin: 0; padding: 0.35rem 0.7rem 0.7rem; list-style: none; }
 .pile .nothing { margin: 0; padding: 2rem 0; font-size: 0.9rem; }

@@ -1,8 +1,8 @@
 // The motions that were pending at one moment, with the next to be voted on at the top.
 import icons { Icon }
 import ../desk
-import ../floor { Motion }
-import ../narration { caption, motion_name, names_of }
+import ../floor { Motion, Place }
+import ../narration { caption, motion_name, names_of, room_at }
 import ../spotlight
 import ../summary { movers_of }
 
@@ -16,6 +16,7 @@ pub view FloorPanel() {
       <p class="happening" role="status">
         "Line {moment.place.line + 1}: {caption(desk.review, moment)}"
       </p>
+      if not desk.review.attendance.is_empty() { <Room place={moment.place}/> }
       <ol class="scroll pile">
         for depth, motion in reverse moment.pending key depth {
           <PendingMotion motion={motion} name={motion_name(motion, moment.pending)} depth={depth}/>
@@ -26,6 +27,15 @@ pub view FloorPanel() {
       <p class="nothing">"Motions will pile up here as they're made."</p>
     }
   </section>
+}
+
+view Room(place: Place) {
+  (names, is_quorum) = room_at(desk.review, place)
+
+  <p class="room" class.short={not is_quorum}>
+    <strong>{if is_quorum { "Quorum: " } else { "No quorum: " }}</strong>
+    <span>{names}</span>
+  </p>
 }
 
 view Transport(at: Int) {

@@ -30,6 +30,8 @@ header h2 { margin: 0; font-size: 2rem; }
   background: var(--open-wash);
 }
 
+.attendance p { max-width: none; margin: 0; }
+
 .action-table :global(tr) { --row-background: var(--card); }
 .action-table :global(td) { padding-block: 0.55rem; vertical-align: top; white-space: normal; }
 .named { display: grid; grid-template-columns: minmax(1.6rem, auto) 1fr; gap: 0.4rem; font-weight: 600; }

@@ -49,6 +49,11 @@ pub view Report() {
         <button class="small" on.click={desk.show(:review)}>"Back to the review"</button>
       </p>
     }
+    if not desk.review.attendance.is_empty() {
+      <section class="attendance" aria-label="Attendance">
+        for line in summary.attendance_lines(desk.review) { <p>{line}</p> }
+      </section>
+    }
     <ActionTable/>
     <CarriedOver/>
   </article>
