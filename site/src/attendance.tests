@@ -45,7 +45,7 @@ test opening {
 // How many members there are at each vote.
 fn at_votes(notes: Str) -> List<Int> {
   review = Review(meeting_of(notes))
-  review.log.filter(it => it.is_vote()).map(it => Int(review.present_at(it.place).size))
+  review.log.filter(it => it.is_vote()).map(it => Int(review.council.present_at(it.place).size))
 }
 
 test at_votes {

@@ -2,6 +2,7 @@
 import ./floor { Ending, Motion }
 import ./narration { topics }
 import ./review { Review }
+import ./standing { standing_of }
 
 // A run of moments that was spent on one item. Items that were dealt with together share the run,
 // each with an equal part of it.
@@ -54,9 +55,29 @@ pub fn most_tangled(review: Review) -> Int? {
 // The moment that gave an item its outcome, or else the last that bore on it.
 pub fn last_word_on(review: Review, item: Int) -> Int? {
   if review.fates[item] is :by_notes(_, at) { return at }
+  if review.fates[item] == :unresolved(:vote_falls)
+      and standing_of(review.log, item) is :decided(_, at) {
+    return at
+  }
+
   for at in reverse 0..review.log.size {
     if review.items_at(at).has(item) { return at }
   }
 
   none
+}
+
+// The line of a vote that can't stand, or the one that has the name that's at fault.
+pub fn line_at_fault(review: Review, item: Int) -> Int? {
+  vote = review.log[try last_word_on(review, item)].place
+  some(:falls(flaw)) = review.findings[item] else return none
+  named = review.council.deeds.filter(it => match flaw {
+    :not_a_member(name) => it.deed.who == :stranger(name)
+    :fits_several(name, members) => it.deed.who == :either(name, members)
+    :could_not_vote(member, _) | :not_unanimous(member) | :both_ways(member) =>
+      it.deed.who == :member(member) and it.deed.act.is_vote() and it.vote == vote
+    else => false
+  })
+
+  named.min_by(it => it.vote != vote)?.place.line else vote.line
 }

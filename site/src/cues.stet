@@ -2,7 +2,17 @@
 import ./words { Phrases, Word }
 
 // `listed` is being on a list of those present, which leaves the others off.
-pub type Act = present | listed | absent | arrived | left | returned | recused | aye | no | abstained
+pub type Act =
+  | present
+  | listed
+  | absent
+  | arrived
+  | left
+  | returned
+  | recused
+  | aye
+  | no
+  | abstained
 
 pub fn Act.is_vote(self) -> Bool { self is :aye | :no | :abstained }
 pub fn Act.is_attendance(self) -> Bool { not @is_vote() and self != :recused }

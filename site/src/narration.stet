@@ -1,6 +1,8 @@
 // Puts the moments of the meeting into words, and beside the lines that they came from.
+import ./division { Flaw, Side, number_on }
 import ./floor { Moment, Motion, Place, Remark, Vote }
 import ./review { Review }
+import ./standing { Gap }
 
 // `pending` tells an amendment to the main motion from an amendment to an amendment.
 pub fn motion_name(motion: Motion, pending: [Motion]) -> Text {
@@ -47,11 +49,12 @@ fn remark_caption(review: Review, place: Place, remark: Remark) -> Text {
 }
 
 fn attendance_caption(review: Review, place: Place) -> Text {
-  told = review.deeds.filter(it => it.place == place).filter_map(it => {
+  told = review.council.deeds.filter(it => it.place == place).filter_map(it => {
     :member(member) = it.deed.who else return none
-    name = review.roster.members[member].name
+    name = review.council.roster.members[member].name
     match it.deed.act {
-      :recused if not it.items.is_empty() => some("{name} recused from {names_of(review, it.items)}")
+      :recused if not it.items.is_empty() =>
+        some("{name} recused from {names_of(review, it.items)}")
       :absent | :arrived | :left | :returned | :recused => some("{name} {it.deed.act.name}")
       else => none
     }
@@ -62,9 +65,49 @@ fn attendance_caption(review: Review, place: Place) -> Text {
 
 // Who's in the room, and whether they're a quorum.
 pub fn room_at(review: Review, place: Place) -> (Text, Bool) {
-  present = review.present_at(place)
-  names = present.map(member => copy review.roster.members[member].name).join(", ")
-  (if names == "" { "Nobody" } else { names }, present.size >= review.roster.quorum)
+  present = review.council.present_at(place)
+  names = member_names(review, present)
+  (if names == "" { "Nobody" } else { names }, present.size >= review.council.roster.quorum)
+}
+
+// Why the item has no outcome, with the figures if its vote can't stand.
+pub fn reason_for(review: Review, item: Int, gap: Gap) -> Text {
+  if gap == :vote_falls and review.findings[item] is some(:falls(flaw)) {
+    flaw_text(review, flaw)
+  } else {
+    gap.reason
+  }
+}
+
+fn flaw_text(review: Review, flaw: Flaw) -> Text {
+  members = review.council.roster.members
+  match flaw {
+    :no_quorum(counted, quorum) => "Its vote had no quorum: {counted.with_noun("member", "members")} counted toward a quorum of {quorum}."
+    :too_many(votes, voters) =>
+      "Its count has {votes.with_noun("vote", "votes")}, and only {voters} could vote."
+    :could_not_vote(member, side) => "Its vote names {members[member].name}, who was {side.name}."
+    :against_count(count, sides) =>
+      "Its count, {count.text()}, doesn't fit its names: {sides_text(sides)}."
+    :not_unanimous(member) => "Its vote is called unanimous, but {members[member].name} voted no."
+    :could_not_carry(ayes, noes) => "It couldn't have carried, with at most {ayes.with_noun("aye", "ayes")} to {noes.with_noun("no", "noes")}."
+    :too_few(ayes, needed) => "It had {ayes.with_noun("aye", "ayes")} and needs {needed}."
+    :ayes_unknown(needed) => "The notes don't show how many ayes it had, and it needs {needed}."
+    :not_a_member(name) => "Its vote names {name}, who isn't a member."
+    :fits_several(name, fitting) =>
+      "Its vote depends on whether “{name}” is {member_names(review, fitting, " or ")}."
+    :both_ways(member) => "Its vote names {members[member].name} on two sides."
+  }
+}
+
+fn sides_text(sides: [Side]) -> Text {
+  (ayes, noes) = (number_on(sides, :aye), number_on(sides, :no))
+  (abstained, others) = (number_on(sides, :abstained), number_on(sides, :unrecorded))
+  named = "{ayes} for, {noes} against{if abstained > 0 { ", {abstained} abstaining" } else { "" }}"
+  "{named} and {others.with_noun("other voter", "other voters")}"
+}
+
+pub fn member_names(review: Review, members: [Int], joint: Str = ", ") -> Text {
+  members.map(member => copy review.council.roster.members[member].name).join(joint)
 }
 
 // An item's number, or its title if it has none.

@@ -5,7 +5,6 @@ import ./floor { Place }
 import ./meeting { Ruling, current_reading }
 import ./minutes { Answer, Choice, Mark }
 import ./outcome { Outcome }
-import ./standing { standing_of }
 
 // An item is held by its key, and a line by its text too, since another tab may move them.
 pub type Task = rule_on(item_key: Text) | rewrite(line: Int, text: Text)
@@ -33,7 +32,7 @@ pub fn record(item: Int, outcome: Outcome, note: Str = "") {
     item_key: desk.review.items[item].key,
     outcome,
     note: note.trim(),
-    over: standing_of(desk.review.log, item).outcome(),
+    over: desk.review.standing(item).outcome(),
     reading: current_reading,
   }
 

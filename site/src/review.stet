@@ -1,12 +1,12 @@
 // Gives each item its one outcome, and lists what the clerk still has to resolve.
 import ./agenda { Agenda, Item, read_agenda }
-import ./attendance { Presence, attendance_of }
+import ./attendance { attendance_of }
+import ./division { Finding }
+import ./findings { Council, is_sound }
 import ./floor { Fork, Moment, Place, keeps_to }
 import ./meeting { Meeting, Ruling, current_reading }
 import ./minutes { Minutes, Unlisted, follow, picks_in }
 import ./outcome { Outcome }
-import ./placing { Placed }
-import ./roster { Roster }
 import ./standing { Gap, Standing, decision_at, standing_of }
 
 pub type Fate =
@@ -34,20 +34,19 @@ pub type Question =
 
 pub type Review {
   pub readonly heading: List<Text>,
-  pub readonly roster: Roster,
+  pub readonly council: Council,
   pub readonly items: List<Item>,
   pub readonly unlisted: List<Unlisted>,
   pub readonly log: List<Moment>,
-  // What the notes say that members did, and each member's part in the meeting.
-  pub readonly deeds: List<Placed>,
-  pub readonly attendance: List<Presence>,
+  // For each item, how the vote that would give it its outcome was found.
+  pub readonly findings: List<Finding?>,
   pub readonly fates: List<Fate>,
   pub readonly questions: List<Question>,
   // For each clause that's in question, what it may have been on.
   pub readonly forks: Map<Place, Fork>,
 }
   // Every item has one outcome, or else it's unresolved and the clerk is asked about it.
-  claim @fates.size == @items.size
+  claim @fates.size == @items.size and @findings.size == @items.size
   claim every item, fate in @fates {
     if fate is :unresolved(_) { is_asked(@questions, @log, item) }
   }
@@ -74,6 +73,16 @@ pub type Review {
       standing_of(@log, item) == :decided(outcome, at) and decision_at(@log, at, item) == outcome
     }
   }
+  // Unless she records it, no outcome comes from a vote that had no quorum, and no approval from
+  // fewer ayes than the item needs.
+  claim every item, fate in @fates {
+    if fate is :by_notes(outcome, at) and @council.has_members() and @log[at].is_vote() {
+      @findings[item] is some(:stands(division))
+        and is_sound(@council, item, @items[item], @log[at].place, outcome, division)
+    }
+  }
+  // With no Members line, no vote is checked.
+  claim @council.has_members() or every finding in @findings { finding is none }
 
 spec fn is_asked(questions: [Question], log: [Moment], item: Int) -> Bool {
   any question in questions {
@@ -91,7 +100,7 @@ pub fn fork_at(log: [Moment], at: Int) -> Fork? {
 pub fn Review.new(meeting: Meeting) -> Review {
   // Each item gets what the notes give it, or else what the clerk has recorded.
   claim every item, fate in result.fates {
-    fate == fate_of(standing_of(result.log, item), meeting.ruling_on(result.items[item].key))
+    fate == fate_of(result.standing(item), meeting.ruling_on(result.items[item].key))
   }
 
   // The items that she picks get the motion and its vote, and she isn't asked about it again.
@@ -100,7 +109,9 @@ pub fn Review.new(meeting: Meeting) -> Review {
   }
 
   agenda = read_agenda(meeting.agenda)
-  minutes = follow(agenda.items, meeting.notes, meeting.marks, meeting.answers, agenda.heading, agenda.roster)
+  minutes = follow(
+    agenda.items, meeting.notes, meeting.marks, meeting.answers, agenda.heading, agenda.roster,
+  )
   review_of(agenda, minutes, meeting)
 }
 
@@ -112,10 +123,21 @@ fn review_of(agenda: Agenda, minutes: Minutes, meeting: Meeting) -> Review {
   }
 
   log = minutes.floor.log
-  attendance = attendance_of(agenda.roster.members.size, minutes.deeds, log)
+  council = Council {
+    roster: agenda.roster,
+    deeds: minutes.deeds,
+    attendance: attendance_of(agenda.roster.members.size, minutes.deeds, log),
+  }
+
+  standings = List.filled_by(minutes.items.size, item => standing_of(log, item))
+  findings = List.filled_by(minutes.items.size, item => {
+    :decided(outcome, at) = standings[item] else return none
+    council.finding(log, at, item, minutes.items[item], outcome)
+  })
+
   waiting = minutes.unlisted.filter(unlisted => meeting.choice_at(unlisted.place) != :added)
   fates = List.filled_by(minutes.items.size, item => {
-    fate_of(standing_of(log, item), meeting.ruling_on(minutes.items[item].key))
+    fate_of(checked(standings[item], findings[item]), meeting.ruling_on(minutes.items[item].key))
   })
 
   asked = List.filled_by(log.size, at => at).filter(at => is_fork_open(log, at, fates, meeting))
@@ -135,7 +157,26 @@ fn review_of(agenda: Agenda, minutes: Minutes, meeting: Meeting) -> Review {
   }
 
   forks = forks_in(log)
-  Review { heading: agenda.heading, roster: agenda.roster, items: minutes.items, unlisted: minutes.unlisted, log, deeds: minutes.deeds, attendance, fates, questions, forks }
+  Review {
+    heading: agenda.heading,
+    council,
+    items: minutes.items,
+    unlisted: minutes.unlisted,
+    log,
+    findings,
+    fates,
+    questions,
+    forks,
+  }
+}
+
+// Where the notes leave the item, once its vote has been checked.
+pub fn Review.standing(self, item: Int) -> Standing {
+  checked(standing_of(@log, item), @findings[item])
+}
+
+fn checked(standing: Standing, finding: Finding?) -> Standing {
+  if finding is some(:falls(_)) { :open(:vote_falls) } else { standing }
 }
 
 fn forks_in(log: [Moment]) -> Map<Place, Fork> {
@@ -229,7 +270,7 @@ spec fn is_asked_again(ruling: Ruling, now: Standing) -> Bool {
 
 // It's none if the ruling's item is no longer on the agenda.
 fn standing_for(review: Review, ruling: Ruling) -> Standing? {
-  standing_of(review.log, try review.items.find_where(item => item.key == ruling.item_key))
+  review.standing(try review.items.find_where(item => item.key == ruling.item_key))
 }
 
 fn renewed(ruling: Ruling, standing: Standing?) -> Ruling {
@@ -324,9 +365,4 @@ pub fn Review.items_at(self, at: Int) -> List<Int> {
     :remark(:settled(item, _) | :pulled(item) | :vetoed(item)) => [item]
     :remark(_) => []
   }
-}
-
-// The members who are in the room at a clause of the notes.
-pub fn Review.present_at(self, place: Place) -> List<Int> {
-  List.filled_by(@attendance.size, member => member).filter(it => @attendance[it].is_there(place))
 }

@@ -19,6 +19,7 @@ pub table Gap   | reason: Str {
   moved_again   | "It was decided, and then came up again with no clear vote."
   conflict      | "The notes give it two outcomes that disagree."
   vetoed        | "It passed, and was then vetoed."
+  vote_falls    | "Its vote can't stand."
   notes_changed | "The notes now disagree with the outcome that you recorded."
 }
 

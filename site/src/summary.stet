@@ -1,7 +1,9 @@
 // The action summary, and the business that's carried over to the next meeting.
 import fields
 import ./attendance { Change }
+import ./division { Division, count_in }
 import ./floor { Moment, Motion, Vote }
+import ./narration { member_names, reason_for }
 import ./outcome { Outcome }
 import ./review { Review }
 import ./standing { decides, decision_at }
@@ -20,6 +22,7 @@ pub data Action {
   detail: Text,
   movers: Text,
   vote: Text,
+  voters: Text,
 }
 
 pub Action is fields.Fields
@@ -52,10 +55,23 @@ spec fn is_row_of(review: Review, item: Int, action: Action) -> Bool {
     and is_label_of(review, item, action.outcome)
     and match review.fates[item] {
       :by_notes(_, at) if review.log[at].event is :ended(motion, vote) =>
-        action.movers == movers_of(motion) and action.vote == vote.tally
+        action.movers == movers_of(motion) and has_vote(review, item, vote, action)
       :by_notes(_, _) | :unresolved(_) => action.movers == "" and action.vote == ""
       :by_clerk(_, _) => action.vote == ""
     }
+    and (review.fates[item] is :by_notes(_, _) or action.voters == "")
+}
+
+// If the vote was checked, the names and any figures are those that were found for this item.
+spec fn has_vote(review: Review, item: Int, vote: Vote, action: Action) -> Bool {
+  match review.findings[item] {
+    some(:stands(division)) => action.voters == voters_text(review, division)
+      and match division.count {
+        some(count) => action.vote == count.text()
+        none => action.vote == if count_in(vote.tally) is none { vote.tally } else { "" }
+      }
+    else => action.voters == "" and action.vote == vote.tally
+  }
 }
 
 // "Approved as amended" needs an amendment that carried. Where the notes give the approval, it's
@@ -100,6 +116,7 @@ fn action_on(review: Review, item: Int) -> Action {
   claim if result.outcome is "Approved" | "Approved as amended" { was_approved(review, item) }
 
   decision = decision_on(review, item)
+  division = division_on(review, item)
   Action {
     item,
     number: review.items[item].number,
@@ -107,8 +124,27 @@ fn action_on(review: Review, item: Int) -> Action {
     outcome: outcome_label(review, item),
     detail: detail_of(review, item),
     movers: decision.map(((motion, _)) => movers_of(motion)) else "",
-    vote: decision.map(((_, vote)) => vote.tally) else "",
+    vote: decision.map(((_, vote)) => count_text(division, vote.tally)) else "",
+    voters: division.map(it => voters_text(review, it)) else "",
   }
+}
+
+// An outcome that the clerk records names no voters.
+fn division_on(review: Review, item: Int) -> Division? {
+  is_by_notes = review.fates[item] is :by_notes(_, _)
+  if is_by_notes and review.findings[item] is some(:stands(division)) { division } else { none }
+}
+
+// A bundle's figures aren't shown for an item whose own are unknown.
+fn count_text(division: Division?, tally: Str) -> Text {
+  known = division else return tally
+  known.count?.text() else if count_in(tally) is none { Text(tally) } else { "" }
+}
+
+fn voters_text(review: Review, division: Division) -> Text {
+  division.lists()
+    .map(((side, members)) => "{side.label}: {member_names(review, members)}.")
+    .join(" ")
 }
 
 // The motion and the vote that gave the item its outcome.
@@ -162,7 +198,7 @@ pub fn movers_of(motion: Motion) -> Text {
 
 fn detail_of(review: Review, item: Int) -> Text {
   match review.fates[item] {
-    :unresolved(gap) => gap.reason
+    :unresolved(gap) => reason_for(review, item, gap)
     :by_clerk(_, note) => {
       moved = decision_on(review, item).map(((motion, _)) => describe(review, motion)) else ""
       [moved, sentence(note), "Recorded by the clerk."].filter(part => part != "").join(" ")
@@ -265,8 +301,8 @@ pub fn subtitle(review: Review) -> Text { review.heading[min(1, review.heading.s
 // Those who came, with any times, and those who didn't. It's empty if the agenda lists no members.
 pub fn attendance_lines(review: Review) -> List<Text> {
   var present = List<Text>(), absent = List<Text>()
-  for member, presence in review.attendance {
-    name = review.roster.members[member].name
+  for member, presence in review.council.attendance {
+    name = review.council.roster.members[member].name
     times = presence.changes.map(change => change_text(change)).join(", ")
     edit list = if presence.is_ever_there() { present } else { absent }
     list.push(if times == "" { name } else { "{name} ({times})" })
@@ -315,7 +351,7 @@ fn heading_text(review: Review) -> Text {
     lines.push("Draft, with {open.with_noun("question", "questions")} still open")
   }
 
-  if not review.attendance.is_empty() { lines.push("\n{attendance_lines(review).join("\n")}") }
+  if review.council.has_members() { lines.push("\n{attendance_lines(review).join("\n")}") }
   "{lines.join("\n")}\n"
 }
 
@@ -324,7 +360,7 @@ fn row_name(row: Action) -> Text { "{row.number} {row.title}".trim() }
 fn details_text(row: Action) -> Text {
   facts = [row.detail, sentence(row.movers), if row.vote == "" { "" } else { "Vote: {row.vote}." }]
   details = facts.filter(fact => fact != "").join(" ")
-  if details == "" { "" } else { "    {details}\n" }
+  [details, row.voters].filter(line => line != "").map(line => "    {line}\n").join("")
 }
 
 const agenda_opening = """
@@ -353,7 +389,9 @@ pub fn next_agenda(review: Review) -> Text {
   "{text}4. New business\n5. Adjournment\n"
 }
 
-fn roster_text(review: Review) -> Text { review.roster.lines.map(line => "{line}\n").join("") }
+fn roster_text(review: Review) -> Text {
+  review.council.roster.lines.map(line => "{line}\n").join("")
+}
 
 // A fraction stays one, since the next meeting may have other members.
 fn need_text(review: Review, item: Int) -> Text {

@@ -7,7 +7,10 @@ const apologies = Phrases("apologies")
 fn Reader.note_members(edit self, statement: Statement) {
   if statement.deeds.is_empty() { return }
   topic = @topic.filter(item => @topic.size == 1 or not @was_pulled(item))
-  @contexts[@place] = Context { topic, discussed: if @mentions.is_empty() { [] } else { @discussed } }
+  @contexts[@place] = Context {
+    topic,
+    discussed: if @mentions.is_empty() { [] } else { @discussed },
+  }
 
   acts = statement.deeds.map(deed => deed.act)
   if acts.any(act => not act.is_vote()) { @floor.remark(@place, :attendance) }

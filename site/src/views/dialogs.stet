@@ -1,10 +1,9 @@
 // The dialogs in which the clerk records an outcome, or corrects a line of her notes.
 import widgets/dialog
 import ../desk
-import ../narration { lines_about }
+import ../narration { lines_about, reason_for }
 import ../outcome { Outcome, Weight }
 import ../resolving
-import ../standing { standing_of }
 import ./stamp { tone_of }
 
 pub view Dialogs() {
@@ -73,9 +72,9 @@ view RulingDialog(item: Int) {
 view Evidence(item: Int) {
   <div class="evidence">
     <p class="finding">
-      match standing_of(desk.review.log, item) {
+      match desk.review.standing(item) {
         :decided(outcome, _) => "The notes give: {outcome.label}."
-        :open(gap) => "{gap.reason}"
+        :open(gap) => "{reason_for(desk.review, item, gap)}"
       }
     </p>
     for line in lines_about(desk.review, desk.lines, item) {

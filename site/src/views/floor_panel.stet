@@ -16,7 +16,7 @@ pub view FloorPanel() {
       <p class="happening" role="status">
         "Line {moment.place.line + 1}: {caption(desk.review, moment)}"
       </p>
-      if not desk.review.attendance.is_empty() { <Room place={moment.place}/> }
+      if desk.review.council.has_members() { <Room place={moment.place}/> }
       <ol class="scroll pile">
         for depth, motion in reverse moment.pending key depth {
           <PendingMotion motion={motion} name={motion_name(motion, moment.pending)} depth={depth}/>
@@ -33,7 +33,9 @@ view Room(place: Place) {
   (names, is_quorum) = room_at(desk.review, place)
 
   <p class="room" class.short={not is_quorum}>
-    <strong>{if is_quorum { "Quorum: " } else { "No quorum: " }}</strong>
+    <strong>
+      {if is_quorum { "Quorum: " } else { "No quorum: " }}
+    </strong>
     <span>{names}</span>
   </p>
 }

@@ -4,12 +4,12 @@ import ../course
 import ../desk
 import ../floor { Place }
 import ../minutes { Unlisted }
-import ../narration { motion_name, names_of, short_name }
+import ../narration { motion_name, names_of, reason_for, short_name }
 import ../outcome { Outcome }
 import ../resolving
 import ../review { fork_at }
 import ../spotlight
-import ../standing { Gap }
+import ../standing { Gap, standing_of }
 import ./line_tools { ItemPicker }
 
 pub view Questions() {
@@ -45,9 +45,13 @@ pub view Questions() {
   </section>
 }
 
-fn likely_outcomes(gap: Gap, is_routine: Bool) -> List<Outcome> {
+fn likely_outcomes(item: Int, gap: Gap) -> List<Outcome> {
   match gap {
-    :unmentioned if is_routine => [:noted, :not_reached]
+    :vote_falls => {
+      given = standing_of(desk.review.log, item).outcome() else return []
+      if given == :failed { [given] } else { [given, :failed] }
+    }
+    :unmentioned if desk.review.items[item].is_routine => [:noted, :not_reached]
     :unmentioned => [:not_reached, :withdrawn]
     :undecided | :pulled | :only_amended => [:postponed, :no_action]
     :no_vote | :unclear_vote => [:approved, :failed]
@@ -60,16 +64,29 @@ view NoOutcome(item: Int) {
   listed = desk.review.items.get(item) else return
   some(:unresolved(gap)) = desk.review.fates.get(item) else return
 
-  <h3><small>"No outcome"</small> <span>{listed.name()}</span></h3>
+  <h3>
+    <small>
+      {if gap == :vote_falls { "Its vote can't stand" } else { "No outcome" }}
+    </small> <span>{listed.name()}</span>
+  </h3>
   <p>
-    "{gap.reason} "
+    "{reason_for(desk.review, item, gap)} "
     if course.last_word_on(desk.review, item) is some(at) {
       line = desk.review.log[at].place.line
       <button class="link" on.click={spotlight.go_to_line(line)}>"Line {line + 1}"</button>
     }
   </p>
   <div class="answers">
-    for outcome in likely_outcomes(gap, listed.is_routine) {
+    if gap == :vote_falls and course.line_at_fault(desk.review, item) is some(line) {
+      <button
+        class="small"
+        aria-label="Edit the line: {listed.name()}"
+        on.click={resolving.open_line(line)}
+      >
+        "Edit the line"
+      </button>
+    }
+    for outcome in likely_outcomes(item, gap) {
       <button
         class="small"
         aria-label="{outcome.label}: {listed.name()}"

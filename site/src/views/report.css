@@ -37,6 +37,7 @@ header h2 { margin: 0; font-size: 2rem; }
 .named { display: grid; grid-template-columns: minmax(1.6rem, auto) 1fr; gap: 0.4rem; font-weight: 600; }
 .named b { color: var(--muted-foreground); }
 
+.voters { display: block; color: var(--muted-foreground); font-size: 0.85em; }
 .outcome { width: auto; }
 
 .carried { display: grid; gap: 0.75rem; margin-top: 1rem; }

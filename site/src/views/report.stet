@@ -49,7 +49,7 @@ pub view Report() {
         <button class="small" on.click={desk.show(:review)}>"Back to the review"</button>
       </p>
     }
-    if not desk.review.attendance.is_empty() {
+    if desk.review.council.has_members() {
       <section class="attendance" aria-label="Attendance">
         for line in summary.attendance_lines(desk.review) { <p>{line}</p> }
       </section>
@@ -76,6 +76,10 @@ view ActionTable() {
       match field {
         "title" => <span class="named"><b>{row.number}</b> <span>{row.title}</span></span>
         "outcome" => <OutcomeCell row={row}/>
+        "detail" if row.voters != "" => <span>
+          <span class="fact">"{row.detail} "</span>
+          <span class="voters">{row.voters}</span>
+        </span>
         else => <span class="fact" class.blank={@table.cell_text(row, field) == ""}>
           {@table.cell_text(row, field)}
         </span>

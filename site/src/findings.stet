@@ -1,0 +1,157 @@
+// Gathers what the notes say of the vote that would decide an item, and has it judged.
+import ./agenda { Item, adjournment }
+import ./attendance { Presence }
+import ./division {
+  Division, Finding, Flaw, Seat, Taken, Way, agrees_with_count, count_in, has_ayes, judge,
+}
+import ./floor { Moment, Place }
+import ./outcome { Outcome }
+import ./placing { Placed }
+import ./roster { Roster }
+import ./standing { is_pulled_from }
+
+// The members, and what the notes say that they did. There are none if the agenda lists none.
+pub data Council { roster: Roster, deeds: List<Placed>, attendance: List<Presence> }
+  where attendance.size == roster.members.size
+
+pub fn Council.has_members(self) -> Bool { not @roster.members.is_empty() }
+
+// The members who are in the room at a clause of the notes.
+pub fn Council.present_at(self, place: Place) -> List<Int> {
+  List.filled_by(@attendance.size, member => member).filter(it => @attendance[it].is_there(place))
+}
+
+fn Council.is_recused(self, member: Int, item: Int) -> Bool {
+  @deeds.any(
+    it => it.deed.act == :recused and it.deed.who == :member(member) and it.items.has(item)
+  )
+}
+
+spec fn could_vote(council: Council, member: Int, item: Int, place: Place) -> Bool {
+  council.attendance[member].is_there(place) and not any it in council.deeds {
+    it.deed.act == :recused and it.deed.who == :member(member) and it.items.has(item)
+  }
+}
+
+// The vote at `place` had a quorum for the item, which is `listed`, and any ayes that it needs. The
+// division has each member once, among the voters just if he could vote, and agrees with its count.
+pub spec fn is_sound(
+  council: Council,
+  item: Int,
+  listed: Item,
+  place: Place,
+  outcome: Outcome,
+  division: Division,
+) -> Bool {
+  members = council.roster.members.size
+  counted = range_list(0, members).count(member => could_vote(council, member, item, place))
+  (counted >= council.roster.quorum or listed.is_just(adjournment))
+    and (if outcome is :approved | :resolved and listed.need is some(need) {
+      has_ayes(division, need.ayes)
+    })
+    and agrees_with_count(division)
+    and division.sides.size == members
+    and every member, side in division.sides {
+      (side is not :recused | :absent) == could_vote(council, member, item, place)
+    }
+}
+
+// For the moment `at`, which gives the item its outcome. It's none if that's no vote.
+pub fn Council.finding(
+  self,
+  log: [Moment],
+  at: Size,
+  item: Int,
+  listed: Item,
+  outcome: Outcome,
+) -> Finding? {
+  claim (result is not none)
+    == (@has_members() and log[at].is_vote() and log[at].event is :ended(_, _))
+  claim if result is some(:stands(division))
+      and (outcome is not :approved | :resolved or log[at].is_passage()) {
+    is_sound(self, item, listed, log[at].place, outcome, division)
+  }
+
+  :ended(motion, vote) = log[at].event else return none
+  if not @has_members() or not log[at].is_vote() { return none }
+  place = log[at].place
+  bundle = motion.items.filter(other => not is_pulled_from(log, at, motion, other))
+  ballots = @deeds.filter(it => is_ballot(it, place, item))
+  if @doubt_about(ballots, place, item) is some(flaw) { return :falls(flaw) }
+
+  shared = ballots.filter(it => it.items.is_empty() or bundle.all(other => it.items.has(other)))
+  seats = List.filled_by(@attendance.size, member => {
+    is_recused = @is_recused(member, item)
+    is_apart = is_recused and not bundle.all(other => @is_recused(member, other))
+    way = way_of(member, ballots.filter(it => not shared.has(it)))
+      else if is_apart { none } else { way_of(member, shared) }
+    Seat { is_there: @attendance[member].is_there(place), is_recused, way }
+  })
+
+  whole = List.filled_by(seats.size, member => Seat {
+    is_there: seats[member].is_there,
+    is_recused: bundle.all(other => @is_recused(member, other)),
+    way: way_of(member, shared),
+  })
+
+  // A motion that failed is told from one that fell short by what it would have needed.
+  aim = if vote.ending == :failed and outcome == :failed { motion.aim } else { outcome }
+  judge(Taken {
+    seats,
+    whole,
+    is_carried: vote.ending == :carried,
+    count: count_in(vote.tally),
+    is_unanimous: vote.tally == "unanimous" and not ballots.any(it => it.deed.is_exception),
+    has_unnamed: ballots.any(it => it.deed.who == :unnamed),
+    quorum: if listed.is_just(adjournment) { 0 } else { @roster.quorum },
+    needed: if aim is :approved | :resolved { listed.need?.ayes else 0 } else { 0 },
+  })
+}
+
+// A member's vote that's told with no result is on whichever vote decides its item.
+fn is_ballot(it: Placed, vote: Place, item: Int) -> Bool {
+  it.deed.act.is_vote()
+    and if it.items.is_empty() {
+      it.vote == vote
+    } else {
+      it.items.has(item) and (it.vote else vote) == vote
+    }
+}
+
+// "Ford opposed. Ford abstained." is an abstention.
+fn way_of(member: Int, ballots: [Placed]) -> Way? {
+  own = ballots.filter(it => it.deed.who == :member(member))
+  match (try own.min_by(it => it.deed.is_view)).deed.act {
+    :aye => :aye
+    :no => :no
+    else => :abstained
+  }
+}
+
+// A name that leaves it unknown who voted, or who could have.
+fn Council.doubt_about(self, ballots: [Placed], vote: Place, item: Int) -> Flaw? {
+  for it in ballots + @deeds.filter(it => bears_on(it, vote, item)) {
+    match it.deed.who {
+      :stranger(name) => return :not_a_member(name)
+      :either(name, members) => return :fits_several(name, members)
+      :member(member) if ballots.any(other => is_against(other, it)) => return :both_ways(member)
+      :member(_) | :unnamed => {}
+    }
+  }
+
+  none
+}
+
+fn bears_on(it: Placed, vote: Place, item: Int) -> Bool {
+  it.deed.who is :either(_, _) and match it.deed.act {
+    :listed | :absent | :arrived => true
+    :left | :returned => not vote.is_before(it.place)
+    :recused => it.items.has(item)
+    :present | :aye | :no | :abstained => false
+  }
+}
+
+fn is_against(one: Placed, other: Placed) -> Bool {
+  (one.deed.who, one.deed.is_view, one.items) == (other.deed.who, other.deed.is_view, other.items)
+    and one.deed.act != other.deed.act
+}

@@ -1,0 +1,38 @@
+import test_tabs { BrowserTab, css }
+import ../browsing { open_meeting, questions, stamps }
+import ../readings/council { agenda, top }
+import ../readings/voters { thin_meeting }
+
+with test_tabs
+
+fn reasons(tab: BrowserTab) -> List<Text> { tab.texts(css(".question > p")) }
+
+test "she's told why a vote can't stand, and the outcome that she records is kept" {
+  set_time_limit(120s)
+  tab = open_meeting("{top}\n{agenda}", "{thin_meeting}\nConsent approved.")
+  reason = "Its vote had no quorum: 2 members counted toward a quorum of 3. Line 3"
+  expect reasons(tab) == [reason]
+  tab.click("Approved: 3 Library roof")
+  expect questions(tab) == []
+  tab.click("Undo")
+  expect reasons(tab) == [reason] and stamps(tab)[4] == "Unresolved"
+  tab.click("Redo")
+  tab.reload()
+  expect questions(tab) == [] and stamps(tab)[4] == "Approved"
+  tab.click("Summary")
+  expect tab.texts(css(".action-table tbody tr"))[4..] == [
+    "3 Library roof Approved Recorded by the clerk.",
+    "4 Dog park fence Approved Moved approval. Ayes: Chen, Diaz, Lind. Absent: Ford, Moss. Chen / Diaz 3–0",
+  ]
+}
+
+test "she can correct the line that has the wrong name" {
+  set_time_limit(120s)
+  tab = open_meeting("{top}\n1. Roof", "Roof approved 4-1.\nNoes: Frod.")
+  tab.click("Edit the line: 1 Roof")
+  expect tab.value("Wording") == "Noes: Frod."
+  tab.type("Wording", "Noes: Ford.")
+  tab.click("Save the line")
+  tab.click("See the summary")
+  expect tab.texts(css(".voters")) == ["Ayes: Chen, Diaz, Lind, Moss. Noes: Ford."]
+}
