@@ -1,6 +1,7 @@
 // Gathers what the notes say of the vote that would decide an item, and has it judged.
 import ./agenda { Item, adjournment }
 import ./attendance { Presence }
+import ./deeds { Who }
 import ./division {
   Division, Finding, Flaw, Seat, Taken, Way, agrees_with_count, count_in, has_ayes, judge,
 }
@@ -9,6 +10,7 @@ import ./outcome { Outcome }
 import ./placing { Placed }
 import ./roster { Roster }
 import ./standing { is_pulled_from }
+import ./words { words_of }
 
 // The members, and what the notes say that they did. There are none if the agenda lists none.
 pub data Council { roster: Roster, deeds: List<Placed>, attendance: List<Presence> }
@@ -19,6 +21,24 @@ pub fn Council.has_members(self) -> Bool { not @roster.members.is_empty() }
 // The members who are in the room at a clause of the notes.
 pub fn Council.present_at(self, place: Place) -> List<Int> {
   List.filled_by(@attendance.size, member => member).filter(it => @attendance[it].is_there(place))
+}
+
+// Those who are said to have come, gone, stood aside, moved or seconded.
+pub fn Council.named_outside_votes(self, log: [Moment]) -> List<(Place, Who)> {
+  if not @has_members() { return [] }
+  var named = @deeds.filter(it => not it.deed.act.is_vote()).map(it => (it.place, it.deed.who))
+  var seen = Set<Int>()
+  for moment in log {
+    :moved(motion) = moment.event else continue
+    if seen.has(motion.id) { continue }
+    seen.add(motion.id)
+    for name in [motion.mover, motion.seconder] {
+      (members, _) = @roster.named_at(words_of(name), 0) else continue
+      if members.size > 1 { named.push((moment.place, :either(name, members))) }
+    }
+  }
+
+  named
 }
 
 fn Council.is_recused(self, member: Int, item: Int) -> Bool {

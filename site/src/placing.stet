@@ -80,7 +80,7 @@ fn Placer.place(self, at: Size, deed: Deed, context: Context) -> Placed {
   is_bare = keywords(deed.object.filter(word => word.text != "voting")).is_empty()
     and not deed.object.any(word => word.text[0].is_digit())
   if not is_bare and not @may_describe(deed.object, context) {
-    return Placed { place, deed, is_lost: true }
+    return Placed { place, deed, is_lost: deed.who is :member(_) | :either(_, _) }
   }
 
   is_on_item = deed.act == :recused or (deed.act == :abstained and vote is none)

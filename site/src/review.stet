@@ -21,7 +21,7 @@ pub fn Fate.outcome(self) -> Outcome? {
   }
 }
 
-// The last five give the moment that raises them.
+// Those that have `at` give the moment that raises them.
 pub type Question =
   | no_outcome(item: Int)
   | was_it_pulled(item: Int)
@@ -31,6 +31,9 @@ pub type Question =
   | stray_vote(at: Int)
   | missing_vote(at: Int)
   | nothing_to_amend(at: Int)
+  | which_member(place: Place, name: Text, members: List<Int>)
+  // A member is recused from, or votes on, an item that the page can't find.
+  | which_business(place: Place)
 
 pub type Review {
   pub readonly heading: List<Text>,
@@ -143,6 +146,7 @@ fn review_of(agenda: Agenda, minutes: Minutes, meeting: Meeting) -> Review {
   asked = List.filled_by(log.size, at => at).filter(at => is_fork_open(log, at, fates, meeting))
   var questions = asked.map(at => Question.which_item(at))
     + loose_ends(log, meeting)
+    + about_members(council, log, meeting)
     + waiting.map(unlisted => Question.not_listed(unlisted))
   for item, fate in fates {
     awaits_fork = fate == :unresolved(:in_question)
@@ -300,6 +304,28 @@ fn loose_ends(log: [Moment], meeting: Meeting) -> List<Question> {
     place = moment.origin()
     is_left = meeting.choice_at(place, :loose_end) is not none or meeting.choice_at(place) == :aside
     if question is :what_was_pulled(_) or not is_left { questions.push(question) }
+  }
+
+  questions
+}
+
+// A voter's name that fits two is asked about with its item, if that vote would decide one.
+fn about_members(council: Council, log: [Moment], meeting: Meeting) -> List<Question> {
+  claim every question in result { question is :which_member(_, _, _) | :which_business(_) }
+
+  var questions = List<Question>()
+  for (place, who) in council.named_outside_votes(log) {
+    :either(name, members) = who else continue
+    question = Question.which_member(place, name, members)
+    if meeting.choice_at(place, :loose_end) is none and not questions.has(question) {
+      questions.push(question)
+    }
+  }
+
+  for it in council.deeds {
+    question = Question.which_business(it.place)
+    is_open = it.is_lost and meeting.choice_at(it.place, :loose_end) is none
+    if is_open and not questions.has(question) { questions.push(question) }
   }
 
   questions

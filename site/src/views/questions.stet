@@ -4,7 +4,7 @@ import ../course
 import ../desk
 import ../floor { Place }
 import ../minutes { Unlisted }
-import ../narration { motion_name, names_of, reason_for, short_name }
+import ../narration { member_names, motion_name, names_of, reason_for, short_name }
 import ../outcome { Outcome }
 import ../resolving
 import ../review { fork_at }
@@ -31,6 +31,12 @@ pub view Questions() {
             :stray_vote(at) => <StrayVote at={at}/>
             :missing_vote(at) => <LooseMotion at={at} problem="has no clear vote"/>
             :nothing_to_amend(at) => <LooseMotion at={at} problem="with no motion to amend"/>
+            :which_member(place, name, members) => <AboutMember place={place}>
+              "Is “{name}” {member_names(desk.review, members, " or ")}?"
+            </AboutMember>
+            :which_business(place) => <AboutMember place={place}>
+              "Which item is the recusal or vote on?"
+            </AboutMember>
           }
         </li>
       }
@@ -233,6 +239,15 @@ view LooseMotion(at: Int, problem: Str) {
     <button class="small" on.click={resolving.mark(motion.place, :left_loose)}>
       "Leave it as it is"
     </button>
+  </div>
+}
+
+view AboutMember(place: Place, children: view()) {
+  <h3><small>"Members"</small> <span>children()</span></h3>
+  <Quote place={place}/>
+  <div class="answers">
+    <button class="small" on.click={resolving.open_line(place.line)}>"Edit the line"</button>
+    <button class="small" on.click={resolving.mark(place, :left_loose)}>"Leave it as it is"</button>
   </div>
 }
 

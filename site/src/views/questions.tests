@@ -36,3 +36,17 @@ test "she can correct the line that has the wrong name" {
   tab.click("See the summary")
   expect tab.texts(css(".voters")) == ["Ayes: Chen, Diaz, Lind, Moss. Noes: Ford."]
 }
+
+test "she's asked about a name that fits two, and about a recusal that fits no item" {
+  set_time_limit(120s)
+  notes = "Ford recused from 2d.\nChen moved the roof, Bo Chen seconded. Carried.\nChen left."
+  tab = open_meeting("Members: Ana Chen, Bo Chen, Pat Ford\n1. Roof", notes)
+  chens = "Is “Chen” Ana Chen or Bo Chen?"
+  expect questions(tab) == [chens, chens, "Which item is the recusal or vote on?"]
+  expect tab.texts(css(".question .link")) == ["Line 3", "Line 2", "Line 1"]
+  tab.click(css(".question:last-child button", text: "Leave it as it is"))
+  tab.click(css(".question:first-child button", text: "Edit the line"))
+  tab.type("Wording", "Bo Chen left.")
+  tab.click("Save the line")
+  expect questions(tab) == [chens] and stamps(tab) == ["Approved"]
+}
