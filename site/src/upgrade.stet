@@ -1,5 +1,5 @@
 // Brings the answers that an earlier release saved into the form that this one keeps them in.
-import ./agenda { former_titles, key_of, read_agenda }
+import ./agenda { former_titles, key_of, read_agenda, take_roster }
 import ./meeting { Meeting, Ruling, current_form }
 import ./minutes { Answer }
 import ./review { Review }
@@ -7,9 +7,28 @@ import ./review { Review }
 pub fn upgraded(saved: Meeting) -> Meeting {
   if saved.form >= current_form { return saved }
   var meeting = Meeting { ..saved, form: current_form }
-  follow_rows(edit meeting)
-  part_pulls_from_motions(edit meeting)
+  if saved.form < 2 {
+    follow_rows(edit meeting)
+    part_pulls_from_motions(edit meeting)
+  }
+
+  allow_for_members(edit meeting)
   meeting
+}
+
+// Earlier releases passed over a Members line. An outcome of hers that stood then still stands,
+// whatever the notes give now that their attendance and votes are read.
+fn allow_for_members(edit meeting: Meeting) {
+  (roster, agenda) = take_roster(meeting.agenda)
+  if roster.members.is_empty() or meeting.rulings.is_empty() { return }
+  (before, now) = (Review(Meeting { ..meeting, agenda }), Review(meeting))
+  for edit ruling in meeting.rulings {
+    was = before.items.find_where(item => item.key == ruling.item_key) else continue
+    item = now.items.find_where(item => item.key == ruling.item_key) else continue
+    if before.fates[was] is :by_clerk(_, _) and now.fates[item] is :unresolved(_) {
+      ruling.over = now.standing(item).outcome()
+    }
+  }
 }
 
 // What she said of a row goes to the item that has taken its place. Where one item has replaced

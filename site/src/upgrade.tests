@@ -69,3 +69,38 @@ test "a bullet that she said was pulled stands for its item" {
 
   expect reading_of(upgraded(meeting)) == ["1a Approved"]
 }
+
+fn with_members(notes: Str) -> Meeting {
+  Meeting { agenda: "{council.top}\n{council.agenda}", notes, form: 2 }
+}
+
+test "her outcomes stand, though a Members line now changes what the notes give" {
+  var meeting = with_members("Moss absent.\nRoof approved 5-0.\nFence approved 5-0.")
+  meeting.rulings = [
+    Ruling { item_key: "roll call\n0", outcome: :no_action, reading: 6 },
+    Ruling { item_key: "library roof\n0", outcome: :approved, over: :approved, reading: 6 },
+    Ruling { item_key: "dog park fence\n0", outcome: :tabled, over: :approved, reading: 6 },
+  ]
+
+  expect reading_of(review.reread(upgraded(meeting))) == ["1 No action", "3 Approved", "4 Tabled"]
+}
+
+test "an outcome that she was being asked about again is still asked about" {
+  var meeting = each(with_members(""), Meeting { agenda: council.agenda, form: 2 })
+  meeting.notes = "Roof denied 5-0."
+  meeting.rule(Ruling {
+    item_key: "library roof\n0",
+    outcome: :tabled,
+    over: :approved,
+    reading: 6,
+  })
+
+  expect Review(review.reread(upgraded(meeting))).fates[4] == :unresolved(:notes_changed)
+}
+
+test "an item that she said a recusal pulled stays out of its bundle" {
+  var meeting = with_members("Ford recused from 2c.\nConsent approved.")
+  place = Place { line: 0, clause: 0 }
+  meeting.answers.push(Answer { place, item_key: "tree contract\n0", was_pulled: true })
+  expect reading_of(upgraded(meeting)) == ["2a Approved", "2b Approved"]
+}

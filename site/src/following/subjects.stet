@@ -168,7 +168,7 @@ fn Reader.unmentioned(self) -> List<Int> {
 
 fn Reader.add_unlisted(edit self, draft: Draft) -> Int {
   wording = Text(written(draft.words).trim_prefix("to ").trim_prefix("that "))
-  has_subject = not keywords(draft.words).is_empty()
+  has_subject = not keywords(draft.words).is_empty() or draft.words.any(word => word.is_veiled)
   title = if has_subject {
     capitalized(wording)
   } else if @heading != "" {
