@@ -67,3 +67,14 @@ test "a run of typing is undone in one step" {
   tab.click("Redo")
   expect tab.value("Agenda") == "1. Roof\n2. Vans"
 }
+
+test "the sample lists its members, and Paste says how" {
+  tab = open_tab("/")
+  expect tab.texts(css(".room")) == ["Quorum: Chen, Diaz, Ford, Lind, Okafor"]
+  tab.click("Paste")
+  expect tab.texts(css(".found"))[0] == "14 items found, and 5 members with a quorum of 3"
+  expect tab.screen().contains("“Quorum: 4”")
+  tab.click("Summary")
+  expect tab.texts(css(".attendance")) == ["Present: Chen, Diaz, Ford, Lind (from 7:15), Okafor."]
+  expect tab.texts(css(".voters"))[2] == "Ayes: Chen, Diaz, Lind, Okafor. Noes: Ford."
+}

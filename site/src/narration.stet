@@ -53,8 +53,7 @@ fn attendance_caption(review: Review, place: Place) -> Text {
     :member(member) = it.deed.who else return none
     name = review.council.roster.members[member].name
     match it.deed.act {
-      :recused if not it.items.is_empty() =>
-        some("{name} recused from {names_of(review, it.items)}")
+      :recused if it.items is [item] => some("{name} recused from {short_name(review, item)}")
       :absent | :arrived | :left | :returned | :recused => some("{name} {it.deed.act.name}")
       else => none
     }

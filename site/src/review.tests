@@ -142,6 +142,22 @@ const clauses: List<Text> = [
   "Mayor vetoed it",
   "vetoed",
   "the arborist deal",
+  "Present:",
+  "Absent:",
+  "Apologies from",
+  "All present",
+  "Lind",
+  "Mayor",
+  "Ford left",
+  "arrived 7:15",
+  "returned",
+  "Ford recused",
+  "recused from",
+  "Lind abstaining on",
+  "(Ford no)",
+  "opposed",
+  "unanimously",
+  "then",
 ]
 
 const joints: List<Text> = ["\n", ". ", ", ", " ", " and "]

@@ -10,7 +10,9 @@ fn Reader.note_members(edit self, statement: Statement) {
   // An earlier release asked whether "Ford recused from 2c" pulled it, and her answer stands.
   if @answers.any(answer => answer.place == @place) {
     for item in @index.all() {
-      if @answer_on(item) == true and not @is_left_out_here(item) { @floor.remark(@place, :pulled(item)) }
+      if @answer_on(item) == true and not @is_left_out_here(item) {
+        @floor.remark(@place, :pulled(item))
+      }
     }
   }
 

@@ -28,8 +28,9 @@ textarea {
 
 textarea::placeholder { font-style: italic; }
 
-.guide { display: grid; gap: 0.9rem; align-content: start; overflow: auto; padding: 0 0.25rem 0.25rem; }
-.guide dl { display: block; font-size: 0.9rem; }
+.guide { display: flex; flex-direction: column; gap: 0.9rem; min-height: 0; padding: 0 0.25rem 0.25rem; }
+.guide dl { display: block; overflow: auto; margin: 0; font-size: 0.9rem; }
+.guide button { flex: none; }
 .guide dt { margin-top: 0.7rem; color: var(--foreground); font-weight: 600; }
 .guide dt:first-child { margin-top: 0; }
 .guide dd, .guide p { margin: 0; color: var(--muted-foreground); font-size: 0.9rem; }

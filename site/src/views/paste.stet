@@ -4,6 +4,7 @@ import ../desk
 
 const agenda_hint = """
   Paste the agenda here, such as:
+  Members: Ana Chen, Luis Diaz, Pat Ford
   1. Call to order
   2. Consent calendar
      a. Minutes
@@ -20,16 +21,24 @@ const notes_hint = """
   """
 
 const examples: List<(Text, Text)> = [
+  (
+    "Members",
+    "To record attendance and votes, put “Members: Mayor Ana Chen, Luis Diaz, Pat Ford” at the top of the agenda. The quorum is more than half, unless a line there says “Quorum: 4”.",
+  ),
   ("Name the item", "“Item 5a”, “4a-4d”, or a few words of its title"),
   ("Motions", "“Chen moved to…, Diaz seconded”, “Motion by Chen”, “Chen/Diaz to…”"),
   ("Amendments", "“Ford moved to amend…”, “Amendment failed 2-3”"),
   ("Votes", "“Carried 4-1”, “All in favor”, “Minutes approved”, “No second”"),
   ("Bundles", "“Consent approved except 3c”, “Diaz pulled the tree contract”"),
   ("Putting off", "“Postponed to May 4”, “Moved to table”, “Items 8 and 9 not reached”"),
+  ("Attendance", "“Absent: Moss”, “Moss arrived 7:15”, “Ford left”, “Ford recused from 2c”"),
+  ("Who voted", "“3-1 (Ford no)”, “Lind abstained”, “Ayes: Chen, Diaz”"),
+  ("Votes needed", "On the agenda, “needs 4 votes” or “two-thirds vote required”"),
 ]
 
 pub view Paste() {
   live listed = desk.review.items.size - desk.review.unlisted.size
+  live roster = desk.review.council.roster
   live motions = desk.review.log.count(moment => moment.event is :moved(_))
 
   <div class="paste">
@@ -42,7 +51,12 @@ pub view Paste() {
         value={desk.meeting.agenda}
         on.input={desk.type_in(:agenda, value)}
       ></textarea>
-      <small class="found">"{@listed.with_noun("item", "items")} found"</small>
+      <small class="found">
+        "{@listed.with_noun("item", "items")} found"
+        if not @roster.members.is_empty() {
+          ", and {@roster.members.size.with_noun("member", "members")} with a quorum of {@roster.quorum}"
+        }
+      </small>
     </label>
     <label class="sheet">
       <span class="sheet-title">"Your notes"</span>
@@ -57,7 +71,7 @@ pub view Paste() {
     </label>
     <aside class="guide">
       <h2>"Write as you usually do"</h2>
-      <dl>
+      <dl tabindex="0">
         for (name, wording) in examples key name {
           <dt>{name}</dt>
           <dd>{wording}</dd>
