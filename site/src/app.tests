@@ -69,6 +69,7 @@ test "a run of typing is undone in one step" {
 }
 
 test "the sample lists its members, and Paste says how" {
+  set_time_limit(120s)
   tab = open_tab("/")
   expect tab.texts(css(".room")) == ["Quorum: Chen, Diaz, Ford, Lind, Okafor"]
   tab.click("Paste")

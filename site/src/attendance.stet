@@ -60,14 +60,14 @@ fn presence_of(member: Int, told: [Placed], votes: [Place]) -> Presence {
 // present between the same two votes.
 fn act_of(member: Int, it: Placed, told: [Placed], votes: [Place]) -> Act? {
   if it.deed.who == :member(member) { return it.deed.act }
-  if it.deed.act != :listed { return none }
+  if it.deed.act is not :listed | :answered { return none }
   votes_so_far = votes.count(vote => vote.is_before(it.place))
-  is_named = told.any(other => {
-    (other.deed.act is :listed | :present
-        or (other.place == it.place and other.deed.act != :absent))
-      and other.deed.who.may_be(member)
+  named = told.filter(other => {
+    (other.deed.act.is_present() or (other.place == it.place and other.deed.act != :absent))
       and votes.count(vote => vote.is_before(other.place)) == votes_so_far
   })
 
-  if is_named { none } else { :absent }
+  is_list = it.deed.act == :listed
+    or named.any(other => other.deed.act == :answered and other.deed.who != it.deed.who)
+  if is_list and not named.any(other => other.deed.who.may_be(member)) { :absent } else { none }
 }

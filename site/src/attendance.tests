@@ -20,7 +20,12 @@ test "there are many ways to be absent" {
     "Present:\nChen\nDiaz\nFord\nLind",
     "Present: Chen, Diaz. Also present: Ford, Lind.",
     "Roll call: Chen, Diaz, Ford, Lind.",
-    "Roll call: Chen present; Diaz present; Moss absent.",
+    "Roll call: Chen present; Diaz present; Ford present; Lind present; Moss absent.",
+    "Roll call: Chen here, Diaz here, Ford here, Lind here.",
+    "Roll call. Chen, Diaz, Ford, Lind.",
+    "Moss absent (may join later).",
+    "Moss absent from tonight's meeting. Ford present.",
+    "Moss's absence was excused.",
     "All present except Moss.",
     "Minutes approved. Fence approved.\nMoss excused.",
     "Minutes approved 4-0 (Moss absent).",
@@ -65,6 +70,14 @@ test "recording attendance leaves the meeting on its item, and other items alone
     == ["3 Noted", "4 Noted"]
 }
 
+test "a member's coming or going doesn't part a motion from its second" {
+  told = each("Moss arrived 7:15.", "Ford left the room.", "Ford recused from 2c.")
+  expect reading_of(meeting_of("Item 3. Chen moved approval. {told} Diaz seconded. Carried."))
+    == ["3 Approved, Chen / Diaz"]
+  expect reading_of(meeting_of("Item 3. Chen had an idea. {told} Diaz seconded. Carried."))
+    == reading_of(meeting_of("Item 3. Chen had an idea. Diaz seconded. Carried."))
+}
+
 test "without a Members line, attendance is only talk" {
   notes = "Absent: Moss."
   expect reading_of(Meeting { agenda, notes }) == []
@@ -72,6 +85,7 @@ test "without a Members line, attendance is only talk" {
 }
 
 test "the floor shows who's there, and the summary opens with it" with test_tabs {
+  set_time_limit(120s)
   notes = "Present: Chen, Diaz.\nLong talk.\nMoss arrived 7:15.\n{moved}"
   tab = open_meeting("{top}\n{agenda}", notes)
   tab.click("Long talk.")

@@ -1,10 +1,13 @@
 // The wordings that say what a member did: came, went, stood aside or voted.
+import ./results { vote_talk }
 import ./words { Phrases, Word }
 
-// `listed` is being on a list of those present, which leaves the others off.
+// `listed` is being on a list of those present, which leaves the others off. Two or more who have
+// `answered`, as in "Chen here", are such a list too.
 pub type Act =
   | present
   | listed
+  | answered
   | absent
   | arrived
   | left
@@ -15,6 +18,7 @@ pub type Act =
   | abstained
 
 pub fn Act.is_vote(self) -> Bool { self is :aye | :no | :abstained }
+pub fn Act.is_present(self) -> Bool { self is :present | :listed | :answered }
 pub fn Act.is_attendance(self) -> Bool { not @is_vote() and self != :recused }
 
 // Each follows a name, or heads a list of names. Where two begin at the same word, the longer wins.
@@ -22,14 +26,14 @@ const cues: List<(Phrases, Act)> = [
   (Phrases("present, here, attended, attending, in attendance, attendance"), :present),
   (
     Phrases("""
-      absent, excused, not present, not here, out of the room, apologies, regrets,
+      absent, excused, not present, not here, away, out, out of the room, absence, apologies, regrets,
       apologies for absence, excused absence
       """),
     :absent,
   ),
   (Phrases("arrived, arrives, arriving, joined, joins, entered, came in"), :arrived),
   (
-    Phrases("left, leaves, leaving, departed, stepped out, excused himself, excused herself"),
+    Phrases("left, leave, leaves, leaving, departed, stepped out, excused himself, excused herself"),
     :left,
   ),
   (Phrases("returned, returns, returning, rejoined, re-entered, came back, back"), :returned),
@@ -53,7 +57,7 @@ const cues: List<(Phrases, Act)> = [
 
 // These come between a name and its cue.
 const links = Phrases("""
-  was, were, is, are, has, have, had, being, having, who, he, she, both, each, also, then, later,
+  was, were, is, are, has, have, had, had to, being, having, who, he, she, both, each, also, then, later,
   voted, voting, votes, sent, sends, gave, gives, his, her, their
   """)
 
@@ -95,6 +99,18 @@ pub fn heading_at(words: [Word], start: Size) -> (Act, Size)? {
   (if cue.act == :present and words[start].text != "also" { :listed } else { cue.act }, end)
 }
 
+const nobody = Phrases("none, nil, nobody, no one, 0")
+
+// The words only speak of the vote, as "Noes: none" and "On the main motion" do.
+pub fn names_nobody(words: [Word]) -> Bool {
+  var at = 0
+  while at < words.size {
+    at = nobody.end_at(words, at) else cue_at(words, at)?.end else vote_talk.end_at(words, at) else return false
+  }
+
+  true
+}
+
 const around = Phrases("at, at about, at around, at approximately, at approx, about, around")
 const halves_of_day = Phrases("am, pm, a.m, p.m")
 
@@ -114,14 +130,15 @@ pub fn time_at(words: [Word], start: Size) -> (Text, Size)? {
 pub const rooms = Phrases("""
   the meeting, the room, the chamber, the chambers, the dais, the table, meeting, room, chambers,
   to the meeting, to the room, to the chamber, to the chambers, to the dais, to the table,
-  from the meeting, from the room, from the vote, at the meeting
+  from the meeting, from the room, from the vote, at the meeting, from this meeting,
+  from tonight meeting, from today meeting
   """)
 
 // After a word for coming or going, anything else makes it part of a sentence, as in "left a note".
 const circumstances = Phrases("""
   and, but, then, for, due, because, until, before, after, during, early, late, tonight, today, by,
   via, remotely, online, on zoom, in person, at this point, at the break, at recess, with notice,
-  with apologies, with leave, sick, ill, excused, except
+  with apologies, with leave, sick, ill, excused, except, noted, was, were
   """)
 
 const after_vote = Phrases("and, but, on, because, due, citing, it, the motion")

@@ -43,6 +43,8 @@ pub type Scan {
   pub readonly list: Act? = none,
   // Whoever was named last, for a verb that has no name of its own.
   subject: List<Who> = [],
+  // The "2c" of the heading "Recused from 2c:".
+  list_object: List<Word> = [],
 }
 
 // A name may follow these, though they have a capital at the start of a sentence.
@@ -64,6 +66,7 @@ const crowds = Phrases("""
 
 const excepting = Phrases("except, except for, but")
 const unanimity = Phrases("unanimous, unanimously, favor, favour, ayes, aye")
+const possessions = Phrases("apologies, regrets, absence, recusal, abstention")
 const reflexives = Phrases("himself, herself, themselves, themself, self")
 
 const reasons = Phrases(
@@ -77,7 +80,8 @@ pub fn find_deeds(words: [Word], roster: Roster, list: Act?, has_begun: Bool) ->
   if roster.members.is_empty() { return scan }
   if list is not none and are_names(words, roster) { scan.list = list }
   while at < words.size { at = scan.read_at(at, roster, has_begun) }
-  if words.last()?.written.ends_with(".") == true { scan.list = none }
+  is_ended = words.last()?.written.ends_with(".") == true and not roll_call.cover(words)
+  if is_ended { scan.list = none }
   scan
 }
 
@@ -148,13 +152,28 @@ fn Scan.open_list(edit self, at: Size, has_begun: Bool) -> Size? {
     has_cue = List
       .filled_by(@words.size - end, step => end + step)
       .any(it => cue_at(@words, it) is not none)
-    if not has_cue and @words[end - 1].ends_heading() { @list = :listed }
+    if not has_cue and (@words[end - 1].ends_heading() or end == @words.size) { @list = :listed }
     return end
   }
 
   if not is_start(@words, at) and @list is none { return none }
-  (act, end) = try heading_at(@words, at)
-  (@list, @subject) = (act, [])
+  (act, end) = heading_at(@words, at) else return @open_list_on_item(at)
+  (@list, @subject, @list_object) = (act, [], [])
+  end
+}
+
+// As "Recused from 2c:" does.
+fn Scan.open_list_on_item(edit self, at: Size) -> Size? {
+  cue = try cue_at(@words, at)
+  if cue.act is not :recused | :abstained or @words.get(cue.end)?.text is not some("from" | "on") {
+    return none
+  }
+
+  end = part_end(@words, cue.end)
+  if not @words[end - 1].ends_heading() or not is_idle(@words[at..end]) { return none }
+  (@list, @subject, @list_object) = (cue.act, [], @words[cue.end + 1..end].list())
+  @veil(at, end)
+  @words[end - 1].ends_phrase = false
   end
 }
 
@@ -176,14 +195,17 @@ fn Scan.read_name(
 
   is_meant = is_first or ends_part(@words, start) or (is_theirs and named[0] is not :stranger(_))
   if is_meant and cue_after(@words, end, roster) is some(cue) {
-    is_list = cue.act == :present and named.size > 1 and ends_part(@words, cue.end)
+    is_answer = cue.act == :present and ends_part(@words, cue.end)
     @subject = named
-    return @add(start, if is_list { Cue { ..cue, act: :listed } } else { cue }, roster)
+    return @add(start, if is_answer { Cue { ..cue, act: :answered } } else { cue }, roster)
   }
 
   if @list is some(act) and @is_on_list(start, end, roster) {
     is_exception = @subject == [:unnamed]
-    for who in named { @add_deed(Deed { who, act, is_exception }) }
+    for who in named {
+      @add_deed(Deed { who, act, is_exception, object: copy @list_object })
+    }
+
     if act == :recused and named[0] is not :stranger(_) {
       @veil(start, end)
       return @add_object(end, named.size, roster)
@@ -194,6 +216,13 @@ fn Scan.read_name(
   }
 
   if @list != :listed or is_business(@words[start..part_end(@words, start)]) { @list = none }
+
+  // In "Ford no, Lind unsure", it isn't known that the rest were ayes.
+  is_unread = is_first and @deeds.last()?.act.is_vote() == true and named[0] is :member(_)
+  if is_unread and not is_business(@words[start..part_end(@words, start)]) {
+    @deeds.push(Deed { who: :unnamed, act: :abstained })
+  }
+
   if is_first { @subject = named.last_items(1).list() }
 
   // In "Chen, Diaz left", the first may end something else.
@@ -232,8 +261,10 @@ fn Scan.read_verb(edit self, at: Size, roster: Roster) -> Size? {
 fn Scan.add(edit self, start: Size, cue: Cue, roster: Roster) -> Size {
   end = tail_end(@words, cue.end, roster)
   tail = @words[cue.end..end].list()
-  is_past = earlier_meeting.begin(tail)
-    or (cue.act is :absent | :present and (earlier_meeting.are_in(tail) or months.are_in(tail)))
+  is_dated =
+    earlier_meeting.are_in(tail) or tail.any(word => months.has(word) and word.is_capitalized())
+  is_past =
+    earlier_meeting.begin(tail) or (is_dated and (cue.act == :absent or cue.act.is_present()))
   if is_past or (cue.act.is_vote() and amendment_words.are_in(tail.first_items(3))) { return end }
 
   time = time_near(@words, start, cue.end, end)
@@ -247,7 +278,14 @@ fn Scan.add(edit self, start: Size, cue: Cue, roster: Roster) -> Size {
   if @deeds.size == since { return cue.end }
 
   if not act.is_vote() { @veil(start, cue.end) }
-  if not act.is_attendance() { return @add_object(cue.end, @deeds.size - since, roster) }
+  if not act.is_attendance() {
+    object_end = @add_object(cue.end, @deeds.size - since, roster)
+
+    // "Approved except Ford recused from 2c" leaves no item out.
+    is_excepted = start > 0 and @words[start - 1].text == "except" and object_end > cue.end
+    if is_excepted and @words[cue.end].is_veiled { @veil(start - 1, start) }
+    return object_end
+  }
 
   @veil_if_idle(cue.end, end)
   end
@@ -300,7 +338,8 @@ fn object_at(words: [Word], at: Size, act: Act) -> Size? {
   if first.text is "from" | "on" { return at + 1 }
   is_number =
     first.text[0].is_digit() and time_at(words, at) is none and find_tally([first]) is none
-  if act == :recused and (is_number or first.text is "item" | "items") { at } else { none }
+  is_apart = act == :recused or (act == :abstained and first.written.starts_with("("))
+  if is_apart and (is_number or first.text is "item" | "items") { at } else { none }
 }
 
 fn Scan.veil(edit self, start: Size, end: Size) {
@@ -344,7 +383,7 @@ fn name_at(words: [Word], start: Size, roster: Roster) -> (List<Who>, Size)? {
   from = if word.text == "the" and start + 1 < words.size { start + 1 } else { start }
   if roster.named_at(words, from) is some((members, end))
       and (words[end - 1].is_capitalized() or is_start(words, start))
-      and not words[end - 1].written.contains("'s") {
+      and (not words[end - 1].written.contains("'s") or possessions.begin(words[end..])) {
     who: Who = if members is [only] {
       :member(only)
     } else {

@@ -26,7 +26,7 @@ test deeds {
   "Present: Chen, Diaz, Clerk Okafor and Lind."         => "Chen listed, Diaz listed, Lind listed"
   "Present were Mayor Chen, the clerk, Moss by phone, Diaz" => "Chen listed, Moss listed, Diaz listed"
   "Present: Chen, Moss (arrived 7:15), Diaz, Absent: Ford" => "Chen listed, Moss arrived 7:15, Diaz listed, Ford absent"
-  "Chen and Diaz present, Moss absent."                 => "Chen listed, Diaz listed, Moss absent"
+  "Chen and Diaz present, Moss absent."                 => "Chen answered, Diaz answered, Moss absent"
   "Roll call: Chen, Diaz."                              => "Chen listed, Diaz listed"
   "Roll call: Ford and Moss absent."                    => "Ford absent, Moss absent"
   "Moss present by phone."                              => "Moss present"

@@ -164,7 +164,7 @@ fn Council.doubt_about(self, ballots: [Placed], vote: Place, item: Int) -> Flaw?
 
 fn bears_on(it: Placed, vote: Place, item: Int) -> Bool {
   it.deed.who is :either(_, _) and match it.deed.act {
-    :listed | :absent | :arrived => true
+    :listed | :answered | :absent | :arrived => true
     :left | :returned => not vote.is_before(it.place)
     :recused => it.items.has(item)
     :present | :aye | :no | :abstained => false

@@ -53,7 +53,7 @@ pub fn keywords(words: [Word]) -> List<Text> {
       continue
     }
 
-    if is_time_unit(words, at) { continue }
+    if word.is_veiled or is_time_unit(words, at) { continue }
     stemmed = stem(word.text)
     if not found.has(stemmed) { found.push(stemmed) }
   }

@@ -60,7 +60,7 @@ pub fn read_notes(
 
 // Leaves each veiled word as it was written, and without a meaning.
 fn veiled(words: [Word]) -> List<Word> {
-  words.map(word => if word.is_veiled { Word { ..word, text: "~" } } else { word })
+  words.map(word => if word.is_veiled { Word { ..word, text: "~~" } } else { word })
 }
 
 // In "7:15 Moss arrived", the time is the line's.
@@ -265,14 +265,17 @@ fn join_to_earlier(edit earlier: List<Statement>, edit statement: Statement, ind
 
   // A second that belongs to no motion shows that the notes have one that wasn't recognized.
   if statement.seconder is not none and statement.proposal is none and statement.result is none {
-    words = if statement.topic.is_empty() { earlier.last()?.topic else [] } else { statement.topic }
+    words = if statement.topic.is_empty() { earlier.last_where(it => not is_veiled(it))?.topic else [] } else { statement.topic }
     statement.proposal = Proposal { words }
   }
 }
 
 fn says_anything(statement: Statement) -> Bool {
-  is_business(statement) or not statement.topic.is_empty()
+  is_business(statement) or not (statement.topic.is_empty() or is_veiled(statement))
 }
+
+// As "Moss arrived" is, which may come between a motion and its second.
+fn is_veiled(statement: Statement) -> Bool { statement.words.all(word => word.is_veiled) }
 
 fn join_names(edit previous: Statement, edit statement: Statement) {
   is_open = previous.proposal is not none and previous.result is none

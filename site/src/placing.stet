@@ -1,9 +1,10 @@
 // Says which vote, and which items, each thing that a member did belongs to.
+import ./cues { names_nobody }
 import ./deeds { Deed }
 import ./floor { Moment, Motion, Place }
 import ./index { Index }
 import ./keywords { keywords }
-import ./results { as_amended, main_words, vote_talk }
+import ./results { as_amended, main_words }
 import ./statement { Statement }
 import ./words { Word, words_of }
 
@@ -58,7 +59,7 @@ fn role_of(statement: Statement, moments: [Moment]) -> Role {
     return :business
   }
 
-  if statement.poll is not none or vote_talk.cover(statement.topic) { :link } else { :talk }
+  if statement.poll is not none or names_nobody(statement.topic) { :link } else { :talk }
 }
 
 fn Placer.place(self, at: Size, deed: Deed, context: Context) -> Placed {

@@ -18,24 +18,25 @@ fn recusal(notes: Str) -> Text {
 }
 
 test recusal {
-  "Item 3. Ford recused. Long talk. Item 4. Chen moved approval."     => "3"
-  "{moved} Carried 4-0. Ford recused. Item 4. Chen moved approval."   => "3"
+  "Item 3. Ford recused. Long talk. Item 4. Chen moved approval." => "3"
+  "{moved} Carried 4-0. Ford recused. Item 4. Chen moved approval." => "3"
   "{moved} Carried 4-0.\nFord recused.\nItem 4. Chen moved approval." => "3"
-  "{moved} Carried.\nFord recused. Chen moved to approve the fence."  => "4"
-  "Fence approved 4-0, Ford recused."                                 => "4"
-  "Roll call.\nFord recused.\n{moved}"                                => "3"
+  "{moved} Carried.\nFord recused. Chen moved to approve the fence." => "4"
+  "Fence approved 4-0, Ford recused."                             => "4"
+  "Roll call.\nFord recused.\n{moved}"                            => "3"
   "Item 3.\nFunded by item 4.\nFord recused.\nChen moved to approve item 3." => "3"
-  "Item 3. Ford recused from the Apex deal."                          => "3"
-  "Item 3. Ford recused because he lives by the dog park."            => "3"
-  "Consent approved 4-0 (Ford recused)."                              => "2a 2b 2c"
-  "Diaz pulled 2c.\nConsent approved 4-0 (Ford recused)."             => "2a 2b"
-  "Consent calendar. 2c: Ford recused."                               => "2c"
-  "Item 3. Ford recused from voting on item 4."                       => "4"
-  "Ford recused from 2b, 2c and the fence."                           => "2b 2c 4"
-  "Ford recused from the consent calendar."                           => "2a 2b 2c"
-  "Ford recused from the snowplow.\nLind moved to rent a snowplow."   => "unlisted"
-  "Item 3. Ford recused from 2d."                                     => "lost"
-  "Ford recused from the Apex deal."                                  => "lost"
+  "Item 3. Ford recused from the Apex deal."                      => "3"
+  "Item 3. Ford recused because he lives by the dog park."        => "3"
+  "Consent approved 4-0 (Ford recused)."                          => "2a 2b 2c"
+  "Diaz pulled 2c.\nConsent approved 4-0 (Ford recused)."         => "2a 2b"
+  "Consent calendar. 2c: Ford recused."                           => "2c"
+  "Item 3. Ford recused from voting on item 4."                   => "4"
+  "Ford recused from 2b, 2c and the fence."                       => "2b 2c 4"
+  "Ford recused from the consent calendar."                       => "2a 2b 2c"
+  "Ford recused from the snowplow.\nLind moved to rent a snowplow." => "unlisted"
+  "Recused from 2c: Ford."                                        => "2c"
+  "Item 3. Ford recused from 2d."                                 => "lost"
+  "Ford recused from the Apex deal."                              => "lost"
 }
 
 test "a recusal neither takes its item up nor singles it out" {
@@ -44,6 +45,8 @@ test "a recusal neither takes its item up nor singles it out" {
     "Ford recused himself from item 2c, the tree contract",
     "Ford recused from the tree contract (his firm bid on it)",
     "Ford recused from item 4",
+    "Recused from 2c: Ford",
+    "Moss abstaining (2a)",
     "Moss abstains from 2a",
   )
 

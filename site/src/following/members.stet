@@ -24,7 +24,7 @@ fn Reader.note_members(edit self, statement: Statement) {
 
   acts = statement.deeds.map(deed => deed.act)
   if acts.any(act => not act.is_vote()) { @floor.remark(@place, :attendance) }
-  if acts.any(act => act is :present | :listed | :absent) { @note_heard(rolls) }
+  if acts.any(act => act.is_present() or act == :absent) { @note_heard(rolls) }
   if acts.has(:absent) { @note_heard(apologies) }
 }
 

@@ -87,7 +87,8 @@ test after_amendment {
 
 test "in a bundle, a recusal or an abstention changes only its own item" {
   pull = each("", "Diaz pulled 2c.\n")
-  notes = "{pull}Ford recused from 2c.\nConsent approved 5-0, Moss abstaining on 2a."
+  abstention = each(", Moss abstaining on 2a", " except Moss abstained on the minutes")
+  notes = "{pull}Ford recused from 2c.\nConsent approved 5-0{abstention}."
   expect row(notes, "2a") == "Approved | 4–0–1 | Ayes: Chen, Diaz, Ford, Lind. Abstained: Moss."
   expect row(notes, "2b") == "Approved | 5–0 | Ayes: Chen, Diaz, Ford, Lind, Moss."
   expect row(notes, "2c")
@@ -135,6 +136,8 @@ test without_moss {
     "Approved | unanimous | Absent: Moss. Not recorded: Chen, Diaz, Ford, Lind."
   "Ayes: Chen, Diaz, Ford. Noes: Ford. Carried." => "Unresolved | Its vote names Ford on two sides."
   "Lind recused. Carried 2-1, Lind no."          => "Unresolved | Its vote names Lind, who was recused."
+  "Carried, Ford opposed, Lind unsure."          =>
+    "Approved | Noes: Ford. Absent: Moss. Not recorded: Chen, Diaz, Lind."
   "No second."                                   => "No second"
 }
 
