@@ -170,6 +170,24 @@ test "any jumble of clauses can be reviewed, and leaves nothing pending" (picks:
   expect review.items.size == 14 + review.unlisted.size
 }
 
+test "unless someone stands aside, a Members line changes no motion or pull" (
+  picks: List<(u8, u8)>,
+) {
+  // With members, a second finds its motion across an arrival, which attendance.tests tries.
+  plain =
+    clauses.filter(it => not ["recused", "abstain", "seconded"].any(part => it.contains(part)))
+  notes = picks.map(((clause, joint)) => "{plain[clause % plain.size]}{joints[joint % 2]}").join("")
+  logs = [sample.agenda, agenda.take_roster(sample.agenda).1].map(text => {
+    Review(Meeting { agenda: text, notes }).log.filter_map(moment => match moment.event {
+      :ended(motion, vote) => some("{motion.purpose} {motion.aim} {motion.items} {vote}")
+      :remark(:pulled(_) | :singled_out(_) | :pulled_unknown) => some("{moment.event}")
+      else => none
+    })
+  })
+
+  expect (notes, logs[0]) == (notes, logs[1])
+}
+
 test "any jumble can be the top of the agenda, and any can be upgraded" (picks: List<(u8, u8)>) {
   text = picks
     .map(((clause, joint)) => "{clauses[clause % clauses.size]}{joints[joint % joints.size]}")
