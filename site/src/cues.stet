@@ -33,7 +33,9 @@ const cues: List<(Phrases, Act)> = [
   ),
   (Phrases("arrived, arrives, arriving, joined, joins, entered, came in"), :arrived),
   (
-    Phrases("left, leave, leaves, leaving, departed, stepped out, excused himself, excused herself"),
+    Phrases(
+      "left, leave, leaves, leaving, departed, stepped out, excused himself, excused herself"
+    ),
     :left,
   ),
   (Phrases("returned, returns, returning, rejoined, re-entered, came back, back"), :returned),
@@ -105,7 +107,10 @@ const nobody = Phrases("none, nil, nobody, no one, 0")
 pub fn names_nobody(words: [Word]) -> Bool {
   var at = 0
   while at < words.size {
-    at = nobody.end_at(words, at) else cue_at(words, at)?.end else vote_talk.end_at(words, at) else return false
+    at = nobody.end_at(words, at)
+      else cue_at(words, at)?.end
+      else vote_talk.end_at(words, at)
+      else return false
   }
 
   true

@@ -265,7 +265,12 @@ fn join_to_earlier(edit earlier: List<Statement>, edit statement: Statement, ind
 
   // A second that belongs to no motion shows that the notes have one that wasn't recognized.
   if statement.seconder is not none and statement.proposal is none and statement.result is none {
-    words = if statement.topic.is_empty() { earlier.last_where(it => not is_veiled(it))?.topic else [] } else { statement.topic }
+    words = if statement.topic.is_empty() {
+      earlier.last_where(it => not is_veiled(it))?.topic else []
+    } else {
+      statement.topic
+    }
+
     statement.proposal = Proposal { words }
   }
 }

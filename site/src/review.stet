@@ -106,6 +106,9 @@ pub fn Review.new(meeting: Meeting) -> Review {
     fate == fate_of(result.standing(item), meeting.ruling_on(result.items[item].key))
   }
 
+  // Votes are checked against the agenda's own members and quorum.
+  claim result.council.roster == read_agenda(meeting.agenda).roster
+
   // The items that she picks get the motion and its vote, and she isn't asked about it again.
   claim every moment in result.log {
     keeps_to(picks_in(read_agenda(meeting.agenda).items, meeting.marks), moment)
@@ -121,6 +124,7 @@ pub fn Review.new(meeting: Meeting) -> Review {
 fn review_of(agenda: Agenda, minutes: Minutes, meeting: Meeting) -> Review {
   // No item is left out, and the clerk is asked about every unlisted motion that she hasn't added.
   claim result.items == minutes.items and result.log == minutes.floor.log
+  claim result.council.roster == agenda.roster
   claim every unlisted in minutes.unlisted {
     meeting.choice_at(unlisted.place) == :added or result.questions.has(:not_listed(unlisted))
   }
@@ -134,8 +138,7 @@ fn review_of(agenda: Agenda, minutes: Minutes, meeting: Meeting) -> Review {
 
   standings = List.filled_by(minutes.items.size, item => standing_of(log, item))
   findings = List.filled_by(minutes.items.size, item => {
-    :decided(outcome, at) = standings[item] else return none
-    council.finding(log, at, item, minutes.items[item], outcome)
+    finding_on(council, log, item, minutes.items[item], standings[item])
   })
 
   waiting = minutes.unlisted.filter(unlisted => meeting.choice_at(unlisted.place) != :added)
@@ -177,6 +180,25 @@ fn review_of(agenda: Agenda, minutes: Minutes, meeting: Meeting) -> Review {
 // Where the notes leave the item, once its vote has been checked.
 pub fn Review.standing(self, item: Int) -> Standing {
   checked(standing_of(@log, item), @findings[item])
+}
+
+fn finding_on(
+  council: Council,
+  log: [Moment],
+  item: Int,
+  listed: Item,
+  standing: Standing,
+) -> Finding? {
+  proved require if standing is :decided(outcome, at) { decision_at(log, at, item) == outcome }
+  claim council.has_members() or result is none
+  claim if standing is :decided(outcome, at) and council.has_members() and log[at].is_vote() {
+    result is some(:falls(_))
+      or (result is some(:stands(division))
+        and is_sound(council, item, listed, log[at].place, outcome, division))
+  }
+
+  :decided(outcome, at) = standing else return none
+  council.finding(log, at, item, listed, outcome)
 }
 
 fn checked(standing: Standing, finding: Finding?) -> Standing {
@@ -298,6 +320,8 @@ fn may_be_misread(ruling: Ruling, now: Standing) -> Bool {
 
 // The questions that are about a place in the notes, and not about an item.
 fn loose_ends(log: [Moment], meeting: Meeting) -> List<Question> {
+  claim every question in result { question is not :was_it_pulled(_) | :which_item(_) }
+
   var questions = List<Question>()
   for at, moment in log {
     question = loose_end_at(log, at) else continue
