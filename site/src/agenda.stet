@@ -114,7 +114,7 @@ pub fn take_roster(text: Str) -> (Roster, Text) {
       is_top = is_top and (line == "" or is_address(line) or not begins_items(line, true))
     }
 
-    is_wrapped = is_members and [",", ";", ":", " and"].any(end => line.ends_with(end))
+    is_wrapped = is_members and [",", ";", " and"].any(end => line.ends_with(end))
   }
 
   roster = read_roster(taken)

@@ -56,6 +56,7 @@ fn at_votes(notes: Str) -> List<Int> {
 test at_votes {
   "Minutes approved. Moss arrived. Bills approved."                       => [4, 5]
   "Minutes approved. Ford left. Bills approved. Ford returned. Roof approved." => [5, 4, 5]
+  "Minutes approved.\nFord absent for this item.\nBills approved."        => [5, 4]
   "Minutes approved after Ford left."                                     => [4]
   "Minutes approved, then Ford left. Bills approved."                     => [5, 4]
   "All present. Minutes approved.\nPresent: Chen, Diaz.\nBills approved." => [5, 2]

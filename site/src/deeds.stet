@@ -67,6 +67,7 @@ const crowds = Phrases("""
 const excepting = Phrases("except, except for, but")
 const unanimity = Phrases("unanimous, unanimously, favor, favour, ayes, aye")
 const possessions = Phrases("apologies, regrets, absence, recusal, abstention")
+const stretches = Phrases("vote, item, items, rest, remainder")
 const reflexives = Phrases("himself, herself, themselves, themself, self")
 
 const reasons = Phrases(
@@ -269,7 +270,10 @@ fn Scan.add(edit self, start: Size, cue: Cue, roster: Roster) -> Size {
 
   time = time_near(@words, start, cue.end, end)
   is_later = start > 0 and @words[start - 1].text == "then" and is_business(@words[..start - 1])
-  act: Act = if @words[cue.end - 1].text == "excused" and time != "" { :left } else { cue.act }
+
+  // "Excused at 8:10" and "absent for this vote" don't go back to the start of the meeting.
+  is_partial = (@words[cue.end - 1].text == "excused" and time != "") or stretches.are_in(tail)
+  act: Act = if cue.act == :absent and is_partial { :left } else { cue.act }
   since = @deeds.size
   for who in copy @subject {
     @add_deed(Deed { who, act, time, is_view: cue.is_view, is_later })

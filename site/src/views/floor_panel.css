@@ -1,7 +1,7 @@
 header { display: flex; align-items: center; padding: 0.4rem 0.5rem 0 0.9rem; }
 h2 { flex: 1; margin: 0; font-size: 1.15rem; }
 .happening { margin: 0 0.9rem; color: var(--muted-foreground); font-size: 0.78rem; }
-.room { margin: 0 0.9rem; color: var(--muted-foreground); font-size: 0.78rem; line-height: 1.3; }
+.room { flex: none; max-height: 3.9em; overflow: auto; margin: 0 0.9rem; color: var(--muted-foreground); font-size: 0.78rem; line-height: 1.3; }
 .room strong { color: var(--approved); }
 .room.short strong { color: var(--lost); }
 
