@@ -26,8 +26,8 @@ const cues: List<(Phrases, Act)> = [
   (Phrases("present, here, attended, attending, in attendance, attendance"), :present),
   (
     Phrases("""
-      absent, excused, not present, not here, away, out, out of the room, absence, apologies, regrets,
-      apologies for absence, excused absence
+      absent, excused, not present, not here, away, out, out of the room, absence, apologies,
+      regrets, apologies for absence, excused absence
       """),
     :absent,
   ),
@@ -59,8 +59,8 @@ const cues: List<(Phrases, Act)> = [
 
 // These come between a name and its cue.
 const links = Phrases("""
-  was, were, is, are, has, have, had, had to, being, having, who, he, she, both, each, also, then, later,
-  voted, voting, votes, sent, sends, gave, gives, his, her, their
+  was, were, is, are, has, have, had, had to, being, having, who, he, she, both, each, also, then,
+  later, voted, voting, votes, sent, sends, gave, gives, his, her, their
   """)
 
 const voting = Phrases("voted, voting, votes")

@@ -409,7 +409,7 @@ fn name_at(words: [Word], start: Size, roster: Roster) -> (List<Who>, Size)? {
 
 // The name after "Chen," or "Chen and". A mover and a seconder begin no list.
 fn next_name(words: [Word], end: Size, roster: Roster) -> (List<Who>, Size)? {
-  if pair_in(words[end - 1]) is not none { return none }
+  if pair_in(words[end - 1]) is not none or words[end - 1].written.has(')') { return none }
   if words.get(end)?.text is some("and" | "&") { return name_at(words, end + 1, roster) }
   if words[end - 1].written.ends_with(",") { name_at(words, end, roster) } else { none }
 }

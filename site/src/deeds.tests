@@ -43,6 +43,7 @@ test deeds {
   "Ford left 7:40, returned 7:55."                      => "Ford left 7:40, Ford returned 7:55"
   "Ford was excused at 8:10."                           => "Ford left 8:10"
   "Chen moved approval, seconded by Diaz, Ford absent"  => "Ford absent"
+  "Carried 3-1 (Ford), Moss absent."                    => "Moss absent"
   "Ford left a note."                                   => ""
   "Ford returned to item 3."                            => ""
   "Resident Bob Ford left."                             => ""
