@@ -16,7 +16,7 @@ pub fn row_in(meeting: Meeting, number: Str) -> Text {
   parts.filter(part => part != "").join(" | ")
 }
 
-fn row(notes: Str, number: Str) -> Text { row_in(meeting_of(notes), number) }
+pub fn row(notes: Str, number: Str) -> Text { row_in(meeting_of(notes), number) }
 
 test "a member who arrives late votes from then on" {
   notes = """
