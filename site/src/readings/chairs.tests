@@ -42,3 +42,59 @@ test "the sample keeps its votes if the mayor only calls it to order" {
   expect notes != sample.notes
   expect actions(Review(Meeting { ..sample, notes })) == actions(Review(sample))
 }
+
+const names: List<Text> = ["Chen", "Diaz", "Ford", "Lind", "Moss"]
+
+type Member = Int where 0 <= it < 5
+
+// Each has NAME for the chair.
+const chairings: List<Text> = [
+  "NAME called the meeting to order",
+  "At 7:00 NAME called the January 5, 2027 regular meeting to order",
+  "NAME called to order 7:02",
+  "NAME welcomed everyone and called the meeting to order",
+  "NAME opened the meeting",
+  "Called to order by NAME",
+  "The meeting was called to order at 7:00 p.m. by NAME",
+  "Meeting called to order at 7:00 in the Town Hall by NAME",
+  "Call to order: NAME",
+  "NAME presided",
+  "NAME, presiding",
+  "NAME (presiding)",
+  "Regular meeting of January 5, NAME presiding",
+  "Presiding: NAME",
+  "Presiding officer - NAME",
+  "Presiding:\nNAME",
+  "NAME was in the chair",
+  "NAME took the chair at 7:00",
+  "NAME chaired the meeting",
+  "In the chair: NAME",
+  "Chair: NAME",
+  "Chaired by NAME",
+]
+
+test "the attendance is the same whether the chair is on the list or is said to chair" (
+  chair: Member,
+  is_away: [Bool; 5],
+  style: [u8; 5],
+) {
+  all = [0, 1, 2, 3, 4]
+  others = all.filter(it => it != chair and not is_away[it]).map(it => copy names[it])
+  away = all.filter(it => it != chair and is_away[it]).map(it => copy names[it]).join(", ")
+  title = council.pick(["", "Cllr ", "Council Member "], style[0])
+  chairing = chairings[style[1] % chairings.size].replace("NAME", "{title}{names[chair]}")
+  var parts: List<Text> = []
+  if others.size > 1 {
+    parts.push(
+      council.pick(["Present: {others.join(", ")}", "{others.join(" and ")} present"], style[2])
+    )
+  }
+
+  if away != "" { parts.push("Apologies: {away}") }
+  parts.insert(style[3] % (parts.size + 1), chairing)
+  notes = parts.join(council.pick(["\n", ". ", ".\n"], style[4]))
+
+  present = all.filter(it => it == chair or not is_away[it]).map(it => copy names[it]).join(", ")
+  expect (notes, attendance(notes))
+    == (notes, "Present: {present}.{if away == "" { "" } else { " Absent: {away}." }}")
+}
