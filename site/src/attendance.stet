@@ -57,14 +57,19 @@ fn presence_of(member: Int, told: [Placed], votes: [Place]) -> Presence {
 }
 
 // What the deed says of this member. A list of those present calls him absent, unless he's named as
-// present between the same two votes.
+// present, or as the chair, between the same two votes.
 fn act_of(member: Int, it: Placed, told: [Placed], votes: [Place]) -> Act? {
   if it.deed.who == :member(member) { return it.deed.act }
   if it.deed.act is not :listed | :answered { return none }
   votes_so_far = votes.count(vote => vote.is_before(it.place))
   named = told.filter(other => {
-    (other.deed.act.is_present() or (other.place == it.place and other.deed.act != :absent))
-      and votes.count(vote => vote.is_before(other.place)) == votes_so_far
+    is_named = match other.deed.act {
+      :presided => other.deed.who == :member(member)
+      :absent => false
+      else => other.deed.act.is_present() or other.place == it.place
+    }
+
+    is_named and votes.count(vote => vote.is_before(other.place)) == votes_so_far
   })
 
   is_list = it.deed.act == :listed

@@ -3,11 +3,12 @@ import ./results { vote_talk }
 import ./words { Phrases, Word }
 
 // `listed` is being on a list of those present, which leaves the others off. Two or more who have
-// `answered`, as in "Chen here", are such a list too.
+// `answered`, as in "Chen here", are such a list too. Whoever `presided` is there, and is no list.
 pub type Act =
   | present
   | listed
   | answered
+  | presided
   | absent
   | arrived
   | left

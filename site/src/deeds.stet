@@ -11,6 +11,8 @@ import ./statement { read_statement }
 import ./tally { find_tally }
 import ./words { Phrases, Word, words_of }
 
+part chairs
+
 pub type Who =
   | member(Int)
   | either(name: Text, members: List<Int>)
@@ -45,6 +47,7 @@ pub type Scan {
   subject: List<Who> = [],
   // The "2c" of the heading "Recused from 2c:".
   list_object: List<Word> = [],
+  chairs: List<Chair> = [],
 }
 
 // A name may follow these, though they have a capital at the start of a sentence.
@@ -75,12 +78,20 @@ const reasons = Phrases(
 )
 
 // `list` is the previous clause's. Until business `has_begun`, a roll call is a list of those
-// present.
-pub fn find_deeds(words: [Word], roster: Roster, list: Act?, has_begun: Bool) -> Scan {
+// present. `above` has the previous clause's words, if this one may go on from them.
+pub fn find_deeds(
+  words: [Word],
+  roster: Roster,
+  list: Act?,
+  has_begun: Bool,
+  above: [Word] = [],
+) -> Scan {
   var scan = Scan { words }, at = 0
   if roster.members.is_empty() { return scan }
   if list is not none and are_names(words, roster) { scan.list = list }
+  scan.chairs = chairs_in(above, words, roster, is_open: scan.list is not none)
   while at < words.size { at = scan.read_at(at, roster, has_begun) }
+  scan.deeds = with_chairs(scan.deeds, scan.chairs)
   is_ended = words.last()?.written.ends_with(".") == true and not roll_call.cover(words)
   if is_ended { scan.list = none }
   scan
@@ -92,7 +103,7 @@ fn are_names(words: [Word], roster: Roster) -> Bool {
     at = if words[at].text is "and" | "&" {
       at + 1
     } else {
-      (name_at(words, at, roster) else return false).1
+      chairing_end(words, at) else (name_at(words, at, roster) else return false).1
     }
   }
 
@@ -187,9 +198,16 @@ fn Scan.read_name(
   roster: Roster,
 ) -> Size {
   var end = name_end
+
+  // The chair is on no list but one of those present.
+  is_chair = @chairs.any(chair => chair.start == start)
+  if is_chair and @list?.is_present() == false { @list = none }
   is_theirs = start == 0 or not unnaming.has(@words[start - 1]) or @list is not none
   is_first = is_start(@words, start) and is_theirs
-  while is_first and @list is none and next_name(@words, end, roster) is some((more, more_end)) {
+  while is_first
+      and not is_chair
+      and @list is none
+      and next_name(@words, end, roster) is some((more, more_end)) {
     named.append(more)
     end = more_end
   }

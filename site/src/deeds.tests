@@ -36,7 +36,7 @@ test deeds {
   "Apologies for absence were received from Cllr Moss." => "Moss absent"
   "Moss sent her apologies."                            => "Moss absent"
   "Moss was excused."                                   => "Moss absent"
-  "Absent: Moss (ill), Chen presiding."                 => "Moss absent"
+  "Absent: Moss (ill), Chen presiding."                 => "Chen presided, Moss absent"
   "Absent: none."                                       => ""
   "Moss arrived at 7:15 p.m."                           => "Moss arrived 7:15 pm"
   "At 7:40 the mayor left the room."                    => "Chen left 7:40"

@@ -150,7 +150,7 @@ fn way_of(member: Int, ballots: [Placed]) -> Way? {
 
 // A name that leaves it unknown who voted, or who could have.
 fn Council.doubt_about(self, ballots: [Placed], vote: Place, item: Int) -> Flaw? {
-  for it in ballots + @deeds.filter(it => bears_on(it, vote, item)) {
+  for it in ballots + @deeds.filter(it => @bears_on(it, vote, item)) {
     match it.deed.who {
       :stranger(name) => return :not_a_member(name)
       :either(name, members) => return :fits_several(name, members)
@@ -162,8 +162,9 @@ fn Council.doubt_about(self, ballots: [Placed], vote: Place, item: Int) -> Flaw?
   none
 }
 
-fn bears_on(it: Placed, vote: Place, item: Int) -> Bool {
-  it.deed.who is :either(_, _) and match it.deed.act {
+fn Council.bears_on(self, it: Placed, vote: Place, item: Int) -> Bool {
+  it.deed.who is :either(_, members) and match it.deed.act {
+    :presided => members.any(member => not @attendance[member].is_there(vote))
     :listed | :answered | :absent | :arrived => true
     :left | :returned => not vote.is_before(it.place)
     :recused => it.items.has(item)

@@ -54,7 +54,8 @@ fn attendance_caption(review: Review, place: Place) -> Text {
     name = review.council.roster.members[member].name
     match it.deed.act {
       :recused if it.items is [item] => some("{name} recused from {short_name(review, item)}")
-      :absent | :arrived | :left | :returned | :recused => some("{name} {it.deed.act.name}")
+      :presided | :absent | :arrived | :left | :returned | :recused =>
+        some("{name} {it.deed.act.name}")
       else => none
     }
   })

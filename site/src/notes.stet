@@ -35,12 +35,14 @@ pub fn read_notes(
   hosts = hosts_in(heading)
   amended = index.items.flat_map(item => amended_things(words_of(item.title)))
   has_dashed_numbers = index.items.any(item => item.number.has('-'))
-  var statements = List<Statement>(), list: Act? = none
+  var statements = List<Statement>(), list: Act? = none, above = List<Word>()
   for line, written in text.lines() {
     said = with_bodies(line_words(written, amended), statements.last()?.words else [], hosts, index)
     for (clause, words) in numbered_clauses(said, has_dashed_numbers) {
-      scan = find_deeds(words, roster, list, has_begun: statements.any(it => is_business(it)))
-      list = scan.list
+      // A clause may go on from the one before it on its line, as after "7 p.m.", or from a heading.
+      if clause == 0 and above.last()?.ends_heading() == false { above.clear() }
+      scan = find_deeds(words, roster, list, statements.any(it => is_business(it)), above: above)
+      (list, above) = (scan.list, copy words)
       found = find_poll(scan.words, is_expected: statements.last()?.poll is not none)
       var statement = read_clause(Place { line, clause }, veiled(found?.1 else scan.words), index)
       (statement.words, statement.poll) = (veiled(scan.words), found?.0)

@@ -4,7 +4,8 @@ import ../review { Review }
 import ../sample { sample }
 import ../summary { actions, attendance_lines }
 import ./council { moved }
-import ./voters { meeting_of, row }
+import ./voters { meeting_of, row, row_in, two_chens }
+import ./town
 
 const everyone = "Present: Chen, Diaz, Ford, Lind, Moss."
 
@@ -41,6 +42,54 @@ test "the sample keeps its votes if the mayor only calls it to order" {
 
   expect notes != sample.notes
   expect actions(Review(Meeting { ..sample, notes })) == actions(Review(sample))
+}
+
+const without_chen = "Present: Diaz, Ford, Lind, Moss. Absent: Chen."
+const without_moss = "Present: Chen, Diaz, Ford, Lind. Absent: Moss."
+
+test attendance {
+  "Chen (Chair)\nPresent: Diaz, Ford, Lind, Moss"                   => everyone
+  "Present:\nDiaz\nChen, presiding\nFord\nLind"                     => without_moss
+  "Presiding: Chen, Moss absent."                                   => without_moss
+  "Absent: Moss, presiding: Chen."                                  => without_moss
+  "Chen in the chair, Diaz present."                                => everyone
+  "Apologies:\nChen (Chair)"                                        => without_chen
+  "Acting Mayor Diaz presided for Mayor Chen. Present: Ford, Lind, Moss." => without_chen
+  "Chen absent and called to order 7:00."                           => without_chen
+  "Chen presided and left at 8:10.\nPresent: Diaz, Ford, Lind, Moss." => "Present: Chen (left 8:10), Diaz, Ford, Lind, Moss."
+  "Chen left. Chen returned at 8:10 and took the chair."            => "Present: Chen (left, returned 8:10), Diaz, Ford, Lind, Moss."
+  "Chen presided. Roof approved.\nPresent: Diaz, Ford, Lind, Moss." => "Present: Chen (absent later), Diaz, Ford, Lind, Moss."
+}
+
+test "talk of chairing something else brings nobody in" {
+  talk = each(
+    "Moss chaired the parks committee.",
+    "Moss presided at the last meeting.",
+    "Moss presided in December.",
+    "Moss will preside.",
+    "Next meeting February 2, Moss presiding.",
+    "Parks committee chair: Moss.",
+    "Diaz asked whether Moss presided.",
+    "Moss called to order the new chairs.",
+    "Called to order 7:00. Letter by Moss.",
+    "Called to order by Clerk Moss.",
+    "Called to order 7:00, waiting for Moss.",
+  )
+
+  expect (talk, attendance("Present: Chen, Diaz, Ford, Lind.\n{talk}")) == (talk, without_moss)
+}
+
+test "chairing isn't taking the roll, and still takes up the call to order" {
+  var meeting = meeting_of("Mayor Chen called the meeting to order.")
+  meeting.agenda.add("\n5. Call to order")
+  expect town.reading_of(meeting) == ["5 Noted"]
+}
+
+test "a chair whose name fits two holds up a vote only if one of them is missing" {
+  vote = "Chen presided. Item 3. Diaz moved approval. Carried unanimously."
+  expect row_in(two_chens(vote), "3") == "Approved | 3–0 | Ayes: Ana Chen, Bo Chen, Diaz."
+  expect row_in(two_chens("Present: Ana Chen, Diaz. {vote}"), "3")
+    == "Unresolved | Its vote depends on whether “Chen” is Ana Chen or Bo Chen."
 }
 
 const names: List<Text> = ["Chen", "Diaz", "Ford", "Lind", "Moss"]
