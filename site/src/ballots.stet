@@ -1,7 +1,8 @@
 // Takes the voters out of a clause, so that neither they nor the words "roll call" name an item.
 import ./names { name_end, name_start }
+import ./pulls { words_of_leaving }
 import ./results { find_result, vote_talk }
-import ./words { Phrases, Word }
+import ./words { Phrases, Word, bracket_end }
 
 // A clause's part in a vote that's taken by name.
 pub data Poll {
@@ -27,12 +28,13 @@ const list_headings = Phrases("ayes, yeas, nays, noes")
 pub fn find_poll(words: [Word], is_expected: Bool) -> (Poll, List<Word>)? {
   var poll = Poll { is_called: words is [first, ..] and first.text == "vote" }
   var rest = List<Word>(), call: Size? = none, voters = 0, at = 0
+  is_roll = poll.is_called or (is_expected and find_result(words) is none)
   while at < words.size {
     if roll_call_end(words, at) is some(end) and not has_verdict(words[..end]) {
       call = rest.size
       rest.push(Word { ..words[end - 1], written: "roll call", text: "vote" })
       at = end
-    } else if take_ballot(words, at, edit rest) is some((count, end)) {
+    } else if take_ballot(words, at, edit rest, is_roll or call is not none) is some((count, end)) {
       if ayes.begin(words[at..]) { poll.ayes += count }
       if nays.begin(words[at..]) { poll.nays += count }
       voters += count
@@ -71,7 +73,8 @@ fn has_verdict(words: [Word]) -> Bool { find_result(words)?.result.verdict is no
 
 // Reads "Ayes: Chen, Park" or "Chen, Park yes" where `at` is the word for their side, and takes
 // any names that came first out of `earlier`. Gives the number of voters and where they end.
-fn take_ballot(words: [Word], at: Size, edit earlier: List<Word>) -> (Int, Size)? {
+// `is_roll` says that the roll is being called.
+fn take_ballot(words: [Word], at: Size, edit earlier: List<Word>, is_roll: Bool) -> (Int, Size)? {
   end = try side_end(words, at)
   if has_verdict(earlier) { return none }
   if words[end - 1].ends_heading() or list_headings.has(words[at]) {
@@ -88,7 +91,7 @@ fn take_ballot(words: [Word], at: Size, edit earlier: List<Word>) -> (Int, Size)
     and not words[at].ends_phrase
   if not is_closed or is_number { return none }
 
-  count = take_last_names(edit earlier)
+  count = take_last_names(edit earlier, is_roll)
   if count > 0 { (count, end) } else { none }
 }
 
@@ -103,7 +106,7 @@ fn names_from(words: [Word], start: Size) -> (Int, Size) {
   var count = 0, end = start
   loop {
     from = if count > 0 and words.get(end)?.text == "and" { end + 1 } else { end }
-    next = name_end(words, from)
+    next = voter_end(words, from)
     is_name = next > from and side_end(words, from) is none and words[from].text != "none"
     is_apart =
       is_name and (ends_part(words[next - 1]) or words.get(next)?.text is none | some("and"))
@@ -112,8 +115,31 @@ fn names_from(words: [Word], start: Size) -> (Int, Size) {
   }
 }
 
-// Takes the list of names that the words end with, and says how many there were.
-fn take_last_names(edit words: List<Word>) -> Int {
+// Where the name that begins at `start` ends, with any remark.
+fn voter_end(words: [Word], start: Size) -> Size {
+  end = name_end(words, start)
+  for at in start + 1..=end {
+    if remark_end(words, at) is some(after) { return after }
+  }
+
+  end
+}
+
+// Where the brackets that open at `start` end, unless they give a voter's side, a result or a pull.
+fn remark_end(words: [Word], start: Size) -> Size? {
+  remark = words[start..bracket_end(words, start)]
+  for at in 0..remark.size {
+    end = side_end(remark, at) else continue
+    if end == remark.size or remark[end - 1].ends_phrase { return none }
+  }
+
+  is_idle = find_result(remark) is none and words_of_leaving(remark).is_empty()
+  if is_idle and not remark.is_empty() { start + remark.size } else { none }
+}
+
+// Takes the list of names that the words end with, and says how many there were. Outside a roll
+// call, a word with a remark may be an item, as "Minutes (December)" is.
+fn take_last_names(edit words: List<Word>, is_roll: Bool) -> Int {
   var count = 0
   loop {
     var list = copy words
@@ -122,6 +148,12 @@ fn take_last_names(edit words: List<Word>) -> Int {
     // A name may have a dash before its own vote, but one further back is a heading.
     if edit list.last() is some(last) and (count == 0 or not last.ends_heading()) {
       last.ends_phrase = false
+    }
+
+    if is_roll and list.last()?.ends_phrase == false
+        and list.find_last_where(word => word.opens_bracket()) is some(open)
+        and remark_end(list, open) == list.size {
+      list.truncate(open)
     }
 
     start = name_start(list, list.size)

@@ -169,6 +169,6 @@ pub fn ends_part(words: [Word], at: Size) -> Bool {
   at == 0
     or at == words.size
     or words[at - 1].ends_phrase
-    or words[at - 1].written.has(')')
-    or words[at].written.starts_with("(")
+    or words[at - 1].closes_bracket()
+    or words[at].opens_bracket()
 }

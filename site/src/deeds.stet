@@ -9,9 +9,10 @@ import ./results { amendment_words, earlier_meeting, is_verdict_word, vote_talk 
 import ./roster { Roster, number_in }
 import ./statement { read_statement }
 import ./tally { find_tally }
-import ./words { Phrases, Word, words_of }
+import ./words { Phrases, Word, bracket_end, words_of }
 
 part chairs
+part lists
 
 pub type Who =
   | member(Int)
@@ -88,7 +89,7 @@ pub fn find_deeds(
 ) -> Scan {
   var scan = Scan { words }, at = 0
   if roster.members.is_empty() { return scan }
-  if list is not none and are_names(words, roster) { scan.list = list }
+  if list is some(act) and are_names(words, act, roster) { scan.list = list }
   scan.chairs = chairs_in(above, words, roster, is_open: scan.list is not none)
   while at < words.size { at = scan.read_at(at, roster, has_begun) }
   scan.deeds = with_chairs(scan.deeds, scan.chairs)
@@ -97,24 +98,11 @@ pub fn find_deeds(
   scan
 }
 
-fn are_names(words: [Word], roster: Roster) -> Bool {
-  var at = 0
-  while at < words.size {
-    at = if words[at].text is "and" | "&" {
-      at + 1
-    } else {
-      chairing_end(words, at) else (name_at(words, at, roster) else return false).1
-    }
-  }
-
-  true
-}
-
 // Returns where to go on from.
 fn Scan.read_at(edit self, at: Size, roster: Roster, has_begun: Bool) -> Size {
   if (@read_everyone(at, roster) else @read_unnamed(at)) is some(end) { return end }
-  if @open_list(at, has_begun) is some(end) { return end }
-  if name_at(@words, at, roster) is some((named, end)) { return @read_name(at, named, end, roster) }
+  if @open_list(at, roster, has_begun) is some(end) { return end }
+  if entry_at(@words, at, roster) is some(entry) { return @read_name(entry, roster) }
   if @read_verb(at, roster) is some(end) { return end }
   if @list is not none and ends_part(@words, at) and is_business(@words[at..part_end(@words, at)]) {
     @list = none
@@ -140,11 +128,7 @@ fn Scan.read_everyone(edit self, at: Size, roster: Roster) -> Size? {
 
 // As in "one abstention" and "Noes: 2". Those who vote aye without a name change nothing.
 fn Scan.read_unnamed(edit self, at: Size) -> Size? {
-  text = @words[at].text
-  if text is not "other" | "others" | "another" | "an" | "rest" and (number_in(text) else 0) == 0 {
-    return none
-  }
-
+  if not is_quantity(@words[at]) { return none }
   is_headed =
     @list is some(:no | :abstained) and ends_part(@words, at + 1) and @words.size == at + 1
   act = if is_headed { try @list } else { (try cue_at(@words, at + 1)).act }
@@ -153,7 +137,11 @@ fn Scan.read_unnamed(edit self, at: Size) -> Size? {
   at + 1
 }
 
-fn Scan.open_list(edit self, at: Size, has_begun: Bool) -> Size? {
+fn is_quantity(word: Word) -> Bool {
+  word.text is "other" | "others" | "another" | "an" | "rest" or (number_in(word.text) else 0) > 0
+}
+
+fn Scan.open_list(edit self, at: Size, roster: Roster, has_begun: Bool) -> Size? {
   if at > 0 and unanimity.has(@words[at - 1]) and excepting.end_at(@words, at) is some(end) {
     @list = :no
     @subject = [:unnamed]
@@ -161,10 +149,8 @@ fn Scan.open_list(edit self, at: Size, has_begun: Bool) -> Size? {
   }
 
   if not has_begun and roll_call.end_at(@words, at) is some(end) {
-    has_cue = List
-      .filled_by(@words.size - end, step => end + step)
-      .any(it => cue_at(@words, it) is not none)
-    if not has_cue and (@words[end - 1].ends_heading() or end == @words.size) { @list = :listed }
+    is_heading = @words[end - 1].ends_heading() or end == @words.size
+    if is_heading and is_bare_roll(@words, end, roster) { @list = :listed }
     return end
   }
 
@@ -189,63 +175,52 @@ fn Scan.open_list_on_item(edit self, at: Size) -> Size? {
   end
 }
 
-// `named` are those whom the words from `start` to `name_end` name.
-fn Scan.read_name(
-  edit self,
-  start: Size,
-  take named: List<Who>,
-  name_end: Size,
-  roster: Roster,
-) -> Size {
-  var end = name_end
+fn Scan.read_name(edit self, first: Entry, roster: Roster) -> Size {
+  (start, end) = (first.start, first.name_end)
 
   // The chair is on no list but one of those present.
   is_chair = @chairs.any(chair => chair.start == start)
   if is_chair and @list?.is_present() == false { @list = none }
+
   is_theirs = start == 0 or not unnaming.has(@words[start - 1]) or @list is not none
   is_first = is_start(@words, start) and is_theirs
-  while is_first
-      and not is_chair
-      and @list is none
-      and next_name(@words, end, roster) is some((more, more_end)) {
-    named.append(more)
-    end = more_end
+  var run: List<Entry> = if is_first and not is_chair and @list is none {
+    run_from(@words, first, roster)
+  } else {
+    [first]
   }
 
-  is_meant = is_first or ends_part(@words, start) or (is_theirs and named[0] is not :stranger(_))
-  if is_meant and cue_after(@words, end, roster) is some(cue) {
-    is_answer = cue.act == :present and ends_part(@words, cue.end)
-    @subject = named
-    return @add(start, if is_answer { Cue { ..cue, act: :answered } } else { cue }, roster)
-  }
+  is_meant = is_first or ends_part(@words, start) or (is_theirs and not first.is_stranger())
+  if is_meant and @cue_of_run(edit run, roster) is some(cue) { return @add_run(run, cue, roster) }
 
   if @list is some(act) and @is_on_list(start, end, roster) {
     is_exception = @subject == [:unnamed]
-    for who in named {
+    for who in first.named {
       @add_deed(Deed { who, act, is_exception, object: copy @list_object })
     }
 
-    if act == :recused and named[0] is not :stranger(_) {
+    if act == :recused and not first.is_stranger() {
       @veil(start, end)
-      return @add_object(end, named.size, roster)
+      return @add_object(end, first.named.size, roster)
     }
 
     if act.is_attendance() { @veil(start, end) }
-    return end
+    @read_remark(first, roster)
+    return first.end
   }
 
   if @list != :listed or is_business(@words[start..part_end(@words, start)]) { @list = none }
 
   // In "Ford no, Lind unsure", it isn't known that the rest were ayes.
-  is_unread = is_first and @deeds.last()?.act.is_vote() == true and named[0] is :member(_)
+  is_unread = is_first and @deeds.last()?.act.is_vote() == true and first.named[0] is :member(_)
   if is_unread and not is_business(@words[start..part_end(@words, start)]) {
     @deeds.push(Deed { who: :unnamed, act: :abstained })
   }
 
-  if is_first { @subject = named.last_items(1).list() }
+  if is_first { @subject = run[run.size - 1].named.last_items(1).list() }
 
   // In "Chen, Diaz left", the first may end something else.
-  name_end
+  end
 }
 
 // Those present may have more said of them, as in "Moss by phone".
@@ -279,19 +254,9 @@ fn Scan.read_verb(edit self, at: Size, roster: Roster) -> Size? {
 // Records that the subject did what the cue says. Returns where its phrase ends.
 fn Scan.add(edit self, start: Size, cue: Cue, roster: Roster) -> Size {
   end = tail_end(@words, cue.end, roster)
-  tail = @words[cue.end..end].list()
-  is_dated =
-    earlier_meeting.are_in(tail) or tail.any(word => months.has(word) and word.is_capitalized())
-  is_past =
-    earlier_meeting.begin(tail) or (is_dated and (cue.act == :absent or cue.act.is_present()))
-  if is_past or (cue.act.is_vote() and amendment_words.are_in(tail.first_items(3))) { return end }
-
+  act = act_told(@words, start, cue, roster) else return end
   time = time_near(@words, start, cue.end, end)
   is_later = start > 0 and @words[start - 1].text == "then" and is_business(@words[..start - 1])
-
-  // "Excused at 8:10" and "absent for this vote" don't go back to the start of the meeting.
-  is_partial = (@words[cue.end - 1].text == "excused" and time != "") or stretches.are_in(tail)
-  act: Act = if cue.act == :absent and is_partial { :left } else { cue.act }
   since = @deeds.size
   for who in copy @subject {
     @add_deed(Deed { who, act, time, is_view: cue.is_view, is_later })
@@ -311,6 +276,22 @@ fn Scan.add(edit self, start: Size, cue: Cue, roster: Roster) -> Size {
 
   @veil_if_idle(cue.end, end)
   end
+}
+
+// What the cue says, given the words that go on from it. It's none if that's of another meeting, or
+// of an amendment. `start` is where the name begins.
+fn act_told(words: [Word], start: Size, cue: Cue, roster: Roster) -> Act? {
+  end = tail_end(words, cue.end, roster)
+  tail = words[cue.end..end]
+  is_dated =
+    earlier_meeting.are_in(tail) or tail.any(word => months.has(word) and word.is_capitalized())
+  is_past =
+    earlier_meeting.begin(tail) or (is_dated and (cue.act == :absent or cue.act.is_present()))
+  if is_past or (cue.act.is_vote() and amendment_words.are_in(tail.first_items(3))) { return none }
+
+  // "Excused at 8:10" and "absent for this vote" don't go back to the start of the meeting.
+  is_timed = words[cue.end - 1].text == "excused" and time_near(words, start, cue.end, end) != ""
+  if cue.act == :absent and (is_timed or stretches.are_in(tail)) { :left } else { cue.act }
 }
 
 // Other people are ignored, unless they're said to have voted.
@@ -423,13 +404,6 @@ fn name_at(words: [Word], start: Size, roster: Roster) -> (List<Who>, Size)? {
   }
 
   if end > start { ([Who.stranger(name_in(words[start..end]))], end) } else { none }
-}
-
-// The name after "Chen," or "Chen and". A mover and a seconder begin no list.
-fn next_name(words: [Word], end: Size, roster: Roster) -> (List<Who>, Size)? {
-  if pair_in(words[end - 1]) is not none or words[end - 1].written.has(')') { return none }
-  if words.get(end)?.text is some("and" | "&") { return name_at(words, end + 1, roster) }
-  if words[end - 1].written.ends_with(",") { name_at(words, end, roster) } else { none }
 }
 
 fn could_be_stranger(words: [Word], at: Size) -> Bool {

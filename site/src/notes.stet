@@ -14,7 +14,7 @@ import ./results { Result, amendment_words, main_words, qualifies_count, vote_ta
 import ./roster { Roster }
 import ./statement { Proposal, Statement, read_paired, read_statement }
 import ./tally { Tally, find_tally }
-import ./words { Phrases, Span, Word, words_of }
+import ./words { Phrases, Span, Word, bracket_end, words_of }
 
 part split_votes
 
@@ -38,7 +38,9 @@ pub fn read_notes(
   var statements = List<Statement>(), list: Act? = none, above = List<Word>()
   for line, written in text.lines() {
     said = with_bodies(line_words(written, amended), statements.last()?.words else [], hosts, index)
-    for (clause, words) in numbered_clauses(said, has_dashed_numbers) {
+    for (clause, joined) in numbered_clauses(said, has_dashed_numbers, roster) {
+      words = joined.flat_map(word => name_apart(word, roster))
+
       // A clause may go on from the one before it on its line, as after "7 p.m.", or from a heading.
       if clause == 0 and above.last()?.ends_heading() == false { above.clear() }
       scan = find_deeds(words, roster, list, statements.any(it => is_business(it)), above: above)
@@ -58,6 +60,15 @@ pub fn read_notes(
   }
 
   statements
+}
+
+// Parts a member's name from a bracket that touches it, as in "Chen(Chair)".
+fn name_apart(word: Word, roster: Roster) -> List<Word> {
+  (name, some(rest)) = word.written.cut_last('(') else return [word]
+  if roster.named_at(words_of(name), 0) is none { return [word] }
+  var words = words_of("{name} ({rest}")
+  words[words.size - 1].ends_phrase = word.ends_phrase
+  words
 }
 
 // Leaves each veiled word as it was written, and without a meaning.
@@ -148,12 +159,15 @@ fn line_words(line: Str, amended: [Text]) -> List<Word> {
 }
 
 // The clerk's saved answers go by these numbers, which count an abbreviation's full stop too.
-fn numbered_clauses(line: [Word], has_dashed_numbers: Bool) -> List<(Int, List<Word>)> {
+fn numbered_clauses(line: [Word], has_dashed_numbers: Bool, roster: Roster) -> List<(Int, List<Word>)> {
   pieces = sentences_of(line, has_dashed_numbers)
   var clauses = List<(Int, List<Word>)>(), sentence = List<Word>(), skipped = 0, stops = 0
+  var end = 0
   for at, piece in pieces {
     sentence.extend(piece)
-    if pieces.get(at + 1) is some(next) and runs_on(sentence, next) {
+    end += piece.size
+    if pieces.get(at + 1) is some(next)
+        and (runs_on(sentence, next) or is_in_remark(line, end, next, roster)) {
       stops += 1
       continue
     }
@@ -164,6 +178,20 @@ fn numbered_clauses(line: [Word], has_dashed_numbers: Bool) -> List<(Int, List<W
   }
 
   clauses
+}
+
+// Whether `next`, which begins at `start`, only goes on with a remark after a member's or a voter's
+// name, as in "Moss (arr. 7:15), Diaz".
+fn is_in_remark(line: [Word], start: Size, next: [Word], roster: Roster) -> Bool {
+  open = line[..start].find_last_where(word => word.opens_bracket()) else return false
+  end = bracket_end(line, open)
+  if end <= start { return false }
+  is_named = roster.named_at(line, open - 1) is not none
+    or (line[open - 1].is_capitalized() and find_poll(line, is_expected: false)?.0.is_called == true)
+  nowhere = Place { line: 0, clause: 0 }
+  is_named
+    and not is_business(read_statement(nowhere, line[open..end]))
+    and read_statement(nowhere, next).proposal is none
 }
 
 fn sentences_of(words: [Word], has_dashed_numbers: Bool) -> List<List<Word>> {

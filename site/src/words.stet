@@ -81,6 +81,20 @@ pub fn Word.ends_heading(self) -> Bool {
   @ends_phrase and not @written.ends_with(",") and not @written.ends_with(";")
 }
 
+pub fn Word.opens_bracket(self) -> Bool { @written.starts_with("(") or @written.starts_with("[") }
+pub fn Word.closes_bracket(self) -> Bool { @written.has(')') or @written.has(']') }
+
+// Where any brackets end that open at `start`, just after a word that's outside them.
+pub fn bracket_end(words: [Word], start: Size) -> Size {
+  if start == 0 or words[start - 1].closes_bracket() { return start }
+  var end = start
+  while words.get(end)?.opens_bracket() == true {
+    end += 1 + (words[end..].find_where(word => word.closes_bracket()) else break)
+  }
+
+  end
+}
+
 pub fn Word.is_participle(self) -> Bool { @text.ends_with("ed") }
 
 // The words as they were written, without a comma or a full stop at the end.

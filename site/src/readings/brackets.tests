@@ -16,6 +16,58 @@ test "a bracket takes nobody off a list of voters" {
     == "Approved | 3–2 | Ayes: Chen, Diaz, Lind. Noes: Ford, Moss."
 }
 
+fn attendance(notes: Str) -> Text { attendance_lines(Review(meeting_of(notes))).join(" ") }
+
+const without_lind = "Present: Chen, Diaz, Ford, Moss. Absent: Lind."
+const moss_late = "Present: Chen, Diaz, Ford, Moss (from 7:15). Absent: Lind."
+
+test attendance {
+  "Present: Chen, Ford (recused from 2c), Diaz, Moss."         => without_lind
+  "Chen, Diaz, Ford (recused from 2c) and Moss present."       => without_lind
+  "Present: Chen, Moss (arr. 7:15), Diaz, Ford."               => without_lind
+  "Present: Chen, Diaz (for Lind), Ford, Moss."                => without_lind
+  "Present:\nChen\nClerk Okafor (minutes)\nDiaz\nFord\nMoss"   => without_lind
+  "Present: Chen, Diaz (Lind absent), Ford, Moss."             => without_lind
+  "Roll call: Chen, Diaz, Ford, Moss, Lind (absent)."          => without_lind
+  "Roll call: Lind (absent)."                                  => without_lind
+  "Chen (presiding), Lind absent."                             => without_lind
+  "Absent: Lind\nRoof (presented by Ford)"                     => without_lind
+  "Chen, Moss (arrived 7:15), Diaz and Ford present."          => moss_late
+  "Chen, Diaz, Ford and Moss (arrived 7:15) present."          => moss_late
+  "Roll call: Chen, Diaz, Ford, Moss (arrived 7:15)."          => moss_late
+  "Present: Chen, Diaz, Moss (arrived 7:15, left 8:00), Ford." => moss_late.replace("7:15", "7:15, left 8:00")
+}
+
+fn roof_after(vote: Str) -> Text { row("{moved} {vote}", "3") }
+
+const ford_no = "Approved | 4–1 | Ayes: Chen, Diaz, Lind, Moss. Noes: Ford."
+const two_noes = "Approved | 3–2 | Ayes: Chen, Diaz, Lind. Noes: Ford, Moss."
+
+test roof_after {
+  "Carried, Ford (wanted a cap) and Moss opposed."                    => two_noes
+  "Carried, Ford and Moss (no)."                                      => two_noes
+  "Carried. Noes: Ford (and Moss)."                                   => two_noes
+  "Carried 4-1, Chen, Diaz (yes), Ford no."                           => ford_no
+  "Ayes: Chen, Diaz, Moss (arrived 7:15), Lind. Noes: Ford. Carried." => ford_no
+  "Ayes: Four (Chen, Diaz, Lind, Moss). Noes: Ford. Carried."         => ford_no
+  "Carried. Noes: Ford\nRecess (ten minutes)"                         => ford_no
+  "Carried, Frod (cost) and Moss opposed."                            => "Unresolved | Its vote names Frod, who isn't a member."
+  "Ayes: Chen, Diaz, Moss (left 8:15). Carried."                      => "Unresolved | Its vote names Moss, who was absent."
+  "Abstain: Ford (recused). Carried 4-0."                             => "Approved | 4–0 | Ayes: Chen, Diaz, Lind, Moss. Recused: Ford."
+}
+
+test "what a remark says of an item is still read" {
+  notes = "Consent approved. Ayes: Chen, Diaz, Ford, Moss (abstained on 2a), Lind."
+  expect row(notes, "2a") == "Approved | 4–0–1 | Ayes: Chen, Diaz, Ford, Lind. Abstained: Moss."
+  expect row(notes, "2b") == "Approved | 5–0 | Ayes: Chen, Diaz, Ford, Lind, Moss."
+  expect row("Minutes (December 8), Moss {each("absent", "abstaining")}, approved.", "2a")
+    .starts_with("Approved")
+
+  told = each("Ford (pulled 2b) and Moss left", "Ford (2c) and Lind (2b) recused")
+  expect Review(meeting_of("Consent calendar. {told}. Consent approved.")).fates[2]
+    is :unresolved(:pulled | :singled_out)
+}
+
 const names: List<Text> = ["Chen", "Diaz", "Ford", "Lind", "Moss"]
 
 const remarks: List<Text> = [
