@@ -221,3 +221,10 @@ test "an outcome that she records stands, and names no voters" {
 
   expect row_in(meeting, "3") == "Approved" and row_in(meeting, "4") == "Approved"
 }
+
+const ford_no = "Approved | 4–1 | Ayes: Chen, Diaz, Lind, Moss. Noes: Ford."
+
+test "a roll call may join each name to its vote with a hyphen or a dash" {
+  roll = "Chen-yes, Diaz-yes, Ford-no, Lind-yes, Moss-yes".replace("-", each("-", "–", "—", "--"))
+  expect row("{moved} Roll call: {roll}. Carried.", "3") == ford_no
+}
