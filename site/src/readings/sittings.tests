@@ -42,9 +42,10 @@ fn Pen.vote(edit self, sides: [Text], verdict: Str, count: Str, style: Style) {
   (ayes, noes, abstained) = (on(sides, "Ayes"), on(sides, "Noes"), on(sides, "Abstained"))
   match style {
     :roll_call => {
-      ballots = ayes.map(it => "{it} aye")
-        + noes.map(it => "{it} nay")
-        + abstained.map(it => "{it} abstain")
+      joint = @pick([" ", " ", " - ", ": ", "-", "–", "—", "--", "- ", " -", "‑"])
+      ballots = ayes.map(it => "{it}{joint}aye")
+        + noes.map(it => "{it}{joint}nay")
+        + abstained.map(it => "{it}{joint}abstain")
       roll = "Roll call: {ballots.sorted().join(@pick([", ", "; ", "\n"]))}."
       @write(["{roll} {verdict}.", "{verdict}. {roll}"])
     }

@@ -228,3 +228,22 @@ test "a roll call may join each name to its vote with a hyphen or a dash" {
   roll = "Chen-yes, Diaz-yes, Ford-no, Lind-yes, Moss-yes".replace("-", each("-", "–", "—", "--"))
   expect row("{moved} Roll call: {roll}. Carried.", "3") == ford_no
 }
+
+test "whatever follows a name is read the same after a hyphen as after a space" {
+  told = each(
+    "{moved} Roll call: Chen~Y, Diaz~Y, Ford~N, Lind~Y, Moss~Y.",
+    "{moved} Roll call: Chen~yes Diaz~yes Ford~no. Passed.",
+    "{moved} Vote: Mayor Chen~Aye; Diaz~in favor; Frod~opposed.",
+    "{moved}\nRoll call:\nChen~yes\nDiaz (Ward 2)~yes\nFord~not voting\nLind~recused\nMoss~absent",
+    "{moved} Carried 4-1 (Ford~no).",
+    "Roll call: Chen~here, Diaz~present, Ford~here, Moss~excused.\n{moved} Carried 3-0.",
+    "Consent approved, Ford~no on 2a.",
+  )
+
+  listed = "{each(top, "")}\n{agenda}"
+  texts = ["-", " "].map(joint => {
+    summary_text(Review(Meeting { agenda: listed, notes: told.replace("~", joint) }))
+  })
+
+  expect (told, texts[0]) == (told, texts[1])
+}
