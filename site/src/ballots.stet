@@ -95,7 +95,7 @@ fn take_ballot(words: [Word], at: Size, edit earlier: List<Word>, is_roll: Bool)
   if count > 0 { (count, end) } else { none }
 }
 
-fn side_end(words: [Word], at: Size) -> Size? {
+pub fn side_end(words: [Word], at: Size) -> Size? {
   ayes.end_at(words, at) else nays.end_at(words, at) else neither.end_at(words, at)
 }
 

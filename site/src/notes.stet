@@ -12,6 +12,7 @@ import ./numbering { read_numbering }
 import ./pairs { find_pair }
 import ./results { Result, amendment_words, main_words, qualifies_count, vote_talk }
 import ./roster { Roster }
+import ./spacing { with_names_apart }
 import ./statement { Proposal, Statement, read_paired, read_statement }
 import ./tally { Tally, find_tally }
 import ./words { Phrases, Span, Word, bracket_end, words_of }
@@ -39,7 +40,7 @@ pub fn read_notes(
   for line, written in text.lines() {
     said = with_bodies(line_words(written, amended), statements.last()?.words else [], hosts, index)
     for (clause, joined) in numbered_clauses(said, has_dashed_numbers, roster) {
-      words = joined.flat_map(word => name_apart(word, roster))
+      words = with_names_apart(joined, roster, index)
 
       // A clause may go on from the one before it on its line, as after "7 p.m.", or from a heading.
       if clause == 0 and above.last()?.ends_heading() == false { above.clear() }
@@ -60,15 +61,6 @@ pub fn read_notes(
   }
 
   statements
-}
-
-// Parts a member's name from a bracket that touches it, as in "Chen(Chair)".
-fn name_apart(word: Word, roster: Roster) -> List<Word> {
-  (name, some(rest)) = word.written.cut_last('(') else return [word]
-  if roster.named_at(words_of(name), 0) is none { return [word] }
-  var words = words_of("{name} ({rest}")
-  words[words.size - 1].ends_phrase = word.ends_phrase
-  words
 }
 
 // Leaves each veiled word as it was written, and without a meaning.

@@ -247,3 +247,10 @@ test "whatever follows a name is read the same after a hyphen as after a space" 
 
   expect (told, texts[0]) == (told, texts[1])
 }
+
+test "other words keep their hyphens" {
+  wording = each("to put the yes-no question", "to back the Vote-no drive", "to fund Measure-Y")
+  listed = "{each(top, "")}\n1. Measure-Y\n2. Drive"
+  review = Review(Meeting { agenda: listed, notes: "Chen moved {wording}. Carried." })
+  expect summary_text(review).contains("Moved {wording}.")
+}
