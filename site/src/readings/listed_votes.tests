@@ -1,5 +1,5 @@
 // "Carried by the following vote:" and the lists under it are one vote.
-import ./council { expect_decided, moved }
+import ./council { decided, expect_decided, moved }
 import ./voters { row }
 
 test "a verdict may announce its lists" {
@@ -26,4 +26,26 @@ test "an amendment's verdict and lists don't pass the main motion" {
   expect row(notes, "3").starts_with("Unresolved")
   expect row("{notes}\nMain motion as amended carried 5-0.", "3")
     == "Approved as amended | 5–0 | Ayes: Chen, Diaz, Ford, Lind, Moss."
+}
+
+test "any verdict comes to the same when it announces its lists" {
+  before = each(
+    "{moved} Motion",
+    "{moved} Motion to approve",
+    "{moved} Ford moved to amend. The amendment",
+    "{moved} Ford moved to table. It",
+    "Item 3. Chen moved approval, Diaz seconded,",
+    "Consent calendar",
+    "Item 3. The resolution was",
+  )
+
+  verdict = each("carried", "failed", "passed 4-1", "adopted", "denied")
+  how = each("by the following vote", "by the following roll-call vote", "on the following vote")
+  lists = each(
+    ":\nAYES: Chen, Park\nNOES: Ford\nABSENT: None",
+    "\nAyes: Chen\nNoes: Bills",
+    " AYES: Chen",
+  )
+  after = each("", "\nCarried.")
+  expect_decided("{before} {verdict} {how}{lists}{after}", decided("{before} {verdict}.{after}"))
 }

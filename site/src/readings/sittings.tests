@@ -8,7 +8,7 @@ import ./voters { row_in }
 const names: List<Text> = ["Chen", "Diaz", "Ford", "Lind", "Moss"]
 
 type Stance = aye | no | abstains | is_recused
-type Style = roll_call | lists | exceptions | count_only
+type Style = roll_call | lists | announced | exceptions | count_only
 
 // Before the item is taken up, each of `movers` leaves if he's there and comes in if he isn't.
 type Member = Int where 0 <= it < 5
@@ -60,6 +60,22 @@ fn Pen.vote(edit self, sides: [Text], verdict: Str, count: Str, style: Style) {
         .join(@pick([" ", "\n"]))
       @write(["{lists} {verdict}.", "{verdict} {count}.\n{lists}"])
     }
+    :announced => {
+      lists = [
+        ("AYES", ayes),
+        ("NOES", noes),
+        ("ABSTAIN", abstained),
+        ("ABSENT", on(sides, "Absent")),
+      ]
+        .map(list => "{list.0}: {if list.1.is_empty() { "None" } else { list.1.join(", ") }}")
+        .join(@pick(["\n", "\n\n", "; ", ". ", " "]))
+      how = @pick([
+        "by the following vote",
+        "on the following roll call vote",
+        "upon the following votes",
+      ])
+      @write(["Motion {verdict.lower_ascii()} {how}:{@pick([" ", "\n"])}{lists}."])
+    }
     :exceptions => {
       parts = [
         (noes, @pick(["no", "opposed", "voting against"])),
@@ -104,6 +120,7 @@ fn Pen.business(edit self, number: Int, business: Business, is_there: [Bool]) ->
     @write([
       "Motion to amend. Ayes: Ford. Noes: Chen, Diaz. Failed.",
       "Motion to amend. Failed 1-2 (Lind yes).",
+      "Motion to amend. Failed by the following vote:\nAYES: Ford\nNOES: Chen, Diaz.",
     ])
     @write(["On the main motion:"])
   }
