@@ -5,6 +5,7 @@ import ./floor { Moment, Motion, Place }
 import ./index { Index }
 import ./keywords { keywords }
 import ./results { as_amended, main_words }
+import ./standing { is_pulled_from }
 import ./statement { Statement }
 import ./words { Word, words_of }
 
@@ -85,7 +86,18 @@ fn Placer.place(self, at: Size, deed: Deed, context: Context) -> Placed {
   }
 
   is_on_item = deed.act == :recused or (deed.act == :abstained and vote is none)
-  Placed { place, deed, vote, items: if is_on_item { @under_discussion(at, context) } else { [] } }
+  if not is_on_item { return Placed { place, deed, vote } }
+
+  // An empty list, such as "Noes:", looks like a heading for other business.
+  voted_on = if context.topic.is_empty() and vote is some(it) { @items_voted_on(it) } else { [] }
+  items = if voted_on.is_empty() { @under_discussion(at, context) } else { voted_on }
+  Placed { place, deed, vote, items }
+}
+
+fn Placer.items_voted_on(self, vote: Place) -> List<Int> {
+  at = @log.find_where(moment => moment.place == vote and moment.is_vote()) else return []
+  :ended(motion, _) = @log[at].event else return []
+  motion.items.filter(item => not is_pulled_from(@log, at, motion, item))
 }
 
 // The items that follow "recused from", or that come before it as in "2c: Ford recused".
@@ -177,7 +189,8 @@ fn Placer.earlier_vote(self, at: Size, deed: Deed) -> Size? {
   is_beside = @line(last) == @line(at)
 
   // On a line of its own, "Absent: Moss" is of the meeting, unless it ends a list of voters.
-  is_told_with = deed.act.is_vote() or is_beside or @has_voters(last + 1, at)
+  is_told_with =
+    deed.act.is_vote() or is_beside or @announces_voters(last) or @has_voters(last + 1, at)
   if (@are_links(last, at) and is_told_with) or (is_beside and is_firm(deed)) { last } else { none }
 }
 
@@ -199,6 +212,10 @@ fn Placer.goes_on_to(self, first: Size, at: Size, second: Size) -> Bool {
   so_far = @statements[first + 1..at + 1]
   if not @are_links(first, at) { return true }
   if so_far.any(it => main_words.are_in(it.words) or as_amended.are_in(it.words)) { return true }
+
+  // The lists that a verdict announces are its own, until they name someone again.
+  if @announces_voters(second) { return false }
+  if @announces_voters(first) { return @names_voter_twice(first, at + 1) }
 
   // A clerk who gave the amendment's voters before its result does so again.
   start = @roles[..first].find_last_where(role => role != :link).map(it => it + 1) else 0
@@ -229,4 +246,14 @@ fn Placer.has_voters(self, start: Size, end: Size) -> Bool {
 
 fn Placer.has_ayes(self, start: Size, end: Size) -> Bool {
   @statements[start..end].any(it => it.deeds.any(deed => deed.act == :aye))
+}
+
+fn Placer.announces_voters(self, at: Size) -> Bool {
+  @statements[at].result?.announces_voters == true
+}
+
+fn Placer.names_voter_twice(self, start: Size, end: Size) -> Bool {
+  deeds = @statements[start..end].flat_map(it => it.deeds)
+  voters = deeds.filter(deed => deed.act.is_vote() and deed.who is :member(_)).map(deed => deed.who)
+  Set.of(voters).size < voters.size
 }

@@ -33,6 +33,8 @@ pub data Result {
   is_qualified: Bool = false,
   // It would be part of the vote before it, but for something like a heading between them.
   may_repeat: Bool = false,
+  // It says that its voters follow, as "by the following vote" does.
+  announces_voters: Bool = false,
 }
 
 // It says only whether something passed, and not what was done.
@@ -112,6 +114,11 @@ const sequels = Phrases("""
   by show, by majority, by unanimous, except, excluding, not including, other than, but not,
   minus, less, after, subject to, by the mover, by mover, by the maker, by maker, and, unanimously,
   together, in one, en bloc
+  """)
+
+const following_vote = Phrases("""
+  the following vote, the following votes, the following roll call, the following roll-call,
+  the following recorded vote, the following voice vote
   """)
 
 const special_votes = Phrases("""
@@ -211,6 +218,7 @@ fn found(words: [Word], verdict: Verdict?, span: Span, from: Size) -> Found {
     is_bare: is_bare and not has_object,
     is_qualified: qualifies_count(after),
     is_casual: words.size == 1 and words[0].text is "agreed" | "accepted",
+    announces_voters: following_vote.are_in(words),
   }
 
   Found { result, rest }
@@ -329,7 +337,12 @@ fn is_closed(words: [Word], span: Span) -> Bool {
     or find_tally(after)?.span.start == 0
     or sequels.begin(after)
     or gives_reason(words, span)
+    or leads_to_voters(after)
     or after[0].written.starts_with("(")
+}
+
+fn leads_to_voters(after: [Word]) -> Bool {
+  after.first()?.text is some("by" | "on" | "upon" | "with") and following_vote.begin(after[1..])
 }
 
 fn is_verdict(words: [Word], verdict: Verdict, span: Span, in_motion: Bool) -> Bool {
@@ -351,7 +364,7 @@ fn is_verdict(words: [Word], verdict: Verdict, span: Span, in_motion: Bool) -> B
       or (verdict == :became(:withdrawn) and (lead[0].text == "item" or with_item.are_in(lead)))
     return has_tally
       or (verdict is :carried | :failed | :became(:withdrawn)
-        and (after.is_empty() or gives_reason(words, span))
+        and (after.is_empty() or gives_reason(words, span) or leads_to_voters(after))
         and not is_described)
   }
 

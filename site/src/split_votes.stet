@@ -65,6 +65,7 @@ fn joined(first: Result, second: Result) -> Result {
     about: first.about else second.about,
     makes_amendment: first.makes_amendment or second.makes_amendment,
     says_as_amended: first.says_as_amended or second.says_as_amended,
+    announces_voters: first.announces_voters or second.announces_voters,
   }
 }
 

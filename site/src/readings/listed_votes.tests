@@ -28,6 +28,29 @@ test "an amendment's verdict and lists don't pass the main motion" {
     == "Approved as amended | 5–0 | Ayes: Chen, Diaz, Ford, Lind, Moss."
 }
 
+fn roof_after(vote: Str) -> Text { row("Minutes approved.\n{moved}\n{vote}", "3") }
+
+const announced = "Motion carried by the following vote:"
+const amended = "Ford moved to amend. {announced}\nAYES: Ford, Lind, Moss\nNOES: Chen, Diaz"
+const ford_recused = "Approved | 4–0 | Ayes: Chen, Diaz, Lind, Moss. Recused: Ford."
+const all_ayes = "Approved as amended | 5–0 | Ayes: Chen, Diaz, Ford, Lind, Moss."
+
+test roof_after {
+  "Motion failed by the following vote:\nAYES: Chen, Diaz\nNOES: Ford, Lind, Moss"   =>
+    "Motion failed | 2–3 | Ayes: Chen, Diaz. Noes: Ford, Lind, Moss."
+  "{announced}\nAYES: Chen, Diaz, Lind, Moss\nNOES:\nRECUSED: Ford\nFence approved." => ford_recused
+  "{announced}\nAYES: Chen, Diaz, Lind, Moss\nABSTAIN: Ford (recused)"               => ford_recused
+  "{amended}. Main motion as amended carried 5-0."                                   => all_ayes
+  "{amended}\nAYES: Chen, Diaz, Ford, Lind, Moss\nCarried."                          => all_ayes
+  "{amended}\n{announced}\nAYES: Chen, Diaz, Ford, Lind, Moss\nNOES: None"           => all_ayes
+}
+
+test "an absence that's listed with a vote doesn't go back to the start of the meeting" {
+  notes = "Minutes approved 5-0.\n{moved} {announced}\nABSENT: Moss\nAYES: Chen, Diaz, Ford, Lind"
+  expect row(notes, "2a") == "Approved | 5–0 | Ayes: Chen, Diaz, Ford, Lind, Moss."
+  expect row(notes, "3") == "Approved | 4–0 | Ayes: Chen, Diaz, Ford, Lind. Absent: Moss."
+}
+
 test "any verdict comes to the same when it announces its lists" {
   before = each(
     "{moved} Motion",
