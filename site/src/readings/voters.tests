@@ -141,6 +141,23 @@ test without_moss {
   "No second."                                   => "No second"
 }
 
+test "a count's third figure may include those who couldn't vote" {
+  four_ayes = "Approved | 4–0 | Ayes: Chen, Diaz, Ford, Lind. Absent: Moss."
+  expect without_moss("Carried 4-0-1.") == four_ayes
+  expect row("{moved} Carried 4-0-1 (Moss absent).", "3") == four_ayes
+  expect without_moss("Carried 3-0-2, Lind abstained.")
+    == "Approved | 3–0–1 | Ayes: Chen, Diaz, Ford. Abstained: Lind. Absent: Moss."
+  expect row("{moved} Carried 4-0-1 (Ford recused).", "3")
+    == "Approved | 4–0 | Ayes: Chen, Diaz, Lind, Moss. Recused: Ford."
+
+  expect without_moss("Carried 3-0-1.")
+    == "Approved | 3–0–1 | Absent: Moss. Not recorded: Chen, Diaz, Ford, Lind."
+  expect without_moss("Carried {each("5-0-1", "4-0-2")}.")
+    == "Unresolved | Its count has 6 votes, and only 4 could vote."
+  expect without_moss("Carried 4-0-1 (Moss abstained).")
+    == "Unresolved | Its vote names Moss, who was absent."
+}
+
 fn needing_four(notes: Str) -> Meeting {
   Meeting { agenda: "{top}\n{agenda.replace("roof", "roof\nFour-fifths vote required.")}", notes }
 }
