@@ -92,14 +92,28 @@ pub spec fn has_ayes(division: Division, needed: Int) -> Bool {
     or (division.count is some(count) and count.ayes >= needed)
 }
 
+pub spec fn votes_in(count: Count) -> Int { count.ayes + count.noes + (count.abstentions else 0) }
+
 pub fn judge(taken: Taken) -> Finding {
   spec counted = taken.seats.count(seat => seat.is_there and not seat.is_recused)
+  spec on_whole = taken.whole.count(seat => seat.is_there and not seat.is_recused)
   claim (result is :falls(:no_quorum(_, _))) == (counted < taken.quorum)
   claim if result is :stands(division) {
     is_true_to(taken.seats, division.sides)
       and agrees_with_count(division)
       and (if taken.is_carried { has_ayes(division, taken.needed) })
       and every seat in taken.seats { seat.way is none or (seat.is_there and not seat.is_recused) }
+  }
+
+  // A count is too large only if it has more ayes and noes than voters, or more votes than members.
+  claim if result is :falls(:too_many(_, _)) {
+    taken.count is some(count)
+      and (count.ayes + count.noes > on_whole or votes_in(count) > taken.whole.size)
+  }
+
+  // No item's count has more votes than it had voters.
+  claim if result is :stands(division) and division.count is some(count) {
+    votes_in(count) <= counted
   }
 
   voters = taken.seats.count(seat => seat.is_there and not seat.is_recused)

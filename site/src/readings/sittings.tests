@@ -19,6 +19,8 @@ data Business {
   stances: [Stance?; 5],
   needs_four: Bool,
   is_amended: Bool,
+  // The clerk's third figure has everyone who voted neither way.
+  counts_everyone: Bool,
   style: Style,
 }
 
@@ -128,7 +130,9 @@ fn Pen.business(edit self, number: Int, business: Business, is_there: [Bool]) ->
   (ayes, noes, abstained) =
     (on(sides, "Ayes").size, on(sides, "Noes").size, on(sides, "Abstained").size)
   count = if abstained > 0 { "{ayes}–{noes}–{abstained}" } else { "{ayes}–{noes}" }
-  @vote(sides, if ayes > noes { "Carried" } else { "Failed" }, count, business.style)
+  rest = names.size - ayes - noes
+  written = if business.counts_everyone and rest > 0 { "{ayes}-{noes}-{rest}" } else { count }
+  @vote(sides, if ayes > noes { "Carried" } else { "Failed" }, written, business.style)
 
   voters = ayes + noes + abstained
   if voters < 3 {
