@@ -111,6 +111,17 @@ pub fn judge(taken: Taken) -> Finding {
       and (count.ayes + count.noes > on_whole or votes_in(count) > taken.whole.size)
   }
 
+  // If it's too large as it's written, the row has its ayes and noes, and those who abstained.
+  claim if result is :stands(division)
+      and taken.seats == taken.whole
+      and taken.count is some(written)
+      and votes_in(written) > counted {
+    division.count is some(count)
+      and (count.ayes, count.noes) == (written.ayes, written.noes)
+      and votes_in(count) == counted
+      and count.abstentions != 0
+  }
+
   // No item's count has more votes than it had voters.
   claim if result is :stands(division) and division.count is some(count) {
     votes_in(count) <= counted
@@ -122,6 +133,34 @@ pub fn judge(taken: Taken) -> Finding {
     return :falls(:could_not_vote(member, taken.seats[member].side()))
   }
 
+  divide(Taken { ..taken, count: taken.count.map(count => of_voters(count, taken.whole)) })
+}
+
+// A third figure that's too large has members who were absent or recused, as many as it takes. It's
+// left as it's written if that can't make it fit.
+fn of_voters(count: Count, seats: [Seat]) -> Count {
+  third = count.abstentions else return count
+  abstained = seats.count(seat => seat.can_vote()) - count.ayes - count.noes
+  if not 0 <= abstained < third or count.ayes + count.noes + third > seats.size { return count }
+  Count { ..count, abstentions: if abstained > 0 { abstained } else { none } }
+}
+
+fn divide(taken: Taken) -> Finding {
+  claim if result is :falls(:too_many(_, _)) {
+    taken.count is some(count) and votes_in(count) > taken.whole.count(seat => seat.can_vote())
+  }
+
+  claim if result is :stands(division) and division.count is some(count) {
+    votes_in(count) <= taken.seats.count(seat => seat.can_vote())
+  }
+
+  claim if result is :stands(division)
+      and taken.seats == taken.whole
+      and taken.count is some(given)
+      and votes_in(given) == taken.seats.count(seat => seat.can_vote()) {
+    division.count == given
+  }
+
   // A bundle's count may already allow for those who stood apart from this item.
   is_own = taken.count is some(count) and is_whole_count(count, sides_of(taken.seats))
   counted_sides = sides_of(if is_own { taken.seats } else { taken.whole })
@@ -129,6 +168,7 @@ pub fn judge(taken: Taken) -> Finding {
 
   placed = with_rest(counted_sides, rest_of(taken, counted_sides))
   sides = for_item(taken, placed)
+  prove if taken.seats == taken.whole and taken.count is not none { sides == placed }
   division = Division { sides, count: count_for_item(taken, placed, sides) }
   if flaw_in_result(taken, division) is some(flaw) { :falls(flaw) } else { :stands(division) }
 }
@@ -205,6 +245,14 @@ fn rest_of(taken: Taken, sides: [Side]) -> Way? {
 }
 
 fn with_rest(sides: [Side], rest: Way?) -> List<Side> {
+  spec unrecorded = number_on(sides, :unrecorded)
+  claim number_on(result, :aye)
+    == number_on(sides, :aye) + (if rest == :aye { unrecorded } else { 0 })
+  claim number_on(result, :no) == number_on(sides, :no) + (if rest == :no { unrecorded } else { 0 })
+  claim number_on(result, :abstained)
+    == number_on(sides, :abstained) + (if rest == :abstained { unrecorded } else { 0 })
+  claim number_on(result, :unrecorded) == (if rest is none { unrecorded } else { 0 })
+
   sides.map(side => if side == :unrecorded and rest is some(way) { way } else { side })
 }
 

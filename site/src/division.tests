@@ -48,6 +48,14 @@ test carried {
   "??r??", "", 0          => "??r??"
   "yyyn?", "", 0          => "yyyn?"
   "yyyy?", "", 4          => "yyyy?"
+  "????-", "4–0–1", 4     => "yyyy- 4–0"
+  "???r-", "2–1–2", 0     => "???r- 2–1"
+  "???r-", "2–0–2", 0     => "???r- 2–0–1"
+  "????-", "4–0–0", 0     => "yyyy- 4–0–0"
+  "???a-", "4–0–1", 0     => "against_count"
+  "????-", "3–0–2", 4     => "too_few"
+  "?????", "5–0–1", 0     => "too_many"
+  "??r--", "2–0–3", 0     => "no_quorum"
   "??r--", "2–0", 0       => "no_quorum"
   "????-", "5–0", 0       => "too_many"
   "????Y", "4–0", 0       => "could_not_vote"
@@ -88,6 +96,10 @@ test bundled {
   "?????", "??r??", "3–0", 0       => "??r?? 3–0"
   "?????", "??r??", "3–0", 3       => "ayes_unknown"
   "?????", "??n??", "3–0", 0       => "??n??"
+  "????-", "??r?-", "4–0–1", 0     => "yyry- 3–0"
+  "????-", "a???-", "4–0–1", 0     => "ayyy- 3–0–1"
+  "?????", "??r??", "4–0–1", 0     => "??r??"
+  "????-", "??r?-", "4–0–1", 4     => "too_few"
   "????-", "??r?-", "4–0", 4       => "too_few"
   "???nn", "??rnn", "3–2", 0       => "could_not_carry"
   "???--", "??r--", "3–0", 0       => "no_quorum"
