@@ -1,5 +1,6 @@
 // A member who's absent can't move or second.
 import ./voters { row }
+import ./council
 
 const ford_out =
   "Item 3. Ford recused and left the room. Chen moved approval, Diaz seconded. Carried 4-0."
@@ -33,4 +34,40 @@ test "a mover may leave afterwards, or be recused" {
     "Ford recused from 2c.\nConsent calendar. Ford moved approval, Diaz seconded. Carried 5-0."
   expect row(notes, each("2a", "2b")) == all_ayes
   expect row(notes, "2c") == "Approved | 4–0 | Ayes: Chen, Diaz, Lind, Moss. Recused: Ford."
+}
+
+// Ford steps out, or comes back, at each of the gaps for which `turns` is true.
+test "a vote stands just if its mover and seconder were there when they spoke" (
+  turns: [Bool; 4],
+  is_mover: Bool,
+  wording: u8,
+  joint: u8,
+) {
+  (mover, seconder) = if is_mover { ("Ford", "Diaz") } else { ("Diaz", "Ford") }
+  forms = [
+    ("{mover} moved approval", "{seconder} seconded"),
+    ("Motion by Cllr {mover} to approve", "Seconded by Cllr {seconder}"),
+    ("Motion to approve. Moved by {mover}", "Second: {seconder}"),
+  ]
+
+  var parts = List<Text>(), is_there = true, was_there = true
+  (moving, seconding) = forms[wording % forms.size]
+  for at, step in ["Long talk", moving, seconding, "Carried unanimously"] {
+    if turns[at] {
+      parts.push(if is_there { "Ford left the room" } else { "Ford returned" })
+      is_there = not is_there
+    }
+
+    parts.push(step)
+    if step.contains("Ford") { was_there = is_there }
+  }
+
+  notes = "Item 3. {parts.join(council.pick([". ", "\n", "; ", ", "], joint))}."
+  expected = match (was_there, is_there) {
+    (false, _) => if is_mover { ford_moved } else { ford_seconded }
+    (true, false) => ford_away
+    (true, true) => all_ayes
+  }
+
+  expect (notes, row(notes, "3")) == (notes, expected)
 }
