@@ -4,13 +4,29 @@ import ./floor { Moment, Place }
 import ./placing { Placed }
 
 // From `place` on, the member is there or isn't. `act` is what the notes say of him.
-pub data Change { place: Place, is_there: Bool, act: Act, time: Text = "" }
+pub data Change {
+  place: Place,
+  is_there: Bool,
+  act: Act,
+  time: Text = "",
+  has_spoken: Bool = false,
+}
+
+// Whether it comes after a motion or a second of his at `spoke`, even in the same clause.
+pub fn Change.follows(self, spoke: Place) -> Bool {
+  spoke.is_before(@place) or (spoke == @place and @has_spoken)
+}
 
 // One member's part in the meeting. The changes are in order.
 pub data Presence { is_at_start: Bool = true, changes: List<Change> = [] }
 
 pub fn Presence.is_there(self, place: Place) -> Bool {
   @changes.last_where(change => not place.is_before(change.place))?.is_there else @is_at_start
+}
+
+// When he moved or seconded.
+pub fn Presence.is_there_to_speak(self, spoke: Place) -> Bool {
+  @changes.last_where(change => not change.follows(spoke))?.is_there else @is_at_start
 }
 
 pub fn Presence.is_ever_there(self) -> Bool { @is_at_start or not @changes.is_empty() }
@@ -40,7 +56,14 @@ fn presence_of(member: Int, told: [Placed], votes: [Place]) -> Presence {
     is_first = presence.changes.is_empty()
     is_early = not votes.any(vote => vote.is_before(place))
     time = if it.deed.who == :member(member) { it.deed.time[..] } else { "" }
-    change = Change { place, is_there: act is not :absent | :left, act, time }
+    change = Change {
+      place,
+      is_there: act is not :absent | :left,
+      act,
+      time,
+      has_spoken: it.deed.has_spoken,
+    }
+
     match act {
       :arrived if is_first => presence = Presence { is_at_start: false, changes: [change] }
       // "Carried 4-0 (Moss absent)" doesn't say that he missed the earlier votes.

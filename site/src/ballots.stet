@@ -150,7 +150,8 @@ fn take_last_names(edit words: List<Word>, is_roll: Bool) -> Int {
       last.ends_phrase = false
     }
 
-    if is_roll and list.last()?.ends_phrase == false
+    if is_roll
+        and list.last()?.ends_phrase == false
         and list.find_last_where(word => word.opens_bracket()) is some(open)
         and remark_end(list, open) == list.size {
       list.truncate(open)

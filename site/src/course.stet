@@ -69,8 +69,13 @@ pub fn last_word_on(review: Review, item: Int) -> Int? {
 
 // The line of a vote that can't stand, or the one that has the name that's at fault.
 pub fn line_at_fault(review: Review, item: Int) -> Int? {
-  vote = review.log[try last_word_on(review, item)].place
+  moment = review.log[try last_word_on(review, item)]
+  vote = moment.place
   some(:falls(flaw)) = review.findings[item] else return none
+  if flaw is :absent_movers(mover, _) and moment.event is :ended(motion, _) {
+    return (if mover.is_empty() { motion.seconded_at } else { motion.moved_at }).line
+  }
+
   named = review.council.deeds.filter(it => match flaw {
     :not_a_member(name) => it.deed.who == :stranger(name)
     :fits_several(name, members) => it.deed.who == :either(name, members)

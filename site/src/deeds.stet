@@ -36,6 +36,8 @@ pub data Deed {
   is_exception: Bool = false,
   // It comes after the clause's own vote, as in "Carried, then Ford left".
   is_later: Bool = false,
+  // Its clause has already had him move or second, as in "Ford moved it and left the room".
+  has_spoken: Bool = false,
 }
 
 // `words` are the clause's, with those that can't name an item veiled. `list` is what the names in
@@ -258,8 +260,15 @@ fn Scan.add(edit self, start: Size, cue: Cue, roster: Roster) -> Size {
   time = time_near(@words, start, cue.end, end)
   is_later = start > 0 and @words[start - 1].text == "then" and is_business(@words[..start - 1])
   since = @deeds.size
+  speakers = if act.is_attendance() and not is_later {
+    movers_in(@words[..start], roster)
+  } else {
+    []
+  }
+
   for who in copy @subject {
-    @add_deed(Deed { who, act, time, is_view: cue.is_view, is_later })
+    has_spoken = speakers.any(member => who == :member(member))
+    @add_deed(Deed { who, act, time, is_view: cue.is_view, is_later, has_spoken })
   }
 
   if @deeds.size == since { return cue.end }
@@ -485,6 +494,18 @@ fn is_business(words: [Word]) -> Bool {
   statement.proposal?.is_tentative == false
     or statement.result is not none
     or statement.seconder is not none
+}
+
+// The members whom the words have move or second.
+fn movers_in(words: [Word], roster: Roster) -> List<Int> {
+  statement = read_statement(nowhere, words)
+  members_meant(statement.mover, roster) + members_meant(statement.seconder else "", roster)
+}
+
+// Whom a mover's or a seconder's name could mean. In "Later Ford moved", it has a word too many.
+pub fn members_meant(name: Str, roster: Roster) -> List<Int> {
+  words = words_of(name)
+  roster.named_at(words, openers.end_at(words, 0) else 0)?.0 else []
 }
 
 // The time that follows the cue, or else one just before the name.

@@ -44,7 +44,9 @@ pub type Flaw =
   | could_not_carry(ayes: Int, noes: Int)
   | too_few(ayes: Int, needed: Int)
   | ayes_unknown(needed: Int)
-  // These three keep a vote from being judged at all.
+  // The rest keep a vote from being judged at all. Here each list has whom that name could mean,
+  // and is empty if he was there.
+  | absent_movers(mover: List<Int>, seconder: List<Int>)
   | not_a_member(name: Text)
   | fits_several(name: Text, members: List<Int>)
   | both_ways(member: Int)

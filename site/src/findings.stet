@@ -1,7 +1,7 @@
 // Gathers what the notes say of the vote that would decide an item, and has it judged.
 import ./agenda { Item, adjournment }
 import ./attendance { Presence }
-import ./deeds { Who }
+import ./deeds { Who, members_meant }
 import ./division {
   Division, Finding, Flaw, Seat, Taken, Way, agrees_with_count, count_in, has_ayes, judge,
 }
@@ -76,6 +76,34 @@ pub spec fn is_sound(
     }
 }
 
+// The motion's mover and seconder were there when they spoke. The division of its vote has
+// either as Absent only if he left in between.
+pub spec fn has_its_movers(council: Council, moment: Moment, division: Division) -> Bool {
+  if moment.event is :ended(motion, _) {
+    could_speak(council, motion.mover, motion.moved_at, moment.place, division)
+      and could_speak(council, motion.seconder, motion.seconded_at, moment.place, division)
+  }
+}
+
+spec fn could_speak(
+  council: Council,
+  name: Str,
+  spoke: Place,
+  vote: Place,
+  division: Division,
+) -> Bool {
+  every member, presence in council.attendance {
+    if members_meant(name, council.roster) is [only] and only == member {
+      presence.is_there_to_speak(spoke)
+        and (if division.sides.get(member) == :absent {
+          any change in presence.changes {
+            change.act == :left and change.follows(spoke) and not vote.is_before(change.place)
+          }
+        })
+    }
+  }
+}
+
 // For the moment `at`, which gives the item its outcome. It's none if that's no vote.
 pub fn Council.finding(
   self,
@@ -92,12 +120,19 @@ pub fn Council.finding(
     is_sound(self, item, listed, log[at].place, outcome, division)
   }
 
+  claim if result is some(:stands(division)) { has_its_movers(self, log[at], division) }
+
   :ended(motion, vote) = log[at].event else return none
   if not @has_members() or not log[at].is_vote() { return none }
   place = log[at].place
   bundle = motion.items.filter(other => not is_pulled_from(log, at, motion, other))
   ballots = @deeds.filter(it => is_ballot(it, place, item))
   if @doubt_about(ballots, place, item) is some(flaw) { return :falls(flaw) }
+  mover = @absent_speaker(motion.mover, motion.moved_at, place, item)
+  seconder = @absent_speaker(motion.seconder, motion.seconded_at, place, item)
+  if not (mover.is_empty() and seconder.is_empty()) {
+    return :falls(:absent_movers(mover, seconder))
+  }
 
   shared = ballots.filter(it => it.items.is_empty() or bundle.all(other => it.items.has(other)))
   seats = List.filled_by(@attendance.size, member => {
@@ -126,6 +161,23 @@ pub fn Council.finding(
     quorum: if listed.is_just(adjournment) { 0 } else { @roster.quorum },
     needed: if aim is :approved | :resolved { listed.need?.ayes else 0 } else { 0 },
   })
+}
+
+// Whom the name could mean, if none of them was there to move or second. Nor was one who'd be
+// listed as Absent from the vote, unless the notes have him leave in between.
+fn Council.absent_speaker(self, name: Str, spoke: Place, vote: Place, item: Int) -> List<Int> {
+  members = members_meant(name, @roster)
+  is_possible = members.any(member => {
+    presence = @attendance[member]
+    has_left = presence.changes.any(
+      change => change.act == :left and change.follows(spoke) and not vote.is_before(change.place)
+    )
+
+    presence.is_there_to_speak(spoke)
+      and (presence.is_there(vote) or has_left or @is_recused(member, item))
+  })
+
+  if is_possible { [] } else { members }
 }
 
 // A member's vote that's told with no result is on whichever vote decides its item.

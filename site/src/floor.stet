@@ -41,6 +41,9 @@ pub data Motion {
   mover: Text = "",
   seconder: Text = "",
   place: Place = Place { line: 0, clause: 0 },
+  // Where each of the two spoke. These stay as they were when the motion comes back.
+  moved_at: Place = Place { line: 0, clause: 0 },
+  seconded_at: Place = Place { line: 0, clause: 0 },
 } where (purpose != :delay and not is_vague) or aim != :approved
 
 pub table Ending | label: Str {

@@ -92,6 +92,15 @@ fn flaw_text(review: Review, flaw: Flaw) -> Text {
     :could_not_carry(ayes, noes) => "It couldn't have carried, with at most {ayes.with_noun("aye", "ayes")} to {noes.with_noun("no", "noes")}."
     :too_few(ayes, needed) => "It had {ayes.with_noun("aye", "ayes")} and needs {needed}."
     :ayes_unknown(needed) => "The notes don't show how many ayes it had, and it needs {needed}."
+    :absent_movers(mover, seconder) => [(mover, "moved"), (seconder, "seconded")]
+      .filter(part => not part.0.is_empty())
+      .map(
+        ((
+          meant,
+          verb,
+        )) => "The notes say that {member_names(review, meant, " or ")} {verb} it and was absent."
+      )
+      .join(" ")
     :not_a_member(name) => "Its vote names {name}, who isn't a member."
     :fits_several(name, fitting) =>
       "Its vote depends on whether “{name}” is {member_names(review, fitting, " or ")}."

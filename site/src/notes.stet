@@ -42,7 +42,8 @@ pub fn read_notes(
     for (clause, joined) in numbered_clauses(said, has_dashed_numbers, roster) {
       words = with_names_apart(joined, roster, index)
 
-      // A clause may go on from the one before it on its line, as after "7 p.m.", or from a heading.
+      // A clause may go on from the one before it on its line, as after "7 p.m.", or from a
+      // heading.
       if clause == 0 and above.last()?.ends_heading() == false { above.clear() }
       scan = find_deeds(words, roster, list, statements.any(it => is_business(it)), above: above)
       (list, above) = (scan.list, copy words)
@@ -151,7 +152,11 @@ fn line_words(line: Str, amended: [Text]) -> List<Word> {
 }
 
 // The clerk's saved answers go by these numbers, which count an abbreviation's full stop too.
-fn numbered_clauses(line: [Word], has_dashed_numbers: Bool, roster: Roster) -> List<(Int, List<Word>)> {
+fn numbered_clauses(
+  line: [Word],
+  has_dashed_numbers: Bool,
+  roster: Roster,
+) -> List<(Int, List<Word>)> {
   pieces = sentences_of(line, has_dashed_numbers)
   var clauses = List<(Int, List<Word>)>(), sentence = List<Word>(), skipped = 0, stops = 0
   var end = 0
@@ -179,7 +184,8 @@ fn is_in_remark(line: [Word], start: Size, next: [Word], roster: Roster) -> Bool
   end = bracket_end(line, open)
   if end <= start { return false }
   is_named = roster.named_at(line, open - 1) is not none
-    or (line[open - 1].is_capitalized() and find_poll(line, is_expected: false)?.0.is_called == true)
+    or (line[open - 1].is_capitalized()
+      and find_poll(line, is_expected: false)?.0.is_called == true)
   nowhere = Place { line: 0, clause: 0 }
   is_named
     and not is_business(read_statement(nowhere, line[open..end]))
@@ -313,16 +319,18 @@ fn join_names(edit previous: Statement, edit statement: Statement) {
 
   // "Amendment by Lind" is a motion of its own, and doesn't say who made the one before it.
   is_bare = statement.proposal is some(proposal)
-    and proposal.words.is_empty()
+    and proposal.words.all(word => word.is_veiled)
     and statement.topic.is_empty()
     and (not proposal.is_amendment or (is_open and amendment_words.are_in(previous.words)))
   if is_bare and previous.mover == "" {
     previous.mover = replace(edit statement.mover, "")
     statement.proposal = none
+    if is_open { previous.moved_at = statement.place }
   }
 
   is_anothers = previous.mover != "" and statement.mover != "" and statement.mover != previous.mover
   if statement.proposal is none and previous.seconder is none and not is_anothers {
     previous.seconder = statement.seconder.take()
+    if is_open and previous.seconder is not none { previous.seconded_at = statement.place }
   }
 }

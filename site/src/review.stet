@@ -2,7 +2,7 @@
 import ./agenda { Agenda, Item, read_agenda }
 import ./attendance { attendance_of }
 import ./division { Finding }
-import ./findings { Council, is_sound }
+import ./findings { Council, has_its_movers, is_sound }
 import ./floor { Fork, Moment, Place, keeps_to }
 import ./meeting { Meeting, Ruling, current_reading }
 import ./minutes { Minutes, Unlisted, follow, picks_in }
@@ -82,6 +82,12 @@ pub type Review {
     if fate is :by_notes(outcome, at) and @council.has_members() and @log[at].is_vote() {
       @findings[item] is some(:stands(division))
         and is_sound(@council, item, @items[item], @log[at].place, outcome, division)
+    }
+  }
+  // No row lists its own mover or seconder as Absent, unless he left after he spoke.
+  claim every item, fate in @fates {
+    if fate is :by_notes(_, at) and @findings[item] is some(:stands(division)) {
+      has_its_movers(@council, @log[at], division)
     }
   }
   // With no Members line, no vote is checked.
@@ -195,6 +201,10 @@ fn finding_on(
     result is some(:falls(_))
       or (result is some(:stands(division))
         and is_sound(council, item, listed, log[at].place, outcome, division))
+  }
+
+  claim if standing is :decided(_, at) and result is some(:stands(division)) {
+    has_its_movers(council, log[at], division)
   }
 
   :decided(outcome, at) = standing else return none

@@ -22,13 +22,18 @@ pub fn with_names_apart(clause: [Word], roster: Roster, index: Index) -> List<Wo
 
 fn apart_from_bracket(word: Word, roster: Roster) -> List<Word> {
   (name, some(rest)) = word.written.cut_last('(') else return [word]
-  if roster.named_at(words_of(name), 0) is none { [word] } else { respelled(word, "{name} ({rest}") }
+  if roster.named_at(words_of(name), 0) is none {
+    [word]
+  } else {
+    respelled(word, "{name} ({rest}")
+  }
 }
 
 // The first of the words without its hyphen, if that joins a name to an answer. Either may be
 // beside it, as in "Chen- yes" and "Chen -yes".
 fn apart_from_answer(words: [Word], before: [Word], roster: Roster) -> List<Word>? {
-  written = words[0].written.replace("\u{2010}", "-").replace("\u{2011}", "-").replace("\u{2212}", "-")
+  written =
+    words[0].written.replace("\u{2010}", "-").replace("\u{2011}", "-").replace("\u{2212}", "-")
   (first, some(second)) = written.cut_last('-') else return none
   if roster.named_at(words, 0) is not none { return none }
   name = first.trim_suffix("-")

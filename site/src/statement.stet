@@ -24,6 +24,9 @@ pub data Statement {
   proposal: Proposal? = none,
   mover: Text = "",
   seconder: Text? = none,
+  // Where each is named, if that's in a later clause.
+  moved_at: Place? = none,
+  seconded_at: Place? = none,
   result: Result? = none,
   poll: Poll? = none,
   deeds: List<Deed> = [],

@@ -149,6 +149,8 @@ fn Reader.new_motion(self, wording: Str, statement: Statement) -> Motion {
     mover: statement.mover,
     seconder: statement.seconder else "",
     place: @place,
+    moved_at: statement.moved_at else @place,
+    seconded_at: statement.seconded_at else @place,
   }
 }
 

@@ -1,5 +1,5 @@
 // A member who's absent can't move or second.
-import ./voters { row }
+import ./voters { row, row_in, two_chens }
 import ./council
 
 const ford_out =
@@ -34,6 +34,43 @@ test "a mover may leave afterwards, or be recused" {
     "Ford recused from 2c.\nConsent calendar. Ford moved approval, Diaz seconded. Carried 5-0."
   expect row(notes, each("2a", "2b")) == all_ayes
   expect row(notes, "2c") == "Approved | 4–0 | Ayes: Chen, Diaz, Lind, Moss. Recused: Ford."
+}
+
+fn roof_after(notes: Str) -> Text { row("Minutes approved.\n{notes}", "3") }
+
+test roof_after {
+  "Item 3. Ford moved approval and left the room. Carried 4-0."                  => ford_away
+  "Item 3. Ford/Diaz to approve, Ford left 8:10, carried 4-0."                   => ford_away
+  "Item 3. Diaz moved approval. Ford seconded, then left the room. Carried 4-0." => ford_away
+  "Item 3. Motion to approve. Moved by Ford, Ford left the room. Carried 4-0."   => ford_away
+  "Item 3. Ford moved approval. Ford left. Carried 4-0 (Ford absent)."           => ford_away
+  "Item 3. Ford moved approval. Carried 4-0 (Ford absent for this vote)."        => ford_away
+  "Item 3. Ford moved approval. Carried 4-0 (Ford absent)."                      => ford_moved
+  "Ford left. Item 3. Later Ford moved approval. Failed 1-3."                    => ford_moved
+  "Ford left. Roof approved 4-0 (Diaz/Ford)."                                    => ford_seconded
+  "Item 3. Ford recused and left the room. Ford moved approval. Carried 4-0."    => ford_moved
+  "Item 3. Ford recused. Ford moved approval. Carried 4-0 (Ford absent)."        => "Approved | 4–0 | Ayes: Chen, Diaz, Lind, Moss. Recused: Ford."
+  "Ford left. Item 3. Bob Ford moved approval. Carried 4-0."                     => ford_away
+  "Roof approved 5-0. Ford left. Moved by Ford, seconded by Diaz."               => all_ayes
+  "Ford and Lind left. Item 3. Ford moved approval, Lind seconded. Carried 3-0." => "{ford_moved} The notes say that Lind seconded it and was absent."
+}
+
+test "a mover may have left by the time that his motion comes back" {
+  notes = """
+    Item 3. Ford moved approval, Diaz seconded. Lind moved to table. Carried.
+    Ford left.
+    Lind moved to take item 3 from the table. Carried.
+    Main motion carried 4-0.
+    """
+  expect row(notes, "3") == ford_away
+}
+
+test "a mover's name that fits two holds up the vote only if both were absent" {
+  vote = "Item 3. Chen moved approval. Carried unanimously."
+  expect row_in(two_chens("Absent: Bo Chen. {vote}"), "3")
+    == "Approved | 2–0 | Ayes: Ana Chen, Diaz. Absent: Bo Chen."
+  expect row_in(two_chens("Present: Diaz. {vote}"), "3")
+    == "Unresolved | The notes say that Ana Chen or Bo Chen moved it and was absent."
 }
 
 // Ford steps out, or comes back, at each of the gaps for which `turns` is true.

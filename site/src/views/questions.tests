@@ -50,3 +50,18 @@ test "she's asked about a name that fits two, and about a recusal that fits no i
   tab.click("Save the line")
   expect questions(tab) == [chens] and stamps(tab) == ["Approved"]
 }
+
+test "she's told who seconded while absent, and can correct that line" {
+  set_time_limit(120s)
+  tab = open_meeting(
+    "{top}\n1. Roof",
+    "Ford left.\nChen moved the roof.\nFord seconded.\nCarried 5-0.",
+  )
+  expect reasons(tab) == ["The notes say that Ford seconded it and was absent. Line 4"]
+  tab.click("Edit the line: 1 Roof")
+  expect tab.value("Wording") == "Ford seconded."
+  tab.type("Wording", "Ford returned. Ford seconded.")
+  tab.click("Save the line")
+  tab.click("See the summary")
+  expect tab.texts(css(".voters")) == ["Ayes: Chen, Diaz, Ford, Lind, Moss."]
+}
