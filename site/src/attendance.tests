@@ -3,6 +3,7 @@ import ./browsing { open_meeting }
 import ./meeting { Meeting }
 import ./readings/council { agenda, moved, top }
 import ./readings/town { reading_of }
+import ./readings/voters { thin_meeting }
 import ./review { Review }
 import ./summary { attendance_lines, summary_text }
 
@@ -98,4 +99,13 @@ test "the floor shows who's there, and the summary opens with it" with test_tabs
   expect tab.texts(css(".attendance p")) == lines
   tab.click("Copy")
   expect (tab.copied() else "").contains("still open\n\n{lines.join("\n")}\n\n1 Roll call: Noted")
+}
+
+test "the floor marks who's recused from the pending motion, and doesn't count him" with test_tabs {
+  set_time_limit(120s)
+  tab = open_meeting("{top}\n{agenda}", thin_meeting)
+  tab.click(css(".line .text", text: thin_meeting.lines()[2]))
+  expect tab.texts(css(".room")) == ["No quorum: Chen, Diaz, Lind (recused)"]
+  tab.click(css(".line .text", text: thin_meeting.lines()[3]))
+  expect tab.texts(css(".room")) == ["Quorum: Chen, Diaz, Lind"]
 }
