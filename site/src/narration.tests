@@ -1,0 +1,44 @@
+import ./meeting { Meeting }
+import ./readings/council { agenda, top }
+
+const names: List<Text> = ["Chen", "Diaz", "Ford", "Lind", "Moss"]
+
+// Where a member is while the consent calendar is moved, or else the roof.
+type Footing = there | away | recused_from_all | recused_from_trees | recused_from_fence
+
+test "while a motion is pending, the floor counts those who can vote on it" (
+  footings: [Footing; 5],
+  is_bundle: Bool,
+  is_amended: Bool,
+) {
+  business = if is_bundle { "the consent calendar" } else { "item 3" }
+  var lines = List<Text>(), shown = List<Text>(), voters = 0
+  for member, name in names {
+    footing = footings[member]
+    lines.push(match footing {
+      :there => ""
+      :away => "{name} left."
+      :recused_from_all => "{name} recused from {business}."
+      :recused_from_trees => "{name} recused from 2c."
+      :recused_from_fence => "{name} recused from item 4."
+    })
+
+    if footing == :away { continue }
+    shown.push(if footing == :recused_from_all { "{name} (recused)" } else { name })
+    if footing != :recused_from_all { voters += 1 }
+  }
+
+  lines.push("Motion to approve {business}.")
+  if is_amended {
+    lines.push("Motion to amend.\nMotion to close debate.\nCarried.\nFailed.")
+  }
+
+  notes = "{lines.join("\n")}\nCarried."
+  review = Review(Meeting { agenda: "{top}\n{agenda}", notes })
+  expect review.log.any(moment => not moment.pending.is_empty())
+  for moment in review.log {
+    if moment.pending.is_empty() { continue }
+    expect (notes, room_at(review, moment.place))
+      == (notes, (if shown.is_empty() { Text("Nobody") } else { shown.join(", ") }, voters >= 3))
+  }
+}
