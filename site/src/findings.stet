@@ -23,6 +23,26 @@ pub fn Council.present_at(self, place: Place) -> List<Int> {
   List.filled_by(@attendance.size, member => member).filter(it => @attendance[it].is_there(place))
 }
 
+// Whether he's recused from all of the items, if there are any.
+pub fn Council.stands_aside(self, member: Int, items: [Int]) -> Bool {
+  not items.is_empty() and items.all(item => @is_recused(member, item))
+}
+
+// At a clause of the notes, for a motion on the items. They're empty if there's no such motion.
+pub fn Council.has_quorum(self, place: Place, items: [Int]) -> Bool {
+  // A member counts toward it just if he could vote on some of the business.
+  claim result
+    == (range_list(0, @attendance.size).count(member => {
+      if items.is_empty() {
+        @attendance[member].is_there(place)
+      } else {
+        items.any(item => could_vote(self, member, item, place))
+      }
+    }) >= @roster.quorum)
+
+  @present_at(place).count(member => not @stands_aside(member, items)) >= @roster.quorum
+}
+
 // Those who are said to have come, gone, stood aside, moved or seconded.
 pub fn Council.named_outside_votes(self, log: [Moment]) -> List<(Place, Who)> {
   if not @has_members() { return [] }

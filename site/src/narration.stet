@@ -63,11 +63,15 @@ fn attendance_caption(review: Review, place: Place) -> Text {
   if told.is_empty() { "Attendance" } else { told.join(", ") }
 }
 
-// Who's in the room, and whether they're a quorum.
-pub fn room_at(review: Review, place: Place) -> (Text, Bool) {
-  present = review.council.present_at(place)
-  names = member_names(review, present)
-  (if names == "" { "Nobody" } else { names }, present.size >= review.council.roster.quorum)
+// Who's in the room at a moment, and whether they're a quorum for what's pending.
+pub fn room_at(review: Review, at: Int) -> (Text, Bool) {
+  (council, place, items) = (review.council, review.log[at].place, review.items_on_floor(at))
+  names = council.present_at(place).map(member => {
+    mark = if council.stands_aside(member, items) { " (recused)" } else { "" }
+    "{council.roster.members[member].name}{mark}"
+  })
+
+  (if names.is_empty() { "Nobody" } else { names.join(", ") }, council.has_quorum(place, items))
 }
 
 // Why the item has no outcome, with the figures if its vote can't stand.

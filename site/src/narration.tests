@@ -36,9 +36,19 @@ test "while a motion is pending, the floor counts those who can vote on it" (
   notes = "{lines.join("\n")}\nCarried."
   review = Review(Meeting { agenda: "{top}\n{agenda}", notes })
   expect review.log.any(moment => not moment.pending.is_empty())
-  for moment in review.log {
+  for at, moment in review.log {
     if moment.pending.is_empty() { continue }
-    expect (notes, room_at(review, moment.place))
+    expect (notes, room_at(review, at))
       == (notes, (if shown.is_empty() { Text("Nobody") } else { shown.join(", ") }, voters >= 3))
+  }
+}
+
+test "a bundle is on just the items that stayed in it, and a recusal ends with its motion" {
+  notes =
+    "Diaz pulled 2c.\nFord recused from 2a and 2b.\nChen moved the consent calendar.\nCarried."
+  review = Review(Meeting { agenda: "{top}\n{agenda}", notes })
+  for at, moment in review.log {
+    ford = if moment.pending.is_empty() { "Ford" } else { "Ford (recused)" }
+    expect room_at(review, at) == ("Chen, Diaz, {ford}, Lind, Moss", true)
   }
 }

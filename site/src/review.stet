@@ -409,6 +409,15 @@ pub fn Review.places_singling_out(self, item: Int) -> List<Place> {
 
 pub fn Review.is_unlisted(self, item: Int) -> Bool { @unlisted.any(it => it.item == item) }
 
+// What the latest pending motion is on. An amendment or a motion on procedure goes by the one
+// that's under it.
+pub fn Review.items_on_floor(self, at: Int) -> List<Int> {
+  pending = @log[at].pending.filter(motion => motion.amends is none and not motion.items.is_empty())
+  latest = pending.last() else return []
+  moved_at = @log[..at + 1].find_last_where(it => it.event is :moved(motion) and motion == latest)
+  @items_at(moved_at else panic("a pending motion was never moved"))
+}
+
 // The items that a moment bears on. A bundle doesn't bear on those that were pulled from it, and a
 // motion that's in question bears on both of its candidates.
 pub fn Review.items_at(self, at: Int) -> List<Int> {

@@ -1,7 +1,7 @@
 // The motions that were pending at one moment, with the next to be voted on at the top.
 import icons { Icon }
 import ../desk
-import ../floor { Motion, Place }
+import ../floor { Motion }
 import ../narration { caption, motion_name, names_of, room_at }
 import ../spotlight
 import ../summary { movers_of }
@@ -16,7 +16,7 @@ pub view FloorPanel() {
       <p class="happening" role="status">
         "Line {moment.place.line + 1}: {caption(desk.review, moment)}"
       </p>
-      if desk.review.council.has_members() { <Room place={moment.place}/> }
+      if desk.review.council.has_members() { <Room at={at}/> }
       <ol class="scroll pile">
         for depth, motion in reverse moment.pending key depth {
           <PendingMotion motion={motion} name={motion_name(motion, moment.pending)} depth={depth}/>
@@ -29,8 +29,10 @@ pub view FloorPanel() {
   </section>
 }
 
-view Room(place: Place) {
-  (names, is_quorum) = room_at(desk.review, place)
+view Room(at: Int) {
+  if at >= desk.review.log.size { return }
+
+  (names, is_quorum) = room_at(desk.review, at)
 
   <p class="room" class.short={not is_quorum}>
     <strong>
