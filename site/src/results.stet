@@ -116,7 +116,7 @@ const sequels = Phrases("""
   together, in one, en bloc
   """)
 
-const following_vote = Phrases("""
+pub const following_vote = Phrases("""
   the following vote, the following votes, the following roll call, the following roll-call,
   the following recorded vote, the following voice vote
   """)

@@ -323,9 +323,12 @@ fn renewed(ruling: Ruling, standing: Standing?) -> Ruling {
 // An earlier reading could give any outcome to the wrong item. But her notes may have changed too,
 // so an approval that they now contradict is asked about.
 fn may_be_misread(ruling: Ruling, now: Standing) -> Bool {
-  contradicts_approval = now is :open(:pulled | :moved_again | :conflict | :vetoed)
+  ruling.over is not none and not (ruling.outcome == :approved and contradicts_approval(now))
+}
+
+pub fn contradicts_approval(now: Standing) -> Bool {
+  now is :open(:pulled | :moved_again | :conflict | :vetoed)
     or (now.outcome() is some(outcome) and outcome != :resolved)
-  ruling.over is not none and not (ruling.outcome == :approved and contradicts_approval)
 }
 
 // The questions that are about a place in the notes, and not about an item.

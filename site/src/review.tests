@@ -158,6 +158,16 @@ const clauses: List<Text> = [
   "opposed",
   "unanimously",
   "then",
+  "Chen presided",
+  "Called to order by",
+  "Presiding:",
+  "Ford (cost)",
+  "Lind (arr.",
+  "7:15)",
+  "Ford-no",
+  "4-0-1",
+  "by the following vote:",
+  "AYES:",
 ]
 
 const joints: List<Text> = ["\n", ". ", ", ", " ", " and "]

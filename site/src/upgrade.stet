@@ -1,8 +1,15 @@
 // Brings the answers that an earlier release saved into the form that this one keeps them in.
 import ./agenda { former_titles, key_of, read_agenda, take_roster }
+import ./attendance { attendance_of }
+import ./ballots { roll_call }
+import ./division { count_in }
+import ./index { Index }
 import ./meeting { Meeting, Ruling, current_form }
 import ./minutes { Answer }
-import ./review { Review }
+import ./results { following_vote }
+import ./review { Review, contradicts_approval }
+import ./spacing { with_names_apart }
+import ./words { bracket_end, words_of }
 
 pub fn upgraded(saved: Meeting) -> Meeting {
   if saved.form >= current_form { return saved }
@@ -12,8 +19,57 @@ pub fn upgraded(saved: Meeting) -> Meeting {
     part_pulls_from_motions(edit meeting)
   }
 
-  allow_for_members(edit meeting)
+  if saved.form < 3 { allow_for_members(edit meeting) }
+  allow_for_voters(edit meeting)
   meeting
+}
+
+// Earlier releases misread some ways of saying who was there and how they voted. Where the notes
+// have one, an outcome of hers stands, unless it's an approval that they now contradict.
+fn allow_for_voters(edit meeting: Meeting) {
+  if meeting.rulings.is_empty() { return }
+  review = Review(meeting)
+  is_misread = has_unlisted_chair(review) or has_new_wording(review, meeting.notes)
+  for edit ruling in meeting.rulings {
+    item = review.items.find_where(item => item.key == ruling.item_key) else continue
+    now = review.standing(item)
+    if ruling.outcome == :approved and contradicts_approval(now) { continue }
+    if review.fates[item] is :unresolved(_) and (is_misread or is_judged_anew(review, item)) {
+      ruling.over = now.outcome()
+    }
+  }
+}
+
+fn has_unlisted_chair(review: Review) -> Bool {
+  others = review.council.deeds.filter(it => it.deed.act != :presided)
+  attendance_of(review.council.attendance.size, others, review.log) != review.council.attendance
+}
+
+// As in "by the following vote", "Chen-yes" and "Ford (cost)".
+fn has_new_wording(review: Review, notes: Str) -> Bool {
+  (roster, index) = (review.council.roster, Index(review.items))
+  notes.lines().any(line => {
+    words = words_of(line)
+    has_remark = List.filled_by(words.size, at => at).any(at => {
+      bracket_end(words, at + 1) > at + 1
+        and (roster.named_at(words, at) is not none or roll_call.are_in(words))
+    })
+
+    has_remark or following_vote.are_in(words) or with_names_apart(words, roster, index) != words
+  })
+}
+
+// Its mover was absent, or its count has more votes than its row does.
+fn is_judged_anew(review: Review, item: Int) -> Bool {
+  match review.findings[item] {
+    some(:falls(flaw)) => flaw is :absent_movers(_, _)
+    some(:stands(division)) => review.standing(item) is :decided(_, at)
+      and review.log[at].event is :ended(_, vote)
+      and count_in(vote.tally) is some(count)
+      and count.abstentions is not none
+      and count != division.count
+    none => false
+  }
 }
 
 // Earlier releases passed over a Members line. An outcome of hers that stood then still stands,

@@ -104,3 +104,52 @@ test "an item that she said a recusal pulled stays out of its bundle" {
   meeting.answers.push(Answer { place, item_key: "tree contract\n0", was_pulled: true })
   expect reading_of(upgraded(meeting)) == ["2a Approved", "2b Approved"]
 }
+
+// The roof's fate in a meeting that the last release saved, when the notes gave it `over`.
+fn roof_after(notes: Str, recorded: outcome.Outcome, over: outcome.Outcome?) -> review.Fate {
+  var meeting = Meeting { ..with_members(notes), form: 3 }
+  meeting.rule(Ruling {
+    item_key: "library roof\n0",
+    outcome: recorded,
+    note: "Hers",
+    over,
+    reading: 6,
+  })
+
+  Review(review.reread(upgraded(meeting))).fates[4]
+}
+
+test "her outcome stands, though a vote that the notes gave none by is now read" {
+  notes = each(
+    "Chen presided.\nPresent: Diaz, Ford, Lind, Moss.\nRoof approved 5-0.",
+    "Chen (Chair), Diaz, Ford, Lind and Moss present.\nRoof approved 5-0.",
+    "Moss absent.\nRoof approved 4-0-1.",
+    "{council.moved} Roll call: Chen-yes, Diaz-yes, Ford-no, Lind-yes, Moss-yes.",
+    "{council.moved} Carried by the following vote:\nAYES: Chen, Diaz, Ford",
+  )
+
+  recorded = each(outcome.Outcome.approved, outcome.Outcome.tabled, outcome.Outcome.failed)
+  expect roof_after(notes, recorded, none) == :by_clerk(recorded, "Hers")
+}
+
+test "her outcome stands, though its vote now can't" {
+  notes = "Ford left.\nItem 3. Ford moved approval. Carried."
+  recorded = each(outcome.Outcome.approved, outcome.Outcome.tabled)
+  expect roof_after(notes, recorded, :approved) == :by_clerk(recorded, "Hers")
+}
+
+test "she's asked about an approval that the notes contradict, and about notes that she changed" {
+  failed = "{council.moved} Failed by the following vote:\nNOES: Chen, Diaz, Ford"
+  expect roof_after(failed, :approved, none) == :unresolved(:notes_changed)
+  changed = "Chen presided. Moss absent.\nRoof approved {each("4-0", "3-0-1")}."
+  expect roof_after(changed, :not_reached, none) == :unresolved(:notes_changed)
+}
+
+test "her answers about a line stay with their clauses" {
+  line =
+    each("Present: Chen, Moss (arr. 7:15), Diaz, Ford, Lind.", "Roll call: Chen-Y, Diaz-Y, Ford-N.")
+
+  var meeting = Meeting { ..with_members("{line} Lind moved to buy a van. Carried."), form: 3 }
+  meeting.mark(Place { line: 0, clause: if line.contains("arr.") { 2 } else { 1 } }, :added)
+  expect reading_of(upgraded(meeting)) == ["1 Noted", " Approved, Lind"]
+}
