@@ -3,10 +3,13 @@ part of deeds
 
 // These follow her name.
 const chairing = Phrases("""
-  presided, presides, presiding, presided over the meeting, presided at the meeting,
-  presiding over the meeting, chaired, chairing, chaired the meeting, chairing the meeting,
-  in the chair, took the chair, takes the chair, assumed the chair, opened the meeting,
-  convened the meeting
+  presided, presides, presiding, chaired, chairs, chairing, in the chair, as chair, took the chair,
+  takes the chair, assumed the chair, opened the meeting, convened the meeting
+  """)
+
+const this_meeting = Phrases("""
+  meeting, the meeting, this meeting, tonight meeting, the regular meeting, the special meeting,
+  the council meeting, the session
   """)
 
 const before_chairing = Phrases("was, is, who, then, who was")
@@ -44,6 +47,9 @@ fn chairs_in(above: [Word], words: [Word], roster: Roster, is_open: Bool) -> Lis
     is_chair = is_titled
       or (is_subject(words, start, end) and goes_on_to_chair(words, end, roster))
       or (leads_to_chair(above, words[..start]) and ends_chairing(words, end))
+      or (words[start].opens_bracket()
+        and words[end - 1].closes_bracket()
+        and tells_when_chaired(words[..start]))
     if is_chair and who is not :stranger(_) and not is_other_meeting(words[..start]) {
       chairs.push(Chair { start, who })
     }
@@ -60,7 +66,9 @@ fn is_subject(words: [Word], start: Size, end: Size) -> Bool {
 
 // The words may come later, as in "Chen welcomed everyone and called the meeting to order".
 fn goes_on_to_chair(words: [Word], name_end: Size, roster: Roster) -> Bool {
-  if chairing_end(words, name_end) is not none { return true }
+  remark_end = bracket_end(words, name_end)
+  verb = time_at(words, remark_end)?.1 else remark_end
+  if (chairing_end(words, name_end) else chairing_end(words, verb)) is not none { return true }
   end = part_end(words, name_end - 1)
   words.get(end)?.text == "and"
     and chairing_end(words, end + 1) is not none
@@ -80,7 +88,9 @@ fn chairing_end(words: [Word], name_end: Size) -> Size? {
     return if is_meeting and not is_other_meeting(called) { end } else { none }
   }
 
-  end = try chairing.end_at(words, start)
+  verb_end = try chairing.end_at(words, start)
+  object = if words.get(verb_end)?.text is some("over" | "at") { verb_end + 1 } else { verb_end }
+  end = this_meeting.end_at(words, object) else verb_end
   tail = if ends_part(words, end) { [] } else { words[end..part_end(words, end)] }
   is_past = is_other_meeting(tail) or tail.any(word => months.has(word))
 
@@ -105,10 +115,7 @@ fn leads_to_chair(above: [Word], before: [Word]) -> Bool {
   last = before.last() else above.last() else return false
   if last.text != "by" and not last.ends_heading() { return false }
   lead = above + before
-  if last.text == "by" {
-    span = being_chaired.find(lead) else return false
-    return is_when_and_where(lead[span.end..lead.size - 1])
-  }
+  if last.text == "by" { return tells_when_chaired(lead[..lead.size - 1]) }
 
   List.filled_by(lead.size, start => start).any(start => {
     being_chaired.end_at(lead, start) == lead.size
@@ -117,8 +124,9 @@ fn leads_to_chair(above: [Word], before: [Word]) -> Bool {
   })
 }
 
-// As "at 7:00 p.m. in the Town Hall" is, and "7:00, letter" isn't.
-fn is_when_and_where(words: [Word]) -> Bool {
+// As "Called to order at 7:00 p.m. in the Town Hall" does, and "Called to order, letter" doesn't.
+fn tells_when_chaired(lead: [Word]) -> Bool {
+  words = lead[(being_chaired.find(lead) else return false).end..]
   for at, word in words {
     is_first = ends_part(words, at) or words[at - 1].written.ends_with(".")
     may_be_first = when_and_where.has(word) or word.text[0].is_digit() or months.has(word)

@@ -107,7 +107,12 @@ const chairings: List<Text> = [
   "The meeting was called to order at 7:00 p.m. by NAME",
   "Meeting called to order at 7:00 in the Town Hall by NAME",
   "Call to order: NAME",
+  "Call to order 7:00 (NAME)",
+  "NAME (Chair) called the meeting to order",
+  "NAME, at 7:00, called the meeting to order",
   "NAME presided",
+  "NAME presided over the regular meeting",
+  "NAME as chair",
   "NAME, presiding",
   "NAME (presiding)",
   "Regular meeting of January 5, NAME presiding",
