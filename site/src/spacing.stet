@@ -6,7 +6,9 @@ import ./roster { Roster }
 import ./words { Word, words_of }
 
 pub fn with_names_apart(clause: [Word], roster: Roster, index: Index) -> List<Word> {
-  words = clause.flat_map(word => apart_from_bracket(word, roster))
+  words = clause
+    .flat_map(word => apart_from_bracket(word, roster))
+    .flat_map(word => apart_at_commas(word, roster))
   var parted = List<Word>()
   for at, word in words {
     if apart_from_answer(words[at..], parted, roster) is some(parts)
@@ -27,6 +29,13 @@ fn apart_from_bracket(word: Word, roster: Roster) -> List<Word> {
   } else {
     respelled(word, "{name} ({rest}")
   }
+}
+
+// As in "Chen-yes,Diaz-no".
+fn apart_at_commas(word: Word, roster: Roster) -> List<Word> {
+  if not word.written.has(',') or not word.written.has('-') { return [word] }
+  words = respelled(word, word.written.replace(",", ", "))
+  if words.size > 1 and apart_from_answer(words, [], roster) is not none { words } else { [word] }
 }
 
 // The first of the words without its hyphen, if that joins a name to an answer. Either may be

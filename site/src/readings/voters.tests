@@ -244,6 +244,7 @@ const ford_no = "Approved | 4–1 | Ayes: Chen, Diaz, Lind, Moss. Noes: Ford."
 test "a roll call may join each name to its vote with a hyphen or a dash" {
   roll = "Chen-yes, Diaz-yes, Ford-no, Lind-yes, Moss-yes".replace("-", each("-", "–", "—", "--"))
   expect row("{moved} Roll call: {roll}. Carried.", "3") == ford_no
+  expect row("{moved} Roll call: Chen-Y,Diaz-Y,Ford-N,Lind-Y,Moss-Y. Carried.", "3") == ford_no
 }
 
 test "whatever follows a name is read the same after a hyphen as after a space" {
