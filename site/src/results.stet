@@ -117,8 +117,8 @@ const sequels = Phrases("""
   """)
 
 pub const following_vote = Phrases("""
-  the following vote, the following votes, the following roll call, the following roll-call,
-  the following recorded vote, the following voice vote
+  following vote, following votes, following roll call, following roll-call,
+  following recorded vote, following voice vote
   """)
 
 const special_votes = Phrases("""
@@ -342,7 +342,9 @@ fn is_closed(words: [Word], span: Span) -> Bool {
 }
 
 fn leads_to_voters(after: [Word]) -> Bool {
-  after.first()?.text is some("by" | "on" | "upon" | "with") and following_vote.begin(after[1..])
+  [first, next, ..] = after else return false
+  first.text is "by" | "on" | "upon" | "with"
+    and following_vote.begin(after[if next.text == "the" { 2 } else { 1 }..])
 }
 
 fn is_verdict(words: [Word], verdict: Verdict, span: Span, in_motion: Bool) -> Bool {
@@ -363,8 +365,9 @@ fn is_verdict(words: [Word], verdict: Verdict, span: Span, in_motion: Bool) -> B
     is_described = lead.last()?.text is some("that" | "which" | "as" | "has" | "be" | "not")
       or (verdict == :became(:withdrawn) and (lead[0].text == "item" or with_item.are_in(lead)))
     return has_tally
+      or leads_to_voters(after)
       or (verdict is :carried | :failed | :became(:withdrawn)
-        and (after.is_empty() or gives_reason(words, span) or leads_to_voters(after))
+        and (after.is_empty() or gives_reason(words, span))
         and not is_described)
   }
 

@@ -1,5 +1,5 @@
 // "Carried by the following vote:" and the lists under it are one vote.
-import ./council { decided, expect_decided, moved }
+import ./council { expect_decided, expect_outcomes, moved, outcomes }
 import ./voters { row }
 
 test "a verdict may announce its lists" {
@@ -51,7 +51,7 @@ test "an absence that's listed with a vote doesn't go back to the start of the m
   expect row(notes, "3") == "Approved | 4–0 | Ayes: Chen, Diaz, Ford, Lind. Absent: Moss."
 }
 
-test "any verdict comes to the same when it announces its lists" {
+test "any verdict comes to the same when it announces its lists as when it gives a count" {
   before = each(
     "{moved} Motion",
     "{moved} Motion to approve",
@@ -60,15 +60,25 @@ test "any verdict comes to the same when it announces its lists" {
     "Item 3. Chen moved approval, Diaz seconded,",
     "Consent calendar",
     "Item 3. The resolution was",
+    "On a motion by Chen, seconded by Diaz, the roof was",
   )
 
-  verdict = each("carried", "failed", "passed 4-1", "adopted", "denied")
-  how = each("by the following vote", "by the following roll-call vote", "on the following vote")
+  (verdict, count) = each(
+    ("carried", "4-1"),
+    ("failed", "1-4"),
+    ("passed 4-1", ""),
+    ("adopted", "4-1"),
+    ("denied", "4-1"),
+  )
+  how = each("by the following vote", "by the following roll-call vote", "on following vote")
   lists = each(
     ":\nAYES: Chen, Park\nNOES: Ford\nABSENT: None",
     "\nAyes: Chen\nNoes: Bills",
     " AYES: Chen",
   )
   after = each("", "\nCarried.")
-  expect_decided("{before} {verdict} {how}{lists}{after}", decided("{before} {verdict}.{after}"))
+  expect_outcomes(
+    "{before} {verdict} {how}{lists}{after}",
+    outcomes("{before} {verdict} {count}\n{after}"),
+  )
 }
