@@ -3,7 +3,7 @@ part of deeds
 
 // These follow her name.
 const chairing = Phrases("""
-  presided, presides, presiding, chaired, chairs, chairing, in the chair, as chair, took the chair,
+  presided, presides, presiding, chaired, chairing, chairs the meeting, in the chair, took the chair,
   takes the chair, assumed the chair, opened the meeting, convened the meeting
   """)
 
@@ -25,6 +25,8 @@ const chair_titles = Phrases("""
   chair, chairman, chairwoman, chairperson, acting chair, in the chair, presiding, presiding officer
   """)
 
+const any_chair = Phrases("chair, chairman, chairwoman, chairperson, chaired")
+
 // Anything else makes it part of a sentence, as in "chaired the parks committee".
 const after_chairing = Phrases("""
   and, but, with, who, as, for, from, until, during, in, on, tonight, because, while
@@ -37,19 +39,27 @@ const later_meeting = Phrases("next meeting, next time, next week, next month, n
 data Chair { start: Size, who: Who }
 
 // `above` has the clause before, if this one may go on from it. While a list `is_open`, "Chen
-// (Chair)" is only a name on that.
-fn chairs_in(above: [Word], words: [Word], roster: Roster, is_open: Bool) -> List<Chair> {
+// (Chair)" is only a name on that. Once business `has_begun`, "Chair: Moss" may be a committee's.
+fn chairs_in(
+  above: [Word],
+  words: [Word],
+  roster: Roster,
+  is_open: Bool,
+  has_begun: Bool,
+) -> List<Chair> {
   var chairs = List<Chair>()
   for start in 0..words.size {
     if roster.named_at(words, start) is none and words[start].text != "the" { continue }
     some(([who], end)) = name_at(words, start, roster) else continue
     is_titled = start == 0 and not is_open and chair_titles.end_at(words, end) == words.size
-    is_chair = is_titled
-      or (is_subject(words, start, end) and goes_on_to_chair(words, end, roster))
-      or (leads_to_chair(above, words[..start]) and ends_chairing(words, end))
-      or (words[start].opens_bracket()
-        and words[end - 1].closes_bracket()
-        and tells_when_chaired(words[..start]))
+    is_led = if words[start].opens_bracket() and words[end - 1].closes_bracket() {
+      tells_when_chaired(words[..start])
+    } else {
+      leads_to_chair(above, words[..start]) and ends_chairing(words, end)
+    }
+
+    is_chair = (is_subject(words, start, end) and goes_on_to_chair(words, end, roster))
+      or ((is_titled or is_led) and not (has_begun and any_chair.are_in(above + words)))
     if is_chair and who is not :stranger(_) and not is_other_meeting(words[..start]) {
       chairs.push(Chair { start, who })
     }

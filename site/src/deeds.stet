@@ -92,7 +92,7 @@ pub fn find_deeds(
   var scan = Scan { words }, at = 0
   if roster.members.is_empty() { return scan }
   if list is some(act) and are_names(words, act, roster) { scan.list = list }
-  scan.chairs = chairs_in(above, words, roster, is_open: scan.list is not none)
+  scan.chairs = chairs_in(above, words, roster, scan.list is not none, has_begun)
   while at < words.size { at = scan.read_at(at, roster, has_begun) }
   scan.deeds = with_chairs(scan.deeds, scan.chairs)
   is_ended = words.last()?.written.ends_with(".") == true and not roll_call.cover(words)

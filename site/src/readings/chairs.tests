@@ -69,6 +69,8 @@ test "talk of chairing something else brings nobody in" {
     "Moss will preside.",
     "Next meeting February 2, Moss presiding.",
     "Parks committee chair: Moss.",
+    "Minutes approved.\nParks committee:\n{each("Chair: Moss", "Moss, Chair", "Chaired by Moss")}",
+    "Diaz named Ford and Moss as chair.",
     "Diaz asked whether Moss presided.",
     "Moss called to order the new chairs.",
     "Called to order 7:00. Letter by Moss.",
@@ -112,7 +114,7 @@ const chairings: List<Text> = [
   "NAME, at 7:00, called the meeting to order",
   "NAME presided",
   "NAME presided over the regular meeting",
-  "NAME as chair",
+  "NAME chairs the meeting",
   "NAME, presiding",
   "NAME (presiding)",
   "Regular meeting of January 5, NAME presiding",
