@@ -145,7 +145,6 @@ pub fn Council.finding(
   :ended(motion, vote) = log[at].event else return none
   if not @has_members() or not log[at].is_vote() { return none }
   place = log[at].place
-  bundle = motion.items.filter(other => not is_pulled_from(log, at, motion, other))
   ballots = @deeds.filter(it => is_ballot(it, place, item))
   if @doubt_about(ballots, place, item) is some(flaw) { return :falls(flaw) }
   mover = @absent_speaker(motion.mover, motion.moved_at, place, item)
@@ -153,6 +152,40 @@ pub fn Council.finding(
   if not (mover.is_empty() and seconder.is_empty()) {
     return :falls(:absent_movers(mover, seconder))
   }
+
+  bundle = motion.items.filter(other => not is_pulled_from(log, at, motion, other))
+  (seats, whole) = @seats_at(place, item, bundle, ballots)
+
+  // A motion that failed is told from one that fell short by what it would have needed.
+  aim = if vote.ending == :failed and outcome == :failed { motion.aim } else { outcome }
+  judge(Taken {
+    seats,
+    whole,
+    is_carried: vote.ending == :carried,
+    count: count_in(vote.tally),
+    is_unanimous: vote.tally == "unanimous" and not ballots.any(it => it.deed.is_exception),
+    has_unnamed: ballots.any(it => it.deed.who == :unnamed),
+    quorum: if listed.is_just(adjournment) { 0 } else { @roster.quorum },
+    needed: if aim is :approved | :resolved { listed.need?.ayes else 0 } else { 0 },
+  })
+}
+
+// Each member's part in the vote at `place`, on the item and on its whole bundle.
+fn Council.seats_at(
+  self,
+  place: Place,
+  item: Int,
+  bundle: [Int],
+  ballots: [Placed],
+) -> (List<Seat>, List<Seat>) {
+  claim result.0.size == @attendance.size and result.1.size == @attendance.size
+  claim every member, seat in result.0 {
+    seat.is_there == @attendance[member].is_there(place)
+      and seat.is_recused == @is_recused(member, item)
+  }
+
+  claim result.0.count(seat => seat.is_there and not seat.is_recused)
+    == range_list(0, @attendance.size).count(member => could_vote(self, member, item, place))
 
   shared = ballots.filter(it => it.items.is_empty() or bundle.all(other => it.items.has(other)))
   seats = List.filled_by(@attendance.size, member => {
@@ -169,18 +202,7 @@ pub fn Council.finding(
     way: way_of(member, shared),
   })
 
-  // A motion that failed is told from one that fell short by what it would have needed.
-  aim = if vote.ending == :failed and outcome == :failed { motion.aim } else { outcome }
-  judge(Taken {
-    seats,
-    whole,
-    is_carried: vote.ending == :carried,
-    count: count_in(vote.tally),
-    is_unanimous: vote.tally == "unanimous" and not ballots.any(it => it.deed.is_exception),
-    has_unnamed: ballots.any(it => it.deed.who == :unnamed),
-    quorum: if listed.is_just(adjournment) { 0 } else { @roster.quorum },
-    needed: if aim is :approved | :resolved { listed.need?.ayes else 0 } else { 0 },
-  })
+  (seats, whole)
 }
 
 // Whom the name could mean, if none of them was there to move or second. Nor was one who'd be
