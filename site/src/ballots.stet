@@ -1,6 +1,7 @@
 // Takes the voters out of a clause, so that neither they nor the words "roll call" name an item.
+import ./deeds { is_idle }
 import ./names { name_end, name_start }
-import ./pulls { words_of_leaving }
+import ./pairs { find_pair }
 import ./results { find_result, vote_talk }
 import ./words { Phrases, Word, bracket_end }
 
@@ -125,7 +126,7 @@ fn voter_end(words: [Word], start: Size) -> Size {
   end
 }
 
-// Where the brackets that open at `start` end, unless they give a voter's side, a result or a pull.
+// Where the brackets that open at `start` end, unless they give a voter's side, or any business.
 fn remark_end(words: [Word], start: Size) -> Size? {
   remark = words[start..bracket_end(words, start)]
   for at in 0..remark.size {
@@ -133,8 +134,8 @@ fn remark_end(words: [Word], start: Size) -> Size? {
     if end == remark.size or remark[end - 1].ends_phrase { return none }
   }
 
-  is_idle = find_result(remark) is none and words_of_leaving(remark).is_empty()
-  if is_idle and not remark.is_empty() { start + remark.size } else { none }
+  is_remark = not remark.is_empty() and is_idle(remark) and find_pair(remark) is none
+  if is_remark { start + remark.size } else { none }
 }
 
 // Takes the list of names that the words end with, and says how many there were. Outside a roll

@@ -366,7 +366,7 @@ fn Scan.veil_if_idle(edit self, start: Size, end: Size) {
 }
 
 // No motion, vote, pull or veto would be lost with these words.
-fn is_idle(words: [Word]) -> Bool {
+pub fn is_idle(words: [Word]) -> Bool {
   statement = read_statement(nowhere, words)
   statement.proposal is none
     and statement.result is none

@@ -2,7 +2,7 @@
 import ../meeting { Meeting }
 import ../review { Review }
 import ../summary { actions, attendance_lines }
-import ./council { moved }
+import ./council { expect_outcomes, moved }
 import ./voters { meeting_of, row }
 
 test "a bracket takes nobody off the list of those present" {
@@ -66,6 +66,14 @@ test "what a remark says of an item is still read" {
   told = each("Ford (pulled 2b) and Moss left", "Ford (2c) and Lind (2b) recused")
   expect Review(meeting_of("Consent calendar. {told}. Consent approved.")).fates[2]
     is :unresolved(:pulled | :singled_out)
+}
+
+test "an amendment in brackets after a voter isn't lost with him" {
+  amendment = each("moved to amend it", "Lind moved a cap, Moss seconded", "wanted a cap")
+  told = each("Noes: Ford ({amendment})", "Roll call: Ford ({amendment}) yes, Diaz yes")
+  notes = "{moved} {told}. Carried."
+  expect_outcomes(notes, [])
+  expect row(notes, "3").starts_with("Unresolved")
 }
 
 const names: List<Text> = ["Chen", "Diaz", "Ford", "Lind", "Moss"]
