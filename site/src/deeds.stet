@@ -260,7 +260,7 @@ fn Scan.add(edit self, start: Size, cue: Cue, roster: Roster) -> Size {
   time = time_near(@words, start, cue.end, end)
   is_later = start > 0 and @words[start - 1].text == "then" and is_business(@words[..start - 1])
   since = @deeds.size
-  speakers = if act.is_attendance() and not is_later {
+  speakers = if act is :arrived | :left | :returned and not is_later {
     movers_in(@words[..start], roster)
   } else {
     []
@@ -453,9 +453,15 @@ fn tail_end(words: [Word], start: Size, roster: Roster) -> Size {
   if start == words.size or words[start].text is "and" | "but" | "then" { return start }
   if ends_part(words, start) and not is_bracketed { return start }
   end = part_end(words, start)
-  has_result = read_statement(nowhere, words[start..end]).result is not none
+  var has_result: Bool? = none
   for at in start..end {
-    is_result = has_result and (is_verdict_word(words[at]) or find_tally([words[at]]) is not none)
+    // Reading the whole part is slow, and seldom needed.
+    may_be_result = is_verdict_word(words[at]) or find_tally([words[at]]) is not none
+    if may_be_result and has_result is none {
+      has_result = read_statement(nowhere, words[start..end]).result is not none
+    }
+
+    is_result = may_be_result and has_result == true
     is_member =
       words[at].is_capitalized() and is_start(words, at) and roster.named_at(words, at) is not none
     if is_result or is_member or is_deed_at(words, at, roster) { return at }

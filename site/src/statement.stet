@@ -161,11 +161,12 @@ fn talks_of_amending(words: [Word]) -> Bool {
 }
 
 fn find_opening(words: [Word]) -> Opening? {
+  var start = 0
   for at in 0..words.size {
-    start = words[..at].find_last_where(word => word.ends_phrase).map(it => it + 1) else 0
+    if at > 0 and words[at - 1].ends_phrase { start = at }
+    if words[at].is_reported and deciding.has(words[at]) { continue }
     lead = words[start..at]
-    if hearsay.are_in(lead) or (words[at].is_reported and deciding.has(words[at])) { continue }
-    if opening_at(words, at, lead) is some(opening) { return opening }
+    if opening_at(words, at, lead) is some(opening) and not hearsay.are_in(lead) { return opening }
   }
 
   none
