@@ -420,6 +420,7 @@ fn could_be_stranger(words: [Word], at: Size) -> Bool {
   word.is_capitalized()
     and not (openers.has(word) or vote_talk.begin(words[at..]) or is_verdict_word(word))
     and cue_at(words, at) is none
+    and not chairing.has(word)
 }
 
 // The cue that says what the name that ends at `end` did. In "Lind, Noes: Ford", there's none.

@@ -87,6 +87,12 @@ test "chairing isn't taking the roll, and still takes up the call to order" {
   expect town.reading_of(meeting) == ["5 Noted"]
 }
 
+test "a heading for the chair isn't taken for a name on the list above it" {
+  notes = "Presiding:\nApproved\nPresent:\nPresiding:\nKim moved to take it from the table"
+  expect Review(meeting_of(notes)).unlisted
+    == Review(Meeting { agenda: council.agenda, notes }).unlisted
+}
+
 test "a chair whose name fits two holds up a vote only if one of them is missing" {
   vote = "Chen presided. Item 3. Diaz moved approval. Carried unanimously."
   expect row_in(two_chens(vote), "3") == "Approved | 3–0 | Ayes: Ana Chen, Bo Chen, Diaz."
