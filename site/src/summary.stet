@@ -338,6 +338,10 @@ pub fn summary_text(review: Review) -> Text {
     text.add("\n{row_name(row)}: {row.outcome}\n{details_text(row)}")
   }
 
+  prove text.bytes
+    == heading_text(review).bytes + actions(review)
+      .flat_map(row => "\n{row_name(row)}: {row.outcome}\n{details_text(row)}".bytes)
+
   left = carried_business(review)
   text.add(if left.is_empty() { "\nCARRIED OVER\nNothing.\n" } else { "\nCARRIED OVER\n" })
   for business in left { text.add("- {business.title}: {business.status}\n") }
