@@ -76,6 +76,11 @@ test "an amendment in brackets after a voter isn't lost with him" {
   expect row(notes, "3").starts_with("Unresolved")
 }
 
+test "a sentence in brackets doesn't go on from the remark that ends the one before" {
+  review = Review(meeting_of("2c. Ford (cost). (2b/2c held)"))
+  expect review.places_singling_out(2).map(place => place.clause) == [1]
+}
+
 const names: List<Text> = ["Chen", "Diaz", "Ford", "Lind", "Moss"]
 
 const remarks: List<Text> = [
