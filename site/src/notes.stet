@@ -182,7 +182,10 @@ fn numbered_clauses(
 fn is_in_remark(line: [Word], start: Size, next: [Word], roster: Roster) -> Bool {
   open = line[..start].find_last_where(word => word.opens_bracket()) else return false
   end = bracket_end(line, open)
-  if end <= start or line[open..start].any(word => word.closes_bracket()) { return false }
+  is_inside = start < end
+    and not line[open..start].any(word => word.closes_bracket())
+    and not line[start..end].any(word => word.opens_bracket())
+  if not is_inside { return false }
   is_named = roster.named_at(line, open - 1) is not none
     or (line[open - 1].is_capitalized()
       and find_poll(line, is_expected: false)?.0.is_called == true)

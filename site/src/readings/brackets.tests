@@ -77,7 +77,7 @@ test "an amendment in brackets after a voter isn't lost with him" {
 }
 
 test "a sentence in brackets doesn't go on from the remark that ends the one before" {
-  review = Review(meeting_of("2c. Ford (cost). (2b/2c held)"))
+  review = Review(meeting_of("2c. Ford {each("(cost)", "(arr")}. (2b/2c held)"))
   expect review.places_singling_out(2).map(place => place.clause) == [1]
 }
 
