@@ -1,5 +1,8 @@
 // A list of names ends at the next heading, though it has no full stop.
+import ../words { capitalized }
+import ./council { made_up }
 import ./creek { attendance, expect_read, passed, roof, voters, with_members }
+import ./town { reading_of }
 
 const without_moss = "Present: Chen, Diaz, Ford, Lind. Absent: Moss."
 
@@ -49,4 +52,51 @@ test "a list may run over blank lines and other people's names" {
   meeting = with_members("{list}\nNew Business\nLibrary Roof\n{passed}")
   expect attendance(meeting) == without_moss
   expect_read(meeting, ["1 Noted", "4 Approved, Chen / Diaz, 4–0"])
+}
+
+const name_lists: List<Text> = [
+  "Present: Chen, Diaz, Ford, Lind",
+  "Present:\nChen\nDiaz\nClerk Okafor\nFord",
+  "Roll call: Chen, Diaz, Ford, Lind",
+  "All present except Moss",
+  "Absent: Moss",
+  "ABSENT: None",
+  "Apologies from Moss (ill)",
+  "Recused: Moss",
+  "{roof}\nFailed by the following vote:\nAYES: Ford, Lind\nNOES: Chen, Diaz",
+  "{roof}\nFailed 2-2\nAyes: Ford, Lind\nNoes: Chen, Diaz\nAbstain: None",
+  "{roof}\nFailed 2-2\nAyes: Ford, Lind\nNoes: Chen, Diaz\nAbsent: Moss",
+]
+
+// The last item of the agenda is drawn, and its title stands for TITLE.
+const titles: List<Text> = [
+  "TITLE", "TITLE:", "Back To TITLE", "TITLE Continued", "TITLE - Chen/Diaz", "Fence", "Minutes",
+  "Public Comment: None", "Consent Calendar", "Ford Truck Lease", "Clerk's Report", "New Business",
+  "IV. Old Business", "Announcements", "Finance", "Snowplow Rental:",
+]
+
+const sequels: List<Text> = [passed, "Chen/Diaz\nApproved 4-0", "Pat Ford\nTabled", "None"]
+
+test "from a heading on, the notes are read as if the list above it had a full stop" (
+  list: u8,
+  heading: u8,
+  sequel: u8,
+  letters: List<u8>,
+  is_in_capitals: Bool,
+  has_gap: Bool,
+) {
+  title = "{capitalized(made_up(letters))} Plan"
+  more = "6. Finance\na. Ford truck lease\n7. Clerk's report\n8. {title}"
+  line = titles[heading % titles.size].replace("TITLE", title)
+  rest =
+    "{if is_in_capitals { line.upper_ascii() } else { line }}\n{sequels[sequel % sequels.size]}"
+  [open, stopped] = ["", "."].map(stop => {
+    var meeting = with_members(
+      "{name_lists[list % name_lists.size]}{stop}\n{if has_gap { "\n" } else { "" }}{rest}"
+    )
+    meeting.agenda.add("\n{more}")
+    (meeting.notes, reading_of(meeting), attendance(meeting), voters(meeting, "4"))
+  }) else panic("there are two")
+
+  expect open == (open.0, stopped.1, stopped.2, stopped.3)
 }
