@@ -319,6 +319,12 @@ fn is_section_title(title: Str) -> Bool {
   not words.is_empty() and (section_words.cover(words) or consent.are_in(words))
 }
 
+// Whether the words are like a heading that any agenda may have, as "IV. Old Business" is.
+pub fn could_head(words: [Word]) -> Bool {
+  (not words.is_empty() and section_words.cover(words))
+    or [section_nouns, routine, adjournment].any(phrases => phrases.are_in(words))
+}
+
 fn is_known_heading(title: Str) -> Bool {
   is_of_consent = is_consent_title(title) or has_left_consent(title)
   is_section_title(title) or (is_of_consent and not settlements.are_in(words_of(title)))

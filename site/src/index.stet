@@ -63,6 +63,10 @@ pub fn Index.is_in_a_title(self, words: [Word]) -> Bool {
   @titles.any(title => title.has_in_turn(words))
 }
 
+pub fn Index.has_a_whole_title(self, words: [Word]) -> Bool {
+  @titles.any(title => title.is_whole_in(words))
+}
+
 // Those of the words that are in the title or the description of one of the items.
 pub fn Index.titled(self, items: [Int], words: [Word]) -> List<Text> {
   words.filter(word => items.any(item => @titles[item].has(word))).map(word => word.text)

@@ -6,6 +6,7 @@ import ./citations { with_plain_numbers }
 import ./cues { Act, time_at }
 import ./deeds { Deed, find_deeds }
 import ./floor { Place }
+import ./headings { ends_list, has_movers }
 import ./index { Index }
 import ./intent { intent_of }
 import ./numbering { read_numbering }
@@ -45,6 +46,11 @@ pub fn read_notes(
       // A clause may go on from the one before it on its line, as after "7 p.m.", or from a
       // heading.
       if clause == 0 and above.last()?.ends_heading() == false { above.clear() }
+      if clause == 0 and list is not none {
+        is_moved = above.is_empty() and has_movers(words, roster)
+        if is_moved or ends_list(words, roster, index) { list = none }
+      }
+
       scan = find_deeds(words, roster, list, statements.any(it => is_business(it)), above: above)
       (list, above) = (scan.list, copy words)
       found = find_poll(scan.words, is_expected: statements.last()?.poll is not none)

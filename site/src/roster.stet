@@ -144,6 +144,9 @@ fn titles_at(words: [Word], start: Size) -> (Text, Size) {
   (office, at)
 }
 
+// Where any titles end that begin at `start`, such as "Mayor" or "Council members".
+pub fn titles_end(words: [Word], start: Size) -> Size { titles_at(words, start).1 }
+
 // The members whom the name at `start` could mean, and where it ends.
 pub fn Roster.named_at(self, words: [Word], start: Size) -> (List<Int>, Size)? {
   (office, from) = titles_at(words, start)

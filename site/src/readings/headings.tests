@@ -54,6 +54,32 @@ test "a list may run over blank lines and other people's names" {
   expect_read(meeting, ["1 Noted", "4 Approved, Chen / Diaz, 4–0"])
 }
 
+fn attendance_around(line: Str) -> Text {
+  var meeting = with_members("Present: Chen, Diaz\n{line}\nFord\nLind")
+  meeting.agenda.add("\n6. Town manager's report\n7. Clerk's report\n8. Moss\n9. Clerk's pay")
+  attendance(meeting)
+}
+
+const only_two = "Present: Chen, Diaz. Absent: Ford, Lind, Moss."
+
+test attendance_around {
+  "Town Manager Lee"      => without_moss
+  "Clerk: Okafor"         => without_moss
+  "JO SMITH"              => without_moss
+  "Councilmembers:"       => without_moss
+  "Moss"                  => "Present: Chen, Diaz, Ford, Lind, Moss."
+  "Moss:"                 => only_two
+  "Town Manager's Update" => only_two
+  "Clerk's Pay Review"    => only_two
+  "Bill Jones"            => only_two
+}
+
+test "a mover and a seconder end a list, whatever their heading was taken for" {
+  expect attendance(with_members("Absent: Moss\nSnowplow Rental\nChen/Diaz\nApproved"))
+    == without_moss
+  expect attendance(with_members("Absent:\nFord/Moss")).ends_with("Absent: Ford, Moss.")
+}
+
 const name_lists: List<Text> = [
   "Present: Chen, Diaz, Ford, Lind",
   "Present:\nChen\nDiaz\nClerk Okafor\nFord",
