@@ -1,5 +1,7 @@
 // A label before a list's names, such as "COUNCILMEMBERS:", is no one's name.
-import ./creek { expect_read, roof, voters, with_members }
+import ../review { Review }
+import ../summary { summary_text }
+import ./creek { expect_read, roof, voters, with_members, without_members }
 
 test "COUNCILMEMBERS isn't a voter" {
   meeting = with_members("""
@@ -11,4 +13,31 @@ test "COUNCILMEMBERS isn't a voter" {
     """)
   expect_read(meeting, ["1 Noted", "4 Approved, Lind / Ford, 4–0"])
   expect voters(meeting, "4") == "Ayes: Chen, Diaz, Ford, Lind. Absent: Moss."
+}
+
+test "any list is read the same with a label as without it" {
+  label = each(
+    "COUNCILMEMBERS: ",
+    "Council Members: ",
+    "Trustees - ",
+    "Agency Directors: ",
+    "\nCOUNCILMEMBERS: ",
+    "\nSelectmen: ",
+    "\nCouncilmembers:\n",
+  )
+
+  notes = each(
+    "{roof} Carried by the following vote:\nAYES: ~Chen, Diaz, Ford\nNOES: ~Lind\nABSTAIN: ~Moss",
+    "{roof} Roll call: Ayes: ~Chen, Diaz, Ford; Noes: ~Lind, Moss; Absent: ~None",
+    "Present: ~Chen, Diaz, Ford, Lind\nAbsent: ~Moss\n{roof} Carried 3-1. Noes: ~Ford.",
+  )
+
+  is_listed = each(true, false)
+  [labeled, plain] = [label, label.replace(label.trim(), "")].map(text => {
+    written = notes.replace("~", text)
+    meeting = if is_listed { with_members(written) } else { without_members(written) }
+    summary_text(Review(meeting))
+  }) else panic("there are two")
+
+  expect (notes, label, labeled) == (notes, label, plain)
 }
