@@ -25,7 +25,7 @@ const chair_titles = Phrases("""
   chair, chairman, chairwoman, chairperson, acting chair, in the chair, presiding, presiding officer
   """)
 
-const any_chair = Phrases("chair, chairman, chairwoman, chairperson, chaired")
+pub const any_chair = Phrases("chair, chairman, chairwoman, chairperson, chaired")
 
 // Anything else makes it part of a sentence, as in "chaired the parks committee".
 const after_chairing = Phrases("""

@@ -9,6 +9,7 @@ import ./floor { Place }
 import ./headings { ends_list, has_movers }
 import ./index { Index }
 import ./intent { intent_of }
+import ./labels { without_labels }
 import ./numbering { read_numbering }
 import ./pairs { find_pair }
 import ./results { Result, amendment_words, main_words, qualifies_count, vote_talk }
@@ -41,11 +42,11 @@ pub fn read_notes(
   for line, written in text.lines() {
     said = with_bodies(line_words(written, amended), statements.last()?.words else [], hosts, index)
     for (clause, joined) in numbered_clauses(said, has_dashed_numbers, roster) {
-      words = with_names_apart(joined, roster, index)
-
       // A clause may go on from the one before it on its line, as after "7 p.m.", or from a
       // heading.
       if clause == 0 and above.last()?.ends_heading() == false { above.clear() }
+      apart = with_names_apart(joined, roster, index)
+      words = without_labels(apart, above, list is not none, roster, index)
       if clause == 0 and list is not none {
         is_moved = above.is_empty() and has_movers(words, roster)
         if is_moved or ends_list(words, roster, index) { list = none }

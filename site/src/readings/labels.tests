@@ -41,3 +41,14 @@ test "any list is read the same with a label as without it" {
 
   expect (notes, label, labeled) == (notes, label, plain)
 }
+
+fn roof_voters(lists: Str) -> Text { voters(with_members("{roof} Carried.\n{lists}"), "4") }
+
+const moss_no = "Ayes: Chen, Diaz, Ford, Lind. Noes: Moss."
+
+test roof_voters {
+  "AYES: MEMBERS: Diaz, Ford, Lind\nMAYOR: Chen\nNOES: Moss\nABSENT: MAYOR: None" => moss_no
+  "Ayes: Chen, Diaz, Ford, Lind\nNoes: City council members: Moss"                => moss_no
+  "Mayor: Yes, Diaz: Yes, Ford: Yes, Lind: Yes, Moss: No"                         => moss_no
+  "AYES: COUNCILMEMBERS: Chen, Diaz, Frod"                                        => ""
+}
