@@ -1,5 +1,6 @@
 // Lists of ayes and noes are a vote, with a verdict beside them or without one.
 import ./creek { expect_read, roof, voters, with_members, without_members }
+import ./town { reading_of }
 
 const postponing = "Chen moved to postpone, Diaz seconded."
 const amending = "Chen moved to amend to add a warranty, Diaz seconded."
@@ -41,4 +42,82 @@ test "an amendment's lists and verdict are one vote, and the main motion's lists
   notes = "{amended}\nMain motion as amended:\n{four_to_one}"
   expect_either_way(notes, ["4 Approved as amended, Lind / Ford, 4–1"])
   expect voters(with_members(notes), "4") == "Ayes: Chen, Diaz, Ford, Lind. Noes: Moss."
+}
+
+const names: List<Text> = ["Chen", "Diaz", "Ford", "Lind", "Moss"]
+
+type Layout = lines | one_line | semicolons | noes_first | columns | wrapped | one_by_one
+type Telling = untold | before | after | announced
+
+// Chen votes aye, since lists with no ayes aren't counted.
+data Division { are_ayes: [Bool; 4], layout: Layout, telling: Telling, is_called: Bool }
+data Step { is_amendment: Bool, division: Division }
+type Steps = List<Step> where it.size <= 3
+
+fn Division.side(self, is_aye: Bool) -> List<Text> {
+  [0, 1, 2, 3, 4]
+    .filter(member => (member == 0 or @are_ayes[member - 1]) == is_aye)
+    .map(member => copy names[member])
+}
+
+fn Division.carries(self) -> Bool { @side(true).size >= 3 }
+
+fn Division.written(self) -> Text {
+  (ayes, noes) = (@side(true), if @side(false).is_empty() { ["None"] } else { @side(false) })
+  (aye_line, no_line) = ("Ayes: {ayes.join(", ")}", "Noes: {noes.join(", ")}")
+  lists = match @layout {
+    :lines => "{aye_line}\n{no_line}\nAbsent: None"
+    :one_line => "{aye_line}. {no_line}."
+    :semicolons => "Ayes: {ayes.join("; ")}; Noes: {noes.join("; ")}"
+    :noes_first => "{no_line}\n\n{aye_line}"
+    :columns => "AYES:\n{ayes.join("\n")}\nNOES:\n{noes.join("\n")}"
+    :wrapped => "Ayes: {ayes.join(",\n")}\nNoes: {noes.join(",\n")}"
+    :one_by_one => names.map(it => "{it} - {if ayes.has(it) { "yes" } else { "no" }}").join("\n")
+  }
+
+  roll = if @is_called { "Roll call:\n{lists}" } else { lists }
+  verdict = "Motion {if @carries() { "carried" } else { "failed" }}"
+  match @telling {
+    :untold => roll
+    :before => "{verdict}.\n{roll}"
+    :after => "{roll}\n{verdict}."
+    :announced => "{verdict} by the following vote:\n{roll}"
+  }
+}
+
+test "however its votes are laid out, an item gets the outcome and voters of the last" (
+  steps: Steps,
+  main: Division?,
+  speaks_of_main: Bool,
+) {
+  var notes = Text(roof), outcome = "Approved", deciding = main
+  for step in steps {
+    notes.add(
+      "\n{if step.is_amendment { amending } else { postponing }}\n{step.division.written()}"
+    )
+    if not step.division.carries() { continue }
+    outcome = if step.is_amendment { "Approved as amended" } else { "Postponed" }
+    if not step.is_amendment {
+      deciding = step.division
+      break
+    }
+  }
+
+  if outcome != "Postponed" and main is some(division) {
+    notes.add("\n{if speaks_of_main { "On the main motion:\n" } else { "" }}{division.written()}")
+    if not division.carries() { outcome = "Motion failed" }
+  }
+
+  notes.add("\n\nDOG PARK FENCE\nChen/Diaz\nApproved 5-0")
+  for meeting in [with_members(notes), without_members(notes)] {
+    rows = reading_of(meeting).map(row => Text(row.cut(',').0)).join("; ")
+    expect (notes, rows)
+      == (notes, "{if deciding is none { "" } else { "4 {outcome}; " }}5 Approved")
+  }
+
+  division = deciding else return
+  lists = [("Ayes", division.side(true)), ("Noes", division.side(false))]
+    .filter(list => not list.1.is_empty())
+    .map(list => "{list.0}: {list.1.join(", ")}.")
+  expect (notes, voters(with_members(notes), "4")) == (notes, lists.join(" "))
 }
