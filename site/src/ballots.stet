@@ -1,4 +1,5 @@
 // Takes the voters out of a clause, so that neither they nor the words "roll call" name an item.
+import ./cues { Act, cue_at, names_nobody, voting }
 import ./deeds { is_idle }
 import ./names { name_end, name_start }
 import ./pairs { find_pair }
@@ -9,8 +10,29 @@ import ./words { Phrases, Word, bracket_end }
 pub data Poll {
   // It opens the vote, as "Roll call" or "Vote:" does.
   is_called: Bool = false,
-  ayes: Int = 0,
-  nays: Int = 0,
+  ballots: List<Ballot> = [],
+  // A list goes on with something that couldn't be read as a name.
+  is_cut_short: Bool = false,
+}
+
+// `side` is :abstained for anyone who voted neither way. A view, such as "Ford opposed", may only
+// be debate.
+pub data Ballot { name: List<Text>, side: Act, is_view: Bool = false }
+
+// "Chen" may be "Mayor Chen", and "Bo Chen" isn't "Ana Chen".
+pub fn Ballot.is_by(self, other: Ballot) -> Bool {
+  @name.ends_with(other.name) or other.name.ends_with(@name)
+}
+
+pub fn ballots_of(names: [List<Word>], side: Act, is_view: Bool = false) -> List<Ballot> {
+  names.map(name => {
+    end = name.find_where(word => word.opens_bracket()) else 0
+    Ballot {
+      name: name[..if end > 0 { end } else { name.size }].map(word => word.text),
+      side,
+      is_view,
+    }
+  })
 }
 
 pub const roll_call = Phrases("roll call, roll-call")
@@ -28,17 +50,18 @@ const list_headings = Phrases("ayes, yeas, nays, noes")
 // Returns the clause's other words too. `is_expected` says that the clause before was part of one.
 pub fn find_poll(words: [Word], is_expected: Bool) -> (Poll, List<Word>)? {
   var poll = Poll { is_called: words is [first, ..] and first.text == "vote" }
-  var rest = List<Word>(), call: Size? = none, voters = 0, at = 0
+  var rest = List<Word>(), call: Size? = none, at = 0
   is_roll = poll.is_called or (is_expected and find_result(words) is none)
   while at < words.size {
     if roll_call_end(words, at) is some(end) and not has_verdict(words[..end]) {
       call = rest.size
       rest.push(Word { ..words[end - 1], written: "roll call", text: "vote" })
       at = end
-    } else if take_ballot(words, at, edit rest, is_roll or call is not none) is some((count, end)) {
-      if ayes.begin(words[at..]) { poll.ayes += count }
-      if nays.begin(words[at..]) { poll.nays += count }
-      voters += count
+    } else if take_ballot(words, at, edit rest, is_roll or call is not none)
+        is some((ballots, end)) {
+      poll.ballots.extend(ballots)
+      poll.is_cut_short =
+        poll.is_cut_short or (headed_side(words, at) is not none and goes_on(words, end))
       at = end
     } else {
       rest.push(words[at])
@@ -46,6 +69,7 @@ pub fn find_poll(words: [Word], is_expected: Bool) -> (Poll, List<Word>)? {
     }
   }
 
+  voters = poll.ballots.size
   if call is none {
     // One letter after a name may be "Measure Y".
     is_letter = voters == 1 and words.any(word => word.text is "y" | "n")
@@ -53,8 +77,20 @@ pub fn find_poll(words: [Word], is_expected: Bool) -> (Poll, List<Word>)? {
     return if is_poll { (poll, rest) } else { none }
   }
 
-  if poll.ayes + poll.nays == 0 and attendance.are_in(words) { return none }
+  if not poll.has_votes() and attendance.are_in(words) { return none }
   (Poll { ..poll, is_called: true }, without_roll(rest, try call, has_voters: voters > 0))
+}
+
+pub fn Poll.has_votes(self) -> Bool { @ballots.any(ballot => ballot.side != :abstained) }
+
+// As "Ayes: Chen, Van der Berg" does after its first name.
+fn goes_on(words: [Word], end: Size) -> Bool {
+  has_and = words.get(end)?.text is some("and" | "&")
+  rest = words[if has_and { end + 1 } else { end }..]
+  (has_and or words[end - 1].written.ends_with(","))
+    and rest.first()?.is_capitalized() == true
+    and not names_nobody(rest.first_items(1))
+    and find_poll(rest, is_expected: true) is none
 }
 
 // "The roll call policy" is neither a vote nor attendance.
@@ -73,14 +109,20 @@ fn roll_call_end(words: [Word], at: Size) -> Size? {
 fn has_verdict(words: [Word]) -> Bool { find_result(words)?.result.verdict is not none }
 
 // Reads "Ayes: Chen, Park" or "Chen, Park yes" where `at` is the word for their side, and takes
-// any names that came first out of `earlier`. Gives the number of voters and where they end.
+// any names that came first out of `earlier`. Gives the voters and where they end.
 // `is_roll` says that the roll is being called.
-fn take_ballot(words: [Word], at: Size, edit earlier: List<Word>, is_roll: Bool) -> (Int, Size)? {
+fn take_ballot(
+  words: [Word],
+  at: Size,
+  edit earlier: List<Word>,
+  is_roll: Bool,
+) -> (List<Ballot>, Size)? {
   end = try side_end(words, at)
   if has_verdict(earlier) { return none }
-  if words[end - 1].ends_heading() or list_headings.has(words[at]) {
-    (count, names_end) = names_from(words, end)
-    if count > 0 { return (count, names_end) }
+  side = side_at(words, at)
+  if headed_side(words, at) is not none {
+    (names, names_end) = names_from(words, end)
+    if not names.is_empty() { return (ballots_of(names, side), names_end) }
   }
 
   is_closed = ends_part(words[end - 1])
@@ -92,8 +134,35 @@ fn take_ballot(words: [Word], at: Size, edit earlier: List<Word>, is_roll: Bool)
     and not words[at].ends_phrase
   if not is_closed or is_number { return none }
 
-  count = take_last_names(edit earlier, is_roll)
-  if count > 0 { (count, end) } else { none }
+  is_view = cue_at(words, at)?.is_view == true and not voting.are_in(earlier.last_items(1))
+  names = take_last_names(edit earlier, is_roll)
+  if names.is_empty() { none } else { (ballots_of(names, side, is_view: is_view), end) }
+}
+
+fn side_at(words: [Word], at: Size) -> Act {
+  if ayes.begin(words[at..]) { :aye } else if nays.begin(words[at..]) { :no } else { :abstained }
+}
+
+// The side of the list that's headed at `at`, as by "Ayes:", and where its names begin.
+pub fn headed_side(words: [Word], at: Size) -> (Act, Size)? {
+  end = try side_end(words, at)
+  is_heading = words[end - 1].ends_heading() or list_headings.has(words[at])
+  if is_heading { (side_at(words, at), end) } else { none }
+}
+
+// The words before the first such heading.
+pub fn before_lists(words: [Word]) -> [Word] {
+  for at in 0..words.size {
+    if headed_side(words, at) is not none { return words[..at] }
+  }
+
+  words
+}
+
+// The names, if the words are nothing else.
+pub fn voters_in(words: [Word]) -> List<List<Word>>? {
+  (names, end) = names_from(words, if words.first()?.text == "and" { 1 } else { 0 })
+  if words[end..].all(word => word.text == "and") { names } else { none }
 }
 
 pub fn side_end(words: [Word], at: Size) -> Size? {
@@ -102,17 +171,21 @@ pub fn side_end(words: [Word], at: Size) -> Size? {
 
 fn ends_part(word: Word) -> Bool { word.ends_phrase or word.written.ends_with(".") }
 
-// How many names are listed from `start` on, and where they end.
-fn names_from(words: [Word], start: Size) -> (Int, Size) {
-  var count = 0, end = start
+// The names that are listed from `start` on, and where they end.
+fn names_from(words: [Word], start: Size) -> (List<List<Word>>, Size) {
+  var names = List<List<Word>>(), end = start
   loop {
-    from = if count > 0 and words.get(end)?.text == "and" { end + 1 } else { end }
+    has_and = not names.is_empty() and words.get(end)?.text is some("and" | "&")
+    from = if has_and { end + 1 } else { end }
     next = voter_end(words, from)
     is_name = next > from and side_end(words, from) is none and words[from].text != "none"
-    is_apart =
-      is_name and (ends_part(words[next - 1]) or words.get(next)?.text is none | some("and"))
-    if not is_apart { return (count, end) }
-    (count, end) = (count + 1, next)
+    is_apart = is_name
+      and (ends_part(words[next - 1])
+        or words.get(next)?.text is none | some("and" | "&")
+        or headed_side(words, next) is not none)
+    if not is_apart { return (names, end) }
+    names.push(words[from..next].list())
+    end = next
   }
 }
 
@@ -121,6 +194,9 @@ fn voter_end(words: [Word], start: Size) -> Size {
   end = name_end(words, start)
   for at in start + 1..=end {
     if remark_end(words, at) is some(after) { return after }
+
+    // As in "AYES: Chen NOES: Ford".
+    if headed_side(words, at) is not none { return at }
   }
 
   end
@@ -138,16 +214,16 @@ fn remark_end(words: [Word], start: Size) -> Size? {
   if is_remark { start + remark.size } else { none }
 }
 
-// Takes the list of names that the words end with, and says how many there were. Outside a roll
-// call, a word with a remark may be an item, as "Minutes (December)" is.
-fn take_last_names(edit words: List<Word>, is_roll: Bool) -> Int {
-  var count = 0
+// Takes the list of names that the words end with. Outside a roll call, a word with a remark may
+// be an item, as "Minutes (December)" is.
+fn take_last_names(edit words: List<Word>, is_roll: Bool) -> List<List<Word>> {
+  var names = List<List<Word>>()
   loop {
     var list = copy words
     if list.last()?.text is some("and" | "voted" | "voting") { _ = list.pop() }
 
     // A name may have a dash before its own vote, but one further back is a heading.
-    if edit list.last() is some(last) and (count == 0 or not last.ends_heading()) {
+    if edit list.last() is some(last) and (names.is_empty() or not last.ends_heading()) {
       last.ends_phrase = false
     }
 
@@ -160,10 +236,10 @@ fn take_last_names(edit words: List<Word>, is_roll: Bool) -> Int {
 
     start = name_start(list, list.size)
     is_apart = start == 0 or list[start - 1].ends_phrase or list[start - 1].text is "and" | "vote"
-    if start == list.size or (count > 0 and not is_apart) { return count }
+    if start == list.size or (not names.is_empty() and not is_apart) { return names }
+    names.push(list[start..].list())
     words.truncate(start)
     if edit words.last() is some(last) and last.text != "and" { last.ends_phrase = true }
-    count += 1
   }
 }
 

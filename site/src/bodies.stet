@@ -228,6 +228,6 @@ fn lacks_count(act: [Word]) -> Bool {
   act.any(word => is_verdict_word(word) or word.text == "voted") and find_tally(act) is none
 }
 
-fn awaits_count(clause: [Word]) -> Bool {
+pub fn awaits_count(clause: [Word]) -> Bool {
   clause.last()?.is_reported == true and lacks_count(clause.filter(word => word.is_reported))
 }

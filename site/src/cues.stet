@@ -64,7 +64,7 @@ const links = Phrases("""
   later, voted, voting, votes, sent, sends, gave, gives, his, her, their
   """)
 
-const voting = Phrases("voted, voting, votes")
+pub const voting = Phrases("voted, voting, votes")
 
 // Without "voted", these may only be a view that's given in debate.
 const views = Phrases("for, in favor, in favour, opposed, opposing, against, in opposition")
@@ -102,7 +102,7 @@ pub fn heading_at(words: [Word], start: Size) -> (Act, Size)? {
   (if cue.act == :present and words[start].text != "also" { :listed } else { cue.act }, end)
 }
 
-const nobody = Phrases("none, nil, nobody, no one, 0")
+pub const nobody = Phrases("none, nil, nobody, no one, 0")
 
 // The words only speak of the vote, as "Noes: none" and "On the main motion" do.
 pub fn names_nobody(words: [Word]) -> Bool {

@@ -19,7 +19,8 @@ pub fn ends_list(words: [Word], roster: Roster, index: Index) -> Bool {
     return words.last()?.ends_heading() == true and index.is_in_a_title(words)
   }
 
-  said = words[..words[1..].find_where(word => word.opens_bracket()).map(at => at + 1) else words.size]
+  said =
+    words[..words[1..].find_where(word => word.opens_bracket()).map(at => at + 1) else words.size]
   opening = said[..said.find_where(word => word.ends_heading()).map(at => at + 1) else said.size]
   is_heading = said.last()?.written.ends_with(":") == true
     or could_head(opening)

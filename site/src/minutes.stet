@@ -10,7 +10,7 @@ import ./intent {
   intent_of, intent_of_subject, reordering, turns_around,
 }
 import ./keywords { keywords }
-import ./notes { read_notes }
+import ./notes { is_bare_loss, read_notes }
 import ./outcome { Outcome }
 import ./pairs { find_pair, may_be_wording }
 import ./placing { Context, Placed, place_deeds }
@@ -18,6 +18,7 @@ import ./pulls { Pull, find_pull, words_of_leaving }
 import ./results {
   Result, Verdict, amendment_words, as_amended, earlier_meeting, hearsay, main_words, vote_talk,
 }
+import ./rolls { Counted }
 import ./roster { Roster }
 import ./sidetracks { name_size }
 import ./standing
@@ -34,6 +35,7 @@ part following/motions
 part following/subjects
 part following/conditions
 part following/results
+part following/rolls
 part following/votes
 part following/vetoes
 part following/members
@@ -107,8 +109,14 @@ type Reader {
   heading: Text = "",
   // The id of a main motion that's pending only because its item was reopened.
   revived: Int? = none,
-  // The clause before this one spoke of the main motion, and gave no vote.
+  // The clause before this one and any lists spoke of the main motion, and gave no vote.
   is_on_main: Bool = false,
+  // Which vote of the meeting the latest roll belongs to, counting from 1.
+  listed_vote: Int = 0,
+  // Where that roll's verdict is, if that comes after its lists, and what they come to.
+  awaited: (Place, Result)? = none,
+  // Where each roll begins that isn't part of the vote before it.
+  next_votes: List<Place> = [],
   // Where the meeting was at each clause that tells of a member.
   contexts: Map<Place, Context> = Map(),
 }
@@ -141,7 +149,8 @@ pub fn follow(
     reader.read_all(statements)
   }
 
-  deeds = place_deeds(statements, reader.contexts, reader.floor.log, reader.index)
+  deeds =
+    place_deeds(statements, reader.contexts, reader.next_votes, reader.floor.log, reader.index)
   Minutes { items: reader.index.items, unlisted: reader.unlisted, floor: reader.floor, deeds }
 }
 
@@ -174,10 +183,18 @@ fn positions_of(items: [Item], keys: [Text]) -> List<Int> {
 
 fn Reader.read_all(edit self, statements: [Statement]) {
   for statement in statements {
-    if @has_item_for_mover(statement) { @read(statement.as_remark()) } else { @read(statement) }
+    if statement.counted is some(counted) and @take_roll(counted, statements) is some(result) {
+      @read(Statement { ..statement, result })
+    } else {
+      @read_as_meant(statement)
+    }
   }
 
   @floor.clear(:unrecorded)
+}
+
+fn Reader.read_as_meant(edit self, statement: Statement) {
+  if @has_item_for_mover(statement) { @read(statement.as_remark()) } else { @read(statement) }
 }
 
 fn Reader.read(edit self, statement: Statement) {
@@ -204,7 +221,8 @@ fn Reader.read(edit self, statement: Statement) {
     }
   }
 
-  @is_on_main = statement.result is none and main_words.are_in(statement.words)
+  is_listing = @is_on_main and (statement.poll is not none or statement.listing.is_firm())
+  @is_on_main = statement.result is none and (is_listing or main_words.are_in(statement.words))
   @weigh_turn(statement, since)
   for item in @vetoed(statement, business) { @floor.remark(@place, :vetoed(item)) }
   @note_doubts(statement)

@@ -1,6 +1,6 @@
 // Cuts the clerk's notes into statements, each with one motion and one vote at most.
 import ./abbreviations { runs_on, spelled_out }
-import ./ballots { Poll, find_poll, has_uncounted }
+import ./ballots { find_poll, has_uncounted }
 import ./bodies { hosts_in, with_bodies }
 import ./citations { with_plain_numbers }
 import ./cues { Act, time_at }
@@ -10,14 +10,16 @@ import ./headings { ends_list, has_movers }
 import ./index { Index }
 import ./intent { intent_of }
 import ./labels { without_labels }
+import ./listing { listing_in }
 import ./numbering { read_numbering }
 import ./pairs { find_pair }
 import ./results { Result, amendment_words, main_words, qualifies_count, vote_talk }
+import ./rolls { counted_rolls, rolls_in, speaks_of_main }
 import ./roster { Roster }
 import ./spacing { with_names_apart }
 import ./statement { Proposal, Statement, read_paired, read_statement }
-import ./tally { Tally, find_tally }
-import ./words { Phrases, Span, Word, bracket_end, words_of }
+import ./tally { find_tally }
+import ./words { Phrases, Word, bracket_end, words_of }
 
 part split_votes
 
@@ -45,27 +47,29 @@ pub fn read_notes(
       // A clause may go on from the one before it on its line, as after "7 p.m.", or from a
       // heading.
       if clause == 0 and above.last()?.ends_heading() == false { above.clear() }
+      is_open = list is not none or statements.last()?.listing.open is not none
       apart = with_names_apart(joined, roster, index)
-      words = without_labels(apart, above, list is not none, roster, index)
+      words = without_labels(apart, above, is_open, roster, index)
       if clause == 0 and list is not none {
         is_moved = above.is_empty() and has_movers(words, roster)
         if is_moved or ends_list(words, roster, index) { list = none }
       }
 
-      scan = find_deeds(words, roster, list, statements.any(it => is_business(it)), above: above)
+      scan = find_deeds(words, roster, list, statements.any(it => it.is_business()), above: above)
       (list, above) = (scan.list, copy words)
       found = find_poll(scan.words, is_expected: statements.last()?.poll is not none)
       var statement = read_clause(Place { line, clause }, veiled(found?.1 else scan.words), index)
       (statement.words, statement.poll) = (veiled(scan.words), found?.0)
       statement.deeds = if clause == 0 { with_time(scan.deeds, written) } else { scan.deeds }
+      statement.listing = listing_in(statement, statements.last(), roster, index)
       statement.sentence = sentence_of(statement.place, statements.last())
       join_to_earlier(edit statements, edit statement, index)
       statements.push(statement)
     }
   }
 
-  for at in 0..statements.size {
-    if statements[at].poll?.is_called == true { count_poll(edit statements, at) }
+  for counted in counted_rolls(statements, index) {
+    statements[counted.roll.start].counted = counted
   }
 
   statements
@@ -95,39 +99,6 @@ fn sentence_of(place: Place, previous: read Statement?) -> Place {
   before = previous else return place
   is_ended = before.words.last() is some(word) and word.written.ends_with(".")
   if place.clause == 0 or is_ended { place } else { before.sentence }
-}
-
-// Adds up the voters of the poll that's called at `start`. If the notes give the motion no other
-// result, that count is its vote.
-fn count_poll(edit statements: List<Statement>, start: Size) {
-  later = statements[start + 1..]
-  size = later.find_where(it => is_business(it) or it.poll?.is_called == true) else later.size
-  parts = statements[start..start + 1 + size]
-  (ayes, nays) = (parts.sum(it => it.poll?.ayes else 0), parts.sum(it => it.poll?.nays else 0))
-
-  is_open = statements[..start + 1].last_where(it => is_business(it)) is some(latest)
-    and latest.result is none
-  is_given_later = later.first_where(it => is_business(it)) is some(next)
-    and next.result is not none
-    and next.mover == ""
-
-  // A list with no ayes may give only those who dissented.
-  is_whole = ayes > 0 and not parts.any(it => has_uncounted(it.topic))
-  statements[start].poll = Poll { is_called: true, ayes, nays }
-  if is_whole and ayes > nays { dispute_loss(edit statements, start) }
-  if not is_open or is_given_later or not is_whole { return }
-  tally = Tally {
-    text: "{ayes}–{nays}",
-    has_majority: ayes > nays,
-    has_nays: nays > 0,
-    span: Span { start: 0, end: 0 },
-  }
-
-  statements[start].result = Result { verdict: none, tally }
-}
-
-fn is_business(statement: Statement) -> Bool {
-  statement.proposal is not none or statement.result is not none
 }
 
 // The "budget" of a title such as "Budget amendment".
@@ -198,7 +169,7 @@ fn is_in_remark(line: [Word], start: Size, next: [Word], roster: Roster) -> Bool
       and find_poll(line, is_expected: false)?.0.is_called == true)
   nowhere = Place { line: 0, clause: 0 }
   is_named
-    and not is_business(read_statement(nowhere, line[open..end]))
+    and not read_statement(nowhere, line[open..end]).is_business()
     and read_statement(nowhere, next).proposal is none
 }
 
@@ -296,7 +267,7 @@ fn join_to_earlier(edit earlier: List<Statement>, edit statement: Statement, ind
 
   // As in "Vote 2-2. The mayor broke the tie."
   if edit earlier.last() is some(before) and edit before.result is some(result) {
-    if not is_business(statement) and qualifies_count(statement.words) {
+    if not statement.is_business() and qualifies_count(statement.words) {
       result.is_qualified = true
     }
   }
@@ -314,7 +285,7 @@ fn join_to_earlier(edit earlier: List<Statement>, edit statement: Statement, ind
 }
 
 fn says_anything(statement: Statement) -> Bool {
-  is_business(statement) or not (statement.topic.is_empty() or is_veiled(statement))
+  statement.is_business() or not (statement.topic.is_empty() or is_veiled(statement))
 }
 
 // As "Moss arrived" is, which may come between a motion and its second.

@@ -26,19 +26,27 @@ pub data Context { topic: List<Int>, discussed: List<Int> }
 // A `link` may stand between a vote and its voters.
 type Role = vote | business | link | talk
 
-type Placer { statements: [Statement], roles: List<Role>, log: [Moment], index: read Index }
+type Placer {
+  statements: [Statement],
+  roles: List<Role>,
+  next_votes: [Place],
+  log: [Moment],
+  index: read Index,
+}
 
-// `contexts` has each clause that tells of a member.
+// `contexts` has each clause that tells of a member. At each of `next_votes`, lists begin that
+// aren't part of the vote before them.
 pub fn place_deeds(
   statements: [Statement],
   contexts: Map<Place, Context>,
+  next_votes: [Place],
   log: [Moment],
   index: Index,
 ) -> List<Placed> {
   if contexts.is_empty() { return [] }
   moments = log.group_by(moment => moment.place)
   roles = statements.map(statement => role_of(statement, moments.get(statement.place) else []))
-  placer = Placer { statements, roles, log, index }
+  placer = Placer { statements, roles, next_votes, log, index }
   var placed = List<Placed>()
   for at, statement in statements {
     context = contexts.get(statement.place) else continue
@@ -172,6 +180,16 @@ fn Placer.moments_to(self, place: Place) -> Size {
 // The statement that has the vote. Voters may be named in it, before it or after it.
 fn Placer.vote_of(self, at: Size, deed: Deed) -> Size? {
   if @roles[at] == :vote { return at }
+
+  // A roll whose vote is at its start has all of its own voters.
+  if @roles[..at].find_last_where(role => role is :vote | :business) is some(last)
+      and @roles[last] == :vote
+      and @statements[last].counted is some(counted)
+      and at < counted.roll.end
+      and deed.act.is_vote() {
+    return last
+  }
+
   (earlier, later) = (@earlier_vote(at, deed), @later_vote(at, deed))
   first = earlier else return later
   second = later else return earlier
@@ -185,25 +203,33 @@ fn is_firm(deed: Deed) -> Bool {
 
 fn Placer.earlier_vote(self, at: Size, deed: Deed) -> Size? {
   last = try @roles[..at + 1].find_last_where(role => role is :vote | :business)
-  if @roles[last] != :vote { return none }
+  if @roles[last] != :vote or @begins_next_vote(last, at) { return none }
   is_beside = @line(last) == @line(at)
 
   // On a line of its own, "Absent: Moss" is of the meeting, unless it ends a list of voters.
-  is_told_with =
-    deed.act.is_vote() or is_beside or @announces_voters(last) or @has_voters(last + 1, at)
+  is_told_with = deed.act.is_vote()
+    or is_beside
+    or @announces_voters(last)
+    or @has_voters(last + 1, at)
+    or @opens_roll(last)
   if (@are_links(last, at) and is_told_with) or (is_beside and is_firm(deed)) { last } else { none }
 }
 
 fn Placer.later_vote(self, at: Size, deed: Deed) -> Size? {
   next = at + 1 + (try @roles[at + 1..].find_where(role => role is :vote | :business))
   if @roles[next] != :vote or (deed.is_view and deed.who is :stranger(_)) { return none }
+  if @begins_next_vote(at, next) { return none }
   is_told_with = if @is_pending(at) {
     @are_links(at, next) or is_firm(deed)
   } else {
     @are_links(at, next) and (@line(next) == @line(at) or @statements[next].result?.is_bare == true)
   }
 
-  if is_told_with and (deed.act.is_vote() or @has_voters(at, next)) { next } else { none }
+  if is_told_with and (deed.act.is_vote() or @has_voters(at, next) or @opens_roll(next)) {
+    next
+  } else {
+    none
+  }
 }
 
 // For voters between the vote on an amendment and the next one.
@@ -239,6 +265,13 @@ fn Placer.is_pending(self, at: Size) -> Bool {
 fn Placer.are_links(self, first: Size, second: Size) -> Bool {
   @roles[first + 1..second].all(role => role == :link)
 }
+
+// Whether the lists of another vote begin after `first`, and no later than `last`.
+fn Placer.begins_next_vote(self, first: Size, last: Size) -> Bool {
+  @statements[first + 1..last + 1].any(it => it.counted is not none and @next_votes.has(it.place))
+}
+
+fn Placer.opens_roll(self, at: Size) -> Bool { @statements[at].counted is not none }
 
 fn Placer.has_voters(self, start: Size, end: Size) -> Bool {
   @statements[start..end].any(it => it.deeds.any(deed => deed.act.is_vote()))

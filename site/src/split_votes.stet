@@ -6,7 +6,7 @@ part of notes
 fn join_votes(edit earlier: List<Statement>, edit statement: Statement, index: Index) {
   if statement.proposal is not none { return }
   second = copy (statement.result else return)
-  at = earlier.find_last_where(it => is_business(it)) else return
+  at = earlier.find_last_where(it => it.is_business()) else return
   first = copy (earlier[at].result else return)
 
   // A verdict may go on to give its reason, or to say who dissented.
@@ -18,6 +18,9 @@ fn join_votes(edit earlier: List<Statement>, edit statement: Statement, index: I
   }
 
   if not vote_talk.cover(said.first_items(2)) { return }
+  has_voters = earlier[at + 1..].any(it => it.listing.is_firm())
+  if has_voters and has_spare_roll(earlier, index) { return }
+
   between = earlier[at + 1..].filter(it => it.poll is none and not vote_talk.cover(it.topic))
   if between.any(it => not has_uncounted(it.topic) and index.is_new_business(it.topic)) {
     statement.result = Result { ..second, may_repeat: is_one_vote(first, second, is_next: false) }
@@ -110,18 +113,17 @@ fn is_all_in_favor(result: Result) -> Bool {
   result.tally?.is_all_ayes == true and not result.is_lost()
 }
 
-// For a poll at `start` that has a majority. If that reconsidered an item, a loss may be the
-// item's.
-fn dispute_loss(edit statements: List<Statement>, start: Size) {
-  if not is_on_reopening(statements[..start + 1]) { return }
-  next = statements[start..].find_where(it => is_business(it)) else return
-  if edit statements[start + next].result is some(result) {
-    result.is_disputed = is_bare_loss(result)
-  }
+// Whether the notes have listed the voters of more votes than they have results for, since the
+// last motion or the last words on the main one.
+fn has_spare_roll(earlier: [Statement], index: Index) -> Bool {
+  since = earlier[earlier.find_last_where(it => it.is_new_motion() or speaks_of_main(it)) else 0..]
+  rolls = rolls_in(since, index)
+  not rolls.is_empty()
+    and rolls.count(it => it.names_again) >= since.count(it => it.result is not none)
 }
 
 // It says that a motion was lost, but not which one, nor how that squares with a majority.
-fn is_bare_loss(result: Result) -> Bool {
+pub fn is_bare_loss(result: Result) -> Bool {
   result.verdict is some(:failed | :became(:denied))
     and result.is_bare
     and result.tally is none

@@ -3,10 +3,12 @@ import ./ballots { Poll }
 import ./deeds { Deed }
 import ./floor { Place }
 import ./intent { begins_with_agenda }
+import ./listing { Listing }
 import ./names { name_end, name_in, name_start, remove_span, take_pair, take_seconder }
 import ./pairs { may_be_wording, opening_pair }
 import ./pulls { find_pull }
 import ./results { Result, amendment_words, changes, find_result, hearsay, speakers }
+import ./rolls { Counted }
 import ./tally { find_tally }
 import ./words { Phrases, Span, Word }
 
@@ -29,7 +31,19 @@ pub data Statement {
   seconded_at: Place? = none,
   result: Result? = none,
   poll: Poll? = none,
+  listing: Listing = Listing {},
+  // The roll that begins here.
+  counted: Counted? = none,
   deeds: List<Deed> = [],
+}
+
+pub fn Statement.is_business(self) -> Bool { @proposal is not none or @result is not none }
+
+// It's more than talk, and doesn't only recall a motion, as "Motion to table failed" may.
+pub fn Statement.is_new_motion(self) -> Bool {
+  @proposal is some(proposal)
+    and (not proposal.is_tentative or @seconder is not none)
+    and (@result is none or @mover != "")
 }
 
 // The same clause, with nothing in it taken for a motion.

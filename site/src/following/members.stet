@@ -1,7 +1,7 @@
 // What a clause that tells of a member does to the meeting.
 part of minutes
 
-const rolls = Phrases("roll call, roll-call, attendance")
+const roll_calls = Phrases("roll call, roll-call, attendance")
 const apologies = Phrases("apologies")
 
 fn Reader.note_members(edit self, statement: Statement) {
@@ -24,7 +24,7 @@ fn Reader.note_members(edit self, statement: Statement) {
 
   acts = statement.deeds.map(deed => deed.act)
   if acts.any(act => not act.is_vote()) { @floor.remark(@place, :attendance) }
-  if acts.any(act => act.is_present() or act == :absent) { @note_heard(rolls) }
+  if acts.any(act => act.is_present() or act == :absent) { @note_heard(roll_calls) }
   if acts.has(:absent) { @note_heard(apologies) }
 }
 

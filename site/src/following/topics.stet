@@ -62,7 +62,8 @@ fn Reader.is_attendance(self, statement: Statement) -> Bool {
   if @is_motion_cut_short() { return false }
   has_decision = statement.proposal is not none
     or statement.result?.verdict is some(verdict) and verdict != :became(:noted)
-  is_counted = poll.ayes + poll.nays > 0 or find_tally(statement.words) is not none
+  is_counted =
+    poll.has_votes() or statement.counted is not none or find_tally(statement.words) is not none
   items = @topic + @items_of(@named(statement.topic))
   has_begun = @heading != "" or items.any(item => not @index.items[item].is_routine)
   not has_decision and not (is_counted and has_begun)

@@ -2,7 +2,7 @@
 part of minutes
 
 fn Reader.vote(edit self, result: Result) {
-  about = result.about else if result.says_as_amended { @latest_amended() } else { none }
+  about = result.about else @count_above()?.about else if result.says_as_amended { @latest_amended() } else { none }
   ending = @ending(result, about)
   vote = Vote { ending, tally: result.tally?.text else "", about }
   motion = @floor.vote(@place, vote) else return
@@ -48,6 +48,7 @@ fn Reader.was_turned_around(self, motion: Motion) -> Bool {
 fn Reader.is_unclear(self, result: Result) -> Bool {
   if result.verdict is none and result.is_qualified { return true }
   if result.is_lost() and result.tally?.is_all_ayes == true { return true }
+  if @is_against_lists(result) { return true }
   is_alone = @floor.pending is [only] and only.purpose != :reopening
   result.is_disputed and (is_alone or result.verdict is not none)
 }

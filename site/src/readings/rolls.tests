@@ -121,3 +121,95 @@ test "however its votes are laid out, an item gets the outcome and voters of the
     .map(list => "{list.0}: {list.1.join(", ")}.")
   expect (notes, voters(with_members(notes), "4")) == (notes, lists.join(" "))
 }
+
+const three_to_two = "Ayes: Chen, Diaz, Ford\nNoes: Lind, Moss"
+const two_to_three = "Ayes: Chen, Diaz\nNoes: Ford, Lind, Moss"
+
+test "however an amendment's verdict is worded, it and the lists don't pass the main motion" {
+  verdict = each(
+    "Amendment carried.",
+    "Motion to amend carried.",
+    "Motion to approve the roof with a warranty carried.",
+    "Warranty approved.",
+    "Carried (Chen/Diaz).",
+    "Motion carried 3-2, Lind and Moss opposed.",
+    "Vote: 3-2. Motion carried.",
+  )
+
+  talk = each(
+    "",
+    "Moss arrived.\n",
+    "Lind and Moss voted no.\n",
+    "Ford voted yes because of leaks.\n",
+    "Ford said the main motion was weak.\n",
+    "The votes were as follows:\n",
+  )
+
+  vote = each("{three_to_two}\n{talk}{verdict}", "{verdict}\n{talk}{three_to_two}")
+  notes = "{roof}\n{amending}\n{vote}"
+  expect_either_way(notes, [])
+}
+
+// The rows and the questions, without the movers. A Members line makes no difference to them.
+fn after_roof(notes: Str) -> Text {
+  [listed, unlisted] = [with_members("{roof}\n{notes}"), without_members("{roof}\n{notes}")].map(
+    meeting => reading_of(meeting).join("; ").replace(", Lind / Ford", "")
+  ) else panic("there are two")
+  expect listed == unlisted
+  listed
+}
+
+test after_roof {
+  "{amending}\n{three_to_two}\nMotion as amended carried 5-0." => "4 Approved as amended, 5–0"
+  "{amending}\nCarried 3-2.\n{four_to_one}"       => ""
+  "{amending}\nCarried 3-2.\nBack to the main motion.\n{four_to_one}" => "4 Approved as amended, 4–1"
+  "{amending}\nAyes: Chen, Diaz, Ford\nMotion carried.\nNoes: Lind, Moss" => ""
+  "{amending}\nAyes: Chen, Diaz, Ford\nNoes: Ford, Moss\nMotion carried." => ""
+  "{amending}\nVote: 3-2\n{three_to_two}\nMotion carried.\n{four_to_one}" => "4 Approved as amended, 4–1"
+  "{amending}\nNo second.\n{four_to_one}"         => "4 Approved, 4–1"
+  "{postponing}\n{two_to_three}\nMotion carried." => ""
+  "{postponing}\n{two_to_three}\nMain motion:\nCarried 3-2." => "4 Approved, 3–2"
+  "{postponing}\n{two_to_three}\nMotion to approve carried 3-2." => "4 Approved, 3–2"
+  "{postponing}\nAyes: None\nNoes: Chen, Diaz, Ford\n{four_to_one}" => "4 Approved, 4–1; loose end?"
+  "{postponing}\nMain motion:\n{four_to_one}"     => "4 Approved, 4–1; loose end?"
+  "{two_to_three}\nChen moved to reconsider.\n{three_to_two}\n{four_to_one}" => "4 Approved, 4–1"
+  "{two_to_three}\nChen moved to reconsider. Carried.\n{three_to_two}" => ""
+  "Ford: ten-year warranty\n{three_to_two}\nMain motion:\n{two_to_three}\nMotion failed." => ""
+  "Ford: ten-year warranty\n{three_to_two}\nAmendment carried." => "loose end?"
+  "Ford: ten-year warranty\n{three_to_two}\nWarranty approved." => ""
+  "{amending}\n{three_to_two}\nRoll call.\nCarried.\nLind voted no." => ""
+  "{postponing}\nMain motion:\n{four_to_one}\nCarried 4-1." => "4 Approved, 4–1; loose end?"
+  "{amending}\nMain motion:\n{four_to_one}\nMain motion carried 4-1." => "4 Approved, 4–1; loose end?"
+  "{three_to_two}\n{two_to_three}"                => "4 Approved, 3–2; loose end?"
+  "Main motion carried 4-1.\nVote on the main motion:\n{four_to_one}" => "4 Approved, 4–1"
+  "{four_to_one}\nRoof approved 4-1."             => "4 Approved, 4–1"
+  "{four_to_one}\nFence approved 5-0."            => "4 Approved, 4–1; 5 Approved, 5–0"
+  "{four_to_one}\nNo further business.\nMotion to adjourn carried." => "4 Approved, 4–1"
+  "{four_to_one}\nDog Park Fence\nIn favor: Smith, Jones" => "4 Approved, 4–1"
+  "Ford opposed.\n{four_to_one}"                  => "4 Approved, 4–1"
+  "Those in favor: Chen, Diaz & Ford\nLind and Moss opposed" => "4 Approved, 3–2"
+  "AYES: Chen, Diaz NOES: Ford, Lind, Moss"       => "4 Motion failed, 2–3"
+  "Ayes: Chen, Diaz, Ford, Lind, Moss\nNoes:\nAbstain:" => "4 Approved, 5–0"
+  "Chen aye, Diaz aye, Moss no"                   => "4 Approved, 2–1"
+  "Chen and Diaz in favor."                       => ""
+  "Chen yes."                                     => ""
+  "Ayes: Chen, Diaz\nThe rest no"                 => ""
+  "Ayes: Chen, Diaz\nNoes:\nthe other three"      => ""
+  "Ayes: Chen, Diaz\nNoes: Ford, Lind and Moss because of the cost" => ""
+  "Straw poll:\n{three_to_two}"                   => ""
+  "Planning Commission approved it by the following vote:\nAyes: Smith, Jones\nNoes: Lee" => ""
+}
+
+test "with no Members line, a last line that may be a title isn't counted as a no" {
+  expect_read(without_members("{roof}\n{three_to_two}\nSnowplow Rental"), [
+    "4 Approved, Lind / Ford, 3–2",
+  ])
+}
+
+test "an absence that's listed with the voters doesn't go back to the start of the meeting" {
+  (ayes, absent) = ("Ayes: Chen, Diaz, Ford, Lind", "Absent: Moss")
+  lists = each("{ayes}\n{absent}", "{absent}\n{ayes}")
+  meeting = with_members("Minutes approved 5-0.\n{roof}\n{lists}")
+  expect voters(meeting, "3a") == "Ayes: Chen, Diaz, Ford, Lind, Moss."
+  expect voters(meeting, "4") == "Ayes: Chen, Diaz, Ford, Lind. Absent: Moss."
+}
