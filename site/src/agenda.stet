@@ -38,6 +38,13 @@ const routine = Phrases("""
   proclamation, next meeting, future agenda, adjourn, adjournment, close of meeting
   """)
 
+pub const formalities = Phrases("""
+  call to order, roll call, attendance, pledge, public comment, public comments, citizen comments,
+  comments from the public, public participation, public forum, open forum
+  """)
+
+const after_formality = Phrases("period, time, session, on, from, regarding")
+
 const action = Phrases("""
   approve, approval, adopt, adoption, accept, acceptance, authorize, award, consider,
   consideration, ordinance, resolution
@@ -445,6 +452,13 @@ pub fn Item.is_just(self, things: Phrases) -> Bool {
     or after_things.has(words[span.end])
     or words[span.end].written.starts_with("(")
   is_whole and (@is_routine or routine.cover(words.filter(word => word.text != "and")))
+}
+
+// As "Public comment period" is, and "Public comment policy" isn't.
+pub fn Item.is_formality(self) -> Bool {
+  words = words_of(@title)
+  span = formalities.find(words) else return false
+  @is_routine and (@is_just(formalities) or after_formality.begin(words[span.end..]))
 }
 
 // Its title, without what that says of the votes that it needs.

@@ -1,6 +1,6 @@
 // Follows the notes from top to bottom, pairing each motion and vote with its item.
 import json { Json }
-import ./agenda { Item, stages }
+import ./agenda { Item, formalities, stages }
 import ./ballots { roll_call }
 import ./conditions { begins_condition }
 import ./floor { Ending, Floor, Fork, Moment, Motion, Pick, Place, Purpose, Vote, picked_at }
@@ -33,6 +33,7 @@ part following/bundles
 part following/doubts
 part following/motions
 part following/subjects
+part following/formalities
 part following/conditions
 part following/results
 part following/rolls
@@ -87,6 +88,8 @@ type Reader {
   answers: List<Answer>,
   floor: Floor,
   unlisted: List<Unlisted> = [],
+  // Those of the unlisted items that were kept from a formality.
+  raised: List<Int> = [],
   // The clause that's being read.
   place: Place = Place { line: 0, clause: 0 },
   // What the clerk has said of that clause's motion.
@@ -184,7 +187,7 @@ fn positions_of(items: [Item], keys: [Text]) -> List<Int> {
 fn Reader.read_all(edit self, statements: [Statement]) {
   for statement in statements {
     if statement.counted is some(counted) and @take_roll(counted, statements) is some(result) {
-      @read(Statement { ..statement, result })
+      @read(statement.with_result(result))
     } else {
       @read_as_meant(statement)
     }

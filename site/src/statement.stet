@@ -46,6 +46,8 @@ pub fn Statement.is_new_motion(self) -> Bool {
     and (@result is none or @mover != "")
 }
 
+pub fn Statement.with_result(self, result: Result) -> Statement { Statement { ..self, result } }
+
 // The same clause, with nothing in it taken for a motion.
 pub fn Statement.as_remark(self) -> Statement {
   Statement { ..self, topic: @words, proposal: none, mover: "" }

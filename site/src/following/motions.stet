@@ -209,10 +209,17 @@ fn Reader.move(edit self, draft: Draft) {
     return @move_amendment(draft.motion)
   }
 
-  var items = @items_moved(draft)
+  meant = @items_moved(draft)
+  var items = if @picked() is none {
+    meant.filter(it => not @is_spared(it, meant, draft))
+  } else {
+    meant
+  }
+
   if items.is_empty() {
     if @choice == :aside { return @floor.move(draft.motion) }
     items = [@add_unlisted(draft)]
+    if not meant.is_empty() { @raised.extend(items) }
   }
 
   kind = if purpose.is_main { @kind_of_main(items, draft.naming) } else { purpose }

@@ -69,9 +69,18 @@ fn Reader.withdraws_another(self, result: Result) -> Bool {
 // In "Library roof: same contractor as item 5, approved", the roof is under discussion.
 fn Reader.take_up_heading(edit self, subject: [Word], naming: Naming, statement: Statement) {
   end = subject.find_where(word => word.ends_heading()) else return
-  if end + 1 == subject.size or @marked_item() is not none or naming is not :these(_, _) { return }
+  if @marked_item() is not none or naming is not :these(_, _) { return }
   :these(items, _) = @named(subject[..end + 1]) else return
-  if items == @items_of(naming) or not @index.begins_with_heading(subject, items) { return }
+
+  // So is public comment in "Public comment: crosswalk referred".
+  is_formality = items.any(item => @index.items[item].is_formality())
+  is_its_subject = if is_formality {
+    end + 1 == subject.size and statement.mover == ""
+  } else {
+    items == @items_of(naming)
+  }
+
+  if is_its_subject or not @index.begins_with_heading(subject, items) { return }
   @take_up(items)
   @weigh_turn(statement, @floor.log.size)
 }

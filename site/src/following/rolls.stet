@@ -21,7 +21,9 @@ fn Reader.take_roll(edit self, counted: Counted, statements: [Statement]) -> Res
   if is_next { @next_votes.push(first.place) }
   is_subsidiary = @floor.pending.last()?.purpose.is_main == false
   is_left_behind = is_subsidiary and counted.is_left_behind
-  if counted.verdict is some(at) and not is_left_behind and @is_verdict_on(counted, at, statements) {
+  if counted.verdict is some(at)
+      and not is_left_behind
+      and @is_verdict_on(counted, at, statements) {
     if at >= roll.end or roll.is_called {
       @awaited = counted.result.map(count => (statements[at].place, count))
     }

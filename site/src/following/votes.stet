@@ -2,7 +2,9 @@
 part of minutes
 
 fn Reader.vote(edit self, result: Result) {
-  about = result.about else @count_above()?.about else if result.says_as_amended { @latest_amended() } else { none }
+  about = result.about
+    else @count_above()?.about
+    else if result.says_as_amended { @latest_amended() } else { none }
   ending = @ending(result, about)
   vote = Vote { ending, tally: result.tally?.text else "", about }
   motion = @floor.vote(@place, vote) else return

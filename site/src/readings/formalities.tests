@@ -1,9 +1,11 @@
 // The call to order, the roll call, the pledge and public comment take only a motion that names
 // them.
 import ../meeting { Meeting }
+import ../minutes { Choice }
 import ../review { Review }
 import ./council { made_up }
 import ./creek { expect_read, passed, with_members, without_members }
+import ./town { reading_of }
 
 const referral = """
   Public comment.
@@ -29,6 +31,37 @@ test "a motion that names public comment is on it" {
   moved = "Public comment.\nChen moved to ~ public comment, Diaz seconded. Carried 5-0."
   expect_read(with_members(moved.replace("~", "postpone")), ["2 Postponed, Chen / Diaz, 5–0"])
   expect_read(with_members(moved.replace("~", "close")), ["2 Noted"])
+}
+
+fn read(notes: Str) -> Text { reading_of(with_members(notes)).join("; ") }
+
+test read {
+  "Roll call.\nChen moved to postpone the roll call, Diaz seconded. Carried." => "1 Postponed, Chen / Diaz"
+  "Public comment.\nChen moved to table item 2. Carried."       => "2 Tabled, Chen"
+  "Public comment: postponed."                                  => "2 Postponed"
+  "Public comment.\nReferred to staff."                         => "2 Noted;  Referred; not listed?"
+  "Public comment.\nChen moved to postpone the fence. Carried." => "2 Noted; 5 Postponed, Chen"
+  "Public comment.\nChen moved approval.\nFord moved to table it. Carried." => "2 Noted;  Tabled, Ford; not listed?"
+  "Public comment.\nChen moved to refer it. Failed.\nFord moved approval. Carried." => "2 Noted;  Approved, Ford; not listed?; not listed?"
+}
+
+test "she can pair such a motion with any item, or leave it out" {
+  (choice, expected) = each(
+    (Choice.item("public comment\n0"), "2 Referred, Chen / Diaz, 5–0"),
+    (Choice.item("dog park fence\n0"), "2 Noted; 5 Referred, Chen / Diaz, 5–0"),
+    (Choice.added, "2 Noted;  Referred, Chen / Diaz, 5–0"),
+    (Choice.aside, "2 Noted"),
+  )
+
+  var meeting = with_members(referral)
+  meeting.mark(Review(meeting).unlisted[0].place, choice)
+  expect reading_of(meeting).join("; ") == expected
+}
+
+test "other items that are only heard still take a motion that names nothing" {
+  title = each("Manager's report", "Public comment policy", "Attendance report")
+  meeting = Meeting { agenda: "1. {title}", notes: "Item 1.\n{passed}" }
+  expect_read(meeting, ["1 Approved, Chen / Diaz, 4–0"])
 }
 
 test "a motion that doesn't name a formality is listed, and leaves it Noted" (letters: List<u8>) {
