@@ -2,14 +2,19 @@
 import ./agenda { former_titles, key_of, read_agenda, take_roster }
 import ./attendance { attendance_of }
 import ./ballots { roll_call }
+import ./cues { Act }
+import ./deeds { find_deeds }
 import ./division { count_in }
+import ./headings { ends_list, has_movers }
 import ./index { Index }
+import ./labels { without_labels }
 import ./meeting { Meeting, Ruling, current_form }
-import ./minutes { Answer }
+import ./minutes { Answer, key_on_line, line_in_key }
+import ./notes { read_notes }
 import ./results { following_vote }
 import ./review { Review, contradicts_approval }
 import ./spacing { with_names_apart }
-import ./words { bracket_end, words_of }
+import ./words { Word, bracket_end, words_of }
 
 pub fn upgraded(saved: Meeting) -> Meeting {
   if saved.form >= current_form { return saved }
@@ -20,24 +25,65 @@ pub fn upgraded(saved: Meeting) -> Meeting {
   }
 
   if saved.form < 3 { allow_for_members(edit meeting) }
-  allow_for_voters(edit meeting)
-  meeting
-}
+  if meeting.rulings.is_empty() { return meeting }
+  follow_titles(edit meeting)
 
-// Earlier releases misread some ways of saying who was there and how they voted. Where the notes
-// have one, an outcome of hers stands, unless it's an approval that they now contradict.
-fn allow_for_voters(edit meeting: Meeting) {
-  if meeting.rulings.is_empty() { return }
+  // Where earlier releases misread the notes, an outcome of hers stands, unless it's an approval
+  // that they now contradict.
   review = Review(meeting)
-  is_misread = has_unlisted_chair(review) or has_new_wording(review, meeting.notes)
+  is_misread = has_new_layout(review, meeting.notes)
+    or (saved.form < 4 and (has_unlisted_chair(review) or has_new_wording(review, meeting.notes)))
   for edit ruling in meeting.rulings {
     item = review.items.find_where(item => item.key == ruling.item_key) else continue
     now = review.standing(item)
     if ruling.outcome == :approved and contradicts_approval(now) { continue }
-    if review.fates[item] is :unresolved(_) and (is_misread or is_judged_anew(review, item)) {
-      ruling.over = now.outcome()
+    is_read_anew = is_misread
+      or (review.items[item].is_formality() and not review.unlisted.is_empty())
+      or (saved.form < 4 and is_judged_anew(review, item))
+    if review.fates[item] is :unresolved(_) and is_read_anew { ruling.over = now.outcome() }
+  }
+
+  meeting
+}
+
+// A "Motion on line 3" whose heading was lost now has that for its title.
+fn follow_titles(edit meeting: Meeting) {
+  if meeting.rulings.all(ruling => line_in_key(ruling.item_key) is none) { return }
+  review = Review(meeting)
+  for edit ruling in meeting.rulings {
+    if review.items.any(item => item.key == ruling.item_key) { continue }
+    line = line_in_key(ruling.item_key) else continue
+    unlisted = review.unlisted.first_where(it => it.place.line == line) else continue
+    if ruling.item_key == key_on_line("\n0", line) {
+      ruling.item_key = review.items[unlisted.item].key
     }
   }
+}
+
+// As a heading under a list with no full stop is, or a label, or lists with no verdict of their
+// own.
+fn has_new_layout(review: Review, notes: Str) -> Bool {
+  (roster, index) = (review.council.roster, Index(review.items))
+  var list: Act? = none, above = List<Word>()
+  for sentence in notes.replace(". ", ".\n").lines() {
+    words = words_of(sentence)
+    if words.is_empty() { continue }
+    scan = find_deeds(words, roster, list, false)
+    was_listed = list is not none and scan != find_deeds(words, roster, none, false)
+    if was_listed and (ends_list(words, roster, index) or has_movers(words, roster)) { return true }
+    if without_labels(words, above, list is not none, roster, index) != words { return true }
+    (list, above) = (scan.list, words)
+  }
+
+  statements = read_notes(notes, index, review.heading, roster)
+  statements.any(statement => {
+    counted = statement.counted else return false
+    verdict = counted.verdict.map(at => statements[at].place)
+    counted.roll.names_again or counted.roll.follows_main or review.log.any(moment => {
+      (moment.place == statement.place and moment.is_vote() and statement.result is none)
+        or (moment.place == verdict and moment.event is :ended(_, vote) and vote.ending == :unclear)
+    })
+  })
 }
 
 fn has_unlisted_chair(review: Review) -> Bool {

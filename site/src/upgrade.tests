@@ -2,6 +2,7 @@ import ./floor { Place }
 import ./minutes { Mark }
 import ./outcome
 import ./readings/council
+import ./readings/creek
 import ./readings/town { reading_of }
 
 fn opened(notes: Str, choice: minutes.Choice) -> Meeting {
@@ -152,4 +153,76 @@ test "her answers about a line stay with their clauses" {
   var meeting = Meeting { ..with_members("{line} Lind moved to buy a van. Carried."), form: 3 }
   meeting.mark(Place { line: 0, clause: if line.contains("arr.") { 2 } else { 1 } }, :added)
   expect reading_of(upgraded(meeting)) == ["1 Noted", " Approved, Lind"]
+}
+
+// An item's fate in a meeting that was saved before headings and lists were read as they are now.
+fn fate_after(
+  notes: Str,
+  item: Int,
+  recorded: outcome.Outcome,
+  over: outcome.Outcome?,
+) -> review.Fate {
+  var meeting = Meeting { ..creek.with_members(notes), form: 4 }
+  item_key = Review(meeting).items[item].key
+  meeting.rule(Ruling { item_key, outcome: recorded, note: "Hers", over, reading: 6 })
+  Review(review.reread(upgraded(meeting))).fates[item]
+}
+
+const lost_fence = "{creek.roof} Failed 2-2.\nABSENT: Moss\n\nDOG PARK FENCE\n{creek.passed}"
+
+test "her outcome stands, though a heading, a list, a label or a formality is now read otherwise" {
+  lists = "Ayes: Chen, Diaz\nNoes: Ford, Lind, Moss"
+  (notes, item, over): (Text, Int, outcome.Outcome?) = each(
+    (Text(lost_fence), 4, some(outcome.Outcome.approved)),
+    (Text(lost_fence), 5, none),
+    ("Roll Call\nLibrary Roof\n{creek.passed}", 4, none),
+    ("{creek.roof}\n{lists}", 4, none),
+    ("{creek.roof} Chen moved to table.\n{lists}\nMain motion:\n{lists}\nFailed.", 4, none),
+    ("{creek.roof} Chen moved to table.\n{lists}\nCarried.", 4, some(outcome.Outcome.tabled)),
+    ("{creek.roof} Carried.\nAYES: COUNCILMEMBERS: Chen, Diaz, Ford", 4, none),
+    (Text("Public comment.\nChen moved to refer it. Carried."), 1, some(outcome.Outcome.referred)),
+  )
+
+  recorded = each(outcome.Outcome.denied, outcome.Outcome.no_action)
+  expect (notes, fate_after(notes, item, recorded, over)) == (notes, :by_clerk(recorded, "Hers"))
+}
+
+test "she's still asked about an approval that such notes contradict, and about other changes" {
+  expect fate_after(lost_fence, 4, :approved, :approved) == :unresolved(:notes_changed)
+  changed = each(
+    "Absent: Moss.\nLibrary Roof\n{creek.passed}",
+    "{creek.roof} Carried.\nAyes: Chen, Diaz, Ford, Lind\nNoes: Moss",
+    "Ford left.\nItem 4. Ford moved approval. Carried.",
+  )
+
+  expect fate_after(changed, 4, :not_reached, :tabled) == :unresolved(:notes_changed)
+}
+
+test "a motion that she paired or added under a lost heading stays so" {
+  var meeting = Meeting {
+    ..creek.with_members("Absent: Moss\nLibrary Roof\n{creek.passed}"),
+    form: 4,
+  }
+
+  (choice, rows) = each(
+    (minutes.Choice.item("dog park fence\n0"), "1 Noted; 5 Approved, Chen / Diaz, 4–0"),
+    (minutes.Choice.added, "1 Noted;  Approved, Chen / Diaz, 4–0"),
+  )
+
+  meeting.mark(Place { line: 2, clause: 0 }, choice)
+  expect reading_of(upgraded(meeting)).join("; ") == rows
+}
+
+test "her outcome for an unlisted motion follows it, now that its heading is its title" {
+  notes = "Absent: Moss\nSnowplow Rental:\n{creek.passed}"
+  var meeting = Meeting { ..creek.with_members(notes), form: 4 }
+  meeting.rule(Ruling {
+    item_key: "\nMotion on line 3\n0",
+    outcome: :tabled,
+    over: :approved,
+    reading: 6,
+  })
+
+  review = Review(upgraded(meeting))
+  expect (review.items[6].title, review.fates[6]) == ("Snowplow Rental", :by_clerk(:tabled, ""))
 }
