@@ -17,7 +17,8 @@ pub data Counted {
 pub fn counted_rolls(statements: [Statement], index: Index) -> List<Counted> {
   rolls = rolls_in(statements, index)
   List.filled_by(rolls.size, at => {
-    (roll, next) = (rolls[at], rolls.get(at + 1))
+    roll = rolls[at]
+    next: read Roll? = rolls.get(at + 1)
     is_followed = next?.names_again == true or next?.follows_main == true
     verdict = roll.verdict_in(statements, if is_followed { next } else { none })
     is_left_behind = match verdict {
@@ -54,10 +55,8 @@ fn Roll.verdict_in(self, statements: [Statement], next: read Roll?) -> Size? {
   none
 }
 
-pub fn Roll.has_majority(self) -> Bool { @number(:aye) > @number(:no) }
-
 fn Roll.bears_out(self, result: Result) -> Bool {
-  not result.is_vote() or @has_majority() != result.is_lost()
+  not result.is_vote() or (@number(:aye) > @number(:no)) != result.is_lost()
 }
 
 // The statements stop short of the next roll.
@@ -100,9 +99,10 @@ fn has_others(parts: [Statement]) -> Bool {
     if part.poll?.is_cut_short == true { return true }
 
     // What's under a bare "Noes:" has to be names, another list or nobody.
+    next: read Statement? = parts.get(at + 1)
     is_empty_list = part.topic.last()?.ends_heading() == true
       and names_nobody(part.topic)
-      and parts.get(at + 1).map(next => next.listing.is_firm() or names_nobody(next.topic)) != false
+      and (next?.listing.is_firm() != false or names_nobody(next?.topic else []))
 
     // As "No further business" does.
     begins_with_no = part.topic is [no, _, ..] and no.text == "no" and not no.ends_phrase

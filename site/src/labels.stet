@@ -1,17 +1,19 @@
 // Takes out a label that stands before a list's names, as in "AYES: COUNCILMEMBERS: Chen, Diaz".
-import ./ballots { roll_call }
+import ./ballots { roll_call, voters_in }
 import ./cues { cue_at, heading_at }
 import ./deeds { any_chair, is_idle }
+import ./headings { ends_list }
 import ./index { Index }
 import ./results { as_amended, main_words }
 import ./roster { Roster, titles_end }
+import ./statement { Statement }
 import ./words { Word }
 
-// `above` has the clause before, if this one may go on from it. `is_open` says that a list may.
+// `above` has the clause before, if this one may go on from it.
 pub fn without_labels(
   words: [Word],
   above: [Word],
-  is_open: Bool,
+  earlier: [Statement],
   roster: Roster,
   index: Index,
 ) -> List<Word> {
@@ -25,7 +27,7 @@ pub fn without_labels(
         and (at > 0 or (end < words.size and is_idle(words)))
       is_title = is_known_label(label, roster)
         and (is_first or not any_chair.are_in(label))
-        and (is_first or is_open or has_list(words[..at]))
+        and (is_first or has_list(words[..at]) or is_under_list(earlier, roster, index))
       if is_title or (is_first and may_be_label(label, roster, index)) {
         at = end
         continue
@@ -71,6 +73,18 @@ fn has_colon(words: [Word]) -> Bool { words.last()?.written.ends_with(":") == tr
 fn opens_list(words: [Word]) -> Bool {
   words.last()?.ends_heading() == true
     and List.filled_by(words.size, at => at).any(start => list_start(words, start) == words.size)
+}
+
+// Whether a list may go on after the statements. It needs no Members line.
+fn is_under_list(earlier: [Statement], roster: Roster, index: Index) -> Bool {
+  for statement in reverse earlier {
+    words = statement.words
+    if words.last()?.written.ends_with(".") == true and not roll_call.cover(words) { return false }
+    if has_list(words) { return true }
+    if voters_in(words) is none or ends_list(words, roster, index) { return false }
+  }
+
+  false
 }
 
 fn has_list(words: [Word]) -> Bool {

@@ -34,7 +34,7 @@ pub fn listing_in(
     return Listing {
       ballots: ballots_of(names, side),
       open: if is_ended { none } else { side },
-      is_doubtful: names.size == 1 and not is_led and roster.named_at(words, 0) is none,
+      is_doubtful: names.size == 1 and not is_led,
     }
   }
 

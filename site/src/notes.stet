@@ -47,10 +47,11 @@ pub fn read_notes(
       // A clause may go on from the one before it on its line, as after "7 p.m.", or from a
       // heading.
       if clause == 0 and above.last()?.ends_heading() == false { above.clear() }
-      is_open = list is not none or statements.last()?.listing.open is not none
       apart = with_names_apart(joined, roster, index)
-      words = without_labels(apart, above, is_open, roster, index)
-      if clause == 0 and list is not none {
+      words = without_labels(apart, above, statements, roster, index)
+
+      // The list that "Roll call." opens outlasts its full stop.
+      if list is not none and (clause == 0 or above.last()?.written.ends_with(".") == true) {
         is_moved = above.is_empty() and has_movers(words, roster)
         if is_moved or ends_list(words, roster, index) { list = none }
       }

@@ -168,6 +168,12 @@ const clauses: List<Text> = [
   "4-0-1",
   "by the following vote:",
   "AYES:",
+  "NOES:",
+  "Ayes: Chen, Diaz.",
+  "Noes: Ford.",
+  "COUNCILMEMBERS:",
+  "Main motion:",
+  "LIBRARY ROOF",
 ]
 
 const joints: List<Text> = ["\n", ". ", ", ", " ", " and "]

@@ -77,11 +77,14 @@ fn Roll.goes_on_at(self, statements: [Statement], at: Size, index: Index) -> Boo
   is_near and not @is_begun_again(listing)
 }
 
-// It does if another list follows, or if its lists have already had a name to a line.
+// It does if another list or name follows, or if its lists run down the page a name to a line.
 fn Roll.takes_lone_name(self, statements: [Statement], at: Size) -> Bool {
   next: read Statement? = statements[at..].first_where(it => not it.listing.is_doubtful)
   next?.listing.sides.is_empty() == false
-    or statements[@start..@end].any(it => it.listing.is_doubtful)
+    or statements.get(at + 1)?.listing.is_doubtful == true
+    or statements[@start..@end].any(it => {
+      it.listing.is_doubtful or (it.listing.open is not none and it.listing.ballots.is_empty())
+    })
 }
 
 fn Roll.is_begun_again(self, listing: Listing) -> Bool {
@@ -105,7 +108,7 @@ fn Roll.has_any(self, ballots: [Ballot]) -> Bool {
   ballots.any(one => @ballots.any(other => one.is_by(other)))
 }
 
-pub fn Roll.number(self, side: Act) -> Int { @ballots.count(ballot => ballot.side == side) }
+fn Roll.number(self, side: Act) -> Int { @ballots.count(ballot => ballot.side == side) }
 
 fn Roll.is_a_vote(self, statements: [Statement]) -> Bool {
   (parts, ayes, noes) = (statements[@start..@end], @number(:aye), @number(:no))

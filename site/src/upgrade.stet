@@ -71,7 +71,7 @@ fn has_new_layout(review: Review, notes: Str) -> Bool {
     scan = find_deeds(words, roster, list, false)
     was_listed = list is not none and scan != find_deeds(words, roster, none, false)
     if was_listed and (ends_list(words, roster, index) or has_movers(words, roster)) { return true }
-    if without_labels(words, above, list is not none, roster, index) != words { return true }
+    if without_labels(words, above, [], roster, index) != words { return true }
     (list, above) = (scan.list, words)
   }
 

@@ -74,6 +74,11 @@ test attendance_around {
   "Bill Jones"            => only_two
 }
 
+test "a title after a bare roll call is taken up, even on the same line" {
+  meeting = with_members("Roll call.{each(" ", "\n")}Library Roof. {passed}")
+  expect_read(meeting, ["1 Noted", "4 Approved, Chen / Diaz, 4–0"])
+}
+
 test "a mover and a seconder end a list, whatever their heading was taken for" {
   expect attendance(with_members("Absent: Moss\nSnowplow Rental\nChen/Diaz\nApproved"))
     == without_moss

@@ -2,6 +2,7 @@
 import ../review { Review }
 import ../summary { summary_text }
 import ./creek { expect_read, roof, voters, with_members, without_members }
+import ./town { reading_of }
 
 test "COUNCILMEMBERS isn't a voter" {
   meeting = with_members("""
@@ -40,6 +41,12 @@ test "any list is read the same with a label as without it" {
   }) else panic("there are two")
 
   expect (notes, label, labeled) == (notes, label, plain)
+}
+
+test "a label on a line of its own is no heading, with or without a Members line" {
+  notes = "Item 4.\nApologies from\nCOUNCILMEMBERS:\nMoss\nChen moved approval. Carried."
+  rows = reading_of(each(with_members(notes), without_members(notes)))
+  expect rows.last() == "4 Approved, Chen"
 }
 
 fn roof_voters(lists: Str) -> Text { voters(with_members("{roof} Carried.\n{lists}"), "4") }

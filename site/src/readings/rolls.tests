@@ -192,6 +192,8 @@ test after_roof {
   "Ayes: Chen, Diaz, Ford, Lind, Moss\nNoes:\nAbstain:" => "4 Approved, 5–0"
   "Chen aye, Diaz aye, Moss no"                   => "4 Approved, 2–1"
   "Chen and Diaz in favor."                       => ""
+  "AYES:\nChen\nNOES:\nDiaz\nFord"                => "4 Motion failed, 1–2"
+  "Ayes: Chen, Diaz\nNoes: Ford\nLind\nMoss"      => "4 Motion failed, 2–3"
   "Chen yes."                                     => ""
   "Ayes: Chen, Diaz\nThe rest no"                 => ""
   "Ayes: Chen, Diaz\nNoes:\nthe other three"      => ""
