@@ -13,6 +13,7 @@ import ./labels { without_labels }
 import ./listing { listing_in }
 import ./numbering { read_numbering }
 import ./pairs { find_pair }
+import ./pulls { find_pull }
 import ./results { Result, amendment_words, main_words, qualifies_count, vote_talk }
 import ./rolls { counted_rolls, rolls_in, speaks_of_main }
 import ./roster { Roster }
@@ -143,7 +144,7 @@ fn numbered_clauses(
     sentence.extend(piece)
     end += piece.size
     if pieces.get(at + 1) is some(next)
-        and (runs_on(sentence, next) or is_in_remark(line, end, next, roster)) {
+        and (runs_on(sentence, next) or is_in_remark(line, end - sentence.size, end, next, roster)) {
       stops += 1
       continue
     }
@@ -157,11 +158,12 @@ fn numbered_clauses(
 }
 
 // Whether `next`, which begins at `start`, only goes on with a remark after a member's or a voter's
-// name, as in "Moss (arr. 7:15), Diaz".
-fn is_in_remark(line: [Word], start: Size, next: [Word], roster: Roster) -> Bool {
+// name, as in "Moss (arr. 7:15), Diaz". The sentence before it begins at `from`.
+fn is_in_remark(line: [Word], from: Size, start: Size, next: [Word], roster: Roster) -> Bool {
   open = line[..start].find_last_where(word => word.opens_bracket()) else return false
   end = bracket_end(line, open)
-  is_inside = start < end
+  is_inside = from <= open
+    and start < end
     and not line[open..start].any(word => word.closes_bracket())
     and not line[start..end].any(word => word.opens_bracket())
   if not is_inside { return false }
@@ -171,6 +173,8 @@ fn is_in_remark(line: [Word], start: Size, next: [Word], roster: Roster) -> Bool
   nowhere = Place { line: 0, clause: 0 }
   is_named
     and not read_statement(nowhere, line[open..end]).is_business()
+    and not read_statement(nowhere, next.first_items(end - start)).is_business()
+    and find_pull(line[open..end]) is none
     and read_statement(nowhere, next).proposal is none
 }
 

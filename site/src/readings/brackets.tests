@@ -147,8 +147,12 @@ test "the record is the same with remarks in brackets as without" (
   expect (notes, record(agenda, notes)) == (notes, record(agenda, plain))
 }
 
-test "sentences in a member's brackets aren't run together into a motion or a pull" {
-  notes = each("Lind (see note. Council voted to. Agree)", "Lind (all but. Consent calendar. Late)")
+test "sentences in a member's brackets aren't run together where one has business" {
+  notes = each(
+    "Chen moved approval.\nLind (arr. Carried. 7:15)",
+    "Lind (see note. Council voted to. Agree)",
+    "Lind (all but. Consent calendar. Late)",
+  )
   [listed, unlisted] = [meeting_of(notes), Meeting { agenda: council.agenda, notes }].map(
     meeting => Review(meeting).log.map(moment => "{moment.event}")
   ) else panic("there are two")
