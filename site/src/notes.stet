@@ -144,7 +144,8 @@ fn numbered_clauses(
     sentence.extend(piece)
     end += piece.size
     if pieces.get(at + 1) is some(next)
-        and (runs_on(sentence, next) or is_in_remark(line, end - sentence.size, end, next, roster)) {
+        and (runs_on(sentence, next)
+          or is_in_remark(line, end - sentence.size, end, next, roster)) {
       stops += 1
       continue
     }
