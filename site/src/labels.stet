@@ -43,8 +43,9 @@ pub fn without_labels(
 
 // Where a few words end that have a colon or a dash, and then names or nothing.
 fn label_end(words: [Word], start: Size) -> Size? {
-  end = start + 1 + (try words[start..].first_items(4).find_where(word => word.ends_phrase))
-  if not words[end - 1].ends_heading() { return none }
+  last = try words[start..].first_items(4).find_where(word => word.ends_phrase or has_colon([word]))
+  end = start + last + 1
+  if not words[end - 1].ends_heading() and not has_colon(words[start..end]) { return none }
   rest = words[end..]
 
   // "Mayor: yes" is her vote.
@@ -67,7 +68,10 @@ fn may_be_label(label: [Word], roster: Roster, index: Index) -> Bool {
     and index.named(label, none) == :nothing
 }
 
-fn has_colon(words: [Word]) -> Bool { words.last()?.written.ends_with(":") == true }
+// An empty list may have a full stop after it.
+fn has_colon(words: [Word]) -> Bool {
+  words.last()?.written.trim_suffix(".").ends_with(":") == true
+}
 
 // Whether they end as "Ayes:" and "Roll call:" do.
 fn opens_list(words: [Word]) -> Bool {

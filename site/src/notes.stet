@@ -44,7 +44,7 @@ pub fn read_notes(
   var statements = List<Statement>(), list: Act? = none, above = List<Word>()
   for line, written in text.lines() {
     said = with_bodies(line_words(written, amended), statements.last()?.words else [], hosts, index)
-    for (clause, joined) in numbered_clauses(said, has_dashed_numbers, roster) {
+    for (clause, joined) in numbered_clauses(said, has_dashed_numbers, roster, index) {
       // A clause may go on from the one before it on its line, as after "7 p.m.", or from a
       // heading.
       if clause == 0 and above.last()?.ends_heading() == false { above.clear() }
@@ -136,6 +136,7 @@ fn numbered_clauses(
   line: [Word],
   has_dashed_numbers: Bool,
   roster: Roster,
+  index: Index,
 ) -> List<(Int, List<Word>)> {
   pieces = sentences_of(line, has_dashed_numbers)
   var clauses = List<(Int, List<Word>)>(), sentence = List<Word>(), skipped = 0, stops = 0
@@ -145,7 +146,7 @@ fn numbered_clauses(
     end += piece.size
     if pieces.get(at + 1) is some(next)
         and (runs_on(sentence, next)
-          or is_in_remark(line, end - sentence.size, end, next, roster)) {
+          or is_in_remark(line, end - sentence.size, end, next, roster, index)) {
       stops += 1
       continue
     }
@@ -160,7 +161,14 @@ fn numbered_clauses(
 
 // Whether `next`, which begins at `start`, only goes on with a remark after a member's or a voter's
 // name, as in "Moss (arr. 7:15), Diaz". The sentence before it begins at `from`.
-fn is_in_remark(line: [Word], from: Size, start: Size, next: [Word], roster: Roster) -> Bool {
+fn is_in_remark(
+  line: [Word],
+  from: Size,
+  start: Size,
+  next: [Word],
+  roster: Roster,
+  index: Index,
+) -> Bool {
   open = line[..start].find_last_where(word => word.opens_bracket()) else return false
   end = bracket_end(line, open)
   is_inside = from <= open
@@ -171,8 +179,10 @@ fn is_in_remark(line: [Word], from: Size, start: Size, next: [Word], roster: Ros
   is_named = roster.named_at(line, open - 1) is not none
     or (line[open - 1].is_capitalized()
       and find_poll(line, is_expected: false)?.0.is_called == true)
+  is_heading = start + next.size < end and index.named(next, none) != :nothing
   nowhere = Place { line: 0, clause: 0 }
   is_named
+    and not is_heading
     and not read_statement(nowhere, line[open..end]).is_business()
     and not read_statement(nowhere, next.first_items(end - start)).is_business()
     and find_pull(line[open..end]) is none

@@ -158,3 +158,9 @@ test "sentences in a member's brackets aren't run together where one has busines
   ) else panic("there are two")
   expect listed == unlisted
 }
+
+test "a sentence in a member's brackets that names an item takes it up" {
+  notes = "Item 4.\nLind (arr. Consent calendar. 7:15)\nChen moved approval. Carried 5-0."
+  expect_outcomes(notes, ["2a Approved", "2b Approved", "2c Approved"])
+  expect row(notes, "2a") == "Approved | 5–0 | Ayes: Chen, Diaz, Ford, Lind, Moss."
+}

@@ -57,5 +57,6 @@ test roof_voters {
   "AYES: MEMBERS: Diaz, Ford, Lind\nMAYOR: Chen\nNOES: Moss\nABSENT: MAYOR: None" => moss_no
   "Ayes: Chen, Diaz, Ford, Lind\nNoes: City council members: Moss"                => moss_no
   "Mayor: Yes, Diaz: Yes, Ford: Yes, Lind: Yes, Moss: No"                         => moss_no
+  "Ayes: Chen, Diaz, Ford, Lind\nNoes: Moss\nABSTAIN: COUNCILMEMBERS:."           => moss_no
   "AYES: COUNCILMEMBERS: Chen, Diaz, Frod"                                        => ""
 }
