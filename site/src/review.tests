@@ -186,6 +186,32 @@ test "any jumble of clauses can be reviewed, and leaves nothing pending" (picks:
   expect review.items.size == 14 + review.unlisted.size
 }
 
+fn motions_and_pulls(review: Review) -> List<Text> {
+  review.log.filter_map(moment => match moment.event {
+    :ended(motion, vote) => some("{motion.purpose} {motion.aim} {motion.items} {vote}")
+    :remark(:pulled(_) | :singled_out(_) | :pulled_unknown) => some("{moment.event}")
+    else => none
+  })
+}
+
+fn expect_same_without_members(notes: Str) {
+  reviews = [sample.agenda, agenda.take_roster(sample.agenda).1].map(text => Review(Meeting {
+    agenda: text,
+    notes,
+  }))
+
+  logs = reviews.map(review => motions_and_pulls(review))
+
+  // README.md gives this limit: a "Y." that's taken for an initial puts "Chen" into a title. The
+  // notes still have to read alike once that sentence is ended.
+  has_initial = reviews.any(review => review.items.any(item => item.title.contains("Chen Y. ")))
+  if logs[0] != logs[1] and has_initial and notes.contains("Chen Y. ") {
+    return expect_same_without_members(notes.replace("Chen Y. ", "Chen Y.\n"))
+  }
+
+  expect (notes, logs[0]) == (notes, logs[1])
+}
+
 test "unless someone stands aside, a Members line changes no motion or pull" (
   picks: List<(u8, u8)>,
 ) {
@@ -193,15 +219,13 @@ test "unless someone stands aside, a Members line changes no motion or pull" (
   plain =
     clauses.filter(it => not ["recused", "abstain", "seconded"].any(part => it.contains(part)))
   notes = picks.map(((clause, joint)) => "{plain[clause % plain.size]}{joints[joint % 2]}").join("")
-  logs = [sample.agenda, agenda.take_roster(sample.agenda).1].map(text => {
-    Review(Meeting { agenda: text, notes }).log.filter_map(moment => match moment.event {
-      :ended(motion, vote) => some("{motion.purpose} {motion.aim} {motion.items} {vote}")
-      :remark(:pulled(_) | :singled_out(_) | :pulled_unknown) => some("{moment.event}")
-      else => none
-    })
-  })
+  expect_same_without_members(notes)
+}
 
-  expect (notes, logs[0]) == (notes, logs[1])
+test "a Y that's taken for an initial gets into a title, and changes nothing else" {
+  notes = "Chen Y. Stop sign:\nApproved\nChen Y. Ford left\nChen moved approval"
+  expect Review(Meeting { ..sample, notes }).items[14].title == "Chen Y. Stop sign"
+  expect_same_without_members(notes)
 }
 
 test "any jumble can be the top of the agenda, and any can be upgraded" (picks: List<(u8, u8)>) {
