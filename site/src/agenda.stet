@@ -5,6 +5,10 @@ import ./numbering { Numbered, Style, parts_of, read_numbering }
 import ./roster { Roster, member_list, read_roster, stated_quorum }
 import ./words { Phrases, Word, plain_punctuation, words_of }
 
+// The heading of a consent calendar. Its position in the outline tells it from another of the same
+// name.
+pub data Calendar { position: Int, number: Text, title: Text }
+
 pub data Item {
   // It's made from the title, so that it outlasts a renumbering.
   key: Text,
@@ -13,7 +17,8 @@ pub data Item {
   detail: Text = "",
   // The heading that it's under.
   section: Text = "",
-  is_consent: Bool = false,
+  // It's none unless the item is on consent.
+  calendar: Calendar? = none,
   // It's heard and not voted on, as a roll call or a report is.
   is_routine: Bool = false,
   // It's none if a majority will do, or if the agenda lists no members.
@@ -389,7 +394,7 @@ fn item_of(entries: [Entry], at: Int, earlier: [Text]) -> Item {
   title = bare(entry.line.title)
   words = words_of(title)
   section = entry.parent.map(parent => entries[parent].line.title.trim_suffix(":")) else ""
-  is_consent = is_under_consent(entries, entry) and not adjournment.are_in(words)
+  calendar = if adjournment.are_in(words) { none } else { calendar_over(entries, entry) }
   is_heard = routine.are_in(words)
     or routine.are_in(words_of(section))
     or (is_section_title(title) and not consent.are_in(words))
@@ -400,8 +405,8 @@ fn item_of(entries: [Entry], at: Int, earlier: [Text]) -> Item {
     title: if title == "" { "Untitled item" } else { title },
     detail: entry.detail,
     section,
-    is_consent,
-    is_routine: is_heard and not is_consent and not is_business(words, words_of(section)),
+    calendar,
+    is_routine: is_heard and calendar is none and not is_business(words, words_of(section)),
   }
 }
 
@@ -419,10 +424,14 @@ fn is_audience(words: [Word]) -> Bool {
   words.get(end)?.text is none | some("on")
 }
 
-fn is_under_consent(entries: [Entry], entry: Entry) -> Bool {
-  parent = entries[entry.parent else return false]
-  if has_left_consent(entry.line.title) { return false }
-  is_consent_title(parent.line.title) or is_under_consent(entries, parent)
+// The outermost, if one is inside another.
+fn calendar_over(entries: [Entry], entry: Entry) -> Calendar? {
+  position = try entry.parent
+  if has_left_consent(entry.line.title) { return none }
+  parent = entries[position]
+  if calendar_over(entries, parent) is some(outer) { return outer }
+  if not is_consent_title(parent.line.title) { return none }
+  Calendar { position, number: parent.number, title: bare(parent.line.title) }
 }
 
 // "Listed building consent" and "Consent to sublet" aren't the calendar.
@@ -442,6 +451,8 @@ fn has_left_consent(title: Str) -> Bool {
 
 // How the page names an item, such as "7a Library roof".
 pub fn Item.name(self) -> Text { "{@number} {@title}".trim() }
+
+pub fn Item.is_consent(self) -> Bool { @calendar is not none }
 
 // It's routine, and its title is about one of these things. "Attendance policy" isn't attendance.
 pub fn Item.is_just(self, things: Phrases) -> Bool {

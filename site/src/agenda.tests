@@ -3,7 +3,7 @@ import ./readings/council { made_up, pick }
 // Each item's name, with a * if it's in the consent bundle and a ~ if it's routine.
 fn names(text: Str) -> List<Text> {
   read_agenda(text).items.map(item => {
-    "{item.name()}{if item.is_consent { "*" } else if item.is_routine { "~" } else { "" }}"
+    "{item.name()}{if item.is_consent() { "*" } else if item.is_routine { "~" } else { "" }}"
   })
 }
 
@@ -76,8 +76,30 @@ test "the business that follows the consent calendar isn't part of it" {
     == ["1a Bills*", "2a Roof"]
 }
 
+fn calendars(text: Str) -> List<Text> {
+  read_agenda(text).items.map(item => item.calendar.map(it => "{it.number}|{it.title}") else "")
+}
+
+test "a consent item knows its calendar's number and title" {
+  expect calendars("1. Roof\n2. Consent calendar:\na. Bills\nb. Adjourn")
+    == ["", "2|Consent calendar", ""]
+  expect calendars("CONSENT AGENDA\n1. Bills\nNEW BUSINESS\n2. Roof") == ["|CONSENT AGENDA", ""]
+  expect calendars("1. Business\na. Consent items\n  - Bills") == ["1a|Consent items"]
+}
+
+test "a heading inside the calendar isn't a calendar of its own" {
+  inner = each("Finance", "Consent items for the library")
+  expect calendars("II. Consent\nA. {inner}\n1. Bills\n2. Audit\nB. Trees")
+    == ["II|Consent", "II|Consent", "II|Consent"]
+}
+
+test "two calendars of the same name are told apart" {
+  items = read_agenda("CONSENT\n1. Bills\n2. Trees\nCONSENT\n3. Rents").items
+  expect items[0].calendar == items[1].calendar and items[1].calendar != items[2].calendar
+}
+
 fn consent_numbers(text: Str) -> List<Text> {
-  read_agenda(text).items.filter(item => item.is_consent).map(item => item.number)
+  read_agenda(text).items.filter(item => item.is_consent()).map(item => item.number)
 }
 
 test "however the agenda is laid out, the consent items are just those listed as such" (

@@ -48,7 +48,7 @@ pub fn Index.add(edit self, item: Item) -> Int {
 }
 
 pub fn Index.all(self) -> List<Int> { List.filled_by(@items.size, item => item) }
-pub fn Index.consent_items(self) -> List<Int> { @all().filter(item => @items[item].is_consent) }
+pub fn Index.consent_items(self) -> List<Int> { @all().filter(item => @items[item].is_consent()) }
 
 pub fn Index.adjournment(self) -> Int? {
   @items.find_last_where(item => adjournment.are_in(words_of(item.title)))
@@ -172,7 +172,7 @@ fn Index.is_heading(self, word: Word, citation: Citation) -> Bool {
 }
 
 fn Index.is_consent(self, citation: Citation) -> Bool {
-  citation.items.any(item => @items[item].is_consent)
+  citation.items.any(item => @items[item].is_consent())
 }
 
 // Weighs a number against the words around it.

@@ -103,7 +103,7 @@ fn Reader.pull(edit self, items: [Int], may_take_up: Bool = true) {
 }
 
 fn Reader.could_be_pulled(self, item: Int) -> Bool {
-  @index.items[item].is_consent or @floor.log.any(moment => {
+  @index.items[item].is_consent() or @floor.log.any(moment => {
     moment.event is :moved(motion) and motion.items.size > 1 and motion.items.has(item)
   })
 }

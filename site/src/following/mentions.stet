@@ -103,7 +103,7 @@ fn Reader.is_made_on(self, statement: Statement, items: [Int]) -> Bool {
 
   // A bundle isn't another item than one of its own, and "the remaining items" are no mention.
   is_whole = match @named(said) {
-    :the_rest if items.any(item => not @index.items[item].is_consent) => true
+    :the_rest if items.any(item => not @index.items[item].is_consent()) => true
     :the_rest | :consent_bundle =>
       not @discussed.is_empty() and @discussed.all(item => items.has(item))
     else => false

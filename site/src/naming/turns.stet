@@ -58,7 +58,7 @@ fn Index.names_in(self, words: [Word], items: [Int]) -> List<Name> {
     in_part = items.filter(item => {
       not cited.any(it => start <= it.at < end and it.items.has(item))
         and not @titles[item].is_whole_in(said)
-        and not (@items[item].is_consent and said.any(word => word.text == "consent"))
+        and not (@items[item].is_consent() and said.any(word => word.text == "consent"))
     })
 
     if in_part.all(item => @shares_a_word(item, said)) {
@@ -80,7 +80,7 @@ fn Index.name_part_end(self, words: [Word], at: Size, items: [Int], cited: [Cita
   is_name = is_range
     or cited.any(it => it.at == at)
     or items.any(item => @titles[item].has_own(word))
-    or (items.all(item => @items[item].is_consent)
+    or (items.all(item => @items[item].is_consent())
       and word.text is "consent" | "calendar" | "agenda")
   if is_name { at + 1 } else { name_filler.end_at(words, at) }
 }
