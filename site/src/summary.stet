@@ -1,19 +1,27 @@
 // The action summary, and the business that's carried over to the next meeting.
 import fields
+import ./agenda { Calendar }
 import ./attendance { Change }
 import ./division { Division, count_in }
-import ./floor { Moment, Motion, Vote }
+import ./floor { Moment, Motion, Place, Vote }
 import ./narration { member_names, reason_for }
 import ./outcome { Outcome }
 import ./review { Review }
 import ./standing { decides, decision_at }
 import ./words { Phrases, capitalized, words_of, written }
 
+part grouping
+
+const in_a_bundle = "In a bundle."
+
 const amending = Phrases("""
   to amend, to amend it, to amend the motion, to amend the amendment, an amendment,
   a friendly amendment, amended, motion amended, motion was amended, main motion amended
   """)
 
+pub data Listed { key item: Int, number: Text, title: Text }
+
+// One item's row, or else a consent calendar's entry, whose `item` is the first that it lists.
 pub data Action {
   key item: Int,
   number: Text,
@@ -23,8 +31,10 @@ pub data Action {
   movers: Text,
   vote: Text,
   voters: Text,
+  listed: List<Listed> = [],
 }
 
+pub Listed is fields.Fields
 pub Action is fields.Fields
 
 // An item's name for the record, which says if it wasn't on the agenda.
@@ -50,6 +60,7 @@ pub fn actions(review: Review) -> List<Action> {
 // that gave it that outcome.
 spec fn is_row_of(review: Review, item: Int, action: Action) -> Bool {
   action.item == item
+    and action.listed.is_empty()
     and action.number == review.items[item].number
     and action.title.starts_with(review.items[item].title)
     and is_label_of(review, item, action.outcome)
@@ -237,7 +248,7 @@ fn motions_in_force(review: Review, item: Int, decided_at: Int) -> List<Motion> 
 
 fn describe(review: Review, motion: Motion) -> Text {
   opening = if motion.purpose == :bundle and not motion.is_vague {
-    Text("In a bundle.")
+    Text(in_a_bundle)
   } else if motion.is_implied or motion.wording == "" {
     sentence(motion.wording)
   } else {
@@ -323,23 +334,23 @@ fn change_text(change: Change) -> Text {
 }
 
 // The whole summary, to paste into an email or the minutes.
-pub fn summary_text(review: Review) -> Text {
-  // After its heading, it has each row of the summary and then just what's carried over.
+pub fn summary_text(review: Review, is_grouped: Bool = false) -> Text {
+  // After its heading, it has each entry of the summary and then just what's carried over.
   spec carried = carried_business(review)
   claim result.bytes
     == heading_text(review).bytes
-      + actions(review)
+      + entries(review, is_grouped)
         .flat_map(row => "\n{row_name(row)}: {row.outcome}\n{details_text(row)}".bytes)
       + (if carried.is_empty() { "\nCARRIED OVER\nNothing.\n" } else { "\nCARRIED OVER\n" }).bytes
       + carried.flat_map(business => "- {business.title}: {business.status}\n".bytes)
 
   var text = heading_text(review)
-  for row in actions(review) {
+  for row in entries(review, is_grouped) {
     text.add("\n{row_name(row)}: {row.outcome}\n{details_text(row)}")
   }
 
   prove text.bytes
-    == heading_text(review).bytes + actions(review)
+    == heading_text(review).bytes + entries(review, is_grouped)
       .flat_map(row => "\n{row_name(row)}: {row.outcome}\n{details_text(row)}".bytes)
 
   left = carried_business(review)
@@ -364,7 +375,8 @@ fn row_name(row: Action) -> Text { "{row.number} {row.title}".trim() }
 fn details_text(row: Action) -> Text {
   facts = [row.detail, sentence(row.movers), if row.vote == "" { "" } else { "Vote: {row.vote}." }]
   details = facts.filter(fact => fact != "").join(" ")
-  [details, row.voters].filter(line => line != "").map(line => "    {line}\n").join("")
+  names = row.listed.map(it => "- {"{it.number} {it.title}".trim()}")
+  ([details, row.voters] + names).filter(line => line != "").map(line => "    {line}\n").join("")
 }
 
 const agenda_opening = """
