@@ -1,6 +1,8 @@
 // One entry for a consent calendar, in place of the rows that would repeat it.
 part of summary
 
+pub fn can_group(review: Review) -> Bool { review.items.count(item => item.is_consent()) >= 2 }
+
 // What the table and the copied text both show.
 pub fn entries(review: Review, is_grouped: Bool) -> List<Action> {
   rows = actions(review)

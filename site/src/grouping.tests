@@ -1,22 +1,6 @@
 import ./meeting { Meeting, Ruling }
+import ./readings/calendar { outline, usual_agenda, usual_notes }
 import ./readings/council { top }
-
-const outline = """
-  1. Roll call
-  2. Consent calendar
-     a. Minutes
-     b. Bills
-     c. Tree contract
-  3. Library roof
-  """
-
-pub const usual_agenda = "{top}\n{outline}"
-
-pub const usual_notes = """
-  Absent: Moss.
-  Consent calendar. Chen moved approval, Diaz seconded. Carried 4-0.
-  Item 3. Lind moved approval, Ford seconded. Carried 3-1 (Diaz no).
-  """
 
 const voters = "    Ayes: Chen, Diaz, Ford, Lind. Absent: Moss.\n"
 const list = "    - 2a Minutes\n    - 2b Bills\n    - 2c Tree contract\n"
@@ -93,11 +77,9 @@ test "twenty items take 23 lines, and name the voters once" {
 }
 
 test "with one consent item or none, there's nothing to group" {
-  calendar = each("2. Consent calendar\n   a. Minutes", "2. Minutes", "2. Consent calendar")
-  review = Review(Meeting {
-    agenda: "{top}\n1. Roll call\n{calendar}\n3. Library roof",
-    notes: usual_notes,
-  })
+  second = each("2. Consent calendar\n   a. Minutes", "2. Minutes", "2. Consent calendar")
+  review =
+    Review(Meeting { agenda: "{top}\n1. Roll call\n{second}\n3. Library roof", notes: usual_notes })
 
   expect entries(review, true) == actions(review)
 }

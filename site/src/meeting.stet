@@ -1,4 +1,5 @@
-// All that's saved of a meeting: what the clerk pasted, and how she has resolved it.
+// All that's saved of a meeting: what the clerk pasted, how she has resolved it, and how she wants
+// its summary.
 import json { Json }
 import ./agenda { key_after_edit, read_agenda }
 import ./floor { Place }
@@ -28,6 +29,7 @@ pub data Meeting {
   rulings: List<Ruling> = [],
   answers: List<Answer> = [],
   form: Int = 1,
+  is_consent_grouped: Bool = false,
 }
 
 pub Ruling is Json

@@ -35,7 +35,13 @@ header h2 { margin: 0; font-size: 2rem; }
 .action-table :global(tr) { --row-background: var(--card); }
 .action-table :global(td) { padding-block: 0.55rem; vertical-align: top; white-space: normal; }
 .named { display: grid; grid-template-columns: minmax(1.6rem, auto) 1fr; gap: 0.4rem; font-weight: 600; }
-.named b { color: var(--muted-foreground); }
+.named b, .listed b { color: var(--muted-foreground); }
+
+.grouping { justify-self: start; }
+.listed { margin: 0.3rem 0 0 2rem; padding: 0; list-style: none; font-weight: 400; }
+.listed li { margin: 0; }
+.listed button { display: grid; grid-template-columns: minmax(1.6rem, auto) 1fr; gap: 0.4rem; align-items: baseline; padding-block: 0.1rem; }
+.listed button:hover span { text-decoration: underline; }
 
 .voters { display: block; color: var(--muted-foreground); font-size: 0.85em; }
 .outcome { width: auto; }
@@ -54,5 +60,5 @@ header h2 { margin: 0; font-size: 2rem; }
 
 @media print {
   .report { max-width: none; margin: 0; padding: 0; border: 0; }
-  .actions, .draft button { display: none; }
+  .actions, .grouping, .draft button { display: none; }
 }

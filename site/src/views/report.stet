@@ -18,9 +18,11 @@ action copy_text(text: Text) {
   }
 }
 
-fn download() {
-  Files.download(File([summary.summary_text(desk.review)], "action-summary.txt"))
+fn summary_text() -> Text {
+  summary.summary_text(desk.review, is_grouped: desk.meeting.is_consent_grouped)
 }
+
+fn download() { Files.download(File([summary_text()], "action-summary.txt")) }
 
 pub view Report() {
   live open = desk.review.questions.size
@@ -33,7 +35,7 @@ pub view Report() {
         <p>{summary.subtitle(desk.review)}</p>
       </hgroup>
       <div class="actions">
-        <button on.click={copy_text(summary.summary_text(desk.review))}>
+        <button on.click={copy_text(summary_text())}>
           <Icon name={icons.clipboard_copy}/> "Copy"
         </button>
         <button on.click={download()}><Icon name={icons.download}/> "Download"</button>
@@ -54,6 +56,16 @@ pub view Report() {
         for line in summary.attendance_lines(desk.review) { <p>{line}</p> }
       </section>
     }
+    if summary.can_group(desk.review) {
+      <label class="grouping">
+        <input
+          type="checkbox"
+          checked={desk.meeting.is_consent_grouped}
+          on.change={desk.change(meeting => meeting.is_consent_grouped = checked)}
+        />
+        "Group the consent calendar"
+      </label>
+    }
     <ActionTable/>
     <CarriedOver/>
   </article>
@@ -68,13 +80,13 @@ const columns: List<data_table.Column> = [
 ]
 
 view ActionTable() {
-  live actions = summary.actions(desk.review)
-  live table = data_table.table(@actions, row => "{row.item}", columns, is_paged: false)
+  live entries = summary.entries(desk.review, desk.meeting.is_consent_grouped)
+  live table = data_table.table(@entries, row => "{row.item}", columns, is_paged: false)
 
   <data_table.Table table={@table} label="Action summary" class="action-table">
     view cell(row, field) {
       match field {
-        "title" => <span class="named"><b>{row.number}</b> <span>{row.title}</span></span>
+        "title" => <TitleCell row={row}/>
         "outcome" => <OutcomeCell row={row}/>
         "detail" if row.voters != "" => <span>
           <span class="fact">"{row.detail} "</span>
@@ -88,13 +100,40 @@ view ActionTable() {
   </data_table.Table>
 }
 
+view TitleCell(row: Action) {
+  <span class="named"><b>{row.number}</b> <span>{row.title}</span></span>
+  if not row.listed.is_empty() {
+    <ul class="listed">
+      for listed in row.listed {
+        <li>
+          <button
+            class="plain"
+            aria-label="{listed.number} {listed.title}. Change its outcome"
+            on.click={resolving.open_ruling(listed.item)}
+          >
+            <b>{listed.number}</b> " " <span>{listed.title}</span>
+          </button>
+        </li>
+      }
+    </ul>
+  }
+}
+
 view OutcomeCell(row: Action) {
+  outcome = desk.review.fates.get(row.item)?.outcome()
+
+  // An outcome is recorded for one item at a time.
+  if not row.listed.is_empty() {
+    <Stamp outcome={outcome} label={row.outcome}/>
+    return
+  }
+
   <button
     class="plain outcome"
     aria-label="{row.outcome}. Change the outcome of {row.title}"
     on.click={resolving.open_ruling(row.item)}
   >
-    <Stamp outcome={desk.review.fates.get(row.item)?.outcome()} label={row.outcome}/>
+    <Stamp outcome={outcome} label={row.outcome}/>
   </button>
 }
 
