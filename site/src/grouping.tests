@@ -99,12 +99,11 @@ fn brief(entry: Action) -> Text {
     .join(" ")
 }
 
-// "~" stands for a second and a vote that are the same for every motion.
+// In the notes below, "~" stands for this, so that every motion has the same second and count.
+const passes = ", Diaz seconded. Carried 5-0."
+
 fn shown_for(notes: Str) -> Text {
-  shown(Meeting {
-    agenda: usual_agenda,
-    notes: notes.replace("~", ", Diaz seconded. Carried 5-0."),
-  })
+  shown(Meeting { agenda: usual_agenda, notes: notes.replace("~", passes) })
 }
 
 test "an item that was pulled keeps its row, whatever becomes of it" {
@@ -190,4 +189,40 @@ test "each calendar has its own entry" {
   two = "1. Consent\na. Minutes\nb. Bills\n2. Library roof\n3. Housing consent\na. Rents\nb. Keys"
   expect shown(Meeting { agenda: two, notes: "1a and 1b approved 5-0.\n3a and 3b approved 4-1." })
     == "1 Approved 5–0 (1a 1b); 3 Approved 4–1 (3a 3b)"
+}
+
+type Turn = stays | has_recusal | is_flagged | is_pulled | passes_alone | is_postponed
+type Turns = List<Turn> where 2 <= it.size <= 8
+
+test "whatever happens to its other items, the entry lists just those that had the whole vote" (
+  turns: Turns,
+) {
+  var lines = "", before = "", after = "", stayed = List<Text>(), own_rows = List<Text>()
+  for at, turn in turns {
+    letter = Char('a' + u8(at))
+    number = "2{letter}"
+    lines.add("\n   {letter}. Permit z{letter}")
+    before.add(match turn {
+      :stays => ""
+      :has_recusal => "Ford recused from {number}.\n"
+      :is_flagged => "Diaz flagged {number}.\n"
+      :is_pulled | :passes_alone | :is_postponed => "Diaz pulled {number}.\n"
+    })
+
+    if turn == :passes_alone { after.add("\n{number}: Chen moved approval~") }
+    if turn == :is_postponed { after.add("\n{number}: Chen moved to postpone~") }
+    match turn {
+      :stays => stayed.push(number)
+      :has_recusal => own_rows.push("{number} Approved 4–0")
+      :is_flagged | :is_pulled => own_rows.push("{number} Unresolved")
+      :passes_alone => own_rows.push("{number} Approved 5–0")
+      :is_postponed => own_rows.push("{number} Postponed 5–0")
+    }
+  }
+
+  if stayed.is_empty() { return }
+  notes = "Consent calendar.\n{before}Chen moved the consent calendar~{after}".replace("~", passes)
+  expected = (["2 Approved 5–0 ({stayed.join(" ")})"] + own_rows).join("; ")
+  expect (notes, shown(Meeting { agenda: "{top}\n2. Consent calendar{lines}", notes }))
+    == (notes, expected)
 }
