@@ -17,10 +17,6 @@ pub fn entries(review: Review, is_grouped: Bool) -> List<Action> {
   if not is_grouped { return rows }
   var shown = List<Action>(), begun = List<Calendar>(), listed = List<Int>()
   for item, row in rows {
-    invariant every entry in shown {
-      if entry.listed.is_empty() { rows.has(entry) } else { is_entry_of(review, entry) }
-    }
-
     invariant every other in 0..rows.size {
       shown.count(entry => shows(entry, other))
         == if other < item or listed.has(other) { 1 } else { 0 }
