@@ -123,3 +123,141 @@ Each of these follows from a gap that README.md or a claim names, and could hurt
   the roof" is *Motion carried* and isn't carried over.
 
 The first two of the limits that the owner has already chosen to leave are as README.md says.
+
+## 2027-01-09, second review, at 4831d35
+
+I looked where the review above didn't, with about 400 agendas and sets of notes: how a motion is
+laid out, lists inside the notes, negatives, several motions on one item, reconsideration, the
+Members and Quorum lines, and the votes that an item needs. In Chromium I tried pairing lines, Undo
+and Redo, deleting a meeting, starting the next one, and printing the sample and 120 items. 4,000
+garbled meetings gave no panic, and I found no claim that's false. The code hasn't changed, so the
+bugs above are still open, and I don't repeat them.
+
+I saw each bug below on the built page, in Chromium. **The clerk gets no question about the item
+that's wrong,** unless I say so. A slash between spaces is a new line. The agenda is the one above,
+with "4. Dog park fence" added, unless a case gives another.
+
+### Bugs, worst first
+
+1. **A motion to deny or postpone is *Approved* if its words aren't in the mover's sentence.**
+   - Notes: "Item 3 / Moved by Chen, seconded by Diaz / THAT the application be refused. / CARRIED
+     5-0". That's a usual way to lay out minutes. Right: *Denied*.
+   - Notes with a wrapped line: "Item 3. Chen moved to / postpone the roof, Diaz seconded. Carried
+     5-0." Right: *Postponed*, and carried over.
+   - Notes: "Item 3. The mayor asked for a motion to postpone. So moved by Ford, seconded by Diaz.
+     Carried 5-0." Right: *Postponed*.
+   - One sentence can fail too: "Item 3. Motion: Deny, Chen/Diaz. Carried 5-0." Right: *Denied*.
+   - Got, each time: *Approved*, 5–0, and not carried over. The row doesn't give the motion's words,
+     so nothing in the summary shows the mistake. Nobody moved approval, and README.md says that
+     even words that the page doesn't know never give *Approved*.
+2. **A numbered list in the notes gives the vote to the agenda item with its last number.**
+   - Notes: "Consent approved 4-1. / Item 3. Lind moved approval, Ford seconded. Failed 2-3. /
+     Item 4. Bids: / 1. Apex $4,000 / 2. Best $5,000 / 3. Cole $6,000 / Chen moved approval, Diaz
+     seconded. Carried 5-0."
+   - Right: the roof's motion failed, and the fence is approved, or else she's asked which it was.
+   - Got: the roof is *Approved*, Chen / Diaz, 5–0, and its lost vote is gone. She's asked only for
+     the fence's outcome. With just item 4 in the notes and two bids, the vote approves 2a to 2c.
+     README.md warns of a remark that looks like a heading, but these have no word of any title.
+3. **A bundle approves an item that was taken out of it.** SPEC.md says that it never does.
+   - Notes: "Chen moved the consent calendar, Diaz seconded. Ford moved to amend to postpone the
+     tree contract, Lind seconded. Carried 3-2. Main motion carried 5-0."
+   - Notes: "Pulled by Diaz: bills; tree contract. / Chen moved the consent calendar, Diaz seconded.
+     Carried 5-0." It's the same if the first line is "No items pulled except the tree contract."
+   - Right: 2c isn't approved, and is carried over.
+   - Got: 2c is *Approved*, 5–0. In the first, its own row says "Amendment: to postpone the tree
+     contract."
+4. **The vote on an amendment, or on tabling, approves the item in three more ways.** Each of these
+   follows "Item 3. Chen moved approval, Diaz seconded."
+   - "Ford moved to amend to cap the cost, Lind seconded. Failed 2-3. Moss moved to reconsider, Chen
+     seconded. Carried 3-2. Carried 3-2." The amendment's was the only vote to reconsider. With "to
+     reconsider the amendment" she's asked, and answering that it's item 3 has the same result.
+   - "Ford moved to amend to cap the cost, Lind seconded. 2-2. Mayor voted yes. Carried 3-2."
+   - With a member called Will Moss: "Will Moss moved to table. Carried 5-0.", or "Will Moss moved
+     to cap the cost. Carried 3-2."
+   - Right: unresolved, since the main motion had no vote, or *Tabled*, as it is for Sam Moss.
+   - Got: *Approved*, Chen / Diaz, with the other vote's count.
+5. **Notes that say an item wasn't approved give *Approved*.**
+   - Notes: "Item 3. Roof wasn't approved.", or "Item 3 was not formally approved.", or "Neither
+     item 3 nor item 4 was approved."
+   - Right: anything but an approval. Got: the roof is *Approved*.
+   - Likewise, after a motion, "Carried. Neither Ford nor Lind opposed." gives 4–1, "Noes: Lind."
+6. **Agreeing to reject or put off an item approves it.**
+   - Notes: "Item 3. Chen moved to accept the committee's recommendation to reject item 3, Diaz
+     seconded. Carried 5-0." Right: *Denied*, or at least *Motion carried*.
+   - With "to grant the applicant's request to continue the roof to February 9", it should be
+     *Postponed* and carried over. With "to allow Mr. Smith to speak on the roof", it's unresolved.
+   - Got: *Approved*, each time. README.md says that it goes by what the verb is done to, and that
+     isn't the roof.
+   - The other way round, "to continue to fund the roof" is *Postponed*.
+7. **An undecided item takes the vote on other business.** SPEC.md has the page find both.
+   - Notes: "Item 3. Debated. / Snowplow rental (not on the agenda). / Chen moved approval, Diaz
+     seconded. Carried 5-0." Or: "Item 3. Debated. / Adjournment. Moved by Chen, seconded by Diaz.
+     Carried 5-0.", where the agenda lists no adjournment.
+   - Right: the roof is unresolved, and the snowplow is listed as not on the agenda.
+   - Got: the roof is *Approved*, 5–0, and the snowplow is nowhere.
+   - Notes: "Chen moved to approve the roof instead of the dog park fence, Diaz seconded. Carried
+     3-2." The fence is *Approved*, and she's told that the roof was never mentioned.
+   - Agenda: the members, and "OLD BUSINESS / 1. Roof / 2. Budget / NEW BUSINESS / 1. Fence / 2.
+     Vans". Notes: "Budget. Debated. / New business / Item 2. Chen moved approval, Diaz seconded.
+     Carried 5-0." The budget is *Approved*, and not the vans.
+8. **Two motions are run into one row, with one's vote.**
+   - Notes: "Ford moved to appoint Smith to the parks board, Lind seconded. Failed 2-3. / Moss moved
+     to appoint Jones to the parks board, Lind seconded. Carried 3-2." She's asked once, and clicks
+     "Add as new business".
+   - Right: two rows, and Smith's motion failed.
+   - Got: one row, "Appoint Smith to the parks board", which is *Approved*, 3–2.
+   - Under "1. Parks board appointments", let Smith carry "3-2 (Chen, Diaz no)" and Jones 5-0. The
+     row gives both motions, with 5–0 and all five as ayes. The two noes are lost.
+   - Notes: "Item 3. Chen moved to award the roof to Apex, Diaz seconded. Failed 2-3. Moss moved to
+     direct staff to rebid the roof, Ford seconded. Carried 5-0." Both motions are given under
+     *Motion failed*, Chen / Diaz, 2–3, so the one that carried reads as lost.
+9. **An item of the agenda vanishes,** though SPEC.md gives each an outcome or a question.
+   - Agenda: "Town Council / 1 Roof / 2 May Day parade / 3 Fence". There's no row for the parade,
+     and it isn't carried over.
+   - Agenda: "Town Council / Board vacancy / Council salaries / Dog park fence". Only the fence is
+     an item.
+10. **A member is published as absent, or as voting, against the notes.** Each vote here is "Chen
+    moved approval, Diaz seconded. Carried unanimously."
+    - "Correction to minutes: Moss was absent." under 2a, or "Next meeting Feb 9: Moss absent." as
+      the last line. Neither is about this meeting. Got: he's absent from all of it, and its votes
+      are 4–0.
+    - "Ford was out of the room for the vote." just after item 3's vote. Right: he missed that vote.
+      Got: he's an aye on item 3, 5–0, and absent for item 4.
+    - "Ford recused from item 3 and Lind from item 4." Got: Lind is an aye on item 4, 5–0.
+11. **The top of the agenda is misread, so counts and the quorum are wrong.** The vote is as in 10.
+    Paste does show the numbers that it found.
+    - "Members: Ana Chen, Chair, Luis Diaz, Secretary, Pat Ford, Treasurer". Right: 3–0. Got: 5–0,
+      "Ayes: Chen, Diaz, Secretary, Ford, Treasurer."
+    - "Members: Mayor Ana Chen, Luis Diaz Ward 1, Pat Ford Ward 2". Right: 3–0. Got: 1–0.
+    - "Eva Lind (non-voting)" on that line is counted as an aye.
+    - "Quorum: two thirds", with three of five absent. Right: no quorum. Got: *Approved*, 2–0.
+12. **A word that only looks like an outcome is taken for one.**
+    - Agenda: the members, and "1. Deferred maintenance plan". Notes: "1. Deferred maintenance plan
+      / Long debate." Right: unresolved. Got: *Postponed*. If a motion to approve it follows and
+      carries, it stays *Postponed*, and she's told that the motion isn't on the agenda.
+    - Notes: "Consent. Diaz pulled 2b, then withdrew the request. Chen moved the consent calendar,
+      Diaz seconded. Carried 5-0." Right: the bills are approved, or she's asked. Got: *Withdrawn*.
+13. **Carried-over business can drop out at the next meeting.**
+    - Agenda: "2. Finance committee report / a. Audit report", with "2a postponed." She starts the
+      next meeting, where it's 3.2, and notes "3.2 Debated."
+    - Right: unresolved and carried over. README.md says that it's business.
+    - Got: *Noted*, and not carried over.
+
+### For the owner to decide
+
+- **A meeting that she reuses keeps last month's outcomes.** If she recorded *Approved* for "Bills",
+  and pastes February's agenda and notes over January's, February's bills are *Approved*, "Recorded
+  by the clerk", though the notes never mention them.
+- **"Chen moved the staff recommendation" is an approval,** even just after "Staff recommended
+  denial." So is "Staff: roof permit approved.", which may be someone else's decision.
+- **Attendance that's given by item is ignored.** With "Moss (arrived during item 4)" on the list of
+  those present, he's an aye on item 3. README.md says this only of times.
+- **"⅔ vote required" is passed over,** so 3–2 approves the item.
+- **Her "It was pulled" doesn't outlast a renumbering.** If she says so of "Diaz flagged 2c", and
+  then adds an item above the tree contract, it's approved with the bundle. She's asked about the
+  new 2c only.
+- **The next agenda keeps only the heading's first line.** Under "Town of Alder Creek / Planning
+  Commission", the next meeting no longer names the body, so "Planning Commission approved 2-1"
+  decides nothing there.
+- **On Letter or A4, the printed Action column is a word or two wide.** Every row is printed, but
+  the sample takes three pages.
