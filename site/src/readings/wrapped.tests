@@ -1,7 +1,11 @@
 // A motion's words may be on a later line than its mover.
+import ../meeting { Meeting }
+import ../narration { lines_of }
 import ../review { Review }
 import ../summary { actions, carried_business }
+import ./council { agenda }
 import ./creek { expect_read }
+import ./town { reading_of }
 import ./voters { meeting_of }
 
 fn under_mover(wording: Str) -> Text {
@@ -29,4 +33,59 @@ test "a verb after the word Motion isn't a mover's name" {
   expect_read(meeting_of("Item 3. Motion: Deny, Chen/Diaz. Carried 5-0."), [
     "3 Denied, Chen / Diaz, 5–0",
   ])
+}
+
+const openings: List<Text> = [
+  "Chen moved",
+  "Moved by Chen, seconded by Diaz",
+  "Moved by Chen, seconded by Diaz.",
+  "Moved by Chen and seconded by Diaz:",
+  "Moved by Chen\nSeconded by Diaz",
+  "Moved by Chen. Diaz seconded",
+  "MOVED BY CHEN\nSECONDED BY DIAZ",
+  "Motion by Chen, second Diaz,",
+  "Chen made a motion",
+  "Chen/Diaz",
+]
+
+// The word that opens the motion, the rest of it, and what it does if it carries.
+const motions: List<(Text, Text, Text)> = [
+  ("to", "approve the roof", "Approved"),
+  ("to", "deny", "Denied"),
+  ("to", "postpone the roof to February 9", "Postponed"),
+  ("To", "table it", "Tabled"),
+  ("to", "refer it to staff", "Referred"),
+  ("to", "cancel the roof", "Motion carried"),
+  ("that", "the roof be refused", "Denied"),
+  ("THAT", "the roof be deferred", "Postponed"),
+  ("That", "it be adopted", "Approved"),
+  ("that:", "the roof be tabled", "Tabled"),
+]
+
+const gaps: List<Text> = [" ", "\n", "\n\n", "\n    "]
+const endings: List<Text> = [". Carried 4-1.", "\nCARRIED 4-1", ", carried 4-1."]
+
+test "a motion does what it says, wherever its lines are broken" (
+  picks: [u8; 5],
+  has_members: Bool,
+) {
+  (cue, rest, outcome) = motions[picks[0] % motions.size]
+  (opening, ending) = (openings[picks[1] % openings.size], endings[picks[2] % endings.size])
+  (before, after) = (gaps[picks[3] % gaps.size], gaps[picks[4] % gaps.size])
+  notes = "Item 3.\n{opening}{before}{cue}{after}{rest}{ending}"
+  review = Review(if has_members { meeting_of(notes) } else { Meeting { agenda, notes } })
+  (row, has_second) = (actions(review)[4], opening.lower_ascii().contains("diaz"))
+  expect (notes, row.outcome, row.vote) == (notes, outcome, "4–1")
+  expect row.movers.lower_ascii() == if has_second { "chen / diaz" } else { "chen" }
+  expect review.questions.all(question => question is :no_outcome(_))
+  expect lines_of(review, notes).size == notes.lines().count(line => not line.is_blank())
+}
+
+test "a motion of one word does what it does in a sentence" {
+  verb = each("Deny", "REJECT", "Postpone", "Defer", "Table", "Refer", "Approve", "Cancel")
+  told = each("Motion: {verb}, Chen/Diaz", "Moved - {verb}. Moved by Chen, seconded by Diaz")
+  expect_read(
+    meeting_of("Item 3. {told}. Carried 5-0."),
+    reading_of(meeting_of("Item 3. Chen moved to {verb}, Diaz seconded. Carried 5-0.")),
+  )
 }
