@@ -130,6 +130,12 @@ pub fn intent_of(words: [Word], titled: [Text] = []) -> Intent {
   if is_indefinite { Intent { purpose: :delay, aim: :dropped } } else { intent }
 }
 
+// As "Deny" is. "Grant" and "Hall" may be names.
+pub fn is_motion_verb(word: Word) -> Bool {
+  intent = intent_of([word])
+  intent != vague and intent != implied_approval
+}
+
 fn stated_intent(words: [Word], titled: [Text]) -> Intent {
   start = words.find_where(word => not preamble.has(word)) else words.size
   rest = words[start..]

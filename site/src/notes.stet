@@ -23,6 +23,7 @@ import ./tally { find_tally }
 import ./words { Phrases, Word, bracket_end, words_of }
 
 part split_votes
+part recasting/wrapping
 
 const shortened = Phrases("""
   mr, mrs, ms, dr, st, ave, rd, no, nos, ord, res, cllr, clr, cm, ald, comm, supt, dept, vs, approx,
@@ -31,6 +32,11 @@ const shortened = Phrases("""
 
 const before_letters = Phrases("item, and, through, to, pulled, except")
 
+const nowhere = Place { line: 0, clause: 0 }
+
+// `moved_to` is the earlier clause that has taken its words.
+pub data Clause { place: Place, words: List<Word>, moved_to: Place? = none }
+
 // `index`, `heading` and `roster` are the agenda's. Every line that has words gets a statement.
 pub fn read_notes(
   text: Str,
@@ -38,36 +44,42 @@ pub fn read_notes(
   heading: [Text] = [],
   roster: Roster = Roster {},
 ) -> List<Statement> {
-  hosts = hosts_in(heading)
-  amended = index.items.flat_map(item => amended_things(words_of(item.title)))
-  has_dashed_numbers = index.items.any(item => item.number.has('-'))
+  lines = text.lines()
   var statements = List<Statement>(), list: Act? = none, above = List<Word>()
-  for line, written in text.lines() {
-    said = with_bodies(line_words(written, amended), statements.last()?.words else [], hosts, index)
-    for (clause, joined) in numbered_clauses(said, has_dashed_numbers, roster, index) {
-      // A clause may go on from the one before it on its line, as after "7 p.m.", or from a
-      // heading.
-      if clause == 0 and above.last()?.ends_heading() == false { above.clear() }
-      apart = with_names_apart(joined, roster, index)
-      words = without_labels(apart, above, statements, roster, index)
-
-      // The list that "Roll call." opens outlasts its full stop.
-      if list is not none and (clause == 0 or above.last()?.written.ends_with(".") == true) {
-        is_moved = above.is_empty() and has_movers(words, roster)
-        if is_moved or ends_list(words, roster, index) { list = none }
-      }
-
-      scan = find_deeds(words, roster, list, statements.any(it => it.is_business()), above: above)
-      (list, above) = (scan.list, copy words)
-      found = find_poll(scan.words, is_expected: statements.last()?.poll is not none)
-      var statement = read_clause(Place { line, clause }, veiled(found?.1 else scan.words), index)
-      (statement.words, statement.poll) = (veiled(scan.words), found?.0)
-      statement.deeds = if clause == 0 { with_time(scan.deeds, written) } else { scan.deeds }
-      statement.listing = listing_in(statement, statements.last(), roster, index)
-      statement.sentence = sentence_of(statement.place, statements.last())
-      join_to_earlier(edit statements, edit statement, index)
-      statements.push(statement)
+  for clause in recast(written_clauses(text, index, heading, roster), index) {
+    (place, begins_line) = (clause.place, clause.place.clause == 0)
+    if clause.words.is_empty() {
+      statements.push(Statement { place, sentence: place, topic: [] })
+      continue
     }
+
+    // A clause may go on from the one before it on its line, as after "7 p.m.", or from a heading.
+    if begins_line and above.last()?.ends_heading() == false { above.clear() }
+    apart = with_names_apart(clause.words, roster, index)
+    words = without_labels(apart, above, statements, roster, index)
+
+    // The list that "Roll call." opens outlasts its full stop.
+    if list is not none and (begins_line or has_full_stop(above)) {
+      is_moved = above.is_empty() and has_movers(words, roster)
+      if is_moved or ends_list(words, roster, index) { list = none }
+    }
+
+    scan = find_deeds(words, roster, list, statements.any(it => it.is_business()), above: above)
+    (list, above) = (scan.list, copy words)
+    previous: read Statement? = statements.last_where(it => not it.words.is_empty())
+    found = find_poll(scan.words, is_expected: previous?.poll is not none)
+    var statement = read_clause(place, veiled(found?.1 else scan.words), index)
+    (statement.words, statement.poll) = (veiled(scan.words), found?.0)
+    statement.deeds = if begins_line {
+      with_time(scan.deeds, lines[place.line])
+    } else {
+      scan.deeds
+    }
+
+    statement.listing = listing_in(statement, previous, roster, index)
+    statement.sentence = sentence_of(place, previous)
+    join_to_earlier(edit statements, edit statement, index)
+    statements.push(statement)
   }
 
   for counted in counted_rolls(statements, index) {
@@ -75,6 +87,27 @@ pub fn read_notes(
   }
 
   statements
+}
+
+pub fn written_clauses(text: Str, index: Index, heading: [Text], roster: Roster) -> List<Clause> {
+  hosts = hosts_in(heading)
+  amended = index.items.flat_map(item => amended_things(words_of(item.title)))
+  has_dashed_numbers = index.items.any(item => item.number.has('-'))
+  var clauses = List<Clause>()
+  for line, written in text.lines() {
+    said = with_bodies(line_words(written, amended), clauses.last()?.words else [], hosts, index)
+    for (clause, words) in numbered_clauses(said, has_dashed_numbers, roster, index) {
+      clauses.push(Clause { place: Place { line, clause }, words })
+    }
+  }
+
+  clauses
+}
+
+// Puts the clauses as a clerk would who wrote each thing out plainly, in a sentence of its own.
+pub fn recast(take clauses: List<Clause>, index: Index) -> List<Clause> {
+  for at in 0..clauses.size { rejoin_motion(edit clauses, at, index) }
+  clauses
 }
 
 // Leaves each veiled word as it was written, and without a meaning.
@@ -99,8 +132,7 @@ fn read_clause(place: Place, words: [Word], index: Index) -> Statement {
 
 fn sentence_of(place: Place, previous: read Statement?) -> Place {
   before = previous else return place
-  is_ended = before.words.last() is some(word) and word.written.ends_with(".")
-  if place.clause == 0 or is_ended { place } else { before.sentence }
+  if place.clause == 0 or has_full_stop(before.words) { place } else { before.sentence }
 }
 
 // The "budget" of a title such as "Budget amendment".
@@ -180,7 +212,6 @@ fn is_in_remark(
     or (line[open - 1].is_capitalized()
       and find_poll(line, is_expected: false)?.0.is_called == true)
   is_heading = start + next.size < end and index.named(next, none) != :nothing
-  nowhere = Place { line: 0, clause: 0 }
   is_named
     and not is_heading
     and not read_statement(nowhere, line[open..end]).is_business()
@@ -254,7 +285,6 @@ fn phrases_of(sentence: [Word]) -> List<[Word]> {
 }
 
 fn starts_anew(clause: [Word], phrase: [Word]) -> Bool {
-  nowhere = Place { line: 0, clause: 0 }
   later = read_statement(nowhere, phrase)
   if read_paired(later, phrase) is not none {
     first = read_statement(nowhere, clause)

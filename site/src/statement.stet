@@ -2,7 +2,7 @@
 import ./ballots { Poll }
 import ./deeds { Deed }
 import ./floor { Place }
-import ./intent { begins_with_agenda }
+import ./intent { begins_with_agenda, is_motion_verb }
 import ./listing { Listing }
 import ./names { name_end, name_in, name_start, remove_span, take_pair, take_seconder }
 import ./pairs { may_be_wording, opening_pair }
@@ -267,7 +267,9 @@ fn with_mover(words: [Word], cue: Size, cue_end: Size) -> Opening {
   name = by else cue_end
   end = name_end(words, name)
   is_set_off = end == words.size or words[end - 1].ends_phrase or words[end].text is "to" | "that"
-  is_name = end > name and (by is not none or (is_set_off and words[name].is_capitalized()))
+  is_name = end > name
+    and (by is not none
+      or (is_set_off and words[name].is_capitalized() and not is_motion_verb(words[name])))
   if not is_name { return Opening { span: Span { start: cue, end: cue_end } } }
   Opening { span: Span { start: cue, end }, mover: name_in(words[name..end]) }
 }

@@ -3,7 +3,7 @@ import ../meeting { Meeting }
 import ../narration { lines_of }
 import ../review { Review }
 import ../summary { actions, carried_business }
-import ./council { agenda }
+import ./council { agenda, moved }
 import ./creek { expect_read }
 import ./town { reading_of }
 import ./voters { meeting_of }
@@ -88,4 +88,29 @@ test "a motion of one word does what it does in a sentence" {
     meeting_of("Item 3. {told}. Carried 5-0."),
     reading_of(meeting_of("Item 3. Chen moved to {verb}, Diaz seconded. Carried 5-0.")),
   )
+}
+
+test "a decision or a request is read across a line break too" {
+  (told, rows) = each(
+    ("Item 3. Council voted 4-1~to~deny.", "3 Denied, 4–1"),
+    ("Item 3. RESOLVED~that~the roof be deferred.", "3 Postponed"),
+    ("Item 3. Moved by Chen.~Seconded by Diaz to~deny. Carried.", "3 Denied, Chen / Diaz"),
+    ("{moved} Ford moved~to~table, Lind seconded. Carried.", "3 Tabled, Ford / Lind"),
+    ("{moved} Ford asked~to~table. Carried.", ""),
+  )
+
+  [before, cue, after] = told.split('~').list() else panic("it has two gaps")
+  notes = "{before}{each(" ", "\n")}{cue}{each(" ", "\n")}{after}"
+  expect (notes, reading_of(meeting_of(notes)).join("; ")) == (notes, rows)
+}
+
+test "a motion that has its words takes no more" {
+  told = each(
+    "Motion to approve.\nMoved by Chen, seconded by Diaz.\nTo be paid from reserves.\nCarried 5-0",
+    "Moved by Chen, seconded by Diaz.\nThat said, Ford had doubts.\nCarried 5-0",
+    "Chen moved to approve that\nDiaz seconded\nCarried 5-0",
+  )
+
+  expect_read(meeting_of("Item 3. {told}"), ["3 Approved, Chen / Diaz, 5–0"])
+  expect_read(meeting_of("Item 3. Chen moved to table that\nCarried"), ["3 Tabled, Chen"])
 }
