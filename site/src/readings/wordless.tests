@@ -20,3 +20,69 @@ test "it approves if nothing speaks against that but history, and so does one th
 
   expect_read(meeting_of(notes), ["3 Approved, Chen / Diaz, 5–0"])
 }
+
+const against: List<Text> = [
+  "Staff recommended denial.",
+  "The mayor asked if anyone would move to table it.",
+  "Lind thought it should be deferred.",
+  "Lind wants it put off until spring.",
+  "Moss said to send it back to staff.",
+  "Moss urged the council to reject the bid.",
+  "The Library Board advised turning it down.",
+  "Lind spoke for a referral to the parks committee.",
+  "Lind said to continue the item to February.",
+  "The mayor asked for a motion to postpone from January to March.",
+  "Neighbors asked that it not be approved.",
+]
+
+const harmless: List<Text> = [
+  "Long debate.",
+  "Postponed from December.",
+  "Tabled last time.",
+  "Staff said it had been referred to them at the November meeting.",
+  "Moss recalled its denial last year.",
+  "Staff showed a table of costs.",
+  "Ford referred to the map.",
+  "Lind said that the leaks continue.",
+]
+
+const wordless: List<Text> = [
+  "Moved by Chen, seconded by Diaz.~Carried 5-0.",
+  "So moved by Chen. Diaz seconded.~Carried 5-0.",
+  "Motion: Chen. Second: Diaz.~Approved 5-0.",
+  "~M/S/C Chen/Diaz 5-0.",
+  "~Chen/Diaz, carried 5-0.",
+]
+
+type Talk = harmless(u8) | against(u8)
+type Talks = List<Talk> where it.size <= 3
+
+fn told(talks: [Talk]) -> Text {
+  sentences = talks.map(talk => match talk {
+    :harmless(at) => copy harmless[at % harmless.size]
+    :against(at) => copy against[at % against.size]
+  })
+
+  " {sentences.join(" ")} "
+}
+
+test "it approves just when the item's notes since its last vote have nothing against it" (
+  elsewhere: Talks,
+  earlier: Talks,
+  since: Talks,
+  form: u8,
+  is_after_motion: Bool,
+) {
+  motion = wordless[form % wordless.size]
+  last = if is_after_motion {
+    motion.replace("~", told(since))
+  } else {
+    "{told(since)}{motion.replace("~", " ")}"
+  }
+
+  lost = "Lind moved approval, Ford seconded. Failed 2-3."
+  meeting = meeting_of("Item 4.{told(elsewhere)}\nItem 3.{told(earlier)}{lost}\n{last}")
+  is_doubted = since.any(talk => talk is :against(_))
+  expect_read(meeting, if is_doubted { [] } else { ["3 Approved, Chen / Diaz, 5–0"] })
+  expect Review(meeting).questions.has(:no_outcome(4)) == is_doubted
+}
