@@ -10,6 +10,7 @@ import ./intent {
   intent_of, intent_of_subject, reordering, turns_around,
 }
 import ./keywords { keywords }
+import ./misgivings { find_misgiving }
 import ./notes { is_bare_loss, read_notes }
 import ./outcome { Outcome }
 import ./pairs { find_pair, may_be_wording }
@@ -32,6 +33,7 @@ part following/agenda_changes
 part following/bundles
 part following/doubts
 part following/motions
+part following/wordless
 part following/subjects
 part following/formalities
 part following/conditions
@@ -112,6 +114,11 @@ type Reader {
   heading: Text = "",
   // The id of a main motion that's pending only because its item was reopened.
   revived: Int? = none,
+  // The ids of the motions that would approve only because they have no words.
+  wordless: List<Int> = [],
+  // The clauses so far that cast doubt on such a motion, and whether this one does.
+  misgivings: List<Misgiving> = [],
+  is_misgiving: Bool = false,
   // The clause before this one and any lists spoke of the main motion, and gave no vote.
   is_on_main: Bool = false,
   // Which vote of the meeting the latest roll belongs to, counting from 1.
@@ -204,6 +211,7 @@ fn Reader.read(edit self, statement: Statement) {
   @place = statement.place
   @choice = choice_in(@marks, @place, :motion)
   @is_change = @is_agenda_change(statement)
+  @is_misgiving = @has_misgiving(statement)
   if @picked() == @discussed { @asides.extend(@mentions.map(mention => mention.place)) }
   since = @floor.log.size
   stage = @agenda_stage()
@@ -228,6 +236,7 @@ fn Reader.read(edit self, statement: Statement) {
   @is_on_main = statement.result is none and (is_listing or main_words.are_in(statement.words))
   @weigh_turn(statement, since)
   for item in @vetoed(statement, business) { @floor.remark(@place, :vetoed(item)) }
+  if @is_misgiving { @note_misgiving(statement, since) }
   @note_doubts(statement)
   for item in @moved_from_bundle(statement, stage, since) { @note_doubt(item) }
   @note_members(statement)

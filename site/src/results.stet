@@ -325,7 +325,7 @@ fn gives_reason(words: [Word], span: Span) -> Bool {
 }
 
 // The words between the last comma or colon and `end`.
-fn phrase_before(words: [Word], end: Size) -> [Word] {
+pub fn phrase_before(words: [Word], end: Size) -> [Word] {
   words[words[..end].find_last_where(word => word.ends_phrase).map(at => at + 1) else 0..end]
 }
 
@@ -385,7 +385,7 @@ fn is_verdict(words: [Word], verdict: Verdict, span: Span, in_motion: Bool) -> B
 }
 
 // What follows the verdict in "postponed from December" or "tabled last time".
-fn is_history(after: [Word]) -> Bool {
+pub fn is_history(after: [Word]) -> Bool {
   [first, next, ..] = after else return earlier_meeting.begin(after)
   rest = if next.text == "the" { after[2..] } else { after[1..] }
   is_past = rest.first() is some(word) and (months.has(word) or word.text is "last" | "previous")

@@ -64,6 +64,7 @@ fn Reader.read_motion(edit self, proposal: Proposal, statement: Statement) {
     naming: @as_picked(naming),
     is_announced: not @items_of(announced).is_empty(),
     is_off_agenda,
+    is_wordless: is_wordless(words),
     motion: @new_motion(written(proposal.words), statement),
   }
 
@@ -138,6 +139,7 @@ data Draft {
   // Its own clause began by naming the topic.
   is_announced: Bool = false,
   is_off_agenda: Bool = false,
+  is_wordless: Bool = false,
   motion: Motion,
 } where motion.purpose == :procedure
 
@@ -227,6 +229,7 @@ fn Reader.move(edit self, draft: Draft) {
   if not @is_pending(items) and not @is_change { @floor.clear(:unrecorded) }
   if kind is :main | :delay { @take_apart(items) }
   if kind.is_main or @floor.pending.is_empty() { @set_topic(items) }
+  if draft.is_wordless and draft.intent.aim == :approved { @wordless.push(draft.motion.id) }
   @floor.move(Motion {
     ..draft.motion,
     purpose: kind,

@@ -34,6 +34,7 @@ fn Reader.read_result(edit self, result: Result, statement: Statement) {
     gist,
     naming: @as_picked(naming),
     is_off_agenda: off_agenda.are_in(statement.topic),
+    is_wordless: @has_only_movers(result, statement, naming),
     motion: Motion { ..@new_motion(written(result.words), statement), is_implied: true },
   }
 

@@ -25,6 +25,7 @@ fn Reader.ending(self, result: Result, about: Purpose?) -> Ending {
   motion = @floor.pending.last_where(it => about is none or it.purpose.is_main == about?.is_main)
     else return ending_of(result, none)
   ending = ending_of(result, motion.aim)
+  if ending is :carried | :failed and @may_not_approve(motion) { return :unclear }
   if ending == :carried and @was_turned_around(motion) { :unclear } else { ending }
 }
 

@@ -21,6 +21,27 @@ test "it approves if nothing speaks against that but history, and so does one th
   expect_read(meeting_of(notes), ["3 Approved, Chen / Diaz, 5–0"])
 }
 
+test "words after its verdict count only if they may be the motion's" {
+  made = "Item 3. Moved by Chen, seconded by Diaz"
+  expect_read(meeting_of("{made}, and carried 4-1{each(" ", "\n")}that it be deferred."), [])
+  expect_read(meeting_of("{made}. Carried 4-1 (Ford wanted to postpone)."), [
+    "3 Approved, Chen / Diaz, 4–1",
+  ])
+}
+
+test "talk before it was moved outlasts a vote on another motion, and later talk doesn't" {
+  (made, lost) = ("Moved by Chen, seconded by Diaz.", "Ford moved to table. Failed 2-3.")
+  expect_read(meeting_of("Item 3. Staff urged denial. {made} {lost} Carried."), [])
+  expect_read(meeting_of("Item 3. {made} {lost} Carried."), ["3 Approved, Chen / Diaz"])
+}
+
+test "talk of a pulled item leaves the rest of the calendar approved" {
+  expect_read(meeting_of("Consent calendar. Diaz pulled 2c to postpone it. {so_moved}"), [
+    "2a Approved, Ford / Diaz, 5–0",
+    "2b Approved, Ford / Diaz, 5–0",
+  ])
+}
+
 const against: List<Text> = [
   "Staff recommended denial.",
   "The mayor asked if anyone would move to table it.",
@@ -41,8 +62,11 @@ const harmless: List<Text> = [
   "Tabled last time.",
   "Staff said it had been referred to them at the November meeting.",
   "Moss recalled its denial last year.",
+  "Staff said the council had voted to postpone it last month.",
+  "Moss said December's deferral had helped.",
   "Staff showed a table of costs.",
-  "Ford referred to the map.",
+  // A mover on the same line would be taken for this referral's, and she'd be asked about the vote.
+  "Ford referred to the map.\n",
   "Lind said that the leaks continue.",
 ]
 
