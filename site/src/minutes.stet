@@ -11,6 +11,7 @@ import ./intent {
 }
 import ./keywords { keywords }
 import ./misgivings { find_misgiving }
+import ./names { has_name }
 import ./notes { is_bare_loss, read_notes }
 import ./outcome { Outcome }
 import ./pairs { find_pair, may_be_wording }

@@ -5,7 +5,8 @@ import ./words { Phrases, Span, Word, words_of, written }
 const not_names = Phrases("""
   staff, applicant, resident, who, reading, street, st, avenue, ave, quarter, carried, passed,
   failed, approved, approval, adopted, adoption, unanimous, unanimously, that, for, no, lack, not,
-  moved, motion, seconded, with, made, lost, defeated, denied, rejected, tabled, postponed, referred
+  moved, motion, seconded, with, made, lost, defeated, denied, rejected, tabled, postponed, referred,
+  withdrawn
   """)
 
 const titles = Phrases("council member, council president, board member")
@@ -44,6 +45,11 @@ pub fn name_start(words: [Word], end: Size) -> Size {
 }
 
 pub fn name_in(words: [Word]) -> Text { written(words).trim_chars(ascii_set("().,")) }
+
+// Whether the words have the surname of a mover or a seconder.
+pub fn has_name(words: [Word], name: Str) -> Bool {
+  words_of(name).last() is some(surname) and words.any(word => word.text == surname.text)
+}
 
 pub fn remove_span(edit words: List<Word>, span: Span) {
   if span.start > 0 and words[span.end - 1].ends_phrase { words[span.start - 1].ends_phrase = true }

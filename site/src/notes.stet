@@ -8,21 +8,26 @@ import ./deeds { Deed, find_deeds }
 import ./floor { Place }
 import ./headings { ends_list, has_movers }
 import ./index { Index }
-import ./intent { intent_of }
+import ./intent { deliberation, intent_of }
+import ./keywords { keywords }
 import ./labels { without_labels }
 import ./listing { listing_in }
+import ./names { has_name, remove_span }
 import ./numbering { read_numbering }
 import ./pairs { find_pair }
 import ./pulls { find_pull }
-import ./results { Result, amendment_words, main_words, qualifies_count, vote_talk }
+import ./results {
+  Result, amendment_words, is_verdict_word, main_words, qualifies_count, vote_talk,
+}
 import ./rolls { counted_rolls, rolls_in, speaks_of_main }
 import ./roster { Roster }
 import ./spacing { with_names_apart }
 import ./statement { Proposal, Statement, read_paired, read_statement }
 import ./tally { find_tally }
-import ./words { Phrases, Word, bracket_end, words_of }
+import ./words { Phrases, Span, Word, bracket_end, words_of }
 
 part split_votes
+part recasting/withdrawals
 part recasting/wrapping
 
 const shortened = Phrases("""
@@ -34,8 +39,14 @@ const before_letters = Phrases("item, and, through, to, pulled, except")
 
 const nowhere = Place { line: 0, clause: 0 }
 
-// `moved_to` is the earlier clause that has taken its words.
-pub data Clause { place: Place, words: List<Word>, moved_to: Place? = none }
+pub data Clause {
+  place: Place,
+  words: List<Word>,
+  // The earlier clause that has taken its words.
+  moved_to: Place? = none,
+  // Its words as they were, if they withdrew a second.
+  withdrawn_second: List<Word>? = none,
+}
 
 // `index`, `heading` and `roster` are the agenda's. Every line that has words gets a statement.
 pub fn read_notes(
@@ -46,8 +57,10 @@ pub fn read_notes(
 ) -> List<Statement> {
   lines = text.lines()
   var statements = List<Statement>(), list: Act? = none, above = List<Word>()
+  var awaiting_second: Size? = none
   for clause in recast(written_clauses(text, index, heading, roster), index) {
     (place, begins_line) = (clause.place, clause.place.clause == 0)
+    if clause.withdrawn_second is some(told) { awaiting_second = unseconded(statements, told) }
     if clause.words.is_empty() {
       statements.push(Statement { place, sentence: place, topic: [] })
       continue
@@ -78,7 +91,15 @@ pub fn read_notes(
 
     statement.listing = listing_in(statement, previous, roster, index)
     statement.sentence = sentence_of(place, previous)
+    if awaiting_second is some(at)
+        and statement.seconder is not none
+        and statement.proposal?.is_tentative != false
+        and statement.mover == "" {
+      second_again(edit statements[at], edit statement)
+    }
+
     join_to_earlier(edit statements, edit statement, index)
+    if statement.is_business() { awaiting_second = none }
     statements.push(statement)
   }
 
@@ -106,6 +127,7 @@ pub fn written_clauses(text: Str, index: Index, heading: [Text], roster: Roster)
 
 // Puts the clauses as a clerk would who wrote each thing out plainly, in a sentence of its own.
 pub fn recast(take clauses: List<Clause>, index: Index) -> List<Clause> {
+  for at in 0..clauses.size { drop_other_withdrawal(edit clauses, at, index) }
   for at in 0..clauses.size { rejoin_motion(edit clauses, at, index) }
   clauses
 }

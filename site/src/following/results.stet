@@ -58,13 +58,18 @@ fn Reader.withdraws_another(self, result: Result) -> Bool {
   if cited.any(item => @is_waiting(item)) { return true }
 
   latest = @floor.pending.last() else return false
-  if not latest.purpose.is_main or result.words.any(word => word.text is "motion" | "amendment") {
-    return false
-  }
+  if result.words.any(word => word.text is "motion" | "amendment") { return false }
 
   object = object_of(result.after)
-  named = if cited.is_empty() { @index.picked_out(object, @index.all()) } else { cited }
-  not named.is_empty() and not latest.items.all(item => named.has(item))
+  named = if cited.is_empty() { @index.picked_out(object, @index.all()) } else { copy cited }
+  if named.is_empty() { return false }
+  is_own = @floor.pending[0].items.all(item => named.has(item))
+  if latest.purpose.is_main { return not is_own }
+
+  // An amendment stays unless its own words are what's withdrawn, or the whole item is.
+  wording = keywords(words_of(latest.wording))
+  is_latest = cited.is_empty() and keywords(object).any(keyword => wording.has(keyword))
+  not is_latest and not (is_own and matters.are_in(result.subject))
 }
 
 // In "Library roof: same contractor as item 5, approved", the roof is under discussion.
@@ -214,7 +219,12 @@ fn is_about(result: Result, subject: [Word], motion: Motion) -> Bool {
 
 fn Reader.withdraw(edit self, result: Result, draft: Draft, is_named: Bool) {
   is_motion = draft.words.any(word => word.text == "motion")
-  if is_motion or not (is_named or matters.are_in(draft.words)) { return @vote(result) }
+  if is_motion or not (is_named or matters.are_in(draft.words)) {
+    // In "Chen withdrew her motion", hers may be under someone else's.
+    hers = @floor.pending.last_where(motion => has_name(draft.words, motion.mover))?.purpose
+    return @vote(Result { ..result, about: result.about else hers })
+  }
+
   items = copy @floor.pending[0].items
   @floor.clear(:set_aside)
   @settle(items, :withdrawn)

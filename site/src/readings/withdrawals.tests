@@ -60,6 +60,8 @@ const things: List<Text> = [
   "second to the motion",
   "remark",
   "point of order",
+  "vote",
+  "bid 2",
   "request for a recess",
 ]
 
@@ -118,6 +120,9 @@ test "a motion leaves the floor however it's named" {
     "Ford withdrew his amendment and Lind her second.",
     "Lind withdrew her second and Ford withdrew his motion.",
     "Withdrawn by the mover.",
+    "Motion subsequently withdrawn.",
+    "Ford withdrew his proposal.",
+    "Mayor Chen ruled out of order.",
     "The mayor ruled it out of order.",
     "Ruled out of order.",
   )
@@ -126,7 +131,13 @@ test "a motion leaves the floor however it's named" {
 }
 
 test "an amendment stays on the floor when another motion or another item is withdrawn" {
-  told = each("Staff withdrew item 4.", "Apex withdrew its contract.", "Apex withdrew.")
+  told = each(
+    "Staff withdrew item 4.",
+    "Apex withdrew its contract.",
+    "Apex withdrew its proposal.",
+    "Apex withdrew.",
+  )
+
   expect_read(meeting_of("{amended} {told} Carried 3-2. Carried 4-1."), [
     "3 Approved as amended, Chen / Diaz, 4–1",
   ])
