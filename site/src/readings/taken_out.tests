@@ -5,8 +5,8 @@ import ./voters { meeting_of }
 
 const moved = "Chen moved the consent calendar, Diaz seconded."
 
-fn approved(numbers: [Str]) -> List<Text> {
-  numbers.map(number => "{number} Approved, Chen / Diaz, 5–0")
+fn approved(items: [Str]) -> List<Text> {
+  items.map(number => "{number} Approved, Chen / Diaz, 5–0")
 }
 
 test "a list of pulls goes on past a semicolon" {
@@ -31,4 +31,56 @@ test "an amendment to postpone an item pulls it, if it carries" {
     meeting_of("{amended} Failed 2-3. Main motion carried 5-0."),
     approved(["2a", "2b", "2c"]),
   )
+}
+
+const numbers: List<Text> = ["2a", "2b", "2c"]
+const titles: List<Text> = ["minutes", "bills", "tree contract"]
+const joints: List<Text> = ["; ", "; and ", ";\n", ", ", ",\n", " and ", " and\n"]
+
+// "~" stands for the items that are taken out, and "^" for those that stay.
+const before_motion: List<Text> = [
+  "Pulled by Diaz: ~.",
+  "Diaz pulled ~.",
+  "Removed from consent: ~.",
+  "No items pulled except ~.",
+  "Nothing was pulled, other than ~.",
+  "None were removed but ~.",
+  "Diaz pulled all items except ^.",
+]
+
+const amendments: List<Text> = [
+  "to amend to postpone ~",
+  "to amend the motion to defer ~ until February",
+  "to amend by tabling ~",
+  "to amend to refer ~ to staff",
+  "to amend to deny ~",
+  "an amendment that ~ be postponed",
+]
+
+test "the calendar's vote approves just the items that stayed in, however the others left" (
+  is_out: [Bool; 3],
+  is_by_number: Bool,
+  is_amended: Bool,
+  picks: [u8; 2],
+) {
+  names = if is_by_number { numbers } else { titles.map(title => "the {title}") }
+  (out, kept) = ([0, 1, 2].filter(at => is_out[at]), [0, 1, 2].filter(at => not is_out[at]))
+  if out.is_empty() or kept.is_empty() { return }
+
+  notes = if is_amended {
+    wording = amendments[picks[0] % amendments.size].replace(
+      "~",
+      out.map(at => copy names[at]).join(" and "),
+    )
+    "{moved} Ford moved {wording}, Lind seconded. Carried 3-2. Main motion carried 5-0."
+  } else {
+    joint = joints[picks[1] % joints.size]
+    told = before_motion[picks[0] % before_motion.size]
+      .replace("~", out.map(at => copy names[at]).join(joint))
+      .replace("^", kept.map(at => copy names[at]).join(joint))
+    "{told}\n{moved} Carried 5-0."
+  }
+
+  expect_read(meeting_of(notes), approved(kept.map(at => numbers[at][..])))
+  expect out.all(at => Review(meeting_of(notes)).fates[at + 1] == :unresolved(:pulled))
 }
