@@ -15,7 +15,7 @@ import ./listing { listing_in }
 import ./names { has_name, remove_span }
 import ./numbering { read_numbering }
 import ./pairs { find_pair }
-import ./pulls { find_pull }
+import ./pulls { find_pull, has_verb }
 import ./results {
   Result, amendment_words, is_verdict_word, main_words, qualifies_count, vote_talk,
 }
@@ -128,7 +128,11 @@ pub fn written_clauses(text: Str, index: Index, heading: [Text], roster: Roster)
 // Puts the clauses as a clerk would who wrote each thing out plainly, in a sentence of its own.
 pub fn recast(take clauses: List<Clause>, index: Index) -> List<Clause> {
   for at in 0..clauses.size { drop_other_withdrawal(edit clauses, at, index) }
-  for at in 0..clauses.size { rejoin_motion(edit clauses, at, index) }
+  for at in 0..clauses.size {
+    rejoin_motion(edit clauses, at, index)
+    rejoin_pull(edit clauses, at, index)
+  }
+
   clauses
 }
 

@@ -4,7 +4,14 @@ import ./words { Phrases, Span, Word }
 // `named` are the words that say what was pulled, and `kept` are the clause's others. A firm pull
 // can't be anything else, so it's a problem if it names no item. An exception only says what a
 // motion leaves out.
-pub data Pull { named: List<Word>, kept: List<Word>, is_firm: Bool, is_exception: Bool }
+pub data Pull {
+  named: List<Word>,
+  kept: List<Word>,
+  is_firm: Bool,
+  is_exception: Bool,
+  // It names those that stay in, as "pulled all except 2a" does.
+  is_all_but: Bool = false,
+}
 
 const firm_cues = Phrases("pull, pulled, pulls, pulling, withheld")
 const exceptions = Phrases("""
@@ -44,7 +51,7 @@ pub fn find_pull(words: [Word]) -> Pull? {
   cues = [firm_cues, exceptions, omissions, other_cues].map(it => it.find(words)) + [but]
   cue = try cues.filter_map(it => it).min_by(it => it.start)
   before = words[..cue.start]
-  if is_negated(before) { return none }
+  if is_negated(before) { return pull_despite(words, cue) }
 
   // "4c was pulled" names its item first.
   is_omission = cue == but or omissions.begin(words[cue.start..])
@@ -72,7 +79,59 @@ pub fn find_pull(words: [Word]) -> Pull? {
     kept,
     is_firm,
     is_exception: is_exception or follows_with,
+    is_all_but: pulls_all_but(words, cue),
   }
+}
+
+// As "pulled all but 4c" and "All except 4c were pulled" do. `cue` is the first of the two words.
+fn pulls_all_but(words: [Word], cue: Span) -> Bool {
+  if firm_cues.has(words[cue.start]) or removing.begin(words[cue.start..]) {
+    return everything.end_at(words, cue.end) is some(at) and exception_end(words, at) is not none
+  }
+
+  [.., before, last] = words else return false
+  everything.end_at(words, 0) == cue.start
+    and exception_end(words, cue.start) is not none
+    and (firm_cues.has(last) or removing.has(last))
+    and before.text != "was"
+}
+
+// The exception in "No items pulled except 4c" and "No items except 4c were pulled".
+fn pull_despite(words: [Word], cue: Span) -> Pull? {
+  is_firm = firm_cues.are_in(words)
+  if not is_firm and not removing.are_in(words) { return none }
+  for start in cue.start..words.size {
+    end = exception_end(words, start) else continue
+    stop = resumptions.find(words[end..]).map(span => end + span.start) else words.size
+    lead = words[..cue.start].last_items(3)
+    kept = words[..cue.start - lead.size + (try negations.find(lead)).start] + words[stop..]
+    return Pull { named: words[start..stop].list(), kept, is_firm, is_exception: true }
+  }
+
+  none
+}
+
+// The "but" of "but Ford asked about 4c" begins no exception.
+fn exception_end(words: [Word], at: Size) -> Size? {
+  if exceptions.end_at(words, at) is some(end) { return end }
+  next = try words.get(at + 1)
+  is_item = next.text[0].is_digit() or next.text is "the" | "item" | "items"
+  is_loose = words[at].text == "besides"
+    or (words[at].text == "but" and (is_item or not next.is_capitalized()))
+  if is_loose and not has_verb(words[at..]) { at + 1 } else { none }
+}
+
+const being = Phrases("is, are, was, were, has, have, had, stays, remains")
+
+// Whether the words say something of an item, and don't only name it.
+pub fn has_verb(words: [Word]) -> Bool {
+  for at, word in words {
+    if word.opens_bracket() { return false }
+    is_adjective = at + 1 < words.size and (at == 0 or words[at - 1].text == "the")
+    if being.has(word) or (word.is_participle() and not is_adjective) { return true }
+  }
+
+  false
 }
 
 const removing = Phrases("remove, removed, removes, taken off, taken out, took out, take off")

@@ -11,6 +11,14 @@ fn Reader.take_pulls(edit self, words: [Word]) -> List<Word> {
     items = @index.picked_out(pull.named, bundled)
   }
 
+  if pull.is_all_but {
+    staying = items + @index.picked_out(pull.named, bundled)
+    items = bundled.filter(item => {
+      not staying.has(item)
+        and staying.any(other => @index.items[other].calendar == @index.items[item].calendar)
+    })
+  }
+
   // "Remove the dead oak" may be the item's own title.
   if not pull.is_firm {
     items.retain(item => find_pull(words_of(@index.items[item].title)) is none)
@@ -99,6 +107,25 @@ fn Reader.pull(edit self, items: [Int], may_take_up: Bool = true) {
   } else if items == @topic {
     // The next motion may be on this item or on the rest, so it has to say which.
     @set_topic([])
+  }
+}
+
+// An amendment that puts off or denies some of a bundle's items takes them out of it.
+fn Reader.pull_by_amendment(edit self, amendment: Motion) {
+  bundle = copy (@main_motion() else return)
+  if bundle.purpose == :main or bundle.aim != :approved or amendment.amends != bundle.id { return }
+  for change in [amendment] + @amendments_in_force(amendment) {
+    words = words_of(change.wording)
+    is_against = find_misgiving(words, @index) is not none
+      or turns_around(words, :approved, @index.titled(bundle.items, words))
+    if not is_against { continue }
+    said = words[..words.find_where(word => word.text == "until") else words.size]
+    items = @index.mentioned(said, bundle.items) + @index.picked_out(said, bundle.items)
+    if not items.is_empty() {
+      @pull(Set.of(items).keys(), may_take_up: false)
+    } else if not @pull_as_told(may_be_several: true) {
+      @floor.remark(@place, :pulled_unknown)
+    }
   }
 }
 

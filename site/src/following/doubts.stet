@@ -18,6 +18,7 @@ fn Reader.note_doubts(edit self, statement: Statement) {
   lists = @cited_lists(statement.words)
   leaving = words_of_leaving(statement.words)
   if lists.is_empty() and leaving.is_empty() { return }
+  if find_pull(statement.words)?.is_all_but == true { return }
   bundle = @bundle_in(statement.sentence)
   moved = bundle?.items else []
   remaining = moved.filter(item => {

@@ -9,6 +9,7 @@ fn Reader.vote(edit self, result: Result) {
   vote = Vote { ending, tally: result.tally?.text else "", about }
   motion = @floor.vote(@place, vote) else return
   if vote.ending != :carried { return }
+  if motion.purpose == :amendment { @pull_by_amendment(motion) }
   if motion.purpose == :delay and @floor.pending.first()?.items == motion.items {
     @floor.clear(:set_aside)
   }
@@ -31,20 +32,24 @@ fn Reader.ending(self, result: Result, about: Purpose?) -> Ending {
 
 // As a motion to approve is, once a substitute motion to deny has carried.
 fn Reader.was_turned_around(self, motion: Motion) -> Bool {
-  if motion.purpose != :main { return false }
+  motion.purpose == :main and @amendments_in_force(motion).any(amendment => {
+    words = words_of(amendment.wording)
+    turns_around(words, motion.aim, @index.titled(motion.items, words))
+  })
+}
 
-  // An amendment to an amendment counts only if that one carried too, which it does later.
-  var in_force: List<Int> = [motion.id]
+// An amendment to an amendment counts only if that one carried too, which it does later.
+fn Reader.amendments_in_force(self, motion: Motion) -> List<Motion> {
+  var in_force = List<Motion>()
   for moment in reverse @floor.log {
     :ended(amendment, _) = moment.event else continue
     amended = amendment.amends else continue
-    if not moment.is_passage() or not in_force.has(amended) { continue }
-    words = words_of(amendment.wording)
-    if turns_around(words, motion.aim, @index.titled(motion.items, words)) { return true }
-    in_force.push(amendment.id)
+    if moment.is_passage() and (amended == motion.id or in_force.any(it => it.id == amended)) {
+      in_force.push(amendment)
+    }
   }
 
-  false
+  in_force
 }
 
 // In "All in favor. Motion failed.", the second sentence needs another motion to be about.

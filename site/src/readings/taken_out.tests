@@ -33,6 +33,28 @@ test "an amendment to postpone an item pulls it, if it carries" {
   )
 }
 
+test "talk after a pull takes nothing more out" {
+  told = each(
+    "Diaz pulled 2b; the minutes were fine.",
+    "Diaz pulled 2b; no questions on the minutes.",
+    "Diaz pulled 2b; 2c stayed in.",
+    "All except 2a and 2c were pulled.",
+    "No items pulled but Ford asked about cost. Diaz pulled 2b.",
+  )
+
+  expect_read(meeting_of("{told} {moved} Carried 5-0."), approved(["2a", "2c"]))
+}
+
+test "a motion may say that no items were pulled but one" {
+  notes = "Chen moved consent with no items pulled except 2c, Diaz seconded. Carried 5-0."
+  expect_read(meeting_of(notes), approved(["2a", "2b"]))
+}
+
+test "she's asked what an amendment puts off, if the page can't find it" {
+  notes = "{moved} Ford moved to amend to postpone the Apex deal. Carried. Carried."
+  expect Review(meeting_of(notes)).fates[1..4].all(fate => fate == :unresolved(:maybe_pulled))
+}
+
 const numbers: List<Text> = ["2a", "2b", "2c"]
 const titles: List<Text> = ["minutes", "bills", "tree contract"]
 const joints: List<Text> = ["; ", "; and ", ";\n", ", ", ",\n", " and ", " and\n"]
@@ -54,6 +76,8 @@ const amendments: List<Text> = [
   "to amend by tabling ~",
   "to amend to refer ~ to staff",
   "to amend to deny ~",
+  "to amend to hold ~",
+  "to amend to send ~ back to staff",
   "an amendment that ~ be postponed",
 ]
 

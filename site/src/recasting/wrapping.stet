@@ -1,4 +1,4 @@
-// Puts a motion back together where its words are on a later line than its mover.
+// Puts a motion or a list of pulls back together where it runs over several lines or clauses.
 part of notes
 
 const motion_cues = Phrases("to, that")
@@ -27,6 +27,34 @@ fn rejoin_motion(edit clauses: List<Clause>, at: Size, index: Index) {
       return
     }
   }
+}
+
+// Gives the pull at `at` the rest of its list, as in "Pulled: bills; tree contract".
+fn rejoin_pull(edit clauses: List<Clause>, at: Size, index: Index) {
+  for next in at + 1..clauses.size {
+    (words, more) = (copy clauses[at].words, copy clauses[next].words)
+    if more.is_empty() { continue }
+    last = words.last() else return
+    is_open = last.text == "and" or (last.ends_phrase and not last.ends_heading())
+    if not is_open or not goes_on_with_pull(words, more, index) { return }
+    absorb(
+      edit clauses,
+      at,
+      next,
+      (if last.ends_phrase { with_comma(words) } else { words }) + more,
+    )
+  }
+}
+
+// After a colon, the list may have things that the page can't find.
+fn goes_on_with_pull(words: [Word], next: [Word], index: Index) -> Bool {
+  pull = find_pull(words) else return false
+  if next[0].text == "no" or has_verb(next) { return false }
+  if read_statement(nowhere, next).is_business() { return false }
+  if index.named(next, none) is :consent_bundle | :the_rest { return false }
+  is_headed = pull.named.any(word => word.ends_heading())
+  names_item = not index.mentioned(next, index.consent_items()).is_empty()
+  names_item or (is_headed and pull.is_firm and not index.is_new_business(next))
 }
 
 // The clauses from `first` to `last` are one sentence, which has these words. Every clause keeps
