@@ -4,6 +4,7 @@ import ../review { Review }
 import ../summary { entries }
 import ./council { brief, top }
 import ./creek { expect_read }
+import ./town { reading_of }
 
 const outline = """
   1. Roll call
@@ -35,4 +36,69 @@ test "each calendar keeps its own vote" {
   grouped = entries(Review(meeting), true).filter(entry => entry.listed.size == 2)
   expect grouped.map(entry => brief(entry))
     == ["2 Approved, Chen / Diaz, 5–0", "4 Approved, Lind / Ford, 3–2"]
+}
+
+// "#" stands for the calendar's number, and "~" for its title.
+const votes: List<Text> = [
+  "Item #. Chen moved approval, Diaz seconded.",
+  "~. Chen moved approval, Diaz seconded.",
+  "#. ~\nMoved by Chen, seconded by Diaz.",
+  "Item #. Chen moved the consent calendar, Diaz seconded.",
+  "Item #. Consent calendar. Chen moved consent, Diaz seconded.",
+  "Item #.\n#a: a question on cost.\nChen moved the consent calendar, Diaz seconded.",
+  "Chen moved the ~, Diaz seconded.",
+  "Chen moved to approve item #, Diaz seconded.",
+]
+
+const with_pull: List<Text> = [
+  "Diaz pulled #b. Chen moved the rest, Diaz seconded.",
+  "Item #. Diaz pulled #b. #b: Chen moved to table it. Carried. Chen moved consent, Diaz seconded.",
+  "Chen moved consent except #b, Diaz seconded.",
+  "Item #. Diaz pulled item b. Chen moved the rest, Diaz seconded.",
+]
+
+data Sitting { form: u8, has_pull: Bool, passes: Bool }
+
+test "each calendar gets its own vote and no other, in either order" (
+  sittings: [Sitting?; 2],
+  is_reversed: Bool,
+  has_roof: Bool,
+) {
+  var notes = "", rows: List<List<Text>> = [[], []]
+  for at in if is_reversed { [1, 0] } else { [0, 1] } {
+    sitting = sittings[at] else continue
+    (number, title) = [(2, "Consent calendar"), (4, "Water district consent calendar")][at]
+    forms = if sitting.has_pull { with_pull } else { votes }
+    told = forms[sitting.form % forms.size].replace("#", "{number}").replace("~", title)
+    notes.add("{told} {if sitting.passes { "Carried {5 - at}-{at}" } else { "Failed 2-3" }}.\n")
+    if has_roof { notes.add("Item 3 tabled.\n") }
+
+    passed = approved(number, by: "Chen / Diaz, {5 - at}–{at}")
+    if sitting.passes {
+      rows[at] = passed.first_items(if sitting.has_pull { 1 } else { 2 })
+    }
+  }
+
+  // After one has failed, a motion may be a second try, so she may be asked.
+  found = reading_of(meeting_of(notes)).filter(row => row.contains("Approved"))
+  expected = rows.flatten()
+  expect (notes, found.filter(row => not expected.has(row))) == (notes, [])
+  if not notes.contains("Failed") { expect (notes, found) == (notes, expected) }
+}
+
+test "she's asked which calendar it was, and the one that she picks gets the vote" {
+  var meeting = meeting_of(
+    each(
+      "Consent. {vote}",
+      "Chen moved consent, Diaz seconded. Carried 5-0.",
+      "Item 3. Debated.\nChen moved the remaining items, Diaz seconded. Carried 5-0.",
+    )
+  )
+
+  expect_read(meeting, ["2a 2b or 4a 4b?"])
+  review = Review(meeting)
+  fork = review.forks.values()[0]
+  (number, items) = each((2, fork.discussed), (4, fork.other))
+  meeting.mark(fork.place, :motion_on(items.map(item => copy review.items[item].key)))
+  expect_read(meeting, approved(number))
 }
