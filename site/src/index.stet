@@ -10,15 +10,17 @@ import ./sidetracks { name_size, sidetrack_in }
 import ./words { Phrases, Span, Word, words_of }
 
 part naming/asides
+part naming/calendars
 part naming/turns
 
 pub type Naming =
   | nothing
   // `is_cited` is true if they were named by number, and not by title.
   | these(items: List<Int>, is_cited: Bool)
-  | consent_bundle
+  // These two have the items of each calendar that may be meant.
+  | consent_bundle(items: List<Int>)
   // As in "the remaining items".
-  | the_rest
+  | the_rest(items: List<Int>)
   // A number that the agenda doesn't have, or words that fit several items.
   | doubtful(guess: Int?)
 
@@ -32,6 +34,9 @@ pub type Index {
   pub readonly items: List<Item> = [],
   titles: List<Title> = [],
   numbers: List<List<Text>> = [],
+  // The items of each consent calendar, and for each item the words of its calendar's title.
+  calendars: List<List<Int>> = [],
+  calendar_titles: List<List<Text>> = [],
 }
 
 pub fn Index.new(items: [Item]) -> Index {
@@ -41,6 +46,15 @@ pub fn Index.new(items: [Item]) -> Index {
 }
 
 pub fn Index.add(edit self, item: Item) -> Int {
+  if item.is_consent() {
+    if @calendars.last().map(it => @items[it[0]].calendar == item.calendar) != true {
+      @calendars.push([])
+    }
+
+    @calendars[@calendars.size - 1].push(@items.size)
+  }
+
+  @calendar_titles.push(words_of(item.calendar?.title else "").map(word => word.text))
   @items.push(item)
   @titles.push(Title(item))
   @numbers.push(parts_of(item.number))
@@ -48,7 +62,7 @@ pub fn Index.add(edit self, item: Item) -> Int {
 }
 
 pub fn Index.all(self) -> List<Int> { List.filled_by(@items.size, item => item) }
-pub fn Index.consent_items(self) -> List<Int> { @all().filter(item => @items[item].is_consent()) }
+pub fn Index.consent_items(self) -> List<Int> { @calendars.flatten() }
 
 pub fn Index.adjournment(self) -> Int? {
   @items.find_last_where(item => adjournment.are_in(words_of(item.title)))
@@ -67,19 +81,22 @@ pub fn Index.has_a_whole_title(self, words: [Word]) -> Bool {
   @titles.any(title => title.is_whole_in(words))
 }
 
-// Those of the words that are in the title or the description of one of the items.
+// Those of the words that are in the title or the description of one of the items, or that tell its
+// calendar from another.
 pub fn Index.titled(self, items: [Int], words: [Word]) -> List<Text> {
-  words.filter(word => items.any(item => @titles[item].has(word))).map(word => word.text)
+  words
+    .filter(word => items.any(item => @titles[item].has(word) or @tells_apart(word, item)))
+    .map(word => word.text)
 }
 
 // `current` is the item under discussion, which wins a tie.
 pub fn Index.named(self, words: [Word], current: Int?) -> Naming {
   cited = @first_list(@citations_in(words, current), words)
-  if @names_consent(words, cited) { return :consent_bundle }
+  if @names_consent(words, cited) { return :consent_bundle(@calendars_named(words, cited)) }
   if not cited.is_empty()
       and wholes.find(words) is some(whole)
       and @is_beside(whole, words, cited) {
-    if @is_consent(cited[0]) { return :the_rest }
+    if @is_consent(cited[0]) { return :the_rest(@consent_items()) }
     if find_pull(words)?.is_exception == true { return :doubtful(none) }
   }
 
@@ -90,7 +107,7 @@ pub fn Index.named(self, words: [Word], current: Int?) -> Naming {
     return if is_exact { :these(items, true) } else { :doubtful(none) }
   }
 
-  if rest_words.are_in(words) and has_only_filler(words) { return :the_rest }
+  if rest_words.are_in(words) and has_only_filler(words) { return :the_rest(@consent_items()) }
   several = @described_in_turn(words, @all())
   if several.size > 1 { return :these(several, false) }
   one_of(best_titles(@titles, @all(), words), current, is_cited: false)
@@ -124,7 +141,8 @@ fn Index.names_consent(self, words: [Word], cited: [Citation]) -> Bool {
   cites_one = cited is [first, ..] and @is_consent(first)
   if cites_one and not consensus.are_in(words) and @is_beside(word, words, cited) { return true }
 
-  is_meant = consent.are_in(words) or (has_only_filler(words) and not consensus.are_in(words))
+  others = words.filter(it => not bundle.any(item => @tells_apart(it, item)))
+  is_meant = consent.are_in(words) or (has_only_filler(others) and not consensus.are_in(words))
 
   // "Consent item 4c" and "4c from the consent calendar" name only that item.
   is_narrowed = cites_one and cited[0].at <= word.end + 2

@@ -26,12 +26,12 @@ test "items are named by number or by title" {
 
 test "the consent bundle" {
   for text in ["the consent calendar", "Consent", "Item 2", "consent as listed"] {
-    expect named(text) == :consent_bundle
+    expect named(text) == :consent_bundle([1, 2, 3])
   }
 
   expect named("consent item 2c") == :these([3], true)
   expect named("consent items 2a and 2b") == :these([1, 2], true)
-  expect named("the remaining items") == :the_rest
+  expect named("the remaining items") == :the_rest([1, 2, 3])
   expect named("to grant planning consent") == :nothing
   expect named("to transfer the fund balance") == :nothing
 }

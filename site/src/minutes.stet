@@ -32,6 +32,7 @@ part following/topics
 part following/mentions
 part following/agenda_changes
 part following/bundles
+part following/calendars
 part following/doubts
 part following/motions
 part following/wordless
@@ -113,6 +114,8 @@ type Reader {
   is_change: Bool = false,
   // A heading in the notes that names no item. It gives a title to the motion that follows.
   heading: Text = "",
+  // An item of each consent calendar that the notes have had a word of, such as "water".
+  hinted: List<Int> = [],
   // The id of a main motion that's pending only because its item was reopened.
   revived: Int? = none,
   // The ids of the motions that would approve only because they have no words.
@@ -241,6 +244,7 @@ fn Reader.read(edit self, statement: Statement) {
   @note_doubts(statement)
   for item in @moved_from_bundle(statement, stage, since) { @note_doubt(item) }
   @note_members(statement)
+  @hinted.extend(@index.calendars_hinted(statement.words))
 
   // Each line gets a moment, so that the page can say what was pending during it.
   if @floor.log.last()?.place.line != @place.line { @floor.remark(@place, :discussion) }

@@ -122,7 +122,7 @@ fn Placer.items_named(self, at: Size, deed: Deed, context: Context) -> List<Int>
 
   mentioned = @index.mentioned(deed.object, @index.all())
   match @index.named(deed.object, current) {
-    :consent_bundle => @index.consent_items()
+    :consent_bundle(items) => items
     _ if not mentioned.is_empty() => mentioned
     :these(items, _) => items
     :nothing if @index.picked_out(deed.object, @index.all()) is [item] => [item]

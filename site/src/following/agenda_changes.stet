@@ -58,7 +58,7 @@ fn Reader.is_agenda_change(self, statement: Statement) -> Bool {
   naming = @named(said)
   is_business = statement.result is not none
     or (statement.proposal is not none and not is_item_moved(statement))
-  if is_business and naming is :consent_bundle | :the_rest { return false }
+  if is_business and naming is :consent_bundle(_) | :the_rest(_) { return false }
 
   named = @items_of(naming) + @index.mentioned(said, @index.all())
   others = @index.all().filter(item => {

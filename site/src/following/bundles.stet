@@ -7,6 +7,12 @@ fn Reader.take_pulls(edit self, words: [Word]) -> List<Word> {
   bundled = @index.all().filter(item => @is_bundled_now(item))
   var items = @index.mentioned(pull.named, bundled)
 
+  // Another calendar may have its own "minutes", or its own item b.
+  if @index.has_several_calendars() and @calendar_under_discussion() is some(calendar) {
+    near = @index.mentioned(pull.named, calendar)
+    items = bundled.filter(item => items.has(item) or near.has(item))
+  }
+
   if items.is_empty() and pull.is_firm and pull.is_exception {
     items = @index.picked_out(pull.named, bundled)
   }
@@ -165,7 +171,7 @@ fn Reader.was_bundled(self, item: Int) -> Bool {
 
 // Dealing with an item on its own takes it out of a bundle that has yet to be voted on.
 fn Reader.take_apart(edit self, items: [Int]) {
-  is_whole_bundle = items == @index.consent_items() or @main_motion()?.items == items
+  is_whole_bundle = @index.is_calendar(items) or @main_motion()?.items == items
   for item in items {
     if @is_waiting(item) and not is_whole_bundle { @floor.remark(@place, :pulled(item)) }
   }

@@ -30,7 +30,7 @@ fn Reader.note_doubts(edit self, statement: Statement) {
     // To list a whole bundle singles out nothing.
     is_whole = items == moved
       or (items == remaining and bundle?.place == @place)
-      or items == @index.consent_items()
+      or @index.is_calendar(items)
     if is_whole and items.size > 1 { continue }
     for item in items {
       if remaining.has(item) or (not moved.has(item) and @is_waiting(item)) { @note_doubt(item) }
@@ -63,7 +63,7 @@ fn Reader.answer_on(self, item: Int) -> Bool? {
 
 // The lists of items that the words cite, apart from those that they say stayed in.
 fn Reader.cited_lists(self, words: [Word]) -> List<List<Int>> {
-  lists = @index.lists(words, @current()).filter(list => {
+  lists = @index.lists(words, @item_at_hand()).filter(list => {
     lead = words[..list[0].at].filter(word => word.text is not "item" | "items")
     is_included = lead is [.., before, last] and last.text == "including" and before.ends_phrase
     is_in = is_included or staying_before.begin(lead.last_items(2))
@@ -86,7 +86,7 @@ fn Reader.bundle_in(self, sentence: Place) -> Motion? {
 // Whether a motion on several items is on just those, as "2a and 2b" is. The whole calendar or a
 // range may still be written down after one of its items has left it.
 fn Reader.picks_out(self, items: [Int], draft: Draft) -> Bool {
-  if items == @topic and items != @index.consent_items() and not @has_new_doubt() { return true }
+  if items == @topic and not @index.is_calendar(items) and not @has_new_doubt() { return true }
   has_range = @index.lists(draft.words, @current())
     .any(list => { Set.of(list.map(citation => citation.at)).size < list.size })
 
@@ -103,5 +103,5 @@ fn Reader.has_new_doubt(self) -> Bool {
 }
 
 fn Reader.is_on_consent(self) -> Bool {
-  @topic.size > 1 and @topic == @index.consent_items() and @topic.any(item => @is_waiting(item))
+  @topic.size > 1 and @index.is_calendar(@topic) and @topic.any(item => @is_waiting(item))
 }

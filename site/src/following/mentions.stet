@@ -15,6 +15,9 @@ data Mention { place: Place, items: List<Int> }
 // outcome, and hasn't plainly turned to another, what it moves is in question.
 fn Reader.weigh_turn(edit self, statement: Statement, since: Size) {
   @follow_turning_motion()
+
+  // She's already being asked which calendar it's on.
+  if @floor.log[since..].any(it => it.event is :remark(:in_question(_))) { return @discuss(@topic) }
   moved = @moved_since(since, statement)
   items = moved else @topic
   if items == @discussed { return @discuss(items) }
@@ -103,8 +106,8 @@ fn Reader.is_made_on(self, statement: Statement, items: [Int]) -> Bool {
 
   // A bundle isn't another item than one of its own, and "the remaining items" are no mention.
   is_whole = match @named(said) {
-    :the_rest if items.any(item => not @index.items[item].is_consent()) => true
-    :the_rest | :consent_bundle =>
+    :the_rest(_) if items.any(item => not @index.items[item].is_consent()) => true
+    :the_rest(_) | :consent_bundle(_) =>
       not @discussed.is_empty() and @discussed.all(item => items.has(item))
     else => false
   }
@@ -129,8 +132,8 @@ fn Reader.is_made_on(self, statement: Statement, items: [Int]) -> Bool {
 fn Reader.as_picked(self, naming: Naming) -> Naming {
   items = @picked() else return naming
   if items == @items_of(naming) { return naming }
-  if items.size > 1 and items == @index.consent_items() {
-    :consent_bundle
+  if items.size > 1 and @index.is_calendar(items) {
+    :consent_bundle(items)
   } else {
     :these(items, true)
   }

@@ -227,6 +227,7 @@ fn Reader.move(edit self, draft: Draft) {
   kind = if purpose.is_main { @kind_of_main(items, draft.naming) } else { purpose }
   is_itemized = kind == :regrouped or (kind == :bundle and @picks_out(items, draft))
   if not @is_pending(items) and not @is_change { @floor.clear(:unrecorded) }
+  if kind.is_main or draft.naming is not :the_rest(_) { @ask_which_calendar(draft.naming, meant) }
   if kind is :main | :delay { @take_apart(items) }
   if kind.is_main or @floor.pending.is_empty() { @set_topic(items) }
   if draft.is_wordless and draft.intent.aim == :approved { @wordless.push(draft.motion.id) }
@@ -311,7 +312,7 @@ fn Reader.is_substitute(self, draft: Draft) -> Bool {
 }
 
 fn Reader.kind_of_main(self, items: [Int], naming: Naming) -> Purpose {
-  is_consent = naming is :consent_bundle | :the_rest
+  is_consent = naming is :consent_bundle(_) | :the_rest(_)
   if items.size == 1 and not is_consent { return :main }
   is_regrouped = naming is :these(_, _) and items.all(item => @was_pulled(item))
   if is_regrouped { :regrouped } else { :bundle }

@@ -20,7 +20,7 @@ fn Reader.read_result(edit self, result: Result, statement: Statement) {
   naming = if has_pull {
     @named_beside_pull(result, gist)
   } else if @is_on_consent_beside(result) {
-    Naming.consent_bundle
+    Naming.consent_bundle(@main_motion()?.items else [])
   } else if @is_on_consent() and @may_leave_out(result) {
     Naming.doubtful(none)
   } else {
@@ -117,7 +117,7 @@ fn Reader.is_on_pending(self, naming: Naming) -> Bool {
 fn Reader.is_on_consent_beside(self, result: Result) -> Bool {
   result.is_vote()
     and @marked_item() is none
-    and @main_motion()?.items == @index.consent_items()
+    and @index.is_calendar(@main_motion()?.items else [])
     and @index.mentions_in_passing(result.subject)
     and instead_of_approval(result.subject, []) is none
 }
@@ -206,7 +206,7 @@ fn approves_instead(result: Result, draft: Draft, latest: Motion) -> Bool {
 fn Reader.says_more_than_count(self, draft: Draft, latest: Motion) -> Bool {
   said = draft.gist.filter(word => not vote_talk.has(word) and not deliberation.has(word))
   not @new_keywords(Draft { ..draft, words: said }, latest).is_empty()
-    and draft.naming is not :consent_bundle | :the_rest
+    and draft.naming is not :consent_bundle(_) | :the_rest(_)
 }
 
 // "After debate, carried" is about the motion, and "Stop sign: carried" is only if it mentions one.
@@ -262,7 +262,9 @@ fn Reader.read_outcome(edit self, outcome: Outcome, result: Result, draft: Draft
   }
 
   if outcome is :withdrawn | :not_reached | :no_action | :noted {
-    return @settle(if draft.naming == :the_rest { @unmentioned() } else { items }, outcome)
+    if draft.naming is :the_rest(_) { return @settle(@unmentioned(), outcome) }
+    @ask_which_calendar(draft.naming, items)
+    return @settle(items, outcome)
   }
 
   // "Ford referred to the map" decides nothing.

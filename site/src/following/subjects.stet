@@ -69,10 +69,16 @@ fn object_of(words: [Word]) -> [Word] {
 fn Reader.named_by_object(self, words: [Word]) -> Naming {
   if @index.mentions_in_passing(words) {
     whole = @named(words)
-    if whole is :consent_bundle | :the_rest { return whole }
+    if whole is :consent_bundle(_) | :the_rest(_) { return whole }
   }
 
-  @named(object_of(words))
+  // The name of "the consent calendar for the water district" goes on past its object.
+  object = @named(object_of(words))
+  if object is :consent_bundle(_) and @named(words) is :consent_bundle(items) {
+    :consent_bundle(items)
+  } else {
+    object
+  }
 }
 
 // The rest of the words may mention other items, so they count only if the object names none.
@@ -82,10 +88,10 @@ fn Reader.named_by_motion(self, words: [Word], object: Naming, intent: Intent) -
   if intent == (Intent { purpose: :main })
       and @is_on_consent()
       and @index.mentions_in_passing(words) {
-    return :consent_bundle
+    return :consent_bundle(@topic)
   }
 
-  is_final = intent.purpose == :delay or object is :these(_, _) | :consent_bundle
+  is_final = intent.purpose == :delay or object is :these(_, _) | :consent_bundle(_)
   if is_final { object } else { @named(words) }
 }
 
@@ -100,10 +106,10 @@ fn Reader.items_moved(self, draft: Draft) -> List<Int> {
     :these([item], false) if begins_with_agenda(draft.words) => [item]
     // A motion may echo another item's title by chance.
     :these([_], false) if draft.is_announced or @fits_topic(draft) => @topic
-    :the_rest if draft.intent.purpose == :delay => @unmentioned()
+    :the_rest(_) if draft.intent.purpose == :delay => @unmentioned()
     // A pull only keeps an item out of a main motion, so a motion to put off has to leave it out.
-    :consent_bundle if draft.intent.purpose == :delay =>
-      @index.consent_items().filter(item => not @is_left_out_here(item))
+    :consent_bundle(items) if draft.intent.purpose == :delay =>
+      items.filter(item => not @is_left_out_here(item))
     else => @items_of(draft.naming)
   }
 }

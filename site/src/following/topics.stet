@@ -73,14 +73,19 @@ fn starts_with_number(words: [Word]) -> Bool {
   words.first() is some(first) and (first.text is "item" | "items" or first.text[0].is_digit())
 }
 
-fn Reader.named(self, words: [Word]) -> Naming { @index.named(words, @current()) }
+fn Reader.named(self, words: [Word]) -> Naming {
+  match @index.named(words, @current()) {
+    :consent_bundle(items) => :consent_bundle(@calendar_meant(items, words))
+    :the_rest(items) => :the_rest(@calendar_meant(items, words))
+    naming => naming
+  }
+}
 
 // The items that a naming picks out. It's empty if there's any doubt.
 fn Reader.items_of(self, naming: Naming) -> List<Int> {
   match naming {
-    :these(items, _) => items
-    :consent_bundle => @index.consent_items()
-    :the_rest => @index.consent_items().filter(item => not @was_bundled(item))
+    :these(items, _) | :consent_bundle(items) => items
+    :the_rest(items) => items.filter(item => not @was_bundled(item))
     :nothing | :doubtful(_) => []
   }
 }
@@ -88,7 +93,7 @@ fn Reader.items_of(self, naming: Naming) -> List<Int> {
 fn Reader.turn_to(edit self, naming: Naming, words: [Word]) {
   is_heading = words.last() is some(last) and last.ends_heading() and not keywords(words).is_empty()
   match naming {
-    :these(_, _) | :consent_bundle => @take_up(@items_of(naming))
+    :these(_, _) | :consent_bundle(_) => @take_up(@items_of(naming))
     :doubtful(guess) => @lose_topic(written(words), guess else @last_item)
     :nothing if is_heading and @floor.pending.is_empty() => @lose_topic(written(words), @last_item)
     else => {}

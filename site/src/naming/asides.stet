@@ -79,7 +79,7 @@ pub fn Index.mentions_in_passing(self, words: [Word]) -> Bool {
 pub fn Index.without_asides(self, words: [Word], naming: Naming) -> List<Word> {
   var kept = List<Word>(), from = 0
   for at, list in @lists(words, none) {
-    is_object = at == 0 and naming is not :consent_bundle | :the_rest
+    is_object = at == 0 and naming is not :consent_bundle(_) | :the_rest(_)
     if is_object or not @is_consent(list[0]) or not @is_in_passing(words, list) { continue }
     start = start_of(words, list)
     cue = if start > 0 and not words[start - 1].ends_phrase { start - 1 } else { start }

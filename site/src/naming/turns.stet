@@ -82,6 +82,7 @@ fn Index.name_part_end(self, words: [Word], at: Size, items: [Int], cited: [Cita
     or items.any(item => @titles[item].has_own(word))
     or (items.all(item => @items[item].is_consent())
       and word.text is "consent" | "calendar" | "agenda")
+    or items.any(item => @tells_apart(word, item))
   if is_name { at + 1 } else { name_filler.end_at(words, at) }
 }
 
@@ -109,10 +110,9 @@ pub fn Index.is_new_business(self, sentence: [Word]) -> Bool {
   if last.ends_heading() and not keywords(sentence).is_empty() { return true }
   end = sentence.find_where(word => word.ends_heading()).map(at => at + 1) else sentence.size
   items = match @named(sentence[..end], none) {
-    :these(items, _) => items
-    :consent_bundle => @consent_items()
+    :these(items, _) | :consent_bundle(items) => items
     :doubtful(_) => return sentence[0].text == "item"
-    :nothing | :the_rest => return false
+    :nothing | :the_rest(_) => return false
   }
 
   @names_in(sentence, items).any(name => name.start == 0 and name.end == sentence.size)

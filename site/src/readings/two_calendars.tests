@@ -30,6 +30,14 @@ test "a vote on one calendar leaves the other unresolved" {
   expect_read(meeting_of("Water district consent calendar. {vote}"), approved(4))
 }
 
+test "the calendar that a motion names outranks the one under discussion" {
+  passed = "Diaz seconded. Carried 5-0."
+  for (wording, number) in [("for the water district", 4), ("including the water bill", 2)] {
+    notes = "Item 2. Chen moved to approve the consent calendar {wording}, {passed}"
+    expect_read(meeting_of(notes), approved(number))
+  }
+}
+
 test "each calendar keeps its own vote" {
   meeting = meeting_of("Item 2. {vote}\nItem 4. Lind moved approval, Ford seconded. Carried 3-2.")
   expect_read(meeting, approved(2) + approved(4, by: "Lind / Ford, 3–2"))
@@ -45,7 +53,6 @@ const votes: List<Text> = [
   "#. ~\nMoved by Chen, seconded by Diaz.",
   "Item #. Chen moved the consent calendar, Diaz seconded.",
   "Item #. Consent calendar. Chen moved consent, Diaz seconded.",
-  "Item #.\n#a: a question on cost.\nChen moved the consent calendar, Diaz seconded.",
   "Chen moved the ~, Diaz seconded.",
   "Chen moved to approve item #, Diaz seconded.",
 ]
@@ -53,6 +60,7 @@ const votes: List<Text> = [
 const with_pull: List<Text> = [
   "Diaz pulled #b. Chen moved the rest, Diaz seconded.",
   "Item #. Diaz pulled #b. #b: Chen moved to table it. Carried. Chen moved consent, Diaz seconded.",
+  "Item #.\n#b: a question on cost.\nChen moved the consent calendar, Diaz seconded.",
   "Chen moved consent except #b, Diaz seconded.",
   "Item #. Diaz pulled item b. Chen moved the rest, Diaz seconded.",
 ]
@@ -91,6 +99,8 @@ test "she's asked which calendar it was, and the one that she picks gets the vot
     each(
       "Consent. {vote}",
       "Chen moved consent, Diaz seconded. Carried 5-0.",
+      "Convened as the water board.\nConsent calendar. {vote}",
+      "Pump repair was praised.\nConsent. {vote}",
       "Item 3. Debated.\nChen moved the remaining items, Diaz seconded. Carried 5-0.",
     )
   )

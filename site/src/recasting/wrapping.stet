@@ -51,7 +51,7 @@ fn goes_on_with_pull(words: [Word], next: [Word], index: Index) -> Bool {
   pull = find_pull(words) else return false
   if next[0].text == "no" or has_verb(next) { return false }
   if read_statement(nowhere, next).is_business() { return false }
-  if index.named(next, none) is :consent_bundle | :the_rest { return false }
+  if index.named(next, none) is :consent_bundle(_) | :the_rest(_) { return false }
   is_headed = pull.named.any(word => word.ends_heading())
   names_item = not index.mentioned(next, index.consent_items()).is_empty()
   names_item or (is_headed and pull.is_firm and not index.is_new_business(next))
