@@ -1,0 +1,25 @@
+// A numbered list in the notes names no item.
+import ../review { Review }
+import ./creek { expect_read }
+import ./voters { meeting_of }
+
+const lost_roof = "Item 3. Lind moved approval, Ford seconded. Failed 2-3."
+const vote = "Chen moved approval, Diaz seconded. Carried 5-0."
+const rows: List<Text> = ["3 Motion failed, Lind / Ford, 2–3", "4 Approved, Chen / Diaz, 5–0"]
+
+test "three bids leave the vote to the item that they're for" {
+  bids = "1. Apex $4,000\n2. Best $5,000\n3. Cole $6,000"
+  meeting = meeting_of("{lost_roof}\nItem 4. Three bids came in.\n{bids}\n{vote}")
+  expect_read(meeting, rows)
+  expect Review(meeting).fates[..4].all(fate => fate == :unresolved(:unmentioned))
+}
+
+test "notes that go by the agenda's numbers are still read so" {
+  notes =
+    "1. All present.\n2. {vote}\n3. Debated.\n4. Lind moved approval, Ford seconded. Carried 3-2."
+  calendar = ["2a", "2b", "2c"].map(number => "{number} Approved, Chen / Diaz, 5–0")
+  expect_read(
+    meeting_of("{each("", "Minutes of January 5\n", "Roll call\n")}{notes}"),
+    ["1 Noted"] + calendar + ["4 Approved, Lind / Ford, 3–2"],
+  )
+}
