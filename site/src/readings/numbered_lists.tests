@@ -1,5 +1,6 @@
 // A numbered list in the notes names no item.
 import ../review { Review }
+import ../summary { actions }
 import ./creek { expect_read }
 import ./voters { meeting_of }
 
@@ -22,4 +23,42 @@ test "notes that go by the agenda's numbers are still read so" {
     meeting_of("{each("", "Minutes of January 5\n", "Roll call\n")}{notes}"),
     ["1 Noted"] + calendar + ["4 Approved, Lind / Ford, 3–2"],
   )
+}
+
+const marks: List<Text> = ["#. ", "#) ", "(#) ", "#: ", "# - ", "  #. ", "# "]
+
+const entries: List<Text> = [
+  "Apex $4,000",
+  "Best, $5,000. Two weeks.",
+  "Cole withdrew its bid",
+  "Dunn\n   includes gates",
+  "Ford asked about cost",
+  "Moss recused",
+]
+
+type Entries = List<u8> where 1 <= it.size <= 7
+
+test "a numbered list under an item is read as its bullets would be" (
+  picks: Entries,
+  mark: u8,
+  is_after_motion: Bool,
+  heading: u8,
+) {
+  var numbered = "", bulleted = ""
+  for at, pick in picks {
+    entry = entries[pick % entries.size]
+    numbered.add("{marks[mark % marks.size].replace("#", "{at + 1}")}{entry}\n")
+    bulleted.add("- {entry}\n")
+  }
+
+  opening = ["Item 4.", "Dog park fence", "Consent calendar", "Snowplow:"][heading % 4]
+  (before, after) = if is_after_motion {
+    ("Chen moved approval.\n", "Carried.")
+  } else {
+    ("", "Chen moved approval. Carried.")
+  }
+
+  [notes, plain] = [numbered, bulleted].map(it => "{lost_roof}\n{opening}\n{before}{it}{after}")
+    else panic("there are two")
+  expect (notes, actions(Review(meeting_of(notes)))) == (notes, actions(Review(meeting_of(plain))))
 }
