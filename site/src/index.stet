@@ -89,6 +89,31 @@ pub fn Index.titled(self, items: [Int], words: [Word]) -> List<Text> {
     .map(word => word.text)
 }
 
+// Whether the words have one from the title of an item, or a heading, that has this number.
+pub fn Index.has_title_word(self, number: Word, words: [Word]) -> Bool {
+  said = keywords(words)
+  @numbered(number).any(item => {
+    is_heading = @numbers[item].size > 1
+    headings = "{@items[item].section} {@items[item].calendar?.title else ""}"
+    @titles[item].is_whole_in(words)
+      or said.any(keyword => @titles[item].has_keyword(keyword))
+      or (is_heading and keywords(words_of(headings)).any(keyword => said.has(keyword)))
+  })
+}
+
+// Whether the words end as the heading does that's over an item with this number.
+pub fn Index.is_section_of(self, words: [Word], number: Word) -> Bool {
+  said = words.map(word => word.text)
+  @numbered(number).any(item => {
+    section = words_of(@items[item].section).map(word => word.text)
+    not section.is_empty() and said.ends_with(section)
+  })
+}
+
+fn Index.numbered(self, number: Word) -> List<Int> {
+  citations([number], @numbers, []).flat_map(citation => citation.items)
+}
+
 // `current` is the item under discussion, which wins a tie.
 pub fn Index.named(self, words: [Word], current: Int?) -> Naming {
   cited = @first_list(@citations_in(words, current), words)

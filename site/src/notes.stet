@@ -5,6 +5,7 @@ import ./bodies { hosts_in, with_bodies }
 import ./citations { with_plain_numbers }
 import ./cues { Act, time_at }
 import ./deeds { Deed, find_deeds }
+import ./durations { counts_time }
 import ./floor { Place }
 import ./headings { ends_list, has_movers }
 import ./index { Index }
@@ -13,7 +14,7 @@ import ./keywords { keywords }
 import ./labels { without_labels }
 import ./listing { listing_in }
 import ./names { has_name, remove_span }
-import ./numbering { read_numbering }
+import ./numbering { is_number, read_numbering }
 import ./pairs { find_pair }
 import ./pulls { find_pull, has_verb }
 import ./results {
@@ -27,6 +28,7 @@ import ./tally { find_tally }
 import ./words { Phrases, Span, Word, bracket_end, words_of }
 
 part split_votes
+part recasting/bullets
 part recasting/withdrawals
 part recasting/wrapping
 
@@ -127,6 +129,7 @@ pub fn written_clauses(text: Str, index: Index, heading: [Text], roster: Roster)
 
 // Puts the clauses as a clerk would who wrote each thing out plainly, in a sentence of its own.
 pub fn recast(take clauses: List<Clause>, index: Index) -> List<Clause> {
+  drop_list_numbers(edit clauses, index)
   for at in 0..clauses.size { drop_other_withdrawal(edit clauses, at, index) }
   for at in 0..clauses.size {
     rejoin_motion(edit clauses, at, index)

@@ -31,14 +31,7 @@ const unnamed_movers = Phrases("he, she, they, mover, maker, movers")
 
 fn drop_other_withdrawal(edit clauses: List<Clause>, at: Size, index: Index) {
   words = copy clauses[at].words
-  verb = withdrawing.find(words) else return
-  verdict = read_statement(nowhere, words).result?.verdict
-  if verdict is not some(:ruled_out | :became(:withdrawn)) { return }
-
-  motions = clauses[..at + 1]
-    .map(clause => read_clause(nowhere, clause.words, index))
-    .filter(statement => statement.proposal is not none)
-  span = other_withdrawal(words, verb, motions, index) else return
+  span = find_other_withdrawal(words, clauses[..at], index) else return
   if words[span.start..span.end].any(word => word.text is "second" | "2nd") {
     clauses[at].withdrawn_second = words
   }
@@ -47,7 +40,16 @@ fn drop_other_withdrawal(edit clauses: List<Clause>, at: Size, index: Index) {
   if deliberation.cover(clauses[at].words) { clauses[at].words.clear() }
 }
 
-// The words to leave out. `motions` are those that have been made so far.
+// The words to leave out.
+fn find_other_withdrawal(words: [Word], earlier: [Clause], index: Index) -> Span? {
+  verb = try withdrawing.find(words)
+  own = read_clause(nowhere, words, index)
+  if own.result?.verdict is not some(:ruled_out | :became(:withdrawn)) { return none }
+  statements = earlier.map(clause => read_clause(nowhere, clause.words, index)) + [own]
+  other_withdrawal(words, verb, statements.filter(it => it.proposal is not none), index)
+}
+
+// `motions` are those that have been made so far.
 fn other_withdrawal(words: [Word], verb: Span, motions: [Statement], index: Index) -> Span? {
   phrase = phrase_around(words, verb.start)
   (lead, rest) = (words[phrase.start..verb.start], words[verb.end..phrase.end])
