@@ -1,6 +1,7 @@
 // Finds where the notes name items by number, as in "item 7" or "4a through 4e".
 import ./durations { counts_time }
 import ./numbering { is_number, is_part, parts_of }
+import ./wards { is_wards_number }
 import ./words { Phrases, Word }
 
 // `items` has the items that a number could mean. It has several for the number of a heading, and
@@ -121,7 +122,10 @@ fn is_cited(words: [Word], at: Size, continues_list: Bool) -> Bool {
   word = words[at]
   parts = parts_of(word.text.trim_prefix("#"))
   if parts.is_empty() or not parts.all(part => is_part(part)) { return false }
-  if units.begin(words[at + 1..]) or counts_time(words, at) { return false }
+  if units.begin(words[at + 1..]) or counts_time(words, at) or is_wards_number(words, at) {
+    return false
+  }
+
   if is_introduced(words, at) { return true }
 
   is_tally = word.text.has('-') and parts.all(part => is_number(part))

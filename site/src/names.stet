@@ -23,6 +23,7 @@ pub fn name_end(words: [Word], start: Size) -> Size {
   while words.get(end) is some(word) and end < start + 4 and could_be_name(word) {
     is_alone = word.ends_phrase or words.get(end + 1)?.text is none | some("to" | "that" | "and")
     if not (word.is_capitalized() or (end == start and is_alone)) { break }
+    if end > start and word.opens_bracket() { break }
     end += 1
     if word.ends_phrase { break }
   }
@@ -39,6 +40,7 @@ pub fn name_start(words: [Word], end: Size) -> Size {
     if word.ends_phrase or not could_be_name(word) { break }
     if not (word.is_capitalized() or (start == end and is_alone)) { break }
     start -= 1
+    if word.opens_bracket() { break }
   }
 
   start

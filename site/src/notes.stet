@@ -4,12 +4,12 @@ import ./ballots { find_poll, has_uncounted }
 import ./bodies { hosts_in, with_bodies }
 import ./citations { with_plain_numbers }
 import ./cues { Act, time_at }
-import ./deeds { Deed, find_deeds }
+import ./deeds { Deed, find_deeds, is_idle }
 import ./durations { counts_time }
 import ./floor { Place }
 import ./headings { ends_list, has_movers }
 import ./index { Index }
-import ./intent { deliberation, intent_of }
+import ./intent { deliberation, intent_of, is_motion_verb }
 import ./keywords { keywords }
 import ./labels { without_labels }
 import ./listing { listing_in }
@@ -25,10 +25,12 @@ import ./roster { Roster }
 import ./spacing { with_names_apart }
 import ./statement { Proposal, Statement, read_paired, read_statement }
 import ./tally { find_tally }
+import ./wards { ward_end }
 import ./words { Phrases, Span, Word, bracket_end, words_of }
 
 part split_votes
 part recasting/bullets
+part recasting/remarks
 part recasting/withdrawals
 part recasting/wrapping
 
@@ -153,6 +155,10 @@ fn with_time(deeds: [Deed], line: Str) -> List<Deed> {
 }
 
 fn read_clause(place: Place, words: [Word], index: Index) -> Statement {
+  read_plain_clause(place, without_remarks(words, index), index)
+}
+
+fn read_plain_clause(place: Place, words: [Word], index: Index) -> Statement {
   statement = read_statement(place, words)
   pair = find_pair(words) else return statement
   if index.is_in_a_title([words[pair.at]]) { return statement }

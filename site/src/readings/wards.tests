@@ -17,6 +17,16 @@ test "brackets after their names are left out of the movers" {
   expect_read(meeting_of(notes), ["3 Approved, Diaz / Ford, 5–0"])
 }
 
+test "business in their brackets is still read, and is no part of a name" {
+  (told, row) = each(
+    ("Moved by Chen (Diaz seconded)", "3 Approved"),
+    ("Moved by Chen, seconded by Diaz (to deny)", "3 Denied"),
+    ("Moved by Chen, seconded by Diaz (Dog Park Fence)", "4 Approved"),
+  )
+
+  expect_read(meeting_of("Item 3. {told}. Carried."), ["{row}, Chen / Diaz"])
+}
+
 // "~" is a number that some item has.
 const remarks: List<Text> = [
   "",
