@@ -1,5 +1,8 @@
 // A heading in capitals is read as it is with a colon.
+import ../meeting { Meeting }
 import ../review { Review }
+import ../summary { summary_text }
+import ./council { agenda, made_up, top }
 import ./creek { expect_read }
 import ./voters { meeting_of }
 
@@ -19,4 +22,55 @@ test "a motion under an unlisted heading in capitals isn't on the item before it
 
 test "a heading that could be under any item leaves the meeting where it is" {
   expect_read(meeting_of("{lost_roof}\nDISCUSSION\n{vote}"), ["3 Approved, Chen / Diaz, 5–0"])
+}
+
+const befores: List<Text> = [
+  "Item 3. Debated.",
+  "Item 3. Lind moved approval, Ford seconded. Failed 2-3.",
+  "Item 3. Lind moved approval, Ford seconded.",
+  "ITEM 3\nMOVED BY LIND, SECONDED BY FORD\nFAILED 2-3",
+  "Item 3. Lind moved approval. Failed.\nAyes: Lind, Ford\nNoes: Chen, Diaz, Moss",
+  "Item 3. Lind moved approval. Failed 2-2.\nABSENT: MOSS",
+  "Consent calendar",
+]
+
+const headings: List<Text> = [
+  "SNOWPLOW ~",
+  "5. ~ RENTAL",
+  "RENTAL OF A USED ~ FOR THE WINTER - 2027",
+  "NEW BUSINESS",
+  "NEW BUSINESS: ~",
+  "DISCUSSION",
+  "FENCE",
+  "DOG PARK FENCE",
+]
+
+test "a heading in capitals gives the summary that it gives with a colon" (
+  picks: [u8; 2],
+  letters: List<u8>,
+  has_members: Bool,
+) {
+  heading = headings[picks[0] % headings.size].replace("~", made_up(letters).upper_ascii())
+  listed = "{if has_members { top } else { "" }}\n{agenda}"
+  [bare, marked] = ["", ":"].map(mark => Meeting {
+    agenda: listed,
+    notes: "{befores[picks[1] % befores.size]}\n{heading}{mark}\nChen moved approval. Carried.",
+  }) else panic("there are two")
+
+  expect (bare.notes, summary_text(Review(bare))) == (bare.notes, summary_text(Review(marked)))
+}
+
+test "a name, a vote or a sentence in capitals is no heading" {
+  told = each(
+    "FORD ASKED ABOUT COST",
+    "MOSS ARRIVED 7:15",
+    "CHEN PRESIDING",
+    "NOTE: THREE BIDS",
+    "Chen moved approval. Failed.\nNoes:\nLUIS DIAZ\nPAT FORD\nEVA LIND\nItem 3.",
+  )
+
+  notes = "Item 3.\n{told}\n{vote}"
+  for meeting in [meeting_of(notes), Meeting { agenda, notes }] {
+    expect_read(meeting, ["3 Approved, Chen / Diaz, 5–0"])
+  }
 }
