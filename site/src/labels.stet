@@ -75,8 +75,12 @@ fn has_colon(words: [Word]) -> Bool {
 
 // Whether they end as "Ayes:" and "Roll call:" do.
 fn opens_list(words: [Word]) -> Bool {
-  words.last()?.ends_heading() == true
-    and List.filled_by(words.size, at => at).any(start => list_start(words, start) == words.size)
+  words.last()?.ends_heading() == true and awaits_names(words)
+}
+
+// The same, even with no colon.
+pub fn awaits_names(words: [Word]) -> Bool {
+  List.filled_by(words.size, at => at).any(start => list_start(words, start) == words.size)
 }
 
 // Whether a list may go on after the statements. It needs no Members line.
@@ -91,7 +95,7 @@ fn is_under_list(earlier: [Statement], roster: Roster, index: Index) -> Bool {
   false
 }
 
-fn has_list(words: [Word]) -> Bool {
+pub fn has_list(words: [Word]) -> Bool {
   List.filled_by(words.size, at => at).any(start => list_start(words, start) is not none)
 }
 

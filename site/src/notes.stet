@@ -1,9 +1,11 @@
 // Cuts the clerk's notes into statements, each with one motion and one vote at most.
+import unicode
 import ./abbreviations { runs_on, spelled_out }
-import ./ballots { find_poll, has_uncounted }
+import ./agenda { could_head }
+import ./ballots { find_poll, has_uncounted, voters_in }
 import ./bodies { hosts_in, with_bodies }
 import ./citations { with_plain_numbers }
-import ./cues { Act, time_at }
+import ./cues { Act, cue_at, time_at }
 import ./deeds { Deed, find_deeds, is_idle }
 import ./durations { counts_time }
 import ./floor { Place }
@@ -11,9 +13,9 @@ import ./headings { ends_list, has_movers }
 import ./index { Index }
 import ./intent { deliberation, intent_of, is_motion_verb }
 import ./keywords { keywords }
-import ./labels { without_labels }
+import ./labels { awaits_names, has_list, without_labels }
 import ./listing { listing_in }
-import ./names { has_name, remove_span }
+import ./names { has_name, name_start, remove_span }
 import ./numbering { is_number, read_numbering }
 import ./pairs { find_pair }
 import ./pulls { find_pull, has_verb }
@@ -30,6 +32,7 @@ import ./words { Phrases, Span, Word, bracket_end, words_of }
 
 part split_votes
 part recasting/bullets
+part recasting/capitals
 part recasting/remarks
 part recasting/withdrawals
 part recasting/wrapping
@@ -62,7 +65,7 @@ pub fn read_notes(
   lines = text.lines()
   var statements = List<Statement>(), list: Act? = none, above = List<Word>()
   var awaiting_second: Size? = none
-  for clause in recast(written_clauses(text, index, heading, roster), index) {
+  for clause in recast(written_clauses(text, index, heading, roster), roster, index) {
     (place, begins_line) = (clause.place, clause.place.clause == 0)
     if clause.withdrawn_second is some(told) { awaiting_second = unseconded(statements, told) }
     if clause.words.is_empty() {
@@ -130,12 +133,13 @@ pub fn written_clauses(text: Str, index: Index, heading: [Text], roster: Roster)
 }
 
 // Puts the clauses as a clerk would who wrote each thing out plainly, in a sentence of its own.
-pub fn recast(take clauses: List<Clause>, index: Index) -> List<Clause> {
+pub fn recast(take clauses: List<Clause>, roster: Roster, index: Index) -> List<Clause> {
   drop_list_numbers(edit clauses, index)
   for at in 0..clauses.size { drop_other_withdrawal(edit clauses, at, index) }
   for at in 0..clauses.size {
     rejoin_motion(edit clauses, at, index)
     rejoin_pull(edit clauses, at, index)
+    mark_heading(edit clauses, at, roster, index)
   }
 
   clauses

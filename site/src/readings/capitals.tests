@@ -40,6 +40,7 @@ const headings: List<Text> = [
   "RENTAL OF A USED ~ FOR THE WINTER - 2027",
   "NEW BUSINESS",
   "NEW BUSINESS: ~",
+  "FAMILY LEAVE",
   "DISCUSSION",
   "FENCE",
   "DOG PARK FENCE",
@@ -65,6 +66,7 @@ test "a name, a vote or a sentence in capitals is no heading" {
     "FORD ASKED ABOUT COST",
     "MOSS ARRIVED 7:15",
     "CHEN PRESIDING",
+    "NO QUESTIONS",
     "NOTE: THREE BIDS",
     "Chen moved approval. Failed.\nNoes:\nLUIS DIAZ\nPAT FORD\nEVA LIND\nItem 3.",
   )
