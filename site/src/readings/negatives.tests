@@ -1,4 +1,9 @@
 // A negative is read as a plain "not" is, however it's put.
+import ../meeting { Meeting }
+import ../review { Review }
+import ../summary { actions }
+import ./council { agenda, top }
+import ./town { reading_of }
 import ./creek { expect_read }
 import ./voters { meeting_of, row }
 
@@ -16,4 +21,83 @@ test "if neither of two items was approved, both are unresolved" {
 test "if neither of two members opposed, nobody is a no" {
   notes = "Item 3. Chen moved approval, Diaz seconded. Carried. Neither Ford nor Lind opposed."
   expect row(notes, "3") == "Approved | Not recorded: Chen, Diaz, Ford, Lind, Moss."
+}
+
+const befores: List<Text> = [
+  "",
+  "Item 3.",
+  "Item 3. Chen moved approval, Diaz seconded.",
+  "Item 3. Chen moved approval, Diaz seconded. Ford moved to amend to cap the cost, Lind seconded.",
+  "Chen moved to approve items 3 and 4, Diaz seconded.",
+  "Chen moved the consent calendar, Diaz seconded.",
+]
+
+const verdicts: List<Text> = [
+  "approved", "adopted", "accepted", "carried", "passed", "granted", "denied", "tabled",
+  "postponed", "withdrawn", "sent back",
+]
+
+const endings: List<Text> = [".", ", 2-3.", ". Carried 3-2.", ", and the fence was tabled."]
+
+// Each says what its partner does. "~" is a verdict.
+const negatives: List<(Text, Text)> = [
+  ("Item 3 wasn't ~", "Item 3 was not ~"),
+  ("The roof wasn’t formally ~", "The roof was not ~"),
+  ("The motion isn't ~", "The motion is not ~"),
+  ("The amendment was not actually ~", "The amendment was not ~"),
+  ("It hasn't been ~", "It was not ~"),
+  ("Item 3 did not get ~", "Item 3 was not ~"),
+  ("Not officially ~", "Not ~"),
+  ("ITEM 3 WASN'T ~", "ITEM 3 WAS NOT ~"),
+  ("Items 3 and 4 weren't ~", "Items 3 and 4 were not ~"),
+  ("Item 3 was never formally ~", "Item 3 was never ~"),
+  ("Item 3 is not yet ~", "Item 3 was never ~"),
+  ("Neither item 3 nor item 4 was ~", "Item 3 and item 4 were not ~"),
+  ("Neither the roof nor the fence has been ~", "The roof and the fence were not ~"),
+  ("Neither 2a, 2b nor 2c ~", "2a, 2b and 2c not ~"),
+  ("None of the consent items was ~", "The consent items were not ~"),
+  ("Item 3 was debated, nor was item 4 ~", "Item 3 was debated, and item 4 was not ~"),
+]
+
+test "a negative gives the outcomes and the questions that a plain one gives" (
+  picks: [u8; 4],
+  has_members: Bool,
+) {
+  (told, plain) = negatives[picks[0] % negatives.size]
+  listed = "{if has_members { top } else { "" }}\n{agenda}"
+  [left, right] = [told, plain].map(form => {
+    said = form.replace("~", verdicts[picks[1] % verdicts.size])
+    notes = "{befores[picks[2] % befores.size]}\n{said}{endings[picks[3] % endings.size]}"
+    Meeting { agenda: listed, notes }
+  }) else panic("there are two")
+
+  expect (left.notes, reading_of(left)) == (left.notes, reading_of(right))
+}
+
+const members: List<Text> = ["Ford nor Lind", "Ford, Moss, nor Eva Lind", "Lind nor Mayor Chen"]
+
+const deeds: List<Text> = [
+  "opposed", "was opposed", "voted no", "voted no on the roof", "dissented", "abstained", "recused",
+  "was absent", "left the room",
+]
+
+// "~" tells what two members didn't do.
+const votes: List<Text> = [
+  "Carried. Neither ~.",
+  "Carried 5-0, neither ~.",
+  "Carried unanimously (neither ~).",
+  "Neither ~. Carried 4-1, Diaz no.",
+  "Carried.\nAyes: Chen, Diaz\nNeither ~.",
+]
+
+test "what neither of two members did changes no row" (picks: [u8; 3], has_members: Bool) {
+  vote = votes[picks[0] % votes.size]
+  told = vote.replace("~", "{members[picks[1] % members.size]} {deeds[picks[2] % deeds.size]}")
+  plain = vote.replace("Neither ~.", "").replace(", neither ~", "").replace(" (neither ~)", "")
+  listed = "{if has_members { top } else { "" }}\n{agenda}"
+  [left, right] = [told, plain].map(said => {
+    Meeting { agenda: listed, notes: "Item 3. Chen moved approval, Diaz seconded. {said}" }
+  }) else panic("there are two")
+
+  expect (told, actions(Review(left))) == (told, actions(Review(right)))
 }
