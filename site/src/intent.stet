@@ -180,6 +180,12 @@ fn stated_intent(words: [Word], titled: [Text]) -> Intent {
 
 // What the words say isn't to be done, as in "not to table" or "that it not be tabled".
 fn refused(words: [Word]) -> [Word]? {
+  // The "and" of "that the roof and the fence not be approved" begins no rider.
+  verb = words.find_where(word => word.text is "be" | "that" | "to") else 0
+  if verb > 0 and words[verb - 1].text == "not" and words[verb].text == "be" {
+    return words[verb..]
+  }
+
   at = try without_riders(words).find_where(word => word.text == "not")
   next = try words.get(at + 1)
   if next.text == "be" or (at == 0 and next.text == "to") { words[at + 1..] } else { none }

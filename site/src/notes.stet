@@ -5,7 +5,7 @@ import ./agenda { could_head }
 import ./ballots { find_poll, has_uncounted, voters_in }
 import ./bodies { hosts_in, with_bodies }
 import ./citations { with_plain_numbers }
-import ./cues { Act, cue_at, time_at }
+import ./cues { Act, cue_at, ends_part, time_at }
 import ./deeds { Deed, find_deeds, is_idle }
 import ./durations { counts_time }
 import ./floor { Place }
@@ -20,7 +20,7 @@ import ./numbering { is_number, read_numbering }
 import ./pairs { find_pair }
 import ./pulls { find_pull, has_verb }
 import ./results {
-  Result, amendment_words, is_verdict_word, main_words, qualifies_count, vote_talk,
+  Result, amendment_words, is_verdict_at, is_verdict_word, main_words, qualifies_count, vote_talk,
 }
 import ./rolls { counted_rolls, rolls_in, speaks_of_main }
 import ./roster { Roster }
@@ -28,11 +28,12 @@ import ./spacing { with_names_apart }
 import ./statement { Proposal, Statement, read_paired, read_statement }
 import ./tally { find_tally }
 import ./wards { ward_end }
-import ./words { Phrases, Span, Word, bracket_end, words_of }
+import ./words { Phrases, Span, Word, bracket_end, words_of, written }
 
 part split_votes
 part recasting/bullets
 part recasting/capitals
+part recasting/negatives
 part recasting/remarks
 part recasting/withdrawals
 part recasting/wrapping
@@ -122,8 +123,8 @@ pub fn written_clauses(text: Str, index: Index, heading: [Text], roster: Roster)
   amended = index.items.flat_map(item => amended_things(words_of(item.title)))
   has_dashed_numbers = index.items.any(item => item.number.has('-'))
   var clauses = List<Clause>()
-  for line, written in text.lines() {
-    said = with_bodies(line_words(written, amended), clauses.last()?.words else [], hosts, index)
+  for line, typed in text.lines() {
+    said = with_bodies(line_words(typed, amended), clauses.last()?.words else [], hosts, index)
     for (clause, words) in numbered_clauses(said, has_dashed_numbers, roster, index) {
       clauses.push(Clause { place: Place { line, clause }, words })
     }
@@ -135,6 +136,7 @@ pub fn written_clauses(text: Str, index: Index, heading: [Text], roster: Roster)
 // Puts the clauses as a clerk would who wrote each thing out plainly, in a sentence of its own.
 pub fn recast(take clauses: List<Clause>, roster: Roster, index: Index) -> List<Clause> {
   drop_list_numbers(edit clauses, index)
+  for at in 0..clauses.size { put_negatives_plainly(edit clauses[at].words, roster) }
   for at in 0..clauses.size { drop_other_withdrawal(edit clauses, at, index) }
   for at in 0..clauses.size {
     rejoin_motion(edit clauses, at, index)

@@ -133,6 +133,7 @@ const vote_sizes =
 
 const numbered_things = Phrases("resolution, res, ordinance, ord, no, number, bill, bylaw, by-law")
 
+const grounds = Phrases("because, since, although, though")
 const reasons = Phrases("for lack, for want, due to, because")
 const missing_second = Phrases("""
   of second, of a second, of seconder, of a seconder, of 2nd, of a 2nd, no second, no seconder,
@@ -197,7 +198,12 @@ fn found(words: [Word], verdict: Verdict?, span: Span, from: Size) -> Found {
   // A motion's wording ends where its result begins.
   wording_end = if is_bare { max(span.start - lead.size, from) } else { span.start }
   rest = if from > 0 { words[..wording_end].list() } else { before + after }
-  naming = if from > 0 { words[wording_end..span.start].list() } else { before }
+  naming = if from > 0 {
+    words[wording_end..span.start].list()
+  } else {
+    after_denial(before).list()
+  }
+
   has_object = is_bare
     and not is_closed(words, span)
     and not begins_condition(after)
@@ -222,6 +228,19 @@ fn found(words: [Word], verdict: Verdict?, span: Span, from: Size) -> Found {
   }
 
   Found { result, rest }
+}
+
+// In "Item 3 was never approved, but item 4 was approved", the last verdict isn't on item 3. In
+// "not tabled but approved", both are on the same thing.
+fn after_denial(before: [Word]) -> [Word] {
+  for at in reverse 1..before.size {
+    if before[at - 1].text is not "not" | "never" { continue }
+    (_, span) = verdict_at(before, at) else continue
+    rest = before[span.end..]
+    if not vote_talk.cover(rest.filter(word => word.text != "but")) { return rest }
+  }
+
+  before
 }
 
 // "Motion amended" and "Ford amended it" do. "The amended motion" and "as amended" don't, and in
@@ -297,7 +316,11 @@ fn tally_before(words: [Word], end: Size) -> Tally? {
   if vote_talk.cover(words[tally.span.end..end]) { tally } else { none }
 }
 
-pub fn is_verdict_word(word: Word) -> Bool { verdict_at([word], 0) is not none }
+pub fn is_verdict_word(word: Word) -> Bool { is_verdict_at([word], 0) }
+
+pub fn is_verdict_at(words: [Word], at: Size) -> Bool {
+  at < words.size and verdict_at(words, at) is not none
+}
 
 fn verdict_at(words: [Word], start: Size) -> (Verdict, Span)? {
   // "Discussion continued" puts nothing off.
@@ -363,6 +386,7 @@ fn is_verdict(words: [Word], verdict: Verdict, span: Span, in_motion: Bool) -> B
   if in_motion and not vote_talk.cover(lead) {
     // "Motion to approve carried" has a result, and "moved to fix the pump that failed" doesn't.
     is_described = lead.last()?.text is some("that" | "which" | "as" | "has" | "be" | "not")
+      or (words[span.start].text == "not" and grounds.are_in(lead))
       or (verdict == :became(:withdrawn) and (lead[0].text == "item" or with_item.are_in(lead)))
     return has_tally
       or leads_to_voters(after)

@@ -3,7 +3,7 @@ import text_search
 import unicode
 
 // `text` is in lower case, without accents or the punctuation around it. A word ends a phrase if
-// a comma, a colon or a dash follows it.
+// a comma, a colon or a dash follows it. `written` is empty for a word that's only understood.
 pub data Word {
   written: Text,
   text: Text,
@@ -99,7 +99,7 @@ pub fn Word.is_participle(self) -> Bool { @text.ends_with("ed") }
 
 // The words as they were written, without a comma or a full stop at the end.
 pub fn written(words: [Word]) -> Text {
-  words.map(word => word.written).join(" ").trim_end_chars(ascii_set(".,:;"))
+  words.map(word => word.written).filter(it => it != "").join(" ").trim_end_chars(ascii_set(".,:;"))
 }
 
 pub fn capitalized(text: Str) -> Text {

@@ -37,7 +37,7 @@ const verdicts: List<Text> = [
   "postponed", "withdrawn", "sent back",
 ]
 
-const endings: List<Text> = [".", ", 2-3.", ". Carried 3-2.", ", and the fence was tabled."]
+const endings: List<Text> = [".", ", 2-3.", ". Carried 3-2.", ". The fence was tabled."]
 
 // Each says what its partner does. "~" is a verdict.
 const negatives: List<(Text, Text)> = [
@@ -100,4 +100,41 @@ test "what neither of two members did changes no row" (picks: [u8; 3], has_membe
   }) else panic("there are two")
 
   expect (told, actions(Review(left))) == (told, actions(Review(right)))
+}
+
+test "a verdict that's denied takes nothing from the next one in its sentence" {
+  denied = each("was not granted", "wasn't granted", "was never approved", "wasn't tabled")
+  expect_read(meeting_of("Item 3 {denied}, and item 4 was approved."), ["4 Approved"])
+  rows = actions(Review(meeting_of("Item 3 {denied}, but item 4 was approved.")))
+  expect rows.any(row => row.number == "3" and row.outcome == "Unresolved")
+  expect_read(meeting_of("Item 3 {denied} but approved."), ["3 Approved"])
+}
+
+test "a negative in a motion's grounds isn't its result, and is quoted as it was written" {
+  grounds =
+    each("the grant wasn't approved", "it was not formally adopted", "neither bid was accepted")
+  notes = "Item 3. Chen moved to postpone the roof since {grounds}, Diaz seconded. Carried 5-0."
+  expect_read(meeting_of(notes), ["3 Postponed, Chen / Diaz, 5–0"])
+  expect actions(Review(meeting_of(notes))).any(row => row.detail.contains(grounds))
+}
+
+test "no negative is an approval" {
+  notes = each(
+    "Item 3 was neither approved nor denied.",
+    "Item 3 was not, however, approved.",
+    "Council approved neither item 3 nor item 4.",
+    "Council approved none of the consent items.",
+    "Items 3 and 4. Neither was approved.",
+    "Chen moved to approve neither item 3 nor item 4. Carried.",
+    "Chen moved that the roof and the fence not be approved. Carried.",
+    "Chen moved that neither the roof nor the fence be approved. Carried.",
+  )
+
+  expect actions(Review(meeting_of(notes))).all(row => row.outcome != "Approved")
+}
+
+test "another member's no is still read beside those who didn't oppose" {
+  told = each("opposed, but", "opposed and", "spoke and")
+  notes = "Item 3. Chen moved approval. Carried. Neither Ford nor Lind {told} Moss voted no."
+  expect row(notes, "3") == "Approved | 4–1 | Ayes: Chen, Diaz, Ford, Lind. Noes: Moss."
 }
