@@ -10,7 +10,7 @@ import ./outcome { Outcome }
 pub const current_reading = 6
 
 // Raise this when a release keeps her answers differently, and see to `upgrade.upgraded`.
-pub const current_form = 5
+pub const current_form = 6
 
 // An outcome that the clerk has recorded herself. `over` is what the notes gave at the time, by the
 // page's `reading` of them.

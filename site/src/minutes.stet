@@ -243,6 +243,7 @@ fn Reader.read(edit self, statement: Statement) {
   if @is_misgiving { @note_misgiving(statement, since) }
   @note_doubts(statement)
   for item in @moved_from_bundle(statement, stage, since) { @note_doubt(item) }
+  @note_earlier_answers(statement)
   @note_members(statement)
   @hinted.extend(@index.calendars_hinted(statement.words))
 

@@ -7,14 +7,17 @@ import ./deeds { find_deeds }
 import ./division { count_in }
 import ./headings { ends_list, has_movers }
 import ./index { Index }
+import ./intent { is_motion_verb }
 import ./labels { without_labels }
 import ./meeting { Meeting, Ruling, current_form }
 import ./minutes { Answer, key_on_line, line_in_key }
-import ./notes { read_notes }
-import ./results { following_vote }
+import ./notes { Clause, read_notes, recast, written_clauses }
+import ./pulls { find_pull }
+import ./results { following_vote, is_verdict_at }
 import ./review { Review, contradicts_approval }
 import ./spacing { with_names_apart }
-import ./words { Word, bracket_end, words_of }
+import ./wards { ward_end }
+import ./words { Phrases, Word, bracket_end, words_of }
 
 pub fn upgraded(saved: Meeting) -> Meeting {
   if saved.form >= current_form { return saved }
@@ -25,25 +28,128 @@ pub fn upgraded(saved: Meeting) -> Meeting {
   }
 
   if saved.form < 3 { allow_for_members(edit meeting) }
+  follow_clauses(edit meeting)
   if meeting.rulings.is_empty() { return meeting }
+  follow_headings(edit meeting)
   follow_titles(edit meeting)
+  follow_remarks(edit meeting)
 
   // Where earlier releases misread the notes, an outcome of hers stands, unless it's an approval
   // that they now contradict.
   review = Review(meeting)
-  is_misread = has_new_layout(review, meeting.notes)
+  is_misread = may_have_false_approval(review, meeting.notes)
+    or (saved.form < 5 and has_new_layout(review, meeting.notes))
     or (saved.form < 4 and (has_unlisted_chair(review) or has_new_wording(review, meeting.notes)))
   for edit ruling in meeting.rulings {
     item = review.items.find_where(item => item.key == ruling.item_key) else continue
     now = review.standing(item)
     if ruling.outcome == :approved and contradicts_approval(now) { continue }
     is_read_anew = is_misread
-      or (review.items[item].is_formality() and not review.unlisted.is_empty())
+      or now is :open(:unclear_vote)
+      or (saved.form < 5 and review.items[item].is_formality() and not review.unlisted.is_empty())
       or (saved.form < 4 and is_judged_anew(review, item))
     if review.fates[item] is :unresolved(_) and is_read_anew { ruling.over = now.outcome() }
   }
 
   meeting
+}
+
+fn clauses_in(review: Review, notes: Str) -> (List<Clause>, List<Clause>) {
+  (roster, index) = (review.council.roster, Index(review.items))
+  written = written_clauses(notes, index, review.heading, roster)
+  (copy written, recast(written, roster, index))
+}
+
+// What she said of a clause goes with its words, where those are now the rest of an earlier one.
+// What she said of that one comes first.
+fn follow_clauses(edit meeting: Meeting) {
+  if meeting.marks.is_empty() and meeting.answers.is_empty() { return }
+  for clause in clauses_in(Review(meeting), meeting.notes).1 {
+    place = clause.moved_to else continue
+    for mark in meeting.marks.filter(mark => mark.place == clause.place) {
+      if meeting.choice_at(place, mark.choice.matter()) is none { meeting.mark(place, mark.choice) }
+      if clause.words.is_empty() { meeting.unmark(mark) }
+    }
+
+    for edit answer in meeting.answers {
+      if answer.place == clause.place { answer.place = place }
+    }
+  }
+}
+
+// An unlisted motion had its heading for a title, if its words were on another line.
+fn follow_headings(edit meeting: Meeting) {
+  now = Review(meeting)
+  if meeting.rulings.all(ruling => now.items.any(item => item.key == ruling.item_key)) { return }
+  var lines = meeting.notes.lines().map(line => Text(line))
+  for clause in clauses_in(now, meeting.notes).1 {
+    if clause.moved_to is some(to) and to.line < clause.place.line { lines[clause.place.line] = "" }
+  }
+
+  before = Review(Meeting { ..meeting, notes: lines.join("\n") })
+  for edit ruling in meeting.rulings {
+    if now.items.any(item => item.key == ruling.item_key) { continue }
+    was = before.unlisted.first_where(it => before.items[it.item].key == ruling.item_key)
+      else continue
+    unlisted = now.unlisted.first_where(it => it.place == was.place) else continue
+    ruling.item_key = now.items[unlisted.item].key
+  }
+}
+
+// A remark on a mover could get into an unlisted motion's title, as in "Buy a van, Diaz (Ward 8)".
+fn follow_remarks(edit meeting: Meeting) {
+  if not meeting.rulings.any(ruling => ruling.item_key.has(')')) { return }
+  review = Review(meeting)
+  for unlisted in review.unlisted {
+    item = review.items[unlisted.item]
+    if meeting.ruling_on(item.key) is not none { continue }
+    at = meeting.rulings.find_where(ruling => {
+      ruling.item_key.starts_with("\n")
+        and ruling.item_key.has(')')
+        and ruling.item_key.lower_ascii().contains(item.title.lower_ascii())
+        and review.items.all(other => other.key != ruling.item_key)
+    }) else continue
+
+    meeting.rulings[at].item_key = item.key
+  }
+}
+
+const withdrawing = Phrases("withdrew, withdraws, withdrawn")
+
+// The notes have a wording that an earlier release could take for an approval, or for another
+// item's.
+fn may_have_false_approval(review: Review, notes: Str) -> Bool {
+  (written, plain) = clauses_in(review, notes)
+  is_pulled_by_amendment = review.log.any(vote => {
+    vote.is_passage() and vote.purpose() == :amendment and review.log.any(it => {
+      it.place == vote.place and it.event is :remark(:pulled(_) | :pulled_unknown)
+    })
+  })
+
+  written != plain
+    or is_pulled_by_amendment
+    or Index(review.items).has_several_calendars()
+    or written.any(clause => has_misread_words(clause.words))
+}
+
+// As in "Diaz (Ward 2)", "Motion: Deny", "not granted" and "No items pulled except".
+fn has_misread_words(words: [Word]) -> Bool {
+  if withdrawing.are_in(words) or find_pull(words)?.is_exception == true { return true }
+  for at in 1..words.size {
+    (before, word) = (words[at - 1], words[at])
+    is_misread = ward_end(words, at - 1) is not none
+      or (before.is_capitalized() and word.opens_bracket() and speaks_of_movers(words))
+      or (before.text is "motion" | "moved" and word.is_capitalized() and is_motion_verb(word))
+      or (before.text is "not" | "never" and (word.text == "be" or is_verdict_at(words, at)))
+      or (before.text == "all" and word.text is "but" | "except")
+    if is_misread { return true }
+  }
+
+  false
+}
+
+fn speaks_of_movers(words: [Word]) -> Bool {
+  words.any(word => word.text is "moved" | "motion" | "second" | "seconded")
 }
 
 // A "Motion on line 3" whose heading was lost now has that for its title.

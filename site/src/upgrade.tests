@@ -226,3 +226,99 @@ test "her outcome for an unlisted motion follows it, now that its heading is its
   review = Review(upgraded(meeting))
   expect (review.items[6].title, review.fates[6]) == ("Snowplow Rental", :by_clerk(:tabled, ""))
 }
+
+// A meeting that was saved when these wordings gave false approvals.
+fn last_saved(notes: Str) -> Meeting { Meeting { ..with_members(notes), form: 5 } }
+
+const vote = "Chen moved approval, Diaz seconded. Carried 5-0."
+const lost_roof = "Item 3. Lind moved approval, Ford seconded. Failed 2-3."
+const consent = "Chen moved the consent calendar, Diaz seconded."
+
+test "the outcome that she put over a false approval stands" {
+  (notes, item): (Text, Int) = each(
+    (Text("Item 3\nMoved by Chen, seconded by Diaz\nTHAT the roof be deferred.\nCARRIED"), 4),
+    ("Item 3. Motion: Deny, Chen/Diaz. Carried 5-0.", 4),
+    ("Item 3. The mayor asked for a motion to postpone. So moved by Ford. Carried.", 4),
+    ("{council.moved} Ford moved to table. Chen withdrew her objection. Carried 5-0.", 4),
+    ("Pulled by Diaz: bills; tree contract.\n{consent} Carried.", 3),
+    ("No items pulled except the tree contract.\n{consent} Carried.", 3),
+    (
+      "{consent} Ford moved to amend to postpone the tree contract. Carried. Main motion carried.",
+      3,
+    ),
+    ("{lost_roof}\nItem 4.\n1. Apex\n2. Best\n3. Cole\n{vote}", 4),
+    ("Item 3.\nMoved by Chen, seconded by Diaz (Ward 2). Carried 5-0.", 1),
+    ("{lost_roof}\nSNOWPLOW RENTAL\n{vote}", 4),
+    ("Item 3. Roof wasn't approved.", 4),
+    ("Neither item 3 nor item 4 was approved.", 4),
+  )
+
+  var meeting = last_saved(notes)
+  item_key = Review(meeting).items[item].key
+  meeting.rule(Ruling { item_key, outcome: :referred, note: "Hers", over: :approved, reading: 6 })
+  expect (notes, Review(upgraded(meeting)).fates[item]) == (notes, :by_clerk(:referred, "Hers"))
+}
+
+test "so does one that she put over another calendar's vote" {
+  var meeting = last_saved("Item 2. {vote}")
+  meeting.agenda = "{meeting.agenda}\n5. Water consent calendar\na. Pump repair\nb. Meters"
+  meeting.rule(Ruling { item_key: "pump repair\n0", outcome: :tabled, over: :approved, reading: 6 })
+  expect reading_of(upgraded(meeting)).has("5a Tabled")
+}
+
+test "she's asked again about her own approval of what was deferred, and about edited notes" {
+  (notes, outcome): (Text, outcome.Outcome) = each(
+    (Text("Item 3. Chen moved to\ndefer the roof. Carried."), outcome.Outcome.approved),
+    ("Absent: Moss\nLibrary Roof\nChen moved to deny it. Carried.", :tabled),
+  )
+
+  var meeting = last_saved(notes)
+  meeting.rule(Ruling { item_key: "library roof\n0", outcome, over: :approved, reading: 6 })
+  expect Review(upgraded(meeting)).fates[4] == :unresolved(:notes_changed)
+}
+
+test "her word on whether an item was pulled stands, however the clause is now read" {
+  (notes, clause) = each(
+    ("Pulled by Diaz: 2b; 2c. {consent} Carried.", 1),
+    ("No items pulled except 2c. Pulled 2b. {consent} Carried.", 0),
+    ("Pulled 2b. Apex withdrew its bid for 2c. {consent} Carried.", 1),
+    ("Pulled 2b. {consent} Ford moved to amend to postpone 2c. Carried. Main motion carried.", 2),
+  )
+
+  was_pulled = each(true, false)
+  var meeting = last_saved(notes)
+  place = Place { line: 0, clause }
+  meeting.answers.push(Answer { place, item_key: "tree contract\n0", was_pulled })
+  rows = ["2a Approved, Chen / Diaz"] + (if was_pulled { [] } else { ["2c Approved, Chen / Diaz"] })
+  creek.expect_read(upgraded(meeting), rows.map(row => Text(row)))
+}
+
+test "what she said of a motion's second line goes for the whole motion" {
+  var meeting = last_saved("Chen moved to\nbuy a van, Diaz seconded.\nCarried.")
+  (choice, row) = each(
+    (minutes.Choice.item("dog park fence\n0"), "4 Approved, Chen / Diaz"),
+    (minutes.Choice.added, " Approved, Chen / Diaz"),
+  )
+
+  meeting.mark(Place { line: 1, clause: 0 }, choice)
+  creek.expect_read(upgraded(meeting), [row])
+}
+
+test "her outcome for an unlisted motion follows it, now that its words are its title" {
+  (heading, item_key) = each(("Snowplow:", "\nSnowplow\n0"), ("", "\nMotion on line 2\n0"))
+  var meeting =
+    last_saved("{heading}\nMoved by Chen, seconded by Diaz\nTHAT we buy a van.\nCarried.")
+  meeting.rule(Ruling { item_key, outcome: :tabled, over: :approved, reading: 6 })
+  expect Review(upgraded(meeting)).fates[6] == :by_clerk(:tabled, "")
+}
+
+test "so it does, now that a mover's ward is out of its title" {
+  (notes, title) = each(
+    ("Moved by Chen (Ward 7) to buy a van. Carried.", "7) to buy a van"),
+    ("Chen moved to buy a van, Diaz (Ward 8) seconded. Carried.", "Buy a van, Diaz (Ward 8)"),
+  )
+
+  var meeting = last_saved(notes)
+  meeting.rule(Ruling { item_key: "\n{title}\n0", outcome: :tabled, over: :approved, reading: 6 })
+  expect Review(upgraded(meeting)).fates[6] == :by_clerk(:tabled, "")
+}

@@ -31,7 +31,7 @@ fn Reader.take_pulls(edit self, words: [Word]) -> List<Word> {
   }
 
   if not items.is_empty() {
-    @pull(items, may_take_up: not pull.is_exception)
+    @pull(@not_kept_in(items, @place), may_take_up: not pull.is_exception)
     has_more = pull.listed().any(part => @names_nothing(part))
       or @has_unknown_after_comma(pull, items, bundled)
     if has_more and not @pull_as_told(may_be_several: true) {
@@ -50,6 +50,12 @@ fn Reader.take_pulls(edit self, words: [Word]) -> List<Word> {
   if not pull.is_firm and not @removes_some_item(pull, bundled) { return words }
   @pull_unnamed(pull)
   pull.kept
+}
+
+// An earlier release may have asked her about a pull that's now read, and been told that the item
+// stayed in.
+fn Reader.not_kept_in(self, items: [Int], place: Place) -> List<Int> {
+  items.filter(item => @answer_at(place, item) != false)
 }
 
 fn Reader.names_nothing(self, words: [Word]) -> Bool {
@@ -128,7 +134,7 @@ fn Reader.pull_by_amendment(edit self, amendment: Motion) {
     said = words[..words.find_where(word => word.text == "until") else words.size]
     items = @index.mentioned(said, bundle.items) + @index.picked_out(said, bundle.items)
     if not items.is_empty() {
-      @pull(Set.of(items).keys(), may_take_up: false)
+      @pull(@not_kept_in(Set.of(items).keys(), change.place), may_take_up: false)
     } else if not @pull_as_told(may_be_several: true) {
       @floor.remark(@place, :pulled_unknown)
     }

@@ -55,10 +55,24 @@ fn Reader.note_doubt(edit self, item: Int) {
   }
 }
 
+// An earlier release asked whether "Ford recused from 2c" or "Apex withdrew its bid for 2c" pulled
+// it, and her answer stands.
+fn Reader.note_earlier_answers(edit self, statement: Statement) {
+  if not @answers.any(answer => answer.place == @place) { return }
+  for item in @index.all() {
+    is_open = not statement.deeds.is_empty() or @is_waiting(item)
+    if @answer_on(item) == true and is_open and not @is_left_out_here(item) {
+      @floor.remark(@place, :pulled(item))
+    }
+  }
+}
+
 // Whether the clerk has said that this clause pulled the item.
-fn Reader.answer_on(self, item: Int) -> Bool? {
+fn Reader.answer_on(self, item: Int) -> Bool? { @answer_at(@place, item) }
+
+fn Reader.answer_at(self, place: Place, item: Int) -> Bool? {
   item_key = @index.items[item].key
-  @answers.first_where(it => it.place == @place and it.item_key == item_key)?.was_pulled
+  @answers.first_where(it => it.place == place and it.item_key == item_key)?.was_pulled
 }
 
 // The lists of items that the words cite, apart from those that they say stayed in.

@@ -6,16 +6,6 @@ const apologies = Phrases("apologies")
 
 fn Reader.note_members(edit self, statement: Statement) {
   if statement.deeds.is_empty() { return }
-
-  // An earlier release asked whether "Ford recused from 2c" pulled it, and her answer stands.
-  if @answers.any(answer => answer.place == @place) {
-    for item in @index.all() {
-      if @answer_on(item) == true and not @is_left_out_here(item) {
-        @floor.remark(@place, :pulled(item))
-      }
-    }
-  }
-
   topic = @topic.filter(item => @topic.size == 1 or not @was_pulled(item))
   @contexts[@place] = Context {
     topic,
