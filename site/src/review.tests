@@ -194,6 +194,14 @@ fn motions_and_pulls(review: Review) -> List<Text> {
   })
 }
 
+// Ends the line at each "Lind (arr." whose bracket has a list of voters in it.
+fn with_lists_out_of_brackets(notes: Str) -> Text {
+  (before, some(after)) = notes.cut_text("Lind (arr.") else return notes
+  (inside, closed) = after.cut('\n').0.cut(')')
+  has_list = closed is not none and ["ayes:", "noes:"].any(it => inside.lower_ascii().contains(it))
+  "{before}Lind (arr.{if has_list { "\n" } else { "" }}{with_lists_out_of_brackets(after)}"
+}
+
 fn expect_same_without_members(notes: Str) {
   reviews = [sample.agenda, agenda.take_roster(sample.agenda).1].map(text => Review(Meeting {
     agenda: text,
@@ -208,6 +216,10 @@ fn expect_same_without_members(notes: Str) {
   if logs[0] != logs[1] and has_initial and notes.contains("Chen Y. ") {
     return expect_same_without_members(notes.replace("Chen Y. ", "Chen Y.\n"))
   }
+
+  // It gives this one too: "Lind (arr. Ayes: Chen. 7:15)" is one remark if Lind is a member.
+  apart = with_lists_out_of_brackets(notes)
+  if logs[0] != logs[1] and apart != notes { return expect_same_without_members(apart) }
 
   expect (notes, logs[0]) == (notes, logs[1])
 }
@@ -225,6 +237,14 @@ test "unless someone stands aside, a Members line changes no motion or pull" (
 test "a Y that's taken for an initial gets into a title, and changes nothing else" {
   notes = "Chen Y. Stop sign:\nApproved\nChen Y. Ford left\nChen moved approval"
   expect Review(Meeting { ..sample, notes }).items[14].title == "Chen Y. Stop sign"
+  expect_same_without_members(notes)
+}
+
+test "a list of voters in the brackets after a member's name is a vote only with no Members line" {
+  notes = "Chen moved approval\nLind (arr. Ayes: Chen, Diaz. 7:15)"
+  without = Meeting { agenda: agenda.take_roster(sample.agenda).1, notes }
+  expect motions_and_pulls(Review(Meeting { ..sample, notes }))
+    != motions_and_pulls(Review(without))
   expect_same_without_members(notes)
 }
 
