@@ -174,6 +174,24 @@ const clauses: List<Text> = [
   "COUNCILMEMBERS:",
   "Main motion:",
   "LIBRARY ROOF",
+  "Moved by Chen",
+  "Chen moved to",
+  "THAT it be deferred",
+  "Motion: Deny",
+  "So moved",
+  "Chen withdrew her objection",
+  "Lind withdrew her second",
+  "Pulled: minutes;",
+  "No items pulled except",
+  "1. Apex",
+  "2. Best",
+  "(Ward 2)",
+  "SNOWPLOW RENTAL",
+  "wasn't",
+  "not formally",
+  "neither",
+  "nor",
+  "none of",
 ]
 
 const joints: List<Text> = ["\n", ". ", ", ", " ", " and "]
