@@ -1,5 +1,10 @@
 # Reviews
 
+Mended since: the first review's bugs 1, 4 and 5, and the second's 1, 2, 3 and 5. So is the first
+agenda in the first review's 2, and the second case in the second's 12. The other bugs are open. Two
+consent calendars no longer share a vote, and README.md gives the other points for the owner as
+limits.
+
 ## 2027-01-09, at 65876d1
 
 I tried about 240 agendas and sets of notes: pulls, amendments, talk during a pending motion, ways
