@@ -181,3 +181,46 @@ test "a meeting that was saved by the fifth release opens with the clerk's answe
   expect tab.texts(css(".item-title")) == ["Bills", "Roof", "Fence"]
   expect stamps(tab) == ["Approved", "Tabled", "Denied"] and questions(tab) == []
 }
+
+// README.md's example, once she has recorded its two missing outcomes and grouped its calendar.
+const form_6 = `{"agenda":"Alder Creek Town Council\nMembers: Mayor Ana Chen, Luis Diaz, Pat Ford, Eva Lind, Sam Moss\n1. Roll call\n2. Consent calendar\na. Minutes\nb. Bills\nc. Tree contract\n3. Library roof\n4. Dog park fence","notes":"All present.\nDiaz pulled 2c.\nChen moved the consent calendar, Diaz seconded. Carried 5-0.\nItem 3. Chen moved approval, Diaz seconded.\nFord moved to amend to cap the cost, Lind seconded. Carried 3-2.\nItem 4. Lind moved to postpone, Moss seconded. Carried 4-1 (Ford no).","marks":[],"rulings":[{"item_key":"tree contract\n0","outcome":"postponed","note":"","reading":6},{"item_key":"library roof\n0","outcome":"approved","note":"","reading":6}],"answers":[],"form":6,"is_consent_grouped":true}`
+
+test "a meeting that was saved in form 6 opens with her outcomes, and its calendar grouped" {
+  set_time_limit(120s)
+  tab = open_tab("/")
+  tab.store_file("meetings/sample", form_6.bytes)
+  tab.reload()
+  expect questions(tab) == []
+  tab.click("Summary")
+  expect tab.is_checked("Group the consent calendar")
+  tab.click("Copy")
+  expect tab.copied() == """
+    Alder Creek Town Council
+    ACTION SUMMARY
+
+    Present: Chen, Diaz, Ford, Lind, Moss.
+
+    1 Roll call: Noted
+
+    2 Consent calendar: Approved
+        Chen / Diaz. Vote: 5–0.
+        Ayes: Chen, Diaz, Ford, Lind, Moss.
+        - 2a Minutes
+        - 2b Bills
+
+    2c Tree contract: Postponed
+        Recorded by the clerk.
+
+    3 Library roof: Approved as amended
+        Moved approval. Amendment: to cap the cost. Recorded by the clerk. Chen / Diaz.
+
+    4 Dog park fence: Postponed
+        Moved to postpone. Lind / Moss. Vote: 4–1.
+        Ayes: Chen, Diaz, Lind, Moss. Noes: Ford.
+
+    CARRIED OVER
+    - Tree contract: Postponed
+    - Dog park fence: Postponed
+
+    """
+}
