@@ -4,8 +4,8 @@ import widgets/shortcuts
 import widgets/tabs
 import widgets/toasts
 import widgets/tooltips
-import ./views/dialogs { Dialogs }
 import ./desk { Screen }
+import ./views/dialogs { Dialogs }
 import ./views/meetings { MeetingsMenu, Welcome }
 import ./views/pairing { Pairing }
 import ./views/paste { Paste }

@@ -1,7 +1,7 @@
 // Who's in the room at each moment of the meeting.
 import ./cues { Act }
-import ./floor { Moment, Place }
 import ./placing { Placed }
+import ./rules/floor { Moment, Place }
 
 // From `place` on, the member is there or isn't. `act` is what the notes say of him.
 pub data Change {

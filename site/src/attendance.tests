@@ -1,11 +1,11 @@
 import test_tabs { css }
 import ./browsing { open_meeting }
-import ./meeting { Meeting }
 import ./readings/council { agenda, moved, top }
 import ./readings/town { reading_of }
 import ./readings/voters { thin_meeting }
-import ./review { Review }
-import ./summary { attendance_lines, summary_text }
+import ./rules/meeting { Meeting }
+import ./rules/review { Review }
+import ./rules/summary { attendance_lines, summary_text }
 
 fn meeting_of(notes: Str) -> Meeting { Meeting { agenda: "{top}\n{agenda}", notes } }
 fn opening(notes: Str) -> Text { attendance_lines(Review(meeting_of(notes))).join(" ") }

@@ -1,8 +1,8 @@
 // The shape of the meeting over time, for the chart. Time is counted in moments.
-import ./floor { Ending, Motion }
 import ./narration { topics }
-import ./review { Review }
-import ./standing { standing_of }
+import ./rules/floor { Ending, Motion }
+import ./rules/review { Review }
+import ./rules/standing { standing_of }
 
 // A run of moments that was spent on one item. Items that were dealt with together share the run,
 // each with an equal part of it.

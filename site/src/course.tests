@@ -1,4 +1,4 @@
-import ./meeting { Meeting }
+import ./rules/meeting { Meeting }
 
 const agenda = "1. Consent\na. Bills\nb. Trees\nc. Parks\n2. Roof"
 

@@ -1,12 +1,12 @@
 // Finds what one clause says that members did, as in "Moss arrived 7:15" and "3-1 (Ford no)".
 import ./ballots { roll_call }
 import ./cues { Act, Cue, cue_at, ends_part, heading_at, rooms, time_at }
-import ./floor { Place }
 import ./keywords { months }
 import ./names { name_in, pair_in }
 import ./pulls { words_of_leaving }
 import ./results { amendment_words, earlier_meeting, is_verdict_word, vote_talk }
 import ./roster { Roster, number_in }
+import ./rules/floor { Place }
 import ./statement { read_statement }
 import ./tally { find_tally }
 import ./words { Phrases, Word, bracket_end, words_of }

@@ -2,9 +2,9 @@
 import storage
 import extra/undo
 import ./agenda { read_agenda }
-import ./meeting { Meeting }
 import ./narration
-import ./review { Review, reread }
+import ./rules/meeting { Meeting }
+import ./rules/review { Review, reread }
 import ./sample { sample }
 import ./upgrade { upgraded }
 

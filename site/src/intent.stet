@@ -1,7 +1,7 @@
 // Works out from a motion's words what it would do.
-import ./floor { Purpose }
-import ./outcome { Outcome }
 import ./results { vote_talk }
+import ./rules/floor { Purpose }
+import ./rules/outcome { Outcome }
 import ./sidetracks { is_on_item, name_size, sidetrack_in }
 import ./words { Phrases, Word }
 

@@ -1,9 +1,7 @@
 // Follows the notes from top to bottom, pairing each motion and vote with its item.
-import json { Json }
 import ./agenda { Item, formalities, stages }
 import ./ballots { roll_call }
 import ./conditions { begins_condition }
-import ./floor { Ending, Floor, Fork, Moment, Motion, Pick, Place, Purpose, Vote, picked_at }
 import ./index { Index, Naming }
 import ./intent {
   Intent, begins_with_agenda, changes_agenda, deliberation, implied_approval, instead_of_approval,
@@ -13,7 +11,6 @@ import ./keywords { keywords }
 import ./misgivings { find_misgiving }
 import ./names { has_name }
 import ./notes { is_bare_loss, read_notes }
-import ./outcome { Outcome }
 import ./pairs { find_pair, may_be_wording }
 import ./placing { Context, Placed, place_deeds }
 import ./pulls { Pull, find_pull, words_of_leaving }
@@ -22,8 +19,11 @@ import ./results {
 }
 import ./rolls { Counted }
 import ./roster { Roster }
+import ./rules/clerk_answers { Answer, Choice, Mark, choice_in, picks_in }
+import ./rules/floor { Ending, Floor, Fork, Moment, Motion, Pick, Place, Purpose, Vote, picked_at }
+import ./rules/outcome { Outcome }
+import ./rules/standing
 import ./sidetracks { name_size }
-import ./standing
 import ./statement { Proposal, Statement, changing, delaying, proposing }
 import ./tally { find_tally }
 import ./words { Phrases, Word, capitalized, words_of, written }
@@ -44,41 +44,6 @@ part following/rolls
 part following/votes
 part following/vetoes
 part following/members
-
-// What the clerk has said about one clause of her notes.
-pub type Choice =
-  | item(key: Text)
-  | added
-  | aside
-  // Her answer to which item its motion was on. A bundle has several keys.
-  | motion_on(keys: List<Text>)
-  // It pulled nothing but what she has named.
-  | nothing_else_pulled
-  // Its missing or stray vote needs nothing done.
-  | left_loose
-
-// What a choice is the answer to. A clause has one mark for each, so that none erases another.
-pub type Matter = motion | pull | loose_end
-
-pub fn Choice.matter(self) -> Matter {
-  match self {
-    :item(_) | :added | :aside | :motion_on(_) => :motion
-    :nothing_else_pulled => :pull
-    :left_loose => :loose_end
-  }
-}
-
-pub data Mark { place: Place, choice: Choice }
-pub Choice is Json
-pub Mark is Json
-
-pub fn choice_in(marks: [Mark], place: Place, matter: Matter) -> Choice? {
-  marks.first_where(mark => mark.place == place and mark.choice.matter() == matter)?.choice
-}
-
-// Whether she has said that a clause pulled an item from its bundle.
-pub data Answer { place: Place, item_key: Text, was_pulled: Bool }
-pub Answer is Json
 
 // A motion that fits nothing on the agenda. It's followed as an item of its own.
 pub data Unlisted { item: Int, place: Place, guess: Int? }
@@ -166,33 +131,6 @@ pub fn follow(
   deeds =
     place_deeds(statements, reader.contexts, reader.next_votes, reader.floor.log, reader.index)
   Minutes { items: reader.index.items, unlisted: reader.unlisted, floor: reader.floor, deeds }
-}
-
-// Her answers to which item a motion was on, where all that she picked is on the agenda.
-pub fn picks_in(items: [Item], marks: [Mark]) -> List<Pick> {
-  claim result.size == marks.size
-  claim every at, mark in marks {
-    result[at].place == mark.place and match mark.choice {
-      :motion_on(keys) if keys.all(key => items.any(it => it.key == key)) =>
-        result[at].items.map(item => copy items[item].key) == keys
-      else => result[at].items.is_empty()
-    }
-  }
-
-  marks.map(mark => Pick {
-    place: mark.place,
-    items: if mark.choice is :motion_on(keys) { positions_of(items, keys) } else { [] },
-  })
-}
-
-// It's empty if any of them is missing.
-fn positions_of(items: [Item], keys: [Text]) -> List<Int> {
-  var positions = List<Int>()
-  for key in keys {
-    positions.push(items.find_where(item => item.key == key) else return [])
-  }
-
-  positions
 }
 
 fn Reader.read_all(edit self, statements: [Statement]) {

@@ -1,4 +1,5 @@
 import ./agenda { read_agenda }
+import ./rules/clerk_answers { Mark }
 
 const pasted = """
   1. Call to order

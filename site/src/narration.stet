@@ -1,8 +1,8 @@
 // Puts the moments of the meeting into words, and beside the lines that they came from.
-import ./division { Flaw, Side, number_on }
-import ./floor { Moment, Motion, Place, Remark, Vote }
-import ./review { Review }
-import ./standing { Gap }
+import ./rules/division { Flaw, Side, number_on }
+import ./rules/floor { Moment, Motion, Place, Remark, Vote }
+import ./rules/review { Review }
+import ./rules/standing { Gap }
 
 // `pending` tells an amendment to the main motion from an amendment to an amendment.
 pub fn motion_name(motion: Motion, pending: [Motion]) -> Text {

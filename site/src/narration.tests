@@ -1,5 +1,5 @@
-import ./meeting { Meeting }
 import ./readings/council { agenda, top }
+import ./rules/meeting { Meeting }
 
 const names: List<Text> = ["Chen", "Diaz", "Ford", "Lind", "Moss"]
 

@@ -1,9 +1,9 @@
 import ./agenda { read_agenda }
-import ./meeting { Meeting }
 import ./readings/council { top }
 import ./readings/town { reading_of }
-import ./review { Review }
-import ./summary { next_agenda }
+import ./rules/meeting { Meeting }
+import ./rules/review { Review }
+import ./rules/summary { next_agenda }
 import ./words { words_of }
 
 // Of seven members.

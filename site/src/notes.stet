@@ -8,7 +8,6 @@ import ./citations { with_plain_numbers }
 import ./cues { Act, cue_at, ends_part, time_at }
 import ./deeds { Deed, find_deeds, is_idle }
 import ./durations { counts_time }
-import ./floor { Place }
 import ./headings { ends_list, has_movers }
 import ./index { Index }
 import ./intent { deliberation, intent_of, is_motion_verb }
@@ -24,6 +23,7 @@ import ./results {
 }
 import ./rolls { counted_rolls, rolls_in, speaks_of_main }
 import ./roster { Roster }
+import ./rules/floor { Place }
 import ./spacing { with_names_apart }
 import ./statement { Proposal, Statement, read_paired, read_statement }
 import ./tally { find_tally }

@@ -1,11 +1,11 @@
 // Says which vote, and which items, each thing that a member did belongs to.
 import ./cues { names_nobody }
 import ./deeds { Deed }
-import ./floor { Moment, Motion, Place }
 import ./index { Index }
 import ./keywords { keywords }
 import ./results { as_amended, main_words }
-import ./standing { is_pulled_from }
+import ./rules/floor { Moment, Motion, Place }
+import ./rules/standing { is_pulled_from }
 import ./statement { Statement }
 import ./words { Word, words_of }
 

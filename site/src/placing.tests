@@ -1,8 +1,8 @@
 import ./agenda { read_agenda }
-import ./meeting { Meeting }
 import ./minutes { follow }
 import ./readings/council { moved, top }
 import ./readings/town { reading_of }
+import ./rules/meeting { Meeting }
 
 fn placed(notes: Str) -> List<Placed> {
   read = read_agenda("{top}\n{council.agenda}")

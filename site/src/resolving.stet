@@ -1,10 +1,11 @@
 // The ways that the clerk resolves a question, and the dialog that she has open to do it.
 import widgets/toasts
 import ./desk
-import ./floor { Place }
-import ./meeting { Ruling, current_reading }
-import ./minutes { Answer, Choice, Mark }
-import ./outcome { Outcome }
+import ./minutes
+import ./rules/clerk_answers { Answer, Choice, Mark }
+import ./rules/floor { Place }
+import ./rules/meeting { Ruling, current_reading }
+import ./rules/outcome { Outcome }
 
 // An item is held by its key, and a line by its text too, since another tab may move them.
 pub type Task = rule_on(item_key: Text) | rewrite(line: Int, text: Text)
@@ -48,6 +49,7 @@ pub fn go_by_notes(item: Int) {
 }
 
 pub fn mark(place: Place, choice: Choice) { desk.change(meeting => meeting.mark(place, choice)) }
+
 pub fn take_back(taken: Mark) { desk.change(meeting => meeting.unmark(taken)) }
 
 pub fn say_if_pulled(item: Int, was_pulled: Bool) {

@@ -1,8 +1,8 @@
 // Finds where a clause says how a motion or an item ended.
 import ./conditions { begins_condition, is_awaited }
-import ./floor { Purpose }
 import ./keywords { months }
-import ./outcome { Outcome }
+import ./rules/floor { Purpose }
+import ./rules/outcome { Outcome }
 import ./tally { Tally, find_tally }
 import ./words { Phrases, Span, Word }
 

@@ -1,5 +1,5 @@
 // The meeting that the page opens with. It strays from its agenda in most of the usual ways.
-import ./meeting { Meeting }
+import ./rules/meeting { Meeting }
 
 const agenda = """
   Alder Creek Town Council

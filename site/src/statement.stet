@@ -1,7 +1,6 @@
 // Reads what one clause says: who moved what, and how it ended.
 import ./ballots { Poll }
 import ./deeds { Deed }
-import ./floor { Place }
 import ./intent { begins_with_agenda, is_motion_verb }
 import ./listing { Listing }
 import ./names { name_end, name_in, name_start, remove_span, take_pair, take_seconder }
@@ -9,6 +8,7 @@ import ./pairs { may_be_wording, opening_pair }
 import ./pulls { find_pull }
 import ./results { Result, amendment_words, changes, find_result, hearsay, speakers }
 import ./rolls { Counted }
+import ./rules/floor { Place }
 import ./tally { find_tally }
 import ./words { Phrases, Span, Word }
 

@@ -4,17 +4,18 @@ import ./attendance { attendance_of }
 import ./ballots { roll_call }
 import ./cues { Act }
 import ./deeds { find_deeds }
-import ./division { count_in }
 import ./headings { ends_list, has_movers }
 import ./index { Index }
 import ./intent { is_motion_verb }
 import ./labels { without_labels }
-import ./meeting { Meeting, Ruling, current_form }
-import ./minutes { Answer, key_on_line, line_in_key }
+import ./minutes { key_on_line, line_in_key }
 import ./notes { Clause, read_notes, recast, written_clauses }
 import ./pulls { find_pull }
 import ./results { following_vote, is_verdict_at }
-import ./review { Review, contradicts_approval }
+import ./rules/clerk_answers { Answer }
+import ./rules/division { count_in }
+import ./rules/meeting { Meeting, Ruling, current_form }
+import ./rules/review { Review, contradicts_approval }
 import ./spacing { with_names_apart }
 import ./wards { ward_end }
 import ./words { Phrases, Word, bracket_end, words_of }

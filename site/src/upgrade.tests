@@ -1,11 +1,11 @@
-import ./floor { Place }
-import ./minutes { Mark }
-import ./outcome
 import ./readings/council
 import ./readings/creek
 import ./readings/town { reading_of }
+import ./rules/clerk_answers { Answer, Choice, Mark }
+import ./rules/floor { Place }
+import ./rules/outcome
 
-fn opened(notes: Str, choice: minutes.Choice) -> Meeting {
+fn opened(notes: Str, choice: Choice) -> Meeting {
   marks: List<Mark> = [Mark { place: Place { line: 0, clause: 0 }, choice }]
   upgraded(Meeting { agenda: council.agenda, notes, marks })
 }
@@ -24,7 +24,7 @@ test "a saved answer that none was pulled stands, and outlasts another about the
 }
 
 test "a saved answer about anything else is kept as it is" {
-  choice = each(minutes.Choice.aside, minutes.Choice.item("library roof\n0"))
+  choice = each(Choice.aside, Choice.item("library roof\n0"))
   expect opened("Kim moved to buy a van. Carried.", choice).marks.map(it => it.choice) == [choice]
   expect reading_of(opened("Carried.", :aside)) == []
 }
@@ -103,6 +103,7 @@ test "an item that she said a recusal pulled stays out of its bundle" {
   var meeting = with_members("Ford recused from 2c.\nConsent approved.")
   place = Place { line: 0, clause: 0 }
   meeting.answers.push(Answer { place, item_key: "tree contract\n0", was_pulled: true })
+
   expect reading_of(upgraded(meeting)) == ["2a Approved", "2b Approved"]
 }
 
@@ -205,8 +206,8 @@ test "a motion that she paired or added under a lost heading stays so" {
   }
 
   (choice, rows) = each(
-    (minutes.Choice.item("dog park fence\n0"), "1 Noted; 5 Approved, Chen / Diaz, 4–0"),
-    (minutes.Choice.added, "1 Noted;  Approved, Chen / Diaz, 4–0"),
+    (Choice.item("dog park fence\n0"), "1 Noted; 5 Approved, Chen / Diaz, 4–0"),
+    (Choice.added, "1 Noted;  Approved, Chen / Diaz, 4–0"),
   )
 
   meeting.mark(Place { line: 2, clause: 0 }, choice)
@@ -296,8 +297,8 @@ test "her word on whether an item was pulled stands, however the clause is now r
 test "what she said of a motion's second line goes for the whole motion" {
   var meeting = last_saved("Chen moved to\nbuy a van, Diaz seconded.\nCarried.")
   (choice, row) = each(
-    (minutes.Choice.item("dog park fence\n0"), "4 Approved, Chen / Diaz"),
-    (minutes.Choice.added, " Approved, Chen / Diaz"),
+    (Choice.item("dog park fence\n0"), "4 Approved, Chen / Diaz"),
+    (Choice.added, " Approved, Chen / Diaz"),
   )
 
   meeting.mark(Place { line: 1, clause: 0 }, choice)

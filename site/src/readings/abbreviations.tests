@@ -1,6 +1,6 @@
 // An abbreviation's full stop doesn't part an item from the words that leave it out.
-import ../floor { Place }
-import ../meeting { Meeting }
+import ../rules/floor { Place }
+import ../rules/meeting { Meeting }
 import ./council { made_up }
 import ./town { agenda, carried, carried_over, expect_reading, reading, reading_of }
 

@@ -1,7 +1,7 @@
 // Approving the agenda never approves an item that it removes or moves.
-import ../meeting { Meeting }
-import ../minutes { Answer }
-import ../review { Review }
+import ../rules/clerk_answers { Answer }
+import ../rules/meeting { Meeting }
+import ../rules/review { Review }
 import ./council { made_up, pick }
 import ./town {
   approved, carried, carried_over, expect_reading, position, reading, reading_of, vote,

@@ -1,8 +1,8 @@
 // The clerk is asked which of two items a motion was on, and the one that she picks gets it.
-import ../floor { Fork }
-import ../meeting { Meeting, Ruling }
-import ../review { Review, fork_at }
-import ../summary { actions }
+import ../rules/floor { Fork }
+import ../rules/meeting { Meeting, Ruling }
+import ../rules/review { Review, fork_at }
+import ../rules/summary { actions }
 import ./town { agenda, approved, carried, expect_reading, position, reading, reading_of, vote }
 
 // The meeting once she has answered its first question.

@@ -1,5 +1,5 @@
 // Only the body that's meeting decides its items.
-import ../meeting { Meeting }
+import ../rules/meeting { Meeting }
 import ../words { capitalized }
 import ./council { agenda, made_up, moved, pick }
 import ./town { reading_of }

@@ -1,7 +1,7 @@
 // Words in brackets after a name leave it on its list.
-import ../meeting { Meeting }
-import ../review { Review }
-import ../summary { actions, attendance_lines }
+import ../rules/meeting { Meeting }
+import ../rules/review { Review }
+import ../rules/summary { actions, attendance_lines }
 import ./council { expect_outcomes, moved }
 import ./voters { meeting_of, row }
 

@@ -1,10 +1,10 @@
 // An item that's left out of a bundle isn't approved with it.
-import ../floor { Place }
-import ../meeting { Meeting }
-import ../minutes { Answer }
-import ../review { Review }
-import ./town
+import ../rules/clerk_answers { Answer }
+import ../rules/floor { Place }
+import ../rules/meeting { Meeting }
+import ../rules/review { Review }
 import ./council { agenda, expect_decided, expect_outcomes, made_up, outcomes, pick }
+import ./town
 
 const all_but_trees: List<Text> = ["2a Approved", "2b Approved"]
 
@@ -275,6 +275,7 @@ test "a second pull after a comma is asked about" {
 
   place = Place { line: 0, clause: 0 }
   meeting.answers.push(Answer { place, item_key: Review(meeting).items[3].key, was_pulled: true })
+
   expect town.reading_of(meeting) == ["loose end?"]
   meeting.mark(place, :nothing_else_pulled)
   expect town.reading_of(meeting) == ["2a Approved, 5–0"]

@@ -1,7 +1,7 @@
 // A heading in capitals is read as it is with a colon.
-import ../meeting { Meeting }
-import ../review { Review }
-import ../summary { summary_text }
+import ../rules/meeting { Meeting }
+import ../rules/review { Review }
+import ../rules/summary { summary_text }
 import ./council { agenda, made_up, top }
 import ./creek { expect_read }
 import ./voters { meeting_of }

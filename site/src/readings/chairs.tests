@@ -1,11 +1,11 @@
 // Whoever chairs the meeting is present, though the list of those present leaves her off.
-import ../meeting { Meeting }
-import ../review { Review }
+import ../rules/meeting { Meeting }
+import ../rules/review { Review }
+import ../rules/summary { actions, attendance_lines }
 import ../sample { sample }
-import ../summary { actions, attendance_lines }
 import ./council { moved }
-import ./voters { meeting_of, row, row_in, two_chens }
 import ./town
+import ./voters { meeting_of, row, row_in, two_chens }
 
 const everyone = "Present: Chen, Diaz, Ford, Lind, Moss."
 

@@ -1,5 +1,5 @@
 // A motion isn't on an item that's only in its condition.
-import ../meeting { Meeting }
+import ../rules/meeting { Meeting }
 import ./town { approved, carried, expect_reading, reading, reading_of }
 
 test "a condition doesn't take the motion" {

@@ -1,7 +1,7 @@
 // A different decision after a final one is a conflict, unless the item was reconsidered.
-import ../floor { Place }
-import ../meeting { Meeting }
-import ../review { Review }
+import ../rules/floor { Place }
+import ../rules/meeting { Meeting }
+import ../rules/review { Review }
 import ./town { agenda, approved, carried, expect_reading, position, reading, vote }
 
 const lost = "Ford moved approval, Lind seconded. Failed 2-3."

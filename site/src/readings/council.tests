@@ -1,7 +1,7 @@
 // A small council, whose notes the tests in this folder read from end to end.
-import ../meeting { Meeting }
-import ../review { Review }
-import ../summary { Action, actions }
+import ../rules/meeting { Meeting }
+import ../rules/review { Review }
+import ../rules/summary { Action, actions }
 
 pub const agenda = """
   1. Roll call

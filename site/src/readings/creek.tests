@@ -1,7 +1,7 @@
 // A council whose clerk lays her notes out under headings, with lists of names and no full stops.
-import ../meeting { Meeting }
-import ../review { Review }
-import ../summary { actions, attendance_lines }
+import ../rules/meeting { Meeting }
+import ../rules/review { Review }
+import ../rules/summary { actions, attendance_lines }
 import ./council { top }
 import ./town { reading_of }
 

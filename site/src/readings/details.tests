@@ -1,7 +1,7 @@
 // What's written under an item only describes it, and never takes its row.
-import ../meeting { Meeting }
-import ../review { Review }
-import ../summary { carried_business }
+import ../rules/meeting { Meeting }
+import ../rules/review { Review }
+import ../rules/summary { carried_business }
 import ./town { reading_of }
 
 const agenda = """

@@ -1,8 +1,8 @@
 // The call to order, the roll call, the pledge and public comment take only a motion that names
 // them.
-import ../meeting { Meeting }
-import ../minutes { Choice }
-import ../review { Review }
+import ../rules/clerk_answers { Choice }
+import ../rules/meeting { Meeting }
+import ../rules/review { Review }
 import ./council { made_up }
 import ./creek { expect_read, passed, with_members, without_members }
 import ./town { reading_of }

@@ -1,6 +1,6 @@
 // A label before a list's names, such as "COUNCILMEMBERS:", is no one's name.
-import ../review { Review }
-import ../summary { summary_text }
+import ../rules/review { Review }
+import ../rules/summary { summary_text }
 import ./creek { expect_read, roof, voters, with_members, without_members }
 import ./town { reading_of }
 

@@ -1,8 +1,8 @@
 // Draws a whole meeting, writes it down in many wordings, and reads back all that the clerk gets.
 import random
-import ../meeting { Meeting }
-import ../review { Review, fork_at }
-import ../summary { actions, carried_business, next_agenda }
+import ../rules/meeting { Meeting }
+import ../rules/review { Review, fork_at }
+import ../rules/summary { actions, carried_business, next_agenda }
 import ./council { brief }
 import ./town { agenda }
 import ./wordings { Worded, are_plainly_two, wordings }

@@ -1,6 +1,6 @@
 // While the item under discussion has no outcome, a mention of another doesn't take its vote.
-import ../meeting { Meeting }
-import ../review { Review }
+import ../rules/meeting { Meeting }
+import ../rules/review { Review }
 import ./council { made_up, pick }
 import ./town { agenda, approved, carried, carried_over, expect_reading, position, reading, vote }
 

@@ -1,6 +1,6 @@
 // A member who's absent can't move or second.
-import ./voters { row, row_in, two_chens }
 import ./council
+import ./voters { row, row_in, two_chens }
 
 const ford_out =
   "Item 3. Ford recused and left the room. Chen moved approval, Diaz seconded. Carried 4-0."

@@ -1,10 +1,10 @@
 // A negative is read as a plain "not" is, however it's put.
-import ../meeting { Meeting }
-import ../review { Review }
-import ../summary { actions }
+import ../rules/meeting { Meeting }
+import ../rules/review { Review }
+import ../rules/summary { actions }
 import ./council { agenda, top }
-import ./town { reading_of }
 import ./creek { expect_read }
+import ./town { reading_of }
 import ./voters { meeting_of, row }
 
 test "an item that wasn't approved isn't Approved" {

@@ -1,5 +1,5 @@
 // Results that stand side by side are one vote if they agree, and two if they can't be one.
-import ../meeting { Meeting }
+import ../rules/meeting { Meeting }
 import ./town { approved, expect_reading, reading, reading_of, vote }
 
 const moved = "Item 5. Chen moved approval, Diaz seconded."

@@ -1,6 +1,6 @@
 // A numbered list in the notes names no item.
-import ../review { Review }
-import ../summary { actions }
+import ../rules/review { Review }
+import ../rules/summary { actions }
 import ./creek { expect_read }
 import ./voters { meeting_of }
 

@@ -1,7 +1,7 @@
 // Only a motion to approve approves.
-import ../meeting { Meeting }
-import ../review { Review }
-import ../summary { actions, carried_business }
+import ../rules/meeting { Meeting }
+import ../rules/review { Review }
+import ../rules/summary { actions, carried_business }
 import ./council { agenda, expect_decided, made_up, moved, outcomes, pick }
 
 fn carried(wording: Str) -> Text { "Chen moved {wording}, Diaz seconded. Carried 4-1." }

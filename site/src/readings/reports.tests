@@ -1,7 +1,7 @@
 // Business isn't taken for a report, which would be Noted and never carried over.
-import ../meeting { Meeting }
-import ../review { Review }
-import ../summary { carried_business }
+import ../rules/meeting { Meeting }
+import ../rules/review { Review }
+import ../rules/summary { carried_business }
 import ./council { made_up }
 import ./town { reading_of }
 

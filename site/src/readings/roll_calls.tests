@@ -1,6 +1,6 @@
 // A roll call is attendance, or else the vote on the pending motion.
-import ../meeting { Meeting }
-import ../review { Review }
+import ../rules/meeting { Meeting }
+import ../rules/review { Review }
 import ./council { agenda, decided, expect_decided, moved }
 
 test "a roll call decides the pending motion, and attendance is noted" {

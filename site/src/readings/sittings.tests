@@ -1,7 +1,7 @@
 // Draws who was there and how each voted, writes that down in many wordings, and reads back the
 // rows.
 import random
-import ../meeting { Meeting }
+import ../rules/meeting { Meeting }
 import ./council { top }
 import ./voters { row_in }
 

@@ -1,5 +1,5 @@
 // "Public comment" and "Staff report" may be items of their own, or stages of another.
-import ../meeting { Meeting }
+import ../rules/meeting { Meeting }
 import ./town { approved, reading_of, vote }
 
 const agenda = "1. Public comment\n2. Library roof\n3. Staff report\n4. Presentation"

@@ -1,5 +1,5 @@
 // A calendar's vote approves no item that was taken out of it.
-import ../review { Review }
+import ../rules/review { Review }
 import ./creek { expect_read }
 import ./voters { meeting_of }
 

@@ -1,7 +1,7 @@
 // A council whose agenda has items that are easily mentioned in passing.
-import ../meeting { Meeting }
-import ../review { Review, fork_at }
-import ../summary { actions }
+import ../rules/meeting { Meeting }
+import ../rules/review { Review, fork_at }
+import ../rules/summary { actions }
 import ./council { brief }
 
 pub const agenda = """

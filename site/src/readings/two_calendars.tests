@@ -1,7 +1,7 @@
 // A vote on one consent calendar approves nothing on another.
-import ../meeting { Meeting }
-import ../review { Review }
-import ../summary { entries }
+import ../rules/meeting { Meeting }
+import ../rules/review { Review }
+import ../rules/summary { entries }
 import ./council { brief, top }
 import ./creek { expect_read }
 import ./town { reading_of }

@@ -1,7 +1,7 @@
 // A result may tell of the motion or of the item, which differ unless the motion is to approve.
-import ../meeting { Meeting }
-import ../review { Review }
-import ../summary { next_agenda }
+import ../rules/meeting { Meeting }
+import ../rules/review { Review }
+import ../rules/summary { next_agenda }
 import ./council { expect_decided, made_up, moved, outcomes }
 
 test "a motion to deny or to table isn't carried by words that say otherwise" {

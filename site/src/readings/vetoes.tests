@@ -1,6 +1,6 @@
 // An approval that's vetoed isn't published.
-import ../meeting { Meeting, Ruling }
-import ../review { Review }
+import ../rules/meeting { Meeting, Ruling }
+import ../rules/review { Review }
 import ./council { agenda, expect_decided, expect_outcomes, made_up, moved }
 import ./town { reading_of }
 

@@ -1,7 +1,7 @@
 // Who was there and how each member voted, from the notes to the summary's rows.
-import ../meeting { Meeting, Ruling }
-import ../review { Review }
-import ../summary { actions, attendance_lines, next_agenda, summary_text }
+import ../rules/meeting { Meeting, Ruling }
+import ../rules/review { Review }
+import ../rules/summary { actions, attendance_lines, next_agenda, summary_text }
 import ./council { agenda, moved, top }
 
 pub fn meeting_of(notes: Str) -> Meeting { Meeting { agenda: "{top}\n{agenda}", notes } }

@@ -1,7 +1,7 @@
 // What's said of a mover or a seconder, such as his ward, is neither his name nor his motion.
-import ../meeting { Meeting }
-import ../review { Review }
-import ../summary { actions }
+import ../rules/meeting { Meeting }
+import ../rules/review { Review }
+import ../rules/summary { actions }
 import ./council { agenda, top }
 import ./creek { expect_read }
 import ./voters { meeting_of }

@@ -1,5 +1,5 @@
 // Only a motion that's withdrawn or ruled out of order leaves the floor.
-import ../review { Review }
+import ../rules/review { Review }
 import ./council { made_up, moved }
 import ./creek { expect_read }
 import ./town { reading_of }

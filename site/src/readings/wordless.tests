@@ -1,5 +1,5 @@
 // A motion with no words approves, unless the notes show that it may have been for something else.
-import ../review { Review }
+import ../rules/review { Review }
 import ./creek { expect_read }
 import ./voters { meeting_of }
 

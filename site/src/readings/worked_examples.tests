@@ -1,8 +1,8 @@
 // README.md's example, and a worked case of each of several rules and limits.
-import ../floor { Place }
-import ../meeting { Meeting }
-import ../review { Review }
-import ../summary { summary_text }
+import ../rules/floor { Place }
+import ../rules/meeting { Meeting }
+import ../rules/review { Review }
+import ../rules/summary { summary_text }
 import ./council { agenda, moved, top }
 import ./creek { attendance, expect_read }
 import ./voters { meeting_of, row, row_in }

@@ -1,8 +1,8 @@
 // A motion's words may be on a later line than its mover.
-import ../meeting { Meeting }
 import ../narration { lines_of }
-import ../review { Review }
-import ../summary { actions, carried_business }
+import ../rules/meeting { Meeting }
+import ../rules/review { Review }
+import ../rules/summary { actions, carried_business }
 import ./council { agenda, moved }
 import ./creek { expect_read }
 import ./town { reading_of }

@@ -2,8 +2,8 @@
 import icons { Icon }
 import ../desk
 import ../resolving
+import ../rules/summary { outcome_label }
 import ../spotlight
-import ../summary { outcome_label }
 import ./stamp { Stamp }
 
 fn section_of(item: Int) -> Text {

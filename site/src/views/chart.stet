@@ -2,8 +2,8 @@
 import ../course { Stretch, Tenure }
 import ../desk
 import ../narration { caption }
+import ../rules/summary { outcome_label }
 import ../spotlight
-import ../summary { outcome_label }
 import ./stamp { tone_of }
 
 live moments = max(desk.review.log.size, 1)

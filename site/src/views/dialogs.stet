@@ -2,8 +2,8 @@
 import widgets/dialog
 import ../desk
 import ../narration { lines_about, reason_for }
-import ../outcome { Outcome, Weight }
 import ../resolving
+import ../rules/outcome { Outcome, Weight }
 import ./stamp { tone_of }
 
 pub view Dialogs() {

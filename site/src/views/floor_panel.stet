@@ -1,10 +1,10 @@
 // The motions that were pending at one moment, with the next to be voted on at the top.
 import icons { Icon }
 import ../desk
-import ../floor { Motion }
 import ../narration { caption, motion_name, names_of, room_at }
+import ../rules/floor { Motion }
+import ../rules/summary { movers_of }
 import ../spotlight
-import ../summary { movers_of }
 
 pub view FloorPanel() {
   <section class="column floor" aria-labelledby="floor-title">

@@ -2,9 +2,9 @@
 import icons { Icon }
 import widgets/menus
 import ../desk
-import ../floor { Moment, Place }
 import ../narration { short_name }
 import ../resolving
+import ../rules/floor { Moment, Place }
 
 // An amendment follows its main motion, and a bundle names its own items.
 fn can_be_paired(moment: Moment) -> Bool {

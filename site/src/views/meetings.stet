@@ -3,7 +3,7 @@ import icons { Icon }
 import widgets/dialog
 import widgets/menus
 import ../desk
-import ../summary
+import ../rules/summary
 
 action delete_meeting() {
   skip if running

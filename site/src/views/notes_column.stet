@@ -1,7 +1,7 @@
 // The notes, each line under the item that it was paired with.
 import ../desk
-import ../floor { Moment }
 import ../narration { Line, caption, names_of }
+import ../rules/floor { Moment }
 import ../spotlight
 import ./line_tools { LineTools }
 

@@ -1,6 +1,6 @@
 // The agenda against the notes.
 import ../desk
-import ../summary
+import ../rules/summary
 import ./agenda_column { AgendaColumn }
 import ./chart { Chart }
 import ./floor_panel { FloorPanel }

@@ -2,14 +2,14 @@
 import icons { Icon }
 import ../course
 import ../desk
-import ../floor { Place }
 import ../minutes { Unlisted }
 import ../narration { member_names, motion_name, names_of, reason_for, short_name }
-import ../outcome { Outcome }
 import ../resolving
-import ../review { fork_at }
+import ../rules/floor { Place }
+import ../rules/outcome { Outcome }
+import ../rules/review { fork_at }
+import ../rules/standing { Gap, standing_of }
 import ../spotlight
-import ../standing { Gap, standing_of }
 import ./line_tools { ItemPicker }
 
 pub view Questions() {

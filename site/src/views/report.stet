@@ -5,7 +5,7 @@ import extra/data_table
 import widgets/toasts
 import ../desk
 import ../resolving
-import ../summary { Action }
+import ../rules/summary { Action }
 import ./stamp { Stamp }
 
 action copy_text(text: Text) {

@@ -1,5 +1,5 @@
 // The colored label that says what became of an item.
-import ../outcome { Outcome }
+import ../rules/outcome { Outcome }
 
 pub fn tone_of(outcome: Outcome?) -> Literal {
   known = outcome else return "tone-open"

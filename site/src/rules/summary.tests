@@ -1,6 +1,6 @@
+import ../readings/council
+import ../sample { sample }
 import ./meeting { Meeting, Ruling }
-import ./readings/council
-import ./sample { sample }
 
 fn row(action: Action) -> Text {
   "{action.outcome}|{action.detail}|{action.movers}|{action.vote}"

@@ -2,7 +2,7 @@
 import ./floor { Moment, Motion, Place, Remark, Vote }
 import ./outcome { Outcome }
 
-part decisions
+part standing/decisions
 
 // Why an item has no outcome. A later case says more than an earlier one, and replaces it.
 pub table Gap   | reason: Str {

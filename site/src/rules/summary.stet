@@ -1,16 +1,16 @@
 // The action summary, and the business that's carried over to the next meeting.
 import fields
-import ./agenda { Calendar }
-import ./attendance { Change }
+import ../agenda { Calendar }
+import ../attendance { Change }
+import ../narration { member_names, reason_for }
+import ../words { Phrases, capitalized, words_of, written }
 import ./division { Division, count_in }
 import ./floor { Moment, Motion, Place, Vote }
-import ./narration { member_names, reason_for }
 import ./outcome { Outcome }
 import ./review { Review }
 import ./standing { decides, decision_at }
-import ./words { Phrases, capitalized, words_of, written }
 
-part grouping
+part summary/grouping
 
 const in_a_bundle = "In a bundle."
 

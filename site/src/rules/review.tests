@@ -1,6 +1,7 @@
+import ../sample { sample }
+import ../upgrade
+import ./clerk_answers { Choice }
 import ./floor { Place }
-import ./sample { sample }
-import ./upgrade
 
 fn fates(meeting: Meeting) -> List<Text> {
   review = Review(meeting)
@@ -408,7 +409,7 @@ test "a motion that she left out or added stays so, though it would now be given
     ("5c approved.\nItem 5a.\nSee item 5c.\nChen moved approval. Carried.", 3),
   )
 
-  choice = each(minutes.Choice.aside, minutes.Choice.added)
+  choice = each(Choice.aside, Choice.added)
   var meeting = Meeting { ..sample, notes }
   meeting.mark(Place { line, clause: 0 }, choice)
   review = Review(meeting)

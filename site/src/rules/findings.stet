@@ -1,16 +1,16 @@
 // Gathers what the notes say of the vote that would decide an item, and has it judged.
-import ./agenda { Item, adjournment }
-import ./attendance { Presence }
-import ./deeds { Who, members_meant }
+import ../agenda { Item, adjournment }
+import ../attendance { Presence }
+import ../deeds { Who, members_meant }
+import ../placing { Placed }
+import ../roster { Roster }
+import ../words { words_of }
 import ./division {
   Division, Finding, Flaw, Seat, Taken, Way, agrees_with_count, count_in, has_ayes, judge,
 }
 import ./floor { Moment, Place }
 import ./outcome { Outcome }
-import ./placing { Placed }
-import ./roster { Roster }
 import ./standing { is_pulled_from }
-import ./words { words_of }
 
 // The members, and what the notes say that they did. There are none if the agenda lists none.
 pub data Council { roster: Roster, deeds: List<Placed>, attendance: List<Presence> }

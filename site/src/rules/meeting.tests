@@ -1,4 +1,5 @@
-import ./agenda { read_agenda }
+import ../agenda { read_agenda }
+import ./clerk_answers { Answer }
 
 fn marked_lines(notes: Str, line: Int, change: fn(edit Meeting)) -> List<Int> {
   var meeting = Meeting { notes }
@@ -36,6 +37,7 @@ test "an item has one ruling at most" {
 
 test "an answer about a pull follows its line, and goes when that line changes" {
   answer = Answer { place: Place { line: 1, clause: 0 }, item_key: "trees", was_pulled: false }
+
   var meeting = Meeting { notes: "a\nb", answers: [answer] }
   meeting.set_notes("c\na\nb")
   expect meeting.answers.map(it => it.place.line) == [2]

@@ -1,6 +1,6 @@
-import ./meeting { Meeting, Ruling }
-import ./readings/calendar { outline, usual_agenda, usual_notes }
-import ./readings/council { top }
+import ../../readings/calendar { outline, usual_agenda, usual_notes }
+import ../../readings/council { top }
+import ../meeting { Meeting, Ruling }
 
 const voters = "    Ayes: Chen, Diaz, Ford, Lind. Absent: Moss.\n"
 const list = "    - 2a Minutes\n    - 2b Bills\n    - 2c Tree contract\n"

@@ -1,9 +1,10 @@
 // All that's saved of a meeting: what the clerk pasted, how she has resolved it, and how she wants
 // its summary.
 import json { Json }
-import ./agenda { key_after_edit, read_agenda }
+import ../agenda { key_after_edit, read_agenda }
+import ../minutes { key_on_line, line_in_key }
+import ./clerk_answers { Answer, Choice, Mark, Matter, choice_in }
 import ./floor { Place }
-import ./minutes { Answer, Choice, Mark, Matter, choice_in, key_on_line, line_in_key }
 import ./outcome { Outcome }
 
 // Raise this when a release reads the same notes differently, and see to `review.reread`.
@@ -237,6 +238,7 @@ pub fn Meeting.set_agenda(edit self, agenda: Str) {
 pub fn Meeting.change_keys(edit self, new_key: fn(Str) -> Text?) {
   @answers =
     @answers.filter_map(answer => Answer { ..answer, item_key: try new_key(answer.item_key) })
+
   @marks = @marks.filter_map(mark => {
     choice: Choice = match mark.choice {
       :item(key) => :item(try new_key(key))

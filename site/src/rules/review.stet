@@ -1,11 +1,12 @@
 // Gives each item its one outcome, and lists what the clerk still has to resolve.
-import ./agenda { Agenda, Item, read_agenda }
-import ./attendance { attendance_of }
+import ../agenda { Agenda, Item, read_agenda }
+import ../attendance { attendance_of }
+import ../minutes { Minutes, Unlisted, follow }
+import ./clerk_answers { picks_in }
 import ./division { Finding }
 import ./findings { Council, has_its_movers, is_sound }
 import ./floor { Fork, Moment, Place, keeps_to }
 import ./meeting { Meeting, Ruling, current_reading }
-import ./minutes { Minutes, Unlisted, follow, picks_in }
 import ./outcome { Outcome }
 import ./standing { Gap, Standing, decision_at, standing_of }
 
