@@ -1,12 +1,12 @@
 // The meeting that's open, and every change that can be made to it.
 import storage
 import extra/undo
-import ./agenda { read_agenda }
-import ./narration
+import ./display/narration
+import ./reading/agenda/agenda { read_agenda }
 import ./rules/meeting { Meeting }
 import ./rules/review { Review, reread }
 import ./sample { sample }
-import ./upgrade { upgraded }
+import ./upgrading/upgrade { upgraded }
 
 pub table Screen | label: Str {
   paste          | "Paste"

@@ -1,7 +1,7 @@
 // The moment of the meeting that the clerk is looking at.
-import ./course
 import ./desk
-import ./narration
+import ./display/course
+import ./display/narration
 
 var chosen: Int? = none
 

@@ -1,9 +1,9 @@
 // A vote on an amendment never passes or fails the main motion.
+import ../reading/words/words
 import ../rules/floor { Place }
 import ../rules/meeting { Meeting }
 import ../rules/review { Review }
 import ../rules/summary { actions }
-import ../words
 import ./council { agenda, brief, decided, expect_decided, made_up, moved, pick }
 import ./town { reading_of }
 

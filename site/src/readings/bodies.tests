@@ -1,6 +1,6 @@
 // Only the body that's meeting decides its items.
+import ../reading/words/words { capitalized }
 import ../rules/meeting { Meeting }
-import ../words { capitalized }
 import ./council { agenda, made_up, moved, pick }
 import ./town { reading_of }
 

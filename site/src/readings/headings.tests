@@ -1,5 +1,5 @@
 // A list of names ends at the next heading, though it has no full stop.
-import ../words { capitalized }
+import ../reading/words/words { capitalized }
 import ./council { made_up }
 import ./creek { attendance, expect_read, passed, roof, voters, with_members }
 import ./town { reading_of }

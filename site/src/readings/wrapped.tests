@@ -1,5 +1,5 @@
 // A motion's words may be on a later line than its mover.
-import ../narration { lines_of }
+import ../display/narration { lines_of }
 import ../rules/meeting { Meeting }
 import ../rules/review { Review }
 import ../rules/summary { actions, carried_business }

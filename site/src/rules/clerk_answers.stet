@@ -1,6 +1,6 @@
 // What the clerk has said about the clauses of her notes. It's saved with the meeting.
 import json { Json }
-import ../agenda { Item }
+import ../reading/agenda/agenda { Item }
 import ./floor { Pick, Place }
 
 // What the clerk has said about one clause of her notes.

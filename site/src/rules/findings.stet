@@ -1,10 +1,10 @@
 // Gathers what the notes say of the vote that would decide an item, and has it judged.
-import ../agenda { Item, adjournment }
-import ../attendance { Presence }
-import ../deeds { Who, members_meant }
-import ../placing { Placed }
-import ../roster { Roster }
-import ../words { words_of }
+import ../reading/agenda/agenda { Item, adjournment }
+import ../reading/agenda/roster { Roster }
+import ../reading/members/attendance { Presence }
+import ../reading/members/deeds { Who, members_meant }
+import ../reading/members/placing { Placed }
+import ../reading/words/words { words_of }
 import ./division {
   Division, Finding, Flaw, Seat, Taken, Way, agrees_with_count, count_in, has_ayes, judge,
 }

@@ -1,8 +1,8 @@
 // All that's saved of a meeting: what the clerk pasted, how she has resolved it, and how she wants
 // its summary.
 import json { Json }
-import ../agenda { key_after_edit, read_agenda }
-import ../minutes { key_on_line, line_in_key }
+import ../reading/agenda/agenda { key_after_edit, read_agenda }
+import ../reading/pairing/minutes { key_on_line, line_in_key }
 import ./clerk_answers { Answer, Choice, Mark, Matter, choice_in }
 import ./floor { Place }
 import ./outcome { Outcome }

@@ -1,4 +1,4 @@
-import ../agenda { read_agenda }
+import ../reading/agenda/agenda { read_agenda }
 import ./clerk_answers { Answer }
 
 fn marked_lines(notes: Str, line: Int, change: fn(edit Meeting)) -> List<Int> {

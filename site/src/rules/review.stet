@@ -1,7 +1,7 @@
 // Gives each item its one outcome, and lists what the clerk still has to resolve.
-import ../agenda { Agenda, Item, read_agenda }
-import ../attendance { attendance_of }
-import ../minutes { Minutes, Unlisted, follow }
+import ../reading/agenda/agenda { Agenda, Item, read_agenda }
+import ../reading/members/attendance { attendance_of }
+import ../reading/pairing/minutes { Minutes, Unlisted, follow }
 import ./clerk_answers { picks_in }
 import ./division { Finding }
 import ./findings { Council, has_its_movers, is_sound }

@@ -1,5 +1,5 @@
 import ../sample { sample }
-import ../upgrade
+import ../upgrading/upgrade
 import ./clerk_answers { Choice }
 import ./floor { Place }
 

@@ -1,9 +1,9 @@
 // The action summary, and the business that's carried over to the next meeting.
 import fields
-import ../agenda { Calendar }
-import ../attendance { Change }
-import ../narration { member_names, reason_for }
-import ../words { Phrases, capitalized, words_of, written }
+import ../display/narration { member_names, reason_for }
+import ../reading/agenda/agenda { Calendar }
+import ../reading/members/attendance { Change }
+import ../reading/words/words { Phrases, capitalized, words_of, written }
 import ./division { Division, count_in }
 import ./floor { Moment, Motion, Place, Vote }
 import ./outcome { Outcome }

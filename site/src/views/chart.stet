@@ -1,7 +1,7 @@
 // The agenda's order above, the meeting's order below, and a ribbon from each item to its time.
-import ../course { Stretch, Tenure }
 import ../desk
-import ../narration { caption }
+import ../display/course { Stretch, Tenure }
+import ../display/narration { caption }
 import ../rules/summary { outcome_label }
 import ../spotlight
 import ./stamp { tone_of }

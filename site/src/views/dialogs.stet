@@ -1,7 +1,7 @@
 // The dialogs in which the clerk records an outcome, or corrects a line of her notes.
 import widgets/dialog
 import ../desk
-import ../narration { lines_about, reason_for }
+import ../display/narration { lines_about, reason_for }
 import ../resolving
 import ../rules/outcome { Outcome, Weight }
 import ./stamp { tone_of }

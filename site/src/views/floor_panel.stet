@@ -1,7 +1,7 @@
 // The motions that were pending at one moment, with the next to be voted on at the top.
 import icons { Icon }
 import ../desk
-import ../narration { caption, motion_name, names_of, room_at }
+import ../display/narration { caption, motion_name, names_of, room_at }
 import ../rules/floor { Motion }
 import ../rules/summary { movers_of }
 import ../spotlight

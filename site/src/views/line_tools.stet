@@ -2,7 +2,7 @@
 import icons { Icon }
 import widgets/menus
 import ../desk
-import ../narration { short_name }
+import ../display/narration { short_name }
 import ../resolving
 import ../rules/floor { Moment, Place }
 

@@ -1,6 +1,6 @@
 // The notes, each line under the item that it was paired with.
 import ../desk
-import ../narration { Line, caption, names_of }
+import ../display/narration { Line, caption, names_of }
 import ../rules/floor { Moment }
 import ../spotlight
 import ./line_tools { LineTools }

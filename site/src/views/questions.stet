@@ -1,9 +1,9 @@
 // What the clerk still has to resolve, each with its likeliest answers.
 import icons { Icon }
-import ../course
 import ../desk
-import ../minutes { Unlisted }
-import ../narration { member_names, motion_name, names_of, reason_for, short_name }
+import ../display/course
+import ../display/narration { member_names, motion_name, names_of, reason_for, short_name }
+import ../reading/pairing/minutes { Unlisted }
 import ../resolving
 import ../rules/floor { Place }
 import ../rules/outcome { Outcome }

@@ -1,0 +1,325 @@
+import ../readings/council
+import ../readings/creek
+import ../readings/town { reading_of }
+import ../rules/clerk_answers { Answer, Choice, Mark }
+import ../rules/floor { Place }
+import ../rules/outcome
+
+fn opened(notes: Str, choice: Choice) -> Meeting {
+  marks: List<Mark> = [Mark { place: Place { line: 0, clause: 0 }, choice }]
+  upgraded(Meeting { agenda: council.agenda, notes, marks })
+}
+
+test "saying what a bundle's motion left out doesn't make the motion about that item" {
+  meeting = opened("Chen moved to approve 2a-2c, pulling one. Carried.", :item("tree contract\n0"))
+  expect reading_of(meeting) == ["2a Approved, Chen", "2b Approved, Chen"]
+  expect Review(meeting).fates[3] == :unresolved(:pulled)
+}
+
+test "a saved answer that none was pulled stands, and outlasts another about the same clause" {
+  var meeting =
+    opened("Kim moved to buy a van with one pulled. Carried.\nConsent approved.", :aside)
+  meeting.mark(Place { line: 0, clause: 0 }, :added)
+  expect reading_of(meeting) == ["2a Approved", "2b Approved", "2c Approved", " Approved, Kim"]
+}
+
+test "a saved answer about anything else is kept as it is" {
+  choice = each(Choice.aside, Choice.item("library roof\n0"))
+  expect opened("Kim moved to buy a van. Carried.", choice).marks.map(it => it.choice) == [choice]
+  expect reading_of(opened("Carried.", :aside)) == []
+}
+
+test "an answer that's given now isn't taken for a saved one" {
+  var meeting =
+    upgraded(Meeting { agenda: council.agenda, notes: "Kim moved a van with one pulled." })
+  meeting.mark(Place { line: 0, clause: 0 }, :aside)
+  expect upgraded(meeting) == meeting
+}
+
+fn ruled(item_key: Str, outcome: outcome.Outcome) -> Ruling {
+  Ruling { item_key, outcome, reading: 5 }
+}
+
+test "an item gets the outcome that she gave its bullets, only if she gave it to them all" {
+  agenda = "1. Parks\n- Fence\n- Budget\n2. Budget"
+  for (second, rows) in [(outcome.Outcome.tabled, 2), (outcome.Outcome.denied, 1)] {
+    rulings = [ruled("fence\n0", :tabled), ruled("budget\n0", second), ruled("budget\n1", :noted)]
+    expect reading_of(upgraded(Meeting { agenda, rulings }))
+      == ["1 Tabled", "2 Noted"].last_items(rows).map(row => Text(row))
+  }
+}
+
+test "a bullet's outcome comes back when she numbers it" {
+  var meeting = upgraded(Meeting {
+    agenda: "1. Parks\n- Fence\n- Benches",
+    rulings: [ruled("fence\n0", :tabled)],
+  })
+
+  meeting.set_agenda("1. Parks\na. Fence\nb. Benches")
+  expect reading_of(meeting) == ["1a Tabled"]
+}
+
+test "a bullet that she said was pulled stands for its item" {
+  place = Place { line: 0, clause: 0 }
+  meeting = Meeting {
+    agenda: "1. Consent\na. Bills\nb. Trees\n- Apex\n- Cost: $5,000",
+    notes: "Diaz pulled two items.\nConsent approved.",
+    marks: [Mark { place, choice: :aside }],
+    answers: [Answer { place, item_key: "apex\n0", was_pulled: true }],
+  }
+
+  expect reading_of(upgraded(meeting)) == ["1a Approved"]
+}
+
+fn with_members(notes: Str) -> Meeting {
+  Meeting { agenda: "{council.top}\n{council.agenda}", notes, form: 2 }
+}
+
+test "her outcomes stand, though a Members line now changes what the notes give" {
+  var meeting = with_members("Moss absent.\nRoof approved 5-0.\nFence approved 5-0.")
+  meeting.rulings = [
+    Ruling { item_key: "roll call\n0", outcome: :no_action, reading: 6 },
+    Ruling { item_key: "library roof\n0", outcome: :approved, over: :approved, reading: 6 },
+    Ruling { item_key: "dog park fence\n0", outcome: :tabled, over: :approved, reading: 6 },
+  ]
+
+  expect reading_of(review.reread(upgraded(meeting))) == ["1 No action", "3 Approved", "4 Tabled"]
+}
+
+test "an outcome that she was being asked about again is still asked about" {
+  var meeting = each(with_members(""), Meeting { agenda: council.agenda, form: 2 })
+  meeting.notes = "Roof denied 5-0."
+  meeting.rule(Ruling {
+    item_key: "library roof\n0",
+    outcome: :tabled,
+    over: :approved,
+    reading: 6,
+  })
+
+  expect Review(review.reread(upgraded(meeting))).fates[4] == :unresolved(:notes_changed)
+}
+
+test "an item that she said a recusal pulled stays out of its bundle" {
+  var meeting = with_members("Ford recused from 2c.\nConsent approved.")
+  place = Place { line: 0, clause: 0 }
+  meeting.answers.push(Answer { place, item_key: "tree contract\n0", was_pulled: true })
+
+  expect reading_of(upgraded(meeting)) == ["2a Approved", "2b Approved"]
+}
+
+// The roof's fate in a meeting that the last release saved, when the notes gave it `over`.
+fn roof_after(notes: Str, recorded: outcome.Outcome, over: outcome.Outcome?) -> review.Fate {
+  var meeting = Meeting { ..with_members(notes), form: 3 }
+  meeting.rule(Ruling {
+    item_key: "library roof\n0",
+    outcome: recorded,
+    note: "Hers",
+    over,
+    reading: 6,
+  })
+
+  Review(review.reread(upgraded(meeting))).fates[4]
+}
+
+test "her outcome stands, though a vote that the notes gave none by is now read" {
+  notes = each(
+    "Chen presided.\nPresent: Diaz, Ford, Lind, Moss.\nRoof approved 5-0.",
+    "Chen (Chair), Diaz, Ford, Lind and Moss present.\nRoof approved 5-0.",
+    "Moss absent.\nRoof approved 4-0-1.",
+    "{council.moved} Roll call: Chen-yes, Diaz-yes, Ford-no, Lind-yes, Moss-yes.",
+    "{council.moved} Carried by the following vote:\nAYES: Chen, Diaz, Ford",
+  )
+
+  recorded = each(outcome.Outcome.approved, outcome.Outcome.tabled, outcome.Outcome.failed)
+  expect roof_after(notes, recorded, none) == :by_clerk(recorded, "Hers")
+}
+
+test "her outcome stands, though its vote now can't" {
+  notes = "Ford left.\nItem 3. Ford moved approval. Carried."
+  recorded = each(outcome.Outcome.approved, outcome.Outcome.tabled)
+  expect roof_after(notes, recorded, :approved) == :by_clerk(recorded, "Hers")
+}
+
+test "she's asked about an approval that the notes contradict, and about notes that she changed" {
+  failed = "{council.moved} Failed by the following vote:\nNOES: Chen, Diaz, Ford"
+  expect roof_after(failed, :approved, none) == :unresolved(:notes_changed)
+  changed = "Chen presided. Moss absent.\nRoof approved {each("4-0", "3-0-1")}."
+  expect roof_after(changed, :not_reached, none) == :unresolved(:notes_changed)
+}
+
+test "her answers about a line stay with their clauses" {
+  line =
+    each("Present: Chen, Moss (arr. 7:15), Diaz, Ford, Lind.", "Roll call: Chen-Y, Diaz-Y, Ford-N.")
+
+  var meeting = Meeting { ..with_members("{line} Lind moved to buy a van. Carried."), form: 3 }
+  meeting.mark(Place { line: 0, clause: if line.contains("arr.") { 2 } else { 1 } }, :added)
+  expect reading_of(upgraded(meeting)) == ["1 Noted", " Approved, Lind"]
+}
+
+// An item's fate in a meeting that was saved before headings and lists were read as they are now.
+fn fate_after(
+  notes: Str,
+  item: Int,
+  recorded: outcome.Outcome,
+  over: outcome.Outcome?,
+) -> review.Fate {
+  var meeting = Meeting { ..creek.with_members(notes), form: 4 }
+  item_key = Review(meeting).items[item].key
+  meeting.rule(Ruling { item_key, outcome: recorded, note: "Hers", over, reading: 6 })
+  Review(review.reread(upgraded(meeting))).fates[item]
+}
+
+const lost_fence = "{creek.roof} Failed 2-2.\nABSENT: Moss\n\nDOG PARK FENCE\n{creek.passed}"
+
+test "her outcome stands, though a heading, a list, a label or a formality is now read otherwise" {
+  lists = "Ayes: Chen, Diaz\nNoes: Ford, Lind, Moss"
+  (notes, item, over): (Text, Int, outcome.Outcome?) = each(
+    (Text(lost_fence), 4, some(outcome.Outcome.approved)),
+    (Text(lost_fence), 5, none),
+    ("Roll Call\nLibrary Roof\n{creek.passed}", 4, none),
+    ("{creek.roof}\n{lists}", 4, none),
+    ("{creek.roof} Chen moved to table.\n{lists}\nMain motion:\n{lists}\nFailed.", 4, none),
+    ("{creek.roof} Chen moved to table.\n{lists}\nCarried.", 4, some(outcome.Outcome.tabled)),
+    ("{creek.roof} Carried.\nAYES: COUNCILMEMBERS: Chen, Diaz, Ford", 4, none),
+    (Text("Public comment.\nChen moved to refer it. Carried."), 1, some(outcome.Outcome.referred)),
+  )
+
+  recorded = each(outcome.Outcome.denied, outcome.Outcome.no_action)
+  expect (notes, fate_after(notes, item, recorded, over)) == (notes, :by_clerk(recorded, "Hers"))
+}
+
+test "she's still asked about an approval that such notes contradict, and about other changes" {
+  expect fate_after(lost_fence, 4, :approved, :approved) == :unresolved(:notes_changed)
+  changed = each(
+    "Absent: Moss.\nLibrary Roof\n{creek.passed}",
+    "{creek.roof} Carried.\nAyes: Chen, Diaz, Ford, Lind\nNoes: Moss",
+    "Ford left.\nItem 4. Ford moved approval. Carried.",
+  )
+
+  expect fate_after(changed, 4, :not_reached, :tabled) == :unresolved(:notes_changed)
+}
+
+test "a motion that she paired or added under a lost heading stays so" {
+  var meeting = Meeting {
+    ..creek.with_members("Absent: Moss\nLibrary Roof\n{creek.passed}"),
+    form: 4,
+  }
+
+  (choice, rows) = each(
+    (Choice.item("dog park fence\n0"), "1 Noted; 5 Approved, Chen / Diaz, 4–0"),
+    (Choice.added, "1 Noted;  Approved, Chen / Diaz, 4–0"),
+  )
+
+  meeting.mark(Place { line: 2, clause: 0 }, choice)
+  expect reading_of(upgraded(meeting)).join("; ") == rows
+}
+
+test "her outcome for an unlisted motion follows it, now that its heading is its title" {
+  notes = "Absent: Moss\nSnowplow Rental:\n{creek.passed}"
+  var meeting = Meeting { ..creek.with_members(notes), form: 4 }
+  meeting.rule(Ruling {
+    item_key: "\nMotion on line 3\n0",
+    outcome: :tabled,
+    over: :approved,
+    reading: 6,
+  })
+
+  review = Review(upgraded(meeting))
+  expect (review.items[6].title, review.fates[6]) == ("Snowplow Rental", :by_clerk(:tabled, ""))
+}
+
+// A meeting that was saved when these wordings gave false approvals.
+fn last_saved(notes: Str) -> Meeting { Meeting { ..with_members(notes), form: 5 } }
+
+const vote = "Chen moved approval, Diaz seconded. Carried 5-0."
+const lost_roof = "Item 3. Lind moved approval, Ford seconded. Failed 2-3."
+const consent = "Chen moved the consent calendar, Diaz seconded."
+
+test "the outcome that she put over a false approval stands" {
+  (notes, item): (Text, Int) = each(
+    (Text("Item 3\nMoved by Chen, seconded by Diaz\nTHAT the roof be deferred.\nCARRIED"), 4),
+    ("Item 3. Motion: Deny, Chen/Diaz. Carried 5-0.", 4),
+    ("Item 3. The mayor asked for a motion to postpone. So moved by Ford. Carried.", 4),
+    ("{council.moved} Ford moved to table. Chen withdrew her objection. Carried 5-0.", 4),
+    ("Pulled by Diaz: bills; tree contract.\n{consent} Carried.", 3),
+    ("No items pulled except the tree contract.\n{consent} Carried.", 3),
+    (
+      "{consent} Ford moved to amend to postpone the tree contract. Carried. Main motion carried.",
+      3,
+    ),
+    ("{lost_roof}\nItem 4.\n1. Apex\n2. Best\n3. Cole\n{vote}", 4),
+    ("Item 3.\nMoved by Chen, seconded by Diaz (Ward 2). Carried 5-0.", 1),
+    ("{lost_roof}\nSNOWPLOW RENTAL\n{vote}", 4),
+    ("Item 3. Roof wasn't approved.", 4),
+    ("Neither item 3 nor item 4 was approved.", 4),
+  )
+
+  var meeting = last_saved(notes)
+  item_key = Review(meeting).items[item].key
+  meeting.rule(Ruling { item_key, outcome: :referred, note: "Hers", over: :approved, reading: 6 })
+  expect (notes, Review(upgraded(meeting)).fates[item]) == (notes, :by_clerk(:referred, "Hers"))
+}
+
+test "so does one that she put over another calendar's vote" {
+  var meeting = last_saved("Item 2. {vote}")
+  meeting.agenda = "{meeting.agenda}\n5. Water consent calendar\na. Pump repair\nb. Meters"
+  meeting.rule(Ruling { item_key: "pump repair\n0", outcome: :tabled, over: :approved, reading: 6 })
+  expect reading_of(upgraded(meeting)).has("5a Tabled")
+}
+
+test "she's asked again about her own approval of what was deferred, and about edited notes" {
+  (notes, outcome): (Text, outcome.Outcome) = each(
+    (Text("Item 3. Chen moved to\ndefer the roof. Carried."), outcome.Outcome.approved),
+    ("Absent: Moss\nLibrary Roof\nChen moved to deny it. Carried.", :tabled),
+  )
+
+  var meeting = last_saved(notes)
+  meeting.rule(Ruling { item_key: "library roof\n0", outcome, over: :approved, reading: 6 })
+  expect Review(upgraded(meeting)).fates[4] == :unresolved(:notes_changed)
+}
+
+test "her word on whether an item was pulled stands, however the clause is now read" {
+  (notes, clause) = each(
+    ("Pulled by Diaz: 2b; 2c. {consent} Carried.", 1),
+    ("No items pulled except 2c. Pulled 2b. {consent} Carried.", 0),
+    ("Pulled 2b. Apex withdrew its bid for 2c. {consent} Carried.", 1),
+    ("Pulled 2b. {consent} Ford moved to amend to postpone 2c. Carried. Main motion carried.", 2),
+  )
+
+  was_pulled = each(true, false)
+  var meeting = last_saved(notes)
+  place = Place { line: 0, clause }
+  meeting.answers.push(Answer { place, item_key: "tree contract\n0", was_pulled })
+  rows = ["2a Approved, Chen / Diaz"] + (if was_pulled { [] } else { ["2c Approved, Chen / Diaz"] })
+  creek.expect_read(upgraded(meeting), rows.map(row => Text(row)))
+}
+
+test "what she said of a motion's second line goes for the whole motion" {
+  var meeting = last_saved("Chen moved to\nbuy a van, Diaz seconded.\nCarried.")
+  (choice, row) = each(
+    (Choice.item("dog park fence\n0"), "4 Approved, Chen / Diaz"),
+    (Choice.added, " Approved, Chen / Diaz"),
+  )
+
+  meeting.mark(Place { line: 1, clause: 0 }, choice)
+  creek.expect_read(upgraded(meeting), [row])
+}
+
+test "her outcome for an unlisted motion follows it, now that its words are its title" {
+  (heading, item_key) = each(("Snowplow:", "\nSnowplow\n0"), ("", "\nMotion on line 2\n0"))
+  var meeting =
+    last_saved("{heading}\nMoved by Chen, seconded by Diaz\nTHAT we buy a van.\nCarried.")
+  meeting.rule(Ruling { item_key, outcome: :tabled, over: :approved, reading: 6 })
+  expect Review(upgraded(meeting)).fates[6] == :by_clerk(:tabled, "")
+}
+
+test "so it does, now that a mover's ward is out of its title" {
+  (notes, title) = each(
+    ("Moved by Chen (Ward 7) to buy a van. Carried.", "7) to buy a van"),
+    ("Chen moved to buy a van, Diaz (Ward 8) seconded. Carried.", "Buy a van, Diaz (Ward 8)"),
+  )
+
+  var meeting = last_saved(notes)
+  meeting.rule(Ruling { item_key: "\n{title}\n0", outcome: :tabled, over: :approved, reading: 6 })
+  expect Review(upgraded(meeting)).fates[6] == :by_clerk(:tabled, "")
+}
