@@ -1,7 +1,7 @@
 // Brings the answers that an earlier release saved into the form that this one keeps them in.
 import ../reading/agenda/agenda { former_titles, key_of, read_agenda, take_roster }
-import ../reading/clauses/headings { ends_list, has_movers }
-import ../reading/clauses/labels { without_labels }
+import ../reading/clauses/list_endings { ends_list, has_movers }
+import ../reading/clauses/list_labels { without_labels }
 import ../reading/clauses/notes { Clause, read_notes, recast, written_clauses }
 import ../reading/clauses/spacing { with_names_apart }
 import ../reading/members/attendance { attendance_of }
@@ -11,8 +11,8 @@ import ../reading/motions/intent { is_motion_verb }
 import ../reading/motions/pulls { find_pull }
 import ../reading/pairing/index { Index }
 import ../reading/pairing/minutes { key_on_line, line_in_key }
-import ../reading/votes/ballots { roll_call }
 import ../reading/votes/results { following_vote, is_verdict_at }
+import ../reading/votes/voter_names { roll_call }
 import ../reading/words/wards { ward_end }
 import ../reading/words/words { Phrases, Word, bracket_end, words_of }
 import ../rules/clerk_answers { Answer }

@@ -7,30 +7,30 @@ import ../agenda/roster { Roster }
 import ../members/cues { Act, cue_at, ends_part, time_at }
 import ../members/deeds { Deed, find_deeds, is_idle }
 import ../motions/intent { deliberation, intent_of, is_motion_verb }
-import ../motions/names { has_name, name_start, remove_span }
-import ../motions/pairs { find_pair }
+import ../motions/mover_names { has_name, name_start, remove_span }
+import ../motions/mover_pairs { find_pair }
 import ../motions/pulls { find_pull, has_verb }
 import ../pairing/citations { with_plain_numbers }
 import ../pairing/index { Index }
-import ../votes/ballots { find_poll, has_uncounted, voters_in }
-import ../votes/bodies { hosts_in, with_bodies }
-import ../votes/listing { listing_in }
+import ../votes/aye_and_no_lists { listing_in }
+import ../votes/other_bodies { hosts_in, with_bodies }
 import ../votes/results {
   Result, amendment_words, is_verdict_at, is_verdict_word, main_words, qualifies_count, vote_talk,
 }
-import ../votes/rolls { counted_rolls, rolls_in, speaks_of_main }
-import ../votes/tally { find_tally }
+import ../votes/voter_names { find_poll, has_uncounted, voters_in }
+import ../votes/votes_by_list { counted_rolls, rolls_in, speaks_of_main }
+import ../votes/written_counts { find_tally }
 import ../words/abbreviations { runs_on, spelled_out }
 import ../words/durations { counts_time }
 import ../words/keywords { keywords }
 import ../words/wards { ward_end }
 import ../words/words { Phrases, Span, Word, bracket_end, words_of, written }
-import ./headings { ends_list, has_movers }
-import ./labels { awaits_names, has_list, without_labels }
+import ./list_endings { ends_list, has_movers }
+import ./list_labels { awaits_names, has_list, without_labels }
 import ./spacing { with_names_apart }
 import ./statement { Proposal, Statement, read_paired, read_statement }
 
-part split_votes
+part notes/split_votes
 part recasting/bullets
 part recasting/capitals
 part recasting/negatives

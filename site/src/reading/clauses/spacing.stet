@@ -2,7 +2,7 @@
 import ../agenda/roster { Roster }
 import ../members/cues { cue_at, ends_part }
 import ../pairing/index { Index }
-import ../votes/ballots { side_end }
+import ../votes/voter_names { side_end }
 import ../words/words { Word, words_of }
 
 pub fn with_names_apart(clause: [Word], roster: Roster, index: Index) -> List<Word> {

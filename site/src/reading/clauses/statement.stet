@@ -2,14 +2,16 @@
 import ../../rules/floor { Place }
 import ../members/deeds { Deed }
 import ../motions/intent { begins_with_agenda, is_motion_verb }
-import ../motions/names { name_end, name_in, name_start, remove_span, take_pair, take_seconder }
-import ../motions/pairs { may_be_wording, opening_pair }
+import ../motions/mover_names {
+  name_end, name_in, name_start, remove_span, take_pair, take_seconder,
+}
+import ../motions/mover_pairs { may_be_wording, opening_pair }
 import ../motions/pulls { find_pull }
-import ../votes/ballots { Poll }
-import ../votes/listing { Listing }
+import ../votes/aye_and_no_lists { Listing }
 import ../votes/results { Result, amendment_words, changes, find_result, hearsay, speakers }
-import ../votes/rolls { Counted }
-import ../votes/tally { find_tally }
+import ../votes/voter_names { Poll }
+import ../votes/votes_by_list { Counted }
+import ../votes/written_counts { find_tally }
 import ../words/words { Phrases, Span, Word }
 
 // A tentative proposal may only be talk, as "Ford suggested a cap" may.

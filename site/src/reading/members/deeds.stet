@@ -2,17 +2,17 @@
 import ../../rules/floor { Place }
 import ../agenda/roster { Roster, number_in }
 import ../clauses/statement { read_statement }
-import ../motions/names { name_in, pair_in }
+import ../motions/mover_names { name_in, pair_in }
 import ../motions/pulls { words_of_leaving }
-import ../votes/ballots { roll_call }
 import ../votes/results { amendment_words, earlier_meeting, is_verdict_word, vote_talk }
-import ../votes/tally { find_tally }
+import ../votes/voter_names { roll_call }
+import ../votes/written_counts { find_tally }
 import ../words/keywords { months }
 import ../words/words { Phrases, Word, bracket_end, words_of }
 import ./cues { Act, Cue, cue_at, ends_part, heading_at, rooms, time_at }
 
-part chairs
-part lists
+part deeds/chairs
+part deeds/name_runs
 
 pub type Who =
   | member(Int)

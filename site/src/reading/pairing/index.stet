@@ -9,9 +9,9 @@ import ../words/keywords { Title, best_titles, keywords }
 import ../words/words { Phrases, Span, Word, words_of }
 import ./citations { Citation, citations, siblings }
 
-part naming/asides
-part naming/calendars
-part naming/turns
+part index/asides
+part index/calendars
+part index/turns
 
 pub type Naming =
   | nothing

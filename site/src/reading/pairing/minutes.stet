@@ -16,36 +16,36 @@ import ../motions/intent {
   intent_of, intent_of_subject, reordering, turns_around,
 }
 import ../motions/misgivings { find_misgiving }
-import ../motions/names { has_name }
-import ../motions/pairs { find_pair, may_be_wording }
+import ../motions/mover_names { has_name }
+import ../motions/mover_pairs { find_pair, may_be_wording }
 import ../motions/pulls { Pull, find_pull, words_of_leaving }
 import ../motions/sidetracks { name_size }
-import ../votes/ballots { roll_call }
 import ../votes/results {
   Result, Verdict, amendment_words, as_amended, earlier_meeting, hearsay, main_words, vote_talk,
 }
-import ../votes/rolls { Counted }
-import ../votes/tally { find_tally }
+import ../votes/voter_names { roll_call }
+import ../votes/votes_by_list { Counted }
+import ../votes/written_counts { find_tally }
 import ../words/keywords { keywords }
 import ../words/words { Phrases, Word, capitalized, words_of, written }
 import ./index { Index, Naming }
 
-part following/topics
-part following/mentions
-part following/agenda_changes
-part following/bundles
-part following/calendars
-part following/doubts
-part following/motions
-part following/wordless
-part following/subjects
-part following/formalities
-part following/conditions
-part following/results
-part following/rolls
-part following/votes
-part following/vetoes
-part following/members
+part minutes/topics
+part minutes/mentions
+part minutes/agenda_changes
+part minutes/bundles
+part minutes/calendars
+part minutes/doubts
+part minutes/motions
+part minutes/wordless
+part minutes/subjects
+part minutes/formalities
+part minutes/conditions
+part minutes/results
+part minutes/voter_lists
+part minutes/votes
+part minutes/vetoes
+part minutes/members
 
 // A motion that fits nothing on the agenda. It's followed as an item of its own.
 pub data Unlisted { item: Int, place: Place, guess: Int? }

@@ -4,7 +4,7 @@ import ../../rules/outcome { Outcome }
 import ../motions/conditions { begins_condition, is_awaited }
 import ../words/keywords { months }
 import ../words/words { Phrases, Span, Word }
-import ./tally { Tally, find_tally }
+import ./written_counts { Tally, find_tally }
 
 // The first four tell of a motion. `became` tells of the matter itself, as "denied" does.
 pub type Verdict = carried | failed | died | ruled_out | became(Outcome)

@@ -1,7 +1,7 @@
 // Reads the words that clerks cut short when they leave an item out of a bundle, or keep it in.
 import ../agenda/numbering { parts_of }
 import ../votes/results { find_result }
-import ../votes/tally { find_tally }
+import ../votes/written_counts { find_tally }
 import ./keywords { keywords }
 import ./words { Phrases, Word }
 

@@ -1,5 +1,5 @@
 // Finds a ward or a district with its number, which is no item's.
-import ../votes/tally { find_tally }
+import ../votes/written_counts { find_tally }
 import ./words { Phrases, Word }
 
 const areas = Phrases("ward, wards, district, districts")

@@ -1,5 +1,5 @@
 // Finds the verdict that may be a roll's, and what the roll comes to if it has none.
-part of rolls
+part of votes_by_list
 
 const voters = Phrases("those, voting, voted")
 const straw_polls = Phrases("straw poll, straw vote")

@@ -4,13 +4,13 @@ import ../members/cues { Act, names_nobody, nobody }
 import ../pairing/index { Index }
 import ../words/keywords { keywords }
 import ../words/words { Phrases, Span, Word }
-import ./ballots { Ballot, before_lists, has_uncounted, headed_side }
-import ./bodies { awaits_count }
-import ./listing { Listing }
+import ./aye_and_no_lists { Listing }
+import ./other_bodies { awaits_count }
 import ./results { Result, amendment_words, as_amended, hearsay, main_words, qualifies_count }
-import ./tally { Tally }
+import ./voter_names { Ballot, before_lists, has_uncounted, headed_side }
+import ./written_counts { Tally }
 
-part counting
+part votes_by_list/verdict_and_count
 
 // Its positions are among the statements.
 pub data Roll {

@@ -1,10 +1,10 @@
 // Finds a mover and a seconder who have words of their own but no verb, as in "Ford/Lind warranty".
 import ../votes/results { vote_talk }
-import ../votes/tally { find_tally }
+import ../votes/written_counts { find_tally }
 import ../words/keywords { months }
 import ../words/words { Phrases, Word, words_of }
 import ./intent { deliberation }
-import ./names { pair_in }
+import ./mover_names { pair_in }
 
 // `at` is the position of their names.
 pub data Pair { at: Size, mover: Text, seconder: Text }

@@ -3,10 +3,10 @@ import ../agenda/roster { Roster, titles_end }
 import ../members/cues { cue_at, heading_at }
 import ../members/deeds { any_chair, is_idle }
 import ../pairing/index { Index }
-import ../votes/ballots { roll_call, voters_in }
 import ../votes/results { as_amended, main_words }
+import ../votes/voter_names { roll_call, voters_in }
 import ../words/words { Word }
-import ./headings { ends_list }
+import ./list_endings { ends_list }
 import ./statement { Statement }
 
 // `above` has the clause before, if this one may go on from it.

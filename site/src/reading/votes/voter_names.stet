@@ -1,8 +1,8 @@
 // Takes the voters out of a clause, so that neither they nor the words "roll call" name an item.
 import ../members/cues { Act, cue_at, names_nobody, voting }
 import ../members/deeds { is_idle }
-import ../motions/names { name_end, name_start }
-import ../motions/pairs { find_pair }
+import ../motions/mover_names { name_end, name_start }
+import ../motions/mover_pairs { find_pair }
 import ../words/words { Phrases, Word, bracket_end }
 import ./results { find_result, vote_talk }
 

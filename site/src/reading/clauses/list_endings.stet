@@ -2,7 +2,7 @@
 import ../agenda/agenda { could_head }
 import ../agenda/roster { Roster, titles_end }
 import ../members/cues { ends_part }
-import ../motions/pairs { find_pair }
+import ../motions/mover_pairs { find_pair }
 import ../pairing/index { Index }
 import ../words/words { Phrases, Word, words_of }
 

@@ -1,11 +1,11 @@
 // Reads what one clause adds to the lists of a vote's ayes and noes.
 import ../agenda/roster { Roster }
-import ../clauses/headings { ends_list }
+import ../clauses/list_endings { ends_list }
 import ../clauses/statement { Statement }
 import ../members/cues { Act }
-import ../motions/pairs { find_pair }
+import ../motions/mover_pairs { find_pair }
 import ../pairing/index { Index }
-import ./ballots { Ballot, ballots_of, find_poll, headed_side, voters_in }
+import ./voter_names { Ballot, ballots_of, find_poll, headed_side, voters_in }
 
 pub data Listing {
   // Those of the ayes and the noes that it has a heading for, as "Noes: none" has.

@@ -4,7 +4,7 @@ import ../pairing/index { Index }
 import ../words/keywords { months }
 import ../words/words { Phrases, Span, Word, words_of }
 import ./results { is_verdict_word }
-import ./tally { find_tally }
+import ./written_counts { find_tally }
 
 // In "Zoning Board of Appeals", the kind is "board" and the name has "zoning" and "appeals".
 pub data Body { span: Span, kind: Text, name: List<Text> }
