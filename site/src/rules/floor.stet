@@ -6,6 +6,9 @@ import ./outcome { Outcome }
 pub data Place { line: Int, clause: Int }
 pub Place is Json
 
+// For words that are read apart from the notes, and for a place that's still to be given.
+pub const nowhere = Place { line: 0, clause: 0 }
+
 pub fn Place.is_before(self, other: Place) -> Bool {
   @line < other.line or (@line == other.line and @clause < other.clause)
 }
@@ -40,10 +43,10 @@ pub data Motion {
   is_itemized: Bool = false,
   mover: Text = "",
   seconder: Text = "",
-  place: Place = Place { line: 0, clause: 0 },
+  place: Place = nowhere,
   // Where each of the two spoke. These stay as they were when the motion comes back.
-  moved_at: Place = Place { line: 0, clause: 0 },
-  seconded_at: Place = Place { line: 0, clause: 0 },
+  moved_at: Place = nowhere,
+  seconded_at: Place = nowhere,
 } where (purpose != :delay and not is_vague) or aim != :approved
 
 pub table Ending | label: Str {

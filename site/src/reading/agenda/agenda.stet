@@ -1,6 +1,6 @@
 // Reads a pasted agenda into the items that each need an outcome.
 import unicode
-import ../words/words { Phrases, Word, plain_punctuation, words_of }
+import ../words/words { Phrases, Word, first_phrase, plain_punctuation, words_of }
 import ./needs { Need, find_need }
 import ./numbering { Numbered, Style, parts_of, read_numbering }
 import ./roster { Roster, member_list, read_roster, stated_quorum }
@@ -445,7 +445,7 @@ fn is_consent_title(title: Str) -> Bool {
 // As "Items removed from consent" has. "Consent (unless removed)" only goes on to explain.
 fn has_left_consent(title: Str) -> Bool {
   words = words_of(title.cut('(').0)
-  name = words[..words.find_where(word => word.ends_phrase).map(at => at + 1) else words.size]
+  name = first_phrase(words)
   name.any(word => word.text == "consent") and leaving.are_in(name)
 }
 

@@ -1,5 +1,5 @@
 // The members who vote, as the top of the agenda lists them, and which of them a name means.
-import ../words/words { Phrases, Word, words_of, written }
+import ../words/words { Phrases, Word, spelled_number, texts_of, words_of, written }
 
 // `name` is what a row calls him. `words` are those of his whole name, without a title or a
 // `suffix` such as "jr". `office` is a title that's his alone, such as "mayor".
@@ -27,13 +27,9 @@ const suffixes = Phrases("jr, sr, ii, iii")
 const particles =
   Phrases("de, del, della, la, le, da, di, du, dos, van, von, der, den, ter, st, al")
 
-const numerals: List<Text> = [
-  "one", "two", "three", "four", "five", "six", "seven", "eight", "nine", "ten", "eleven", "twelve",
-]
-
-// A small number, in figures or as a word.
+// A small number, in figures, or as a word up to "twelve".
 pub fn number_in(text: Str) -> Int? {
-  if numerals.find(text) is some(at) { return at + 1 }
+  if spelled_number(text) is some(number) and number <= 12 { return number }
   if text.size <= 3 { text.parse_digits(10) } else { none }
 }
 
@@ -75,7 +71,7 @@ fn members_in(words: [Word]) -> List<Member> {
     name = piece[start..]
     is_remark = name.is_empty()
       or piece[0].written.starts_with("(")
-      or name.any(word => word.text[0].is_digit() or word.text is "vacant" | "vacancy")
+      or name.any(word => word.begins_with_digit() or word.text is "vacant" | "vacancy")
     if not is_remark and not suffixes.cover(name) {
       end = name.find_where(word => suffixes.has(word)) else name.size
       listed.push(Listed { name: name[..max(end, 1)], suffix: name[max(end, 1)..], office })
@@ -127,8 +123,6 @@ fn member_of(one: Listed, all: [Listed]) -> Member {
     office: one.office,
   }
 }
-
-fn texts_of(words: [Word]) -> List<Text> { words.map(word => word.text) }
 
 // The office among the titles that begin at `start`, and where they end.
 fn titles_at(words: [Word], start: Size) -> (Text, Size) {

@@ -4,7 +4,7 @@ import ../agenda/roster { Roster, titles_end }
 import ../members/cues { ends_part }
 import ../motions/mover_pairs { find_pair }
 import ../pairing/index { Index }
-import ../words/words { Phrases, Word, words_of }
+import ../words/words { Phrases, Word, texts_of, words_of }
 
 const posts = Phrases("""
   clerk, manager, administrator, attorney, solicitor, counsel, treasurer, secretary, director,
@@ -28,8 +28,6 @@ pub fn ends_list(words: [Word], roster: Roster, index: Index) -> Bool {
   names_item = [opening, said].any(part => index.named(part, none) != :nothing)
   (is_heading or names_item) and not is_official(said, index)
 }
-
-fn texts_of(words: [Word]) -> List<Text> { words.map(word => word.text) }
 
 // As "Clerk Okafor" is, though the agenda has a clerk's report.
 fn is_official(words: [Word], index: Index) -> Bool {

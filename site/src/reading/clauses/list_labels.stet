@@ -5,7 +5,7 @@ import ../members/deeds { any_chair, is_idle }
 import ../pairing/index { Index }
 import ../votes/results { as_amended, main_words }
 import ../votes/voter_names { roll_call, voters_in }
-import ../words/words { Word }
+import ../words/words { Word, ends_with_full_stop }
 import ./list_endings { ends_list }
 import ./statement { Statement }
 
@@ -87,7 +87,7 @@ pub fn awaits_names(words: [Word]) -> Bool {
 fn is_under_list(earlier: [Statement], roster: Roster, index: Index) -> Bool {
   for statement in reverse earlier {
     words = statement.words
-    if words.last()?.written.ends_with(".") == true and not roll_call.cover(words) { return false }
+    if ends_with_full_stop(words) and not roll_call.cover(words) { return false }
     if has_list(words) { return true }
     if voters_in(words) is none or ends_list(words, roster, index) { return false }
   }

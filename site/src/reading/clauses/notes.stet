@@ -1,6 +1,6 @@
 // Cuts the clerk's notes into statements, each with one motion and one vote at most.
 import unicode
-import ../../rules/floor { Place }
+import ../../rules/floor { Place, nowhere }
 import ../agenda/agenda { could_head }
 import ../agenda/numbering { is_number, read_numbering }
 import ../agenda/roster { Roster }
@@ -24,7 +24,7 @@ import ../words/abbreviations { runs_on, spelled_out }
 import ../words/durations { counts_time }
 import ../words/keywords { keywords }
 import ../words/wards { ward_end }
-import ../words/words { Phrases, Span, Word, bracket_end, words_of, written }
+import ../words/words { Phrases, Span, Word, bracket_end, ends_with_full_stop, words_of, written }
 import ./list_endings { ends_list, has_movers }
 import ./list_labels { awaits_names, has_list, without_labels }
 import ./spacing { with_names_apart }
@@ -44,8 +44,6 @@ const shortened = Phrases("""
   """)
 
 const before_letters = Phrases("item, and, through, to, pulled, except")
-
-const nowhere = Place { line: 0, clause: 0 }
 
 pub data Clause {
   place: Place,
@@ -80,7 +78,7 @@ pub fn read_notes(
     words = without_labels(apart, above, statements, roster, index)
 
     // The list that "Roll call." opens outlasts its full stop.
-    if list is not none and (begins_line or has_full_stop(above)) {
+    if list is not none and (begins_line or ends_with_full_stop(above)) {
       is_moved = above.is_empty() and has_movers(words, roster)
       if is_moved or ends_list(words, roster, index) { list = none }
     }
@@ -173,7 +171,7 @@ fn read_plain_clause(place: Place, words: [Word], index: Index) -> Statement {
 
 fn sentence_of(place: Place, previous: read Statement?) -> Place {
   before = previous else return place
-  if place.clause == 0 or has_full_stop(before.words) { place } else { before.sentence }
+  if place.clause == 0 or ends_with_full_stop(before.words) { place } else { before.sentence }
 }
 
 // The "budget" of a title such as "Budget amendment".
@@ -190,7 +188,7 @@ fn amended_things(title: [Word]) -> List<Text> {
 // read as a motion to amend.
 fn line_words(line: Str, amended: [Text]) -> List<Word> {
   var words = words_of(line)
-  if words is [first, _, ..] and first.text[0].is_digit() and first.text.has(':') {
+  if words is [first, _, ..] and first.begins_with_digit() and first.text.has(':') {
     words.remove_range(0, if words[1].text is "am" | "pm" | "a.m" | "p.m" { 2 } else { 1 })
   }
 
@@ -286,8 +284,8 @@ fn ends_sentence(words: [Word], at: Size, has_dashed_numbers: Bool) -> Bool {
     and (has_dashed_numbers or find_tally([word]) is none)
 
   // "Ford voted no." ends a sentence, and "Ordinance No. 12" doesn't.
-  is_abbreviation = shortened.has(word) and (word.text != "no" or words[at + 1].text[0].is_digit())
-  word.written.ends_with(".") and not (is_initial or is_label or is_abbreviation)
+  is_abbreviation = shortened.has(word) and (word.text != "no" or words[at + 1].begins_with_digit())
+  word.has_full_stop() and not (is_initial or is_label or is_abbreviation)
 }
 
 // As the first count of "3-2 Main motion carried 5-0" does.

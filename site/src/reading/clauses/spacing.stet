@@ -48,7 +48,7 @@ fn apart_from_answer(words: [Word], before: [Word], roster: Roster) -> List<Word
   name = first.trim_suffix("-")
   named = try (words_of(name).last() else before.last())
   said = words_of(second) + words[1..].first_items(5)
-  if said.is_empty() or named.text[0].is_digit() and not named.closes_bracket() { return none }
+  if said.is_empty() or named.begins_with_digit() and not named.closes_bracket() { return none }
 
   // Anyone may be a voter, but "the yes-no question" and "a Vote-no flyer" have none.
   is_answer = if roster.named_at([named], 0) is not none or named.closes_bracket() {

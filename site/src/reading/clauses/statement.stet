@@ -1,5 +1,5 @@
 // Reads what one clause says: who moved what, and how it ended.
-import ../../rules/floor { Place }
+import ../../rules/floor { Place, nowhere }
 import ../members/deeds { Deed }
 import ../motions/intent { begins_with_agenda, is_motion_verb }
 import ../motions/mover_names {
@@ -20,7 +20,7 @@ pub data Proposal { words: List<Word>, is_amendment: Bool = false, is_tentative:
 pub data Statement {
   place: Place,
   // Where its sentence begins. A vote that's spread over several counts as one.
-  sentence: Place = Place { line: 0, clause: 0 },
+  sentence: Place = nowhere,
   // The whole clause.
   words: List<Word> = [],
   // The words that aren't part of a motion or a result. They may say which item is meant.

@@ -1,5 +1,5 @@
 // Finds what one clause says that members did, as in "Moss arrived 7:15" and "3-1 (Ford no)".
-import ../../rules/floor { Place }
+import ../../rules/floor { Place, nowhere }
 import ../agenda/roster { Roster, number_in }
 import ../clauses/statement { read_statement }
 import ../motions/mover_names { name_in, pair_in }
@@ -8,7 +8,7 @@ import ../votes/results { amendment_words, earlier_meeting, is_verdict_word, vot
 import ../votes/voter_names { roll_call }
 import ../votes/written_counts { find_tally }
 import ../words/keywords { months }
-import ../words/words { Phrases, Word, bracket_end, words_of }
+import ../words/words { Phrases, Word, bracket_end, ends_with_full_stop, words_of }
 import ./cues { Act, Cue, cue_at, ends_part, heading_at, rooms, time_at }
 
 part deeds/chairs
@@ -95,7 +95,7 @@ pub fn find_deeds(
   scan.chairs = chairs_in(above, words, roster, scan.list is not none, has_begun)
   while at < words.size { at = scan.read_at(at, roster, has_begun) }
   scan.deeds = with_chairs(scan.deeds, scan.chairs)
-  is_ended = words.last()?.written.ends_with(".") == true and not roll_call.cover(words)
+  is_ended = ends_with_full_stop(words) and not roll_call.cover(words)
   if is_ended { scan.list = none }
   scan
 }
@@ -349,7 +349,7 @@ fn object_at(words: [Word], at: Size, act: Act) -> Size? {
   if words[at - 1].ends_phrase { return none }
   if first.text is "from" | "on" { return at + 1 }
   is_number =
-    first.text[0].is_digit() and time_at(words, at) is none and find_tally([first]) is none
+    first.begins_with_digit() and time_at(words, at) is none and find_tally([first]) is none
   is_apart = act == :recused or (act == :abstained and first.written.starts_with("("))
   if is_apart and (is_number or first.text is "item" | "items") { at } else { none }
 }
@@ -361,7 +361,7 @@ fn Scan.veil(edit self, start: Size, end: Size) {
 // "Ford left before item 4" still speaks of that item.
 fn Scan.veil_if_idle(edit self, start: Size, end: Size) {
   has_number =
-    @words[start..end].any(word => word.text[0].is_digit() and time_at([word], 0) is none)
+    @words[start..end].any(word => word.begins_with_digit() and time_at([word], 0) is none)
   if not has_number and is_idle(@words[start..end]) { @veil(start, end) }
 }
 
@@ -379,7 +379,7 @@ pub fn is_idle(words: [Word]) -> Bool {
 fn is_start(words: [Word], at: Size) -> Bool {
   ends_part(words, at)
     or openers.has(words[at - 1])
-    or words[at - 1].text[0].is_digit()
+    or words[at - 1].begins_with_digit()
     or is_verdict_word(words[at - 1])
     or cue_at(words, at - 1)?.end == at
 }
@@ -484,17 +484,15 @@ fn more_of_object(words: [Word], start: Size, roster: Roster) -> Size? {
 
   // "2b held" says something else of its item.
   named = before_reason(words[at..end])
-  has_number = named.any(word => word.text[0].is_digit())
+  has_number = named.any(word => word.begins_with_digit())
   is_other = not is_idle(words[at..end])
-    or (has_number and not named.all(word => word.text[0].is_digit() or word.text == "item"))
+    or (has_number and not named.all(word => word.begins_with_digit() or word.text == "item"))
     or words[at].text is "but" | "then" | "which" | "with"
     or roster.named_at(words, at) is not none
     or is_deed_at(words, at, roster)
     or cue_at(words, at) is not none
   if is_other { none } else { end }
 }
-
-const nowhere = Place { line: 0, clause: 0 }
 
 fn is_business(words: [Word]) -> Bool {
   statement = read_statement(nowhere, words)

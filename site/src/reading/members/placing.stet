@@ -88,7 +88,7 @@ fn Placer.place(self, at: Size, deed: Deed, context: Context) -> Placed {
   }
 
   is_bare = keywords(deed.object.filter(word => word.text != "voting")).is_empty()
-    and not deed.object.any(word => word.text[0].is_digit())
+    and not deed.object.any(word => word.begins_with_digit())
   if not is_bare and not @may_describe(deed.object, context) {
     return Placed { place, deed, is_lost: deed.who is :member(_) | :either(_, _) }
   }
@@ -135,7 +135,7 @@ fn Placer.may_describe(self, object: [Word], context: Context) -> Bool {
   context.topic is [item]
     and not @index.items[item].is_routine
     and @index.named(object, none) == :nothing
-    and not object.any(word => word.text[0].is_digit())
+    and not object.any(word => word.begins_with_digit())
 }
 
 // With no business open, a recusal is on whatever is moved next.

@@ -1,8 +1,8 @@
 // Finds where the notes speak of denying something or putting it off, whoever says so.
 import ../pairing/index { Index }
-import ../votes/results { earlier_meeting, is_history, phrase_before }
+import ../votes/results { earlier_meeting, is_history }
 import ../words/keywords { months }
-import ../words/words { Phrases, Span, Word }
+import ../words/words { Phrases, Span, Word, phrase_before }
 
 // "Table", "refer" and the like have other meanings, so they need a word beside them.
 const cues = Phrases("""

@@ -13,7 +13,10 @@ const titles = Phrases("council member, council president, board member")
 const pair_cues = Phrases("m/s, m/s/c, m/s/p, msc, msp, motion, moved, by")
 
 fn could_be_name(word: Word) -> Bool {
-  not (not_names.has(word) or vote_talk.has(word) or word.text[0].is_digit() or word.text[0] == '$')
+  not (not_names.has(word)
+    or vote_talk.has(word)
+    or word.begins_with_digit()
+    or word.text[0] == '$')
 }
 
 // Where the name that starts at `start` ends. A name is a few words with capitals, or else one

@@ -115,7 +115,7 @@ fn pull_despite(words: [Word], cue: Span) -> Pull? {
 fn exception_end(words: [Word], at: Size) -> Size? {
   if exceptions.end_at(words, at) is some(end) { return end }
   next = try words.get(at + 1)
-  is_item = next.text[0].is_digit() or next.text is "the" | "item" | "items"
+  is_item = next.begins_with_digit() or next.text is "the" | "item" | "items"
   is_loose = words[at].text == "besides"
     or (words[at].text == "but" and (is_item or not next.is_capitalized()))
   if is_loose and not has_verb(words[at..]) { at + 1 } else { none }
@@ -179,7 +179,7 @@ fn begins_another(words: [Word], at: Size) -> Bool {
 fn is_thing(words: [Word]) -> Bool {
   first = words.first() else return false
   is_sentence = words is [_, subject, verb, ..] and officers.has(subject) and verb.is_participle()
-  first.text[0].is_digit() or (determiners.has(first) and words.size > 1 and not is_sentence)
+  first.begins_with_digit() or (determiners.has(first) and words.size > 1 and not is_sentence)
 }
 
 pub fn Pull.may_be_several(self) -> Bool { plurals.are_in(@named) or not @listed().is_empty() }

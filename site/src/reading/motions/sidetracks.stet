@@ -71,7 +71,9 @@ fn name_part_end(words: [Word], at: Size, titled: [Text]) -> Size? {
 }
 
 fn is_figure(word: Word) -> Bool {
-  word.text[0].is_digit() or word.text[0] is '$' | '#' or (word.text.size == 1 and word.text != "a")
+  word.begins_with_digit()
+    or word.text[0] is '$' | '#'
+    or (word.text.size == 1 and word.text != "a")
 }
 
 // As in "continue the item", "a postponement of item 4" or "item 4 be heard first".

@@ -2,7 +2,7 @@
 import ../agenda/numbering { is_number, is_part, parts_of }
 import ../words/durations { counts_time }
 import ../words/wards { is_wards_number }
-import ../words/words { Phrases, Word }
+import ../words/words { Phrases, Word, spelled_number }
 
 // `items` has the items that a number could mean. It has several for the number of a heading, and
 // none for a number that the agenda doesn't have. `at` is its position among the words.
@@ -26,18 +26,13 @@ const after_number = Phrases("""
 
 const number_signs = Phrases("no, nos, num, nr, number, numbers, #")
 
-const numerals: List<Text> = [
-  "one", "two", "three", "four", "five", "six", "seven", "eight", "nine", "ten", "eleven", "twelve",
-  "thirteen", "fourteen", "fifteen", "sixteen", "seventeen", "eighteen", "nineteen", "twenty",
-]
-
 // Turns "Item no. 5", "Item five" and "Item5" into "Item 5". So it does "No. 5" as a line's
 // heading.
 pub fn with_plain_numbers(line: [Word]) -> List<Word> {
   var words = List<Word>()
   for at, word in line {
     follows_item = words.last() is some(last) and item_words.has(last) and not last.ends_phrase
-    is_sign = number_signs.has(word) and line.get(at + 1) is some(next) and next.text[0].is_digit()
+    is_sign = number_signs.has(word) and line.get(at + 1) is some(next) and next.begins_with_digit()
     is_heading = at == 0 and is_sign and (line.size == 2 or ends_label(line[1]))
     is_noun = at > 1 and line[at - 2].text is "the" | "this" | "that" | "an" | "one"
     if is_heading {
@@ -46,8 +41,8 @@ pub fn with_plain_numbers(line: [Word]) -> List<Word> {
       words.extend([item_word, number])
     } else if follows_item and number_after(word, "no.") is some(number) {
       words.push(number)
-    } else if follows_item and not is_noun and numerals.find(word.text) is some(position) {
-      figure = "{position + 1}"
+    } else if follows_item and not is_noun and spelled_number(word.text) is some(number) {
+      figure = "{number}"
       words.push(Word {
         ..word,
         text: figure,
@@ -63,7 +58,7 @@ pub fn with_plain_numbers(line: [Word]) -> List<Word> {
 
 const item_word = Word { written: "Item", text: "item", ends_phrase: false }
 
-fn ends_label(word: Word) -> Bool { word.ends_heading() or word.written.ends_with(".") }
+fn ends_label(word: Word) -> Bool { word.ends_heading() or word.has_full_stop() }
 
 // The "5" of "Item5".
 fn number_after(word: Word, prefix: Str) -> Word? {
@@ -133,7 +128,7 @@ fn is_cited(words: [Word], at: Size, continues_list: Bool) -> Bool {
 
   stands_alone = word.ends_phrase or at + 1 == words.size or after_number.has(words[at + 1])
   if at == 0 {
-    is_marked = word.written.ends_with(".") or word.written.ends_with(")")
+    is_marked = word.has_full_stop() or word.written.ends_with(")")
     return is_marked or stands_alone or (is_number(word.text) and words[1].is_capitalized())
   }
 
@@ -143,7 +138,7 @@ fn is_cited(words: [Word], at: Size, continues_list: Bool) -> Bool {
 
 // Reads "4b/4c" or "4b,4c".
 fn run_together(word: Word, numbers: [List<Text>], nearby: [Int]) -> List<Int>? {
-  if not word.text[0].is_digit() or not (word.text.has('/') or word.text.has(',')) { return none }
+  if not word.begins_with_digit() or not (word.text.has('/') or word.text.has(',')) { return none }
   var items = List<Int>()
   for label in word.text.replace(",", "/").split('/') {
     parts = parts_of(label)

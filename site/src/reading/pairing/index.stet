@@ -6,7 +6,7 @@ import ../motions/pulls { find_pull }
 import ../motions/sidetracks { name_size, sidetrack_in }
 import ../votes/results { hearsay }
 import ../words/keywords { Title, best_titles, keywords }
-import ../words/words { Phrases, Span, Word, words_of }
+import ../words/words { Phrases, Span, Word, phrase_before, texts_of, words_of }
 import ./citations { Citation, citations, siblings }
 
 part index/asides
@@ -54,7 +54,7 @@ pub fn Index.add(edit self, item: Item) -> Int {
     @calendars[@calendars.size - 1].push(@items.size)
   }
 
-  @calendar_titles.push(words_of(item.calendar?.title else "").map(word => word.text))
+  @calendar_titles.push(texts_of(words_of(item.calendar?.title else "")))
   @items.push(item)
   @titles.push(Title(item))
   @numbers.push(parts_of(item.number))
@@ -103,9 +103,9 @@ pub fn Index.has_title_word(self, number: Word, words: [Word]) -> Bool {
 
 // Whether the words end as the heading does that's over an item with this number.
 pub fn Index.is_section_of(self, words: [Word], number: Word) -> Bool {
-  said = words.map(word => word.text)
+  said = texts_of(words)
   @numbered(number).any(item => {
-    section = words_of(@items[item].section).map(word => word.text)
+    section = texts_of(words_of(@items[item].section))
     not section.is_empty() and said.ends_with(section)
   })
 }

@@ -1,7 +1,7 @@
 // Follows the notes from top to bottom, pairing each motion and vote with its item.
 import ../../rules/clerk_answers { Answer, Choice, Mark, choice_in, picks_in }
 import ../../rules/floor {
-  Ending, Floor, Fork, Moment, Motion, Pick, Place, Purpose, Vote, picked_at,
+  Ending, Floor, Fork, Moment, Motion, Pick, Place, Purpose, Vote, nowhere, picked_at,
 }
 import ../../rules/outcome { Outcome }
 import ../../rules/standing
@@ -27,7 +27,9 @@ import ../votes/voter_names { roll_call }
 import ../votes/votes_by_list { Counted }
 import ../votes/written_counts { find_tally }
 import ../words/keywords { keywords }
-import ../words/words { Phrases, Word, capitalized, words_of, written }
+import ../words/words {
+  Phrases, Word, capitalized, first_phrase, starts_with_number, words_of, written,
+}
 import ./index { Index, Naming }
 
 part minutes/topics
@@ -62,7 +64,7 @@ type Reader {
   // Those of the unlisted items that were kept from a formality.
   raised: List<Int> = [],
   // The clause that's being read.
-  place: Place = Place { line: 0, clause: 0 },
+  place: Place = nowhere,
   // What the clerk has said of that clause's motion.
   choice: Choice? = none,
   // The items that a motion is on if it names none, and the last single item that was.

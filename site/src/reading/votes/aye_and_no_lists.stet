@@ -5,6 +5,7 @@ import ../clauses/statement { Statement }
 import ../members/cues { Act }
 import ../motions/mover_pairs { find_pair }
 import ../pairing/index { Index }
+import ../words/words { ends_with_full_stop }
 import ./voter_names { Ballot, ballots_of, find_poll, headed_side, voters_in }
 
 pub data Listing {
@@ -24,7 +25,7 @@ pub fn listing_in(
   index: Index,
 ) -> Listing {
   words = statement.words
-  is_ended = words.last()?.written.ends_with(".") == true
+  is_ended = ends_with_full_stop(words)
   if previous?.listing.open is some(side)
       and voters_in(words) is some(names)
       and not statement.is_business()

@@ -2,7 +2,7 @@
 import ../motions/intent { deliberation }
 import ../pairing/index { Index }
 import ../words/keywords { months }
-import ../words/words { Phrases, Span, Word, words_of }
+import ../words/words { Phrases, Span, Word, texts_of, words_of }
 import ./results { is_verdict_word }
 import ./written_counts { find_tally }
 
@@ -103,7 +103,7 @@ fn body_at(words: [Word], at: Size) -> Body? {
   (start, end) = (start_of_name(words, at), end_of_name(words, at + 1))
   name = (words[start..at] + words[at + 1..end]).filter(word => is_name(word))
   if name.is_empty() and words[at].text != "council" { return none }
-  Body { span: Span { start, end }, kind: words[at].text, name: name.map(word => word.text) }
+  Body { span: Span { start, end }, kind: words[at].text, name: texts_of(name) }
 }
 
 fn start_of_name(words: [Word], kind: Size) -> Size {
@@ -136,7 +136,7 @@ fn end_of_name(words: [Word], from: Size) -> Size {
 }
 
 fn is_name(word: Word) -> Bool {
-  not word.text[0].is_digit()
+  not word.begins_with_digit()
     and not [unnaming, prepositions, deliberation, months].any(list => list.has(word))
 }
 
@@ -145,7 +145,7 @@ fn is_joined(words: [Word], at: Size) -> Bool {
   0 < at < words.size and not words[at - 1].ends_phrase and not ends_sentence(words[at - 1])
 }
 
-fn ends_sentence(word: Word) -> Bool { word.written.ends_with(".") or word.written.ends_with(";") }
+fn ends_sentence(word: Word) -> Bool { word.has_full_stop() or word.written.ends_with(";") }
 
 fn phrase_end(words: [Word], start: Size) -> Size {
   var end = start + 1

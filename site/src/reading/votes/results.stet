@@ -3,7 +3,7 @@ import ../../rules/floor { Purpose }
 import ../../rules/outcome { Outcome }
 import ../motions/conditions { begins_condition, is_awaited }
 import ../words/keywords { months }
-import ../words/words { Phrases, Span, Word }
+import ../words/words { Phrases, Span, Word, phrase_before }
 import ./written_counts { Tally, find_tally }
 
 // The first four tell of a motion. `became` tells of the matter itself, as "denied" does.
@@ -345,11 +345,6 @@ fn gives_reason(words: [Word], span: Span) -> Bool {
   lead = phrase_before(words, span.start)
   is_of_motion = lead.is_empty() or lead.any(word => word.text is "motion" | "amendment")
   reasons.begin(after) and (is_of_motion or after[0].text == "for")
-}
-
-// The words between the last comma or colon and `end`.
-pub fn phrase_before(words: [Word], end: Size) -> [Word] {
-  words[words[..end].find_last_where(word => word.ends_phrase).map(at => at + 1) else 0..end]
 }
 
 // Whether nothing that follows makes the verdict part of a longer sentence.

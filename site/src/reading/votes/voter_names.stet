@@ -3,7 +3,7 @@ import ../members/cues { Act, cue_at, names_nobody, voting }
 import ../members/deeds { is_idle }
 import ../motions/mover_names { name_end, name_start }
 import ../motions/mover_pairs { find_pair }
-import ../words/words { Phrases, Word, bracket_end }
+import ../words/words { Phrases, Word, bracket_end, texts_of }
 import ./results { find_result, vote_talk }
 
 // A clause's part in a vote that's taken by name.
@@ -27,11 +27,7 @@ pub fn Ballot.is_by(self, other: Ballot) -> Bool {
 pub fn ballots_of(names: [List<Word>], side: Act, is_view: Bool = false) -> List<Ballot> {
   names.map(name => {
     end = name.find_where(word => word.opens_bracket()) else 0
-    Ballot {
-      name: name[..if end > 0 { end } else { name.size }].map(word => word.text),
-      side,
-      is_view,
-    }
+    Ballot { name: texts_of(name[..if end > 0 { end } else { name.size }]), side, is_view }
   })
 }
 
@@ -98,7 +94,7 @@ fn roll_call_end(words: [Word], at: Size) -> Size? {
   end = try roll_call.end_at(words, at)
   next = words.get(end) else return end
   is_vote = words[end - 1].ends_phrase
-    or next.text[0].is_digit()
+    or next.begins_with_digit()
     or next.is_capitalized()
     or vote_talk.has(next)
     or after_roll_call.has(next)
@@ -169,7 +165,7 @@ pub fn side_end(words: [Word], at: Size) -> Size? {
   ayes.end_at(words, at) else nays.end_at(words, at) else neither.end_at(words, at)
 }
 
-fn ends_part(word: Word) -> Bool { word.ends_phrase or word.written.ends_with(".") }
+fn ends_part(word: Word) -> Bool { word.ends_phrase or word.has_full_stop() }
 
 // The names that are listed from `start` on, and where they end.
 fn names_from(words: [Word], start: Size) -> (List<List<Word>>, Size) {

@@ -3,7 +3,7 @@ import ../agenda/numbering { parts_of }
 import ../votes/results { find_result }
 import ../votes/written_counts { find_tally }
 import ./keywords { keywords }
-import ./words { Phrases, Word }
+import ./words { Phrases, Word, starts_with_number }
 
 // Each is as it would be written before its item, and after it.
 const spellings: List<(Text, Text)> = [("excluding", "excluded"), ("including", "included")]
@@ -26,7 +26,7 @@ fn spelling_at(words: [Word], at: Size) -> (Text, Text)? {
   match word.text {
     "w/o" | "w/out" => ("without", "without")
     // These may be "ex officio" and "Apex Inc."
-    "ex" if word.written.ends_with(".") or starts_with_item(words[at + 1..]) => spellings[0]
+    "ex" if word.has_full_stop() or starts_with_number(words[at + 1..]) => spellings[0]
     "inc" if word.is_capitalized() => none
     _ if word.text.size < 3 => none
     _ if shortens(word.text, "excepting") and word.text != "except" => spellings[0]
@@ -42,24 +42,20 @@ fn shortens(text: Str, full: Str) -> Bool {
   true
 }
 
-fn starts_with_item(words: [Word]) -> Bool {
-  words.first() is some(first) and (first.text is "item" | "items" or first.text[0].is_digit())
-}
-
 // Whether the full stop between them is only an abbreviation's.
 pub fn runs_on(sentence: [Word], next: [Word]) -> Bool {
   [.., before, last] = sentence else return false
-  if not last.written.ends_with(".") { return false }
+  if not last.has_full_stop() { return false }
   if spelling_at(sentence, sentence.size - 1) is none { return may_be_cut_short(sentence, next) }
 
   // In "3c excl. Consent approved", it follows its item.
   follows_item = is_subitem(before) and not before.text.has('-') and not before.ends_phrase
-  starts_with_item(next) or not next[0].is_capitalized() or not follows_item
+  starts_with_number(next) or not next[0].is_capitalized() or not follows_item
 }
 
 // As 3c and 3.1 are.
 fn is_subitem(word: Word) -> Bool {
-  word.text[0].is_digit() and parts_of(word.text).size > 1 and find_tally([word]) is none
+  word.begins_with_digit() and parts_of(word.text).size > 1 and find_tally([word]) is none
 }
 
 // No list is complete, so a short word is taken for an abbreviation if it stands between the

@@ -17,9 +17,7 @@ pub fn is_time_unit(words: [Word], at: Size) -> Bool {
 
   count_at = if at > 1 and words[at - 1].text is "more" | "extra" | "of" { at - 2 } else { at - 1 }
   count = words[count_at]
-  if count.ends_phrase or count.written.ends_with(".") or count.written.ends_with(")") {
-    return false
-  }
+  if count.ends_phrase or count.has_full_stop() or count.written.ends_with(")") { return false }
 
   if amounts.has(Word { ..count, text: count.text.cut('-').0 }) { return true }
 

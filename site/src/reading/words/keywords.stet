@@ -1,7 +1,7 @@
 // Pairs words from the notes with the title that they describe.
 import ../agenda/agenda { Item }
 import ./durations { is_time_unit }
-import ./words { Phrases, Word, words_of }
+import ./words { Phrases, Word, texts_of, words_of }
 
 // These turn up under any item, so they say nothing about which one is meant.
 const common = Phrases("""
@@ -48,7 +48,7 @@ fn is_reference_number(text: Str) -> Bool {
 pub fn keywords(words: [Word]) -> List<Text> {
   var found = List<Text>()
   for at, word in words {
-    is_figure = word.text[0].is_digit() or word.text[0] is '$' | '#' or word.text.size == 1
+    is_figure = word.begins_with_digit() or word.text[0] is '$' | '#' or word.text.size == 1
     if common.has(word) or months.has(word) or (is_figure and not is_reference_number(word.text)) {
       continue
     }
@@ -69,7 +69,7 @@ pub fn Title.new(item: Item) -> Title {
   Title {
     keywords: keywords(words),
     context: keywords(words + words_of(item.detail)),
-    words: words.map(word => word.text),
+    words: texts_of(words),
     is_routine: item.is_routine,
   }
 }
@@ -93,7 +93,7 @@ pub fn Title.is_whole_in(self, words: [Word]) -> Bool {
 }
 
 pub fn Title.has_in_turn(self, words: [Word]) -> Bool {
-  " {@words.join(" ")} ".contains(" {words.map(word => word.text).join(" ")} ")
+  " {@words.join(" ")} ".contains(" {texts_of(words).join(" ")} ")
 }
 
 // It's 0 unless the words in common are most of the title, or most of what was said. So "the Mill

@@ -81,6 +81,10 @@ pub fn Word.ends_heading(self) -> Bool {
   @ends_phrase and not @written.ends_with(",") and not @written.ends_with(";")
 }
 
+// It may be an abbreviation's or an initial's, and not the end of a sentence.
+pub fn Word.has_full_stop(self) -> Bool { @written.ends_with(".") }
+
+pub fn Word.begins_with_digit(self) -> Bool { @text[0].is_digit() }
 pub fn Word.opens_bracket(self) -> Bool { @written.starts_with("(") or @written.starts_with("[") }
 pub fn Word.closes_bracket(self) -> Bool { @written.has(')') or @written.has(']') }
 
@@ -96,6 +100,32 @@ pub fn bracket_end(words: [Word], start: Size) -> Size {
 }
 
 pub fn Word.is_participle(self) -> Bool { @text.ends_with("ed") }
+
+pub fn texts_of(words: [Word]) -> List<Text> { words.map(word => word.text) }
+pub fn ends_with_full_stop(words: [Word]) -> Bool { words.last()?.has_full_stop() == true }
+
+// As "Item 3" and "2c" do.
+pub fn starts_with_number(words: [Word]) -> Bool {
+  words.first() is some(first) and (first.text is "item" | "items" or first.begins_with_digit())
+}
+
+// The words up to the first comma or colon.
+pub fn first_phrase(words: [Word]) -> [Word] {
+  words[..words.find_where(word => word.ends_phrase).map(at => at + 1) else words.size]
+}
+
+// The words between the last comma or colon and `end`.
+pub fn phrase_before(words: [Word], end: Size) -> [Word] {
+  words[words[..end].find_last_where(word => word.ends_phrase).map(at => at + 1) else 0..end]
+}
+
+const numerals: List<Text> = [
+  "one", "two", "three", "four", "five", "six", "seven", "eight", "nine", "ten", "eleven", "twelve",
+  "thirteen", "fourteen", "fifteen", "sixteen", "seventeen", "eighteen", "nineteen", "twenty",
+]
+
+// The 5 of "five".
+pub fn spelled_number(text: Str) -> Int? { (try numerals.find(text)) + 1 }
 
 // The words as they were written, without a comma or a full stop at the end.
 pub fn written(words: [Word]) -> Text {

@@ -19,7 +19,7 @@ fn drop_list_numbers(edit clauses: List<Clause>, index: Index) {
 // The 2 of "2. Best", "(2) Best" and "2 Best".
 fn list_number(clause: Clause) -> Int? {
   first = try clause.words.first()
-  is_marked = first.written.ends_with(".") or first.closes_bracket() or first.ends_heading()
+  is_marked = first.has_full_stop() or first.closes_bracket() or first.ends_heading()
   is_label = if clause.place.clause == 0 {
     is_marked
       or (clause.words.get(1)?.is_capitalized() == true and not counts_time(clause.words, 0))

@@ -18,7 +18,7 @@ fn mark_heading(edit clauses: List<Clause>, at: Size, roster: Roster, index: Ind
   // With a full stop, it has to stand out from what follows.
   next = clauses[at + 1..].first_where(it => not it.words.is_empty())?.words else []
   is_whole_line = clauses.get(at + 1)?.place.line != clauses[at].place.line
-  stands_out = if has_full_stop(words) { not is_in_capitals(next) } else { is_whole_line }
+  stands_out = if ends_with_full_stop(words) { not is_in_capitals(next) } else { is_whole_line }
   above = clauses[..at].last_where(it => not it.words.is_empty())?.words else []
   if stands_out and (not is_listed_name(above, words, next) or ends_list(words, roster, index)) {
     clauses[at].words = ending_with(words, ":")
@@ -60,7 +60,7 @@ fn is_listed_name(above: [Word], words: [Word], next: [Word]) -> Bool {
   if words.any(word => word.ends_heading()) { return false }
   if awaits_names(above) or last.written.ends_with(",") or last.text == "and" { return true }
   is_under_list = has_list(above) or voters_in(above) is not none
-  if has_full_stop(above) or last.ends_phrase or not is_under_list { return false }
+  if ends_with_full_stop(above) or last.ends_phrase or not is_under_list { return false }
   has_more = has_list(next) or (voters_in(next)?.is_empty() == false and find_pair(next) is none)
   is_longer = names.size == 1 and words.size > above.size - name_start(above, above.size)
   has_more or (is_in_capitals([last]) and not is_longer)

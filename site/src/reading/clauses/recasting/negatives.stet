@@ -144,7 +144,7 @@ fn undone_end(words: [Word], start: Size, roster: Roster) -> Size? {
 }
 
 fn drop_phrase(edit words: List<Word>, span: Span) {
-  ends_sentence = span.end == words.size and has_full_stop(words)
+  ends_sentence = span.end == words.size and ends_with_full_stop(words)
   remove_span(edit words, span)
   if ends_sentence and edit words.last() is some(last) { last.written = "{written([last])}." }
 }

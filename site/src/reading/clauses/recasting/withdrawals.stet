@@ -78,12 +78,11 @@ fn other_withdrawal(words: [Word], verb: Span, motions: [Statement], index: Inde
   // "Ford withdrew his objection and left" still needs its subject, and "3. Apex withdrew" its
   // item.
   has_more = is_active and words.get(phrase.end)?.text is some("and" | "but" | "then")
-  number = subject.find_where(word => word.text is not "item" | "items" and not is_figure(word))
+  number =
+    subject.find_where(word => word.text is not "item" | "items" and not word.begins_with_digit())
   start = phrase.start + (if has_more { subject.size } else { number else subject.size })
   Span { start, end: verb.end + size_before_result(rest) }
 }
-
-fn is_figure(word: Word) -> Bool { word.text[0].is_digit() }
 
 fn phrase_around(words: [Word], at: Size) -> Span {
   var start = at, end = at + 1

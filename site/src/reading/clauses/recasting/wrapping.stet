@@ -70,14 +70,14 @@ fn absorb(edit clauses: List<Clause>, first: Size, last: Size, sentence: [Word])
 // As "Chen moved to" does. In "moved to table that", the result may come next.
 fn breaks_off(words: [Word], next: [Word], index: Index) -> Bool {
   motion_cues.begin(words.last_items(1))
-    and not has_full_stop(words)
+    and not ends_with_full_stop(words)
     and last_proposal(words + trial[1..], index)?.words.last() == trial[1]
     and not is_bare_result(next)
 }
 
 // Whether `next` has the words of a motion that has none, as "THAT it be deferred" may.
 fn opens_wording(words: [Word], next: [Word], index: Index) -> Bool {
-  if next.size == 1 and has_full_stop(next) { return false }
+  if next.size == 1 and ends_with_full_stop(next) { return false }
   if motion_cues.begin(next) {
     return not asides.begin(next) and not is_bare_result(next[1..]) and lacks_words(words, index)
   }
@@ -91,7 +91,7 @@ fn opens_wording(words: [Word], next: [Word], index: Index) -> Bool {
 fn lacks_words(words: [Word], index: Index) -> Bool {
   statement = read_clause(nowhere, words, index)
   is_wordless = statement.proposal?.words.is_empty() == true
-  if has_full_stop(words) { return is_wordless and statement.result is none }
+  if ends_with_full_stop(words) { return is_wordless and statement.result is none }
   if is_wordless { return true }
   statement.result?.is_casual != true
     and last_proposal(words + trial, index) is some(proposal)
@@ -126,8 +126,8 @@ fn is_bare_result(words: [Word]) -> Bool {
 
 // A name mustn't run on into the next sentence's.
 fn run_together(words: [Word], next: [Word]) -> List<Word> {
-  is_unbroken =
-    motion_cues.begin(words.last_items(1)) or (motion_cues.begin(next) and not has_full_stop(words))
+  is_unbroken = motion_cues.begin(words.last_items(1))
+    or (motion_cues.begin(next) and not ends_with_full_stop(words))
   (if is_unbroken { words.list() } else { with_comma(words) }) + next
 }
 
@@ -142,5 +142,3 @@ fn ending_with(words: [Word], mark: Str) -> List<Word> {
 
   marked
 }
-
-fn has_full_stop(words: [Word]) -> Bool { words.last()?.written.ends_with(".") == true }

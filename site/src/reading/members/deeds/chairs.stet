@@ -130,7 +130,7 @@ fn leads_to_chair(above: [Word], before: [Word]) -> Bool {
   List.filled_by(lead.size, start => start).any(start => {
     being_chaired.end_at(lead, start) == lead.size
       or (chair_titles.end_at(lead, start) == lead.size
-        and (ends_part(lead, start) or lead[start - 1].written.ends_with(".")))
+        and (ends_part(lead, start) or lead[start - 1].has_full_stop()))
   })
 }
 
@@ -138,8 +138,8 @@ fn leads_to_chair(above: [Word], before: [Word]) -> Bool {
 fn tells_when_chaired(lead: [Word]) -> Bool {
   words = lead[(being_chaired.find(lead) else return false).end..]
   for at, word in words {
-    is_first = ends_part(words, at) or words[at - 1].written.ends_with(".")
-    may_be_first = when_and_where.has(word) or word.text[0].is_digit() or months.has(word)
+    is_first = ends_part(words, at) or words[at - 1].has_full_stop()
+    may_be_first = when_and_where.has(word) or word.begins_with_digit() or months.has(word)
     if word.text is "with" | "and" or (is_first and not may_be_first) { return false }
   }
 

@@ -55,6 +55,6 @@ pub fn Index.calendars_hinted(self, words: [Word]) -> List<Int> {
 
 // The items of each calendar whose whole title the words have.
 pub fn Index.calendars_titled(self, words: [Word]) -> List<Int> {
-  said = @calendar_name_in(words).map(word => word.text)
+  said = texts_of(@calendar_name_in(words))
   @consent_items().filter(item => @calendar_titles[item].all(text => said.has(text)))
 }

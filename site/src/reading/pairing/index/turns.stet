@@ -100,7 +100,7 @@ pub fn Index.begins_with_heading(self, sentence: [Word], items: [Int]) -> Bool {
 }
 
 fn is_label(word: Word) -> Bool {
-  (word.written.ends_with(".") or word.written.ends_with(")"))
+  (word.has_full_stop() or word.written.ends_with(")"))
     and parts_of(word.text).all(part => is_part(part))
 }
 
@@ -132,7 +132,7 @@ pub fn Index.goes_to(self, words: [Word], items: [Int]) -> Bool {
 fn ends_in_turn(lead: [Word]) -> Bool {
   for at in 0..lead.size {
     if taking_up.end_at(lead, at) == lead.size { return true }
-    if going_to.end_at(lead, at) == lead.size and is_council(last_phrase(lead[..at])) {
+    if going_to.end_at(lead, at) == lead.size and is_council(phrase_before(lead, at)) {
       return true
     }
   }
@@ -149,14 +149,10 @@ fn is_council(words: [Word]) -> Bool {
 pub fn Index.takes_out_of_turn(self, words: [Word], items: [Int]) -> Bool {
   @names_in(words, items).any(name => {
     at = auxiliaries.end_at(words, name.end) else name.end
-    council.cover(last_phrase(words[..name.start]))
+    council.cover(phrase_before(words, name.start))
       and taken_up.end_at(words, at) is some(end)
       and is_closed(words, end)
   })
-}
-
-fn last_phrase(words: [Word]) -> [Word] {
-  words[words.find_last_where(word => word.ends_phrase).map(at => at + 1) else 0..]
 }
 
 // Whether what comes before `end` is complete, as "item 6" isn't in "item 6 funds".
@@ -173,7 +169,7 @@ fn is_closed(words: [Word], end: Size) -> Bool {
 // Whether the items' numbers or whole titles are the subject of a result, as in "Item 5 approved".
 pub fn Index.is_subject(self, words: [Word], items: [Int]) -> Bool {
   @names_in(words, items).any(name => {
-    lead = last_phrase(words[..name.start]).filter(word => not council.has(word))
+    lead = phrase_before(words, name.start).filter(word => not council.has(word))
     end = name.end + name_size(words[name.end..], [])
     name.is_full
       and leads_directly(lead)

@@ -78,7 +78,7 @@ fn is_item_moved(statement: Statement) -> Bool {
     and statement.result is none
     and statement.topic.last() is some(last)
     and not last.ends_phrase
-    and not last.written.ends_with(".")
+    and not last.has_full_stop()
 }
 
 // As in "Minutes moved to February".

@@ -49,7 +49,7 @@ fn Reader.is_condition(self, before: [Word], rest: [Word]) -> Bool {
 // The commas of "items 5, 6 and 7" don't end it.
 fn phrase_end(words: [Word], start: Size) -> Size {
   for end in start + 1..words.size {
-    is_listing = words[end - 1].text[0].is_digit() and words[end].text[0].is_digit()
+    is_listing = words[end - 1].begins_with_digit() and words[end].begins_with_digit()
     if words[end - 1].ends_phrase and not is_listing { return end }
   }
 

@@ -56,9 +56,9 @@ fn object_of(words: [Word]) -> [Word] {
   for end in 2..words.size {
     // The "to" of "4a to 4d" is part of the object.
     is_range = words[end].text == "to"
-      and words[end - 1].text[0].is_digit()
+      and words[end - 1].begins_with_digit()
       and words.get(end + 1) is some(next)
-      and next.text[0].is_digit()
+      and next.begins_with_digit()
     if object_ends.begin(words[end..]) and not is_range { return words[..end] }
   }
 

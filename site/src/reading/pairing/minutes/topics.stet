@@ -16,7 +16,7 @@ fn Reader.read_remark(edit self, statement: Statement) {
   if words.is_empty() { return }
 
   // While a motion is pending, other items are often mentioned without being taken up.
-  opening = words[..words.find_where(word => word.ends_phrase).map(at => at + 1) else words.size]
+  opening = first_phrase(words)
   if opening.any(word => word.text == "vote") { return }
   is_turning = turning.are_in(words)
   is_heading = starts_with_number(words) or is_agenda_with_change(words)
@@ -67,10 +67,6 @@ fn Reader.is_attendance(self, statement: Statement) -> Bool {
   items = @topic + @items_of(@named(statement.topic))
   has_begun = @heading != "" or items.any(item => not @index.items[item].is_routine)
   not has_decision and not (is_counted and has_begun)
-}
-
-fn starts_with_number(words: [Word]) -> Bool {
-  words.first() is some(first) and (first.text is "item" | "items" or first.text[0].is_digit())
 }
 
 fn Reader.named(self, words: [Word]) -> Naming {
