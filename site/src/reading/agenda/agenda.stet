@@ -290,17 +290,20 @@ fn describes_item(text: Str, line: Numbered, indent: Int, open: [Entry]) -> Bool
 
   match line.style {
     :bullet => not open.any(entry => entry.line.style == :bullet and entry.indent >= indent)
-    :plain =>
-      not is_heading(text) and (ends_sentence(text) or sentence_verbs.are_in(words_of(text)))
+    :plain => not is_heading(text)
+      and (is_punctuated_as_sentence(text) or sentence_verbs.are_in(words_of(text)))
     // "12 bids came in." isn't item 12, unless the titles have no capitals either.
     else => text.starts_with("{line.label} ")
-      and ends_sentence(text)
+      and is_punctuated_as_sentence(text)
       and words_of(line.title).first()?.is_capitalized() == false
       and words_of(above.title).first()?.is_capitalized() == true
   }
 }
 
-fn ends_sentence(text: Str) -> Bool { text.trim_suffix("\"").bytes.last() is some('.' | '?' | '!') }
+// An agenda's line is judged whole, so an abbreviation's full stop counts too.
+fn is_punctuated_as_sentence(text: Str) -> Bool {
+  text.trim_suffix("\"").bytes.last() is some('.' | '?' | '!')
+}
 
 // Whether a line goes on describing the entry before it, in any kind of agenda.
 fn is_detail(line: Numbered, indent: Int, latest: Entry) -> Bool {
@@ -406,12 +409,12 @@ fn item_of(entries: [Entry], at: Int, earlier: [Text]) -> Item {
     detail: entry.detail,
     section,
     calendar,
-    is_routine: is_heard and calendar is none and not is_business(words, words_of(section)),
+    is_routine: is_heard and calendar is none and not needs_decision(words, words_of(section)),
   }
 }
 
 // Whether an item needs a decision, though its title or its heading may speak of a report.
-fn is_business(title: [Word], section: [Word]) -> Bool {
+fn needs_decision(title: [Word], section: [Word]) -> Bool {
   is_committees = section.any(word => word.text is "committee" | "subcommittee")
     and section.any(word => word.text == "report")
   is_change = updating.find(title) is some(span) and not is_audience(title[span.end..])

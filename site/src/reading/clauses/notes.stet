@@ -262,7 +262,7 @@ fn is_in_remark(
 fn sentences_of(words: [Word], has_dashed_numbers: Bool) -> List<List<Word>> {
   var sentences = List<List<Word>>(), start = 0
   for at in 0..words.size {
-    if at + 1 == words.size or ends_sentence(words, at, has_dashed_numbers) {
+    if at + 1 == words.size or is_sentence_break(words, at, has_dashed_numbers) {
       sentences.push(words[start..at + 1].list())
       start = at + 1
     }
@@ -271,8 +271,10 @@ fn sentences_of(words: [Word], has_dashed_numbers: Bool) -> List<List<Word>> {
   sentences
 }
 
-// A line that begins "4-1." begins with a count, unless the agenda numbers its items like that.
-fn ends_sentence(words: [Word], at: Size, has_dashed_numbers: Bool) -> Bool {
+// Whether to cut the line after this word. Not every full stop is a break, and a break may have
+// none. A line that begins "4-1." begins with a count, unless the agenda numbers its items like
+// that.
+fn is_sentence_break(words: [Word], at: Size, has_dashed_numbers: Bool) -> Bool {
   word = words[at]
   if word.written.ends_with(";") or lacks_full_stop(words[at..]) { return true }
 

@@ -39,7 +39,16 @@ pub data Statement {
   deeds: List<Deed> = [],
 }
 
+// It may move or decide something. That includes a mere suggestion, which the next vote may be on,
+// and not a second by itself, which only adds to an earlier statement.
 pub fn Statement.is_business(self) -> Bool { @proposal is not none or @result is not none }
+
+// It's surely more than talk or a name, so it ends a list. A suggestion isn't, and a second is.
+pub fn Statement.is_firm_business(self) -> Bool { @moves_or_seconds() or @result is not none }
+
+pub fn Statement.moves_or_seconds(self) -> Bool {
+  @proposal?.is_tentative == false or @seconder is not none
+}
 
 // It's more than talk, and doesn't only recall a motion, as "Motion to table failed" may.
 pub fn Statement.is_new_motion(self) -> Bool {

@@ -106,7 +106,9 @@ fn Scan.read_at(edit self, at: Size, roster: Roster, has_begun: Bool) -> Size {
   if @open_list(at, roster, has_begun) is some(end) { return end }
   if entry_at(@words, at, roster) is some(entry) { return @read_name(entry, roster) }
   if @read_verb(at, roster) is some(end) { return end }
-  if @list is not none and ends_part(@words, at) and is_business(@words[at..part_end(@words, at)]) {
+  if @list is not none
+      and ends_part(@words, at)
+      and reads_as_firm_business(@words[at..part_end(@words, at)]) {
     @list = none
   }
 
@@ -211,11 +213,13 @@ fn Scan.read_name(edit self, first: Entry, roster: Roster) -> Size {
     return first.end
   }
 
-  if @list != :listed or is_business(@words[start..part_end(@words, start)]) { @list = none }
+  if @list != :listed or reads_as_firm_business(@words[start..part_end(@words, start)]) {
+    @list = none
+  }
 
   // In "Ford no, Lind unsure", it isn't known that the rest were ayes.
   is_unread = is_first and @deeds.last()?.act.is_vote() == true and first.named[0] is :member(_)
-  if is_unread and not is_business(@words[start..part_end(@words, start)]) {
+  if is_unread and not reads_as_firm_business(@words[start..part_end(@words, start)]) {
     @deeds.push(Deed { who: :unnamed, act: :abstained })
   }
 
@@ -233,7 +237,7 @@ fn Scan.is_on_list(self, start: Size, end: Size, roster: Roster) -> Bool {
     or heading_at(@words, end) is not none
     or is_verdict_word(rest.last() else return true) and @list == :absent
     or (@list == :recused and rest[0].text is "from" | "on")
-    or (@list is some(:listed | :present) and not is_business(@words[start..end] + rest))
+    or (@list is some(:listed | :present) and not reads_as_firm_business(@words[start..end] + rest))
 }
 
 // As the second verb of "Ford recused and left the room" has no name.
@@ -258,7 +262,8 @@ fn Scan.add(edit self, start: Size, cue: Cue, roster: Roster) -> Size {
   end = tail_end(@words, cue.end, roster)
   act = act_told(@words, start, cue, roster) else return end
   time = time_near(@words, start, cue.end, end)
-  is_later = start > 0 and @words[start - 1].text == "then" and is_business(@words[..start - 1])
+  is_later =
+    start > 0 and @words[start - 1].text == "then" and reads_as_firm_business(@words[..start - 1])
   since = @deeds.size
   speakers = if act is :arrived | :left | :returned and not is_later {
     movers_in(@words[..start], roster)
@@ -494,11 +499,8 @@ fn more_of_object(words: [Word], start: Size, roster: Roster) -> Size? {
   if is_other { none } else { end }
 }
 
-fn is_business(words: [Word]) -> Bool {
-  statement = read_statement(nowhere, words)
-  statement.proposal?.is_tentative == false
-    or statement.result is not none
-    or statement.seconder is not none
+fn reads_as_firm_business(words: [Word]) -> Bool {
+  read_statement(nowhere, words).is_firm_business()
 }
 
 // The members whom the words have move or second.

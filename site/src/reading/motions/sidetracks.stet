@@ -61,16 +61,19 @@ fn name_part_end(words: [Word], at: Size, titled: [Text]) -> Size? {
   if generic.end_at(words, at) is some(end) { return end }
   word = words[at]
   if word.text == "to" {
-    is_range =
-      at > 0 and is_figure(words[at - 1]) and words.get(at + 1) is some(next) and is_figure(next)
+    is_range = at > 0
+      and is_amount_or_label(words[at - 1])
+      and words.get(at + 1) is some(next)
+      and is_amount_or_label(next)
     return if is_range { at + 1 } else { none }
   }
 
-  is_name = titled.has(word.text) or months.has(word) or is_figure(word)
+  is_name = titled.has(word.text) or months.has(word) or is_amount_or_label(word)
   if is_name { at + 1 } else { none }
 }
 
-fn is_figure(word: Word) -> Bool {
+// As "$500", "#4", "2c" and the "B" of "item B" are.
+fn is_amount_or_label(word: Word) -> Bool {
   word.begins_with_digit()
     or word.text[0] is '$' | '#'
     or (word.text.size == 1 and word.text != "a")

@@ -142,10 +142,11 @@ fn is_name(word: Word) -> Bool {
 
 // Whether the word at `at` is in the same phrase as the one before it.
 fn is_joined(words: [Word], at: Size) -> Bool {
-  0 < at < words.size and not words[at - 1].ends_phrase and not ends_sentence(words[at - 1])
+  0 < at < words.size and not words[at - 1].ends_phrase and not has_stop_or_semicolon(words[at - 1])
 }
 
-fn ends_sentence(word: Word) -> Bool { word.has_full_stop() or word.written.ends_with(";") }
+// Bodies are found before a line is cut into sentences, so this goes by the punctuation alone.
+fn has_stop_or_semicolon(word: Word) -> Bool { word.has_full_stop() or word.written.ends_with(";") }
 
 fn phrase_end(words: [Word], start: Size) -> Size {
   var end = start + 1
@@ -171,7 +172,7 @@ fn act_of(body: Body, words: [Word], index: Index) -> Span? {
   if lead.last()?.text == "by" or (lead.last()?.text is some("at" | "in") and is_whole_name) {
     near = lead.last_items(4)
     verdict = lead.size - near.size + (try near.find_last_where(word => is_verdict_word(word)))
-    if words[verdict..start].any(word => ends_sentence(word)) { return none }
+    if words[verdict..start].any(word => has_stop_or_semicolon(word)) { return none }
     return whole_act(words, Span { start: verdict, end })
   }
 
@@ -196,7 +197,7 @@ fn act_of(body: Body, words: [Word], index: Index) -> Span? {
 fn whole_act(words: [Word], first: Span) -> Span {
   var end = first.end
   while end < words.size {
-    is_new_sentence = ends_sentence(words[end - 1])
+    is_new_sentence = has_stop_or_semicolon(words[end - 1])
     said = words[first.start..end]
     if count_end(words, end) is some(counted)
         and (if is_new_sentence { lacks_count(said) } else { find_tally(said) is none }) {

@@ -121,7 +121,7 @@ fn take_ballot(
     if not names.is_empty() { return (ballots_of(names, side), names_end) }
   }
 
-  is_closed = ends_part(words[end - 1])
+  is_closed = is_punctuated(words[end - 1])
     or words.get(end)?.text is none | some("and")
     or (words[end].is_capitalized() and side_end(words, end + 1) is not none)
   is_number = words[at].text == "no"
@@ -165,7 +165,8 @@ pub fn side_end(words: [Word], at: Size) -> Size? {
   ayes.end_at(words, at) else nays.end_at(words, at) else neither.end_at(words, at)
 }
 
-fn ends_part(word: Word) -> Bool { word.ends_phrase or word.has_full_stop() }
+// Unlike `cues.ends_part`, this counts a full stop, as in "Chen Y. Diaz N.", and not a bracket.
+fn is_punctuated(word: Word) -> Bool { word.ends_phrase or word.has_full_stop() }
 
 // The names that are listed from `start` on, and where they end.
 fn names_from(words: [Word], start: Size) -> (List<List<Word>>, Size) {
@@ -176,7 +177,7 @@ fn names_from(words: [Word], start: Size) -> (List<List<Word>>, Size) {
     next = voter_end(words, from)
     is_name = next > from and side_end(words, from) is none and words[from].text != "none"
     is_apart = is_name
-      and (ends_part(words[next - 1])
+      and (is_punctuated(words[next - 1])
         or words.get(next)?.text is none | some("and" | "&")
         or headed_side(words, next) is not none)
     if not is_apart { return (names, end) }

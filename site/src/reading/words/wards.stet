@@ -8,10 +8,11 @@ const areas = Phrases("ward, wards, district, districts")
 pub fn ward_end(words: [Word], start: Size) -> Size? {
   [first, second, ..] = words[start..] else return none
   if first.ends_phrase { return none }
-  is_ordinal = is_figure(first) and ["st", "nd", "rd", "th"].any(it => first.text.ends_with(it))
+  is_ordinal =
+    may_number_ward(first) and ["st", "nd", "rd", "th"].any(it => first.text.ends_with(it))
   if is_ordinal and areas.has(second) { return start + 2 }
   number = if second.text is "no" | "#" { start + 2 } else { start + 1 }
-  if areas.has(first) and is_figure(try words.get(number)) { number + 1 } else { none }
+  if areas.has(first) and may_number_ward(try words.get(number)) { number + 1 } else { none }
 }
 
 pub fn is_wards_number(words: [Word], at: Size) -> Bool {
@@ -19,7 +20,7 @@ pub fn is_wards_number(words: [Word], at: Size) -> Bool {
 }
 
 // A count, as in "seconded by Ward 5-0", isn't one.
-fn is_figure(word: Word) -> Bool {
+fn may_number_ward(word: Word) -> Bool {
   figures = word.text.trim_prefix("#")
   figures.bytes.first()?.is_digit() == true and find_tally([word]) is none
 }

@@ -40,7 +40,7 @@ fn is_bullet(clauses: [Clause], at: Size, index: Index) -> Bool {
   words = said.flat_map(it => it)
   not words.is_empty()
     and not index.has_title_word(label, words)
-    and not said.any(it => has_business(it, clauses[..at], index))
+    and not said.any(it => is_firm_once_recast(it, clauses[..at], index))
 }
 
 // An item has come up, and this isn't the first under one of the agenda's own headings. The notes'
@@ -59,13 +59,13 @@ fn may_begin(clauses: [Clause], at: Size, index: Index) -> Bool {
 
 fn ends_bullets(clauses: [Clause], at: Size, index: Index) -> Bool {
   words = clauses[at].words
-  words.first()?.text == "item" or has_business(words, clauses[..at], index)
+  words.first()?.text == "item" or is_firm_once_recast(words, clauses[..at], index)
 }
 
-// A suggestion is no motion, and a withdrawn bid is no result.
-fn has_business(words: [Word], earlier: [Clause], index: Index) -> Bool {
+// As `Statement.is_firm_business`, but a withdrawn bid is no result. Lists are found before such
+// withdrawals are left out, so this has to allow for them.
+fn is_firm_once_recast(words: [Word], earlier: [Clause], index: Index) -> Bool {
   statement = read_clause(nowhere, words, index)
-  statement.proposal?.is_tentative == false
-    or statement.seconder is not none
+  statement.moves_or_seconds()
     or (statement.result is not none and find_other_withdrawal(words, earlier, index) is none)
 }

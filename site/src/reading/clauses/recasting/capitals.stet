@@ -33,11 +33,8 @@ fn is_in_capitals(words: [Word]) -> Bool {
 // It tells of no business and no member, and isn't a label with its words, as "NOTE: TWO BIDS" is.
 fn may_be_heading(words: [Word], roster: Roster, index: Index) -> Bool {
   colon = words.find_where(word => word.written.ends_with(":"))
-  statement = read_clause(nowhere, words, index)
   (colon is none or could_head(words[..(colon else 0) + 1]))
-    and statement.proposal?.is_tentative != false
-    and statement.result is none
-    and statement.seconder is none
+    and not read_clause(nowhere, words, index).is_firm_business()
     and find_pair(words) is none
     and not (has_deed(words, roster) or has_list(words) or sentence_words.are_in(words))
 }
