@@ -1,7 +1,6 @@
 // The ways that the clerk resolves a question, and the dialog that she has open to do it.
 import widgets/toasts
 import ./desk
-import ./reading/pairing/minutes
 import ./rules/clerk_answers { Answer, Choice, Mark }
 import ./rules/floor { Place }
 import ./rules/meeting { Ruling, current_reading }

@@ -1,8 +1,10 @@
 // Brings the answers that an earlier release saved into the form that this one keeps them in.
 import ../reading/agenda/agenda { former_titles, key_of, read_agenda, take_roster }
+import ../reading/clauses/cutting { Clause, written_clauses }
 import ../reading/clauses/list_endings { ends_list, has_movers }
 import ../reading/clauses/list_labels { without_labels }
-import ../reading/clauses/notes { Clause, read_notes, recast, written_clauses }
+import ../reading/clauses/notes { read_notes }
+import ../reading/clauses/recasting { recast }
 import ../reading/clauses/spacing { with_names_apart }
 import ../reading/members/attendance { attendance_of }
 import ../reading/members/cues { Act }

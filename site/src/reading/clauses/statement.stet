@@ -5,14 +5,16 @@ import ../motions/intent { begins_with_agenda, is_motion_verb }
 import ../motions/mover_names {
   name_end, name_in, name_start, remove_span, take_pair, take_seconder,
 }
-import ../motions/mover_pairs { may_be_wording, opening_pair }
+import ../motions/mover_pairs { find_pair, may_be_wording, opening_pair }
 import ../motions/pulls { find_pull }
+import ../pairing/index { Index }
 import ../votes/aye_and_no_lists { Listing }
 import ../votes/results { Result, amendment_words, changes, find_result, hearsay, speakers }
 import ../votes/voter_names { Poll }
 import ../votes/votes_by_list { Counted }
 import ../votes/written_counts { find_tally }
 import ../words/words { Phrases, Span, Word }
+import ./recasting { without_remarks }
 
 // A tentative proposal may only be talk, as "Ford suggested a cap" may.
 pub data Proposal { words: List<Word>, is_amendment: Bool = false, is_tentative: Bool = false }
@@ -94,6 +96,19 @@ const elsewhere = Phrases("""
 
 // The words that open a motion, including its mover's name.
 data Opening { span: Span, mover: Text = "", is_tentative: Bool = false, is_decided: Bool = false }
+
+// The full reading of a clause. `read_statement` is the same without what needs the agenda: it
+// leaves in any remark on a mover, and takes no motion from "Ford/Lind warranty".
+pub fn read_clause(place: Place, words: [Word], index: Index) -> Statement {
+  read_plain_clause(place, without_remarks(words, index), index)
+}
+
+pub fn read_plain_clause(place: Place, words: [Word], index: Index) -> Statement {
+  statement = read_statement(place, words)
+  pair = find_pair(words) else return statement
+  if index.is_in_a_title([words[pair.at]]) { return statement }
+  read_paired(statement, words) else statement
+}
 
 pub fn read_statement(place: Place, clause: [Word]) -> Statement {
   var words = clause.list()

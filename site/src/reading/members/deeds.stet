@@ -1,5 +1,5 @@
 // Finds what one clause says that members did, as in "Moss arrived 7:15" and "3-1 (Ford no)".
-import ../../rules/floor { Place, nowhere }
+import ../../rules/floor { nowhere }
 import ../agenda/roster { Roster, number_in }
 import ../clauses/statement { read_statement }
 import ../motions/mover_names { name_in, pair_in }

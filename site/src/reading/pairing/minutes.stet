@@ -1,7 +1,7 @@
 // Follows the notes from top to bottom, pairing each motion and vote with its item.
 import ../../rules/clerk_answers { Answer, Choice, Mark, choice_in, picks_in }
 import ../../rules/floor {
-  Ending, Floor, Fork, Moment, Motion, Pick, Place, Purpose, Vote, nowhere, picked_at,
+  Ending, Floor, Fork, Moment, Motion, Place, Purpose, Vote, nowhere, picked_at,
 }
 import ../../rules/outcome { Outcome }
 import ../../rules/standing
@@ -21,7 +21,7 @@ import ../motions/mover_pairs { find_pair, may_be_wording }
 import ../motions/pulls { Pull, find_pull, words_of_leaving }
 import ../motions/sidetracks { name_size }
 import ../votes/results {
-  Result, Verdict, amendment_words, as_amended, earlier_meeting, hearsay, main_words, vote_talk,
+  Result, amendment_words, as_amended, earlier_meeting, hearsay, main_words, vote_talk,
 }
 import ../votes/voter_names { roll_call }
 import ../votes/votes_by_list { Counted }

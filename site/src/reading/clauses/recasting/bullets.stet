@@ -1,5 +1,5 @@
 // Takes the numbers off a list of the clerk's own, such as three bids, so that they name no item.
-part of notes
+part of recasting
 
 // Such a list is numbered from 1, and ends at the first business or the next item.
 fn drop_list_numbers(edit clauses: List<Clause>, index: Index) {

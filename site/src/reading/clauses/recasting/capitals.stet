@@ -1,5 +1,5 @@
 // Gives a heading in capitals its colon.
-part of notes
+part of recasting
 
 // In notes that are all in capitals, these show a sentence.
 const sentence_words = Phrases("""

@@ -1,6 +1,6 @@
 // Puts a negative as one word just before its verdict, and leaves what the clerk wrote as it is.
 // That word is "not", or else "never", which gives no verdict at all.
-part of notes
+part of recasting
 
 const plain_negatives = Phrases("""
   not, wasn't, wasnt, weren't, werent, isn't, isnt, aren't, hasn't, hasnt, haven't, hadn't, didn't,

@@ -1,9 +1,9 @@
 // Leaves out what's said of a mover or a seconder, as in "Diaz (Ward 2) moved".
-part of notes
+part of recasting
 
 const after_ward = Phrases("moved, moves, motioned, seconded, seconds, second, and, to, that")
 
-fn without_remarks(words: [Word], index: Index) -> List<Word> {
+pub fn without_remarks(words: [Word], index: Index) -> List<Word> {
   var remarks = List<Span>()
   for start in 1..words.size {
     if start < (remarks.last()?.end else 0) or not words[start - 1].is_capitalized() { continue }

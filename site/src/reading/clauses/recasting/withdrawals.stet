@@ -1,5 +1,5 @@
 // Leaves out the withdrawal of something that's neither a motion nor an item, such as a bid.
-part of notes
+part of recasting
 
 const withdrawing = Phrases("withdrew, withdraws, withdrawn, ruled out of order")
 const auxiliaries = Phrases("""
@@ -162,17 +162,4 @@ fn other_thing_beside(words: [Word], phrase: Span) -> Span? {
 fn size_before_result(rest: [Word]) -> Size {
   verdict = rest.find_where(word => is_verdict_word(word)) else return rest.size
   rest[..verdict].find_last_where(word => not vote_talk.has(word)).map(at => at + 1) else 0
-}
-
-// The motion whose second is withdrawn by these words.
-fn unseconded(statements: [Statement], words: [Word]) -> Size? {
-  latest = try statements.find_last_where(it => it.proposal is not none)
-  if statements[latest].seconder is none { return none }
-  statements.find_last_where(it => has_name(words, it.seconder else "")) else latest
-}
-
-// A new second takes the place of one that was withdrawn, and is no sign of another motion.
-fn second_again(edit motion: Statement, edit statement: Statement) {
-  (motion.seconder, motion.seconded_at) = (statement.seconder.take(), statement.place)
-  statement.proposal = none
 }

@@ -1,5 +1,5 @@
 // Puts a motion or a list of pulls back together where it runs over several lines or clauses.
-part of notes
+part of recasting
 
 const motion_cues = Phrases("to, that")
 

@@ -1,8 +1,6 @@
 // Which items have been pulled from a bundle.
 part of minutes
 
-import ../../../rules/clerk_answers
-
 // Records what the words pull from a bundle, and returns the other words.
 fn Reader.take_pulls(edit self, words: [Word]) -> List<Word> {
   pull = find_pull(words) else return words
