@@ -2,7 +2,7 @@
 import ../../rules/floor { Place }
 import ../agenda/roster { Roster }
 import ../members/cues { Act, time_at }
-import ../members/deeds { Deed, find_deeds }
+import ../members/deeds { Deed, Scan, find_deeds }
 import ../motions/intent { intent_of }
 import ../motions/mover_names { has_name }
 import ../pairing/index { Index }
@@ -11,7 +11,7 @@ import ../votes/results { Result, amendment_words, qualifies_count, vote_talk }
 import ../votes/voter_names { find_poll, has_uncounted }
 import ../votes/votes_by_list { counted_rolls, rolls_in, speaks_of_main }
 import ../words/words { Word, ends_with_full_stop, words_of }
-import ./cutting { written_clauses }
+import ./cutting { Clause, written_clauses }
 import ./list_endings { ends_list, has_movers }
 import ./list_labels { without_labels }
 import ./recasting { recast }
@@ -29,58 +29,84 @@ pub fn read_notes(
   roster: Roster = Roster {},
 ) -> List<Statement> {
   lines = text.lines()
-  var statements = List<Statement>(), list: Act? = none, above = List<Word>()
-  var awaiting_second: Size? = none
+  var statements = List<Statement>(), list = OpenList {}, second = MissingSecond {}
   for clause in recast(written_clauses(text, index, heading, roster), roster, index) {
-    (place, begins_line) = (clause.place, clause.place.clause == 0)
-    if clause.withdrawn_second is some(told) { awaiting_second = unseconded(statements, told) }
+    place = clause.place
+    if clause.withdrawn_second is some(told) { second.withdraw(statements, told) }
     if clause.words.is_empty() {
       statements.push(Statement { place, sentence: place, topic: [] })
       continue
     }
 
-    // A clause may go on from the one before it on its line, as after "7 p.m.", or from a heading.
-    if begins_line and above.last()?.ends_heading() == false { above.clear() }
-    apart = with_names_apart(clause.words, roster, index)
-    words = without_labels(apart, above, statements, roster, index)
+    // Names are read first, so that neither they nor what members did can name an item.
+    scan = list.read(clause, statements, roster, index)
+    var statement = statement_of(place, scan, lines[place.line], statements, roster, index)
 
-    // The list that "Roll call." opens outlasts its full stop.
-    if list is not none and (begins_line or ends_with_full_stop(above)) {
-      is_moved = above.is_empty() and has_movers(words, roster)
-      if is_moved or ends_list(words, roster, index) { list = none }
-    }
-
-    scan = find_deeds(words, roster, list, statements.any(it => it.is_business()), above: above)
-    (list, above) = (scan.list, copy words)
-    previous: read Statement? = statements.last_where(it => not it.words.is_empty())
-    found = find_poll(scan.words, is_expected: previous?.poll is not none)
-    var statement = read_clause(place, veiled(found?.1 else scan.words), index)
-    (statement.words, statement.poll) = (veiled(scan.words), found?.0)
-    statement.deeds = if begins_line {
-      with_time(scan.deeds, lines[place.line])
-    } else {
-      scan.deeds
-    }
-
-    statement.listing = listing_in(statement, previous, roster, index)
-    statement.sentence = sentence_of(place, previous)
-    if awaiting_second is some(at)
-        and statement.seconder is not none
-        and statement.proposal?.is_tentative != false
-        and statement.mover == "" {
-      second_again(edit statements[at], edit statement)
-    }
-
+    // A new second is taken first, or it would look like the sign of a motion that was missed.
+    second.replace_from(edit statement, edit statements)
     join_to_earlier(edit statements, edit statement, index)
-    if statement.is_business() { awaiting_second = none }
+    if statement.is_business() { second.forget() }
     statements.push(statement)
   }
 
+  // A roll's verdict may come after it, so this waits for all the statements.
   for counted in counted_rolls(statements, index) {
     statements[counted.roll.start].counted = counted
   }
 
   statements
+}
+
+// A list of names, which may go on from one clause to the next.
+type OpenList {
+  // What those on it did. It's none if no list is open.
+  act: Act? = none,
+  // The last clause that had words, without its labels.
+  above: List<Word> = [],
+}
+
+// Finds what the clause says that members did, going on with the list unless the clause ends it.
+fn OpenList.read(
+  edit self,
+  clause: Clause,
+  earlier: [Statement],
+  roster: Roster,
+  index: Index,
+) -> Scan {
+  // A clause may go on from the one before it on its line, as after "7 p.m.", or from a heading.
+  begins_line = clause.place.clause == 0
+  if begins_line and @above.last()?.ends_heading() == false { @above.clear() }
+  apart = with_names_apart(clause.words, roster, index)
+  words = without_labels(apart, @above, earlier, roster, index)
+
+  // The list that "Roll call." opens outlasts its full stop.
+  if @act is not none and (begins_line or ends_with_full_stop(@above)) {
+    is_moved = @above.is_empty() and has_movers(words, roster)
+    if is_moved or ends_list(words, roster, index) { @act = none }
+  }
+
+  scan = find_deeds(words, roster, @act, earlier.any(it => it.is_business()), above: @above)
+  (@act, @above) = (scan.list, words)
+  scan
+}
+
+// What the clause says by itself. Its voters are taken out before its motion and result are read.
+fn statement_of(
+  place: Place,
+  scan: Scan,
+  line: Str,
+  earlier: [Statement],
+  roster: Roster,
+  index: Index,
+) -> Statement {
+  previous: read Statement? = earlier.last_where(it => not it.words.is_empty())
+  found = find_poll(scan.words, is_expected: previous?.poll is not none)
+  var statement = read_clause(place, veiled(found?.1 else scan.words), index)
+  (statement.words, statement.poll) = (veiled(scan.words), found?.0)
+  statement.deeds = if place.clause == 0 { with_time(scan.deeds, line) } else { scan.deeds }
+  statement.listing = listing_in(statement, previous, roster, index)
+  statement.sentence = sentence_of(place, previous)
+  statement
 }
 
 // Leaves each veiled word as it was written, and without a meaning.

@@ -33,15 +33,30 @@ fn join_names(edit previous: Statement, edit statement: Statement) {
   }
 }
 
-// The motion whose second is withdrawn by these words.
+// Where the motion is among the statements, if its second was withdrawn and no business has come
+// since.
+type MissingSecond { motion: Size? = none }
+
+// `words` tell of the withdrawal.
+fn MissingSecond.withdraw(edit self, earlier: [Statement], words: [Word]) {
+  @motion = unseconded(earlier, words)
+}
+
+fn MissingSecond.forget(edit self) { @motion = none }
+
+// A new second takes the place of the one that was withdrawn, and is no sign of another motion.
+fn MissingSecond.replace_from(self, edit statement: Statement, edit earlier: List<Statement>) {
+  at = @motion else return
+  is_only_second = statement.seconder is not none
+    and statement.proposal?.is_tentative != false
+    and statement.mover == ""
+  if not is_only_second { return }
+  (earlier[at].seconder, earlier[at].seconded_at) = (statement.seconder.take(), statement.place)
+  statement.proposal = none
+}
+
 fn unseconded(statements: [Statement], words: [Word]) -> Size? {
   latest = try statements.find_last_where(it => it.proposal is not none)
   if statements[latest].seconder is none { return none }
   statements.find_last_where(it => has_name(words, it.seconder else "")) else latest
-}
-
-// A new second takes the place of one that was withdrawn, and is no sign of another motion.
-fn second_again(edit motion: Statement, edit statement: Statement) {
-  (motion.seconder, motion.seconded_at) = (statement.seconder.take(), statement.place)
-  statement.proposal = none
 }
