@@ -29,7 +29,13 @@ part recasting/remarks
 part recasting/withdrawals
 part recasting/wrapping
 
+// It goes by the words and the agenda alone. What depends on the state of the meeting is left to
+// `minutes`. A remark on a mover is left out later, by `read_clause`, since it may tell of his
+// coming or going, and that's read first.
 pub fn recast(take clauses: List<Clause>, roster: Roster, index: Index) -> List<Clause> {
+  // Each pass reads what those before it have left. So the "3." of a bullet names no item when a
+  // withdrawal is weighed, "wasn't withdrawn" is no withdrawal, and a clause that has been emptied
+  // doesn't part a motion from its words.
   drop_list_numbers(edit clauses, index)
   for at in 0..clauses.size { put_negatives_plainly(edit clauses[at].words, roster) }
   for at in 0..clauses.size { drop_other_withdrawal(edit clauses, at, index) }

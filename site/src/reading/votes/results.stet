@@ -201,7 +201,7 @@ fn found(words: [Word], verdict: Verdict?, span: Span, from: Size) -> Found {
   naming = if from > 0 {
     words[wording_end..span.start].list()
   } else {
-    after_denial(before).list()
+    after_negated_verdict(before).list()
   }
 
   has_object = is_bare
@@ -231,8 +231,9 @@ fn found(words: [Word], verdict: Verdict?, span: Span, from: Size) -> Found {
 }
 
 // In "Item 3 was never approved, but item 4 was approved", the last verdict isn't on item 3. In
-// "not tabled but approved", both are on the same thing.
-fn after_denial(before: [Word]) -> [Word] {
+// "not tabled but approved", both are on the same thing. recasting/negatives.stet has already put
+// each negative as one word.
+fn after_negated_verdict(before: [Word]) -> [Word] {
   for at in reverse 1..before.size {
     if before[at - 1].text is not "not" | "never" { continue }
     (_, span) = verdict_at(before, at) else continue

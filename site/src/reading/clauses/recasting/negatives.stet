@@ -1,5 +1,11 @@
 // Puts a negative as one word just before its verdict, and leaves what the clerk wrote as it is.
 // That word is "not", or else "never", which gives no verdict at all.
+//
+// All the ways of writing a negative are known here, and nothing here says what one means. That's
+// for votes/results.stet, which knows just those two words:
+// - `verdicts` has "not approved" and the like, which are losses.
+// - `is_verdict` passes over any other verdict that follows one of them.
+// - `after_negated_verdict` keeps what was "never approved" from getting a later verdict.
 part of recasting
 
 const plain_negatives = Phrases("""

@@ -1,4 +1,9 @@
 // Leaves out the withdrawal of something that's neither a motion nor an item, such as a bid.
+//
+// That can be told from the words. What's left is read as a verdict, and minutes/results.stet says
+// what it's on, since that depends on what's pending. There `withdraws_other_item` passes over an
+// item that the pending motion isn't on, and `withdraw` ends a motion or its item. A second that's
+// withdrawn is only noted here, and notes/split_motions.stet puts a new one in its place.
 part of recasting
 
 const withdrawing = Phrases("withdrew, withdraws, withdrawn, ruled out of order")

@@ -12,7 +12,7 @@ fn Reader.read_result(edit self, result: Result, statement: Statement) {
     return @floor.remark(@place, :stray(Vote { ending: ending_of(result, none) }))
   }
 
-  if @withdraws_another(result) { return }
+  if @withdraws_other_item(result) { return }
   has_pull = @take_pulls(statement.topic).size < statement.topic.size
   kept = if has_pull { find_pull(result.subject)?.kept } else { none }
   subject = kept else result.subject
@@ -51,8 +51,9 @@ fn Reader.read_result(edit self, result: Result, statement: Statement) {
 }
 
 // "Diaz withdrew 2c" may be from the agenda or only from the bundle, so the clerk is asked. Either
-// way it isn't the pending motion that's withdrawn.
-fn Reader.withdraws_another(self, result: Result) -> Bool {
+// way it isn't the pending motion that's withdrawn. A bid or an objection never gets this far,
+// since recasting/withdrawals.stet has left it out.
+fn Reader.withdraws_other_item(self, result: Result) -> Bool {
   if result.verdict != :became(:withdrawn) or @named(result.subject) != :nothing { return false }
   cited = @cited_lists(result.after).flat_map(items => items)
   if cited.any(item => @is_waiting(item)) { return true }
