@@ -55,54 +55,47 @@ pub data Unlisted { item: Int, place: Place, guess: Int? }
 // `items` has the agenda's items, and then one for each unlisted motion.
 pub data Minutes { items: List<Item>, unlisted: List<Unlisted>, floor: Floor, deeds: List<Placed> }
 
+// All that's known of the meeting so far. Each group of fields is declared in the part that's
+// about it, and any part may read it.
 type Reader {
   index: Index,
-  marks: List<Mark>,
-  answers: List<Answer>,
+  clerk: Clerk,
   floor: Floor,
-  unlisted: List<Unlisted> = [],
-  // Those of the unlisted items that were kept from a formality.
-  raised: List<Int> = [],
-  // The clause that's being read.
-  place: Place = nowhere,
-  // What the clerk has said of that clause's motion.
-  choice: Choice? = none,
-  // The items that a motion is on if it names none, and the last single item that was.
-  topic: List<Int> = [],
-  last_item: Int? = none,
-  // The size of the log when the notes last gave the topic a heading, or 0 if they haven't.
-  headed_at: Int = 0,
-  // The items that the notes last plainly turned to. They differ from the topic while they have no
-  // outcome, if `mentions` or the motion at `fork` have led away from them.
-  discussed: List<Int> = [],
-  mentions: List<Mention> = [],
-  fork: Fork? = none,
-  // The clauses that the clerk's answers show to have been only mentions.
-  asides: List<Place> = [],
-  // The clause that's being read tells of a change to the agenda that's being approved.
-  is_change: Bool = false,
-  // A heading in the notes that names no item. It gives a title to the motion that follows.
-  heading: Text = "",
+  clause: Clause = Clause {},
+  topic: Topic = Topic {},
+  discussion: Discussion = Discussion {},
+  unlisted: UnlistedSoFar = UnlistedSoFar {},
+  wordless: Wordless = Wordless {},
+  lists: VoterLists = VoterLists {},
   // An item of each consent calendar that the notes have had a word of, such as "water".
   hinted: List<Int> = [],
   // The id of a main motion that's pending only because its item was reopened.
   revived: Int? = none,
-  // The ids of the motions that would approve only because they have no words.
-  wordless: List<Int> = [],
-  // The clauses so far that cast doubt on such a motion, and whether this one does.
-  misgivings: List<Misgiving> = [],
-  is_misgiving: Bool = false,
-  // The clause before this one and any lists spoke of the main motion, and gave no vote.
-  is_on_main: Bool = false,
-  // Which vote of the meeting the latest roll belongs to, counting from 1.
-  listed_vote: Int = 0,
-  // Where that roll's verdict is, if that comes after its lists, and what they come to.
-  awaited: (Place, Result)? = none,
-  // Where each roll begins that isn't part of the vote before it.
-  next_votes: List<Place> = [],
   // Where the meeting was at each clause that tells of a member.
   contexts: Map<Place, Context> = Map(),
 }
+
+// What the clerk has said about her notes.
+data Clerk {
+  marks: List<Mark>,
+  answers: List<Answer>,
+  // The clauses that her answers show to have been only mentions.
+  asides: List<Place> = [],
+}
+
+// The clause that's being read. None of this outlasts it.
+data Clause {
+  place: Place = nowhere,
+  // What the clerk has said of its motion.
+  choice: Choice? = none,
+  // It tells of a change to the agenda that's being approved.
+  is_change: Bool = false,
+  // It speaks of denying something or putting it off.
+  is_misgiving: Bool = false,
+}
+
+// How things stood before a clause was acted on. `log_size` is where the clause's moments begin.
+data Before { log_size: Size, stage: AgendaStage, business: List<Int> }
 
 pub fn follow(
   items: [Item],
@@ -115,26 +108,24 @@ pub fn follow(
   claim result.floor.picks == picks_in(items, marks)
 
   picks = picks_in(items, marks)
-  var reader = Reader { index: Index(items), marks, answers, floor: Floor(picks) }
+  var reader = Reader { index: Index(items), clerk: Clerk { marks, answers }, floor: Floor(picks) }
   statements = read_notes(notes, reader.index, heading, roster)
   reader.read_all(statements)
 
   // A mention has done things, such as end the pending motion, by the time that it's known for one.
-  if not reader.asides.is_empty() {
-    reader = Reader {
-      index: Index(items),
-      marks,
-      answers,
-      floor: Floor(picks),
-      asides: reader.asides,
-    }
-
+  if not reader.clerk.asides.is_empty() {
+    reader = Reader { index: Index(items), clerk: reader.clerk, floor: Floor(picks) }
     reader.read_all(statements)
   }
 
-  deeds =
-    place_deeds(statements, reader.contexts, reader.next_votes, reader.floor.log, reader.index)
-  Minutes { items: reader.index.items, unlisted: reader.unlisted, floor: reader.floor, deeds }
+  (log, next_votes) = (reader.floor.log, reader.lists.next_votes)
+  deeds = place_deeds(statements, reader.contexts, next_votes, log, reader.index)
+  Minutes {
+    items: reader.index.items,
+    unlisted: reader.unlisted.motions,
+    floor: reader.floor,
+    deeds,
+  }
 }
 
 fn Reader.read_all(edit self, statements: [Statement]) {
@@ -154,67 +145,100 @@ fn Reader.read_as_meant(edit self, statement: Statement) {
 }
 
 fn Reader.read(edit self, statement: Statement) {
-  @place = statement.place
-  @choice = choice_in(@marks, @place, :motion)
-  @is_change = @is_agenda_change(statement)
-  @is_misgiving = @has_misgiving(statement)
-  if @picked() == @discussed { @asides.extend(@mentions.map(mention => mention.place)) }
-  since = @floor.log.size
-  stage = @agenda_stage()
-  business = @last_business()
+  @begin_clause(statement)
+  before = Before { log_size: @floor.log.size, stage: @agenda_stage(), business: @last_business() }
+  @act_on(statement)
+  @look_back(statement, before)
+  @end_clause(statement)
+}
+
+// These are judged before the clause has changed anything.
+fn Reader.begin_clause(edit self, statement: Statement) {
+  place = statement.place
+  @clause = Clause {
+    place,
+    choice: choice_in(@clerk.marks, place, :motion),
+    is_misgiving: @has_misgiving(statement),
+  }
+
+  // This needs her choice, since a clause that she has paired is no change.
+  @clause.is_change = @is_agenda_change(statement)
+  if @picked() == @discussion.items {
+    @clerk.asides.extend(@discussion.mentions.map(mention => mention.place))
+  }
+}
+
+// Makes the clause's motion and takes its vote. The first three cases only look like a new motion
+// or its vote, so they're ruled out first.
+fn Reader.act_on(edit self, statement: Statement) {
   if @is_attendance(statement) {
     @read_remark(Statement { ..statement, topic: statement.words })
-  } else if @is_change and is_item_moved(statement) {
+  } else if @clause.is_change and is_item_moved(statement) {
     @read_remark(statement)
   } else if @voted_again(statement) is some(motion) {
     @unsettle(motion, statement.result?.tally?.text else "")
   } else if statement.proposal is some(proposal) and @is_made(proposal, statement) {
     @read_motion(proposal, statement)
   } else {
+    // The clause's own result may be the vote on this amendment.
     if @seconded_change(statement) is some(change) { @move_amendment(change) }
     match statement.result {
       some(result) => @read_result(result, statement)
       none => @read_remark(statement)
     }
   }
+}
 
-  is_listing = @is_on_main and (statement.poll is not none or statement.listing.is_firm())
-  @is_on_main = statement.result is none and (is_listing or main_words.are_in(statement.words))
-  @weigh_turn(statement, since)
-  for item in @vetoed(statement, business) { @floor.remark(@place, :vetoed(item)) }
-  if @is_misgiving { @note_misgiving(statement, since) }
+// Notes what follows from the clause, now that its motion and its vote are in the log.
+fn Reader.look_back(edit self, statement: Statement, before: Before) {
+  // This is first, since it settles what's under discussion and whether the vote is in question.
+  // Misgivings and members go by the one, and vetoes by the other.
+  @weigh_turn(statement, before.log_size)
+  for item in @vetoed(statement, before.business) { @floor.remark(@clause.place, :vetoed(item)) }
+  if @clause.is_misgiving { @note_misgiving(statement, before.log_size) }
+
+  // An old answer is for an item that the doubts have left alone, so it comes after them.
   @note_doubts(statement)
-  for item in @moved_from_bundle(statement, stage, since) { @note_doubt(item) }
+  for item in @moved_from_bundle(statement, before.stage, before.log_size) { @note_doubt(item) }
   @note_earlier_answers(statement)
+
+  // A recusal from a bundle leaves out what has been pulled, so this comes after the pulls.
   @note_members(statement)
+}
+
+// These are for later clauses, and mustn't bear on this one.
+fn Reader.end_clause(edit self, statement: Statement) {
+  @lists.note_talk_of_main(statement)
   @hinted.extend(@index.calendars_hinted(statement.words))
 
   // Each line gets a moment, so that the page can say what was pending during it.
-  if @floor.log.last()?.place.line != @place.line { @floor.remark(@place, :discussion) }
+  if @floor.log.last()?.place.line != @clause.place.line {
+    @floor.remark(@clause.place, :discussion)
+  }
 }
 
 // The item that the clerk has paired with this clause, if it's still on the agenda.
 fn Reader.marked_item(self) -> Int? {
-  some(:item(key)) = @choice else return none
+  some(:item(key)) = @clause.choice else return none
   @index.items.find_where(item => item.key == key)
 }
 
 // The items that the clerk has said this clause's motion was on, if they're still on the agenda.
 fn Reader.picked(self) -> List<Int>? {
-  if picked_at(@floor.picks, @place) is some(items) { return items }
+  if picked_at(@floor.picks, @clause.place) is some(items) { return items }
 
   // She may have picked an unlisted motion, or a bundle that has since lost an item.
-  some(:motion_on(keys)) = @choice else return none
+  some(:motion_on(keys)) = @clause.choice else return none
   items =
     keys.filter_map(key => @index.items.find_where(item => item.key == key).map(at => Int(at)))
   if items.is_empty() { none } else { items }
 }
 
 // Whether the clause leaves the meeting where it is, whatever it names.
-fn Reader.is_aside(self) -> Bool { @is_change or @asides.has(@place) }
+fn Reader.is_aside(self) -> Bool { @clause.is_change or @clerk.asides.has(@clause.place) }
 
 fn Reader.current(self) -> Int? {
-  if @topic is [item] { item } else { none }
+  if @topic.items is [item] { item } else { none }
 }
 
 fn Reader.main_motion(self) -> read Motion? {

@@ -25,8 +25,8 @@ fn is_agenda_title(title: Str) -> Bool {
 
 // Whether the agenda's approval is under discussion, even if it isn't one of the items.
 fn Reader.is_on_agenda(self) -> Bool {
-  if @topic.is_empty() and is_agenda_title(@heading) { return true }
-  @discussed is [item]
+  if @topic.items.is_empty() and is_agenda_title(@topic.heading) { return true }
+  @discussion.items is [item]
     and is_agenda_title(@index.items[item].title)
     and @standing_outcome(item)?.weight is none | some(:passing | :setback)
 }
@@ -52,7 +52,10 @@ fn Reader.is_agenda_change(self, statement: Statement) -> Bool {
     statement.words
   }
 
-  if not rearranging.are_in(said) or @choice is some(:item(_) | :motion_on(_)) { return false }
+  if not rearranging.are_in(said) or @clause.choice is some(:item(_) | :motion_on(_)) {
+    return false
+  }
+
   if not @is_on_agenda() { return false }
 
   naming = @named(said)
@@ -62,7 +65,7 @@ fn Reader.is_agenda_change(self, statement: Statement) -> Bool {
 
   named = @items_of(naming) + @index.mentioned(said, @index.all())
   others = @index.all().filter(item => {
-    not @discussed.has(item) and (named.has(item) or @index.shares_a_word(item, said))
+    not @discussion.items.has(item) and (named.has(item) or @index.shares_a_word(item, said))
   })
 
   titled = @index.titled(others, said)
@@ -119,7 +122,7 @@ fn Reader.moved_from_bundle(
     else => none
   })
 
-  is_rearranging = @is_change or rearranging.are_in(said)
+  is_rearranging = @clause.is_change or rearranging.are_in(said)
   is_reordering = moved.any(motion => motion.purpose == :procedure)
     and (is_rearranging or bringing_up.are_in(said) or putting_back.are_in(said))
   is_of_agenda = is_rearranging and (stage == :just_decided or names_agenda(said))
@@ -131,8 +134,8 @@ fn Reader.moved_from_bundle(
   other_words = said.filter(word => not titled.has(word.text) and not rearranging.has(word))
   @index.all().filter(item => {
     is_named = described.has(item) or (is_rearranging and @index.shares_a_word(item, other_words))
-    is_taken_up =
-      @discussed.has(item) and (@discussed.size > 1 or not (is_rearranging or is_reordering))
+    is_taken_up = @discussion.items.has(item)
+      and (@discussion.items.size > 1 or not (is_rearranging or is_reordering))
     is_named
       and not cited.has(item)
       and not is_taken_up
@@ -213,6 +216,6 @@ fn Reader.as_agenda_result(self, take draft: Draft, result: Result) -> Draft {
 }
 
 fn Reader.on_agenda(self, take draft: Draft, intent: Intent) -> Draft {
-  items = if is_agenda_title(@heading) { [] } else { copy @discussed }
+  items = if is_agenda_title(@topic.heading) { [] } else { copy @discussion.items }
   Draft { ..draft, intent, naming: :these(items, true) }
 }

@@ -31,11 +31,11 @@ fn Reader.take_pulls(edit self, words: [Word]) -> List<Word> {
   }
 
   if not items.is_empty() {
-    @pull(@not_kept_in(items, @place), may_take_up: not pull.is_exception)
+    @pull(@not_kept_in(items, @clause.place), may_take_up: not pull.is_exception)
     has_more = pull.listed().any(part => @names_nothing(part))
       or @has_unknown_after_comma(pull, items, bundled)
     if has_more and not @pull_as_told(may_be_several: true) {
-      @floor.remark(@place, :pulled_unknown)
+      @floor.remark(@clause.place, :pulled_unknown)
     }
 
     return pull.kept
@@ -82,10 +82,10 @@ fn Reader.removes_some_item(self, pull: Pull, bundled: [Int]) -> Bool {
 
 // As in "Chen moved consent, carried 5-0, 2c pulled". `naming` is the motion's.
 fn Reader.take_late_pulls(edit self, words: [Word], naming: Naming) {
-  topic = copy @topic
+  topic = copy @topic.items
   if (if naming == :nothing { topic } else { @items_of(naming) }).size <= 1 { return }
   _ = @take_pulls(words)
-  @topic = topic
+  @topic.items = topic
 }
 
 // For a pull that names nothing in a bundle, as in "Diaz pulled it".
@@ -96,7 +96,7 @@ fn Reader.pull_unnamed(edit self, pull: Pull) {
     return @pull([item])
   }
 
-  @floor.remark(@place, :pulled_unknown)
+  @floor.remark(@clause.place, :pulled_unknown)
 }
 
 // Pulls what the clerk has said that the clause pulled. Returns whether she has said it all.
@@ -107,16 +107,16 @@ fn Reader.pull_as_told(edit self, may_be_several: Bool) -> Bool {
     if not may_be_several { return true }
   }
 
-  choice_in(@marks, @place, :pull) is not none
+  choice_in(@clerk.marks, @clause.place, :pull) is not none
 }
 
 fn Reader.pull(edit self, items: [Int], may_take_up: Bool = true) {
   // An item that's pulled after the bundle's vote, or is called pulled again, is being taken up.
   is_taken_up = may_take_up and items is [item] and (@was_bundled(item) or @was_pulled(item))
-  for item in items { @floor.remark(@place, :pulled(item)) }
+  for item in items { @floor.remark(@clause.place, :pulled(item)) }
   if is_taken_up and @floor.pending.is_empty() {
     @set_topic(items)
-  } else if items == @topic {
+  } else if items == @topic.items {
     // The next motion may be on this item or on the rest, so it has to say which.
     @set_topic([])
   }
@@ -136,7 +136,7 @@ fn Reader.pull_by_amendment(edit self, amendment: Motion) {
     if not items.is_empty() {
       @pull(@not_kept_in(Set.of(items).keys(), change.place), may_take_up: false)
     } else if not @pull_as_told(may_be_several: true) {
-      @floor.remark(@place, :pulled_unknown)
+      @floor.remark(@clause.place, :pulled_unknown)
     }
   }
 }
@@ -149,7 +149,7 @@ fn Reader.could_be_pulled(self, item: Int) -> Bool {
 
 // Items that are being taken together count too, before any motion is made on them.
 fn Reader.is_bundled_now(self, item: Int) -> Bool {
-  (@topic.size > 1 and @topic.has(item)) or @could_be_pulled(item)
+  (@topic.items.size > 1 and @topic.items.has(item)) or @could_be_pulled(item)
 }
 
 fn Reader.was_pulled(self, item: Int) -> Bool {
@@ -158,7 +158,7 @@ fn Reader.was_pulled(self, item: Int) -> Bool {
 
 fn Reader.is_left_out_here(self, item: Int) -> Bool {
   @floor.log.any(moment => {
-    moment.place == @place
+    moment.place == @clause.place
       and moment.event is :remark(:pulled(named) | :singled_out(named))
       and named == item
   })
@@ -179,7 +179,7 @@ fn Reader.was_bundled(self, item: Int) -> Bool {
 fn Reader.take_apart(edit self, items: [Int]) {
   is_whole_bundle = @index.is_calendar(items) or @main_motion()?.items == items
   for item in items {
-    if @is_waiting(item) and not is_whole_bundle { @floor.remark(@place, :pulled(item)) }
+    if @is_waiting(item) and not is_whole_bundle { @floor.remark(@clause.place, :pulled(item)) }
   }
 }
 

@@ -10,7 +10,7 @@ fn Reader.calendar_meant(self, candidates: [Int], words: [Word]) -> List<Int> {
   // A pull or a whole title will do, unless even a mention points to another that hasn't passed.
   cited = @index.lists(words, @current()).flat_map(list => list.flat_map(it => it.items))
   signs = @left_out_since_vote() + cited + @index.calendars_titled(words)
-  open = @index.calendars_of(signs + @discussed + @hinted).filter(it => not @has_passed(it))
+  open = @index.calendars_of(signs + @discussion.items + @hinted).filter(it => not @has_passed(it))
   [calendar] = open else return candidates
   if calendars.has(calendar) and signs.any(it => calendar.has(it)) { calendar } else { candidates }
 }
@@ -20,12 +20,12 @@ fn Reader.has_passed(self, calendar: [Int]) -> Bool { calendar.all(item => @was_
 // It's the one that's pending or has a heading, until it has had its vote.
 fn Reader.calendar_under_discussion(self) -> List<Int>? {
   if @index.calendars_of(@main_motion()?.items else []) is [calendar] { return calendar }
-  if @index.named(words_of("{@heading} consent"), none) is :consent_bundle(items)
+  if @index.named(words_of("{@topic.heading} consent"), none) is :consent_bundle(items)
       and @index.calendars_of(items) is [calendar] {
     return calendar
   }
 
-  [calendar] = @index.calendars_of(@discussed) else return none
+  [calendar] = @index.calendars_of(@discussion.items) else return none
   latest = try @floor.log.last_where(moment => match moment.event {
     :remark(:taken_up(items)) => items == calendar
     :ended(motion, _) => moment.is_vote() and motion.purpose.is_main and motion.items == calendar
@@ -37,7 +37,7 @@ fn Reader.calendar_under_discussion(self) -> List<Int>? {
 
 // The item that a bare letter is near, as in "item b".
 fn Reader.item_at_hand(self) -> Int? {
-  if @topic.size <= 1 or not @index.has_several_calendars() { return @current() }
+  if @topic.items.size <= 1 or not @index.has_several_calendars() { return @current() }
   (try @calendar_under_discussion())[0]
 }
 
@@ -61,5 +61,5 @@ fn Reader.ask_which_calendar(edit self, naming: Naming, items: [Int]) {
   // Of three or more, she's offered those that are still to be passed.
   calendars = @index.calendars_of(candidates).sorted_by(it => @has_passed(it))
   [discussed, other] = calendars.first_items(2).sorted() else return
-  @floor.remark(@place, :in_question(Fork { place: @place, discussed, other }))
+  @floor.remark(@clause.place, :in_question(Fork { place: @clause.place, discussed, other }))
 }

@@ -20,8 +20,8 @@ fn Reader.without_conditions(self, words: [Word]) -> List<Word> {
 
   // "To hire Apex per item 4" may have no other way to say that it's on the topic.
   is_on_topic = kept.size < words.size
-    and not @topic.is_empty()
-    and @items_of(@named(words)) == @topic
+    and not @topic.items.is_empty()
+    and @items_of(@named(words)) == @topic.items
     and not keywords(kept).is_empty()
     and @named(kept) == :nothing
   if is_on_topic { words } else { kept }

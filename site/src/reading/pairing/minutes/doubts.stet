@@ -29,7 +29,7 @@ fn Reader.note_doubts(edit self, statement: Statement) {
   for items in lists {
     // To list a whole bundle singles out nothing.
     is_whole = items == moved
-      or (items == remaining and bundle?.place == @place)
+      or (items == remaining and bundle?.place == @clause.place)
       or @index.is_calendar(items)
     if is_whole and items.size > 1 { continue }
     for item in items {
@@ -39,7 +39,7 @@ fn Reader.note_doubts(edit self, statement: Statement) {
 
   bundled = @index.all().filter(item => @is_bundled_now(item))
   for item in @index.picked_out(leaving, bundled) {
-    is_taken_together = @topic.size > 1 and @topic.has(item) and bundle is none
+    is_taken_together = @topic.items.size > 1 and @topic.items.has(item) and bundle is none
     is_in = @is_waiting(item) or (is_taken_together and not @was_pulled(item))
     if remaining.has(item) or (is_in and not @was_bundled(item)) { @note_doubt(item) }
   }
@@ -47,10 +47,10 @@ fn Reader.note_doubts(edit self, statement: Statement) {
 
 fn Reader.note_doubt(edit self, item: Int) {
   doubt = floor.Event.remark(:singled_out(item))
-  if @floor.log.any(moment => moment.place == @place and moment.event == doubt) { return }
+  if @floor.log.any(moment => moment.place == @clause.place and moment.event == doubt) { return }
   match @answer_on(item) {
-    none => @floor.remark(@place, :singled_out(item))
-    some(true) => @floor.remark(@place, :pulled(item))
+    none => @floor.remark(@clause.place, :singled_out(item))
+    some(true) => @floor.remark(@clause.place, :pulled(item))
     some(false) => {}
   }
 }
@@ -58,21 +58,21 @@ fn Reader.note_doubt(edit self, item: Int) {
 // An earlier release asked whether "Ford recused from 2c" or "Apex withdrew its bid for 2c" pulled
 // it, and her answer stands.
 fn Reader.note_earlier_answers(edit self, statement: Statement) {
-  if not @answers.any(answer => answer.place == @place) { return }
+  if not @clerk.answers.any(answer => answer.place == @clause.place) { return }
   for item in @index.all() {
     is_open = not statement.deeds.is_empty() or @is_waiting(item)
     if @answer_on(item) == true and is_open and not @is_left_out_here(item) {
-      @floor.remark(@place, :pulled(item))
+      @floor.remark(@clause.place, :pulled(item))
     }
   }
 }
 
 // Whether the clerk has said that this clause pulled the item.
-fn Reader.answer_on(self, item: Int) -> Bool? { @answer_at(@place, item) }
+fn Reader.answer_on(self, item: Int) -> Bool? { @answer_at(@clause.place, item) }
 
 fn Reader.answer_at(self, place: Place, item: Int) -> Bool? {
   item_key = @index.items[item].key
-  @answers.first_where(it => it.place == place and it.item_key == item_key)?.was_pulled
+  @clerk.answers.first_where(it => it.place == place and it.item_key == item_key)?.was_pulled
 }
 
 // The lists of items that the words cite, apart from those that they say stayed in.
@@ -100,7 +100,10 @@ fn Reader.bundle_in(self, sentence: Place) -> Motion? {
 // Whether a motion on several items is on just those, as "2a and 2b" is. The whole calendar or a
 // range may still be written down after one of its items has left it.
 fn Reader.picks_out(self, items: [Int], draft: Draft) -> Bool {
-  if items == @topic and not @index.is_calendar(items) and not @has_new_doubt() { return true }
+  if items == @topic.items and not @index.is_calendar(items) and not @has_new_doubt() {
+    return true
+  }
+
   has_range = @index.lists(draft.words, @current())
     .any(list => { Set.of(list.map(citation => citation.at)).size < list.size })
 
@@ -109,7 +112,7 @@ fn Reader.picks_out(self, items: [Int], draft: Draft) -> Bool {
 
 // Whether an item has been singled out since the clause that took up the topic.
 fn Reader.has_new_doubt(self) -> Bool {
-  taking_up = floor.Event.remark(:taken_up(@topic))
+  taking_up = floor.Event.remark(:taken_up(@topic.items))
   at = @floor.log.find_last_where(it => it.event == taking_up) else return false
   @floor.log[at..].any(
     it => it.event is :remark(:singled_out(_)) and it.place != @floor.log[at].place
@@ -117,5 +120,7 @@ fn Reader.has_new_doubt(self) -> Bool {
 }
 
 fn Reader.is_on_consent(self) -> Bool {
-  @topic.size > 1 and @index.is_calendar(@topic) and @topic.any(item => @is_waiting(item))
+  @topic.items.size > 1
+    and @index.is_calendar(@topic.items)
+    and @topic.items.any(item => @is_waiting(item))
 }

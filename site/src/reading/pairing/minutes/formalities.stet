@@ -11,11 +11,11 @@ fn Reader.is_spared(self, item: Int, items: [Int], draft: Draft) -> Bool {
   }
 
   // Each speaker's request is a matter of its own.
-  if @raised.has(item) { return draft.naming == :nothing and not @fits_topic(draft) }
+  if @unlisted.raised.has(item) { return draft.naming == :nothing and not @fits_topic(draft) }
 
   // If it may be a stage of another item, the clerk is asked which of the two the motion was on.
   @index.items[item].is_formality()
-    and (items == @discussed or @fork_to(items, @floor.log.size) is none)
+    and (items == @discussion.items or @fork_to(items, @floor.log.size) is none)
     and not @names_formality(draft.own_words(), item)
 }
 

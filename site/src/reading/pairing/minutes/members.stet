@@ -6,14 +6,14 @@ const apologies = Phrases("apologies")
 
 fn Reader.note_members(edit self, statement: Statement) {
   if statement.deeds.is_empty() { return }
-  topic = @topic.filter(item => @topic.size == 1 or not @was_pulled(item))
-  @contexts[@place] = Context {
+  topic = @topic.items.filter(item => @topic.items.size == 1 or not @was_pulled(item))
+  @contexts[@clause.place] = Context {
     topic,
-    discussed: if @mentions.is_empty() { [] } else { @discussed },
+    discussed: if @discussion.mentions.is_empty() { [] } else { @discussion.items },
   }
 
   acts = statement.deeds.map(deed => deed.act)
-  if acts.any(act => not act.is_vote()) { @floor.remark(@place, :attendance) }
+  if acts.any(act => not act.is_vote()) { @floor.remark(@clause.place, :attendance) }
   if acts.any(act => act.is_present() or act == :absent) { @note_heard(roll_calls) }
   if acts.has(:absent) { @note_heard(apologies) }
 }
@@ -21,5 +21,5 @@ fn Reader.note_members(edit self, statement: Statement) {
 // The meeting stays on the item that it's on.
 fn Reader.note_heard(edit self, things: Phrases) {
   item = @index.items.find_where(item => item.is_just(things)) else return
-  if @standing_outcome(item) is none { @floor.remark(@place, :settled(item, :noted)) }
+  if @standing_outcome(item) is none { @floor.remark(@clause.place, :settled(item, :noted)) }
 }

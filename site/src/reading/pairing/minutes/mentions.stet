@@ -11,39 +11,47 @@ const putting_back = Phrases("last, later, after, to the end")
 // A clause that changed the topic without plainly turning to the new one.
 data Mention { place: Place, items: List<Int> }
 
+// The items that the notes last plainly turned to. They differ from the topic while they have no
+// outcome, if `mentions` or the motion at `fork` have led away from them.
+data Discussion { items: List<Int> = [], mentions: List<Mention> = [], fork: Fork? = none }
+
 // Looks back over the clause, whose moments begin at `since`. If it has left an item that has no
 // outcome, and hasn't plainly turned to another, what it moves is in question.
 fn Reader.weigh_turn(edit self, statement: Statement, since: Size) {
   @follow_turning_motion()
 
   // She's already being asked which calendar it's on.
-  if @floor.log[since..].any(it => it.event is :remark(:in_question(_))) { return @discuss(@topic) }
+  if @floor.log[since..].any(it => it.event is :remark(:in_question(_))) {
+    return @discuss(@topic.items)
+  }
+
   moved = @moved_since(since, statement)
-  items = moved else @topic
-  if items == @discussed { return @discuss(items) }
-  if @is_turn(statement, items) { return @discuss(@topic) }
-  fork = @fork_to(items, since) else return @discuss(@topic)
+  items = moved else @topic.items
+  if items == @discussion.items { return @discuss(items) }
+  if @is_turn(statement, items) { return @discuss(@topic.items) }
+  fork = @fork_to(items, since) else return @discuss(@topic.items)
   if moved is not none and (@picked() is not none or @is_made_on(statement, items)) {
-    return @discuss(@topic)
+    return @discuss(@topic.items)
   }
 
   if moved is not none {
-    @floor.remark(@place, :in_question(fork))
-    @fork = fork
-  } else if items != @fork?.other and items != @mentions.last()?.items {
-    @mentions.push(Mention { place: @place, items })
+    @floor.remark(@clause.place, :in_question(fork))
+    @discussion.fork = fork
+  } else if items != @discussion.fork?.other and items != @discussion.mentions.last()?.items {
+    @discussion.mentions.push(Mention { place: @clause.place, items })
   }
 
   // Whichever item the motion was on, the one under discussion now has its outcome.
-  if @fork is not none and @floor.log[since..].any(moment => standing.is_decisive(moment)) {
-    (@discussed, @mentions) = ([], [])
+  if @discussion.fork is not none
+      and @floor.log[since..].any(moment => standing.is_decisive(moment)) {
+    (@discussion.items, @discussion.mentions) = ([], [])
   }
 }
 
 fn Reader.discuss(edit self, items: [Int]) {
-  if items != @discussed { @discussed = items }
-  @mentions.clear()
-  @fork = none
+  if items != @discussion.items { @discussion.items = items }
+  @discussion.mentions.clear()
+  @discussion.fork = none
 }
 
 // The items that the clause would decide, by a motion or by a bare word such as "Withdrawn".
@@ -51,12 +59,9 @@ fn Reader.moved_since(self, since: Size, statement: Statement) -> List<Int>? {
   for moment in @floor.log[since..] {
     match moment.event {
       :moved(motion) if motion.purpose is not :amendment | :procedure => return motion.items
-      :remark(:settled(_, outcome))
-        if outcome != :noted and statement.result?.is_bare == true => return if @topic.is_empty() {
-          none
-        } else {
-          @topic
-        }
+      :remark(:settled(_, outcome)) if outcome != :noted and statement.result?.is_bare == true => {
+        return if @topic.items.is_empty() { none } else { @topic.items }
+      }
       else => {}
     }
   }
@@ -66,10 +71,10 @@ fn Reader.moved_since(self, since: Size, statement: Statement) -> List<Int>? {
 
 // It's none if the notes are free to go to these items on a few words.
 fn Reader.fork_to(self, items: [Int], since: Size) -> Fork? {
-  if @fork is some(earlier) and earlier.other == items { return earlier }
-  if not is_undecided(@floor.log[..since], @discussed) { return none }
-  mentions = @mentions.map(mention => mention.place)
-  Fork { place: @place, discussed: @discussed, other: items, mentions }
+  if @discussion.fork is some(earlier) and earlier.other == items { return earlier }
+  if not is_undecided(@floor.log[..since], @discussion.items) { return none }
+  mentions = @discussion.mentions.map(mention => mention.place)
+  Fork { place: @clause.place, discussed: @discussion.items, other: items, mentions }
 }
 
 // A bundle has had its vote even if that left some of its items out.
@@ -85,7 +90,9 @@ fn is_undecided(log: [Moment], items: [Int]) -> Bool {
 // Whether the clause is a heading for the items, or plainly turns to them.
 fn Reader.is_turn(self, statement: Statement, items: [Int]) -> Bool {
   if items.is_empty() { return false }
-  if @marked_item() is not none or @picked() is not none or @unlisted.last()?.place == @place {
+  if @marked_item() is not none
+      or @picked() is not none
+      or @unlisted.motions.last()?.place == @clause.place {
     return true
   }
 
@@ -108,12 +115,12 @@ fn Reader.is_made_on(self, statement: Statement, items: [Int]) -> Bool {
   is_whole = match @named(said) {
     :the_rest(_) if items.any(item => not @index.items[item].is_consent()) => true
     :the_rest(_) | :consent_bundle(_) =>
-      not @discussed.is_empty() and @discussed.all(item => items.has(item))
+      not @discussion.items.is_empty() and @discussion.items.all(item => items.has(item))
     else => false
   }
 
-  is_part = items.all(item => @discussed.has(item))
-  was_led_there = @mentions.last()?.items == items or @fork?.other == items
+  is_part = items.all(item => @discussion.items.has(item))
+  was_led_there = @discussion.mentions.last()?.items == items or @discussion.fork?.other == items
   if (is_whole or is_part) and not was_led_there { return true }
   if statement.proposal is none { return @index.is_subject(said, items) }
 
@@ -141,7 +148,7 @@ fn Reader.as_picked(self, naming: Naming) -> Naming {
 
 // A motion to take an item up turns to it, unless it's lost.
 fn Reader.follow_turning_motion(edit self) {
-  mention = copy (@mentions.last() else return)
+  mention = copy (@discussion.mentions.last() else return)
   moment = @floor.log.last_where(it => it.purpose() is not none and it.origin() == mention.place)
     else return
   :ended(motion, vote) = moment.event else return
@@ -157,10 +164,10 @@ fn Reader.follow_turning_motion(edit self) {
 
 // Whether a mention has left a motion on the item under discussion with no vote.
 fn Reader.is_motion_cut_short(self) -> Bool {
-  not @mentions.is_empty()
-    and not @topic.is_empty()
+  not @discussion.mentions.is_empty()
+    and not @topic.items.is_empty()
     and @floor.log.last_where(it => it.purpose()?.is_main == true)?.event
       is some(:ended(motion, vote))
     and vote.ending == :unrecorded
-    and motion.items == @discussed
+    and motion.items == @discussion.items
 }

@@ -37,7 +37,7 @@ fn Reader.read_motion(edit self, proposal: Proposal, statement: Statement) {
   if @marked_item() is none { @turn_to(announced, lead) }
   if announced != :nothing {
     @weigh_turn(statement, @floor.log.size)
-    @is_change = @is_agenda_change(statement)
+    @clause.is_change = @is_agenda_change(statement)
   }
 
   (words, apart) = @first_action(@take_pulls(proposal.words))
@@ -68,7 +68,7 @@ fn Reader.read_motion(edit self, proposal: Proposal, statement: Statement) {
     motion: @new_motion(written(proposal.words), statement),
   }
 
-  if @is_change { draft = @as_agenda_motion(draft) }
+  if @clause.is_change { draft = @as_agenda_motion(draft) }
   about = @restated(draft, statement)
   if about is none { @move(draft) }
   if statement.result is some(result) { @vote_on_proposal(result, proposal, about) }
@@ -86,7 +86,7 @@ fn Reader.vote_on_proposal(edit self, result: Result, proposal: Proposal, about:
       purpose: :delay,
       aim,
       items: @picked() else latest.items,
-      place: @place,
+      place: @clause.place,
     })
 
     return @vote(Result { ..result, about: :delay })
@@ -126,7 +126,7 @@ fn Reader.intent_behind(
 // Those of the words that are in the title of an item that they could be about.
 fn Reader.titled(self, words: [Word], naming: Naming) -> List<Text> {
   guess = if naming is :doubtful(some(item)) { some(item) } else { @marked_item() }
-  @index.titled(@topic + @items_of(naming) + [guess].filter_map(it => it), words)
+  @index.titled(@topic.items + @items_of(naming) + [guess].filter_map(it => it), words)
 }
 
 // A motion whose kind and items are still to be settled.
@@ -150,9 +150,9 @@ fn Reader.new_motion(self, wording: Str, statement: Statement) -> Motion {
     wording,
     mover: statement.mover,
     seconder: statement.seconder else "",
-    place: @place,
-    moved_at: statement.moved_at else @place,
-    seconded_at: statement.seconded_at else @place,
+    place: @clause.place,
+    moved_at: statement.moved_at else @clause.place,
+    seconded_at: statement.seconded_at else @clause.place,
   }
 }
 
@@ -219,18 +219,18 @@ fn Reader.move(edit self, draft: Draft) {
   }
 
   if items.is_empty() {
-    if @choice == :aside { return @floor.move(draft.motion) }
+    if @clause.choice == :aside { return @floor.move(draft.motion) }
     items = [@add_unlisted(draft)]
-    if not meant.is_empty() { @raised.extend(items) }
+    if not meant.is_empty() { @unlisted.raised.extend(items) }
   }
 
   kind = if purpose.is_main { @kind_of_main(items, draft.naming) } else { purpose }
   is_itemized = kind == :regrouped or (kind == :bundle and @picks_out(items, draft))
-  if not @is_pending(items) and not @is_change { @floor.clear(:unrecorded) }
+  if not @is_pending(items) and not @clause.is_change { @floor.clear(:unrecorded) }
   if kind.is_main or draft.naming is not :the_rest(_) { @ask_which_calendar(draft.naming, meant) }
   if kind is :main | :delay { @take_apart(items) }
   if kind.is_main or @floor.pending.is_empty() { @set_topic(items) }
-  if draft.is_wordless and draft.intent.aim == :approved { @wordless.push(draft.motion.id) }
+  if draft.is_wordless and draft.intent.aim == :approved { @wordless.motions.push(draft.motion.id) }
   @floor.move(Motion {
     ..draft.motion,
     purpose: kind,
@@ -238,7 +238,7 @@ fn Reader.move(edit self, draft: Draft) {
     is_vague: draft.intent.is_vague,
     is_itemized,
     items,
-    place: @place,
+    place: @clause.place,
   })
 }
 
@@ -264,7 +264,7 @@ fn Reader.move_procedure(edit self, draft: Draft) {
 
 fn Reader.move_amendment(edit self, motion: Motion) {
   amended = @floor.pending.last_where(it => it.purpose != :procedure).map(it => copy it)
-  items = amended?.items else @topic
+  items = amended?.items else @topic.items
   @floor.move(Motion { ..motion, purpose: :amendment, amends: amended?.id, items })
 }
 

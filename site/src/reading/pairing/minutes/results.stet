@@ -9,7 +9,7 @@ fn Reader.read_result(edit self, result: Result, statement: Statement) {
 
   // A true heading would have cleared the floor. This mustn't pass the motion under an amendment.
   if result.may_repeat and result.is_vote() and not @floor.pending.is_empty() {
-    return @floor.remark(@place, :stray(Vote { ending: ending_of(result, none) }))
+    return @floor.remark(@clause.place, :stray(Vote { ending: ending_of(result, none) }))
   }
 
   if @withdraws_other_item(result) { return }
@@ -38,7 +38,7 @@ fn Reader.read_result(edit self, result: Result, statement: Statement) {
     motion: Motion { ..@new_motion(written(result.words), statement), is_implied: true },
   }
 
-  if @is_change { draft = @as_agenda_result(draft, result) }
+  if @clause.is_change { draft = @as_agenda_result(draft, result) }
   if result.makes_amendment {
     @read_amending(result, draft)
   } else if result.about == :amendment {
@@ -249,7 +249,13 @@ fn Reader.read_result_alone(edit self, result: Result, draft: Draft) {
 
 fn Reader.read_outcome(edit self, outcome: Outcome, result: Result, draft: Draft) {
   is_named = draft.naming != :nothing
-  items = if is_named { @items_of(draft.naming) } else if result.is_bare { copy @topic } else { [] }
+  items = if is_named {
+    @items_of(draft.naming)
+  } else if result.is_bare {
+    copy @topic.items
+  } else {
+    []
+  }
 
   // "Motion carried. Item approved." says the same thing twice.
   is_repeated = result.tally is none and not items.is_empty() and items.all(item => {
@@ -283,7 +289,7 @@ fn Reader.settle(edit self, items: [Int], outcome: Outcome) {
   if not @is_pending(items) and not @is_aside() { @floor.clear(:unrecorded) }
   if outcome.weight != :passing { @take_apart(items) }
   if @floor.pending.is_empty() { @set_topic(items) }
-  for item in items { @floor.remark(@place, :settled(item, unmoved)) }
+  for item in items { @floor.remark(@clause.place, :settled(item, unmoved)) }
 }
 
 // The motion that a result stands for when the notes give none.

@@ -19,10 +19,16 @@ const action_links = Phrases("and, but, then, also, to")
 const qualifiers =
   Phrases("with, without, including, containing, comprising, noting, as, per, at, for, from, in")
 
+data UnlistedSoFar {
+  motions: List<Unlisted> = [],
+  // The items of those that were kept from a formality.
+  raised: List<Int> = [],
+}
+
 // In "to approve the roof and deny the fence", the first verb isn't done to the fence. This gives
 // the words of the first action, and the items of the second, which are left for the clerk.
 fn Reader.first_action(self, words: [Word]) -> (List<Word>, List<Int>) {
-  if @is_change { return (words.list(), []) }
+  if @clause.is_change { return (words.list(), []) }
   for at in 2..words.size {
     if words[at].text is not "and" | "but" and not words[at - 1].written.ends_with(",") { continue }
     start = at + (words[at..].find_where(word => not action_links.has(word)) else break)
@@ -47,7 +53,7 @@ fn Reader.acted_on_apart(self, first: [Word], second: [Word]) -> List<Int>? {
   :these(items, _) = @named(second[1..]) else return none
   object = @named(first)
   has_object = object != :nothing or first[first.size - 1].text is "it" | "this" | "approval"
-  is_own = @items_of(object) == items or (object == :nothing and items == @topic)
+  is_own = @items_of(object) == items or (object == :nothing and items == @topic.items)
   if has_object and not is_own { items } else { none }
 }
 
@@ -88,7 +94,7 @@ fn Reader.named_by_motion(self, words: [Word], object: Naming, intent: Intent) -
   if intent == (Intent { purpose: :main })
       and @is_on_consent()
       and @index.mentions_in_passing(words) {
-    return :consent_bundle(@topic)
+    return :consent_bundle(@topic.items)
   }
 
   is_final = intent.purpose == :delay or object is :these(_, _) | :consent_bundle(_)
@@ -101,11 +107,11 @@ fn Reader.items_moved(self, draft: Draft) -> List<Int> {
   if @marked_item() is some(item) { return [item] }
   if draft.is_off_agenda { return [] }
   match draft.naming {
-    :nothing => if draft.is_announced { @topic } else { @items_assumed(draft) }
+    :nothing => if draft.is_announced { @topic.items } else { @items_assumed(draft) }
     // In "With item 5 removed, Chen moved to approve the agenda", item 5 is only a change.
     :these([item], false) if begins_with_agenda(draft.words) => [item]
     // A motion may echo another item's title by chance.
-    :these([_], false) if draft.is_announced or @fits_topic(draft) => @topic
+    :these([_], false) if draft.is_announced or @fits_topic(draft) => @topic.items
     :the_rest(_) if draft.intent.purpose == :delay => @unmentioned()
     // A pull only keeps an item out of a main motion, so a motion to put off has to leave it out.
     :consent_bundle(items) if draft.intent.purpose == :delay =>
@@ -120,22 +126,24 @@ fn Reader.items_assumed(self, draft: Draft) -> List<Int> {
   is_general = keywords(draft.matter(draft.gist)).is_empty()
 
   // The clerk has said that it isn't, perhaps when an earlier release asked her.
-  if @choice == :added or (@choice == :aside and draft.intent.purpose.is_main) { return [] }
+  if @clause.choice == :added or (@clause.choice == :aside and draft.intent.purpose.is_main) {
+    return []
+  }
 
   // "Moved to postpone it" is more likely to mean a pulled item than the whole bundle.
-  is_on_topic = if @topic.size > 1 {
+  is_on_topic = if @topic.items.size > 1 {
     is_general and draft.intent.purpose.is_main
   } else {
     @fits_topic(draft) or (is_general and @is_topic_open(draft))
   }
 
-  if is_on_topic { return @topic }
+  if is_on_topic { return @topic.items }
 
   // An item that was only mentioned mustn't keep a motion from the one under discussion.
-  if @mentions.is_empty() or @topic.is_empty() { return [] }
-  if is_general { return @topic }
-  fits = @discussed is [item] and @index.shares_a_word(item, draft.matter(draft.words))
-  if fits { @discussed } else { [] }
+  if @discussion.mentions.is_empty() or @topic.items.is_empty() { return [] }
+  if is_general { return @topic.items }
+  fits = @discussion.items is [item] and @index.shares_a_word(item, draft.matter(draft.words))
+  if fits { @discussion.items } else { [] }
 }
 
 fn Draft.matter(self, words: [Word]) -> List<Word> {
@@ -151,7 +159,7 @@ fn Reader.fits_topic(self, draft: Draft) -> Bool {
 
 fn Reader.is_topic_open(self, draft: Draft) -> Bool {
   draft.intent.purpose == :reopening
-    or not @topic.any(item => @is_finished(item, draft.intent.purpose))
+    or not @topic.items.any(item => @is_finished(item, draft.intent.purpose))
 }
 
 fn Reader.standing_outcome(self, item: Int) -> Outcome? {
@@ -162,7 +170,7 @@ fn Reader.standing_outcome(self, item: Int) -> Outcome? {
 fn Reader.is_finished(self, item: Int, purpose: Purpose) -> Bool {
   standing.standing_of(@floor.log, item) is :decided(outcome, at)
     and (outcome.weight == :final or (outcome.weight == :put_off and purpose.is_main))
-    and at >= @headed_at
+    and at >= @topic.headed_at
 }
 
 fn Reader.unmentioned(self) -> List<Int> {
@@ -177,21 +185,21 @@ fn Reader.add_unlisted(edit self, draft: Draft) -> Int {
   has_subject = not keywords(draft.words).is_empty() or draft.words.any(word => word.is_veiled)
   title = if has_subject {
     capitalized(wording)
-  } else if @heading != "" {
-    @heading
+  } else if @topic.heading != "" {
+    @topic.heading
   } else {
-    "{unnamed}{@place.line + 1}"
+    "{unnamed}{@clause.place.line + 1}"
   }
 
-  repeats = @unlisted.count(earlier => @index.items[earlier.item].title == title)
+  repeats = @unlisted.motions.count(earlier => @index.items[earlier.item].title == title)
   item = @index.add(Item { key: "\n{title}\n{repeats}", title })
   guess = match draft.naming {
     :doubtful(some(guessed)) => some(guessed)
-    _ if not @topic.is_empty() and @discussed is [discussed] => some(discussed)
-    else => @last_item
+    _ if not @topic.items.is_empty() and @discussion.items is [discussed] => some(discussed)
+    else => @topic.last_item
   }
 
-  @unlisted.push(Unlisted { item, place: @place, guess })
+  @unlisted.motions.push(Unlisted { item, place: @clause.place, guess })
   item
 }
 

@@ -6,6 +6,17 @@ const turning = Phrases("""
   turned to, early, out of order
   """)
 
+// The topic follows any naming of an item. `Discussion` follows only a plain turn to one.
+data Topic {
+  // The items that a motion is on if it names none, and the last single item that was.
+  items: List<Int> = [],
+  last_item: Int? = none,
+  // The size of the log when the notes last gave the topic a heading, or 0 if they haven't.
+  headed_at: Int = 0,
+  // A heading in the notes that names no item. It gives a title to the motion that follows.
+  heading: Text = "",
+}
+
 fn Reader.read_remark(edit self, statement: Statement) {
   words = @take_pulls(statement.topic)
   if words.size == statement.topic.size and @marked_item() is some(item) {
@@ -26,7 +37,7 @@ fn Reader.read_remark(edit self, statement: Statement) {
   if is_heard_again and @may_be_stage(words, @items_of(naming)) { return }
 
   is_announced =
-    is_turning or starts_with_number(words) or (@place.clause == 0 and opening.size <= 6)
+    is_turning or starts_with_number(words) or (@clause.place.clause == 0 and opening.size <= 6)
   if not @floor.pending.is_empty() and not is_announced { return }
 
   // Talk of one consent item doesn't leave the bundle, but a heading for it does.
@@ -46,13 +57,13 @@ fn Reader.may_be_stage(self, words: [Word], items: [Int]) -> Bool {
   stages.begin(words)
     and not @index.titled(items, words[..1]).is_empty()
     and items.all(item => @index.items[item].is_routine)
-    and items != @discussed
-    and is_undecided(@floor.log, @discussed)
+    and items != @discussion.items
+    and is_undecided(@floor.log, @discussion.items)
 }
 
 // An item that has been decided takes no more motions, unless the notes plainly come back to it.
 fn Reader.note_heading(edit self, statement: Statement, items: [Int]) {
-  if items == @topic and @is_turn(statement, items) { @headed_at = @floor.log.size }
+  if items == @topic.items and @is_turn(statement, items) { @topic.headed_at = @floor.log.size }
 }
 
 // A roll call is attendance if no motion is pending, unless it's counted once business has begun.
@@ -64,8 +75,8 @@ fn Reader.is_attendance(self, statement: Statement) -> Bool {
     or statement.result?.verdict is some(verdict) and verdict != :became(:noted)
   is_counted =
     poll.has_votes() or statement.counted is not none or find_tally(statement.words) is not none
-  items = @topic + @items_of(@named(statement.topic))
-  has_begun = @heading != "" or items.any(item => not @index.items[item].is_routine)
+  items = @topic.items + @items_of(@named(statement.topic))
+  has_begun = @topic.heading != "" or items.any(item => not @index.items[item].is_routine)
   not has_decision and not (is_counted and has_begun)
 }
 
@@ -90,8 +101,9 @@ fn Reader.turn_to(edit self, naming: Naming, words: [Word]) {
   is_heading = words.last() is some(last) and last.ends_heading() and not keywords(words).is_empty()
   match naming {
     :these(_, _) | :consent_bundle(_) => @take_up(@items_of(naming))
-    :doubtful(guess) => @lose_topic(written(words), guess else @last_item)
-    :nothing if is_heading and @floor.pending.is_empty() => @lose_topic(written(words), @last_item)
+    :doubtful(guess) => @lose_topic(written(words), guess else @topic.last_item)
+    :nothing if is_heading and @floor.pending.is_empty() =>
+      @lose_topic(written(words), @topic.last_item)
     else => {}
   }
 }
@@ -99,28 +111,28 @@ fn Reader.turn_to(edit self, naming: Naming, words: [Word]) {
 fn Reader.lose_topic(edit self, heading: Str, guess: Int?) {
   if @is_aside() { return }
   @floor.clear(:unrecorded)
-  @topic = []
-  @heading = heading
-  @last_item = guess
+  @topic.items = []
+  @topic.heading = heading
+  @topic.last_item = guess
 }
 
 fn Reader.take_up(edit self, items: [Int]) {
-  if @is_aside() or items == @topic or @is_pending(items) { return }
+  if @is_aside() or items == @topic.items or @is_pending(items) { return }
   @floor.clear(:unrecorded)
   @set_topic(items)
   business = items.filter(item => not @index.items[item].is_routine)
-  if not business.is_empty() { @floor.remark(@place, :taken_up(business)) }
+  if not business.is_empty() { @floor.remark(@clause.place, :taken_up(business)) }
   for item in items {
-    if @index.items[item].is_routine { @floor.remark(@place, :settled(item, :noted)) }
+    if @index.items[item].is_routine { @floor.remark(@clause.place, :settled(item, :noted)) }
   }
 }
 
 fn Reader.set_topic(edit self, items: [Int]) {
   if @is_aside() { return }
-  if items != @topic { @headed_at = 0 }
-  @topic = items
-  @heading = ""
-  if items is [item] { @last_item = item }
+  if items != @topic.items { @topic.headed_at = 0 }
+  @topic.items = items
+  @topic.heading = ""
+  if items is [item] { @topic.last_item = item }
 }
 
 // Whether the motion at the bottom of the pile is on all of these items.

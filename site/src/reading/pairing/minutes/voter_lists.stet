@@ -1,31 +1,47 @@
 // Whether a roll is a vote of its own, or only has the voters of a verdict beside it.
 part of minutes
 
+data VoterLists {
+  // The last clause, apart from any lists, spoke of the main motion and gave no vote.
+  is_on_main: Bool = false,
+  // Which vote of the meeting the latest roll belongs to, counting from 1.
+  vote: Int = 0,
+  // Where that roll's verdict is, if that comes after its lists, and what they come to.
+  awaited: (Place, Result)? = none,
+  // Where each roll begins that isn't part of the vote before it.
+  next_votes: List<Place> = [],
+}
+
+fn VoterLists.note_talk_of_main(edit self, statement: Statement) {
+  is_listing = @is_on_main and (statement.poll is not none or statement.listing.is_firm())
+  @is_on_main = statement.result is none and (is_listing or main_words.are_in(statement.words))
+}
+
 // The result that the roll stands for, if it's a vote of its own. Its first clause is still to be
 // read.
 fn Reader.take_roll(edit self, counted: Counted, statements: [Statement]) -> Result? {
   (roll, first) = (counted.roll, statements[counted.roll.start])
   votes = @floor.log.count(moment => moment.is_vote())
-  is_next = if @listed_vote == votes {
+  is_next = if @lists.vote == votes {
     roll.follows_main or roll.names_again
   } else {
     roll.follows_main and not @has_just_voted_on_main()
   }
 
   if not is_next and not first.is_business() and @has_just_voted() {
-    @listed_vote = votes
+    @lists.vote = votes
     return none
   }
 
-  @listed_vote = votes + 1
-  if is_next { @next_votes.push(first.place) }
+  @lists.vote = votes + 1
+  if is_next { @lists.next_votes.push(first.place) }
   is_subsidiary = @floor.pending.last()?.purpose.is_main == false
   is_left_behind = is_subsidiary and counted.is_left_behind
   if counted.verdict is some(at)
       and not is_left_behind
       and @is_verdict_on(counted, at, statements) {
     if at >= roll.end or roll.is_called {
-      @awaited = counted.result.map(count => (statements[at].place, count))
+      @lists.awaited = counted.result.map(count => (statements[at].place, count))
     }
 
     return none
@@ -42,7 +58,7 @@ fn Reader.take_roll(edit self, counted: Counted, statements: [Statement]) -> Res
 
 // What the lists come to that the clause gives the verdict for.
 fn Reader.count_above(self) -> Result? {
-  if @awaited is some((place, count)) and place == @place { count } else { none }
+  if @lists.awaited is some((place, count)) and place == @clause.place { count } else { none }
 }
 
 // After a majority to reconsider, a loss may be the item's. After a minority to put it off,

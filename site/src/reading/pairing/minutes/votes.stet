@@ -7,7 +7,7 @@ fn Reader.vote(edit self, result: Result) {
     else if result.says_as_amended { @latest_amended() } else { none }
   ending = @ending(result, about)
   vote = Vote { ending, tally: result.tally?.text else "", about }
-  motion = @floor.vote(@place, vote) else return
+  motion = @floor.vote(@clause.place, vote) else return
   if vote.ending != :carried { return }
   if motion.purpose == :amendment { @pull_by_amendment(motion) }
   if motion.purpose == :delay and @floor.pending.first()?.items == motion.items {
@@ -101,7 +101,9 @@ fn Reader.voted_again(self, statement: Statement) -> Motion? {
   is_vote = result.is_vote() or result.verdict == :became(:denied)
   is_moved = statement.proposal is not none and statement.mover != ""
   if not is_vote or is_moved or result.about == :amendment { return none }
-  if @main_motion() is not none or @choice is not none or @picked() is not none { return none }
+  if @main_motion() is not none or @clause.choice is not none or @picked() is not none {
+    return none
+  }
 
   naming = @named(if statement.proposal is none { result.subject } else { statement.words })
   is_bare = result.is_bare and naming == :nothing
@@ -110,14 +112,14 @@ fn Reader.voted_again(self, statement: Statement) -> Motion? {
   is_repeated = result.verdict == :became(:approved) and result.tally is none
   is_of_main = main_words.are_in(statement.words)
     or (is_bare and not is_repeated and (result.about == :main or result.says_as_amended))
-    or (is_bare and @is_on_main)
+    or (is_bare and @lists.is_on_main)
   if not is_of_main { return none }
 
   is_outcome = result.verdict is some(:became(_)) and not main_words.are_in(statement.words)
   items = if naming != :nothing {
     @items_of(naming)
   } else if is_outcome {
-    copy @topic
+    copy @topic.items
   } else {
     @last_business()
   }
@@ -144,17 +146,17 @@ fn Reader.last_main_motion_on(self, items: [Int]) -> Size? {
 
 // The items of the latest main motion, unless the notes have since given others a heading.
 fn Reader.last_business(self) -> List<Int> {
-  at = @floor.log.find_last_where(it => it.purpose()?.is_main == true) else return @topic
-  :ended(motion, _) = @floor.log[at].event else return @topic
-  if @headed_at > at or @heading != "" { @topic } else { motion.items }
+  at = @floor.log.find_last_where(it => it.purpose()?.is_main == true) else return @topic.items
+  :ended(motion, _) = @floor.log[at].event else return @topic.items
+  if @topic.headed_at > at or @topic.heading != "" { @topic.items } else { motion.items }
 }
 
 // Puts the motion again with an unclear vote, which leaves its items for the clerk.
 fn Reader.unsettle(edit self, motion: Motion, tally: Str) {
-  proved require picked_at(@floor.picks, @place) is none
+  proved require picked_at(@floor.picks, @clause.place) is none
 
-  @floor.move(Motion { ..motion, place: @place })
-  _ = @floor.vote(@place, Vote { ending: :unclear, tally })
+  @floor.move(Motion { ..motion, place: @clause.place })
+  _ = @floor.vote(@clause.place, Vote { ending: :unclear, tally })
   @set_topic(motion.items)
   @discuss(motion.items)
 }
@@ -179,9 +181,9 @@ fn Reader.revive(edit self, item: Int) {
 
   amendments = @amendments_set_aside(motion)
   @revived = motion.id
-  @floor.move(Motion { ..motion, items: [item], place: @place })
+  @floor.move(Motion { ..motion, items: [item], place: @clause.place })
   for amendment in amendments {
-    @floor.move(Motion { ..amendment, purpose: :amendment, place: @place })
+    @floor.move(Motion { ..amendment, purpose: :amendment, place: @clause.place })
   }
 }
 
