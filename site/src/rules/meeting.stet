@@ -2,9 +2,9 @@
 // its summary.
 import json { Json }
 import ../reading/agenda/agenda { key_after_edit, read_agenda }
-import ../reading/pairing/minutes { key_on_line, line_in_key }
 import ./clerk_answers { Answer, Choice, Mark, Matter, choice_in }
 import ./floor { Place }
+import ./item_keys { cut_line_in_key, key_on_line, key_with_cut_line, line_in_key }
 import ./outcome { Outcome }
 
 // Raise this when a release reads the same notes differently, and see to `review.reread`.
@@ -200,7 +200,7 @@ fn line_after_edit(before: [Str], after: [Str], line: Int) -> Int? {
 // the line is cut, the key keeps its words, in case it's pasted back.
 fn key_after_lines_move(before: [Str], after: [Str], key: Str) -> Text? {
   line = line_in_key(key) else return Text(key)
-  if key.cut_text(cut_mark) is (kept, some(words)) {
+  if cut_line_in_key(key) is some((kept, words)) {
     is_back = not before.has(words) and after.count(it => it == words) == 1
     return if is_back { key_on_line(kept, try after.find(words)) } else { Text(key) }
   }
@@ -211,10 +211,8 @@ fn key_after_lines_move(before: [Str], after: [Str], key: Str) -> Text? {
 
   // What's left of a line that's erased a letter at a time isn't worth keeping.
   is_distinct = text.has(' ') and before.count(it => it == text) == 1
-  if is_distinct { "{key}{cut_mark}{text}" } else { none }
+  if is_distinct { key_with_cut_line(key, text) } else { none }
 }
-
-const cut_mark = "\n\n"
 
 // Whether the edit begins below the line.
 fn is_untouched(before: [Str], after: [Str], line: Int) -> Bool {

@@ -1,5 +1,6 @@
 import ../reading/agenda/agenda { read_agenda }
 import ./clerk_answers { Answer }
+import ../reading/pairing/minutes
 
 fn marked_lines(notes: Str, line: Int, change: fn(edit Meeting)) -> List<Int> {
   var meeting = Meeting { notes }

@@ -1,5 +1,5 @@
 // Brings the answers that an earlier release saved into the form that this one keeps them in.
-import ../reading/agenda/agenda { former_titles, key_of, read_agenda, take_roster }
+import ../reading/agenda/agenda { former_titles, read_agenda, take_roster }
 import ../reading/clauses/cutting { Clause, written_clauses }
 import ../reading/clauses/list_endings { ends_list, has_movers }
 import ../reading/clauses/list_labels { without_labels }
@@ -12,13 +12,15 @@ import ../reading/members/deeds { find_deeds }
 import ../reading/motions/intent { is_motion_verb }
 import ../reading/motions/pulls { find_pull }
 import ../reading/pairing/index { Index }
-import ../reading/pairing/minutes { key_on_line, line_in_key }
 import ../reading/votes/results { following_vote, is_verdict_at }
 import ../reading/votes/voter_names { roll_call }
 import ../reading/words/wards { ward_end }
 import ../reading/words/words { Phrases, Word, bracket_end, words_of }
 import ../rules/clerk_answers { Answer }
 import ../rules/division { count_in }
+import ../rules/item_keys {
+  key_of, line_in_key, title_for_line, unlisted_key, words_in_unlisted_key,
+}
 import ../rules/meeting { Meeting, Ruling, current_form }
 import ../rules/review { Review, contradicts_approval }
 
@@ -107,9 +109,9 @@ fn follow_remarks(edit meeting: Meeting) {
     item = review.items[unlisted.item]
     if meeting.ruling_on(item.key) is not none { continue }
     at = meeting.rulings.find_where(ruling => {
-      ruling.item_key.starts_with("\n")
-        and ruling.item_key.has(')')
-        and ruling.item_key.lower_ascii().contains(item.title.lower_ascii())
+      words_in_unlisted_key(ruling.item_key) is some(words)
+        and words.has(')')
+        and words.lower_ascii().contains(item.title.lower_ascii())
         and review.items.all(other => other.key != ruling.item_key)
     }) else continue
 
@@ -163,7 +165,7 @@ fn follow_titles(edit meeting: Meeting) {
     if review.items.any(item => item.key == ruling.item_key) { continue }
     line = line_in_key(ruling.item_key) else continue
     unlisted = review.unlisted.first_where(it => it.place.line == line) else continue
-    if ruling.item_key == key_on_line("\n0", line) {
+    if ruling.item_key == unlisted_key(title_for_line(line), 0) {
       ruling.item_key = review.items[unlisted.item].key
     }
   }

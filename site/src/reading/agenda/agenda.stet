@@ -1,5 +1,6 @@
 // Reads a pasted agenda into the items that each need an outcome.
 import unicode
+import ../../rules/item_keys { key_of, title_in_key }
 import ../words/words { Phrases, Word, first_phrase, plain_punctuation, words_of }
 import ./needs { Need, find_need }
 import ./numbering { Numbered, Style, parts_of, read_numbering }
@@ -10,7 +11,7 @@ import ./roster { Roster, member_list, read_roster, stated_quorum }
 pub data Calendar { position: Int, number: Text, title: Text }
 
 pub data Item {
-  // It's made from the title, so that it outlasts a renumbering.
+  // It's made from the title, so that it outlasts a renumbering. `item_keys` has its format.
   key: Text,
   number: Text = "",
   title: Text,
@@ -165,12 +166,6 @@ fn leaves(entries: [Entry]) -> List<Int> {
 }
 
 fn bare(title: Str) -> Str { title.trim_end_chars(ascii_set(".: ")) }
-
-// `earlier` has the keys of the items above it.
-pub fn key_of(title: Str, earlier: [Text]) -> Text {
-  name = unicode.name_key(title)
-  "{name}\n{earlier.count(key => key.cut('\n').0 == name)}"
-}
 
 // Whatever comes before the first item names the meeting.
 fn first_item_line(lines: [Str]) -> Size {
@@ -489,8 +484,8 @@ pub fn key_after_edit(before: [Item], after: [Item], key: Str) -> Text? {
   at = before.find_where(item => item.key == key) else return Text(key)
   if is_retyped(before, after) { return copy after[at].key }
 
-  twins = after.filter(item => item.title_key() == before[at].title_key())
-  if twins.size == before.count(item => item.title_key() == before[at].title_key()) {
+  twins = after.filter(item => title_in_key(item.key) == title_in_key(key))
+  if twins.size == before.count(item => title_in_key(item.key) == title_in_key(key)) {
     return Text(key)
   }
 
@@ -500,9 +495,6 @@ pub fn key_after_edit(before: [Item], after: [Item], key: Str) -> Text? {
 
   if after.any(item => item.key == key) { none } else { Text(key) }
 }
-
-// Its key, without the count that tells it from others of the same title.
-fn Item.title_key(self) -> Str { @key.cut('\n').0 }
 
 // Whether the only change is to one title, and leaves most of it as it was.
 fn is_retyped(before: [Item], after: [Item]) -> Bool {

@@ -3,6 +3,7 @@ import ../../rules/clerk_answers { Answer, Choice, Mark, choice_in, picks_in }
 import ../../rules/floor {
   Ending, Floor, Fork, Moment, Motion, Place, Purpose, Vote, nowhere, picked_at,
 }
+import ../../rules/item_keys { title_for_line, unlisted_key }
 import ../../rules/outcome { Outcome }
 import ../../rules/standing
 import ../agenda/agenda { Item, formalities, stages }

@@ -12,8 +12,6 @@ const delay_talk = Phrases("""
   public, hearing
   """)
 
-const unnamed = "Motion on line "
-
 const action_links = Phrases("and, but, then, also, to")
 
 const qualifiers =
@@ -188,11 +186,11 @@ fn Reader.add_unlisted(edit self, draft: Draft) -> Int {
   } else if @topic.heading != "" {
     @topic.heading
   } else {
-    "{unnamed}{@clause.place.line + 1}"
+    title_for_line(@clause.place.line)
   }
 
   repeats = @unlisted.motions.count(earlier => @index.items[earlier.item].title == title)
-  item = @index.add(Item { key: "\n{title}\n{repeats}", title })
+  item = @index.add(Item { key: unlisted_key(title, repeats), title })
   guess = match draft.naming {
     :doubtful(some(guessed)) => some(guessed)
     _ if not @topic.items.is_empty() and @discussion.items is [discussed] => some(discussed)
@@ -201,15 +199,4 @@ fn Reader.add_unlisted(edit self, draft: Draft) -> Int {
 
   @unlisted.motions.push(Unlisted { item, place: @clause.place, guess })
   item
-}
-
-// The line that an unlisted motion is on, if it has no other name to go by.
-pub fn line_in_key(key: Str) -> Int? {
-  number = try (try key.strip_prefix("\n{unnamed}")).cut('\n').0.to_int()
-  number.checked_sub(1)
-}
-
-// The key that such a motion has once it's on another line.
-pub fn key_on_line(key: Str, line: Int) -> Text {
-  "\n{unnamed}{line + 1}\n{key.cut_last('\n').1 else ""}"
 }
