@@ -29,8 +29,8 @@ pub fn caption(review: Review, moment: Moment) -> Text {
 }
 
 fn result_of(vote: Vote) -> Text {
-  tally = if vote.tally == "unanimous" { "unanimously" } else { vote.tally[..] }
-  "{vote.ending.label} {tally}".trim()
+  margin = if vote.margin == :unanimous { "unanimously" } else { vote.margin.text() }
+  "{vote.ending.label} {margin}".trim()
 }
 
 fn remark_caption(review: Review, place: Place, remark: Remark) -> Text {

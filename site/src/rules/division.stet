@@ -17,6 +17,10 @@ pub data Seat { is_there: Bool = true, is_recused: Bool = false, way: Way? = non
 // A count in two figures doesn't say how many abstained.
 pub data Count { ayes: Int, noes: Int, abstentions: Int? = none }
 
+// What the notes say of how a vote divided. Figures are shown as they're written, and give no count
+// if a side is a word, as in "5–none".
+pub type Margin = unstated | unanimous | figures(written: Text, count: Count?)
+
 // A vote as the notes give it, for one of the items that it's on. `whole` differs from `seats` if a
 // member is recused from, or abstains on, just this item of a bundle.
 pub data Taken {
@@ -57,10 +61,21 @@ pub fn Count.text(self) -> Text {
   if @abstentions is some(third) { "{@ayes}–{@noes}–{third}" } else { "{@ayes}–{@noes}" }
 }
 
-pub fn count_in(tally: Str) -> Count? {
-  figures = tally.split_text("–").map(it => if it.size <= 4 { it.parse_digits(10) } else { none })
-  [some(ayes), some(noes), ..] = figures else return none
-  Count { ayes, noes, abstentions: figures.get(2) else none }
+pub fn Margin.of_sides(ayes: Int, noes: Int) -> Margin {
+  count = Count { ayes, noes }
+  :figures(count.text(), count)
+}
+
+pub fn Margin.count(self) -> Count? {
+  if self is :figures(_, count) { count } else { none }
+}
+
+pub fn Margin.text(self) -> Text {
+  match self {
+    :unstated => ""
+    :unanimous => "unanimous"
+    :figures(written, _) => written
+  }
 }
 
 // Each member has one side. He's Recused or Absent just if he was, and otherwise on any side that

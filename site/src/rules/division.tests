@@ -1,5 +1,8 @@
 // Each letter is a member: y, n or a if he's named, ? if he isn't, r if he's recused and - if he's
 // away. A capital Y is a member who's named though he's away.
+import ../reading/votes/written_counts { find_tally }
+import ../reading/words/words { words_of }
+
 fn seats_of(letters: Str) -> List<Seat> {
   letters.bytes.map(letter => match letter {
     'y' => Seat { way: :aye }
@@ -23,12 +26,13 @@ fn shown(finding: Finding) -> Text {
 }
 
 fn taken_of(whole: Str, seats: Str, tally: Str) -> Taken {
+  margin = find_tally(words_of(tally))?.margin
   Taken {
     seats: seats_of(seats),
     whole: seats_of(whole),
     is_carried: true,
-    count: count_in(tally),
-    is_unanimous: tally == "unanimous",
+    count: margin?.count(),
+    is_unanimous: margin == :unanimous,
     quorum: 3,
   }
 }

@@ -5,9 +5,7 @@ import ../reading/members/attendance { Presence }
 import ../reading/members/deeds { Who, members_meant }
 import ../reading/members/placing { Placed }
 import ../reading/words/words { words_of }
-import ./division {
-  Division, Finding, Flaw, Seat, Taken, Way, agrees_with_count, count_in, has_ayes, judge,
-}
+import ./division { Division, Finding, Flaw, Seat, Taken, Way, agrees_with_count, has_ayes, judge }
 import ./floor { Moment, Place }
 import ./outcome { Outcome }
 import ./standing { is_pulled_from }
@@ -162,8 +160,8 @@ pub fn Council.finding(
     seats,
     whole,
     is_carried: vote.ending == :carried,
-    count: count_in(vote.tally),
-    is_unanimous: vote.tally == "unanimous" and not ballots.any(it => it.deed.is_exception),
+    count: vote.margin.count(),
+    is_unanimous: vote.margin == :unanimous and not ballots.any(it => it.deed.is_exception),
     has_unnamed: ballots.any(it => it.deed.who == :unnamed),
     quorum: if listed.is_just(adjournment) { 0 } else { @roster.quorum },
     needed: if aim is :approved | :resolved { listed.need?.ayes else 0 } else { 0 },

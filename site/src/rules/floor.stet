@@ -1,5 +1,6 @@
 // The floor of the meeting: which motions are pending at each moment, and which one a vote decides.
 import json { Json }
+import ./division { Margin }
 import ./outcome { Outcome }
 
 // A clause of the notes. Both numbers count from 0.
@@ -63,7 +64,7 @@ pub table Ending | label: Str {
 }
 
 // `about` is the kind of motion that the notes say was voted on, if they say.
-pub data Vote { ending: Ending, tally: Text = "", about: Purpose? = none }
+pub data Vote { ending: Ending, margin: Margin = :unstated, about: Purpose? = none }
 
 // Nothing is approved without a motion.
 pub type Unmoved = Outcome where it is not :approved

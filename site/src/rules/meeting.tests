@@ -1,6 +1,6 @@
 import ../reading/agenda/agenda { read_agenda }
-import ./clerk_answers { Answer }
 import ../reading/pairing/minutes
+import ./clerk_answers { Answer }
 
 fn marked_lines(notes: Str, line: Int, change: fn(edit Meeting)) -> List<Int> {
   var meeting = Meeting { notes }

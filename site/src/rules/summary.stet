@@ -4,7 +4,7 @@ import ../display/narration { member_names, reason_for }
 import ../reading/agenda/agenda { Calendar }
 import ../reading/members/attendance { Change }
 import ../reading/words/words { Phrases, capitalized, words_of, written }
-import ./division { Division, count_in }
+import ./division { Division, Margin }
 import ./floor { Moment, Motion, Place, Vote }
 import ./outcome { Outcome }
 import ./review { Review }
@@ -79,9 +79,9 @@ spec fn has_vote(review: Review, item: Int, vote: Vote, action: Action) -> Bool 
     some(:stands(division)) => action.voters == voters_text(review, division)
       and match division.count {
         some(count) => action.vote == count.text()
-        none => action.vote == if count_in(vote.tally) is none { vote.tally } else { "" }
+        none => action.vote == if vote.margin.count() is none { vote.margin.text() } else { "" }
       }
-    else => action.voters == "" and action.vote == vote.tally
+    else => action.voters == "" and action.vote == vote.margin.text()
   }
 }
 
@@ -135,7 +135,7 @@ fn action_on(review: Review, item: Int) -> Action {
     outcome: outcome_label(review, item),
     detail: detail_of(review, item),
     movers: decision.map(((motion, _)) => movers_of(motion)) else "",
-    vote: decision.map(((_, vote)) => count_text(division, vote.tally)) else "",
+    vote: decision.map(((_, vote)) => count_text(division, vote.margin)) else "",
     voters: division.map(it => voters_text(review, it)) else "",
   }
 }
@@ -147,9 +147,9 @@ fn division_on(review: Review, item: Int) -> Division? {
 }
 
 // A bundle's figures aren't shown for an item whose own are unknown.
-fn count_text(division: Division?, tally: Str) -> Text {
-  known = division else return tally
-  known.count?.text() else if count_in(tally) is none { Text(tally) } else { "" }
+fn count_text(division: Division?, margin: Margin) -> Text {
+  known = division else return margin.text()
+  known.count?.text() else if margin.count() is none { margin.text() } else { "" }
 }
 
 fn voters_text(review: Review, division: Division) -> Text {

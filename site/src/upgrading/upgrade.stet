@@ -17,7 +17,6 @@ import ../reading/votes/voter_names { roll_call }
 import ../reading/words/wards { ward_end }
 import ../reading/words/words { Phrases, Word, bracket_end, words_of }
 import ../rules/clerk_answers { Answer }
-import ../rules/division { count_in }
 import ../rules/item_keys {
   key_of, line_in_key, title_for_line, unlisted_key, words_in_unlisted_key,
 }
@@ -222,7 +221,7 @@ fn is_judged_anew(review: Review, item: Int) -> Bool {
     some(:falls(flaw)) => flaw is :absent_movers(_, _)
     some(:stands(division)) => review.standing(item) is :decided(_, at)
       and review.log[at].event is :ended(_, vote)
-      and count_in(vote.tally) is some(count)
+      and vote.margin.count() is some(count)
       and count.abstentions is not none
       and count != division.count
     none => false

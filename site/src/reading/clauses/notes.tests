@@ -8,7 +8,7 @@ fn outline(text: Str, titles: [Text] = []) -> Text {
   for statement in read_notes(text, Index(titles.map(title => Item { key: title, title }))) {
     names = "{statement.mover}/{statement.seconder else ""}"
     if statement.proposal is not none { parts.push("M{names}") }
-    if statement.result is some(result) { parts.push("V{result.tally?.text else ""}") }
+    if statement.result is some(result) { parts.push("V{result.tally?.margin.text() else ""}") }
   }
 
   parts.join(" ")

@@ -1,5 +1,6 @@
 // Follows the notes from top to bottom, pairing each motion and vote with its item.
 import ../../rules/clerk_answers { Answer, Choice, Mark, choice_in, picks_in }
+import ../../rules/division { Margin }
 import ../../rules/floor {
   Ending, Floor, Fork, Moment, Motion, Place, Purpose, Vote, nowhere, picked_at,
 }
@@ -177,7 +178,7 @@ fn Reader.act_on(edit self, statement: Statement) {
   } else if @clause.is_change and is_item_moved(statement) {
     @read_remark(statement)
   } else if @voted_again(statement) is some(motion) {
-    @unsettle(motion, statement.result?.tally?.text else "")
+    @unsettle(motion, statement.result?.tally?.margin else :unstated)
   } else if statement.proposal is some(proposal) and @is_made(proposal, statement) {
     @read_motion(proposal, statement)
   } else {

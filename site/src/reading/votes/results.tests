@@ -1,3 +1,4 @@
+import ../../rules/division { Count }
 import ../words/words { words_of, written }
 
 fn result_of(text: Str, from: Size = 0) -> Result? { find_result(words_of(text), from)?.result }
@@ -5,11 +6,13 @@ fn verdict_of(text: Str, from: Size = 0) -> Verdict? { result_of(text, from)?.ve
 
 test "a count is read however it's written" {
   for text in ["Carried 4-1", "4 to 1", "Vote: Ayes 4, Nays 1", "4 in favor, 1 against, carried"] {
-    expect result_of(text)?.tally?.text == "4–1"
+    expect result_of(text)?.tally?.margin == :figures("4–1", Count { ayes: 4, noes: 1 })
   }
 
-  expect result_of("Passed 4-0-1 (Ford abstained)")?.tally?.text == "4–0–1"
-  expect result_of("Unanimously approved")?.tally?.text == "unanimous"
+  expect result_of("Passed 4-0-1 (Ford abstained)")?.tally?.margin
+    == :figures("4–0–1", Count { ayes: 4, noes: 0, abstentions: 1 })
+  expect result_of("Unanimously approved")?.tally?.margin == :unanimous
+  expect result_of("Carried 5-none")?.tally?.margin == :figures("5–none", none)
   expect result_of("Vote 3-3")?.tally?.has_majority == false
   expect result_of("Items 3-5 approved")?.tally is none
 }

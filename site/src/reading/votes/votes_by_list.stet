@@ -1,4 +1,5 @@
 // Gathers the lists of voters into rolls. A roll is all the lists of one vote.
+import ../../rules/division { Margin }
 import ../clauses/statement { Statement }
 import ../members/cues { Act, names_nobody, nobody }
 import ../pairing/index { Index }

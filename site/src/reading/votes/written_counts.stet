@@ -1,8 +1,10 @@
 // Reads the count of a vote, such as "4-1", "4 to 1", "Ayes 4, Nays 1" or "unanimously".
+import ../../rules/division { Count, Margin }
 import ../words/words { Phrases, Span, Word }
 
 pub data Tally {
-  text: Text,
+  // It's unstated in "all in favor except Ford".
+  margin: Margin,
   has_majority: Bool,
   has_nays: Bool = false,
   // It says that everyone voted for the motion. "Unanimous" doesn't say which way they voted.
@@ -23,43 +25,56 @@ const nays = Phrases("nays, nay, no, noes, against, opposed")
 pub fn find_tally(words: [Word]) -> Tally? {
   for start in 0..words.size {
     (yes, no, size) = figures_at(words[start..]) else continue
-    text = if size == 1 { words[start].text.replace("-", "–") } else { "{yes}–{no}" }
+    margin = if size == 1 { dashed_margin(words[start]) } else { Margin.of_sides(yes, no) }
     span = Span { start, end: start + size }
-    return Tally { text, has_majority: yes > no, has_nays: no > 0, span }
+    return Tally { margin, has_majority: yes > no, has_nays: no > 0, span }
   }
 
   span = all_ayes.find(words)
-    else return Tally { text: "unanimous", has_majority: true, span: try unanimous.find(words) }
+    else return Tally { margin: :unanimous, has_majority: true, span: try unanimous.find(words) }
 
   match words[span.end..] {
     // "All in favor: 2" gives only one side.
-    [count] if count_in(count.text) is not none => none
+    [count] if votes_of(count.text) is not none => none
     [but, name, ..] if but.text is "except" | "but" and name.is_capitalized() => Tally {
-      text: "",
+      margin: :unstated,
       has_majority: true,
       has_nays: true,
       span,
     }
-    else => Tally { text: "unanimous", has_majority: true, is_all_ayes: true, span }
+    else => Tally { margin: :unanimous, has_majority: true, is_all_ayes: true, span }
   }
 }
 
-pub fn Tally.is_in_figures(self) -> Bool { @text is not "unanimous" | "" }
+// For one word, such as "4-1" or "4-0-1".
+fn dashed_margin(word: Word) -> Margin {
+  figures =
+    word.text.split('-').list().map(it => if it.size <= 4 { it.parse_digits(10) } else { none })
+  count: Count? = if figures is [some(yes), some(no), ..] {
+    Count { ayes: yes, noes: no, abstentions: figures.get(2) else none }
+  } else {
+    none
+  }
+
+  :figures(word.text.replace("-", "–"), count)
+}
+
+pub fn Tally.is_in_figures(self) -> Bool { @margin is :figures(_, _) }
 
 // Whether both could be the count of one vote, as "5-0" and "all in favor" could.
 pub fn Tally.agrees_with(self, other: Tally) -> Bool {
-  if @is_in_figures() and other.is_in_figures() { return @text == other.text }
+  if @is_in_figures() and other.is_in_figures() { return @margin == other.margin }
   @has_nays == other.has_nays and @has_majority == other.has_majority
 }
 
 // The votes for and against that the words begin with, and how many words they take.
 fn figures_at(words: [Word]) -> (Int, Int, Size)? {
   if words[0].text.split('-').list() is [yes, no, ..] and words[0].text.count("-") <= 2 {
-    return (try count_in(yes), try count_in(no), 1)
+    return (try votes_of(yes), try votes_of(no), 1)
   }
 
   if words is [yes, to, no, ..] and to.text == "to" {
-    return (try count_in(yes.text), try count_in(no.text), 3)
+    return (try votes_of(yes.text), try votes_of(no.text), 3)
   }
 
   (yes, middle) = try side_at(words, ayes)
@@ -70,13 +85,13 @@ fn figures_at(words: [Word]) -> (Int, Int, Size)? {
 // Reads "ayes 4" or "4 in favor".
 fn side_at(words: [Word], side: Phrases) -> (Int, Size)? {
   if side.end_at(words, 0) is some(end) {
-    return (try count_in((try words.get(end)).text), end + 1)
+    return (try votes_of((try words.get(end)).text), end + 1)
   }
 
-  (try count_in((try words.first()).text), try side.end_at(words, 1))
+  (try votes_of((try words.first()).text), try side.end_at(words, 1))
 }
 
-fn count_in(text: Str) -> Int? {
+fn votes_of(text: Str) -> Int? {
   if text == "none" { return 0 }
   if text.size <= 2 { text.parse_digits(10) } else { none }
 }

@@ -88,7 +88,7 @@ fn is_one_vote(first: Result, second: Result, is_next: Bool) -> Bool {
   }
 
   is_same_count = match (first.tally, second.tally) {
-    (some(one), some(other)) => one.text == other.text or (is_next and one.agrees_with(other))
+    (some(one), some(other)) => one.margin == other.margin or (is_next and one.agrees_with(other))
     else => true
   }
 

@@ -6,7 +6,7 @@ fn Reader.vote(edit self, result: Result) {
     else @count_above()?.about
     else if result.says_as_amended { @latest_amended() } else { none }
   ending = @ending(result, about)
-  vote = Vote { ending, tally: result.tally?.text else "", about }
+  vote = Vote { ending, margin: result.tally?.margin else :unstated, about }
   motion = @floor.vote(@clause.place, vote) else return
   if vote.ending != :carried { return }
   if motion.purpose == :amendment { @pull_by_amendment(motion) }
@@ -152,11 +152,11 @@ fn Reader.last_business(self) -> List<Int> {
 }
 
 // Puts the motion again with an unclear vote, which leaves its items for the clerk.
-fn Reader.unsettle(edit self, motion: Motion, tally: Str) {
+fn Reader.unsettle(edit self, motion: Motion, margin: Margin) {
   proved require picked_at(@floor.picks, @clause.place) is none
 
   @floor.move(Motion { ..motion, place: @clause.place })
-  _ = @floor.vote(@clause.place, Vote { ending: :unclear, tally })
+  _ = @floor.vote(@clause.place, Vote { ending: :unclear, margin })
   @set_topic(motion.items)
   @discuss(motion.items)
 }

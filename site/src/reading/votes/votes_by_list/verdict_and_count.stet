@@ -76,7 +76,7 @@ fn Roll.result_in(self, statements: [Statement], index: Index) -> Result? {
   Result {
     verdict: none,
     tally: Tally {
-      text: "{ayes}–{nays}",
+      margin: Margin.of_sides(ayes, nays),
       has_majority: ayes > nays,
       has_nays: nays > 0,
       span: Span { start: 0, end: 0 },
