@@ -65,7 +65,7 @@ fn line_words(line: Str, amended: [Text]) -> List<Word> {
   words = with_plain_numbers(words)
   for at in 1..words.size {
     if words[at].text is "amendment" | "amendments" and amended.has(words[at - 1].text) {
-      words[at].text = "amending"
+      words[at].stand_for(:amendment_in_title)
     }
   }
 

@@ -110,8 +110,13 @@ fn statement_of(
 }
 
 // Leaves each veiled word as it was written, and without a meaning.
-fn veiled(words: [Word]) -> List<Word> {
-  words.map(word => if word.is_veiled { Word { ..word, text: "~~" } } else { word })
+fn veiled(clause: [Word]) -> List<Word> {
+  var words = clause.list()
+  for edit word in words {
+    if word.is_veiled { word.stand_for(:meaningless) }
+  }
+
+  words
 }
 
 // In "7:15 Moss arrived", the time is the line's.

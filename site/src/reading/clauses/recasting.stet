@@ -16,7 +16,9 @@ import ../votes/voter_names { voters_in }
 import ../words/durations { counts_time }
 import ../words/keywords { keywords }
 import ../words/wards { ward_end }
-import ../words/words { Phrases, Span, Word, bracket_end, ends_with_full_stop, words_of, written }
+import ../words/words {
+  Phrases, Span, StandIn, Word, bracket_end, ends_with_full_stop, merge_words, words_of, written,
+}
 import ./cutting { Clause, clauses_of, phrases_of }
 import ./list_endings { ends_list }
 import ./list_labels { awaits_names, has_list }

@@ -125,7 +125,7 @@ pub fn take_pair(edit words: List<Word>) -> (Text, Text)? {
     is_opening = leads and at == 0 and first.size > 1 and not pair_cues.has(word)
     if not (is_opening or (are_names and (follows_cue or leads or is_apart))) { continue }
     if starts_phrase and not follows_cue and leads {
-      words[at] = Word { written: "moved", text: "moved", ends_phrase: word.ends_phrase }
+      words[at] = Word.implied("moved", written: "moved", ends_phrase: word.ends_phrase)
     } else {
       remove_span(edit words, Span { start: at, end: at + 1 })
     }

@@ -70,7 +70,7 @@ pub fn find_pull(words: [Word]) -> Pull? {
   // What's left of "all but 4c" is the rest.
   var kept = words[..start] + words[end..]
   if is_exception and everything.find(before) is some(all) and all.end == before.size {
-    kept[all.start].text = "rest"
+    kept[all.start].stand_for(:the_rest)
   }
 
   follows_with = words[..start].last()?.text == "with"

@@ -43,11 +43,7 @@ pub fn with_plain_numbers(line: [Word]) -> List<Word> {
       words.push(number)
     } else if follows_item and not is_noun and spelled_number(word.text) is some(number) {
       figure = "{number}"
-      words.push(Word {
-        ..word,
-        text: figure,
-        written: word.written.lower_ascii().replace(word.text, figure),
-      })
+      words.push(as_number(word, figure, word.written.lower_ascii().replace(word.text, figure)))
     } else if not (follows_item and is_sign) {
       words.push(word)
     }
@@ -56,7 +52,7 @@ pub fn with_plain_numbers(line: [Word]) -> List<Word> {
   words
 }
 
-const item_word = Word { written: "Item", text: "item", ends_phrase: false }
+const item_word = Word.implied("item", written: "Item")
 
 fn ends_label(word: Word) -> Bool { word.ends_heading() or word.has_full_stop() }
 
@@ -64,7 +60,14 @@ fn ends_label(word: Word) -> Bool { word.ends_heading() or word.has_full_stop() 
 fn number_after(word: Word, prefix: Str) -> Word? {
   text = try word.text.strip_prefix(prefix)
   if text.is_empty() or not text[0].is_digit() { return none }
-  Word { ..word, text, written: try word.written.lower_ascii().strip_prefix(prefix) }
+  as_number(word, text, try word.written.lower_ascii().strip_prefix(prefix))
+}
+
+fn as_number(word: Word, figures: Str, written: Str) -> Word {
+  var number = copy word
+  number.written = written
+  number.read_as(figures)
+  number
 }
 
 // `numbers` has the parts of each item's number. `nearby` are the items that a letter on its own

@@ -2,7 +2,7 @@
 import ../motions/intent { deliberation }
 import ../pairing/index { Index }
 import ../words/keywords { months }
-import ../words/words { Phrases, Span, Word, texts_of, words_of }
+import ../words/words { Phrases, Span, Word, merge_words, texts_of, words_of }
 import ./results { is_verdict_word }
 import ./written_counts { find_tally }
 
@@ -83,9 +83,8 @@ fn report(edit words: List<Word>, span: Span) {
 }
 
 fn as_council(edit words: List<Word>, span: Span) {
-  written = words[span.start..span.end].map(word => word.written).join(" ")
-  words[span.end - 1] = Word { ..words[span.end - 1], written, text: "council" }
-  words.remove_range(span.start, span.end - 1)
+  merge_words(edit words, span.start, span.end)
+  words[span.start].stand_for(:own_body)
 }
 
 // "The Library Board" may be short for "Alder Creek Library Board", or the other way round.

@@ -235,7 +235,7 @@ fn found(words: [Word], verdict: Verdict?, span: Span, from: Size) -> Found {
 // each negative as one word.
 fn after_negated_verdict(before: [Word]) -> [Word] {
   for at in reverse 1..before.size {
-    if before[at - 1].text is not "not" | "never" { continue }
+    if not before[at - 1].is_negative() { continue }
     (_, span) = verdict_at(before, at) else continue
     rest = before[span.end..]
     if not vote_talk.cover(rest.filter(word => word.text != "but")) { return rest }
@@ -373,7 +373,7 @@ fn is_verdict(words: [Word], verdict: Verdict, span: Span, in_motion: Bool) -> B
   is_friendly = words.any(word => word.text == "friendly") and after.first()?.text == "by"
   ends_here = is_closed(words, span) or is_friendly
 
-  if lead.last()?.text is some("not" | "never") or words[span.end - 1].written.ends_with("?") {
+  if lead.last()?.is_negative() == true or words[span.end - 1].written.ends_with("?") {
     return false
   }
 

@@ -51,7 +51,10 @@ pub fn find_poll(words: [Word], is_expected: Bool) -> (Poll, List<Word>)? {
   while at < words.size {
     if roll_call_end(words, at) is some(end) and not has_verdict(words[..end]) {
       call = rest.size
-      rest.push(Word { ..words[end - 1], written: "roll call", text: "vote" })
+      var heading = copy words[end - 1]
+      heading.written = "roll call"
+      heading.stand_for(:roll_call_vote)
+      rest.push(heading)
       at = end
     } else if take_ballot(words, at, edit rest, is_roll or call is not none)
         is some((ballots, end)) {

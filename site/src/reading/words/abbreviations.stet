@@ -15,7 +15,7 @@ pub fn spelled_out(sentence: [Word]) -> List<Word> {
   for at, word in sentence {
     (before_item, after_item) = spelling_at(sentence, at) else continue
     is_last = word.ends_phrase or at + 1 == sentence.size
-    words[at].text = if is_last { after_item } else { before_item }
+    words[at].read_as(if is_last { after_item } else { before_item })
   }
 
   words

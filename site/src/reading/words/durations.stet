@@ -19,7 +19,7 @@ pub fn is_time_unit(words: [Word], at: Size) -> Bool {
   count = words[count_at]
   if count.ends_phrase or count.has_full_stop() or count.written.ends_with(")") { return false }
 
-  if amounts.has(Word { ..count, text: count.text.cut('-').0 }) { return true }
+  if amounts.has(Word.implied(count.text.cut('-').0)) { return true }
 
   // The minutes of a meeting may follow its date, or their item's number.
   is_label = if count_at == 0 {

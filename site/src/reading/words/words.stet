@@ -2,16 +2,39 @@
 import text_search
 import unicode
 
-// `text` is in lower case, without accents or the punctuation around it. A word ends a phrase if
-// a comma, a colon or a dash follows it. `written` is empty for a word that's only understood.
-pub data Word {
-  written: Text,
-  text: Text,
-  ends_phrase: Bool,
+// A word of the notes or the agenda. Rules go by its `text`, and the page shows what's `written`.
+pub type Word {
+  // It's empty for a word that's only understood, and several words for one that's merged.
+  pub written: Text,
+  // What it's read as. At first that's the word in lower case, without accents or the punctuation
+  // around it. Only `read_as` and `stand_for` change that.
+  pub readonly text: Text,
+  // A comma, a colon or a dash follows it.
+  pub ends_phrase: Bool,
   // It tells what another body did, so it's no verdict or count of this meeting's.
-  is_reported: Bool = false,
+  pub is_reported: Bool = false,
   // It tells of a member's coming, going or standing aside, so it takes no item up.
-  is_veiled: Bool = false,
+  pub is_veiled: Bool = false,
+}
+
+// What a word is read as, so that the rules take it for something that it doesn't spell. Most are
+// ordinary words, so that the lists of phrases find them, and a clerk who writes one means the
+// same.
+pub table StandIn    | text: Str {
+  // A veiled word, which no phrase and no title has.
+  meaningless        | "~~"
+  // The "amendment" of a title such as "Budget amendment", which moves nothing.
+  amendment_in_title | "amending"
+  // The "all" of "all but 4c", once the exception is taken out.
+  the_rest           | "rest"
+  // A negative that makes a loss of "approved", as "wasn't formally" does.
+  plain_negative     | "not"
+  // One that leaves no verdict at all, as "not yet" does.
+  hedged_negative    | "never"
+  // The words "roll call" where they head a vote, and mustn't name the item.
+  roll_call_vote     | "vote"
+  // The name of the body that's meeting, such as "Library Board".
+  own_body           | "council"
 }
 
 const punctuation = ascii_set(".,:;!?()[]\"'*")
@@ -69,6 +92,20 @@ fn join_dashed_numbers(pieces: [Text]) -> List<Text> {
 fn is_small_number(piece: Str) -> Bool {
   bare = piece.trim_chars(punctuation)
   1 <= bare.size <= 3 and bare[0].is_digit()
+}
+
+// A word that the clerk didn't write so, but that her words imply.
+pub fn Word.implied(text: Str, written: Str = "", ends_phrase: Bool = false) -> Word {
+  Word { written, text, ends_phrase }
+}
+
+// Reads it as a plainer way to say the same, as "excluding" is for "excl." and "5" for "five".
+pub fn Word.read_as(edit self, text: Str) { @text = text }
+
+pub fn Word.stand_for(edit self, stand_in: StandIn) { @text = stand_in.text }
+
+pub fn Word.is_negative(self) -> Bool {
+  @text == StandIn.plain_negative.text or @text == StandIn.hedged_negative.text
 }
 
 pub fn Word.is_capitalized(self) -> Bool {
@@ -135,6 +172,12 @@ pub fn written(words: [Word]) -> Text {
 pub fn capitalized(text: Str) -> Text {
   first = text.first_chars(1)
   "{unicode.upper(first)}{text[first.size..]}"
+}
+
+// Makes one word of several. It's written as they were, and is otherwise the last of them.
+pub fn merge_words(edit words: List<Word>, start: Size, end: Size) {
+  words[end - 1].written = words[start..end].map(word => word.written).join(" ")
+  words.remove_range(start, end - 1)
 }
 
 pub data Span { start: Size, end: Size }

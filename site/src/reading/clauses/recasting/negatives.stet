@@ -51,7 +51,8 @@ fn join_negative(edit words: List<Word>, at: Size) {
   while not words[end - 1].ends_phrase and filler_end(words, end) is some(next) { end = next }
   if (words[end - 1].ends_phrase and end != aside_end) or not is_verdict_at(words, end) { return }
   is_settled = is_plain and not hedges.are_in(words[at..end])
-  merge(edit words, at, end, if is_settled { "not" } else { "never" })
+  merge_words(edit words, at, end)
+  words[at].stand_for(if is_settled { :plain_negative } else { :hedged_negative })
   words[at].ends_phrase = false
   put_as_was(edit words, at)
 }
@@ -60,7 +61,7 @@ fn join_negative(edit words: List<Word>, at: Size) {
 fn put_as_was(edit words: List<Word>, negative: Size) {
   for at in reverse 0..negative {
     if words[at].text is not "did" | "does" | "has" | "have" | "been" { return }
-    words[at].text = "was"
+    words[at].read_as("was")
   }
 }
 
@@ -77,39 +78,30 @@ fn deny_all(edit words: List<Word>, start: Size) {
 
   // As in "to approve neither" and "Council approved neither".
   if not ends_part(words, start) and words[start - 1].text is "approve" | "adopt" | "accept" {
-    words[start - 1].text = "deny"
+    words[start - 1].read_as("deny")
   }
 
   if not ends_part(words, start)
       and is_verdict_word(words[start - 1])
       and words[start].text != "nor" {
-    words[start].text = "any"
-    return words.insert(start - 1, unwritten("never"))
+    words[start].read_as("any")
+    return words.insert(start - 1, Word.implied(StandIn.hedged_negative.text))
   }
 
   verdict = denied_verdict(words, start) else return
   before = if words[verdict - 1].text == "be" { verdict - 1 } else { verdict }
   if verdict <= from or auxiliaries.cover(words[from..verdict]) {
-    return words.insert(before, unwritten("never"))
+    return words.insert(before, Word.implied(StandIn.hedged_negative.text))
   }
 
   for at in start..verdict {
-    if words[at].text == "nor" { words[at].text = "and" }
+    if words[at].text == "nor" { words[at].read_as("and") }
   }
 
-  words.insert(before, unwritten("not"))
+  words.insert(before, Word.implied(StandIn.plain_negative.text))
   put_as_was(edit words, before)
-  if words[start].text != "and" { merge(edit words, start, from + 1, copy words[from].text) }
+  if words[start].text != "and" { merge_words(edit words, start, from + 1) }
 }
-
-// Makes one word of several, which is written as they were and means `text`.
-fn merge(edit words: List<Word>, start: Size, end: Size, text: Str) {
-  all = words[start..end].map(word => word.written).join(" ")
-  words[start] = Word { ..words[end - 1], written: all, text }
-  words.remove_range(start + 1, end)
-}
-
-fn unwritten(text: Str) -> Word { Word { written: "", text, ends_phrase: false } }
 
 // There's none in "Neither Ford nor Lind objected and the motion carried".
 fn denied_verdict(words: [Word], start: Size) -> Size? {
