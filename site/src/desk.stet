@@ -4,9 +4,9 @@ import extra/undo
 import ./display/narration
 import ./reading/agenda/agenda { read_agenda }
 import ./rules/meeting { Meeting }
-import ./rules/review { Review, reread }
+import ./rules/review { Review }
 import ./sample { sample }
-import ./upgrading/upgrade { upgraded }
+import ./upgrading/upgrade { opened, upgraded }
 
 pub table Screen | label: Str {
   paste          | "Paste"
@@ -31,7 +31,7 @@ pub live open_id: Text = if @saved.all.has(@last_opened.value) {
   sample_id
 }
 
-pub live meeting = reread(upgraded(@saved.all.get(@open_id) else sample))
+pub live meeting = opened(@saved.all.get(@open_id) else sample)
 pub live is_sample = @meeting.agenda == sample.agenda
 pub live is_saved = @saved.all.has(@open_id)
 

@@ -7,10 +7,8 @@ import ./floor { Place }
 import ./item_keys { cut_line_in_key, key_on_line, key_with_cut_line, line_in_key }
 import ./outcome { Outcome }
 
-// Raise this when a release reads the same notes differently, and see to `review.reread`.
+// upgrading/upgrade.stet says what these two count, and which of them to raise.
 pub const current_reading = 6
-
-// Raise this when a release keeps her answers differently, and see to `upgrade.upgraded`.
 pub const current_form = 6
 
 // An outcome that the clerk has recorded herself. `over` is what the notes gave at the time, by the

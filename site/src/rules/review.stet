@@ -263,7 +263,7 @@ fn fate_of(standing: Standing, ruling: Ruling?) -> Fate {
 }
 
 // Keeps the clerk's rulings standing where it's the page's reading that has changed, and not her
-// notes.
+// notes. It's for those of the first five releases, and upgrading/upgrade.stet sees to later ones.
 pub fn reread(meeting: Meeting) -> Meeting {
   // Her notes, and all that she said about their lines, are kept. So is each outcome and its note.
   claim identical(result, Meeting { ..meeting, rulings: result.rulings })

@@ -5,28 +5,34 @@ import ../rules/clerk_answers { Answer, Choice, Mark }
 import ../rules/floor { Place }
 import ../rules/outcome
 
-fn opened(notes: Str, choice: Choice) -> Meeting {
+expect Change.all.map(change => change.form) == List.filled_by(current_form - 1, at => at + 2)
+
+fn marked_in_form_1(notes: Str, choice: Choice) -> Meeting {
   marks: List<Mark> = [Mark { place: Place { line: 0, clause: 0 }, choice }]
   upgraded(Meeting { agenda: council.agenda, notes, marks })
 }
 
 test "saying what a bundle's motion left out doesn't make the motion about that item" {
-  meeting = opened("Chen moved to approve 2a-2c, pulling one. Carried.", :item("tree contract\n0"))
+  meeting = marked_in_form_1(
+    "Chen moved to approve 2a-2c, pulling one. Carried.",
+    :item("tree contract\n0"),
+  )
   expect reading_of(meeting) == ["2a Approved, Chen", "2b Approved, Chen"]
   expect Review(meeting).fates[3] == :unresolved(:pulled)
 }
 
 test "a saved answer that none was pulled stands, and outlasts another about the same clause" {
   var meeting =
-    opened("Kim moved to buy a van with one pulled. Carried.\nConsent approved.", :aside)
+    marked_in_form_1("Kim moved to buy a van with one pulled. Carried.\nConsent approved.", :aside)
   meeting.mark(Place { line: 0, clause: 0 }, :added)
   expect reading_of(meeting) == ["2a Approved", "2b Approved", "2c Approved", " Approved, Kim"]
 }
 
 test "a saved answer about anything else is kept as it is" {
   choice = each(Choice.aside, Choice.item("library roof\n0"))
-  expect opened("Kim moved to buy a van. Carried.", choice).marks.map(it => it.choice) == [choice]
-  expect reading_of(opened("Carried.", :aside)) == []
+  expect marked_in_form_1("Kim moved to buy a van. Carried.", choice).marks.map(it => it.choice)
+    == [choice]
+  expect reading_of(marked_in_form_1("Carried.", :aside)) == []
 }
 
 test "an answer that's given now isn't taken for a saved one" {
@@ -83,7 +89,7 @@ test "her outcomes stand, though a Members line now changes what the notes give"
     Ruling { item_key: "dog park fence\n0", outcome: :tabled, over: :approved, reading: 6 },
   ]
 
-  expect reading_of(review.reread(upgraded(meeting))) == ["1 No action", "3 Approved", "4 Tabled"]
+  expect reading_of(opened(meeting)) == ["1 No action", "3 Approved", "4 Tabled"]
 }
 
 test "an outcome that she was being asked about again is still asked about" {
@@ -96,7 +102,7 @@ test "an outcome that she was being asked about again is still asked about" {
     reading: 6,
   })
 
-  expect Review(review.reread(upgraded(meeting))).fates[4] == :unresolved(:notes_changed)
+  expect Review(opened(meeting)).fates[4] == :unresolved(:notes_changed)
 }
 
 test "an item that she said a recusal pulled stays out of its bundle" {
@@ -118,7 +124,7 @@ fn roof_after(notes: Str, recorded: outcome.Outcome, over: outcome.Outcome?) -> 
     reading: 6,
   })
 
-  Review(review.reread(upgraded(meeting))).fates[4]
+  Review(opened(meeting)).fates[4]
 }
 
 test "her outcome stands, though a vote that the notes gave none by is now read" {
@@ -166,7 +172,7 @@ fn fate_after(
   var meeting = Meeting { ..creek.with_members(notes), form: 4 }
   item_key = Review(meeting).items[item].key
   meeting.rule(Ruling { item_key, outcome: recorded, note: "Hers", over, reading: 6 })
-  Review(review.reread(upgraded(meeting))).fates[item]
+  Review(opened(meeting)).fates[item]
 }
 
 const lost_fence = "{creek.roof} Failed 2-2.\nABSENT: Moss\n\nDOG PARK FENCE\n{creek.passed}"

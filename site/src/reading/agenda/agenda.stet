@@ -90,13 +90,13 @@ const masthead = Phrases("""
   """)
 
 // A line of the outline. It's a heading if another line has it as a parent.
-data Entry {
+pub data Entry {
   line: Numbered,
   indent: Int,
   number: Text,
   parent: Int?,
   detail: Text = "",
-  // These two are for `former_titles`.
+  // The whole line, and the bullets among its details. Only upgrade/form_2.stet needs these.
   text: Text,
   bullets: List<Text> = [],
 }
@@ -140,16 +140,10 @@ fn is_address(line: Str) -> Bool {
   label is not "" | "1" and line.starts_with("{label} ")
 }
 
-// For each item, the titles of the rows that it had up to the fifth release. That took its bullets
-// for items, and "1.Roll call" for a title.
-pub fn former_titles(text: Str) -> List<List<Text>> {
+// The entries that are items, in the order that `read_agenda` gives those.
+pub fn item_entries(text: Str) -> List<Entry> {
   entries = parts_of_agenda(text).2
-  leaves(entries).map(at => {
-    entry = entries[at]
-    is_joined = entry.line.label != "" and not entry.text.ends_with(" {entry.line.title}")
-    own = if is_joined { entry.text } else { entry.line.title }
-    (if entry.bullets.is_empty() { [own].list() } else { entry.bullets }).map(it => Text(bare(it)))
-  })
+  leaves(entries).map(at => entries[at])
 }
 
 fn parts_of_agenda(text: Str) -> (Roster, List<Text>, List<Entry>) {
@@ -165,7 +159,7 @@ fn leaves(entries: [Entry]) -> List<Int> {
   List.filled_by(entries.size, at => at).filter(at => not entries.any(other => other.parent == at))
 }
 
-fn bare(title: Str) -> Str { title.trim_end_chars(ascii_set(".: ")) }
+pub fn bare_title(title: Str) -> Str { title.trim_end_chars(ascii_set(".: ")) }
 
 // Whatever comes before the first item names the meeting.
 fn first_item_line(lines: [Str]) -> Size {
@@ -389,7 +383,7 @@ fn number_of(line: Numbered, parent: Str) -> Text {
 
 fn item_of(entries: [Entry], at: Int, earlier: [Text]) -> Item {
   entry = entries[at]
-  title = bare(entry.line.title)
+  title = bare_title(entry.line.title)
   words = words_of(title)
   section = entry.parent.map(parent => entries[parent].line.title.trim_suffix(":")) else ""
   calendar = if adjournment.are_in(words) { none } else { calendar_over(entries, entry) }
@@ -429,7 +423,7 @@ fn calendar_over(entries: [Entry], entry: Entry) -> Calendar? {
   parent = entries[position]
   if calendar_over(entries, parent) is some(outer) { return outer }
   if not is_consent_title(parent.line.title) { return none }
-  Calendar { position, number: parent.number, title: bare(parent.line.title) }
+  Calendar { position, number: parent.number, title: bare_title(parent.line.title) }
 }
 
 // "Listed building consent" and "Consent to sublet" aren't the calendar.

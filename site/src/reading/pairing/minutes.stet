@@ -40,6 +40,7 @@ part minutes/agenda_changes
 part minutes/bundles
 part minutes/calendars
 part minutes/doubts
+part minutes/old_answers
 part minutes/motions
 part minutes/wordless
 part minutes/subjects

@@ -52,12 +52,6 @@ fn Reader.take_pulls(edit self, words: [Word]) -> List<Word> {
   pull.kept
 }
 
-// An earlier release may have asked her about a pull that's now read, and been told that the item
-// stayed in.
-fn Reader.not_kept_in(self, items: [Int], place: Place) -> List<Int> {
-  items.filter(item => @answer_at(place, item) != false)
-}
-
 fn Reader.names_nothing(self, words: [Word]) -> Bool {
   all = @index.all()
   @index.mentioned(words, all).is_empty() and @index.picked_out(words, all).is_empty()

@@ -55,18 +55,6 @@ fn Reader.note_doubt(edit self, item: Int) {
   }
 }
 
-// An earlier release asked whether "Ford recused from 2c" or "Apex withdrew its bid for 2c" pulled
-// it, and her answer stands.
-fn Reader.note_earlier_answers(edit self, statement: Statement) {
-  if not @clerk.answers.any(answer => answer.place == @clause.place) { return }
-  for item in @index.all() {
-    is_open = not statement.deeds.is_empty() or @is_waiting(item)
-    if @answer_on(item) == true and is_open and not @is_left_out_here(item) {
-      @floor.remark(@clause.place, :pulled(item))
-    }
-  }
-}
-
 // Whether the clerk has said that this clause pulled the item.
 fn Reader.answer_on(self, item: Int) -> Bool? { @answer_at(@clause.place, item) }
 
