@@ -1,7 +1,7 @@
 // On the page, she's asked where the notes don't show that an item was approved.
 import test_tabs { css }
 import ./browsing { open_meeting, questions, stamps }
-import ./readings/council { top }
+import ./testing/agendas { top }
 
 with test_tabs
 

@@ -1,7 +1,7 @@
 import test_tabs { css, open_tab }
 import ./browsing { choose, open_meeting, questions, stamps }
-import ./readings/council
-import ./readings/town
+import ./testing/agendas { long, short }
+import ./testing/sentences { carried, moved, vote }
 
 with test_tabs
 
@@ -76,7 +76,7 @@ test "a bundle approves nothing until the clerk says what was pulled" {
 }
 
 test "the clerk can name each of several items that were pulled" {
-  tab = open_meeting(council.agenda, "Diaz pulled two items.\nConsent approved.")
+  tab = open_meeting(short.text, "Diaz pulled two items.\nConsent approved.")
   choose(tab, "It was (line 1)", "2b Bills")
   expect stamps(tab)[1..4] == ["Unresolved", "Unresolved", "Unresolved"]
   choose(tab, "It was (line 1)", "2c Tree contract")
@@ -125,7 +125,7 @@ const trees_question = "Was 2c Tree contract pulled?"
 
 test "an item that stayed in gets the bundle's outcome, movers and vote" {
   set_time_limit(120s)
-  tab = open_meeting(council.agenda, flagged)
+  tab = open_meeting(short.text, flagged)
   expect stamps(tab)[1..4] == ["Approved", "Approved", "Unresolved"]
   expect questions(tab) == ["1 Roll call", trees_question, "3 Library roof", "4 Dog park fence"]
   expect tab.texts(css(".question .quote q")) == ["Diaz flagged 2c."]
@@ -142,7 +142,7 @@ test "an item that stayed in gets the bundle's outcome, movers and vote" {
 }
 
 test "an item that was pulled needs its own outcome, and the answer can be taken back" {
-  tab = open_meeting(council.agenda, flagged)
+  tab = open_meeting(short.text, flagged)
   tab.click("It was pulled: 2c Tree contract")
   tab.reload()
   expect stamps(tab)[1..4] == ["Approved", "Approved", "Unresolved"]
@@ -156,7 +156,7 @@ test "an item that was pulled needs its own outcome, and the answer can be taken
 
 test "each item gets one question, and is asked about again if a new line singles it out" {
   notes = "Talk.\nDiaz flagged 2b and 2c.\nLind doubted 2c.\nConsent approved."
-  tab = open_meeting(council.agenda, notes)
+  tab = open_meeting(short.text, notes)
   expect questions(tab)[1..3] == ["Was 2b Bills pulled?", trees_question]
   tab.click("It stayed in: 2c Tree contract")
   expect stamps(tab)[1..4] == ["Approved", "Unresolved", "Approved"]
@@ -186,8 +186,8 @@ const fence_question = "Was the motion on 4 Library roof or 5 Dog park fence?"
 
 test "the clerk says which item a motion was on, and Undo brings the question back" {
   set_time_limit(120s)
-  motion = town.carried("to approve the fence")
-  tab = open_meeting(town.agenda, "Item 4.\nLong discussion.\n{motion}")
+  motion = carried("to approve the fence")
+  tab = open_meeting(long.text, "Item 4.\nLong discussion.\n{motion}")
   expect stamps(tab)[5..7] == ["Unresolved", "Unresolved"]
   expect questions(tab)[0] == fence_question and not questions(tab).has("4 Library roof")
   expect tab.texts(css(".question .quote q")) == [motion]
@@ -209,18 +209,18 @@ test "the clerk says which item a motion was on, and Undo brings the question ba
 
 test "a long title doesn't push the question out of its column" {
   set_time_limit(120s)
-  long = "Ordinance 2027-03 on the dog park fence along the north side of Mill Road"
-  tab = open_meeting("4. Roof\n5. {long}", "Item 4.\nSee item 5.\n{town.vote}")
+  title = "Ordinance 2027-03 on the dog park fence along the north side of Mill Road"
+  tab = open_meeting("4. Roof\n5. {title}", "Item 4.\nSee item 5.\n{vote}")
   expect not tab.overflows_horizontally(css(".questions"))
 }
 
 test "the question quotes the mention, and her answer can be taken back" {
   set_time_limit(120s)
-  tab = open_meeting(town.agenda, "Item 4.\nStaff report by Jones.\n{town.vote}")
-  expect tab.texts(css(".question .quote q")) == ["Staff report by Jones.", town.vote]
+  tab = open_meeting(long.text, "Item 4.\nStaff report by Jones.\n{vote}")
+  expect tab.texts(css(".question .quote q")) == ["Staff report by Jones.", vote]
   tab.click("It was on 4 Library roof (line 3)")
   expect stamps(tab)[5..9] == ["Approved", "Unresolved", "Unresolved", "Unresolved"]
-  tab.click(town.vote)
+  tab.click(vote)
   expect tab.is_visible("You said which item this was on.")
   tab.click("Take that back")
   expect questions(tab)[0] == "Was the motion on 4 Library roof or 7 Staff report?"
@@ -235,7 +235,7 @@ const fence_and_pull = """
 
 test "saying that none was pulled keeps the item that she picked, in either order" {
   set_time_limit(120s)
-  tab = open_meeting(council.agenda, fence_and_pull)
+  tab = open_meeting(short.text, fence_and_pull)
   answers: List<Text> = ["It was on 4 Dog park fence (line 4)", "None was"]
   for answer in each(answers, answers.reversed()) { tab.click(answer) }
   tab.reload()
@@ -247,8 +247,8 @@ test "saying that none was pulled keeps the item that she picked, in either orde
 
 test "an outcome that she records for an unlisted motion outlasts a new line above it" {
   set_time_limit(120s)
-  notes = "{council.moved} Carried 4-1.\nFord moved approval, Lind seconded."
-  tab = open_meeting(council.agenda, notes)
+  notes = "{moved} Carried 4-1.\nFord moved approval, Lind seconded."
+  tab = open_meeting(short.text, notes)
   tab.click("Add as new business")
   tab.click("Approved: Motion on line 2")
   tab.click("Paste")

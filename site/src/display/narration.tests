@@ -1,5 +1,4 @@
-import ../readings/council { agenda, top }
-import ../rules/meeting { Meeting }
+import ../testing/agendas { short }
 
 const names: List<Text> = ["Chen", "Diaz", "Ford", "Lind", "Moss"]
 
@@ -34,7 +33,7 @@ test "while a motion is pending, the floor counts those who can vote on it" (
   }
 
   notes = "{lines.join("\n")}\nCarried."
-  review = Review(Meeting { agenda: "{top}\n{agenda}", notes })
+  review = Review(short.with_members(notes))
   expect review.log.any(moment => not moment.pending.is_empty())
   for at, moment in review.log {
     if moment.pending.is_empty() { continue }
@@ -46,7 +45,7 @@ test "while a motion is pending, the floor counts those who can vote on it" (
 test "a bundle is on just the items that stayed in it, and a recusal ends with its motion" {
   notes =
     "Diaz pulled 2c.\nFord recused from 2a and 2b.\nChen moved the consent calendar.\nCarried."
-  review = Review(Meeting { agenda: "{top}\n{agenda}", notes })
+  review = Review(short.with_members(notes))
   for at, moment in review.log {
     ford = if moment.pending.is_empty() { "Ford" } else { "Ford (recused)" }
     expect room_at(review, at) == ("Chen, Diaz, {ford}, Lind, Moss", true)

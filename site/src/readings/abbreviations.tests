@@ -1,15 +1,17 @@
 // An abbreviation's full stop doesn't part an item from the words that leave it out.
 import ../rules/floor { Place }
-import ../rules/meeting { Meeting }
-import ./council { made_up }
-import ./town { agenda, carried, carried_over, expect_reading, reading, reading_of }
+import ../rules/meeting
+import ../testing/agendas { long }
+import ../testing/drawing { made_up }
+import ../testing/read_back { carried_over, expect_reading, reading, reading_of }
+import ../testing/sentences { carried }
 
 const all_but_trees: List<Text> = ["3a Approved, 5–0", "3b Approved, 5–0"]
 
 test "an item that an abbreviation leaves out isn't approved" {
   notes = each("Consent approved excl. 3c, 5-0.", "Consent approved, not incl. 3c, 5-0.")
   expect_reading(notes, all_but_trees)
-  expect carried_over(notes).has("3c")
+  expect carried_over(long.meeting(notes)).has("3c")
 }
 
 test "notes come to the same with a word cut short as with it spelled out" {
@@ -47,7 +49,7 @@ test "an abbreviation that no list has never approves the item after it" (letter
     "Consent.\nApproved {short} 3c, 5-0.",
     carried("consent {short} 3c"),
   ] {
-    expect (notes, carried_over(notes).has("3c")) == (notes, true)
+    expect (notes, carried_over(long.meeting(notes)).has("3c")) == (notes, true)
   }
 }
 
@@ -72,7 +74,7 @@ test "a short word can still end a sentence" {
 
 test "an answer that was saved about a later part of the line still finds it" {
   notes = "Consent approved excl. 3c, 5-0. Kim moved to buy a van. Carried."
-  var meeting = Meeting { agenda, notes }
+  var meeting = long.meeting(notes)
   meeting.mark(Place { line: 0, clause: 2 }, :aside)
   expect reading_of(meeting) == all_but_trees
 }

@@ -2,10 +2,10 @@
 import ../rules/clerk_answers { Answer }
 import ../rules/meeting { Meeting }
 import ../rules/review { Review }
-import ./council { made_up, pick }
-import ./town {
-  approved, carried, carried_over, expect_reading, position, reading, reading_of, vote,
-}
+import ../testing/agendas { long }
+import ../testing/drawing { made_up, pick }
+import ../testing/read_back { carried_over, expect_reading, reading, reading_of }
+import ../testing/sentences { approved, carried, vote }
 
 test "approving the agenda with a change approves the agenda alone" {
   notes = each(
@@ -15,7 +15,7 @@ test "approving the agenda with a change approves the agenda alone" {
   )
 
   expect_reading(notes, [approved("2")])
-  expect carried_over(notes).has("5")
+  expect carried_over(long.meeting(notes)).has("5")
 }
 
 test "an item that was moved up is decided by its own motion" {
@@ -104,7 +104,7 @@ test "whatever is said of an item under the agenda, the vote doesn't approve it"
     carried("to approve {item} being {word}ed"),
     carried("to approve the {word} of {item}"),
   ] {
-    expect (notes, carried_over("Item 2.\n{notes}").has("5")) == (notes, true)
+    expect (notes, carried_over(long.meeting("Item 2.\n{notes}")).has("5")) == (notes, true)
   }
 }
 
@@ -184,7 +184,8 @@ test "whatever is said of a consent item under the agenda, the calendar doesn't 
     "Approved 5-0, tree contract {word}ed.",
     carried("approval with the tree contract {word}ed"),
   ] {
-    expect (notes, carried_over("Item 2.\n{notes}\n{calendar}").has("3c")) == (notes, true)
+    expect (notes, carried_over(long.meeting("Item 2.\n{notes}\n{calendar}")).has("3c"))
+      == (notes, true)
   }
 }
 
@@ -193,11 +194,11 @@ test "her answer about it counts, and its own vote needs none" {
   others: List<Text> = [approved("2"), bundled("3a"), bundled("3b")]
   expect_reading("{notes}\nTree contract: {vote}", others + [approved("3c")])
 
-  review = Review(Meeting { agenda: town.agenda, notes })
-  [place] = review.places_singling_out(position("3c")) else panic("it's singled out once")
+  review = Review(long.meeting(notes))
+  [place] = review.places_singling_out(long.position("3c")) else panic("it's singled out once")
   was_pulled = each(true, false)
-  answers = [Answer { place, item_key: review.items[position("3c")].key, was_pulled }]
-  expect reading_of(Meeting { agenda: town.agenda, notes, answers })
+  answers = [Answer { place, item_key: review.items[long.position("3c")].key, was_pulled }]
+  expect reading_of(Meeting { agenda: long.text, notes, answers })
     == if was_pulled { others } else { others + [bundled("3c")] }
 }
 

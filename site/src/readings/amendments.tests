@@ -4,8 +4,10 @@ import ../rules/floor { Place }
 import ../rules/meeting { Meeting }
 import ../rules/review { Review }
 import ../rules/summary { actions }
-import ./council { agenda, brief, decided, expect_decided, made_up, moved, pick }
-import ./town { reading_of }
+import ../testing/agendas { short }
+import ../testing/drawing { made_up, pick }
+import ../testing/read_back { brief, decided, expect_decided, reading_of }
+import ../testing/sentences { moved }
 
 test "an amendment to the main motion isn't the main motion" {
   amended = "{moved} Ford moved to amend, Lind seconded. Amendment to the main motion"
@@ -21,7 +23,7 @@ test "a motion that's amended has yet to be voted on" {
 
   notes = "{amended} Motion as amended carried 5-0."
   expect_decided(notes, ["3 Approved as amended, Chen / Diaz, 5–0"])
-  expect actions(Review(Meeting { agenda, notes }))[4].detail
+  expect actions(Review(short.meeting(notes)))[4].detail
     == "Moved approval. Amendment: to cap the cost."
 }
 
@@ -241,9 +243,9 @@ test "a title with a slash in it names no mover" {
 test "a main motion that's voted on twice leaves its item for the clerk" {
   notes = "{moved} Ford: ten-year warranty. Carried 3-2.\nMain motion failed 2-3."
   expect_decided(notes, [])
-  expect Review(Meeting { agenda, notes }).questions.has(:no_outcome(4))
+  expect Review(short.meeting(notes)).questions.has(:no_outcome(4))
 
-  remarked = Meeting { agenda, notes: "{moved} Ford asked about cost. Carried 4-1." }
+  remarked = short.meeting("{moved} Ford asked about cost. Carried 4-1.")
   expect reading_of(remarked) == ["3 Approved, Chen / Diaz, 4–1"]
 }
 
@@ -264,7 +266,7 @@ test "whatever took the first vote, a later one on the main motion leaves no out
   )
 
   notes = "{opening} Ford: {made_up(letters)}. {first}\n{between}\n{second}"
-  expect (notes, reading_of(Meeting { agenda, notes })) == (notes, [])
+  expect (notes, reading_of(short.meeting(notes))) == (notes, [])
 }
 
 test "a vote on another item's main motion unsettles nothing" {
@@ -276,7 +278,7 @@ test "a vote on another item's main motion unsettles nothing" {
 }
 
 test "a second vote that the clerk has left out stays out" {
-  var meeting = Meeting { agenda, notes: "{moved} Carried 4-1.\nMain motion carried." }
+  var meeting = short.meeting("{moved} Carried 4-1.\nMain motion carried.")
   meeting.mark(Place { line: 1, clause: 0 }, :aside)
   expect reading_of(meeting) == ["3 Approved, Chen / Diaz, 4–1"]
 }
@@ -284,7 +286,7 @@ test "a second vote that the clerk has left out stays out" {
 test "an amendment to shelve it or kill it doesn't end in an approval" {
   amendment = "Ford moved to amend to {each("shelve", "kill")} it, Lind seconded. Carried 3-2."
   notes = "{moved} {amendment}\nMain motion as amended carried 4-1."
-  expect Review(Meeting { agenda, notes }).fates[4] == :unresolved(:unclear_vote)
+  expect Review(short.meeting(notes)).fates[4] == :unresolved(:unclear_vote)
 }
 
 test "an amendment that does away with the item is read as one to postpone it is" (

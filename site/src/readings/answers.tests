@@ -3,7 +3,9 @@ import ../rules/floor { Fork }
 import ../rules/meeting { Meeting, Ruling }
 import ../rules/review { Review, fork_at }
 import ../rules/summary { actions }
-import ./town { agenda, approved, carried, expect_reading, position, reading, reading_of, vote }
+import ../testing/agendas { long }
+import ../testing/read_back { expect_reading, reading, reading_of }
+import ../testing/sentences { approved, carried, vote }
 
 // The meeting once she has answered its first question.
 fn answered(meeting: Meeting, side: fn(Fork) -> List<Int>) -> Meeting {
@@ -16,11 +18,11 @@ fn answered(meeting: Meeting, side: fn(Fork) -> List<Int>) -> Meeting {
 }
 
 fn staying(notes: Str) -> List<Text> {
-  reading_of(answered(Meeting { agenda, notes }, fork => fork.discussed))
+  reading_of(answered(long.meeting(notes), fork => fork.discussed))
 }
 
 fn moving_on(notes: Str) -> List<Text> {
-  reading_of(answered(Meeting { agenda, notes }, fork => fork.other))
+  reading_of(answered(long.meeting(notes), fork => fork.other))
 }
 
 test "the one that she picks gets the outcome, movers and vote" {
@@ -91,7 +93,7 @@ test "once it has had its vote, a few words find the next item" {
 test "an item that has its own outcome keeps it, and isn't given the other motion's wording" {
   notes = "Item 5 approved 5-0.\nItem 4.\nSame contractor as item 5.\n{vote}"
   expect_reading(notes, ["5 Approved, 5–0", "4 or 5?"])
-  expect actions(Review(Meeting { agenda, notes }))[position("5")].detail == "Item 5 approved."
+  expect actions(Review(long.meeting(notes)))[long.position("5")].detail == "Item 5 approved."
   expect staying(notes) == [approved("4"), "5 Approved, 5–0"]
 }
 
@@ -109,8 +111,7 @@ test "the other may be the whole consent calendar" {
 }
 
 test "her answer follows its line, and is dropped if she rewrites that" {
-  var meeting =
-    answered(Meeting { agenda, notes: "Item 4.\nSee item 6.\n{vote}" }, fork => fork.other)
+  var meeting = answered(long.meeting("Item 4.\nSee item 6.\n{vote}"), fork => fork.other)
   meeting.rewrite_line(0, "Item 4.\nLong discussion.")
   expect reading_of(meeting) == [approved("6")]
   meeting.rewrite_line(3, "Ford moved approval. Carried.")
@@ -118,11 +119,11 @@ test "her answer follows its line, and is dropped if she rewrites that" {
 }
 
 test "she isn't asked once she has recorded both outcomes herself" {
-  var meeting = Meeting { agenda, notes: "Item 4.\nSee item 6.\n{vote}" }
+  var meeting = long.meeting("Item 4.\nSee item 6.\n{vote}")
   items = Review(meeting).items
-  meeting.rule(Ruling { item_key: items[position("6")].key, outcome: :not_reached })
+  meeting.rule(Ruling { item_key: items[long.position("6")].key, outcome: :not_reached })
   expect reading_of(meeting) == ["6 Not reached", "4 or 6?"]
-  meeting.rule(Ruling { item_key: items[position("4")].key, outcome: :approved })
+  meeting.rule(Ruling { item_key: items[long.position("4")].key, outcome: :approved })
   expect reading_of(meeting) == ["4 Approved", "6 Not reached"]
 }
 

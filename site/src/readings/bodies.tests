@@ -1,11 +1,13 @@
 // Only the body that's meeting decides its items.
 import ../reading/words/words { capitalized }
 import ../rules/meeting { Meeting }
-import ./council { agenda, made_up, moved, pick }
-import ./town { reading_of }
+import ../testing/agendas { short }
+import ../testing/drawing { made_up, pick }
+import ../testing/read_back { reading_of }
+import ../testing/sentences { moved }
 
 fn read(notes: Str, top: Str = "") -> List<Text> {
-  reading_of(Meeting { agenda: "{top}\n{agenda}", notes })
+  reading_of(Meeting { agenda: "{top}\n{short.text}", notes })
 }
 
 test "the Library Board's vote approves nothing, unless it's the Library Board's meeting" {

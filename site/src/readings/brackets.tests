@@ -2,12 +2,14 @@
 import ../rules/meeting { Meeting }
 import ../rules/review { Review }
 import ../rules/summary { actions, attendance_lines }
-import ./council { expect_outcomes, moved }
-import ./voters { meeting_of, row }
+import ../testing/agendas { short, top }
+import ../testing/read_back { attendance_in, expect_outcomes, row }
+import ../testing/sentences { moved }
 
 test "a bracket takes nobody off the list of those present" {
   notes = "Chen (Chair), Diaz, Ford, Lind and Moss present.\n{moved} Carried unanimously."
-  expect attendance_lines(Review(meeting_of(notes))) == ["Present: Chen, Diaz, Ford, Lind, Moss."]
+  expect attendance_lines(Review(short.with_members(notes)))
+    == ["Present: Chen, Diaz, Ford, Lind, Moss."]
   expect row(notes, "3") == "Approved | 5–0 | Ayes: Chen, Diaz, Ford, Lind, Moss."
 }
 
@@ -16,12 +18,10 @@ test "a bracket takes nobody off a list of voters" {
     == "Approved | 3–2 | Ayes: Chen, Diaz, Lind. Noes: Ford, Moss."
 }
 
-fn attendance(notes: Str) -> Text { attendance_lines(Review(meeting_of(notes))).join(" ") }
-
 const without_lind = "Present: Chen, Diaz, Ford, Moss. Absent: Lind."
 const moss_late = "Present: Chen, Diaz, Ford, Moss (from 7:15). Absent: Lind."
 
-test attendance {
+test attendance_in {
   "Present: Chen, Ford (recused from 2c), Diaz, Moss."         => without_lind
   "Chen, Diaz, Ford (recused from 2c) and Moss present."       => without_lind
   "Present: Chen, Moss (arr. 7:15), Diaz, Ford."               => without_lind
@@ -64,7 +64,7 @@ test "what a remark says of an item is still read" {
     .starts_with("Approved")
 
   told = each("Ford (pulled 2b) and Moss left", "Ford (2c) and Lind (2b) recused")
-  expect Review(meeting_of("Consent calendar. {told}. Consent approved.")).fates[2]
+  expect Review(short.with_members("Consent calendar. {told}. Consent approved.")).fates[2]
     is :unresolved(:pulled | :singled_out)
 }
 
@@ -77,7 +77,7 @@ test "an amendment in brackets after a voter isn't lost with him" {
 }
 
 test "a sentence in brackets doesn't go on from the remark that ends the one before" {
-  review = Review(meeting_of("2c. Ford {each("(cost)", "(arr")}. (2b/2c held)"))
+  review = Review(short.with_members("2c. Ford {each("(cost)", "(arr")}. (2b/2c held)"))
   expect review.places_singling_out(2).map(place => place.clause) == [1]
 }
 
@@ -143,7 +143,7 @@ test "the record is the same with remarks in brackets as without" (
   forms = openings.map(it => "{it}\n{moved} Carried unanimously.") + votes.map(it => "{moved} {it}")
   (notes, plain) =
     (filled(forms[form % forms.size], picks), filled(forms[form % forms.size], [0; 5]))
-  agenda = "{if has_members { council.top } else { "" }}\n{council.agenda}"
+  agenda = "{if has_members { top } else { "" }}\n{short.text}"
   expect (notes, record(agenda, notes)) == (notes, record(agenda, plain))
 }
 
@@ -153,7 +153,7 @@ test "sentences in a member's brackets aren't run together where one has busines
     "Lind (see note. Council voted to. Agree)",
     "Lind (all but. Consent calendar. Late)",
   )
-  [listed, unlisted] = [meeting_of(notes), Meeting { agenda: council.agenda, notes }].map(
+  [listed, unlisted] = [short.with_members(notes), short.meeting(notes)].map(
     meeting => Review(meeting).log.map(moment => "{moment.event}")
   ) else panic("there are two")
   expect listed == unlisted

@@ -3,15 +3,16 @@ import ../rules/clerk_answers { Answer }
 import ../rules/floor { Place }
 import ../rules/meeting { Meeting }
 import ../rules/review { Review }
-import ./council { agenda, expect_decided, expect_outcomes, made_up, outcomes, pick }
-import ./town
+import ../testing/agendas { short }
+import ../testing/drawing { made_up, pick }
+import ../testing/read_back { expect_decided, expect_outcomes, outcomes, reading, reading_of }
 
 const all_but_trees: List<Text> = ["2a Approved", "2b Approved"]
 
 test "a motion on all but one item approves the others" {
   notes = "Chen moved to approve all but 2c, Ford seconded. Carried 5-0."
   expect_decided(notes, ["2a Approved, Chen / Ford, 5–0", "2b Approved, Chen / Ford, 5–0"])
-  expect Review(Meeting { agenda, notes }).carried_over().has(3)
+  expect Review(short.meeting(notes)).carried_over().has(3)
 }
 
 test "an item that's left out isn't approved" {
@@ -118,7 +119,7 @@ test "putting off one item while the bundle is pending leaves the others" {
 
 test "an item that's singled out has come up, even if no bundle lists it" {
   notes = "Chen moved to approve 2a and 2b, 2c held. Carried."
-  expect Review(Meeting { agenda, notes }).fates[3] == :unresolved(:undecided)
+  expect Review(short.meeting(notes)).fates[3] == :unresolved(:undecided)
 }
 
 test "an item that's taken out by its title isn't approved" {
@@ -162,7 +163,7 @@ test "whatever else the sentence says, an item that's taken out gets nothing fro
     "Chen moved to approve {bundle} {pick(["except", "without"], which)} the {title}. Carried.",
     "Council approved {bundle} except the {title}.",
   ] {
-    approved = town.reading(notes).filter(row => row.contains("Approved"))
+    approved = reading(notes).filter(row => row.contains("Approved"))
     expect (notes, approved.map(row => row.cut(' ').0).join(" ")) == (notes, kept)
   }
 }
@@ -213,7 +214,7 @@ test "until the clerk has named all that was pulled, the bundle approves none of
   )
 
   notes = "Consent calendar.\nDiaz pulled {pulled}.\nChen moved approval. Carried."
-  var meeting = Meeting { agenda, notes }
+  var meeting = short.meeting(notes)
   place = Place { line: 1, clause: 0 }
 
   // It was 2b and 2c, and she names them for as long as she's asked.
@@ -249,7 +250,7 @@ test "after a comma, a word of the pulled item's title only describes it" (lette
     "Consent approved except 1a, the vote was 5-0.",
   )
 
-  expect (notes, town.reading_of(Meeting { agenda: contracts, notes }).map(row => row.cut(',').0))
+  expect (notes, reading_of(Meeting { agenda: contracts, notes }).map(row => row.cut(',').0))
     == (notes, ["1b Approved"])
 }
 
@@ -266,7 +267,7 @@ test "the usual words around the consent vote pull nothing" {
 
 test "a second pull after a comma is asked about" {
   var meeting = Meeting {
-    agenda,
+    agenda: short.text,
     notes: "Diaz pulled 2b, the arborist deal.\nConsent approved 5-0.",
   }
 
@@ -276,7 +277,7 @@ test "a second pull after a comma is asked about" {
   place = Place { line: 0, clause: 0 }
   meeting.answers.push(Answer { place, item_key: Review(meeting).items[3].key, was_pulled: true })
 
-  expect town.reading_of(meeting) == ["loose end?"]
+  expect reading_of(meeting) == ["loose end?"]
   meeting.mark(place, :nothing_else_pulled)
-  expect town.reading_of(meeting) == ["2a Approved, 5–0"]
+  expect reading_of(meeting) == ["2a Approved, 5–0"]
 }

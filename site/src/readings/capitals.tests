@@ -2,15 +2,15 @@
 import ../rules/meeting { Meeting }
 import ../rules/review { Review }
 import ../rules/summary { summary_text }
-import ./council { agenda, made_up, top }
-import ./creek { expect_read }
-import ./voters { meeting_of }
+import ../testing/agendas { short, top }
+import ../testing/drawing { made_up }
+import ../testing/read_back { expect_read }
 
 const lost_roof = "Item 3. Lind moved approval, Ford seconded. Failed 2-3."
 const vote = "Chen moved approval, Diaz seconded. Carried 5-0."
 
 test "a motion under an unlisted heading in capitals isn't on the item before it" {
-  meeting = meeting_of("{lost_roof}\nSNOWPLOW RENTAL\n{vote}")
+  meeting = short.with_members("{lost_roof}\nSNOWPLOW RENTAL\n{vote}")
   expect_read(meeting, [
     "3 Motion failed, Lind / Ford, 2–3",
     " Approved, Chen / Diaz, 5–0",
@@ -21,7 +21,9 @@ test "a motion under an unlisted heading in capitals isn't on the item before it
 }
 
 test "a heading that could be under any item leaves the meeting where it is" {
-  expect_read(meeting_of("{lost_roof}\nDISCUSSION\n{vote}"), ["3 Approved, Chen / Diaz, 5–0"])
+  expect_read(short.with_members("{lost_roof}\nDISCUSSION\n{vote}"), [
+    "3 Approved, Chen / Diaz, 5–0",
+  ])
 }
 
 const befores: List<Text> = [
@@ -52,7 +54,7 @@ test "a heading in capitals gives the summary that it gives with a colon" (
   has_members: Bool,
 ) {
   heading = headings[picks[0] % headings.size].replace("~", made_up(letters).upper_ascii())
-  listed = "{if has_members { top } else { "" }}\n{agenda}"
+  listed = "{if has_members { top } else { "" }}\n{short.text}"
   [bare, marked] = ["", ":"].map(mark => Meeting {
     agenda: listed,
     notes: "{befores[picks[1] % befores.size]}\n{heading}{mark}\nChen moved approval. Carried.",
@@ -72,7 +74,7 @@ test "a name, a vote or a sentence in capitals is no heading" {
   )
 
   notes = "Item 3.\n{told}\n{vote}"
-  for meeting in [meeting_of(notes), Meeting { agenda, notes }] {
+  for meeting in [short.with_members(notes), short.meeting(notes)] {
     expect_read(meeting, ["3 Approved, Chen / Diaz, 5–0"])
   }
 }

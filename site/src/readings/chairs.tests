@@ -1,15 +1,14 @@
 // Whoever chairs the meeting is present, though the list of those present leaves her off.
 import ../rules/meeting { Meeting }
 import ../rules/review { Review }
-import ../rules/summary { actions, attendance_lines }
+import ../rules/summary { actions }
 import ../sample { sample }
-import ./council { moved }
-import ./town
-import ./voters { meeting_of, row, row_in, two_chens }
+import ../testing/agendas { short, two_chens }
+import ../testing/drawing { pick }
+import ../testing/read_back { attendance_in, reading_of, row, row_in }
+import ../testing/sentences { moved }
 
 const everyone = "Present: Chen, Diaz, Ford, Lind, Moss."
-
-fn attendance(notes: Str) -> Text { attendance_lines(Review(meeting_of(notes))).join(" ") }
 
 test "the mayor is at her own meeting" {
   opening = each(
@@ -21,7 +20,7 @@ test "the mayor is at her own meeting" {
   )
 
   notes = "{opening}\n{moved} Carried unanimously."
-  expect attendance(notes) == everyone
+  expect attendance_in(notes) == everyone
   expect row(notes, "3") == "Approved | 5–0 | Ayes: Chen, Diaz, Ford, Lind, Moss."
 }
 
@@ -47,7 +46,7 @@ test "the sample keeps its votes if the mayor only calls it to order" {
 const without_chen = "Present: Diaz, Ford, Lind, Moss. Absent: Chen."
 const without_moss = "Present: Chen, Diaz, Ford, Lind. Absent: Moss."
 
-test attendance {
+test attendance_in {
   "Chen (Chair)\nPresent: Diaz, Ford, Lind, Moss"                   => everyone
   "Present:\nDiaz\nChen, presiding\nFord\nLind"                     => without_moss
   "Presiding: Chen, Moss absent."                                   => without_moss
@@ -78,19 +77,18 @@ test "talk of chairing something else brings nobody in" {
     "Called to order 7:00, waiting for Moss.",
   )
 
-  expect (talk, attendance("Present: Chen, Diaz, Ford, Lind.\n{talk}")) == (talk, without_moss)
+  expect (talk, attendance_in("Present: Chen, Diaz, Ford, Lind.\n{talk}")) == (talk, without_moss)
 }
 
 test "chairing isn't taking the roll, and still takes up the call to order" {
-  var meeting = meeting_of("Mayor Chen called the meeting to order.")
+  var meeting = short.with_members("Mayor Chen called the meeting to order.")
   meeting.agenda.add("\n5. Call to order")
-  expect town.reading_of(meeting) == ["5 Noted"]
+  expect reading_of(meeting) == ["5 Noted"]
 }
 
 test "a heading for the chair isn't taken for a name on the list above it" {
   notes = "Presiding:\nApproved\nPresent:\nPresiding:\nKim moved to take it from the table"
-  expect Review(meeting_of(notes)).unlisted
-    == Review(Meeting { agenda: council.agenda, notes }).unlisted
+  expect Review(short.with_members(notes)).unlisted == Review(short.meeting(notes)).unlisted
 }
 
 test "a chair whose name fits two holds up a vote only if one of them is missing" {
@@ -143,20 +141,18 @@ test "the attendance is the same whether the chair is on the list or is said to 
   all = [0, 1, 2, 3, 4]
   others = all.filter(it => it != chair and not is_away[it]).map(it => copy names[it])
   away = all.filter(it => it != chair and is_away[it]).map(it => copy names[it]).join(", ")
-  title = council.pick(["", "Cllr ", "Council Member "], style[0])
+  title = pick(["", "Cllr ", "Council Member "], style[0])
   chairing = chairings[style[1] % chairings.size].replace("NAME", "{title}{names[chair]}")
   var parts: List<Text> = []
   if others.size > 1 {
-    parts.push(
-      council.pick(["Present: {others.join(", ")}", "{others.join(" and ")} present"], style[2])
-    )
+    parts.push(pick(["Present: {others.join(", ")}", "{others.join(" and ")} present"], style[2]))
   }
 
   if away != "" { parts.push("Apologies: {away}") }
   parts.insert(style[3] % (parts.size + 1), chairing)
-  notes = parts.join(council.pick(["\n", ". ", ".\n"], style[4]))
+  notes = parts.join(pick(["\n", ". ", ".\n"], style[4]))
 
   present = all.filter(it => it == chair or not is_away[it]).map(it => copy names[it]).join(", ")
-  expect (notes, attendance(notes))
+  expect (notes, attendance_in(notes))
     == (notes, "Present: {present}.{if away == "" { "" } else { " Absent: {away}." }}")
 }

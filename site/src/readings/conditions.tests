@@ -1,6 +1,7 @@
 // A motion isn't on an item that's only in its condition.
 import ../rules/meeting { Meeting }
-import ./town { approved, carried, expect_reading, reading, reading_of }
+import ../testing/read_back { expect_reading, reading, reading_of }
+import ../testing/sentences { approved, carried }
 
 test "a condition doesn't take the motion" {
   wording = each("to approve per the staff report", "to approve subject to item 6 passing")

@@ -1,14 +1,16 @@
 // A different decision after a final one is a conflict, unless the item was reconsidered.
 import ../rules/floor { Place }
-import ../rules/meeting { Meeting }
+import ../rules/meeting
 import ../rules/review { Review }
-import ./town { agenda, approved, carried, expect_reading, position, reading, vote }
+import ../testing/agendas { long }
+import ../testing/read_back { carried_over, expect_reading, reading }
+import ../testing/sentences { approved, carried, vote }
 
 const lost = "Ford moved approval, Lind seconded. Failed 2-3."
 
 fn expect_conflict(notes: Str, number: Str) {
-  review = Review(Meeting { agenda, notes })
-  expect (notes, review.fates[position(number)], review.unlisted)
+  review = Review(long.meeting(notes))
+  expect (notes, review.fates[long.position(number)], review.unlisted)
     == (notes, :unresolved(:conflict), [])
 }
 
@@ -53,14 +55,14 @@ test "another item's heading doesn't bring back one that's only mentioned" {
 }
 
 test "a line that the clerk pairs with a decided item is a heading for it" {
-  var meeting = Meeting { agenda, notes: "Item 5. {vote}\nMore on that.\n{lost}" }
-  meeting.mark(Place { line: 1, clause: 0 }, :item(Review(meeting).items[position("5")].key))
-  expect Review(meeting).fates[position("5")] == :unresolved(:conflict)
+  var meeting = long.meeting("Item 5. {vote}\nMore on that.\n{lost}")
+  meeting.mark(Place { line: 1, clause: 0 }, :item(Review(meeting).items[long.position("5")].key))
+  expect Review(meeting).fates[long.position("5")] == :unresolved(:conflict)
 }
 
 test "the consent vote doesn't approve an item that has just been postponed" {
   notes = "Consent calendar. Tree contract postponed.\n{vote}"
-  expect reading(notes).has("3c Postponed") and town.carried_over(notes).has("3c")
+  expect reading(notes).has("3c Postponed") and carried_over(long.meeting(notes)).has("3c")
 }
 
 test "an item that has been put off stays so, until the notes come back to it" {

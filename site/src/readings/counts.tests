@@ -1,5 +1,7 @@
 // Two figures decide a motion only where nothing suggests that they mean something else.
-import ./council { expect_decided, made_up, moved }
+import ../testing/drawing { made_up }
+import ../testing/read_back { expect_decided }
+import ../testing/sentences { moved }
 
 test "figures that aren't a passing vote don't approve the item" {
   expect_decided("{moved} Motion does not pass, 3-2.", ["3 Motion failed, Chen / Diaz, 3–2"])

@@ -2,7 +2,7 @@
 import ../rules/meeting { Meeting }
 import ../rules/review { Review }
 import ../rules/summary { carried_business }
-import ./town { reading_of }
+import ../testing/read_back { reading_of }
 
 const agenda = """
   1. Roll call

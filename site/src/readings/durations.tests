@@ -1,5 +1,6 @@
 // A length of time names no item.
-import ./town { approved, expect_reading, vote }
+import ../testing/read_back { expect_reading }
+import ../testing/sentences { approved, vote }
 
 test "a remark on how long something took doesn't turn to the minutes" {
   remark = each("Discussion lasted 20 minutes.", "Recess for 10 minutes.", "Minutes later,")

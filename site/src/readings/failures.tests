@@ -1,5 +1,6 @@
 // Why a motion was lost.
-import ./council { expect_decided, moved }
+import ../testing/read_back { expect_decided }
+import ../testing/sentences { moved }
 
 test "a motion that lacks a majority has failed, and one that lacks a second has no second" {
   expect_decided("{moved} Vote 3-2. Motion failed for lack of a two-thirds majority.", [

@@ -3,9 +3,10 @@
 import ../rules/clerk_answers { Choice }
 import ../rules/meeting { Meeting }
 import ../rules/review { Review }
-import ./council { made_up }
-import ./creek { expect_read, passed, with_members, without_members }
-import ./town { reading_of }
+import ../testing/agendas { with_comment }
+import ../testing/drawing { made_up }
+import ../testing/read_back { expect_read, reading_of }
+import ../testing/sentences { passed }
 
 const referral = """
   Public comment.
@@ -14,13 +15,13 @@ const referral = """
   """
 
 test "what a resident asked for is referred, and public comment isn't" {
-  meeting = each(with_members(referral), without_members(referral))
+  meeting = each(with_comment.with_members(referral), with_comment.meeting(referral))
   expect_read(meeting, ["2 Noted", " Referred, Chen / Diaz, 5–0", "not listed?"])
   expect not Review(meeting).carried_over().has(1)
 }
 
 test "the roll call isn't approved by a motion on something else" {
-  expect_read(with_members("Roll call.\nSnowplow rental.\n{passed}"), [
+  expect_read(with_comment.with_members("Roll call.\nSnowplow rental.\n{passed}"), [
     "1 Noted",
     " Approved, Chen / Diaz, 4–0",
     "not listed?",
@@ -29,11 +30,13 @@ test "the roll call isn't approved by a motion on something else" {
 
 test "a motion that names public comment is on it" {
   moved = "Public comment.\nChen moved to ~ public comment, Diaz seconded. Carried 5-0."
-  expect_read(with_members(moved.replace("~", "postpone")), ["2 Postponed, Chen / Diaz, 5–0"])
-  expect_read(with_members(moved.replace("~", "close")), ["2 Noted"])
+  expect_read(with_comment.with_members(moved.replace("~", "postpone")), [
+    "2 Postponed, Chen / Diaz, 5–0",
+  ])
+  expect_read(with_comment.with_members(moved.replace("~", "close")), ["2 Noted"])
 }
 
-fn read(notes: Str) -> Text { reading_of(with_members(notes)).join("; ") }
+fn read(notes: Str) -> Text { reading_of(with_comment.with_members(notes)).join("; ") }
 
 test read {
   "Roll call.\nChen moved to postpone the roll call, Diaz seconded. Carried." => "1 Postponed, Chen / Diaz"
@@ -53,7 +56,7 @@ test "she can pair such a motion with any item, or leave it out" {
     (Choice.aside, "2 Noted"),
   )
 
-  var meeting = with_members(referral)
+  var meeting = with_comment.with_members(referral)
   meeting.mark(Review(meeting).unlisted[0].place, choice)
   expect reading_of(meeting).join("; ") == expected
 }

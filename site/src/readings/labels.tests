@@ -1,11 +1,12 @@
 // A label before a list's names, such as "COUNCILMEMBERS:", is no one's name.
 import ../rules/review { Review }
 import ../rules/summary { summary_text }
-import ./creek { expect_read, roof, voters, with_members, without_members }
-import ./town { reading_of }
+import ../testing/agendas { with_comment }
+import ../testing/read_back { expect_read, reading_of, voters }
+import ../testing/sentences { roof }
 
 test "COUNCILMEMBERS isn't a voter" {
-  meeting = with_members("""
+  meeting = with_comment.with_members("""
     {roof}
     Motion carried by the following vote:
     AYES: COUNCILMEMBERS: Chen, Diaz, Ford, Lind
@@ -36,7 +37,12 @@ test "any list is read the same with a label as without it" {
   is_listed = each(true, false)
   [labeled, plain] = [label, label.replace(label.trim(), "")].map(text => {
     written = notes.replace("~", text)
-    meeting = if is_listed { with_members(written) } else { without_members(written) }
+    meeting = if is_listed {
+      with_comment.with_members(written)
+    } else {
+      with_comment.meeting(written)
+    }
+
     summary_text(Review(meeting))
   }) else panic("there are two")
 
@@ -45,11 +51,13 @@ test "any list is read the same with a label as without it" {
 
 test "a label on a line of its own is no heading, with or without a Members line" {
   notes = "Item 4.\nApologies from\nCOUNCILMEMBERS:\nMoss\nChen moved approval. Carried."
-  rows = reading_of(each(with_members(notes), without_members(notes)))
+  rows = reading_of(each(with_comment.with_members(notes), with_comment.meeting(notes)))
   expect rows.last() == "4 Approved, Chen"
 }
 
-fn roof_voters(lists: Str) -> Text { voters(with_members("{roof} Carried.\n{lists}"), "4") }
+fn roof_voters(lists: Str) -> Text {
+  voters(with_comment.with_members("{roof} Carried.\n{lists}"), "4")
+}
 
 const moss_no = "Ayes: Chen, Diaz, Ford, Lind. Noes: Moss."
 

@@ -1,6 +1,6 @@
 // "Carried by the following vote:" and the lists under it are one vote.
-import ./council { expect_decided, expect_outcomes, moved, outcomes }
-import ./voters { row }
+import ../testing/read_back { expect_decided, expect_outcomes, outcomes, row }
+import ../testing/sentences { moved }
 
 test "a verdict may announce its lists" {
   notes = """

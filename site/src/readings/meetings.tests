@@ -3,8 +3,8 @@ import random
 import ../rules/meeting { Meeting }
 import ../rules/review { Review, fork_at }
 import ../rules/summary { actions, carried_business, next_agenda }
-import ./council { brief }
-import ./town { agenda }
+import ../testing/agendas { long }
+import ../testing/read_back { brief }
 import ./wordings { Worded, are_plainly_two, wordings }
 
 // What happened.
@@ -226,7 +226,7 @@ fn write_down(happened: Happened, seed: Int) -> Pen {
 
 // Wherever a mention raises the question, she says that the motion stayed on its item.
 fn with_answers(notes: Str) -> Review {
-  var meeting = Meeting { agenda, notes }
+  var meeting = long.meeting(notes)
   for _ in numbers {
     review = Review(meeting)
     some(:which_item(at)) = review.questions.first() else return review

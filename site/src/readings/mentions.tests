@@ -1,8 +1,9 @@
 // While the item under discussion has no outcome, a mention of another doesn't take its vote.
-import ../rules/meeting { Meeting }
 import ../rules/review { Review }
-import ./council { made_up, pick }
-import ./town { agenda, approved, carried, carried_over, expect_reading, position, reading, vote }
+import ../testing/agendas { long }
+import ../testing/drawing { made_up, pick }
+import ../testing/read_back { carried_over, expect_reading, reading }
+import ../testing/sentences { approved, carried, vote }
 
 test "an item that's only mentioned isn't approved" {
   (notes, mentioned) = each(
@@ -13,7 +14,7 @@ test "an item that's only mentioned isn't approved" {
     ("Item 4.\nLong discussion.\n{carried("to approve the fence")}", "5"),
   )
 
-  expect (notes, carried_over(notes).has(mentioned)) == (notes, true)
+  expect (notes, carried_over(long.meeting(notes)).has(mentioned)) == (notes, true)
 }
 
 test "whatever is said of another item, it gets no outcome from the vote" (
@@ -59,8 +60,8 @@ test "whatever is said of another item, it gets no outcome from the vote" (
     "{word} {item}, approved 4-1.",
     "Item 4 approved.\nMinutes: {word} {item}, approved 4-1.",
   ] {
-    review = Review(Meeting { agenda, notes: "{opening}\n{notes}" })
-    fate = review.fates[position(number)]
+    review = Review(long.meeting("{opening}\n{notes}"))
+    fate = review.fates[long.position(number)]
     expect (opening, notes, fate.outcome()) == (opening, notes, none)
   }
 }
@@ -96,7 +97,7 @@ test "so does a heading in the motion's own sentence" {
   heading = each("Dog park fence:", "Fence:", "Fence -", "5.", "Item 5,", "On item 5,")
   notes = "Item 4.\nLong discussion.\n{heading} {vote}"
   expect_reading(notes, [approved("5")])
-  expect carried_over(notes).has("4")
+  expect carried_over(long.meeting(notes)).has("4")
 }
 
 test "a motion is on the item whose number or whole title it's made on" {

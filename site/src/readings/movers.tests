@@ -1,6 +1,7 @@
 // A member who's absent can't move or second.
-import ./council
-import ./voters { row, row_in, two_chens }
+import ../testing/agendas { two_chens }
+import ../testing/drawing { pick }
+import ../testing/read_back { row, row_in }
 
 const ford_out =
   "Item 3. Ford recused and left the room. Chen moved approval, Diaz seconded. Carried 4-0."
@@ -99,7 +100,7 @@ test "a vote stands just if its mover and seconder were there when they spoke" (
     if step.contains("Ford") { was_there = is_there }
   }
 
-  notes = "Item 3. {parts.join(council.pick([". ", "\n", "; ", ", "], joint))}."
+  notes = "Item 3. {parts.join(pick([". ", "\n", "; ", ", "], joint))}."
   expected = match (was_there, is_there) {
     (false, _) => if is_mover { ford_moved } else { ford_seconded }
     (true, false) => ford_away

@@ -2,14 +2,12 @@
 import ../rules/meeting { Meeting }
 import ../rules/review { Review }
 import ../rules/summary { actions }
-import ./council { agenda, top }
-import ./creek { expect_read }
-import ./town { reading_of }
-import ./voters { meeting_of, row }
+import ../testing/agendas { short, top }
+import ../testing/read_back { expect_read, reading_of, row }
 
 test "an item that wasn't approved isn't Approved" {
   notes = each("Item 3. Roof wasn't approved.", "Item 3 was not formally approved.")
-  expect_read(meeting_of(notes), ["3 Motion failed"])
+  expect_read(short.with_members(notes), ["3 Motion failed"])
 }
 
 test "if neither of two items was approved, both are unresolved" {
@@ -64,7 +62,7 @@ test "a negative gives the outcomes and the questions that a plain one gives" (
   has_members: Bool,
 ) {
   (told, plain) = negatives[picks[0] % negatives.size]
-  listed = "{if has_members { top } else { "" }}\n{agenda}"
+  listed = "{if has_members { top } else { "" }}\n{short.text}"
   [left, right] = [told, plain].map(form => {
     said = form.replace("~", verdicts[picks[1] % verdicts.size])
     notes = "{befores[picks[2] % befores.size]}\n{said}{endings[picks[3] % endings.size]}"
@@ -94,7 +92,7 @@ test "what neither of two members did changes no row" (picks: [u8; 3], has_membe
   vote = votes[picks[0] % votes.size]
   told = vote.replace("~", "{members[picks[1] % members.size]} {deeds[picks[2] % deeds.size]}")
   plain = vote.replace("Neither ~.", "").replace(", neither ~", "").replace(" (neither ~)", "")
-  listed = "{if has_members { top } else { "" }}\n{agenda}"
+  listed = "{if has_members { top } else { "" }}\n{short.text}"
   [left, right] = [told, plain].map(said => {
     Meeting { agenda: listed, notes: "Item 3. Chen moved approval, Diaz seconded. {said}" }
   }) else panic("there are two")
@@ -104,18 +102,18 @@ test "what neither of two members did changes no row" (picks: [u8; 3], has_membe
 
 test "a verdict that's denied takes nothing from the next one in its sentence" {
   denied = each("was not granted", "wasn't granted", "was never approved", "wasn't tabled")
-  expect_read(meeting_of("Item 3 {denied}, and item 4 was approved."), ["4 Approved"])
-  rows = actions(Review(meeting_of("Item 3 {denied}, but item 4 was approved.")))
+  expect_read(short.with_members("Item 3 {denied}, and item 4 was approved."), ["4 Approved"])
+  rows = actions(Review(short.with_members("Item 3 {denied}, but item 4 was approved.")))
   expect rows.any(row => row.number == "3" and row.outcome == "Unresolved")
-  expect_read(meeting_of("Item 3 {denied} but approved."), ["3 Approved"])
+  expect_read(short.with_members("Item 3 {denied} but approved."), ["3 Approved"])
 }
 
 test "a negative in a motion's grounds isn't its result, and is quoted as it was written" {
   grounds =
     each("the grant wasn't approved", "it was not formally adopted", "neither bid was accepted")
   notes = "Item 3. Chen moved to postpone the roof since {grounds}, Diaz seconded. Carried 5-0."
-  expect_read(meeting_of(notes), ["3 Postponed, Chen / Diaz, 5–0"])
-  expect actions(Review(meeting_of(notes))).any(row => row.detail.contains(grounds))
+  expect_read(short.with_members(notes), ["3 Postponed, Chen / Diaz, 5–0"])
+  expect actions(Review(short.with_members(notes))).any(row => row.detail.contains(grounds))
 }
 
 test "no negative is an approval" {
@@ -130,7 +128,7 @@ test "no negative is an approval" {
     "Chen moved that neither the roof nor the fence be approved. Carried.",
   )
 
-  expect actions(Review(meeting_of(notes))).all(row => row.outcome != "Approved")
+  expect actions(Review(short.with_members(notes))).all(row => row.outcome != "Approved")
 }
 
 test "another member's no is still read beside those who didn't oppose" {

@@ -1,6 +1,7 @@
 // Results that stand side by side are one vote if they agree, and two if they can't be one.
 import ../rules/meeting { Meeting }
-import ./town { approved, expect_reading, reading, reading_of, vote }
+import ../testing/read_back { expect_reading, reading, reading_of }
+import ../testing/sentences { approved, vote }
 
 const moved = "Item 5. Chen moved approval, Diaz seconded."
 const amending = "{moved} Ford moved to amend, Lind seconded."

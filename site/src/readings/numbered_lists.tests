@@ -1,8 +1,8 @@
 // A numbered list in the notes names no item.
 import ../rules/review { Review }
 import ../rules/summary { actions }
-import ./creek { expect_read }
-import ./voters { meeting_of }
+import ../testing/agendas { short }
+import ../testing/read_back { expect_read }
 
 const lost_roof = "Item 3. Lind moved approval, Ford seconded. Failed 2-3."
 const vote = "Chen moved approval, Diaz seconded. Carried 5-0."
@@ -10,7 +10,7 @@ const rows: List<Text> = ["3 Motion failed, Lind / Ford, 2–3", "4 Approved, Ch
 
 test "three bids leave the vote to the item that they're for" {
   bids = "1. Apex $4,000\n2. Best $5,000\n3. Cole $6,000"
-  meeting = meeting_of("{lost_roof}\nItem 4. Three bids came in.\n{bids}\n{vote}")
+  meeting = short.with_members("{lost_roof}\nItem 4. Three bids came in.\n{bids}\n{vote}")
   expect_read(meeting, rows)
   expect Review(meeting).fates[..4].all(fate => fate == :unresolved(:unmentioned))
 }
@@ -20,7 +20,7 @@ test "notes that go by the agenda's numbers are still read so" {
     "1. All present.\n2. {vote}\n3. Debated.\n4. Lind moved approval, Ford seconded. Carried 3-2."
   calendar = ["2a", "2b", "2c"].map(number => "{number} Approved, Chen / Diaz, 5–0")
   expect_read(
-    meeting_of("{each("", "Minutes of January 5\n", "Roll call\n")}{notes}"),
+    short.with_members("{each("", "Minutes of January 5\n", "Roll call\n")}{notes}"),
     ["1 Noted"] + calendar + ["4 Approved, Lind / Ford, 3–2"],
   )
 }
@@ -60,5 +60,6 @@ test "a numbered list under an item is read as its bullets would be" (
 
   [notes, plain] = [numbered, bulleted].map(it => "{lost_roof}\n{opening}\n{before}{it}{after}")
     else panic("there are two")
-  expect (notes, actions(Review(meeting_of(notes)))) == (notes, actions(Review(meeting_of(plain))))
+  expect (notes, actions(Review(short.with_members(notes))))
+    == (notes, actions(Review(short.with_members(plain))))
 }

@@ -2,9 +2,10 @@
 import ../rules/meeting { Meeting }
 import ../rules/review { Review }
 import ../rules/summary { actions, carried_business }
-import ./council { agenda, expect_decided, made_up, moved, outcomes, pick }
-
-fn carried(wording: Str) -> Text { "Chen moved {wording}, Diaz seconded. Carried 4-1." }
+import ../testing/agendas { short }
+import ../testing/drawing { made_up, pick }
+import ../testing/read_back { expect_decided, outcomes }
+import ../testing/sentences { carried, moved }
 
 test "an item that's put off is carried over" {
   for (wording, outcome) in [
@@ -14,18 +15,22 @@ test "an item that's put off is carried over" {
   ] {
     notes = "Item 4. {carried(wording)}"
     expect_decided(notes, ["4 {outcome}, Chen / Diaz, 4–1"])
-    expect carried_business(Review(Meeting { agenda, notes })).last()?.status == outcome
+    expect carried_business(Review(short.meeting(notes))).last()?.status == outcome
   }
 }
 
 test "a motion that isn't understood is reported in its own words" {
   notes = "Item 4. {carried("to rethink the fence")}"
   expect_decided(notes, ["4 Motion carried, Chen / Diaz, 4–1"])
-  expect actions(Review(Meeting { agenda, notes }))[5].detail == "Moved to rethink the fence."
+  expect actions(Review(short.meeting(notes)))[5].detail == "Moved to rethink the fence."
 }
 
 test "so is one on a whole bundle" {
-  row = actions(Review(Meeting { agenda, notes: carried("to rethink the consent calendar") }))[1]
+  row = actions(Review(Meeting {
+    agenda: short.text,
+    notes: carried("to rethink the consent calendar"),
+  }))[1]
+
   expect (row.outcome, row.detail) == ("Motion carried", "Moved to rethink the consent calendar.")
 }
 

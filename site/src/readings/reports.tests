@@ -2,8 +2,8 @@
 import ../rules/meeting { Meeting }
 import ../rules/review { Review }
 import ../rules/summary { carried_business }
-import ./council { made_up }
-import ./town { reading_of }
+import ../testing/drawing { made_up }
+import ../testing/read_back { reading_of }
 
 fn carried(meeting: Meeting) -> List<Text> { carried_business(Review(meeting)).map(it => it.title) }
 

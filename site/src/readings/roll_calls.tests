@@ -1,7 +1,8 @@
 // A roll call is attendance, or else the vote on the pending motion.
-import ../rules/meeting { Meeting }
 import ../rules/review { Review }
-import ./council { agenda, decided, expect_decided, moved }
+import ../testing/agendas { short }
+import ../testing/read_back { decided, expect_decided }
+import ../testing/sentences { moved }
 
 test "a roll call decides the pending motion, and attendance is noted" {
   attendance = "Roll call: Chen, Diaz, Ford, Park present."
@@ -80,7 +81,7 @@ test "a roll call with no motion approves nothing" {
   attendance = each("Roll call.", "Roll call 5-0.", "Roll call: Chen Y, Park Y, Ford N.")
   expect_decided(attendance, ["1 Noted"])
 
-  review = Review(Meeting { agenda, notes: "Item 3. Roll call 4-1." })
+  review = Review(short.meeting("Item 3. Roll call 4-1."))
   expect review.fates.all(fate => fate is :unresolved(_))
   expect review.questions[0] is :stray_vote(_)
 }

@@ -1,13 +1,14 @@
 // Lists of ayes and noes are a vote, with a verdict beside them or without one.
-import ./creek { expect_read, roof, voters, with_members, without_members }
-import ./town { reading_of }
+import ../testing/agendas { with_comment }
+import ../testing/read_back { expect_read, reading_of, voters }
+import ../testing/sentences { roof }
 
 const postponing = "Chen moved to postpone, Diaz seconded."
 const amending = "Chen moved to amend to add a warranty, Diaz seconded."
 const four_to_one = "Ayes: Chen, Diaz, Ford, Lind\nNoes: Moss"
 
 fn expect_either_way(notes: Str, expected: [Text]) {
-  expect_read(each(with_members(notes), without_members(notes)), expected)
+  expect_read(each(with_comment.with_members(notes), with_comment.meeting(notes)), expected)
 }
 
 test "lists with no verdict are counted" {
@@ -28,9 +29,10 @@ test "a motion to postpone that loses by its lists doesn't get the main motion's
     Noes: Chen, Diaz
     Motion carried.
     """.replace("Ayes", each("Ayes", "Roll call: Ayes", "Roll call:\nAyes"))
-  expect_read(with_members(notes), ["4 Approved, Lind / Ford, 3–2"])
-  expect voters(with_members(notes), "4") == "Ayes: Ford, Lind, Moss. Noes: Chen, Diaz."
-  expect_read(without_members(notes), ["4 Approved, Lind / Ford"])
+  expect_read(with_comment.with_members(notes), ["4 Approved, Lind / Ford, 3–2"])
+  expect voters(with_comment.with_members(notes), "4")
+    == "Ayes: Ford, Lind, Moss. Noes: Chen, Diaz."
+  expect_read(with_comment.meeting(notes), ["4 Approved, Lind / Ford"])
 }
 
 test "an amendment's lists and verdict are one vote, and the main motion's lists are the next" {
@@ -41,7 +43,8 @@ test "an amendment's lists and verdict are one vote, and the main motion's lists
 
   notes = "{amended}\nMain motion as amended:\n{four_to_one}"
   expect_either_way(notes, ["4 Approved as amended, Lind / Ford, 4–1"])
-  expect voters(with_members(notes), "4") == "Ayes: Chen, Diaz, Ford, Lind. Noes: Moss."
+  expect voters(with_comment.with_members(notes), "4")
+    == "Ayes: Chen, Diaz, Ford, Lind. Noes: Moss."
 }
 
 const names: List<Text> = ["Chen", "Diaz", "Ford", "Lind", "Moss"]
@@ -109,7 +112,7 @@ test "however its votes are laid out, an item gets the outcome and voters of the
   }
 
   notes.add("\n\nDOG PARK FENCE\nChen/Diaz\nApproved 5-0")
-  for meeting in [with_members(notes), without_members(notes)] {
+  for meeting in [with_comment.with_members(notes), with_comment.meeting(notes)] {
     rows = reading_of(meeting).map(row => Text(row.cut(',').0)).join("; ")
     expect (notes, rows)
       == (notes, "{if deciding is none { "" } else { "4 {outcome}; " }}5 Approved")
@@ -119,7 +122,7 @@ test "however its votes are laid out, an item gets the outcome and voters of the
   lists = [("Ayes", division.side(true)), ("Noes", division.side(false))]
     .filter(list => not list.1.is_empty())
     .map(list => "{list.0}: {list.1.join(", ")}.")
-  expect (notes, voters(with_members(notes), "4")) == (notes, lists.join(" "))
+  expect (notes, voters(with_comment.with_members(notes), "4")) == (notes, lists.join(" "))
 }
 
 const three_to_two = "Ayes: Chen, Diaz, Ford\nNoes: Lind, Moss"
@@ -152,9 +155,11 @@ test "however an amendment's verdict is worded, it and the lists don't pass the 
 
 // The rows and the questions, without the movers. A Members line makes no difference to them.
 fn after_roof(notes: Str) -> Text {
-  [listed, unlisted] = [with_members("{roof}\n{notes}"), without_members("{roof}\n{notes}")].map(
-    meeting => reading_of(meeting).join("; ").replace(", Lind / Ford", "")
-  ) else panic("there are two")
+  [listed, unlisted] = [
+    with_comment.with_members("{roof}\n{notes}"),
+    with_comment.meeting("{roof}\n{notes}"),
+  ].map(meeting => reading_of(meeting).join("; ").replace(", Lind / Ford", ""))
+    else panic("there are two")
   expect listed == unlisted
   listed
 }
@@ -203,7 +208,7 @@ test after_roof {
 }
 
 test "with no Members line, a last line that may be a title isn't counted as a no" {
-  expect_read(without_members("{roof}\n{three_to_two}\nSnowplow Rental"), [
+  expect_read(with_comment.meeting("{roof}\n{three_to_two}\nSnowplow Rental"), [
     "4 Approved, Lind / Ford, 3–2",
   ])
 }
@@ -211,7 +216,7 @@ test "with no Members line, a last line that may be a title isn't counted as a n
 test "an absence that's listed with the voters doesn't go back to the start of the meeting" {
   (ayes, absent) = ("Ayes: Chen, Diaz, Ford, Lind", "Absent: Moss")
   lists = each("{ayes}\n{absent}", "{absent}\n{ayes}")
-  meeting = with_members("Minutes approved 5-0.\n{roof}\n{lists}")
+  meeting = with_comment.with_members("Minutes approved 5-0.\n{roof}\n{lists}")
   expect voters(meeting, "3a") == "Ayes: Chen, Diaz, Ford, Lind, Moss."
   expect voters(meeting, "4") == "Ayes: Chen, Diaz, Ford, Lind. Absent: Moss."
 }

@@ -2,8 +2,8 @@
 // rows.
 import random
 import ../rules/meeting { Meeting }
-import ./council { top }
-import ./voters { row_in }
+import ../testing/agendas { top }
+import ../testing/read_back { row_in }
 
 const names: List<Text> = ["Chen", "Diaz", "Ford", "Lind", "Moss"]
 

@@ -1,6 +1,7 @@
 // "Public comment" and "Staff report" may be items of their own, or stages of another.
 import ../rules/meeting { Meeting }
-import ./town { approved, reading_of, vote }
+import ../testing/read_back { reading_of }
+import ../testing/sentences { approved, vote }
 
 const agenda = "1. Public comment\n2. Library roof\n3. Staff report\n4. Presentation"
 

@@ -1,7 +1,7 @@
 // A calendar's vote approves no item that was taken out of it.
 import ../rules/review { Review }
-import ./creek { expect_read }
-import ./voters { meeting_of }
+import ../testing/agendas { short }
+import ../testing/read_back { expect_read }
 
 const moved = "Chen moved the consent calendar, Diaz seconded."
 
@@ -10,25 +10,25 @@ fn approved(items: [Str]) -> List<Text> {
 }
 
 test "a list of pulls goes on past a semicolon" {
-  meeting = meeting_of("Pulled by Diaz: bills; tree contract.\n{moved} Carried 5-0.")
+  meeting = short.with_members("Pulled by Diaz: bills; tree contract.\n{moved} Carried 5-0.")
   expect_read(meeting, approved(["2a"]))
   expect Review(meeting).fates[2..4] == [:unresolved(:pulled), :unresolved(:pulled)]
   expect Review(meeting).carried_over().has(2) and Review(meeting).carried_over().has(3)
 }
 
 test "the exception to no pulls is a pull" {
-  meeting = meeting_of("No items pulled except the tree contract.\n{moved} Carried 5-0.")
+  meeting = short.with_members("No items pulled except the tree contract.\n{moved} Carried 5-0.")
   expect_read(meeting, approved(["2a", "2b"]))
   expect Review(meeting).fates[3] == :unresolved(:pulled)
 }
 
 test "an amendment to postpone an item pulls it, if it carries" {
   amended = "{moved} Ford moved to amend to postpone the tree contract, Lind seconded."
-  meeting = meeting_of("{amended} Carried 3-2. Main motion carried 5-0.")
+  meeting = short.with_members("{amended} Carried 3-2. Main motion carried 5-0.")
   expect_read(meeting, approved(["2a", "2b"]))
   expect Review(meeting).fates[3] == :unresolved(:pulled)
   expect_read(
-    meeting_of("{amended} Failed 2-3. Main motion carried 5-0."),
+    short.with_members("{amended} Failed 2-3. Main motion carried 5-0."),
     approved(["2a", "2b", "2c"]),
   )
 }
@@ -42,17 +42,18 @@ test "talk after a pull takes nothing more out" {
     "No items pulled but Ford asked about cost. Diaz pulled 2b.",
   )
 
-  expect_read(meeting_of("{told} {moved} Carried 5-0."), approved(["2a", "2c"]))
+  expect_read(short.with_members("{told} {moved} Carried 5-0."), approved(["2a", "2c"]))
 }
 
 test "a motion may say that no items were pulled but one" {
   notes = "Chen moved consent with no items pulled except 2c, Diaz seconded. Carried 5-0."
-  expect_read(meeting_of(notes), approved(["2a", "2b"]))
+  expect_read(short.with_members(notes), approved(["2a", "2b"]))
 }
 
 test "she's asked what an amendment puts off, if the page can't find it" {
   notes = "{moved} Ford moved to amend to postpone the Apex deal. Carried. Carried."
-  expect Review(meeting_of(notes)).fates[1..4].all(fate => fate == :unresolved(:maybe_pulled))
+  expect Review(short.with_members(notes)).fates[1..4]
+    .all(fate => fate == :unresolved(:maybe_pulled))
 }
 
 const numbers: List<Text> = ["2a", "2b", "2c"]
@@ -105,6 +106,6 @@ test "the calendar's vote approves just the items that stayed in, however the ot
     "{told}\n{moved} Carried 5-0."
   }
 
-  expect_read(meeting_of(notes), approved(kept.map(at => numbers[at][..])))
-  expect out.all(at => Review(meeting_of(notes)).fates[at + 1] == :unresolved(:pulled))
+  expect_read(short.with_members(notes), approved(kept.map(at => numbers[at][..])))
+  expect out.all(at => Review(short.with_members(notes)).fates[at + 1] == :unresolved(:pulled))
 }

@@ -1,6 +1,7 @@
 // A motion that does one thing to one item, and another to a second.
-import ./council { made_up, pick }
-import ./town { approved, carried, expect_reading, reading }
+import ../testing/drawing { made_up, pick }
+import ../testing/read_back { expect_reading, reading }
+import ../testing/sentences { approved, carried }
 
 test "the fence isn't approved by a motion to approve the roof and deny the fence" {
   expect_reading(carried("to approve the roof and deny the fence"), [approved("4")])

@@ -1,12 +1,11 @@
 // A vote on one consent calendar approves nothing on another.
-import ../rules/meeting { Meeting }
+import ../rules/meeting
 import ../rules/review { Review }
 import ../rules/summary { entries }
-import ./council { brief, top }
-import ./creek { expect_read }
-import ./town { reading_of }
+import ../testing/agendas { Outline }
+import ../testing/read_back { brief, expect_read, reading_of }
 
-const outline = """
+const outline_items = """
   1. Roll call
   2. Consent calendar
      a. Minutes
@@ -17,29 +16,30 @@ const outline = """
      b. Meter order
   """
 
-const vote = "Chen moved approval, Diaz seconded. Carried 5-0."
+const outline = Outline { text: outline_items }
 
-fn meeting_of(notes: Str) -> Meeting { Meeting { agenda: "{top}\n{outline}", notes } }
+const vote = "Chen moved approval, Diaz seconded. Carried 5-0."
 
 fn approved(calendar: Int, by: Str = "Chen / Diaz, 5–0") -> List<Text> {
   ["{calendar}a Approved, {by}", "{calendar}b Approved, {by}"]
 }
 
 test "a vote on one calendar leaves the other unresolved" {
-  expect_read(meeting_of("Item 2. {vote}"), approved(2))
-  expect_read(meeting_of("Water district consent calendar. {vote}"), approved(4))
+  expect_read(outline.with_members("Item 2. {vote}"), approved(2))
+  expect_read(outline.with_members("Water district consent calendar. {vote}"), approved(4))
 }
 
 test "the calendar that a motion names outranks the one under discussion" {
   passed = "Diaz seconded. Carried 5-0."
   for (wording, number) in [("for the water district", 4), ("including the water bill", 2)] {
     notes = "Item 2. Chen moved to approve the consent calendar {wording}, {passed}"
-    expect_read(meeting_of(notes), approved(number))
+    expect_read(outline.with_members(notes), approved(number))
   }
 }
 
 test "each calendar keeps its own vote" {
-  meeting = meeting_of("Item 2. {vote}\nItem 4. Lind moved approval, Ford seconded. Carried 3-2.")
+  meeting =
+    outline.with_members("Item 2. {vote}\nItem 4. Lind moved approval, Ford seconded. Carried 3-2.")
   expect_read(meeting, approved(2) + approved(4, by: "Lind / Ford, 3–2"))
   grouped = entries(Review(meeting), true).filter(entry => entry.listed.size == 2)
   expect grouped.map(entry => brief(entry))
@@ -88,14 +88,14 @@ test "each calendar gets its own vote and no other, in either order" (
   }
 
   // After one has failed, a motion may be a second try, so she may be asked.
-  found = reading_of(meeting_of(notes)).filter(row => row.contains("Approved"))
+  found = reading_of(outline.with_members(notes)).filter(row => row.contains("Approved"))
   expected = rows.flatten()
   expect (notes, found.filter(row => not expected.has(row))) == (notes, [])
   if not notes.contains("Failed") { expect (notes, found) == (notes, expected) }
 }
 
 test "she's asked which calendar it was, and the one that she picks gets the vote" {
-  var meeting = meeting_of(
+  var meeting = outline.with_members(
     each(
       "Consent. {vote}",
       "Chen moved consent, Diaz seconded. Carried 5-0.",

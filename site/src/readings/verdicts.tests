@@ -2,7 +2,9 @@
 import ../rules/meeting { Meeting }
 import ../rules/review { Review }
 import ../rules/summary { next_agenda }
-import ./council { expect_decided, made_up, moved, outcomes }
+import ../testing/drawing { made_up }
+import ../testing/read_back { expect_decided, outcomes }
+import ../testing/sentences { moved }
 
 test "a motion to deny or to table isn't carried by words that say otherwise" {
   expect_decided(

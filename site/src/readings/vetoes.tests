@@ -1,11 +1,13 @@
 // An approval that's vetoed isn't published.
-import ../rules/meeting { Meeting, Ruling }
+import ../rules/meeting { Ruling }
 import ../rules/review { Review }
-import ./council { agenda, expect_decided, expect_outcomes, made_up, moved }
-import ./town { reading_of }
+import ../testing/agendas { short }
+import ../testing/drawing { made_up }
+import ../testing/read_back { expect_decided, expect_outcomes, reading_of }
+import ../testing/sentences { moved }
 
 test "a veto leaves the item unresolved, until the clerk records its outcome" {
-  var meeting = Meeting { agenda, notes: "{moved} Carried 4-1.\nMayor vetoed it." }
+  var meeting = short.meeting("{moved} Carried 4-1.\nMayor vetoed it.")
   review = Review(meeting)
   expect reading_of(meeting) == [] and review.questions.has(:no_outcome(4))
   expect review.carried_over().has(4)

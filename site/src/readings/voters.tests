@@ -1,22 +1,10 @@
 // Who was there and how each member voted, from the notes to the summary's rows.
 import ../rules/meeting { Meeting, Ruling }
 import ../rules/review { Review }
-import ../rules/summary { actions, attendance_lines, next_agenda, summary_text }
-import ./council { agenda, moved, top }
-
-pub fn meeting_of(notes: Str) -> Meeting { Meeting { agenda: "{top}\n{agenda}", notes } }
-
-// An item's outcome, count and voters, or else why it's unresolved.
-pub fn row_in(meeting: Meeting, number: Str) -> Text {
-  review = Review(meeting)
-  row = actions(review).first_where(row => row.number == number) else panic("no such item")
-  is_asked = review.questions.has(:no_outcome(row.item))
-  expect is_asked == (row.outcome == "Unresolved")
-  parts = [row.outcome, row.vote, row.voters, if is_asked { row.detail } else { "" }]
-  parts.filter(part => part != "").join(" | ")
-}
-
-pub fn row(notes: Str, number: Str) -> Text { row_in(meeting_of(notes), number) }
+import ../rules/summary { attendance_lines, next_agenda, summary_text }
+import ../testing/agendas { short, top, two_chens }
+import ../testing/read_back { row, row_in }
+import ../testing/sentences { moved, thin_meeting }
 
 test "a member who arrives late votes from then on" {
   notes = """
@@ -31,14 +19,14 @@ test "a member who arrives late votes from then on" {
   voters = "Ayes: Chen, Diaz, Moss. Noes: Ford. Abstained: Lind."
   expect row(notes, "3") == "Approved | 3–1–1 | {voters}"
 
-  review = Review(meeting_of(notes))
+  review = Review(short.with_members(notes))
   expect attendance_lines(review) == ["Present: Chen, Diaz, Ford, Lind, Moss (from 7:15)."]
   expect summary_text(review).contains("Chen / Diaz. Vote: 3–1–1.\n    {voters}\n")
   for moment in review.log {
     expect review.council.present_at(moment.place).size == if moment.place.line < 2 { 4 } else { 5 }
   }
 
-  expect summary_text(Review(Meeting { agenda: "Alder Creek Town Council\n{agenda}", notes }))
+  expect summary_text(Review(Meeting { agenda: "Alder Creek Town Council\n{short.text}", notes }))
     == """
       Alder Creek Town Council
       ACTION SUMMARY
@@ -98,22 +86,15 @@ test "in a bundle, a recusal or an abstention changes only its own item" {
       "Unresolved | It was pulled from the bundle, so the bundle's vote doesn't count for it."
     }
 
-  expect Review(meeting_of(notes)).questions.all(question => question is :no_outcome(_))
+  expect Review(short.with_members(notes)).questions.all(question => question is :no_outcome(_))
 }
-
-pub const thin_meeting = """
-  Absent: Moss.
-  Ford left 7:40.
-  Item 3. Lind recused. Chen moved approval, Diaz seconded. Carried 2-0.
-  Item 4. Chen moved approval, Diaz seconded. Carried 3-0.
-  """
 
 test "a vote with no quorum decides nothing" {
   expect row(thin_meeting, "3")
     == "Unresolved | Its vote had no quorum: 2 members counted toward a quorum of 3."
-  expect Review(meeting_of(thin_meeting)).carried_over().has(4)
+  expect Review(short.with_members(thin_meeting)).carried_over().has(4)
   expect row(thin_meeting, "4") == "Approved | 3–0 | Ayes: Chen, Diaz, Lind. Absent: Ford, Moss."
-  expect row_in(Meeting { agenda: "{top}\nQuorum: 4\n{agenda}", notes: thin_meeting }, "4")
+  expect row_in(Meeting { agenda: "{top}\nQuorum: 4\n{short.text}", notes: thin_meeting }, "4")
     == "Unresolved | Its vote had no quorum: 3 members counted toward a quorum of 4."
 }
 
@@ -159,7 +140,7 @@ test "a count's third figure may include those who couldn't vote" {
 }
 
 fn needing_four(notes: Str) -> Meeting {
-  Meeting { agenda: "{top}\n{agenda.replace("roof", "roof\nFour-fifths vote required.")}", notes }
+  Meeting { agenda: short.with_top().replace("roof", "roof\nFour-fifths vote required."), notes }
 }
 
 fn roof_after(notes: Str) -> Text { row_in(needing_four(notes), "3") }
@@ -190,7 +171,7 @@ test "an item that's carried over still needs its votes" {
 test "each item of a bundle is judged by itself" {
   recusal = each("", "Ford recused from 2b.\n")
   meeting = Meeting {
-    agenda: "{top}\n{agenda.replace("Bills", "Bills (two-thirds vote required)")}",
+    agenda: short.with_top().replace("Bills", "Bills (two-thirds vote required)"),
     notes: "Apologies from Moss.\n{recusal}Consent approved 4-0.",
   }
 
@@ -198,10 +179,6 @@ test "each item of a bundle is judged by itself" {
   expect row_in(meeting, "2a") == approved and row_in(meeting, "2c") == approved
   expect row_in(meeting, "2b")
     == if recusal == "" { approved } else { "Unresolved | It had 3 ayes and needs 4." }
-}
-
-pub fn two_chens(notes: Str) -> Meeting {
-  Meeting { agenda: "Members: Ana Chen, Bo Chen, Luis Diaz\n{agenda}", notes }
 }
 
 test "two members who share a surname go by their whole names" {
@@ -217,7 +194,8 @@ test "two members who share a surname go by their whole names" {
 }
 
 test "adjourning needs no quorum, and other votes aren't checked" {
-  var meeting = meeting_of("Present: Chen, Diaz.\nItem 5. Chen moved approval. Carried 2-0.")
+  var meeting =
+    short.with_members("Present: Chen, Diaz.\nItem 5. Chen moved approval. Carried 2-0.")
   meeting.agenda.add("\n5. Adjournment")
   expect row_in(meeting, "5") == "Approved | 2–0 | Ayes: Chen, Diaz. Absent: Ford, Lind, Moss."
   meeting.agenda.add(" rules")
@@ -229,7 +207,7 @@ test "adjourning needs no quorum, and other votes aren't checked" {
 }
 
 test "an outcome that she records stands, and names no voters" {
-  var meeting = meeting_of(thin_meeting)
+  var meeting = short.with_members(thin_meeting)
   for item in [4, 5] {
     review = Review(meeting)
     over = review.standing(item).outcome()
@@ -258,7 +236,7 @@ test "whatever follows a name is read the same after a hyphen as after a space" 
     "Consent approved, Ford~no on 2a.",
   )
 
-  listed = "{each(top, "")}\n{agenda}"
+  listed = "{each(top, "")}\n{short.text}"
   texts = ["-", " "].map(joint => {
     summary_text(Review(Meeting { agenda: listed, notes: told.replace("~", joint) }))
   })

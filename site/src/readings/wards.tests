@@ -2,19 +2,19 @@
 import ../rules/meeting { Meeting }
 import ../rules/review { Review }
 import ../rules/summary { actions }
-import ./council { agenda, top }
-import ./creek { expect_read }
-import ./voters { meeting_of }
+import ../testing/agendas { short, top }
+import ../testing/read_back { expect_read }
 
 test "a seconder's ward doesn't approve the item with that number" {
-  expect_read(meeting_of("Item 3.\nMoved by Chen, seconded by Diaz (Ward 2). Carried 5-0."), [
-    "3 Approved, Chen / Diaz, 5–0",
-  ])
+  expect_read(
+    short.with_members("Item 3.\nMoved by Chen, seconded by Diaz (Ward 2). Carried 5-0."),
+    ["3 Approved, Chen / Diaz, 5–0"],
+  )
 }
 
 test "brackets after their names are left out of the movers" {
   notes = "Item 3.\nDiaz (Ward 2) moved approval, Ford (Ward 1) seconded. Carried 5-0."
-  expect_read(meeting_of(notes), ["3 Approved, Diaz / Ford, 5–0"])
+  expect_read(short.with_members(notes), ["3 Approved, Diaz / Ford, 5–0"])
 }
 
 test "business in their brackets is still read, and is no part of a name" {
@@ -24,7 +24,7 @@ test "business in their brackets is still read, and is no part of a name" {
     ("Moved by Chen, seconded by Diaz (Dog Park Fence)", "4 Approved"),
   )
 
-  expect_read(meeting_of("Item 3. {told}. Carried."), ["{row}, Chen / Diaz"])
+  expect_read(short.with_members("Item 3. {told}. Carried."), ["{row}, Chen / Diaz"])
 }
 
 // "~" is a number that some item has.
@@ -68,14 +68,15 @@ test "the summary is the same with a remark on a mover or a seconder as without"
 
   notes = form.replace("<C>", "Chen{first}").replace("<D>", "Diaz{second}")
   plain = form.replace("<C>", "Chen").replace("<D>", "Diaz")
-  listed = "{if has_members { top } else { "" }}\n{agenda}"
+  listed = "{if has_members { top } else { "" }}\n{short.text}"
   expect (notes, actions(Review(Meeting { agenda: listed, notes })))
     == (notes, actions(Review(Meeting { agenda: listed, notes: plain })))
 }
 
 test "a ward's number names no item, wherever it is" {
   told = each("Complaints came from Ward #4", "Smith spoke for District 2a", "Ward No. 2b wrote")
-  expect_read(meeting_of("Item 3. {told}. Chen moved approval. Carried. Consent approved."), [
-    "2a Approved", "2b Approved", "2c Approved", "3 Approved, Chen",
-  ])
+  expect_read(
+    short.with_members("Item 3. {told}. Chen moved approval. Carried. Consent approved."),
+    ["2a Approved", "2b Approved", "2c Approved", "3 Approved, Chen"],
+  )
 }

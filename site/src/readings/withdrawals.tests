@@ -1,14 +1,14 @@
 // Only a motion that's withdrawn or ruled out of order leaves the floor.
 import ../rules/review { Review }
-import ./council { made_up, moved }
-import ./creek { expect_read }
-import ./town { reading_of }
-import ./voters { meeting_of }
+import ../testing/agendas { short }
+import ../testing/drawing { made_up }
+import ../testing/read_back { expect_read, reading_of }
+import ../testing/sentences { moved }
 
 const amended = "{moved} Ford moved to amend to cap the cost, Lind seconded."
 
 test "a withdrawn objection leaves the vote to the motion to table" {
-  meeting = meeting_of(
+  meeting = short.with_members(
     "{moved} Ford moved to table, Lind seconded. Chen withdrew her objection. Carried 5-0."
   )
 
@@ -24,15 +24,15 @@ test "a speaker, a bid or a second leaves the vote to the amendment" {
   )
 
   notes = "{amended} {told} Carried 3-2."
-  expect_read(meeting_of(notes), [])
-  expect_read(meeting_of("{notes} Main motion carried 4-1."), [
+  expect_read(short.with_members(notes), [])
+  expect_read(short.with_members("{notes} Main motion carried 4-1."), [
     "3 Approved as amended, Chen / Diaz, 4–1",
   ])
 }
 
 test "an amendment that's withdrawn leaves the vote to the main motion" {
   told = each("Ford withdrew his amendment.", "Amendment ruled out of order.", "Withdrawn.")
-  expect_read(meeting_of("{amended} {told} Carried 3-2."), ["3 Approved, Chen / Diaz, 3–2"])
+  expect_read(short.with_members("{amended} {told} Carried 3-2."), ["3 Approved, Chen / Diaz, 3–2"])
 }
 
 // Each meeting's sentences, and what it comes to.
@@ -87,7 +87,7 @@ test "withdrawing something that isn't a motion changes no outcome" (
     forms[picks[3] % forms.size].replace("~", thing),
   )
   notes = "Item 3. {sentences.join(if is_on_own_line { "\n" } else { " " })}"
-  expect (notes, reading_of(meeting_of(notes)).join("; ")) == (notes, rows)
+  expect (notes, reading_of(short.with_members(notes)).join("; ")) == (notes, rows)
 }
 
 test "nor does it withdraw the item that it's told under" {
@@ -101,12 +101,14 @@ test "nor does it withdraw the item that it's told under" {
     "Item 3. Ford raised an objection, then withdrew it.",
   )
 
-  expect_read(meeting_of("Item 4.\n{told}\nChen moved approval. Carried."), ["3 Approved, Chen"])
+  expect_read(short.with_members("Item 4.\n{told}\nChen moved approval. Carried."), [
+    "3 Approved, Chen",
+  ])
 }
 
 test "an item can still be withdrawn" {
   told = each("The applicant withdrew her request", "Roof withdrawn", "Staff withdrew the roof")
-  expect_read(meeting_of("{amended} {told}."), ["3 Withdrawn"])
+  expect_read(short.with_members("{amended} {told}."), ["3 Withdrawn"])
 }
 
 test "a motion leaves the floor however it's named" {
@@ -127,7 +129,7 @@ test "a motion leaves the floor however it's named" {
     "Ruled out of order.",
   )
 
-  expect_read(meeting_of("{amended} {told} Carried 3-2."), ["3 Approved, Chen / Diaz, 3–2"])
+  expect_read(short.with_members("{amended} {told} Carried 3-2."), ["3 Approved, Chen / Diaz, 3–2"])
 }
 
 test "an amendment stays on the floor when another motion or another item is withdrawn" {
@@ -138,9 +140,12 @@ test "an amendment stays on the floor when another motion or another item is wit
     "Apex withdrew.",
   )
 
-  expect_read(meeting_of("{amended} {told} Carried 3-2. Carried 4-1."), [
+  expect_read(short.with_members("{amended} {told} Carried 3-2. Carried 4-1."), [
     "3 Approved as amended, Chen / Diaz, 4–1",
   ])
 
-  expect_read(meeting_of("{amended} Chen withdrew her motion. Carried 3-2."), ["loose end?"; 2])
+  expect_read(
+    short.with_members("{amended} Chen withdrew her motion. Carried 3-2."),
+    ["loose end?"; 2],
+  )
 }

@@ -1,5 +1,5 @@
 // Ways to write a vote down, for the meetings that the tests draw.
-import ./town { reading }
+import ../testing/read_back { reading }
 
 // `tally` is what the summary should show. A whole wording has both a count and a verdict.
 pub data Worded { text: Text, tally: Text, is_whole: Bool = false }

@@ -1,12 +1,12 @@
 // A motion with no words approves, unless the notes show that it may have been for something else.
 import ../rules/review { Review }
-import ./creek { expect_read }
-import ./voters { meeting_of }
+import ../testing/agendas { short }
+import ../testing/read_back { expect_read }
 
 const so_moved = "So moved by Ford, seconded by Diaz. Carried 5-0."
 
 test "she's asked about a motion with no words, after a call for one to postpone" {
-  meeting = meeting_of("Item 3. The mayor asked for a motion to postpone. {so_moved}")
+  meeting = short.with_members("Item 3. The mayor asked for a motion to postpone. {so_moved}")
   expect_read(meeting, [])
   expect Review(meeting).questions.has(:no_outcome(4))
 }
@@ -18,25 +18,28 @@ test "it approves if nothing speaks against that but history, and so does one th
     "Item 3. Neighbors urged denial. Chen moved approval, Diaz seconded. Carried 5-0.",
   )
 
-  expect_read(meeting_of(notes), ["3 Approved, Chen / Diaz, 5–0"])
+  expect_read(short.with_members(notes), ["3 Approved, Chen / Diaz, 5–0"])
 }
 
 test "words after its verdict count only if they may be the motion's" {
   made = "Item 3. Moved by Chen, seconded by Diaz"
-  expect_read(meeting_of("{made}, and carried 4-1{each(" ", "\n")}that it be deferred."), [])
-  expect_read(meeting_of("{made}. Carried 4-1 (Ford wanted to postpone)."), [
+  expect_read(
+    short.with_members("{made}, and carried 4-1{each(" ", "\n")}that it be deferred."),
+    [],
+  )
+  expect_read(short.with_members("{made}. Carried 4-1 (Ford wanted to postpone)."), [
     "3 Approved, Chen / Diaz, 4–1",
   ])
 }
 
 test "talk before it was moved outlasts a vote on another motion, and later talk doesn't" {
   (made, lost) = ("Moved by Chen, seconded by Diaz.", "Ford moved to table. Failed 2-3.")
-  expect_read(meeting_of("Item 3. Staff urged denial. {made} {lost} Carried."), [])
-  expect_read(meeting_of("Item 3. {made} {lost} Carried."), ["3 Approved, Chen / Diaz"])
+  expect_read(short.with_members("Item 3. Staff urged denial. {made} {lost} Carried."), [])
+  expect_read(short.with_members("Item 3. {made} {lost} Carried."), ["3 Approved, Chen / Diaz"])
 }
 
 test "talk of a pulled item leaves the rest of the calendar approved" {
-  expect_read(meeting_of("Consent calendar. Diaz pulled 2c to postpone it. {so_moved}"), [
+  expect_read(short.with_members("Consent calendar. Diaz pulled 2c to postpone it. {so_moved}"), [
     "2a Approved, Ford / Diaz, 5–0",
     "2b Approved, Ford / Diaz, 5–0",
   ])
@@ -105,7 +108,7 @@ test "it approves just when the item's notes since its last vote have nothing ag
   }
 
   lost = "Lind moved approval, Ford seconded. Failed 2-3."
-  meeting = meeting_of("Item 4.{told(elsewhere)}\nItem 3.{told(earlier)}{lost}\n{last}")
+  meeting = short.with_members("Item 4.{told(elsewhere)}\nItem 3.{told(earlier)}{lost}\n{last}")
   is_doubted = since.any(talk => talk is :against(_))
   expect_read(meeting, if is_doubted { [] } else { ["3 Approved, Chen / Diaz, 5–0"] })
   expect Review(meeting).questions.has(:no_outcome(4)) == is_doubted

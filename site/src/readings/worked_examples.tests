@@ -3,9 +3,9 @@ import ../rules/floor { Place }
 import ../rules/meeting { Meeting }
 import ../rules/review { Review }
 import ../rules/summary { summary_text }
-import ./council { agenda, moved, top }
-import ./creek { attendance, expect_read }
-import ./voters { meeting_of, row, row_in }
+import ../testing/agendas { short, top }
+import ../testing/read_back { attendance_at, expect_read, row, row_in }
+import ../testing/sentences { moved }
 
 const example_notes = """
   All present.
@@ -53,7 +53,7 @@ const example_summary = """
 const unanimous = "Chen moved approval, Diaz seconded. Carried unanimously."
 
 test "README.md's example gives the summary that it shows" {
-  review = Review(meeting_of(example_notes))
+  review = Review(short.with_members(example_notes))
   expect summary_text(review) == example_summary
   expect review.questions == [:no_outcome(3), :no_outcome(4)]
 }
@@ -64,7 +64,7 @@ test "a member who steps out misses just the vote that's taken meanwhile" {
     ("Council members", "departed", "rejoined"),
   )
   meeting = Meeting {
-    agenda: "{top.replace("Members", label)}\n{agenda}",
+    agenda: "{top.replace("Members", label)}\n{short.text}",
     notes: """
       All present.
       Ford {left} 7:40.
@@ -74,7 +74,8 @@ test "a member who steps out misses just the vote that's taken meanwhile" {
       """,
   }
 
-  expect attendance(meeting) == "Present: Chen, Diaz, Ford (left 7:40, returned 7:55), Lind, Moss."
+  expect attendance_at(meeting)
+    == "Present: Chen, Diaz, Ford (left 7:40, returned 7:55), Lind, Moss."
   expect row_in(meeting, "3") == "Approved | 4–0 | Ayes: Chen, Diaz, Lind, Moss. Absent: Ford."
   expect row_in(meeting, "4") == "Approved | 5–0 | Ayes: Chen, Diaz, Ford, Lind, Moss."
 }
@@ -110,7 +111,7 @@ test "a recusal from consent is from both calendars" {
 }
 
 fn roof_needing(need: Str) -> Text {
-  var meeting = meeting_of("{moved} Carried 3-2.")
+  var meeting = short.with_members("{moved} Carried 3-2.")
   meeting.agenda = meeting.agenda.replace("Library roof", "Library roof ({need})")
   row_in(meeting, "3")
 }
@@ -129,11 +130,12 @@ test "an amendment still takes the vote once its mover withdraws his idea" {
 
 test "a motion with no words approves, though staff was against it" {
   notes = "Item 3. Staff was against it. So moved by Ford, seconded by Diaz. Carried 5-0."
-  expect_read(meeting_of(notes), ["3 Approved, Ford / Diaz, 5–0"])
+  expect_read(short.with_members(notes), ["3 Approved, Ford / Diaz, 5–0"])
 }
 
 test "a motion under STAFF REPORT isn't the item's until she pairs the two" {
-  var meeting = meeting_of("Item 3\nSTAFF REPORT\nChen moved approval, Diaz seconded. Carried 5-0.")
+  var meeting =
+    short.with_members("Item 3\nSTAFF REPORT\nChen moved approval, Diaz seconded. Carried 5-0.")
   expect_read(meeting, [" Approved, Chen / Diaz, 5–0", "not listed?"])
   review = Review(meeting)
   expect (review.items[6].title, review.unlisted[0].guess) == ("STAFF REPORT", 4)

@@ -1,22 +1,20 @@
 // A motion's words may be on a later line than its mover.
 import ../display/narration { lines_of }
-import ../rules/meeting { Meeting }
 import ../rules/review { Review }
 import ../rules/summary { actions, carried_business }
-import ./council { agenda, moved }
-import ./creek { expect_read }
-import ./town { reading_of }
-import ./voters { meeting_of }
+import ../testing/agendas { short }
+import ../testing/read_back { expect_read, reading_of }
+import ../testing/sentences { moved }
 
 fn under_mover(wording: Str) -> Text {
   "Item 3\nMoved by Chen, seconded by Diaz\nTHAT the roof be {wording}.\nCARRIED 5-0"
 }
 
 test "a motion takes its words from the line below its mover" {
-  expect_read(meeting_of(under_mover("refused")), ["3 Denied, Chen / Diaz, 5–0"])
-  expect_read(meeting_of(under_mover("approved")), ["3 Approved, Chen / Diaz, 5–0"])
+  expect_read(short.with_members(under_mover("refused")), ["3 Denied, Chen / Diaz, 5–0"])
+  expect_read(short.with_members(under_mover("approved")), ["3 Approved, Chen / Diaz, 5–0"])
 
-  meeting = meeting_of(under_mover("deferred to February 9"))
+  meeting = short.with_members(under_mover("deferred to February 9"))
   expect_read(meeting, ["3 Postponed, Chen / Diaz, 5–0"])
   expect actions(Review(meeting))[4].detail == "Moved THAT the roof be deferred to February 9."
   expect carried_business(Review(meeting))
@@ -24,13 +22,14 @@ test "a motion takes its words from the line below its mover" {
 }
 
 test "a motion that breaks off takes the next line" {
-  expect_read(meeting_of("Item 3. Chen moved to\npostpone the roof, Diaz seconded. Carried 5-0."), [
-    "3 Postponed, Chen / Diaz, 5–0",
-  ])
+  expect_read(
+    short.with_members("Item 3. Chen moved to\npostpone the roof, Diaz seconded. Carried 5-0."),
+    ["3 Postponed, Chen / Diaz, 5–0"],
+  )
 }
 
 test "a verb after the word Motion isn't a mover's name" {
-  expect_read(meeting_of("Item 3. Motion: Deny, Chen/Diaz. Carried 5-0."), [
+  expect_read(short.with_members("Item 3. Motion: Deny, Chen/Diaz. Carried 5-0."), [
     "3 Denied, Chen / Diaz, 5–0",
   ])
 }
@@ -73,7 +72,7 @@ test "a motion does what it says, wherever its lines are broken" (
   (opening, ending) = (openings[picks[1] % openings.size], endings[picks[2] % endings.size])
   (before, after) = (gaps[picks[3] % gaps.size], gaps[picks[4] % gaps.size])
   notes = "Item 3.\n{opening}{before}{cue}{after}{rest}{ending}"
-  review = Review(if has_members { meeting_of(notes) } else { Meeting { agenda, notes } })
+  review = Review(if has_members { short.with_members(notes) } else { short.meeting(notes) })
   (row, has_second) = (actions(review)[4], opening.lower_ascii().contains("diaz"))
   expect (notes, row.outcome, row.vote) == (notes, outcome, "4–1")
   expect row.movers.lower_ascii() == if has_second { "chen / diaz" } else { "chen" }
@@ -85,8 +84,8 @@ test "a motion of one word does what it does in a sentence" {
   verb = each("Deny", "REJECT", "Postpone", "Defer", "Table", "Refer", "Approve", "Cancel")
   told = each("Motion: {verb}, Chen/Diaz", "Moved - {verb}. Moved by Chen, seconded by Diaz")
   expect_read(
-    meeting_of("Item 3. {told}. Carried 5-0."),
-    reading_of(meeting_of("Item 3. Chen moved to {verb}, Diaz seconded. Carried 5-0.")),
+    short.with_members("Item 3. {told}. Carried 5-0."),
+    reading_of(short.with_members("Item 3. Chen moved to {verb}, Diaz seconded. Carried 5-0.")),
   )
 }
 
@@ -101,7 +100,7 @@ test "a decision or a request is read across a line break too" {
 
   [before, cue, after] = told.split('~').list() else panic("it has two gaps")
   notes = "{before}{each(" ", "\n")}{cue}{each(" ", "\n")}{after}"
-  expect (notes, reading_of(meeting_of(notes)).join("; ")) == (notes, rows)
+  expect (notes, reading_of(short.with_members(notes)).join("; ")) == (notes, rows)
 }
 
 test "a motion that has its words takes no more" {
@@ -111,6 +110,6 @@ test "a motion that has its words takes no more" {
     "Chen moved to approve that\nDiaz seconded\nCarried 5-0",
   )
 
-  expect_read(meeting_of("Item 3. {told}"), ["3 Approved, Chen / Diaz, 5–0"])
-  expect_read(meeting_of("Item 3. Chen moved to table that\nCarried"), ["3 Tabled, Chen"])
+  expect_read(short.with_members("Item 3. {told}"), ["3 Approved, Chen / Diaz, 5–0"])
+  expect_read(short.with_members("Item 3. Chen moved to table that\nCarried"), ["3 Tabled, Chen"])
 }

@@ -1,5 +1,5 @@
-import ../readings/council
 import ../sample { sample }
+import ../testing/agendas { short }
 import ./meeting { Meeting, Ruling }
 
 fn row(action: Action) -> Text {
@@ -124,7 +124,7 @@ test "a held item that its own motion postpones isn't said to be in a bundle" {
     Consent approved 5-0.
     Tree contract: Diaz moved to postpone, Lind seconded. Carried 3-2.
     """
-  rows = actions(Review(Meeting { agenda: council.agenda, notes })).map(action => row(action))
+  rows = actions(Review(short.meeting(notes))).map(action => row(action))
   expect rows[2..4]
     == ["Approved|In a bundle.||5–0", "Postponed|Moved to postpone.|Diaz / Lind|3–2"]
 }

@@ -1,15 +1,15 @@
-import ../readings/council
-import ../readings/creek
-import ../readings/town { reading_of }
 import ../rules/clerk_answers { Answer, Choice, Mark }
 import ../rules/floor { Place }
 import ../rules/outcome
+import ../testing/agendas { with_comment, short }
+import ../testing/read_back { expect_read, reading_of }
+import ../testing/sentences { moved, passed, roof }
 
 expect Change.all.map(change => change.form) == List.filled_by(current_form - 1, at => at + 2)
 
 fn marked_in_form_1(notes: Str, choice: Choice) -> Meeting {
   marks: List<Mark> = [Mark { place: Place { line: 0, clause: 0 }, choice }]
-  upgraded(Meeting { agenda: council.agenda, notes, marks })
+  upgraded(Meeting { agenda: short.text, notes, marks })
 }
 
 test "saying what a bundle's motion left out doesn't make the motion about that item" {
@@ -36,8 +36,7 @@ test "a saved answer about anything else is kept as it is" {
 }
 
 test "an answer that's given now isn't taken for a saved one" {
-  var meeting =
-    upgraded(Meeting { agenda: council.agenda, notes: "Kim moved a van with one pulled." })
+  var meeting = upgraded(short.meeting("Kim moved a van with one pulled."))
   meeting.mark(Place { line: 0, clause: 0 }, :aside)
   expect upgraded(meeting) == meeting
 }
@@ -77,9 +76,7 @@ test "a bullet that she said was pulled stands for its item" {
   expect reading_of(upgraded(meeting)) == ["1a Approved"]
 }
 
-fn with_members(notes: Str) -> Meeting {
-  Meeting { agenda: "{council.top}\n{council.agenda}", notes, form: 2 }
-}
+fn with_members(notes: Str) -> Meeting { Meeting { agenda: short.with_top(), notes, form: 2 } }
 
 test "her outcomes stand, though a Members line now changes what the notes give" {
   var meeting = with_members("Moss absent.\nRoof approved 5-0.\nFence approved 5-0.")
@@ -93,7 +90,7 @@ test "her outcomes stand, though a Members line now changes what the notes give"
 }
 
 test "an outcome that she was being asked about again is still asked about" {
-  var meeting = each(with_members(""), Meeting { agenda: council.agenda, form: 2 })
+  var meeting = each(with_members(""), Meeting { agenda: short.text, form: 2 })
   meeting.notes = "Roof denied 5-0."
   meeting.rule(Ruling {
     item_key: "library roof\n0",
@@ -132,8 +129,8 @@ test "her outcome stands, though a vote that the notes gave none by is now read"
     "Chen presided.\nPresent: Diaz, Ford, Lind, Moss.\nRoof approved 5-0.",
     "Chen (Chair), Diaz, Ford, Lind and Moss present.\nRoof approved 5-0.",
     "Moss absent.\nRoof approved 4-0-1.",
-    "{council.moved} Roll call: Chen-yes, Diaz-yes, Ford-no, Lind-yes, Moss-yes.",
-    "{council.moved} Carried by the following vote:\nAYES: Chen, Diaz, Ford",
+    "{moved} Roll call: Chen-yes, Diaz-yes, Ford-no, Lind-yes, Moss-yes.",
+    "{moved} Carried by the following vote:\nAYES: Chen, Diaz, Ford",
   )
 
   recorded = each(outcome.Outcome.approved, outcome.Outcome.tabled, outcome.Outcome.failed)
@@ -147,7 +144,7 @@ test "her outcome stands, though its vote now can't" {
 }
 
 test "she's asked about an approval that the notes contradict, and about notes that she changed" {
-  failed = "{council.moved} Failed by the following vote:\nNOES: Chen, Diaz, Ford"
+  failed = "{moved} Failed by the following vote:\nNOES: Chen, Diaz, Ford"
   expect roof_after(failed, :approved, none) == :unresolved(:notes_changed)
   changed = "Chen presided. Moss absent.\nRoof approved {each("4-0", "3-0-1")}."
   expect roof_after(changed, :not_reached, none) == :unresolved(:notes_changed)
@@ -169,24 +166,24 @@ fn fate_after(
   recorded: outcome.Outcome,
   over: outcome.Outcome?,
 ) -> review.Fate {
-  var meeting = Meeting { ..creek.with_members(notes), form: 4 }
+  var meeting = Meeting { ..with_comment.with_members(notes), form: 4 }
   item_key = Review(meeting).items[item].key
   meeting.rule(Ruling { item_key, outcome: recorded, note: "Hers", over, reading: 6 })
   Review(opened(meeting)).fates[item]
 }
 
-const lost_fence = "{creek.roof} Failed 2-2.\nABSENT: Moss\n\nDOG PARK FENCE\n{creek.passed}"
+const lost_fence = "{roof} Failed 2-2.\nABSENT: Moss\n\nDOG PARK FENCE\n{passed}"
 
 test "her outcome stands, though a heading, a list, a label or a formality is now read otherwise" {
   lists = "Ayes: Chen, Diaz\nNoes: Ford, Lind, Moss"
   (notes, item, over): (Text, Int, outcome.Outcome?) = each(
     (Text(lost_fence), 4, some(outcome.Outcome.approved)),
     (Text(lost_fence), 5, none),
-    ("Roll Call\nLibrary Roof\n{creek.passed}", 4, none),
-    ("{creek.roof}\n{lists}", 4, none),
-    ("{creek.roof} Chen moved to table.\n{lists}\nMain motion:\n{lists}\nFailed.", 4, none),
-    ("{creek.roof} Chen moved to table.\n{lists}\nCarried.", 4, some(outcome.Outcome.tabled)),
-    ("{creek.roof} Carried.\nAYES: COUNCILMEMBERS: Chen, Diaz, Ford", 4, none),
+    ("Roll Call\nLibrary Roof\n{passed}", 4, none),
+    ("{roof}\n{lists}", 4, none),
+    ("{roof} Chen moved to table.\n{lists}\nMain motion:\n{lists}\nFailed.", 4, none),
+    ("{roof} Chen moved to table.\n{lists}\nCarried.", 4, some(outcome.Outcome.tabled)),
+    ("{roof} Carried.\nAYES: COUNCILMEMBERS: Chen, Diaz, Ford", 4, none),
     (Text("Public comment.\nChen moved to refer it. Carried."), 1, some(outcome.Outcome.referred)),
   )
 
@@ -197,8 +194,8 @@ test "her outcome stands, though a heading, a list, a label or a formality is no
 test "she's still asked about an approval that such notes contradict, and about other changes" {
   expect fate_after(lost_fence, 4, :approved, :approved) == :unresolved(:notes_changed)
   changed = each(
-    "Absent: Moss.\nLibrary Roof\n{creek.passed}",
-    "{creek.roof} Carried.\nAyes: Chen, Diaz, Ford, Lind\nNoes: Moss",
+    "Absent: Moss.\nLibrary Roof\n{passed}",
+    "{roof} Carried.\nAyes: Chen, Diaz, Ford, Lind\nNoes: Moss",
     "Ford left.\nItem 4. Ford moved approval. Carried.",
   )
 
@@ -207,7 +204,7 @@ test "she's still asked about an approval that such notes contradict, and about 
 
 test "a motion that she paired or added under a lost heading stays so" {
   var meeting = Meeting {
-    ..creek.with_members("Absent: Moss\nLibrary Roof\n{creek.passed}"),
+    ..with_comment.with_members("Absent: Moss\nLibrary Roof\n{passed}"),
     form: 4,
   }
 
@@ -221,8 +218,8 @@ test "a motion that she paired or added under a lost heading stays so" {
 }
 
 test "her outcome for an unlisted motion follows it, now that its heading is its title" {
-  notes = "Absent: Moss\nSnowplow Rental:\n{creek.passed}"
-  var meeting = Meeting { ..creek.with_members(notes), form: 4 }
+  notes = "Absent: Moss\nSnowplow Rental:\n{passed}"
+  var meeting = Meeting { ..with_comment.with_members(notes), form: 4 }
   meeting.rule(Ruling {
     item_key: "\nMotion on line 3\n0",
     outcome: :tabled,
@@ -246,7 +243,7 @@ test "the outcome that she put over a false approval stands" {
     (Text("Item 3\nMoved by Chen, seconded by Diaz\nTHAT the roof be deferred.\nCARRIED"), 4),
     ("Item 3. Motion: Deny, Chen/Diaz. Carried 5-0.", 4),
     ("Item 3. The mayor asked for a motion to postpone. So moved by Ford. Carried.", 4),
-    ("{council.moved} Ford moved to table. Chen withdrew her objection. Carried 5-0.", 4),
+    ("{moved} Ford moved to table. Chen withdrew her objection. Carried 5-0.", 4),
     ("Pulled by Diaz: bills; tree contract.\n{consent} Carried.", 3),
     ("No items pulled except the tree contract.\n{consent} Carried.", 3),
     (
@@ -297,7 +294,7 @@ test "her word on whether an item was pulled stands, however the clause is now r
   place = Place { line: 0, clause }
   meeting.answers.push(Answer { place, item_key: "tree contract\n0", was_pulled })
   rows = ["2a Approved, Chen / Diaz"] + (if was_pulled { [] } else { ["2c Approved, Chen / Diaz"] })
-  creek.expect_read(upgraded(meeting), rows.map(row => Text(row)))
+  expect_read(upgraded(meeting), rows.map(row => Text(row)))
 }
 
 test "what she said of a motion's second line goes for the whole motion" {
@@ -308,7 +305,7 @@ test "what she said of a motion's second line goes for the whole motion" {
   )
 
   meeting.mark(Place { line: 1, clause: 0 }, choice)
-  creek.expect_read(upgraded(meeting), [row])
+  expect_read(upgraded(meeting), [row])
 }
 
 test "her outcome for an unlisted motion follows it, now that its words are its title" {

@@ -1,7 +1,7 @@
 import test_tabs { BrowserTab, css }
 import ../browsing { open_meeting, questions, stamps }
-import ../readings/council { agenda, top }
-import ../readings/voters { thin_meeting }
+import ../testing/agendas { short, top }
+import ../testing/sentences { thin_meeting }
 
 with test_tabs
 
@@ -9,7 +9,7 @@ fn reasons(tab: BrowserTab) -> List<Text> { tab.texts(css(".question > p")) }
 
 test "she's told why a vote can't stand, and the outcome that she records is kept" {
   set_time_limit(120s)
-  tab = open_meeting("{top}\n{agenda}", "{thin_meeting}\nConsent approved.")
+  tab = open_meeting(short.with_top(), "{thin_meeting}\nConsent approved.")
   reason = "Its vote had no quorum: 2 members counted toward a quorum of 3. Line 3"
   expect reasons(tab) == [reason]
   tab.click("Approved: 3 Library roof")

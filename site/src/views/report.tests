@@ -1,6 +1,7 @@
 import test_tabs { BrowserTab, css, open_tab }
 import ../browsing { choose, open_meeting }
-import ../readings/calendar { usual_agenda, usual_notes }
+import ../testing/agendas { without_fence }
+import ../testing/sentences { usual_notes }
 
 with test_tabs
 
@@ -111,7 +112,7 @@ const grouped_entries = """
 
 test "the checkbox gives the calendar one entry in the table, the copy and the download" {
   set_time_limit(120s)
-  tab = open_summary(usual_agenda, usual_notes)
+  tab = open_summary(without_fence.with_top(), usual_notes)
   expect not tab.is_checked(checkbox)
   expect tab.texts(css(".named b")) == ["1", "2a", "2b", "2c", "3"]
   (rows, before) = (table_text(tab), copied(tab))
@@ -126,7 +127,7 @@ test "the checkbox gives the calendar one entry in the table, the copy and the d
 test "the table and the copied text show the same entries, and nothing else changes" {
   set_time_limit(120s)
   tab = open_summary(
-    usual_agenda,
+    without_fence.with_top(),
     each(
       "Diaz pulled 2a. Chen moved the rest. Carried 5-0. 2a: Chen moved approval. Carried 5-0.",
       "Ford recused from 2b. Chen moved the consent calendar, Diaz seconded. Carried 5-0.",
@@ -144,7 +145,7 @@ test "the table and the copied text show the same entries, and nothing else chan
 
 test "each meeting keeps its own setting" {
   set_time_limit(120s)
-  tab = open_summary(usual_agenda, usual_notes)
+  tab = open_summary(without_fence.with_top(), usual_notes)
   at_first = copied(tab)
   tab.click(checkbox)
   tab.reload()
@@ -152,7 +153,7 @@ test "each meeting keeps its own setting" {
   expect tab.is_checked(checkbox) and table_text(tab) == grouped_entries
 
   choose(tab, "Meetings", "New meeting")
-  tab.type("Agenda", usual_agenda)
+  tab.type("Agenda", without_fence.with_top())
   tab.click("Summary")
   expect not tab.is_checked(checkbox) and tab.count(css(".listed")) == 0
 
@@ -191,7 +192,7 @@ test "with fewer than two consent items there's no checkbox, even if it had been
 
 test "a listed item's outcome can be changed, and it then has its own row" {
   set_time_limit(120s)
-  tab = open_summary(usual_agenda, usual_notes)
+  tab = open_summary(without_fence.with_top(), usual_notes)
   tab.click(checkbox)
   tab.click("2b Bills. Change its outcome")
   tab.click(css("label", text: "Tabled"))
@@ -203,7 +204,7 @@ test "a listed item's outcome can be changed, and it then has its own row" {
 
 test "the entry is printed, and its checkbox isn't" {
   set_time_limit(120s)
-  tab = open_summary(usual_agenda, usual_notes)
+  tab = open_summary(without_fence.with_top(), usual_notes)
   tab.click(checkbox)
   expect tab.screen().contains(checkbox)
   tab.set_printing(true)

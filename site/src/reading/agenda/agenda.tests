@@ -1,4 +1,4 @@
-import ../../readings/council { made_up, pick }
+import ../../testing/drawing { made_up, pick }
 
 // Each item's name, with a * if it's in the consent bundle and a ~ if it's routine.
 fn names(text: Str) -> List<Text> {

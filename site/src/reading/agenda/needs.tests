@@ -1,8 +1,8 @@
-import ../../readings/council { top }
-import ../../readings/town { reading_of }
 import ../../rules/meeting { Meeting }
 import ../../rules/review { Review }
 import ../../rules/summary { next_agenda }
+import ../../testing/agendas { top }
+import ../../testing/read_back { reading_of }
 import ../words/words { words_of }
 import ./agenda { read_agenda }
 

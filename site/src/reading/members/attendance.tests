@@ -1,14 +1,11 @@
 import test_tabs { css }
 import ../../browsing { open_meeting }
-import ../../readings/council { agenda, moved, top }
-import ../../readings/town { reading_of }
-import ../../readings/voters { thin_meeting }
 import ../../rules/meeting { Meeting }
 import ../../rules/review { Review }
-import ../../rules/summary { attendance_lines, summary_text }
-
-fn meeting_of(notes: Str) -> Meeting { Meeting { agenda: "{top}\n{agenda}", notes } }
-fn opening(notes: Str) -> Text { attendance_lines(Review(meeting_of(notes))).join(" ") }
+import ../../rules/summary { summary_text }
+import ../../testing/agendas { short }
+import ../../testing/read_back { attendance_in, reading_of }
+import ../../testing/sentences { moved, thin_meeting }
 
 const without_moss = "Present: Chen, Diaz, Ford, Lind. Absent: Moss."
 
@@ -32,11 +29,11 @@ test "there are many ways to be absent" {
     "Minutes approved 4-0 (Moss absent).",
   )
 
-  expect (notes, opening(notes)) == (notes, without_moss)
-  expect reading_of(meeting_of(notes))[0] == "1 Noted"
+  expect (notes, attendance_in(notes)) == (notes, without_moss)
+  expect reading_of(short.with_members(notes))[0] == "1 Noted"
 }
 
-test opening {
+test attendance_in {
   ""                                  => "Present: Chen, Diaz, Ford, Lind, Moss."
   "Clerk Okafor left. Ford returned." => "Present: Chen, Diaz, Ford, Lind, Moss."
   "Absent: Moss.\n7:15 Moss arrived." => "Present: Chen, Diaz, Ford, Lind, Moss (from 7:15)."
@@ -50,7 +47,7 @@ test opening {
 
 // How many members there are at each vote.
 fn at_votes(notes: Str) -> List<Int> {
-  review = Review(meeting_of(notes))
+  review = Review(short.with_members(notes))
   review.log.filter(it => it.is_vote()).map(it => Int(review.council.present_at(it.place).size))
 }
 
@@ -65,7 +62,7 @@ test at_votes {
 }
 
 test "recording attendance leaves the meeting on its item, and other items alone" {
-  expect reading_of(meeting_of("Item 3.\nMoss absent.\nChen moved approval. Carried."))
+  expect reading_of(short.with_members("Item 3.\nMoss absent.\nChen moved approval. Carried."))
     == ["1 Noted", "3 Approved, Chen"]
   parks = "Members: Chen, Park\n1. Attendance policy\n2. Parks\n3. Apologies\n4. Welcome/Roll Call"
   expect reading_of(Meeting { agenda: parks, notes: "Park sent apologies. Park arrived." })
@@ -74,22 +71,23 @@ test "recording attendance leaves the meeting on its item, and other items alone
 
 test "a member's coming or going doesn't part a motion from its second" {
   told = each("Moss arrived 7:15.", "Ford left the room.", "Ford recused from 2c.")
-  expect reading_of(meeting_of("Item 3. Chen moved approval. {told} Diaz seconded. Carried."))
-    == ["3 Approved, Chen / Diaz"]
-  expect reading_of(meeting_of("Item 3. Chen had an idea. {told} Diaz seconded. Carried."))
-    == reading_of(meeting_of("Item 3. Chen had an idea. Diaz seconded. Carried."))
+  expect reading_of(
+    short.with_members("Item 3. Chen moved approval. {told} Diaz seconded. Carried.")
+  ) == ["3 Approved, Chen / Diaz"]
+  expect reading_of(short.with_members("Item 3. Chen had an idea. {told} Diaz seconded. Carried."))
+    == reading_of(short.with_members("Item 3. Chen had an idea. Diaz seconded. Carried."))
 }
 
 test "without a Members line, attendance is only talk" {
   notes = "Absent: Moss."
-  expect reading_of(Meeting { agenda, notes }) == []
-  expect not summary_text(Review(Meeting { agenda, notes })).contains("Moss")
+  expect reading_of(short.meeting(notes)) == []
+  expect not summary_text(Review(short.meeting(notes))).contains("Moss")
 }
 
 test "the floor shows who's there, and the summary opens with it" with test_tabs {
   set_time_limit(120s)
   notes = "Present: Chen, Diaz.\nLong talk.\nMoss arrived 7:15.\n{moved}"
-  tab = open_meeting("{top}\n{agenda}", notes)
+  tab = open_meeting(short.with_top(), notes)
   tab.click("Long talk.")
   expect tab.texts(css(".room")) == ["No quorum: Chen, Diaz"]
   tab.click("Moss arrived")
@@ -103,7 +101,7 @@ test "the floor shows who's there, and the summary opens with it" with test_tabs
 
 test "the floor marks who's recused from the pending motion, and doesn't count him" with test_tabs {
   set_time_limit(120s)
-  tab = open_meeting("{top}\n{agenda}", thin_meeting)
+  tab = open_meeting(short.with_top(), thin_meeting)
   tab.click(css(".line .text", text: thin_meeting.lines()[2]))
   expect tab.texts(css(".room")) == ["No quorum: Chen, Diaz, Lind (recused)"]
   tab.click(css(".line .text", text: thin_meeting.lines()[3]))

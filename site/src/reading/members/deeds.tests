@@ -1,4 +1,4 @@
-import ../../readings/council { top }
+import ../../testing/agendas { top }
 import ../agenda/agenda { read_agenda }
 
 fn scan(clause: Str) -> Scan {

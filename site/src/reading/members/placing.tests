@@ -1,17 +1,17 @@
-import ../../readings/council { moved, top }
-import ../../readings/town { reading_of }
-import ../../rules/meeting { Meeting }
+import ../../testing/agendas { short }
+import ../../testing/read_back { reading_of }
+import ../../testing/sentences { moved }
 import ../agenda/agenda { read_agenda }
 import ../pairing/minutes { follow }
 
 fn placed(notes: Str) -> List<Placed> {
-  read = read_agenda("{top}\n{council.agenda}")
+  read = read_agenda(short.with_top())
   follow(read.items, notes, [], [], read.heading, read.roster).deeds
 }
 
 // The items of the first recusal.
 fn recusal(notes: Str) -> Text {
-  items = read_agenda(council.agenda).items
+  items = read_agenda(short.text).items
   found = placed(notes).first_where(it => it.deed.act == :recused) else return "no recusal"
   if found.is_lost { return "lost" }
   found.items.map(item => items.get(item)?.number else "unlisted").join(" ")
@@ -58,9 +58,8 @@ test "a recusal neither takes its item up nor singles it out" {
     ("Item 3.\n", ".\nChen moved approval. Carried 5-0."),
   )
 
-  with_it =
-    reading_of(Meeting { agenda: "{top}\n{council.agenda}", notes: "{before}{recusal}{after}" })
-  without = reading_of(Meeting { agenda: council.agenda, notes: "{before}{after}" })
+  with_it = reading_of(short.with_members("{before}{recusal}{after}"))
+  without = reading_of(short.meeting("{before}{after}"))
   expect with_it.map(row => Text(row.cut(',').0)) == without.map(row => Text(row.cut(',').0))
 }
 
@@ -75,13 +74,13 @@ test "what's said beside a member's doings still keeps an item out of a bundle" 
   )
 
   notes = "Consent calendar. {told}.\nConsent approved."
-  rows = reading_of(Meeting { agenda: "{top}\n{council.agenda}", notes })
+  rows = reading_of(short.with_members(notes))
   expect (notes, rows.any(row => row.starts_with("2b Approved"))) == (notes, false)
 }
 
 // Which of the votes Ford's is told with, counting from 1.
 fn vote(notes: Str) -> Int? {
-  read = read_agenda("{top}\n{council.agenda}")
+  read = read_agenda(short.with_top())
   minutes = follow(read.items, "{moved}\n{notes}", [], [], read.heading, read.roster)
   ballot = try minutes.deeds.last_where(it => it.deed.who == :member(2))
   1 + (try minutes.floor.log.filter(it => it.is_vote()).find_where(it => it.place == ballot.vote))

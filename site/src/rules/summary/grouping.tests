@@ -1,5 +1,5 @@
-import ../../readings/calendar { outline, usual_agenda, usual_notes }
-import ../../readings/council { top }
+import ../../testing/agendas { top, without_fence }
+import ../../testing/sentences { usual_notes }
 import ../meeting { Meeting, Ruling }
 
 const voters = "    Ayes: Chen, Diaz, Ford, Lind. Absent: Moss.\n"
@@ -10,17 +10,17 @@ fn grouped(text: Str, notes: Str) -> Text {
 }
 
 test "the calendar's entry takes the place of its items' rows" {
-  text = summary_text(Review(Meeting { agenda: usual_agenda, notes: usual_notes }))
+  text = summary_text(Review(without_fence.with_members(usual_notes)))
   rows = ["2a Minutes", "2b Bills", "2c Tree contract"]
     .map(name => "{name}: Approved\n    In a bundle. Chen / Diaz. Vote: 4–0.\n{voters}")
     .join("\n")
   entry = "2 Consent calendar: Approved\n    Chen / Diaz. Vote: 4–0.\n{voters}{list}"
   expect text.contains("\n1 Roll call: Noted\n\n{rows}\n3 Library roof: Approved\n")
-  expect grouped(usual_agenda, usual_notes) == text.replace(rows, entry)
+  expect grouped(without_fence.with_top(), usual_notes) == text.replace(rows, entry)
 }
 
 test "with no Members line, the entry has no voters" {
-  expect grouped("Alder Creek Town Council\n{outline}", usual_notes)
+  expect grouped("Alder Creek Town Council\n{without_fence.text}", usual_notes)
     .contains("\n\n2 Consent calendar: Approved\n    Chen / Diaz. Vote: 4–0.\n{list}\n3 Library")
 }
 
@@ -28,12 +28,12 @@ test "a postponed calendar has one entry, and its items are carried over one by 
   postponed =
     usual_notes.replace("Chen moved approval", "Chen moved to postpone the consent calendar")
   facts = "    Moved to postpone the consent calendar. Chen / Diaz. Vote: 4–0.\n"
-  text = grouped(usual_agenda, postponed)
+  text = grouped(without_fence.with_top(), postponed)
   expect text.contains("\n\n2 Consent calendar: Postponed\n{facts}{voters}{list}\n3 Library")
   expect text.ends_with(
     "CARRIED OVER\n- Minutes: Postponed\n- Bills: Postponed\n- Tree contract: Postponed\n"
   )
-  next = next_agenda(Review(Meeting { agenda: usual_agenda, notes: postponed }))
+  next = next_agenda(Review(without_fence.with_members(postponed)))
   expect ["3.1. Minutes\n", "3.2. Bills\n", "3.3. Tree contract\n"].all(it => next.contains(it))
 }
 
@@ -103,7 +103,7 @@ fn brief(entry: Action) -> Text {
 const passes = ", Diaz seconded. Carried 5-0."
 
 fn shown_for(notes: Str) -> Text {
-  shown(Meeting { agenda: usual_agenda, notes: notes.replace("~", passes) })
+  shown(without_fence.with_members(notes.replace("~", passes)))
 }
 
 test "an item that was pulled keeps its row, whatever becomes of it" {
@@ -137,7 +137,7 @@ test "an item that's in doubt, or that another vote decided, keeps its row" {
   expect shown_for("Chen moved the consent calendar~ {again}")
     == "2 Approved 5–0 (2a); 2b Postponed 5–0; 2c Postponed 5–0"
   expect shown(Meeting {
-    agenda: usual_agenda.replace("Bills", "Bills (needs 5 votes)"),
+    agenda: without_fence.with_top().replace("Bills", "Bills (needs 5 votes)"),
     notes: usual_notes,
   }) == "2 Approved 4–0 (2a 2c); 2b Unresolved"
 }
@@ -155,13 +155,13 @@ test "with no vote, the entry has what most of the items share" {
   expect shown_for("") == "2 Unresolved (2a 2b 2c)"
   expect shown_for("Consent calendar not reached.") == "2 Not reached (2a 2b 2c)"
   expect shown_for("Chen moved 2a~") == "2 Unresolved (2b 2c); 2a Approved 5–0"
-  longer = usual_agenda.replace("3. Library", "   d. Dog tags\n   e. Rents\n3. Library")
+  longer = without_fence.with_top().replace("3. Library", "   d. Dog tags\n   e. Rents\n3. Library")
   expect shown(Meeting { agenda: longer, notes: "Chen moved to postpone 2a and 2b. Carried." })
     == "2 Unresolved (2c 2d 2e); 2a Postponed; 2b Postponed"
 }
 
 fn recorded(notes: Str, items: [Int], outcome: outcome.Outcome) -> Text {
-  var meeting = Meeting { agenda: usual_agenda, notes }
+  var meeting = without_fence.with_members(notes)
   review = Review(meeting)
   for item in items {
     over = review.standing(item).outcome()
@@ -180,7 +180,7 @@ test "an outcome that the clerk records never joins the calendar's vote" {
 
 test "an amendment to the calendar's motion stays in its entry" {
   amended = "Consent calendar. Chen moved approval. Ford moved to amend to correct the date."
-  expect grouped(outline, "{amended} Carried. Main motion carried 5-0.").contains(
+  expect grouped(without_fence.text, "{amended} Carried. Main motion carried 5-0.").contains(
     "2 Consent calendar: Approved\n    Amendment: to correct the date. Chen. Vote: 5–0.\n"
   )
 }
