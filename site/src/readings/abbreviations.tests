@@ -3,14 +3,14 @@ import ../rules/floor { Place }
 import ../rules/meeting
 import ../testing/agendas { long }
 import ../testing/drawing { made_up }
-import ../testing/read_back { carried_over, expect_reading, reading, reading_of }
+import ../testing/read_back { carried_over, expect_read, reading_of }
 import ../testing/sentences { carried }
 
 const all_but_trees: List<Text> = ["3a Approved, 5–0", "3b Approved, 5–0"]
 
 test "an item that an abbreviation leaves out isn't approved" {
   notes = each("Consent approved excl. 3c, 5-0.", "Consent approved, not incl. 3c, 5-0.")
-  expect_reading(notes, all_but_trees)
+  expect_read(long.meeting(notes), all_but_trees)
   expect carried_over(long.meeting(notes)).has("3c")
 }
 
@@ -34,9 +34,9 @@ test "notes come to the same with a word cut short as with it spelled out" {
     ("Chen moved to approve 3a-3c ", ", Diaz seconded. Carried 5-0."),
   )
 
-  spelled_out = reading("{before}{full} {item}{after}")
+  spelled_out = reading_of(long.meeting("{before}{full} {item}{after}"))
   expect spelled_out[0].starts_with("3a Approved") and not spelled_out.join("").contains("3c")
-  expect_reading("{before}{short} {item}{after}", spelled_out)
+  expect_read(long.meeting("{before}{short} {item}{after}"), spelled_out)
 }
 
 test "an abbreviation that no list has never approves the item after it" (letters: List<u8>) {
@@ -54,11 +54,14 @@ test "an abbreviation that no list has never approves the item after it" (letter
 }
 
 test "an abbreviation may follow its item, or keep it in" {
-  expect_reading(
-    each("3c excl. Consent approved 5-0.", "Consent approved 5-0, 3c excl."),
+  expect_read(
+    long.meeting(each("3c excl. Consent approved 5-0.", "Consent approved 5-0, 3c excl.")),
     all_but_trees,
   )
-  expect_reading("Consent approved, incl. 3c, 5-0.", all_but_trees + ["3c Approved, 5–0"])
+  expect_read(
+    long.meeting("Consent approved, incl. 3c, 5-0."),
+    all_but_trees + ["3c Approved, 5–0"],
+  )
 }
 
 test "a short word can still end a sentence" {
@@ -68,8 +71,8 @@ test "a short word can still end a sentence" {
     "Consent approved 5-0.\nBid from Apex Inc. 3c approved 4-1.",
   )
 
-  expect_reading(notes, all_but_trees + ["3c Approved, 4–1"])
-  expect_reading("Tabled roof. 3c approved 4-1.", ["3c Approved, 4–1", "4 Tabled"])
+  expect_read(long.meeting(notes), all_but_trees + ["3c Approved, 4–1"])
+  expect_read(long.meeting("Tabled roof. 3c approved 4-1."), ["3c Approved, 4–1", "4 Tabled"])
 }
 
 test "an answer that was saved about a later part of the line still finds it" {

@@ -4,7 +4,7 @@ import ../rules/meeting { Meeting }
 import ../rules/review { Review }
 import ../testing/agendas { long }
 import ../testing/drawing { made_up, pick }
-import ../testing/read_back { carried_over, expect_reading, reading, reading_of }
+import ../testing/read_back { carried_over, expect_read, reading_of }
 import ../testing/sentences { approved, carried, vote }
 
 test "approving the agenda with a change approves the agenda alone" {
@@ -14,13 +14,13 @@ test "approving the agenda with a change approves the agenda alone" {
     "Approval of the agenda\nItem 5 was removed at staff request.\n{vote}",
   )
 
-  expect_reading(notes, [approved("2")])
+  expect_read(long.meeting(notes), [approved("2")])
   expect carried_over(long.meeting(notes)).has("5")
 }
 
 test "an item that was moved up is decided by its own motion" {
   own = "Item 5. Ford moved approval, Lind seconded. Failed 2-3."
-  expect_reading("Item 2. {carried("to approve with item 5 moved up")}\n{own}", [
+  expect_read(long.meeting("Item 2. {carried("to approve with item 5 moved up")}\n{own}"), [
     approved("2"),
     "5 Motion failed, Ford / Lind, 2–3",
   ])
@@ -31,7 +31,7 @@ fn each_change(item: Str) -> Text {
 }
 
 fn expect_agenda_alone(notes: Str) {
-  rows = reading(notes).filter(row => row is not "5 Postponed" | "5 Withdrawn")
+  rows = reading_of(long.meeting(notes)).filter(row => row is not "5 Postponed" | "5 Withdrawn")
   expect (notes, rows) == (notes, [approved("2")])
 }
 
@@ -122,8 +122,8 @@ test "the meeting can leave the agenda with no vote on it" {
     "Item 5: {carried("to approve, with the gate moved up")}",
   )
 
-  expect_reading("Item 2.\n{notes}", [approved("5")])
-  expect_reading("Item 2.\n{carried("to approve consent except 3c")}", [
+  expect_read(long.meeting("Item 2.\n{notes}"), [approved("5")])
+  expect_read(long.meeting("Item 2.\n{carried("to approve consent except 3c")}"), [
     approved("3a"), approved("3b"),
   ])
 }
@@ -144,7 +144,9 @@ test "she's asked about a consent item that the agenda's approval moves, however
     "Agenda approved with {change}, 4-1 (Chen/Diaz)",
   )
 
-  expect_reading("{notes}\n{calendar}", [approved("2"), bundled("3a"), bundled("3b"), "3c pulled?"])
+  expect_read(long.meeting("{notes}\n{calendar}"), [
+    approved("2"), bundled("3a"), bundled("3b"), "3c pulled?",
+  ])
 }
 
 test "and about one that's moved by a motion, or just after the agenda's vote" {
@@ -160,15 +162,18 @@ test "and about one that's moved by a motion, or just after the agenda's vote" {
     "Item 2. {vote} {each("", "Item 4.")} Ford moved to hear the tree contract last. Carried.",
   )
 
-  expect_reading("{notes}\n{calendar}", [approved("2"), bundled("3a"), bundled("3b"), "3c pulled?"])
+  expect_read(long.meeting("{notes}\n{calendar}"), [
+    approved("2"), bundled("3a"), bundled("3b"), "3c pulled?",
+  ])
 }
 
 test "an item whose title looks like a mover's name can be moved too" {
-  expect_reading("Item 2. Bills moved to {each("new business", "February")}.\n{vote}\n{calendar}", [
-    approved("2"), bundled("3a"), bundled("3c"), "3b pulled?",
-  ])
+  expect_read(
+    long.meeting("Item 2. Bills moved to {each("new business", "February")}.\n{vote}\n{calendar}"),
+    [approved("2"), bundled("3a"), bundled("3c"), "3b pulled?"],
+  )
 
-  expect_reading("Item 2. Bills moved approval. Carried.\n{calendar}", [
+  expect_read(long.meeting("Item 2. Bills moved approval. Carried.\n{calendar}"), [
     "2 Approved, Bills", bundled("3a"), bundled("3b"), bundled("3c"),
   ])
 }
@@ -192,7 +197,7 @@ test "whatever is said of a consent item under the agenda, the calendar doesn't 
 test "her answer about it counts, and its own vote needs none" {
   notes = "Item 2. Tree contract moved to new business.\n{vote}\n{calendar}"
   others: List<Text> = [approved("2"), bundled("3a"), bundled("3b")]
-  expect_reading("{notes}\nTree contract: {vote}", others + [approved("3c")])
+  expect_read(long.meeting("{notes}\nTree contract: {vote}"), others + [approved("3c")])
 
   review = Review(long.meeting(notes))
   [place] = review.places_singling_out(long.position("3c")) else panic("it's singled out once")
@@ -210,14 +215,14 @@ test "a change that names no consent item leaves the calendar whole" {
     "Item 2. {vote}\nItem 4. Diaz asked to add bills to the next agenda.",
   )
 
-  expect_reading("{notes}\n{calendar}", [
+  expect_read(long.meeting("{notes}\n{calendar}"), [
     approved("2"), bundled("3a"), bundled("3b"), bundled("3c"),
   ])
 }
 
 test "the calendar's heading singles out nothing, even if the agenda has had no vote" {
   notes = "Item 2.\nConsent calendar: minutes, bills, tree contract.\n{calendar}"
-  expect_reading(notes, [bundled("3a"), bundled("3b"), bundled("3c")])
+  expect_read(long.meeting(notes), [bundled("3a"), bundled("3b"), bundled("3c")])
 }
 
 test "a change to one item doesn't single out another that shares a word with it" {

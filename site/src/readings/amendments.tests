@@ -6,23 +6,25 @@ import ../rules/review { Review }
 import ../rules/summary { actions }
 import ../testing/agendas { short }
 import ../testing/drawing { made_up, pick }
-import ../testing/read_back { brief, decided, expect_decided, reading_of }
+import ../testing/read_back { brief, expect_read, reading_of }
 import ../testing/sentences { moved }
 
 test "an amendment to the main motion isn't the main motion" {
   amended = "{moved} Ford moved to amend, Lind seconded. Amendment to the main motion"
-  expect_decided("{amended} failed 2-3. Main motion carried 4-1.", ["3 Approved, Chen / Diaz, 4–1"])
-  expect_decided("{amended} carried 3-2. Main motion failed 2-3.", [
+  expect_read(short.meeting("{amended} failed 2-3. Main motion carried 4-1."), [
+    "3 Approved, Chen / Diaz, 4–1",
+  ])
+  expect_read(short.meeting("{amended} carried 3-2. Main motion failed 2-3."), [
     "3 Motion failed, Chen / Diaz, 2–3",
   ])
 }
 
 test "a motion that's amended has yet to be voted on" {
   amended = "{moved} Motion amended to cap the cost, 3-2."
-  expect_decided(amended, [])
+  expect_read(short.meeting(amended), [])
 
   notes = "{amended} Motion as amended carried 5-0."
-  expect_decided(notes, ["3 Approved as amended, Chen / Diaz, 5–0"])
+  expect_read(short.meeting(notes), ["3 Approved as amended, Chen / Diaz, 5–0"])
   expect actions(Review(short.meeting(notes)))[4].detail
     == "Moved approval. Amendment: to cap the cost."
 }
@@ -63,9 +65,9 @@ test "the outcome and the count are the main motion's own, whatever became of it
   motion = each("Main motion", "Motion")
   approved = if is_amended { "Approved as amended" } else { "Approved" }
 
-  expect_decided(notes, [])
-  expect_decided("{notes} {motion} carried 4-1.", ["3 {approved}, Chen / Diaz, 4–1"])
-  expect_decided("{notes} {motion} failed 1-4.", ["3 Motion failed, Chen / Diaz, 1–4"])
+  expect_read(short.meeting(notes), [])
+  expect_read(short.meeting("{notes} {motion} carried 4-1."), ["3 {approved}, Chen / Diaz, 4–1"])
+  expect_read(short.meeting("{notes} {motion} failed 1-4."), ["3 Motion failed, Chen / Diaz, 1–4"])
 }
 
 test "a vote on what has been amended is on the main motion" {
@@ -77,23 +79,23 @@ test "a vote on what has been amended is on the main motion" {
     "Motion amended and carried 5-0.",
   )
 
-  expect_decided("{moved} {vote}", ["3 Approved, Chen / Diaz, 5–0"])
-  expect_decided("Minutes amended, approved 5-0.", ["2a Approved, 5–0"])
+  expect_read(short.meeting("{moved} {vote}"), ["3 Approved, Chen / Diaz, 5–0"])
+  expect_read(short.meeting("Minutes amended, approved 5-0."), ["2a Approved, 5–0"])
 }
 
 test "a motion to table what has been amended only tables it" {
   notes = "{moved} Ford moved to table the motion as amended, carried 3-2."
-  expect_decided(notes, ["3 Tabled, Ford, 3–2"])
+  expect_read(short.meeting(notes), ["3 Tabled, Ford, 3–2"])
 }
 
 test "an amendment that gives only its mover isn't taken for the mover of what came before" {
   before = each("Item 3. Motion to approve.", "{moved} Ford moved to table. Failed 2-3.")
-  expect_decided("{before} Amendment by Lind. Carried 3-2.", [])
+  expect_read(short.meeting("{before} Amendment by Lind. Carried 3-2."), [])
 }
 
 test "a substitute motion to deny doesn't end in an approval" {
   substitute = "Ford moved a substitute motion to deny. Carried 3-2."
-  expect_decided("{moved} {substitute} Main motion as amended carried 3-2.", [])
+  expect_read(short.meeting("{moved} {substitute} Main motion as amended carried 3-2."), [])
 }
 
 test "once an amendment has turned a motion around, its first aim isn't the outcome" {
@@ -115,8 +117,13 @@ test "once an amendment has turned a motion around, its first aim isn't the outc
   )
 
   notes = "Item 3. Chen moved to {first}. {amendment}"
-  expect_decided("{notes} Carried 3-2. {each("Main motion", "Motion as amended")} carried 5-0.", [])
-  expect_decided("{notes} Failed 2-3. Main motion carried 5-0.", ["3 {outcome}, Chen, 5–0"])
+  expect_read(
+    short.meeting("{notes} Carried 3-2. {each("Main motion", "Motion as amended")} carried 5-0."),
+    [],
+  )
+  expect_read(short.meeting("{notes} Failed 2-3. Main motion carried 5-0."), [
+    "3 {outcome}, Chen, 5–0",
+  ])
 }
 
 test "an amendment that only changes a detail leaves the motion's aim" {
@@ -127,7 +134,7 @@ test "an amendment that only changes a detail leaves the motion's aim" {
     "add shelving",
     "drop it to $40,000",
   )
-  expect_decided("{moved} Ford moved to amend to {detail}. Carried 3-2. Carried 5-0.", [
+  expect_read(short.meeting("{moved} Ford moved to amend to {detail}. Carried 3-2. Carried 5-0."), [
     "3 Approved as amended, Chen / Diaz, 5–0",
   ])
 }
@@ -142,7 +149,7 @@ test "a vote on what was put after the main motion doesn't pass it" {
     "Ford moved to amend. Lind moved to table. Carried 4-1. Kim moved to take item 3 from the table. Carried 5-0. Carried 3-2.",
   )
 
-  expect_decided("{moved} {notes}", [])
+  expect_read(short.meeting("{moved} {notes}"), [])
 }
 
 test "whatever is put after it, the main motion needs its own vote and gets its own count" (
@@ -161,9 +168,9 @@ test "whatever is put after it, the main motion needs its own vote and gets its 
   )
 
   approved = if is_amendment { "Approved as amended" } else { "Approved" }
-  expect_decided("{moved} {between}", [])
-  expect_decided("{moved} {between} Carried 6-1.", ["3 {approved}, Chen / Diaz, 6–1"])
-  expect_decided("{moved} {between} Failed 1-6.", ["3 Motion failed, Chen / Diaz, 1–6"])
+  expect_read(short.meeting("{moved} {between}"), [])
+  expect_read(short.meeting("{moved} {between} Carried 6-1."), ["3 {approved}, Chen / Diaz, 6–1"])
+  expect_read(short.meeting("{moved} {between} Failed 1-6."), ["3 Motion failed, Chen / Diaz, 1–6"])
 }
 
 test "talk that has no vote of its own leaves the main motion its vote" {
@@ -175,17 +182,19 @@ test "talk that has no vote of its own leaves the main motion its vote" {
     "Talk of the design proposed by Apex.",
     "Chen moved to approve the original motion without changes.",
   )
-  expect_decided("{moved} {talk} Carried 4-1.", ["3 Approved, Chen / Diaz, 4–1"])
+  expect_read(short.meeting("{moved} {talk} Carried 4-1."), ["3 Approved, Chen / Diaz, 4–1"])
   request = each("Ford called the question.", "Ford asked to table.")
-  expect_decided("{moved} {request} Main motion carried 4-1.", ["3 Approved, Chen / Diaz, 4–1"])
+  expect_read(short.meeting("{moved} {request} Main motion carried 4-1."), [
+    "3 Approved, Chen / Diaz, 4–1",
+  ])
 }
 
 test "a mover and seconder with words of their own make an amendment" {
   notes = "{moved} Ford/Lind ten-year warranty. 3-2"
-  expect_decided(notes, [])
+  expect_read(short.meeting(notes), [])
 
   passed = "{notes}{each(" ", ". ", "\n")}Main motion as amended carried 5-0."
-  expect_decided(passed, ["3 Approved as amended, Chen / Diaz, 5–0"])
+  expect_read(short.meeting(passed), ["3 Approved as amended, Chen / Diaz, 5–0"])
 }
 
 test "wherever its two names stand, an amendment's vote isn't the main motion's" (
@@ -203,18 +212,20 @@ test "wherever its two names stand, an amendment's vote isn't the main motion's"
   )
 
   notes = "{put}{pick([". 3-2.", ", 3-2.", ", carried 3-2.", "\nCarried 3-2."], which / 5)}"
-  expect_decided(notes, [])
-  expect_decided("{notes} Main motion carried 5-0.", ["3 Approved as amended, Chen / Diaz, 5–0"])
-  expect_decided("{notes} Failed 1-4.", ["3 Motion failed, Chen / Diaz, 1–4"])
+  expect_read(short.meeting(notes), [])
+  expect_read(short.meeting("{notes} Main motion carried 5-0."), [
+    "3 Approved as amended, Chen / Diaz, 5–0",
+  ])
+  expect_read(short.meeting("{notes} Failed 1-4."), ["3 Motion failed, Chen / Diaz, 1–4"])
 }
 
 test "two names and their words are read as any other motion is" {
   before = each("Item 3.", moved, "Item 3. Chen moved approval, Diaz seconded,")
   wording = each("approval", "table it", "deny", "roof warranty", "stop sign at Elm")
   vote = each(". Carried 3-2.", ", failed 2-3.")
-  expect_decided(
-    "{before} Ford/Lind {wording}{vote}",
-    decided("{before} Ford moved {wording}, Lind seconded{vote}"),
+  expect_read(
+    short.meeting("{before} Ford/Lind {wording}{vote}"),
+    reading_of(short.meeting("{before} Ford moved {wording}, Lind seconded{vote}")),
   )
 }
 
@@ -229,9 +240,9 @@ test "two names that move nothing leave the main motion its vote" {
     "Library roof (Chen/Diaz).",
   )
 
-  expect_decided("{moved} {talk} Carried 3-2.", ["3 Approved, Chen / Diaz, 3–2"])
+  expect_read(short.meeting("{moved} {talk} Carried 3-2."), ["3 Approved, Chen / Diaz, 3–2"])
   vote = each("Carried 3-2, Ford/Lind unconvinced.", "After debate, carried 3-2 (Chen/Diaz).")
-  expect_decided("{moved} {vote}", ["3 Approved, Chen / Diaz, 3–2"])
+  expect_read(short.meeting("{moved} {vote}"), ["3 Approved, Chen / Diaz, 3–2"])
 }
 
 test "a title with a slash in it names no mover" {
@@ -242,7 +253,7 @@ test "a title with a slash in it names no mover" {
 
 test "a main motion that's voted on twice leaves its item for the clerk" {
   notes = "{moved} Ford: ten-year warranty. Carried 3-2.\nMain motion failed 2-3."
-  expect_decided(notes, [])
+  expect_read(short.meeting(notes), [])
   expect Review(short.meeting(notes)).questions.has(:no_outcome(4))
 
   remarked = short.meeting("{moved} Ford asked about cost. Carried 4-1.")
@@ -271,10 +282,19 @@ test "whatever took the first vote, a later one on the main motion leaves no out
 
 test "a vote on another item's main motion unsettles nothing" {
   passed = "3 Approved, Chen / Diaz, 4–1"
-  expect_decided("{moved} Carried 4-1.\nItem 4. Main motion carried 5-0.", [passed])
-  expect_decided("{moved} Carried 4-1.\nStop sign: main motion carried 5-0.", [passed])
-  expect_decided("{moved} Carried 4-1. Item approved as amended.", [passed])
-  expect_decided("{moved} Carried 4-1.\nMinutes approved as amended.", ["2a Approved", passed])
+  expect_read(short.meeting("{moved} Carried 4-1.\nItem 4. Main motion carried 5-0."), [
+    passed,
+    "loose end?",
+  ])
+  expect_read(short.meeting("{moved} Carried 4-1.\nStop sign: main motion carried 5-0."), [
+    passed,
+    "loose end?",
+  ])
+  expect_read(short.meeting("{moved} Carried 4-1. Item approved as amended."), [passed])
+  expect_read(short.meeting("{moved} Carried 4-1.\nMinutes approved as amended."), [
+    "2a Approved",
+    passed,
+  ])
 }
 
 test "a second vote that the clerk has left out stays out" {
@@ -299,10 +319,11 @@ test "an amendment that does away with the item is read as one to postpone it is
   object = pick(["it", "the roof", "item 3", "the whole project", "it indefinitely"], which / 6)
   notes = "{moved} {form} {verb} {object}. {vote} Main motion carried 4-1."
   postponing = "{moved} Ford moved to amend to postpone it. {vote} Main motion carried 4-1."
-  expect_decided(notes, decided(postponing))
+  expect_read(short.meeting(notes), reading_of(short.meeting(postponing)))
 
   // Done to a part of it, that's only a detail.
-  expect_decided("{moved} {form} {verb} the {made_up(letters)}. Carried. Main motion carried.", [
-    "3 Approved as amended, Chen / Diaz",
-  ])
+  expect_read(
+    short.meeting("{moved} {form} {verb} the {made_up(letters)}. Carried. Main motion carried."),
+    ["3 Approved as amended, Chen / Diaz"],
+  )
 }

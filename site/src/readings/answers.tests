@@ -4,7 +4,7 @@ import ../rules/meeting { Meeting, Ruling }
 import ../rules/review { Review, fork_at }
 import ../rules/summary { actions }
 import ../testing/agendas { long }
-import ../testing/read_back { expect_reading, reading, reading_of }
+import ../testing/read_back { expect_read, reading_of }
 import ../testing/sentences { approved, carried, vote }
 
 // The meeting once she has answered its first question.
@@ -39,7 +39,7 @@ test "the one that she picks gets the outcome, movers and vote" {
   )
 
   notes = "Item 4.{each(" ", "\n")}{middle}"
-  expect_reading(notes, ["4 or {other}?"])
+  expect_read(long.meeting(notes), ["4 or {other}?"])
   expect staying(notes) == [approved("4")]
   expect moving_on(notes) == [approved(other)]
 }
@@ -74,39 +74,39 @@ test "if it stayed on its item, the notes come to the same as without the mentio
   }
 
   notes = "{before}\n{mention}\n{after}"
-  expect (notes, staying(notes)) == (notes, reading("{before}\n{after}"))
+  expect (notes, staying(notes)) == (notes, reading_of(long.meeting("{before}\n{after}")))
 }
 
 test "motions that follow from the one in question wait for the same answer" {
   notes =
     "Item 4. Ford moved to approve the fence. Kim moved to amend. Carried. {carried("to table")}"
-  expect_reading(notes, ["4 or 5?"])
+  expect_read(long.meeting(notes), ["4 or 5?"])
   expect staying(notes) == ["4 Tabled, Chen / Diaz, 4–1"]
   expect moving_on(notes) == ["5 Tabled, Chen / Diaz, 4–1"]
 }
 
 test "once it has had its vote, a few words find the next item" {
   notes = "Item 4.\nFunded by item 6.\n{vote}\n{carried("to approve the fence")}"
-  expect_reading(notes, [approved("5"), "4 or 6?"])
+  expect_read(long.meeting(notes), [approved("5"), "4 or 6?"])
 }
 
 test "an item that has its own outcome keeps it, and isn't given the other motion's wording" {
   notes = "Item 5 approved 5-0.\nItem 4.\nSame contractor as item 5.\n{vote}"
-  expect_reading(notes, ["5 Approved, 5–0", "4 or 5?"])
+  expect_read(long.meeting(notes), ["5 Approved, 5–0", "4 or 5?"])
   expect actions(Review(long.meeting(notes)))[long.position("5")].detail == "Item 5 approved."
   expect staying(notes) == [approved("4"), "5 Approved, 5–0"]
 }
 
 test "a bundle doesn't approve an item that the motion may have taken out of it" {
   notes = "Item 4. {carried("to deny the contract")}\nConsent approved."
-  expect_reading(notes, ["3a Approved", "3b Approved", "4 or 3c?"])
+  expect_read(long.meeting(notes), ["3a Approved", "3b Approved", "4 or 3c?"])
   expect staying(notes)
     == ["3a Approved", "3b Approved", "3c Approved", "4 Denied, Chen / Diaz, 4–1"]
 }
 
 test "the other may be the whole consent calendar" {
   notes = "Diaz flagged 3c.\nItem 4.\nWas on the consent calendar.\n{vote}"
-  expect_reading(notes, ["4 or 3a 3b 3c?", "3c pulled?"])
+  expect_read(long.meeting(notes), ["4 or 3a 3b 3c?", "3c pulled?"])
   expect moving_on(notes) == [approved("3a"), approved("3b"), "3c pulled?"]
 }
 

@@ -3,7 +3,7 @@ import ../rules/meeting { Meeting }
 import ../rules/review { Review }
 import ../rules/summary { actions, attendance_lines }
 import ../testing/agendas { short, top }
-import ../testing/read_back { attendance_in, expect_outcomes, row }
+import ../testing/read_back { attendance_in, expect_read, row }
 import ../testing/sentences { moved }
 
 test "a bracket takes nobody off the list of those present" {
@@ -72,7 +72,7 @@ test "an amendment in brackets after a voter isn't lost with him" {
   amendment = each("moved to amend it", "Lind moved a cap, Moss seconded", "wanted a cap")
   told = each("Noes: Ford ({amendment})", "Roll call: Ford ({amendment}) yes, Diaz yes")
   notes = "{moved} {told}. Carried."
-  expect_outcomes(notes, [])
+  expect_read(short.meeting(notes), [], outcomes_only: true)
   expect row(notes, "3").starts_with("Unresolved")
 }
 
@@ -161,6 +161,10 @@ test "sentences in a member's brackets aren't run together where one has busines
 
 test "a sentence in a member's brackets that names an item takes it up" {
   notes = "Item 4.\nLind (arr. Consent calendar. 7:15)\nChen moved approval. Carried 5-0."
-  expect_outcomes(notes, ["2a Approved", "2b Approved", "2c Approved"])
+  expect_read(
+    short.meeting(notes),
+    ["2a Approved", "2b Approved", "2c Approved"],
+    outcomes_only: true,
+  )
   expect row(notes, "2a") == "Approved | 5–0 | Ayes: Chen, Diaz, Ford, Lind, Moss."
 }

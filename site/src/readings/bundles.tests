@@ -3,15 +3,18 @@ import ../rules/clerk_answers { Answer }
 import ../rules/floor { Place }
 import ../rules/meeting { Meeting }
 import ../rules/review { Review }
-import ../testing/agendas { short }
+import ../testing/agendas { long, short }
 import ../testing/drawing { made_up, pick }
-import ../testing/read_back { expect_decided, expect_outcomes, outcomes, reading, reading_of }
+import ../testing/read_back { expect_read, outcomes_of, reading_of }
 
 const all_but_trees: List<Text> = ["2a Approved", "2b Approved"]
 
 test "a motion on all but one item approves the others" {
   notes = "Chen moved to approve all but 2c, Ford seconded. Carried 5-0."
-  expect_decided(notes, ["2a Approved, Chen / Ford, 5–0", "2b Approved, Chen / Ford, 5–0"])
+  expect_read(short.meeting(notes), [
+    "2a Approved, Chen / Ford, 5–0",
+    "2b Approved, Chen / Ford, 5–0",
+  ])
   expect Review(short.meeting(notes)).carried_over().has(3)
 }
 
@@ -42,9 +45,10 @@ test "an item that's left out isn't approved" {
     "Diaz flagged 2c.\nChen moved to approve the consent calendar, Ford seconded. Carried 5-0.",
   )
 
-  expect_outcomes(notes, all_but_trees)
-  expect outcomes("Diaz pulled 2b; Lind 2c. Consent approved 5-0.") == ["2a Approved"]
-  expect outcomes("Diaz flagged 2b/2c. Consent approved 5-0.") == ["2a Approved"]
+  expect_read(short.meeting(notes), all_but_trees, outcomes_only: true)
+  expect outcomes_of(short.meeting("Diaz pulled 2b; Lind 2c. Consent approved 5-0."))
+    == ["2a Approved"]
+  expect outcomes_of(short.meeting("Diaz flagged 2b/2c. Consent approved 5-0.")) == ["2a Approved"]
 }
 
 test "whatever is said of an item by its number, it alone gets nothing from the bundle" (
@@ -77,7 +81,7 @@ test "whatever is said of an item by its number, it alone gets nothing from the 
     "Consent calendar. Chen moved approval {word} {item}. Carried.",
   ] {
     others = numbers.filter(other => other != number).map(other => "{other} Approved")
-    expect_outcomes(notes, others)
+    expect_read(short.meeting(notes), others, outcomes_only: true)
   }
 }
 
@@ -95,7 +99,11 @@ test "an item isn't in doubt if the notes show that it was in" {
     "Items 2a-2b. Chen moved to approve 2a-2b. Carried. Consent item 2c approved.",
   )
 
-  expect_outcomes(notes, ["2a Approved", "2b Approved", "2c Approved"])
+  expect_read(
+    short.meeting(notes),
+    ["2a Approved", "2b Approved", "2c Approved"],
+    outcomes_only: true,
+  )
 }
 
 test "a motion on one consent item isn't on the bundle" {
@@ -109,12 +117,16 @@ test "a motion on one consent item isn't on the bundle" {
     "to authorize staff to pay 2b",
   )
 
-  expect_outcomes("{each("", "Consent.")} Chen moved {wording}. Carried.", ["2b Approved"])
+  expect_read(
+    short.meeting("{each("", "Consent.")} Chen moved {wording}. Carried."),
+    ["2b Approved"],
+    outcomes_only: true,
+  )
 }
 
 test "putting off one item while the bundle is pending leaves the others" {
   notes = "Chen moved consent. {each("2c continued, 5-0", "Later 2c postponed")}. Consent carried."
-  expect_outcomes(notes, all_but_trees + ["2c Postponed"])
+  expect_read(short.meeting(notes), all_but_trees + ["2c Postponed"], outcomes_only: true)
 }
 
 test "an item that's singled out has come up, even if no bundle lists it" {
@@ -130,8 +142,12 @@ test "an item that's taken out by its title isn't approved" {
     "Chen moved consent. Ford moved to amend to strike the bills. Carried 3-2. Carried 5-0.",
   )
 
-  expect_outcomes(notes, ["2a Approved", "2c Approved"])
-  expect_outcomes("Items 3-4 approved except the fence.", ["3 Approved"])
+  expect_read(short.meeting(notes), ["2a Approved", "2c Approved"], outcomes_only: true)
+  expect_read(
+    short.meeting("Items 3-4 approved except the fence."),
+    ["3 Approved"],
+    outcomes_only: true,
+  )
 }
 
 test "whatever else the sentence says, an item that's taken out gets nothing from its bundle" (
@@ -163,7 +179,7 @@ test "whatever else the sentence says, an item that's taken out gets nothing fro
     "Chen moved to approve {bundle} {pick(["except", "without"], which)} the {title}. Carried.",
     "Council approved {bundle} except the {title}.",
   ] {
-    approved = reading(notes).filter(row => row.contains("Approved"))
+    approved = reading_of(long.meeting(notes)).filter(row => row.contains("Approved"))
     expect (notes, approved.map(row => row.cut(' ').0).join(" ")) == (notes, kept)
   }
 }
@@ -175,7 +191,11 @@ test "a word of an item's title raises no question if nothing is taken out, or a
     "Consent approved without discussion.",
   )
 
-  expect_outcomes(notes, ["2a Approved", "2b Approved", "2c Approved"])
+  expect_read(
+    short.meeting(notes),
+    ["2a Approved", "2b Approved", "2c Approved"],
+    outcomes_only: true,
+  )
   contracts = "1. Consent\na. Tree contract\nb. Paving contract"
   meeting = Meeting { agenda: contracts, notes: "Diaz pulled the tree contract. Consent approved." }
   expect Review(meeting).fates.map(fate => fate.outcome()) == [none, some(:approved)]
@@ -183,8 +203,16 @@ test "a word of an item's title raises no question if nothing is taken out, or a
 
 test "withdrawing another item leaves the pending motion alone" {
   other = each("the fence", "item 4")
-  expect_outcomes("Item 3. Chen moved approval. Staff withdrew {other}. Carried.", ["3 Approved"])
-  expect_outcomes("Item 3. Chen moved approval. Staff withdrew the roof.", ["3 Withdrawn"])
+  expect_read(
+    short.meeting("Item 3. Chen moved approval. Staff withdrew {other}. Carried."),
+    ["3 Approved"],
+    outcomes_only: true,
+  )
+  expect_read(
+    short.meeting("Item 3. Chen moved approval. Staff withdrew the roof."),
+    ["3 Withdrawn"],
+    outcomes_only: true,
+  )
 }
 
 test "a pull that's only partly understood leaves the rest of the bundle in doubt" {
@@ -193,7 +221,11 @@ test "a pull that's only partly understood leaves the rest of the bundle in doub
     "Diaz pulled 2b and the {each("deed", "revised lease", "tool shed lease")}.",
     "Diaz removed one item.",
   )
-  expect_outcomes("Consent calendar. {pull} Chen moved approval. Carried.", [])
+  expect_read(
+    short.meeting("Consent calendar. {pull} Chen moved approval. Carried."),
+    [],
+    outcomes_only: true,
+  )
 }
 
 test "until the clerk has named all that was pulled, the bundle approves none of it" (
@@ -237,7 +269,11 @@ test "a pull that goes on to say something else leaves no doubt" {
     "2c, the tree deal",
     "2c, wants a second quote",
   )
-  expect_outcomes("Diaz pulled {pull}. Consent approved.", all_but_trees)
+  expect_read(
+    short.meeting("Diaz pulled {pull}. Consent approved."),
+    all_but_trees,
+    outcomes_only: true,
+  )
 }
 
 test "after a comma, a word of the pulled item's title only describes it" (letters: List<u8>) {
@@ -255,14 +291,18 @@ test "after a comma, a word of the pulled item's title only describes it" (lette
 }
 
 test "the usual words around the consent vote pull nothing" {
-  expect_outcomes("Consent. Diaz pulled 2c and the rest carried 5-0.", all_but_trees)
+  expect_read(
+    short.meeting("Consent. Diaz pulled 2c and the rest carried 5-0."),
+    all_but_trees,
+    outcomes_only: true,
+  )
   notes = each(
     "Consent. Mayor asked if any items should be removed. Chen moved approval. Carried.",
     "Consent. Mayor asked whether anyone wished to remove an item. Chen moved approval. Carried.",
     "Chen moved to approve the consent calendar, containing the minutes. Carried.",
   )
 
-  expect_outcomes(notes, all_but_trees + ["2c Approved"])
+  expect_read(short.meeting(notes), all_but_trees + ["2c Approved"], outcomes_only: true)
 }
 
 test "a second pull after a comma is asked about" {
@@ -271,7 +311,7 @@ test "a second pull after a comma is asked about" {
     notes: "Diaz pulled 2b, the arborist deal.\nConsent approved 5-0.",
   }
 
-  expect_decided(meeting.notes, [])
+  expect_read(meeting, ["loose end?"])
   expect Review(meeting).questions.any(question => question is :what_was_pulled(_))
 
   place = Place { line: 0, clause: 0 }

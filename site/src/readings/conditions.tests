@@ -1,11 +1,12 @@
 // A motion isn't on an item that's only in its condition.
 import ../rules/meeting { Meeting }
-import ../testing/read_back { expect_reading, reading, reading_of }
+import ../testing/agendas { long }
+import ../testing/read_back { expect_read, reading_of }
 import ../testing/sentences { approved, carried }
 
 test "a condition doesn't take the motion" {
   wording = each("to approve per the staff report", "to approve subject to item 6 passing")
-  expect_reading("Item 4. {carried(wording)}", [approved("4")])
+  expect_read(long.meeting("Item 4. {carried(wording)}"), [approved("4")])
 }
 
 test "a motion comes to the same with a condition as without it" {
@@ -31,7 +32,10 @@ test "a motion comes to the same with a condition as without it" {
     ("Item 4. ", ", approved 4-1."),
   )
 
-  expect_reading("{before}{condition}{after}", reading("{before}{after.trim_prefix(",")}"))
+  expect_read(
+    long.meeting("{before}{condition}{after}"),
+    reading_of(long.meeting("{before}{after.trim_prefix(",")}")),
+  )
 }
 
 test "what follows a bare approval only qualifies it" {
@@ -44,9 +48,9 @@ test "what follows a bare approval only qualifies it" {
     "subject to the budget passing",
   )
 
-  expect_reading("Item 4. {carried("to approve {wording}")}", [approved("4")])
-  expect_reading("Item 4. Approved per the staff report, 4-1.", ["4 Approved, 4–1"])
-  expect_reading("Item 4. Chen/Diaz to approve. Approved per the staff report, 4-1.", [
+  expect_read(long.meeting("Item 4. {carried("to approve {wording}")}"), [approved("4")])
+  expect_read(long.meeting("Item 4. Approved per the staff report, 4-1."), ["4 Approved, 4–1"])
+  expect_read(long.meeting("Item 4. Chen/Diaz to approve. Approved per the staff report, 4-1."), [
     approved("4"),
   ])
 }
@@ -58,11 +62,11 @@ test "words like a condition's may lead to the motion's own item" {
     ("to approve once more item 5", "5"),
     ("to approve, subject to legal review, item 5", "5"),
   ] {
-    expect_reading(carried(wording), [approved(number)])
+    expect_read(long.meeting(carried(wording)), [approved(number)])
   }
 
-  expect_reading("Item 4. {carried("to hire Apex per item 4")}", [approved("4")])
-  expect_reading("Per staff item 5 approved 5-0.", ["5 Approved, 5–0"])
+  expect_read(long.meeting("Item 4. {carried("to hire Apex per item 4")}"), [approved("4")])
+  expect_read(long.meeting("Per staff item 5 approved 5-0."), ["5 Approved, 5–0"])
   notes = carried("to approve per diem rates")
   expect reading_of(Meeting { agenda: "1. Per diem rates", notes }) == [approved("1")]
 }

@@ -3,7 +3,7 @@ import ../rules/floor { Place }
 import ../rules/meeting
 import ../rules/review { Review }
 import ../testing/agendas { long }
-import ../testing/read_back { carried_over, expect_reading, reading }
+import ../testing/read_back { carried_over, expect_read, reading_of }
 import ../testing/sentences { approved, carried, vote }
 
 const lost = "Ford moved approval, Lind seconded. Failed 2-3."
@@ -28,9 +28,9 @@ test "so is one on a consent item, or on the whole calendar" {
 
 test "a motion that agrees with the decision, or decides nothing, is no conflict" {
   again = "Item 5. {vote}\nItem 5."
-  expect_reading("{again} Ford moved to deny. Failed.", [approved("5")])
-  expect_reading("{again} Ford moved approval. Carried.", ["5 Approved, Ford"])
-  expect_reading("{again} Ford moved to reconsider. Carried. {lost}", [
+  expect_read(long.meeting("{again} Ford moved to deny. Failed."), [approved("5")])
+  expect_read(long.meeting("{again} Ford moved approval. Carried."), ["5 Approved, Ford"])
+  expect_read(long.meeting("{again} Ford moved to reconsider. Carried. {lost}"), [
     "5 Motion failed, Ford / Lind, 2–3",
   ])
 }
@@ -42,7 +42,7 @@ test "without a heading, or after its second vote, a motion isn't given to a dec
     "Item 5. {vote}\nItem 5. {vote}",
   )
 
-  expect_reading("{notes}\n{lost}", [
+  expect_read(long.meeting("{notes}\n{lost}"), [
     approved("5"),
     " Motion failed, Ford / Lind, 2–3",
     "not listed?",
@@ -51,7 +51,7 @@ test "without a heading, or after its second vote, a motion isn't given to a dec
 
 test "another item's heading doesn't bring back one that's only mentioned" {
   notes = "Item 5. {vote}\nItem 4. {vote}\nItem 4.\nSame contractor as item 5.\n{lost}"
-  expect reading(notes)[..2] == [approved("4"), approved("5")]
+  expect reading_of(long.meeting(notes))[..2] == [approved("4"), approved("5")]
 }
 
 test "a line that the clerk pairs with a decided item is a heading for it" {
@@ -62,7 +62,8 @@ test "a line that the clerk pairs with a decided item is a heading for it" {
 
 test "the consent vote doesn't approve an item that has just been postponed" {
   notes = "Consent calendar. Tree contract postponed.\n{vote}"
-  expect reading(notes).has("3c Postponed") and carried_over(long.meeting(notes)).has("3c")
+  expect reading_of(long.meeting(notes)).has("3c Postponed")
+    and carried_over(long.meeting(notes)).has("3c")
 }
 
 test "an item that has been put off stays so, until the notes come back to it" {
@@ -75,14 +76,14 @@ test "an item that has been put off stays so, until the notes come back to it" {
 
   for number in ["3c", "5"] {
     notes = "Item {number}. {put_off}"
-    rows = reading("{notes}\n{each(vote, "Approved 5-0.", carried("to deny"))}")
+    rows = reading_of(long.meeting("{notes}\n{each(vote, "Approved 5-0.", carried("to deny"))}"))
     expect rows[0].starts_with("{number} {outcome}") and rows.has("not listed?")
-    expect_reading("{notes}\nBack to item {number}. {vote}", [approved(number)])
+    expect_read(long.meeting("{notes}\nBack to item {number}. {vote}"), [approved(number)])
   }
 }
 
 test "an approval doesn't stand once it has been rescinded" {
-  expect_reading("Item 5. {vote}\nFord moved to rescind. Carried 3-2.", [])
+  expect_read(long.meeting("Item 5. {vote}\nFord moved to rescind. Carried 3-2."), [])
 }
 
 test "each word for reopening an item is read as a motion to reconsider is" {
@@ -90,6 +91,6 @@ test "each word for reopening an item is read as a motion to reconsider is" {
   verb = each("rescind", "untable")
   object = each("", " it", " the approval", " the vote", " item 5")
   after = each("Carried 3-2.", "Failed 2-3.", "Carried 3-2. {lost}")
-  expect (verb, object, reading("{first} Ford moved to {verb}{object}. {after}"))
-    == (verb, object, reading("{first} Ford moved to reconsider{object}. {after}"))
+  expect (verb, object, reading_of(long.meeting("{first} Ford moved to {verb}{object}. {after}")))
+    == (verb, object, reading_of(long.meeting("{first} Ford moved to reconsider{object}. {after}")))
 }

@@ -1,10 +1,13 @@
 // Two figures decide a motion only where nothing suggests that they mean something else.
+import ../testing/agendas { short }
 import ../testing/drawing { made_up }
-import ../testing/read_back { expect_decided }
+import ../testing/read_back { expect_read }
 import ../testing/sentences { moved }
 
 test "figures that aren't a passing vote don't approve the item" {
-  expect_decided("{moved} Motion does not pass, 3-2.", ["3 Motion failed, Chen / Diaz, 3–2"])
+  expect_read(short.meeting("{moved} Motion does not pass, 3-2."), [
+    "3 Motion failed, Chen / Diaz, 3–2",
+  ])
   doubtful = each(
     "Straw poll, 3-2.",
     "Vote 3-2, four needed.",
@@ -12,7 +15,7 @@ test "figures that aren't a passing vote don't approve the item" {
     "Vote 2-2. Mayor broke the tie in favor.",
   )
 
-  expect_decided("{moved} {doubtful}", [])
+  expect_read(short.meeting("{moved} {doubtful}"), [])
 }
 
 test "a count with no verdict decides nothing after words that the page doesn't know" (
@@ -20,7 +23,7 @@ test "a count with no verdict decides nothing after words that the page doesn't 
 ) {
   word = made_up(letters)
   lead = each("Motion {word}ed,", "{word} poll,", "The roof did not {word},", "Motion {word}ed")
-  expect_decided("{moved} {lead} ({each("3-2", "2-3")}).", [])
+  expect_read(short.meeting("{moved} {lead} ({each("3-2", "2-3")})."), [])
 }
 
 test "nor does one that may have needed more than a majority, or a tie that was broken" {
@@ -30,8 +33,8 @@ test "nor does one that may have needed more than a majority, or a tie that was 
   )
 
   told = "{moved} Vote {count}{each(",", ".", ";")} {more}."
-  expect_decided(told, [])
-  expect_decided("{told} Motion failed.", [
+  expect_read(short.meeting(told), [])
+  expect_read(short.meeting("{told} Motion failed."), [
     "3 Motion failed, Chen / Diaz, {count.replace("-", "–")}",
   ])
 }
@@ -45,14 +48,18 @@ test "a count still decides beside talk of the vote, the item or its voters" {
     "There being no further discussion, 4-1.",
     "Vote 4-1. Permit needed first.",
   )
-  expect_decided("{moved} {vote}", ["3 Approved, Chen / Diaz, 4–1"])
+  expect_read(short.meeting("{moved} {vote}"), ["3 Approved, Chen / Diaz, 4–1"])
 }
 
 test "a resolution's number is never a count" (year: u8, serial: u8) {
   number = "{10 + year % 90}-{serial % 100}"
   name = "{each("Resolution", "Ordinance No.", "Res.")} {number}"
-  expect_decided("{moved} {name}.", [])
-  expect_decided("{moved} Carried. {name}.", ["3 Approved, Chen / Diaz"])
-  expect_decided("Chen moved to approve item 3 by {name}, carried.", ["3 Approved, Chen"])
-  expect_decided("{moved} Vote on the ordinance 12-3.", ["3 Approved, Chen / Diaz, 12–3"])
+  expect_read(short.meeting("{moved} {name}."), [])
+  expect_read(short.meeting("{moved} Carried. {name}."), ["3 Approved, Chen / Diaz"])
+  expect_read(short.meeting("Chen moved to approve item 3 by {name}, carried."), [
+    "3 Approved, Chen",
+  ])
+  expect_read(short.meeting("{moved} Vote on the ordinance 12-3."), [
+    "3 Approved, Chen / Diaz, 12–3",
+  ])
 }

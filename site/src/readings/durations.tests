@@ -1,10 +1,11 @@
 // A length of time names no item.
-import ../testing/read_back { expect_reading }
+import ../testing/agendas { long }
+import ../testing/read_back { expect_read }
 import ../testing/sentences { approved, vote }
 
 test "a remark on how long something took doesn't turn to the minutes" {
   remark = each("Discussion lasted 20 minutes.", "Recess for 10 minutes.", "Minutes later,")
-  expect_reading("Item 4.\n{remark}\n{vote}", [approved("4")])
+  expect_read(long.meeting("Item 4.\n{remark}\n{vote}"), [approved("4")])
 }
 
 test "no length of time names an item, whatever the meeting is on" (count: u8) {
@@ -24,11 +25,12 @@ test "no length of time names an item, whatever the meeting is on" (count: u8) {
     "a minute",
   ] {
     for remark in ["Recess for {time}.", "{time} of discussion.", "Break: {time}.", "{time}."] {
-      expect_reading(remark, [])
-      expect_reading("Item 4.\n{remark}\n{vote}", [approved("4")])
-      expect_reading("Item 4. Chen moved approval, Diaz seconded.\n{remark}\nCarried 4-1.", [
-        approved("4"),
-      ])
+      expect_read(long.meeting(remark), [])
+      expect_read(long.meeting("Item 4.\n{remark}\n{vote}"), [approved("4")])
+      expect_read(
+        long.meeting("Item 4. Chen moved approval, Diaz seconded.\n{remark}\nCarried 4-1."),
+        [approved("4")],
+      )
     }
   }
 }
@@ -44,5 +46,5 @@ test "the minutes are still found after a date or their number" {
     "1 Minutes",
     "Item a minutes",
   )
-  expect_reading("{name} approved 5-0.", ["3a Approved, 5–0"])
+  expect_read(long.meeting("{name} approved 5-0."), ["3a Approved, 5–0"])
 }

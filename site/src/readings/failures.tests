@@ -1,12 +1,15 @@
 // Why a motion was lost.
-import ../testing/read_back { expect_decided }
+import ../testing/agendas { short }
+import ../testing/read_back { expect_read }
 import ../testing/sentences { moved }
 
 test "a motion that lacks a majority has failed, and one that lacks a second has no second" {
-  expect_decided("{moved} Vote 3-2. Motion failed for lack of a two-thirds majority.", [
+  expect_read(short.meeting("{moved} Vote 3-2. Motion failed for lack of a two-thirds majority."), [
     "3 Motion failed, Chen / Diaz, 3–2",
   ])
-  expect_decided("{moved} Motion failed for lack of a second.", ["3 No second, Chen / Diaz"])
+  expect_read(short.meeting("{moved} Motion failed for lack of a second."), [
+    "3 No second, Chen / Diaz",
+  ])
 }
 
 test "the reason that's given for a failure never makes it anything but a failure" {
@@ -28,7 +31,7 @@ test "the reason that's given for a failure never makes it anything but a failur
     "Motion {verb} {reason}, 3-2.",
   )
 
-  expect_decided("{moved} {notes}", ["3 Motion failed, Chen / Diaz, 3–2"])
+  expect_read(short.meeting("{moved} {notes}"), ["3 Motion failed, Chen / Diaz, 3–2"])
 }
 
 test "with no count, a motion has no second only if that's what it lacked" {
@@ -36,9 +39,11 @@ test "with no count, a motion has no second only if that's what it lacked" {
   link = each("for lack of", "for want of", "due to lack of")
   motion = each("Motion", "Motion to approve")
   lost = "Item 3. Chen moved approval. {motion} {verb} {link}"
-  expect_decided("{lost} {each("a second", "second", "a seconder", "a 2nd")}.", [
+  expect_read(short.meeting("{lost} {each("a second", "second", "a seconder", "a 2nd")}."), [
     "3 No second, Chen",
   ])
 
-  expect_decided("{lost} {each("a majority", "votes", "a quorum")}.", ["3 Motion failed, Chen"])
+  expect_read(short.meeting("{lost} {each("a majority", "votes", "a quorum")}."), [
+    "3 Motion failed, Chen",
+  ])
 }

@@ -1,5 +1,6 @@
 // "Carried by the following vote:" and the lists under it are one vote.
-import ../testing/read_back { expect_decided, expect_outcomes, outcomes, row }
+import ../testing/agendas { short }
+import ../testing/read_back { expect_read, outcomes_of, row }
 import ../testing/sentences { moved }
 
 test "a verdict may announce its lists" {
@@ -12,7 +13,7 @@ test "a verdict may announce its lists" {
     ABSTAIN: None
     """
   expect row(notes, "3") == "Approved | 4–1 | Ayes: Chen, Diaz, Lind, Moss. Noes: Ford."
-  expect_decided(notes, ["3 Approved, Chen / Diaz"])
+  expect_read(short.meeting(notes), ["3 Approved, Chen / Diaz"])
 }
 
 test "an amendment's verdict and lists don't pass the main motion" {
@@ -22,7 +23,7 @@ test "an amendment's verdict and lists don't pass the main motion" {
     AYES: Ford, Lind, Moss
     NOES: Chen, Diaz
     """
-  expect_decided(notes, [])
+  expect_read(short.meeting(notes), [])
   expect row(notes, "3").starts_with("Unresolved")
   expect row("{notes}\nMain motion as amended carried 5-0.", "3")
     == "Approved as amended | 5–0 | Ayes: Chen, Diaz, Ford, Lind, Moss."
@@ -77,8 +78,9 @@ test "any verdict comes to the same when it announces its lists as when it gives
     " AYES: Chen",
   )
   after = each("", "\nCarried.")
-  expect_outcomes(
-    "{before} {verdict} {how}{lists}{after}",
-    outcomes("{before} {verdict} {count}\n{after}"),
+  expect_read(
+    short.meeting("{before} {verdict} {how}{lists}{after}"),
+    outcomes_of(short.meeting("{before} {verdict} {count}\n{after}")),
+    outcomes_only: true,
   )
 }

@@ -2,7 +2,7 @@
 import ../rules/review { Review }
 import ../testing/agendas { long }
 import ../testing/drawing { made_up, pick }
-import ../testing/read_back { carried_over, expect_reading, reading }
+import ../testing/read_back { carried_over, expect_read, reading_of }
 import ../testing/sentences { approved, carried, vote }
 
 test "an item that's only mentioned isn't approved" {
@@ -88,15 +88,16 @@ test "a heading, or words that plainly turn to an item, give it the motion" {
     each("Ford moved to take up item 5. Carried.", "Ford moved to hear the fence first."),
   )
 
-  expect_reading("Item 4.\n{each("Long discussion.", "Funded by item 6.")}\n{turn}\n{vote}", [
-    approved("5"),
-  ])
+  expect_read(
+    long.meeting("Item 4.\n{each("Long discussion.", "Funded by item 6.")}\n{turn}\n{vote}"),
+    [approved("5")],
+  )
 }
 
 test "so does a heading in the motion's own sentence" {
   heading = each("Dog park fence:", "Fence:", "Fence -", "5.", "Item 5,", "On item 5,")
   notes = "Item 4.\nLong discussion.\n{heading} {vote}"
-  expect_reading(notes, [approved("5")])
+  expect_read(long.meeting(notes), [approved("5")])
   expect carried_over(long.meeting(notes)).has("4")
 }
 
@@ -111,15 +112,18 @@ test "a motion is on the item whose number or whole title it's made on" {
     "to accept the bid for {item}",
     "to proceed with {item}",
   )
-  expect_reading("Item 4.\n{carried(wording)}", [approved("5")])
-  expect_reading("Item 4.\nAfter debate, {item} was approved 4-1.", ["5 Approved, 4–1"])
+  expect_read(long.meeting("Item 4.\n{carried(wording)}"), [approved("5")])
+  expect_read(long.meeting("Item 4.\nAfter debate, {item} was approved 4-1."), ["5 Approved, 4–1"])
 }
 
 test "the consent calendar is an item too" {
   all = [approved("3a"), approved("3b"), approved("3c")]
-  expect_reading("Item 4.\n{each("Consent.", "Item 3.")}\n{vote}", all)
-  expect_reading("Item 4.\n{carried(each("to approve consent", "to approve 3a-3c"))}", all)
-  expect_reading("Consent.\n{carried("to approve the contract")}", [approved("3c")])
+  expect_read(long.meeting("Item 4.\n{each("Consent.", "Item 3.")}\n{vote}"), all)
+  expect_read(
+    long.meeting("Item 4.\n{carried(each("to approve consent", "to approve 3a-3c"))}"),
+    all,
+  )
+  expect_read(long.meeting("Consent.\n{carried("to approve the contract")}"), [approved("3c")])
 }
 
 test "a mention raises no question if it's passed over, or the motion shows what it's on" {
@@ -129,23 +133,29 @@ test "a mention raises no question if it's passed over, or the motion shows what
     "Funded by item 6.\nBack to item 4.\n{vote}",
   )
 
-  expect_reading("Item 4.\n{notes}", [approved("4")])
+  expect_read(long.meeting("Item 4.\n{notes}"), [approved("4")])
 }
 
 test "once an item has its outcome, a few words find the next" {
   fence = "Ford moved to approve the fence, Lind seconded. Carried 5-0."
   row = "5 Approved, Ford / Lind, 5–0"
-  expect_reading("Item 4. {vote}\n{fence}", [approved("4"), row])
-  expect_reading("Item 4 tabled.\n{fence}", ["4 Tabled", row])
-  expect_reading("Consent approved except 3c.\n{fence}", ["3a Approved", "3b Approved", row])
+  expect_read(long.meeting("Item 4. {vote}\n{fence}"), [approved("4"), row])
+  expect_read(long.meeting("Item 4 tabled.\n{fence}"), ["4 Tabled", row])
+  expect_read(long.meeting("Consent approved except 3c.\n{fence}"), [
+    "3a Approved",
+    "3b Approved",
+    row,
+  ])
 }
 
 test "reports are still noted while an item has no outcome" {
-  expect_reading("Item 4.\nJones gave the staff report.\nAdjourned 9:40.", ["7 Noted", "8 Noted"])
+  expect_read(long.meeting("Item 4.\nJones gave the staff report.\nAdjourned 9:40."), [
+    "7 Noted", "8 Noted",
+  ])
 }
 
 test "the vote under the heading Item no. 5 isn't item 4's" {
-  expect_reading("Item 4. Long talk.\nItem no. 5. {vote}", [approved("5")])
+  expect_read(long.meeting("Item 4. Long talk.\nItem no. 5. {vote}"), [approved("5")])
 }
 
 test "however its number is written, an item is read as it is by its plain number" {
@@ -165,12 +175,12 @@ test "however its number is written, an item is read as it is by its plain numbe
     "@ approved 4-1.",
   )
 
-  expect (notes, item, reading(notes.replace("@", item)))
-    == (notes, item, reading(notes.replace("@", "Item {plain}")))
+  expect (notes, item, reading_of(long.meeting(notes.replace("@", item))))
+    == (notes, item, reading_of(long.meeting(notes.replace("@", "Item {plain}"))))
 }
 
 test "a number by itself is a heading only at the start of a line" {
-  expect_reading("Item 4. Long talk.\nNo. 5. {vote}", [approved("5")])
+  expect_read(long.meeting("Item 4. Long talk.\nNo. 5. {vote}"), [approved("5")])
   talk = each("No. 5 Elm Street objected.", "It's the item five people raised.")
-  expect_reading("Item 4.\n{talk}\n{vote}", [approved("4")])
+  expect_read(long.meeting("Item 4.\n{talk}\n{vote}"), [approved("4")])
 }

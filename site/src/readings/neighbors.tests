@@ -1,6 +1,7 @@
 // Results that stand side by side are one vote if they agree, and two if they can't be one.
 import ../rules/meeting { Meeting }
-import ../testing/read_back { expect_reading, reading, reading_of }
+import ../testing/agendas { long }
+import ../testing/read_back { expect_read, reading_of }
 import ../testing/sentences { approved, vote }
 
 const moved = "Item 5. Chen moved approval, Diaz seconded."
@@ -22,26 +23,26 @@ test "a reconsideration that all were in favor of leaves the failure to the main
     ("Tabled.", "5 Tabled"),
   )
 
-  expect_reading("{reconsidering} {each_all_ayes()}{each_joint()}{result}", [row])
+  expect_read(long.meeting("{reconsidering} {each_all_ayes()}{each_joint()}{result}"), [row])
 }
 
 test "so does an amendment, or a motion on procedure" {
   side = each("to amend", "to halve the cost", "to call the question")
   notes = "{moved} Ford moved {side}. {each_all_ayes()}{each_joint()}Motion failed."
-  expect_reading(notes, ["5 Motion failed, Chen / Diaz"])
+  expect_read(long.meeting(notes), ["5 Motion failed, Chen / Diaz"])
 }
 
 test "all in favor, after a motion that was lost, is the vote on the one beneath it" {
   lost = "Ford moved {each("to amend", "to table")}. {each("Failed.", "No second.", "Lost 2-3.")}"
-  expect_reading("{moved} {lost}{each_joint()}{each_all_ayes()}", [
+  expect_read(long.meeting("{moved} {lost}{each_joint()}{each_all_ayes()}"), [
     "5 Approved, Chen / Diaz, unanimous",
   ])
 }
 
 test "a lone motion that all were in favor of, and that failed, has no outcome" {
   result = each("All in favor. Motion failed.", "All in favor. Lost 2-3.", "Failed, all in favor.")
-  expect reading("{moved} {result}").filter(row => row != "loose end?") == []
-  expect_reading("{moved} Motion failed{each(" unanimously", ". Unanimous")}.", [
+  expect reading_of(long.meeting("{moved} {result}")).filter(row => row != "loose end?") == []
+  expect_read(long.meeting("{moved} Motion failed{each(" unanimously", ". Unanimous")}."), [
     "5 Motion failed, Chen / Diaz, unanimous",
   ])
 }
@@ -53,7 +54,7 @@ test "an approval doesn't stand if a majority may have reconsidered it" {
     "All in favor{each(", motion failed.", ". Denied.")}",
   )
 
-  expect_reading("{reconsidering} {notes}", ["loose end?"])
+  expect_read(long.meeting("{reconsidering} {notes}"), ["loose end?"])
 }
 
 test "it stands if the motion to reconsider was plainly lost" {
@@ -64,7 +65,7 @@ test "it stands if the motion to reconsider was plainly lost" {
     "Roll call: Chen N, Diaz N, Ford Y. Motion failed.",
   )
 
-  expect_reading("{reconsidering} {result}", [approved("5")])
+  expect_read(long.meeting("{reconsidering} {result}"), [approved("5")])
 }
 
 test "a count in words and the same count in figures are one vote" {
@@ -82,25 +83,27 @@ test "a count in words and the same count in figures are one vote" {
   )
 
   result = "{first}{each_joint()}{second}"
-  expect_reading("{amending} {result}", [])
-  expect_reading("{moved} {result}", ["5 Approved, Chen / Diaz, {figures.replace("-", "–")}"])
+  expect_read(long.meeting("{amending} {result}"), [])
+  expect_read(long.meeting("{moved} {result}"), [
+    "5 Approved, Chen / Diaz, {figures.replace("-", "–")}",
+  ])
 }
 
 test "they're two if they differ, or if talk comes between them" {
   result = each("Carried 3-2.", "Carried 5-0. Long talk.")
-  expect_reading("{amending} {result} All in favor.", [
+  expect_read(long.meeting("{amending} {result} All in favor."), [
     "5 Approved as amended, Chen / Diaz, unanimous",
   ])
 }
 
 test "all in favor isn't unanimous if it goes on to say otherwise" {
-  expect_reading("{moved} All in favor except Ford.", ["5 Approved, Chen / Diaz"])
-  expect_reading("{moved} All in favor: 2. Opposed: 3.", [])
+  expect_read(long.meeting("{moved} All in favor except Ford."), ["5 Approved, Chen / Diaz"])
+  expect_read(long.meeting("{moved} All in favor: 2. Opposed: 3."), [])
 }
 
 test "a count isn't joined to a result that needs no vote" {
-  expect_reading("{moved} 4-1.\nReport received.", [approved("5"), "7 Noted"])
-  expect_reading("{reconsidering} All in favor.\nWithdrawn.", [])
+  expect_read(long.meeting("{moved} 4-1.\nReport received."), [approved("5"), "7 Noted"])
+  expect_read(long.meeting("{reconsidering} All in favor.\nWithdrawn."), [])
 }
 
 test "a result under the next item isn't joined to this one's vote" {
@@ -114,13 +117,19 @@ test "a result under the next item isn't joined to this one's vote" {
   )
 
   roof = "Item 4. Chen moved approval, Diaz seconded."
-  expect_reading("{roof} {count}\n{turn}\n{result}", ["4 Approved, Chen / Diaz, {shown}", row])
-  expect_reading("{roof} Carried.\n{turn}\n{count}", ["4 Approved, Chen / Diaz", "loose end?"])
+  expect_read(long.meeting("{roof} {count}\n{turn}\n{result}"), [
+    "4 Approved, Chen / Diaz, {shown}",
+    row,
+  ])
+  expect_read(long.meeting("{roof} Carried.\n{turn}\n{count}"), [
+    "4 Approved, Chen / Diaz",
+    "loose end?",
+  ])
 }
 
 test "nor is one under a heading that the agenda doesn't have" {
   notes = "{moved} 4-1.\n{each("Stop sign:", "Item 9.")}\nFailed."
-  expect_reading(notes, [approved("5"), "loose end?"])
+  expect_read(long.meeting(notes), [approved("5"), "loose end?"])
 }
 
 test "a remark doesn't part an amendment's count from its verdict" {
@@ -131,19 +140,19 @@ test "a remark doesn't part an amendment's count from its verdict" {
     "Ayes: Chen, Park, Bills.",
   )
 
-  expect_reading("{amending} Vote 3-2.\n{remark}\nMotion carried.", [])
+  expect_read(long.meeting("{amending} Vote 3-2.\n{remark}\nMotion carried."), [])
 }
 
 test "a vote in three sentences is still one, though an item is called an amendment" {
   result = each("Vote 5-0. Amendment carried. All in favor.", "Vote 3-2. Amendment carried. 3-2.")
-  expect_reading("{amending} {result}", [])
-  expect_reading("{amending} Vote 3-2.\nAmendment carried.\nMotion carried 4-1.", [
+  expect_read(long.meeting("{amending} {result}"), [])
+  expect_read(long.meeting("{amending} Vote 3-2.\nAmendment carried.\nMotion carried 4-1."), [
     "5 Approved as amended, Chen / Diaz, 4–1",
   ])
 }
 
 test "a count that begins a line is a vote, unless items are numbered like that" {
-  expect_reading("{amending}\n4-1. Main motion carried 5-2.", [
+  expect_read(long.meeting("{amending}\n4-1. Main motion carried 5-2."), [
     "5 Approved as amended, Chen / Diaz, 5–2",
   ])
 
@@ -154,5 +163,5 @@ test "a count that begins a line is a vote, unless items are numbered like that"
 test "one that looks like a heading doesn't let the verdict pass the main motion" {
   remark = each("Abstained:", "Fence.", "Fence: Ford explained her vote.", "Item 5.")
   (first, second) = each(("Vote 3-2.", each("Motion carried.", "Approved.")), ("Carried.", "3-2."))
-  expect_reading("{amending} {first}\n{remark}\n{second}", ["loose end?"])
+  expect_read(long.meeting("{amending} {first}\n{remark}\n{second}"), ["loose end?"])
 }

@@ -4,7 +4,7 @@ import ../rules/review { Review }
 import ../rules/summary { actions, carried_business }
 import ../testing/agendas { short }
 import ../testing/drawing { made_up, pick }
-import ../testing/read_back { expect_decided, outcomes }
+import ../testing/read_back { expect_read, outcomes_of }
 import ../testing/sentences { carried, moved }
 
 test "an item that's put off is carried over" {
@@ -14,14 +14,14 @@ test "an item that's put off is carried over" {
     ("to send the fence back to the Parks Committee", "Referred"),
   ] {
     notes = "Item 4. {carried(wording)}"
-    expect_decided(notes, ["4 {outcome}, Chen / Diaz, 4–1"])
+    expect_read(short.meeting(notes), ["4 {outcome}, Chen / Diaz, 4–1"])
     expect carried_business(Review(short.meeting(notes))).last()?.status == outcome
   }
 }
 
 test "a motion that isn't understood is reported in its own words" {
   notes = "Item 4. {carried("to rethink the fence")}"
-  expect_decided(notes, ["4 Motion carried, Chen / Diaz, 4–1"])
+  expect_read(short.meeting(notes), ["4 Motion carried, Chen / Diaz, 4–1"])
   expect actions(Review(short.meeting(notes)))[5].detail == "Moved to rethink the fence."
 }
 
@@ -44,8 +44,8 @@ test "a motion on the order of business approves nothing" {
     )
   )
 
-  expect_decided(reordering, [])
-  expect_decided("{reordering} {moved} Carried 4-1.", ["3 Approved, Chen / Diaz, 4–1"])
+  expect_read(short.meeting(reordering), [])
+  expect_read(short.meeting("{reordering} {moved} Carried 4-1."), ["3 Approved, Chen / Diaz, 4–1"])
 }
 
 test "words that the page can't know never approve anything" (
@@ -70,7 +70,7 @@ test "words that the page can't know never approve anything" (
     form,
   )
 
-  expect (notes, outcomes("Item 4.\n{notes}")) == (notes, ["4 Motion carried"])
+  expect (notes, outcomes_of(short.meeting("Item 4.\n{notes}"))) == (notes, ["4 Motion carried"])
 }
 
 test "however an item is put off, it's carried over" {
@@ -92,7 +92,8 @@ test "however an item is put off, it's carried over" {
   )
 
   pending = each("", "Ford moved approval.")
-  expect (wording, outcomes("Item 4. {pending} {carried(wording)}")) == (wording, ["4 {outcome}"])
+  expect (wording, outcomes_of(short.meeting("Item 4. {pending} {carried(wording)}")))
+    == (wording, ["4 {outcome}"])
 }
 
 test "a delay that's noted only by its result isn't an approval" {
@@ -106,7 +107,7 @@ test "a delay that's noted only by its result isn't an approval" {
     "Item 4 held until spring, 4-1.",
   )
 
-  expect_decided(notes, ["4 Postponed, 4–1"])
+  expect_read(short.meeting(notes), ["4 Postponed, 4–1"])
 }
 
 test "however business is reordered, it's decided only by its own motion" {
@@ -125,8 +126,10 @@ test "however business is reordered, it's decided only by its own motion" {
     "Moving {item} up approved 4-1.",
   )
 
-  expect_decided(reordering, [])
-  expect_decided("{reordering}\nItem 4. {carried("approval")}", ["4 Approved, Chen / Diaz, 4–1"])
+  expect_read(short.meeting(reordering), [])
+  expect_read(short.meeting("{reordering}\nItem 4. {carried("approval")}"), [
+    "4 Approved, Chen / Diaz, 4–1",
+  ])
 }
 
 test "the agenda's own approval is still an item" {
@@ -152,7 +155,7 @@ test "everyday approvals approve" {
     "Resolution 2027-04 on the fence",
   )
 
-  expect_decided("Item 4. {carried(wording)}", ["4 Approved, Chen / Diaz, 4–1"])
+  expect_read(short.meeting("Item 4. {carried(wording)}"), ["4 Approved, Chen / Diaz, 4–1"])
 }
 
 test "an item that's called a deferral can be approved" {
@@ -163,22 +166,29 @@ test "an item that's called a deferral can be approved" {
 
 test "a motion that wasn't understood doesn't stand in the way of an approval" {
   approval = "Item 4: {carried("approval")}"
-  expect outcomes("{carried("to revisit item 4")}\n{approval}") == ["4 Approved"]
-  expect outcomes("{carried("to cancel item 4")}\n{approval}") == []
-  expect outcomes("Item 4. {carried("to rethink the fence")} Item approved.")
+  expect outcomes_of(short.meeting("{carried("to revisit item 4")}\n{approval}")) == ["4 Approved"]
+  expect outcomes_of(short.meeting("{carried("to cancel item 4")}\n{approval}")) == []
+  expect outcomes_of(short.meeting("Item 4. {carried("to rethink the fence")} Item approved."))
     == ["4 Motion carried"]
 }
 
 test "a result in the motion's own sentence says what was done" {
   notes = "On a motion by Chen, seconded by Diaz, the library roof bid from Apex was approved 4-1."
-  expect_decided(notes, ["3 Approved, Chen / Diaz, 4–1"])
-  expect_decided("On a motion by Chen, the fence was postponed 4-1.", ["4 Postponed, Chen, 4–1"])
-  expect_decided("Item 3. Chen moved approval, {each("no vote taken", "no action")}.", [])
+  expect_read(short.meeting(notes), ["3 Approved, Chen / Diaz, 4–1"])
+  expect_read(short.meeting("On a motion by Chen, the fence was postponed 4-1."), [
+    "4 Postponed, Chen, 4–1",
+  ])
+  expect_read(
+    short.meeting("Item 3. Chen moved approval, {each("no vote taken", "no action")}."),
+    [],
+  )
 }
 
 test "the meeting turns to an item that's moved up, and not to one that a procedure mentions" {
   next = carried("approval")
-  expect outcomes("Consent. {carried("to hear the roof before consent")} {next}") == ["3 Approved"]
-  expect outcomes("Item 3. {carried("to waive the dog park fence reading")} {next}")
+  expect outcomes_of(short.meeting("Consent. {carried("to hear the roof before consent")} {next}"))
     == ["3 Approved"]
+  expect outcomes_of(
+    short.meeting("Item 3. {carried("to waive the dog park fence reading")} {next}")
+  ) == ["3 Approved"]
 }

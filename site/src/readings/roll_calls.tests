@@ -1,18 +1,20 @@
 // A roll call is attendance, or else the vote on the pending motion.
 import ../rules/review { Review }
 import ../testing/agendas { short }
-import ../testing/read_back { decided, expect_decided }
+import ../testing/read_back { expect_read, reading_of }
 import ../testing/sentences { moved }
 
 test "a roll call decides the pending motion, and attendance is noted" {
   attendance = "Roll call: Chen, Diaz, Ford, Park present."
-  expect_decided("{attendance} {moved} Roll call: Chen Y, Diaz Y, Park Y, Ford N. Passed.", [
-    "1 Noted",
+  expect_read(
+    short.meeting("{attendance} {moved} Roll call: Chen Y, Diaz Y, Park Y, Ford N. Passed."),
+    ["1 Noted", "3 Approved, Chen / Diaz"],
+  )
+
+  expect_read(short.meeting("{moved} Roll call: Chen Y, Park Y, Ford N. Passed."), [
     "3 Approved, Chen / Diaz",
   ])
-
-  expect_decided("{moved} Roll call: Chen Y, Park Y, Ford N. Passed.", ["3 Approved, Chen / Diaz"])
-  expect_decided("{moved} Roll call 4-1.", ["3 Approved, Chen / Diaz, 4–1"])
+  expect_read(short.meeting("{moved} Roll call 4-1."), ["3 Approved, Chen / Diaz, 4–1"])
 }
 
 // Two of these voters share a word with an item.
@@ -41,19 +43,28 @@ test "notes come to the same with a roll call as without it" {
   )
 
   verdict = each("Passed.", "Motion failed.", "Carried 3-1.")
-  expect_decided("{before} {roll_call}{joint}{verdict}", decided("{before} {verdict}"))
-  expect_decided("{before} {verdict} {roll_call}.", decided("{before} {verdict}"))
+  expect_read(
+    short.meeting("{before} {roll_call}{joint}{verdict}"),
+    reading_of(short.meeting("{before} {verdict}")),
+  )
+  expect_read(
+    short.meeting("{before} {verdict} {roll_call}."),
+    reading_of(short.meeting("{before} {verdict}")),
+  )
 }
 
 test "a roll call with no verdict is counted" {
   roll_call = each_roll_call()
-  expect_decided("{moved} {roll_call}.", ["3 Approved, Chen / Diaz, 3–1"])
-  expect_decided("{moved} Ford moved to amend. {roll_call}.", [])
+  expect_read(short.meeting("{moved} {roll_call}."), ["3 Approved, Chen / Diaz, 3–1"])
+  expect_read(short.meeting("{moved} Ford moved to amend. {roll_call}."), [])
 }
 
 test "a roll call that doesn't give both sides isn't guessed at" {
-  expect_decided("{moved} Roll call: {each("Ford no, Park no", "Ford no, the rest yes")}.", [])
-  expect_decided("{moved} Roll call: Chen Y, Park N, Ford N.", [
+  expect_read(
+    short.meeting("{moved} Roll call: {each("Ford no, Park no", "Ford no, the rest yes")}."),
+    [],
+  )
+  expect_read(short.meeting("{moved} Roll call: Chen Y, Park N, Ford N."), [
     "3 Motion failed, Chen / Diaz, 1–2",
   ])
 }
@@ -68,18 +79,18 @@ test "a count by roll call is the motion's wherever it's written" {
     "carried. Roll call 4-1",
   )
   notes = "Item 3. Chen moved approval, Diaz seconded{each(". ", ", ", "\n")}{vote}."
-  expect_decided(notes, ["3 Approved, Chen / Diaz, 4–1"])
+  expect_read(short.meeting(notes), ["3 Approved, Chen / Diaz, 4–1"])
 }
 
 test "a roll call that names its item stands for a motion, as any count does" {
   vote =
     each("Item 3: roll call 4-1.", "Library roof, roll call 4-1.", "Roof passed by roll call, 4-1.")
-  expect_decided(vote, ["3 Approved, 4–1"])
+  expect_read(short.meeting(vote), ["3 Approved, 4–1"])
 }
 
 test "a roll call with no motion approves nothing" {
   attendance = each("Roll call.", "Roll call 5-0.", "Roll call: Chen Y, Park Y, Ford N.")
-  expect_decided(attendance, ["1 Noted"])
+  expect_read(short.meeting(attendance), ["1 Noted"])
 
   review = Review(short.meeting("Item 3. Roll call 4-1."))
   expect review.fates.all(fate => fate is :unresolved(_))
@@ -88,7 +99,7 @@ test "a roll call with no motion approves nothing" {
 
 test "a verdict that follows the last voter isn't taken for a voter" {
   verdict = each("Lost", "Defeated", "Denied")
-  expect_decided("{moved} Roll call: Chen Y, Park Y, Ford N. {verdict}.", [
+  expect_read(short.meeting("{moved} Roll call: Chen Y, Park Y, Ford N. {verdict}."), [
     "3 Motion failed, Chen / Diaz",
   ])
 }

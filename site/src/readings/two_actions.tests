@@ -1,10 +1,11 @@
 // A motion that does one thing to one item, and another to a second.
+import ../testing/agendas { long }
 import ../testing/drawing { made_up, pick }
-import ../testing/read_back { expect_reading, reading }
+import ../testing/read_back { expect_read, reading_of }
 import ../testing/sentences { approved, carried }
 
 test "the fence isn't approved by a motion to approve the roof and deny the fence" {
-  expect_reading(carried("to approve the roof and deny the fence"), [approved("4")])
+  expect_read(long.meeting(carried("to approve the roof and deny the fence")), [approved("4")])
 }
 
 test "whatever else a motion does to a second item, that item doesn't get the first's outcome" (
@@ -24,12 +25,14 @@ test "whatever else a motion does to a second item, that item doesn't get the fi
   link = pick([" and", ", and", ",", " but"], which / 30)
   heading = if numbers == "4" { "Item 4." } else { "" }
   notes = "{heading} {carried("to {verb} {first}{link} {action} {second}")}"
-  rows = reading(notes).filter(row => row.contains(" {outcome},"))
+  rows = reading_of(long.meeting(notes)).filter(row => row.contains(" {outcome},"))
   expect (notes, rows.map(row => row.cut(' ').0).join(" ")) == (notes, numbers)
 }
 
 test "a motion that does the same to two items decides both" {
   second = each("the fence", "dog park fence", "approve the fence", "also the fence", "item 5")
   first = if second == "item 5" { "item 4" } else { "the roof" }
-  expect_reading(carried("to approve {first} and {second}"), [approved("4"), approved("5")])
+  expect_read(long.meeting(carried("to approve {first} and {second}")), [
+    approved("4"), approved("5"),
+  ])
 }

@@ -2,17 +2,18 @@
 import ../rules/meeting { Meeting }
 import ../rules/review { Review }
 import ../rules/summary { next_agenda }
+import ../testing/agendas { short }
 import ../testing/drawing { made_up }
-import ../testing/read_back { expect_decided, outcomes }
+import ../testing/read_back { expect_read, outcomes_of }
 import ../testing/sentences { moved }
 
 test "a motion to deny or to table isn't carried by words that say otherwise" {
-  expect_decided(
-    "Item 3. Chen moved to deny. {each("Motion rejected.", "Item 3 approved 4-1.")}",
+  expect_read(
+    short.meeting("Item 3. Chen moved to deny. {each("Motion rejected.", "Item 3 approved 4-1.")}"),
     [],
   )
   lapse = each("Nobody seconded.", "Ruled out of order.")
-  expect_decided("{moved} Ford moved to table. {lapse} Carried 4-0.", [
+  expect_read(short.meeting("{moved} Ford moved to table. {lapse} Carried 4-0."), [
     "3 Approved, Chen / Diaz, 4–0",
   ])
 }
@@ -33,21 +34,24 @@ test "whatever a motion would do, it's done only if the notes say that the motio
     "{each("Ruled", "Chair ruled it", "Motion was ruled")} out of order. Carried.",
   )
 
-  expect (put, loss, outcomes("{put} {loss}").has("3 {outcome}")) == (put, loss, false)
-  expect outcomes("{put} Motion {each("approved", "adopted")} 4-1.") == ["3 {outcome}"]
+  expect (put, loss, outcomes_of(short.meeting("{put} {loss}")).has("3 {outcome}"))
+    == (put, loss, false)
+  expect outcomes_of(short.meeting("{put} Motion {each("approved", "adopted")} 4-1."))
+    == ["3 {outcome}"]
 
   item = each("Item 3", "Item", "The roof", "Application")
-  expect outcomes("{put} {item} approved 4-1.")
+  expect outcomes_of(short.meeting("{put} {item} approved 4-1."))
     == if aim == "approve" { ["3 Approved"] } else { [] }
 }
 
 test "a denial is still the result of a motion to deny" {
-  expect outcomes("Item 3. Chen moved to deny. {each("Denied", "Item 3 denied")} 4-1.")
-    == ["3 Denied"]
+  expect outcomes_of(
+    short.meeting("Item 3. Chen moved to deny. {each("Denied", "Item 3 denied")} 4-1.")
+  ) == ["3 Denied"]
 }
 
 test "what became of an item at an earlier meeting isn't its outcome at this one" {
-  expect_decided("Item 3 (postponed from December). Long talk.", [])
+  expect_read(short.meeting("Item 3 (postponed from December). Long talk."), [])
 }
 
 test "an item's history never changes how its notes are read" {
@@ -56,7 +60,8 @@ test "an item's history never changes how its notes are read" {
   history =
     each("Item 3 ({verb} {when}).", "Item 3, {verb} {when}.", "Item 3. It was {verb} {when}.")
   notes = each("Long talk.", "Chen moved approval. Failed 2-3.", "Postponed to May.")
-  expect (history, outcomes("{history} {notes}")) == (history, outcomes("Item 3. {notes}"))
+  expect (history, outcomes_of(short.meeting("{history} {notes}")))
+    == (history, outcomes_of(short.meeting("Item 3. {notes}")))
 }
 
 test "the next agenda, taken for notes, decides nothing that was carried over" {
@@ -67,22 +72,25 @@ test "the next agenda, taken for notes, decides nothing that was carried over" {
 
 test "a motion to do the work doesn't put it off, and one not to put it off doesn't deny it" {
   put = "Item 3. Chen moved"
-  expect outcomes("{put} to award the roof to Apex and report at the next meeting. Carried.")
-    == ["3 Approved"]
-  expect outcomes("{put} to lay a new roof. Carried.") == ["3 Motion carried"]
-  expect outcomes("{put} not to postpone. Carried.") == []
+  expect outcomes_of(
+    short.meeting("{put} to award the roof to Apex and report at the next meeting. Carried.")
+  ) == ["3 Approved"]
+  expect outcomes_of(short.meeting("{put} to lay a new roof. Carried.")) == ["3 Motion carried"]
+  expect outcomes_of(short.meeting("{put} not to postpone. Carried.")) == []
 }
 
 test "second thoughts second nothing" {
-  expect_decided("Item 3. Second thoughts. Carried 4-1.", [])
+  expect_read(short.meeting("Item 3. Second thoughts. Carried 4-1."), ["loose end?"])
 }
 
 test "a seconder in lower case needs more than the word Second" (letters: List<u8>) {
   word = made_up(letters)
   talk = each("Second {word}.", "Second {word}, Ann Lee, objected.")
-  expect_decided("Item 3. Chen moved approval. {talk} Carried.", ["3 Approved, Chen"])
-  expect_decided("{moved} {talk} Carried.", ["3 Approved, Chen / Diaz"])
+  expect_read(short.meeting("Item 3. Chen moved approval. {talk} Carried."), ["3 Approved, Chen"])
+  expect_read(short.meeting("{moved} {talk} Carried."), ["3 Approved, Chen / Diaz"])
 
   second = each("second {word}.", "Second: {word}.", "Second by {word}.", "Seconded {word}.")
-  expect_decided("Item 3. Chen moved approval. {second} Carried.", ["3 Approved, Chen / {word}"])
+  expect_read(short.meeting("Item 3. Chen moved approval. {second} Carried."), [
+    "3 Approved, Chen / {word}",
+  ])
 }

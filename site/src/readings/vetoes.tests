@@ -3,7 +3,7 @@ import ../rules/meeting { Ruling }
 import ../rules/review { Review }
 import ../testing/agendas { short }
 import ../testing/drawing { made_up }
-import ../testing/read_back { expect_decided, expect_outcomes, reading_of }
+import ../testing/read_back { expect_read, reading_of }
 import ../testing/sentences { moved }
 
 test "a veto leaves the item unresolved, until the clerk records its outcome" {
@@ -29,12 +29,16 @@ test "however a veto is told, just the item that it's on loses its approval" (le
     "{fence}\n{roof}. Mayor vetoed it. Item 3 approved.",
   )
 
-  expect_decided(notes, ["4 Approved, Ford, 5–0"])
+  expect_read(short.meeting(notes), ["4 Approved, Ford, 5–0"])
 }
 
 test "a veto of a bundle, or of one of its items" {
-  expect_outcomes("Consent approved. Mayor vetoed it.", [])
-  expect_outcomes("Consent approved. Mayor vetoed 2c.", ["2a Approved", "2b Approved"])
+  expect_read(short.meeting("Consent approved. Mayor vetoed it."), [], outcomes_only: true)
+  expect_read(
+    short.meeting("Consent approved. Mayor vetoed 2c."),
+    ["2a Approved", "2b Approved"],
+    outcomes_only: true,
+  )
 }
 
 test "talk of a veto changes nothing" {
@@ -46,13 +50,25 @@ test "talk of a veto changes nothing" {
     "Item 4. Mayor vetoed it.",
   )
 
-  expect_outcomes("{moved} Carried 4-1. {talk}", ["3 Approved"])
-  expect_outcomes("Item 3. Mayor vetoed it. Chen moved approval. Carried.", ["3 Approved"])
-  expect_outcomes("Item 3. Chen moved to approve the vetoed roof, carried.", ["3 Approved"])
-  expect_outcomes("Item 3 postponed. Mayor vetoed it.", ["3 Postponed"])
+  expect_read(short.meeting("{moved} Carried 4-1. {talk}"), ["3 Approved"], outcomes_only: true)
+  expect_read(
+    short.meeting("Item 3. Mayor vetoed it. Chen moved approval. Carried."),
+    ["3 Approved"],
+    outcomes_only: true,
+  )
+  expect_read(
+    short.meeting("Item 3. Chen moved to approve the vetoed roof, carried."),
+    ["3 Approved"],
+    outcomes_only: true,
+  )
+  expect_read(
+    short.meeting("Item 3 postponed. Mayor vetoed it."),
+    ["3 Postponed"],
+    outcomes_only: true,
+  )
 }
 
 test "an item that was vetoed can be reconsidered" {
   notes = "{moved} Carried 4-1. Mayor vetoed it. Ford moved to reconsider. Carried. Carried 5-0."
-  expect_decided(notes, ["3 Approved, Chen / Diaz, 5–0"])
+  expect_read(short.meeting(notes), ["3 Approved, Chen / Diaz, 5–0"])
 }

@@ -1,5 +1,6 @@
 // Ways to write a vote down, for the meetings that the tests draw.
-import ../testing/read_back { reading }
+import ../testing/agendas { long }
+import ../testing/read_back { reading_of }
 
 // `tally` is what the summary should show. A whole wording has both a count and a verdict.
 pub data Worded { text: Text, tally: Text, is_whole: Bool = false }
@@ -54,7 +55,7 @@ test "after any other vote, a main motion gets its own result, or the clerk is a
   for first in wordings(first_passes) {
     for second in wordings(second_passes) {
       notes = "{before} {first.text}\n{second.text}"
-      row = reading(notes).first_where(it => it.starts_with("5 ")) else ""
+      row = reading_of(long.meeting(notes)).first_where(it => it.starts_with("5 ")) else ""
       is_right = row.starts_with(outcome) and not row.ends_with("7–1")
       is_asked = row == "" and not are_plainly_two(first, second)
       if not is_right and not is_asked { misread.push("{notes} => {row}") }

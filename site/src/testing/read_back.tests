@@ -2,17 +2,25 @@
 import ../rules/meeting { Meeting }
 import ../rules/review { Review, fork_at }
 import ../rules/summary { Action, actions, attendance_lines }
-import ./agendas { long, short }
+import ./agendas { short }
 
-pub fn expect_read(meeting: Meeting, expected: [Text]) {
-  expect (meeting.notes, reading_of(meeting).join("; ")) == (meeting.notes, expected.join("; "))
+// The one way to compare a meeting's rows. `outcomes_only` is for a test whose wordings differ in
+// their movers, counts or questions.
+pub fn expect_read(meeting: Meeting, expected: [Text], outcomes_only: Bool = false) {
+  rows = if outcomes_only { outcomes_of(meeting) } else { reading_of(meeting) }
+  expect (meeting.notes, rows.join("; ")) == (meeting.notes, expected.join("; "))
+}
+
+// As in "3 Approved", for each item that has an outcome.
+pub fn outcomes_of(meeting: Meeting) -> List<Text> {
+  decided_rows(Review(meeting)).map(row => "{row.number} {row.outcome}")
 }
 
 // The summary's rows for the items that have an outcome, and then each question that asks for more
 // than an outcome.
 pub fn reading_of(meeting: Meeting) -> List<Text> {
   review = Review(meeting)
-  rows = actions(review).filter(row => row.outcome != "Unresolved").map(row => brief(row))
+  rows = decided_rows(review).map(row => brief(row))
   rows + review.questions.filter_map(question => match question {
     :no_outcome(_) => none
     :was_it_pulled(item) => some("{review.items[item].number} pulled?")
@@ -22,6 +30,10 @@ pub fn reading_of(meeting: Meeting) -> List<Text> {
     :not_listed(_) => some("not listed?")
     else => some("loose end?")
   })
+}
+
+fn decided_rows(review: Review) -> List<Action> {
+  actions(review).filter(row => row.outcome != "Unresolved")
 }
 
 // As in "3 Approved, Chen / Diaz, 4–1".
@@ -58,27 +70,4 @@ pub fn voters(meeting: Meeting, number: Str) -> Text {
 pub fn carried_over(meeting: Meeting) -> List<Text> {
   review = Review(meeting)
   review.carried_over().map(item => copy review.items[item].number)
-}
-
-// The summary's rows for the items that have an outcome, as in "3 Approved, Chen / Diaz, 4–1".
-pub fn decided(notes: Str) -> List<Text> {
-  rows = actions(Review(short.meeting(notes)))
-  rows.filter(row => row.outcome != "Unresolved").map(row => brief(row))
-}
-
-pub fn expect_decided(notes: Str, expected: [Text]) {
-  expect "{notes} => {decided(notes).join("; ")}" == "{notes} => {expected.join("; ")}"
-}
-
-// As `decided`, without the movers and the votes.
-pub fn outcomes(notes: Str) -> List<Text> { decided(notes).map(row => Text(row.cut(',').0)) }
-
-pub fn expect_outcomes(notes: Str, expected: [Text]) {
-  expect "{notes} => {outcomes(notes).join("; ")}" == "{notes} => {expected.join("; ")}"
-}
-
-pub fn reading(notes: Str) -> List<Text> { reading_of(long.meeting(notes)) }
-
-pub fn expect_reading(notes: Str, expected: [Text]) {
-  expect "{notes} => {reading(notes).join("; ")}" == "{notes} => {expected.join("; ")}"
 }
