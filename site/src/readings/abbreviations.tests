@@ -1,6 +1,5 @@
 // An abbreviation's full stop doesn't part an item from the words that leave it out.
 import ../rules/floor { Place }
-import ../rules/meeting
 import ../testing/agendas { long }
 import ../testing/drawing { made_up }
 import ../testing/read_back { carried_over, expect_read, reading_of }

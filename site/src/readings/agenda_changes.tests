@@ -30,22 +30,26 @@ fn each_change(item: Str) -> Text {
   "{item} {each("removed", "was struck", "moved up", "moved to the end", "moved to February", "added to consent", "to be heard first", "postponed", "withdrawn", "removed from the agenda")}"
 }
 
-fn expect_agenda_alone(notes: Str) {
-  rows = reading_of(long.meeting(notes)).filter(row => row is not "5 Postponed" | "5 Withdrawn")
-  expect (notes, rows) == (notes, [approved("2")])
+fn expect_agenda_alone(notes: Str) { expect_read(long.meeting(notes), [approved("2")]) }
+
+// A change that's told in a verdict's words is the fence's own outcome, which needs no vote.
+table fence_after(change: Str) -> List<Text> {
+  "postponed"                              => ["5 Postponed"]
+  "withdrawn" or "removed from the agenda" => ["5 Withdrawn"]
+  else                                     => []
 }
 
 test "wherever a change is noted, the vote is on the agenda" {
   item = each("item 5", "the dog park fence")
   change = each_change(item)
-  expect_agenda_alone(
-    each(
-      "Item 2.\n{change}.\n{vote}",
-      "Approval of the agenda\nChanges: {change}.\n{vote}",
-      "Item 2. Chen moved approval, Diaz seconded.\n{change}.\nCarried 4-1.",
-      "Item 2. {change}, {vote}",
-    )
+  notes = each(
+    "Item 2.\n{change}.\n{vote}",
+    "Approval of the agenda\nChanges: {change}.\n{vote}",
+    "Item 2. Chen moved approval, Diaz seconded.\n{change}.\nCarried 4-1.",
+    "Item 2. {change}, {vote}",
   )
+
+  expect_read(long.meeting(notes), [approved("2")] + fence_after(change.trim_prefix("{item} ")))
 }
 
 test "however a motion gives the change, it's on the agenda" {

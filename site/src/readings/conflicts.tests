@@ -1,6 +1,5 @@
 // A different decision after a final one is a conflict, unless the item was reconsidered.
 import ../rules/floor { Place }
-import ../rules/meeting
 import ../rules/review { Review }
 import ../testing/agendas { long }
 import ../testing/read_back { carried_over, expect_read, reading_of }

@@ -1,5 +1,4 @@
 // A vote on one consent calendar approves nothing on another.
-import ../rules/meeting
 import ../rules/review { Review }
 import ../rules/summary { entries }
 import ../testing/agendas { Outline }
