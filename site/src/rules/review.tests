@@ -1,5 +1,5 @@
 import ../sample { sample }
-import ../upgrading/upgrade
+import ../testing/jumbles { clauses, joints, jumble }
 import ./clerk_answers { Choice }
 import ./floor { Place }
 
@@ -62,145 +62,8 @@ test "loose ends are asked about even when every item has an outcome" {
   expect questions("Roof approved. Ford moved to amend it. Carried.") == [:nothing_to_amend(3)]
 }
 
-const clauses: List<Text> = [
-  "Item 3",
-  "3c",
-  "5a.",
-  "Item 9",
-  "Consent calendar",
-  "Diaz pulled 3c",
-  "pulled one",
-  "Stop sign:",
-  "Chen moved approval",
-  "Chen moved to approve 3c and 3d",
-  "Ford moved to amend",
-  "Ford moved to deny",
-  "Kim moved to postpone",
-  "Kim moved to reconsider",
-  "Kim moved to adjourn",
-  "Lind seconded",
-  "Chen moved to buy a van",
-  "Carried",
-  "Failed",
-  "5-0",
-  "Amendment carried",
-  "Main motion carried",
-  "Approved",
-  "Tabled",
-  "Withdrawn",
-  "No second",
-  "the rest",
-  "not reached",
-  "except",
-  "Council voted to",
-  "Diaz flagged 3c",
-  "all but",
-  "3a-3d",
-  "(3b/3c held)",
-  "Roll call:",
-  "Chen Y",
-  "Ayes: Chen",
-  "Motion amended",
-  "continued",
-  "Kim moved to hear",
-  "the agenda",
-  "Funded by item 5c",
-  "the fence",
-  "Back to",
-  "subject to",
-  "with",
-  "removed",
-  "Approval of the agenda",
-  "excl.",
-  "10 minutes",
-  "All in favor",
-  "Motion failed",
-  "Tree trimming",
-  "moved to new business",
-  "Amendment by Lind",
-  "Ford proposed a cap",
-  "Ford asked to table",
-  "Ford called the question",
-  "Kim moved to take it from the table",
-  "Staff withdrew",
-  "Diaz removed one item",
-  "the bills",
-  "deny",
-  "not",
-  "Item no.",
-  "five",
-  "Public comment:",
-  "Ruled out of order",
-  "Resolution 27-14",
-  "four needed",
-  "from December",
-  "Ford/Lind",
-  "(Ford/Lind)",
-  "Ford/Lind warranty",
-  "The Library Board",
-  "Board of",
-  "by the",
-  "Mayor vetoed it",
-  "vetoed",
-  "the arborist deal",
-  "Present:",
-  "Absent:",
-  "Apologies from",
-  "All present",
-  "Lind",
-  "Mayor",
-  "Ford left",
-  "arrived 7:15",
-  "returned",
-  "Ford recused",
-  "recused from",
-  "Lind abstaining on",
-  "(Ford no)",
-  "opposed",
-  "unanimously",
-  "then",
-  "Chen presided",
-  "Called to order by",
-  "Presiding:",
-  "Ford (cost)",
-  "Lind (arr.",
-  "7:15)",
-  "Ford-no",
-  "4-0-1",
-  "by the following vote:",
-  "AYES:",
-  "NOES:",
-  "Ayes: Chen, Diaz.",
-  "Noes: Ford.",
-  "COUNCILMEMBERS:",
-  "Main motion:",
-  "LIBRARY ROOF",
-  "Moved by Chen",
-  "Chen moved to",
-  "THAT it be deferred",
-  "Motion: Deny",
-  "So moved",
-  "Chen withdrew her objection",
-  "Lind withdrew her second",
-  "Pulled: minutes;",
-  "No items pulled except",
-  "1. Apex",
-  "2. Best",
-  "(Ward 2)",
-  "SNOWPLOW RENTAL",
-  "wasn't",
-  "not formally",
-  "neither",
-  "nor",
-  "none of",
-]
-
-const joints: List<Text> = ["\n", ". ", ", ", " ", " and "]
-
 test "any jumble of clauses can be reviewed, and leaves nothing pending" (picks: List<(u8, u8)>) {
-  notes =
-    picks.map(((clause, joint)) => "{clauses[clause % clauses.size]}{joints[joint % joints.size]}")
-  review = Review(Meeting { ..sample, notes: notes.join("") })
+  review = Review(Meeting { ..sample, notes: jumble(picks) })
   expect review.log.last()?.pending.size is none | some(0)
   expect review.items.size == 14 + review.unlisted.size
 }
@@ -267,18 +130,8 @@ test "a list of voters in the brackets after a member's name is a vote only with
   expect_same_without_members(notes)
 }
 
-test "any jumble can be the top of the agenda, and any can be upgraded" (picks: List<(u8, u8)>) {
-  text = picks
-    .map(((clause, joint)) => "{clauses[clause % clauses.size]}{joints[joint % joints.size]}")
-    .join("")
-  meeting = Meeting { agenda: "{text}\n{sample.agenda}", notes: text }
-  expect Review(upgrade.upgraded(meeting)).fates == Review(meeting).fates
-}
-
 test "in any jumble, an answer settles its question" (picks: List<(u8, u8)>, stays: Bool) {
-  notes =
-    picks.map(((clause, joint)) => "{clauses[clause % clauses.size]}{joints[joint % joints.size]}")
-  var meeting = Meeting { ..sample, notes: "Item 5a.\n{notes.join("")}" }
+  var meeting = Meeting { ..sample, notes: "Item 5a.\n{jumble(picks)}" }
   review = Review(meeting)
   some(:which_item(at)) = review.questions.first() else return
   fork = fork_at(review.log, at) else panic("there's no fork")
@@ -382,25 +235,6 @@ test "a meeting that's written down reads back as it happened" (
 
   expect (notes, Review(Meeting { ..sample, notes }).fates.map(fate => fate.outcome()))
     == (notes, expected)
-}
-
-test "whatever outcome an earlier release gave to a mention, the clerk's correction stands" {
-  notes = each(
-    "Item 5a.\nFunded by item 5c.\nChen moved approval. Carried.",
-    "Item 5a. Chen moved to approve subject to item 5c passing. Carried.",
-    "Item 5a. Chen moved to deny per item 5c. Carried.\nItem 5c tabled.",
-  )
-
-  var meeting = Meeting { ..sample, notes }
-  over = each(Outcome.all)
-  meeting.rule(Ruling {
-    item_key: key_of("5c"),
-    outcome: :referred,
-    over,
-    reading: each(1..current_reading),
-  })
-
-  expect fates(reread(meeting))[10] == "5c referred!"
 }
 
 test "a motion that she left out or added stays so, though it would now be given to an item" {

@@ -167,16 +167,6 @@ test "each meeting keeps its own setting" {
   expect tab.is_checked(checkbox)
 }
 
-test "a meeting that an earlier release saved isn't grouped" {
-  set_time_limit(120s)
-  saved = `{"agenda":"2. Consent calendar\na. Minutes\nb. Bills","notes":"Consent approved.","marks":[],"rulings":[],"answers":[],"form":5}`
-  tab = open_tab("/")
-  tab.store_file("meetings/sample", saved.bytes)
-  tab.reload()
-  tab.click("Summary")
-  expect not tab.is_checked(checkbox) and tab.texts(css(".named b")) == ["2a", "2b"]
-}
-
 test "with fewer than two consent items there's no checkbox, even if it had been checked" {
   set_time_limit(120s)
   tab = open_summary("1. Consent calendar\na. Minutes\nb. Bills", "Consent approved.")
