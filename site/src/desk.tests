@@ -1,5 +1,5 @@
 import test_tabs { css, open_tab, wait }
-import ./browsing { open_meeting, questions, stamps }
+import ./testing/browsing { open_meeting, questions, stamps }
 
 with test_tabs
 

@@ -1,6 +1,6 @@
 import test_tabs { css, open_tab }
-import ./browsing { choose, open_meeting, questions, stamps }
 import ./testing/agendas { long, short }
+import ./testing/browsing { choose, open_meeting, questions, stamps }
 import ./testing/sentences { carried, moved, vote }
 
 with test_tabs

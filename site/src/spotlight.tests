@@ -1,5 +1,5 @@
 import test_tabs { css, open_tab, wait }
-import ./browsing { choose, open_meeting, stamps }
+import ./testing/browsing { choose, open_meeting, stamps }
 
 with test_tabs
 

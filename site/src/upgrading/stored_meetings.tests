@@ -1,6 +1,6 @@
 // Opens meetings on the page, just as earlier releases stored them. The first five stored form 1.
 import test_tabs { BrowserTab, css, open_tab }
-import ../browsing { questions, stamps }
+import ../testing/browsing { questions, stamps }
 
 with test_tabs
 

@@ -1,6 +1,6 @@
 import test_tabs { BrowserTab, css }
-import ../browsing { open_meeting, questions, stamps }
 import ../testing/agendas { short, top }
+import ../testing/browsing { open_meeting, questions, stamps }
 import ../testing/sentences { thin_meeting }
 
 with test_tabs

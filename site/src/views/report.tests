@@ -1,6 +1,6 @@
 import test_tabs { BrowserTab, css, open_tab }
-import ../browsing { choose, open_meeting }
 import ../testing/agendas { without_fence }
+import ../testing/browsing { choose, open_meeting }
 import ../testing/sentences { usual_notes }
 
 with test_tabs

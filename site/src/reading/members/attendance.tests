@@ -1,9 +1,9 @@
 import test_tabs { css }
-import ../../browsing { open_meeting }
 import ../../rules/meeting { Meeting }
 import ../../rules/review { Review }
 import ../../rules/summary { summary_text }
 import ../../testing/agendas { short }
+import ../../testing/browsing { open_meeting }
 import ../../testing/read_back { attendance_in, reading_of }
 import ../../testing/sentences { moved, thin_meeting }
 
