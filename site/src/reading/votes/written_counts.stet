@@ -25,7 +25,12 @@ const nays = Phrases("nays, nay, no, noes, against, opposed")
 pub fn find_tally(words: [Word]) -> Tally? {
   for start in 0..words.size {
     (yes, no, size) = figures_at(words[start..]) else continue
-    margin = if size == 1 { dashed_margin(words[start]) } else { Margin.of_sides(yes, no) }
+    margin = if size == 1 {
+      dashed_margin(words[start].text, yes, no)
+    } else {
+      Margin.of_sides(yes, no)
+    }
+
     span = Span { start, end: start + size }
     return Tally { margin, has_majority: yes > no, has_nays: no > 0, span }
   }
@@ -46,17 +51,19 @@ pub fn find_tally(words: [Word]) -> Tally? {
   }
 }
 
-// For one word, such as "4-1" or "4-0-1".
-fn dashed_margin(word: Word) -> Margin {
-  figures =
-    word.text.split('-').list().map(it => if it.size <= 4 { it.parse_digits(10) } else { none })
-  count: Count? = if figures is [some(yes), some(no), ..] {
-    Count { ayes: yes, noes: no, abstentions: figures.get(2) else none }
+// For one word, such as "4-1" or "4-0-1", whose first two sides have been read.
+fn dashed_margin(text: Str, yes: Int, no: Int) -> Margin {
+  written = text.replace("-", "–")
+  (first, rest) = text.cut('-')
+  (second, third) = (rest else panic("it has two sides")).cut('-')
+  if first == "none" or second == "none" { return :figures(written, none) }
+  abstentions = if third is some(figures) and figures.size <= 4 {
+    figures.parse_digits(10)
   } else {
     none
   }
 
-  :figures(word.text.replace("-", "–"), count)
+  :figures(written, Count { ayes: yes, noes: no, abstentions })
 }
 
 pub fn Tally.is_in_figures(self) -> Bool { @margin is :figures(_, _) }
