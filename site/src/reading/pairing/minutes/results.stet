@@ -51,8 +51,8 @@ fn Reader.read_result(edit self, result: Result, statement: Statement) {
 }
 
 // "Diaz withdrew 2c" may be from the agenda or only from the bundle, so the clerk is asked. Either
-// way it isn't the pending motion that's withdrawn. A bid or an objection never gets this far,
-// since recasting/withdrawals.stet has left it out.
+// way it isn't the pending motion that's withdrawn. What's plainly no motion and no item, such as
+// an objection, has already been left out by recasting/withdrawals.stet.
 fn Reader.withdraws_other_item(self, result: Result) -> Bool {
   if result.verdict != :became(:withdrawn) or @named(result.subject) != :nothing { return false }
   cited = @cited_lists(result.after).flat_map(items => items)
